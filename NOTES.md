@@ -1,0 +1,20 @@
+# Notes
+
+## Open questions
+SPEC.md is a brief, so these were decided here.
+- **How many callers are "nearest"?** Three, unless `--callers` says otherwise. A caller is the
+  `call` instruction itself, so two calls from one function count as different callers.
+- **What if the reader never stops?** A run is given `--max-steps` steps. One that uses them up
+  hasn't crashed, so a hang can't be reduced, and a cut that makes the reader hang is refused.
+- **Does "deleting any single byte" adjust the lengths too?** No. The promise is about plain
+  deletion, which anybody can check. The search tries adjusted deletions as well.
+
+## Rules that must always hold
+1. The small file crashes the reader in the same way as the one that I sent: the same kind of fault,
+   at the same instruction, with the same nearest callers.
+2. The fault that's printed is the one that the small file really causes, when it's run from the start.
+3. The small file is never longer than the one that I sent.
+4. If I delete any one byte of the small file, that crash is gone.
+5. Resuming from a snapshot only saves time. It never changes how a run ends.
+6. No reader and no input can crash or hang the command itself.
+7. My reader and my original file are never changed.
