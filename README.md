@@ -1,0 +1,3 @@
+# crashcut
+
+Shrinks a file that crashes a reader, and keeps the crash the same.

@@ -1,0 +1,73 @@
+// The invented machine's instruction set. MACHINE.md describes it for those who write readers.
+
+pub const register_count = 16
+pub const max_memory = 65_536
+
+// The slot after the last register is always 0, so that a constant is an offset from it.
+pub const zero_slot = register_count
+
+pub type Register = u8 where it < register_count
+pub type Slot = u8 where it <= zero_slot
+pub type MemorySize = Int where 0 <= it <= max_memory
+
+// Stands for a register's value plus a constant, which lets the machine fetch any operand without
+// a branch.
+pub data Operand { slot: Slot = zero_slot, offset: u32 = 0 }
+
+// `operands` has a letter for each one that's written: r is the register that gets the result, a
+// and b are values, and l is a label. `width` is how many bytes a load, a store or a read moves.
+pub table Op  | mnemonic: Str | operands: Str | width: u8 {
+  move        | "mov"         | "ra"          | 0
+  add         | "add"         | "rab"         | 0
+  subtract    | "sub"         | "rab"         | 0
+  multiply    | "mul"         | "rab"         | 0
+  divide      | "div"         | "rab"         | 0
+  remainder   | "rem"         | "rab"         | 0
+  bit_and     | "and"         | "rab"         | 0
+  bit_or      | "or"          | "rab"         | 0
+  bit_xor     | "xor"         | "rab"         | 0
+  shift_left  | "shl"         | "rab"         | 0
+  shift_right | "shr"         | "rab"         | 0
+  load8       | "load8"       | "ra"          | 1
+  load16      | "load16"      | "ra"          | 2
+  load32      | "load32"      | "ra"          | 4
+  store8      | "store8"      | "ab"          | 1
+  store16     | "store16"     | "ab"          | 2
+  store32     | "store32"     | "ab"          | 4
+  jump        | "jmp"         | "l"           | 0
+  if_equal    | "jeq"         | "abl"         | 0
+  if_unequal  | "jne"         | "abl"         | 0
+  if_below    | "jlt"         | "abl"         | 0
+  if_at_most  | "jle"         | "abl"         | 0
+  if_above    | "jgt"         | "abl"         | 0
+  if_at_least | "jge"         | "abl"         | 0
+  call        | "call"        | "l"           | 0
+  leave       | "ret"         | ""            | 0
+  halt        | "halt"        | ""            | 0
+  abort       | "abort"       | ""            | 0
+  read8       | "read8"       | "r"           | 1
+  read16      | "read16"      | "r"           | 2
+  read32      | "read32"      | "r"           | 4
+  read16_be   | "read16be"    | "r"           | 2
+  read32_be   | "read32be"    | "r"           | 4
+  read_block  | "copy"        | "ab"          | 0
+  skip        | "skip"        | "a"           | 0
+  seek        | "seek"        | "a"           | 0
+  tell        | "tell"        | "r"           | 0
+  input_size  | "size"        | "r"           | 0
+  if_short    | "jshort"      | "al"          | 0
+}
+
+pub data Instruction {
+  op: Op,
+  to: Register = 0,
+  a: Operand = Operand {},
+  b: Operand = Operand {},
+  target: u32 = 0,
+}
+
+// Where an instruction was written, for reports.
+pub data SourceLine { number: Int, text: Text }
+
+// An instruction's address is its index in both lists. Going past the last one ends the run.
+pub data Program { code: List<Instruction>, source: List<SourceLine>, memory_size: MemorySize }
