@@ -1,0 +1,163 @@
+// Runs a reader on an input. MACHINE.md describes the machine.
+import ./input { Input }
+import ./program { Instruction, Operand, Program }
+
+const max_call_depth = 256
+
+// A `copy` takes an extra step for each so many bytes, so that a limit on steps limits time too.
+const copied_per_step = 64
+
+pub type Steps = Int where 0 <= it <= 1 << 62
+
+pub table FaultKind | description: Str {
+  bad_load          | "load from outside memory"
+  bad_store         | "store outside memory"
+  divide_by_zero    | "division by zero"
+  read_past_end     | "read past the end of the input"
+  stack_overflow    | "call stack overflow"
+  bad_return        | "return with no caller"
+  abort             | "abort"
+}
+
+pub type Outcome = halted | faulted(FaultKind) | out_of_steps
+
+// All of a run's state, so a copy of a Machine is a snapshot.
+pub type Machine {
+  // After a fault, this is the faulting instruction.
+  pub readonly address: u32 = 0,
+  registers: [u32; program.register_count + 1] = [0; program.register_count + 1],
+  pub readonly memory: List<u8>,
+
+  // The address of each `call` that hasn't returned, outermost first.
+  pub readonly calls: List<u32> = [],
+  pub readonly position: u32 = 0,
+  pub readonly steps: Int = 0,
+
+  // The run so far would be the same on any input that has the same first `horizon` bytes. Once
+  // the reader has found out where the input ends, this is beyond that end. Any instruction that
+  // learns something about the input has to raise it, or snapshots would give wrong answers.
+  pub readonly horizon: Int = 0,
+}
+
+pub fn Machine.new(reader: Program) -> Machine {
+  Machine { memory: List.filled(reader.memory_size, u8(0)) }
+}
+
+pub fn Machine.value(self, operand: Operand) -> u32 { @registers[operand.slot] +% operand.offset }
+
+// Runs until the reader stops or `steps` reaches the limit. It can then go on with a higher limit.
+pub fn Machine.run(edit self, reader: Program, input: Input, step_limit: Steps) -> Outcome {
+  @run_watched(reader, input, step_limit, (_, _) => {})
+}
+
+// Calls `watch` before each instruction, including one that then faults.
+pub inline fn Machine.run_watched(
+  edit self,
+  reader: Program,
+  input: Input,
+  step_limit: Steps,
+  watch: fn(Machine, Instruction),
+) -> Outcome {
+  while @steps < step_limit {
+    instruction = reader.code.get(@address) else return :halted
+    watch(self, instruction)
+    @steps += 1
+    if @execute(instruction, input) is some(outcome) { return outcome }
+  }
+
+  :out_of_steps
+}
+
+// Returns how the run ended, if it did.
+inline fn Machine.execute(edit self, instruction: Instruction, input: Input) -> Outcome? {
+  a = @value(instruction.a)
+  b = @value(instruction.b)
+  to = instruction.to
+  var next = @address +% 1
+  match instruction.op {
+    :move => @registers[to] = a
+    :add => @registers[to] = a +% b
+    :subtract => @registers[to] = a -% b
+    :multiply => @registers[to] = a *% b
+    :divide | :remainder => {
+      if b == 0 { return :faulted(:divide_by_zero) }
+      @registers[to] = if instruction.op is :divide { a / b } else { a % b }
+    }
+    :bit_and => @registers[to] = a & b
+    :bit_or => @registers[to] = a | b
+    :bit_xor => @registers[to] = a ^ b
+    :shift_left => @registers[to] = if b < 32 { a <<% b } else { 0 }
+    :shift_right => @registers[to] = if b < 32 { a >> b } else { 0 }
+
+    :load8 => @registers[to] = @memory.get(a) else return :faulted(:bad_load)
+    :load16 => @registers[to] = @memory.le16(a) else return :faulted(:bad_load)
+    :load32 => @registers[to] = @memory.le32(a) else return :faulted(:bad_load)
+    :store8 | :store16 | :store32 => {
+      width = Int(instruction.op.width)
+      if Int(a) + width > @memory.size { return :faulted(:bad_store) }
+      for i in 0..width { @memory[Int(a) + i] = u8.wrap(b >> (8 * i)) }
+    }
+
+    :jump => next = instruction.target
+    :if_equal => if a == b { next = instruction.target }
+    :if_unequal => if a != b { next = instruction.target }
+    :if_below => if a < b { next = instruction.target }
+    :if_at_most => if a <= b { next = instruction.target }
+    :if_above => if a > b { next = instruction.target }
+    :if_at_least => if a >= b { next = instruction.target }
+    :call => {
+      if @calls.size >= max_call_depth { return :faulted(:stack_overflow) }
+      @calls.push(@address)
+      next = instruction.target
+    }
+    :leave => next = (@calls.pop() else return :faulted(:bad_return)) +% 1
+    :halt => return :halted
+    :abort => return :faulted(:abort)
+
+    :read8 => @registers[to] = @read(input, 1) else return :faulted(:read_past_end)
+    :read16 => @registers[to] = @read(input, 2) else return :faulted(:read_past_end)
+    :read32 => @registers[to] = @read(input, 4) else return :faulted(:read_past_end)
+    :read16_be => {
+      @registers[to] = (@read(input, 2) else return :faulted(:read_past_end)).swap_bytes() >> 16
+    }
+    :read32_be => {
+      @registers[to] = (@read(input, 4) else return :faulted(:read_past_end)).swap_bytes()
+    }
+    :read_block => {
+      if not @has_ahead(input, b) { return :faulted(:read_past_end) }
+      if Int(a) + b > @memory.size { return :faulted(:bad_store) }
+      input.copy_to(@position, edit @memory[a..Int(a) + b])
+      @position += b
+      @steps += b / copied_per_step
+    }
+    :skip => @position = @position +% a
+    :seek => @position = a
+    :tell => @registers[to] = @position
+    :input_size => {
+      @horizon = max(@horizon, input.size() + 1)
+      @registers[to] = u32(input.size())
+    }
+    :if_short => if not @has_ahead(input, a) { next = instruction.target }
+  }
+
+  @address = next
+  none
+}
+
+// Whether the input has `count` more bytes. The answer depends on the input up to the last of them.
+inline fn Machine.has_ahead(edit self, input: Input, count: u32) -> Bool {
+  end = Int(@position) + count
+  @horizon = max(@horizon, end)
+  end <= input.size()
+}
+
+// Reads a little-endian number.
+inline fn Machine.read(edit self, input: Input, width: u32) -> u32? {
+  require width <= 4
+
+  if not @has_ahead(input, width) { return none }
+  var number = u32(0)
+  for i in 0..Int(width) { number |= u32(input.byte(Int(@position) + i)) <<% (8 * i) }
+  @position += width
+  number
+}

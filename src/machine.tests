@@ -1,0 +1,97 @@
+import ./helpers { reader_of }
+
+fn run_on(text: Str, bytes: [u8]) -> (Outcome, Machine) {
+  reader = reader_of(text)
+  var machine = Machine(reader)
+  outcome = machine.run(reader, Input.whole(bytes), 1000)
+  (outcome, machine)
+}
+
+// Returns what a reader leaves in r1.
+fn answer(text: Str, bytes: [u8] = []) -> u32 {
+  (outcome, machine) = run_on(text, bytes)
+  expect outcome == :halted
+  machine.registers[1]
+}
+
+fn fault(text: Str, bytes: [u8] = []) -> (FaultKind, u32)? {
+  (:faulted(kind), machine) = run_on(text, bytes) else return none
+  (kind, machine.address)
+}
+
+test "arithmetic is unsigned, and wraps" {
+  expect answer("mov r2, 5 | mov r1, r2+2") == 7
+  expect answer("add r1, -1, 3") == 2 and answer("sub r1, 2, 3") == 0xffff_ffff
+  expect answer("mul r1, 0x80000001, 6") == 6
+  expect answer("div r1, -1, 2") == 0x7fff_ffff and answer("rem r1, 17, 5") == 2
+  expect answer("and r1, 6, 3") == 2 and answer("or r1, 6, 3") == 7 and answer("xor r1, 6, 3") == 5
+  expect answer("shl r1, 3, 31") == 0x8000_0000 and answer("shr r1, -1, 31") == 1
+  expect answer("shl r1, 1, 32") == 0 and answer("shr r1, -1, 32") == 0
+}
+
+test "each jump is taken when it should be" {
+  jumps = [
+    ("jeq", "010"),
+    ("jne", "101"),
+    ("jlt", "100"),
+    ("jle", "110"),
+    ("jgt", "001"),
+    ("jge", "011"),
+  ]
+  for (jump, taken) in jumps {
+    for i, a in ["4", "5", "-1"] {
+      expect answer("{jump} {a}, 5, yes | halt | yes: mov r1, 1") == u32(taken[i] - '0')
+    }
+  }
+
+  expect answer("call f | add r1, r1, 1 | halt | f: mov r1, 5 | ret") == 6
+}
+
+test "memory is little-endian" {
+  expect answer("memory 4 | store32 0, 0x04030201 | load16 r1, 2") == 0x0403
+  expect answer("memory 4 | store16 1, 0x7fffff | store8 1, 0x101 | load32 r1, 0") == 0xff_0100
+  expect answer("memory 4 | skip 1 | copy 2, 2 | load8 r1, 3", [7, 8, 9]) == 9
+}
+
+test "reading the input" {
+  bytes: List<u8> = [1, 2, 3, 4, 5]
+  expect answer("read8 r1 | read16 r1", bytes) == 0x0302
+  expect answer("read16be r1", bytes) == 0x0102
+  expect answer("seek 1 | read32 r1", bytes) == 0x0504_0302
+  expect answer("skip 3 | skip -2 | read32be r1", bytes) == 0x0203_0405
+  expect answer("read16 r2 | skip 9 | tell r1", bytes) == 11 and answer("size r1", bytes) == 5
+  expect answer("skip 2 | jshort 3, no | mov r1, 1 | jshort 4, no | mov r1, 2 | no:", bytes) == 1
+}
+
+test "each fault, and the instruction that it stops at" {
+  expect fault("memory 4 | load8 r1, 3 | load16 r1, 3") == (:bad_load, 1)
+  expect fault("memory 4 | load32 r1, -1") == (:bad_load, 0)
+  expect fault("memory 4 | store32 0, 0 | store32 1, 0") == (:bad_store, 1)
+  expect fault("memory 2 | copy 1, 2", [0, 0]) == (:bad_store, 0)
+  expect fault("memory 2 | copy 1, 2", [0]) == (:read_past_end, 0)
+  expect fault("read16 r1 | read16be r1", [0, 0, 0]) == (:read_past_end, 1)
+  expect fault("seek -1 | read32 r1", [0, 0, 0]) == (:read_past_end, 1)
+  expect fault("div r1, 1, 0") == (:divide_by_zero, 0)
+  expect fault("rem r1, 1, 0") == (:divide_by_zero, 0)
+  expect fault("f: call f") == (:stack_overflow, 0) and run_on("f: call f", []).1.calls.size == 256
+  expect fault("ret") == (:bad_return, 0) and fault("skip 1 | abort") == (:abort, 1)
+}
+
+test "a reader that never stops runs out of steps" {
+  (outcome, machine) = run_on("top: jmp top", [])
+  expect outcome == :out_of_steps and machine.steps == 1000
+  expect run_on("memory 640 | copy 0, 640", List.filled(640, u8(0))).1.steps == 11
+}
+
+test "the horizon is as far as the reader has looked" {
+  for (text, horizon) in [
+    ("skip 3 | tell r1", 0),
+    ("read16 r1 | seek 0 | read8 r1", 2),
+    ("memory 9 | copy 0, 3", 3),
+    ("skip 1 | jshort 2, end | end:", 3),
+    ("jshort 9, end | end:", 9),
+    ("size r1", 5),
+  ] {
+    expect run_on(text, "abcd").1.horizon == horizon
+  }
+}
