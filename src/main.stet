@@ -3,30 +3,65 @@ import cli
 import io
 import system
 import ./assembler
-import ./program { Program }
+import ./crash { Setup }
+import ./input
+import ./machine { Steps }
+import ./report
 
-// Checks a reader's text.
-data Options { reader: cli.File }
+// Shrinks a file that crashes a reader, and keeps the crash the same.
+data Options {
+  callers: Size = 3,                 // how many of the nearest callers are part of a crash
+  max_steps: Steps = 1_000_000_000,  // a run that takes more steps than this hasn't crashed
+  command: Command,
+}
 
-Options is cli.Cli { reader as "READER" }
+type Command =
+  | run(reader: cli.File, input: cli.File)  // print how the reader ends on this input
+
+Options is cli.Cli { command as "COMMAND" }
+
+const exit_crashed: u8 = 0
+const exit_no_crash: u8 = 1
 
 // Ends the command with a message on standard error.
 type Failure { exit_code: u8, message: Text }
 
 fn unusable(message: Str) -> Failure { Failure { exit_code: 2, message } }
 
-fn load_reader(file: cli.File) -> Program {
+fn output_lost(message: Str) -> Failure { Failure { exit_code: 3, message } }
+
+fn load_setup(options: Options, file: cli.File) -> Setup {
   text = io.read_text(file.path()) catch e { fail unusable("{e}") }
-  assembler.assemble(text) catch e {
+  reader = assembler.assemble(text) catch e {
     fail unusable("line {e.line_number} of the reader: {e.problem}")
+  }
+
+  Setup { reader, caller_count: options.callers, max_steps: options.max_steps }
+}
+
+fn load_input(file: cli.File) -> List<u8> {
+  io.read(file.path(), max_bytes: input.max_size) catch e { fail unusable("{e}") }
+}
+
+fn print(text: Str) {
+  io.write_stdout(text) catch e { fail output_lost("the report is incomplete: {e}") }
+}
+
+fn show_run(setup: Setup, bytes: [u8]) -> u8 {
+  run = setup.run(bytes)
+  print(report.of_run(setup.reader, run))
+  if run.ending is :crashed(_) { exit_crashed } else { exit_no_crash }
+}
+
+fn dispatch(options: Options) -> u8 {
+  match options.command {
+    :run(reader, file) => show_run(load_setup(options, reader), load_input(file))
   }
 }
 
 fn main() -> u8 {
   options = cli.read<Options>("crashcut") catch e { return cli.report(e) }
-  _ = load_reader(options.reader) catch failure {
-    return io.report(failure.exit_code, "crashcut: {system.unquoted_line(failure.message)}")
+  dispatch(options) catch failure {
+    io.report(failure.exit_code, "crashcut: {system.unquoted_line(failure.message)}")
   }
-
-  0
 }

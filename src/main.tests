@@ -1,18 +1,53 @@
 // These tests run the real main on a simulated machine.
-import server/scenarios { CommandResult, run_command }
+import server/scenarios { CommandResult, run_command, write_file }
+import ./helpers { drawing, drawing_reader, group, path, record }
+
+fn crashing_drawing() -> List<u8> {
+  drawing([record("C", "hello"), record("S", [0]), group([path(2)]), record("T", "bye")])
+}
+
+const division_report = """
+  fault: division by zero
+    at line 69: div r6, r6, r14
+    from line 55: call path
+    from line 45: call records
+    from line 19: call records
+
+  """
 
 fn with_tool(scene: fn()) {
-  scenarios.run(main, autostart: false, files: [("wrong.asm", "halt\nfly\n")], scene)
+  scenarios.run(main, autostart: false, files: [("wrong.asm", "halt\nfly\n")], () => {
+    write_file("d.asm", drawing_reader())
+    write_file("bad", crashing_drawing())
+    write_file("good", drawing([]))
+    scene()
+  })
 }
 
 fn refusal(exit_code: u8, message: Str) -> CommandResult {
   CommandResult { exit_code, stderr: "crashcut: {message}\n" }
 }
 
-test "a reader that can't be used" with scenarios {
+test "run says how the reader ends" with scenarios {
   with_tool(() => {
-    expect run_command("x") == refusal(2, "\"x\": no such file or folder")
-    expect run_command("wrong.asm")
+    expect run_command("run d.asm bad") == CommandResult { stdout: division_report }
+    expect run_command("run d.asm bad --callers 0").stdout
+      == "fault: division by zero\n  at line 69: div r6, r6, r14\n"
+    expect run_command("run d.asm good")
+      == CommandResult { exit_code: 1, stdout: "no crash: the reader stopped after 18 steps\n" }
+    expect run_command("run d.asm bad --max-steps 1") == CommandResult {
+      exit_code: 1,
+      stdout: "no crash: the reader was still running after 1 step (see --max-steps)\n",
+    }
+  })
+}
+
+test "files and options that can't be used" with scenarios {
+  with_tool(() => {
+    expect run_command("run x bad") == refusal(2, "\"x\": no such file or folder")
+    expect run_command("run d.asm x") == refusal(2, "\"x\": no such file or folder")
+    expect run_command("run wrong.asm bad")
       == refusal(2, "line 2 of the reader: there's no instruction called fly")
+    expect run_command("run d.asm bad --callers -1").exit_code == 2
   })
 }

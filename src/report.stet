@@ -1,0 +1,27 @@
+// The text that the command prints.
+import ./crash { Crash, Run }
+import ./program { Program }
+
+pub fn of_run(reader: Program, run: Run) -> Text {
+  steps = counted(run.steps, "step")
+  match run.ending {
+    :halted => "no crash: the reader stopped after {steps}\n"
+    :out_of_steps => "no crash: the reader was still running after {steps} (see --max-steps)\n"
+    :crashed(crash) => of_crash(reader, crash)
+  }
+}
+
+pub fn of_crash(reader: Program, crash: Crash) -> Text {
+  var text = "fault: {crash.kind.description}\n  at {place(reader, crash.address)}\n"
+  for caller in reverse crash.callers { text.add("  from {place(reader, caller)}\n") }
+  text
+}
+
+fn place(reader: Program, address: u32) -> Text {
+  line = reader.source[address]
+  "line {line.number}: {line.text}"
+}
+
+fn counted(count: Int, noun: Str) -> Text {
+  "{count.with_commas()} {noun}{if count == 1 { "" } else { "s" }}"
+}
