@@ -6,6 +6,7 @@ import ./assembler
 import ./crash { Setup }
 import ./input
 import ./machine { Steps }
+import ./reducer
 import ./report
 
 // Shrinks a file that crashes a reader, and keeps the crash the same.
@@ -16,9 +17,15 @@ data Options {
 }
 
 type Command =
-  | run(reader: cli.File, input: cli.File)  // print how the reader ends on this input
+  | reduce(reader: cli.File, input: cli.File, Reduce)  // shrink a crashing input
+  | run(reader: cli.File, input: cli.File)             // print how the reader ends on this input
+
+data Reduce {
+  out: cli.File,  // where to write the small input
+}
 
 Options is cli.Cli { command as "COMMAND" }
+Reduce is cli.Cli { out as "-o --out" }
 
 const exit_crashed: u8 = 0
 const exit_no_crash: u8 = 1
@@ -53,8 +60,31 @@ fn show_run(setup: Setup, bytes: [u8]) -> u8 {
   if run.ending is :crashed(_) { exit_crashed } else { exit_no_crash }
 }
 
+fn refuse_to_overwrite(out: cli.File, source: cli.File) {
+  is_source = io.is_same_file(out.path(), source.path()) catch e { fail unusable("{e}") }
+  if is_source { fail unusable("the output would overwrite {source.text()}") }
+}
+
+fn reduce(setup: Setup, take bytes: List<u8>, out: cli.File) -> u8 {
+  original_size = bytes.size
+  best = reducer.reduce(setup, bytes) catch e {
+    print(report.of_run(setup.reader, e.run))
+    return exit_no_crash
+  }
+
+  io.save_or_print(out.path(), add => add(best.bytes)) catch e { fail output_lost("{e}") }
+  print(report.of_crash(setup.reader, best.crash))
+  io.print_error(report.of_reduction(original_size, best))
+  exit_crashed
+}
+
 fn dispatch(options: Options) -> u8 {
   match options.command {
+    :reduce(reader, file, Reduce { out }) => {
+      refuse_to_overwrite(out, reader)
+      refuse_to_overwrite(out, file)
+      reduce(load_setup(options, reader), load_input(file), out)
+    }
     :run(reader, file) => show_run(load_setup(options, reader), load_input(file))
   }
 }

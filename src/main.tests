@@ -1,5 +1,5 @@
 // These tests run the real main on a simulated machine.
-import server/scenarios { CommandResult, run_command, write_file }
+import server/scenarios { CommandResult, read_file, read_file_bytes, run_command, write_file }
 import ./helpers { drawing, drawing_reader, group, path, record }
 
 fn crashing_drawing() -> List<u8> {
@@ -49,5 +49,35 @@ test "files and options that can't be used" with scenarios {
     expect run_command("run wrong.asm bad")
       == refusal(2, "line 2 of the reader: there's no instruction called fly")
     expect run_command("run d.asm bad --callers -1").exit_code == 2
+  })
+}
+
+test "reduce writes the small file, and prints its fault" with scenarios {
+  with_tool(() => {
+    write_file("x.asm", "top: read8 r1\njne r1, 'x', top\nabort")
+    write_file("text", "a text")
+    result = run_command("reduce x.asm text -o small")
+    expect result.exit_code == 0 and result.stdout == "fault: abort\n  at line 3: abort\n"
+    expect result.stderr.starts_with("reduced 6 bytes to 1, after trying ")
+    expect read_file("small") == "x" and read_file("text") == "a text"
+    expect run_command("run x.asm small").stdout == result.stdout
+  })
+}
+
+test "reduce writes nothing if there's no crash" with scenarios {
+  with_tool(() => {
+    expect run_command("reduce d.asm good -o small") == run_command("run d.asm good")
+    expect read_file("small") is none
+  })
+}
+
+test "reduce won't overwrite its sources, and says if it can't save" with scenarios {
+  with_tool(() => {
+    expect run_command("reduce d.asm bad -o ./bad") == refusal(2, "the output would overwrite bad")
+    expect run_command("reduce d.asm bad -o d.asm")
+      == refusal(2, "the output would overwrite d.asm")
+    expect read_file_bytes("bad") == crashing_drawing() and read_file("d.asm") == drawing_reader()
+    expect run_command("reduce d.asm bad -o no/small")
+      == refusal(3, "\"no/small\": no such file or folder")
   })
 }

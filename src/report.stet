@@ -1,6 +1,7 @@
 // The text that the command prints.
 import ./crash { Crash, Run }
 import ./program { Program }
+import ./specimen { Specimen }
 
 pub fn of_run(reader: Program, run: Run) -> Text {
   steps = counted(run.steps, "step")
@@ -15,6 +16,11 @@ pub fn of_crash(reader: Program, crash: Crash) -> Text {
   var text = "fault: {crash.kind.description}\n  at {place(reader, crash.address)}\n"
   for caller in reverse crash.callers { text.add("  from {place(reader, caller)}\n") }
   text
+}
+
+pub fn of_reduction(original_size: Size, best: Specimen) -> Text {
+  sizes = "{counted(original_size, "byte")} to {best.bytes.size.with_commas()}"
+  "reduced {sizes}, after trying {counted(best.cuts_tried, "cut")}"
 }
 
 fn place(reader: Program, address: u32) -> Text {
