@@ -1,4 +1,4 @@
-import ./helpers { setup_of }
+import ./helpers { Piece, generated_reader, setup_of, small_bytes }
 
 // Reduces an input, and checks the spec's promises by plain runs on plain copies.
 fn checked_reduction(setup: Setup, original: [u8]) -> List<u8> {
@@ -52,36 +52,14 @@ test "a byte goes even if the crash takes far longer without it" {
   expect reduced(reader, "a") == ""
 }
 
-// Each case is a line or two of a generated reader.
-table Piece   | text: Str {
-  read        | "read8 r1"
-  read_wide   | "read16be r2"
-  read_word   | "read32 r2"
-  skip        | "skip r1"
-  skip_back   | "skip -2"
-  seek        | "seek r1+1"
-  block       | "copy 1, r1"
-  load        | "load8 r1, r1"
-  store       | "store16 r1, r2"
-  size        | "size r2"
-  tell        | "tell r2"
-  add         | "add r2, r2, r1"
-  scale       | "mul r1, r1, 3"
-  merge       | "shl r2, r1, 8 | read8 r1 | or r1, r1, r2"
-  divide      | "div r3, 1, r1-2"
-  count_down  | "sub r1, r1, 1 | jlt r1, 9, top"
-  compare     | "jlt r1, r2, top"
-  test_end    | "jshort r1+1, done"
-  call        | "call top"
-  call_helper | "call helper"
-  leave       | "ret"
-  repeat      | "jne r1, 3, top"
+test "snapshots skip the work that comes before a cut" {
+  setup = setup_of("top: add r1, r1, 1 | jlt r1, 20000, top | read32 r1 | abort")
+  effort = reduce(setup, "abcdefgh").effort
+  expect effort.cuts_tried > 10 and effort.steps_run < 2 * 40_000
 }
 
 test "the promises hold for any reader and input" (pieces: List<Piece>, numbers: List<u8>) {
-  body = pieces.map(piece => "{piece.text} | ").join("")
-  reader = "memory 6 | top: {body} abort | helper: read8 r1 | div r3, 1, r1 | ret | done: abort"
-  setup = Setup { ..setup_of(reader), max_steps: 2000 }
-  original = numbers.map(number => number % 6)
+  setup = Setup { ..setup_of(generated_reader(pieces)), max_steps: 2000 }
+  original = small_bytes(numbers)
   if setup.run(original).ending is :crashed(_) { _ = checked_reduction(setup, original) }
 }

@@ -20,7 +20,10 @@ pub fn of_crash(reader: Program, crash: Crash) -> Text {
 
 pub fn of_reduction(original_size: Size, best: Specimen) -> Text {
   sizes = "{counted(original_size, "byte")} to {best.bytes.size.with_commas()}"
-  "reduced {sizes}, after trying {counted(best.cuts_tried, "cut")}"
+  cuts = counted(best.effort.cuts_tried, "cut")
+  steps = counted(best.effort.steps_run, "step")
+  saved = best.effort.steps_skipped.with_commas()
+  "reduced {sizes}, after trying {cuts} in {steps} (snapshots saved {saved} more)"
 }
 
 fn place(reader: Program, address: u32) -> Text {
