@@ -8,6 +8,8 @@ pub data Span { start: Size, end: Size } where start <= end
 
 pub fn Span.size(self) -> Size { @end - @start }
 
+pub fn Span.overlaps(self, other: Span) -> Bool { max(@start, other.start) < min(@end, other.end) }
+
 // The file is its head followed by its tail, so a cut can be tried without copying anything.
 pub type Input { head: [u8], tail: [u8] } where head.size + tail.size <= max_size
 

@@ -43,7 +43,7 @@ fn sweep(setup: Setup, edit best: Specimen, size: Size) {
   var end = best.bytes.size
   while end > 0 {
     window = Span { start: max(end - size, 0), end }
-    if best.try_cut(setup, window, quick_limit(setup, best)) {
+    if best.try_cut(setup, window, [], quick_limit(setup, best)) {
       end = window.start
     } else {
       end = if window.start == 0 { 0 } else { end - stride }
@@ -61,6 +61,6 @@ fn quick_limit(setup: Setup, best: Specimen) -> Steps {
 // result. So it mustn't take any shortcut, such as the quick limit.
 fn delete_single_bytes(setup: Setup, edit best: Specimen) {
   for at in reverse 0..best.bytes.size {
-    _ = best.try_cut(setup, Span { start: at, end: at + 1 }, setup.max_steps)
+    _ = best.try_cut(setup, Span { start: at, end: at + 1 }, [], setup.max_steps)
   }
 }

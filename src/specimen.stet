@@ -1,6 +1,7 @@
 // The smallest crashing input so far. Only this module can change it, so the search can propose
 // any cut that it likes.
 import ./crash { Crash, Run, Setup }
+import ./field { Patch }
 import ./input { Input, Span }
 import ./machine { Steps }
 import ./snapshots { Snapshots }
@@ -26,23 +27,49 @@ pub fn Specimen.new(setup: Setup, take bytes: List<u8>) -> Specimen {
   Specimen { bytes, crash, steps: run.steps, snapshots: Snapshots(setup.reader) }
 }
 
-// Makes the cut if the reader then crashes in the same way, within the limit.
-pub fn Specimen.try_cut(edit self, setup: Setup, cut: Span, step_limit: Steps) -> Bool {
+// Makes the cut and the patches if the reader then crashes in the same way, within the limit.
+pub fn Specimen.try_cut(
+  edit self,
+  setup: Setup,
+  cut: Span,
+  patches: [Patch],
+  step_limit: Steps,
+) -> Bool {
   require cut.start < cut.end <= @bytes.size, step_limit <= setup.max_steps
   claim @crash == old @crash
   claim @bytes.size == (old @bytes).size - if result { cut.size() } else { 0 }
+  claim if not result { @bytes == old @bytes }
 
+  // The file may be huge, so it's patched in place and not copied.
+  undo = patches.map(patch => Patch { at: patch.at, byte: @bytes[patch.at] })
+  apply(patches, edit @bytes)
+  unchanged = first_change(cut, patches)
   spacing = snapshots.spacing_for(setup.reader, @steps)
-  trial =
-    @snapshots.resume(setup.reader, Input.without(@bytes, cut), cut.start, step_limit, spacing)
+  candidate = Input.without(@bytes, cut)
+  trial = @snapshots.resume(setup.reader, candidate, unchanged, step_limit, spacing)
   @effort.add(trial)
   run = Run.of(trial.stopped, trial.outcome, setup.caller_count)
-  if run.ending is not :crashed(found) or found != @crash { return false }
+  if run.ending is not :crashed(found) or found != @crash {
+    apply(undo, edit @bytes)
+    return false
+  }
 
   @bytes.remove_range(cut.start, cut.end)
   @steps = run.steps
-  @snapshots.forget_after(cut.start)
+  @snapshots.forget_after(unchanged)
   true
+}
+
+fn apply(patches: [Patch], edit bytes: [u8]) {
+  for patch in patches { bytes[patch.at] = patch.byte }
+}
+
+fn first_change(cut: Span, patches: [Patch]) -> Size {
+  claim result <= cut.start and every patch in patches { result <= patch.at }
+
+  var first = cut.start
+  for patch in patches { first = min(first, patch.at) }
+  first
 }
 
 fn Effort.add(edit self, trial: snapshots.Trial) {

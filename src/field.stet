@@ -1,0 +1,53 @@
+// Numbers that are stored in the input.
+import ./input { Span }
+
+// Each byte of a field holds one digit in this radix. In a varint, the top bit of a byte says
+// whether another follows.
+pub table Encoding | radix: Int | description: Str {
+  little_endian    | 256        | "little-endian"
+  big_endian       | 256        | "big-endian"
+  varint           | 128        | "varint"
+}
+
+pub const max_width = 4
+pub type Width = u8 where 1 <= it <= max_width
+
+pub data Field { at: u32, width: Width = 1, encoding: Encoding = :little_endian }
+
+// A new value for one byte of the input.
+pub data Patch { at: Size, byte: u8 }
+
+pub fn Field.span(self) -> Span { Span { start: @at, end: Int(@at) + @width } }
+
+// Returns where a digit is, counting from the least significant.
+fn Field.digit_at(self, digit: Int) -> Size {
+  require 0 <= digit < @width
+
+  Int(@at) + if @encoding is :big_endian { Int(@width) - 1 - digit } else { digit }
+}
+
+pub fn Field.value_in(self, bytes: [u8]) -> Int {
+  var value = 0
+  for digit in reverse 0..Int(@width) {
+    value = value * @encoding.radix + Int(bytes[@digit_at(digit)]) % @encoding.radix
+  }
+
+  value
+}
+
+// Returns the patches that give the field a lower value. It keeps its width, so a varint may end up
+// longer than it needs to be.
+pub fn Field.lower_to(self, value: Int, bytes: [u8]) -> List<Patch> {
+  require 0 <= value <= @value_in(bytes)
+
+  var patches = List<Patch>(), rest = value
+  for digit in 0..Int(@width) {
+    at = @digit_at(digit)
+    flag = Int(bytes[at]).round_down(@encoding.radix)
+    byte = u8(flag + rest % @encoding.radix)
+    if byte != bytes[at] { patches.push(Patch { at, byte }) }
+    rest /= @encoding.radix
+  }
+
+  patches
+}

@@ -1,0 +1,26 @@
+test "each encoding, worked by hand" {
+  bytes: List<u8> = [9, 0x81, 0x02]
+  expect Field { at: 1, width: 2 }.value_in(bytes) == 0x0281
+  expect Field { at: 1, width: 2, encoding: :big_endian }.value_in(bytes) == 0x8102
+  varint = Field { at: 1, width: 2, encoding: :varint }
+  expect varint.value_in(bytes) == 257
+  expect varint.lower_to(1, bytes) == [Patch { at: 2, byte: 0 }]
+  expect varint.lower_to(256, bytes) == [Patch { at: 1, byte: 0x80 }]
+}
+
+test "a lowered field reads back, and no other byte changes" (
+  original: [u8; 6],
+  width: Width,
+  encoding: Encoding,
+  number: u32,
+) {
+  field = Field { at: 1, width, encoding }
+  value = Int(number) % (field.value_in(original) + 1)
+  var bytes = original
+  for patch in field.lower_to(value, original) {
+    expect 1 <= patch.at <= width
+    bytes[patch.at] = patch.byte
+  }
+
+  expect field.value_in(bytes) == value
+}

@@ -1,0 +1,48 @@
+fn length(at: u32, start: u32, end: u32, unit: Unit = 1) -> Length {
+  Length { field: Field { at }, start, end, unit }
+}
+
+// Returns each adjusted field's offset, and how much it goes down by.
+fn adjusted(found: [Length], start: Size, end: Size, made: [Span] = []) -> List<(u32, Int)> {
+  Lengths(found).adjustments(Span { start, end }, made).map(one => (one.field.at, one.amount))
+}
+
+test "a cut shortens each length that it's in, unless it takes the field too" {
+  nested = [length(0, 1, 30), length(1, 2, 10), length(10, 11, 30)]
+  expect adjusted(nested, 3, 6) == [(1, 3), (0, 3)]
+  expect adjusted(nested, 8, 15) == [(1, 2), (0, 7)]
+  expect adjusted(nested, 20, 40) == [(10, 10), (0, 10)]
+  expect adjusted(nested, 0, 5) == [] and adjusted(nested, 30, 40) == []
+}
+
+test "a count goes down by whole items" {
+  items = [length(0, 1, 13, 4), length(0, 13, 20, 7)]
+  expect adjusted(items, 1, 10) == [(0, 2)] and adjusted(items, 9, 20) == [(0, 2)]
+  expect adjusted(items, 14, 20) == []
+}
+
+test "a length that's used twice is adjusted once" {
+  expect adjusted([length(0, 3, 9), length(0, 1, 7), length(0, 1, 7)], 1, 9) == [(0, 8)]
+}
+
+test "a field that comes after the cut is followed through earlier cuts" {
+  offset = [length(20, 0, 10)]
+  after = Span { start: 21, end: 25 }
+  expect adjusted(offset, 2, 4, [after, Span { start: 12, end: 20 }]) == [(12, 2)]
+  expect adjusted(offset, 2, 4, [after, Span { start: 12, end: 21 }]) == []
+}
+
+test "a field doesn't go below 0" {
+  expect patches_for([Adjustment { field: Field { at: 0 }, amount: 9 }], [5])
+    == [Patch { at: 0, byte: 0 }]
+}
+
+test "the index finds what a plain search does" (spans: List<(u8, u8)>, start: u8, size: u8) {
+  found = List.filled_by(spans.size, i => {
+    length(u32(1000 + i), spans[i].0, u32(spans[i].0) + spans[i].1 + 1)
+  })
+
+  cut = Span { start, end: Int(start) + size + 1 }
+  expect Lengths(found).measuring(cut).sorted_by(one => one.field.at)
+    == found.filter(one => one.start < cut.end and cut.start < one.end)
+}
