@@ -1,0 +1,41 @@
+fn byte_at(at: u32, scale: F64 = 1.0) -> Origin { :field(Scaled { field: Field { at }, scale }) }
+
+fn wide(width: field.Width, encoding: Encoding) -> Origin {
+  :field(Scaled { field: Field { at: 3, width, encoding } })
+}
+
+// The first operand is 6, and the second is 2.
+fn result_of(op: Op, a: Origin, b: Origin) -> Origin {
+  of_result(op, Value { number: 6, origin: a }, Value { number: 2, origin: b })
+}
+
+test "bytes that are put together make one field" {
+  expect sum(byte_at(3), byte_at(4, 256.0)) == wide(2, :little_endian)
+  expect sum(byte_at(4), byte_at(3, 256.0)) == wide(2, :big_endian)
+  expect sum(wide(2, :big_endian).times(256.0), byte_at(5)) == wide(3, :big_endian)
+  expect sum(sum(byte_at(3), byte_at(4, 128.0)), byte_at(5, 16384.0)) == wide(3, :varint)
+}
+
+test "bytes that don't fit together leave the later one" {
+  expect sum(byte_at(4), byte_at(3)) == byte_at(4)
+  expect sum(byte_at(3), byte_at(5, 256.0)) == byte_at(5, 256.0)
+  expect sum(wide(2, :big_endian), byte_at(5, 65536.0)) == byte_at(5, 65536.0)
+  expect sum(wide(4, :big_endian).times(256.0), byte_at(7)) == byte_at(7)
+}
+
+test "arithmetic scales a field" {
+  expect result_of(:multiply, :other, byte_at(0)) == byte_at(0, 6.0)
+  expect result_of(:multiply, byte_at(1), byte_at(0)) == byte_at(1, 2.0)
+  expect result_of(:shift_left, byte_at(0), :other) == byte_at(0, 4.0)
+  expect result_of(:shift_right, byte_at(0), :other) == byte_at(0, 0.25)
+  expect result_of(:divide, byte_at(0), :other) == byte_at(0, 0.5)
+  expect result_of(:bit_xor, byte_at(0), :other) == :other
+}
+
+test "a field outweighs a position, unless it's taken away" {
+  expect result_of(:add, :position(9), byte_at(0)) == byte_at(0)
+  expect result_of(:add, :other, :position(9)) == :position(9)
+  expect result_of(:subtract, :position(9), :position(4)) == :position(9)
+  expect result_of(:subtract, byte_at(0), byte_at(1)) == byte_at(0)
+  expect result_of(:subtract, :position(9), byte_at(0)) == :other
+}
