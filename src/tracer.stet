@@ -1,0 +1,176 @@
+// Watches a run, and notes which bytes the reader reads and which act as lengths.
+import ./crash { Run, Setup }
+import ./field { Encoding, Field }
+import ./input { Input }
+import ./lengths { Length, Lengths, Unit }
+import ./machine { Machine }
+import ./origin { Origin, Scaled, Value }
+import ./program { Instruction, Operand }
+
+// A byte's mark says how it was first read. If a read began there, the mark stands for its site:
+// the instruction, the depth of calls and the nearest caller. Between two bytes with the same site
+// there's usually a whole number of records. Sites are numbered in the order that they're met.
+pub type Mark = u16
+
+pub const unread: Mark = 0
+const no_site: Mark = 1
+pub const first_site: Mark = 2
+
+pub data Notes { run: Run, marks: List<Mark>, mark_count: Size, lengths: Lengths }
+
+type Tracer {
+  bytes: [u8],
+  marks: List<Mark>,
+  sites: Map<(u32, Size, u32), Mark> = Map(),
+  registers: [Origin; program.register_count + 1] = [:other; program.register_count + 1],
+
+  // A stored value's origin is kept at its first byte.
+  memory: List<Origin>,
+  found: List<Length> = [],
+  tidy_at: Int = 4096,
+}
+
+pub fn trace(setup: Setup, bytes: [u8]) -> Notes {
+  var tracer = Tracer {
+    bytes,
+    marks: List.filled(bytes.size, unread),
+    memory: List.filled(setup.reader.memory_size, Origin.other),
+  }
+
+  var running = Machine(setup.reader)
+  outcome = running.run_watched(
+    setup.reader,
+    Input.whole(bytes),
+    setup.max_steps,
+    (state, next) => { tracer.watch(state, next) },
+  )
+
+  Notes {
+    run: Run.of(running, outcome, setup.caller_count),
+    marks: take tracer.marks,
+    mark_count: first_site + tracer.sites.size,
+    lengths: Lengths(take tracer.found),
+  }
+}
+
+// The instruction hasn't run yet, and may be about to fault.
+inline fn Tracer.watch(edit self, state: Machine, instruction: Instruction) {
+  a = @value(state, instruction.a)
+  b = @value(state, instruction.b)
+  op = instruction.op
+  to = instruction.to
+  match op {
+    :move | :add | :subtract | :multiply | :divide | :remainder | :bit_and | :bit_or | :bit_xor
+      | :shift_left | :shift_right => @registers[to] = origin.of_result(op, a, b)
+    :load8 | :load16 | :load32 => @registers[to] = @load(a.number, op.width)
+    :store8 | :store16 | :store32 => @store(a.number, op.width, b.origin)
+    :read8 | :read16 | :read32 => @registers[to] = @read(state, op.width, :little_endian)
+    :read16_be | :read32_be => @registers[to] = @read(state, op.width, :big_endian)
+    :read_block => {
+      @note_size(state.position, b)
+      @read_block(state, a.number, b.number)
+    }
+    :skip | :if_short => @note_size(state.position, a)
+    :seek => if a.origin is :field(offset) { @note_end(offset, a.number, 0) }
+    :tell => @registers[to] = :position(state.position)
+    :input_size => @registers[to] = :position(u32(@bytes.size))
+    :if_equal | :if_unequal | :if_below | :if_at_most | :if_above | :if_at_least => {
+      @note_limit(a, b)
+      @note_limit(b, a)
+    }
+    :jump | :call | :leave | :halt | :abort => {}
+  }
+}
+
+fn Tracer.value(self, state: Machine, operand: Operand) -> Value {
+  Value { number: state.value(operand), origin: @registers[operand.slot] }
+}
+
+fn Tracer.load(self, address: Size, width: Size) -> Origin {
+  parts = @memory.slice(address, address + width) else return :other
+  var loaded = parts[0]
+  for i in 1..width {
+    loaded = origin.sum(loaded, parts[i].times(F64(1 << (8 * i))))
+  }
+
+  loaded
+}
+
+fn Tracer.store(edit self, address: Size, width: Size, stored: Origin) {
+  if address + width > @memory.size { return }
+  @memory[address..address + width].fill(:other)
+  @memory[address] = stored
+}
+
+fn Tracer.read(edit self, state: Machine, width: field.Width, encoding: Encoding) -> Origin {
+  if Int(state.position) + width > @bytes.size { return :other }
+  @mark(state, width)
+  :field(Scaled { field: Field { at: state.position, width, encoding } })
+}
+
+fn Tracer.read_block(edit self, state: Machine, address: Size, size: Size) {
+  if size == 0 or state.position + size > @bytes.size or address + size > @memory.size { return }
+  @mark(state, size)
+  for i, edit cell in @memory[address..address + size] {
+    cell = :field(Scaled { field: Field { at: u32(state.position + i) } })
+  }
+}
+
+fn Tracer.mark(edit self, state: Machine, size: Size) {
+  at = Int(state.position)
+  if @marks[at] == unread { @marks[at] = @site_of(state) }
+  for edit mark in @marks[at + 1..at + size] { mark = max(mark, no_site) }
+}
+
+fn Tracer.site_of(edit self, state: Machine) -> Mark {
+  site = (state.address, state.calls.size, state.calls.last() else 0)
+  if @sites.get(site) is some(known) { return known }
+  fresh = Mark.of(first_site + @sites.size) else return no_site
+  @sites[site] = fresh
+  fresh
+}
+
+// The reader is about to copy, skip or ask for this many bytes.
+fn Tracer.note_size(edit self, start: Size, size: Value) {
+  if size.origin is :field(source) {
+    @note(source.field, start, start + size.number, source.scale)
+  }
+}
+
+// A field has been turned into the position `end`, so it counts the bytes that lead up to there.
+fn Tracer.note_end(edit self, source: Scaled, end: Int, earliest: Size) {
+  unit = whole_unit(source.scale) else return
+  size = source.field.value_in(@bytes).checked_mul(unit) else return
+  @note(source.field, max(end - size, earliest), end, source.scale)
+}
+
+// Notices a comparison such as `position < start + length` or `size - 8 == length`.
+fn Tracer.note_limit(edit self, limit: Value, cursor: Value) {
+  (:field(source), :position(position)) = (limit.origin, cursor.origin) else return
+
+  // Unless the two meet, this may be a loose check such as `length <= size`. That doesn't show that
+  // the field counts any bytes before it.
+  earliest = if limit.number == cursor.number { 0 } else { source.field.span().end }
+  @note_end(source, Int(position) + limit.number - cursor.number, earliest)
+}
+
+fn Tracer.note(edit self, source: Field, start: Size, end: Int, bytes_per_unit: F64) {
+  end_in_file = min(end, @bytes.size)
+  if start >= end_in_file { return }
+  unit = whole_unit(bytes_per_unit) else return
+  length = Length { field: source, start: u32(start), end: u32(end_in_file), unit }
+  if @found.last() == length { return }
+  @found.push(length)
+
+  // A loop can note the same lengths over and over, which mustn't fill memory.
+  if @found.size >= @tidy_at {
+    @found = lengths.without_repeats(replace(edit @found, []))
+    @tidy_at = max(@tidy_at, 2 * @found.size)
+  }
+}
+
+// Scales are floats so that they can be divided, which may leave a whole one slightly off.
+fn whole_unit(scale: F64) -> Unit? {
+  if (scale - scale.round()).abs() > 1e-6 { return none }
+  Unit.of(try scale.round().to_int())
+}

@@ -1,0 +1,71 @@
+import ./helpers { Piece, generated_reader, setup_of, small_bytes }
+
+// Runs a reader on these bytes and some padding, and lists each length as "FIELD: SPAN/UNIT".
+fn lengths_in(reader: Str, start: [u8]) -> Text {
+  found = trace(setup_of(reader), concat([start, "-".repeat(400 - start.size)])).lengths.all
+  found
+    .map(one => {
+      "{one.field.at}..{one.field.span().end}: {one.start}..{one.end}/{one.unit}"
+    })
+    .join(", ")
+}
+
+test "each byte is marked with the site that first read it" {
+  reader = "memory 2 | top: read16 r1 | skip 1 | copy 0, 2 | jmp top"
+  expect trace(setup_of(reader), "aa-bbaa-b").marks == [2, 1, 0, 3, 1, 2, 1, 0, 0]
+  expect trace(setup_of("read8 r1 | seek 0 | read16 r1"), "ab").marks == [2, 1]
+  expect trace(setup_of("call f | call f | halt | f: read8 r1 | ret"), "ab").marks == [2, 3]
+}
+
+test "a size that's skipped, copied or asked for" {
+  expect lengths_in("read8 r1 | skip r1", [5]) == "0..1: 1..6/1"
+  expect lengths_in("read16be r1 | jshort r1, end | copy 0, r1 | end:", [0, 5]) == "0..2: 2..7/1"
+  expect lengths_in("read8 r1 | mul r2, r1, 12 | skip r2", [2]) == "0..1: 1..25/12"
+  expect lengths_in("read32 r1 | skip r1", [0, 0, 0, 9]) == "0..4: 4..400/1"
+}
+
+test "an offset, and a length that's added to a position" {
+  expect lengths_in("skip 2 | read8 r1 | seek r1", [0, 0, 9]) == "2..3: 0..9/1"
+  expect lengths_in("read8 r1 | tell r2 | add r2, r2, r1 | seek r2", [9]) == "0..1: 1..10/1"
+}
+
+test "a length that's compared with a position or the size" {
+  until_end = "read8 r1 | tell r2 | add r2, r2, r1 | top: skip 3 | tell r3 | jlt r3, r2, top"
+  expect lengths_in(until_end, [9]) == "0..1: 1..10/1"
+  expect lengths_in("skip 1 | read16 r1 | size r2 | jne r1, r2, end | end:", [0, 144, 1])
+    == "1..3: 0..400/1"
+  expect lengths_in("skip 1 | read8 r1 | size r2 | jgt r1, r2, end | skip r1 | end:", [0, 9])
+    == "1..2: 2..9/1, 1..2: 9..11/1"
+}
+
+test "a length is followed through memory and shifts" {
+  expect lengths_in("memory 4 | copy 0, 4 | load16 r1, 2 | skip r1", [0, 0, 1, 1])
+    == "2..4: 4..261/1"
+  expect lengths_in("memory 4 | read8 r1 | store32 0, r1 | load32 r2, 0 | skip r2", [5])
+    == "0..1: 1..6/1"
+  varint = "read8 r1 | and r1, r1, 127 | read8 r2 | shl r2, r2, 7 | or r1, r1, r2 | skip r1"
+  expect lengths_in(varint, [0x81, 2]) == "0..2: 2..259/1"
+}
+
+test "other bytes aren't lengths" {
+  expect lengths_in("read8 r1 | jeq r1, 5, end | skip 5 | end:", [5]) == ""
+  expect lengths_in("read8 r1 | mov r1, 5 | skip r1", [5]) == ""
+  expect lengths_in("memory 2 | copy 0, 2 | store16 0, 5 | load8 r1, 1 | skip r1+1", [5, 5]) == ""
+}
+
+test "lengths that are noted again and again are kept once" {
+  reader = "top: seek 0 | read8 r1 | skip r1 | read8 r1 | skip r1 | jmp top"
+  expect lengths_in(reader, [1, 0, 2]) == "0..1: 1..2/1, 2..3: 3..5/1"
+}
+
+test "watching doesn't change a run, and unread bytes don't matter" (
+  pieces: List<Piece>,
+  numbers: List<u8>,
+) {
+  setup = Setup { ..setup_of(generated_reader(pieces)), max_steps: 500 }
+  bytes = small_bytes(numbers)
+  notes = trace(setup, bytes)
+  expect notes.run == setup.run(bytes)
+  scrambled = List.filled_by(bytes.size, at => bytes[at] + u8(notes.marks[at] == unread))
+  expect notes.run == setup.run(scrambled)
+}
