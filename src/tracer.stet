@@ -18,6 +18,11 @@ pub const first_site: Mark = 2
 
 pub data Notes { run: Run, marks: List<Mark>, mark_count: Size, lengths: Lengths }
 
+// A comparison whose two sides were `gap` apart. If it's the test of a loop that the field counts,
+// the gap closes as the reader moves on, and `items` is the latest run of items of one size.
+type LoopTest { field: Field, position: Size, gap: Int, items: Items? = none }
+type Items { start: Size, unit: Unit }
+
 type Tracer {
   bytes: [u8],
   marks: List<Mark>,
@@ -26,6 +31,9 @@ type Tracer {
 
   // A stored value's origin is kept at its first byte.
   memory: List<Origin>,
+
+  // For each instruction and depth of calls, the last time that it compared a field.
+  loop_tests: List<List<LoopTest?>>,
   found: List<Length> = [],
   tidy_at: Int = 4096,
 }
@@ -35,6 +43,7 @@ pub fn trace(setup: Setup, bytes: [u8]) -> Notes {
     bytes,
     marks: List.filled(bytes.size, unread),
     memory: List.filled(setup.reader.memory_size, Origin.other),
+    loop_tests: List.filled(setup.reader.code.size, List<LoopTest?>()),
   }
 
   var running = Machine(setup.reader)
@@ -44,6 +53,12 @@ pub fn trace(setup: Setup, bytes: [u8]) -> Notes {
     setup.max_steps,
     (state, next) => { tracer.watch(state, next) },
   )
+
+  for by_depth in replace(edit tracer.loop_tests, []) {
+    for last in by_depth {
+      if last is some(loop_test) { tracer.note_items(loop_test) }
+    }
+  }
 
   Notes {
     run: Run.of(running, outcome, setup.caller_count),
@@ -75,8 +90,7 @@ inline fn Tracer.watch(edit self, state: Machine, instruction: Instruction) {
     :tell => @registers[to] = :position(state.position)
     :input_size => @registers[to] = :position(u32(@bytes.size))
     :if_equal | :if_unequal | :if_below | :if_at_most | :if_above | :if_at_least => {
-      @note_limit(a, b)
-      @note_limit(b, a)
+      @compare(state, a, b)
     }
     :jump | :call | :leave | :halt | :abort => {}
   }
@@ -144,14 +158,49 @@ fn Tracer.note_end(edit self, source: Scaled, end: Int, earliest: Size) {
   @note(source.field, max(end - size, earliest), end, source.scale)
 }
 
-// Notices a comparison such as `position < start + length` or `size - 8 == length`.
-fn Tracer.note_limit(edit self, limit: Value, cursor: Value) {
-  (:field(source), :position(position)) = (limit.origin, cursor.origin) else return
+fn Tracer.compare(edit self, state: Machine, a: Value, b: Value) {
+  // If both come from fields, a container's length is before those of its items.
+  is_a_limit =
+    a.origin is :field(_) and (b.origin is not :field(_) or origin.is_later(b.origin, a.origin))
+  (limit, cursor) = if is_a_limit { (a, b) } else { (b, a) }
+  :field(source) = limit.origin else return
+  gap = Int(limit.number) - cursor.number
+  if cursor.origin is :position(position) {
+    // This is a test such as `position < start + length` or `size - 8 == length`. Unless the two
+    // meet, it may be a loose one such as `length <= size`, which says nothing of earlier bytes.
+    @note_end(source, position + gap, if gap == 0 { 0 } else { source.field.span().end })
+  } else {
+    @follow_loop(state, source, gap.abs())
+  }
+}
 
-  // Unless the two meet, this may be a loose check such as `length <= size`. That doesn't show that
-  // the field counts any bytes before it.
-  earliest = if limit.number == cursor.number { 0 } else { source.field.span().end }
-  @note_end(source, Int(position) + limit.number - cursor.number, earliest)
+// Notices a loop such as `while count != 0` or `while i < count` that reads as it goes.
+fn Tracer.follow_loop(edit self, state: Machine, source: Scaled, gap: Int) {
+  depth = state.calls.size
+  var now = LoopTest { field: source.field, position: state.position, gap }
+  @loop_tests[state.address].grow_to(depth + 1, none)
+  if @loop_tests[state.address][depth] is some(last) {
+    if last.field == now.field and now.position > last.position and gap < last.gap {
+      bytes_per_unit = F64(now.position - last.position) * source.scale / F64(last.gap - gap)
+      if whole_unit(bytes_per_unit) is some(unit) {
+        now.items = if last.items?.unit == unit {
+          last.items
+        } else {
+          Items { start: last.position, unit }
+        }
+      }
+    }
+
+    if now.items != last.items { @note_items(last) }
+  }
+
+  @loop_tests[state.address][depth] = now
+}
+
+fn Tracer.note_items(edit self, last: LoopTest) {
+  if last.items is some(items) {
+    @note(last.field, items.start, last.position, F64(items.unit))
+  }
 }
 
 fn Tracer.note(edit self, source: Field, start: Size, end: Int, bytes_per_unit: F64) {

@@ -38,6 +38,28 @@ test "a length that's compared with a position or the size" {
     == "1..2: 2..9/1, 1..2: 9..11/1"
 }
 
+test "a count that a loop counts down from, or up to" {
+  down = "read8 r1 | top: jeq r1, 0, end | read32 r2 | sub r1, r1, 1 | jmp top | end:"
+  expect lengths_in(down, [3]) == "0..1: 1..13/4"
+  up =
+    "read8 r1 | shr r1, r1, 1 | top: jge r2, r1, end | read16 r3 | add r2, r2, 1 | jmp top | end:"
+  expect lengths_in(up, [6]) == "0..1: 1..7/1"
+}
+
+test "items that differ in size" {
+  item = "top: jeq r1, 0, end | read8 r2 | skip r2"
+  expect lengths_in("read8 r1 | {item} | sub r1, r1, 1 | jmp top | end:", [3, 0, 0, 2])
+    == "0..1: 1..3/1, 0..1: 3..6/3, 3..4: 4..6/1"
+  expect lengths_in("read8 r1 | {item} | sub r1, r1, r2+1 | jmp top | end:", [5, 0, 0, 2])
+    == "0..1: 1..6/1, 3..4: 4..6/1"
+}
+
+test "counts that are nested by recursion" {
+  tree = "call f | halt | f: read8 r1 | top: jeq r1, 0, end | store8 r9, r1-1 | add r9, r9, 1"
+    + " | call f | sub r9, r9, 1 | load8 r1, r9 | jmp top | end: ret | memory 8"
+  expect lengths_in(tree, [2, 2, 0, 0, 0]) == "0..1: 1..4/3, 1..2: 2..4/1, 0..1: 4..5/1"
+}
+
 test "a length is followed through memory and shifts" {
   expect lengths_in("memory 4 | copy 0, 4 | load16 r1, 2 | skip r1", [0, 0, 1, 1])
     == "2..4: 4..261/1"
@@ -48,6 +70,7 @@ test "a length is followed through memory and shifts" {
 }
 
 test "other bytes aren't lengths" {
+  expect lengths_in("top: read8 r1 | jne r1, 0, top", [3, 2, 1, 0]) == ""
   expect lengths_in("read8 r1 | jeq r1, 5, end | skip 5 | end:", [5]) == ""
   expect lengths_in("read8 r1 | mov r1, 5 | skip r1", [5]) == ""
   expect lengths_in("memory 2 | copy 0, 2 | store16 0, 5 | load8 r1, 1 | skip r1+1", [5, 5]) == ""
