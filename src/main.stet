@@ -3,11 +3,12 @@ import cli
 import io
 import system
 import ./assembler
-import ./crash { Setup }
+import ./crash { Run, Setup }
 import ./input
 import ./machine { Steps }
 import ./reducer
 import ./report
+import ./tracer
 
 // Shrinks a file that crashes a reader, and keeps the crash the same.
 data Options {
@@ -18,7 +19,8 @@ data Options {
 
 type Command =
   | reduce(reader: cli.File, input: cli.File, Reduce)  // shrink a crashing input
-  | run(reader: cli.File, input: cli.File)             // print how the reader ends on this input
+  | run(reader: cli.File, input: cli.File)  // print how the reader ends on this input
+  | trace(reader: cli.File, input: cli.File)  // also list the bytes that it reads, and the lengths
 
 data Reduce {
   out: cli.File,  // where to write the small input
@@ -54,8 +56,7 @@ fn print(text: Str) {
   io.write_stdout(text) catch e { fail output_lost("the report is incomplete: {e}") }
 }
 
-fn show_run(setup: Setup, bytes: [u8]) -> u8 {
-  run = setup.run(bytes)
+fn show_run(setup: Setup, run: Run) -> u8 {
   print(report.of_run(setup.reader, run))
   if run.ending is :crashed(_) { exit_crashed } else { exit_no_crash }
 }
@@ -67,11 +68,7 @@ fn refuse_to_overwrite(out: cli.File, source: cli.File) {
 
 fn reduce(setup: Setup, take bytes: List<u8>, out: cli.File) -> u8 {
   original_size = bytes.size
-  best = reducer.reduce(setup, bytes) catch e {
-    print(report.of_run(setup.reader, e.run))
-    return exit_no_crash
-  }
-
+  best = reducer.reduce(setup, bytes) catch e { return show_run(setup, e.run) }
   io.save_or_print(out.path(), add => add(best.bytes)) catch e { fail output_lost("{e}") }
   print(report.of_crash(setup.reader, best.crash))
   io.print_error(report.of_reduction(original_size, best))
@@ -85,7 +82,16 @@ fn dispatch(options: Options) -> u8 {
       refuse_to_overwrite(out, file)
       reduce(load_setup(options, reader), load_input(file), out)
     }
-    :run(reader, file) => show_run(load_setup(options, reader), load_input(file))
+    :run(reader, file) => {
+      setup = load_setup(options, reader)
+      show_run(setup, setup.run(load_input(file)))
+    }
+    :trace(reader, file) => {
+      setup = load_setup(options, reader)
+      notes = tracer.trace(setup, load_input(file))
+      print(report.of_notes(notes))
+      show_run(setup, notes.run)
+    }
   }
 }
 

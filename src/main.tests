@@ -42,6 +42,22 @@ test "run says how the reader ends" with scenarios {
   })
 }
 
+test "trace lists what's read, and the lengths" with scenarios {
+  notes = """
+    read 0-12
+    read 18-39
+    length 4-7 (little-endian) counts 8-51
+    length 9-12 (little-endian) counts 13-17
+    length 25-28 (little-endian) counts 29-43
+    length 30-33 (little-endian) counts 34-43
+    length 34-35 (little-endian) counts 36-43 in units of 4
+
+    """
+  with_tool(() => {
+    expect run_command("trace d.asm bad") == CommandResult { stdout: notes + division_report }
+  })
+}
+
 test "files and options that can't be used" with scenarios {
   with_tool(() => {
     expect run_command("run x bad") == refusal(2, "\"x\": no such file or folder")

@@ -1,7 +1,9 @@
 // The text that the command prints.
 import ./crash { Crash, Run }
+import ./input { Span }
 import ./program { Program }
 import ./specimen { Specimen }
+import ./tracer { Notes }
 
 pub fn of_run(reader: Program, run: Run) -> Text {
   steps = counted(run.steps, "step")
@@ -24,6 +26,29 @@ pub fn of_reduction(original_size: Size, best: Specimen) -> Text {
   steps = counted(best.effort.steps_run, "step")
   saved = best.effort.steps_skipped.with_commas()
   "reduced {sizes}, after trying {cuts} in {steps} (snapshots saved {saved} more)"
+}
+
+pub fn of_notes(notes: Notes) -> Text {
+  var text = "", start = 0
+  for stretch in notes.marks.chunks_by(mark => mark == tracer.unread) {
+    span = Span { start, end: start + stretch.size }
+    if stretch[0] != tracer.unread { text.add("read {range(span)}\n") }
+    start = span.end
+  }
+
+  for length in notes.lengths.all {
+    field = length.field
+    encoding = if field.width > 1 { " ({field.encoding.description})" } else { "" }
+    unit = if length.unit > 1 { " in units of {length.unit}" } else { "" }
+    measured = Span { start: length.start, end: length.end }
+    text.add("length {range(field.span())}{encoding} counts {range(measured)}{unit}\n")
+  }
+
+  text
+}
+
+fn range(span: Span) -> Text {
+  if span.size() == 1 { "{span.start}" } else { "{span.start}-{span.end - 1}" }
 }
 
 fn place(reader: Program, address: u32) -> Text {

@@ -16,6 +16,9 @@ pub const unread: Mark = 0
 const no_site: Mark = 1
 pub const first_site: Mark = 2
 
+// How many bytes may come between a count and its first item, for `note_agreement`.
+const max_header_rest = 16.0
+
 pub data Notes { run: Run, marks: List<Mark>, mark_count: Size, lengths: Lengths }
 
 // A comparison whose two sides were `gap` apart. If it's the test of a loop that the field counts,
@@ -171,6 +174,19 @@ fn Tracer.compare(edit self, state: Machine, a: Value, b: Value) {
     @note_end(source, position + gap, if gap == 0 { 0 } else { source.field.span().end })
   } else {
     @follow_loop(state, source, gap.abs())
+    if gap == 0 and cursor.origin is :field(inner) { @note_agreement(source, inner) }
+  }
+}
+
+// Notices a check such as `size == 2 + 4 * count`, which may be all that the reader does with the
+// size. Checksums are compared like this too, so the count's items have to fill the size's bytes.
+fn Tracer.note_agreement(edit self, size: Scaled, count: Scaled) {
+  end = size.field.span().end + size.field.value_in(@bytes)
+  bytes_per_item = count.scale / size.scale
+  items_start = F64(end) - F64(count.field.value_in(@bytes)) * bytes_per_item
+  if end <= @bytes.size and 0.0 <= items_start - F64(count.field.span().end) <= max_header_rest {
+    @note(size.field, size.field.span().end, end, 1.0)
+    @note_end(Scaled { field: count.field, scale: bytes_per_item }, end, 0)
   }
 }
 

@@ -60,6 +60,13 @@ test "counts that are nested by recursion" {
   expect lengths_in(tree, [2, 2, 0, 0, 0]) == "0..1: 1..4/3, 1..2: 2..4/1, 0..1: 4..5/1"
 }
 
+test "a size and a count that are only checked against each other" {
+  reader = "read8 r1 | read8 r2 | mul r2, r2, 4 | jne r2+1, r1, end | end:"
+  expect lengths_in(reader, [13, 3]) == "0..1: 1..14/1, 1..2: 2..14/4"
+  expect lengths_in(reader, [12, 3]) == ""
+  expect lengths_in("read8 r1 | read8 r2 | jne r1, r2, end | end:", [13, 13]) == ""
+}
+
 test "a length is followed through memory and shifts" {
   expect lengths_in("memory 4 | copy 0, 4 | load16 r1, 2 | skip r1", [0, 0, 1, 1])
     == "2..4: 4..261/1"
