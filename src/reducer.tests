@@ -52,6 +52,31 @@ test "a byte goes even if the crash takes far longer without it" {
   expect reduced(reader, "a") == ""
 }
 
+// Aborts if the input ends with a "!" just where the reader has got to.
+const then_end = "read8 r9 | jne r9, '!', no | jshort 1, yes | no: halt | yes: abort"
+
+fn reduced_before_end(reader: Str, header: [u8], filler: Size) -> List<u8> {
+  checked_reduction(setup_of("{reader} | {then_end}"), concat([header, "-".repeat(filler), "!"]))
+}
+
+test "a length is lowered along with what it measures" {
+  expect reduced_before_end("read16 r1 | skip r1", [44, 1], 300) == [0, 0, '!']
+  expect reduced_before_end("read16be r1 | jlt r1, 2, no | skip r1", [1, 44], 300)
+    == [0, 2, '-', '-', '!']
+  expect reduced_before_end("read8 r1 | seek r1", [200], 199) == [1, '!']
+}
+
+test "an offset at the end of the file is lowered too" {
+  reader = "size r2 | seek r2-1 | read8 r1 | seek r1 | read8 r1 | jne r1, '!', no | abort | no:"
+  original = concat(["-".repeat(100), "!", "-".repeat(100), [100]])
+  expect checked_reduction(setup_of(reader), original) == ['!', 0]
+}
+
+test "a length that causes the crash is left alone, while the one around it is lowered" {
+  reader = "read8 r1 | size r2 | jne r1, r2, no | read8 r1 | jne r1, 250, no | copy 0, r1 | no:"
+  expect checked_reduction(setup_of(reader), concat([[102, 250], "-".repeat(100)])) == [2, 250]
+}
+
 test "snapshots skip the work that comes before a cut" {
   setup = setup_of("top: add r1, r1, 1 | jlt r1, 20000, top | read32 r1 | abort")
   effort = reduce(setup, "abcdefgh").effort
