@@ -7,11 +7,15 @@ import ./crash { Setup }
 import ./input { Span }
 import ./lengths
 import ./machine { Steps }
+import ./proposals
 import ./specimen { Specimen }
 import ./tracer { Notes }
 
-// Cuts of up to this size are tried at every offset.
+// Cuts of up to this size are always tried at every offset.
 const fine_size = 8
+
+// Roughly how many steps to spend on trying larger cuts at every offset, when the search is stuck.
+const blind_search_steps = 100_000_000
 
 pub fn reduce(setup: Setup, take bytes: List<u8>) -> Specimen {
   claim if succeeds { result.bytes.size <= (old bytes).size }
@@ -21,6 +25,7 @@ pub fn reduce(setup: Setup, take bytes: List<u8>) -> Specimen {
   loop {
     size_before = best.bytes.size
     sweep_all_sizes(setup, edit best)
+    if best.bytes.size == size_before { search_blindly(setup, edit best) }
     if best.bytes.size == size_before { delete_single_bytes(setup, edit best) }
     if best.bytes.size == size_before { break }
   }
@@ -36,22 +41,39 @@ fn sweep_all_sizes(setup: Setup, edit best: Specimen) {
   var size = best.bytes.size, notes = tracer.trace(setup, best.bytes)
   while size > 0 {
     if notes.marks.size != best.bytes.size { notes = tracer.trace(setup, best.bytes) }
-    sweep(setup, edit best, notes, size)
-    size = min(if size > fine_size { max(size / 2, fine_size) } else { size - 1 }, best.bytes.size)
+    is_fine = size <= fine_size
+    sweep(setup, edit best, notes, size, is_fine)
+    size = min(if is_fine { size - 1 } else { max(size / 2, fine_size) }, best.bytes.size)
   }
 }
 
-// Slides a window of this size back over the file. Neighboring windows overlap.
-fn sweep(setup: Setup, edit best: Specimen, notes: Notes, size: Size) {
-  stride = if size > fine_size { size / 2 } else { 1 }
+// Looks for cuts that the trace gives no hint of. This comes late, since a blind cut that happens
+// to keep the crash can leave a tangle that's hard to reduce.
+fn search_blindly(setup: Setup, edit best: Specimen) {
+  size_before = best.bytes.size
+  largest = min(blind_search_steps / (size_before + 1) / (best.steps + 1000), size_before)
+  if largest <= fine_size { return }
+  notes = tracer.trace(setup, best.bytes)
+  for size in reverse fine_size + 1..largest + 1 {
+    sweep(setup, edit best, notes, size, is_fine: true)
+    if best.bytes.size < size_before { return }
+  }
+}
+
+// Slides a window of this size back over the file. A fine sweep tries the window itself at every
+// offset. Otherwise it moves by half its size, and the trace suggests cuts inside it.
+fn sweep(setup: Setup, edit best: Specimen, notes: Notes, size: Size, is_fine: Bool) {
   var end = best.bytes.size, made = List<Span>()
   while end > 0 {
     window = Span { start: max(end - size, 0), end }
-    if try_with_lengths(setup, edit best, window, notes.lengths.adjustments(window, made)) {
-      made.push(window)
-      end = window.start
-    } else {
-      end = if window.start == 0 { 0 } else { end - stride }
+    end = if window.start == 0 { 0 } else if is_fine { end - 1 } else { end - size / 2 }
+    cuts: List<Span> = if is_fine { [window] } else { proposals.for_window(notes, window) }
+    for cut in cuts {
+      if try_with_lengths(setup, edit best, cut, notes.lengths.adjustments(cut, made)) {
+        made.push(cut)
+        end = cut.start
+        break
+      }
     }
   }
 }

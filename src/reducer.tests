@@ -1,4 +1,7 @@
-import ./helpers { Piece, generated_reader, setup_of, small_bytes }
+import random
+import ./helpers {
+  Piece, drawing, drawing_reader, generated_reader, group, path, record, setup_of, small_bytes,
+}
 
 // Reduces an input, and checks the spec's promises by plain runs on plain copies.
 fn checked_reduction(setup: Setup, original: [u8]) -> List<u8> {
@@ -75,6 +78,44 @@ test "an offset at the end of the file is lowered too" {
 test "a length that causes the crash is left alone, while the one around it is lowered" {
   reader = "read8 r1 | size r2 | jne r1, r2, no | read8 r1 | jne r1, 250, no | copy 0, r1 | no:"
   expect checked_reduction(setup_of(reader), concat([[102, 250], "-".repeat(100)])) == [2, 250]
+}
+
+test "a count is lowered along with its items" {
+  expect reduced_before_end("read8 r1 | mul r1, r1, 13 | skip r1", [200], 2600) == [0, '!']
+  items = "read8 r1 | top: jeq r1, 0, out | read8 r2 | skip r2 | sub r1, r1, 1 | jmp top | out:"
+  expect reduced_before_end(items, [4, 0, 2, 9, 9, 1, 9, 30], 30) == [0, '!']
+}
+
+test "a stuck search tries cuts of every size" {
+  expect reduced("size r1 | rem r1, r1, 23 | div r1, 1, r1-2", "-".repeat(48)) == "--"
+}
+
+// Returns records of each kind that don't crash the example reader.
+fn harmless(edit rng: random.Rng, count: Size) -> List<u8> {
+  var bytes = List<u8>()
+  for _ in 0..count {
+    bytes.append(match rng.below(4) {
+      0 => record("C", "c".repeat(rng.below(200)))
+      1 => record("T", "t".repeat(rng.below(33)))
+      2 => path(0)
+      else => group([harmless(edit rng, rng.below(4))])
+    })
+  }
+
+  bytes
+}
+
+test "a drawing is reduced to just the records that its crash needs" {
+  var rng = random.new(each(1, 2, 3))
+  setup = setup_of(drawing_reader())
+  inner = group([harmless(edit rng, 30), path(50), harmless(edit rng, 30)])
+  original = drawing([harmless(edit rng, 100), record("S", [0]), harmless(edit rng, 100), inner])
+  small = checked_reduction(setup, original)
+  expect small.size == 30 and small[..26] == drawing([record("S", [0]), group([path(1)])])[..26]
+
+  title = record("T", "t".repeat(500))
+  expect checked_reduction(setup, drawing([harmless(edit rng, 100), title, harmless(edit rng, 9)]))
+    == drawing([record("T", "t".repeat(33))])
 }
 
 test "snapshots skip the work that comes before a cut" {

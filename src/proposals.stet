@@ -1,0 +1,65 @@
+// Picks the cuts in a window that follow the file's structure, as a trace shows it. A cut that's
+// made blindly usually leaves the reader in the middle of a record.
+import ./input { Span }
+import ./tracer { Mark, Notes }
+
+// How many sites' records to try in one window.
+const max_record_cuts = 3
+
+// Returns the cuts to try, likeliest first. None goes past the window's end, and the last is the
+// window itself. Those of under a quarter of its size are left for a smaller window.
+pub fn for_window(notes: Notes, window: Span) -> List<Span> {
+  min_size = (window.size() + 3) / 4
+  var cuts = whole_records(notes, window, min_size)
+  for cut in [longest_unread(notes.marks, window), whole_units(notes, window)] {
+    if cut is some(span) and span.size() >= min_size and span != window { cuts.push_unique(span) }
+  }
+
+  cuts.push_unique(window)
+  cuts
+}
+
+// Returns cuts from a site's first read in the window to its last. The earliest sites come first,
+// since the reader meets a record's header before its contents.
+fn whole_records(notes: Notes, window: Span, min_size: Size) -> List<Span> {
+  var spans = List<Span?>.filled(notes.mark_count, none)
+  for at in window.start..min(window.end + 1, notes.marks.size) {
+    mark = notes.marks[at]
+    if mark >= tracer.first_site {
+      spans[mark] = Span { start: spans[mark]?.start else at, end: at }
+    }
+  }
+
+  spans
+    .filter_map(span => span)
+    .filter(span => span.size() >= min_size)
+    .first_items(max_record_cuts)
+}
+
+// Returns the longest stretch of unread bytes that ends in the window. It may start before it.
+fn longest_unread(marks: [Mark], window: Span) -> Span? {
+  var longest: Span? = none, end: Int = window.end
+  while end > window.start {
+    var start = end
+    if marks.get(end) != tracer.unread {
+      while start > 0 and marks[start - 1] == tracer.unread { start -= 1 }
+    }
+
+    if end - start > (longest?.size() else 0) { longest = Span { start, end } }
+    end = start - 1
+  }
+
+  longest
+}
+
+// Returns the largest part of the window that is a whole number of some count's items.
+fn whole_units(notes: Notes, window: Span) -> Span? {
+  notes.lengths.measuring(window)
+    .filter_map(length => {
+      unit = Int(length.unit)
+      start = length.start + max(window.start - length.start, 0).round_up(unit)
+      end = length.start + (min(window.end, length.end) - length.start).round_down(unit)
+      if start < end { Span { start, end } } else { none }
+    })
+    .max_by(span => span.size())
+}
