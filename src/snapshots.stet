@@ -39,10 +39,8 @@ pub fn Snapshots.resume(
 
   var running = copy @moments[count - 1]
   steps_skipped = running.steps
-  loop {
-    is_on_base = running.horizon <= unchanged
-    pause = if is_on_base { min(running.steps + spacing, step_limit) } else { step_limit }
-    outcome = running.run(reader, input, pause)
+  while running.horizon <= unchanged {
+    outcome = running.run(reader, input, min(running.steps + spacing, step_limit))
     if outcome is not :out_of_steps or running.steps >= step_limit {
       return Trial { stopped: running, outcome, steps_skipped }
     }
@@ -52,6 +50,9 @@ pub fn Snapshots.resume(
       count += 1
     }
   }
+
+  outcome = running.run_unless_stuck(reader, input, step_limit)
+  Trial { stopped: running, outcome, steps_skipped }
 }
 
 // Call this when the base is replaced by an input that shares only its first `unchanged` bytes.
