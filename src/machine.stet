@@ -87,8 +87,9 @@ pub inline fn Machine.run_watched(
   step_limit: Steps,
   watch: fn(Machine, Instruction),
 ) -> Outcome {
+  code = reader.code[..]
   while @steps < step_limit {
-    instruction = reader.code.get(@address) else return :halted
+    instruction = code.get(@address) else return :halted
     watch(self, instruction)
     @steps += 1
     if @execute(instruction, input) is some(outcome) { return outcome }
@@ -121,10 +122,17 @@ inline fn Machine.execute(edit self, instruction: Instruction, input: Input) -> 
     :load8 => @registers[to] = @memory.get(a) else return :faulted(:bad_load)
     :load16 => @registers[to] = @memory.le16(a) else return :faulted(:bad_load)
     :load32 => @registers[to] = @memory.le32(a) else return :faulted(:bad_load)
-    :store8 | :store16 | :store32 => {
-      width = Int(instruction.op.width)
-      if Int(a) + width > @memory.size { return :faulted(:bad_store) }
-      for i in 0..width { @memory[Int(a) + i] = u8.wrap(b >> (8 * i)) }
+    :store8 => {
+      if a >= @memory.size { return :faulted(:bad_store) }
+      @memory[a] = u8.wrap(b)
+    }
+    :store16 => {
+      if Int(a) + 2 > @memory.size { return :faulted(:bad_store) }
+      @memory.store_le16(a, u16.wrap(b))
+    }
+    :store32 => {
+      if Int(a) + 4 > @memory.size { return :faulted(:bad_store) }
+      @memory.store_le32(a, b)
     }
 
     :jump => next = instruction.target
