@@ -49,6 +49,10 @@ pub fn Machine.value(self, operand: Operand) -> u32 { @registers[operand.slot] +
 
 // Runs until the reader stops or `steps` reaches the limit. It can then go on with a higher limit.
 pub fn Machine.run(edit self, reader: Program, input: Input, step_limit: Steps) -> Outcome {
+  // Whatever a reader does, the worst that can come of it is a fault.
+  claim never panics
+  claim terminates
+
   @run_watched(reader, input, step_limit, (_, _) => {})
 }
 

@@ -18,6 +18,8 @@ const fine_size = 8
 const blind_search_steps = 100_000_000
 
 pub fn reduce(setup: Setup, take bytes: List<u8>) -> Specimen {
+  claim fails == (setup.run(old bytes).ending is not :crashed(_))
+  claim if succeeds { setup.run(old bytes).ending == :crashed(result.crash) }
   claim if succeeds { result.bytes.size <= (old bytes).size }
   claim if succeeds { setup.run(result.bytes).ending == :crashed(result.crash) }
 
@@ -37,7 +39,13 @@ pub fn reduce(setup: Setup, take bytes: List<u8>) -> Specimen {
   best
 }
 
+spec fn is_no_worse(now: Specimen, before: Specimen) -> Bool {
+  now.crash == before.crash and now.bytes.size <= before.bytes.size
+}
+
 fn sweep_all_sizes(setup: Setup, edit best: Specimen) {
+  claim is_no_worse(best, old best)
+
   var size = best.bytes.size, notes = tracer.trace(setup, best.bytes)
   while size > 0 {
     if notes.marks.size != best.bytes.size { notes = tracer.trace(setup, best.bytes) }
@@ -50,6 +58,8 @@ fn sweep_all_sizes(setup: Setup, edit best: Specimen) {
 // Looks for cuts that the trace gives no hint of. This comes late, since a blind cut that happens
 // to keep the crash can leave a tangle that's hard to reduce.
 fn search_blindly(setup: Setup, edit best: Specimen) {
+  claim is_no_worse(best, old best)
+
   size_before = best.bytes.size
   largest = min(blind_search_steps / (size_before + 1) / (best.steps + 1000), size_before)
   if largest <= fine_size { return }
@@ -63,6 +73,8 @@ fn search_blindly(setup: Setup, edit best: Specimen) {
 // Slides a window of this size back over the file. A fine sweep tries the window itself at every
 // offset. Otherwise it moves by half its size, and the trace suggests cuts inside it.
 fn sweep(setup: Setup, edit best: Specimen, notes: Notes, size: Size, is_fine: Bool) {
+  claim is_no_worse(best, old best)
+
   var end = best.bytes.size, made = List<Span>()
   while end > 0 {
     window = Span { start: max(end - size, 0), end }
@@ -86,6 +98,8 @@ fn try_with_lengths(
   cut: Span,
   adjustments: [lengths.Adjustment],
 ) -> Bool {
+  claim is_no_worse(best, old best)
+
   for left_out in 0..min(adjustments.size, 2) {
     patches = lengths.patches_for(adjustments[left_out..], best.bytes)
     if best.try_cut(setup, cut, patches, quick_limit(setup, best)) { return true }
@@ -103,6 +117,8 @@ fn quick_limit(setup: Setup, best: Specimen) -> Steps {
 // The search only ends once this finds nothing, which is why no single byte can be deleted from the
 // result. So it mustn't take any shortcut, such as the quick limit.
 fn delete_single_bytes(setup: Setup, edit best: Specimen) {
+  claim is_no_worse(best, old best)
+
   for at in reverse 0..best.bytes.size {
     _ = best.try_cut(setup, Span { start: at, end: at + 1 }, [], setup.max_steps)
   }

@@ -20,7 +20,9 @@ pub data Effort { cuts_tried: Int = 0, steps_run: Int = 0, steps_skipped: Int = 
 pub data NoCrash { run: Run }
 
 pub fn Specimen.new(setup: Setup, take bytes: List<u8>) -> Specimen {
+  claim fails == (setup.run(old bytes).ending is not :crashed(_))
   claim if succeeds { result.bytes == old bytes }
+  claim if succeeds { setup.run(old bytes).ending == :crashed(result.crash) }
 
   run = setup.run(bytes)
   :crashed(crash) = run.ending else fail NoCrash { run }
@@ -61,7 +63,24 @@ pub fn Specimen.try_cut(
 }
 
 fn apply(patches: [Patch], edit bytes: [u8]) {
-  for patch in patches { bytes[patch.at] = patch.byte }
+  claim is_patched(old bytes, patches, bytes)
+
+  for done, patch in patches {
+    invariant is_patched(old bytes, patches[..done], bytes)
+
+    bytes[patch.at] = patch.byte
+  }
+}
+
+// Each byte has the value of one of its patches, or if it has none, the value that it had before.
+spec fn is_patched(before: [u8], patches: [Patch], after: [u8]) -> Bool {
+  after.size == before.size and every at in 0..after.size {
+    if any patch in patches { patch.at == at } {
+      any patch in patches { patch.at == at and patch.byte == after[at] }
+    } else {
+      after[at] == before[at]
+    }
+  }
 }
 
 fn first_change(cut: Span, patches: [Patch]) -> Size {
