@@ -157,8 +157,9 @@ fn Tracer.note_size(edit self, start: Size, size: Value) {
 // A field has been turned into the position `end`, so it counts the bytes that lead up to there.
 fn Tracer.note_end(edit self, source: Scaled, end: Int, earliest: Size) {
   unit = whole_unit(source.scale) else return
-  size = source.field.value_in(@bytes).checked_mul(unit) else return
-  @note(source.field, max(end - size, earliest), end, source.scale)
+  count = source.field.value_in(@bytes)
+  start = if count > (end - earliest) / unit { earliest } else { max(end - count * unit, earliest) }
+  @note(source.field, start, end, source.scale)
 }
 
 fn Tracer.compare(edit self, state: Machine, a: Value, b: Value) {

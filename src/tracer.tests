@@ -83,6 +83,15 @@ test "other bytes aren't lengths" {
   expect lengths_in("memory 2 | copy 0, 2 | store16 0, 5 | load8 r1, 1 | skip r1+1", [5, 5]) == ""
 }
 
+test "extreme numbers don't overflow the tracer" {
+  huge = "read32 r1 | mul r1, r1, -1 | tell r2 | jlt r1+0x80000000, r2-5, end | end:"
+  expect lengths_in(huge, [0, 0, 0, 0x80]) == ""
+  for op in ["mul", "div"] {
+    scaled = "read8 r1 | top: {op} r1, r1, -1 | add r2, r2, 1 | jlt r2, 50, top | seek r1 | skip r1"
+    expect lengths_in(scaled, [1]) == ""
+  }
+}
+
 test "lengths that are noted again and again are kept once" {
   reader = "top: seek 0 | read8 r1 | skip r1 | read8 r1 | skip r1 | jmp top"
   expect lengths_in(reader, [1, 0, 2]) == "0..1: 1..2/1, 2..3: 3..5/1"
