@@ -1,5 +1,7 @@
 // These tests run the real main on a simulated machine.
-import server/scenarios { CommandResult, read_file, read_file_bytes, run_command, write_file }
+import server/scenarios {
+  CommandResult, check_all_or_nothing, read_file, read_file_bytes, run_command, write_file,
+}
 import ./helpers { drawing, drawing_reader, group, path, record }
 
 fn crashing_drawing() -> List<u8> {
@@ -95,5 +97,13 @@ test "reduce won't overwrite its sources, and says if it can't save" with scenar
     expect read_file_bytes("bad") == crashing_drawing() and read_file("d.asm") == drawing_reader()
     expect run_command("reduce d.asm bad -o no/small")
       == refusal(3, "\"no/small\": no such file or folder")
+  })
+}
+
+test "whatever fails, the output is the old file or the whole new one" with scenarios {
+  with_tool(() => {
+    write_file("three.asm", "jshort 3, end\nabort\nend:")
+    write_file("small", "an earlier result")
+    check_all_or_nothing("reduce three.asm good -o small")
   })
 }
