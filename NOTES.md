@@ -18,3 +18,11 @@ SPEC.md is a brief, so these were decided here.
 5. Resuming from a snapshot only saves time. It never changes how a run ends.
 6. No reader and no input can crash or hang the command itself.
 7. My reader and my original file are never changed.
+
+## Other rules
+- `reduce` refuses an `--out` that is the reader or the input, and replaces any other file.
+- `reduce` writes no file if the input doesn't crash the reader. It prints what `run` would.
+- The fault goes to standard output, and the summary of the search to standard error.
+- The same reader, input and options always give the same result.
+- A lowered length keeps its width, so a varint may be left longer than it needs to be.
+- `trace` counts bytes from 0, and its ranges include both ends.
