@@ -65,11 +65,7 @@ pub fn Specimen.try_cut(
 fn apply(patches: [Patch], edit bytes: [u8]) {
   claim is_patched(old bytes, patches, bytes)
 
-  for done, patch in patches {
-    invariant is_patched(old bytes, patches[..done], bytes)
-
-    bytes[patch.at] = patch.byte
-  }
+  for patch in patches { bytes[patch.at] = patch.byte }
 }
 
 // Each byte has the value of one of its patches, or if it has none, the value that it had before.
