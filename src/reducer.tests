@@ -2,6 +2,8 @@ import random
 import ./helpers {
   Piece, drawing, drawing_reader, generated_reader, group, path, record, setup_of, small_bytes,
 }
+import ./plain_reducer
+import ./random_readers { random_bytes, random_setup }
 
 // Reduces an input, and checks the spec's promises by plain runs on plain copies.
 fn checked_reduction(setup: Setup, original: [u8]) -> List<u8> {
@@ -9,6 +11,7 @@ fn checked_reduction(setup: Setup, original: [u8]) -> List<u8> {
   wanted = setup.run(original).ending
   expect wanted == :crashed(best.crash) and setup.run(best.bytes).ending == wanted
   expect best.bytes.size <= original.size
+  expect best.bytes == plain_reducer.reduce(setup, original)
   for at in 0..best.bytes.size {
     expect setup.run(concat([best.bytes[..at], best.bytes[at + 1..]])).ending != wanted
   }
@@ -127,5 +130,11 @@ test "snapshots skip the work that comes before a cut" {
 test "the promises hold for any reader and input" (pieces: List<Piece>, numbers: List<u8>) {
   setup = Setup { ..setup_of(generated_reader(pieces)), max_steps: 2000 }
   original = small_bytes(numbers)
+  if setup.run(original).ending is :crashed(_) { _ = checked_reduction(setup, original) }
+}
+
+test "the promises hold for readers with loops, choices and checksums" (seed: u32) {
+  setup = random_setup(seed, 1000)
+  original = random_bytes(seed, 80)
   if setup.run(original).ending is :crashed(_) { _ = checked_reduction(setup, original) }
 }

@@ -1,4 +1,14 @@
 import ./helpers { Piece, generated_reader, setup_of, small_bytes }
+import ./plain_tracer
+import ./random_readers { random_bytes, random_setup }
+
+fn check_against_plain(setup: Setup, bytes: [u8]) {
+  notes = trace(setup, bytes)
+  plain = plain_tracer.trace(setup, bytes)
+  expect notes.run == plain.run
+  expect notes.marks == plain.marks
+  expect notes.lengths.all == plain.lengths
+}
 
 // Runs a reader on these bytes and some padding, and lists each length as "FIELD: SPAN/UNIT".
 fn lengths_in(reader: Str, start: [u8]) -> Text {
@@ -107,4 +117,8 @@ test "watching doesn't change a run, and unread bytes don't matter" (
   expect notes.run == setup.run(bytes)
   scrambled = List.filled_by(bytes.size, at => bytes[at] + u8(notes.marks[at] == unread))
   expect notes.run == setup.run(scrambled)
+}
+
+test "the notes are the plain tracer's" (seed: u32) {
+  check_against_plain(random_setup(seed, 3000), random_bytes(seed, 300))
 }

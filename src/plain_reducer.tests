@@ -1,0 +1,149 @@
+// The search, written with no thought for speed: one trial at a time, each on a copy of the file
+// and from the reader's first instruction. The real search has to end with the very same bytes.
+import ./crash { Run, Setup }
+import ./field { Field }
+import ./input { Span }
+import ./lengths { Length }
+import ./plain_tracer { Notes }
+
+type Search { setup: Setup, bytes: List<u8>, run: Run }
+
+pub fn reduce(setup: Setup, original: [u8]) -> List<u8> {
+  var search = Search { setup, bytes: original, run: setup.run(original) }
+  loop {
+    size_before = search.bytes.size
+    search.sweep_all_sizes()
+    if search.bytes.size == size_before { search.search_blindly() }
+    if search.bytes.size == size_before {
+      for at in reverse 0..size_before {
+        _ = search.try_cut(Span { start: at, end: at + 1 }, [], setup.max_steps)
+      }
+    }
+
+    if search.bytes.size == size_before { return search.bytes }
+  }
+}
+
+fn Search.sweep_all_sizes(edit self) {
+  var size = @bytes.size, notes = plain_tracer.trace(@setup, @bytes)
+  while size > 0 {
+    if notes.marks.size != @bytes.size { notes = plain_tracer.trace(@setup, @bytes) }
+    @sweep(notes, size, size <= 8)
+    size = min(if size <= 8 { size - 1 } else { max(size / 2, 8) }, @bytes.size)
+  }
+}
+
+fn Search.search_blindly(edit self) {
+  size_before = @bytes.size
+  largest = min(100_000_000 / (size_before + 1) / (@run.steps + 1000), size_before)
+  notes = plain_tracer.trace(@setup, @bytes)
+  for size in reverse 9..largest + 1 {
+    if @bytes.size == size_before { @sweep(notes, size, is_fine: true) }
+  }
+}
+
+fn Search.sweep(edit self, notes: Notes, size: Size, is_fine: Bool) {
+  var end = @bytes.size, made = List<Span>()
+  while end > 0 {
+    window = Span { start: max(end - size, 0), end }
+    end = if window.start == 0 { 0 } else if is_fine { end - 1 } else { end - size / 2 }
+    cuts: List<Span> = if is_fine { [window] } else { proposals(notes, window) }
+    for cut in cuts {
+      if @try_with_lengths(cut, adjustments(notes, cut, made)) {
+        made.push(cut)
+        end = cut.start
+        break
+      }
+    }
+  }
+}
+
+fn Search.try_with_lengths(edit self, cut: Span, amounts: [(Field, Int)]) -> Bool {
+  step_limit = min(2 * @run.steps + 10_000, @setup.max_steps)
+  for left_out in 0..min(amounts.size, 2) {
+    if @try_cut(cut, amounts[left_out..], step_limit) { return true }
+  }
+
+  @try_cut(cut, [], step_limit)
+}
+
+fn Search.try_cut(edit self, cut: Span, amounts: [(Field, Int)], step_limit: Int) -> Bool {
+  var bytes = copy @bytes
+  for (length, amount) in amounts {
+    for patch in length.lower_to(max(length.value_in(@bytes) - amount, 0), @bytes) {
+      bytes[patch.at] = patch.byte
+    }
+  }
+
+  bytes.remove_range(cut.start, cut.end)
+  run = Setup { ..@setup, max_steps: step_limit }.run(bytes)
+  if run.ending != @run.ending { return false }
+  @bytes = bytes
+  @run = run
+  true
+}
+
+pub fn proposals(notes: Notes, window: Span) -> List<Span> {
+  min_size = (window.size() + 3) / 4
+  var records = Map<plain_tracer.Mark, Span>()
+  for at in window.start..min(window.end + 1, notes.marks.size) {
+    mark = notes.marks[at]
+    if mark >= plain_tracer.first_site {
+      records[mark] = Span { start: records.get(mark)?.start else at, end: at }
+    }
+  }
+
+  var cuts = List<Span>()
+  for mark in records.keys().sorted() {
+    if records[mark].size() >= min_size and cuts.size < 3 { cuts.push(records[mark]) }
+  }
+
+  for cut in [longest_unread(notes, window), whole_units(notes, window)] {
+    if cut is some(span) and span.size() >= min_size and span != window { cuts.push_unique(span) }
+  }
+
+  cuts.push_unique(window)
+  cuts
+}
+
+fn longest_unread(notes: Notes, window: Span) -> Span? {
+  var longest: Span? = none
+  for end in reverse window.start + 1..window.end + 1 {
+    if notes.marks.get(end) == plain_tracer.unread { continue }
+    var start = end
+    while start > 0 and notes.marks[start - 1] == plain_tracer.unread { start -= 1 }
+    if end - start > (longest?.size() else 0) { longest = Span { start, end } }
+  }
+
+  longest
+}
+
+fn whole_units(notes: Notes, window: Span) -> Span? {
+  measuring(notes, window)
+    .filter_map(length => {
+      unit = Int(length.unit)
+      start = length.start + max(window.start - length.start, 0).round_up(unit)
+      end = length.start + (min(window.end, length.end) - length.start).round_down(unit)
+      if start < end { Span { start, end } } else { none }
+    })
+    .max_by(span => span.size())
+}
+
+fn measuring(notes: Notes, span: Span) -> List<Length> {
+  notes.lengths
+    .filter(length => length.units_in(span) > 0 and not span.overlaps(length.field.span()))
+    .reversed()
+}
+
+fn adjustments(notes: Notes, cut: Span, made: [Span]) -> List<(Field, Int)> {
+  var amounts = Map<Field, Int>()
+  for length in measuring(notes, cut) {
+    amounts.get_or_insert(length.field, 0) += length.units_in(cut)
+  }
+
+  amounts.filter_map((original, amount) => {
+    if made.any(earlier => earlier.overlaps(original.span())) { return none }
+    moved_by = made.filter(earlier => earlier.end <= original.at).sum(earlier => earlier.size())
+    (Field { ..original, at: u32(original.at - moved_by) }, amount)
+  })
+}
