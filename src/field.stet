@@ -1,5 +1,5 @@
 // Numbers that are stored in the input.
-import ./input { Span }
+import ./input { Patch, Span }
 
 // Each byte of a field holds one digit in this radix. In a varint, the top bit of a byte says
 // whether another follows.
@@ -13,9 +13,6 @@ pub const max_width = 4
 pub type Width = u8 where 1 <= it <= max_width
 
 pub data Field { at: u32, width: Width = 1, encoding: Encoding = :little_endian }
-
-// A new value for one byte of the input.
-pub data Patch { at: Size, byte: u8 }
 
 pub fn Field.span(self) -> Span { Span { start: @at, end: Int(@at) + @width } }
 

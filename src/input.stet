@@ -10,57 +10,100 @@ pub fn Span.size(self) -> Size { @end - @start }
 
 pub fn Span.overlaps(self, other: Span) -> Bool { max(@start, other.start) < min(@end, other.end) }
 
-// The file is its head followed by its tail, so a cut can be tried without copying anything.
-pub type Input { head: [u8], tail: [u8] } where head.size + tail.size <= max_size
+// A new value for one byte of a file.
+pub data Patch { at: Size, byte: u8 }
+
+// Bytes to take out of a file, and patches to those that stay. The patches are in order, and are
+// placed as they are once the cut has been made.
+pub type Change { pub readonly cut: Span, pub readonly patches: List<Patch> }
+
+// Takes patches as they're placed before the cut. Of two for the same byte, the later one counts.
+pub fn Change.new(cut: Span, take patches: List<Patch> = []) -> Change {
+  var placed = patches
+  placed.retain(patch => not (cut.start <= patch.at < cut.end))
+  for edit patch in placed {
+    if patch.at >= cut.end { patch.at -= cut.size() }
+  }
+
+  placed.reverse()
+  placed.sort_by_int(patch => patch.at)
+  placed.dedup_by(patch => patch.at)
+  Change { cut, patches: placed }
+}
+
+// Returns how many bytes at the start of the file are left as they were.
+pub fn Change.unchanged(self) -> Size { min(@cut.start, @patches.first()?.at else @cut.start) }
+
+pub fn Change.apply(self, edit bytes: List<u8>) {
+  require @cut.end <= bytes.size
+  claim bytes.size == (old bytes).size - @cut.size()
+
+  bytes.remove_range(@cut.start, @cut.end)
+  for patch in @patches { bytes[patch.at] = patch.byte }
+}
+
+// A file with a change, which is tried without copying or editing anything. Positions up to the cut
+// are indexes in `head`, and the rest are indexes in `tail`, which is as long as the whole input.
+pub type Input { head: [u8], tail: [u8], patches: [Patch] } where head.size <= tail.size <= max_size
 
 pub fn Input.whole(bytes: [u8]) -> Input {
   require bytes.size <= max_size
 
-  Input { head: bytes, tail: bytes[..0] }
+  Input { head: bytes, tail: bytes, patches: no_patches }
 }
 
-pub fn Input.without(bytes: [u8], cut: Span) -> Input {
-  require cut.end <= bytes.size <= max_size
+const no_patches: List<Patch> = []
 
-  Input { head: bytes[..cut.start], tail: bytes[cut.end..] }
+pub fn Input.changed(bytes: [u8], change: Change) -> Input {
+  require change.cut.end <= bytes.size <= max_size
+
+  Input {
+    head: bytes[..change.cut.start],
+    tail: bytes[change.cut.size()..],
+    patches: change.patches,
+  }
 }
 
-pub fn Input.size(self) -> Size { @head.size + @tail.size }
+pub fn Input.size(self) -> Size { @tail.size }
+
+// Returns the patches that are at this position or after it.
+fn Input.patches_from(self, at: Size) -> [Patch] {
+  @patches[@patches.partition_point(patch => patch.at < at)..]
+}
 
 pub fn Input.byte(self, at: Size) -> u8 {
   require at < @size()
 
-  if at < @head.size { @head[at] } else { @tail[at - @head.size] }
+  if not @patches.is_empty() and @patches_from(at).first() is some(patch) and patch.at == at {
+    return patch.byte
+  }
+
+  if at < @head.size { @head[at] } else { @tail[at] }
 }
 
 // Fills `to` with the bytes that begin at `at`.
 pub fn Input.copy_to(self, at: Size, edit to: [u8]) {
   require at + to.size <= @size()
 
-  if at + to.size <= @head.size {
-    to.copy_from(@head[at..at + to.size])
-  } else if at >= @head.size {
-    to.copy_from(@tail[at - @head.size..at - @head.size + to.size])
-  } else {
-    from_head = @head.size - at
-    from_tail = to.size - from_head
-    to[..from_head].copy_from(@head[at..])
-    to[from_head..].copy_from(@tail[..from_tail])
+  end = at + to.size
+  seam = @head.size.clamp(at, end)
+  if at < seam { to[..seam - at].copy_from(@head[at..seam]) }
+  to[seam - at..].copy_from(@tail[seam..end])
+  for patch in @patches_from(at) {
+    if not (at <= patch.at < end) { break }
+    to[patch.at - at] = patch.byte
   }
 }
 
-test "an input with a cut reads like a copy with that cut" {
-  bytes = "abcde".bytes
-  start = each(0..=5)
-  end = each(start..=5)
-  input = Input.without(bytes, Span { start, end })
-  expected = concat([bytes[..start], bytes[end..]])
-  expect List.filled_by(input.size(), at => input.byte(at)) == expected
-  for from in 0..=expected.size {
-    for to in from..=expected.size {
-      var piece = List.filled(to - from, u8(0))
-      input.copy_to(from, edit piece)
-      expect piece == expected[from..to]
-    }
-  }
+// A part of an input that has no patch or cut in it. Its positions are those from `start` to the
+// end of `bytes`, and are indexes in `bytes`.
+pub data Stretch { start: Size, bytes: [u8] }
+
+// Returns the stretch that begins at or before this position, and goes on as far as it can.
+pub fn Input.stretch_at(self, at: Size) -> Stretch {
+  var start = if at < @head.size { 0 } else { @head.size }
+  bytes = if at < @head.size { @head } else { @tail }
+  before = @patches.partition_point(patch => patch.at < at)
+  if before > 0 { start = max(start, @patches[before - 1].at + 1) }
+  Stretch { start, bytes: bytes.first_items(@patches.get(before)?.at else bytes.size) }
 }

@@ -1,6 +1,6 @@
 // Keeps length fields in step with the cuts that are made.
-import ./field { Field, Patch }
-import ./input { Span }
+import ./field { Field }
+import ./input { Patch, Span }
 
 pub type Unit = u32 where it > 0
 

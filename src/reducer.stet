@@ -4,7 +4,7 @@
 // that are still to be tried, and what the reader has to run through after it is already small.
 // It also lets one trace and one set of snapshots serve the whole sweep.
 import ./crash { Setup }
-import ./input { Span }
+import ./input { Change, Span }
 import ./lengths
 import ./machine { Steps }
 import ./proposals
@@ -102,10 +102,10 @@ fn try_with_lengths(
 
   for left_out in 0..min(adjustments.size, 2) {
     patches = lengths.patches_for(adjustments[left_out..], best.bytes)
-    if best.try_cut(setup, cut, patches, quick_limit(setup, best)) { return true }
+    if best.try_change(setup, Change(cut, patches), quick_limit(setup, best)) { return true }
   }
 
-  best.try_cut(setup, cut, [], quick_limit(setup, best))
+  best.try_change(setup, Change(cut), quick_limit(setup, best))
 }
 
 // Many cuts send a reader into an endless loop, so a sweep gives up on a run that takes much longer
@@ -120,6 +120,6 @@ fn delete_single_bytes(setup: Setup, edit best: Specimen) {
   claim is_no_worse(best, old best)
 
   for at in reverse 0..best.bytes.size {
-    _ = best.try_cut(setup, Span { start: at, end: at + 1 }, [], setup.max_steps)
+    _ = best.try_change(setup, Change(Span { start: at, end: at + 1 }), setup.max_steps)
   }
 }

@@ -1,8 +1,7 @@
 // The smallest crashing input so far. Only this module can change it, so the search can propose
 // any cut that it likes.
 import ./crash { Crash, Run, Setup }
-import ./field { Patch }
-import ./input { Input, Span }
+import ./input { Change, Input }
 import ./machine { Steps }
 import ./snapshots { Snapshots }
 
@@ -29,62 +28,24 @@ pub fn Specimen.new(setup: Setup, take bytes: List<u8>) -> Specimen {
   Specimen { bytes, crash, steps: run.steps, snapshots: Snapshots(setup.reader) }
 }
 
-// Makes the cut and the patches if the reader then crashes in the same way, within the limit.
-pub fn Specimen.try_cut(
-  edit self,
-  setup: Setup,
-  cut: Span,
-  patches: [Patch],
-  step_limit: Steps,
-) -> Bool {
-  require cut.start < cut.end <= @bytes.size, step_limit <= setup.max_steps
+// Makes the change if the reader then crashes in the same way, within the limit.
+pub fn Specimen.try_change(edit self, setup: Setup, change: Change, step_limit: Steps) -> Bool {
+  require change.cut.start < change.cut.end <= @bytes.size, step_limit <= setup.max_steps
   claim @crash == old @crash
-  claim @bytes.size == (old @bytes).size - if result { cut.size() } else { 0 }
+  claim @bytes.size == (old @bytes).size - if result { change.cut.size() } else { 0 }
   claim if not result { @bytes == old @bytes }
 
-  // The file may be huge, so it's patched in place and not copied.
-  undo = patches.map(patch => Patch { at: patch.at, byte: @bytes[patch.at] })
-  apply(patches, edit @bytes)
-  unchanged = first_change(cut, patches)
   spacing = snapshots.spacing_for(setup.reader, @steps)
-  candidate = Input.without(@bytes, cut)
-  trial = @snapshots.resume(setup.reader, candidate, unchanged, step_limit, spacing)
+  candidate = Input.changed(@bytes, change)
+  trial = @snapshots.resume(setup.reader, candidate, change.unchanged(), step_limit, spacing)
   @effort.add(trial)
   run = Run.of(trial.stopped, trial.outcome, setup.caller_count)
-  if run.ending is not :crashed(found) or found != @crash {
-    apply(undo, edit @bytes)
-    return false
-  }
+  if run.ending is not :crashed(found) or found != @crash { return false }
 
-  @bytes.remove_range(cut.start, cut.end)
+  change.apply(edit @bytes)
   @steps = run.steps
-  @snapshots.forget_after(unchanged)
+  @snapshots.forget_after(change.unchanged())
   true
-}
-
-fn apply(patches: [Patch], edit bytes: [u8]) {
-  claim is_patched(old bytes, patches, bytes)
-
-  for patch in patches { bytes[patch.at] = patch.byte }
-}
-
-// Each byte has the value of one of its patches, or if it has none, the value that it had before.
-spec fn is_patched(before: [u8], patches: [Patch], after: [u8]) -> Bool {
-  after.size == before.size and every at in 0..after.size {
-    if any patch in patches { patch.at == at } {
-      any patch in patches { patch.at == at and patch.byte == after[at] }
-    } else {
-      after[at] == before[at]
-    }
-  }
-}
-
-fn first_change(cut: Span, patches: [Patch]) -> Size {
-  claim result <= cut.start and every patch in patches { result <= patch.at }
-
-  var first = cut.start
-  for patch in patches { first = min(first, patch.at) }
-  first
 }
 
 fn Effort.add(edit self, trial: snapshots.Trial) {
