@@ -1,4 +1,7 @@
 // Runs a reader on an input. MACHINE.md describes the machine.
+part fast_machine
+
+import ./compiled { Code, Jump }
 import ./input { Input }
 import ./program { Instruction, Operand, Program }
 
@@ -6,8 +9,6 @@ const max_call_depth = 256
 
 // A `copy` takes an extra step for each so many bytes, so that a limit on steps limits time too.
 const copied_per_step = 64
-
-const steps_between_looks = 4096
 
 pub type Steps = Int where 0 <= it <= 1 << 62
 
@@ -56,26 +57,8 @@ pub fn Machine.run(edit self, reader: Program, input: Input, step_limit: Steps) 
   @run_watched(reader, input, step_limit, (_, _) => {})
 }
 
-// Like `run`, but gives up as soon as the reader is seen to be back in an earlier state, since it
-// would then only use up its steps. It looks after every stretch of steps, by Brent's method.
-pub fn Machine.run_unless_stuck(
-  edit self,
-  reader: Program,
-  input: Input,
-  step_limit: Steps,
-) -> Outcome {
-  var earlier: Machine? = none, stretches = 0
-  loop {
-    outcome = @run(reader, input, min(@steps + steps_between_looks, step_limit))
-    if outcome is not :out_of_steps or @steps >= step_limit { return outcome }
-    if earlier is some(state) and @will_act_like(state) { return :out_of_steps }
-    stretches += 1
-    if stretches.is_power_of_two() { earlier = self }
-  }
-}
-
 // This has to compare everything that an instruction can read.
-fn Machine.will_act_like(self, other: Machine) -> Bool {
+pub fn Machine.will_act_like(self, other: Machine) -> Bool {
   @address == other.address
     and @position == other.position
     and @registers == other.registers

@@ -1,9 +1,25 @@
+import random
 import ./helpers { reader_of }
+import ./input { Change, Patch, Span }
+import ./random_readers { random_bytes, random_setup }
+
+// At each pause, and at the end, the fast machine has to be in the plain one's state.
+fn check_fast(reader: Program, input: Input, step_limit: Steps, budget: Steps) {
+  code = compiled.compile(reader)
+  var fast = Machine(reader), plain = Machine(reader)
+  loop {
+    outcome = fast.run_fast(code, input, step_limit, budget)
+    plain_outcome = plain.run(reader, input, if outcome is none { fast.steps } else { step_limit })
+    expect fast == plain and (outcome else :out_of_steps) == plain_outcome
+    if outcome is not none { return }
+  }
+}
 
 fn run_on(text: Str, bytes: [u8]) -> (Outcome, Machine) {
   reader = reader_of(text)
   var machine = Machine(reader)
   outcome = machine.run(reader, Input.whole(bytes), 1000)
+  check_fast(reader, Input.whole(bytes), 1000, no_pause)
   (outcome, machine)
 }
 
@@ -83,33 +99,6 @@ test "a reader that never stops runs out of steps" {
   expect run_on("memory 640 | copy 0, 640", List.filled(640, u8(0))).1.steps == 11
 }
 
-fn run_watching_for_loops(text: Str) -> (Outcome, Int) {
-  reader = reader_of(text)
-  var machine = Machine(reader)
-  outcome = machine.run_unless_stuck(reader, Input.whole("-".repeat(20_000)), 1_000_000)
-  (outcome, machine.steps)
-}
-
-test "a reader that's going round in circles is given up on early" {
-  (outcome, steps) = run_watching_for_loops("top: read8 r1 | skip -1 | jmp top")
-  expect outcome == :out_of_steps and steps < 50_000
-  expect run_watching_for_loops("top: add r1, r1, 1 | jmp top") == (:out_of_steps, 1_000_000)
-}
-
-// Each loop's length divides a stretch, so only one part of the state differs between looks.
-test "progress in any part of the state isn't taken for a circle" {
-  pause = "mov r1, 0 | ".repeat(1023)
-  for text in [
-    "top: add r1, r1, 1 | jlt r1, 20000, top | abort",
-    "top: read8 r1 | jmp top",
-    "memory 4 | top: load32 r1, 0 | store32 0, r1+1 | div r1, 0, r1-20000 | jmp top",
-    "top: {pause} call top",
-    "{pause.repeat(13)} abort",
-  ] {
-    expect run_watching_for_loops(text).0 is :faulted(_)
-  }
-}
-
 test "the horizon is as far as the reader has looked" {
   for (text, horizon) in [
     ("skip 3 | tell r1", 0),
@@ -120,5 +109,31 @@ test "the horizon is as far as the reader has looked" {
     ("size r1", 5),
   ] {
     expect run_on(text, "abcd").1.horizon == horizon
+  }
+}
+
+test "the fast machine agrees with the plain one, on a changed input" (seed: u32) {
+  var rng = random.new(seed)
+  bytes = concat([random_bytes(seed, 300), [0]])
+  start = rng.below(bytes.size + 1)
+  cut = Span { start, end: start + rng.below(min(bytes.size - start, 9) + 1) }
+  patches = List.filled_by(rng.below(4), i => Patch { at: rng.below(bytes.size), byte: u8(i) })
+  change = Change(cut, patches)
+  reader = random_setup(seed, 0).reader
+  for budget in [no_pause, 1 + rng.below(200)] {
+    check_fast(reader, Input.changed(bytes, change), rng.below(3000), budget)
+  }
+}
+
+test "it stops at just the limit, in a scan, a copy or a circle of jumps" {
+  bytes = List.filled(3000, u8(1))
+  for text in [
+    "top: read8 r1 | jne r1, 0, top",
+    "memory 999 | top: seek 0 | copy 0, 999 | jmp top",
+    "a: jmp b | b: jmp a",
+  ] {
+    for step_limit in 500..540 {
+      check_fast(reader_of(text), Input.whole(bytes), step_limit, no_pause)
+    }
   }
 }

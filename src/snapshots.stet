@@ -1,6 +1,7 @@
 // Saves a trial from repeating the part of the run that comes before its first changed byte.
+import ./compiled { Code }
 import ./input { Input }
-import ./machine { Machine, Outcome, Steps }
+import ./machine { Machine, Steps }
 import ./program { Program }
 
 // About this many are kept, evenly spread over the run.
@@ -8,7 +9,12 @@ const wanted_count = 1024
 
 // Moments in the reader's run on one input, the base, in order. The first is the run's start, which
 // suits any input.
-pub type Snapshots { moments: List<Machine> }
+pub type Snapshots {
+  moments: List<Machine>,
+
+  // The next moment is known to depend on at least this many bytes.
+  next_horizon: Int = 0,
+}
 
 pub fn Snapshots.new(reader: Program) -> Snapshots { Snapshots { moments: [Machine(reader)] } }
 
@@ -18,44 +24,42 @@ pub fn spacing_for(reader: Program, base_steps: Int) -> Int {
   max(base_steps / wanted_count, 64 + reader.memory_size / 16)
 }
 
-pub data Trial { stopped: Machine, outcome: Outcome, steps_skipped: Int }
-
-// Runs the reader on an input whose first `unchanged` bytes are the base's. For as long as it has
-// looked no further, this is the base's run too, so that's when new snapshots are taken.
-pub fn Snapshots.resume(
+// Takes any missing snapshots that suit an input whose first `unchanged` bytes are the base's.
+pub fn Snapshots.extend(
   edit self,
-  reader: Program,
-  input: Input,
+  code: Code,
+  base: [u8],
   unchanged: Size,
   step_limit: Steps,
   spacing: Int,
-) -> Trial {
-  require unchanged <= input.size(), spacing > 0
+) {
+  require spacing > 0
 
+  while @next_horizon <= unchanged {
+    var running = copy @moments[@moments.size - 1]
+    next_steps = running.steps + spacing
+    if next_steps >= step_limit { return }
+    if running.run_fast(code, Input.whole(base), next_steps, machine.no_pause) != :out_of_steps {
+      @next_horizon = Int.max_value()
+    } else {
+      @next_horizon = running.horizon
+      if running.horizon <= unchanged { @moments.push(running) }
+    }
+  }
+}
+
+// Returns the last moment that's also in the run on an input with the same first `unchanged` bytes.
+pub fn Snapshots.latest(self, unchanged: Size, step_limit: Steps) -> read Machine {
   // A run from the start would have reached its limit before any later snapshot.
-  var count = @moments.partition_point(moment => {
+  count = @moments.partition_point(moment => {
     moment.horizon <= unchanged and moment.steps <= step_limit
   })
 
-  var running = copy @moments[count - 1]
-  steps_skipped = running.steps
-  while running.horizon <= unchanged {
-    outcome = running.run(reader, input, min(running.steps + spacing, step_limit))
-    if outcome is not :out_of_steps or running.steps >= step_limit {
-      return Trial { stopped: running, outcome, steps_skipped }
-    }
-
-    if running.horizon <= unchanged {
-      @moments.insert(count, running)
-      count += 1
-    }
-  }
-
-  outcome = running.run_unless_stuck(reader, input, step_limit)
-  Trial { stopped: running, outcome, steps_skipped }
+  @moments[count - 1]
 }
 
 // Call this when the base is replaced by an input that shares only its first `unchanged` bytes.
 pub fn Snapshots.forget_after(edit self, unchanged: Size) {
   @moments.truncate(@moments.partition_point(moment => moment.horizon <= unchanged))
+  @next_horizon = 0
 }

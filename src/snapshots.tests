@@ -1,19 +1,23 @@
 import ./helpers { Piece, generated_reader, reader_of, small_bytes }
+import ./trial { Trial }
 
 // Replaces the end of the base, and may make the result the new base.
 data Change { kept: u8, ending: List<u8>, step_limit: u8, spacing: u8, becomes_base: Bool }
 
 fn check_changes(reader: Program, original: [u8], changes: [Change]) {
+  code = compiled.compile(reader)
   var base = copy original, saved = Snapshots(reader)
   for change in changes {
     unchanged = Int(change.kept) % (base.size + 1)
     bytes = concat([base[..unchanged], small_bytes(change.ending)])
     spacing = 1 + Int(change.spacing) % 3
-    trial = saved.resume(reader, Input.whole(bytes), unchanged, change.step_limit, spacing)
+    saved.extend(code, base, unchanged, 255, spacing)
+    var resumed = Trial(saved.latest(unchanged, change.step_limit))
+    outcome = resumed.finish(code, Input.whole(bytes), change.step_limit)
 
     var fresh = Machine(reader)
-    expect trial.outcome == fresh.run(reader, Input.whole(bytes), change.step_limit)
-    expect trial.stopped == fresh
+    expect outcome == fresh.run(reader, Input.whole(bytes), change.step_limit)
+    expect resumed.machine == fresh
     if change.becomes_base {
       base = bytes
       saved.forget_after(unchanged)
@@ -57,8 +61,8 @@ test "the same for every two instructions, as the input is cut short a byte at a
 fn steps_skipped(text: Str, unchanged: Size) -> Int {
   reader = reader_of(text)
   var saved = Snapshots(reader)
-  _ = saved.resume(reader, Input.whole("abcdef"), 6, 100, 1)
-  saved.resume(reader, Input.whole("abcdef"), unchanged, 100, 1).steps_skipped
+  saved.extend(compiled.compile(reader), "abcdef", 6, 100, 1)
+  saved.latest(unchanged, 100).steps
 }
 
 test "a trial resumes just before it would see a changed byte" {

@@ -1,9 +1,11 @@
 // The smallest crashing input so far. Only this module can change it, so the search can propose
 // any cut that it likes.
+import ./compiled { Code }
 import ./crash { Crash, Run, Setup }
 import ./input { Change, Input }
 import ./machine { Steps }
 import ./snapshots { Snapshots }
+import ./trial { Trial }
 
 pub type Specimen {
   pub readonly bytes: List<u8>,
@@ -11,6 +13,7 @@ pub type Specimen {
 
   // How long the reader takes to crash on these bytes.
   pub readonly steps: Int,
+  code: Code,
   snapshots: Snapshots,
   pub readonly effort: Effort = Effort {},
 }
@@ -25,7 +28,8 @@ pub fn Specimen.new(setup: Setup, take bytes: List<u8>) -> Specimen {
 
   run = setup.run(bytes)
   :crashed(crash) = run.ending else fail NoCrash { run }
-  Specimen { bytes, crash, steps: run.steps, snapshots: Snapshots(setup.reader) }
+  code = compiled.compile(setup.reader)
+  Specimen { bytes, crash, steps: run.steps, code, snapshots: Snapshots(setup.reader) }
 }
 
 // Makes the change if the reader then crashes in the same way, within the limit.
@@ -36,10 +40,11 @@ pub fn Specimen.try_change(edit self, setup: Setup, change: Change, step_limit: 
   claim if not result { @bytes == old @bytes }
 
   spacing = snapshots.spacing_for(setup.reader, @steps)
-  candidate = Input.changed(@bytes, change)
-  trial = @snapshots.resume(setup.reader, candidate, change.unchanged(), step_limit, spacing)
-  @effort.add(trial)
-  run = Run.of(trial.stopped, trial.outcome, setup.caller_count)
+  @snapshots.extend(@code, @bytes, change.unchanged(), step_limit, spacing)
+  var attempt = Trial(@snapshots.latest(change.unchanged(), step_limit))
+  outcome = attempt.finish(@code, Input.changed(@bytes, change), step_limit)
+  @effort.add(attempt)
+  run = Run.of(attempt.machine, outcome, setup.caller_count)
   if run.ending is not :crashed(found) or found != @crash { return false }
 
   change.apply(edit @bytes)
@@ -48,8 +53,8 @@ pub fn Specimen.try_change(edit self, setup: Setup, change: Change, step_limit: 
   true
 }
 
-fn Effort.add(edit self, trial: snapshots.Trial) {
+fn Effort.add(edit self, attempt: Trial) {
   @cuts_tried += 1
-  @steps_run += trial.stopped.steps - trial.steps_skipped
-  @steps_skipped += trial.steps_skipped
+  @steps_run += attempt.machine.steps - attempt.steps_skipped
+  @steps_skipped += attempt.steps_skipped
 }

@@ -1,0 +1,181 @@
+// Prepares a reader for `Machine.run_fast`.
+//
+// Each address gets an entry, which may stand for several instructions that begin there. So a run
+// can pass between the fast machine and the plain one at any address.
+import ./program { Instruction, Op, Operand, Program, Register }
+
+// The most instructions that one entry looks through, to find where a jump really leads.
+pub const max_hops = 30
+
+pub type Action =
+  | move
+  | add
+  | subtract
+  | multiply
+  | divide
+  | remainder
+  | bit_and
+  | bit_or
+  | bit_xor
+  | shift_left
+  | shift_right
+  | load8
+  | load16
+  | load32
+  | store8
+  | store16
+  | store32
+  | jump
+  | if_equal
+  | if_unequal
+  | if_below
+  | if_at_most
+  | if_above
+  | if_at_least
+  | call
+  | leave
+  | read8
+  | read16
+  | read32
+  | read16_be
+  | read32_be
+  | read_block
+  | skip
+  | seek
+  | tell
+  | input_size
+  | if_short
+  | choose  // Several comparisons of one register with constants.
+  | scan    // Reads a byte and chooses by it, for as long as that leads back here.
+  | stop    // The run ends here, which is left to the plain machine.
+
+// Steps are only counted when the address jumps, since in between they go up along with it. So a
+// jump's `cost` is the steps that it takes, less how far forward it goes.
+pub data Jump { target: u32, cost: i32 }
+
+pub data Entry {
+  action: Action,
+  to: Register = 0,
+  a: Operand = Operand {},
+  b: Operand = Operand {},
+  jump: Jump = Jump { target: 0, cost: 0 },
+
+  // For `choose` and `scan`, an index in `choices`.
+  index: u32 = 0,
+}
+
+// Where each value of a byte leads.
+pub type Choice = [Jump; 256]
+
+// There's one more entry than the reader has instructions.
+pub data Code { reader: Program, entries: List<Entry>, choices: List<Choice> }
+
+pub fn compile(reader: Program) -> Code {
+  var code = Code { reader, entries: [], choices: [] }
+  for address in 0..reader.code.size { code.entries.push(code.entry_at(address)) }
+  code.entries.push(Entry { action: :stop })
+  code
+}
+
+fn Code.entry_at(edit self, address: Size) -> Entry {
+  code = @reader.code[..]
+  Instruction { op, to, a, b, target } = code[address]
+  if byte_read(code, address) is some(at) and tested_at(code, at + 1) == code[at].to {
+    return Entry { action: :scan, to: code[at].to, index: @add_choice(address, at + 1) }
+  }
+
+  // Only the first comparison of a chain gets a table.
+  if tested_at(code, address) is some(subject)
+      and tested_at(code, address + 1) == subject
+      and tested_at(code, address - 1) != subject {
+    (offset, span) = try_range(code[address]) else panic("tested_at saw a range")
+    return Entry {
+      action: :choose,
+      to: subject,
+      a: Operand { slot: subject, offset },
+      b: Operand { offset: span },
+      jump: follow(code, address, target, 1, none),
+      index: @add_choice(address, address),
+    }
+  }
+
+  Entry { action: action_for(op), to, a, b, jump: follow(code, address, target, 1, none) }
+}
+
+// Finds a `read8` that's here, or just after a test that there's a byte left.
+fn byte_read(code: [Instruction], address: Size) -> Size? {
+  first = code[address]
+  at = if first.op is :if_short and first.a == Operand { offset: 1 } {
+    address + 1
+  } else {
+    address
+  }
+
+  if code.get(at)?.op == :read8 { at } else { none }
+}
+
+// Returns the register that an instruction compares with a constant that a byte could have.
+fn tested_at(code: [Instruction], address: Int) -> Register? {
+  instruction = try code.get(address)
+  if instruction.b.offset > 255 or try_range(instruction) is none { return none }
+  Register.of(instruction.a.slot)
+}
+
+// Puts a comparison with a constant in the form `register + offset <= span`.
+fn try_range(instruction: Instruction) -> (u32, u32)? {
+  if instruction.b.slot != program.zero_slot { return none }
+  constant = instruction.b.offset
+  largest = u32.max_value()
+  (first, last): (u32, u32) = match instruction.op {
+    :if_equal => (constant, constant)
+    :if_unequal => (constant +% 1, constant -% 1)
+    :if_below if constant > 0 => (0, constant - 1)
+    :if_at_most => (0, constant)
+    :if_above if constant < largest => (constant + 1, largest)
+    :if_at_least => (constant, largest)
+    else => return none
+  }
+
+  (instruction.a.offset -% first, last -% first)
+}
+
+// The entry at `from` runs straight on to the comparison at `first_test`.
+fn Code.add_choice(edit self, from: Size, first_test: Size) -> u32 {
+  code = @reader.code[..]
+  var choice = [Jump { target: 0, cost: 0 }; 256]
+  for value in 0..256 {
+    known = Known { slot: code[first_test].a.slot, value: u32(value) }
+    choice[value] = follow(code, from, first_test, first_test - from, known)
+  }
+
+  @choices.push(choice)
+  u32(@choices.size - 1)
+}
+
+type Known { slot: program.Slot, value: u32 }
+
+// Goes on from `start` through the jumps whose way is already known.
+fn follow(code: [Instruction], from: Size, start: Size, steps_taken: Size, known: Known?) -> Jump {
+  var at = start, steps = steps_taken
+  while steps < max_hops {
+    instruction = code.get(at) else break
+    if instruction.op is :jump {
+      at = instruction.target
+    } else if known is some(register)
+        and instruction.a.slot == register.slot
+        and try_range(instruction) is some((offset, span)) {
+      at = if register.value +% offset <= span { instruction.target } else { at + 1 }
+    } else {
+      break
+    }
+
+    steps += 1
+  }
+
+  Jump { target: u32(at), cost: i32(steps - (at - from)) }
+}
+
+fn action_for(op: Op) -> Action {
+  if op is :halt | :abort { return :stop }
+  Action.from_name(op.name) else panic("{op.name} has no action")
+}

@@ -1,0 +1,43 @@
+// A run of the reader on a changed input, which can be made a little at a time.
+import ./compiled { Code }
+import ./input { Input }
+import ./machine { Machine, Outcome, Steps }
+
+const work_between_looks = 4096
+
+pub type Trial {
+  pub readonly machine: Machine,
+  pub readonly steps_skipped: Int,
+
+  // An earlier state to compare with, and how many times the reader has been looked at.
+  earlier: Machine? = none,
+  look_count: Int = 0,
+}
+
+pub fn Trial.new(snapshot: Machine) -> Trial {
+  Trial { machine: snapshot, steps_skipped: snapshot.steps }
+}
+
+// Like `Machine.run_fast`, but gives up as soon as the reader is seen to be back in an earlier
+// state, since it would then only use up its steps. It looks by Brent's method.
+pub fn Trial.advance(
+  edit self,
+  code: Code,
+  input: Input,
+  step_limit: Steps,
+  budget: Steps,
+) -> Outcome? {
+  for _ in 0..budget.ceil_div(work_between_looks) {
+    outcome = @machine.run_fast(code, input, step_limit, work_between_looks)
+    if outcome is not none { return outcome }
+    if @earlier is some(state) and @machine.will_act_like(state) { return :out_of_steps }
+    @look_count += 1
+    if @look_count.is_power_of_two() { @earlier = @machine }
+  }
+
+  none
+}
+
+pub fn Trial.finish(edit self, code: Code, input: Input, step_limit: Steps) -> Outcome {
+  @advance(code, input, step_limit, machine.no_pause) else panic("no step limit is that high")
+}
