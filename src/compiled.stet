@@ -2,6 +2,7 @@
 //
 // Each address gets an entry, which may stand for several instructions that begin there. So a run
 // can pass between the fast machine and the plain one at any address.
+import ./loops { CountedLoop }
 import ./program { Instruction, Op, Operand, Program, Register }
 
 // The most instructions that one entry looks through, to find where a jump really leads.
@@ -47,6 +48,7 @@ pub type Action =
   | if_short
   | choose  // Several comparisons of one register with constants.
   | scan    // Reads a byte and chooses by it, for as long as that leads back here.
+  | repeat  // The jump back in a loop that only counts.
   | stop    // The run ends here, which is left to the plain machine.
 
 // Steps are only counted when the address jumps, since in between they go up along with it. So a
@@ -60,18 +62,27 @@ pub data Entry {
   b: Operand = Operand {},
   jump: Jump = Jump { target: 0, cost: 0 },
 
-  // For `choose` and `scan`, an index in `choices`.
+  // For `choose` and `scan`, an index in `choices`, and for `repeat`, one in `counted_loops`.
   index: u32 = 0,
 }
 
 // Where each value of a byte leads.
 pub type Choice = [Jump; 256]
 
-// There's one more entry than the reader has instructions.
-pub data Code { reader: Program, entries: List<Entry>, choices: List<Choice> }
+pub data Code {
+  reader: Program,
+
+  // If the reader has no load, then what it stores makes no difference, and may be left out.
+  keeps_memory: Bool,
+
+  // There's one more entry than the reader has instructions.
+  entries: List<Entry> = [],
+  choices: List<Choice> = [],
+  counted_loops: List<CountedLoop> = [],
+}
 
 pub fn compile(reader: Program) -> Code {
-  var code = Code { reader, entries: [], choices: [] }
+  var code = Code { reader, keeps_memory: reader.code.any(instruction => instruction.op.is_load()) }
   for address in 0..reader.code.size { code.entries.push(code.entry_at(address)) }
   code.entries.push(Entry { action: :stop })
   code
@@ -80,6 +91,12 @@ pub fn compile(reader: Program) -> Code {
 fn Code.entry_at(edit self, address: Size) -> Entry {
   code = @reader.code[..]
   Instruction { op, to, a, b, target } = code[address]
+  jump = follow(code, address, target, 1, none)
+  if loops.ending_at(@reader, address, @keeps_memory) is some(counted) {
+    @counted_loops.push(counted)
+    return Entry { action: :repeat, jump, index: u32(@counted_loops.size - 1) }
+  }
+
   if byte_read(code, address) is some(at) and tested_at(code, at + 1) == code[at].to {
     return Entry { action: :scan, to: code[at].to, index: @add_choice(address, at + 1) }
   }
@@ -94,12 +111,12 @@ fn Code.entry_at(edit self, address: Size) -> Entry {
       to: subject,
       a: Operand { slot: subject, offset },
       b: Operand { offset: span },
-      jump: follow(code, address, target, 1, none),
+      jump,
       index: @add_choice(address, address),
     }
   }
 
-  Entry { action: action_for(op), to, a, b, jump: follow(code, address, target, 1, none) }
+  Entry { action: action_for(op), to, a, b, jump }
 }
 
 // Finds a `read8` that's here, or just after a test that there's a byte left.

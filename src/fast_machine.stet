@@ -1,4 +1,5 @@
-// Runs a reader several times as fast as `Machine.run` does, and leaves the very same state.
+// Runs a reader several times as fast as `Machine.run` does, and leaves the same state, apart from
+// memory that the reader has no way to load.
 //
 // It only handles what goes well. Faults, the last few steps before the limit, and reads that meet
 // a cut or a patch are all passed to the plain machine, one instruction at a time.
@@ -17,17 +18,19 @@ pub fn Machine.run_fast(
 ) -> Outcome? {
   // A sprint only looks at its steps when it jumps, so it may go this far past its stop.
   overrun = code.entries.size + 2 * compiled.max_hops
-  pause_at = @steps + min(budget, step_limit - @steps)
+  var pause_at = @steps + min(budget, step_limit - @steps)
   loop {
-    @sprint(code, input, min(pause_at, step_limit - overrun))
+    @sprint(code, input, edit pause_at, step_limit - overrun)
     outcome = @run(code.reader, input, min(@steps + 1, step_limit))
     if outcome is not :out_of_steps or @steps >= step_limit { return outcome }
     if @steps >= pause_at { return none }
   }
 }
 
-// Runs until it has taken about `stop` steps in all, or comes to something that it can't handle.
-fn Machine.sprint(edit self, code: Code, input: Input, stop: Int) {
+// Runs until its steps reach about `pause_at` or `last_step`, or it comes to something that it
+// can't handle. Passes of a loop that are skipped take no work, so they put off the pause.
+fn Machine.sprint(edit self, code: Code, input: Input, edit pause_at: Int, last_step: Int) {
+  var stop = min(pause_at, last_step)
   if @steps >= stop { return }
   entries = code.entries[..]
   choices = code.choices[..]
@@ -75,6 +78,28 @@ fn Machine.sprint(edit self, code: Code, input: Input, stop: Int) {
         jump = choices[entry.index][registers[to]]
       } else if a <= b {
         jump = entry.jump
+      }
+      :repeat => {
+        counted = code.counted_loops[entry.index]
+        steps = stop - fuel + address
+        passes = counted.sure_passes(registers, bytes.size - position, last_step - steps) - 1
+
+        // The state is only whole again after the last pass, so that mustn't be cut short by a
+        // pause.
+        if passes > 0 and steps + counted.steps < stop {
+          skip_passes(counted, passes, bytes[position..], edit registers, edit memory)
+          position += u32(passes * counted.advance)
+          if counted.reach > 0 {
+            horizon = max(horizon, Int(position) - counted.advance + counted.reach)
+          }
+
+          pause_at += passes * counted.steps
+          stop = min(pause_at, last_step)
+          fuel = stop - (steps + passes * counted.steps) + address
+        }
+
+        back = counted.back
+        if back.op.holds(back.a.value(registers), back.b.value(registers)) { jump = entry.jump }
       }
       :call => {
         if @calls.size >= max_call_depth { break }
@@ -167,4 +192,23 @@ fn Machine.sprint(edit self, code: Code, input: Input, stop: Int) {
   @position = position
   @horizon = horizon
   @steps = stop - fuel + address
+}
+
+// Does what these passes of a loop would to its counters and to memory.
+fn skip_passes(
+  counted: CountedLoop,
+  passes: Int,
+  ahead: [u8],
+  edit registers: Registers,
+  edit memory: [u8],
+) {
+  if counted.transfer is some(place) {
+    to = Int(place.value(registers))
+    size = passes * counted.advance
+    memory[to..to + size].copy_from(ahead[..size])
+  }
+
+  for slot in counted.counters {
+    registers[slot] = registers[slot] +% counted.strides[slot] *% u32(passes)
+  }
 }

@@ -3,7 +3,8 @@ part fast_machine
 
 import ./compiled { Code, Jump }
 import ./input { Input }
-import ./program { Instruction, Operand, Program }
+import ./loops { CountedLoop }
+import ./program { Instruction, Operand, Program, Registers }
 
 const max_call_depth = 256
 
@@ -28,7 +29,7 @@ pub type Outcome = halted | faulted(FaultKind) | out_of_steps
 pub type Machine {
   // After a fault, this is the faulting instruction.
   pub readonly address: u32 = 0,
-  registers: [u32; program.register_count + 1] = [0; program.register_count + 1],
+  registers: Registers = program.zeros,
   pub readonly memory: List<u8>,
 
   // The address of each `call` that hasn't returned, outermost first.

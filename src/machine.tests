@@ -10,6 +10,7 @@ fn check_fast(reader: Program, input: Input, step_limit: Steps, budget: Steps) {
   loop {
     outcome = fast.run_fast(code, input, step_limit, budget)
     plain_outcome = plain.run(reader, input, if outcome is none { fast.steps } else { step_limit })
+    if not code.keeps_memory { fast.memory = plain.memory }
     expect fast == plain and (outcome else :out_of_steps) == plain_outcome
     if outcome is not none { return }
   }
@@ -134,6 +135,43 @@ test "it stops at just the limit, in a scan, a copy or a circle of jumps" {
   ] {
     for step_limit in 500..540 {
       check_fast(reader_of(text), Input.whole(bytes), step_limit, no_pause)
+    }
+  }
+}
+
+test "a loop that only counts takes no work, however it ends" {
+  bytes = List.filled_by(4000, at => u8.wrap(at))
+  for text in [
+    "top: add r1, r1, 1 | jlt r1, 3000, top",
+    "mov r1, 900 | top: jeq r1, 0, end | read32 r2 | div r2, r2, 3 | sub r1, r1, 1 | jmp top | end:",
+    "top: jshort 7, end | read16be r2 | skip 1 | jmp top | end:",
+    "top: read8 r1 | jmp top",
+    "top: div r2, 1, r1-700 | add r1, r1, 2 | jmp top",
+    "memory 999 | load8 r1, 0 | top: read32 r2 | shl r3, r1, 2 | store32 r3+1, r2 | mov r1, r1+1 | jmp top",
+    "memory 999 | top: read32be r2 | store16 r1, r2 | add r1, r1, 3 | jmp top",
+    "top: add r1, r1, 1 | jmp top",
+  ] {
+    reader = reader_of(text)
+    check_fast(reader, Input.whole(bytes), 20_000, no_pause)
+    var machine = Machine(reader)
+    expect machine.run_fast(compiled.compile(reader), Input.whole(bytes), 20_000, 300) is not none
+  }
+}
+
+test "a counter that wraps, or steps over its limit, isn't skipped too far" {
+  for jump in ["jeq", "jne", "jlt", "jle", "jgt", "jge"] {
+    for stride in ["1", "-1", "7", "-7", "0x10000001", "0x80000000"] {
+      for (start, limit) in [
+        ("-50", "20"),
+        ("50", "-20"),
+        ("0", "49"),
+        ("50", "r2+70"),
+        ("5", "r1+9"),
+      ] {
+        text =
+          "mov r1, {start} | top: add r1, r1, {stride} | sub r2, r2, 1 | {jump} r1, {limit}, top"
+        check_fast(reader_of(text), Input.whole(""), 900, no_pause)
+      }
     }
   }
 }

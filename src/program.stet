@@ -8,11 +8,16 @@ pub const zero_slot = register_count
 
 pub type Register = u8 where it < register_count
 pub type Slot = u8 where it <= zero_slot
+pub type Registers = [u32; register_count + 1]
 pub type MemorySize = Int where 0 <= it <= max_memory
+
+pub const zeros: Registers = [0; register_count + 1]
 
 // Stands for a register's value plus a constant, which lets the machine fetch any operand without
 // a branch.
 pub data Operand { slot: Slot = zero_slot, offset: u32 = 0 }
+
+pub fn Operand.value(self, registers: Registers) -> u32 { registers[@slot] +% @offset }
 
 // `operands` has a letter for each one that's written: r is the register that gets the result, a
 // and b are values, and l is a label. `width` is how many bytes a load, a store or a read moves.
@@ -56,6 +61,25 @@ pub table Op  | mnemonic: Str | operands: Str | width: u8 {
   tell        | "tell"        | "r"           | 0
   input_size  | "size"        | "r"           | 0
   if_short    | "jshort"      | "al"          | 0
+}
+
+pub fn Op.is_comparison(self) -> Bool { @operands == "abl" }
+
+pub fn Op.sets_register(self) -> Bool { @operands.starts_with("r") }
+
+pub fn Op.is_load(self) -> Bool { self is :load8 | :load16 | :load32 }
+
+// Whether a comparison jumps. A plain jump always does.
+pub fn Op.holds(self, a: u32, b: u32) -> Bool {
+  match self {
+    :if_equal => a == b
+    :if_unequal => a != b
+    :if_below => a < b
+    :if_at_most => a <= b
+    :if_above => a > b
+    :if_at_least => a >= b
+    else => self is :jump
+  }
 }
 
 pub data Instruction {
