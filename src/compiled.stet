@@ -60,6 +60,8 @@ pub data Entry {
   to: Register = 0,
   a: Operand = Operand {},
   b: Operand = Operand {},
+
+  // For `scan`, this leads to its `read8`.
   jump: Jump = Jump { target: 0, cost: 0 },
 
   // For `choose` and `scan`, an index in `choices`, and for `repeat`, one in `counted_loops`.
@@ -81,8 +83,9 @@ pub data Code {
   counted_loops: List<CountedLoop> = [],
 }
 
-pub fn compile(reader: Program) -> Code {
-  var code = Code { reader, keeps_memory: reader.code.any(instruction => instruction.op.is_load()) }
+pub fn compile(reader: Program, keeps_memory: Bool = false) -> Code {
+  has_load = reader.code.any(instruction => instruction.op.is_load())
+  var code = Code { reader, keeps_memory: keeps_memory or has_load }
   for address in 0..reader.code.size { code.entries.push(code.entry_at(address)) }
   code.entries.push(Entry { action: :stop })
   code
@@ -94,11 +97,17 @@ fn Code.entry_at(edit self, address: Size) -> Entry {
   jump = follow(code, address, target, 1, none)
   if loops.ending_at(@reader, address, @keeps_memory) is some(counted) {
     @counted_loops.push(counted)
-    return Entry { action: :repeat, jump, index: u32(@counted_loops.size - 1) }
+    return Entry { action: :repeat, a, b, jump, index: u32(@counted_loops.size - 1) }
   }
 
   if byte_read(code, address) is some(at) and tested_at(code, at + 1) == code[at].to {
-    return Entry { action: :scan, to: code[at].to, index: @add_choice(address, at + 1) }
+    to_read = Jump { target: u32(at), cost: 0 }
+    return Entry {
+      action: :scan,
+      to: code[at].to,
+      jump: to_read,
+      index: @add_choice(address, at + 1),
+    }
   }
 
   // Only the first comparison of a chain gets a table.

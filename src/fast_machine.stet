@@ -5,6 +5,8 @@
 // a cut or a patch are all passed to the plain machine, one instruction at a time.
 part of machine
 
+import hint
+
 // A budget that outlasts any step limit.
 pub const no_pause: Steps = 1 << 62
 
@@ -16,12 +18,40 @@ pub fn Machine.run_fast(
   step_limit: Steps,
   budget: Steps,
 ) -> Outcome? {
+  var nobody = Nobody {}
+  @run_fast_watched(code, input, step_limit, budget, edit nobody)
+}
+
+// Like `run`, but tells a watcher what happens.
+pub fn Machine.run_to_end<W: Watcher>(
+  edit self,
+  code: Code,
+  input: Input,
+  step_limit: Steps,
+  edit onlooker: W,
+) -> Outcome {
+  @run_fast_watched(code, input, step_limit, no_pause, edit onlooker) else panic("it never pauses")
+}
+
+fn Machine.run_fast_watched<W: Watcher>(
+  edit self,
+  code: Code,
+  input: Input,
+  step_limit: Steps,
+  budget: Steps,
+  edit onlooker: W,
+) -> Outcome? {
   // A sprint only looks at its steps when it jumps, so it may go this far past its stop.
   overrun = code.entries.size + 2 * compiled.max_hops
   var pause_at = @steps + min(budget, step_limit - @steps)
   loop {
-    @sprint(code, input, edit pause_at, step_limit - overrun)
-    outcome = @run(code.reader, input, min(@steps + 1, step_limit))
+    @sprint(code, input, edit pause_at, step_limit - overrun, edit onlooker)
+    outcome = @run_watched(code.reader, input, min(@steps + 1, step_limit), (state, next) => {
+      entry = Entry { ..code.entries[state.address], to: next.to, a: next.a, b: next.b }
+      place = Place { address: state.address, position: state.position, calls: state.calls }
+      onlooker.see(next.op, entry, place, state.value(next.a), state.value(next.b))
+    })
+
     if outcome is not :out_of_steps or @steps >= step_limit { return outcome }
     if @steps >= pause_at { return none }
   }
@@ -29,7 +59,15 @@ pub fn Machine.run_fast(
 
 // Runs until its steps reach about `pause_at` or `last_step`, or it comes to something that it
 // can't handle. Passes of a loop that are skipped take no work, so they put off the pause.
-fn Machine.sprint(edit self, code: Code, input: Input, edit pause_at: Int, last_step: Int) {
+fn Machine.sprint<W: Watcher>(
+  edit self,
+  code: Code,
+  input: Input,
+  edit pause_at: Int,
+  last_step: Int,
+  edit onlooker: W,
+) {
+  hint.no_inline()
   var stop = min(pause_at, last_step)
   if @steps >= stop { return }
   entries = code.entries[..]
@@ -43,37 +81,112 @@ fn Machine.sprint(edit self, code: Code, input: Input, edit pause_at: Int, last_
   var fuel = stop - @steps + address
   loop {
     entry = entries[address]
-    a = registers[entry.a.slot] +% entry.a.offset
-    b = registers[entry.b.slot] +% entry.b.offset
+    a = entry.a.value(registers)
+    b = entry.b.value(registers)
     to = entry.to
+    place = Place { address: u32(address), position, calls: @calls }
     var jump: Jump? = none
     match entry.action {
-      :move => registers[to] = a
-      :add => registers[to] = a +% b
-      :subtract => registers[to] = a -% b
-      :multiply => registers[to] = a *% b
-      :divide => registers[to] = if b == 0 { break } else { a / b }
-      :remainder => registers[to] = if b == 0 { break } else { a % b }
-      :bit_and => registers[to] = a & b
-      :bit_or => registers[to] = a | b
-      :bit_xor => registers[to] = a ^ b
-      :shift_left => registers[to] = if b < 32 { a <<% b } else { 0 }
-      :shift_right => registers[to] = if b < 32 { a >> b } else { 0 }
+      :move => {
+        onlooker.see(:move, entry, place, a, b)
+        registers[to] = a
+      }
+      :add => {
+        onlooker.see(:add, entry, place, a, b)
+        registers[to] = a +% b
+      }
+      :subtract => {
+        onlooker.see(:subtract, entry, place, a, b)
+        registers[to] = a -% b
+      }
+      :multiply => {
+        onlooker.see(:multiply, entry, place, a, b)
+        registers[to] = a *% b
+      }
+      :bit_and => {
+        onlooker.see(:bit_and, entry, place, a, b)
+        registers[to] = a & b
+      }
+      :bit_or => {
+        onlooker.see(:bit_or, entry, place, a, b)
+        registers[to] = a | b
+      }
+      :bit_xor => {
+        onlooker.see(:bit_xor, entry, place, a, b)
+        registers[to] = a ^ b
+      }
+      :shift_left => {
+        onlooker.see(:shift_left, entry, place, a, b)
+        registers[to] = if b < 32 { a <<% b } else { 0 }
+      }
+      :shift_right => {
+        onlooker.see(:shift_right, entry, place, a, b)
+        registers[to] = if b < 32 { a >> b } else { 0 }
+      }
+      :divide => {
+        if b == 0 { break }
+        onlooker.see(:divide, entry, place, a, b)
+        registers[to] = a / b
+      }
+      :remainder => {
+        if b == 0 { break }
+        onlooker.see(:remainder, entry, place, a, b)
+        registers[to] = a % b
+      }
 
-      :load8 => registers[to] = memory.get(a) else break
-      :load16 => registers[to] = memory.le16(a) else break
-      :load32 => registers[to] = memory.le32(a) else break
-      :store8 => if a < memory.size { memory[a] = u8.wrap(b) } else { break }
-      :store16 => if Int(a) + 2 <= memory.size { memory.store_le16(a, u16.wrap(b)) } else { break }
-      :store32 => if Int(a) + 4 <= memory.size { memory.store_le32(a, b) } else { break }
+      :load8 => {
+        registers[to] = memory.get(a) else break
+        onlooker.see(:load8, entry, place, a, b)
+      }
+      :load16 => {
+        registers[to] = memory.le16(a) else break
+        onlooker.see(:load16, entry, place, a, b)
+      }
+      :load32 => {
+        registers[to] = memory.le32(a) else break
+        onlooker.see(:load32, entry, place, a, b)
+      }
+      :store8 => {
+        if a >= memory.size { break }
+        onlooker.see(:store8, entry, place, a, b)
+        memory[a] = u8.wrap(b)
+      }
+      :store16 => {
+        if Int(a) + 2 > memory.size { break }
+        onlooker.see(:store16, entry, place, a, b)
+        memory.store_le16(a, u16.wrap(b))
+      }
+      :store32 => {
+        if Int(a) + 4 > memory.size { break }
+        onlooker.see(:store32, entry, place, a, b)
+        memory.store_le32(a, b)
+      }
 
       :jump => jump = entry.jump
-      :if_equal => if a == b { jump = entry.jump }
-      :if_unequal => if a != b { jump = entry.jump }
-      :if_below => if a < b { jump = entry.jump }
-      :if_at_most => if a <= b { jump = entry.jump }
-      :if_above => if a > b { jump = entry.jump }
-      :if_at_least => if a >= b { jump = entry.jump }
+      :if_equal => {
+        onlooker.see(:if_equal, entry, place, a, b)
+        if a == b { jump = entry.jump }
+      }
+      :if_unequal => {
+        onlooker.see(:if_unequal, entry, place, a, b)
+        if a != b { jump = entry.jump }
+      }
+      :if_below => {
+        onlooker.see(:if_below, entry, place, a, b)
+        if a < b { jump = entry.jump }
+      }
+      :if_at_most => {
+        onlooker.see(:if_at_most, entry, place, a, b)
+        if a <= b { jump = entry.jump }
+      }
+      :if_above => {
+        onlooker.see(:if_above, entry, place, a, b)
+        if a > b { jump = entry.jump }
+      }
+      :if_at_least => {
+        onlooker.see(:if_at_least, entry, place, a, b)
+        if a >= b { jump = entry.jump }
+      }
       :choose => if registers[to] < 256 {
         jump = choices[entry.index][registers[to]]
       } else if a <= b {
@@ -84,9 +197,10 @@ fn Machine.sprint(edit self, code: Code, input: Input, edit pause_at: Int, last_
         steps = stop - fuel + address
         passes = counted.sure_passes(registers, bytes.size - position, last_step - steps) - 1
 
-        // The state is only whole again after the last pass, so that mustn't be cut short by a
-        // pause.
-        if passes > 0 and steps + counted.steps < stop {
+        // The state is only whole again after the last pass, so a pause mustn't cut that short.
+        if passes > 0
+            and steps + counted.steps < stop
+            and onlooker.see_passes(counted, passes, place, registers) {
           skip_passes(counted, passes, bytes[position..], edit registers, edit memory)
           position += u32(passes * counted.advance)
           if counted.reach > 0 {
@@ -98,8 +212,9 @@ fn Machine.sprint(edit self, code: Code, input: Input, edit pause_at: Int, last_
           fuel = stop - (steps + passes * counted.steps) + address
         }
 
-        back = counted.back
-        if back.op.holds(back.a.value(registers), back.b.value(registers)) { jump = entry.jump }
+        (left, right) = (entry.a.value(registers), entry.b.value(registers))
+        onlooker.see(counted.back, entry, Place { ..place, position }, left, right)
+        if counted.back.holds(left, right) { jump = entry.jump }
       }
       :call => {
         if @calls.size >= max_call_depth { break }
@@ -114,26 +229,31 @@ fn Machine.sprint(edit self, code: Code, input: Input, edit pause_at: Int, last_
 
       :read8 => {
         registers[to] = bytes.get(position) else break
+        onlooker.see(:read8, entry, place, a, b)
         position += 1
         horizon = max(horizon, position)
       }
       :read16 => {
         registers[to] = bytes.le16(position) else break
+        onlooker.see(:read16, entry, place, a, b)
         position += 2
         horizon = max(horizon, position)
       }
       :read32 => {
         registers[to] = bytes.le32(position) else break
+        onlooker.see(:read32, entry, place, a, b)
         position += 4
         horizon = max(horizon, position)
       }
       :read16_be => {
         registers[to] = bytes.be16(position) else break
+        onlooker.see(:read16_be, entry, place, a, b)
         position += 2
         horizon = max(horizon, position)
       }
       :read32_be => {
         registers[to] = bytes.be32(position) else break
+        onlooker.see(:read32_be, entry, place, a, b)
         position += 4
         horizon = max(horizon, position)
       }
@@ -141,6 +261,7 @@ fn Machine.sprint(edit self, code: Code, input: Input, edit pause_at: Int, last_
         steps = Int(b / copied_per_step)
         block = bytes.slice(position, Int(position) + b) else break
         if Int(a) + b > memory.size or fuel - steps <= address { break }
+        onlooker.see(:read_block, entry, place, a, b)
         memory[a..Int(a) + b].copy_from(block)
         position += b
         horizon = max(horizon, position)
@@ -156,6 +277,7 @@ fn Machine.sprint(edit self, code: Code, input: Input, edit pause_at: Int, last_
           at += 1
         }
 
+        onlooker.see_scan(Place { ..place, address: entry.jump.target }, at + 1 - position)
         registers[to] = bytes[at]
         jump = choice[bytes[at]]
         position = u32(at + 1)
@@ -163,16 +285,28 @@ fn Machine.sprint(edit self, code: Code, input: Input, edit pause_at: Int, last_
       }
       :skip => {
         if position +% a < stretch.start { break }
+        onlooker.see(:skip, entry, place, a, b)
         position = position +% a
+
+        // The processor's own guesses lag behind a reader that skips from record to record.
         for line in 0..4 { bytes.prefetch(Int(position) + 1024 + 64 * line) }
       }
-      :seek => position = if a < stretch.start { break } else { a }
-      :tell => registers[to] = position
+      :seek => {
+        if a < stretch.start { break }
+        onlooker.see(:seek, entry, place, a, b)
+        position = a
+      }
+      :tell => {
+        onlooker.see(:tell, entry, place, a, b)
+        registers[to] = position
+      }
       :input_size => {
+        onlooker.see(:input_size, entry, place, a, b)
         horizon = max(horizon, input.size() + 1)
         registers[to] = u32(input.size())
       }
       :if_short => {
+        onlooker.see(:if_short, entry, place, a, b)
         horizon = max(horizon, Int(position) + a)
         if Int(position) + a > input.size() { jump = entry.jump }
       }

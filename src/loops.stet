@@ -22,7 +22,7 @@ pub data Test { address: u32, op: Op, a: Linear, b: Linear, is_true: Bool, advan
 pub data Read { address: u32, advance: u32, width: u8 }
 
 pub data CountedLoop {
-  back: Instruction,
+  back: Op,
   steps: Int,
   counters: List<Slot> = [],
   strides: Registers = program.zeros,
@@ -104,7 +104,7 @@ pub fn ending_at(reader: Program, end: Size, keeps_memory: Bool) -> CountedLoop?
   }
 
   var pass = Pass {
-    found: CountedLoop { back, steps: end - top + 1 },
+    found: CountedLoop { back: back.op, steps: end - top + 1 },
     contents: [Content.unknown; program.register_count + 1],
     memory_size: reader.memory_size,
   }

@@ -1,10 +1,11 @@
 // Runs a reader on an input. MACHINE.md describes the machine.
 part fast_machine
 
-import ./compiled { Code, Jump }
+import ./compiled { Code, Entry, Jump }
 import ./input { Input }
 import ./loops { CountedLoop }
 import ./program { Instruction, Operand, Program, Registers }
+import ./watcher { Nobody, Place, Watcher }
 
 const max_call_depth = 256
 

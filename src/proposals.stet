@@ -1,7 +1,7 @@
 // Picks the cuts in a window that follow the file's structure, as a trace shows it. A cut that's
 // made blindly usually leaves the reader in the middle of a record.
 import ./input { Span }
-import ./tracer { Mark, Notes }
+import ./tracer { Notes }
 
 // How many sites' records to try in one window.
 const max_record_cuts = 3
@@ -11,7 +11,7 @@ const max_record_cuts = 3
 pub fn for_window(notes: Notes, window: Span) -> List<Span> {
   min_size = (window.size() + 3) / 4
   var cuts = whole_records(notes, window, min_size)
-  for cut in [longest_unread(notes.marks, window), whole_units(notes, window)] {
+  for cut in [notes.marks.longest_unread(window, min_size), whole_units(notes, window)] {
     if cut is some(span) and span.size() >= min_size and span != window { cuts.push_unique(span) }
   }
 
@@ -22,34 +22,7 @@ pub fn for_window(notes: Notes, window: Span) -> List<Span> {
 // Returns cuts from a site's first read in the window to its last. The earliest sites come first,
 // since the reader meets a record's header before its contents.
 fn whole_records(notes: Notes, window: Span, min_size: Size) -> List<Span> {
-  var spans = List<Span?>.filled(notes.mark_count, none)
-  for at in window.start..min(window.end + 1, notes.marks.size) {
-    mark = notes.marks[at]
-    if mark >= tracer.first_site {
-      spans[mark] = Span { start: spans[mark]?.start else at, end: at }
-    }
-  }
-
-  spans
-    .filter_map(span => span)
-    .filter(span => span.size() >= min_size)
-    .first_items(max_record_cuts)
-}
-
-// Returns the longest stretch of unread bytes that ends in the window. It may start before it.
-fn longest_unread(marks: [Mark], window: Span) -> Span? {
-  var longest: Span? = none, end: Int = window.end
-  while end > window.start {
-    var start = end
-    if marks.get(end) != tracer.unread {
-      while start > 0 and marks[start - 1] == tracer.unread { start -= 1 }
-    }
-
-    if end - start > (longest?.size() else 0) { longest = Span { start, end } }
-    end = start - 1
-  }
-
-  longest
+  notes.marks.extents(window).filter(span => span.size() >= min_size).first_items(max_record_cuts)
 }
 
 // Returns the largest part of the window that is a whole number of some count's items.

@@ -1,4 +1,9 @@
+import random
+import ./crash { Setup }
 import ./helpers { Piece, generated_reader, setup_of, small_bytes }
+import ./plain_reducer
+import ./plain_tracer
+import ./random_readers { random_bytes, random_setup }
 
 fn proposed(reader: Str, bytes: [u8], start: Size, end: Size) -> List<(Size, Size)> {
   notes = tracer.trace(setup_of(reader), bytes)
@@ -34,4 +39,26 @@ test "no cut is empty or goes past the window" (
   start = Int(a) % bytes.size
   end = start + 1 + Int(b) % (bytes.size - start)
   for cut in proposed(generated_reader(pieces), bytes, start, end) { expect cut.0 < cut.1 <= end }
+}
+
+fn check_against_plain(setup: Setup, bytes: [u8], seed: u32) {
+  notes = tracer.trace(setup, bytes)
+  plain = plain_tracer.trace(setup, bytes)
+  var rng = random.new(seed)
+  for _ in 0..30 {
+    start = rng.below(bytes.size)
+    window = Span { start, end: min(start + 1 + rng.below(1 << rng.below(16)), bytes.size) }
+    expect for_window(notes, window) == plain_reducer.proposals(plain, window)
+  }
+}
+
+test "the proposals are the plain search's" (seed: u32) {
+  check_against_plain(random_setup(seed, 2000), concat([random_bytes(seed, 300), [1]]), seed)
+}
+
+test "so are those in a file of many blocks, with hundreds of sites and long gaps" {
+  reader = "f: read8 r1 | mul r2, r1, r1 | skip r2 | jlt r1, 2, f | call f"
+  var rng = random.new(each(1, 2))
+  bytes = List.filled_by(20_000, _ => u8(rng.below(if rng.below(60) == 0 { 70 } else { 5 })))
+  for seed in 0..3 { check_against_plain(setup_of(reader), bytes, u32(seed)) }
 }

@@ -48,7 +48,7 @@ fn sweep_all_sizes(setup: Setup, edit best: Specimen) {
 
   var size = best.bytes.size, notes = tracer.trace(setup, best.bytes)
   while size > 0 {
-    if notes.marks.size != best.bytes.size { notes = tracer.trace(setup, best.bytes) }
+    if notes.marks.size() != best.bytes.size { notes = tracer.trace(setup, best.bytes) }
     is_fine = size <= fine_size
     sweep(setup, edit best, notes, size, is_fine)
     size = min(if is_fine { size - 1 } else { max(size / 2, fine_size) }, best.bytes.size)

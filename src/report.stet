@@ -29,13 +29,8 @@ pub fn of_reduction(original_size: Size, best: Specimen) -> Text {
 }
 
 pub fn of_notes(notes: Notes) -> Text {
-  var text = "", start = 0
-  for stretch in notes.marks.chunks_by(mark => mark == tracer.unread) {
-    span = Span { start, end: start + stretch.size }
-    if stretch[0] != tracer.unread { text.add("read {range(span)}\n") }
-    start = span.end
-  }
-
+  var text = ""
+  for span in notes.marks.read_spans() { text.add("read {range(span)}\n") }
   for length in notes.lengths.all {
     field = length.field
     encoding = if field.width > 1 { " ({field.encoding.description})" } else { "" }

@@ -5,7 +5,8 @@ import ./trial { Trial }
 data Change { kept: u8, ending: List<u8>, step_limit: u8, spacing: u8, becomes_base: Bool }
 
 fn check_changes(reader: Program, original: [u8], changes: [Change]) {
-  code = compiled.compile(reader)
+  // The whole state is compared, even memory that this reader can't load.
+  code = compiled.compile(reader, keeps_memory: true)
   var base = copy original, saved = Snapshots(reader)
   for change in changes {
     unchanged = Int(change.kept) % (base.size + 1)

@@ -1,25 +1,19 @@
 // Watches a run, and notes which bytes the reader reads and which act as lengths.
+import parallel
+import ./compiled
 import ./crash { Run, Setup }
 import ./field { Encoding, Field }
 import ./input { Input }
 import ./lengths { Length, Lengths, Unit }
 import ./machine { Machine }
+import ./marks { Marker, Marks }
 import ./origin { Origin, Scaled, Value }
 import ./program { Instruction, Operand }
-
-// A byte's mark says how it was first read. If a read began there, the mark stands for its site:
-// the instruction, the depth of calls and the nearest caller. Between two bytes with the same site
-// there's usually a whole number of records. Sites are numbered in the order that they're met.
-pub type Mark = u16
-
-pub const unread: Mark = 0
-const no_site: Mark = 1
-pub const first_site: Mark = 2
 
 // How many bytes may come between a count and its first item, for `note_agreement`.
 const max_header_rest = 16.0
 
-pub data Notes { run: Run, marks: List<Mark>, mark_count: Size, lengths: Lengths }
+pub data Notes { run: Run, marks: Marks, lengths: Lengths }
 
 // A comparison whose two sides were `gap` apart. If it's the test of a loop that the field counts,
 // the gap closes as the reader moves on, and `items` is the latest run of items of one size.
@@ -28,8 +22,6 @@ type Items { start: Size, unit: Unit }
 
 type Tracer {
   bytes: [u8],
-  marks: List<Mark>,
-  sites: Map<(u32, Size, u32), Mark> = Map(),
   registers: [Origin; program.register_count + 1] = [:other; program.register_count + 1],
 
   // A stored value's origin is kept at its first byte.
@@ -41,21 +33,35 @@ type Tracer {
   tidy_at: Int = 4096,
 }
 
+// The marks and the lengths don't depend on each other, so each has a run and a core of its own.
 pub fn trace(setup: Setup, bytes: [u8]) -> Notes {
+  (found, (run, marked)) =
+    parallel.both_complete(() => find_lengths(setup, bytes), () => mark_reads(setup, bytes))
+  Notes { run, marks: marked, lengths: found }
+}
+
+fn mark_reads(setup: Setup, bytes: [u8]) -> (Run, Marks) {
+  var marker = Marker(bytes.size, setup.reader.memory_size), running = Machine(setup.reader)
+  outcome = running.run_to_end(
+    compiled.compile(setup.reader),
+    Input.whole(bytes),
+    setup.max_steps,
+    edit marker,
+  )
+  (Run.of(running, outcome, setup.caller_count), marker.finish())
+}
+
+fn find_lengths(setup: Setup, bytes: [u8]) -> Lengths {
   var tracer = Tracer {
     bytes,
-    marks: List.filled(bytes.size, unread),
     memory: List.filled(setup.reader.memory_size, Origin.other),
     loop_tests: List.filled(setup.reader.code.size, List<LoopTest?>()),
   }
 
   var running = Machine(setup.reader)
-  outcome = running.run_watched(
-    setup.reader,
-    Input.whole(bytes),
-    setup.max_steps,
-    (state, next) => { tracer.watch(state, next) },
-  )
+  _ = running.run_watched(setup.reader, Input.whole(bytes), setup.max_steps, (state, next) => {
+    tracer.watch(state, next)
+  })
 
   for by_depth in replace(edit tracer.loop_tests, []) {
     for last in by_depth {
@@ -63,12 +69,7 @@ pub fn trace(setup: Setup, bytes: [u8]) -> Notes {
     }
   }
 
-  Notes {
-    run: Run.of(running, outcome, setup.caller_count),
-    marks: take tracer.marks,
-    mark_count: first_site + tracer.sites.size,
-    lengths: Lengths(take tracer.found),
-  }
+  Lengths(take tracer.found)
 }
 
 // The instruction hasn't run yet, and may be about to fault.
@@ -121,30 +122,14 @@ fn Tracer.store(edit self, address: Size, width: Size, stored: Origin) {
 
 fn Tracer.read(edit self, state: Machine, width: field.Width, encoding: Encoding) -> Origin {
   if Int(state.position) + width > @bytes.size { return :other }
-  @mark(state, width)
   :field(Scaled { field: Field { at: state.position, width, encoding } })
 }
 
 fn Tracer.read_block(edit self, state: Machine, address: Size, size: Size) {
   if size == 0 or state.position + size > @bytes.size or address + size > @memory.size { return }
-  @mark(state, size)
   for i, edit cell in @memory[address..address + size] {
     cell = :field(Scaled { field: Field { at: u32(state.position + i) } })
   }
-}
-
-fn Tracer.mark(edit self, state: Machine, size: Size) {
-  at = Int(state.position)
-  if @marks[at] == unread { @marks[at] = @site_of(state) }
-  for edit mark in @marks[at + 1..at + size] { mark = max(mark, no_site) }
-}
-
-fn Tracer.site_of(edit self, state: Machine) -> Mark {
-  site = (state.address, state.calls.size, state.calls.last() else 0)
-  if @sites.get(site) is some(known) { return known }
-  fresh = Mark.of(first_site + @sites.size) else return no_site
-  @sites[site] = fresh
-  fresh
 }
 
 // The reader is about to copy, skip or ask for this many bytes.

@@ -2,11 +2,13 @@ import ./helpers { Piece, generated_reader, setup_of, small_bytes }
 import ./plain_tracer
 import ./random_readers { random_bytes, random_setup }
 
+fn Notes.all_marks(self) -> List<u16> { List.filled_by(@marks.size(), at => @marks.at(at)) }
+
 fn check_against_plain(setup: Setup, bytes: [u8]) {
   notes = trace(setup, bytes)
   plain = plain_tracer.trace(setup, bytes)
   expect notes.run == plain.run
-  expect notes.marks == plain.marks
+  expect notes.all_marks() == plain.marks
   expect notes.lengths.all == plain.lengths
 }
 
@@ -22,9 +24,9 @@ fn lengths_in(reader: Str, start: [u8]) -> Text {
 
 test "each byte is marked with the site that first read it" {
   reader = "memory 2 | top: read16 r1 | skip 1 | copy 0, 2 | jmp top"
-  expect trace(setup_of(reader), "aa-bbaa-b").marks == [2, 1, 0, 3, 1, 2, 1, 0, 0]
-  expect trace(setup_of("read8 r1 | seek 0 | read16 r1"), "ab").marks == [2, 1]
-  expect trace(setup_of("call f | call f | halt | f: read8 r1 | ret"), "ab").marks == [2, 3]
+  expect trace(setup_of(reader), "aa-bbaa-b").all_marks() == [2, 1, 0, 3, 1, 2, 1, 0, 0]
+  expect trace(setup_of("read8 r1 | seek 0 | read16 r1"), "ab").all_marks() == [2, 1]
+  expect trace(setup_of("call f | call f | halt | f: read8 r1 | ret"), "ab").all_marks() == [2, 3]
 }
 
 test "a size that's skipped, copied or asked for" {
@@ -115,10 +117,22 @@ test "watching doesn't change a run, and unread bytes don't matter" (
   bytes = small_bytes(numbers)
   notes = trace(setup, bytes)
   expect notes.run == setup.run(bytes)
-  scrambled = List.filled_by(bytes.size, at => bytes[at] + u8(notes.marks[at] == unread))
+  scrambled = List.filled_by(bytes.size, at => bytes[at] + u8(notes.marks.at(at) == marks.unread))
   expect notes.run == setup.run(scrambled)
 }
 
 test "the notes are the plain tracer's" (seed: u32) {
   check_against_plain(random_setup(seed, 3000), random_bytes(seed, 300))
+}
+
+test "so are those of a reader with hundreds of sites, or one that reads bytes again" {
+  bytes = List.filled_by(9000, at => u8(1 + at % 7))
+  for reader in [
+    "f: read16 r1 | skip 9 | x: read8 r1 | jne r1, 3, x | call f",
+    "skip 5000 | read32 r1 | seek 1 | x: read8 r1 | jne r1, 0, x",
+    "skip 5000 | read32 r1 | seek 1 | x: read16 r1 | skip 1 | read32 r1 | jmp x",
+    "x: read16 r1 | skip 1 | read32 r1 | jmp x",
+  ] {
+    check_against_plain(setup_of(reader), bytes)
+  }
 }

@@ -1,0 +1,43 @@
+// What the fast machine tells a tracer as it runs.
+import ./compiled { Entry }
+import ./loops { CountedLoop }
+import ./program { Op, Registers }
+
+// Where a run has got to.
+pub data Place { address: u32, position: u32, calls: [u32] }
+
+pub trait Watcher {
+  // An instruction is about to run, and its operands are `a` and `b`. It may be about to fault.
+  // The machine passes `op` as a constant, so an inline method costs only what that case does.
+  see(edit self, op: Op, entry: Entry, place: Place, a: u32, b: u32)
+
+  // The `read8` at this place has read `count` bytes in a row.
+  see_scan(edit self, place: Place, count: Size)
+
+  // The machine would like to skip passes of a loop. Returns false to see each instruction instead.
+  see_passes(
+    edit self,
+    counted: CountedLoop,
+    passes: Size,
+    place: Place,
+    registers: Registers,
+  ) -> Bool
+}
+
+pub data Nobody {}
+
+pub Nobody is Watcher {
+  inline fn see(edit self, _op: Op, _entry: Entry, _place: Place, _a: u32, _b: u32) {}
+
+  inline fn see_scan(edit self, _place: Place, _count: Size) {}
+
+  inline fn see_passes(
+    edit self,
+    _counted: CountedLoop,
+    _passes: Size,
+    _place: Place,
+    _registers: Registers,
+  ) -> Bool {
+    true
+  }
+}
