@@ -13,50 +13,56 @@ pub fn Length.units_in(self, cut: Span) -> Size {
   max(min(Int(@end), cut.end) - max(Int(@start), cut.start), 0) / @unit
 }
 
-// Trims the lengths so that no field counts a byte twice, as it would if the reader used it twice.
-pub fn without_repeats(take found: List<Length>) -> List<Length> {
-  var sorted = found, kept = List<Length>()
-  sorted.sort_by(length => (length.field.at, length.start))
-  for length in sorted {
-    var start = length.start
-    if kept.last() is some(last) and last.field.at == length.field.at {
-      start = max(start, last.end)
+// The order that lengths are kept in. A reader mostly meets them in it, too.
+pub fn Length.rank(self) -> u64 { (u64(@field.at) << 32) | @start }
+
+const lengths_per_block = 64
+
+// The furthest that a block's lengths reach, in each direction.
+data Bounds { start: u32, end: u32 }
+
+// An input's lengths, in order of rank.
+pub type Lengths { all: List<Length>, blocks: List<Bounds> }
+
+pub fn Lengths.new(take ranked: List<Length>) -> Lengths {
+  var blocks = List<Bounds>()
+  for block in ranked.chunks(lengths_per_block) {
+    var bounds = Bounds { start: u32.max_value(), end: 0 }
+    for length in block {
+      bounds = Bounds { start: min(bounds.start, length.start), end: max(bounds.end, length.end) }
     }
 
-    if start < length.end { kept.push(Length { ..length, start }) }
+    blocks.push(bounds)
   }
 
-  kept
+  Lengths { all: ranked, blocks }
 }
 
-// An input's lengths, in order of where they start.
-pub type Lengths {
-  pub readonly all: List<Length>,
-
-  // For each index, the furthest end of the lengths up to and including that one.
-  reach: List<u32>,
-}
-
-pub fn Lengths.new(take found: List<Length>) -> Lengths {
-  var all = without_repeats(found), reach = List<u32>(), furthest = u32(0)
-  all.sort_by_int(length => length.start)
-  for length in all {
-    furthest = max(furthest, length.end)
-    reach.push(furthest)
-  }
-
-  Lengths { all, reach }
+pub fn Lengths.in_order_of_start(self) -> List<Length> {
+  var sorted = copy @all
+  sorted.sort_by_int(length => length.start)
+  sorted
 }
 
 // Returns the lengths that the span has a whole unit of, innermost first.
 pub fn Lengths.measuring(self, span: Span) -> List<Length> {
   var found = List<Length>()
-  for index in reverse 0..@all.partition_point(length => length.start < span.end) {
-    if @reach[index] <= span.start { break }
-    length = @all[index]
-    if length.units_in(span) > 0 and not span.overlaps(length.field.span()) { found.push(length) }
+  for index, bounds in @blocks {
+    if bounds.end <= span.start or bounds.start >= span.end { continue }
+    block = @all.chunk_up_to(index, lengths_per_block)
+    if span.start <= block[0].field.at and block[block.size - 1].field.at < span.end { continue }
+    for length in block {
+      if length.start < span.end
+          and span.start < length.end
+          and not span.overlaps(length.field.span())
+          and length.units_in(span) > 0 {
+        found.push(length)
+      }
+    }
   }
 
+  found.sort_by_int(length => length.start)
+  found.reverse()
   found
 }
 

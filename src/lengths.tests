@@ -1,10 +1,18 @@
+import ./collector { Collector }
+
 fn length(at: u32, start: u32, end: u32, unit: Unit = 1) -> Length {
   Length { field: Field { at }, start, end, unit }
 }
 
+fn lengths_of(found: [Length]) -> Lengths {
+  var all = Collector()
+  for one in found { all.add(one) }
+  all.finish()
+}
+
 // Returns each adjusted field's offset, and how much it goes down by.
 fn adjusted(found: [Length], start: Size, end: Size, made: [Span] = []) -> List<(u32, Int)> {
-  Lengths(found).adjustments(Span { start, end }, made).map(one => (one.field.at, one.amount))
+  lengths_of(found).adjustments(Span { start, end }, made).map(one => (one.field.at, one.amount))
 }
 
 test "a cut shortens each length that it's in, unless it takes the field too" {
@@ -43,6 +51,6 @@ test "the index finds what a plain search does" (spans: List<(u8, u8)>, start: u
   })
 
   cut = Span { start, end: Int(start) + size + 1 }
-  expect Lengths(found).measuring(cut).sorted_by(one => one.field.at)
+  expect lengths_of(found).measuring(cut).sorted_by(one => one.field.at)
     == found.filter(one => one.start < cut.end and cut.start < one.end)
 }

@@ -238,7 +238,7 @@ fn whole_unit(scale: F64) -> Unit? {
   Unit.of(try scale.round().to_int())
 }
 
-fn without_repeats(found: [Length]) -> List<Length> {
+pub fn without_repeats(found: [Length]) -> List<Length> {
   var kept = List<Length>()
   for length in found.sorted_by(one => (one.field.at, one.start)) {
     var start = length.start

@@ -31,7 +31,7 @@ pub fn of_reduction(original_size: Size, best: Specimen) -> Text {
 pub fn of_notes(notes: Notes) -> Text {
   var text = ""
   for span in notes.marks.read_spans() { text.add("read {range(span)}\n") }
-  for length in notes.lengths.all {
+  for length in notes.lengths.in_order_of_start() {
     field = length.field
     encoding = if field.width > 1 { " ({field.encoding.description})" } else { "" }
     unit = if length.unit > 1 { " in units of {length.unit}" } else { "" }

@@ -1,5 +1,6 @@
 // Watches a run, and notes which bytes the reader reads and which act as lengths.
 import parallel
+import ./collector { Collector }
 import ./compiled
 import ./crash { Run, Setup }
 import ./field { Encoding, Field }
@@ -29,8 +30,7 @@ type Tracer {
 
   // For each instruction and depth of calls, the last time that it compared a field.
   loop_tests: List<List<LoopTest?>>,
-  found: List<Length> = [],
-  tidy_at: Int = 4096,
+  found: Collector = Collector(),
 }
 
 // The marks and the lengths don't depend on each other, so each has a run and a core of its own.
@@ -69,7 +69,7 @@ fn find_lengths(setup: Setup, bytes: [u8]) -> Lengths {
     }
   }
 
-  Lengths(take tracer.found)
+  (take tracer.found).finish()
 }
 
 // The instruction hasn't run yet, and may be about to fault.
@@ -209,15 +209,7 @@ fn Tracer.note(edit self, source: Field, start: Size, end: Int, bytes_per_unit: 
   end_in_file = min(end, @bytes.size)
   if start >= end_in_file { return }
   unit = whole_unit(bytes_per_unit) else return
-  length = Length { field: source, start: u32(start), end: u32(end_in_file), unit }
-  if @found.last() == length { return }
-  @found.push(length)
-
-  // A loop can note the same lengths over and over, which mustn't fill memory.
-  if @found.size >= @tidy_at {
-    @found = lengths.without_repeats(replace(edit @found, []))
-    @tidy_at = max(@tidy_at, 2 * @found.size)
-  }
+  @found.add(Length { field: source, start: u32(start), end: u32(end_in_file), unit })
 }
 
 // Scales are floats so that they can be divided, which may leave a whole one slightly off.

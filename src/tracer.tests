@@ -9,12 +9,13 @@ fn check_against_plain(setup: Setup, bytes: [u8]) {
   plain = plain_tracer.trace(setup, bytes)
   expect notes.run == plain.run
   expect notes.all_marks() == plain.marks
-  expect notes.lengths.all == plain.lengths
+  expect notes.lengths.in_order_of_start() == plain.lengths
 }
 
 // Runs a reader on these bytes and some padding, and lists each length as "FIELD: SPAN/UNIT".
 fn lengths_in(reader: Str, start: [u8]) -> Text {
-  found = trace(setup_of(reader), concat([start, "-".repeat(400 - start.size)])).lengths.all
+  found = trace(setup_of(reader), concat([start, "-".repeat(400 - start.size)])).lengths
+    .in_order_of_start()
   found
     .map(one => {
       "{one.field.at}..{one.field.span().end}: {one.start}..{one.end}/{one.unit}"

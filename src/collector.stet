@@ -1,0 +1,126 @@
+// Gathers the lengths that a trace notes, which may be millions, and trims them so that no field
+// counts a byte twice, as it would if the reader used it twice. Of two that overlap, the one that
+// starts first is kept whole, or if they start together, the one that was noted first.
+import hint
+import ./field { Field }
+import ./lengths { Length, Lengths }
+
+// A length that belongs further back than this waits for the next tidying.
+const max_moves = 32
+
+const cover_count = 64
+
+// No reader can note this, since a field there would be past the end of any input.
+const nothing = Length { field: Field { at: u32.max_value() }, start: 0, end: 1 }
+
+pub type Collector {
+  // These are in order of rank. The first `tidy_count` of them have been trimmed.
+  ranked: List<Length> = [],
+  tidy_count: Size = 0,
+  strays: List<Length> = [],
+
+  // Lengths that came out of order since the last tidying. A container's comes for each record.
+  covers: [Length; cover_count] = [nothing; cover_count],
+  last: Length = nothing,
+
+  // A loop can note the same lengths over and over, which mustn't fill memory. So they're tidied
+  // when this count, which includes any that were dropped at once, gets to `tidy_at`.
+  noted_count: Size = 0,
+  tidy_at: Size,
+}
+
+pub fn Collector.new(first_tidy_at: Size = 4096) -> Collector {
+  Collector { tidy_at: first_tidy_at }
+}
+
+pub inline fn Collector.add(edit self, length: Length) {
+  if length == @last { return }
+  @last = length
+  if @ranked.last() is some(newest) and newest.rank() >= length.rank() {
+    if not covers(newest, length) and not covers(@covers[cover_slot(length)], length) {
+      @add_out_of_order(length)
+    }
+  } else {
+    @ranked.push(length)
+  }
+
+  @noted_count += 1
+  if @noted_count >= @tidy_at { @tidy() }
+}
+
+pub fn Collector.finish(take self) -> Lengths {
+  @tidy()
+  Lengths(take @ranked)
+}
+
+// Whether trimming is sure to leave nothing of the later length.
+inline fn covers(earlier: Length, later: Length) -> Bool {
+  earlier.field.at == later.field.at and earlier.start <= later.start and later.end <= earlier.end
+}
+
+inline fn cover_slot(length: Length) -> Size { (length.field.at *% 0x9e37_79b1) >> 26 }
+
+fn Collector.add_out_of_order(edit self, length: Length) {
+  hint.no_inline()
+  @covers[cover_slot(length)] = length
+  var at = @ranked.size
+  while at > 0 and @ranked[at - 1].rank() > length.rank() {
+    at -= 1
+    if @ranked.size - at > max_moves {
+      @strays.push(length)
+      return
+    }
+  }
+
+  if at > 0 and covers(@ranked[at - 1], length) { return }
+  @ranked.insert(at, length)
+  @tidy_count = min(@tidy_count, at)
+}
+
+fn Collector.tidy(edit self) {
+  hint.no_inline()
+  @merge_strays()
+  var kept = @tidy_count
+  for index in @tidy_count..@ranked.size {
+    length = @ranked[index]
+    var start = length.start
+    if kept > 0 and @ranked[kept - 1].field.at == length.field.at {
+      start = max(start, @ranked[kept - 1].end)
+    }
+
+    if start < length.end {
+      @ranked[kept] = Length { ..length, start }
+      kept += 1
+    }
+  }
+
+  @ranked.truncate(kept)
+  @tidy_count = kept
+  @noted_count = kept
+  @tidy_at = max(@tidy_at, 2 * kept)
+  @covers = [nothing; cover_count]
+  @last = @ranked.last() else nothing
+}
+
+// Merges from the back, so that the lengths before the first stray don't move.
+fn Collector.merge_strays(edit self) {
+  var strays = @strays.take()
+  strays.retain(stray => {
+    place = @ranked.partition_point(length => length.rank() <= stray.rank())
+    place == 0 or not covers(@ranked[place - 1], stray)
+  })
+
+  strays.sort_by(stray => stray.rank())
+  var unmoved = @ranked.size
+  @ranked.grow_by(strays.size, nothing)
+  for index, stray in reverse strays {
+    while unmoved > 0 and @ranked[unmoved - 1].rank() > stray.rank() {
+      unmoved -= 1
+      @ranked[unmoved + index + 1] = @ranked[unmoved]
+    }
+
+    @ranked[unmoved + index] = stray
+  }
+
+  @tidy_count = min(@tidy_count, unmoved)
+}
