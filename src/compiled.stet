@@ -57,6 +57,7 @@ pub data Jump { target: u32, cost: i32 }
 
 pub data Entry {
   action: Action,
+  is_watched: Bool = false,
   to: Register = 0,
   a: Operand = Operand {},
   b: Operand = Operand {},
@@ -77,16 +78,23 @@ pub data Code {
   // If the reader has no load, then what it stores makes no difference, and may be left out.
   keeps_memory: Bool,
 
+  // The instructions that the search for lengths has to see, so no entry may pass over them.
+  is_watched: List<Bool>,
+
   // There's one more entry than the reader has instructions.
   entries: List<Entry> = [],
   choices: List<Choice> = [],
   counted_loops: List<CountedLoop> = [],
 }
 
-pub fn compile(reader: Program, keeps_memory: Bool = false) -> Code {
+pub fn compile(reader: Program, keeps_memory: Bool = false, watched: [Bool] = []) -> Code {
   has_load = reader.code.any(instruction => instruction.op.is_load())
-  var code = Code { reader, keeps_memory: keeps_memory or has_load }
-  for address in 0..reader.code.size { code.entries.push(code.entry_at(address)) }
+  is_watched = if watched.is_empty() { List.filled(reader.code.size, false) } else { copy watched }
+  var code = Code { reader, keeps_memory: keeps_memory or has_load, is_watched }
+  for address in 0..reader.code.size {
+    code.entries.push(Entry { ..code.entry_at(address), is_watched: code.is_watched[address] })
+  }
+
   code.entries.push(Entry { action: :stop })
   code
 }
@@ -94,13 +102,16 @@ pub fn compile(reader: Program, keeps_memory: Bool = false) -> Code {
 fn Code.entry_at(edit self, address: Size) -> Entry {
   code = @reader.code[..]
   Instruction { op, to, a, b, target } = code[address]
-  jump = follow(code, address, target, 1, none)
-  if loops.ending_at(@reader, address, @keeps_memory) is some(counted) {
+  jump = @follow(address, target, 1, none)
+  if loops.ending_at(@reader, address, @keeps_memory) is some(counted)
+      and not @has_to_see_each_pass(target, address) {
     @counted_loops.push(counted)
     return Entry { action: :repeat, a, b, jump, index: u32(@counted_loops.size - 1) }
   }
 
-  if byte_read(code, address) is some(at) and tested_at(code, at + 1) == code[at].to {
+  if byte_read(code, address) is some(at)
+      and not @is_watched[at]
+      and @tested_at(at + 1) == code[at].to {
     to_read = Jump { target: u32(at), cost: 0 }
     return Entry {
       action: :scan,
@@ -111,9 +122,9 @@ fn Code.entry_at(edit self, address: Size) -> Entry {
   }
 
   // Only the first comparison of a chain gets a table.
-  if tested_at(code, address) is some(subject)
-      and tested_at(code, address + 1) == subject
-      and tested_at(code, address - 1) != subject {
+  if @tested_at(address) is some(subject)
+      and @tested_at(address + 1) == subject
+      and @tested_at(address - 1) != subject {
     (offset, span) = try_range(code[address]) else panic("tested_at saw a range")
     return Entry {
       action: :choose,
@@ -126,6 +137,17 @@ fn Code.entry_at(edit self, address: Size) -> Entry {
   }
 
   Entry { action: action_for(op), to, a, b, jump }
+}
+
+// The search for lengths can follow a skipped loop's comparisons, as long as they're of counters
+// that keep their origins, but nothing else that may note a length or outlast a pass.
+fn Code.has_to_see_each_pass(self, top: Size, end: Size) -> Bool {
+  for at in top..end {
+    op = @reader.code[at].op
+    if @is_watched[at] and (op is :multiply | :shift_left or op.is_store()) { return true }
+  }
+
+  false
 }
 
 // Finds a `read8` that's here, or just after a test that there's a byte left.
@@ -141,9 +163,12 @@ fn byte_read(code: [Instruction], address: Size) -> Size? {
 }
 
 // Returns the register that an instruction compares with a constant that a byte could have.
-fn tested_at(code: [Instruction], address: Int) -> Register? {
-  instruction = try code.get(address)
-  if instruction.b.offset > 255 or try_range(instruction) is none { return none }
+fn Code.tested_at(self, address: Int) -> Register? {
+  instruction = try @reader.code.get(address)
+  if @is_watched[address] or instruction.b.offset > 255 or try_range(instruction) is none {
+    return none
+  }
+
   Register.of(instruction.a.slot)
 }
 
@@ -171,7 +196,7 @@ fn Code.add_choice(edit self, from: Size, first_test: Size) -> u32 {
   var choice = [Jump { target: 0, cost: 0 }; 256]
   for value in 0..256 {
     known = Known { slot: code[first_test].a.slot, value: u32(value) }
-    choice[value] = follow(code, from, first_test, first_test - from, known)
+    choice[value] = @follow(from, first_test, first_test - from, known)
   }
 
   @choices.push(choice)
@@ -181,14 +206,15 @@ fn Code.add_choice(edit self, from: Size, first_test: Size) -> u32 {
 type Known { slot: program.Slot, value: u32 }
 
 // Goes on from `start` through the jumps whose way is already known.
-fn follow(code: [Instruction], from: Size, start: Size, steps_taken: Size, known: Known?) -> Jump {
+fn Code.follow(self, from: Size, start: Size, steps_taken: Size, known: Known?) -> Jump {
   var at = start, steps = steps_taken
   while steps < max_hops {
-    instruction = code.get(at) else break
+    instruction = @reader.code.get(at) else break
     if instruction.op is :jump {
       at = instruction.target
     } else if known is some(register)
         and instruction.a.slot == register.slot
+        and not @is_watched[at]
         and try_range(instruction) is some((offset, span)) {
       at = if register.value +% offset <= span { instruction.target } else { at + 1 }
     } else {

@@ -16,8 +16,8 @@ const max_passes = 1 << 29
 pub data Linear { slot: Slot = program.zero_slot, factor: u32 = 1, offset: u32 = 0 }
 
 // A comparison that has to come out as `is_true` for the loop to go on. That includes the tests for
-// faults. `advance` is how far the pass has moved through the input by then.
-pub data Test { address: u32, op: Op, a: Linear, b: Linear, is_true: Bool, advance: u32 }
+// faults, which have no address. `advance` is how far the pass has moved through the input by then.
+pub data Test { address: u32?, op: Op, a: Linear, b: Linear, is_true: Bool, advance: u32 }
 
 pub data Read { address: u32, advance: u32, width: u8 }
 
@@ -38,6 +38,11 @@ pub data CountedLoop {
 }
 
 pub fn Linear.value(self, registers: Registers) -> u32 { registers[@slot] *% @factor +% @offset }
+
+// Returns a value in a later pass, which has to be a sure one.
+pub fn CountedLoop.value_in(self, pass: Size, value: Linear, registers: Registers) -> u32 {
+  u32(value.value(registers) + pass * @slope(value))
+}
 
 // Returns how much a value goes up by in each pass.
 pub fn CountedLoop.slope(self, value: Linear) -> Int {
@@ -141,15 +146,15 @@ fn Pass.follow(edit self, address: u32, instruction: Instruction) -> Bool {
     }
     :bit_and | :bit_or | :bit_xor | :shift_right | :tell => @contents[to] = :unknown
     :divide | :remainder => {
-      if not @add_fault_test(address, :if_unequal, b, 0) { return false }
+      if not @add_fault_test(:if_unequal, b, 0) { return false }
       @contents[to] = :unknown
     }
     :load8 | :load16 | :load32 => {
-      if not @add_fault_test(address, :if_at_most, a, @memory_size - op.width) { return false }
+      if not @add_fault_test(:if_at_most, a, @memory_size - op.width) { return false }
       @contents[to] = :unknown
     }
     :store8 | :store16 | :store32 => {
-      if not @add_fault_test(address, :if_at_most, a, @memory_size - op.width) { return false }
+      if not @add_fault_test(:if_at_most, a, @memory_size - op.width) { return false }
       stored = if b.offset == 0 { @contents[b.slot] } else { :unknown }
       @stores.push((@linear(a) else return false, op.width, stored))
     }
@@ -187,16 +192,16 @@ fn Linear.times(self, factor: u32) -> Linear {
   Linear { slot: @slot, factor: @factor *% factor, offset: @offset *% factor }
 }
 
-fn Pass.add_comparison(edit self, address: u32, instruction: Instruction, is_true: Bool) -> Bool {
+fn Pass.add_comparison(edit self, address: u32?, instruction: Instruction, is_true: Bool) -> Bool {
   a = @linear(instruction.a) else return false
   b = @linear(instruction.b) else return false
   @found.tests.push(Test { address, op: instruction.op, a, b, is_true, advance: @found.advance })
   true
 }
 
-fn Pass.add_fault_test(edit self, address: u32, op: Op, a: Operand, limit: Int) -> Bool {
+fn Pass.add_fault_test(edit self, op: Op, a: Operand, limit: Int) -> Bool {
   b = Operand { offset: u32.of(limit) else return false }
-  @add_comparison(address, Instruction { op, a, b }, is_true: true)
+  @add_comparison(none, Instruction { op, a, b }, is_true: true)
 }
 
 fn Pass.look_ahead(edit self, count: u32) -> Bool {

@@ -69,6 +69,10 @@ pub fn Op.sets_register(self) -> Bool { @operands.starts_with("r") }
 
 pub fn Op.is_load(self) -> Bool { self is :load8 | :load16 | :load32 }
 
+pub fn Op.is_store(self) -> Bool { self is :store8 | :store16 | :store32 }
+
+pub fn Op.is_read(self) -> Bool { self is :read8 | :read16 | :read32 | :read16_be | :read32_be }
+
 // Whether a comparison jumps. A plain jump always does.
 pub fn Op.holds(self, a: u32, b: u32) -> Bool {
   match self {

@@ -1,37 +1,15 @@
 // Watches a run, and notes which bytes the reader reads and which act as lengths.
 import parallel
-import ./collector { Collector }
 import ./compiled
 import ./crash { Run, Setup }
-import ./field { Encoding, Field }
+import ./finder { Finder }
 import ./input { Input }
-import ./lengths { Length, Lengths, Unit }
+import ./lengths { Lengths }
 import ./machine { Machine }
 import ./marks { Marker, Marks }
-import ./origin { Origin, Scaled, Value }
-import ./program { Instruction, Operand }
-
-// How many bytes may come between a count and its first item, for `note_agreement`.
-const max_header_rest = 16.0
+import ./relevance
 
 pub data Notes { run: Run, marks: Marks, lengths: Lengths }
-
-// A comparison whose two sides were `gap` apart. If it's the test of a loop that the field counts,
-// the gap closes as the reader moves on, and `items` is the latest run of items of one size.
-type LoopTest { field: Field, position: Size, gap: Int, items: Items? = none }
-type Items { start: Size, unit: Unit }
-
-type Tracer {
-  bytes: [u8],
-  registers: [Origin; program.register_count + 1] = [:other; program.register_count + 1],
-
-  // A stored value's origin is kept at its first byte.
-  memory: List<Origin>,
-
-  // For each instruction and depth of calls, the last time that it compared a field.
-  loop_tests: List<List<LoopTest?>>,
-  found: Collector = Collector(),
-}
 
 // The marks and the lengths don't depend on each other, so each has a run and a core of its own.
 pub fn trace(setup: Setup, bytes: [u8]) -> Notes {
@@ -41,179 +19,17 @@ pub fn trace(setup: Setup, bytes: [u8]) -> Notes {
 }
 
 fn mark_reads(setup: Setup, bytes: [u8]) -> (Run, Marks) {
+  code = compiled.compile(setup.reader)
   var marker = Marker(bytes.size, setup.reader.memory_size), running = Machine(setup.reader)
-  outcome = running.run_to_end(
-    compiled.compile(setup.reader),
-    Input.whole(bytes),
-    setup.max_steps,
-    edit marker,
-  )
+  outcome = running.run_to_end(code, Input.whole(bytes), setup.max_steps, edit marker)
   (Run.of(running, outcome, setup.caller_count), marker.finish())
 }
 
 fn find_lengths(setup: Setup, bytes: [u8]) -> Lengths {
-  var tracer = Tracer {
-    bytes,
-    memory: List.filled(setup.reader.memory_size, Origin.other),
-    loop_tests: List.filled(setup.reader.code.size, List<LoopTest?>()),
-  }
-
-  var running = Machine(setup.reader)
-  _ = running.run_watched(setup.reader, Input.whole(bytes), setup.max_steps, (state, next) => {
-    tracer.watch(state, next)
-  })
-
-  for by_depth in replace(edit tracer.loop_tests, []) {
-    for last in by_depth {
-      if last is some(loop_test) { tracer.note_items(loop_test) }
-    }
-  }
-
-  (take tracer.found).finish()
-}
-
-// The instruction hasn't run yet, and may be about to fault.
-inline fn Tracer.watch(edit self, state: Machine, instruction: Instruction) {
-  a = @value(state, instruction.a)
-  b = @value(state, instruction.b)
-  op = instruction.op
-  to = instruction.to
-  match op {
-    :move | :add | :subtract | :multiply | :divide | :remainder | :bit_and | :bit_or | :bit_xor
-      | :shift_left | :shift_right => @registers[to] = origin.of_result(op, a, b)
-    :load8 | :load16 | :load32 => @registers[to] = @load(a.number, op.width)
-    :store8 | :store16 | :store32 => @store(a.number, op.width, b.origin)
-    :read8 | :read16 | :read32 => @registers[to] = @read(state, op.width, :little_endian)
-    :read16_be | :read32_be => @registers[to] = @read(state, op.width, :big_endian)
-    :read_block => {
-      @note_size(state.position, b)
-      @read_block(state, a.number, b.number)
-    }
-    :skip | :if_short => @note_size(state.position, a)
-    :seek => if a.origin is :field(offset) { @note_end(offset, a.number, 0) }
-    :tell => @registers[to] = :position(state.position)
-    :input_size => @registers[to] = :position(u32(@bytes.size))
-    :if_equal | :if_unequal | :if_below | :if_at_most | :if_above | :if_at_least => {
-      @compare(state, a, b)
-    }
-    :jump | :call | :leave | :halt | :abort => {}
-  }
-}
-
-fn Tracer.value(self, state: Machine, operand: Operand) -> Value {
-  Value { number: state.value(operand), origin: @registers[operand.slot] }
-}
-
-fn Tracer.load(self, address: Size, width: Size) -> Origin {
-  parts = @memory.slice(address, address + width) else return :other
-  var loaded = parts[0]
-  for i in 1..width {
-    loaded = origin.sum(loaded, parts[i].times(F64(1 << (8 * i))))
-  }
-
-  loaded
-}
-
-fn Tracer.store(edit self, address: Size, width: Size, stored: Origin) {
-  if address + width > @memory.size { return }
-  @memory[address..address + width].fill(:other)
-  @memory[address] = stored
-}
-
-fn Tracer.read(edit self, state: Machine, width: field.Width, encoding: Encoding) -> Origin {
-  if Int(state.position) + width > @bytes.size { return :other }
-  :field(Scaled { field: Field { at: state.position, width, encoding } })
-}
-
-fn Tracer.read_block(edit self, state: Machine, address: Size, size: Size) {
-  if size == 0 or state.position + size > @bytes.size or address + size > @memory.size { return }
-  for i, edit cell in @memory[address..address + size] {
-    cell = :field(Scaled { field: Field { at: u32(state.position + i) } })
-  }
-}
-
-// The reader is about to copy, skip or ask for this many bytes.
-fn Tracer.note_size(edit self, start: Size, size: Value) {
-  if size.origin is :field(source) {
-    @note(source.field, start, start + size.number, source.scale)
-  }
-}
-
-// A field has been turned into the position `end`, so it counts the bytes that lead up to there.
-fn Tracer.note_end(edit self, source: Scaled, end: Int, earliest: Size) {
-  unit = whole_unit(source.scale) else return
-  count = source.field.value_in(@bytes)
-  start = if count > (end - earliest) / unit { earliest } else { max(end - count * unit, earliest) }
-  @note(source.field, start, end, source.scale)
-}
-
-fn Tracer.compare(edit self, state: Machine, a: Value, b: Value) {
-  // If both come from fields, a container's length is before those of its items.
-  is_a_limit =
-    a.origin is :field(_) and (b.origin is not :field(_) or origin.is_later(b.origin, a.origin))
-  (limit, cursor) = if is_a_limit { (a, b) } else { (b, a) }
-  :field(source) = limit.origin else return
-  gap = Int(limit.number) - cursor.number
-  if cursor.origin is :position(position) {
-    // This is a test such as `position < start + length` or `size - 8 == length`. Unless the two
-    // meet, it may be a loose one such as `length <= size`, which says nothing of earlier bytes.
-    @note_end(source, position + gap, if gap == 0 { 0 } else { source.field.span().end })
-  } else {
-    @follow_loop(state, source, gap.abs())
-    if gap == 0 and cursor.origin is :field(inner) { @note_agreement(source, inner) }
-  }
-}
-
-// Notices a check such as `size == 2 + 4 * count`, which may be all that the reader does with the
-// size. Checksums are compared like this too, so the count's items have to fill the size's bytes.
-fn Tracer.note_agreement(edit self, size: Scaled, count: Scaled) {
-  end = size.field.span().end + size.field.value_in(@bytes)
-  bytes_per_item = count.scale / size.scale
-  items_start = F64(end) - F64(count.field.value_in(@bytes)) * bytes_per_item
-  if end <= @bytes.size and 0.0 <= items_start - F64(count.field.span().end) <= max_header_rest {
-    @note(size.field, size.field.span().end, end, 1.0)
-    @note_end(Scaled { field: count.field, scale: bytes_per_item }, end, 0)
-  }
-}
-
-// Notices a loop such as `while count != 0` or `while i < count` that reads as it goes.
-fn Tracer.follow_loop(edit self, state: Machine, source: Scaled, gap: Int) {
-  depth = state.calls.size
-  var now = LoopTest { field: source.field, position: state.position, gap }
-  @loop_tests[state.address].grow_to(depth + 1, none)
-  if @loop_tests[state.address][depth] is some(last) {
-    if last.field == now.field and now.position > last.position and gap < last.gap {
-      bytes_per_unit = F64(now.position - last.position) * source.scale / F64(last.gap - gap)
-      if whole_unit(bytes_per_unit) is some(unit) {
-        now.items = if last.items?.unit == unit {
-          last.items
-        } else {
-          Items { start: last.position, unit }
-        }
-      }
-    }
-
-    if now.items != last.items { @note_items(last) }
-  }
-
-  @loop_tests[state.address][depth] = now
-}
-
-fn Tracer.note_items(edit self, last: LoopTest) {
-  if last.items is some(items) {
-    @note(last.field, items.start, last.position, F64(items.unit))
-  }
-}
-
-fn Tracer.note(edit self, source: Field, start: Size, end: Int, bytes_per_unit: F64) {
-  end_in_file = min(end, @bytes.size)
-  if start >= end_in_file { return }
-  unit = whole_unit(bytes_per_unit) else return
-  @found.add(Length { field: source, start: u32(start), end: u32(end_in_file), unit })
-}
-
-// Scales are floats so that they can be divided, which may leave a whole one slightly off.
-fn whole_unit(scale: F64) -> Unit? {
-  if (scale - scale.round()).abs() > 1e-6 { return none }
-  Unit.of(try scale.round().to_int())
+  relevant = relevance.of(setup.reader)
+  if not relevant.is_watched.has(true) { return Lengths([]) }
+  code = compiled.compile(setup.reader, watched: relevant.is_watched)
+  var length_finder = Finder(setup.reader, relevant, bytes), running = Machine(setup.reader)
+  _ = running.run_to_end(code, Input.whole(bytes), setup.max_steps, edit length_finder)
+  length_finder.finish()
 }

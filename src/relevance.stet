@@ -1,0 +1,182 @@
+// Works out, from a reader's code alone, which instructions can have a bearing on its lengths. The
+// tracer only has to follow origins through those, and for a reader of text there may be none.
+import ./program { Instruction, Program }
+
+pub data Relevance {
+  // This has an item for each instruction.
+  is_watched: List<Bool>,
+
+  // Whether origins have to be followed through memory.
+  needs_memory: Bool,
+}
+
+// The origin that a register may have at some instruction, if it has one at all.
+type Kind =
+  | plain
+  | position
+  | fresh(u32)  // A field that starts just this many bytes before the reader's position.
+  | anything
+
+type Kinds = [Kind; program.register_count + 1]
+
+// Has a bit for each register.
+type RegisterSet = u32
+
+pub fn of(reader: Program) -> Relevance {
+  code = reader.code[..]
+  graph = successors(code)
+  var kinds = find_kinds(code, graph, :plain)
+  stores_origins = any_at(code, (at, one) => stores_origin(one, kinds[at]))
+  if stores_origins { kinds = find_kinds(code, graph, :anything) }
+
+  is_watched = find_watched(code, graph, kinds, needs_memory: false)
+  if stores_origins and any_at(code, (at, one) => is_watched[at] and one.op.is_load()) {
+    return Relevance {
+      is_watched: find_watched(code, graph, kinds, needs_memory: true),
+      needs_memory: true,
+    }
+  }
+
+  Relevance { is_watched, needs_memory: false }
+}
+
+fn any_at(code: [Instruction], is_wanted: fn(Size, Instruction) -> Bool) -> Bool {
+  for at, instruction in code {
+    if is_wanted(at, instruction) { return true }
+  }
+
+  false
+}
+
+// Returns where the run may go from each address. The address after the last is the run's end, and
+// the one after that stands between every `ret` and every place that one may lead to.
+fn successors(code: [Instruction]) -> List<List<Size>> {
+  returning = code.size + 1
+  var graph = List.filled(code.size + 2, List<Size>())
+  for at, Instruction { op, target, .. } in code {
+    graph[at] = match op {
+      :halt | :abort => []
+      :leave => [returning]
+      :jump | :call => [target]
+      else => if op is :if_short or op.is_comparison() { [at + 1, target] } else { [at + 1] }
+    }
+
+    if op is :call { graph[returning].push(at + 1) }
+  }
+
+  graph
+}
+
+// Returns the registers' kinds before each instruction, given the kind that a load has.
+fn find_kinds(code: [Instruction], graph: [List<Size>], loaded: Kind) -> List<Kinds> {
+  var kinds = List<Kinds>.filled(graph.size, [:plain; program.register_count + 1])
+  var pending = List.filled_by(graph.size, index => graph.size - 1 - index)
+  while pending.pop() is some(at) {
+    after = if at < code.size { kinds_after(code[at], kinds[at], loaded) } else { kinds[at] }
+    for next in graph[at] {
+      before = kinds[next]
+      for slot, edit kind in kinds[next] { kind = either(kind, after[slot]) }
+      if kinds[next] != before { pending.push(next) }
+    }
+  }
+
+  kinds
+}
+
+fn either(a: Kind, b: Kind) -> Kind {
+  if a is :plain { b } else if b is :plain or a == b { a } else { :anything }
+}
+
+fn Kind.may_be_field(self) -> Bool { self is :fresh(_) | :anything }
+
+// This has to allow for all that `origin.of_result` and the tracer can give.
+fn kinds_after(instruction: Instruction, before: Kinds, loaded: Kind) -> Kinds {
+  Instruction { op, to, .. } = instruction
+  (a, b) = (before[instruction.a.slot], before[instruction.b.slot])
+  var after = before
+  for edit kind in after {
+    :fresh(distance) = kind else continue
+    if op.is_read() { kind = :fresh(distance +% op.width) }
+    if op is :read_block | :skip | :seek { kind = :anything }
+  }
+
+  if op.sets_register() {
+    after[to] = match op {
+      :move | :subtract | :divide | :shift_left | :shift_right => a
+      :add | :bit_or | :bit_and | :multiply => {
+        if a.may_be_field() and b.may_be_field() { :anything } else { either(a, b) }
+      }
+      :bit_xor | :remainder => :plain
+      :tell | :input_size => :position
+      else => if op.is_read() { :fresh(op.width) } else { loaded }
+    }
+  }
+
+  after
+}
+
+fn stores_origin(instruction: Instruction, kinds: Kinds) -> Bool {
+  instruction.op is :read_block
+    or (instruction.op.is_store() and kinds[instruction.b.slot] is not :plain)
+}
+
+// Whether the tracer may learn of a length at this instruction.
+fn may_note(instruction: Instruction, kinds: Kinds) -> Bool {
+  (a, b) = (kinds[instruction.a.slot], kinds[instruction.b.slot])
+  match instruction.op {
+    :skip | :seek | :if_short => a.may_be_field()
+    :read_block => b.may_be_field()
+
+    // A loop's count is tested again further on in the input, which a fresh field can't be.
+    else => instruction.op.is_comparison()
+      and (a.may_be_field() or b.may_be_field())
+      and (a, b) is not (:fresh(_), :plain) | (:plain, :fresh(_))
+  }
+}
+
+// Works back from the instructions that may note a length, to all that their operands come from.
+fn find_watched(
+  code: [Instruction],
+  graph: [List<Size>],
+  kinds: [Kinds],
+  needs_memory: Bool,
+) -> List<Bool> {
+  var sources = List.filled(graph.size, List<Size>())
+  for at, nexts in graph {
+    for next in nexts { sources[next].push(at) }
+  }
+
+  var is_watched = List.filled(code.size, false), pending = List.filled_by(graph.size, at => at)
+  var needed_after = List<RegisterSet>.filled(graph.size, 0)
+  while pending.pop() is some(at) {
+    var needed = needed_after[at]
+    if code.get(at) is some(instruction) {
+      op = instruction.op
+      result_bit = if op.sets_register() { bit_for(instruction.to) } else { 0 }
+      is_watched[at] = needed & result_bit != 0
+        or may_note(instruction, kinds[at])
+        or (needs_memory and (op is :read_block or op.is_store()))
+      needed &= ~result_bit
+      if is_watched[at] { needed |= origins_used(instruction) }
+    }
+
+    for source in sources[at] {
+      if needed & ~needed_after[source] != 0 { pending.push(source) }
+      needed_after[source] |= needed
+    }
+  }
+
+  is_watched
+}
+
+fn bit_for(slot: program.Slot) -> RegisterSet { u32(1) << slot }
+
+fn origins_used(instruction: Instruction) -> RegisterSet {
+  Instruction { op, a, b, .. } = instruction
+  if op is :bit_xor | :remainder or op.is_load() { return 0 }
+  if op is :read_block or op.is_store() {
+    bit_for(b.slot)
+  } else {
+    bit_for(a.slot) | bit_for(b.slot)
+  }
+}
