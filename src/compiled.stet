@@ -69,8 +69,16 @@ pub data Entry {
   index: u32 = 0,
 }
 
-// Where each value of a byte leads.
-pub type Choice = [Jump; 256]
+pub data Choice {
+  // Where each value of a byte leads.
+  jumps: [Jump; 256],
+  passage: Passage?,
+}
+
+// Says that all but a few values lead straight back to a scan, at the same cost.
+pub data Passage { exits: [u8; max_exits], cost: i32 }
+
+pub const max_exits = 4
 
 pub data Code {
   reader: Program,
@@ -193,14 +201,29 @@ fn try_range(instruction: Instruction) -> (u32, u32)? {
 // The entry at `from` runs straight on to the comparison at `first_test`.
 fn Code.add_choice(edit self, from: Size, first_test: Size) -> u32 {
   code = @reader.code[..]
-  var choice = [Jump { target: 0, cost: 0 }; 256]
+  var jumps = [Jump { target: 0, cost: 0 }; 256]
   for value in 0..256 {
     known = Known { slot: code[first_test].a.slot, value: u32(value) }
-    choice[value] = @follow(from, first_test, first_test - from, known)
+    jumps[value] = @follow(from, first_test, first_test - from, known)
   }
 
-  @choices.push(choice)
+  @choices.push(Choice { jumps, passage: passage_in(jumps, from) })
   u32(@choices.size - 1)
+}
+
+fn passage_in(jumps: [Jump; 256], from: Size) -> Passage? {
+  // If there's a passage, then one of these few takes it.
+  for usual in jumps[..max_exits + 1] {
+    if usual.target != from { continue }
+    others = List.filled_by(256, value => u8(value)).filter(value => jumps[value] != usual)
+    if 1 <= others.size <= max_exits {
+      var exits = [others[0]; max_exits]
+      exits[..others.size].copy_from(others)
+      return Passage { exits, cost: usual.cost }
+    }
+  }
+
+  none
 }
 
 type Known { slot: program.Slot, value: u32 }

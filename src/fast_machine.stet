@@ -49,7 +49,7 @@ fn Machine.run_fast_watched<W: Watcher>(
     outcome = @run_watched(code.reader, input, min(@steps + 1, step_limit), (state, next) => {
       entry = Entry { ..code.entries[state.address], to: next.to, a: next.a, b: next.b }
       place = Place { address: state.address, position: state.position, calls: state.calls }
-      onlooker.see(next.op, entry, place, state.value(next.a), state.value(next.b))
+      onlooker.see(next.op, entry, place, state.registers)
     })
 
     if outcome is not :out_of_steps or @steps >= step_limit { return outcome }
@@ -80,116 +80,52 @@ fn Machine.sprint<W: Watcher>(
   // The steps so far are `stop - fuel + address`.
   var fuel = stop - @steps + address
   loop {
+    // Each case fetches just the operands that it has, and passes its op on as a constant.
     entry = entries[address]
-    a = entry.a.value(registers)
-    b = entry.b.value(registers)
-    to = entry.to
-    place = Place { address: u32(address), position, calls: @calls }
+    place = Place { address, position, calls: @calls }
     var jump: Jump? = none
     match entry.action {
-      :move => {
-        onlooker.see(:move, entry, place, a, b)
-        registers[to] = a
-      }
-      :add => {
-        onlooker.see(:add, entry, place, a, b)
-        registers[to] = a +% b
-      }
-      :subtract => {
-        onlooker.see(:subtract, entry, place, a, b)
-        registers[to] = a -% b
-      }
-      :multiply => {
-        onlooker.see(:multiply, entry, place, a, b)
-        registers[to] = a *% b
-      }
-      :bit_and => {
-        onlooker.see(:bit_and, entry, place, a, b)
-        registers[to] = a & b
-      }
-      :bit_or => {
-        onlooker.see(:bit_or, entry, place, a, b)
-        registers[to] = a | b
-      }
-      :bit_xor => {
-        onlooker.see(:bit_xor, entry, place, a, b)
-        registers[to] = a ^ b
-      }
-      :shift_left => {
-        onlooker.see(:shift_left, entry, place, a, b)
-        registers[to] = if b < 32 { a <<% b } else { 0 }
-      }
-      :shift_right => {
-        onlooker.see(:shift_right, entry, place, a, b)
-        registers[to] = if b < 32 { a >> b } else { 0 }
-      }
+      :move => compute(:move, entry, place, edit registers, edit onlooker)
+      :add => compute(:add, entry, place, edit registers, edit onlooker)
+      :subtract => compute(:subtract, entry, place, edit registers, edit onlooker)
+      :multiply => compute(:multiply, entry, place, edit registers, edit onlooker)
+      :bit_and => compute(:bit_and, entry, place, edit registers, edit onlooker)
+      :bit_or => compute(:bit_or, entry, place, edit registers, edit onlooker)
+      :bit_xor => compute(:bit_xor, entry, place, edit registers, edit onlooker)
+      :shift_left => compute(:shift_left, entry, place, edit registers, edit onlooker)
+      :shift_right => compute(:shift_right, entry, place, edit registers, edit onlooker)
       :divide => {
-        if b == 0 { break }
-        onlooker.see(:divide, entry, place, a, b)
-        registers[to] = a / b
+        if entry.b.value(registers) == 0 { break }
+        compute(:divide, entry, place, edit registers, edit onlooker)
       }
       :remainder => {
-        if b == 0 { break }
-        onlooker.see(:remainder, entry, place, a, b)
-        registers[to] = a % b
+        if entry.b.value(registers) == 0 { break }
+        compute(:remainder, entry, place, edit registers, edit onlooker)
       }
 
-      :load8 => {
-        registers[to] = memory.get(a) else break
-        onlooker.see(:load8, entry, place, a, b)
+      :load8 => if not load(:load8, entry, place, memory, edit registers, edit onlooker) { break }
+      :load16 => if not load(:load16, entry, place, memory, edit registers, edit onlooker) { break }
+      :load32 => if not load(:load32, entry, place, memory, edit registers, edit onlooker) { break }
+      :store8 => if not store(:store8, entry, place, edit memory, registers, edit onlooker) {
+        break
       }
-      :load16 => {
-        registers[to] = memory.le16(a) else break
-        onlooker.see(:load16, entry, place, a, b)
+      :store16 => if not store(:store16, entry, place, edit memory, registers, edit onlooker) {
+        break
       }
-      :load32 => {
-        registers[to] = memory.le32(a) else break
-        onlooker.see(:load32, entry, place, a, b)
-      }
-      :store8 => {
-        if a >= memory.size { break }
-        onlooker.see(:store8, entry, place, a, b)
-        memory[a] = u8.wrap(b)
-      }
-      :store16 => {
-        if Int(a) + 2 > memory.size { break }
-        onlooker.see(:store16, entry, place, a, b)
-        memory.store_le16(a, u16.wrap(b))
-      }
-      :store32 => {
-        if Int(a) + 4 > memory.size { break }
-        onlooker.see(:store32, entry, place, a, b)
-        memory.store_le32(a, b)
+      :store32 => if not store(:store32, entry, place, edit memory, registers, edit onlooker) {
+        break
       }
 
       :jump => jump = entry.jump
-      :if_equal => {
-        onlooker.see(:if_equal, entry, place, a, b)
-        if a == b { jump = entry.jump }
-      }
-      :if_unequal => {
-        onlooker.see(:if_unequal, entry, place, a, b)
-        if a != b { jump = entry.jump }
-      }
-      :if_below => {
-        onlooker.see(:if_below, entry, place, a, b)
-        if a < b { jump = entry.jump }
-      }
-      :if_at_most => {
-        onlooker.see(:if_at_most, entry, place, a, b)
-        if a <= b { jump = entry.jump }
-      }
-      :if_above => {
-        onlooker.see(:if_above, entry, place, a, b)
-        if a > b { jump = entry.jump }
-      }
-      :if_at_least => {
-        onlooker.see(:if_at_least, entry, place, a, b)
-        if a >= b { jump = entry.jump }
-      }
-      :choose => if registers[to] < 256 {
-        jump = choices[entry.index][registers[to]]
-      } else if a <= b {
+      :if_equal => jump = compare(:if_equal, entry, place, registers, edit onlooker)
+      :if_unequal => jump = compare(:if_unequal, entry, place, registers, edit onlooker)
+      :if_below => jump = compare(:if_below, entry, place, registers, edit onlooker)
+      :if_at_most => jump = compare(:if_at_most, entry, place, registers, edit onlooker)
+      :if_above => jump = compare(:if_above, entry, place, registers, edit onlooker)
+      :if_at_least => jump = compare(:if_at_least, entry, place, registers, edit onlooker)
+      :choose => if registers[entry.to] < 256 {
+        jump = choices[entry.index].jumps[registers[entry.to]]
+      } else if entry.a.value(registers) <= entry.b.offset {
         jump = entry.jump
       }
       :repeat => {
@@ -212,9 +148,7 @@ fn Machine.sprint<W: Watcher>(
           fuel = stop - (steps + passes * counted.steps) + address
         }
 
-        (left, right) = (entry.a.value(registers), entry.b.value(registers))
-        onlooker.see(counted.back, entry, Place { ..place, position }, left, right)
-        if counted.back.holds(left, right) { jump = entry.jump }
+        jump = compare(counted.back, entry, Place { ..place, position }, registers, edit onlooker)
       }
       :call => {
         if @calls.size >= max_call_depth { break }
@@ -228,40 +162,36 @@ fn Machine.sprint<W: Watcher>(
       :stop => break
 
       :read8 => {
-        registers[to] = bytes.get(position) else break
-        onlooker.see(:read8, entry, place, a, b)
-        position += 1
+        position =
+          read_number(:read8, entry, place, bytes, edit registers, edit onlooker) else break
         horizon = max(horizon, position)
       }
       :read16 => {
-        registers[to] = bytes.le16(position) else break
-        onlooker.see(:read16, entry, place, a, b)
-        position += 2
+        position =
+          read_number(:read16, entry, place, bytes, edit registers, edit onlooker) else break
         horizon = max(horizon, position)
       }
       :read32 => {
-        registers[to] = bytes.le32(position) else break
-        onlooker.see(:read32, entry, place, a, b)
-        position += 4
+        position =
+          read_number(:read32, entry, place, bytes, edit registers, edit onlooker) else break
         horizon = max(horizon, position)
       }
       :read16_be => {
-        registers[to] = bytes.be16(position) else break
-        onlooker.see(:read16_be, entry, place, a, b)
-        position += 2
+        position =
+          read_number(:read16_be, entry, place, bytes, edit registers, edit onlooker) else break
         horizon = max(horizon, position)
       }
       :read32_be => {
-        registers[to] = bytes.be32(position) else break
-        onlooker.see(:read32_be, entry, place, a, b)
-        position += 4
+        position =
+          read_number(:read32_be, entry, place, bytes, edit registers, edit onlooker) else break
         horizon = max(horizon, position)
       }
       :read_block => {
+        (a, b) = (entry.a.value(registers), entry.b.value(registers))
         steps = Int(b / copied_per_step)
         block = bytes.slice(position, Int(position) + b) else break
         if Int(a) + b > memory.size or fuel - steps <= address { break }
-        onlooker.see(:read_block, entry, place, a, b)
+        onlooker.see(:read_block, entry, place, registers)
         memory[a..Int(a) + b].copy_from(block)
         position += b
         horizon = max(horizon, position)
@@ -272,41 +202,49 @@ fn Machine.sprint<W: Watcher>(
         end = min(bytes.size, Int(position) + 1 + max(fuel - address, 0) / (compiled.max_hops + 2))
         var at = Int(position)
         if at >= end { break }
-        while at + 1 < end and choice[bytes[at]].target == address {
-          fuel -= choice[bytes[at]].cost
+        if choice.passage is some(passage) {
+          at = pass_over(bytes[..end], at, passage.exits)
+          fuel -= (at - position) * passage.cost
+        }
+
+        while at + 1 < end and choice.jumps[bytes[at]].target == address {
+          fuel -= choice.jumps[bytes[at]].cost
           at += 1
         }
 
         onlooker.see_scan(Place { ..place, address: entry.jump.target }, at + 1 - position)
-        registers[to] = bytes[at]
-        jump = choice[bytes[at]]
+        registers[entry.to] = bytes[at]
+        jump = choice.jumps[bytes[at]]
         position = u32(at + 1)
         horizon = max(horizon, position)
       }
       :skip => {
+        a = entry.a.value(registers)
         if position +% a < stretch.start { break }
-        onlooker.see(:skip, entry, place, a, b)
+        onlooker.see(:skip, entry, place, registers)
         position = position +% a
 
         // The processor's own guesses lag behind a reader that skips from record to record.
         for line in 0..4 { bytes.prefetch(Int(position) + 1024 + 64 * line) }
       }
       :seek => {
+        a = entry.a.value(registers)
         if a < stretch.start { break }
-        onlooker.see(:seek, entry, place, a, b)
+        onlooker.see(:seek, entry, place, registers)
         position = a
       }
       :tell => {
-        onlooker.see(:tell, entry, place, a, b)
-        registers[to] = position
+        onlooker.see(:tell, entry, place, registers)
+        registers[entry.to] = position
       }
       :input_size => {
-        onlooker.see(:input_size, entry, place, a, b)
+        onlooker.see(:input_size, entry, place, registers)
         horizon = max(horizon, input.size() + 1)
-        registers[to] = u32(input.size())
+        registers[entry.to] = u32(input.size())
       }
       :if_short => {
-        onlooker.see(:if_short, entry, place, a, b)
+        a = entry.a.value(registers)
+        onlooker.see(:if_short, entry, place, registers)
         horizon = max(horizon, Int(position) + a)
         if Int(position) + a > input.size() { jump = entry.jump }
       }
@@ -326,6 +264,89 @@ fn Machine.sprint<W: Watcher>(
   @position = position
   @horizon = horizon
   @steps = stop - fuel + address
+}
+
+inline fn compute<W: Watcher>(
+  op: Op,
+  entry: Entry,
+  place: Place,
+  edit registers: Registers,
+  edit onlooker: W,
+) {
+  onlooker.see(op, entry, place, registers)
+  registers[entry.to] = op.result(entry.a.value(registers), entry.b.value(registers))
+}
+
+inline fn compare<W: Watcher>(
+  op: Op,
+  entry: Entry,
+  place: Place,
+  registers: Registers,
+  edit onlooker: W,
+) -> Jump? {
+  onlooker.see(op, entry, place, registers)
+  if op.holds(entry.a.value(registers), entry.b.value(registers)) { entry.jump } else { none }
+}
+
+// Returns false, and does nothing, if the load would fault. So does `store`.
+inline fn load<W: Watcher>(
+  op: Op,
+  entry: Entry,
+  place: Place,
+  memory: [u8],
+  edit registers: Registers,
+  edit onlooker: W,
+) -> Bool {
+  number = op.number_in(memory, entry.a.value(registers)) else return false
+  onlooker.see(op, entry, place, registers)
+  registers[entry.to] = number
+  true
+}
+
+inline fn store<W: Watcher>(
+  op: Op,
+  entry: Entry,
+  place: Place,
+  edit memory: [u8],
+  registers: Registers,
+  edit onlooker: W,
+) -> Bool {
+  (at, number) = (Int(entry.a.value(registers)), entry.b.value(registers))
+  if not op.store_in(edit memory, at, number) { return false }
+  onlooker.see(op, entry, place, registers)
+  true
+}
+
+// Returns the new position, or none if the number isn't all in these bytes.
+inline fn read_number<W: Watcher>(
+  op: Op,
+  entry: Entry,
+  place: Place,
+  bytes: [u8],
+  edit registers: Registers,
+  edit onlooker: W,
+) -> u32? {
+  registers[entry.to] = try op.number_in(bytes, place.position)
+  onlooker.see(op, entry, place, registers)
+  place.position + op.width
+}
+
+// Returns where the first exit is, or a place before that if it's near the end.
+inline fn pass_over(bytes: [u8], from: Size, exits: [u8; compiled.max_exits]) -> Size {
+  var at = from
+  while at + 32 < bytes.size {
+    var found = u32(0)
+    for k in 0..32 {
+      byte = bytes[at + k]
+      is_exit = (byte == exits[0]) | (byte == exits[1]) | (byte == exits[2]) | (byte == exits[3])
+      found |= if is_exit { u32(1) << k } else { 0 }
+    }
+
+    if found != 0 { return at + found.trailing_zeros() }
+    at += 32
+  }
+
+  at
 }
 
 // Does what these passes of a loop would to its counters and to memory.

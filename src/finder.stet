@@ -52,10 +52,10 @@ pub fn Finder.finish(take self) -> Lengths {
 }
 
 pub Finder is Watcher {
-  inline fn see(edit self, op: Op, entry: Entry, place: Place, first: u32, second: u32) {
+  inline fn see(edit self, op: Op, entry: Entry, place: Place, registers: Registers) {
     if not entry.is_watched { return }
-    a = Value { number: first, origin: @registers[entry.a.slot] }
-    b = Value { number: second, origin: @registers[entry.b.slot] }
+    a = Value { number: entry.a.value(registers), origin: @registers[entry.a.slot] }
+    b = Value { number: entry.b.value(registers), origin: @registers[entry.b.slot] }
     to = entry.to
     match op {
       :move | :add | :subtract | :multiply | :divide | :remainder | :bit_and | :bit_or | :bit_xor

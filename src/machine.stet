@@ -4,7 +4,7 @@ part fast_machine
 import ./compiled { Code, Entry, Jump }
 import ./input { Input }
 import ./loops { CountedLoop }
-import ./program { Instruction, Operand, Program, Registers }
+import ./program { Instruction, Op, Operand, Program, Registers }
 import ./watcher { Nobody, Place, Watcher }
 
 const max_call_depth = 256

@@ -175,3 +175,19 @@ test "a counter that wraps, or steps over its limit, isn't skipped too far" {
     }
   }
 }
+
+test "a long scan stops at each kind of byte that leads elsewhere" {
+  bytes = List.filled_by(900, at => u8(if at % 71 < 2 { at % 5 } else { 9 }))
+  for tests in [
+    "jeq r1, 1, out",
+    "jlt r1, 4, out",
+    "jeq r1, 0, top | jeq r1, 2, out",
+    "jeq r1, 9, top | jmp out",
+  ] {
+    text =
+      "top: jshort 1, end | read8 r1 | {tests} | jmp top | out: add r2, r2, r1 | jmp top | end:"
+    for budget in [no_pause, 1500] {
+      check_fast(reader_of(text), Input.whole(bytes), 9000, budget)
+    }
+  }
+}

@@ -15,10 +15,14 @@ pub const unread = 0
 const no_site = 1
 const first_site = 2
 
+// Four marks, to be stored at once.
+const no_sites: u32 = no_site * 0x0101_0101
+
 // Stands for any mark that doesn't fit in a byte.
 const too_large = 255
 
 const block_size = 4096
+const short_scan = 64
 
 // Has a bit for each value of a byte.
 type ByteSet = [u64; 4]
@@ -171,12 +175,15 @@ pub fn Marker.new(input_size: Size, memory_size: Size) -> Marker {
 pub fn Marker.finish(take self) -> Marks { take @marks }
 
 pub Marker is Watcher {
-  inline fn see(edit self, op: Op, _entry: Entry, place: Place, a: u32, b: u32) {
+  inline fn see(edit self, op: Op, entry: Entry, place: Place, registers: Registers) {
     match op {
       :read8 => @mark(place, 1)
       :read16 | :read16_be => @mark(place, 2)
       :read32 | :read32_be => @mark(place, 4)
-      :read_block => if b > 0 and Int(a) + b <= @memory_size { @mark(place, b) }
+      :read_block => {
+        size = Int(entry.b.value(registers))
+        if size > 0 and entry.a.value(registers) + size <= @memory_size { @mark(place, size) }
+      }
       else => {}
     }
   }
@@ -184,16 +191,22 @@ pub Marker is Watcher {
   inline fn see_scan(edit self, place: Place, count: Size) {
     start = Int(place.position)
     mark = if start >= @frontier { @mark_of(place) } else { too_large }
-    if mark < too_large {
-      @marks.small[start..start + count].fill(u8(mark))
-      for block in start / block_size..(start + count).ceil_div(block_size) {
-        @marks.blocks[block][mark / 64] |= bit_for(u8(mark))
-      }
-
-      @frontier = start + count
-    } else {
-      for at in start..start + count { @mark(Place { ..place, position: u32(at) }, 1) }
+    if mark >= too_large {
+      @mark_each(place, count)
+      return
     }
+
+    // Most scans are short, and one that fills too much can be put right with no branch.
+    edit small = @marks.small[start..]
+    if count <= short_scan and small.size >= 2 * short_scan {
+      small[..short_scan].fill(u8(mark))
+      small[count..count + short_scan].fill(unread)
+    } else {
+      small[..count].fill(u8(mark))
+    }
+
+    @marks.add_to_blocks(start, start + count - 1, u8(mark))
+    @frontier = start + count
   }
 
   fn see_passes(
@@ -203,10 +216,18 @@ pub Marker is Watcher {
     place: Place,
     _registers: Registers,
   ) -> Bool {
+    hint.no_inline()
     if counted.reads.is_empty() { return true }
+    (start, stride) = (Int(place.position), Int(counted.advance))
+    is_unread = start >= @frontier
     for pass in 0..passes {
+      if pass == 1 and is_unread and @marks.large.is_empty() {
+        @repeat_first_pass(counted, start, passes)
+        break
+      }
+
       for one in counted.reads {
-        position = u32(place.position + pass * counted.advance + one.advance)
+        position = u32(start + pass * stride + one.advance)
         @mark(Place { address: one.address, position, calls: place.calls }, one.width)
       }
     }
@@ -215,19 +236,63 @@ pub Marker is Watcher {
   }
 }
 
+fn Marker.mark_each(edit self, place: Place, count: Size) {
+  hint.no_inline()
+  for i in 0..count {
+    @mark(Place { ..place, position: u32(place.position + i) }, 1)
+  }
+}
+
+fn Marker.repeat_first_pass(edit self, counted: CountedLoop, start: Size, passes: Size) {
+  stride = Int(counted.advance)
+  edit small = @marks.small[start..start + passes * stride]
+  var done = stride
+  while done < small.size {
+    size = min(done, small.size - done)
+    small.copy_items(0, done, size)
+    done += size
+  }
+
+  for one in counted.reads {
+    first = start + one.advance
+    @marks.add_to_blocks(first, first + (passes - 1) * stride, @marks.small[first])
+  }
+
+  @frontier += (passes - 1) * stride
+}
+
 // Does nothing if the read is about to fault.
 inline fn Marker.mark(edit self, place: Place, size: Size) {
   at = Int(place.position)
   if at + size > @marks.size() { return }
-  if at >= @frontier {
+  if at >= @frontier and size <= 4 and at + 4 <= @marks.size() {
+    @marks.small.store_le32(at, no_sites >> (32 - 8 * size))
     @marks.set_site(at, @mark_of(place))
-    @marks.small[at + 1..at + size].fill(no_site)
+    @frontier = at + size
+  } else {
+    @mark_with_care(place, size)
+  }
+}
+
+fn Marker.mark_with_care(edit self, place: Place, size: Size) {
+  hint.no_inline()
+  at = Int(place.position)
+  if at >= @frontier {
+    @marks.small[at..at + size].fill(no_site)
+    @marks.set_site(at, @mark_of(place))
   } else {
     if @marks.small[at] == unread { @marks.set_site(at, @mark_of(place)) }
     for edit small in @marks.small[at + 1..at + size] { small = max(small, no_site) }
   }
 
   @frontier = max(@frontier, at + size)
+}
+
+// A block may be said to have a site that it doesn't, since that only costs a look at it.
+inline fn Marks.add_to_blocks(edit self, first: Size, last: Size, small: u8) {
+  for block in first / block_size..=last / block_size {
+    @blocks[block][small / 64] |= bit_for(small)
+  }
 }
 
 inline fn Marks.set_site(edit self, at: Size, mark: Mark) {
@@ -245,7 +310,7 @@ fn Marks.set_large(edit self, at: Size, mark: Mark) {
 
 inline fn Marker.mark_of(edit self, place: Place) -> Mark {
   site = Site {
-    address: place.address,
+    address: u32(place.address),
     caller: place.calls.last() else 0,
     depth: u32(place.calls.size),
   }

@@ -73,8 +73,51 @@ pub fn Op.is_store(self) -> Bool { self is :store8 | :store16 | :store32 }
 
 pub fn Op.is_read(self) -> Bool { self is :read8 | :read16 | :read32 | :read16_be | :read32_be }
 
+// The next four say what an op does, for the fast machines. The plain machine has its own code for
+// that, so that the tests compare two separate accounts.
+pub inline fn Op.result(self, a: u32, b: u32) -> u32 {
+  match self {
+    :move => a
+    :add => a +% b
+    :subtract => a -% b
+    :multiply => a *% b
+    :divide => a / b
+    :remainder => a % b
+    :bit_and => a & b
+    :bit_or => a | b
+    :bit_xor => a ^ b
+    :shift_left => if b < 32 { a <<% b } else { 0 }
+    :shift_right => if b < 32 { a >> b } else { 0 }
+    else => panic("it isn't arithmetic")
+  }
+}
+
+// Returns what a load or a read gets, or none if the bytes end too soon.
+pub inline fn Op.number_in(self, bytes: [u8], at: Size) -> u32? {
+  match self {
+    :load8 | :read8 => u32(try bytes.get(at))
+    :load16 | :read16 => u32(try bytes.le16(at))
+    :load32 | :read32 => bytes.le32(at)
+    :read16_be => u32(try bytes.be16(at))
+    :read32_be => bytes.be32(at)
+    else => panic("it isn't a load or a read")
+  }
+}
+
+// Returns false if the memory ends too soon.
+pub inline fn Op.store_in(self, edit memory: [u8], at: Size, number: u32) -> Bool {
+  match self {
+    :store8 if at < memory.size => memory[at] = u8.wrap(number)
+    :store16 if at + 2 <= memory.size => memory.store_le16(at, u16.wrap(number))
+    :store32 if at + 4 <= memory.size => memory.store_le32(at, number)
+    else => return false
+  }
+
+  true
+}
+
 // Whether a comparison jumps. A plain jump always does.
-pub fn Op.holds(self, a: u32, b: u32) -> Bool {
+pub inline fn Op.holds(self, a: u32, b: u32) -> Bool {
   match self {
     :if_equal => a == b
     :if_unequal => a != b

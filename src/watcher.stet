@@ -4,12 +4,12 @@ import ./loops { CountedLoop }
 import ./program { Op, Registers }
 
 // Where a run has got to.
-pub data Place { address: u32, position: u32, calls: [u32] }
+pub data Place { address: Size, position: u32, calls: [u32] }
 
 pub trait Watcher {
-  // An instruction is about to run, and its operands are `a` and `b`. It may be about to fault.
+  // An instruction is running, and may be about to fault. Its operands are still in the registers.
   // The machine passes `op` as a constant, so an inline method costs only what that case does.
-  see(edit self, op: Op, entry: Entry, place: Place, a: u32, b: u32)
+  see(edit self, op: Op, entry: Entry, place: Place, registers: Registers)
 
   // The `read8` at this place has read `count` bytes in a row.
   see_scan(edit self, place: Place, count: Size)
@@ -27,7 +27,7 @@ pub trait Watcher {
 pub data Nobody {}
 
 pub Nobody is Watcher {
-  inline fn see(edit self, _op: Op, _entry: Entry, _place: Place, _a: u32, _b: u32) {}
+  inline fn see(edit self, _op: Op, _entry: Entry, _place: Place, _registers: Registers) {}
 
   inline fn see_scan(edit self, _place: Place, _count: Size) {}
 
