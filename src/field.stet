@@ -1,12 +1,13 @@
 // Numbers that are stored in the input.
+import hint
 import ./input { Patch, Span }
 
 // Each byte of a field holds one digit in this radix. In a varint, the top bit of a byte says
 // whether another follows.
-pub table Encoding | radix: Int | description: Str {
-  little_endian    | 256        | "little-endian"
-  big_endian       | 256        | "big-endian"
-  varint           | 128        | "varint"
+pub table Encoding | radix: Int | digit_bits: u8 | description: Str {
+  little_endian    | 256        | 8              | "little-endian"
+  big_endian       | 256        | 8              | "big-endian"
+  varint           | 128        | 7              | "varint"
 }
 
 pub const max_width = 4
@@ -23,7 +24,19 @@ fn Field.digit_at(self, digit: Int) -> Size {
   Int(@at) + if @encoding is :big_endian { Int(@width) - 1 - digit } else { digit }
 }
 
-pub fn Field.value_in(self, bytes: [u8]) -> Int {
+pub inline fn Field.value_in(self, bytes: [u8]) -> Int {
+  if @encoding is :varint { return @value_by_digits(bytes) }
+  word = bytes.le32(@at) else return @value_by_digits(bytes)
+  unused_bits = 32 - 8 * @width
+  if @encoding is :big_endian {
+    word.swap_bytes() >> unused_bits
+  } else {
+    (word <<% unused_bits) >> unused_bits
+  }
+}
+
+fn Field.value_by_digits(self, bytes: [u8]) -> Int {
+  hint.no_inline()
   var value = 0
   for digit in reverse 0..Int(@width) {
     value = value * @encoding.radix + Int(bytes[@digit_at(digit)]) % @encoding.radix

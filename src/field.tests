@@ -22,5 +22,5 @@ test "a lowered field reads back, and no other byte changes" (
     bytes[patch.at] = patch.byte
   }
 
-  expect field.value_in(bytes) == value
+  expect field.value_in(bytes) == value and field.value_by_digits(bytes) == value
 }

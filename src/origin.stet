@@ -1,27 +1,53 @@
 // Where a value came from, and how that passes through arithmetic.
 //
 // These are educated guesses. A wrong one can only make the search propose a cut that's refused.
-import ./field { Encoding, Field }
+import hint
+import ./field { Encoding, Field, Width }
 import ./program { Op }
 
-// A value that goes up by `scale` when the field goes up by one.
-pub data Scaled { field: Field, scale: F64 = 1.0 }
+// An origin is one of three things:
+// - a field, and the value goes up by `scale` when the field goes up by one
+// - a position in the input, which came from `tell` or `size`, and the value goes up with it
+// - something other
+//
+// A variant would be plainer, but two whole words stay in registers, and that halves a trace's
+// time. The key's top half is where the field or the position is. Below that are a field's encoding
+// and width, or else the position's flag.
+pub type Origin { pub readonly key: u64, pub readonly scale: F64 = 1.0 }
 
-pub type Origin =
-  | other
-  | field(Scaled)
-  | position(u32)  // It goes up with this position in the input, which came from `tell` or `size`.
+const width_mask = 7
+const position_flag = 8
+
+pub const other = Origin { key: 0 }
+
+pub inline fn of_position(at: u32) -> Origin { Origin { key: (u64(at) << 32) | position_flag } }
+
+pub inline fn of_field(source: Field, scale: F64 = 1.0) -> Origin {
+  Origin { key: (u64(source.at) << 32) | (u64(Int(source.encoding)) << 8) | source.width, scale }
+}
+
+pub inline fn Origin.is_other(self) -> Bool { @key == 0 }
+
+pub inline fn Origin.is_field(self) -> Bool { @key & width_mask != 0 }
+
+pub inline fn Origin.is_position(self) -> Bool { @key & position_flag != 0 }
+
+pub inline fn Origin.at(self) -> u32 { u32(@key >> 32) }
+
+pub inline fn Origin.field(self) -> Field {
+  Field { at: @at(), width: Width(@key & width_mask), encoding: Encoding.all[Int((@key >> 8) & 3)] }
+}
 
 pub data Value { number: u32, origin: Origin }
 
 // Returns the origin of an arithmetic instruction's result.
-pub fn of_result(op: Op, a: Value, b: Value) -> Origin {
+pub inline fn of_result(op: Op, a: Value, b: Value) -> Origin {
   match op {
     :move => a.origin
 
     // A mask is taken to round a number or to drop its flags.
     :add | :bit_or | :bit_and => sum(a.origin, b.origin)
-    :subtract => if b.origin is :field(_) and a.origin is not :field(_) { :other } else { a.origin }
+    :subtract => if b.origin.is_field() and not a.origin.is_field() { other } else { a.origin }
     :multiply => if is_later(b.origin, a.origin) {
       b.origin.times(F64(a.number))
     } else {
@@ -30,49 +56,46 @@ pub fn of_result(op: Op, a: Value, b: Value) -> Origin {
     :divide if b.number > 0 => a.origin.times(1.0 / F64(b.number))
     :shift_left if b.number < 32 => a.origin.times(F64(1 << Int(b.number)))
     :shift_right if b.number < 32 => a.origin.times(1.0 / F64(1 << Int(b.number)))
-    else => :other
+    else => other
   }
 }
 
-pub fn Origin.times(self, factor: F64) -> Origin {
-  if self is :field(one) and factor > 0.0 {
-    return :field(Scaled { field: one.field, scale: one.scale * factor })
-  }
-
-  :other
+pub inline fn Origin.times(self, factor: F64) -> Origin {
+  if @is_field() and factor > 0.0 { Origin { key: @key, scale: @scale * factor } } else { other }
 }
 
 // Of two unrelated fields, the later one is followed, as it's the length in `offset + length`.
-pub fn sum(a: Origin, b: Origin) -> Origin {
-  match (a, b) {
-    (:field(x), :field(y)) => {
-      (first, second) = if x.field.at <= y.field.at { (x, y) } else { (y, x) }
-      :field(joined(first, second) else second)
-    }
-    (:field(_), _) | (_, :other) => a
-    (_, :field(_)) | (:other, _) => b
-    (:position(_), :position(_)) => :other
+pub inline fn sum(a: Origin, b: Origin) -> Origin {
+  if b.is_other() { return a }
+  if a.is_field() {
+    return if b.is_field() { sum_of_fields(a, b) } else { a }
   }
+
+  if b.is_field() or a.is_other() { b } else { other }
 }
 
 // Whether the first is a field, and comes after the second if that's one too.
-pub fn is_later(a: Origin, b: Origin) -> Bool {
-  :field(x) = a else return false
-  :field(y) = b else return true
-  x.field.at > y.field.at
+pub inline fn is_later(a: Origin, b: Origin) -> Bool {
+  a.is_field() and (not b.is_field() or a.at() > b.at())
+}
+
+fn sum_of_fields(a: Origin, b: Origin) -> Origin {
+  hint.no_inline()
+  (first, second) = if a.at() <= b.at() { (a, b) } else { (b, a) }
+  joined(first, second) else second
 }
 
 // Recognizes two neighbors that the reader is putting together into one number.
-fn joined(first: Scaled, second: Scaled) -> Scaled? {
-  if first.field.span().end != second.field.at { return none }
-  width = try field.Width.of(first.field.width + second.field.width)
+fn joined(first: Origin, second: Origin) -> Origin? {
+  if first.field().span().end != second.at() { return none }
+  width = try Width.of(first.field().width + second.field().width)
   for encoding in Encoding.all {
     (low, high) = if encoding is :big_endian { (second, first) } else { (first, second) }
-    place_value = F64(encoding.radix.pow(low.field.width))
-    if suits(low.field, encoding)
-        and suits(high.field, encoding)
+    place_value = F64(1 << (encoding.digit_bits * low.field().width))
+    if suits(low.field(), encoding)
+        and suits(high.field(), encoding)
         and high.scale == low.scale * place_value {
-      return Scaled { field: Field { at: first.field.at, width, encoding }, scale: low.scale }
+      return of_field(Field { at: first.at(), width, encoding }, low.scale)
     }
   }
 

@@ -1,7 +1,9 @@
-fn byte_at(at: u32, scale: F64 = 1.0) -> Origin { :field(Scaled { field: Field { at }, scale }) }
+import ./plain_origin
+
+fn byte_at(at: u32, scale: F64 = 1.0) -> Origin { of_field(Field { at }, scale) }
 
 fn wide(width: field.Width, encoding: Encoding) -> Origin {
-  :field(Scaled { field: Field { at: 3, width, encoding } })
+  of_field(Field { at: 3, width, encoding })
 }
 
 // The first operand is 6, and the second is 2.
@@ -24,18 +26,56 @@ test "bytes that don't fit together leave the later one" {
 }
 
 test "arithmetic scales a field" {
-  expect result_of(:multiply, :other, byte_at(0)) == byte_at(0, 6.0)
+  expect result_of(:multiply, other, byte_at(0)) == byte_at(0, 6.0)
   expect result_of(:multiply, byte_at(1), byte_at(0)) == byte_at(1, 2.0)
-  expect result_of(:shift_left, byte_at(0), :other) == byte_at(0, 4.0)
-  expect result_of(:shift_right, byte_at(0), :other) == byte_at(0, 0.25)
-  expect result_of(:divide, byte_at(0), :other) == byte_at(0, 0.5)
-  expect result_of(:bit_xor, byte_at(0), :other) == :other
+  expect result_of(:shift_left, byte_at(0), other) == byte_at(0, 4.0)
+  expect result_of(:shift_right, byte_at(0), other) == byte_at(0, 0.25)
+  expect result_of(:divide, byte_at(0), other) == byte_at(0, 0.5)
+  expect result_of(:bit_xor, byte_at(0), other) == other
 }
 
 test "a field outweighs a position, unless it's taken away" {
-  expect result_of(:add, :position(9), byte_at(0)) == byte_at(0)
-  expect result_of(:add, :other, :position(9)) == :position(9)
-  expect result_of(:subtract, :position(9), :position(4)) == :position(9)
+  expect result_of(:add, of_position(9), byte_at(0)) == byte_at(0)
+  expect result_of(:add, other, of_position(9)) == of_position(9)
+  expect result_of(:subtract, of_position(9), of_position(4)) == of_position(9)
   expect result_of(:subtract, byte_at(0), byte_at(1)) == byte_at(0)
-  expect result_of(:subtract, :position(9), byte_at(0)) == :other
+  expect result_of(:subtract, of_position(9), byte_at(0)) == other
+}
+
+// These are few, so that two of them often fit together.
+fn samples() -> List<plain_origin.Origin> {
+  var all: List<plain_origin.Origin> = [:other, :position(0), :position(4)]
+  for (at, width) in [(0, 1), (1, 1), (1, 2), (3, 1), (3, 4)] {
+    for encoding in Encoding.all {
+      for scale in [1.0, 128.0, 256.0] {
+        source = Field { at: u32(at), width: Width(width), encoding }
+        all.push(:field(plain_origin.Scaled { field: source, scale }))
+      }
+    }
+  }
+
+  all
+}
+
+fn packed(plain: plain_origin.Origin) -> Origin {
+  match plain {
+    :other => other
+    :position(at) => of_position(at)
+    :field(one) => of_field(one.field, one.scale)
+  }
+}
+
+test "arithmetic gives the same origins as it does on the plain variant" {
+  op = each(Op.all[..11])
+  all = samples()
+  for a in all {
+    for b in all {
+      plain = plain_origin.of_result(
+        op,
+        plain_origin.Value { number: 6, origin: a },
+        plain_origin.Value { number: 2, origin: b },
+      )
+      expect result_of(op, packed(a), packed(b)) == packed(plain)
+    }
+  }
 }

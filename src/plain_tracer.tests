@@ -4,7 +4,7 @@ import ./field { Encoding, Field }
 import ./input { Input }
 import ./lengths { Length, Unit }
 import ./machine { Machine }
-import ./origin { Origin, Scaled, Value }
+import ./plain_origin as origin { Origin, Scaled, Value }
 import ./program { Instruction, Operand }
 
 pub type Mark = u16

@@ -1,0 +1,80 @@
+// Origins as a plain variant, for the plain tracer. origin.tests compares the real ones with these.
+import ./field { Encoding, Field }
+import ./program { Op }
+
+// A value that goes up by `scale` when the field goes up by one.
+pub data Scaled { field: Field, scale: F64 = 1.0 }
+
+pub type Origin =
+  | other
+  | field(Scaled)
+  | position(u32)  // It goes up with this position in the input, which came from `tell` or `size`.
+
+pub data Value { number: u32, origin: Origin }
+
+// Returns the origin of an arithmetic instruction's result.
+pub fn of_result(op: Op, a: Value, b: Value) -> Origin {
+  match op {
+    :move => a.origin
+
+    // A mask is taken to round a number or to drop its flags.
+    :add | :bit_or | :bit_and => sum(a.origin, b.origin)
+    :subtract => if b.origin is :field(_) and a.origin is not :field(_) { :other } else { a.origin }
+    :multiply => if is_later(b.origin, a.origin) {
+      b.origin.times(F64(a.number))
+    } else {
+      a.origin.times(F64(b.number))
+    }
+    :divide if b.number > 0 => a.origin.times(1.0 / F64(b.number))
+    :shift_left if b.number < 32 => a.origin.times(F64(1 << Int(b.number)))
+    :shift_right if b.number < 32 => a.origin.times(1.0 / F64(1 << Int(b.number)))
+    else => :other
+  }
+}
+
+pub fn Origin.times(self, factor: F64) -> Origin {
+  if self is :field(one) and factor > 0.0 {
+    return :field(Scaled { field: one.field, scale: one.scale * factor })
+  }
+
+  :other
+}
+
+// Of two unrelated fields, the later one is followed, as it's the length in `offset + length`.
+pub fn sum(a: Origin, b: Origin) -> Origin {
+  match (a, b) {
+    (:field(x), :field(y)) => {
+      (first, second) = if x.field.at <= y.field.at { (x, y) } else { (y, x) }
+      :field(joined(first, second) else second)
+    }
+    (:field(_), _) | (_, :other) => a
+    (_, :field(_)) | (:other, _) => b
+    (:position(_), :position(_)) => :other
+  }
+}
+
+// Whether the first is a field, and comes after the second if that's one too.
+pub fn is_later(a: Origin, b: Origin) -> Bool {
+  :field(x) = a else return false
+  :field(y) = b else return true
+  x.field.at > y.field.at
+}
+
+// Recognizes two neighbors that the reader is putting together into one number.
+fn joined(first: Scaled, second: Scaled) -> Scaled? {
+  if first.field.span().end != second.field.at { return none }
+  width = try field.Width.of(first.field.width + second.field.width)
+  for encoding in Encoding.all {
+    (low, high) = if encoding is :big_endian { (second, first) } else { (first, second) }
+    place_value = F64(encoding.radix.pow(low.field.width))
+    if suits(low.field, encoding)
+        and suits(high.field, encoding)
+        and high.scale == low.scale * place_value {
+      return Scaled { field: Field { at: first.field.at, width, encoding }, scale: low.scale }
+    }
+  }
+
+  none
+}
+
+fn suits(part: Field, encoding: Encoding) -> Bool { part.width == 1 or part.encoding == encoding }
