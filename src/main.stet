@@ -1,5 +1,6 @@
 // The crashcut command. Only this file reads and writes.
 import cli
+import cores
 import io
 import system
 import ./assembler
@@ -68,7 +69,7 @@ fn refuse_to_overwrite(out: cli.File, source: cli.File) {
 
 fn reduce(setup: Setup, take bytes: List<u8>, out: cli.File) -> u8 {
   original_size = bytes.size
-  best = reducer.reduce(setup, bytes) catch e { return show_run(setup, e.run) }
+  best = reducer.reduce(setup, bytes, cores.count()) catch e { return show_run(setup, e.run) }
   io.save_or_print(out.path(), add => add(best.bytes)) catch e { fail output_lost("{e}") }
   print(report.of_crash(setup.reader, best.crash))
   io.print_error(report.of_reduction(original_size, best))

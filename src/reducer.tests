@@ -7,7 +7,7 @@ import ./random_readers { random_bytes, random_setup }
 
 // Reduces an input, and checks the spec's promises by plain runs on plain copies.
 fn checked_reduction(setup: Setup, original: [u8]) -> List<u8> {
-  best = reduce(setup, original)
+  best = reduce(setup, original, core_count: 3)
   wanted = setup.run(original).ending
   expect wanted == :crashed(best.crash) and setup.run(best.bytes).ending == wanted
   expect best.bytes.size <= original.size
@@ -137,4 +137,13 @@ test "the promises hold for readers with loops, choices and checksums" (seed: u3
   setup = random_setup(seed, 1000)
   original = random_bytes(seed, 80)
   if setup.run(original).ending is :crashed(_) { _ = checked_reduction(setup, original) }
+}
+
+// The crash comes sooner without the middle two bytes than without the last two, which are tried
+// first.
+test "a trial that ends sooner doesn't overtake an earlier one" {
+  reader = "size r1 | jlt r1, 4, no | jeq r1, 6, bad | read32 r2 | jeq r2, 0x63636161, bad"
+    + " | jne r2, 0x62626161, no | wait: xor r4, r4, r3 | add r3, r3, 1 | jlt r3, 200000, wait | bad: abort | no:"
+  setup = setup_of("slow: xor r4, r4, r5 | add r5, r5, 1 | jlt r5, 200000, slow | {reader}")
+  expect reduce(Setup { ..setup, max_steps: 2_000_000 }, "aabbcc", each(1, 4)).bytes == "aabb"
 }

@@ -2,10 +2,16 @@
 // any cut that it likes.
 import ./compiled { Code }
 import ./crash { Crash, Run, Setup }
-import ./input { Change, Input }
+import ./input { Span }
+import ./judge { Effort, Finding, Judge }
 import ./machine { Steps }
 import ./snapshots { Snapshots }
-import ./trial { Trial }
+import ./sweep { Sweep }
+
+// After this many windows have had no good cut, the next are taken in batches.
+const patience = 32
+
+const max_windows_at_once = 16_384
 
 pub type Specimen {
   pub readonly bytes: List<u8>,
@@ -15,46 +21,73 @@ pub type Specimen {
   pub readonly steps: Int,
   code: Code,
   snapshots: Snapshots,
+  core_count: Size,
+
+  // How many windows have been tried since the last cut was made.
+  refusals: Size = 0,
   pub readonly effort: Effort = Effort {},
 }
 
-pub data Effort { cuts_tried: Int = 0, steps_run: Int = 0, steps_skipped: Int = 0 }
 pub data NoCrash { run: Run }
 
-pub fn Specimen.new(setup: Setup, take bytes: List<u8>) -> Specimen {
-  claim fails == (setup.run(old bytes).ending is not :crashed(_))
-  claim if succeeds { result.bytes == old bytes }
-  claim if succeeds { setup.run(old bytes).ending == :crashed(result.crash) }
+// Takes the reader's run on these bytes.
+pub fn Specimen.new(setup: Setup, take bytes: List<u8>, run: Run, core_count: Size) -> Specimen {
+  claim fails == (run.ending is not :crashed(_))
+  claim if succeeds {
+    result.bytes == old bytes and run.ending == :crashed(result.crash)
+  }
 
-  run = setup.run(bytes)
   :crashed(crash) = run.ending else fail NoCrash { run }
   code = compiled.compile(setup.reader)
-  Specimen { bytes, crash, steps: run.steps, code, snapshots: Snapshots(setup.reader) }
+  Specimen { bytes, crash, steps: run.steps, code, snapshots: Snapshots(setup.reader), core_count }
 }
 
-// Makes the change if the reader then crashes in the same way, within the limit.
-pub fn Specimen.try_change(edit self, setup: Setup, change: Change, step_limit: Steps) -> Bool {
-  require change.cut.start < change.cut.end <= @bytes.size, step_limit <= setup.max_steps
+// Makes the first of a sweep's changes with which the reader crashes in the same way, within the
+// limit. Returns its cut, or none if they're all refused.
+pub fn Specimen.take_next(edit self, setup: Setup, plan: Sweep, step_limit: Steps) -> Span? {
+  require step_limit <= setup.max_steps
   claim @crash == old @crash
-  claim @bytes.size == (old @bytes).size - if result { change.cut.size() } else { 0 }
-  claim if not result { @bytes == old @bytes }
+  claim @bytes.size == (old @bytes).size - (result?.size() else 0)
+  claim if result is none { @bytes == old @bytes }
+
+  kept = try @first_kept(setup, plan, step_limit)
+  kept.change.apply(edit @bytes)
+  @steps = kept.steps
+  @snapshots.forget_after(kept.change.unchanged())
+  @refusals = 0
+  kept.change.cut
+}
+
+// No more windows are taken at once than have been refused in a row, which limits the work that's
+// wasted on those after a good one.
+fn Specimen.first_kept(edit self, setup: Setup, plan: Sweep, step_limit: Steps) -> judge.Kept? {
+  claim @crash == old @crash and @bytes == old @bytes
 
   spacing = snapshots.spacing_for(setup.reader, @steps)
-  @snapshots.extend(@code, @bytes, change.unchanged(), step_limit, spacing)
-  var attempt = Trial(@snapshots.latest(change.unchanged(), step_limit))
-  outcome = attempt.finish(@code, Input.changed(@bytes, change), step_limit)
-  @effort.add(attempt)
-  run = Run.of(attempt.machine, outcome, setup.caller_count)
-  if run.ending is not :crashed(found) or found != @crash { return false }
+  court = Judge {
+    code: @code,
+    bytes: @bytes,
+    crash: @crash,
+    caller_count: setup.caller_count,
+    step_limit,
+    core_count: @core_count,
+  }
 
-  change.apply(edit @bytes)
-  @steps = run.steps
-  @snapshots.forget_after(change.unchanged())
-  true
-}
+  var first = 0
+  while first < plan.window_count() {
+    end = min(first + @refusals.clamp(patience, max_windows_at_once), plan.window_count())
+    finding: Finding = if @refusals < patience {
+      court.search_in_turn(plan, first, end, edit @snapshots, spacing)
+    } else {
+      @snapshots.extend(@code, @bytes, plan.window(first).start, step_limit, spacing)
+      court.search_in_batches(plan, first, end, @snapshots)
+    }
 
-fn Effort.add(edit self, attempt: Trial) {
-  @cuts_tried += 1
-  @steps_run += attempt.machine.steps - attempt.steps_skipped
-  @steps_skipped += attempt.steps_skipped
+    @effort.add(finding.effort)
+    if finding.kept is not none { return finding.kept }
+    @refusals += end - first
+    first = end
+  }
+
+  none
 }

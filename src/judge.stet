@@ -1,0 +1,156 @@
+// Finds the first of a sweep's changes that keeps the crash. Later ones are tried at the same time,
+// on the guess that the earlier ones will be refused, so the answer is the same on any number of
+// cores.
+import parallel
+import ./compiled { Code }
+import ./crash { Crash }
+import ./input { Change, Input }
+import ./machine { Outcome, Steps }
+import ./snapshots { Snapshots }
+import ./sweep { Sweep }
+import ./trial { Trial }
+
+// A trial that's still going after this much work is worth a core of its own.
+const short_work = 50_000
+
+// How much work the cores do between looks at which trials are still wanted.
+const round_work = 400_000
+
+pub data Effort { cuts_tried: Int = 0, steps_run: Int = 0, steps_skipped: Int = 0 }
+
+pub fn Effort.add(edit self, more: Effort) {
+  @cuts_tried += more.cuts_tried
+  @steps_run += more.steps_run
+  @steps_skipped += more.steps_skipped
+}
+
+// A change that keeps the crash, and how long the reader then takes. Only this module can make one.
+pub type Kept { pub readonly change: Change, pub readonly steps: Int }
+
+pub data Finding { kept: Kept? = none, effort: Effort = Effort {} }
+
+fn Finding.count(edit self, attempt: Trial) {
+  steps_run = attempt.machine.steps - attempt.steps_skipped
+  @effort.add(Effort { cuts_tried: 1, steps_run, steps_skipped: attempt.steps_skipped })
+}
+
+// All that a trial needs, apart from the snapshots.
+pub data Judge {
+  code: read Code,
+  bytes: [u8],
+  crash: read Crash,
+  caller_count: Size,
+  step_limit: Steps,
+  core_count: Size,
+}
+
+fn Judge.advance(self, change: Change, edit attempt: Trial, budget: Steps) -> Outcome? {
+  attempt.advance(@code, Input.changed(@bytes, change), @step_limit, budget)
+}
+
+fn Judge.keeps(self, attempt: Trial, outcome: Outcome) -> Bool {
+  :faulted(kind) = outcome else return false
+  kind == @crash.kind
+    and attempt.machine.address == @crash.address
+    and attempt.machine.calls.last_items(@caller_count) == @crash.callers
+}
+
+type Running { change: Change, attempt: Trial, outcome: Outcome? = none }
+
+// This suits windows of which one is likely to have a good cut. Changes are planned one at a time,
+// and only those whose trials turn out to be long are run side by side.
+pub fn Judge.search_in_turn(
+  self,
+  plan: Sweep,
+  first: Size,
+  end: Size,
+  edit saved: Snapshots,
+  spacing: Int,
+) -> Finding {
+  var finding = Finding {}, running = List<Running>(), changes = List<Change>()
+  for index in first..end {
+    for cut in plan.cuts_in(index) {
+      plan.add_changes(cut, @bytes, edit changes)
+      for change in changes.take() {
+        saved.extend(@code, @bytes, change.unchanged(), @step_limit, spacing)
+        var attempt = Trial(saved.latest(change.unchanged(), @step_limit))
+        outcome = @advance(change, edit attempt, short_work)
+        running.push(Running { change, attempt, outcome })
+        @run_down(edit running, @core_count - 1, edit finding)
+        if finding.kept is not none { return finding }
+      }
+    }
+  }
+
+  @run_down(edit running, 0, edit finding)
+  finding
+}
+
+// Runs trials until no more than `most` are left. Once a change is kept, later ones are dropped,
+// and earlier ones are run to their ends, since they'd take its place.
+fn Judge.run_down(self, edit running: List<Running>, most: Size, edit finding: Finding) {
+  loop {
+    for one in running.take() {
+      outcome = one.outcome else {
+        running.push(one)
+        continue
+      }
+
+      finding.count(one.attempt)
+      if @keeps(one.attempt, outcome) {
+        finding.kept = Kept { change: one.change, steps: one.attempt.machine.steps }
+        break
+      }
+    }
+
+    if running.size <= (if finding.kept is none { most } else { 0 }) { return }
+    running.parallel_each((_, edit one) => {
+      one.outcome = @advance(one.change, edit one.attempt, round_work)
+    })
+  }
+}
+
+// This suits windows that are all likely to be refused. Each core plans and tries batches of them.
+pub fn Judge.search_in_batches(
+  self,
+  plan: Sweep,
+  first: Size,
+  end: Size,
+  saved: Snapshots,
+) -> Finding {
+  batch_size = min((end - first).ceil_div(@core_count), max_batch)
+  findings = parallel.filled_by((end - first).ceil_div(batch_size), batch => {
+    start = first + batch * batch_size
+    @search_batch(plan, start, min(start + batch_size, end), saved)
+  })
+
+  var total = Finding {}
+  for finding in take findings {
+    total.effort.add(finding.effort)
+    if total.kept is none { total.kept = finding.kept }
+  }
+
+  total
+}
+
+const max_batch = 256
+
+fn Judge.search_batch(self, plan: Sweep, first: Size, end: Size, saved: Snapshots) -> Finding {
+  var finding = Finding {}, changes = List<Change>()
+  for index in first..end {
+    for cut in plan.cuts_in(index) { plan.add_changes(cut, @bytes, edit changes) }
+    for change in changes {
+      var attempt = Trial(saved.latest(change.unchanged(), @step_limit))
+      outcome = attempt.finish(@code, Input.changed(@bytes, change), @step_limit)
+      finding.count(attempt)
+      if @keeps(attempt, outcome) {
+        finding.kept = Kept { change, steps: attempt.machine.steps }
+        return finding
+      }
+    }
+
+    changes.clear()
+  }
+
+  finding
+}
