@@ -2,6 +2,7 @@
 //
 // Each address gets an entry, which may stand for several instructions that begin there. So a run
 // can pass between the fast machine and the plain one at any address.
+import ./forks { Fork }
 import ./loops { CountedLoop }
 import ./program { Instruction, Op, Operand, Program, Register }
 
@@ -93,12 +94,21 @@ pub data Code {
   entries: List<Entry> = [],
   choices: List<Choice> = [],
   counted_loops: List<CountedLoop> = [],
+
+  // For a crowd, the fork that begins at each address.
+  forks: List<Fork?>,
 }
 
 pub fn compile(reader: Program, keeps_memory: Bool = false, watched: [Bool] = []) -> Code {
   has_load = reader.code.any(instruction => instruction.op.is_load())
   is_watched = if watched.is_empty() { List.filled(reader.code.size, false) } else { copy watched }
-  var code = Code { reader, keeps_memory: keeps_memory or has_load, is_watched }
+  var code = Code {
+    reader,
+    keeps_memory: keeps_memory or has_load,
+    is_watched,
+    forks: List.filled_by(reader.code.size, at => forks.at(reader.code, at)),
+  }
+
   for address in 0..reader.code.size {
     code.entries.push(Entry { ..code.entry_at(address), is_watched: code.is_watched[address] })
   }

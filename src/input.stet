@@ -10,6 +10,10 @@ pub fn Span.size(self) -> Size { @end - @start }
 
 pub fn Span.overlaps(self, other: Span) -> Bool { max(@start, other.start) < min(@end, other.end) }
 
+pub fn Span.joined_with(self, other: Span) -> Span {
+  Span { start: min(@start, other.start), end: max(@end, other.end) }
+}
+
 // A new value for one byte of a file.
 pub data Patch { at: Size, byte: u8 }
 

@@ -7,10 +7,10 @@ import ./loops { CountedLoop }
 import ./program { Instruction, Op, Operand, Program, Registers }
 import ./watcher { Nobody, Place, Watcher }
 
-const max_call_depth = 256
+pub const max_call_depth = 256
 
 // A `copy` takes an extra step for each so many bytes, so that a limit on steps limits time too.
-const copied_per_step = 64
+pub const copied_per_step = 64
 
 pub type Steps = Int where 0 <= it <= 1 << 62
 
@@ -30,7 +30,7 @@ pub type Outcome = halted | faulted(FaultKind) | out_of_steps
 pub type Machine {
   // After a fault, this is the faulting instruction.
   pub readonly address: u32 = 0,
-  registers: Registers = program.zeros,
+  pub readonly registers: Registers = program.zeros,
   pub readonly memory: List<u8>,
 
   // The address of each `call` that hasn't returned, outermost first.

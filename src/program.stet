@@ -63,6 +63,11 @@ pub table Op  | mnemonic: Str | operands: Str | width: u8 {
   if_short    | "jshort"      | "al"          | 0
 }
 
+pub fn Op.is_arithmetic(self) -> Bool {
+  self is :move | :add | :subtract | :multiply | :divide | :remainder | :bit_and | :bit_or
+    | :bit_xor | :shift_left | :shift_right
+}
+
 pub fn Op.is_comparison(self) -> Bool { @operands == "abl" }
 
 pub fn Op.sets_register(self) -> Bool { @operands.starts_with("r") }
