@@ -4,8 +4,10 @@
 import parallel
 import ./compiled { Code }
 import ./crash { Crash }
+import ./crowd
 import ./input { Change, Input }
-import ./machine { Outcome, Steps }
+import ./machine { FaultKind, Outcome, Steps }
+import ./rows
 import ./snapshots { Snapshots }
 import ./sweep { Sweep }
 import ./trial { Trial }
@@ -15,6 +17,10 @@ const short_work = 50_000
 
 // How much work the cores do between looks at which trials are still wanted.
 const round_work = 400_000
+
+// The work that a trial in a batch gets at first, and that a sample gets before a crowd is run.
+const glance_work = 200
+const sample_work = 2000
 
 pub data Effort { cuts_tried: Int = 0, steps_run: Int = 0, steps_skipped: Int = 0 }
 
@@ -41,6 +47,9 @@ pub data Judge {
   crash: read Crash,
   caller_count: Size,
   step_limit: Steps,
+
+  // A crowd can't tell that it's stuck, so it may be stopped sooner.
+  crowd_limit: Steps,
   core_count: Size,
 }
 
@@ -49,10 +58,13 @@ fn Judge.advance(self, change: Change, edit attempt: Trial, budget: Steps) -> Ou
 }
 
 fn Judge.keeps(self, attempt: Trial, outcome: Outcome) -> Bool {
-  :faulted(kind) = outcome else return false
+  outcome is :faulted(kind) and @is_the_crash(kind, attempt.machine.address, attempt.machine.calls)
+}
+
+fn Judge.is_the_crash(self, kind: FaultKind, address: u32, calls: [u32]) -> Bool {
   kind == @crash.kind
-    and attempt.machine.address == @crash.address
-    and attempt.machine.calls.last_items(@caller_count) == @crash.callers
+    and address == @crash.address
+    and calls.last_items(@caller_count) == @crash.callers
 }
 
 type Running { change: Change, attempt: Trial, outcome: Outcome? = none }
@@ -118,7 +130,7 @@ pub fn Judge.search_in_batches(
   end: Size,
   saved: Snapshots,
 ) -> Finding {
-  batch_size = min((end - first).ceil_div(@core_count), max_batch)
+  batch_size = min((end - first).ceil_div(@core_count), rows.max_lanes)
   findings = parallel.filled_by((end - first).ceil_div(batch_size), batch => {
     start = first + batch * batch_size
     @search_batch(plan, start, min(start + batch_size, end), saved)
@@ -133,24 +145,84 @@ pub fn Judge.search_in_batches(
   total
 }
 
-const max_batch = 256
-
 fn Judge.search_batch(self, plan: Sweep, first: Size, end: Size, saved: Snapshots) -> Finding {
   var finding = Finding {}, changes = List<Change>()
   for index in first..end {
     for cut in plan.cuts_in(index) { plan.add_changes(cut, @bytes, edit changes) }
-    for change in changes {
-      var attempt = Trial(saved.latest(change.unchanged(), @step_limit))
-      outcome = attempt.finish(@code, Input.changed(@bytes, change), @step_limit)
-      finding.count(attempt)
-      if @keeps(attempt, outcome) {
-        finding.kept = Kept { change, steps: attempt.machine.steps }
-        return finding
-      }
+  }
+
+  // Most trials are over at once. The rest are left until a crowd has had a go at them.
+  var undecided = List<Size>()
+  for index, change in changes {
+    var attempt = Trial(saved.latest(change.unchanged(), @step_limit))
+    outcome = @advance(change, edit attempt, glance_work) else {
+      undecided.push(index)
+      continue
     }
 
-    changes.clear()
+    finding.count(attempt)
+    if @keeps(attempt, outcome) {
+      finding.kept = Kept { change, steps: attempt.machine.steps }
+      break
+    }
+  }
+
+  while @refuse_as_crowd(changes, edit undecided, saved, edit finding.effort) {}
+  for index in undecided {
+    change = changes[index]
+    var attempt = Trial(saved.latest(change.unchanged(), @step_limit))
+    outcome = attempt.finish(@code, Input.changed(@bytes, change), @step_limit)
+    finding.count(attempt)
+    if @keeps(attempt, outcome) {
+      finding.kept = Kept { change, steps: attempt.machine.steps }
+      break
+    }
   }
 
   finding
+}
+
+// Runs some of the undecided changes as a crowd, and returns whether it took any off the list.
+// A crowd only ever refuses. If it crashes in the right way, its members are each tried alone.
+fn Judge.refuse_as_crowd(
+  self,
+  changes: [Change],
+  edit undecided: List<Size>,
+  saved: Snapshots,
+  edit effort: Effort,
+) -> Bool {
+  if undecided.size < crowd.min_lanes { return false }
+  sample = changes[undecided[undecided.size / 2]]
+  members = undecided
+    .filter(index => changes[index].cut.size() == sample.cut.size())
+    .first_items(rows.max_lanes)
+  if members.size < crowd.min_lanes or not @is_hard_work(sample, saved) { return false }
+
+  var unchanged = sample.unchanged()
+  for member in members { unchanged = min(unchanged, changes[member].unchanged()) }
+  start = saved.latest(unchanged, @crowd_limit)
+  ending = crowd.run(@code, @bytes, changes, members, start, @crowd_limit) else return false
+  is_refused = match ending.outcome {
+    :halted => true
+    :out_of_steps => @crowd_limit == @step_limit
+    :faulted(kind) => not @is_the_crash(kind, ending.address, ending.calls)
+  }
+
+  if not is_refused { return false }
+  refused = Set.of(ending.members)
+  undecided.retain(index => not refused.has(index))
+  effort.add(Effort {
+    cuts_tried: refused.size,
+    steps_run: refused.size * (ending.steps - start.steps),
+    steps_skipped: refused.size * start.steps,
+  })
+
+  true
+}
+
+// A crowd can't skip a loop's passes, so it's no help with trials that are short or mostly skipped.
+fn Judge.is_hard_work(self, change: Change, saved: Snapshots) -> Bool {
+  var attempt = Trial(saved.latest(change.unchanged(), @step_limit))
+  @advance(change, edit attempt, sample_work) is none
+    and attempt.machine.steps - attempt.steps_skipped < 8 * sample_work
 }

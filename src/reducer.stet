@@ -93,8 +93,7 @@ fn run_sweep(setup: Setup, edit best: Specimen, edit survey: Survey?, size: Size
   }
 }
 
-// Many cuts send a reader into an endless loop, so a sweep gives up on a run that takes much longer
-// than the best input's does. The last sweep, of single bytes, mustn't take any such shortcut.
+// The last sweep, of single bytes, mustn't take any shortcut.
 fn limit_for(style: Style, setup: Setup, best: Specimen) -> Steps {
-  if style is :bare { setup.max_steps } else { min(2 * best.steps + 10_000, setup.max_steps) }
+  if style is :bare { setup.max_steps } else { best.quick_limit(setup) }
 }

@@ -2,6 +2,8 @@ import random
 import ./helpers {
   Piece, drawing, drawing_reader, generated_reader, group, path, record, setup_of, small_bytes,
 }
+import ./input { Input }
+import ./machine { Machine }
 import ./plain_reducer
 import ./random_readers { random_bytes, random_setup }
 
@@ -146,4 +148,19 @@ test "a trial that ends sooner doesn't overtake an earlier one" {
     + " | jne r2, 0x62626161, no | wait: xor r4, r4, r3 | add r3, r3, 1 | jlt r3, 200000, wait | bad: abort | no:"
   setup = setup_of("slow: xor r4, r4, r5 | add r5, r5, 1 | jlt r5, 200000, slow | {reader}")
   expect reduce(Setup { ..setup, max_steps: 2_000_000 }, "aabbcc", each(1, 4)).bytes == "aabb"
+}
+
+// The sum has few bits, so now and then a cut leaves it as it was, in the middle of a crowd.
+test "bytes under a checksum go just when the plain search finds that they can" {
+  set_time_limit(120s)
+  sum = "read8 r5 | top: jeq r5, 0, done | read8 r1 | xor r3, r3, r1 | mov r2, 8"
+    + " | bit: and r4, r3, 1 | shr r3, r3, 1 | jeq r4, 0, next | xor r3, r3, 0x1b8"
+    + " | next: sub r2, r2, 1 | jne r2, 0, bit | sub r5, r5, 1 | jmp top | done:"
+  setup = setup_of("{sum} read16 r1 | size r2 | jlt r2, 52, no | jne r1, r3, no | abort | no:")
+  var rng = random.new(1), original = List.filled_by(63, _ => u8(rng.below(256)))
+  original[0] = 60
+  var summing = Machine(setup.reader)
+  _ = summing.run(setup.reader, Input.whole(original), 9000)
+  original.store_le16(61, u16(summing.registers[3]))
+  expect 52 <= checked_reduction(setup, original).size < original.size
 }

@@ -42,6 +42,12 @@ pub fn Specimen.new(setup: Setup, take bytes: List<u8>, run: Run, core_count: Si
   Specimen { bytes, crash, steps: run.steps, code, snapshots: Snapshots(setup.reader), core_count }
 }
 
+// Many cuts send a reader into an endless loop, so most sweeps give up on a run that takes much
+// longer than the one on these bytes.
+pub fn Specimen.quick_limit(self, setup: Setup) -> Steps {
+  min(2 * @steps + 10_000, setup.max_steps)
+}
+
 // Makes the first of a sweep's changes with which the reader crashes in the same way, within the
 // limit. Returns its cut, or none if they're all refused.
 pub fn Specimen.take_next(edit self, setup: Setup, plan: Sweep, step_limit: Steps) -> Span? {
@@ -70,6 +76,7 @@ fn Specimen.first_kept(edit self, setup: Setup, plan: Sweep, step_limit: Steps) 
     crash: @crash,
     caller_count: setup.caller_count,
     step_limit,
+    crowd_limit: min(@quick_limit(setup), step_limit),
     core_count: @core_count,
   }
 

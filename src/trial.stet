@@ -27,7 +27,8 @@ pub fn Trial.advance(
   step_limit: Steps,
   budget: Steps,
 ) -> Outcome? {
-  for _ in 0..budget.ceil_div(work_between_looks) {
+  if budget < work_between_looks { return @machine.run_fast(code, input, step_limit, budget) }
+  for _ in 0..budget / work_between_looks {
     outcome = @machine.run_fast(code, input, step_limit, work_between_looks)
     if outcome is not none { return outcome }
     if @earlier is some(state) and @machine.will_act_like(state) { return :out_of_steps }
