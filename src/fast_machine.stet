@@ -22,18 +22,8 @@ pub fn Machine.run_fast(
   @run_fast_watched(code, input, step_limit, budget, edit nobody)
 }
 
-// Like `run`, but tells a watcher what happens.
-pub fn Machine.run_to_end<W: Watcher>(
-  edit self,
-  code: Code,
-  input: Input,
-  step_limit: Steps,
-  edit onlooker: W,
-) -> Outcome {
-  @run_fast_watched(code, input, step_limit, no_pause, edit onlooker) else panic("it never pauses")
-}
-
-fn Machine.run_fast_watched<W: Watcher>(
+// The same, but tells a watcher what happens.
+pub fn Machine.run_fast_watched<W: Watcher>(
   edit self,
   code: Code,
   input: Input,

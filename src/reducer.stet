@@ -30,8 +30,8 @@ pub fn reduce(setup: Setup, take bytes: List<u8>, core_count: Size = 1) -> Speci
   claim if succeeds { result.bytes.size <= (old bytes).size }
   claim if succeeds { setup.run(result.bytes).ending == :crashed(result.crash) }
 
-  notes = tracer.trace(setup, bytes)
-  var best = Specimen(setup, bytes, notes.run, core_count), survey: Survey? = Survey { notes }
+  (original, notes) = specimen.start(setup, bytes, core_count)
+  var best = original, survey: Survey? = Survey { notes }
   loop {
     size_before = best.bytes.size
     sweep_all_sizes(setup, edit best, edit survey)
@@ -80,7 +80,7 @@ fn search_blindly(setup: Setup, edit best: Specimen, edit survey: Survey?) {
 fn run_sweep(setup: Setup, edit best: Specimen, edit survey: Survey?, size: Size, style: Style) {
   claim is_no_worse(best, old best)
 
-  var known = survey.take() else Survey { notes: tracer.trace(setup, best.bytes) }
+  var known = survey.take() else Survey { notes: best.trace(setup) }
   size_before = best.bytes.size
   if not known.fruitless.has((size, style)) {
     var plan = Sweep(known.notes, size, style)

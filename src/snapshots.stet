@@ -7,6 +7,9 @@ import ./program { Program }
 // About this many are kept, evenly spread over the run.
 const wanted_count = 1024
 
+// Fewer are taken along with a trace if the reader has much memory, to stay within this many bytes.
+const traced_bytes = 8 << 20
+
 // Moments in the reader's run on one input, the base, in order. The first is the run's start, which
 // suits any input.
 pub type Snapshots {
@@ -22,6 +25,27 @@ pub fn Snapshots.new(reader: Program) -> Snapshots { Snapshots { moments: [Machi
 // to save.
 pub fn spacing_for(reader: Program, base_steps: Int) -> Int {
   max(base_steps / wanted_count, 64 + reader.memory_size / 16)
+}
+
+// Takes snapshots of a whole run, given a function that does some work of it and says if it ended.
+// The run's length isn't known in advance, so whenever there are too many, every second one goes.
+pub inline fn Snapshots.of_run(
+  reader: Program,
+  edit running: Machine,
+  advance: fn(edit Machine, Steps) -> Bool,
+) -> Snapshots {
+  max_count = min(wanted_count, traced_bytes / (reader.memory_size + 1)).round_up(2)
+  var moments: List<Machine> = [running], spacing = spacing_for(reader, 0)
+  while not advance(edit running, spacing) {
+    moments.push(running)
+    if moments.size > max_count {
+      for index in 1..moments.size.ceil_div(2) { moments.swap(index, 2 * index) }
+      moments.truncate(moments.size.ceil_div(2))
+      spacing *= 2
+    }
+  }
+
+  Snapshots { moments }
 }
 
 // Takes any missing snapshots that suit an input whose first `unchanged` bytes are the base's.

@@ -71,3 +71,20 @@ test "a trial resumes just before it would see a changed byte" {
   expect steps_skipped("top: read8 r1 | jmp top", 0) == 0
   expect steps_skipped("read8 r1 | size r2 | top: read8 r1 | jmp top", 6) == 1
 }
+
+test "a long run's snapshots are thinned out, and each is a moment of that run" {
+  reader = reader_of("memory 65536 | top: load8 r1, r2 | xor r2, r2, r1+1 | read8 r3 | jmp top")
+  code = compiled.compile(reader)
+  bytes = List.filled(300_000, u8(7))
+  var running = Machine(reader), plain = Machine(reader)
+  saved = Snapshots.of_run(reader, edit running, (edit state, work) => {
+    state.run_fast(code, Input.whole(bytes), 9_000_000, work) is not none
+  })
+
+  expect 64 <= saved.moments.size <= 128
+  for moment in saved.moments {
+    expect moment.steps - plain.steps < 20_000
+    _ = plain.run(reader, Input.whole(bytes), moment.steps)
+    expect plain == moment
+  }
+}

@@ -7,6 +7,7 @@ import ./judge { Effort, Finding, Judge }
 import ./machine { Steps }
 import ./snapshots { Snapshots }
 import ./sweep { Sweep }
+import ./tracer { Notes }
 
 // After this many windows have had no good cut, the next are taken in batches.
 const patience = 32
@@ -30,16 +31,24 @@ pub type Specimen {
 
 pub data NoCrash { run: Run }
 
-// Takes the reader's run on these bytes.
-pub fn Specimen.new(setup: Setup, take bytes: List<u8>, run: Run, core_count: Size) -> Specimen {
-  claim fails == (run.ending is not :crashed(_))
-  claim if succeeds {
-    result.bytes == old bytes and run.ending == :crashed(result.crash)
-  }
+// Also returns the notes from the run that found the crash.
+pub fn start(setup: Setup, take bytes: List<u8>, core_count: Size) -> (Specimen, Notes) {
+  claim if succeeds { result.0.bytes == old bytes }
 
+  (notes, saved) = tracer.trace_with_snapshots(setup, bytes)
+  run = notes.run
   :crashed(crash) = run.ending else fail NoCrash { run }
   code = compiled.compile(setup.reader)
-  Specimen { bytes, crash, steps: run.steps, code, snapshots: Snapshots(setup.reader), core_count }
+  (Specimen { bytes, crash, steps: run.steps, code, snapshots: saved, core_count }, notes)
+}
+
+// Traces the reader on these bytes, and keeps the snapshots that come with that.
+pub fn Specimen.trace(edit self, setup: Setup) -> Notes {
+  claim @crash == old @crash and @bytes == old @bytes
+
+  (notes, saved) = tracer.trace_with_snapshots(setup, @bytes)
+  @snapshots = saved
+  notes
 }
 
 // Many cuts send a reader into an endless loop, so most sweeps give up on a run that takes much

@@ -1,13 +1,10 @@
 import ./helpers { setup_of }
 import ./sweep { Style }
-import ./tracer
 
 // The loop puts snapshots between reading the length and using it.
 const waits_then_skips = "read8 r1 | w: add r2, r2, 1 | jlt r2, 200, w | skip r1 | read8 r1 | abort"
 
-fn specimen_of(setup: Setup, bytes: [u8]) -> Specimen {
-  Specimen(setup, bytes, setup.run(bytes), 1)
-}
+fn specimen_of(setup: Setup, bytes: [u8]) -> Specimen { start(setup, bytes, 1).0 }
 
 fn Specimen.first_cut(
   edit self,
