@@ -1,5 +1,6 @@
 // Watches a run, and notes which bytes the reader reads and which act as lengths.
 import parallel
+import ./clues { Clue, Notebook }
 import ./compiled
 import ./crash { Run, Setup }
 import ./finder { Finder }
@@ -9,6 +10,10 @@ import ./machine { Machine, Outcome }
 import ./marks { Marker, Marks }
 import ./relevance
 import ./snapshots { Snapshots }
+
+// One core gathers clues in some of these batches, while another studies the rest.
+const batch_count = 8
+const work_per_batch = 16_384
 
 pub data Notes { run: Run, marks: Marks, lengths: Lengths }
 
@@ -38,13 +43,31 @@ fn find_lengths(setup: Setup, bytes: [u8]) -> Lengths {
   relevant = relevance.of(setup.reader)
   if not relevant.is_watched.has(true) { return Lengths([]) }
   code = compiled.compile(setup.reader, watched: relevant.is_watched)
-  var length_finder = Finder(setup.reader, relevant, bytes), running = Machine(setup.reader)
-  _ = running.run_fast_watched(
-    code,
-    Input.whole(bytes),
-    setup.max_steps,
-    machine.no_pause,
-    edit length_finder,
+  var length_finder = Finder(setup.reader, relevant, bytes.size), running = Machine(setup.reader)
+
+  // The box keeps it off the cache lines that the other core writes, which saves a quarter of the
+  // time.
+  var notebook = Box.of(Notebook(bytes, setup.reader.code.size)), has_ended = false
+  var batches = List.filled(batch_count, List<Clue>())
+  _ = batches.pipeline(
+    Int.max_value(),
+    (_, edit batch) => {
+      if has_ended { return false }
+      batch.clear()
+      swap(edit batch, edit length_finder.clues)
+      outcome = running.run_fast_watched(
+        code,
+        Input.whole(bytes),
+        setup.max_steps,
+        work_per_batch,
+        edit length_finder,
+      )
+      has_ended = outcome is not none
+      swap(edit batch, edit length_finder.clues)
+      true
+    },
+    (_, edit batch) => notebook.study(batch),
   )
-  length_finder.finish()
+
+  notebook.finish()
 }

@@ -1,0 +1,141 @@
+// Works out a reader's lengths from the clues that the finder gathers.
+import hint
+import ./collector { Collector }
+import ./lengths { Length, Lengths, Unit }
+import ./origin { Origin }
+
+// How many bytes may come between a count and its first item, for `note_agreement`.
+const max_header_rest = 16.0
+
+// What the reader has done with the value that came from a clue's source.
+pub type Kind =
+  | size       // It has copied, skipped or asked for `number` bytes at `position`.
+  | offset     // It has made the position `number`, and gone or got there.
+  | bound      // It has made the position `number`, and compared another with it.
+  | loop_test  // It has compared it with something that's `number` away.
+  | carry      // The same, after passes of a loop that were all alike.
+  | agreement  // It has found it equal to the source of the clue before.
+
+pub data Clue {
+  source: Origin,
+  number: Int = 0,
+  position: u32 = 0,
+
+  // The instruction and the depth of calls, for a loop's test.
+  address: u32 = 0,
+  depth: u16 = 0,
+  kind: Kind,
+}
+
+// A comparison with a field, whose two sides were `gap` apart. If it's the test
+// of a loop that the field counts, the gap closes as the reader moves on. Then `unit` isn't 0, and
+// the latest run of items of that size began at `items_start`.
+type LoopTest {
+  limit: Origin = origin.other,
+  position: u32 = 0,
+  gap: u32 = 0,
+  items_start: u32 = 0,
+  unit: u32 = 0,
+}
+
+pub type Notebook {
+  bytes: [u8],
+
+  // For each instruction and depth of calls, the last time that it compared a field.
+  loop_tests: List<List<LoopTest>>,
+  found: Collector = Collector(),
+}
+
+pub fn Notebook.new(bytes: [u8], instruction_count: Size) -> Notebook {
+  Notebook { bytes, loop_tests: List.filled(instruction_count, List<LoopTest>()) }
+}
+
+pub fn Notebook.study(edit self, batch: [Clue]) {
+  for index, clue in batch {
+    batch.prefetch(index + 24)
+    source = clue.source
+    match clue.kind {
+      :size => if whole_unit(source.scale) is some(unit) {
+        @note(source, clue.position, clue.position + clue.number, unit)
+      }
+      :offset => @note_end(source, clue.number, 0)
+      :bound => @note_end(source, clue.number, source.field().span().end)
+      :loop_test => @follow_loop(clue.address, clue.depth, clue.position, source, u32(clue.number))
+      :carry => {
+        edit last = @loop_tests[clue.address][clue.depth]
+        last.position = clue.position
+        last.gap = u32(clue.number)
+      }
+      :agreement => @note_agreement(batch[index - 1].source, source)
+    }
+  }
+}
+
+pub fn Notebook.finish(take self) -> Lengths {
+  for by_depth in @loop_tests.take() {
+    for last in by_depth { @note_items(last) }
+  }
+
+  (take @found).finish()
+}
+
+// A field has been turned into the position `end`, so it counts the bytes that lead up to there.
+inline fn Notebook.note_end(edit self, source: Origin, end: Int, earliest: Size) {
+  unit = whole_unit(source.scale) else return
+  size = source.field().value_in(@bytes).checked_mul(unit) else Int.max_value()
+  @note(source, if size > end - earliest { earliest } else { end - size }, end, unit)
+}
+
+// Notices a check such as `size == 2 + 4 * count`, which may be all that the reader does with the
+// size. Checksums are compared like this too, so the count's items have to fill the size's bytes.
+fn Notebook.note_agreement(edit self, size: Origin, count: Origin) {
+  hint.no_inline()
+  (size_field, count_field) = (size.field(), count.field())
+  end = size_field.span().end + size_field.value_in(@bytes)
+  bytes_per_item = count.scale / size.scale
+  items_start = F64(end) - F64(count_field.value_in(@bytes)) * bytes_per_item
+  if end <= @bytes.size and 0.0 <= items_start - F64(count_field.span().end) <= max_header_rest {
+    @note(size, size_field.span().end, end, 1)
+    @note_end(origin.of_field(count_field, bytes_per_item), end, 0)
+  }
+}
+
+// Notices a loop such as `while count != 0` or `while i < count` that reads as it goes.
+inline fn Notebook.follow_loop(
+  edit self,
+  address: Size,
+  depth: Size,
+  position: u32,
+  limit: Origin,
+  gap: u32,
+) {
+  if depth >= @loop_tests[address].size { @loop_tests[address].grow_to(depth + 1, LoopTest {}) }
+  last = @loop_tests[address][depth]
+  var unit = u32(0)
+  if last.limit.key == limit.key and position > last.position and gap < last.gap {
+    unit = whole_unit(F64(position - last.position) * limit.scale / F64(last.gap - gap)) else 0
+  }
+
+  items_start = if unit == last.unit { last.items_start } else { last.position }
+  if unit != last.unit { @note_items(last) }
+  @loop_tests[address][depth] = LoopTest { limit, position, gap, items_start, unit }
+}
+
+inline fn Notebook.note_items(edit self, last: LoopTest) {
+  if last.unit > 0 {
+    @note(last.limit, last.items_start, last.position, last.unit)
+  }
+}
+
+inline fn Notebook.note(edit self, source: Origin, start: Size, end: Int, unit: Unit) {
+  end_in_file = min(end, @bytes.size)
+  if start >= end_in_file { return }
+  @found.add(Length { field: source.field(), start: u32(start), end: u32(end_in_file), unit })
+}
+
+// Scales are floats so that they can be divided, which may leave a whole one slightly off.
+inline fn whole_unit(scale: F64) -> Unit? {
+  if scale == 1.0 { return 1 }
+  nearest = try (scale + 0.5).to_int(1, u32.max_value())
+  if (scale - F64(nearest)).abs() <= 1e-6 { Unit(nearest) } else { none }
+}
