@@ -47,6 +47,26 @@ pub fn Machine.run_fast_watched<W: Watcher>(
   }
 }
 
+// Puts the machine where it's known to be after some more steps. What it has looked at on the way
+// isn't known, so it's then no use as a snapshot.
+pub inline fn Machine.land(
+  edit self,
+  address: u32,
+  registers: Registers,
+  calls: [u32],
+  position: u32,
+  steps: Int,
+  change_memory: fn(edit [u8]),
+) {
+  @address = address
+  @registers = registers
+  @calls = calls
+  @position = position
+  @steps += steps
+  @horizon = Int.max_value()
+  change_memory(edit @memory)
+}
+
 // Runs until its steps reach about `pause_at` or `last_step`, or it comes to something that it
 // can't handle. Passes of a loop that are skipped take no work, so they put off the pause.
 fn Machine.sprint<W: Watcher>(
@@ -113,10 +133,13 @@ fn Machine.sprint<W: Watcher>(
       :if_at_most => jump = compare(:if_at_most, entry, place, registers, edit onlooker)
       :if_above => jump = compare(:if_above, entry, place, registers, edit onlooker)
       :if_at_least => jump = compare(:if_at_least, entry, place, registers, edit onlooker)
-      :choose => if registers[entry.to] < 256 {
-        jump = choices[entry.index].jumps[registers[entry.to]]
-      } else if entry.a.value(registers) <= entry.b.offset {
-        jump = entry.jump
+      :choose => {
+        onlooker.see_choice(entry)
+        if registers[entry.to] < 256 {
+          jump = choices[entry.index].jumps[registers[entry.to]]
+        } else if entry.a.value(registers) <= entry.b.offset {
+          jump = entry.jump
+        }
       }
       :repeat => {
         counted = code.counted_loops[entry.index]
@@ -202,7 +225,7 @@ fn Machine.sprint<W: Watcher>(
           at += 1
         }
 
-        onlooker.see_scan(Place { ..place, address: entry.jump.target }, at + 1 - position)
+        onlooker.see_scan(entry, Place { ..place, address: entry.jump.target }, at + 1 - position)
         registers[entry.to] = bytes[at]
         jump = choice.jumps[bytes[at]]
         position = u32(at + 1)

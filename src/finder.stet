@@ -60,7 +60,9 @@ pub Finder is Watcher {
     }
   }
 
-  inline fn see_scan(edit self, _place: Place, _count: Size) {}
+  inline fn see_choice(edit self, _entry: Entry) {}
+
+  inline fn see_scan(edit self, _entry: Entry, _place: Place, _count: Size) {}
 
   // Each gap changes by the same amount in every pass, so after two passes its items are settled.
   // The rest only carry its last test further on.

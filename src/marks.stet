@@ -188,7 +188,9 @@ pub Marker is Watcher {
     }
   }
 
-  inline fn see_scan(edit self, place: Place, count: Size) {
+  inline fn see_choice(edit self, _entry: Entry) {}
+
+  inline fn see_scan(edit self, _entry: Entry, place: Place, count: Size) {
     start = Int(place.position)
     mark = if start >= @frontier { @mark_of(place) } else { too_large }
     if mark >= too_large {

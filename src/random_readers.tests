@@ -7,6 +7,10 @@ import ./helpers { reader_of }
 type Writer { rng: Rng, text: Text = "", label_count: Int = 0 }
 
 pub fn random_setup(seed: u32, max_steps: Size) -> Setup {
+  Setup { reader: reader_of(random_reader(seed)), caller_count: 3, max_steps }
+}
+
+pub fn random_reader(seed: u32) -> Text {
   var writer = Writer { rng: random.new(seed) }
   writer.line("memory {writer.pick("8 64 300")} | top:")
   for _ in 0..=writer.rng.below(5) { writer.part() }
@@ -14,7 +18,7 @@ pub fn random_setup(seed: u32, max_steps: Size) -> Setup {
   writer.line("helper:")
   for _ in 0..writer.rng.below(3) { writer.part() }
   writer.line("ret | out: {writer.pick("abort halt")}")
-  Setup { reader: reader_of(writer.text), caller_count: 3, max_steps }
+  writer.text
 }
 
 // Readers take these bytes as lengths and addresses, so most are small.

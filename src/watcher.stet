@@ -11,8 +11,11 @@ pub trait Watcher {
   // The machine passes `op` as a constant, so an inline method costs only what that case does.
   see(edit self, op: Op, entry: Entry, place: Place, registers: Registers)
 
-  // The `read8` at this place has read `count` bytes in a row.
-  see_scan(edit self, place: Place, count: Size)
+  // The entry's register is being compared with several constants at once.
+  see_choice(edit self, entry: Entry)
+
+  // The `read8` at this place has read `count` bytes in a row, into the entry's register.
+  see_scan(edit self, entry: Entry, place: Place, count: Size)
 
   // The machine would like to skip passes of a loop. Returns false to see each instruction instead.
   see_passes(
@@ -29,7 +32,9 @@ pub data Nobody {}
 pub Nobody is Watcher {
   inline fn see(edit self, _op: Op, _entry: Entry, _place: Place, _registers: Registers) {}
 
-  inline fn see_scan(edit self, _place: Place, _count: Size) {}
+  inline fn see_choice(edit self, _entry: Entry) {}
+
+  inline fn see_scan(edit self, _entry: Entry, _place: Place, _count: Size) {}
 
   inline fn see_passes(
     edit self,

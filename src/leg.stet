@@ -1,0 +1,118 @@
+// A leg sums up a part of the reader's run, so that a trial can leap over it.
+//
+// A snapshot is no use once the reader has seen a changed length, or has passed the cut. Yet the
+// run then mostly goes the same way, with a few numbers that are off by the size of the cut. So a
+// leg treats each number that it starts with as a variable. It says how far those may be off
+// without changing its path, and how that carries over to the numbers that it ends with.
+import ./input { Span }
+import ./machine { Machine, Steps }
+import ./program { Registers }
+
+pub type Variable = u8
+
+// This one is never off. Then come the registers, the position, the input's size and words of
+// memory.
+pub const fixed: Variable = 0
+pub const position_variable: Variable = program.register_count + 1
+pub const size_variable: Variable = program.register_count + 2
+pub const first_word_variable = program.register_count + 3
+
+// How far a value is off: by as much as the variable in the low byte is, less the one in the high
+// byte.
+pub type Drift = u16
+
+pub inline fn difference(plus: Variable, minus: Variable) -> Drift {
+  Drift(plus) | (Drift(minus) << 8)
+}
+
+pub inline fn parts(drift: Drift) -> (Variable, Variable) { (u8.wrap(drift), u8(drift >> 8)) }
+
+// Covers all of a leg's comparisons between values with these two drifts.
+pub data Condition {
+  a: Drift,
+  b: Drift,
+
+  // The least and greatest of each side's values. None may be off by so much that it wraps.
+  least_a: u32 = u32.max_value(),
+  greatest_a: u32 = 0,
+  least_b: u32 = u32.max_value(),
+  greatest_b: u32 = 0,
+
+  // How far `a - b` may go down or up with every answer staying the same.
+  room_below: Int = Int.max_value(),
+  room_above: Int = Int.max_value(),
+}
+
+// All of a machine's state but its memory.
+pub data Outline { address: u32, registers: Registers, calls: List<u32>, position: u32 }
+
+pub data Leg {
+  start: Outline,
+  end: Outline,
+  steps: Int,
+  input_size: Size,
+
+  // This has every byte that the leg reads, and the position that it starts at.
+  span: Span,
+
+  // The address and value of each word of memory that's a variable, and of each other byte that's
+  // loaded before it's stored.
+  words_loaded: List<(Size, u32)>,
+  bytes_loaded: List<(Size, u8)>,
+
+  // Variables that mustn't be off at all, as they're used for more than sums and comparisons.
+  pinned: List<Variable>,
+  conditions: List<Condition>,
+
+  register_drifts: [Drift; program.register_count + 1],
+  stored: List<(Size, List<u8>)>,
+  stored_drifts: List<(Size, Drift)>,
+}
+
+// Takes the machine over the leg if it's sure to go that way, and returns whether it did. The input
+// has to have the bytes of the leg's span, as far from the machine's position as they were from
+// its.
+pub fn Leg.leap(self, edit running: Machine, input_size: Size, step_limit: Steps) -> Bool {
+  if running.address != @start.address or running.calls != @start.calls { return false }
+  if running.steps + @steps > step_limit { return false }
+  if @bytes_loaded.any(((address, byte)) => running.memory[address] != byte) { return false }
+
+  var offs: List<Int> = [0]
+  for slot in 0..program.register_count {
+    offs.push(Int(running.registers[slot]) - @start.registers[slot])
+  }
+
+  offs.push(Int(running.position) - @start.position)
+  offs.push(input_size - @input_size)
+  for (address, word) in @words_loaded { offs.push(Int(running.memory.load_le32(address)) - word) }
+  if @pinned.any(variable => offs[variable] != 0) { return false }
+  if not @conditions.all(condition => condition.is_met(offs)) { return false }
+
+  var registers = @end.registers
+  for slot, drift in @register_drifts { registers[slot] = drifted(registers[slot], drift, offs) }
+  position = drifted(@end.position, position_variable, offs)
+  running.land(@end.address, registers, @end.calls, position, @steps, (edit memory) => {
+    for (address, bytes) in @stored { memory[address..address + bytes.size].copy_from(bytes) }
+    for (address, drift) in @stored_drifts {
+      memory.store_le32(address, drifted(memory.load_le32(address), drift, offs))
+    }
+  })
+
+  true
+}
+
+fn amount(drift: Drift, offs: [Int]) -> Int {
+  (plus, minus) = parts(drift)
+  offs[plus] - offs[minus]
+}
+
+// This wraps, as the reader's sums did.
+fn drifted(value: u32, drift: Drift, offs: [Int]) -> u32 { u32.wrap(value + amount(drift, offs)) }
+
+fn Condition.is_met(self, offs: [Int]) -> Bool {
+  (off_a, off_b) = (amount(@a, offs), amount(@b, offs))
+  @least_a + off_a >= 0
+    and @least_b + off_b >= 0
+    and max(@greatest_a + off_a, @greatest_b + off_b) <= u32.max_value()
+    and -@room_below <= off_a - off_b <= @room_above
+}
