@@ -10,16 +10,21 @@ import hint
 // A budget that outlasts any step limit.
 pub const no_pause: Steps = 1 << 62
 
-// Like `run`, but pauses once it has done the work of roughly `budget` steps, and returns none.
+// A position that no run gets to.
+pub const no_fence: Size = 1 << 32
+
+// Like `run`, but pauses and returns none once it has done the work of roughly `budget` steps, or
+// before it reads at or beyond `fence`.
 pub fn Machine.run_fast(
   edit self,
   code: Code,
   input: Input,
   step_limit: Steps,
   budget: Steps,
+  fence: Size = no_fence,
 ) -> Outcome? {
   var nobody = Nobody {}
-  @run_fast_watched(code, input, step_limit, budget, edit nobody)
+  @run_fast_watched(code, input, step_limit, budget, edit nobody, fence)
 }
 
 // The same, but tells a watcher what happens.
@@ -30,12 +35,16 @@ pub fn Machine.run_fast_watched<W: Watcher>(
   step_limit: Steps,
   budget: Steps,
   edit onlooker: W,
+  fence: Size = no_fence,
 ) -> Outcome? {
+  require @position < fence
+
   // A sprint only looks at its steps when it jumps, so it may go this far past its stop.
   overrun = code.entries.size + 2 * compiled.max_hops
   var pause_at = @steps + min(budget, step_limit - @steps)
   loop {
-    @sprint(code, input, edit pause_at, step_limit - overrun, edit onlooker)
+    @sprint(code, input, edit pause_at, step_limit - overrun, fence, edit onlooker)
+    if @position >= fence { return none }
     outcome = @run_watched(code.reader, input, min(@steps + 1, step_limit), (state, next) => {
       entry = Entry { ..code.entries[state.address], to: next.to, a: next.a, b: next.b }
       place = Place { address: state.address, position: state.position, calls: state.calls }
@@ -75,6 +84,7 @@ fn Machine.sprint<W: Watcher>(
   input: Input,
   edit pause_at: Int,
   last_step: Int,
+  fence: Size,
   edit onlooker: W,
 ) {
   hint.no_inline()
@@ -84,7 +94,7 @@ fn Machine.sprint<W: Watcher>(
   choices = code.choices[..]
   edit memory = @memory[..]
   stretch = input.stretch_at(@position)
-  bytes = stretch.bytes
+  bytes = stretch.bytes.first_items(fence)
   var registers = @registers, address: Size = @address, position = @position, horizon = @horizon
 
   // The steps so far are `stop - fuel + address`.

@@ -38,6 +38,20 @@ pub fn Change.new(cut: Span, take patches: List<Patch> = []) -> Change {
 // Returns how many bytes at the start of the file are left as they were.
 pub fn Change.unchanged(self) -> Size { min(@cut.start, @patches.first()?.at else @cut.start) }
 
+// Returns how far the change moves these bytes, or none if it cuts or patches any of them.
+pub fn Change.shift_of(self, span: Span) -> Int? {
+  shift = if span.start >= @cut.end {
+    -@cut.size()
+  } else if span.end <= @cut.start {
+    0
+  } else {
+    return none
+  }
+
+  next = @patches.get(@patches.partition_point(patch => patch.at < span.start + shift))
+  if next is some(patch) and patch.at < span.end + shift { none } else { shift }
+}
+
 pub fn Change.apply(self, edit bytes: List<u8>) {
   require @cut.end <= bytes.size
   claim bytes.size == (old bytes).size - @cut.size()

@@ -6,11 +6,12 @@ import ./compiled { Code }
 import ./crash { Crash }
 import ./crowd
 import ./input { Change, Input }
+import ./legs { Legs }
 import ./machine { FaultKind, Outcome, Steps }
 import ./rows
 import ./snapshots { Snapshots }
 import ./sweep { Sweep }
-import ./trial { Trial }
+import ./trial { Route, Trial }
 
 // A trial that's still going after this much work is worth a core of its own.
 const short_work = 50_000
@@ -36,15 +37,28 @@ pub type Kept { pub readonly change: Change, pub readonly steps: Int }
 pub data Finding { kept: Kept? = none, effort: Effort = Effort {} }
 
 fn Finding.count(edit self, attempt: Trial) {
-  steps_run = attempt.machine.steps - attempt.steps_skipped
-  @effort.add(Effort { cuts_tried: 1, steps_run, steps_skipped: attempt.steps_skipped })
+  @effort.add(Effort {
+    cuts_tried: 1,
+    steps_run: attempt.steps_run(),
+    steps_skipped: attempt.steps_skipped,
+  })
 }
 
-// All that a trial needs, apart from the snapshots.
+// What's known of the run on the best input. A search may add to it.
+pub data Shortcuts {
+  saved: Snapshots,
+  known: Legs = Legs(),
+
+  // Surveying the legs costs about as much as a trace, so it's done once at most for each.
+  may_survey: Bool = true,
+}
+
+// All that a trial needs, apart from the shortcuts.
 pub data Judge {
   code: read Code,
   bytes: [u8],
   crash: read Crash,
+  steps_to_crash: Steps,
   caller_count: Size,
   step_limit: Steps,
 
@@ -53,8 +67,15 @@ pub data Judge {
   core_count: Size,
 }
 
-fn Judge.advance(self, change: Change, edit attempt: Trial, budget: Steps) -> Outcome? {
-  attempt.advance(@code, Input.changed(@bytes, change), @step_limit, budget)
+fn Judge.advance(
+  self,
+  change: Change,
+  edit attempt: Trial,
+  budget: Steps,
+  help: Shortcuts,
+) -> Outcome? {
+  route = Route { known: help.known, change }
+  attempt.advance(@code, Input.changed(@bytes, change), @step_limit, budget, route)
 }
 
 fn Judge.keeps(self, attempt: Trial, outcome: Outcome) -> Bool {
@@ -76,7 +97,7 @@ pub fn Judge.search_in_turn(
   plan: Sweep,
   first: Size,
   end: Size,
-  edit saved: Snapshots,
+  edit help: Shortcuts,
   spacing: Int,
 ) -> Finding {
   var finding = Finding {}, running = List<Running>(), changes = List<Change>()
@@ -84,23 +105,29 @@ pub fn Judge.search_in_turn(
     for cut in plan.cuts_in(index) {
       plan.add_changes(cut, @bytes, edit changes)
       for change in changes.take() {
-        saved.extend(@code, @bytes, change.unchanged(), @step_limit, spacing)
-        var attempt = Trial(saved.latest(change.unchanged(), @step_limit))
-        outcome = @advance(change, edit attempt, short_work)
+        help.saved.extend(@code, @bytes, change.unchanged(), @step_limit, spacing)
+        var attempt = Trial(help.saved.latest(change.unchanged(), @step_limit))
+        outcome = @advance(change, edit attempt, short_work, help)
         running.push(Running { change, attempt, outcome })
-        @run_down(edit running, @core_count - 1, edit finding)
+        @run_down(edit running, @core_count - 1, edit finding, edit help)
         if finding.kept is not none { return finding }
       }
     }
   }
 
-  @run_down(edit running, 0, edit finding)
+  @run_down(edit running, 0, edit finding, edit help)
   finding
 }
 
 // Runs trials until no more than `most` are left. Once a change is kept, later ones are dropped,
 // and earlier ones are run to their ends, since they'd take its place.
-fn Judge.run_down(self, edit running: List<Running>, most: Size, edit finding: Finding) {
+fn Judge.run_down(
+  self,
+  edit running: List<Running>,
+  most: Size,
+  edit finding: Finding,
+  edit help: Shortcuts,
+) {
   loop {
     for one in running.take() {
       outcome = one.outcome else {
@@ -116,8 +143,13 @@ fn Judge.run_down(self, edit running: List<Running>, most: Size, edit finding: F
     }
 
     if running.size <= (if finding.kept is none { most } else { 0 }) { return }
+    if help.may_survey and running.any(one => one.attempt.steps_run() > @steps_to_crash / 16) {
+      help.known = Legs.of_run(@code, @bytes, help.saved, @steps_to_crash)
+      help.may_survey = false
+    }
+
     running.parallel_each((_, edit one) => {
-      one.outcome = @advance(one.change, edit one.attempt, round_work)
+      one.outcome = @advance(one.change, edit one.attempt, round_work, help)
     })
   }
 }
@@ -128,12 +160,12 @@ pub fn Judge.search_in_batches(
   plan: Sweep,
   first: Size,
   end: Size,
-  saved: Snapshots,
+  help: Shortcuts,
 ) -> Finding {
   batch_size = min((end - first).ceil_div(@core_count), rows.max_lanes)
   findings = parallel.filled_by((end - first).ceil_div(batch_size), batch => {
     start = first + batch * batch_size
-    @search_batch(plan, start, min(start + batch_size, end), saved)
+    @search_batch(plan, start, min(start + batch_size, end), help)
   })
 
   var total = Finding {}
@@ -145,7 +177,7 @@ pub fn Judge.search_in_batches(
   total
 }
 
-fn Judge.search_batch(self, plan: Sweep, first: Size, end: Size, saved: Snapshots) -> Finding {
+fn Judge.search_batch(self, plan: Sweep, first: Size, end: Size, help: Shortcuts) -> Finding {
   var finding = Finding {}, changes = List<Change>()
   for index in first..end {
     for cut in plan.cuts_in(index) { plan.add_changes(cut, @bytes, edit changes) }
@@ -154,8 +186,8 @@ fn Judge.search_batch(self, plan: Sweep, first: Size, end: Size, saved: Snapshot
   // Most trials are over at once. The rest are left until a crowd has had a go at them.
   var undecided = List<Size>()
   for index, change in changes {
-    var attempt = Trial(saved.latest(change.unchanged(), @step_limit))
-    outcome = @advance(change, edit attempt, glance_work) else {
+    var attempt = Trial(help.saved.latest(change.unchanged(), @step_limit))
+    outcome = @advance(change, edit attempt, glance_work, help) else {
       undecided.push(index)
       continue
     }
@@ -167,11 +199,15 @@ fn Judge.search_batch(self, plan: Sweep, first: Size, end: Size, saved: Snapshot
     }
   }
 
-  while @refuse_as_crowd(changes, edit undecided, saved, edit finding.effort) {}
+  while @refuse_as_crowd(changes, edit undecided, help, edit finding.effort) {}
   for index in undecided {
     change = changes[index]
-    var attempt = Trial(saved.latest(change.unchanged(), @step_limit))
-    outcome = attempt.finish(@code, Input.changed(@bytes, change), @step_limit)
+    var attempt = Trial(help.saved.latest(change.unchanged(), @step_limit))
+    outcome = attempt.finish(@code, Input.changed(@bytes, change), @step_limit, Route {
+      known: help.known,
+      change,
+    })
+
     finding.count(attempt)
     if @keeps(attempt, outcome) {
       finding.kept = Kept { change, steps: attempt.machine.steps }
@@ -188,7 +224,7 @@ fn Judge.refuse_as_crowd(
   self,
   changes: [Change],
   edit undecided: List<Size>,
-  saved: Snapshots,
+  help: Shortcuts,
   edit effort: Effort,
 ) -> Bool {
   if undecided.size < crowd.min_lanes { return false }
@@ -196,11 +232,11 @@ fn Judge.refuse_as_crowd(
   members = undecided
     .filter(index => changes[index].cut.size() == sample.cut.size())
     .first_items(rows.max_lanes)
-  if members.size < crowd.min_lanes or not @is_hard_work(sample, saved) { return false }
+  if members.size < crowd.min_lanes or not @is_hard_work(sample, help) { return false }
 
   var unchanged = sample.unchanged()
   for member in members { unchanged = min(unchanged, changes[member].unchanged()) }
-  start = saved.latest(unchanged, @crowd_limit)
+  start = help.saved.latest(unchanged, @crowd_limit)
   ending = crowd.run(@code, @bytes, changes, members, start, @crowd_limit) else return false
   is_refused = match ending.outcome {
     :halted => true
@@ -221,8 +257,8 @@ fn Judge.refuse_as_crowd(
 }
 
 // A crowd can't skip a loop's passes, so it's no help with trials that are short or mostly skipped.
-fn Judge.is_hard_work(self, change: Change, saved: Snapshots) -> Bool {
-  var attempt = Trial(saved.latest(change.unchanged(), @step_limit))
-  @advance(change, edit attempt, sample_work) is none
-    and attempt.machine.steps - attempt.steps_skipped < 8 * sample_work
+fn Judge.is_hard_work(self, change: Change, help: Shortcuts) -> Bool {
+  var attempt = Trial(help.saved.latest(change.unchanged(), @step_limit))
+  @advance(change, edit attempt, sample_work, help) is none
+    and attempt.steps_run() < 8 * sample_work
 }

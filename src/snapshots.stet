@@ -82,6 +82,17 @@ pub fn Snapshots.latest(self, unchanged: Size, step_limit: Steps) -> read Machin
   @moments[count - 1]
 }
 
+// Returns no more than about this many, evenly spread, and ending with the last.
+pub fn Snapshots.some_moments(self, count: Size) -> List<read Machine> {
+  var picked = List<read Machine>()
+  stride = @moments.size.ceil_div(count)
+  for index in (@moments.size - 1) % stride..@moments.size by stride {
+    picked.push(@moments[index])
+  }
+
+  picked
+}
+
 // Call this when the base is replaced by an input that shares only its first `unchanged` bytes.
 pub fn Snapshots.forget_after(edit self, unchanged: Size) {
   @moments.truncate(@moments.partition_point(moment => moment.horizon <= unchanged))

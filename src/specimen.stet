@@ -3,9 +3,9 @@
 import ./compiled { Code }
 import ./crash { Crash, Run, Setup }
 import ./input { Span }
-import ./judge { Effort, Finding, Judge }
+import ./judge { Effort, Finding, Judge, Shortcuts }
 import ./machine { Steps }
-import ./snapshots { Snapshots }
+import ./snapshots
 import ./sweep { Sweep }
 import ./tracer { Notes }
 
@@ -21,7 +21,7 @@ pub type Specimen {
   // How long the reader takes to crash on these bytes.
   pub readonly steps: Int,
   code: Code,
-  snapshots: Snapshots,
+  help: Shortcuts,
   core_count: Size,
 
   // How many windows have been tried since the last cut was made.
@@ -39,7 +39,7 @@ pub fn start(setup: Setup, take bytes: List<u8>, core_count: Size) -> (Specimen,
   run = notes.run
   :crashed(crash) = run.ending else fail NoCrash { run }
   code = compiled.compile(setup.reader)
-  (Specimen { bytes, crash, steps: run.steps, code, snapshots: saved, core_count }, notes)
+  (Specimen { bytes, crash, steps: run.steps, code, help: Shortcuts { saved }, core_count }, notes)
 }
 
 // Traces the reader on these bytes, and keeps the snapshots that come with that.
@@ -47,7 +47,8 @@ pub fn Specimen.trace(edit self, setup: Setup) -> Notes {
   claim @crash == old @crash and @bytes == old @bytes
 
   (notes, saved) = tracer.trace_with_snapshots(setup, @bytes)
-  @snapshots = saved
+  @help.saved = saved
+  @help.may_survey = true
   notes
 }
 
@@ -68,7 +69,8 @@ pub fn Specimen.take_next(edit self, setup: Setup, plan: Sweep, step_limit: Step
   kept = try @first_kept(setup, plan, step_limit)
   kept.change.apply(edit @bytes)
   @steps = kept.steps
-  @snapshots.forget_after(kept.change.unchanged())
+  @help.saved.forget_after(kept.change.unchanged())
+  @help.known.follow(kept.change)
   @refusals = 0
   kept.change.cut
 }
@@ -83,6 +85,7 @@ fn Specimen.first_kept(edit self, setup: Setup, plan: Sweep, step_limit: Steps) 
     code: @code,
     bytes: @bytes,
     crash: @crash,
+    steps_to_crash: @steps,
     caller_count: setup.caller_count,
     step_limit,
     crowd_limit: min(@quick_limit(setup), step_limit),
@@ -93,10 +96,10 @@ fn Specimen.first_kept(edit self, setup: Setup, plan: Sweep, step_limit: Steps) 
   while first < plan.window_count() {
     end = min(first + @refusals.clamp(patience, max_windows_at_once), plan.window_count())
     finding: Finding = if @refusals < patience {
-      court.search_in_turn(plan, first, end, edit @snapshots, spacing)
+      court.search_in_turn(plan, first, end, edit @help, spacing)
     } else {
-      @snapshots.extend(@code, @bytes, plan.window(first).start, step_limit, spacing)
-      court.search_in_batches(plan, first, end, @snapshots)
+      @help.saved.extend(@code, @bytes, plan.window(first).start, step_limit, spacing)
+      court.search_in_batches(plan, first, end, @help)
     }
 
     @effort.add(finding.effort)
