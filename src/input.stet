@@ -56,8 +56,30 @@ pub fn Change.apply(self, edit bytes: List<u8>) {
   require @cut.end <= bytes.size
   claim bytes.size == (old bytes).size - @cut.size()
 
-  bytes.remove_range(@cut.start, @cut.end)
+  close_gap(edit bytes[@cut.start..], @cut.size())
+  bytes.truncate(bytes.size - @cut.size())
   for patch in @patches { bytes[patch.at] = patch.byte }
+}
+
+// Moves the bytes that come after a gap to its start. If it's wide, all cores can do that at once.
+fn close_gap(edit bytes: [u8], gap: Size, piece_size: Size = 1 << 19) {
+  require gap <= bytes.size, piece_size > 0
+
+  if gap < 4 * piece_size {
+    bytes.copy_items(gap, 0, bytes.size - gap)
+    return
+  }
+
+  for from in gap..bytes.size by gap {
+    size = min(gap, bytes.size - from)
+    copy_in_pieces(bytes[from..from + size], edit bytes[from - gap..from][..size], piece_size)
+  }
+}
+
+fn copy_in_pieces(from: [u8], edit to: [u8], piece_size: Size) {
+  require from.size == to.size, piece_size > 0
+
+  to.parallel_chunks(piece_size, (at, edit piece) => piece.copy_from(from[at..at + piece.size]))
 }
 
 // A file with a change, which is tried without copying or editing anything. Positions up to the cut

@@ -34,3 +34,10 @@ test "a stretch goes as far as the next patch or cut" {
   input = Input.changed("abcdefgh", change)
   expect List.filled_by(9, at => input.stretch_at(at).bytes.size) == [2, 2, 2, 5, 5, 7, 7, 7, 7]
 }
+
+test "a gap is closed alike, whole or in pieces" (original: List<u8>, width: u8) {
+  gap = Int(width) % (original.size + 1)
+  var bytes = copy original
+  close_gap(edit bytes, gap, piece_size: 2)
+  expect bytes[..bytes.size - gap] == original[gap..]
+}

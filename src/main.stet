@@ -1,4 +1,4 @@
-// The crashcut command. Only this file reads and writes.
+// The crashcut command. Only this file and large_files.stet read and write.
 import cli
 import cores
 import io
@@ -6,6 +6,7 @@ import system
 import ./assembler
 import ./crash { Run, Setup }
 import ./input
+import ./large_files
 import ./machine { Steps }
 import ./reducer
 import ./report
@@ -50,7 +51,7 @@ fn load_setup(options: Options, file: cli.File) -> Setup {
 }
 
 fn load_input(file: cli.File) -> List<u8> {
-  io.read(file.path(), max_bytes: input.max_size) catch e { fail unusable("{e}") }
+  large_files.read(file.path(), input.max_size) catch e { fail unusable("{e}") }
 }
 
 fn print(text: Str) {
