@@ -2,7 +2,7 @@ import ./helpers { Piece, generated_reader, setup_of, small_bytes }
 import ./plain_tracer
 import ./random_readers { random_bytes, random_setup }
 
-fn Notes.all_marks(self) -> List<u16> { List.filled_by(@marks.size(), at => @marks.at(at)) }
+fn Notes.all_marks(self) -> List<u16> { List.filled_by(@marks.size(), at => u16(@marks.at(at))) }
 
 fn check_against_plain(setup: Setup, bytes: [u8]) {
   notes = trace(setup, bytes)
@@ -118,7 +118,8 @@ test "watching doesn't change a run, and unread bytes don't matter" (
   bytes = small_bytes(numbers)
   notes = trace(setup, bytes)
   expect notes.run == setup.run(bytes)
-  scrambled = List.filled_by(bytes.size, at => bytes[at] + u8(notes.marks.at(at) == marks.unread))
+  scrambled =
+    List.filled_by(bytes.size, at => bytes[at] + u8(notes.marks.at(at) == plain_tracer.unread))
   expect notes.run == setup.run(scrambled)
 }
 
