@@ -49,6 +49,8 @@ pub type Action =
   | if_short
   | choose  // Several comparisons of one register with constants.
   | scan    // Reads a byte and chooses by it, for as long as that leads back here.
+  // A comparison that only jumps over adding in a constant, as in a CRC. It takes no branch.
+  | maybe
   | repeat  // The jump back in a loop that only counts.
   | stop    // The run ends here, which is left to the plain machine.
 
@@ -139,22 +141,40 @@ fn Code.entry_at(edit self, address: Size) -> Entry {
     }
   }
 
+  if target == address + 2
+      and @tested_at(address) is not none
+      and code.get(address + 1) is some(next)
+      and next.op is :add | :bit_or | :bit_xor
+      and next.a == Operand { slot: next.to }
+      and next.b.slot == program.zero_slot
+      and not @is_watched[address + 1] {
+    return range_test(:maybe, code[address], jump)
+  }
+
   // Only the first comparison of a chain gets a table.
   if @tested_at(address) is some(subject)
       and @tested_at(address + 1) == subject
       and @tested_at(address - 1) != subject {
-    (offset, span) = try_range(code[address]) else panic("tested_at saw a range")
     return Entry {
-      action: :choose,
-      to: subject,
-      a: Operand { slot: subject, offset },
-      b: Operand { offset: span },
-      jump,
+      ..range_test(:choose, code[address], jump),
       index: @add_choice(address, address),
     }
   }
 
   Entry { action: action_for(op), to, a, b, jump }
+}
+
+// The entry's comparison holds if `a` is at most `b`. Its register is also in `to`.
+fn range_test(action: Action, comparison: Instruction, jump: Jump) -> Entry {
+  (offset, span) = try_range(comparison) else panic("it's with a constant")
+  slot = comparison.a.slot
+  Entry {
+    action,
+    to: Register(slot),
+    a: Operand { slot, offset },
+    b: Operand { offset: span },
+    jump,
+  }
 }
 
 // The search for lengths can follow a skipped loop's comparisons, as long as they're of counters

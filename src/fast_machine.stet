@@ -151,6 +151,23 @@ fn Machine.sprint<W: Watcher>(
           jump = entry.jump
         }
       }
+      :maybe => {
+        onlooker.see_choice(entry)
+        is_jumped = u32(entry.a.value(registers) <= entry.b.offset)
+        address += 1
+        sum = entries[address]
+        (a, b) = (registers[sum.to], sum.b.offset & (is_jumped -% 1))
+        onlooker.see_choice(sum)
+        registers[sum.to] = if sum.action is :bit_xor {
+          a ^ b
+        } else if sum.action is :add {
+          a +% b
+        } else {
+          a | b
+        }
+
+        fuel += is_jumped
+      }
       :repeat => {
         counted = code.counted_loops[entry.index]
         steps = stop - fuel + address

@@ -152,7 +152,7 @@ fn Writer.checksum(edit self) {
   (top, even, next, end) = (@label(), @label(), @label(), @label())
   @line("{@pick("read8 r5;size r5 | sub r5, r5, 2", ';')} | {top}: jeq r5, 0, {end} | read8 r2")
   @line("xor r3, r3, r2 | and r4, r3, 1 | {@jump()} r4, 0, {even}")
-  @arithmetic()
+  if @rng.below(2) == 0 { @arithmetic() } else { @line("{@pick("add or xor")} r3, r3, {@value()}") }
   @line("{@pick(";jmp {next}", ';')} | {even}:")
   @arithmetic()
   @line("{next}: sub r5, r5, 1 | jmp {top} | {end}: and r3, r3, 7 | jeq r3, {@constant()}, out")

@@ -11,7 +11,7 @@ pub trait Watcher {
   // The machine passes `op` as a constant, so an inline method costs only what that case does.
   see(edit self, op: Op, entry: Entry, place: Place, registers: Registers)
 
-  // The entry's register is being compared with several constants at once.
+  // The entry's register is being compared or combined with constants, by a shortcut.
   see_choice(edit self, entry: Entry)
 
   // The `read8` at this place has read `count` bytes in a row, into the entry's register.
