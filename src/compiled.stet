@@ -9,6 +9,11 @@ import ./program { Instruction, Op, Operand, Program, Register }
 // The most instructions that one entry looks through, to find where a jump really leads.
 pub const max_hops = 30
 
+// Tables are large, so a huge reader's later comparisons go without.
+const max_choices = 256
+
+const mode_count = 4
+
 pub type Action =
   | move
   | add
@@ -122,23 +127,20 @@ pub fn compile(reader: Program, keeps_memory: Bool = false, watched: [Bool] = []
 fn Code.entry_at(edit self, address: Size) -> Entry {
   code = @reader.code[..]
   Instruction { op, to, a, b, target } = code[address]
-  jump = @follow(address, target, 1, none)
+  jump = @follow(address, target, 1, [])
   if loops.ending_at(@reader, address, @keeps_memory) is some(counted)
       and not @has_to_see_each_pass(target, address) {
     @counted_loops.push(counted)
     return Entry { action: :repeat, a, b, jump, index: u32(@counted_loops.size - 1) }
   }
 
-  if byte_read(code, address) is some(at)
+  has_room = @choices.size < max_choices
+  if has_room
+      and byte_read(code, address) is some(at)
+      and byte_read(code, address - 1) != at
       and not @is_watched[at]
-      and @tested_at(at + 1) == code[at].to {
-    to_read = Jump { target: u32(at), cost: 0 }
-    return Entry {
-      action: :scan,
-      to: code[at].to,
-      jump: to_read,
-      index: @add_choice(address, at + 1),
-    }
+      and @tested_at(at + 1) is not none {
+    return @scan_entry(address, at)
   }
 
   if target == address + 2
@@ -152,16 +154,39 @@ fn Code.entry_at(edit self, address: Size) -> Entry {
   }
 
   // Only the first comparison of a chain gets a table.
-  if @tested_at(address) is some(subject)
+  if has_room
+      and @tested_at(address) is some(subject)
       and @tested_at(address + 1) == subject
       and @tested_at(address - 1) != subject {
     return Entry {
       ..range_test(:choose, code[address], jump),
-      index: @add_choice(address, address),
+      index: @add_choice(address, address, subject, none),
     }
   }
 
   Entry { action: action_for(op), to, a, b, jump }
+}
+
+// A reader may keep a mode in a register, such as whether it's in a string, and test that along
+// with each byte. Then `b` has that register and `mode_count`, and there's a choice for each of
+// those modes, and one more for any other.
+fn Code.scan_entry(edit self, address: Size, read_at: Size) -> Entry {
+  to = @reader.code[read_at].to
+  entry = Entry {
+    action: :scan,
+    to,
+    jump: Jump { target: u32(read_at), cost: 0 },
+    index: @add_choice(address, read_at + 1, to, none),
+  }
+
+  tested_next = @choices[entry.index].jumps.filter_map(jump => @tested_at(jump.target))
+  slot = tested_next.first_where(register => register != to) else return entry
+  for mode in 0..mode_count {
+    _ = @add_choice(address, read_at + 1, to, Known { slot, value: u32(mode) })
+  }
+
+  @choices[entry.index..].rotate_left(1)
+  Entry { ..entry, b: Operand { slot, offset: mode_count } }
 }
 
 // The entry's comparison holds if `a` is at most `b`. Its register is also in `to`.
@@ -189,8 +214,8 @@ fn Code.has_to_see_each_pass(self, top: Size, end: Size) -> Bool {
 }
 
 // Finds a `read8` that's here, or just after a test that there's a byte left.
-fn byte_read(code: [Instruction], address: Size) -> Size? {
-  first = code[address]
+fn byte_read(code: [Instruction], address: Int) -> Size? {
+  first = try code.get(address)
   at = if first.op is :if_short and first.a == Operand { offset: 1 } {
     address + 1
   } else {
@@ -229,12 +254,17 @@ fn try_range(instruction: Instruction) -> (u32, u32)? {
 }
 
 // The entry at `from` runs straight on to the comparison at `first_test`.
-fn Code.add_choice(edit self, from: Size, first_test: Size) -> u32 {
-  code = @reader.code[..]
+fn Code.add_choice(
+  edit self,
+  from: Size,
+  first_test: Size,
+  subject: Register,
+  mode: Known?,
+) -> u32 {
   var jumps = [Jump { target: 0, cost: 0 }; 256]
   for value in 0..256 {
-    known = Known { slot: code[first_test].a.slot, value: u32(value) }
-    jumps[value] = @follow(from, first_test, first_test - from, known)
+    byte = Known { slot: subject, value: u32(value) }
+    jumps[value] = @follow(from, first_test, first_test - from, [byte, mode else byte])
   }
 
   @choices.push(Choice { jumps, passage: passage_in(jumps, from) })
@@ -259,14 +289,13 @@ fn passage_in(jumps: [Jump; 256], from: Size) -> Passage? {
 type Known { slot: program.Slot, value: u32 }
 
 // Goes on from `start` through the jumps whose way is already known.
-fn Code.follow(self, from: Size, start: Size, steps_taken: Size, known: Known?) -> Jump {
+fn Code.follow(self, from: Size, start: Size, steps_taken: Size, known: [Known]) -> Jump {
   var at = start, steps = steps_taken
   while steps < max_hops {
     instruction = @reader.code.get(at) else break
     if instruction.op is :jump {
       at = instruction.target
-    } else if known is some(register)
-        and instruction.a.slot == register.slot
+    } else if known.first_where(one => one.slot == instruction.a.slot) is some(register)
         and not @is_watched[at]
         and try_range(instruction) is some((offset, span)) {
       at = if register.value +% offset <= span { instruction.target } else { at + 1 }

@@ -144,7 +144,7 @@ fn Machine.sprint<W: Watcher>(
       :if_above => jump = compare(:if_above, entry, place, registers, edit onlooker)
       :if_at_least => jump = compare(:if_at_least, entry, place, registers, edit onlooker)
       :choose => {
-        onlooker.see_choice(entry)
+        onlooker.see_choice(entry.to)
         if registers[entry.to] < 256 {
           jump = choices[entry.index].jumps[registers[entry.to]]
         } else if entry.a.value(registers) <= entry.b.offset {
@@ -152,12 +152,12 @@ fn Machine.sprint<W: Watcher>(
         }
       }
       :maybe => {
-        onlooker.see_choice(entry)
+        onlooker.see_choice(entry.to)
         is_jumped = u32(entry.a.value(registers) <= entry.b.offset)
         address += 1
         sum = entries[address]
         (a, b) = (registers[sum.to], sum.b.offset & (is_jumped -% 1))
-        onlooker.see_choice(sum)
+        onlooker.see_choice(sum.to)
         registers[sum.to] = if sum.action is :bit_xor {
           a ^ b
         } else if sum.action is :add {
@@ -238,7 +238,9 @@ fn Machine.sprint<W: Watcher>(
         fuel -= steps
       }
       :scan => {
-        choice = choices[entry.index]
+        mode = min(registers[entry.b.slot], entry.b.offset)
+        if mode < entry.b.offset { onlooker.see_choice(entry.b.slot) }
+        choice = choices[entry.index + mode]
         end = min(bytes.size, Int(position) + 1 + max(fuel - address, 0) / (compiled.max_hops + 2))
         var at = Int(position)
         if at >= end { break }

@@ -60,7 +60,7 @@ pub Finder is Watcher {
     }
   }
 
-  inline fn see_choice(edit self, _entry: Entry) {}
+  inline fn see_choice(edit self, _slot: program.Slot) {}
 
   inline fn see_scan(edit self, _entry: Entry, _place: Place, _count: Size) {}
 

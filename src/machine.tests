@@ -183,6 +183,7 @@ test "a long scan stops at each kind of byte that leads elsewhere" {
     "jlt r1, 4, out",
     "jeq r1, 0, top | jeq r1, 2, out",
     "jeq r1, 9, top | jmp out",
+    "jlt r2, 3, low | jeq r1, 4, out | jmp top | low: jeq r1, 1, out",
   ] {
     text =
       "top: jshort 1, end | read8 r1 | {tests} | jmp top | out: add r2, r2, r1 | jmp top | end:"
@@ -190,4 +191,13 @@ test "a long scan stops at each kind of byte that leads elsewhere" {
       check_fast(reader_of(text), Input.whole(bytes), 9000, budget)
     }
   }
+}
+
+test "a reader with too many chains of comparisons for each to get a table" {
+  chains = List.filled_by(
+    300,
+    i => "read8 r1 | jeq r1, 1, l{i} | jeq r1, 2, l{i} | add r2, r2, r1 | l{i}:",
+  )
+  bytes = List.filled_by(300, at => u8(at % 4))
+  check_fast(reader_of(chains.join(" | ")), Input.whole(bytes), 9000, no_pause)
 }

@@ -158,7 +158,7 @@ pub Marker is Watcher {
     }
   }
 
-  inline fn see_choice(edit self, _entry: Entry) {}
+  inline fn see_choice(edit self, _slot: program.Slot) {}
 
   inline fn see_scan(edit self, _entry: Entry, place: Place, count: Size) {
     @mark_streak(place, count, 1)

@@ -128,7 +128,7 @@ fn Writer.scanning_loop(edit self) {
   (top, end) = (@label(), @label())
   @line("{top}: {@pick(";jshort 1, out;jshort 2, out", ';')} | read8 r1")
   for _ in 0..@rng.below(3) {
-    @line("{@jump()} r1, {@constant()}, {@pick("{top} {end} {end}")}")
+    @line("{@jump()} {@pick("r1 r1 r2")}, {@constant()}, {@pick("{top} {end} {end}")}")
   }
 
   @line("{@pick("jmp;jne r1, 1,;jlt r1-1, 5,", ';')} {top} | {end}:")

@@ -151,7 +151,7 @@ Surveyor is Watcher {
     }
   }
 
-  inline fn see_choice(edit self, entry: Entry) { @pin(@drifts[entry.to]) }
+  inline fn see_choice(edit self, slot: program.Slot) { @pin(@drifts[slot]) }
 
   inline fn see_scan(edit self, entry: Entry, place: Place, count: Size) {
     @read(place.position, count)

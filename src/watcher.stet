@@ -11,8 +11,8 @@ pub trait Watcher {
   // The machine passes `op` as a constant, so an inline method costs only what that case does.
   see(edit self, op: Op, entry: Entry, place: Place, registers: Registers)
 
-  // The entry's register is being compared or combined with constants, by a shortcut.
-  see_choice(edit self, entry: Entry)
+  // This register is being compared or combined with constants, by a shortcut.
+  see_choice(edit self, slot: program.Slot)
 
   // The `read8` at this place has read `count` bytes in a row, into the entry's register.
   see_scan(edit self, entry: Entry, place: Place, count: Size)
@@ -32,7 +32,7 @@ pub data Nobody {}
 pub Nobody is Watcher {
   inline fn see(edit self, _op: Op, _entry: Entry, _place: Place, _registers: Registers) {}
 
-  inline fn see_choice(edit self, _entry: Entry) {}
+  inline fn see_choice(edit self, _slot: program.Slot) {}
 
   inline fn see_scan(edit self, _entry: Entry, _place: Place, _count: Size) {}
 
