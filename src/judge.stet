@@ -23,7 +23,8 @@ const round_work = 400_000
 const glance_work = 200
 const sample_work = 2000
 
-pub data Effort { cuts_tried: Int = 0, steps_run: Int = 0, steps_skipped: Int = 0 }
+// Passes of a loop are made so quickly that the steps can outgrow an Int.
+pub data Effort { cuts_tried: Int = 0, steps_run: i128 = 0, steps_skipped: i128 = 0 }
 
 pub fn Effort.add(edit self, more: Effort) {
   @cuts_tried += more.cuts_tried
@@ -249,8 +250,8 @@ fn Judge.refuse_as_crowd(
   undecided.retain(index => not refused.has(index))
   effort.add(Effort {
     cuts_tried: refused.size,
-    steps_run: refused.size * (ending.steps - start.steps),
-    steps_skipped: refused.size * start.steps,
+    steps_run: i128(refused.size) * (ending.steps - start.steps),
+    steps_skipped: i128(refused.size) * start.steps,
   })
 
   true

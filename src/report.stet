@@ -24,7 +24,7 @@ pub fn of_reduction(original_size: Size, best: Specimen) -> Text {
   sizes = "{counted(original_size, "byte")} to {best.bytes.size.with_commas()}"
   cuts = counted(best.effort.cuts_tried, "cut")
   steps = counted(best.effort.steps_run, "step")
-  saved = best.effort.steps_skipped.with_commas()
+  saved = with_commas(best.effort.steps_skipped)
   "reduced {sizes}, after trying {cuts} in {steps} (snapshots saved {saved} more)"
 }
 
@@ -51,6 +51,16 @@ fn place(reader: Program, address: u32) -> Text {
   "line {line.number}: {line.text}"
 }
 
-fn counted(count: Int, noun: Str) -> Text {
-  "{count.with_commas()} {noun}{if count == 1 { "" } else { "s" }}"
+fn counted(count: i128, noun: Str) -> Text {
+  "{with_commas(count)} {noun}{if count == 1 { "" } else { "s" }}"
 }
+
+fn with_commas(count: i128) -> Text {
+  if count < 1000 {
+    "{count}"
+  } else {
+    "{with_commas(count / 1000)},{Int(count % 1000).zero_pad(3)}"
+  }
+}
+
+expect with_commas(0) == "0" and with_commas(1_002_030) == "1,002,030"

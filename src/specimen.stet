@@ -55,7 +55,7 @@ pub fn Specimen.trace(edit self, setup: Setup) -> Notes {
 // Many cuts send a reader into an endless loop, so most sweeps give up on a run that takes much
 // longer than the one on these bytes.
 pub fn Specimen.quick_limit(self, setup: Setup) -> Steps {
-  min(2 * @steps + 10_000, setup.max_steps)
+  @steps + min(@steps + 10_000, setup.max_steps - @steps)
 }
 
 // Makes the first of a sweep's changes with which the reader crashes in the same way, within the

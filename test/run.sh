@@ -15,8 +15,8 @@ expect_exit() {
   fi
 }
 
-# Reduces a file to the size given, and checks the promises with the run command.
-check_reduction() {
+# Reduces a file to the size given, and checks with the run command that the crash is the same.
+check_crash() {
   reader=$1 input=$2 size=$3
   expect_exit 0 "$PROGRAM" run "$reader" "$input"
   mv out fault
@@ -26,6 +26,11 @@ check_reduction() {
   [ "$(wc -c < small)" -eq "$size" ] || { echo "$input: $(cat summary)"; exit 1; }
   expect_exit 0 "$PROGRAM" run "$reader" small
   diff fault out
+}
+
+# Also checks that each byte is needed.
+check_reduction() {
+  check_crash "$@"
   for at in $(seq 0 $((size - 1))); do
     { head -c "$at" small; tail -c +$((at + 2)) small; } > smaller
     "$PROGRAM" run "$reader" smaller --max-steps 1000000 > out || [ $? -eq 1 ]
@@ -53,6 +58,24 @@ grep -q 'snapshots saved [1-9]' summary
 # Deleting any byte of the result makes this reader hang.
 printf 'top: jshort 9, top\nabort\n' > hangs.asm
 check_reduction hangs.asm text 9
+
+# The rest of a day's intake, where trials run on all cores and in vector lanes. The sizes are the
+# ones that the plain search gives. Two of the results are too large to delete each byte of here.
+intake=$(dirname "$0")/../slow/intake
+python3 "$intake/make.py" text 100 > text_intake
+check_reduction "$intake/text.asm" text_intake 33
+python3 "$intake/make.py" archive 100 > archive
+check_reduction "$intake/archive.asm" archive 69
+for kind_and_size in table:16392 chunks:3081; do
+  kind=${kind_and_size%:*}
+  python3 "$intake/make.py" "$kind" 1 > "$kind"
+  check_crash "$intake/$kind.asm" "$kind" "${kind_and_size#*:}"
+done
+
+# The answer doesn't depend on the number of cores.
+mv small small_on_all_cores
+expect_exit 0 env STET_CORES=1 "$PROGRAM" reduce "$intake/chunks.asm" chunks --out small
+cmp small small_on_all_cores
 
 # One byte more than the machine can address.
 truncate -s 4294967296 too_large
