@@ -1,5 +1,4 @@
 // Works out a reader's lengths from the clues that the finder gathers.
-import hint
 import ./collector { Collector }
 import ./lengths { Length, Lengths, Unit }
 import ./origin { Origin }
@@ -89,7 +88,6 @@ inline fn Notebook.note_end(edit self, source: Origin, end: Int, earliest: Size)
 // Notices a check such as `size == 2 + 4 * count`, which may be all that the reader does with the
 // size. Checksums are compared like this too, so the count's items have to fill the size's bytes.
 fn Notebook.note_agreement(edit self, size: Origin, count: Origin) {
-  hint.no_inline()
   (size_field, count_field) = (size.field(), count.field())
   end = size_field.span().end + size_field.value_in(@bytes)
   bytes_per_item = count.scale / size.scale

@@ -1,7 +1,6 @@
 // Gathers the lengths that a trace notes, which may be millions, and trims them so that no field
 // counts a byte twice, as it would if the reader used it twice. Of two that overlap, the one that
 // starts first is kept whole, or if they start together, the one that was noted first.
-import hint
 import ./field { Field }
 import ./lengths { Length, Lengths }
 
@@ -61,7 +60,6 @@ inline fn covers(earlier: Length, later: Length) -> Bool {
 inline fn cover_slot(length: Length) -> Size { (length.field.at *% 0x9e37_79b1) >> 26 }
 
 fn Collector.add_out_of_order(edit self, length: Length) {
-  hint.no_inline()
   @covers[cover_slot(length)] = length
   var at = @ranked.size
   while at > 0 and @ranked[at - 1].rank() > length.rank() {
@@ -78,7 +76,6 @@ fn Collector.add_out_of_order(edit self, length: Length) {
 }
 
 fn Collector.tidy(edit self) {
-  hint.no_inline()
   @merge_strays()
   var kept = @tidy_count
   for index in @tidy_count..@ranked.size {

@@ -5,8 +5,6 @@
 // a cut or a patch are all passed to the plain machine, one instruction at a time.
 part of machine
 
-import hint
-
 // A budget that outlasts any step limit.
 pub const no_pause: Steps = 1 << 62
 
@@ -87,7 +85,6 @@ fn Machine.sprint<W: Watcher>(
   fence: Size,
   edit onlooker: W,
 ) {
-  hint.no_inline()
   var stop = min(pause_at, last_step)
   if @steps >= stop { return }
   entries = code.entries[..]

@@ -1,5 +1,4 @@
 // Numbers that are stored in the input.
-import hint
 import ./input { Patch, Span }
 
 // Each byte of a field holds one digit in this radix. In a varint, the top bit of a byte says
@@ -36,7 +35,6 @@ pub inline fn Field.value_in(self, bytes: [u8]) -> Int {
 }
 
 fn Field.value_by_digits(self, bytes: [u8]) -> Int {
-  hint.no_inline()
   var value = 0
   for digit in reverse 0..Int(@width) {
     value = value * @encoding.radix + Int(bytes[@digit_at(digit)]) % @encoding.radix

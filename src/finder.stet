@@ -1,6 +1,5 @@
 // Follows each value from the input, and gathers clues wherever a field is used as a length might
 // be.
-import hint
 import ./clues { Clue }
 import ./compiled { Entry }
 import ./field { Encoding, Field }
@@ -73,7 +72,6 @@ pub Finder is Watcher {
     place: Place,
     registers: Registers,
   ) -> Bool {
-    hint.no_inline()
     if passes < 3 or counted.tests.any(check => @may_note_in_each_pass(check, registers)) {
       return false
     }
@@ -126,7 +124,6 @@ inline fn Finder.load(self, address: Size, width: Size) -> Origin {
 }
 
 fn sum_of_bytes(parts: [Origin]) -> Origin {
-  hint.no_inline()
   var loaded = parts[0]
   for i in 1..parts.size {
     loaded = origin.sum(loaded, parts[i].times(F64(1 << (8 * i))))

@@ -3,7 +3,6 @@
 // If a read begins at a byte that hasn't been read yet, then it's noted under its site: the
 // instruction, the depth of calls and the nearest caller. Between two reads with the same site
 // there's usually a whole number of records.
-import hint
 import ./bits { Bits }
 import ./compiled { Entry }
 import ./input { Span }
@@ -171,7 +170,6 @@ pub Marker is Watcher {
     place: Place,
     _registers: Registers,
   ) -> Bool {
-    hint.no_inline()
     if counted.reads.is_empty() { return true }
     if counted.reads is [only] and only.width == counted.advance {
       @mark_streak(Place { ..place, address: only.address }, passes, only.width)
@@ -209,7 +207,6 @@ inline fn Marker.mark_streak(edit self, place: Place, count: Size, width: u32) {
 }
 
 fn Marker.mark_each(edit self, place: Place, count: Size, width: u32) {
-  hint.no_inline()
   end = place.position + count * width
   if end <= @pending and @marks.is_read.next(false, place.position, end) == end { return }
   for at in place.position..end by width {
@@ -228,7 +225,6 @@ inline fn Marker.advance(edit self, start: Size, end: Size) {
 
 // Marks a read that begins before the frontier, and returns whether its first byte is new.
 fn Marker.look_back(edit self, start: Size, end: Size) -> Bool {
-  hint.no_inline()
   @marks.is_read.add(@pending, @frontier)
   is_new = not @marks.is_read.has(start)
   @marks.is_read.add(start, end)
@@ -253,7 +249,6 @@ inline fn Marker.add_starts(edit self, place: Place, streak: Streak, width: u32)
 }
 
 fn Marker.add_to_uncached(edit self, site: Site, slot: Size, streak: Streak, width: u32) {
-  hint.no_inline()
   if @indexes.get(site) is some(index) {
     @marks.sites[index].add(streak, width)
     @cache[slot] = (site, index)

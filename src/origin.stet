@@ -1,7 +1,6 @@
 // Where a value came from, and how that passes through arithmetic.
 //
 // These are educated guesses. A wrong one can only make the search propose a cut that's refused.
-import hint
 import ./field { Encoding, Field, Width }
 import ./program { Op }
 
@@ -80,7 +79,6 @@ pub inline fn is_later(a: Origin, b: Origin) -> Bool {
 }
 
 fn sum_of_fields(a: Origin, b: Origin) -> Origin {
-  hint.no_inline()
   (first, second) = if a.at() <= b.at() { (a, b) } else { (b, a) }
   joined(first, second) else second
 }

@@ -147,3 +147,4 @@ pub data SourceLine { number: Int, text: Text }
 
 // An instruction's address is its index in both lists. Going past the last one ends the run.
 pub data Program { code: List<Instruction>, source: List<SourceLine>, memory_size: MemorySize }
+  where code.all(instruction => instruction.target <= code.size)

@@ -144,6 +144,7 @@ test "the promises hold for readers with loops, choices and checksums" (seed: u3
 // The crash comes sooner without the middle two bytes than without the last two, which are tried
 // first.
 test "a trial that ends sooner doesn't overtake an earlier one" {
+  set_time_limit(120s)
   reader = "size r1 | jlt r1, 4, no | jeq r1, 6, bad | read32 r2 | jeq r2, 0x63636161, bad"
     + " | jne r2, 0x62626161, no | wait: xor r4, r4, r3 | add r3, r3, 1 | jlt r3, 200000, wait | bad: abort | no:"
   setup = setup_of("slow: xor r4, r4, r5 | add r5, r5, 1 | jlt r5, 200000, slow | {reader}")

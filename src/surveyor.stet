@@ -1,5 +1,4 @@
 // Watches a part of a run, and sums it up as a leg.
-import hint
 import ./compiled { Code, Entry }
 import ./input { Input, Span }
 import ./leg { Condition, Drift, Leg, Outline, Variable, fixed, position_variable, size_variable }
@@ -165,7 +164,6 @@ Surveyor is Watcher {
     place: Place,
     registers: Registers,
   ) -> Bool {
-    hint.no_inline()
     for check in counted.tests {
       @pin(@drifts[check.a.slot])
       @pin(@drifts[check.b.slot])
@@ -224,7 +222,6 @@ inline fn Surveyor.compare(edit self, a: Drift, b: Drift, first: u32, second: u3
 }
 
 fn Surveyor.bring_in(edit self, slot: Size, a: Drift, b: Drift) {
-  hint.no_inline()
   @put_aside[(@cache[slot].a, @cache[slot].b)] = @cache[slot]
   @cache[slot] = @put_aside.swap_remove((a, b)) else Condition { a, b }
 }
@@ -240,7 +237,6 @@ inline fn Surveyor.load(edit self, address: Size, width: Size) -> Drift {
 }
 
 fn Surveyor.load_bytes(edit self, address: Size, width: Size) -> Drift {
-  hint.no_inline()
   if width == 4
       and @cells[address..address + 4].all(cell => cell == 0)
       and Variable.of(leg.first_word_variable + @words_loaded.size) is some(variable) {
