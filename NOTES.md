@@ -15,7 +15,8 @@ SPEC.md is a brief, so these were decided here.
 2. The fault that's printed is the one that the small file really causes, when it's run from the start.
 3. The small file is never longer than the one that I sent.
 4. If I delete any one byte of the small file, that crash is gone.
-5. Resuming from a snapshot only saves time. It never changes how a run ends.
+5. A shortcut only saves time, be it a snapshot, a skipped loop, a leg, a crowd or another core. It
+   never changes how a run ends, or which cut is kept.
 6. No reader and no input can crash or hang the command itself.
 7. My reader and my original file are never changed.
 
@@ -23,6 +24,8 @@ SPEC.md is a brief, so these were decided here.
 - `reduce` refuses an `--out` that is the reader or the input, and replaces any other file.
 - `reduce` writes no file if the input doesn't crash the reader. It prints what `run` would.
 - The fault goes to standard output, and the summary of the search to standard error.
-- The same reader, input and options always give the same result.
+- The same reader, input and options always give the same small file and fault. The summary's counts
+  of cuts and steps measure the work that was done, and may differ with the number of cores.
+- In the summary, "snapshots saved" also counts the steps of the legs that trials leapt over.
 - A lowered length keeps its width, so a varint may be left longer than it needs to be.
 - `trace` counts bytes from 0, and its ranges include both ends.

@@ -6,7 +6,7 @@ small invented machine, which [MACHINE.md](MACHINE.md) describes.
     python3 examples/make_drawing.py 20 > tmp/huge
     tmp/crashcut reduce examples/drawing.asm tmp/huge --out tmp/small
 
-That takes 20 MB down to 30 bytes in a second or two, and prints the fault that they cause:
+That takes 20 MB down to 30 bytes in about a tenth of a second, and prints the fault that they cause:
 
     fault: division by zero
       at line 69: div r6, r6, r14
@@ -35,30 +35,61 @@ used, and 3 if output was lost.
   records and unread bytes go first (src/proposals.stet), and the lengths around a cut are lowered to
   match (src/lengths.stet).
 - **Each trial resumes from a snapshot** (src/snapshots.stet), the last before the reader saw a changed
-  byte. So snapshots save little if the reader starts by asking for the file's size, or by checking a
-  length that covers the whole file, as the example does.
+  byte. The file isn't edited for a trial: the cut and the lowered lengths are laid over it
+  (src/input.stet).
 
 The result is one that no single deletion improves, and may not be the smallest possible. Checksums
-aren't recomputed, so bytes that the reader verifies with one tend to stay. The time grows with the
-square of the result's size if the reader has to read it all: 16 KB that can't be cut take half a minute.
+aren't recomputed, so bytes that the reader verifies with one tend to stay.
+
+## Why it's fast
+src/machine.stet is the plain machine, which says what a reader does. Each of these only saves time.
+- **A fast machine** runs the traces and trials (src/compiled.stet, src/fast_machine.stet). It turns
+  chains of comparisons and scans of bytes into tables, skips loops that only count (src/loops.stet),
+  and leaves the hard cases to the plain machine.
+- **All cores are used.** A trace is split into jobs (src/tracer.stet). Cuts are tried several at a
+  time, and the first in the search's order that keeps the crash wins (src/judge.stet).
+- **A crowd** of up to 256 like trials runs in step, in vector lanes (src/crowd.stet). It can only
+  refuse a cut, and never keeps one.
+- **A leg** sums up a part of a run, with the conditions under which it goes the same way
+  (src/leg.stet, src/legs.stet). A trial leaps over it, even if lengths and positions have changed. That
+  helps where a snapshot can't, as when the reader begins with a length that covers the whole file.
+
+`python3 slow/intake.py FOLDER PROGRAM` makes a day's intake and times it. On four cores:
+
+| File                          | Result       | Time   | Memory |
+|-------------------------------|--------------|--------|--------|
+| 200 MB of nested records      | 30 bytes     | 1.0 s  | 297 MB |
+| 100 MB of bracketed text      | 33 bytes     | 0.3 s  | 160 MB |
+| 100 MB archive                | 69 bytes     | 0.06 s | 117 MB |
+| 1 MB that overflows a table   | 16,392 bytes | 0.05 s | 13 MB  |
+| 1 MB of chunks with checksums | 3,081 bytes  | 0.2 s  | 13 MB  |
+
+The whole file is held in memory. The time still grows with the square of the result's size if the
+reader has to read it all, and a reader whose trials take many different paths gains less from crowds.
 
 ## What's proved, checked and tested
 **Proved:**
 - The result is never longer than the original.
-- An input is refused exactly when it doesn't crash the reader.
-- A refused cut leaves the bytes as they were, including the lengths that were adjusted for it.
+- When a set of cuts is tried and none is kept, the bytes stay as they were, including the lengths that
+  were adjusted for those cuts.
 - A crash holds the fault's kind, its instruction and the nearest callers, as the machine had them.
-- A plain run of the machine always ends, and never panics, whatever the reader and the input.
+- A run of the plain machine, which `run` uses, always ends and never panics, whatever the reader and
+  the input.
 
-**Checked on every reduction:** the result is run from the start, with no snapshots, and has to crash
-just as the original did. If it didn't, the command would panic and write nothing.
+**Checked on every reduction:** the result is run from the start on the plain machine, with no
+shortcuts, and has to crash with the fault that's printed. If it didn't, the command would panic and
+write nothing.
 
 **Only tested:**
+- The printed fault is the one that the original causes, and an input is refused exactly when it doesn't
+  crash the reader. Both rest on the original's first run, which is on the fast machine.
 - Deleting any one byte of the result loses the crash. This is tested on generated readers and inputs.
-- A run that's resumed from a snapshot ends as a fresh one does, and only a reader that would never
-  stop is given up on as stuck.
+- The fast machine, snapshots, legs and crowds agree with the plain machine, and only a reader that
+  would never stop is given up on as stuck.
+- The trace and the result are those of a plain tracer and a plain search, which are kept in the tests,
+  on any number of cores.
 - What each instruction does, the assembler, the finding of lengths, and the text of the reports.
-- The search ends, and nothing outside the machine panics.
+- The search ends, and nothing outside the plain machine panics.
 - The reader and the original are never overwritten, and the output is saved whole or not at all.
 
-test/run.sh reduces a 50 MB file, and slow/largest.sh one of 4 GB.
+test/run.sh reduces files of up to 100 MB, of each kind above, and slow/largest.sh one of 4 GB.
