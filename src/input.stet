@@ -17,26 +17,123 @@ pub fn Span.joined_with(self, other: Span) -> Span {
 // A new value for one byte of a file.
 pub data Patch { at: Size, byte: u8 }
 
-// Bytes to take out of a file, and patches to those that stay. The patches are in order, and are
-// placed as they are once the cut has been made.
-pub type Change { pub readonly cut: Span, pub readonly patches: List<Patch> }
+// What these patches put in place of a byte. Of two for the same place, the later one counts.
+pub spec fn patched_byte(patches: [Patch], at: Int, original: u8) -> u8 {
+  claim if (every patch in patches { patch.at != at }) { result == original }
+  claim every i in 0..patches.size {
+    if patches[i].at == at and (every j in i + 1..patches.size { patches[j].at != at }) {
+      result == patches[i].byte
+    }
+  }
 
-// Takes patches as they're placed before the cut. Of two for the same byte, the later one counts.
+  last = patches.last() else return original
+  if last.at == at { last.byte } else { patched_byte(patches[..patches.size - 1], at, original) }
+}
+
+pub spec fn patched(bytes: [u8], patches: [Patch]) -> [u8] {
+  claim result.size == bytes.size
+  claim every at in 0..bytes.size { result[at] == patched_byte(patches, at, bytes[at]) }
+
+  range_list(0, bytes.size).map(at => patched_byte(patches, at, bytes[at]))
+}
+
+proof fn later_patches_miss(patches: [Patch], count: Int, at: Int, original: u8) {
+  require 0 <= count <= patches.size, every i in count..patches.size { patches[i].at != at }
+  claim patched_byte(patches, at, original) == patched_byte(patches[..count], at, original)
+}
+
+spec fn are_in_order(patches: [Patch]) -> Bool {
+  every j in 0..patches.size {
+    every i in 0..j { patches[i].at < patches[j].at }
+  }
+}
+
+// Bytes to take out of a file, and patches to those that stay, which are placed as they are once
+// the cut has been made.
+pub type Change { pub readonly cut: Span, pub readonly patches: List<Patch> }
+  claim are_in_order(@patches)
+
+// The file that a change makes of these bytes.
+pub spec fn changed(bytes: [u8], change: Change) -> [u8] {
+  if change.cut.end > bytes.size { return bytes }
+  patched(bytes[..change.cut.start] + bytes[change.cut.end..], change.patches)
+}
+
+// Takes patches as they're placed before the cut.
 pub fn Change.new(cut: Span, take patches: List<Patch> = []) -> Change {
+  claim result.cut == cut
+
+  // It keeps just the patches that miss the cut, on the same bytes. If two are for the same byte,
+  // the later one counts, though that's only tested.
+  claim every placed in result.patches {
+    any patch in old patches { is_moved(patch, cut, placed) }
+  }
+
+  claim every patch in old patches {
+    cut.start <= patch.at < cut.end
+      or any placed in result.patches { placed.at == moved(patch.at, cut) }
+  }
+
   var placed = patches
   placed.retain(patch => not (cut.start <= patch.at < cut.end))
-  for edit patch in placed {
+  spec outside = placed
+  for done, edit patch in placed {
+    invariant placed.size == outside.size
+    invariant every i in 0..done { is_moved(outside[i], cut, placed[i]) }
+    invariant every i in done..placed.size { placed[i] == outside[i] }
+
     if patch.at >= cut.end { patch.at -= cut.size() }
   }
 
-  placed.reverse()
-  placed.sort_by_int(patch => patch.at)
-  placed.dedup_by(patch => patch.at)
-  Change { cut, patches: placed }
+  Change { cut, patches: last_of_each(placed) }
+}
+
+spec fn moved(at: Int, cut: Span) -> Int {
+  if at < cut.start { at } else { at - (cut.end - cut.start) }
+}
+
+spec fn is_moved(patch: Patch, cut: Span, placed: Patch) -> Bool {
+  not (cut.start <= patch.at < cut.end)
+    and placed.at == moved(patch.at, cut)
+    and placed.byte == patch.byte
+}
+
+fn last_of_each(take patches: List<Patch>) -> List<Patch> {
+  claim are_in_order(result)
+  claim every kept in result { (old patches).has(kept) }
+  claim every patch in old patches {
+    any kept in result { kept.at == patch.at }
+  }
+
+  patches.reverse()
+  patches.sort_by_int(patch => patch.at)
+  proof each_place_is_kept(patches)
+  patches.dedup_by(patch => patch.at)
+  patches
+}
+
+proof fn each_place_is_kept(patches: [Patch]) {
+  spec kept = patches.deduped_by(patch => patch.at)
+  claim every patch in patches {
+    any one in kept { one.at == patch.at }
+  }
+
+  claim patches.is_empty() or kept[kept.size - 1].at == patches[patches.size - 1].at
+
+  if not patches.is_empty() { each_place_is_kept(patches[..patches.size - 1]) }
 }
 
 // Returns how many bytes at the start of the file are left as they were.
-pub fn Change.unchanged(self) -> Size { min(@cut.start, @patches.first()?.at else @cut.start) }
+pub fn Change.unchanged(self) -> Size {
+  claim result <= @cut.start and every patch in @patches { result <= patch.at }
+
+  min(@cut.start, @patches.first()?.at else @cut.start)
+}
+
+pub proof fn start_is_unchanged(bytes: [u8], change: Change) {
+  require change.cut.end <= bytes.size
+  claim changed(bytes, change)[..change.unchanged()] == bytes[..change.unchanged()]
+}
 
 // Returns how far the change moves these bytes, or none if it cuts or patches any of them.
 pub fn Change.shift_of(self, span: Span) -> Int? {
@@ -55,15 +152,27 @@ pub fn Change.shift_of(self, span: Span) -> Int? {
 pub fn Change.apply(self, edit bytes: List<u8>) {
   require @cut.end <= bytes.size
   claim bytes.size == (old bytes).size - @cut.size()
+  claim bytes == changed(old bytes, self)
+  claim bytes[..@unchanged()] == (old bytes)[..@unchanged()]
 
   close_gap(edit bytes[@cut.start..], @cut.size())
   bytes.truncate(bytes.size - @cut.size())
-  for patch in @patches { bytes[patch.at] = patch.byte }
+  spec closed = bytes
+  prove closed == (old bytes)[..@cut.start] + (old bytes)[@cut.end..]
+  for done, patch in @patches {
+    invariant bytes.size == closed.size
+    invariant every at in 0..bytes.size {
+      bytes[at] == patched_byte(@patches[..done], at, closed[at])
+    }
+
+    bytes[patch.at] = patch.byte
+  }
 }
 
 // Moves the bytes that come after a gap to its start. If it's wide, all cores can do that at once.
 fn close_gap(edit bytes: [u8], gap: Size, piece_size: Size = 1 << 19) {
   require gap <= bytes.size, piece_size > 0
+  claim bytes[..bytes.size - gap] == (old bytes)[gap..]
 
   if gap < 4 * piece_size {
     bytes.copy_items(gap, 0, bytes.size - gap)
@@ -71,6 +180,9 @@ fn close_gap(edit bytes: [u8], gap: Size, piece_size: Size = 1 << 19) {
   }
 
   for from in gap..bytes.size by gap {
+    invariant every at in 0..from - gap { bytes[at] == (old bytes)[at + gap] }
+    invariant every at in from..bytes.size { bytes[at] == (old bytes)[at] }
+
     size = min(gap, bytes.size - from)
     copy_in_pieces(bytes[from..from + size], edit bytes[from - gap..from][..size], piece_size)
   }
@@ -78,6 +190,7 @@ fn close_gap(edit bytes: [u8], gap: Size, piece_size: Size = 1 << 19) {
 
 fn copy_in_pieces(from: [u8], edit to: [u8], piece_size: Size) {
   require from.size == to.size, piece_size > 0
+  claim to == from
 
   to.parallel_chunks(piece_size, (at, edit piece) => piece.copy_from(from[at..at + piece.size]))
 }
@@ -85,9 +198,20 @@ fn copy_in_pieces(from: [u8], edit to: [u8], piece_size: Size) {
 // A file with a change, which is tried without copying or editing anything. Positions up to the cut
 // are indexes in `head`, and the rest are indexes in `tail`, which is as long as the whole input.
 pub type Input { head: [u8], tail: [u8], patches: [Patch] } where head.size <= tail.size <= max_size
+  claim are_in_order(@patches)
+
+// The file that the reader sees.
+pub spec fn Input.contents(self) -> [u8] {
+  opaque
+
+  claim result.size == @tail.size
+
+  patched(@head + @tail[@head.size..], @patches)
+}
 
 pub fn Input.whole(bytes: [u8]) -> Input {
   require bytes.size <= max_size
+  claim result.contents() == bytes
 
   Input { head: bytes, tail: bytes, patches: no_patches }
 }
@@ -96,6 +220,7 @@ const no_patches: List<Patch> = []
 
 pub fn Input.changed(bytes: [u8], change: Change) -> Input {
   require change.cut.end <= bytes.size <= max_size
+  claim result.contents() == changed(bytes, change)
 
   Input {
     head: bytes[..change.cut.start],
@@ -104,7 +229,11 @@ pub fn Input.changed(bytes: [u8], change: Change) -> Input {
   }
 }
 
-pub fn Input.size(self) -> Size { @tail.size }
+pub fn Input.size(self) -> Size {
+  claim result == @contents().size
+
+  @tail.size
+}
 
 // Returns the patches that are at this position or after it.
 fn Input.patches_from(self, at: Size) -> [Patch] {
@@ -113,6 +242,7 @@ fn Input.patches_from(self, at: Size) -> [Patch] {
 
 pub fn Input.byte(self, at: Size) -> u8 {
   require at < @size()
+  claim result == @contents()[at]
 
   if not @patches.is_empty() and @patches_from(at).first() is some(patch) and patch.at == at {
     return patch.byte
@@ -124,13 +254,32 @@ pub fn Input.byte(self, at: Size) -> u8 {
 // Fills `to` with the bytes that begin at `at`.
 pub fn Input.copy_to(self, at: Size, edit to: [u8]) {
   require at + to.size <= @size()
+  claim to == @contents()[at..at + to.size]
 
   end = at + to.size
   seam = @head.size.clamp(at, end)
   if at < seam { to[..seam - at].copy_from(@head[at..seam]) }
   to[seam - at..].copy_from(@tail[seam..end])
-  for patch in @patches_from(at) {
-    if not (at <= patch.at < end) { break }
+  spec plain = @head + @tail[@head.size..]
+  ahead = @patches_from(at)
+  spec passed = @patches.size - ahead.size
+  prove ahead == @patches[passed..]
+  prove every i in 0..passed { @patches[i].at < at }
+  prove every patch in ahead { patch.at >= at }
+  for done, patch in ahead {
+    invariant to.size == end - at
+    invariant every i in 0..to.size {
+      to[i] == patched_byte(@patches[..passed + done], at + i, plain[at + i])
+    }
+
+    if not (at <= patch.at < end) {
+      prove every i in 0..to.size { to[i] == patched_byte(@patches, at + i, plain[at + i]) } by {
+        later_patches_miss(@patches, passed + done, at + i, plain[at + i])
+      }
+
+      break
+    }
+
     to[patch.at - at] = patch.byte
   }
 }
@@ -141,6 +290,9 @@ pub data Stretch { start: Size, bytes: [u8] }
 
 // Returns the stretch that begins at or before this position, and goes on as far as it can.
 pub fn Input.stretch_at(self, at: Size) -> Stretch {
+  claim result.start <= at and result.bytes.size <= @contents().size
+  claim every i in result.start..result.bytes.size { result.bytes[i] == @contents()[i] }
+
   var start = if at < @head.size { 0 } else { @head.size }
   bytes = if at < @head.size { @head } else { @tail }
   before = @patches.partition_point(patch => patch.at < at)
