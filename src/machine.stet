@@ -4,7 +4,9 @@ part fast_machine
 import ./compiled { Code, Entry, Jump }
 import ./input { Input }
 import ./loops { CountedLoop }
+import ./model { End, State }
 import ./program { Instruction, Op, Operand, Program, Registers }
+import ./runs
 import ./watcher { Nobody, Place, Watcher }
 
 pub const max_call_depth = 256
@@ -44,7 +46,32 @@ pub type Machine {
   pub readonly horizon: Int = 0,
 }
 
+pub spec fn Machine.state(self) -> State {
+  State {
+    address: @address,
+    registers: @registers,
+    memory: @memory,
+    calls: @calls,
+    position: @position,
+    steps: @steps,
+  }
+}
+
+// Whether a run from `start` may go on from this machine, on any input that's the same up to its
+// horizon.
+pub spec fn Machine.follows(self, start: State, reader: Program, bytes: [u8]) -> Bool {
+  runs.leads(reader, bytes, start, @state(), @horizon)
+}
+
+// The model's account of a run that has stopped here.
+pub spec fn Machine.end(self, outcome: Outcome) -> End? {
+  if outcome is :out_of_steps { return none }
+  End { outcome, address: @address, calls: @calls, steps: @steps }
+}
+
 pub fn Machine.new(reader: Program) -> Machine {
+  claim result.state() == model.start(reader) and result.horizon == 0
+
   Machine { memory: List.filled(reader.memory_size, u8(0)) }
 }
 
@@ -55,6 +82,7 @@ pub fn Machine.run(edit self, reader: Program, input: Input, step_limit: Steps) 
   // Whatever a reader does, the worst that can come of it is a fault.
   claim never panics
   claim terminates
+  claim @end(result) == model.end_of(reader, input.contents(), step_limit, (old self).state())
 
   @run_watched(reader, input, step_limit, (_, _) => {})
 }
@@ -76,19 +104,53 @@ pub inline fn Machine.run_watched(
   step_limit: Steps,
   watch: fn(Machine, Instruction),
 ) -> Outcome {
+  spec start = (old self).state()
+  spec bytes = input.contents()
+  claim @end(result) == model.end_of(reader, bytes, step_limit, start)
+  claim if result is :out_of_steps { @steps >= step_limit and @follows(start, reader, bytes) }
+  claim @horizon >= old @horizon and @steps >= old @steps
+
   code = reader.code[..]
+  proof runs.leads_to_itself(reader, bytes, start, @horizon)
   while @steps < step_limit {
+    invariant @follows(start, reader, bytes) and @horizon >= old @horizon and @steps >= old @steps
+    invariant model.end_of(reader, bytes, step_limit, @state())
+      == model.end_of(reader, bytes, step_limit, start)
+
+    spec (before, horizon) = (@state(), @horizon)
+    proof unfold model.end_of(reader, bytes, step_limit, before)
     instruction = code.get(@address) else return :halted
     watch(self, instruction)
-    @steps += 1
     if @execute(instruction, input) is some(outcome) { return outcome }
+    proof {
+      runs.step_leads(reader, bytes, before, @state(), @horizon)
+      runs.leads_on(reader, bytes, start, before, @state(), horizon, @horizon)
+    }
   }
 
+  proof unfold model.end_of(reader, bytes, step_limit, @state())
   :out_of_steps
 }
 
 // Returns how the run ended, if it did.
 inline fn Machine.execute(edit self, instruction: Instruction, input: Input) -> Outcome? {
+  spec before = (old self).state()
+  claim result == model.stop(instruction, input.contents(), before)
+  claim if result is none {
+    @state() == model.next(instruction, input.contents(), before)
+  }
+
+  claim if result is none {
+    runs.stays_within(instruction, input.contents(), before, @horizon)
+  }
+
+  claim if result is not none {
+    @address == old @address and @calls == old @calls and @steps == old @steps + 1
+  }
+
+  claim @horizon >= old @horizon
+
+  @steps += 1
   a = @value(instruction.a)
   b = @value(instruction.b)
   to = instruction.to
