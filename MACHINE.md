@@ -1,5 +1,6 @@
 # The machine
 A reader is a text file with one instruction on each line. `name:` is a label, and `;` starts a comment.
+It may have up to 2^30 instructions.
 
     memory 16           ; the reader gets 16 bytes of memory
     next:

@@ -6,7 +6,9 @@ pub data Mistake { line_number: Int, problem: Text }
 // A line with its comment and label taken off.
 type Statement { source: SourceLine, word: Text, arguments: List<Text> }
 
-pub fn assemble(text: Str) -> Program {
+pub fn assemble(text: Str, max_instructions: Size = program.max_instructions) -> Program {
+  require max_instructions <= program.max_instructions
+
   var labels = Map<Text, u32>(), statements = List<Statement>()
   var memory_size: MemorySize? = none
   for index, line in text.lines() {
@@ -23,6 +25,7 @@ pub fn assemble(text: Str) -> Program {
     if body.is_empty() { continue }
     statement = split_statement(SourceLine { number: line_number, text: body })
     if statement.word != "memory" {
+      if statements.size >= max_instructions { fail statement.mistake("the reader is too long") }
       statements.push(statement)
     } else if memory_size is none {
       memory_size = parse_memory_size(statement)

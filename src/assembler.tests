@@ -38,6 +38,11 @@ test "a mistake is reported with its line" {
   expect problem_in("memory 1\nmemory 1") == "2: memory is given twice"
 }
 
+test "a reader with too many instructions is refused" {
+  expect assemble("memory 1\nhalt\nhalt\nend:", max_instructions: 2).code.size == 2
+  expect assemble("halt\nhalt\n\nhalt", max_instructions: 2) fails Mistake { line_number: 4, .. }
+}
+
 test "damaged text is assembled or refused" (position: u8, removed: Bool, inserted: Text) {
   text = "memory 8\ntop: load8 r1, r2+0x4 ; why\njeq r1, ',', top"
   at = Int(position) % text.size

@@ -4,7 +4,11 @@
 // A pass begins at the loop's jump back, and follows one path. Each register that it uses is either
 // a counter, which goes up by the same amount in each pass, or is set before it's used. Those
 // others can be ignored, since the last pass sets them.
+part proofs/loops
+
+import ./model { State, end_of }
 import ./program { Instruction, Op, Operand, Program, Registers, Slot }
+import ./runs
 
 // Longer loops aren't looked at, so that compiling takes linear time.
 const max_body = 64
@@ -35,9 +39,98 @@ pub data CountedLoop {
   // How far a pass moves through the input, and how far ahead of its start it looks.
   advance: u32 = 0,
   reach: u32 = 0,
+  looks_ahead: Bool = false,
+
+  // The instructions of a pass, in order.
+  path: ProofOnly<List<Instruction>> = proof_only([]),
+}
+
+pub spec fn value_of(value: Linear, registers: Registers) -> u32 {
+  registers[value.slot] *% value.factor +% value.offset
 }
 
 pub fn Linear.value(self, registers: Registers) -> u32 { registers[@slot] *% @factor +% @offset }
+
+pub spec fn has_no_load(reader: Program) -> Bool {
+  every instruction in reader.code { instruction.op is not :load8 | :load16 | :load32 }
+}
+
+pub spec fn CountedLoop.advanced(self, registers: Registers, passes: Int) -> Registers {
+  opaque
+
+  claim every slot in 0..=program.zero_slot {
+    result[slot] == (registers[slot] + @strides[slot] * passes).floor_mod(1 << 32)
+  }
+
+  var all = registers
+  for slot in 0..program.zero_slot + 1 {
+    invariant every done in 0..slot {
+      all[done] == (registers[done] + @strides[done] * passes).floor_mod(1 << 32)
+    }
+
+    all[slot] = u32((registers[slot] + @strides[slot] * passes).floor_mod(1 << 32))
+  }
+
+  all
+}
+
+// The state that the fast machine takes in place of the one after these passes.
+pub spec fn CountedLoop.skipped(self, bytes: [u8], first: State, passes: Int) -> State {
+  end = first.position + passes * @advance
+  State {
+    ..first,
+    registers: @advanced(first.registers, passes),
+    position: u32(end.floor_mod(1 << 32)),
+    steps: first.steps + passes * @steps,
+    memory: if @transfer is some(to) and first.position <= end <= bytes.size {
+      model.overwritten(first.memory, value_of(to, first.registers), bytes[first.position..end])
+    } else {
+      first.memory
+    },
+  }
+}
+
+pub spec fn CountedLoop.stays_in_memory(self, first: State, passes: Int) -> Bool {
+  if @transfer is some(to) {
+    value_of(to, first.registers) + passes * @advance <= first.memory.size
+  }
+}
+
+pub spec fn is_met(check: Test, registers: Registers) -> Bool {
+  model.jumps(check.op, value_of(check.a, registers), value_of(check.b, registers)) == check.is_true
+}
+
+// Whether a whole pass is sure to be made from this state.
+spec fn CountedLoop.is_sure(self, bytes: [u8], first: State) -> Bool {
+  (every check in @tests { is_met(check, first.registers) })
+    and first.position + @advance < 1 << 32
+    and (if @looks_ahead { first.position + @reach <= bytes.size })
+}
+
+// Whether this is a true account of the loop that jumps back at `end`.
+pub spec fn CountedLoop.is_at(self, reader: Program, end: Int, keeps_memory: Bool) -> Bool {
+  opaque
+
+  @is_well_formed() and every lap: Lap {
+    if lap.first.address == end
+        and runs.fits(reader, lap.first)
+        and @is_sure(lap.bytes, lap.first) {
+      is_skipped_rightly(self, reader, keeps_memory, lap.bytes, lap.first)
+    }
+  }
+}
+
+pub spec fn CountedLoop.is_well_formed(self) -> Bool {
+  1 <= @steps <= max_body + 1
+    and @strides[program.zero_slot] == 0
+    and (every slot in 0..=program.zero_slot { @strides[slot] == 0 or @counters.has(Slot(slot)) })
+    and (every j in 0..@counters.size {
+      every i in 0..j { @counters[i] != @counters[j] }
+    })
+    and (if @transfer is some(to) {
+      @slope(to) == @advance and @advance <= 4 and @looks_ahead and @advance <= @reach
+    })
+}
 
 // Returns a value in a later pass, which has to be a sure one.
 pub fn CountedLoop.value_in(self, pass: Size, value: Linear, registers: Registers) -> u32 {
@@ -56,33 +149,75 @@ pub fn CountedLoop.sure_passes(
   bytes_left: Int,
   steps_left: Int,
 ) -> Int {
+  claim 0 <= result <= max_passes
+  claim if result > 1 {
+    (result - 1) * @advance + max(@reach, @advance) <= bytes_left
+      and every check in @tests { @is_steady(check, registers, result) }
+  }
+
   needed = max(@reach, @advance)
   if bytes_left < needed or steps_left < @steps { return 0 }
   var passes = max_passes
-  for check in @tests {
-    (a, b) = (check.a.value(registers), check.b.value(registers))
-    if check.op.holds(a, b) != check.is_true { return 0 }
+  for done, check in @tests {
+    invariant 1 <= passes <= max_passes
+    invariant every earlier in @tests[..done] { @is_steady(earlier, registers, passes) }
 
-    // The answer stays the same until one side wraps, or the two meet or part.
-    (slope_a, slope_b) = (@slope(check.a), @slope(check.b))
-    if slope_a != slope_b {
-      if a == b { return 1 }
-      closing = if a < b { slope_a - slope_b } else { slope_b - slope_a }
-      passes = within(passes, (Int(a) - b).abs() - 1, closing)
-    }
-
-    passes = before_wrap(before_wrap(passes, a, slope_a), b, slope_b)
+    passes = @steady_passes(check, registers, passes)
+    if passes <= 1 { return passes }
   }
 
   within(within(passes, bytes_left - needed, @advance), steps_left - @steps, @steps)
 }
 
+pub spec fn CountedLoop.is_steady(self, check: Test, registers: Registers, passes: Int) -> Bool {
+  every pass in 0..passes { is_met(check, @advanced(registers, pass)) }
+}
+
+// Lowers a count of passes to those in which a test is sure to let the loop go on.
+inline fn CountedLoop.steady_passes(self, check: Test, registers: Registers, most: Int) -> Int {
+  require 1 <= most <= max_passes
+  claim 0 <= result <= most and @is_steady(check, registers, result)
+
+  (a, b) = (check.a.value(registers), check.b.value(registers))
+  if check.op.holds(a, b) != check.is_true { return 0 }
+
+  // The answer stays the same until one side wraps, or the two meet or part.
+  (slope_a, slope_b) = (@slope(check.a), @slope(check.b))
+  var passes = most
+  if slope_a != slope_b {
+    closing = if a < b { slope_a - slope_b } else { slope_b - slope_a }
+    passes = if a == b { 1 } else { within(passes, (Int(a) - b).abs() - 1, closing) }
+  }
+
+  passes = before_wrap(before_wrap(passes, a, slope_a), b, slope_b)
+  prove every pass in 0..passes { is_met(check, @advanced(registers, pass)) } by {
+    value_advances(self, check.a, registers, pass)
+    value_advances(self, check.b, registers, pass)
+    prove 0 <= a + pass * slope_a < 1 << 32
+    prove 0 <= b + pass * slope_b < 1 << 32
+    prove value_of(check.a, @advanced(registers, pass)) == a + pass * slope_a
+    prove value_of(check.b, @advanced(registers, pass)) == b + pass * slope_b
+    prove (a + pass * slope_a < b + pass * slope_b) == (a < b)
+    prove (a + pass * slope_a == b + pass * slope_b) == (a == b)
+  }
+
+  passes
+}
+
 // Lowers a count of passes until the last of them starts within `room` of the first.
 inline fn within(passes: Int, room: Int, stride: Int) -> Int {
+  claim if passes >= 1 and room >= 0 {
+    1 <= result <= passes and every pass in 0..result { pass * stride <= room }
+  }
+
   if (passes - 1) * stride <= room { passes } else { room / stride + 1 }
 }
 
 inline fn before_wrap(passes: Int, value: u32, slope: Int) -> Int {
+  claim if passes >= 1 {
+    1 <= result <= passes and every pass in 0..result { 0 <= value + pass * slope < 1 << 32 }
+  }
+
   if slope < 0 {
     within(passes, value, -slope)
   } else {
@@ -102,6 +237,12 @@ type Pass {
 
 // Returns the loop that the instruction at `end` jumps back in, if it's one that only counts.
 pub fn ending_at(reader: Program, end: Size, keeps_memory: Bool) -> CountedLoop? {
+  claim if result is some(counted) {
+    counted.is_at(reader, end, keeps_memory)
+      and counted.back == reader.code[end].op
+      and (counted.back is :jump or counted.back.is_comparison())
+  }
+
   back = reader.code[end]
   top = Int(back.target)
   if not (back.op is :jump or back.op.is_comparison()) or not (0 <= end - top <= max_body) {
@@ -116,15 +257,37 @@ pub fn ending_at(reader: Program, end: Size, keeps_memory: Bool) -> CountedLoop?
 
   for slot in 0..=program.zero_slot { pass.contents[slot] = :linear(Linear { slot: Slot(slot) }) }
   if back.op is not :jump and not pass.add_comparison(u32(end), back, is_true: true) { return none }
-  for address in top..end {
-    if not pass.follow(u32(address), reader.code[address]) { return none }
+  var path = copy reader.code[top..end]
+  path.insert(0, back)
+  prove every lap: Lap { pass.is_walked(reader, end, path, 1, lap) } by {
+    unfold pass.is_walked(reader, end, path, 1, lap)
+    unfold walked(reader, lap.bytes, path, 1, lap.first) 2
   }
 
-  var instructions = copy reader.code[top..end]
-  instructions.insert(0, back)
-  if not pass.find_counters(instructions) { return none }
-  if keeps_memory and not pass.find_transfer() { return none }
-  pass.found
+  for address in top..end {
+    invariant every lap: Lap { pass.is_walked(reader, end, path, address - top + 1, lap) }
+    invariant pass.is_unfinished() and pass.found.back == back.op and pass.found.steps == path.size
+
+    spec before = pass
+    if not pass.follow(u32(address), reader.code[address]) { return none }
+    prove every lap: Lap { pass.is_walked(reader, end, path, address - top + 2, lap) } by {
+      walk_goes_on(before, pass, reader, end, path, address - top + 1, lap)
+    }
+  }
+
+  var found = try pass.finish(path, keeps_memory)
+  prove every lap: Lap {
+    if lap.first.address == end
+        and runs.fits(reader, lap.first)
+        and found.is_sure(lap.bytes, lap.first) {
+      is_skipped_rightly(found, reader, keeps_memory, lap.bytes, lap.first)
+    }
+  } by {
+    whole_walk_is_skipped(pass, found, reader, end, keeps_memory, lap)
+  }
+
+  proof unfold found.is_at(reader, end, keeps_memory)
+  found
 }
 
 fn Pass.linear(self, operand: Operand) -> Linear? {
@@ -134,6 +297,14 @@ fn Pass.linear(self, operand: Operand) -> Linear? {
 
 // Returns false if the instruction keeps the loop from being skipped, as do the methods below.
 fn Pass.follow(edit self, address: u32, instruction: Instruction) -> Bool {
+  claim if result {
+    every lap: Lap { is_followed(old self, self, instruction, lap) }
+  }
+
+  claim if result and (old self).is_unfinished() { @is_unfinished() }
+  claim @found.back == old @found.back and @found.steps == old @found.steps
+  claim if result { asks_more(@found, old @found) }
+
   Instruction { op, to, a, b, .. } = instruction
   if op.is_comparison() { return @add_comparison(address, instruction, is_true: false) }
   match op {
@@ -161,6 +332,18 @@ fn Pass.follow(edit self, address: u32, instruction: Instruction) -> Bool {
     :read8 | :read16 | :read32 | :read16_be | :read32_be => {
       bytes = Read { address, advance: @found.advance, width: op.width }
       @found.reads.push(bytes)
+      prove every lap: Lap {
+        if op is :read8 | :read16 | :read32
+            and lap.now.position + model.width(op) <= lap.bytes.size {
+          is_spelled(
+            model.number(op, lap.bytes, lap.now.position),
+            lap.bytes[lap.now.position..lap.now.position + model.width(op)],
+          )
+        }
+      } by {
+        read_is_spelled(op, lap.bytes, lap.now.position)
+      }
+
       @contents[to] = if op is :read16_be | :read32_be { :unknown } else { :bytes(bytes) }
       return @look_ahead(op.width) and @move_on(op.width)
     }
@@ -173,14 +356,22 @@ fn Pass.follow(edit self, address: u32, instruction: Instruction) -> Bool {
 }
 
 fn combine(op: Op, first: Linear?, second: Linear?) -> Linear? {
-  (a, b) = (try first, try second)
-  if op is :add | :multiply and a.slot == program.zero_slot and b.slot != program.zero_slot {
-    return combine(op, b, a)
+  claim every registers: Registers {
+    if result is some(value) and registers[program.zero_slot] == 0 {
+      first is some(a)
+        and value_of(value, registers)
+          == model.computed(op, value_of(a, registers), value_of(second else a, registers))
+    }
   }
 
+  claim if result is not none { op is :move or second is not none }
+
+  if op is :move { return first }
+  var a = try first, b = try second
+  if op is :add | :multiply and b.slot != program.zero_slot { swap(edit a, edit b) }
   if b.slot != program.zero_slot { return none }
   match op {
-    :move | :add => Linear { ..a, offset: a.offset +% b.offset }
+    :add => Linear { ..a, offset: a.offset +% b.offset }
     :subtract => Linear { ..a, offset: a.offset -% b.offset }
     :multiply => a.times(b.offset)
     :shift_left if b.offset < 32 => a.times(u32(1) << b.offset)
@@ -189,6 +380,12 @@ fn combine(op: Op, first: Linear?, second: Linear?) -> Linear? {
 }
 
 fn Linear.times(self, factor: u32) -> Linear {
+  claim every registers: Registers {
+    value_of(result, registers) == value_of(self, registers) *% factor
+  } by {
+    product_distributes(self, factor, registers)
+  }
+
   Linear { slot: @slot, factor: @factor *% factor, offset: @offset *% factor }
 }
 
@@ -205,6 +402,7 @@ fn Pass.add_fault_test(edit self, op: Op, a: Operand, limit: Int) -> Bool {
 }
 
 fn Pass.look_ahead(edit self, count: u32) -> Bool {
+  @found.looks_ahead = true
   @found.reach = max(@found.reach, @found.advance.checked_add(count) else return false)
   true
 }
@@ -214,26 +412,59 @@ fn Pass.move_on(edit self, count: u32) -> Bool {
   true
 }
 
-fn Pass.find_counters(edit self, instructions: [Instruction]) -> Bool {
-  var is_set = [false; program.register_count + 1]
-  for instruction in instructions {
-    for slot in [instruction.a.slot, instruction.b.slot] {
-      if is_set[slot] { continue }
-      :linear(last) = @contents[slot] else return false
-      if last.slot != slot or last.factor != 1 { return false }
-      @found.strides[slot] = last.offset
-      if last.offset != 0 { @found.counters.push_unique(slot) }
-    }
-
-    if instruction.op.sets_register() { is_set[instruction.to] = true }
+// Returns the loop, unless a register that matters isn't a counter, or what's stored isn't a copy.
+fn Pass.finish(self, path: [Instruction], keeps_memory: Bool) -> CountedLoop? {
+  proved require @is_unfinished()
+  claim if result is some(counted) {
+    counted.path == path and @is_finished_as(counted, keeps_memory)
   }
 
-  true
+  var counted = CountedLoop { ..@found, path: proof_only(path) }
+  is_needed = live_slots(path)
+  for slot in 0..program.register_count {
+    invariant counted == CountedLoop {
+      ..@found,
+      path: counted.path,
+      counters: counted.counters,
+      strides: counted.strides,
+    }
+
+    invariant counted.path == path and counted.is_well_formed()
+    invariant every counter in counted.counters { counter < slot }
+    invariant every done in 0..slot {
+      if is_needed[done] { @is_counter(done, counted.strides[done]) }
+    }
+
+    if not is_needed[slot] { continue }
+    :linear(last) = @contents[slot] else return none
+    if last.slot != slot or last.factor != 1 { return none }
+    counted.strides[slot] = last.offset
+    if last.offset != 0 { counted.counters.push(Slot(slot)) }
+  }
+
+  if not keeps_memory or @stores.is_empty() { return counted }
+  [(to, width, :bytes(source))] = @stores else return none
+  if source.width != width or counted.advance != width or counted.slope(to) != width { return none }
+  CountedLoop { ..counted, transfer: to }
 }
 
-fn Pass.find_transfer(edit self) -> Bool {
-  if @stores.is_empty() { return true }
-  [(to, width, :bytes(source))] = @stores else return false
-  @found.transfer = to
-  source.width == width and @found.advance == width and @found.slope(to) == width
+// Says of each register whether a pass leaves it alone, or uses it before it sets it.
+fn live_slots(path: [Instruction]) -> [Bool; program.register_count + 1] {
+  claim every slot in 0..=program.zero_slot { result[slot] == is_live(path, slot) }
+
+  var all = [true; program.register_count + 1]
+  for at, instruction in reverse path {
+    invariant every slot in 0..=program.zero_slot { all[slot] == is_live(path[at..], slot) }
+
+    prove path[at..][1..] == path[at + 1..]
+    prove instruction.op.sets_register() == is_set_by(instruction, instruction.to) by {
+      cases instruction.op
+    }
+
+    if instruction.op.sets_register() { all[instruction.to] = false }
+    all[instruction.a.slot] = true
+    all[instruction.b.slot] = true
+  }
+
+  all
 }

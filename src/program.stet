@@ -3,6 +3,9 @@
 pub const register_count = 16
 pub const max_memory = 65_536
 
+// Addresses, and the distances between them, have to fit in 32 bits.
+pub const max_instructions = 1 << 30
+
 // The slot after the last register is always 0, so that a constant is an offset from it.
 pub const zero_slot = register_count
 
@@ -147,4 +150,4 @@ pub data SourceLine { number: Int, text: Text }
 
 // An instruction's address is its index in both lists. Going past the last one ends the run.
 pub data Program { code: List<Instruction>, source: List<SourceLine>, memory_size: MemorySize }
-  where code.all(instruction => instruction.target <= code.size)
+  where code.size <= max_instructions and code.all(instruction => instruction.target <= code.size)
