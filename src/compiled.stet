@@ -2,9 +2,13 @@
 //
 // Each address gets an entry, which may stand for several instructions that begin there. So a run
 // can pass between the fast machine and the plain one at any address.
+part proofs/compiled
+
 import ./forks { Fork }
 import ./loops { CountedLoop }
-import ./program { Instruction, Op, Operand, Program, Register }
+import ./model { State }
+import ./program { Instruction, Op, Operand, Program, Register, Registers }
+import ./runs
 
 // The most instructions that one entry looks through, to find where a jump really leads.
 pub const max_hops = 30
@@ -88,46 +92,81 @@ pub data Passage { exits: [u8; max_exits], cost: i32 }
 
 pub const max_exits = 4
 
-pub data Code {
-  reader: Program,
+pub type Code {
+  pub readonly reader: Program,
 
   // If the reader has no load, then what it stores makes no difference, and may be left out.
+  pub readonly keeps_memory: Bool,
+  pub readonly entries: List<Entry>,
+  pub readonly choices: List<Choice>,
+  pub readonly counted_loops: List<CountedLoop>,
+
+  // For a crowd, the fork that begins at each address.
+  pub readonly forks: List<Fork?>,
+}
+  claim @keeps_memory or loops.has_no_load(@reader)
+  claim @entries.size == @reader.code.size + 1
+  claim every address, entry in @entries {
+    entry.is_at(@reader, address, @keeps_memory, @choices, @counted_loops)
+  }
+
+type Draft {
+  reader: Program,
   keeps_memory: Bool,
 
   // The instructions that the search for lengths has to see, so no entry may pass over them.
   is_watched: List<Bool>,
-
-  // There's one more entry than the reader has instructions.
-  entries: List<Entry> = [],
   choices: List<Choice> = [],
   counted_loops: List<CountedLoop> = [],
-
-  // For a crowd, the fork that begins at each address.
-  forks: List<Fork?>,
 }
 
 pub fn compile(reader: Program, keeps_memory: Bool = false, watched: [Bool] = []) -> Code {
+  claim result.reader == reader
+
   has_load = reader.code.any(instruction => instruction.op.is_load())
   is_watched = if watched.is_empty() { List.filled(reader.code.size, false) } else { copy watched }
-  var code = Code {
+  var draft = Draft { reader, keeps_memory: keeps_memory or has_load, is_watched }
+  var entries = List<Entry>()
+  for address in 0..reader.code.size {
+    invariant draft.reader == reader and draft.keeps_memory == (keeps_memory or has_load)
+    invariant entries.size == address and every at, entry in entries { draft.is_right(at, entry) }
+
+    spec before = draft
+    entry = draft.entry_at(address)
+    prove every at, earlier in entries { draft.is_right(at, earlier) } by {
+      entry_stays_right(before, draft, at, earlier)
+    }
+
+    entries.push(Entry { ..entry, is_watched: draft.is_watched[address] })
+    prove draft.is_right(address, entries[address]) by {
+      unfold entry.is_at(reader, address, draft.keeps_memory, draft.choices, draft.counted_loops)
+      unfold entries[address].is_at(
+        reader, address, draft.keeps_memory, draft.choices, draft.counted_loops,
+      )
+    }
+  }
+
+  entries.push(Entry { action: :stop })
+  Draft { choices, counted_loops, .. } = take draft
+  Code {
     reader,
     keeps_memory: keeps_memory or has_load,
-    is_watched,
+    entries,
+    choices,
+    counted_loops,
     forks: List.filled_by(reader.code.size, at => forks.at(reader.code, at)),
   }
-
-  for address in 0..reader.code.size {
-    code.entries.push(Entry { ..code.entry_at(address), is_watched: code.is_watched[address] })
-  }
-
-  code.entries.push(Entry { action: :stop })
-  code
 }
 
-fn Code.entry_at(edit self, address: Size) -> Entry {
+fn Draft.entry_at(edit self, address: Size) -> Entry {
+  require address < @reader.code.size
+  claim @extends(old self) and @is_right(address, result)
+
   code = @reader.code[..]
   Instruction { op, to, a, b, target } = code[address]
   jump = @follow(address, target, 1, [])
+  proof unfold jump.is_from(@reader, address)
+  prove jump.is_from(@reader, address)
   if loops.ending_at(@reader, address, @keeps_memory) is some(counted)
       and not @has_to_see_each_pass(target, address) {
     @counted_loops.push(counted)
@@ -158,10 +197,8 @@ fn Code.entry_at(edit self, address: Size) -> Entry {
       and @tested_at(address) is some(subject)
       and @tested_at(address + 1) == subject
       and @tested_at(address - 1) != subject {
-    return Entry {
-      ..range_test(:choose, code[address], jump),
-      index: @add_choice(address, address, subject, none),
-    }
+    @choices.push(@choice_for(address, address, subject, none))
+    return Entry { ..range_test(:choose, code[address], jump), index: u32(@choices.size - 1) }
   }
 
   Entry { action: action_for(op), to, a, b, jump }
@@ -170,27 +207,48 @@ fn Code.entry_at(edit self, address: Size) -> Entry {
 // A reader may keep a mode in a register, such as whether it's in a string, and test that along
 // with each byte. Then `b` has that register and `mode_count`, and there's a choice for each of
 // those modes, and one more for any other.
-fn Code.scan_entry(edit self, address: Size, read_at: Size) -> Entry {
+fn Draft.scan_entry(edit self, address: Size, read_at: Size) -> Entry {
+  proved require is_byte_read(@reader.code, address, read_at)
+  claim @extends(old self) and @is_right(address, result)
+
   to = @reader.code[read_at].to
+  general = @choice_for(address, read_at + 1, to, none)
+  tested_next = general.jumps.filter_map(jump => @tested_at(jump.target))
+  modes = match tested_next.first_where(register => register != to) {
+    some(slot) => Operand { slot, offset: mode_count }
+    none => Operand {}
+  }
+
   entry = Entry {
     action: :scan,
     to,
+    b: modes,
     jump: Jump { target: u32(read_at), cost: 0 },
-    index: @add_choice(address, read_at + 1, to, none),
+    index: u32(@choices.size),
   }
 
-  tested_next = @choices[entry.index].jumps.filter_map(jump => @tested_at(jump.target))
-  slot = tested_next.first_where(register => register != to) else return entry
-  for mode in 0..mode_count {
-    _ = @add_choice(address, read_at + 1, to, Known { slot, value: u32(mode) })
+  for mode in 0..Int(modes.offset) {
+    invariant @extends(old self) and @choices.size == entry.index + mode
+    invariant every done in 0..mode {
+      @choices[entry.index + done].is_for_scan(@reader, address, entry, done)
+    }
+
+    @choices.push(@choice_for(address, read_at + 1, to, Known {
+      slot: modes.slot,
+      value: u32(mode),
+    }))
   }
 
-  @choices[entry.index..].rotate_left(1)
-  Entry { ..entry, b: Operand { slot, offset: mode_count } }
+  @choices.push(general)
+  proof unfold entry.is_at(@reader, address, @keeps_memory, @choices, @counted_loops)
+  entry
 }
 
 // The entry's comparison holds if `a` is at most `b`. Its register is also in `to`.
 fn range_test(action: Action, comparison: Instruction, jump: Jump) -> Entry {
+  claim result.is_test_for(comparison)
+  claim result.action == action and result.jump == jump and result.to == comparison.a.slot
+
   (offset, span) = try_range(comparison) else panic("it's with a constant")
   slot = comparison.a.slot
   Entry {
@@ -204,7 +262,7 @@ fn range_test(action: Action, comparison: Instruction, jump: Jump) -> Entry {
 
 // The search for lengths can follow a skipped loop's comparisons, as long as they're of counters
 // that keep their origins, but nothing else that may note a length or outlast a pass.
-fn Code.has_to_see_each_pass(self, top: Size, end: Size) -> Bool {
+fn Draft.has_to_see_each_pass(self, top: Size, end: Size) -> Bool {
   for at in top..end {
     op = @reader.code[at].op
     if @is_watched[at] and (op is :multiply | :shift_left or op.is_store()) { return true }
@@ -215,6 +273,8 @@ fn Code.has_to_see_each_pass(self, top: Size, end: Size) -> Bool {
 
 // Finds a `read8` that's here, or just after a test that there's a byte left.
 fn byte_read(code: [Instruction], address: Int) -> Size? {
+  claim if result is some(at) { is_byte_read(code, address, at) }
+
   first = try code.get(address)
   at = if first.op is :if_short and first.a == Operand { offset: 1 } {
     address + 1
@@ -226,7 +286,7 @@ fn byte_read(code: [Instruction], address: Int) -> Size? {
 }
 
 // Returns the register that an instruction compares with a constant that a byte could have.
-fn Code.tested_at(self, address: Int) -> Register? {
+fn Draft.tested_at(self, address: Int) -> Register? {
   instruction = try @reader.code.get(address)
   if @is_watched[address] or instruction.b.offset > 255 or try_range(instruction) is none {
     return none
@@ -237,6 +297,13 @@ fn Code.tested_at(self, address: Int) -> Register? {
 
 // Puts a comparison with a constant in the form `register + offset <= span`.
 fn try_range(instruction: Instruction) -> (u32, u32)? {
+  claim if result is some((offset, span)) {
+    is_branch(instruction.op) and instruction.b.slot == program.zero_slot and every number: u32 {
+      (number +% offset <= span)
+        == model.jumps(instruction.op, number +% instruction.a.offset, instruction.b.offset)
+    }
+  }
+
   if instruction.b.slot != program.zero_slot { return none }
   constant = instruction.b.offset
   largest = u32.max_value()
@@ -254,24 +321,31 @@ fn try_range(instruction: Instruction) -> (u32, u32)? {
 }
 
 // The entry at `from` runs straight on to the comparison at `first_test`.
-fn Code.add_choice(
-  edit self,
-  from: Size,
-  first_test: Size,
-  subject: Register,
-  mode: Known?,
-) -> u32 {
+fn Draft.choice_for(self, from: Size, first_test: Size, subject: Register, mode: Known?) -> Choice {
+  require from <= first_test
+  claim result.is_for(@reader, from, first_test, subject, mode)
+  claim if result.passage is some(passage) { is_passage(passage, result.jumps, from) }
+
   var jumps = [Jump { target: 0, cost: 0 }; 256]
   for value in 0..256 {
+    invariant every registers: Registers {
+      if registers[program.zero_slot] == 0
+          and registers[subject] < value
+          and is_in_mode(registers, mode) {
+        jumps[registers[subject]].is_way(@reader, from, first_test, first_test - from, registers)
+      }
+    }
+
     byte = Known { slot: subject, value: u32(value) }
     jumps[value] = @follow(from, first_test, first_test - from, [byte, mode else byte])
   }
 
-  @choices.push(Choice { jumps, passage: passage_in(jumps, from) })
-  u32(@choices.size - 1)
+  Choice { jumps, passage: passage_in(jumps, from) }
 }
 
 fn passage_in(jumps: [Jump; 256], from: Size) -> Passage? {
+  claim if result is some(passage) { is_passage(passage, jumps, from) }
+
   // If there's a passage, then one of these few takes it.
   for usual in jumps[..max_exits + 1] {
     if usual.target != from { continue }
@@ -286,12 +360,22 @@ fn passage_in(jumps: [Jump; 256], from: Size) -> Passage? {
   none
 }
 
-type Known { slot: program.Slot, value: u32 }
+pub data Known { slot: program.Slot, value: u32 }
 
 // Goes on from `start` through the jumps whose way is already known.
-fn Code.follow(self, from: Size, start: Size, steps_taken: Size, known: [Known]) -> Jump {
+fn Draft.follow(self, from: Size, start: Size, steps_taken: Size, known: [Known]) -> Jump {
+  claim every registers: Registers {
+    if knows(known, registers) { result.is_way(@reader, from, start, steps_taken, registers) }
+  }
+
   var at = start, steps = steps_taken
   while steps < max_hops {
+    invariant steps >= steps_taken and every registers: Registers {
+      if knows(known, registers) {
+        hopped(@reader.code, start, steps - steps_taken, registers) == at
+      }
+    }
+
     instruction = @reader.code.get(at) else break
     if instruction.op is :jump {
       at = instruction.target
@@ -309,7 +393,43 @@ fn Code.follow(self, from: Size, start: Size, steps_taken: Size, known: [Known])
   Jump { target: u32(at), cost: i32(steps - (at - from)) }
 }
 
-fn action_for(op: Op) -> Action {
-  if op is :halt | :abort { return :stop }
-  Action.from_name(op.name) else panic("{op.name} has no action")
+pub table action_for(op: Op) -> Action {
+  :move           => :move
+  :add            => :add
+  :subtract       => :subtract
+  :multiply       => :multiply
+  :divide         => :divide
+  :remainder      => :remainder
+  :bit_and        => :bit_and
+  :bit_or         => :bit_or
+  :bit_xor        => :bit_xor
+  :shift_left     => :shift_left
+  :shift_right    => :shift_right
+  :load8          => :load8
+  :load16         => :load16
+  :load32         => :load32
+  :store8         => :store8
+  :store16        => :store16
+  :store32        => :store32
+  :jump           => :jump
+  :if_equal       => :if_equal
+  :if_unequal     => :if_unequal
+  :if_below       => :if_below
+  :if_at_most     => :if_at_most
+  :if_above       => :if_above
+  :if_at_least    => :if_at_least
+  :call           => :call
+  :leave          => :leave
+  :read8          => :read8
+  :read16         => :read16
+  :read32         => :read32
+  :read16_be      => :read16_be
+  :read32_be      => :read32_be
+  :read_block     => :read_block
+  :skip           => :skip
+  :seek           => :seek
+  :tell           => :tell
+  :input_size     => :input_size
+  :if_short       => :if_short
+  :halt or :abort => :stop
 }
