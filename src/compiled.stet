@@ -298,10 +298,9 @@ fn Draft.tested_at(self, address: Int) -> Register? {
 // Puts a comparison with a constant in the form `register + offset <= span`.
 fn try_range(instruction: Instruction) -> (u32, u32)? {
   claim if result is some((offset, span)) {
-    is_branch(instruction.op) and instruction.b.slot == program.zero_slot and every number: u32 {
-      (number +% offset <= span)
-        == model.jumps(instruction.op, number +% instruction.a.offset, instruction.b.offset)
-    }
+    is_branch(instruction.op)
+      and instruction.b.slot == program.zero_slot
+      and every number: u32 { is_range_for(instruction, offset, span, number) }
   }
 
   if instruction.b.slot != program.zero_slot { return none }
@@ -382,6 +381,7 @@ fn Draft.follow(self, from: Size, start: Size, steps_taken: Size, known: [Known]
     } else if known.first_where(one => one.slot == instruction.a.slot) is some(register)
         and not @is_watched[at]
         and try_range(instruction) is some((offset, span)) {
+      prove is_range_for(instruction, offset, span, register.value)
       at = if register.value +% offset <= span { instruction.target } else { at + 1 }
     } else {
       break

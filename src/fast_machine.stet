@@ -21,6 +21,9 @@ pub fn Machine.run_fast(
   budget: Steps,
   fence: Size = no_fence,
 ) -> Outcome? {
+  claim @has_run((old self).state(), code.reader, input.contents(), step_limit, result)
+  claim @horizon >= old @horizon
+
   var nobody = Nobody {}
   @run_fast_watched(code, input, step_limit, budget, edit nobody, fence)
 }
@@ -36,18 +39,51 @@ pub fn Machine.run_fast_watched<W: Watcher>(
   fence: Size = no_fence,
 ) -> Outcome? {
   require @position < fence
+  claim @has_run((old self).state(), code.reader, input.contents(), step_limit, result)
+  claim @horizon >= old @horizon
+
+  spec start = @state()
+  spec file = input.contents()
+  proof runs.leads_to_itself(code.reader, file, start, @horizon)
 
   // A sprint only looks at its steps when it jumps, so it may go this far past its stop.
   overrun = code.entries.size + 2 * compiled.max_hops
   var pause_at = @steps + min(budget, step_limit - @steps)
   loop {
+    invariant @follows(start, code.reader, file) and @horizon >= old @horizon
+
+    spec (before, horizon) = (@state(), @horizon)
     @sprint(code, input, edit pause_at, step_limit - overrun, fence, edit onlooker)
+    proof runs.leads_on(code.reader, file, start, before, @state(), horizon, @horizon)
     if @position >= fence { return none }
+    spec (sprinted, sprint_horizon) = (@state(), @horizon)
     outcome = @run_watched(code.reader, input, min(@steps + 1, step_limit), (state, next) => {
       entry = Entry { ..code.entries[state.address], to: next.to, a: next.a, b: next.b }
       place = Place { address: state.address, position: state.position, calls: state.calls }
       onlooker.see(next.op, entry, place, state.registers)
     })
+
+    proof {
+      if runs.fits(code.reader, start) {
+        runs.ends_alike(code.reader, file, start, sprinted, sprint_horizon, file, step_limit)
+      }
+
+      if outcome is :out_of_steps {
+        runs.leads_on(code.reader, file, start, sprinted, @state(), sprint_horizon, @horizon)
+        unfold model.end_of(code.reader, file, step_limit, @state())
+        if runs.fits(code.reader, start) {
+          runs.ends_alike(code.reader, file, start, @state(), @horizon, file, step_limit)
+        }
+      } else {
+        runs.more_steps_end_alike(
+          code.reader,
+          file,
+          sprinted,
+          min(sprinted.steps + 1, step_limit),
+          step_limit,
+        )
+      }
+    }
 
     if outcome is not :out_of_steps or @steps >= step_limit { return outcome }
     if @steps >= pause_at { return none }
@@ -85,6 +121,11 @@ fn Machine.sprint<W: Watcher>(
   fence: Size,
   edit onlooker: W,
 ) {
+  claim @follows((old self).state(), code.reader, input.contents()) and @horizon >= old @horizon
+
+  spec start = @state()
+  spec file = input.contents()
+  proof runs.leads_to_itself(code.reader, file, start, @horizon)
   var stop = min(pause_at, last_step)
   if @steps >= stop { return }
   entries = code.entries[..]
@@ -96,9 +137,17 @@ fn Machine.sprint<W: Watcher>(
 
   // The steps so far are `stop - fuel + address`.
   var fuel = stop - @steps + address
+  prove is_part_of(bytes, file, stretch.start)
   loop {
+    spec before = sprint_state(address, registers, memory, @calls, position, stop - fuel)
+
+    invariant runs.leads(code.reader, file, start, before, horizon)
+    invariant position >= stretch.start and horizon >= old @horizon and address < 1 << 32
+
     // Each case fetches just the operands that it has, and passes its op on as a constant.
     entry = entries[address]
+    spec (entered, old_horizon) = (before, horizon)
+    proof entry_is_known(code, address)
     place = Place { address, position, calls: @calls }
     var jump: Jump? = none
     match entry.action {
@@ -147,6 +196,8 @@ fn Machine.sprint<W: Watcher>(
         } else if entry.a.value(registers) <= entry.b.offset {
           jump = entry.jump
         }
+
+        proof choice_leads(code, file, entered, jump, horizon)
       }
       :maybe => {
         onlooker.see_choice(entry.to)
@@ -164,6 +215,13 @@ fn Machine.sprint<W: Watcher>(
         }
 
         fuel += is_jumped
+        proof maybe_leads(
+          code,
+          file,
+          entered,
+          moved_on(sprint_state(address, registers, memory, @calls, position, stop - fuel), none),
+          horizon,
+        )
       }
       :repeat => {
         counted = code.counted_loops[entry.index]
@@ -176,16 +234,36 @@ fn Machine.sprint<W: Watcher>(
             and onlooker.see_passes(counted, passes, place, registers) {
           skip_passes(counted, passes, bytes[position..], edit registers, edit memory)
           position += u32(passes * counted.advance)
-          if counted.reach > 0 {
-            horizon = max(horizon, Int(position) - counted.advance + counted.reach)
-          }
+
+          // The skip is only right if the last pass is made too, so what that looks at counts now.
+          if counted.looks_ahead { horizon = max(horizon, Int(position) + counted.reach) }
 
           pause_at += passes * counted.steps
           stop = min(pause_at, last_step)
           fuel = stop - (steps + passes * counted.steps) + address
+          prove sprint_state(address, registers, memory, @calls, position, stop - fuel)
+            == counted.skipped(file, entered, passes)
+          proof loops.skip_leads(
+            counted, code.reader, code.keeps_memory, file, entered, passes, horizon,
+          )
+        } else {
+          proof runs.leads_to_itself(code.reader, file, entered, horizon)
         }
 
         jump = compare(counted.back, entry, Place { ..place, position }, registers, edit onlooker)
+        proof {
+          skipped = sprint_state(address, registers, memory, @calls, position, stop - fuel)
+          single_step_leads(code, file, skipped, moved_on(skipped, jump), horizon)
+          runs.leads_on(
+            code.reader,
+            file,
+            entered,
+            skipped,
+            moved_on(skipped, jump),
+            horizon,
+            horizon,
+          )
+        }
       }
       :call => {
         if @calls.size >= max_call_depth { break }
@@ -241,12 +319,18 @@ fn Machine.sprint<W: Watcher>(
         end = min(bytes.size, Int(position) + 1 + max(fuel - address, 0) / (compiled.max_hops + 2))
         var at = Int(position)
         if at >= end { break }
+        spec fuel_before = fuel
+        proof runs.leads_to_itself(code.reader, file, entered, at)
         if choice.passage is some(passage) {
           at = pass_over(bytes[..end], at, passage.exits)
           fuel -= (at - position) * passage.cost
+          proof passage_comes_back(code, file, entered, choice, passage, at)
         }
 
         while at + 1 < end and choice.jumps[bytes[at]].target == address {
+          invariant at < end and comes_back(code, file, entered, at, fuel_before - fuel)
+
+          proof scan_goes_on(code, file, entered, choice, at, fuel_before - fuel, at + 1)
           fuel -= choice.jumps[bytes[at]].cost
           at += 1
         }
@@ -256,6 +340,7 @@ fn Machine.sprint<W: Watcher>(
         jump = choice.jumps[bytes[at]]
         position = u32(at + 1)
         horizon = max(horizon, position)
+        proof scan_goes_on(code, file, entered, choice, at, fuel_before - fuel, horizon)
       }
       :skip => {
         a = entry.a.value(registers)
@@ -289,6 +374,16 @@ fn Machine.sprint<W: Watcher>(
       }
     }
 
+    spec after =
+      moved_on(sprint_state(address, registers, memory, @calls, position, stop - fuel), jump)
+    prove runs.leads(code.reader, file, entered, after, horizon) by {
+      if entry.action is not :choose | :maybe | :repeat | :scan {
+        prove is_single_step(code, file, entered, after, horizon) by { cases entry.action }
+        single_step_leads(code, file, entered, after, horizon)
+      }
+    }
+
+    proof runs.leads_on(code.reader, file, start, entered, after, old_horizon, horizon)
     if jump is some(taken) {
       address = taken.target
       fuel -= taken.cost
@@ -372,10 +467,21 @@ inline fn read_number<W: Watcher>(
 
 // Returns where the first exit is, or a place before that if it's near the end.
 inline fn pass_over(bytes: [u8], from: Size, exits: [u8; compiled.max_exits]) -> Size {
+  require from < bytes.size
+  claim from <= result < bytes.size
+  claim every at in from..result { not compiled.is_exit(bytes[at], exits) }
+
   var at = from
   while at + 32 < bytes.size {
+    invariant from <= at < bytes.size
+      and every done in from..at { not compiled.is_exit(bytes[done], exits) }
+
     var found = u32(0)
     for k in 0..32 {
+      invariant every i in 0..k {
+        if i < found.trailing_zeros() { not compiled.is_exit(bytes[at + i], exits) }
+      }
+
       byte = bytes[at + k]
       is_exit = (byte == exits[0]) | (byte == exits[1]) | (byte == exits[2]) | (byte == exits[3])
       found |= if is_exit { u32(1) << k } else { 0 }
@@ -396,13 +502,35 @@ fn skip_passes(
   edit registers: Registers,
   edit memory: [u8],
 ) {
+  proved require counted.is_well_formed()
+  claim registers == counted.advanced(old registers, passes)
+  claim memory
+    == if counted.transfer is some(to) and 0 <= passes * counted.advance <= ahead.size {
+      model.overwritten(
+        old memory,
+        loops.value_of(to, old registers),
+        ahead[..passes * counted.advance],
+      )
+    } else {
+      old memory
+    }
+
   if counted.transfer is some(place) {
     to = Int(place.value(registers))
     size = passes * counted.advance
     memory[to..to + size].copy_from(ahead[..size])
   }
 
-  for slot in counted.counters {
+  for done, slot in counted.counters {
+    invariant every one in 0..=program.zero_slot {
+      registers[one]
+        == if counted.counters[..done].has(program.Slot(one)) {
+          counted.advanced(old registers, passes)[one]
+        } else {
+          (old registers)[one]
+        }
+    }
+
     registers[slot] = registers[slot] +% counted.strides[slot] *% u32(passes)
   }
 }

@@ -1,7 +1,7 @@
 // Runs a reader on an input. MACHINE.md describes the machine.
-part fast_machine
+part fast_machine, proofs/fast_machine
 
-import ./compiled { Code, Entry, Jump }
+import ./compiled { Choice, Code, Entry, Jump }
 import ./input { Input }
 import ./loops { CountedLoop }
 import ./model { End, State }
@@ -67,6 +67,21 @@ pub spec fn Machine.follows(self, start: State, reader: Program, bytes: [u8]) ->
 pub spec fn Machine.end(self, outcome: Outcome) -> End? {
   if outcome is :out_of_steps { return none }
   End { outcome, address: @address, calls: @calls, steps: @steps }
+}
+
+// Whether a run from `start` ends as this machine has, or if it has paused, may go on from it.
+pub spec fn Machine.has_run(
+  self,
+  start: State,
+  reader: Program,
+  bytes: [u8],
+  step_limit: Int,
+  outcome: Outcome?,
+) -> Bool {
+  (if outcome is none | some(:out_of_steps) { @follows(start, reader, bytes) })
+    and if outcome is some(ending) and runs.fits(reader, start) {
+      @end(ending) == model.end_of(reader, bytes, step_limit, start)
+    }
 }
 
 pub fn Machine.new(reader: Program) -> Machine {

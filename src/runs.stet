@@ -132,3 +132,17 @@ proof fn step_is_alike(
 
   cases instruction.op
 }
+
+pub proof fn more_steps_end_alike(reader: Program, bytes: [u8], state: State, low: Int, high: Int) {
+  require low <= high
+  decreases low - state.steps
+  claim if end_of(reader, bytes, low, state) is some(end) {
+    end_of(reader, bytes, high, state) == end
+  }
+
+  unfold end_of(reader, bytes, low, state)
+  unfold end_of(reader, bytes, high, state)
+  if state.steps < low and reader.code.get(state.address) is some(instruction) {
+    more_steps_end_alike(reader, bytes, next(instruction, bytes, state), low, high)
+  }
+}

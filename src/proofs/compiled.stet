@@ -98,10 +98,25 @@ pub spec fn Entry.is_test_for(self, instruction: Instruction) -> Bool {
   is_branch(instruction.op)
     and instruction.a.slot == @a.slot
     and instruction.b.slot == program.zero_slot
-    and every number: u32 {
-      (number +% @a.offset <= @b.offset)
-        == model.jumps(instruction.op, number +% instruction.a.offset, instruction.b.offset)
-    }
+    and every number: u32 { is_range_for(instruction, @a.offset, @b.offset, number) }
+}
+
+pub spec fn is_range_for(instruction: Instruction, offset: u32, span: u32, number: u32) -> Bool {
+  opaque
+
+  (number +% offset <= span)
+    == model.jumps(instruction.op, number +% instruction.a.offset, instruction.b.offset)
+}
+
+pub proof fn test_agrees(entry: Entry, instruction: Instruction, registers: Registers) {
+  require entry.is_test_for(instruction), registers[program.zero_slot] == 0
+
+  spec (a, b) = (model.value(instruction.a, registers), model.value(instruction.b, registers))
+  claim is_branch(instruction.op)
+  claim (model.value(entry.a, registers) <= entry.b.offset) == model.jumps(instruction.op, a, b)
+
+  prove is_range_for(instruction, entry.a.offset, entry.b.offset, registers[entry.a.slot])
+  unfold is_range_for(instruction, entry.a.offset, entry.b.offset, registers[entry.a.slot])
 }
 
 // Whether a scan from `address` reads a byte into `to`, and goes on by this table.
