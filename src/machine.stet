@@ -63,6 +63,20 @@ pub spec fn Machine.follows(self, start: State, reader: Program, bytes: [u8]) ->
   runs.leads(reader, bytes, start, @state(), @horizon)
 }
 
+pub proof fn follows_on(
+  before: Machine,
+  after: Machine,
+  start: State,
+  reader: Program,
+  bytes: [u8],
+) {
+  require before.follows(start, reader, bytes), after.follows(before.state(), reader, bytes)
+  require before.horizon <= after.horizon
+  claim after.follows(start, reader, bytes)
+
+  runs.leads_on(reader, bytes, start, before.state(), after.state(), before.horizon, after.horizon)
+}
+
 // The model's account of a run that has stopped here.
 pub spec fn Machine.end(self, outcome: Outcome) -> End? {
   if outcome is :out_of_steps { return none }

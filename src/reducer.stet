@@ -25,14 +25,17 @@ type Survey {
 
 pub fn reduce(setup: Setup, take bytes: List<u8>, core_count: Size = 1) -> Specimen {
   require core_count > 0
-  tested claim fails == (setup.run(old bytes).ending is not :crashed(_))
-  tested claim if succeeds { setup.run(old bytes).ending == :crashed(result.crash) }
+  claim fails == (setup.run(old bytes).ending is not :crashed(_))
+  claim if succeeds { setup.run(old bytes).ending == :crashed(result.crash) }
   claim if succeeds { result.bytes.size <= (old bytes).size }
   claim if succeeds { setup.run(result.bytes).ending == :crashed(result.crash) }
 
   (original, notes) = specimen.start(setup, bytes, core_count)
+  spec first = original
   var best = original, survey: Survey? = Survey { notes }
   loop {
+    invariant is_no_worse(best, first)
+
     size_before = best.bytes.size
     sweep_all_sizes(setup, edit best, edit survey)
     if best.bytes.size == size_before { search_blindly(setup, edit best, edit survey) }

@@ -55,6 +55,24 @@ pub proof fn leads_on(
   unfold leads(reader, bytes, first, third, new_horizon)
 }
 
+pub proof fn leads_alike(
+  reader: Program,
+  bytes: [u8],
+  other: [u8],
+  from: State,
+  to: State,
+  horizon: Int,
+) {
+  require leads(reader, bytes, from, to, horizon), look_alike(bytes, other, horizon)
+  claim leads(reader, other, from, to, horizon)
+
+  unfold leads(reader, bytes, from, to, horizon)
+  unfold leads(reader, other, from, to, horizon)
+  prove every case: Case {
+    if look_alike(other, case.bytes, horizon) { look_alike(bytes, case.bytes, horizon) }
+  }
+}
+
 pub proof fn ends_alike(
   reader: Program,
   bytes: [u8],

@@ -1,8 +1,11 @@
 // Saves a trial from repeating the part of the run that comes before its first changed byte.
 import ./compiled { Code }
 import ./input { Input }
-import ./machine { Machine, Steps }
+import ./machine { Machine, Outcome, Steps }
+import ./model
 import ./program { Program }
+import ./runs
+import ./watcher { Watcher }
 
 // About this many are kept, evenly spread over the run.
 const wanted_count = 1024
@@ -19,6 +22,11 @@ pub type Snapshots {
   next_horizon: Int = 0,
 }
 
+// Whether a run may start from any of these moments, on an input that's the base up to its horizon.
+pub spec fn Snapshots.are_of(self, reader: Program, base: [u8]) -> Bool {
+  every moment in @moments { moment.follows(model.start(reader), reader, base) }
+}
+
 pub fn Snapshots.new(reader: Program) -> Snapshots { Snapshots { moments: [Machine(reader)] } }
 
 // Returns how many steps to leave between snapshots. A shorter stretch is quicker to run again than
@@ -27,16 +35,33 @@ pub fn spacing_for(reader: Program, base_steps: Int) -> Int {
   max(base_steps / wanted_count, 64 + reader.memory_size / 16)
 }
 
-// Takes snapshots of a whole run, given a function that does some work of it and says if it ended.
+// Makes a whole run, and takes snapshots of it. Also returns the machine that has stopped, and how.
 // The run's length isn't known in advance, so whenever there are too many, every second one goes.
-pub inline fn Snapshots.of_run(
-  reader: Program,
-  edit running: Machine,
-  advance: fn(edit Machine, Steps) -> Bool,
-) -> Snapshots {
+pub fn Snapshots.of_run<W: Watcher>(
+  code: Code,
+  base: [u8],
+  step_limit: Steps,
+  edit onlooker: W,
+) -> (Snapshots, Machine, Outcome) {
+  spec start = model.start(code.reader)
+  claim result.0.are_of(code.reader, base)
+  claim result.1.end(result.2) == model.end_of(code.reader, base, step_limit, start)
+
+  reader = code.reader
   max_count = min(wanted_count, traced_bytes / (reader.memory_size + 1)).round_up(2)
-  var moments: List<Machine> = [running], spacing = spacing_for(reader, 0)
-  while not advance(edit running, spacing) {
+  var running = Machine(reader)
+  var moments: List<Machine> = [running]
+  var spacing = spacing_for(reader, 0)
+  proof runs.leads_to_itself(reader, base, start, 0)
+  loop {
+    invariant running.follows(start, reader, base)
+    invariant every moment in moments { moment.follows(start, reader, base) }
+
+    spec before = running
+    proof runs.ends_alike(reader, base, start, before.state(), before.horizon, base, step_limit)
+    paused = running.run_fast_watched(code, Input.whole(base), step_limit, spacing, edit onlooker)
+    if paused is some(outcome) { return (Snapshots { moments }, running, outcome) }
+    proof machine.follows_on(before, running, start, reader, base)
     moments.push(running)
     if moments.size > max_count {
       for index in 1..moments.size.ceil_div(2) { moments.swap(index, 2 * index) }
@@ -44,8 +69,6 @@ pub inline fn Snapshots.of_run(
       spacing *= 2
     }
   }
-
-  Snapshots { moments }
 }
 
 // Takes any missing snapshots that suit an input whose first `unchanged` bytes are the base's.
@@ -58,22 +81,34 @@ pub fn Snapshots.extend(
   spacing: Int,
 ) {
   require spacing > 0
+  claim if (old self).are_of(code.reader, base) { @are_of(code.reader, base) }
 
   while @next_horizon <= unchanged {
+    invariant if (old self).are_of(code.reader, base) { @are_of(code.reader, base) }
+
     var running = copy @moments[@moments.size - 1]
+    spec before = running
     next_steps = running.steps + spacing
     if next_steps >= step_limit { return }
     if running.run_fast(code, Input.whole(base), next_steps, machine.no_pause) != :out_of_steps {
       @next_horizon = Int.max_value()
     } else {
+      proof if before.follows(model.start(code.reader), code.reader, base) {
+        machine.follows_on(before, running, model.start(code.reader), code.reader, base)
+      }
+
       @next_horizon = running.horizon
       if running.horizon <= unchanged { @moments.push(running) }
     }
   }
 }
 
+pub spec fn Snapshots.has(self, moment: Machine) -> Bool { @moments.has(moment) }
+
 // Returns the last moment that's also in the run on an input with the same first `unchanged` bytes.
 pub fn Snapshots.latest(self, unchanged: Size, step_limit: Steps) -> read Machine {
+  claim @has(result) and result.horizon <= unchanged
+
   // A run from the start would have reached its limit before any later snapshot.
   count = @moments.partition_point(moment => {
     moment.horizon <= unchanged and moment.steps <= step_limit
@@ -95,6 +130,29 @@ pub fn Snapshots.some_moments(self, count: Size) -> List<read Machine> {
 
 // Call this when the base is replaced by an input that shares only its first `unchanged` bytes.
 pub fn Snapshots.forget_after(edit self, unchanged: Size) {
-  @moments.truncate(@moments.partition_point(moment => moment.horizon <= unchanged))
+  claim @are_within(old self, unchanged)
+
+  @moments.retain(moment => moment.horizon <= unchanged)
   @next_horizon = 0
+}
+
+pub spec fn Snapshots.are_within(self, all: Snapshots, unchanged: Int) -> Bool {
+  every moment in @moments { all.has(moment) and moment.horizon <= unchanged }
+}
+
+pub proof fn outlast_change(
+  before: Snapshots,
+  after: Snapshots,
+  reader: Program,
+  base: [u8],
+  new_base: [u8],
+  unchanged: Int,
+) {
+  require before.are_of(reader, base), after.are_within(before, unchanged)
+  require runs.look_alike(base, new_base, unchanged)
+  claim after.are_of(reader, new_base)
+
+  prove every moment in after.moments { moment.follows(model.start(reader), reader, new_base) } by {
+    runs.leads_alike(reader, base, new_base, model.start(reader), moment.state(), moment.horizon)
+  }
 }

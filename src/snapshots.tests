@@ -1,5 +1,6 @@
 import ./helpers { Piece, generated_reader, reader_of, small_bytes }
 import ./trial { Trial }
+import ./watcher { Nobody }
 
 // Replaces the end of the base, and may make the result the new base.
 data Change { kept: u8, ending: List<u8>, step_limit: u8, spacing: u8, becomes_base: Bool }
@@ -76,11 +77,8 @@ test "a long run's snapshots are thinned out, and each is a moment of that run" 
   reader = reader_of("memory 65536 | top: load8 r1, r2 | xor r2, r2, r1+1 | read8 r3 | jmp top")
   code = compiled.compile(reader)
   bytes = List.filled(300_000, u8(7))
-  var running = Machine(reader), plain = Machine(reader)
-  saved = Snapshots.of_run(reader, edit running, (edit state, work) => {
-    state.run_fast(code, Input.whole(bytes), 9_000_000, work) is not none
-  })
-
+  var nobody = Nobody {}, plain = Machine(reader)
+  (saved, _, _) = Snapshots.of_run(code, bytes, 9_000_000, edit nobody)
   expect 64 <= saved.moments.size <= 128
   for moment in saved.moments {
     expect moment.steps - plain.steps < 20_000

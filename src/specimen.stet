@@ -33,7 +33,13 @@ pub data NoCrash { run: Run }
 
 // Also returns the notes from the run that found the crash.
 pub fn start(setup: Setup, take bytes: List<u8>, core_count: Size) -> (Specimen, Notes) {
-  claim if succeeds { result.0.bytes == old bytes }
+  claim if succeeds {
+    result.0.bytes == old bytes and setup.gives(old bytes, result.0.crash)
+  }
+
+  claim if fails NoCrash { run } {
+    run.tells_of(setup.end_on(old bytes), setup.caller_count) and run.ending is not :crashed(_)
+  }
 
   (notes, saved) = tracer.trace_with_snapshots(setup, bytes)
   run = notes.run

@@ -6,7 +6,7 @@ import ./crash { Run, Setup }
 import ./finder { Finder }
 import ./input { Input }
 import ./lengths { Lengths }
-import ./machine { Machine, Outcome }
+import ./machine { Machine }
 import ./marks { Marker, Marks }
 import ./relevance
 import ./snapshots { Snapshots }
@@ -17,26 +17,30 @@ const work_per_batch = 16_384
 
 pub data Notes { run: Run, marks: Marks, lengths: Lengths }
 
-pub fn trace(setup: Setup, bytes: [u8]) -> Notes { trace_with_snapshots(setup, bytes).0 }
+pub fn trace(setup: Setup, bytes: [u8]) -> Notes {
+  claim result.run.tells_of(setup.end_on(bytes), setup.caller_count)
+
+  trace_with_snapshots(setup, bytes).0
+}
 
 // The marks and the lengths don't depend on each other, so each has a run and a core of its own.
 pub fn trace_with_snapshots(setup: Setup, bytes: [u8]) -> (Notes, Snapshots) {
+  claim result.0.run.tells_of(setup.end_on(bytes), setup.caller_count)
+  claim result.1.are_of(setup.reader, bytes)
+
   (found, (run, marked, saved)) =
     parallel.both_complete(() => find_lengths(setup, bytes), () => mark_reads(setup, bytes))
   (Notes { run, marks: marked, lengths: found }, saved)
 }
 
 fn mark_reads(setup: Setup, bytes: [u8]) -> (Run, Marks, Snapshots) {
-  code = compiled.compile(setup.reader)
-  var marker = Marker(bytes.size, setup.reader.memory_size), running = Machine(setup.reader)
-  var outcome = Outcome.halted
-  saved = Snapshots.of_run(setup.reader, edit running, (edit state, work) => {
-    outcome = state.run_fast_watched(code, Input.whole(bytes), setup.max_steps, work, edit marker)
-      else return false
-    true
-  })
+  claim result.0.tells_of(setup.end_on(bytes), setup.caller_count)
+  claim result.2.are_of(setup.reader, bytes)
 
-  (Run.of(running, outcome, setup.caller_count), marker.finish(), saved)
+  var marker = Marker(bytes.size, setup.reader.memory_size)
+  (saved, stopped, outcome) =
+    Snapshots.of_run(compiled.compile(setup.reader), bytes, setup.max_steps, edit marker)
+  (Run.of(stopped, outcome, setup.caller_count), marker.finish(), saved)
 }
 
 fn find_lengths(setup: Setup, bytes: [u8]) -> Lengths {
