@@ -109,6 +109,9 @@ pub type Code {
   claim every address, entry in @entries {
     entry.is_at(@reader, address, @keeps_memory, @choices, @counted_loops)
   }
+  claim every address, fork in @forks {
+    if fork is some(one) { one.is_at(@reader.code, address) }
+  }
 
 type Draft {
   reader: Program,

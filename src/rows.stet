@@ -1,4 +1,5 @@
 // Numbers that differ from one trial of a crowd to the next, laid out for vector instructions.
+import ./model
 import ./program { Op }
 
 pub const max_lanes = 256
@@ -22,7 +23,7 @@ pub const seam_row = zero_row + 3
 // The index of each lane's change.
 pub const id_row = zero_row + 4
 
-const row_count = id_row + 1
+pub const row_count = id_row + 1
 
 pub type RowIndex = u8 where it < row_count
 
@@ -39,40 +40,120 @@ pub type Rows {
   groups: GroupCount = 0,
 }
 
-pub fn Rows.new() -> Rows { Rows {} }
+pub spec fn Rows.cell(self, row: Int, lane: Int) -> u32 {
+  opaque
+
+  if not (0 <= row < row_count and 0 <= lane < max_lanes) { return 0 }
+  @all[row][lane / lanes_per_group][lane % lanes_per_group]
+}
+
+pub spec fn Rows.value(self, source: Source, lane: Int) -> u32 {
+  @cell(source.row, lane) +% source.offset
+}
+
+// Whether only this row differs from how it was.
+pub spec fn Rows.keeps_all_but(self, changed: Int, before: Rows) -> Bool {
+  @lane_count() == before.lane_count() and every row in 0..row_count {
+    if row != changed {
+      every lane in 0..max_lanes { @cell(row, lane) == before.cell(row, lane) }
+    }
+  }
+}
+
+// Whether a lane runs the instruction at this address, and isn't waiting for a later one.
+pub spec fn Rows.is_running(self, lane: Int, address: Int) -> Bool {
+  @cell(resume_row, lane) <= address
+}
+
+pub fn Rows.new() -> Rows {
+  claim every row in 0..row_count {
+    every lane in 0..max_lanes { result.cell(row, lane) == 0 }
+  }
+
+  Rows {}
+}
 
 pub fn Rows.lane_count(self) -> Size { @groups * lanes_per_group }
 
 pub fn Rows.use_lanes(edit self, count: Size) {
+  claim count <= @lane_count() < count + lanes_per_group
+  claim every row in 0..row_count {
+    every lane in 0..max_lanes { @cell(row, lane) == (old self).cell(row, lane) }
+  }
+
   @groups = GroupCount(count.ceil_div(lanes_per_group))
 }
 
 pub inline fn Rows.get(self, source: Source, lane: Size) -> u32 {
+  claim result == @value(source, lane)
+
   @all[source.row][lane / lanes_per_group][lane % lanes_per_group] +% source.offset
 }
 
 pub inline fn Rows.set(edit self, row: RowIndex, lane: Size, value: u32) {
+  claim @keeps_all_but(row, old self)
+  claim every one in 0..max_lanes {
+    @cell(row, one) == if one == lane { value } else { (old self).cell(row, one) }
+  }
+
   @all[row][lane / lanes_per_group][lane % lanes_per_group] = value
 }
 
 pub fn Rows.copy_lane(edit self, from: Size, to: Size) {
+  claim @lane_count() == (old self).lane_count()
+  claim every row in 0..row_count {
+    every lane in 0..max_lanes {
+      @cell(row, lane) == (old self).cell(row, if lane == to { from } else { lane })
+    }
+  }
+
   for row in 0..row_count {
+    invariant @lane_count() == (old self).lane_count()
+    invariant every one in 0..row_count {
+      every lane in 0..max_lanes {
+        @cell(one, lane) == (old self).cell(one, if lane == to and one < row { from } else { lane })
+      }
+    }
+
     @set(RowIndex(row), to, @get(Source { row: RowIndex(row) }, from))
   }
 }
 
 inline fn Rows.group(self, source: Source, index: Size) -> Group {
+  claim every k in 0..lanes_per_group { result[k] == @all[source.row][index][k] +% source.offset }
+
   var values = @all[source.row][index]
   for k in 0..lanes_per_group { values[k] = values[k] +% source.offset }
   values
 }
 
 pub inline fn Rows.combine(edit self, to: RowIndex, a: Source, b: Source, f: fn(u32, u32) -> u32) {
+  claim @keeps_all_but(to, old self)
+  claim every lane in 0..@lane_count() {
+    @cell(to, lane) == f((old self).value(a, lane), (old self).value(b, lane))
+  }
+
   for index in 0..@groups {
+    invariant @is_done_up_to(to, index, old self)
+    invariant every done in 0..index {
+      every k in 0..lanes_per_group {
+        @all[to][done][k]
+          == f((old @all)[a.row][done][k] +% a.offset, (old @all)[b.row][done][k] +% b.offset)
+      }
+    }
+
     var values = @group(a, index)
     others = @group(b, index)
     for k in 0..lanes_per_group { values[k] = f(values[k], others[k]) }
     @all[to][index] = values
+  }
+}
+
+spec fn Rows.is_done_up_to(self, to: Int, index: Int, before: Rows) -> Bool {
+  @groups == before.groups and every row in 0..row_count {
+    every one in 0..max_groups {
+      if row != to or one >= index { @all[row][one] == before.all[row][one] }
+    }
   }
 }
 
@@ -87,7 +168,35 @@ inline fn Rows.combine_at(
   b: Source,
   f: fn(u32, u32, u32) -> u32,
 ) {
+  spec before = old self
+  claim @keeps_all_but(to, before)
+  claim every lane in 0..@lane_count() {
+    @cell(to, lane)
+      == if before.is_running(lane, address) {
+        f(before.value(a, lane), before.value(b, lane), before.value(kept, lane))
+      } else {
+        before.value(kept, lane)
+      }
+  }
+
   for index in 0..@groups {
+    invariant @is_done_up_to(to, index, before)
+    invariant every done in 0..index {
+      every k in 0..lanes_per_group {
+        old_value = before.all[kept.row][done][k] +% kept.offset
+        @all[to][done][k]
+          == if before.all[resume_row][done][k] <= address {
+            f(
+              before.all[a.row][done][k] +% a.offset,
+              before.all[b.row][done][k] +% b.offset,
+              old_value,
+            )
+          } else {
+            old_value
+          }
+      }
+    }
+
     var values = @group(kept, index)
     (firsts, seconds, resumes) = (@group(a, index), @group(b, index), @all[resume_row][index])
     for k in 0..lanes_per_group {
@@ -100,9 +209,19 @@ inline fn Rows.combine_at(
 }
 
 pub simd fn Rows.is_same_in_all(self, source: Source) -> Bool {
+  claim if result {
+    every lane in 0..@lane_count() { @cell(source.row, lane) == @cell(source.row, 0) }
+  }
+
   first = @all[source.row][0][0]
   var differences = [u32(0); lanes_per_group]
   for index in 0..@groups {
+    invariant every k in 0..lanes_per_group {
+      if differences[k] == 0 {
+        every done in 0..index { @all[source.row][done][k] == first }
+      }
+    }
+
     for k in 0..lanes_per_group { differences[k] |= @all[source.row][index][k] ^ first }
   }
 
@@ -111,6 +230,11 @@ pub simd fn Rows.is_same_in_all(self, source: Source) -> Bool {
 
 // The next four have a case for each op, so that each gets a vector loop of its own.
 pub simd fn Rows.compute(edit self, op: Op, to: RowIndex, a: Source, b: Source) {
+  claim @keeps_all_but(to, old self)
+  claim every lane in 0..@lane_count() {
+    @cell(to, lane) == model.computed(op, (old self).value(a, lane), (old self).value(b, lane))
+  }
+
   match op {
     :move => @combine(to, a, b, (x, y) => Op.move.result(x, y))
     :add => @combine(to, a, b, (x, y) => Op.add.result(x, y))
@@ -121,7 +245,19 @@ pub simd fn Rows.compute(edit self, op: Op, to: RowIndex, a: Source, b: Source) 
     :bit_xor => @combine(to, a, b, (x, y) => Op.bit_xor.result(x, y))
     :shift_left => @combine(to, a, b, (x, y) => Op.shift_left.result(x, y))
     :shift_right => @combine(to, a, b, (x, y) => Op.shift_right.result(x, y))
-    else => for lane in 0..@lane_count() { @set(to, lane, op.result(@get(a, lane), @get(b, lane))) }
+    else => for lane in 0..@lane_count() {
+      invariant @keeps_all_but(to, old self)
+      invariant every one in 0..max_lanes {
+        @cell(to, one)
+          == if one < lane {
+            model.computed(op, (old self).value(a, one), (old self).value(b, one))
+          } else {
+            (old self).cell(to, one)
+          }
+      }
+
+      @set(to, lane, op.result(@get(a, lane), @get(b, lane)))
+    }
   }
 }
 
@@ -135,6 +271,16 @@ pub simd fn Rows.compute_at(
   a: Source,
   b: Source,
 ) {
+  claim @keeps_all_but(to, old self)
+  claim every lane in 0..@lane_count() {
+    @cell(to, lane)
+      == if (old self).is_running(lane, address) {
+        model.computed(op, (old self).value(a, lane), (old self).value(b, lane))
+      } else {
+        (old self).value(kept, lane)
+      }
+  }
+
   match op {
     :move => @compute_one_at(address, :move, to, kept, a, b)
     :add => @compute_one_at(address, :add, to, kept, a, b)
@@ -151,6 +297,12 @@ pub simd fn Rows.compute_at(
 
 // Sets a row to `yes` where a comparison holds, and elsewhere to 0.
 pub simd fn Rows.compare(edit self, op: Op, to: RowIndex, a: Source, b: Source, yes: u32) {
+  claim @keeps_all_but(to, old self)
+  claim every lane in 0..@lane_count() {
+    @cell(to, lane)
+      == if model.jumps(op, (old self).value(a, lane), (old self).value(b, lane)) { yes } else { 0 }
+  }
+
   match op {
     :if_equal => @compare_one(:if_equal, to, a, b, yes)
     :if_unequal => @compare_one(:if_unequal, to, a, b, yes)
@@ -164,6 +316,13 @@ pub simd fn Rows.compare(edit self, op: Op, to: RowIndex, a: Source, b: Source, 
 
 // Has the lanes that take the jump at this address wait for its target.
 pub simd fn Rows.jump_at(edit self, address: u32, op: Op, a: Source, b: Source, target: u32) {
+  claim @keeps_all_but(resume_row, old self)
+  claim every lane in 0..@lane_count() {
+    is_taken = (old self).is_running(lane, address)
+      and model.jumps(op, (old self).value(a, lane), (old self).value(b, lane))
+    @cell(resume_row, lane) == if is_taken { target } else { (old self).cell(resume_row, lane) }
+  }
+
   match op {
     :jump => @jump_one_at(address, :jump, a, b, target)
     :if_equal => @jump_one_at(address, :if_equal, a, b, target)
