@@ -104,7 +104,7 @@ pub type Code {
   // For a crowd, the fork that begins at each address.
   pub readonly forks: List<Fork?>,
 }
-  claim @keeps_memory or loops.has_no_load(@reader)
+  claim @keeps_memory or runs.has_no_load(@reader)
   claim @entries.size == @reader.code.size + 1
   claim every address, entry in @entries {
     entry.is_at(@reader, address, @keeps_memory, @choices, @counted_loops)

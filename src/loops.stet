@@ -51,10 +51,6 @@ pub spec fn value_of(value: Linear, registers: Registers) -> u32 {
 
 pub fn Linear.value(self, registers: Registers) -> u32 { registers[@slot] *% @factor +% @offset }
 
-pub spec fn has_no_load(reader: Program) -> Bool {
-  every instruction in reader.code { instruction.op is not :load8 | :load16 | :load32 }
-}
-
 pub spec fn CountedLoop.advanced(self, registers: Registers, passes: Int) -> Registers {
   opaque
 

@@ -1,4 +1,5 @@
 // The invented machine's instruction set. MACHINE.md describes it for those who write readers.
+import ./model
 
 pub const register_count = 16
 pub const max_memory = 65_536
@@ -84,6 +85,8 @@ pub fn Op.is_read(self) -> Bool { self is :read8 | :read16 | :read32 | :read16_b
 // The next four say what an op does, for the fast machines. The plain machine has its own code for
 // that, so that the tests compare two separate accounts.
 pub inline fn Op.result(self, a: u32, b: u32) -> u32 {
+  claim result == model.computed(self, a, b)
+
   match self {
     :move => a
     :add => a +% b
@@ -126,6 +129,8 @@ pub inline fn Op.store_in(self, edit memory: [u8], at: Size, number: u32) -> Boo
 
 // Whether a comparison jumps. A plain jump always does.
 pub inline fn Op.holds(self, a: u32, b: u32) -> Bool {
+  claim result == model.jumps(self, a, b)
+
   match self {
     :if_equal => a == b
     :if_unequal => a != b

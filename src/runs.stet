@@ -1,6 +1,6 @@
 // What it means for a shortcut to be right, and the facts about runs that its proof needs. None of
 // this is built.
-import ./model { State, end_of, next, stop }
+import ./model { End, State, end_of, next, stop }
 import ./program { Instruction, Program }
 
 // This is true of every state that a run of the reader gets to.
@@ -162,5 +162,153 @@ pub proof fn more_steps_end_alike(reader: Program, bytes: [u8], state: State, lo
   unfold end_of(reader, bytes, high, state)
   if state.steps < low and reader.code.get(state.address) is some(instruction) {
     more_steps_end_alike(reader, bytes, next(instruction, bytes, state), low, high)
+  }
+}
+
+// Whether two runs stop for the same reason and in the same place, whatever steps they take.
+pub spec fn stop_alike(one: End, other: End) -> Bool {
+  one.outcome == other.outcome and one.address == other.address and one.calls == other.calls
+}
+
+// If a run from `from` stops within a limit, then one from `to` does too, in the same way. This is
+// all that's needed to refuse a cut, so `to` may have counted fewer steps.
+pub spec fn covers(reader: Program, bytes: [u8], from: State, to: State) -> Bool {
+  opaque
+
+  every limit: Case {
+    if end_of(reader, bytes, limit.step_limit, from) is some(end) {
+      end_of(reader, bytes, limit.step_limit, to) is some(other) and stop_alike(end, other)
+    }
+  }
+}
+
+pub proof fn covers_itself(reader: Program, bytes: [u8], state: State) {
+  claim covers(reader, bytes, state, state)
+
+  unfold covers(reader, bytes, state, state)
+}
+
+pub proof fn covered_end(reader: Program, bytes: [u8], from: State, to: State, step_limit: Int) {
+  require covers(reader, bytes, from, to)
+  claim if end_of(reader, bytes, step_limit, from) is some(end) {
+    end_of(reader, bytes, step_limit, to) is some(other) and stop_alike(end, other)
+  }
+
+  unfold covers(reader, bytes, from, to)
+  limit = Case { bytes, step_limit }
+  prove if end_of(reader, bytes, limit.step_limit, from) is some(end) {
+    end_of(reader, bytes, limit.step_limit, to) is some(other) and stop_alike(end, other)
+  }
+}
+
+pub proof fn covers_through(
+  reader: Program,
+  bytes: [u8],
+  first: State,
+  second: State,
+  third: State,
+) {
+  require covers(reader, bytes, first, second), covers(reader, bytes, second, third)
+  claim covers(reader, bytes, first, third)
+
+  unfold covers(reader, bytes, first, second)
+  unfold covers(reader, bytes, second, third)
+  unfold covers(reader, bytes, first, third)
+}
+
+// Whether `rough` is the same state, but for fewer steps, or memory that can't be loaded.
+pub spec fn is_roughly(reader: Program, exact: State, rough: State) -> Bool {
+  rough == State { ..exact, memory: rough.memory, steps: rough.steps }
+    and rough.steps <= exact.steps
+    and rough.memory.size == exact.memory.size
+    and (rough.memory == exact.memory or has_no_load(reader))
+}
+
+// Whether the instruction at `from` roughly gives `to`.
+pub spec fn is_rough_step(reader: Program, bytes: [u8], from: State, to: State) -> Bool {
+  instruction = reader.code.get(from.address) else return false
+  stop(instruction, bytes, from) is none and is_roughly(reader, next(instruction, bytes, from), to)
+}
+
+pub proof fn covers_on(reader: Program, bytes: [u8], first: State, from: State, to: State) {
+  require covers(reader, bytes, first, from), is_rough_step(reader, bytes, from, to)
+  claim covers(reader, bytes, first, to)
+
+  after = next(reader.code[from.address], bytes, from)
+  unfold covers(reader, bytes, first, to)
+  prove every limit: Case {
+    if end_of(reader, bytes, limit.step_limit, first) is some(end) {
+      end_of(reader, bytes, limit.step_limit, to) is some(other) and stop_alike(end, other)
+    }
+  } by {
+    covered_end(reader, bytes, first, from, limit.step_limit)
+    unfold end_of(reader, bytes, limit.step_limit, from)
+    sooner_ends_alike(reader, bytes, limit.step_limit, after, after.steps - to.steps)
+    if to.memory != after.memory {
+      unloaded_memory_is_ignored(
+        reader,
+        bytes,
+        limit.step_limit,
+        State { ..after, steps: to.steps },
+        to.memory,
+      )
+    }
+  }
+}
+
+// A run that has counted fewer steps ends in the same way, and that much sooner.
+pub proof fn sooner_ends_alike(
+  reader: Program,
+  bytes: [u8],
+  step_limit: Int,
+  state: State,
+  fewer: Int,
+) {
+  spec sooner = State { ..state, steps: state.steps - fewer }
+
+  require fewer >= 0
+  decreases step_limit - state.steps
+
+  claim if end_of(reader, bytes, step_limit, state) is some(end) {
+    end_of(reader, bytes, step_limit, sooner) == End { ..end, steps: end.steps - fewer }
+  }
+
+  unfold end_of(reader, bytes, step_limit, state)
+  unfold end_of(reader, bytes, step_limit, sooner)
+  if state.steps < step_limit and reader.code.get(state.address) is some(instruction) {
+    after = next(instruction, bytes, state)
+    prove stop(instruction, bytes, sooner) == stop(instruction, bytes, state)
+    prove next(instruction, bytes, sooner) == State { ..after, steps: after.steps - fewer } by {
+      cases instruction.op
+    }
+
+    sooner_ends_alike(reader, bytes, step_limit, after, fewer)
+  }
+}
+
+pub spec fn has_no_load(reader: Program) -> Bool {
+  every instruction in reader.code { instruction.op is not :load8 | :load16 | :load32 }
+}
+
+pub proof fn unloaded_memory_is_ignored(
+  reader: Program,
+  bytes: [u8],
+  step_limit: Int,
+  state: State,
+  memory: [u8],
+) {
+  require has_no_load(reader), memory.size == state.memory.size
+  decreases step_limit - state.steps
+  claim end_of(reader, bytes, step_limit, State { ..state, memory })
+    == end_of(reader, bytes, step_limit, state)
+
+  other = State { ..state, memory }
+  unfold end_of(reader, bytes, step_limit, state)
+  unfold end_of(reader, bytes, step_limit, other)
+  if state.steps < step_limit and reader.code.get(state.address) is some(instruction) {
+    (after, other_after) = (next(instruction, bytes, state), next(instruction, bytes, other))
+    prove stop(instruction, bytes, other) == stop(instruction, bytes, state)
+    prove other_after == State { ..after, memory: other_after.memory } by { cases instruction.op }
+    unloaded_memory_is_ignored(reader, bytes, step_limit, after, other_after.memory)
   }
 }

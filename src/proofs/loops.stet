@@ -175,30 +175,6 @@ proof fn walk_keeps_pace(
   }
 }
 
-proof fn unloaded_memory_is_ignored(
-  reader: Program,
-  bytes: [u8],
-  step_limit: Int,
-  state: State,
-  memory: [u8],
-) {
-  require has_no_load(reader), memory.size == state.memory.size
-  decreases step_limit - state.steps
-  claim end_of(reader, bytes, step_limit, State { ..state, memory })
-    == end_of(reader, bytes, step_limit, state)
-
-  other = State { ..state, memory }
-  unfold end_of(reader, bytes, step_limit, state)
-  unfold end_of(reader, bytes, step_limit, other)
-  if state.steps < step_limit and reader.code.get(state.address) is some(instruction) {
-    (after, other_after) =
-      (model.next(instruction, bytes, state), model.next(instruction, bytes, other))
-    prove model.stop(instruction, bytes, other) == model.stop(instruction, bytes, state)
-    prove other_after == State { ..after, memory: other_after.memory } by { cases instruction.op }
-    unloaded_memory_is_ignored(reader, bytes, step_limit, after, other_after.memory)
-  }
-}
-
 // Whether a pass from this state gives what a skip of one pass does, as far as that matters.
 spec fn is_skipped_rightly(
   counted: CountedLoop,
@@ -227,7 +203,7 @@ proof fn pass_ends_alike(
 ) {
   spec skip = counted.skipped(bytes, first, 1)
 
-  require keeps_memory or has_no_load(reader)
+  require keeps_memory or runs.has_no_load(reader)
   require is_skipped_rightly(counted, reader, keeps_memory, bytes, first)
   require is_skipped_rightly(counted, reader, keeps_memory, bytes, skip)
 
@@ -241,7 +217,7 @@ proof fn pass_ends_alike(
     tidied = State { ..now, memory: skip.memory }
     walk_ends_alike(reader, bytes, path, path.size, first, step_limit)
     if not keeps_memory {
-      unloaded_memory_is_ignored(reader, bytes, step_limit, now, skip.memory)
+      runs.unloaded_memory_is_ignored(reader, bytes, step_limit, now, skip.memory)
     }
 
     prove end_of(reader, bytes, step_limit, tidied) == end_of(reader, bytes, step_limit, first)
@@ -475,7 +451,8 @@ proof fn skip_ends_alike(
   done: Int,
   step_limit: Int,
 ) {
-  require counted.is_at(reader, first.address, keeps_memory), keeps_memory or has_no_load(reader)
+  require counted.is_at(reader, first.address, keeps_memory),
+    keeps_memory or runs.has_no_load(reader)
   require runs.fits(reader, first), counted.may_skip(bytes, first, passes), 0 <= done <= passes
   decreases done
   claim end_of(reader, bytes, step_limit, counted.skipped(bytes, first, done))
@@ -512,7 +489,8 @@ pub proof fn skip_leads(
 ) {
   spec last = counted.skipped(bytes, first, passes)
 
-  require counted.is_at(reader, first.address, keeps_memory), keeps_memory or has_no_load(reader)
+  require counted.is_at(reader, first.address, keeps_memory),
+    keeps_memory or runs.has_no_load(reader)
   require counted.may_skip(bytes, first, passes)
   require if counted.looks_ahead {
     first.position + passes * counted.advance + counted.reach <= horizon
