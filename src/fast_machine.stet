@@ -41,6 +41,10 @@ pub fn Machine.run_fast_watched<W: Watcher>(
   require @position < fence
   claim @has_run((old self).state(), code.reader, input.contents(), step_limit, result)
   claim @horizon >= old @horizon
+  claim if (old onlooker).has_followed(code, input.contents(), (old self).state())
+      and result is none | some(:out_of_steps) {
+    onlooker.has_followed(code, input.contents(), @state())
+  }
 
   spec start = @state()
   spec file = input.contents()
@@ -51,41 +55,44 @@ pub fn Machine.run_fast_watched<W: Watcher>(
   var pause_at = @steps + min(budget, step_limit - @steps)
   loop {
     invariant @follows(start, code.reader, file) and @horizon >= old @horizon
+    invariant if (old onlooker).has_followed(code, file, start) {
+      onlooker.has_followed(code, file, @state())
+    }
 
     spec (before, horizon) = (@state(), @horizon)
     @sprint(code, input, edit pause_at, step_limit - overrun, fence, edit onlooker)
     proof runs.leads_on(code.reader, file, start, before, @state(), horizon, @horizon)
     if @position >= fence { return none }
     spec (sprinted, sprint_horizon) = (@state(), @horizon)
-    outcome = @run_watched(code.reader, input, min(@steps + 1, step_limit), (state, next) => {
-      entry = Entry { ..code.entries[state.address], to: next.to, a: next.a, b: next.b }
-      place = Place { address: state.address, position: state.position, calls: state.calls }
-      onlooker.see(next.op, entry, place, state.registers)
-    })
-
     proof {
+      unfold model.end_of(code.reader, file, step_limit, sprinted)
       if runs.fits(code.reader, start) {
-        runs.ends_alike(code.reader, file, start, sprinted, sprint_horizon, file, step_limit)
-      }
-
-      if outcome is :out_of_steps {
-        runs.leads_on(code.reader, file, start, sprinted, @state(), sprint_horizon, @horizon)
-        unfold model.end_of(code.reader, file, step_limit, @state())
-        if runs.fits(code.reader, start) {
-          runs.ends_alike(code.reader, file, start, @state(), @horizon, file, step_limit)
-        }
-      } else {
-        runs.more_steps_end_alike(
-          code.reader,
-          file,
-          sprinted,
-          min(sprinted.steps + 1, step_limit),
-          step_limit,
-        )
+        runs.ends_alike(code.reader, file, start, sprinted, @horizon, file, step_limit)
       }
     }
 
-    if outcome is not :out_of_steps or @steps >= step_limit { return outcome }
+    if @steps >= step_limit { return :out_of_steps }
+    next = code.reader.code.get(@address) else return :halted
+    entry = Entry { ..code.entries[@address], to: next.to, a: next.a, b: next.b }
+    onlooker.see(
+      next.op,
+      entry,
+      Place { address: @address, position: @position, calls: @calls },
+      @registers,
+    )
+    if @execute(next, input) is some(outcome) { return outcome }
+    proof {
+      move = Move { code, file, before: sprinted, after: @state() }
+      prove move.is_seen_as(next.op, entry, sprinted.position, sprinted.registers)
+      moves.single_step_leads(move, @horizon)
+      runs.leads_on(code.reader, file, start, sprinted, @state(), sprint_horizon, @horizon)
+      unfold model.end_of(code.reader, file, step_limit, @state())
+      if runs.fits(code.reader, start) {
+        runs.ends_alike(code.reader, file, start, @state(), @horizon, file, step_limit)
+      }
+    }
+
+    if @steps >= step_limit { return :out_of_steps }
     if @steps >= pause_at { return none }
   }
 }
@@ -122,6 +129,9 @@ fn Machine.sprint<W: Watcher>(
   edit onlooker: W,
 ) {
   claim @follows((old self).state(), code.reader, input.contents()) and @horizon >= old @horizon
+  claim if (old onlooker).has_followed(code, input.contents(), (old self).state()) {
+    onlooker.has_followed(code, input.contents(), @state())
+  }
 
   spec start = @state()
   spec file = input.contents()
@@ -143,6 +153,9 @@ fn Machine.sprint<W: Watcher>(
 
     invariant runs.leads(code.reader, file, start, before, horizon)
     invariant position >= stretch.start and horizon >= old @horizon and address < 1 << 32
+    invariant if (old onlooker).has_followed(code, file, start) {
+      onlooker.has_followed(code, file, before)
+    }
 
     // Each case fetches just the operands that it has, and passes its op on as a constant.
     entry = entries[address]
@@ -182,7 +195,7 @@ fn Machine.sprint<W: Watcher>(
         break
       }
 
-      :jump => jump = entry.jump
+      :jump => jump = compare(:jump, entry, place, registers, edit onlooker)
       :if_equal => jump = compare(:if_equal, entry, place, registers, edit onlooker)
       :if_unequal => jump = compare(:if_unequal, entry, place, registers, edit onlooker)
       :if_below => jump = compare(:if_below, entry, place, registers, edit onlooker)
@@ -190,22 +203,25 @@ fn Machine.sprint<W: Watcher>(
       :if_above => jump = compare(:if_above, entry, place, registers, edit onlooker)
       :if_at_least => jump = compare(:if_at_least, entry, place, registers, edit onlooker)
       :choose => {
-        onlooker.see_choice(entry.to)
+        onlooker.see_choice(entry.to, entry.to)
         if registers[entry.to] < 256 {
           jump = choices[entry.index].jumps[registers[entry.to]]
         } else if entry.a.value(registers) <= entry.b.offset {
           jump = entry.jump
         }
 
-        proof choice_leads(code, file, entered, jump, horizon)
+        proof {
+          move = Move { code, file, before: entered, after: moved_on(entered, jump) }
+          choice_is_shortcut(move, jump)
+          shortcut_is_taken(move, entry.to, entry.to, entry.to, 0, horizon)
+        }
       }
       :maybe => {
-        onlooker.see_choice(entry.to)
         is_jumped = u32(entry.a.value(registers) <= entry.b.offset)
         address += 1
         sum = entries[address]
         (a, b) = (registers[sum.to], sum.b.offset & (is_jumped -% 1))
-        onlooker.see_choice(sum.to)
+        onlooker.see_choice(entry.to, sum.to)
         registers[sum.to] = if sum.action is :bit_xor {
           a ^ b
         } else if sum.action is :add {
@@ -215,13 +231,15 @@ fn Machine.sprint<W: Watcher>(
         }
 
         fuel += is_jumped
-        proof maybe_leads(
-          code,
-          file,
-          entered,
-          moved_on(sprint_state(address, registers, memory, @calls, position, stop - fuel), none),
-          horizon,
-        )
+        proof {
+          move = Move { code, file, before: entered, after: after_maybe(entry, sum, entered) }
+          maybe_is_shortcut(move)
+          shortcut_is_taken(move, entry.to, sum.to, sum.to, 0, horizon)
+          prove move.after == moved_on(
+            sprint_state(address, registers, memory, @calls, position, stop - fuel),
+            none,
+          )
+        }
       }
       :repeat => {
         counted = code.counted_loops[entry.index]
@@ -241,8 +259,11 @@ fn Machine.sprint<W: Watcher>(
           pause_at += passes * counted.steps
           stop = min(pause_at, last_step)
           fuel = stop - (steps + passes * counted.steps) + address
-          prove sprint_state(address, registers, memory, @calls, position, stop - fuel)
-            == counted.skipped(file, entered, passes)
+          spec skipped = sprint_state(address, registers, memory, @calls, position, stop - fuel)
+          prove skipped == counted.skipped(file, entered, passes)
+          prove Move { code, file, before: entered, after: skipped }.is_skip(
+            counted, passes, entered.position, entered.registers,
+          )
           proof loops.skip_leads(
             counted, code.reader, code.keeps_memory, file, entered, passes, horizon,
           )
@@ -253,25 +274,22 @@ fn Machine.sprint<W: Watcher>(
         jump = compare(counted.back, entry, Place { ..place, position }, registers, edit onlooker)
         proof {
           skipped = sprint_state(address, registers, memory, @calls, position, stop - fuel)
-          single_step_leads(code, file, skipped, moved_on(skipped, jump), horizon)
-          runs.leads_on(
-            code.reader,
-            file,
-            entered,
-            skipped,
-            moved_on(skipped, jump),
-            horizon,
-            horizon,
-          )
+          move = Move { code, file, before: skipped, after: moved_on(skipped, jump) }
+          prove move.is_single_step() and move.is_seen_as(counted.back, entry, position, registers)
+          moves.single_step_leads(move, horizon)
+          runs.leads_on(code.reader, file, entered, skipped, move.after, horizon, horizon)
         }
       }
       :call => {
         if @calls.size >= max_call_depth { break }
+        onlooker.see(:call, entry, place, registers)
         @calls.push(u32(address))
         jump = entry.jump
       }
       :leave => {
-        caller = @calls.pop() else break
+        caller = @calls.last() else break
+        onlooker.see(:leave, entry, place, registers)
+        @calls.truncate(@calls.size - 1)
         jump = Jump { target: caller + 1, cost: i32(address - caller) }
       }
       :stop => break
@@ -314,33 +332,40 @@ fn Machine.sprint<W: Watcher>(
       }
       :scan => {
         mode = min(registers[entry.b.slot], entry.b.offset)
-        if mode < entry.b.offset { onlooker.see_choice(entry.b.slot) }
+        mode_slot = if mode < entry.b.offset { entry.b.slot } else { program.zero_slot }
         choice = choices[entry.index + mode]
         end = min(bytes.size, Int(position) + 1 + max(fuel - address, 0) / (compiled.max_hops + 2))
         var at = Int(position)
         if at >= end { break }
         spec fuel_before = fuel
-        proof runs.leads_to_itself(code.reader, file, entered, at)
+        proof scan_is_known(code, entered, mode)
         if choice.passage is some(passage) {
           at = pass_over(bytes[..end], at, passage.exits)
           fuel -= (at - position) * passage.cost
-          proof passage_comes_back(code, file, entered, choice, passage, at)
+          proof passage_is_passed(choice, passage, address, file[position..at])
         }
 
         while at + 1 < end and choice.jumps[bytes[at]].target == address {
-          invariant at < end and comes_back(code, file, entered, at, fuel_before - fuel)
+          invariant position <= at < end
+            and passing_cost(choice, address, file[position..at]) == fuel_before - fuel
 
-          proof scan_goes_on(code, file, entered, choice, at, fuel_before - fuel, at + 1)
+          prove file[position..at + 1][..at - position] == file[position..at]
           fuel -= choice.jumps[bytes[at]].cost
           at += 1
         }
 
-        onlooker.see_scan(entry, Place { ..place, address: entry.jump.target }, at + 1 - position)
+        count = at + 1 - position
+        onlooker.see_scan(entry, Place { ..place, address: entry.jump.target }, mode_slot, count)
         registers[entry.to] = bytes[at]
         jump = choice.jumps[bytes[at]]
         position = u32(at + 1)
         horizon = max(horizon, position)
-        proof scan_goes_on(code, file, entered, choice, at, fuel_before - fuel, horizon)
+        proof {
+          read = sprint_state(address, registers, memory, @calls, position, stop - fuel)
+          move = Move { code, file, before: entered, after: moved_on(read, jump) }
+          scan_is_shortcut(move, mode, mode_slot, at, fuel_before - fuel)
+          shortcut_is_taken(move, mode_slot, mode_slot, entry.to, count, horizon)
+        }
       }
       :skip => {
         a = entry.a.value(registers)
@@ -376,11 +401,21 @@ fn Machine.sprint<W: Watcher>(
 
     spec after =
       moved_on(sprint_state(address, registers, memory, @calls, position, stop - fuel), jump)
-    prove runs.leads(code.reader, file, entered, after, horizon) by {
-      if entry.action is not :choose | :maybe | :repeat | :scan {
-        prove is_single_step(code, file, entered, after, horizon) by { cases entry.action }
-        single_step_leads(code, file, entered, after, horizon)
+    proof if entry.action is not :choose | :maybe | :repeat | :scan {
+      move = Move { code, file, before: entered, after }
+      instruction = code.reader.code[entered.address]
+      prove move.is_single_step() and runs.stays_within(instruction, file, entered, horizon) by {
+        cases entry.action
       }
+
+      prove move.is_seen_as(instruction.op, entry, entered.position, entered.registers)
+      moves.single_step_leads(move, horizon)
+    }
+
+    prove if (old onlooker).has_followed(code, file, start) {
+      onlooker.has_followed(code, file, after)
+    } by {
+      cases entry.action
     }
 
     proof runs.leads_on(code.reader, file, start, entered, after, old_horizon, horizon)
@@ -460,8 +495,9 @@ inline fn read_number<W: Watcher>(
   edit registers: Registers,
   edit onlooker: W,
 ) -> u32? {
-  registers[entry.to] = try op.number_in(bytes, place.position)
+  number = try op.number_in(bytes, place.position)
   onlooker.see(op, entry, place, registers)
+  registers[entry.to] = number
   place.position + op.width
 }
 

@@ -5,7 +5,7 @@ import ./compiled { Entry }
 import ./field { Encoding, Field }
 import ./loops { CountedLoop }
 import ./origin { Origin, Value }
-import ./program { Op, Program, Registers }
+import ./program { Op, Program, Register, Registers, Slot }
 import ./relevance { Relevance }
 import ./watcher { Place, Watcher }
 
@@ -59,9 +59,9 @@ pub Finder is Watcher {
     }
   }
 
-  inline fn see_choice(edit self, _slot: program.Slot) {}
+  inline fn see_choice(edit self, _tested: Register, _changed: Register) {}
 
-  inline fn see_scan(edit self, _entry: Entry, _place: Place, _count: Size) {}
+  inline fn see_scan(edit self, _entry: Entry, _place: Place, _mode_slot: Slot, _count: Size) {}
 
   // Each gap changes by the same amount in every pass, so after two passes its items are settled.
   // The rest only carry its last test further on.

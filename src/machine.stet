@@ -5,7 +5,8 @@ import ./compiled { Choice, Code, Entry, Jump }
 import ./input { Input }
 import ./loops { CountedLoop }
 import ./model { End, State }
-import ./program { Instruction, Op, Operand, Program, Registers }
+import ./moves { Elsewhere, Move }
+import ./program { Instruction, Op, Operand, Program, Register, Registers, Slot }
 import ./runs
 import ./watcher { Nobody, Place, Watcher }
 

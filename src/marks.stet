@@ -7,7 +7,7 @@ import ./bits { Bits }
 import ./compiled { Entry }
 import ./input { Span }
 import ./loops { CountedLoop }
-import ./program { Op, Registers }
+import ./program { Op, Register, Registers, Slot }
 import ./watcher { Place, Watcher }
 
 // Reads at any further sites are only noted as reads.
@@ -157,9 +157,9 @@ pub Marker is Watcher {
     }
   }
 
-  inline fn see_choice(edit self, _slot: program.Slot) {}
+  inline fn see_choice(edit self, _tested: Register, _changed: Register) {}
 
-  inline fn see_scan(edit self, _entry: Entry, place: Place, count: Size) {
+  inline fn see_scan(edit self, _entry: Entry, place: Place, _mode_slot: Slot, count: Size) {
     @mark_streak(place, count, 1)
   }
 

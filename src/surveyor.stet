@@ -4,7 +4,7 @@ import ./input { Input, Span }
 import ./leg { Condition, Drift, Leg, Outline, Variable, fixed, position_variable, size_variable }
 import ./loops { CountedLoop }
 import ./machine { Machine, Steps }
-import ./program { Op, Registers }
+import ./program { Op, Register, Registers, Slot }
 import ./watcher { Place, Watcher }
 
 // What's known of a byte of memory. It's 0 until the byte is used. A word that may be off has its
@@ -150,9 +150,13 @@ Surveyor is Watcher {
     }
   }
 
-  inline fn see_choice(edit self, slot: program.Slot) { @pin(@drifts[slot]) }
+  inline fn see_choice(edit self, tested: Register, changed: Register) {
+    @pin(@drifts[tested])
+    @pin(@drifts[changed])
+  }
 
-  inline fn see_scan(edit self, entry: Entry, place: Place, count: Size) {
+  inline fn see_scan(edit self, entry: Entry, place: Place, mode_slot: Slot, count: Size) {
+    @pin(@drifts[mode_slot])
     @read(place.position, count)
     @drifts[entry.to] = fixed
   }

@@ -1,21 +1,27 @@
 // What the fast machine tells a tracer as it runs.
-import ./compiled { Entry }
+import ./compiled { Code, Entry }
 import ./loops { CountedLoop }
-import ./program { Op, Registers }
+import ./model { State }
+import ./program { Op, Register, Registers, Slot }
 
 // Where a run has got to.
 pub data Place { address: Size, position: u32, calls: [u32] }
 
 pub trait Watcher {
+  // A watcher's own account of the run so far, if it has one to prove. The machine is proved to
+  // keep this true, given that each method below does for the moves in moves.stet.
+  spec has_followed(self, _code: Code, _file: [u8], _state: State) -> Bool { true }
+
   // An instruction is running, and may be about to fault. Its operands are still in the registers.
   // The machine passes `op` as a constant, so an inline method costs only what that case does.
   see(edit self, op: Op, entry: Entry, place: Place, registers: Registers)
 
-  // This register is being compared or combined with constants, by a shortcut.
-  see_choice(edit self, slot: program.Slot)
+  // A shortcut is comparing one register with constants, and may combine another with a constant.
+  see_choice(edit self, tested: Register, changed: Register)
 
-  // The `read8` at this place has read `count` bytes in a row, into the entry's register.
-  see_scan(edit self, entry: Entry, place: Place, count: Size)
+  // The `read8` at this place has read `count` bytes in a row, into the entry's register. How far
+  // it went also depended on what's in `mode_slot`.
+  see_scan(edit self, entry: Entry, place: Place, mode_slot: Slot, count: Size)
 
   // The machine would like to skip passes of a loop. Returns false to see each instruction instead.
   see_passes(
@@ -32,9 +38,9 @@ pub data Nobody {}
 pub Nobody is Watcher {
   inline fn see(edit self, _op: Op, _entry: Entry, _place: Place, _registers: Registers) {}
 
-  inline fn see_choice(edit self, _slot: program.Slot) {}
+  inline fn see_choice(edit self, _tested: Register, _changed: Register) {}
 
-  inline fn see_scan(edit self, _entry: Entry, _place: Place, _count: Size) {}
+  inline fn see_scan(edit self, _entry: Entry, _place: Place, _mode_slot: Slot, _count: Size) {}
 
   inline fn see_passes(
     edit self,

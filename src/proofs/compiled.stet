@@ -97,6 +97,7 @@ pub spec fn is_exit(byte: u8, exits: [u8; max_exits]) -> Bool {
 pub spec fn Entry.is_test_for(self, instruction: Instruction) -> Bool {
   is_branch(instruction.op)
     and instruction.a.slot == @a.slot
+    and @to == @a.slot
     and instruction.b.slot == program.zero_slot
     and every number: u32 { is_range_for(instruction, @a.offset, @b.offset, number) }
 }

@@ -34,32 +34,6 @@ spec fn is_part_of(bytes: [u8], file: [u8], start: Int) -> Bool {
     and every at in max(start, 0)..bytes.size { bytes[at] == file[at] }
 }
 
-// Whether an entry has done what its one instruction does, and then perhaps followed its jump.
-spec fn is_single_step(code: Code, file: [u8], before: State, after: State, horizon: Int) -> Bool {
-  instruction = code.reader.code.get(before.address) else return false
-  next = model.next(instruction, file, before)
-  jump = code.entries[before.address].jump
-  runs.is_step(code.reader, file, before, next, horizon)
-    and (after == next
-      or (next.address == instruction.target
-        and jump.is_from(code.reader, before.address)
-        and after == jump.landing(next, before.address, next.steps - 1)))
-}
-
-proof fn single_step_leads(code: Code, file: [u8], before: State, after: State, horizon: Int) {
-  require is_single_step(code, file, before, after, horizon)
-  claim runs.leads(code.reader, file, before, after, horizon)
-
-  next = model.next(code.reader.code[before.address], file, before)
-  jump = code.entries[before.address].jump
-  runs.step_leads(code.reader, file, before, next, horizon)
-  if after != next {
-    unfold jump.is_from(code.reader, before.address)
-    compiled.way_leads(jump, code.reader, file, before.address, 1, next, horizon)
-    runs.leads_on(code.reader, file, before, next, after, horizon, horizon)
-  }
-}
-
 // What's known of an entry that stands for one instruction, or begins with a comparison.
 proof fn entry_is_known(code: Code, address: Int) {
   require 0 <= address < code.entries.size
@@ -83,24 +57,27 @@ proof fn entry_is_known(code: Code, address: Int) {
   unfold entry.is_at(code.reader, address, code.keeps_memory, code.choices, code.counted_loops)
 }
 
+spec fn is_chosen(code: Code, state: State, jump: Jump?) -> Bool {
+  entry = code.entries.get(state.address) else return false
+  choice = code.choices.get(entry.index) else return false
+  byte = state.registers[entry.to]
+  entry.action is :choose
+    and jump
+      == if byte < 256 {
+        some(choice.jumps[byte])
+      } else if model.value(entry.a, state.registers) <= entry.b.offset {
+        some(entry.jump)
+      } else {
+        none
+      }
+}
+
 proof fn choice_leads(code: Code, file: [u8], before: State, jump: Jump?, horizon: Int) {
-  require before.address < code.entries.size
-
-  spec entry = code.entries[before.address]
-  spec byte = before.registers[entry.to]
-
-  require entry.action is :choose, entry.index < code.choices.size
-  require jump
-    == if byte < 256 {
-      some(code.choices[entry.index].jumps[byte])
-    } else if model.value(entry.a, before.registers) <= entry.b.offset {
-      some(entry.jump)
-    } else {
-      none
-    }
-
+  require is_chosen(code, before, jump)
   claim runs.leads(code.reader, file, before, moved_on(before, jump), horizon)
 
+  entry = code.entries[before.address]
+  byte = before.registers[entry.to]
   after = moved_on(before, jump)
   unfold entry.is_at(
     code.reader, before.address, code.keeps_memory, code.choices, code.counted_loops,
@@ -113,40 +90,30 @@ proof fn choice_leads(code: Code, file: [u8], before: State, jump: Jump?, horizo
     compiled.way_leads(choice.jumps[byte], code.reader, file, before.address, 0, before, horizon)
   } else {
     compiled.test_agrees(entry, code.reader.code[before.address], before.registers)
-    single_step_leads(code, file, before, after, horizon)
+    moves.single_step_leads(Move { code, file, before, after }, horizon)
   }
 }
 
-proof fn maybe_leads(code: Code, file: [u8], before: State, after: State, horizon: Int) {
-  require before.address + 1 < code.entries.size
-
-  spec entry = code.entries[before.address]
-  spec sum = code.entries[before.address + 1]
-  spec op = if sum.action is :bit_xor {
-    Op.bit_xor
-  } else if sum.action is :add {
-    Op.add
-  } else {
-    Op.bit_or
+spec fn after_maybe(entry: Entry, sum: Entry, before: State) -> State {
+  jumped = State { ..before, address: before.address +% 2, steps: before.steps + 1 }
+  if model.value(entry.a, before.registers) <= entry.b.offset { return jumped }
+  op: Op = match sum.action {
+    :bit_xor => :bit_xor
+    :add => :add
+    else => :bit_or
   }
 
-  spec jumped = State { ..before, address: before.address +% 2, steps: before.steps + 1 }
+  total = model.computed(op, before.registers[sum.to], sum.b.offset)
+  State { ..jumped, registers: model.set(before.registers, sum.to, total), steps: before.steps + 2 }
+}
+
+proof fn maybe_leads(code: Code, file: [u8], before: State, horizon: Int) {
+  require before.address + 1 < code.entries.size
+
+  spec (entry, sum) = (code.entries[before.address], code.entries[before.address + 1])
+  spec after = after_maybe(entry, sum, before)
 
   require entry.action is :maybe
-  require after
-    == if model.value(entry.a, before.registers) <= entry.b.offset {
-      jumped
-    } else {
-      State {
-        ..jumped,
-        registers: model.set(
-          before.registers,
-          sum.to,
-          model.computed(op, before.registers[sum.to], sum.b.offset),
-        ),
-        steps: before.steps + 2,
-      }
-    }
 
   claim runs.leads(code.reader, file, before, after, horizon)
 
@@ -176,11 +143,75 @@ proof fn maybe_leads(code: Code, file: [u8], before: State, after: State, horizo
   }
 }
 
-// Whether a run is at a scan that goes by this table.
-spec fn is_at_scan(code: Code, state: State, choice: Choice) -> Bool {
+proof fn choice_is_shortcut(move: Move, jump: Jump?) {
+  spec (code, before) = (move.code, move.before)
+
+  require before.address < code.entries.size
+
+  spec entry = code.entries[before.address]
+
+  require is_chosen(code, before, jump), move.after == moved_on(before, jump)
+
+  claim move.is_shortcut(entry.to, entry.to, entry.to, 0)
+
+  unfold entry.is_at(
+    code.reader, before.address, code.keeps_memory, code.choices, code.counted_loops,
+  )
+  unfold move.is_shortcut(entry.to, entry.to, entry.to, 0)
+  prove every other: Elsewhere {
+    if move.suits(other, entry.to, entry.to, 0) {
+      runs.leads(
+        code.reader,
+        other.file,
+        other.state,
+        move.made_from(other.state, entry.to, 0),
+        other.horizon,
+      )
+    }
+  } by {
+    choice_leads(code, other.file, other.state, jump, other.horizon)
+    prove move.made_from(other.state, entry.to, 0) == moved_on(other.state, jump)
+  }
+}
+
+proof fn maybe_is_shortcut(move: Move) {
+  spec (code, before) = (move.code, move.before)
+
+  require before.address + 1 < code.entries.size
+
+  spec (entry, sum) = (code.entries[before.address], code.entries[before.address + 1])
+
+  require entry.action is :maybe, move.after == after_maybe(entry, sum, before)
+
+  claim move.is_shortcut(entry.to, sum.to, sum.to, 0)
+
+  unfold entry.is_at(
+    code.reader, before.address, code.keeps_memory, code.choices, code.counted_loops,
+  )
+  unfold move.is_shortcut(entry.to, sum.to, sum.to, 0)
+  prove every other: Elsewhere {
+    if move.suits(other, entry.to, sum.to, 0) {
+      runs.leads(
+        code.reader,
+        other.file,
+        other.state,
+        move.made_from(other.state, sum.to, 0),
+        other.horizon,
+      )
+    }
+  } by {
+    maybe_leads(code, other.file, other.state, other.horizon)
+    prove move.made_from(other.state, sum.to, 0) == after_maybe(entry, sum, other.state)
+  }
+}
+
+// Whether a run is at a scan, and may go by the table for this mode.
+spec fn is_at_scan(code: Code, state: State, mode: Int) -> Bool {
   entry = code.entries.get(state.address) else return false
-  mode = min(state.registers[entry.b.slot], entry.b.offset)
-  entry.action is :scan and code.choices.get(entry.index + mode) == choice
+  entry.action is :scan
+    and entry.index + mode < code.choices.size
+    and 0 <= mode <= entry.b.offset
+    and (mode == entry.b.offset or state.registers[entry.b.slot] == mode)
 }
 
 // The state once a scan has read the bytes before `end`, at this cost.
@@ -195,25 +226,47 @@ spec fn scanned(code: Code, file: [u8], first: State, end: Int, cost: Int) -> St
   }
 }
 
-proof fn scanned_byte_leads(code: Code, file: [u8], before: State, choice: Choice, horizon: Int) {
-  require is_at_scan(code, before, choice),
-    before.position < min(horizon, file.size),
-    file.size <= input.max_size
+// What these bytes cost a scan, if each of them leads back to its entry.
+spec fn passing_cost(choice: Choice, address: Int, part: [u8]) -> Int? {
+  last = part.last() else return 0
+  if choice.jumps[last].target != address { return none }
+  (try passing_cost(choice, address, part[..part.size - 1])) + choice.jumps[last].cost
+}
 
-  spec read = scanned(code, file, before, before.position + 1, 0)
-  spec jump = choice.jumps[file[before.position]]
-  claim runs.leads(code.reader, file, before, moved_on(read, jump), horizon)
-  claim is_at_scan(code, read, choice)
-  claim if choice.passage is some(passage) {
-    compiled.is_passage(passage, choice.jumps, before.address)
+proof fn passage_is_passed(choice: Choice, passage: compiled.Passage, address: Int, part: [u8]) {
+  require compiled.is_passage(passage, choice.jumps, address)
+  require every byte in part { not compiled.is_exit(byte, passage.exits) }
+  claim passing_cost(choice, address, part) == part.size * passage.cost
+
+  if not part.is_empty() {
+    passage_is_passed(choice, passage, address, part[..part.size - 1])
   }
+}
 
-  entry = code.entries[before.address]
-  mode = min(before.registers[entry.b.slot], entry.b.offset)
+proof fn scan_is_known(code: Code, state: State, mode: Int) {
+  require is_at_scan(code, state, mode)
+
+  spec entry = code.entries[state.address]
+  spec choice = code.choices[entry.index + mode]
+  claim choice.is_for_scan(code.reader, state.address, entry, mode)
+  claim compiled.is_byte_read(code.reader.code, state.address, entry.jump.target)
+  claim code.reader.code[entry.jump.target].to == entry.to and entry.b.slot != entry.to
+
   unfold entry.is_at(
-    code.reader, before.address, code.keeps_memory, code.choices, code.counted_loops,
+    code.reader, state.address, code.keeps_memory, code.choices, code.counted_loops,
   )
-  prove choice.is_for_scan(code.reader, before.address, entry, mode)
+}
+
+proof fn scanned_byte_leads(code: Code, file: [u8], before: State, mode: Int, horizon: Int) {
+  require is_at_scan(code, before, mode)
+  require before.position < min(horizon, file.size), file.size <= input.max_size
+
+  spec entry = code.entries[before.address]
+  spec read = scanned(code, file, before, before.position + 1, 0)
+  spec jump = code.choices[entry.index + mode].jumps[file[before.position]]
+  claim runs.leads(code.reader, file, before, moved_on(read, jump), horizon)
+
+  scan_is_known(code, before, mode)
   if not runs.fits(code.reader, before) {
     unfold runs.leads(code.reader, file, before, moved_on(read, jump), horizon)
     return
@@ -241,61 +294,95 @@ proof fn scanned_byte_leads(code: Code, file: [u8], before: State, choice: Choic
   runs.leads_on(code.reader, file, before, after_read, moved_on(read, jump), horizon, horizon)
 }
 
-// Whether a scan gets back to its entry after the bytes before `end`, at this cost.
-spec fn comes_back(code: Code, file: [u8], first: State, end: Int, cost: Int) -> Bool {
-  first.position <= end
-    and (end > first.position or cost == 0)
-    and runs.leads(code.reader, file, first, scanned(code, file, first, end, cost), end)
-}
-
-proof fn scan_goes_on(
+// A scan passes over the bytes before `last`, and goes where that one leads.
+proof fn scan_leads(
   code: Code,
   file: [u8],
   first: State,
-  choice: Choice,
-  at: Int,
+  mode: Int,
+  last: Int,
   cost: Int,
   horizon: Int,
 ) {
-  require is_at_scan(code, first, choice), comes_back(code, file, first, at, cost)
-  require at < min(horizon, file.size), file.size <= input.max_size
+  require is_at_scan(code, first, mode)
+  require first.position <= last < min(horizon, file.size), file.size <= input.max_size
 
-  spec jump = choice.jumps[file[at]]
-  spec after = moved_on(scanned(code, file, first, at + 1, cost), jump)
+  spec choice = code.choices[code.entries[first.address].index + mode]
+  spec after = moved_on(scanned(code, file, first, last + 1, cost), choice.jumps[file[last]])
+
+  require passing_cost(choice, first.address, file[first.position..last]) == cost
+  decreases last
+
   claim runs.leads(code.reader, file, first, after, horizon)
-  claim if jump.target == first.address {
-    after == scanned(code, file, first, at + 1, cost + jump.cost)
+
+  before = scanned(code, file, first, last, cost)
+  scan_is_known(code, first, mode)
+  if last == first.position {
+    runs.leads_to_itself(code.reader, file, first, horizon)
+  } else {
+    jump = choice.jumps[file[last - 1]]
+    prove file[first.position..last][..last - 1 - first.position] == file[first.position..last - 1]
+    scan_leads(code, file, first, mode, last - 1, cost - jump.cost, horizon)
+    prove moved_on(scanned(code, file, first, last, cost - jump.cost), jump) == before
   }
 
-  before = scanned(code, file, first, at, cost)
-  entry = code.entries[first.address]
-  unfold entry.is_at(
-    code.reader, first.address, code.keeps_memory, code.choices, code.counted_loops,
-  )
-  scanned_byte_leads(code, file, before, choice, horizon)
-  prove scanned(code, file, before, at + 1, 0) == scanned(code, file, first, at + 1, cost)
-  runs.leads_on(code.reader, file, first, before, after, at, horizon)
+  scanned_byte_leads(code, file, before, mode, horizon)
+  prove scanned(code, file, before, last + 1, 0) == scanned(code, file, first, last + 1, cost)
+  runs.leads_on(code.reader, file, first, before, after, horizon, horizon)
 }
 
-proof fn passage_comes_back(
-  code: Code,
-  file: [u8],
-  first: State,
-  choice: Choice,
-  passage: compiled.Passage,
-  end: Int,
-) {
-  require is_at_scan(code, first, choice), choice.passage == passage
-  require first.position <= end <= file.size <= input.max_size
-  require every at in Int(first.position)..end { not compiled.is_exit(file[at], passage.exits) }
-  decreases end
-  claim comes_back(code, file, first, end, (end - first.position) * passage.cost)
+proof fn scan_is_shortcut(move: Move, mode: Int, mode_slot: Slot, last: Int, cost: Int) {
+  spec (code, file, before, after) = (move.code, move.file, move.before, move.after)
 
-  if end == first.position {
-    runs.leads_to_itself(code.reader, file, first, end)
-  } else {
-    passage_comes_back(code, file, first, choice, passage, end - 1)
-    scanned_byte_leads(code, file, first, choice, end)
-    scan_goes_on(code, file, first, choice, end - 1, (end - 1 - first.position) * passage.cost, end)
+  require is_at_scan(code, before, mode), before.position <= last < file.size <= input.max_size
+
+  spec entry = code.entries[before.address]
+  spec choice = code.choices[entry.index + mode]
+  spec count = last + 1 - before.position
+
+  require mode == entry.b.offset or mode_slot == entry.b.slot
+  require passing_cost(choice, before.address, file[before.position..last]) == cost
+  require after == moved_on(scanned(code, file, before, last + 1, cost), choice.jumps[file[last]])
+
+  claim move.is_shortcut(mode_slot, mode_slot, entry.to, count)
+
+  unfold move.is_shortcut(mode_slot, mode_slot, entry.to, count)
+  prove every other: Elsewhere {
+    if move.suits(other, mode_slot, mode_slot, count) {
+      runs.leads(
+        code.reader,
+        other.file,
+        other.state,
+        move.made_from(other.state, entry.to, count),
+        other.horizon,
+      )
+    }
+  } by {
+    (start, end) = (other.state.position, other.state.position + count)
+    prove other.file[start..end][count - 1] == file[before.position..last + 1][count - 1]
+    prove other.file[start..end][..count - 1] == file[before.position..last + 1][..count - 1]
+    prove other.file[start..end - 1] == file[before.position..last]
+    scan_leads(code, other.file, other.state, mode, end - 1, cost, other.horizon)
+    prove move.made_from(other.state, entry.to, count)
+      == moved_on(scanned(code, other.file, other.state, end, cost), choice.jumps[file[last]])
   }
+}
+
+proof fn shortcut_is_taken(
+  move: Move,
+  first: Slot,
+  second: Slot,
+  to: Register,
+  count: Int,
+  horizon: Int,
+) {
+  require move.is_shortcut(first, second, to, count),
+    count == 0 or move.before.position + count <= horizon
+  claim runs.leads(move.code.reader, move.file, move.before, move.after, horizon)
+
+  moves.shortcut_leads(move, first, second, to, count, Elsewhere {
+    file: move.file,
+    state: move.before,
+    horizon,
+  })
 }
