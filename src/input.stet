@@ -137,6 +137,12 @@ pub proof fn start_is_unchanged(bytes: [u8], change: Change) {
 
 // Returns how far the change moves these bytes, or none if it cuts or patches any of them.
 pub fn Change.shift_of(self, span: Span) -> Int? {
+  claim if result is some(shift) {
+    shift == (if span.start >= @cut.end { -@cut.size() } else { 0 })
+      and (span.start >= @cut.end or span.end <= @cut.start)
+      and every patch in @patches { not (span.start + shift <= patch.at < span.end + shift) }
+  }
+
   shift = if span.start >= @cut.end {
     -@cut.size()
   } else if span.end <= @cut.start {

@@ -68,6 +68,14 @@ pub data Judge {
   core_count: Size,
 }
 
+fn Judge.route(self, change: Change, help: Shortcuts) -> Route {
+  Route {
+    known: help.known,
+    change,
+    base: proof_only(legs.Base { reader: @code.reader, bytes: @bytes }),
+  }
+}
+
 fn Judge.advance(
   self,
   change: Change,
@@ -75,7 +83,7 @@ fn Judge.advance(
   budget: Steps,
   help: Shortcuts,
 ) -> Outcome? {
-  route = Route { known: help.known, change }
+  route = @route(change, help)
   attempt.advance(@code, Input.changed(@bytes, change), @step_limit, budget, route)
 }
 
@@ -204,10 +212,8 @@ fn Judge.search_batch(self, plan: Sweep, first: Size, end: Size, help: Shortcuts
   for index in undecided {
     change = changes[index]
     var attempt = Trial(help.saved.latest(change.unchanged(), @step_limit))
-    outcome = attempt.finish(@code, Input.changed(@bytes, change), @step_limit, Route {
-      known: help.known,
-      change,
-    })
+    outcome =
+      attempt.finish(@code, Input.changed(@bytes, change), @step_limit, @route(change, help))
 
     finding.count(attempt)
     if @keeps(attempt, outcome) {

@@ -4,9 +4,13 @@
 // run then mostly goes the same way, with a few numbers that are off by the size of the cut. So a
 // leg treats each number that it starts with as a variable. It says how far those may be off
 // without changing its path, and how that carries over to the numbers that it ends with.
-import ./input { Span }
+part proofs/leg
+
+import ./input { Input, Span }
 import ./machine { Machine, Steps }
-import ./program { Registers }
+import ./model { State }
+import ./program { Program, Registers }
+import ./runs
 
 pub type Variable = u8
 
@@ -22,10 +26,22 @@ pub const first_word_variable = program.register_count + 3
 pub type Drift = u16
 
 pub inline fn difference(plus: Variable, minus: Variable) -> Drift {
+  claim result % 256 == plus and result / 256 == minus
+
   Drift(plus) | (Drift(minus) << 8)
 }
 
-pub inline fn parts(drift: Drift) -> (Variable, Variable) { (u8.wrap(drift), u8(drift >> 8)) }
+pub inline fn parts(drift: Drift) -> (Variable, Variable) {
+  claim result.0 == drift % 256 and result.1 == drift / 256
+
+  (u8.wrap(drift), u8(drift >> 8))
+}
+
+pub inline fn negated(drift: Drift) -> Drift {
+  claim result % 256 == drift / 256 and result / 256 == drift % 256
+
+  drift.swap_bytes()
+}
 
 // Covers all of a leg's comparisons between values with these two drifts.
 pub data Condition {
@@ -52,6 +68,9 @@ pub data Leg {
   steps: Int,
   input_size: Size,
 
+  // The file that it was surveyed on.
+  base: ProofOnly<List<u8>>,
+
   // This has every byte that the leg reads, and the position that it starts at.
   span: Span,
 
@@ -72,10 +91,76 @@ pub data Leg {
 // Takes the machine over the leg if it's sure to go that way, and returns whether it did. The input
 // has to have the bytes of the leg's span, as far from the machine's position as they were from
 // its.
-pub fn Leg.leap(self, edit running: Machine, input_size: Size, step_limit: Steps) -> Bool {
+pub fn Leg.leap(self, edit running: Machine, input: Input, step_limit: Steps) -> Bool {
+  spec first = (old running).state()
+  spec shift = first.position - @start.position
+  claim if not result { running == old running }
+  claim if result { running.horizon == whole_file }
+  claim every reader: Program {
+    if result
+        and @is_true_of(reader)
+        and has_span(input.contents(), @base, @span.start, @span.end, shift) {
+      running.follows(first, reader, input.contents())
+    }
+  }
+
   if running.address != @start.address or running.calls != @start.calls { return false }
   if running.steps + @steps > step_limit { return false }
   if @bytes_loaded.any(((address, byte)) => running.memory[address] != byte) { return false }
+
+  offs = @offs_in(running, input.size())
+  if @pinned.any(variable => offs[variable] != 0) { return false }
+  if not @conditions.all(condition => condition.is_met(offs)) { return false }
+
+  var registers = @end.registers
+  for slot, drift in @register_drifts {
+    invariant every one in 0..=program.zero_slot {
+      registers[one]
+        == if one < slot {
+          shifted(@end.registers[one], @register_drifts[one], offs)
+        } else {
+          @end.registers[one]
+        }
+    }
+
+    registers[slot] = drifted(registers[slot], drift, offs)
+  }
+
+  position = drifted(@end.position, position_variable, offs)
+  running.land(@end.address, registers, @end.calls, position, @steps, (edit memory) => {
+    write_pieces(@stored, edit memory)
+    drift_words(@stored_drifts, offs, edit memory)
+  })
+
+  spec landing = Landing {
+    leaper: Leaper { file: input.contents(), first, offs },
+    last: running.state(),
+  }
+
+  prove every reader: Program {
+    if @is_true_of(reader) and has_span(input.contents(), @base, @span.start, @span.end, shift) {
+      running.follows(first, reader, input.contents())
+    }
+  } by {
+    prove are_apart(@stored_drifts) by { unfold @is_true_of(reader) }
+    leap_leads(self, reader, landing)
+  }
+
+  true
+}
+
+// Returns how far each variable is off.
+inline fn Leg.offs_in(self, running: Machine, input_size: Size) -> List<Int> {
+  claim result.size == first_word_variable + @words_loaded.size and result[fixed] == 0
+  claim every slot in 0..program.register_count {
+    result[slot + 1] == running.registers[slot] - @start.registers[slot]
+  }
+
+  claim result[position_variable] == running.position - @start.position
+  claim result[size_variable] == input_size - @input_size
+  claim every index, (address, word) in @words_loaded {
+    result[first_word_variable + index] == word_at(running.memory, address) - word
+  }
 
   var offs: List<Int> = [0]
   for slot in 0..program.register_count {
@@ -84,32 +169,77 @@ pub fn Leg.leap(self, edit running: Machine, input_size: Size, step_limit: Steps
 
   offs.push(Int(running.position) - @start.position)
   offs.push(input_size - @input_size)
-  for (address, word) in @words_loaded { offs.push(Int(running.memory.load_le32(address)) - word) }
-  if @pinned.any(variable => offs[variable] != 0) { return false }
-  if not @conditions.all(condition => condition.is_met(offs)) { return false }
-
-  var registers = @end.registers
-  for slot, drift in @register_drifts { registers[slot] = drifted(registers[slot], drift, offs) }
-  position = drifted(@end.position, position_variable, offs)
-  running.land(@end.address, registers, @end.calls, position, @steps, (edit memory) => {
-    for (address, bytes) in @stored { memory[address..address + bytes.size].copy_from(bytes) }
-    for (address, drift) in @stored_drifts {
-      memory.store_le32(address, drifted(memory.load_le32(address), drift, offs))
+  spec others = offs
+  for done, (address, word) in @words_loaded {
+    invariant offs.size == first_word_variable + done and others.is_prefix_of(offs)
+    invariant every index in 0..done {
+      offs[first_word_variable + index]
+        == word_at(running.memory, @words_loaded[index].0) - @words_loaded[index].1
     }
-  })
 
-  true
+    offs.push(Int(running.memory.load_le32(address)) - word)
+  }
+
+  offs
+}
+
+inline fn write_pieces(pieces: [(Size, List<u8>)], edit memory: [u8]) {
+  claim memory == with_pieces(old memory, pieces)
+
+  for done, (address, bytes) in pieces {
+    invariant every at in 0..memory.size {
+      memory[at] == (written(pieces[..done], at) else (old memory)[at])
+    }
+
+    memory[address..address + bytes.size].copy_from(bytes)
+  }
+}
+
+inline fn drift_words(words: [(Size, Drift)], offs: [Int], edit memory: [u8]) {
+  claim if are_apart(words) and offs.first() == 0 { has_drifted(memory, old memory, words, offs) }
+
+  for done, (address, drift) in words {
+    invariant if are_apart(words) and offs.first() == 0 {
+      has_drifted(memory, old memory, words[..done], offs)
+    }
+
+    invariant every (start, _) in words[..done] { start + 4 <= memory.size }
+
+    spec before = memory
+    memory.store_le32(address, drifted(memory.load_le32(address), drift, offs))
+    proof if are_apart(words) and offs.first() == 0 {
+      same_bytes_make_same_word(before, address, old memory, address)
+      prove word_at(memory, address) == shifted(word_at(before, address), drift, offs) by {
+        unfold word_at(memory, address)
+        unfold word_at(before, address)
+      }
+
+      prove every (start, _) in words[..done] {
+        word_at(memory, start) == word_at(before, start)
+      } by {
+        same_bytes_make_same_word(memory, start, before, start)
+      }
+    }
+  }
 }
 
 fn amount(drift: Drift, offs: [Int]) -> Int {
+  claim if offs.first() == 0 { result == drift_in(drift, offs) }
+
   (plus, minus) = parts(drift)
   offs[plus] - offs[minus]
 }
 
 // This wraps, as the reader's sums did.
-fn drifted(value: u32, drift: Drift, offs: [Int]) -> u32 { u32.wrap(value + amount(drift, offs)) }
+fn drifted(value: u32, drift: Drift, offs: [Int]) -> u32 {
+  claim if offs.first() == 0 { result == shifted(value, drift, offs) }
+
+  u32.wrap(value + amount(drift, offs))
+}
 
 fn Condition.is_met(self, offs: [Int]) -> Bool {
+  claim if result and offs.first() == 0 { @holds(offs) }
+
   (off_a, off_b) = (amount(@a, offs), amount(@b, offs))
   @least_a + off_a >= 0
     and @least_b + off_b >= 0

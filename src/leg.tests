@@ -22,7 +22,7 @@ fn is_leapt(reader: Program, base: [u8], other: [u8], first_step: Steps, end_ste
   }
 
   var plain = copy leaper
-  if not part.leap(edit leaper, other.size, machine.no_pause) { return false }
+  if not part.leap(edit leaper, Input.whole(other), machine.no_pause) { return false }
   expect plain.run(reader, Input.whole(other), leaper.steps) == :out_of_steps
   expect plain.will_act_like(leaper) and plain.steps == leaper.steps
   true

@@ -4,6 +4,8 @@ import ./compiled { Code }
 import ./input { Change, Input, Span }
 import ./leg { Leg }
 import ./machine { Machine, Steps }
+import ./program { Program }
+import ./runs
 import ./snapshots { Snapshots }
 import ./surveyor
 
@@ -22,13 +24,44 @@ fn Placed.span(self) -> Span {
   Span { start: @part.span.start + @moved_by, end: @part.span.end + @moved_by }
 }
 
+spec fn Placed.is_of(self, reader: Program, file: [u8]) -> Bool {
+  opaque
+
+  @part.is_true_of(reader)
+    and leg.has_span(file, @part.base, @part.span.start, @part.span.end, @moved_by)
+}
+
+proof fn leg_outlasts(placed: Placed, moved: Placed, reader: Program, bytes: [u8], change: Change) {
+  require placed.is_of(reader, bytes), change.cut.end <= bytes.size, moved.part == placed.part
+  require is_moved_by(placed, change, moved.moved_by - placed.moved_by)
+  claim moved.is_of(reader, input.changed(bytes, change))
+
+  unfold placed.is_of(reader, bytes)
+  unfold moved.is_of(reader, input.changed(bytes, change))
+}
+
+// Whether a change only moves the bytes that a leg reads, and by this much.
+spec fn is_moved_by(placed: Placed, change: Change, shift: Int) -> Bool {
+  (start, end) = (placed.part.span.start + placed.moved_by, placed.part.span.end + placed.moved_by)
+  ((start >= change.cut.end and shift == -change.cut.size())
+      or (end <= change.cut.start and shift == 0))
+    and every patch in change.patches { not (start + shift <= patch.at < end + shift) }
+}
+
 // These are in order of the position that they start at.
 pub type Legs { all: List<Placed> = [] }
+
+// Whether each leg is true of this reader, and the file still has its bytes.
+pub spec fn Legs.are_of(self, reader: Program, file: [u8]) -> Bool {
+  every placed in @all { placed.is_of(reader, file) }
+}
 
 pub fn Legs.new() -> Legs { Legs {} }
 
 // Divides the run on these bytes at some of its snapshots, and surveys the parts on all cores.
 pub fn Legs.of_run(code: Code, bytes: [u8], saved: Snapshots, run_steps: Steps) -> Legs {
+  claim result.are_of(code.reader, bytes)
+
   var starts = List<Machine>()
   for moment in saved.some_moments(wanted_count) {
     // A leg starts at a read, since a trial can be stopped there by the end of its input.
@@ -50,10 +83,56 @@ pub fn Legs.of_run(code: Code, bytes: [u8], saved: Snapshots, run_steps: Steps) 
 
 // Call this when a change is made to the bytes.
 pub fn Legs.follow(edit self, change: Change) {
-  @all.retain(placed => change.shift_of(placed.span()) is not none)
-  for edit placed in @all {
-    if placed.position() >= change.cut.end { placed.moved_by -= change.cut.size() }
+  claim @are_moved(old self, change)
+
+  for placed in @all.take() {
+    invariant @are_moved(old self, change)
+
+    shift = change.shift_of(placed.span()) else continue
+    @all.push(Placed { ..placed, moved_by: placed.moved_by + shift })
   }
+}
+
+pub spec fn Legs.are_moved(self, before: Legs, change: Change) -> Bool {
+  every moved in @all {
+    any placed in before.all {
+      moved.part == placed.part and is_moved_by(placed, change, moved.moved_by - placed.moved_by)
+    }
+  }
+}
+
+pub proof fn outlast_change(
+  before: Legs,
+  after: Legs,
+  reader: Program,
+  bytes: [u8],
+  change: Change,
+) {
+  require before.are_of(reader, bytes),
+    after.are_moved(before, change),
+    change.cut.end <= bytes.size
+  claim after.are_of(reader, input.changed(bytes, change))
+
+  prove every moved in after.all {
+    every placed in before.all {
+      if moved.part == placed.part
+          and is_moved_by(placed, change, moved.moved_by - placed.moved_by) {
+        moved.is_of(reader, input.changed(bytes, change))
+      }
+    }
+  } by {
+    leg_outlasts(placed, moved, reader, bytes, change)
+  }
+}
+
+// The bytes that a trial's change is made to, and the reader that it runs.
+pub spec data Base { reader: Program, bytes: [u8] }
+
+// Whether these legs may be used in a trial of this change.
+pub spec fn Legs.suit(self, base: Base, change: Change, file: [u8]) -> Bool {
+  @are_of(base.reader, base.bytes)
+    and change.cut.end <= base.bytes.size
+    and file == input.changed(base.bytes, change)
 }
 
 // Takes a trial of this change over as many legs as it can, from just where it is. Returns the
@@ -62,16 +141,37 @@ pub fn Legs.leap(
   self,
   edit running: Machine,
   change: Change,
-  input_size: Size,
+  changed: Input,
   step_limit: Steps,
+  base: ProofOnly<Base>,
 ) -> Size {
+  spec first = (old running).state()
+  spec file = changed.contents()
+  claim if @suit(base, change, file) { running.follows(first, base.reader, file) }
+  claim running.horizon >= old running.horizon
+
+  proof runs.leads_to_itself(base.reader, file, first, running.horizon)
   cut = change.cut
   loop {
+    invariant if @suit(base, change, file) { running.follows(first, base.reader, file) }
+    invariant running.horizon >= old running.horizon
+
     position = running.position + if running.position < cut.start { 0 } else { cut.size() }
     var index = @all.partition_point(placed => placed.position() < position), has_leapt = false
     while not has_leapt and @all.get(index) is some(placed) and placed.position() == position {
+      invariant if @suit(base, change, file) { running.follows(first, base.reader, file) }
+      invariant running.horizon >= old running.horizon
+
+      spec before = running
       has_leapt = change.shift_of(placed.span()) == running.position - position
-        and placed.part.leap(edit running, input_size, step_limit)
+        and placed.part.leap(edit running, changed, step_limit)
+      proof if has_leapt and @suit(base, change, file) {
+        moved = Placed { ..placed, moved_by: before.position - placed.part.start.position }
+        leg_outlasts(placed, moved, base.reader, base.bytes, change)
+        unfold moved.is_of(base.reader, file)
+        machine.follows_on(before, running, first, base.reader, file)
+      }
+
       index += 1
     }
 

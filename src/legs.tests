@@ -16,7 +16,12 @@ fn legs_of(code: Code, bytes: [u8], step_limit: Steps) -> Legs {
 fn checked_trial(code: Code, bytes: [u8], known: Legs, change: Change, step_limit: Steps) -> Int {
   input = Input.changed(bytes, change)
   var attempt = Trial(Machine(code.reader)), plain = Machine(code.reader)
-  outcome = attempt.finish(code, input, step_limit, Route { known, change })
+  outcome = attempt.finish(code, input, step_limit, Route {
+    known,
+    change,
+    base: proof_only(Base { reader: code.reader, bytes }),
+  })
+
   expect outcome == plain.run(code.reader, input, step_limit)
 
   // A trial may give up early on a reader that's stuck.

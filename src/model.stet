@@ -123,6 +123,12 @@ pub spec fn set(registers: Registers, to: program.Slot, new: u32) -> Registers {
   all
 }
 
+pub spec fn sets_register(op: Op) -> Bool {
+  op is :move | :add | :subtract | :multiply | :divide | :remainder | :bit_and | :bit_or | :bit_xor
+    | :shift_left | :shift_right | :load8 | :load16 | :load32 | :read8 | :read16 | :read32
+    | :read16_be | :read32_be | :tell | :input_size
+}
+
 pub spec fn width(op: Op) -> u32 {
   match op {
     :load8 | :store8 | :read8 => 1

@@ -312,3 +312,25 @@ pub proof fn unloaded_memory_is_ignored(
     unloaded_memory_is_ignored(reader, bytes, step_limit, after, other_after.memory)
   }
 }
+
+pub proof fn unloaded_memory_leads(
+  reader: Program,
+  bytes: [u8],
+  state: State,
+  memory: [u8],
+  horizon: Int,
+) {
+  spec other = State { ..state, memory }
+
+  require has_no_load(reader), memory.size == state.memory.size
+
+  claim leads(reader, bytes, state, other, horizon)
+
+  unfold leads(reader, bytes, state, other, horizon)
+  prove every case: Case {
+    end_of(reader, case.bytes, case.step_limit, state)
+      == end_of(reader, case.bytes, case.step_limit, other)
+  } by {
+    unloaded_memory_is_ignored(reader, case.bytes, case.step_limit, state, memory)
+  }
+}

@@ -7,7 +7,7 @@ import ./machine { Machine, Outcome, Steps }
 const work_between_looks = 4096
 
 // The legs of the run on some bytes, and the change to those that's being tried.
-pub data Route { known: read Legs, change: read Change }
+pub data Route { known: read Legs, change: read Change, base: ProofOnly<legs.Base> }
 
 pub type Trial {
   pub readonly machine: Machine,
@@ -39,9 +39,9 @@ pub fn Trial.advance(
   if budget < work_between_looks { return @machine.run_fast(code, input, step_limit, budget) }
   for _ in 0..budget / work_between_looks {
     var fence = machine.no_fence
-    if route is some(Route { known, change }) {
+    if route is some(Route { known, change, base }) {
       steps_before = @machine.steps
-      fence = known.leap(edit @machine, change, input.size(), step_limit)
+      fence = known.leap(edit @machine, change, input, step_limit, base)
       @steps_skipped += @machine.steps - steps_before
     }
 

@@ -120,10 +120,7 @@ spec fn is_live(path: [Instruction], slot: Int) -> Bool {
 }
 
 spec fn is_set_by(instruction: Instruction, slot: Int) -> Bool {
-  instruction.to == slot
-    and instruction.op is :move | :add | :subtract | :multiply | :divide | :remainder | :bit_and
-      | :bit_or | :bit_xor | :shift_left | :shift_right | :load8 | :load16 | :load32 | :read8
-      | :read16 | :read32 | :read16_be | :read32_be | :tell | :input_size
+  instruction.to == slot and model.sets_register(instruction.op)
 }
 
 spec fn differ_harmlessly(path: [Instruction], one: State, other: State) -> Bool {
