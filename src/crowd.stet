@@ -53,6 +53,7 @@ pub spec fn Ending.is_true_of(
 type Crowd {
   bytes: [u8],
   changes: [Change],
+  members: ProofOnly<List<Size>>,
   input_size: Size,
 
   // Every patch, and the start of every cut, is within these.
@@ -86,7 +87,13 @@ pub fn run(
   require bytes.size <= input.max_size
   claim if result is some(ending) {
     every member in ending.members {
-      ending.is_true_of(code.reader, file_for(bytes, changes, member), start.state(), step_limit)
+      members.has(member)
+        and ending.is_true_of(
+          code.reader,
+          file_for(bytes, changes, member),
+          start.state(),
+          step_limit,
+        )
     }
   }
 
@@ -103,7 +110,10 @@ pub fn run(
 
   spec var steps_at_end = steps
   while steps < step_limit {
-    invariant crowd.is_well_formed() and crowd.bytes == bytes and crowd.changes == changes
+    invariant crowd.is_well_formed()
+      and crowd.bytes == bytes
+      and crowd.changes == changes
+      and crowd.members == members
     invariant crowd.is_sound(code.reader, start.state(), address, steps)
       and steps_at_end == steps
       and outcome is :out_of_steps
@@ -155,7 +165,10 @@ pub fn run(
 
 fn Crowd.new(bytes: [u8], changes: [Change], members: [Size], start: Machine) -> Crowd {
   require 1 <= members.size <= max_lanes, bytes.size <= input.max_size
-  claim result.is_well_formed() and result.bytes == bytes and result.changes == changes
+  claim result.is_well_formed()
+    and result.bytes == bytes
+    and result.changes == changes
+    and result.members == members
   claim every lane in 0..result.rows.lane_count() {
     result.state(lane, start.address, start.steps) == start.state()
   }
@@ -181,6 +194,7 @@ fn Crowd.new(bytes: [u8], changes: [Change], members: [Size], start: Machine) ->
   var crowd = Crowd {
     bytes,
     changes,
+    members: proof_only(members),
     input_size: bytes.size - cut_size,
     patched: patched else Span { start: 0, end: 0 },
     seams,

@@ -59,9 +59,12 @@ pub spec fn changed(bytes: [u8], change: Change) -> [u8] {
   patched(bytes[..change.cut.start] + bytes[change.cut.end..], change.patches)
 }
 
+pub spec fn bare(cut: Span) -> Change { Change { cut, patches: [] } }
+
 // Takes patches as they're placed before the cut.
 pub fn Change.new(cut: Span, take patches: List<Patch> = []) -> Change {
   claim result.cut == cut
+  claim if (old patches).is_empty() { result == bare(cut) }
 
   // It keeps just the patches that miss the cut, on the same bytes. If two are for the same byte,
   // the later one counts, though that's only tested.

@@ -1,14 +1,20 @@
 // Finds the first of a sweep's changes that keeps the crash. Later ones are tried at the same time,
 // on the guess that the earlier ones will be refused, so the answer is the same on any number of
 // cores.
+part proofs/judge
+
 import parallel
 import ./compiled { Code }
 import ./crash { Crash }
 import ./crowd
+import ./goals { Goal }
 import ./input { Change, Input }
 import ./legs { Legs }
-import ./machine { FaultKind, Outcome, Steps }
+import ./machine { FaultKind, Machine, Outcome, Steps }
+import ./model { End }
+import ./program { Program }
 import ./rows
+import ./runs
 import ./snapshots { Snapshots }
 import ./sweep { Sweep }
 import ./trial { Route, Trial }
@@ -66,7 +72,7 @@ pub data Judge {
   // A crowd can't tell that it's stuck, so it may be stopped sooner.
   crowd_limit: Steps,
   core_count: Size,
-}
+} where bytes.size <= input.max_size
 
 fn Judge.route(self, change: Change, help: Shortcuts) -> Route {
   Route {
@@ -76,6 +82,17 @@ fn Judge.route(self, change: Change, help: Shortcuts) -> Route {
   }
 }
 
+// Returns a trial that starts from the last snapshot that suits a change.
+fn Judge.begin(self, change: Change, help: Shortcuts) -> Trial {
+  proved require help.are_of(@code.reader, @bytes)
+  require change.cut.end <= @bytes.size
+  claim @is_true_of(change, result, none)
+
+  moment = help.saved.latest(change.unchanged(), @step_limit)
+  proof moment_suits(self, help.saved, moment, change)
+  Trial(moment)
+}
+
 fn Judge.advance(
   self,
   change: Change,
@@ -83,11 +100,16 @@ fn Judge.advance(
   budget: Steps,
   help: Shortcuts,
 ) -> Outcome? {
+  proved require help.are_of(@code.reader, @bytes)
+  claim if @is_true_of(change, old attempt, none) { @is_true_of(change, attempt, result) }
+
   route = @route(change, help)
   attempt.advance(@code, Input.changed(@bytes, change), @step_limit, budget, route)
 }
 
 fn Judge.keeps(self, attempt: Trial, outcome: Outcome) -> Bool {
+  claim result == crash.is_crash(attempt.machine.end(outcome), @crash, @caller_count)
+
   outcome is :faulted(kind) and @is_the_crash(kind, attempt.machine.address, attempt.machine.calls)
 }
 
@@ -109,17 +131,45 @@ pub fn Judge.search_in_turn(
   edit help: Shortcuts,
   spacing: Int,
 ) -> Finding {
-  var finding = Finding {}, running = List<Running>(), changes = List<Change>()
+  proved require help.are_of(@code.reader, @bytes)
+  claim help.are_of(@code.reader, @bytes) and @has_found(result, @goal().verdict(plan, first, end))
+
+  var finding = Finding {}, running = List<Running>()
   for index in first..end {
-    for cut in plan.cuts_in(index) {
-      plan.add_changes(cut, @bytes, edit changes)
-      for change in changes.take() {
+    invariant help.are_of(@code.reader, @bytes) and @are_true(running) and finding.kept is none
+    invariant @first_running(running) == @goal().verdict(plan, first, index)
+
+    spec before_window = @goal().verdict(plan, first, index)
+    cuts = plan.cuts_in(index)
+    for cuts_done, cut in cuts {
+      invariant help.are_of(@code.reader, @bytes) and @are_true(running) and finding.kept is none
+      invariant @first_running(running)
+        == (before_window else @goal().first_for_cuts(plan, cuts[..cuts_done]))
+
+      spec before_cut = @first_running(running)
+      changes = plan.changes_for(cut, @bytes)
+      spec planned = changes
+      prove cuts[..cuts_done + 1][..cuts_done] == cuts[..cuts_done]
+      for done, change in take changes {
+        invariant help.are_of(@code.reader, @bytes) and @are_true(running) and finding.kept is none
+        invariant @first_running(running) == (before_cut else @goal().first_good(planned[..done]))
+
         help.saved.extend(@code, @bytes, change.unchanged(), @step_limit, spacing)
-        var attempt = Trial(help.saved.latest(change.unchanged(), @step_limit))
+        var attempt = @begin(change, help)
         outcome = @advance(change, edit attempt, short_work, help)
         running.push(Running { change, attempt, outcome })
+        prove @first_running(running) == (before_cut else @goal().first_good(planned[..done + 1]))
         @run_down(edit running, @core_count - 1, edit finding, edit help)
-        if finding.kept is not none { return finding }
+        if finding.kept is not none {
+          proof {
+            goals.first_good_of_both(@goal(), planned[..done + 1], planned[done + 1..])
+            prove planned[..done + 1] + planned[done + 1..] == planned
+            goals.first_for_cuts_stays(@goal(), plan, cuts, cuts_done + 1)
+            goals.verdicts_join(@goal(), plan, first, index + 1, end)
+          }
+
+          return finding
+        }
       }
     }
   }
@@ -137,29 +187,66 @@ fn Judge.run_down(
   edit finding: Finding,
   edit help: Shortcuts,
 ) {
+  proved require help.are_of(@code.reader, @bytes) and @are_true(running) and finding.kept is none
+  spec wanted = @first_running(old running)
+  claim help.are_of(@code.reader, @bytes) and @are_true(running) and running.size <= most
+  claim if finding.kept is none {
+    @first_running(running) == wanted
+  } else {
+    @has_found(finding, wanted)
+  }
+
   loop {
-    for one in running.take() {
-      outcome = one.outcome else {
-        running.push(one)
-        continue
-      }
+    invariant help.are_of(@code.reader, @bytes)
+      and @are_true(running)
+      and @goal().is_true(finding.kept)
+    invariant (@first_running(running) else finding.kept?.change) == wanted
 
-      finding.count(one.attempt)
-      if @keeps(one.attempt, outcome) {
-        finding.kept = Kept { change: one.change, steps: one.attempt.machine.steps }
-        break
-      }
-    }
-
+    @drop_ended(edit running, edit finding)
     if running.size <= (if finding.kept is none { most } else { 0 }) { return }
     if help.may_survey and running.any(one => one.attempt.steps_run() > @steps_to_crash / 16) {
       help.known = Legs.of_run(@code, @bytes, help.saved, @steps_to_crash)
       help.may_survey = false
     }
 
+    spec before = running
     running.parallel_each((_, edit one) => {
-      one.outcome = @advance(one.change, edit one.attempt, round_work, help)
+      invariant running.size == before.size and @are_true(running)
+      invariant every i in 0..running.size { running[i].change == before[i].change }
+
+      if one.outcome is none {
+        one.outcome = @advance(one.change, edit one.attempt, round_work, help)
+      }
     })
+
+    proof same_changes_are_judged_alike(self, before, running)
+  }
+}
+
+// Takes the trials that have ended off the list. If one keeps the crash, so are all after it.
+fn Judge.drop_ended(self, edit running: List<Running>, edit finding: Finding) {
+  proved require @are_true(running) and @goal().is_true(finding.kept)
+  claim @are_true(running) and @goal().is_true(finding.kept)
+  claim (@first_running(running) else finding.kept?.change)
+    == (@first_running(old running) else (old finding).kept?.change)
+
+  spec all = running
+  for done, one in running.take() {
+    invariant @are_true(running) and finding.kept == old finding.kept
+    invariant @first_running(running) == @first_running(all[..done])
+
+    prove all[..done + 1][..done] == all[..done]
+    outcome = one.outcome else {
+      running.push(one)
+      continue
+    }
+
+    finding.count(one.attempt)
+    if @keeps(one.attempt, outcome) {
+      proof first_running_stays(self, all, done + 1)
+      finding.kept = Kept { change: one.change, steps: one.attempt.machine.steps }
+      break
+    }
   }
 }
 
@@ -171,14 +258,38 @@ pub fn Judge.search_in_batches(
   end: Size,
   help: Shortcuts,
 ) -> Finding {
+  proved require help.are_of(@code.reader, @bytes)
+  require first < end
+  claim @has_found(result, @goal().verdict(plan, first, end))
+
   batch_size = min((end - first).ceil_div(@core_count), rows.max_lanes)
   findings = parallel.filled_by((end - first).ceil_div(batch_size), batch => {
     start = first + batch * batch_size
     @search_batch(plan, start, min(start + batch_size, end), help)
   })
 
+  prove every batch, finding in findings {
+    @has_found(
+      finding,
+      @goal().verdict(
+        plan,
+        first + batch * batch_size,
+        min(first + batch * batch_size + batch_size, end),
+      ),
+    )
+  }
+
   var total = Finding {}
-  for finding in take findings {
+  for batch, finding in take findings {
+    invariant @has_found(total, @goal().verdict(plan, first, min(first + batch * batch_size, end)))
+
+    proof goals.verdicts_join(
+      @goal(),
+      plan,
+      first,
+      first + batch * batch_size,
+      min(first + batch * batch_size + batch_size, end),
+    )
     total.effort.add(finding.effort)
     if total.kept is none { total.kept = finding.kept }
   }
@@ -187,15 +298,41 @@ pub fn Judge.search_in_batches(
 }
 
 fn Judge.search_batch(self, plan: Sweep, first: Size, end: Size, help: Shortcuts) -> Finding {
-  var finding = Finding {}, changes = List<Change>()
+  proved require help.are_of(@code.reader, @bytes)
+  claim @has_found(result, @goal().verdict(plan, first, end))
+
+  var changes = List<Change>()
   for index in first..end {
-    for cut in plan.cuts_in(index) { plan.add_changes(cut, @bytes, edit changes) }
+    invariant @goal().first_good(changes) == @goal().verdict(plan, first, index)
+
+    cuts = plan.cuts_in(index)
+    for done, cut in cuts {
+      invariant @goal().first_good(changes)
+        == (@goal().verdict(plan, first, index) else @goal().first_for_cuts(plan, cuts[..done]))
+
+      more = plan.changes_for(cut, @bytes)
+      prove cuts[..done + 1][..done] == cuts[..done]
+      proof goals.first_good_of_both(@goal(), changes, more)
+      changes.append(more)
+    }
   }
 
+  @search_changes(changes, help)
+}
+
+fn Judge.search_changes(self, changes: [Change], help: Shortcuts) -> Finding {
+  proved require help.are_of(@code.reader, @bytes)
+  claim @has_found(result, @goal().first_good(changes))
+
   // Most trials are over at once. The rest are left until a crowd has had a go at them.
-  var undecided = List<Size>()
+  var finding = Finding {}, undecided = List<Size>()
+  spec var count = changes.size
   for index, change in changes {
-    var attempt = Trial(help.saved.latest(change.unchanged(), @step_limit))
+    invariant @has_all_good(undecided, changes, index)
+      and finding.kept is none
+      and count == changes.size
+
+    var attempt = @begin(change, help)
     outcome = @advance(change, edit attempt, glance_work, help) else {
       undecided.push(index)
       continue
@@ -204,24 +341,40 @@ fn Judge.search_batch(self, plan: Sweep, first: Size, end: Size, help: Shortcuts
     finding.count(attempt)
     if @keeps(attempt, outcome) {
       finding.kept = Kept { change, steps: attempt.machine.steps }
+      spec count = index
       break
     }
   }
 
-  while @refuse_as_crowd(changes, edit undecided, help, edit finding.effort) {}
-  for index in undecided {
+  spec at_a_glance = finding.kept
+  prove @goal().is_true(at_a_glance)
+    and if count < changes.size {
+      at_a_glance?.change == changes[count] and @goal().is_met_by(changes[count])
+    } else {
+      at_a_glance is none
+    }
+
+  while @refuse_as_crowd(changes, edit undecided, help, edit finding.effort, proof_only(count)) {
+    invariant @has_all_good(undecided, changes, count) and finding.kept == at_a_glance
+  }
+
+  for done, index in undecided {
+    invariant finding.kept == at_a_glance
+      and every earlier in 0..done { not @goal().is_met_by(changes[undecided[earlier]]) }
+
     change = changes[index]
-    var attempt = Trial(help.saved.latest(change.unchanged(), @step_limit))
+    var attempt = @begin(change, help)
     outcome =
       attempt.finish(@code, Input.changed(@bytes, change), @step_limit, @route(change, help))
-
     finding.count(attempt)
     if @keeps(attempt, outcome) {
+      proof goals.first_good_is_at(@goal(), changes, index)
       finding.kept = Kept { change, steps: attempt.machine.steps }
-      break
+      return finding
     }
   }
 
+  proof if count < changes.size { goals.first_good_is_at(@goal(), changes, count) }
   finding
 }
 
@@ -233,7 +386,11 @@ fn Judge.refuse_as_crowd(
   edit undecided: List<Size>,
   help: Shortcuts,
   edit effort: Effort,
+  count: ProofOnly<Int>,
 ) -> Bool {
+  proved require help.are_of(@code.reader, @bytes)
+  claim if @has_all_good(old undecided, changes, count) { @has_all_good(undecided, changes, count) }
+
   if undecided.size < crowd.min_lanes { return false }
   sample = changes[undecided[undecided.size / 2]]
   members = undecided
@@ -242,7 +399,14 @@ fn Judge.refuse_as_crowd(
   if members.size < crowd.min_lanes or not @is_hard_work(sample, help) { return false }
 
   var unchanged = sample.unchanged()
-  for member in members { unchanged = min(unchanged, changes[member].unchanged()) }
+  for done, member in members {
+    invariant every one in members[..done] {
+      one < changes.size and unchanged <= changes[one].unchanged()
+    }
+
+    unchanged = min(unchanged, changes[member].unchanged())
+  }
+
   start = help.saved.latest(unchanged, @crowd_limit)
   ending = crowd.run(@code, @bytes, changes, members, start, @crowd_limit) else return false
   is_refused = match ending.outcome {
@@ -252,6 +416,13 @@ fn Judge.refuse_as_crowd(
   }
 
   if not is_refused { return false }
+  prove every member in ending.members {
+    member < changes.size and not @goal().is_met_by(changes[member])
+  } by {
+    moment_suits(self, help.saved, start, changes[member])
+    crowd_refuses_rightly(self, ending, start, changes[member])
+  }
+
   refused = Set.of(ending.members)
   undecided.retain(index => not refused.has(index))
   effort.add(Effort {
@@ -265,7 +436,9 @@ fn Judge.refuse_as_crowd(
 
 // A crowd can't skip a loop's passes, so it's no help with trials that are short or mostly skipped.
 fn Judge.is_hard_work(self, change: Change, help: Shortcuts) -> Bool {
-  var attempt = Trial(help.saved.latest(change.unchanged(), @step_limit))
+  proved require help.are_of(@code.reader, @bytes)
+
+  var attempt = @begin(change, help)
   @advance(change, edit attempt, sample_work, help) is none
     and attempt.steps_run() < 8 * sample_work
 }

@@ -4,6 +4,7 @@
 // that are still to be tried, and what the reader has to run through after it is already small.
 // It also lets one trace and one set of snapshots serve the whole sweep.
 import ./crash { Setup }
+import ./input
 import ./machine { Steps }
 import ./specimen { Specimen }
 import ./sweep { Style, Sweep }
@@ -24,7 +25,7 @@ type Survey {
 }
 
 pub fn reduce(setup: Setup, take bytes: List<u8>, core_count: Size = 1) -> Specimen {
-  require core_count > 0
+  require core_count > 0, bytes.size <= input.max_size
   claim fails == (setup.run(old bytes).ending is not :crashed(_))
   claim if succeeds { setup.run(old bytes).ending == :crashed(result.crash) }
   claim if succeeds { result.bytes.size <= (old bytes).size }
@@ -37,11 +38,11 @@ pub fn reduce(setup: Setup, take bytes: List<u8>, core_count: Size = 1) -> Speci
     invariant is_no_worse(best, first)
 
     size_before = best.bytes.size
-    sweep_all_sizes(setup, edit best, edit survey)
-    if best.bytes.size == size_before { search_blindly(setup, edit best, edit survey) }
+    sweep_all_sizes(edit best, edit survey)
+    if best.bytes.size == size_before { search_blindly(edit best, edit survey) }
 
     // The search only ends once this finds nothing, which is why no single byte can be deleted.
-    if best.bytes.size == size_before { run_sweep(setup, edit best, edit survey, 1, :bare) }
+    if best.bytes.size == size_before { run_sweep(edit best, edit survey, 1, :bare) }
     if best.bytes.size == size_before { break }
   }
 
@@ -53,41 +54,41 @@ pub fn reduce(setup: Setup, take bytes: List<u8>, core_count: Size = 1) -> Speci
 }
 
 spec fn is_no_worse(now: Specimen, before: Specimen) -> Bool {
-  now.crash == before.crash and now.bytes.size <= before.bytes.size
+  now.setup == before.setup and now.crash == before.crash and now.bytes.size <= before.bytes.size
 }
 
-fn sweep_all_sizes(setup: Setup, edit best: Specimen, edit survey: Survey?) {
+fn sweep_all_sizes(edit best: Specimen, edit survey: Survey?) {
   claim is_no_worse(best, old best)
 
   var size = best.bytes.size
   while size > 0 {
     is_fine = size <= fine_size
-    run_sweep(setup, edit best, edit survey, size, if is_fine { :fine } else { :coarse })
+    run_sweep(edit best, edit survey, size, if is_fine { :fine } else { :coarse })
     size = min(if is_fine { size - 1 } else { max(size / 2, fine_size) }, best.bytes.size)
   }
 }
 
 // Looks for cuts that the trace gives no hint of. This comes late, since a blind cut that happens
 // to keep the crash can leave a tangle that's hard to reduce.
-fn search_blindly(setup: Setup, edit best: Specimen, edit survey: Survey?) {
+fn search_blindly(edit best: Specimen, edit survey: Survey?) {
   claim is_no_worse(best, old best)
 
   size_before = best.bytes.size
   largest = min(blind_search_steps / (size_before + 1) / (best.steps + 1000), size_before)
   for size in reverse fine_size + 1..largest + 1 {
-    run_sweep(setup, edit best, edit survey, size, :fine)
+    run_sweep(edit best, edit survey, size, :fine)
     if best.bytes.size < size_before { return }
   }
 }
 
-fn run_sweep(setup: Setup, edit best: Specimen, edit survey: Survey?, size: Size, style: Style) {
+fn run_sweep(edit best: Specimen, edit survey: Survey?, size: Size, style: Style) {
   claim is_no_worse(best, old best)
 
-  var known = survey.take() else Survey { notes: best.trace(setup) }
+  var known = survey.take() else Survey { notes: best.trace() }
   size_before = best.bytes.size
   if not known.fruitless.has((size, style)) {
-    var plan = Sweep(known.notes, size, style)
-    while best.take_next(setup, plan, limit_for(style, setup, best)) is some(cut) { plan.pass(cut) }
+    var plan = Sweep(known.notes, size_before, size, style)
+    while best.take_next(plan, limit_for(style, best)) is some(cut) { plan.pass(cut) }
   }
 
   if best.bytes.size == size_before {
@@ -97,6 +98,6 @@ fn run_sweep(setup: Setup, edit best: Specimen, edit survey: Survey?, size: Size
 }
 
 // The last sweep, of single bytes, mustn't take any shortcut.
-fn limit_for(style: Style, setup: Setup, best: Specimen) -> Steps {
-  if style is :bare { setup.max_steps } else { best.quick_limit(setup) }
+fn limit_for(style: Style, best: Specimen) -> Steps {
+  if style is :bare { best.setup.max_steps } else { best.quick_limit() }
 }

@@ -2,9 +2,13 @@
 // any cut that it likes.
 import ./compiled { Code }
 import ./crash { Crash, Run, Setup }
+import ./goals { Goal }
 import ./input { Span }
 import ./judge { Effort, Finding, Judge, Shortcuts }
+import ./legs
 import ./machine { Steps }
+import ./model
+import ./runs
 import ./snapshots
 import ./sweep { Sweep }
 import ./tracer { Notes }
@@ -15,6 +19,7 @@ const patience = 32
 const max_windows_at_once = 16_384
 
 pub type Specimen {
+  pub readonly setup: read Setup,
   pub readonly bytes: List<u8>,
   pub readonly crash: Crash,
 
@@ -28,15 +33,17 @@ pub type Specimen {
   refusals: Size = 0,
   pub readonly effort: Effort = Effort {},
 }
+  // Whatever cuts have been kept, a run from the start on these bytes crashes in this way.
+  claim @setup.gives(@bytes, @crash) and @setup.end_on(@bytes)?.steps == @steps
+  claim @code.reader == @setup.reader and @help.are_of(@setup.reader, @bytes)
+  claim @bytes.size <= input.max_size
 
 pub data NoCrash { run: Run }
 
 // Also returns the notes from the run that found the crash.
 pub fn start(setup: Setup, take bytes: List<u8>, core_count: Size) -> (Specimen, Notes) {
-  claim if succeeds {
-    result.0.bytes == old bytes and setup.gives(old bytes, result.0.crash)
-  }
-
+  require bytes.size <= input.max_size
+  claim if succeeds { result.0.bytes == old bytes and result.0.setup == setup }
   claim if fails NoCrash { run } {
     run.tells_of(setup.end_on(old bytes), setup.caller_count) and run.ending is not :crashed(_)
   }
@@ -45,67 +52,120 @@ pub fn start(setup: Setup, take bytes: List<u8>, core_count: Size) -> (Specimen,
   run = notes.run
   :crashed(crash) = run.ending else fail NoCrash { run }
   code = compiled.compile(setup.reader)
-  (Specimen { bytes, crash, steps: run.steps, code, help: Shortcuts { saved }, core_count }, notes)
+  help = Shortcuts { saved }
+  (Specimen { setup, bytes, crash, steps: run.steps, code, help, core_count }, notes)
 }
 
 // Traces the reader on these bytes, and keeps the snapshots that come with that.
-pub fn Specimen.trace(edit self, setup: Setup) -> Notes {
-  claim @crash == old @crash and @bytes == old @bytes
+pub fn Specimen.trace(edit self) -> Notes {
+  claim @is_like(old self)
 
-  (notes, saved) = tracer.trace_with_snapshots(setup, @bytes)
+  (notes, saved) = tracer.trace_with_snapshots(@setup, @bytes)
   @help.saved = saved
   @help.may_survey = true
   notes
 }
 
+pub spec fn Specimen.is_like(self, other: Specimen) -> Bool {
+  @setup == other.setup
+    and @crash == other.crash
+    and @bytes == other.bytes
+    and @steps == other.steps
+}
+
 // Many cuts send a reader into an endless loop, so most sweeps give up on a run that takes much
 // longer than the one on these bytes.
-pub fn Specimen.quick_limit(self, setup: Setup) -> Steps {
-  @steps + min(@steps + 10_000, setup.max_steps - @steps)
+pub fn Specimen.quick_limit(self) -> Steps {
+  claim result <= @setup.max_steps
+
+  @steps + min(@steps + 10_000, @setup.max_steps - @steps)
+}
+
+// What a change has to do to be kept.
+pub spec fn Specimen.goal(self, step_limit: Int) -> Goal {
+  Goal {
+    reader: @setup.reader,
+    bytes: @bytes,
+    crash: @crash,
+    caller_count: @setup.caller_count,
+    step_limit,
+  }
 }
 
 // Makes the first of a sweep's changes with which the reader crashes in the same way, within the
 // limit. Returns its cut, or none if they're all refused.
-pub fn Specimen.take_next(edit self, setup: Setup, plan: Sweep, step_limit: Steps) -> Span? {
-  require step_limit <= setup.max_steps
-  claim @crash == old @crash
+pub fn Specimen.take_next(edit self, plan: Sweep, step_limit: Steps) -> Span? {
+  require step_limit <= @setup.max_steps
+  spec wanted = (old self).goal(step_limit).verdict(plan, 0, plan.window_count())
+  claim @crash == old @crash and @setup == old @setup and @setup.gives(@bytes, @crash)
   claim @bytes.size == (old @bytes).size - (result?.size() else 0)
   claim if result is none { @bytes == old @bytes }
 
-  kept = try @first_kept(setup, plan, step_limit)
+  // It's the change that plain runs would choose, one at a time, whatever shortcuts it takes.
+  claim result == wanted?.cut
+    and if wanted is some(change) { @bytes == input.changed(old @bytes, change) }
+
+  kept = try @first_kept(plan, step_limit)
+  spec (bytes, help, unchanged) = (@bytes, @help, kept.change.unchanged())
+  proof {
+    unfold @goal(step_limit).is_met_by(kept.change)
+    runs.more_steps_end_alike(
+      @setup.reader,
+      input.changed(bytes, kept.change),
+      model.start(@setup.reader),
+      step_limit,
+      @setup.max_steps,
+    )
+  }
+
   kept.change.apply(edit @bytes)
   @steps = kept.steps
   @help.saved.forget_after(kept.change.unchanged())
   @help.known.follow(kept.change)
+  proof {
+    snapshots.outlast_change(help.saved, @help.saved, @setup.reader, bytes, @bytes, unchanged)
+    legs.outlast_change(help.known, @help.known, @setup.reader, bytes, kept.change)
+  }
+
   @refusals = 0
   kept.change.cut
 }
 
 // No more windows are taken at once than have been refused in a row, which limits the work that's
 // wasted on those after a good one.
-fn Specimen.first_kept(edit self, setup: Setup, plan: Sweep, step_limit: Steps) -> judge.Kept? {
-  claim @crash == old @crash and @bytes == old @bytes
+fn Specimen.first_kept(edit self, plan: Sweep, step_limit: Steps) -> judge.Kept? {
+  spec goal = (old self).goal(step_limit)
+  claim @is_like(old self)
+  claim goal.is_true(result) and result?.change == goal.verdict(plan, 0, plan.window_count())
 
-  spacing = snapshots.spacing_for(setup.reader, @steps)
+  spacing = snapshots.spacing_for(@setup.reader, @steps)
   court = Judge {
     code: @code,
     bytes: @bytes,
     crash: @crash,
     steps_to_crash: @steps,
-    caller_count: setup.caller_count,
+    caller_count: @setup.caller_count,
     step_limit,
-    crowd_limit: min(@quick_limit(setup), step_limit),
+    crowd_limit: min(@quick_limit(), step_limit),
     core_count: @core_count,
   }
 
   var first = 0
   while first < plan.window_count() {
+    invariant 0 <= first <= plan.window_count() and goal.verdict(plan, 0, first) is none
+    invariant @help.are_of(@setup.reader, @bytes)
+
     end = min(first + @refusals.clamp(patience, max_windows_at_once), plan.window_count())
     finding: Finding = if @refusals < patience {
       court.search_in_turn(plan, first, end, edit @help, spacing)
     } else {
       @help.saved.extend(@code, @bytes, plan.window(first).start, step_limit, spacing)
       court.search_in_batches(plan, first, end, @help)
+    }
+
+    proof {
+      goals.verdicts_join(goal, plan, 0, first, end)
+      goals.verdicts_join(goal, plan, 0, end, plan.window_count())
     }
 
     @effort.add(finding.effort)

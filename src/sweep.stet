@@ -14,14 +14,37 @@ pub type Sweep {
   notes: read Notes,
   window_size: Size,
   style: Style,
-  end: Size,
+  pub readonly end: Size,
   made: List<Span> = [],
+} where window_size > if style is :coarse { 1 } else { 0 }
+
+pub fn Sweep.new(notes: Notes, file_size: Size, window_size: Size, style: Style) -> Sweep {
+  require window_size > if style is :coarse { 1 } else { 0 }
+  claim if style is :bare and window_size == 1 { result.tries_each_byte(file_size) }
+
+  Sweep { notes, window_size, style, end: file_size }
 }
 
-pub fn Sweep.new(notes: Notes, window_size: Size, style: Style) -> Sweep {
-  require window_size > if style is :coarse { 1 } else { 0 }
+// Whether the sweep is of plain deletions, one for each byte of a file, from the last to the first.
+pub spec fn Sweep.tries_each_byte(self, file_size: Int) -> Bool {
+  @style is :bare and @window_size == 1 and @end == file_size
+}
 
-  Sweep { notes, window_size, style, end: notes.marks.size() }
+// What `cuts_in` and `changes_for` return. What the trace suggests is only a guess, so it isn't
+// spelled out.
+pub spec fn Sweep.planned_cuts(self, index: Int) -> [Span] {
+  opaque
+
+  if not (0 <= index <= @end) { return [] }
+  end = max(@end - index * @stride(), 0)
+  @guessed_cuts(index) else [Span { start: max(end - @window_size, 0), end }]
+}
+
+pub spec fn Sweep.planned_changes(self, cut: Span, bytes: [u8]) -> [Change] {
+  opaque
+
+  if bytes.size > input.max_size { return [] }
+  (@adjusted_changes(cut, bytes) else []) + [input.bare(cut)]
 }
 
 fn Sweep.stride(self) -> Size {
@@ -30,6 +53,8 @@ fn Sweep.stride(self) -> Size {
 
 // Returns how many windows are left if no more cuts are made. The last begins the file.
 pub fn Sweep.window_count(self) -> Size {
+  claim result <= @end and if @tries_each_byte(@end) { result == @end }
+
   if @end == 0 { 0 } else { 1 + max(@end - @window_size, 0).ceil_div(@stride()) }
 }
 
@@ -39,21 +64,34 @@ pub fn Sweep.window(self, index: Size) -> Span {
 }
 
 pub fn Sweep.cuts_in(self, index: Size) -> List<Span> {
-  window = @window(index)
-  if @style is :coarse { proposals.for_window(@notes, window) } else { [window] }
+  require index <= @end
+  claim result == @planned_cuts(index)
+
+  @guessed_cuts(index) else [@window(index)]
 }
 
-// Adds a cut with all of its lengths adjusted, then all but the innermost, which may be what causes
-// the crash, and then none.
-pub fn Sweep.add_changes(self, cut: Span, bytes: [u8], edit changes: List<Change>) {
-  if @style is not :bare {
-    adjustments = @notes.lengths.adjustments(cut, @made)
-    for left_out in 0..min(adjustments.size, 2) {
-      changes.push(Change(cut, lengths.patches_for(adjustments[left_out..], bytes)))
-    }
-  }
+fn Sweep.guessed_cuts(self, index: Size) -> List<Span>? {
+  if @style is :coarse { proposals.for_window(@notes, @window(index)) } else { none }
+}
 
+// Returns a cut with all of its lengths adjusted, then all but the innermost, which may be what
+// causes the crash, and then none.
+pub fn Sweep.changes_for(self, cut: Span, bytes: [u8]) -> List<Change> {
+  require bytes.size <= input.max_size
+  claim result == @planned_changes(cut, bytes)
+
+  var changes = @adjusted_changes(cut, bytes) else []
   changes.push(Change(cut))
+  changes
+}
+
+fn Sweep.adjusted_changes(self, cut: Span, bytes: [u8]) -> List<Change>? {
+  if @style is :bare { return none }
+  adjustments = @notes.lengths.adjustments(cut, @made)
+  List.filled_by(
+    min(adjustments.size, 2),
+    left_out => Change(cut, lengths.patches_for(adjustments[left_out..], bytes)),
+  )
 }
 
 // Goes on from just before a cut that has been made.

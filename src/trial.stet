@@ -3,6 +3,9 @@ import ./compiled { Code }
 import ./input { Change, Input }
 import ./legs { Legs }
 import ./machine { Machine, Outcome, Steps }
+import ./model { State }
+import ./program { Program }
+import ./runs
 
 const work_between_looks = 4096
 
@@ -18,6 +21,41 @@ pub type Trial {
   // An earlier state to compare with, and how many times the reader has been looked at.
   earlier: Machine? = none,
   look_count: Int = 0,
+}
+
+// Whether the trial is where a run on this file may go on from.
+pub spec fn Trial.is_of(self, reader: Program, file: [u8]) -> Bool {
+  @machine.follows(model.start(reader), reader, file)
+    and if @earlier is some(state) { state.follows(model.start(reader), reader, file) }
+}
+
+// Whether the trial is of this input, and its route was made for that too.
+pub spec fn Trial.may_take(self, route: Route?, code: Code, input: Input) -> Bool {
+  @is_of(code.reader, input.contents())
+    and if route is some(Route { known, change, base }) {
+      base.reader == code.reader and known.suit(base, change, input.contents())
+    }
+}
+
+// A run that's back in an earlier state would have to end both sooner and later than it does.
+proof fn circle_never_ends(
+  reader: Program,
+  file: [u8],
+  earlier: Machine,
+  later: Machine,
+  step_limit: Int,
+) {
+  spec start = model.start(reader)
+
+  require earlier.follows(start, reader, file), later.follows(start, reader, file)
+  require earlier.steps < later.steps,
+    earlier.state() == State { ..later.state(), steps: earlier.steps }
+
+  claim model.end_of(reader, file, step_limit, start) is none
+
+  runs.ends_alike(reader, file, start, earlier.state(), earlier.horizon, file, step_limit)
+  runs.ends_alike(reader, file, start, later.state(), later.horizon, file, step_limit)
+  runs.sooner_ends_alike(reader, file, step_limit, later.state(), later.steps - earlier.steps)
 }
 
 pub fn Trial.new(snapshot: Machine) -> Trial {
@@ -36,23 +74,71 @@ pub fn Trial.advance(
   budget: Steps,
   route: Route? = none,
 ) -> Outcome? {
-  if budget < work_between_looks { return @machine.run_fast(code, input, step_limit, budget) }
+  spec reader = code.reader
+  spec file = input.contents()
+  spec start = model.start(reader)
+  spec is_sound = (old self).may_take(route, code, input)
+  claim if is_sound and result is none { @is_of(reader, file) }
+  claim if is_sound and result is some(outcome) {
+    @machine.end(outcome) == model.end_of(reader, file, step_limit, start)
+  }
+
+  if budget < work_between_looks {
+    return @run(code, input, step_limit, budget, machine.no_fence)
+  }
+
   for _ in 0..budget / work_between_looks {
+    invariant if is_sound { @is_of(reader, file) }
+
     var fence = machine.no_fence
     if route is some(Route { known, change, base }) {
+      spec before = @machine
       steps_before = @machine.steps
       fence = known.leap(edit @machine, change, input, step_limit, base)
+      proof if is_sound { machine.follows_on(before, @machine, start, reader, file) }
       @steps_skipped += @machine.steps - steps_before
     }
 
-    outcome = @machine.run_fast(code, input, step_limit, work_between_looks, fence)
+    outcome = @run(code, input, step_limit, work_between_looks, fence)
     if outcome is not none { return outcome }
-    if @earlier is some(state) and @machine.will_act_like(state) { return :out_of_steps }
+    if @earlier is some(state) and state.steps < @machine.steps and @machine.will_act_like(state) {
+      proof if is_sound { circle_never_ends(reader, file, state, @machine, step_limit) }
+      return :out_of_steps
+    }
+
     @look_count += 1
     if @look_count.is_power_of_two() { @earlier = @machine }
   }
 
   none
+}
+
+inline fn Trial.run(
+  edit self,
+  code: Code,
+  input: Input,
+  step_limit: Steps,
+  budget: Steps,
+  fence: Size,
+) -> Outcome? {
+  spec reader = code.reader
+  spec file = input.contents()
+  spec start = model.start(reader)
+  claim if (old self).is_of(reader, file) {
+    match result {
+      some(outcome) => @machine.end(outcome) == model.end_of(reader, file, step_limit, start)
+      none => @is_of(reader, file)
+    }
+  }
+
+  spec before = @machine
+  outcome = @machine.run_fast(code, input, step_limit, budget, fence)
+  proof if before.follows(start, reader, file) {
+    runs.ends_alike(reader, file, start, before.state(), before.horizon, file, step_limit)
+    if outcome is none { machine.follows_on(before, @machine, start, reader, file) }
+  }
+
+  outcome
 }
 
 pub fn Trial.finish(
@@ -62,6 +148,11 @@ pub fn Trial.finish(
   step_limit: Steps,
   route: Route? = none,
 ) -> Outcome {
+  claim if (old self).may_take(route, code, input) {
+    @machine.end(result)
+      == model.end_of(code.reader, input.contents(), step_limit, model.start(code.reader))
+  }
+
   @advance(code, input, step_limit, machine.no_pause, route)
     else panic("no step limit is that high")
 }

@@ -76,7 +76,8 @@ pub spec fn file_for(bytes: [u8], changes: [Change], member: Int) -> [u8] {
 // Whether a lane's change is one that the crowd's spans and size allow for.
 spec fn Crowd.allows(self, id: Int, seam: Int) -> Bool {
   change = @changes.get(id) else return false
-  change.cut.end <= @bytes.size
+  (any member in @members { member == id })
+    and change.cut.end <= @bytes.size
     and @input_size == @bytes.size - change.cut.size()
     and seam == change.cut.start
     and @seams.start <= seam <= @seams.end
@@ -110,6 +111,7 @@ spec fn Crowd.is_well_formed(self) -> Bool {
 spec fn Crowd.has_same_setting(self, before: Crowd) -> Bool {
   @bytes == before.bytes
     and @changes == before.changes
+    and @members == before.members
     and @input_size == before.input_size
     and @patched == before.patched
     and @seams == before.seams
