@@ -20,6 +20,14 @@ pub spec fn Goal.end_with(self, change: Change) -> End? {
   model.end_of(@reader, input.changed(@bytes, change), @step_limit, model.start(@reader))
 }
 
+pub spec fn Goal.is_met_on(self, file: [u8]) -> Bool {
+  crash.is_crash(
+    model.end_of(@reader, file, @step_limit, model.start(@reader)),
+    @crash,
+    @caller_count,
+  )
+}
+
 pub spec fn Goal.is_met_by(self, change: Change) -> Bool {
   opaque
 
@@ -87,4 +95,29 @@ pub proof fn verdicts_join(goal: Goal, plan: Sweep, first: Int, middle: Int, end
     == (goal.verdict(plan, first, middle) else goal.verdict(plan, middle, end))
 
   if middle < end { verdicts_join(goal, plan, first, middle, end - 1) }
+}
+
+// A sweep of single bytes only finds nothing if no byte can go.
+pub proof fn each_byte_is_tried(goal: Goal, plan: Sweep, count: Int) {
+  spec size = goal.bytes.size
+
+  require plan.tries_each_byte(size), 0 <= count <= size, size <= input.max_size
+  decreases count
+
+  claim if goal.verdict(plan, 0, count) is some(change) { change.cut.size() == 1 }
+  claim if goal.verdict(plan, 0, count) is none {
+    every at in size - count..size { not goal.is_met_on(goal.bytes.without(at)) }
+  }
+
+  if count == 0 { return }
+  each_byte_is_tried(goal, plan, count - 1)
+  at = size - count
+  cut = Span { start: at, end: at + 1 }
+  prove plan.planned_cuts(count - 1) == [cut] by { unfold plan.planned_cuts(count - 1) }
+  prove plan.planned_changes(cut, goal.bytes) == [input.bare(cut)] by {
+    unfold plan.planned_changes(cut, goal.bytes)
+  }
+
+  prove input.changed(goal.bytes, input.bare(cut)) == goal.bytes.without(at)
+  unfold goal.is_met_by(input.bare(cut))
 }

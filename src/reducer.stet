@@ -4,6 +4,7 @@
 // that are still to be tried, and what the reader has to run through after it is already small.
 // It also lets one trace and one set of snapshots serve the whole sweep.
 import ./crash { Setup }
+import ./goals
 import ./input
 import ./machine { Steps }
 import ./specimen { Specimen }
@@ -30,6 +31,11 @@ pub fn reduce(setup: Setup, take bytes: List<u8>, core_count: Size = 1) -> Speci
   claim if succeeds { setup.run(old bytes).ending == :crashed(result.crash) }
   claim if succeeds { result.bytes.size <= (old bytes).size }
   claim if succeeds { setup.run(result.bytes).ending == :crashed(result.crash) }
+  claim if succeeds {
+    every at in 0..result.bytes.size {
+      setup.run(result.bytes.without(at)).ending != :crashed(result.crash)
+    }
+  }
 
   (original, notes) = specimen.start(setup, bytes, core_count)
   spec first = original
@@ -51,6 +57,10 @@ pub fn reduce(setup: Setup, take bytes: List<u8>, core_count: Size = 1) -> Speci
   }
 
   best
+}
+
+spec fn needs_each_byte(best: Specimen) -> Bool {
+  every at in 0..best.bytes.size { not best.setup.gives(best.bytes.without(at), best.crash) }
 }
 
 spec fn is_no_worse(now: Specimen, before: Specimen) -> Bool {
@@ -82,13 +92,25 @@ fn search_blindly(edit best: Specimen, edit survey: Survey?) {
 }
 
 fn run_sweep(edit best: Specimen, edit survey: Survey?, size: Size, style: Style) {
+  spec is_last = style is :bare and size == 1
   claim is_no_worse(best, old best)
+  claim if is_last and best.bytes.size == (old best).bytes.size { needs_each_byte(best) }
 
   var known = survey.take() else Survey { notes: best.trace() }
   size_before = best.bytes.size
-  if not known.fruitless.has((size, style)) {
+  if style is :bare or not known.fruitless.has((size, style)) {
     var plan = Sweep(known.notes, size_before, size, style)
-    while best.take_next(plan, limit_for(style, best)) is some(cut) { plan.pass(cut) }
+    loop {
+      invariant is_no_worse(best, old best)
+      invariant if is_last and best.bytes.size == size_before { plan.tries_each_byte(size_before) }
+
+      proof if is_last and best.bytes.size == size_before {
+        goals.each_byte_is_tried(best.goal(best.setup.max_steps), plan, size_before)
+      }
+
+      cut = best.take_next(plan, limit_for(style, best)) else break
+      plan.pass(cut)
+    }
   }
 
   if best.bytes.size == size_before {
@@ -97,7 +119,7 @@ fn run_sweep(edit best: Specimen, edit survey: Survey?, size: Size, style: Style
   }
 }
 
-// The last sweep, of single bytes, mustn't take any shortcut.
+// The last sweep, of single bytes, mustn't give up on a slow run.
 fn limit_for(style: Style, best: Specimen) -> Steps {
   if style is :bare { best.setup.max_steps } else { best.quick_limit() }
 }
