@@ -5,6 +5,7 @@ import ./helpers {
 import ./input { Input }
 import ./machine { Machine }
 import ./plain_reducer
+import ./random_formats { Sample }
 import ./random_readers { random_bytes, random_setup }
 
 // Reduces an input, and checks the spec's promises by plain runs on plain copies.
@@ -139,6 +140,14 @@ test "the promises hold for readers with loops, choices and checksums" (seed: u3
   setup = random_setup(seed, 1000)
   original = random_bytes(seed, 80)
   if setup.run(original).ending is :crashed(_) { _ = checked_reduction(setup, original) }
+}
+
+test "the promises hold for long files, whose searches need all of the shortcuts" (seed: u32) {
+  set_time_limit(120s)
+  Sample { setup, bytes } = random_formats.sample(seed, record_count: 1800)
+  expect setup.run(bytes).steps > 80_000
+  small = checked_reduction(setup, bytes)
+  expect small.size < 100 and reduce(setup, bytes, core_count: 1).bytes == small
 }
 
 // The crash comes sooner without the middle two bytes than without the last two, which are tried
