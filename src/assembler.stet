@@ -8,10 +8,14 @@ type Statement { source: SourceLine, word: Text, arguments: List<Text> }
 
 pub fn assemble(text: Str, max_instructions: Size = program.max_instructions) -> Program {
   require max_instructions <= program.max_instructions
+  claim never panics
+  claim terminates
 
   var labels = Map<Text, u32>(), statements = List<Statement>()
   var memory_size: MemorySize? = none
   for index, line in text.lines() {
+    invariant statements.size <= max_instructions and are_within(labels, statements.size)
+
     line_number = index + 1
     (label, body) = split_label(without_comment(line))
     if label is some(name) {
@@ -41,12 +45,18 @@ pub fn assemble(text: Str, max_instructions: Size = program.max_instructions) ->
   }
 }
 
+spec fn are_within(labels: Map<Text, u32>, size: Int) -> Bool {
+  every _, address in labels { address <= size }
+}
+
 fn Statement.mistake(self, problem: Str) -> Mistake {
   Mistake { line_number: @source.number, problem }
 }
 
 // Finds a separator, passing over character constants such as ';' and ','.
 fn find_separator(text: Str, separator: u8) -> Size? {
+  claim if result is some(at) { at < text.size }
+
   var at = 0
   while at < text.size {
     if text[at] == separator { return at }
@@ -92,6 +102,8 @@ fn parse_memory_size(statement: Statement) -> MemorySize {
 }
 
 fn parse_instruction(statement: Statement, labels: Map<Text, u32>) -> Instruction {
+  claim if succeeds { result.target == 0 or labels.values().has(result.target) }
+
   op = Op.all.first_where(each_op => each_op.mnemonic == statement.word)
     else fail statement.mistake("there's no instruction called {statement.word}")
   if statement.arguments.size != op.operands.size {

@@ -121,9 +121,12 @@ type Draft {
   is_watched: List<Bool>,
   choices: List<Choice> = [],
   counted_loops: List<CountedLoop> = [],
-}
+} where is_watched.size == reader.code.size
 
 pub fn compile(reader: Program, keeps_memory: Bool = false, watched: [Bool] = []) -> Code {
+  require watched.is_empty() or watched.size == reader.code.size
+  claim never panics
+  claim terminates
   claim result.reader == reader
 
   has_load = reader.code.any(instruction => instruction.op.is_load())

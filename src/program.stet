@@ -155,4 +155,5 @@ pub data SourceLine { number: Int, text: Text }
 
 // An instruction's address is its index in both lists. Going past the last one ends the run.
 pub data Program { code: List<Instruction>, source: List<SourceLine>, memory_size: MemorySize }
-  where code.size <= max_instructions and code.all(instruction => instruction.target <= code.size)
+  where source.size == code.size <= max_instructions
+    and code.all(instruction => instruction.target <= code.size)
