@@ -327,12 +327,14 @@ fn try_range(instruction: Instruction) -> (u32, u32)? {
 
 // The entry at `from` runs straight on to the comparison at `first_test`.
 fn Draft.choice_for(self, from: Size, first_test: Size, subject: Register, mode: Known?) -> Choice {
-  require from <= first_test
+  require from <= first_test <= min(from + 2, @reader.code.size)
+  proved require from < first_test or @tested_at(from) == subject
   claim result.is_for(@reader, from, first_test, subject, mode)
   claim if result.passage is some(passage) { is_passage(passage, result.jumps, from) }
 
   var jumps = [Jump { target: 0, cost: 0 }; 256]
   for value in 0..256 {
+    invariant every done in 0..value { jumps[done].is_short(@reader, from) }
     invariant every registers: Registers {
       if registers[program.zero_slot] == 0
           and registers[subject] < value
@@ -349,6 +351,7 @@ fn Draft.choice_for(self, from: Size, first_test: Size, subject: Register, mode:
 }
 
 fn passage_in(jumps: [Jump; 256], from: Size) -> Passage? {
+  proved require every jump in jumps { 1 <= jump.steps(from) <= max_hops }
   claim if result is some(passage) { is_passage(passage, jumps, from) }
 
   // If there's a passage, then one of these few takes it.
@@ -369,12 +372,18 @@ pub data Known { slot: program.Slot, value: u32 }
 
 // Goes on from `start` through the jumps whose way is already known.
 fn Draft.follow(self, from: Size, start: Size, steps_taken: Size, known: [Known]) -> Jump {
+  require start <= @reader.code.size, steps_taken <= max_hops
+  claim if steps_taken > 0 or (known.first() is some(one) and @tested_at(start) == one.slot) {
+    result.is_short(@reader, from)
+  }
+
   claim every registers: Registers {
     if knows(known, registers) { result.is_way(@reader, from, start, steps_taken, registers) }
   }
 
   var at = start, steps = steps_taken
   while steps < max_hops {
+    invariant at <= @reader.code.size and steps <= max_hops and (steps > steps_taken or at == start)
     invariant steps >= steps_taken and every registers: Registers {
       if knows(known, registers) {
         hopped(@reader.code, start, steps - steps_taken, registers) == at

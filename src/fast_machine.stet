@@ -21,6 +21,10 @@ pub fn Machine.run_fast(
   budget: Steps,
   fence: Size = no_fence,
 ) -> Outcome? {
+  require @position < fence
+  proved require runs.fits(code.reader, @state())
+  claim never panics
+  claim terminates
   claim @has_run((old self).state(), code.reader, input.contents(), step_limit, result)
   claim @horizon >= old @horizon
 
@@ -39,8 +43,10 @@ pub fn Machine.run_fast_watched<W: Watcher>(
   fence: Size = no_fence,
 ) -> Outcome? {
   require @position < fence
+  proved require runs.fits(code.reader, @state())
   claim @has_run((old self).state(), code.reader, input.contents(), step_limit, result)
-  claim @horizon >= old @horizon
+  claim @horizon >= old @horizon and @steps >= old @steps
+  claim if result is none { runs.fits(code.reader, @state()) and @steps > old @steps }
   claim if (old onlooker).has_followed(code, input.contents(), (old self).state())
       and result is none | some(:out_of_steps) {
     onlooker.has_followed(code, input.contents(), @state())
@@ -55,6 +61,9 @@ pub fn Machine.run_fast_watched<W: Watcher>(
   var pause_at = @steps + min(budget, step_limit - @steps)
   loop {
     invariant @follows(start, code.reader, file) and @horizon >= old @horizon
+    invariant runs.fits(code.reader, @state()) and @steps >= old @steps
+    invariant 0 <= pause_at <= @steps + budget
+    decreases step_limit - @steps
     invariant if (old onlooker).has_followed(code, file, start) {
       onlooker.has_followed(code, file, @state())
     }
@@ -128,7 +137,13 @@ fn Machine.sprint<W: Watcher>(
   fence: Size,
   edit onlooker: W,
 ) {
+  proved require runs.fits(code.reader, @state())
+  proved require 0 <= pause_at <= @steps + no_pause
+  proved require -(1 << 32) <= last_step <= no_pause - code.entries.size - 2 * compiled.max_hops
   claim @follows((old self).state(), code.reader, input.contents()) and @horizon >= old @horizon
+  claim runs.fits(code.reader, @state())
+  claim 0 <= pause_at - old pause_at <= @steps - old @steps
+  claim @steps > old @steps or @position == old @position
   claim if (old onlooker).has_followed(code, input.contents(), (old self).state()) {
     onlooker.has_followed(code, input.contents(), @state())
   }
@@ -153,12 +168,17 @@ fn Machine.sprint<W: Watcher>(
 
     invariant runs.leads(code.reader, file, start, before, horizon)
     invariant position >= stretch.start and horizon >= old @horizon and address < 1 << 32
+    invariant runs.fits(code.reader, before) and stop == min(pause_at, last_step) and fuel > 0
+    invariant 0 <= pause_at - old pause_at <= before.steps - old @steps
+    invariant before.steps > old @steps or position == old @position
+    invariant address < entries.size or fuel > address
+    decreases last_step + entries.size - before.steps
     invariant if (old onlooker).has_followed(code, file, start) {
       onlooker.has_followed(code, file, before)
     }
 
     // Each case fetches just the operands that it has, and passes its op on as a constant.
-    entry = entries[address]
+    entry = entries.get(address) else break
     spec (entered, old_horizon) = (before, horizon)
     proof entry_is_known(code, address)
     place = Place { address, position, calls: @calls }
@@ -250,6 +270,15 @@ fn Machine.sprint<W: Watcher>(
         if passes > 0
             and steps + counted.steps < stop
             and onlooker.see_passes(counted, passes, place, registers) {
+          proof loops.skip_leads(
+            counted,
+            code.reader,
+            code.keeps_memory,
+            file,
+            entered,
+            passes,
+            Int.max_value(),
+          )
           skip_passes(counted, passes, bytes[position..], edit registers, edit memory)
           position += u32(passes * counted.advance)
 
@@ -288,9 +317,10 @@ fn Machine.sprint<W: Watcher>(
       }
       :leave => {
         caller = @calls.last() else break
+        cost = i32.of(address - caller) else break
         onlooker.see(:leave, entry, place, registers)
         @calls.truncate(@calls.size - 1)
-        jump = Jump { target: caller + 1, cost: i32(address - caller) }
+        jump = Jump { target: caller + 1, cost }
       }
       :stop => break
 
@@ -333,7 +363,7 @@ fn Machine.sprint<W: Watcher>(
       :scan => {
         mode = min(registers[entry.b.slot], entry.b.offset)
         mode_slot = if mode < entry.b.offset { entry.b.slot } else { program.zero_slot }
-        choice = choices[entry.index + mode]
+        choice = choices[Int(entry.index) + mode]
         end = min(bytes.size, Int(position) + 1 + max(fuel - address, 0) / (compiled.max_hops + 2))
         var at = Int(position)
         if at >= end { break }
@@ -348,6 +378,7 @@ fn Machine.sprint<W: Watcher>(
         while at + 1 < end and choice.jumps[bytes[at]].target == address {
           invariant position <= at < end
             and passing_cost(choice, address, file[position..at]) == fuel_before - fuel
+          invariant 0 <= fuel_before - fuel <= (at - position) * compiled.max_hops
 
           prove file[position..at + 1][..at - position] == file[position..at]
           fuel -= choice.jumps[bytes[at]].cost
@@ -538,10 +569,15 @@ fn skip_passes(
   edit registers: Registers,
   edit memory: [u8],
 ) {
-  proved require counted.is_well_formed()
+  require 0 <= passes < 1 << 30
+  proved require counted.is_well_formed() and passes * counted.advance <= ahead.size
+  proved require if counted.transfer is some(to) {
+    loops.value_of(to, registers) + passes * counted.advance <= memory.size
+  }
+
   claim registers == counted.advanced(old registers, passes)
   claim memory
-    == if counted.transfer is some(to) and 0 <= passes * counted.advance <= ahead.size {
+    == if counted.transfer is some(to) {
       model.overwritten(
         old memory,
         loops.value_of(to, old registers),

@@ -100,8 +100,8 @@ fn Judge.advance(
   budget: Steps,
   help: Shortcuts,
 ) -> Outcome? {
-  proved require help.are_of(@code.reader, @bytes)
-  claim if @is_true_of(change, old attempt, none) { @is_true_of(change, attempt, result) }
+  proved require help.are_of(@code.reader, @bytes) and @is_true_of(change, attempt, none)
+  claim @is_true_of(change, attempt, result)
 
   route = @route(change, help)
   attempt.advance(@code, Input.changed(@bytes, change), @step_limit, budget, route)

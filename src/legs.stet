@@ -60,12 +60,14 @@ pub fn Legs.new() -> Legs { Legs {} }
 
 // Divides the run on these bytes at some of its snapshots, and surveys the parts on all cores.
 pub fn Legs.of_run(code: Code, bytes: [u8], saved: Snapshots, run_steps: Steps) -> Legs {
+  proved require saved.are_of(code.reader, bytes)
   claim result.are_of(code.reader, bytes)
 
   var starts = List<Machine>()
   for moment in saved.some_moments(wanted_count) {
     // A leg starts at a read, since a trial can be stopped there by the end of its input.
     var start = copy moment
+    proof machine.follower_fits(start, code.reader, bytes)
     if start.run_fast(code, Input.whole(bytes), run_steps, work_to_read, Int(moment.position) + 1)
           is none
         and start.steps > (starts.last()?.steps else -1) {

@@ -25,9 +25,11 @@ pub data Test { address: u32?, op: Op, a: Linear, b: Linear, is_true: Bool, adva
 
 pub data Read { address: u32, advance: u32, width: u8 }
 
+pub type PassSteps = Int where 1 <= it <= max_body + 1
+
 pub data CountedLoop {
   back: Op,
-  steps: Int,
+  steps: PassSteps,
   counters: List<Slot> = [],
   strides: Registers = program.zeros,
   tests: List<Test> = [],
@@ -117,8 +119,7 @@ pub spec fn CountedLoop.is_at(self, reader: Program, end: Int, keeps_memory: Boo
 }
 
 pub spec fn CountedLoop.is_well_formed(self) -> Bool {
-  1 <= @steps <= max_body + 1
-    and @strides[program.zero_slot] == 0
+  @strides[program.zero_slot] == 0
     and (every slot in 0..=program.zero_slot { @strides[slot] == 0 or @counters.has(Slot(slot)) })
     and (every j in 0..@counters.size {
       every i in 0..j { @counters[i] != @counters[j] }
@@ -148,6 +149,7 @@ pub fn CountedLoop.sure_passes(
   claim 0 <= result <= max_passes
   claim if result > 1 {
     (result - 1) * @advance + max(@reach, @advance) <= bytes_left
+      and result * @steps <= steps_left
       and every check in @tests { @is_steady(check, registers, result) }
   }
 
@@ -202,17 +204,15 @@ inline fn CountedLoop.steady_passes(self, check: Test, registers: Registers, mos
 
 // Lowers a count of passes until the last of them starts within `room` of the first.
 inline fn within(passes: Int, room: Int, stride: Int) -> Int {
-  claim if passes >= 1 and room >= 0 {
-    1 <= result <= passes and every pass in 0..result { pass * stride <= room }
-  }
+  require 1 <= passes <= max_passes, room >= 0, -(1 << 32) <= stride <= 1 << 32
+  claim 1 <= result <= passes and every pass in 0..result { pass * stride <= room }
 
   if (passes - 1) * stride <= room { passes } else { room / stride + 1 }
 }
 
 inline fn before_wrap(passes: Int, value: u32, slope: Int) -> Int {
-  claim if passes >= 1 {
-    1 <= result <= passes and every pass in 0..result { 0 <= value + pass * slope < 1 << 32 }
-  }
+  require 1 <= passes <= max_passes, -(1 << 31) <= slope < 1 << 31
+  claim 1 <= result <= passes and every pass in 0..result { 0 <= value + pass * slope < 1 << 32 }
 
   if slope < 0 {
     within(passes, value, -slope)

@@ -17,6 +17,9 @@ pub const copied_per_step = 64
 
 pub type Steps = Int where 0 <= it <= 1 << 62
 
+// A run's last instruction may be a `copy`, which takes it past its limit.
+pub type StepCount = Int where 0 <= it <= (1 << 62) + (1 << 26)
+
 pub table FaultKind | description: Str {
   bad_load          | "load from outside memory"
   bad_store         | "store outside memory"
@@ -39,13 +42,13 @@ pub type Machine {
   // The address of each `call` that hasn't returned, outermost first.
   pub readonly calls: List<u32> = [],
   pub readonly position: u32 = 0,
-  pub readonly steps: Int = 0,
+  pub readonly steps: StepCount = 0,
 
   // The run so far would be the same on any input that has the same first `horizon` bytes. Once
   // the reader has found out where the input ends, this is beyond that end. Any instruction that
   // learns something about the input has to raise it, or snapshots would give wrong answers.
   pub readonly horizon: Int = 0,
-}
+} where calls.size <= max_call_depth
 
 pub spec fn Machine.state(self) -> State {
   State {
@@ -76,6 +79,13 @@ pub proof fn follows_on(
   claim after.follows(start, reader, bytes)
 
   runs.leads_on(reader, bytes, start, before.state(), after.state(), before.horizon, after.horizon)
+}
+
+pub proof fn follower_fits(moment: Machine, reader: Program, bytes: [u8]) {
+  require moment.follows(model.start(reader), reader, bytes)
+  claim runs.fits(reader, moment.state())
+
+  unfold runs.leads(reader, bytes, model.start(reader), moment.state(), moment.horizon)
 }
 
 // The model's account of a run that has stopped here.

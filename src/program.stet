@@ -82,9 +82,10 @@ pub fn Op.is_store(self) -> Bool { self is :store8 | :store16 | :store32 }
 
 pub fn Op.is_read(self) -> Bool { self is :read8 | :read16 | :read32 | :read16_be | :read32_be }
 
-// The next four say what an op does, for the fast machines. The plain machine has its own code for
-// that, so that the tests compare two separate accounts.
+// The next four say what an op does, for the fast machines. The plain machine and the model each
+// have their own account of that, so that no one slip can change them all.
 pub inline fn Op.result(self, a: u32, b: u32) -> u32 {
+  require @is_arithmetic(), b > 0 or self is not :divide | :remainder
   claim result == model.computed(self, a, b)
 
   match self {

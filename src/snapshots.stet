@@ -81,22 +81,21 @@ pub fn Snapshots.extend(
   spacing: Int,
 ) {
   require spacing > 0
-  claim if (old self).are_of(code.reader, base) { @are_of(code.reader, base) }
+  proved require @are_of(code.reader, base)
+  claim @are_of(code.reader, base)
 
   while @next_horizon <= unchanged {
-    invariant if (old self).are_of(code.reader, base) { @are_of(code.reader, base) }
+    invariant @are_of(code.reader, base)
 
     var running = copy @moments[@moments.size - 1]
     spec before = running
+    proof machine.follower_fits(running, code.reader, base)
     next_steps = running.steps + spacing
     if next_steps >= step_limit { return }
     if running.run_fast(code, Input.whole(base), next_steps, machine.no_pause) != :out_of_steps {
       @next_horizon = Int.max_value()
     } else {
-      proof if before.follows(model.start(code.reader), code.reader, base) {
-        machine.follows_on(before, running, model.start(code.reader), code.reader, base)
-      }
-
+      proof machine.follows_on(before, running, model.start(code.reader), code.reader, base)
       @next_horizon = running.horizon
       if running.horizon <= unchanged { @moments.push(running) }
     }
@@ -119,9 +118,13 @@ pub fn Snapshots.latest(self, unchanged: Size, step_limit: Steps) -> read Machin
 
 // Returns no more than about this many, evenly spread, and ending with the last.
 pub fn Snapshots.some_moments(self, count: Size) -> List<read Machine> {
+  claim every moment in result { @has(moment) }
+
   var picked = List<read Machine>()
   stride = @moments.size.ceil_div(count)
   for index in (@moments.size - 1) % stride..@moments.size by stride {
+    invariant every moment in picked { @has(moment) }
+
     picked.push(@moments[index])
   }
 

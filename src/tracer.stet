@@ -9,6 +9,7 @@ import ./lengths { Lengths }
 import ./machine { Machine }
 import ./marks { Marker, Marks }
 import ./relevance
+import ./runs
 import ./snapshots { Snapshots }
 
 // One core gathers clues in some of these batches, while another studies the rest.
@@ -56,6 +57,8 @@ fn find_lengths(setup: Setup, bytes: [u8]) -> Lengths {
   _ = batches.pipeline(
     Int.max_value(),
     (_, edit batch) => {
+      invariant has_ended or runs.fits(code.reader, running.state())
+
       if has_ended { return false }
       batch.clear()
       swap(edit batch, edit length_finder.clues)

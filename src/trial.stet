@@ -77,9 +77,11 @@ pub fn Trial.advance(
   spec reader = code.reader
   spec file = input.contents()
   spec start = model.start(reader)
-  spec is_sound = (old self).may_take(route, code, input)
-  claim if is_sound and result is none { @is_of(reader, file) }
-  claim if is_sound and result is some(outcome) {
+
+  proved require @may_take(route, code, input)
+
+  claim if result is none { @is_of(reader, file) }
+  claim if result is some(outcome) {
     @machine.end(outcome) == model.end_of(reader, file, step_limit, start)
   }
 
@@ -88,21 +90,21 @@ pub fn Trial.advance(
   }
 
   for _ in 0..budget / work_between_looks {
-    invariant if is_sound { @is_of(reader, file) }
+    invariant @is_of(reader, file)
 
     var fence = machine.no_fence
     if route is some(Route { known, change, base }) {
       spec before = @machine
       steps_before = @machine.steps
       fence = known.leap(edit @machine, change, input, step_limit, base)
-      proof if is_sound { machine.follows_on(before, @machine, start, reader, file) }
+      proof machine.follows_on(before, @machine, start, reader, file)
       @steps_skipped += @machine.steps - steps_before
     }
 
     outcome = @run(code, input, step_limit, work_between_looks, fence)
     if outcome is not none { return outcome }
     if @earlier is some(state) and state.steps < @machine.steps and @machine.will_act_like(state) {
-      proof if is_sound { circle_never_ends(reader, file, state, @machine, step_limit) }
+      proof circle_never_ends(reader, file, state, @machine, step_limit)
       return :out_of_steps
     }
 
@@ -124,16 +126,18 @@ inline fn Trial.run(
   spec reader = code.reader
   spec file = input.contents()
   spec start = model.start(reader)
-  claim if (old self).is_of(reader, file) {
-    match result {
-      some(outcome) => @machine.end(outcome) == model.end_of(reader, file, step_limit, start)
-      none => @is_of(reader, file)
-    }
+
+  proved require @is_of(reader, file)
+
+  claim match result {
+    some(outcome) => @machine.end(outcome) == model.end_of(reader, file, step_limit, start)
+    none => @is_of(reader, file)
   }
 
   spec before = @machine
+  proof machine.follower_fits(before, reader, file)
   outcome = @machine.run_fast(code, input, step_limit, budget, fence)
-  proof if before.follows(start, reader, file) {
+  proof {
     runs.ends_alike(reader, file, start, before.state(), before.horizon, file, step_limit)
     if outcome is none { machine.follows_on(before, @machine, start, reader, file) }
   }
@@ -148,10 +152,9 @@ pub fn Trial.finish(
   step_limit: Steps,
   route: Route? = none,
 ) -> Outcome {
-  claim if (old self).may_take(route, code, input) {
-    @machine.end(result)
-      == model.end_of(code.reader, input.contents(), step_limit, model.start(code.reader))
-  }
+  proved require @may_take(route, code, input)
+  claim @machine.end(result)
+    == model.end_of(code.reader, input.contents(), step_limit, model.start(code.reader))
 
   @advance(code, input, step_limit, machine.no_pause, route)
     else panic("no step limit is that high")

@@ -44,11 +44,16 @@ pub spec fn Jump.is_way(
 
 pub spec fn Jump.steps(self, from: Int) -> Int { @cost + @target - from }
 
+// Whether a jump stays in the code, and takes a few steps.
+pub spec fn Jump.is_short(self, reader: Program, from: Int) -> Bool {
+  @target <= reader.code.size and 1 <= @steps(from) <= max_hops
+}
+
 // Whether a jump stands for the one at `from`, whatever is in the registers.
 pub spec fn Jump.is_from(self, reader: Program, from: Int) -> Bool {
   opaque
 
-  from < reader.code.size and from >= 0 and every registers: Registers {
+  0 <= from < reader.code.size and @is_short(reader, from) and every registers: Registers {
     if registers[program.zero_slot] == 0 {
       @is_way(reader, from, reader.code[from].target, 1, registers)
     }
@@ -70,7 +75,7 @@ pub spec fn Choice.is_for(
 ) -> Bool {
   opaque
 
-  every registers: Registers {
+  (every jump in @jumps { jump.is_short(reader, from) }) and every registers: Registers {
     byte = registers[subject]
     if registers[program.zero_slot] == 0 and byte < 256 and is_in_mode(registers, mode) {
       @jumps[byte].is_way(reader, from, start, start - from, registers)
@@ -83,7 +88,7 @@ pub spec fn is_in_mode(registers: Registers, mode: Known?) -> Bool {
 }
 
 pub spec fn is_passage(passage: Passage, jumps: [Jump; 256], from: Int) -> Bool {
-  every byte in 0..256 {
+  1 <= passage.cost <= max_hops and every byte in 0..256 {
     is_exit(u8(byte), passage.exits)
       or (jumps[byte].target == from and jumps[byte].cost == passage.cost)
   }

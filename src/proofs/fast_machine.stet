@@ -44,6 +44,7 @@ proof fn entry_is_known(code: Code, address: Int) {
       and entry.a == instruction.a
       and entry.b == instruction.b
       and entry.jump.is_from(code.reader, address)
+      and entry.jump.is_short(code.reader, address)
       and if entry.action is :repeat {
         compiled.is_branch(instruction.op)
           and code.counted_loops.get(entry.index) is some(counted)
@@ -54,7 +55,19 @@ proof fn entry_is_known(code: Code, address: Int) {
       }
   }
 
+  claim if entry.action is :maybe { address + 2 < code.entries.size }
+  claim if entry.action is :scan { entry.index + entry.b.offset < code.choices.size }
+  claim if entry.action is :choose {
+    entry.jump.is_short(code.reader, address)
+      and code.choices.get(entry.index) is some(choice)
+      and every jump in choice.jumps { jump.is_short(code.reader, address) }
+  }
+
   unfold entry.is_at(code.reader, address, code.keeps_memory, code.choices, code.counted_loops)
+  unfold entry.jump.is_from(code.reader, address)
+  if code.choices.get(entry.index) is some(choice) {
+    unfold choice.is_for(code.reader, address, address, entry.to, none)
+  }
 }
 
 spec fn is_chosen(code: Code, state: State, jump: Jump?) -> Bool {
@@ -249,6 +262,7 @@ proof fn scan_is_known(code: Code, state: State, mode: Int) {
   spec entry = code.entries[state.address]
   spec choice = code.choices[entry.index + mode]
   claim choice.is_for_scan(code.reader, state.address, entry, mode)
+  claim every jump in choice.jumps { jump.is_short(code.reader, state.address) }
   claim compiled.is_byte_read(code.reader.code, state.address, entry.jump.target)
   claim code.reader.code[entry.jump.target].to == entry.to and entry.b.slot != entry.to
 
