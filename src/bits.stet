@@ -1,14 +1,20 @@
 // A set of places in a file, with a bit for each.
 
-pub type Bits { words: List<u64>, pub readonly size: Size }
+pub type Bits { words: List<u64>, pub readonly size: Size } where words.size == size / 64 + 1
 
 pub fn Bits.new(size: Size) -> Bits { Bits { words: List.filled(size / 64 + 1, u64(0)), size } }
 
 const all_ones = u64.max_value()
 
-pub inline fn Bits.has(self, at: Size) -> Bool { (@words[at / 64] >> (at % 64)) & 1 != 0 }
+pub inline fn Bits.has(self, at: Size) -> Bool {
+  proved require at < @size
+
+  (@words[at / 64] >> (at % 64)) & 1 != 0
+}
 
 pub inline fn Bits.add(edit self, start: Size, end: Size) {
+  proved require start <= end <= @size
+
   (first, last) = (start / 64, end / 64)
   (from_start, before_end) = (all_ones <<% (start % 64), ~(all_ones <<% (end % 64)))
   if first == last {
@@ -23,6 +29,7 @@ pub inline fn Bits.add(edit self, start: Size, end: Size) {
 // Returns the first place from `start` on that's in the set, or that isn't, or else `end`.
 pub fn Bits.next(self, is_in: Bool, start: Size, end: Size) -> Size {
   require start <= end <= @size
+  claim start <= result <= end
 
   flip = if is_in { 0 } else { all_ones }
   var index = start / 64, word = (@words[index] ^ flip) & (all_ones <<% (start % 64))
@@ -37,6 +44,7 @@ pub fn Bits.next(self, is_in: Bool, start: Size, end: Size) -> Size {
 // Returns where the gap that leads up to `end` begins, or `earliest` if that's later.
 pub fn Bits.gap_start(self, earliest: Size, end: Size) -> Size {
   require earliest <= end <= @size
+  claim earliest <= result <= end
 
   var index = end / 64, word = @words[index] & ~(all_ones <<% (end % 64))
   while word == 0 and index > earliest / 64 {

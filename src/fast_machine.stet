@@ -44,11 +44,11 @@ pub fn Machine.run_fast_watched<W: Watcher>(
 ) -> Outcome? {
   require @position < fence
   proved require runs.fits(code.reader, @state())
+  proved require onlooker.has_followed(code, input.contents(), @state())
   claim @has_run((old self).state(), code.reader, input.contents(), step_limit, result)
   claim @horizon >= old @horizon and @steps >= old @steps
   claim if result is none { runs.fits(code.reader, @state()) and @steps > old @steps }
-  claim if (old onlooker).has_followed(code, input.contents(), (old self).state())
-      and result is none | some(:out_of_steps) {
+  claim if result is none | some(:out_of_steps) {
     onlooker.has_followed(code, input.contents(), @state())
   }
 
@@ -62,11 +62,9 @@ pub fn Machine.run_fast_watched<W: Watcher>(
   loop {
     invariant @follows(start, code.reader, file) and @horizon >= old @horizon
     invariant runs.fits(code.reader, @state()) and @steps >= old @steps
-    invariant 0 <= pause_at <= @steps + budget
+    invariant 0 <= pause_at <= @steps + budget and (@steps > old @steps or @position < fence)
+    invariant onlooker.has_followed(code, file, @state())
     decreases step_limit - @steps
-    invariant if (old onlooker).has_followed(code, file, start) {
-      onlooker.has_followed(code, file, @state())
-    }
 
     spec (before, horizon) = (@state(), @horizon)
     @sprint(code, input, edit pause_at, step_limit - overrun, fence, edit onlooker)
@@ -75,9 +73,7 @@ pub fn Machine.run_fast_watched<W: Watcher>(
     spec (sprinted, sprint_horizon) = (@state(), @horizon)
     proof {
       unfold model.end_of(code.reader, file, step_limit, sprinted)
-      if runs.fits(code.reader, start) {
-        runs.ends_alike(code.reader, file, start, sprinted, @horizon, file, step_limit)
-      }
+      runs.ends_alike(code.reader, file, start, sprinted, @horizon, file, step_limit)
     }
 
     if @steps >= step_limit { return :out_of_steps }
@@ -96,9 +92,7 @@ pub fn Machine.run_fast_watched<W: Watcher>(
       moves.single_step_leads(move, @horizon)
       runs.leads_on(code.reader, file, start, sprinted, @state(), sprint_horizon, @horizon)
       unfold model.end_of(code.reader, file, step_limit, @state())
-      if runs.fits(code.reader, start) {
-        runs.ends_alike(code.reader, file, start, @state(), @horizon, file, step_limit)
-      }
+      runs.ends_alike(code.reader, file, start, @state(), @horizon, file, step_limit)
     }
 
     if @steps >= step_limit { return :out_of_steps }
@@ -138,15 +132,14 @@ fn Machine.sprint<W: Watcher>(
   edit onlooker: W,
 ) {
   proved require runs.fits(code.reader, @state())
+  proved require onlooker.has_followed(code, input.contents(), @state())
   proved require 0 <= pause_at <= @steps + no_pause
   proved require -(1 << 32) <= last_step <= no_pause - code.entries.size - 2 * compiled.max_hops
   claim @follows((old self).state(), code.reader, input.contents()) and @horizon >= old @horizon
   claim runs.fits(code.reader, @state())
   claim 0 <= pause_at - old pause_at <= @steps - old @steps
   claim @steps > old @steps or @position == old @position
-  claim if (old onlooker).has_followed(code, input.contents(), (old self).state()) {
-    onlooker.has_followed(code, input.contents(), @state())
-  }
+  claim onlooker.has_followed(code, input.contents(), @state())
 
   spec start = @state()
   spec file = input.contents()
@@ -172,10 +165,8 @@ fn Machine.sprint<W: Watcher>(
     invariant 0 <= pause_at - old pause_at <= before.steps - old @steps
     invariant before.steps > old @steps or position == old @position
     invariant address < entries.size or fuel > address
+    invariant onlooker.has_followed(code, file, before)
     decreases last_step + entries.size - before.steps
-    invariant if (old onlooker).has_followed(code, file, start) {
-      onlooker.has_followed(code, file, before)
-    }
 
     // Each case fetches just the operands that it has, and passes its op on as a constant.
     entry = entries.get(address) else break
@@ -443,12 +434,7 @@ fn Machine.sprint<W: Watcher>(
       moves.single_step_leads(move, horizon)
     }
 
-    prove if (old onlooker).has_followed(code, file, start) {
-      onlooker.has_followed(code, file, after)
-    } by {
-      cases entry.action
-    }
-
+    prove onlooker.has_followed(code, file, after) by { cases entry.action }
     proof runs.leads_on(code.reader, file, start, entered, after, old_horizon, horizon)
     if jump is some(taken) {
       address = taken.target

@@ -124,6 +124,8 @@ pub spec fn CountedLoop.is_well_formed(self) -> Bool {
     and (every j in 0..@counters.size {
       every i in 0..j { @counters[i] != @counters[j] }
     })
+    and (every one in @reads { 1 <= one.width <= @advance - one.advance })
+    and (every check in @tests { check.advance <= @advance })
     and (if @transfer is some(to) {
       @slope(to) == @advance and @advance <= 4 and @looks_ahead and @advance <= @reach
     })

@@ -104,7 +104,7 @@ pub spec fn Machine.has_run(
   outcome: Outcome?,
 ) -> Bool {
   (if outcome is none | some(:out_of_steps) { @follows(start, reader, bytes) })
-    and if outcome is some(ending) and runs.fits(reader, start) {
+    and if outcome is some(ending) {
       @end(ending) == model.end_of(reader, bytes, step_limit, start)
     }
 }

@@ -4,9 +4,10 @@
 // instruction, the depth of calls and the nearest caller. Between two reads with the same site
 // there's usually a whole number of records.
 import ./bits { Bits }
-import ./compiled { Entry }
+import ./compiled { Code, Entry }
 import ./input { Span }
 import ./loops { CountedLoop }
+import ./model { State }
 import ./program { Op, Register, Registers, Slot }
 import ./watcher { Place, Watcher }
 
@@ -35,6 +36,8 @@ pub fn Marks.size(self) -> Size { @is_read.size }
 // Returns a number for how a byte was first read: 0 if it wasn't, 1 if no site's read began there,
 // and otherwise 2 more than the site's index.
 pub fn Marks.at(self, at: Size) -> Int {
+  require at < @size()
+
   if not @is_read.has(at) { return 0 }
   2 + (@sites.find_where(starts => starts.extent(at, at) is not none) else -1)
 }
@@ -125,6 +128,9 @@ pub type Marker {
   pending: Size = 0,
   frontier: Size = 0,
 }
+  claim @pending <= @frontier <= @marks.size()
+  claim every _, index in @indexes { index < @marks.sites.size }
+  claim every (site, index) in @cache { site == no_site or index < @marks.sites.size }
 
 pub fn Marker.new(input_size: Size, memory_size: Size) -> Marker {
   Marker { marks: Marks { is_read: Bits(input_size), sites: [] }, memory_size }
@@ -144,6 +150,12 @@ pub fn Marker.finish(take self) -> Marks {
 }
 
 pub Marker is Watcher {
+  spec fn has_followed(self, _code: Code, file: [u8], _state: State) -> Bool {
+    @marks.size() == file.size
+  }
+
+  spec fn has_room_for(self, end: Int) -> Bool { end <= @marks.size() }
+
   inline fn see(edit self, op: Op, entry: Entry, place: Place, registers: Registers) {
     match op {
       :read8 => @mark(place, 1, 1)
@@ -170,6 +182,8 @@ pub Marker is Watcher {
     place: Place,
     _registers: Registers,
   ) -> Bool {
+    claim @marks.size() == old @marks.size()
+
     if counted.reads.is_empty() { return true }
     if counted.reads is [only] and only.width == counted.advance {
       @mark_streak(Place { ..place, address: only.address }, passes, only.width)
@@ -177,7 +191,11 @@ pub Marker is Watcher {
     }
 
     for pass in 0..passes {
+      invariant @marks.size() == old @marks.size()
+
       for one in counted.reads {
+        invariant @marks.size() == old @marks.size()
+
         position = u32(place.position + pass * counted.advance + one.advance)
         @mark(Place { address: one.address, position, calls: place.calls }, one.width, one.width)
       }
@@ -189,6 +207,8 @@ pub Marker is Watcher {
 
 // Does nothing if the read is about to fault.
 inline fn Marker.mark(edit self, place: Place, size: Size, width: u32) {
+  proved require size > 0
+
   at = place.position
   if at + size > @marks.size() { return }
   if at >= @frontier { @advance(at, at + size) } else if not @look_back(at, at + size) { return }
@@ -197,6 +217,9 @@ inline fn Marker.mark(edit self, place: Place, size: Size, width: u32) {
 }
 
 inline fn Marker.mark_streak(edit self, place: Place, count: Size, width: u32) {
+  proved require place.is_possible() and count > 0 and width > 0
+  proved require place.position + count * width <= min(@marks.size(), input.max_size)
+
   at = place.position
   if at >= @frontier {
     @advance(at, at + count * width)
@@ -207,14 +230,22 @@ inline fn Marker.mark_streak(edit self, place: Place, count: Size, width: u32) {
 }
 
 fn Marker.mark_each(edit self, place: Place, count: Size, width: u32) {
+  proved require place.is_possible() and width > 0
+  proved require place.position + count * width <= min(@marks.size(), input.max_size)
+  claim @marks.size() == old @marks.size()
+
   end = place.position + count * width
   if end <= @pending and @marks.is_read.next(false, place.position, end) == end { return }
   for at in place.position..end by width {
+    invariant @marks.size() == old @marks.size()
+
     @mark(Place { ..place, position: u32(at) }, width, width)
   }
 }
 
 inline fn Marker.advance(edit self, start: Size, end: Size) {
+  proved require @frontier <= start <= end <= @marks.size()
+
   if start > @frontier {
     @marks.is_read.add(@pending, @frontier)
     @pending = start
@@ -225,6 +256,9 @@ inline fn Marker.advance(edit self, start: Size, end: Size) {
 
 // Marks a read that begins before the frontier, and returns whether its first byte is new.
 fn Marker.look_back(edit self, start: Size, end: Size) -> Bool {
+  proved require start < end <= @marks.size()
+  claim @marks.size() == old @marks.size()
+
   @marks.is_read.add(@pending, @frontier)
   is_new = not @marks.is_read.has(start)
   @marks.is_read.add(start, end)
@@ -249,6 +283,9 @@ inline fn Marker.add_starts(edit self, place: Place, streak: Streak, width: u32)
 }
 
 fn Marker.add_to_uncached(edit self, site: Site, slot: Size, streak: Streak, width: u32) {
+  proved require slot < cache_size
+  claim @marks.size() == old @marks.size()
+
   if @indexes.get(site) is some(index) {
     @marks.sites[index].add(streak, width)
     @cache[slot] = (site, index)

@@ -44,6 +44,10 @@ pub fn Snapshots.of_run<W: Watcher>(
   edit onlooker: W,
 ) -> (Snapshots, Machine, Outcome) {
   spec start = model.start(code.reader)
+
+  require base.size <= input.max_size
+  proved require onlooker.has_followed(code, base, start)
+
   claim result.0.are_of(code.reader, base)
   claim result.1.end(result.2) == model.end_of(code.reader, base, step_limit, start)
 
@@ -51,10 +55,11 @@ pub fn Snapshots.of_run<W: Watcher>(
   max_count = min(wanted_count, traced_bytes / (reader.memory_size + 1)).round_up(2)
   var running = Machine(reader)
   var moments: List<Machine> = [running]
-  var spacing = spacing_for(reader, 0)
+  var spacing: Steps = spacing_for(reader, 0)
   proof runs.leads_to_itself(reader, base, start, 0)
   loop {
-    invariant running.follows(start, reader, base)
+    invariant running.follows(start, reader, base) and runs.fits(reader, running.state())
+    invariant onlooker.has_followed(code, base, running.state())
     invariant every moment in moments { moment.follows(start, reader, base) }
 
     spec before = running
@@ -66,7 +71,7 @@ pub fn Snapshots.of_run<W: Watcher>(
     if moments.size > max_count {
       for index in 1..moments.size.ceil_div(2) { moments.swap(index, 2 * index) }
       moments.truncate(moments.size.ceil_div(2))
-      spacing *= 2
+      spacing += min(spacing, machine.no_pause - spacing)
     }
   }
 }

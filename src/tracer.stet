@@ -35,6 +35,8 @@ pub fn trace_with_snapshots(setup: Setup, bytes: [u8]) -> (Notes, Snapshots) {
 }
 
 fn mark_reads(setup: Setup, bytes: [u8]) -> (Run, Marks, Snapshots) {
+  require bytes.size <= input.max_size
+  claim never panics
   claim result.0.tells_of(setup.end_on(bytes), setup.caller_count)
   claim result.2.are_of(setup.reader, bytes)
 
