@@ -1,5 +1,6 @@
 // Works out a reader's lengths from the clues that the finder gathers.
 import ./collector { Collector }
+import ./input
 import ./lengths { Length, Lengths, Unit }
 import ./origin { Origin }
 
@@ -13,11 +14,14 @@ pub type Kind =
   | bound      // It has made the position `number`, and compared another with it.
   | loop_test  // It has compared it with something that's `number` away.
   | carry      // The same, after passes of a loop that were all alike.
-  | agreement  // It has found it equal to the source of the clue before.
+  | agreement  // It has found it equal to the source of that place's loop test.
+
+// This is a value, a position plus the gap between two values, or such a gap.
+pub type Number = Int where -(1 << 32) < it < 1 << 33
 
 pub data Clue {
   source: Origin,
-  number: Int = 0,
+  number: Number = 0,
   position: u32 = 0,
 
   // The instruction and the depth of calls, for a loop's test.
@@ -25,6 +29,8 @@ pub data Clue {
   depth: u16 = 0,
   kind: Kind,
 }
+  where (kind is :carry or source.is_field())
+    and (kind is not :loop_test | :carry or 0 <= number < 1 << 32)
 
 // A comparison with a field, whose two sides were `gap` apart. If it's the test
 // of a loop that the field counts, the gap closes as the reader moves on. Then `unit` isn't 0, and
@@ -35,21 +41,26 @@ type LoopTest {
   gap: u32 = 0,
   items_start: u32 = 0,
   unit: u32 = 0,
-}
+} where unit == 0 or limit.is_field()
 
 pub type Notebook {
   bytes: [u8],
 
   // For each instruction and depth of calls, the last time that it compared a field.
-  loop_tests: List<List<LoopTest>>,
+  loop_tests: List<List<LoopTest>> = [],
   found: Collector = Collector(),
-}
+} where bytes.size <= input.max_size
 
-pub fn Notebook.new(bytes: [u8], instruction_count: Size) -> Notebook {
-  Notebook { bytes, loop_tests: List.filled(instruction_count, List<LoopTest>()) }
+pub fn Notebook.new(bytes: [u8]) -> Notebook {
+  require bytes.size <= input.max_size
+
+  Notebook { bytes }
 }
 
 pub fn Notebook.study(edit self, batch: [Clue]) {
+  claim never panics
+  claim terminates
+
   for index, clue in batch {
     batch.prefetch(index + 24)
     source = clue.source
@@ -61,11 +72,11 @@ pub fn Notebook.study(edit self, batch: [Clue]) {
       :bound => @note_end(source, clue.number, source.field().span().end)
       :loop_test => @follow_loop(clue.address, clue.depth, clue.position, source, u32(clue.number))
       :carry => {
-        edit last = @loop_tests[clue.address][clue.depth]
+        edit last = @last_test(clue.address, clue.depth)
         last.position = clue.position
         last.gap = u32(clue.number)
       }
-      :agreement => @note_agreement(batch[index - 1].source, source)
+      :agreement => @note_agreement(@last_test(clue.address, clue.depth).limit, source)
     }
   }
 }
@@ -78,20 +89,28 @@ pub fn Notebook.finish(take self) -> Lengths {
   (take @found).finish()
 }
 
+// Clues are guesses, so the notebook doesn't count on their sources being fields of this file.
+inline fn Notebook.value_of(self, source: Origin) -> Int? {
+  if not source.is_field() or source.field().span().end > @bytes.size { return none }
+  source.field().value_in(@bytes)
+}
+
 // A field has been turned into the position `end`, so it counts the bytes that lead up to there.
 inline fn Notebook.note_end(edit self, source: Origin, end: Int, earliest: Size) {
   unit = whole_unit(source.scale) else return
-  size = source.field().value_in(@bytes).checked_mul(unit) else Int.max_value()
+  size = (@value_of(source) else return).checked_mul(unit) else Int.max_value()
   @note(source, if size > end - earliest { earliest } else { end - size }, end, unit)
 }
 
 // Notices a check such as `size == 2 + 4 * count`, which may be all that the reader does with the
 // size. Checksums are compared like this too, so the count's items have to fill the size's bytes.
 fn Notebook.note_agreement(edit self, size: Origin, count: Origin) {
+  size_value = @value_of(size) else return
+  count_value = @value_of(count) else return
   (size_field, count_field) = (size.field(), count.field())
-  end = size_field.span().end + size_field.value_in(@bytes)
+  end = size_field.span().end + size_value
   bytes_per_item = count.scale / size.scale
-  items_start = F64(end) - F64(count_field.value_in(@bytes)) * bytes_per_item
+  items_start = F64(end) - F64(count_value) * bytes_per_item
   if end <= @bytes.size and 0.0 <= items_start - F64(count_field.span().end) <= max_header_rest {
     @note(size, size_field.span().end, end, 1)
     @note_end(origin.of_field(count_field, bytes_per_item), end, 0)
@@ -101,14 +120,13 @@ fn Notebook.note_agreement(edit self, size: Origin, count: Origin) {
 // Notices a loop such as `while count != 0` or `while i < count` that reads as it goes.
 inline fn Notebook.follow_loop(
   edit self,
-  address: Size,
-  depth: Size,
+  address: u32,
+  depth: u16,
   position: u32,
   limit: Origin,
   gap: u32,
 ) {
-  if depth >= @loop_tests[address].size { @loop_tests[address].grow_to(depth + 1, LoopTest {}) }
-  last = @loop_tests[address][depth]
+  last = copy @last_test(address, depth)
   var unit = u32(0)
   if last.limit.key == limit.key and position > last.position and gap < last.gap {
     unit = whole_unit(F64(position - last.position) * limit.scale / F64(last.gap - gap)) else 0
@@ -117,6 +135,15 @@ inline fn Notebook.follow_loop(
   items_start = if unit == last.unit { last.items_start } else { last.position }
   if unit != last.unit { @note_items(last) }
   @loop_tests[address][depth] = LoopTest { limit, position, gap, items_start, unit }
+}
+
+inline fn Notebook.last_test(edit self, address: u32, depth: u16) -> edit LoopTest {
+  if address >= @loop_tests.size { @loop_tests.grow_to(Int(address) + 1, List<LoopTest>()) }
+  if depth >= @loop_tests[address].size {
+    @loop_tests[address].grow_to(Int(depth) + 1, LoopTest {})
+  }
+
+  @loop_tests[address][depth]
 }
 
 inline fn Notebook.note_items(edit self, last: LoopTest) {

@@ -12,6 +12,9 @@ const cover_count = 64
 // No reader can note this, since a field there would be past the end of any input.
 const nothing = Length { field: Field { at: u32.max_value() }, start: 0, end: 1 }
 
+// This holds twice any list's size.
+type Count = Int where 0 <= it <= 1 << 57
+
 pub type Collector {
   // These are in order of rank. The first `tidy_count` of them have been trimmed.
   ranked: List<Length> = [],
@@ -24,8 +27,8 @@ pub type Collector {
 
   // A loop can note the same lengths over and over, which mustn't fill memory. So they're tidied
   // when this count, which includes any that were dropped at once, gets to `tidy_at`.
-  noted_count: Size = 0,
-  tidy_at: Size,
+  noted_count: Count = 0,
+  tidy_at: Count,
 }
 
 pub fn Collector.new(first_tidy_at: Size = 4096) -> Collector {
@@ -43,8 +46,7 @@ pub inline fn Collector.add(edit self, length: Length) {
     @ranked.push(length)
   }
 
-  @noted_count += 1
-  if @noted_count >= @tidy_at { @tidy() }
+  if @noted_count + 1 < @tidy_at { @noted_count += 1 } else { @tidy() }
 }
 
 pub fn Collector.finish(take self) -> Lengths {

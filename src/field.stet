@@ -24,6 +24,8 @@ fn Field.digit_at(self, digit: Int) -> Size {
 }
 
 pub inline fn Field.value_in(self, bytes: [u8]) -> Int {
+  claim 0 <= result < 1 << 32
+
   if @encoding is :varint { return @value_by_digits(bytes) }
   word = bytes.le32(@at) else return @value_by_digits(bytes)
   unused_bits = 32 - 8 * @width
@@ -35,8 +37,13 @@ pub inline fn Field.value_in(self, bytes: [u8]) -> Int {
 }
 
 fn Field.value_by_digits(self, bytes: [u8]) -> Int {
+  require @span().end <= bytes.size
+  claim 0 <= result < 1 << 32
+
   var value = 0
   for digit in reverse 0..Int(@width) {
+    invariant 0 <= value < 1 << (8 * (@width - digit))
+
     value = value * @encoding.radix + Int(bytes[@digit_at(digit)]) % @encoding.radix
   }
 

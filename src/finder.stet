@@ -3,6 +3,7 @@
 import ./clues { Clue }
 import ./compiled { Entry }
 import ./field { Encoding, Field }
+import ./input
 import ./loops { CountedLoop }
 import ./origin { Origin, Value }
 import ./program { Op, Program, Register, Registers, Slot }
@@ -10,7 +11,7 @@ import ./relevance { Relevance }
 import ./watcher { Place, Watcher }
 
 pub type Finder {
-  input_size: Size,
+  input_size: u32,
   is_watched: List<Bool>,
 
   // Only the origins that a watched instruction will use are kept up to date.
@@ -22,8 +23,10 @@ pub type Finder {
 }
 
 pub fn Finder.new(reader: Program, relevant: Relevance, input_size: Size) -> Finder {
+  require input_size <= input.max_size
+
   Finder {
-    input_size,
+    input_size: u32(input_size),
     is_watched: relevant.is_watched,
     memory: List.filled(if relevant.needs_memory { reader.memory_size } else { 0 }, origin.other),
   }
@@ -51,7 +54,7 @@ pub Finder is Watcher {
         @clues.push(Clue { kind: :offset, source: a.origin, number: a.number })
       }
       :tell => @registers[to] = origin.of_position(place.position)
-      :input_size => @registers[to] = origin.of_position(u32(@input_size))
+      :input_size => @registers[to] = origin.of_position(@input_size)
       :if_equal | :if_unequal | :if_below | :if_at_most | :if_above | :if_at_least => {
         @compare(place, a, b)
       }
@@ -106,7 +109,7 @@ pub Finder is Watcher {
 }
 
 fn Finder.watched_address(self, check: loops.Test) -> u32? {
-  if @is_watched[try check.address] { check.address } else { none }
+  if @is_watched.get(try check.address) == true { check.address } else { none }
 }
 
 fn Finder.may_note_in_each_pass(self, check: loops.Test, registers: Registers) -> Bool {
@@ -124,6 +127,8 @@ inline fn Finder.load(self, address: Size, width: Size) -> Origin {
 }
 
 fn sum_of_bytes(parts: [Origin]) -> Origin {
+  require 1 <= parts.size <= 4
+
   var loaded = parts[0]
   for i in 1..parts.size {
     loaded = origin.sum(loaded, parts[i].times(F64(1 << (8 * i))))
@@ -144,7 +149,7 @@ inline fn read_at(place: Place, width: field.Width, encoding: Encoding) -> Origi
 }
 
 fn Finder.read_block(edit self, position: u32, address: Size, size: Size) {
-  if position + size > @input_size or address + size > @memory.size { return }
+  if Int(position) + size > @input_size or address + size > @memory.size { return }
   for i, edit cell in @memory[address..address + size] {
     cell = origin.of_field(Field { at: u32(position + i) })
   }
@@ -179,7 +184,7 @@ inline fn Finder.compare_with_limit(
     @clues.push(Clue { kind, source: limit, number: cursor.at() + gap })
   } else {
     @clues.push(loop_clue(:loop_test, place, limit, gap.abs()))
-    if gap == 0 and cursor.is_field() { @clues.push(Clue { kind: :agreement, source: cursor }) }
+    if gap == 0 and cursor.is_field() { @clues.push(loop_clue(:agreement, place, cursor, 0)) }
   }
 }
 

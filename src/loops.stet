@@ -131,9 +131,9 @@ pub spec fn CountedLoop.is_well_formed(self) -> Bool {
     })
 }
 
-// Returns a value in a later pass, which has to be a sure one.
+// Returns a value in a later pass.
 pub fn CountedLoop.value_in(self, pass: Size, value: Linear, registers: Registers) -> u32 {
-  u32(value.value(registers) + pass * @slope(value))
+  value.value(registers) +% u32.wrap(pass) *% @strides[value.slot] *% value.factor
 }
 
 // Returns how much a value goes up by in each pass.

@@ -13,6 +13,9 @@ import ./program { Op }
 // time. The key's top half is where the field or the position is. Below that are a field's encoding
 // and width, or else the position's flag.
 pub type Origin { pub readonly key: u64, pub readonly scale: F64 = 1.0 }
+  claim if @is_field() {
+    @key & width_mask <= field.max_width and (@key >> 8) & 3 < Encoding.all.size
+  }
 
 const width_mask = 7
 const position_flag = 8
@@ -34,6 +37,8 @@ pub inline fn Origin.is_position(self) -> Bool { @key & position_flag != 0 }
 pub inline fn Origin.at(self) -> u32 { u32(@key >> 32) }
 
 pub inline fn Origin.field(self) -> Field {
+  proved require @is_field()
+
   Field { at: @at(), width: Width(@key & width_mask), encoding: Encoding.all[Int((@key >> 8) & 3)] }
 }
 
@@ -79,12 +84,16 @@ pub inline fn is_later(a: Origin, b: Origin) -> Bool {
 }
 
 fn sum_of_fields(a: Origin, b: Origin) -> Origin {
+  proved require a.is_field() and b.is_field()
+
   (first, second) = if a.at() <= b.at() { (a, b) } else { (b, a) }
   joined(first, second) else second
 }
 
 // Recognizes two neighbors that the reader is putting together into one number.
 fn joined(first: Origin, second: Origin) -> Origin? {
+  proved require first.is_field() and second.is_field()
+
   if first.field().span().end != second.at() { return none }
   width = try Width.of(first.field().width + second.field().width)
   for encoding in Encoding.all {

@@ -23,6 +23,10 @@ type Kinds = [Kind; program.register_count + 1]
 type RegisterSet = u32
 
 pub fn of(reader: Program) -> Relevance {
+  claim never panics
+  claim terminates
+  claim result.is_watched.size == reader.code.size
+
   code = reader.code[..]
   graph = successors(code)
   var kinds = find_kinds(code, graph, :plain)
@@ -40,7 +44,7 @@ pub fn of(reader: Program) -> Relevance {
   Relevance { is_watched, needs_memory: false }
 }
 
-fn any_at(code: [Instruction], is_wanted: fn(Size, Instruction) -> Bool) -> Bool {
+inline fn any_at(code: [Instruction], is_wanted: fn(Size, Instruction) -> Bool) -> Bool {
   for at, instruction in code {
     if is_wanted(at, instruction) { return true }
   }
@@ -51,9 +55,14 @@ fn any_at(code: [Instruction], is_wanted: fn(Size, Instruction) -> Bool) -> Bool
 // Returns where the run may go from each address. The address after the last is the run's end, and
 // the one after that stands between every `ret` and every place that one may lead to.
 fn successors(code: [Instruction]) -> List<List<Size>> {
+  proved require every instruction in code { instruction.target <= code.size }
+  claim is_graph_of(result, code)
+
   returning = code.size + 1
   var graph = List.filled(code.size + 2, List<Size>())
   for at, Instruction { op, target, .. } in code {
+    invariant is_graph_of(graph, code)
+
     graph[at] = match op {
       :halt | :abort => []
       :leave => [returning]
@@ -67,20 +76,60 @@ fn successors(code: [Instruction]) -> List<List<Size>> {
   graph
 }
 
+spec fn is_graph_of(graph: [List<Size>], code: [Instruction]) -> Bool {
+  graph.size == code.size + 2 and every nexts in graph { are_below(nexts, graph.size) }
+}
+
+spec fn are_below(addresses: [Size], end: Int) -> Bool {
+  every at in addresses { at < end }
+}
+
 // Returns the registers' kinds before each instruction, given the kind that a load has.
 fn find_kinds(code: [Instruction], graph: [List<Size>], loaded: Kind) -> List<Kinds> {
+  proved require is_graph_of(graph, code)
+  claim result.size == graph.size
+
   var kinds = List<Kinds>.filled(graph.size, [:plain; program.register_count + 1])
   var pending = List.filled_by(graph.size, index => graph.size - 1 - index)
   while pending.pop() is some(at) {
+    invariant kinds.size == graph.size and are_below(pending, graph.size)
+    decreases kinds.sum(room_in) + pending.size
+
+    spec left = kinds.sum(room_in) + pending.size
     after = if at < code.size { kinds_after(code[at], kinds[at], loaded) } else { kinds[at] }
     for next in graph[at] {
-      before = kinds[next]
-      for slot, edit kind in kinds[next] { kind = either(kind, after[slot]) }
-      if kinds[next] != before { pending.push(next) }
+      invariant kinds.size == graph.size and are_below(pending, graph.size)
+      invariant kinds.sum(room_in) + pending.size <= left
+
+      joined = widened(kinds[next], after)
+      if joined != kinds[next] {
+        kinds[next] = joined
+        pending.push(next)
+      }
     }
   }
 
   kinds
+}
+
+fn widened(kinds: Kinds, others: Kinds) -> Kinds {
+  claim result == kinds or room_in(result) < room_in(kinds)
+
+  var all = kinds
+  for slot, other in others {
+    invariant all == kinds or room_in(all) < room_in(kinds)
+
+    all[slot] = either(all[slot], other)
+  }
+
+  all
+}
+
+// How many more times these kinds can be widened.
+spec fn room_in(kinds: Kinds) -> Int {
+  claim result >= 0
+
+  kinds.sum(kind => if kind is :plain { 2 } else if kind is :anything { 0 } else { 1 })
 }
 
 fn either(a: Kind, b: Kind) -> Kind {
@@ -141,14 +190,28 @@ fn find_watched(
   kinds: [Kinds],
   needs_memory: Bool,
 ) -> List<Bool> {
+  proved require is_graph_of(graph, code) and kinds.size == graph.size
+  claim result.size == code.size
+
   var sources = List.filled(graph.size, List<Size>())
   for at, nexts in graph {
-    for next in nexts { sources[next].push(at) }
+    invariant is_graph_of(sources, code)
+
+    for next in nexts {
+      invariant is_graph_of(sources, code)
+
+      sources[next].push(at)
+    }
   }
 
   var is_watched = List.filled(code.size, false), pending = List.filled_by(graph.size, at => at)
   var needed_after = List<RegisterSet>.filled(graph.size, 0)
   while pending.pop() is some(at) {
+    invariant is_watched.size == code.size and needed_after.size == graph.size
+    invariant are_below(pending, graph.size)
+    decreases needed_after.sum(room_for_bits) + pending.size
+
+    spec left = needed_after.sum(room_for_bits) + pending.size
     var needed = needed_after[at]
     if code.get(at) is some(instruction) {
       op = instruction.op
@@ -161,13 +224,22 @@ fn find_watched(
     }
 
     for source in sources[at] {
-      if needed & ~needed_after[source] != 0 { pending.push(source) }
-      needed_after[source] |= needed
+      invariant needed_after.size == graph.size and are_below(pending, graph.size)
+      invariant needed_after.sum(room_for_bits) + pending.size <= left
+
+      joined = needed_after[source] | needed
+      if joined > needed_after[source] {
+        needed_after[source] = joined
+        pending.push(source)
+      }
     }
   }
 
   is_watched
 }
+
+// This goes down whenever a register is added.
+spec fn room_for_bits(set: RegisterSet) -> Int { u32.max_value() - set }
 
 fn bit_for(slot: program.Slot) -> RegisterSet { u32(1) << slot }
 

@@ -61,6 +61,7 @@ pub fn Snapshots.of_run<W: Watcher>(
     invariant running.follows(start, reader, base) and runs.fits(reader, running.state())
     invariant onlooker.has_followed(code, base, running.state())
     invariant every moment in moments { moment.follows(start, reader, base) }
+    decreases (1 << 63) - running.steps
 
     spec before = running
     proof runs.ends_alike(reader, base, start, before.state(), before.horizon, base, step_limit)

@@ -19,6 +19,9 @@ const work_per_batch = 16_384
 pub data Notes { run: Run, marks: Marks, lengths: Lengths }
 
 pub fn trace(setup: Setup, bytes: [u8]) -> Notes {
+  require bytes.size <= input.max_size
+  claim never panics
+  claim terminates
   claim result.run.tells_of(setup.end_on(bytes), setup.caller_count)
 
   trace_with_snapshots(setup, bytes).0
@@ -26,6 +29,7 @@ pub fn trace(setup: Setup, bytes: [u8]) -> Notes {
 
 // The marks and the lengths don't depend on each other, so each has a run and a core of its own.
 pub fn trace_with_snapshots(setup: Setup, bytes: [u8]) -> (Notes, Snapshots) {
+  require bytes.size <= input.max_size
   claim result.0.run.tells_of(setup.end_on(bytes), setup.caller_count)
   claim result.1.are_of(setup.reader, bytes)
 
@@ -36,7 +40,6 @@ pub fn trace_with_snapshots(setup: Setup, bytes: [u8]) -> (Notes, Snapshots) {
 
 fn mark_reads(setup: Setup, bytes: [u8]) -> (Run, Marks, Snapshots) {
   require bytes.size <= input.max_size
-  claim never panics
   claim result.0.tells_of(setup.end_on(bytes), setup.caller_count)
   claim result.2.are_of(setup.reader, bytes)
 
@@ -47,6 +50,8 @@ fn mark_reads(setup: Setup, bytes: [u8]) -> (Run, Marks, Snapshots) {
 }
 
 fn find_lengths(setup: Setup, bytes: [u8]) -> Lengths {
+  require bytes.size <= input.max_size
+
   relevant = relevance.of(setup.reader)
   if not relevant.is_watched.has(true) { return Lengths([]) }
   code = compiled.compile(setup.reader, watched: relevant.is_watched)
@@ -54,7 +59,7 @@ fn find_lengths(setup: Setup, bytes: [u8]) -> Lengths {
 
   // The box keeps it off the cache lines that the other core writes, which saves a quarter of the
   // time.
-  var notebook = Box.of(Notebook(bytes, setup.reader.code.size)), has_ended = false
+  var notebook = Box.of(Notebook(bytes)), has_ended = false
   var batches = List.filled(batch_count, List<Clue>())
   _ = batches.pipeline(
     Int.max_value(),
