@@ -24,7 +24,6 @@ pub trait Watcher {
   // An instruction is running, and may be about to fault. Its operands are still in the registers.
   // The machine passes `op` as a constant, so an inline method costs only what that case does.
   see(edit self, op: Op, entry: Entry, place: Place, registers: Registers)
-    proved require place.is_possible()
 
   // A shortcut is comparing one register with constants, and may combine another with a constant.
   see_choice(edit self, tested: Register, changed: Register)
