@@ -26,7 +26,8 @@ pub fn Machine.run_fast(
   claim never panics
   claim terminates
   claim @has_run((old self).state(), code.reader, input.contents(), step_limit, result)
-  claim @horizon >= old @horizon
+  claim @horizon >= old @horizon and (result is not none or @steps > old @steps)
+  claim if result == :out_of_steps { @steps >= step_limit }
 
   var nobody = Nobody {}
   @run_fast_watched(code, input, step_limit, budget, edit nobody, fence)
@@ -48,6 +49,7 @@ pub fn Machine.run_fast_watched<W: Watcher>(
   claim @has_run((old self).state(), code.reader, input.contents(), step_limit, result)
   claim @horizon >= old @horizon and @steps >= old @steps
   claim if result is none { runs.fits(code.reader, @state()) and @steps > old @steps }
+  claim if result == :out_of_steps { @steps >= step_limit }
   claim if result is none | some(:out_of_steps) {
     onlooker.has_followed(code, input.contents(), @state())
   }

@@ -8,6 +8,9 @@ pub data Span { start: Size, end: Size } where start <= end
 
 pub fn Span.size(self) -> Size { @end - @start }
 
+// Whether a file of this size has these bytes, and there's at least one.
+pub spec fn Span.is_cut_of(self, file_size: Int) -> Bool { @start < @end <= file_size }
+
 pub fn Span.overlaps(self, other: Span) -> Bool { max(@start, other.start) < min(@end, other.end) }
 
 pub fn Span.joined_with(self, other: Span) -> Span {

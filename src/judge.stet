@@ -84,8 +84,7 @@ fn Judge.route(self, change: Change, help: Shortcuts) -> Route {
 
 // Returns a trial that starts from the last snapshot that suits a change.
 fn Judge.begin(self, change: Change, help: Shortcuts) -> Trial {
-  proved require help.are_of(@code.reader, @bytes)
-  require change.cut.end <= @bytes.size
+  proved require help.are_of(@code.reader, @bytes) and change.cut.is_cut_of(@bytes.size)
   claim @is_true_of(change, result, none)
 
   moment = help.saved.latest(change.unchanged(), @step_limit)
@@ -102,6 +101,7 @@ fn Judge.advance(
 ) -> Outcome? {
   proved require help.are_of(@code.reader, @bytes) and @is_true_of(change, attempt, none)
   claim @is_true_of(change, attempt, result)
+  claim if result is none { attempt.machine.steps > (old attempt).machine.steps }
 
   route = @route(change, help)
   attempt.advance(@code, Input.changed(@bytes, change), @step_limit, budget, route)
@@ -132,6 +132,7 @@ pub fn Judge.search_in_turn(
   spacing: Int,
 ) -> Finding {
   proved require help.are_of(@code.reader, @bytes)
+  proved require plan.end <= @bytes.size and end <= plan.window_count()
   claim help.are_of(@code.reader, @bytes) and @has_found(result, @goal().verdict(plan, first, end))
 
   var finding = Finding {}, running = List<Running>()
@@ -201,6 +202,7 @@ fn Judge.run_down(
       and @are_true(running)
       and @goal().is_true(finding.kept)
     invariant (@first_running(running) else finding.kept?.change) == wanted
+    decreases (running.size, running.first()?.steps_left() else 0)
 
     @drop_ended(edit running, edit finding)
     if running.size <= (if finding.kept is none { most } else { 0 }) { return }
@@ -214,9 +216,7 @@ fn Judge.run_down(
       invariant running.size == before.size and @are_true(running)
       invariant every i in 0..running.size { running[i].change == before[i].change }
 
-      if one.outcome is none {
-        one.outcome = @advance(one.change, edit one.attempt, round_work, help)
-      }
+      one.outcome = @advance(one.change, edit one.attempt, round_work, help)
     })
 
     proof same_changes_are_judged_alike(self, before, running)
@@ -229,11 +229,15 @@ fn Judge.drop_ended(self, edit running: List<Running>, edit finding: Finding) {
   claim @are_true(running) and @goal().is_true(finding.kept)
   claim (@first_running(running) else finding.kept?.change)
     == (@first_running(old running) else (old finding).kept?.change)
+  claim running.size < (old running).size or running == old running
+  claim every one in running { one.outcome is none }
 
   spec all = running
   for done, one in running.take() {
     invariant @are_true(running) and finding.kept == old finding.kept
     invariant @first_running(running) == @first_running(all[..done])
+    invariant running.size < done or running == all[..done]
+    invariant every earlier in running { earlier.outcome is none }
 
     prove all[..done + 1][..done] == all[..done]
     outcome = one.outcome else {
@@ -259,6 +263,7 @@ pub fn Judge.search_in_batches(
   help: Shortcuts,
 ) -> Finding {
   proved require help.are_of(@code.reader, @bytes)
+  proved require plan.end <= @bytes.size and end <= plan.window_count()
   require first < end
   claim @has_found(result, @goal().verdict(plan, first, end))
 
@@ -299,16 +304,19 @@ pub fn Judge.search_in_batches(
 
 fn Judge.search_batch(self, plan: Sweep, first: Size, end: Size, help: Shortcuts) -> Finding {
   proved require help.are_of(@code.reader, @bytes)
+  proved require plan.end <= @bytes.size and end <= plan.window_count()
   claim @has_found(result, @goal().verdict(plan, first, end))
 
   var changes = List<Change>()
   for index in first..end {
     invariant @goal().first_good(changes) == @goal().verdict(plan, first, index)
+    invariant @can_try(changes)
 
     cuts = plan.cuts_in(index)
     for done, cut in cuts {
       invariant @goal().first_good(changes)
         == (@goal().verdict(plan, first, index) else @goal().first_for_cuts(plan, cuts[..done]))
+      invariant @can_try(changes)
 
       more = plan.changes_for(cut, @bytes)
       prove cuts[..done + 1][..done] == cuts[..done]
@@ -321,7 +329,7 @@ fn Judge.search_batch(self, plan: Sweep, first: Size, end: Size, help: Shortcuts
 }
 
 fn Judge.search_changes(self, changes: [Change], help: Shortcuts) -> Finding {
-  proved require help.are_of(@code.reader, @bytes)
+  proved require help.are_of(@code.reader, @bytes) and @can_try(changes)
   claim @has_found(result, @goal().first_good(changes))
 
   // Most trials are over at once. The rest are left until a crowd has had a go at them.
@@ -356,6 +364,7 @@ fn Judge.search_changes(self, changes: [Change], help: Shortcuts) -> Finding {
 
   while @refuse_as_crowd(changes, edit undecided, help, edit finding.effort, proof_only(count)) {
     invariant @has_all_good(undecided, changes, count) and finding.kept == at_a_glance
+    decreases undecided.size
   }
 
   for done, index in undecided {
@@ -388,8 +397,10 @@ fn Judge.refuse_as_crowd(
   edit effort: Effort,
   count: ProofOnly<Int>,
 ) -> Bool {
-  proved require help.are_of(@code.reader, @bytes)
-  claim if @has_all_good(old undecided, changes, count) { @has_all_good(undecided, changes, count) }
+  proved require help.are_of(@code.reader, @bytes) and @can_try(changes)
+  proved require @has_all_good(undecided, changes, count)
+  claim @has_all_good(undecided, changes, count)
+  claim if result { undecided.size < (old undecided).size }
 
   if undecided.size < crowd.min_lanes { return false }
   sample = changes[undecided[undecided.size / 2]]
@@ -423,7 +434,7 @@ fn Judge.refuse_as_crowd(
     crowd_refuses_rightly(self, ending, start, changes[member])
   }
 
-  refused = Set.of(ending.members)
+  (refused, size_before) = (Set.of(ending.members), undecided.size)
   undecided.retain(index => not refused.has(index))
   effort.add(Effort {
     cuts_tried: refused.size,
@@ -431,12 +442,12 @@ fn Judge.refuse_as_crowd(
     steps_skipped: i128(refused.size) * start.steps,
   })
 
-  true
+  undecided.size < size_before
 }
 
 // A crowd can't skip a loop's passes, so it's no help with trials that are short or mostly skipped.
 fn Judge.is_hard_work(self, change: Change, help: Shortcuts) -> Bool {
-  proved require help.are_of(@code.reader, @bytes)
+  proved require help.are_of(@code.reader, @bytes) and change.cut.is_cut_of(@bytes.size)
 
   var attempt = @begin(change, help)
   @advance(change, edit attempt, sample_work, help) is none

@@ -86,7 +86,7 @@ pub data Leg {
   register_drifts: [Drift; program.register_count + 1],
   stored: List<(Size, List<u8>)>,
   stored_drifts: List<(Size, Drift)>,
-}
+} where 0 < steps <= machine.most_steps
 
 // Takes the machine over the leg if it's sure to go that way, and returns whether it did. The input
 // has to have the bytes of the leg's span, as far from the machine's position as they were from
@@ -95,7 +95,10 @@ pub fn Leg.leap(self, edit running: Machine, input: Input, step_limit: Steps) ->
   spec first = (old running).state()
   spec shift = first.position - @start.position
   claim if not result { running == old running }
-  claim if result { running.horizon == whole_file }
+  claim if result {
+    running.horizon == whole_file and running.steps > first.steps
+  }
+
   claim every reader: Program {
     if result
         and @is_true_of(reader)
@@ -105,7 +108,7 @@ pub fn Leg.leap(self, edit running: Machine, input: Input, step_limit: Steps) ->
   }
 
   if running.address != @start.address or running.calls != @start.calls { return false }
-  if running.steps + @steps > step_limit { return false }
+  if @steps > step_limit - running.steps { return false }
   if @bytes_loaded.any(((address, byte)) => running.memory[address] != byte) { return false }
 
   offs = @offs_in(running, input.size())

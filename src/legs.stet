@@ -150,19 +150,22 @@ pub fn Legs.leap(
   spec first = (old running).state()
   spec file = changed.contents()
   claim if @suit(base, change, file) { running.follows(first, base.reader, file) }
-  claim running.horizon >= old running.horizon
+  claim running.horizon >= old running.horizon and running.steps >= old running.steps
 
   proof runs.leads_to_itself(base.reader, file, first, running.horizon)
   cut = change.cut
   loop {
     invariant if @suit(base, change, file) { running.follows(first, base.reader, file) }
-    invariant running.horizon >= old running.horizon
+    invariant running.horizon >= old running.horizon and running.steps >= old running.steps
+    decreases machine.most_steps - running.steps
 
+    spec steps_before = running.steps
     position = running.position + if running.position < cut.start { 0 } else { cut.size() }
     var index = @all.partition_point(placed => placed.position() < position), has_leapt = false
     while not has_leapt and @all.get(index) is some(placed) and placed.position() == position {
       invariant if @suit(base, change, file) { running.follows(first, base.reader, file) }
       invariant running.horizon >= old running.horizon
+      invariant if has_leapt { running.steps > steps_before } else { running.steps == steps_before }
 
       spec before = running
       has_leapt = change.shift_of(placed.span()) == running.position - position

@@ -18,7 +18,8 @@ pub const copied_per_step = 64
 pub type Steps = Int where 0 <= it <= 1 << 62
 
 // A run's last instruction may be a `copy`, which takes it past its limit.
-pub type StepCount = Int where 0 <= it <= (1 << 62) + (1 << 26)
+pub const most_steps = (1 << 62) + (1 << 26)
+pub type StepCount = Int where 0 <= it <= most_steps
 
 pub table FaultKind | description: Str {
   bad_load          | "load from outside memory"

@@ -45,14 +45,18 @@ pub fn Marks.at(self, at: Size) -> Int {
 // Returns the span from each site's first read in the window to its last, in the sites' order.
 // A read at the window's very end counts too.
 pub fn Marks.extents(self, window: Span) -> List<Span> {
+  claim every span in result { span.end <= window.end }
+
   @sites.filter_map(starts => starts.extent(window.start, window.end))
 }
 
 // Returns the first and last of the starts from `low` to `high`.
 fn Starts.extent(self, low: Size, high: Size) -> Span? {
+  claim if result is some(span) { span.end <= high }
+
   var first = Int.max_value(), last = -1
-  singles =
-    @singles[@singles.partition_point(at => at < low)..@singles.partition_point(at => at <= high)]
+  up_to_high = @singles[..@singles.partition_point(at => at <= high)]
+  singles = up_to_high[up_to_high.partition_point(at => at < low)..]
   if not singles.is_empty() {
     (first, last) = (Int(singles[0]), Int(singles[singles.size - 1]))
   }
@@ -73,9 +77,13 @@ fn Starts.extent(self, low: Size, high: Size) -> Span? {
 // `min_size`. It may start before the window. Of two that are as long, it's the later one.
 pub fn Marks.longest_unread(self, window: Span, min_size: Size) -> Span? {
   require min_size > 0, window.end <= @size()
+  claim if result is some(span) { span.end <= window.end }
 
   var longest: Span? = none, needed = min_size, latest_end: Int = window.end
   while latest_end > window.start and latest_end >= needed {
+    invariant needed > 0 and latest_end <= window.end
+    invariant if longest is some(span) { span.end <= window.end }
+
     // A stretch that's long enough, and ends in the last `needed` places, has this byte in it.
     probe = latest_end - needed
     if @is_read.has(probe) {

@@ -101,8 +101,9 @@ fn run_sweep(edit best: Specimen, edit survey: Survey?, size: Size, style: Style
   if style is :bare or not known.fruitless.has((size, style)) {
     var plan = Sweep(known.notes, size_before, size, style)
     loop {
-      invariant is_no_worse(best, old best)
+      invariant is_no_worse(best, old best) and plan.end <= best.bytes.size
       invariant if is_last and best.bytes.size == size_before { plan.tries_each_byte(size_before) }
+      decreases best.bytes.size
 
       proof if is_last and best.bytes.size == size_before {
         goals.each_byte_is_tried(best.goal(best.setup.max_steps), plan, size_before)

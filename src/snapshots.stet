@@ -61,7 +61,7 @@ pub fn Snapshots.of_run<W: Watcher>(
     invariant running.follows(start, reader, base) and runs.fits(reader, running.state())
     invariant onlooker.has_followed(code, base, running.state())
     invariant every moment in moments { moment.follows(start, reader, base) }
-    decreases (1 << 63) - running.steps
+    decreases machine.most_steps - running.steps
 
     spec before = running
     proof runs.ends_alike(reader, base, start, before.state(), before.horizon, base, step_limit)
@@ -92,6 +92,11 @@ pub fn Snapshots.extend(
 
   while @next_horizon <= unchanged {
     invariant @are_of(code.reader, base)
+    decreases if @next_horizon <= unchanged {
+      1 + machine.most_steps - (@moments.last()?.steps else 0)
+    } else {
+      0
+    }
 
     var running = copy @moments[@moments.size - 1]
     spec before = running

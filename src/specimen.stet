@@ -96,10 +96,11 @@ pub spec fn Specimen.goal(self, step_limit: Int) -> Goal {
 // limit. Returns its cut, or none if they're all refused.
 pub fn Specimen.take_next(edit self, plan: Sweep, step_limit: Steps) -> Span? {
   require step_limit <= @setup.max_steps
+  proved require plan.end <= @bytes.size
   spec wanted = (old self).goal(step_limit).verdict(plan, 0, plan.window_count())
   claim @crash == old @crash and @setup == old @setup and @setup.gives(@bytes, @crash)
   claim @bytes.size == (old @bytes).size - (result?.size() else 0)
-  claim if result is none { @bytes == old @bytes }
+  claim if result is some(cut) { cut.is_cut_of((old @bytes).size) } else { @bytes == old @bytes }
 
   // It's the change that plain runs would choose, one at a time, whatever shortcuts it takes.
   claim result == wanted?.cut
@@ -134,6 +135,7 @@ pub fn Specimen.take_next(edit self, plan: Sweep, step_limit: Steps) -> Span? {
 // No more windows are taken at once than have been refused in a row, which limits the work that's
 // wasted on those after a good one.
 fn Specimen.first_kept(edit self, plan: Sweep, step_limit: Steps) -> judge.Kept? {
+  proved require plan.end <= @bytes.size
   spec goal = (old self).goal(step_limit)
   claim @is_like(old self)
   claim goal.is_true(result) and result?.change == goal.verdict(plan, 0, plan.window_count())

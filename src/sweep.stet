@@ -35,7 +35,7 @@ pub spec fn Sweep.tries_each_byte(self, file_size: Int) -> Bool {
 pub spec fn Sweep.planned_cuts(self, index: Int) -> [Span] {
   opaque
 
-  if not (0 <= index <= @end) { return [] }
+  if not (0 <= index < @window_count()) { return [] }
   end = max(@end - index * @stride(), 0)
   @guessed_cuts(index) else [Span { start: max(end - @window_size, 0), end }]
 }
@@ -54,23 +54,31 @@ fn Sweep.stride(self) -> Size {
 // Returns how many windows are left if no more cuts are made. The last begins the file.
 pub fn Sweep.window_count(self) -> Size {
   claim result <= @end and if @tries_each_byte(@end) { result == @end }
+  claim every index in 0..result { index * @stride() < @end }
 
   if @end == 0 { 0 } else { 1 + max(@end - @window_size, 0).ceil_div(@stride()) }
 }
 
 pub fn Sweep.window(self, index: Size) -> Span {
+  proved require index < @window_count()
+
   end = @end - index * @stride()
   Span { start: max(end - @window_size, 0), end }
 }
 
 pub fn Sweep.cuts_in(self, index: Size) -> List<Span> {
-  require index <= @end
-  claim result == @planned_cuts(index)
+  proved require index < @window_count()
+  claim result == @planned_cuts(index) and every cut in result { cut.is_cut_of(@end) }
 
   @guessed_cuts(index) else [@window(index)]
 }
 
 fn Sweep.guessed_cuts(self, index: Size) -> List<Span>? {
+  proved require index < @window_count()
+  claim if result is some(cuts) {
+    every cut in cuts { cut.is_cut_of(@end) }
+  }
+
   if @style is :coarse { proposals.for_window(@notes, @window(index)) } else { none }
 }
 
@@ -78,7 +86,7 @@ fn Sweep.guessed_cuts(self, index: Size) -> List<Span>? {
 // causes the crash, and then none.
 pub fn Sweep.changes_for(self, cut: Span, bytes: [u8]) -> List<Change> {
   require bytes.size <= input.max_size
-  claim result == @planned_changes(cut, bytes)
+  claim result == @planned_changes(cut, bytes) and every change in result { change.cut == cut }
 
   var changes = @adjusted_changes(cut, bytes) else []
   changes.push(Change(cut))
@@ -86,6 +94,10 @@ pub fn Sweep.changes_for(self, cut: Span, bytes: [u8]) -> List<Change> {
 }
 
 fn Sweep.adjusted_changes(self, cut: Span, bytes: [u8]) -> List<Change>? {
+  claim if result is some(changes) {
+    every change in changes { change.cut == cut }
+  }
+
   if @style is :bare { return none }
   adjustments = @notes.lengths.adjustments(cut, @made)
   List.filled_by(

@@ -80,7 +80,7 @@ pub fn Trial.advance(
 
   proved require @may_take(route, code, input)
 
-  claim if result is none { @is_of(reader, file) }
+  claim if result is none { @is_of(reader, file) and @machine.steps > old @machine.steps }
   claim if result is some(outcome) {
     @machine.end(outcome) == model.end_of(reader, file, step_limit, start)
   }
@@ -89,8 +89,8 @@ pub fn Trial.advance(
     return @run(code, input, step_limit, budget, machine.no_fence)
   }
 
-  for _ in 0..budget / work_between_looks {
-    invariant @is_of(reader, file)
+  for round in 0..budget / work_between_looks {
+    invariant @is_of(reader, file) and @machine.steps >= old @machine.steps + round
 
     var fence = machine.no_fence
     if route is some(Route { known, change, base }) {
@@ -131,7 +131,7 @@ inline fn Trial.run(
 
   claim match result {
     some(outcome) => @machine.end(outcome) == model.end_of(reader, file, step_limit, start)
-    none => @is_of(reader, file)
+    none => @is_of(reader, file) and @machine.steps > old @machine.steps
   }
 
   spec before = @machine
@@ -156,6 +156,12 @@ pub fn Trial.finish(
   claim @machine.end(result)
     == model.end_of(code.reader, input.contents(), step_limit, model.start(code.reader))
 
-  @advance(code, input, step_limit, machine.no_pause, route)
-    else panic("no step limit is that high")
+  loop {
+    invariant @may_take(route, code, input)
+    decreases machine.most_steps - @machine.steps
+
+    if @advance(code, input, step_limit, machine.no_pause, route) is some(outcome) {
+      return outcome
+    }
+  }
 }

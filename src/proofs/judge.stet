@@ -21,10 +21,19 @@ pub spec fn Judge.has_found(self, finding: Finding, change: Change?) -> Bool {
 }
 
 spec fn Judge.is_true_of(self, change: Change, attempt: Trial, outcome: Outcome?) -> Bool {
-  change.cut.end <= @bytes.size and match outcome {
+  change.cut.is_cut_of(@bytes.size) and match outcome {
     some(ending) => attempt.machine.end(ending) == @goal().end_with(change)
     none => attempt.is_of(@code.reader, input.changed(@bytes, change))
   }
+}
+
+spec fn Judge.can_try(self, changes: [Change]) -> Bool {
+  every change in changes { change.cut.is_cut_of(@bytes.size) }
+}
+
+// This goes down whenever a trial is run.
+spec fn Running.steps_left(self) -> Int {
+  if @outcome is none { 1 + machine.most_steps - @attempt.machine.steps } else { 0 }
 }
 
 spec fn Judge.are_true(self, running: [Running]) -> Bool {
