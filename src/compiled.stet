@@ -105,7 +105,7 @@ pub type Code {
   pub readonly forks: List<Fork?>,
 }
   claim @keeps_memory or runs.has_no_load(@reader)
-  claim @entries.size == @reader.code.size + 1
+  claim @entries.size == @reader.code.size + 1 and @forks.size == @reader.code.size
   claim every address, entry in @entries {
     entry.is_at(@reader, address, @keeps_memory, @choices, @counted_loops)
   }

@@ -9,7 +9,7 @@ part proofs/crowd
 import ./compiled { Code }
 import ./forks
 import ./input { Change, Input, Span }
-import ./machine { Machine, Outcome, Steps }
+import ./machine { Machine, Outcome, StepCount, Steps }
 import ./model { End, State }
 import ./program { Instruction, Op, Operand, Program, Register, Registers }
 import ./rows { Rows, Source, id_row, max_lanes, resume_row, seam_row, spare_row, zero_row }
@@ -25,7 +25,7 @@ pub data Ending {
   outcome: Outcome,
   address: u32,
   calls: List<u32>,
-  steps: Int,
+  steps: StepCount,
 }
 
 // Whether this is how a run ends, unless it uses up its steps first. If the crowd ran out of steps,
@@ -73,8 +73,17 @@ type Crowd {
   spread: List<[u8; max_lanes]> = [],
 }
 
-// Runs the members' changes from a snapshot that suits them all. Their cuts have to be of one size.
-// Returns none if too few stayed together.
+// Whether the members are changes to a file of this size, and their cuts are all of one size.
+pub spec fn are_alike(changes: [Change], members: [Size], file_size: Int) -> Bool {
+  every member in members {
+    changes.get(member) is some(change)
+      and change.is_for(file_size)
+      and change.cut.size() == changes.get(members[0])?.cut.size()
+  }
+}
+
+// Runs the members' changes from a snapshot that suits them all. Returns none if too few stayed
+// together.
 pub fn run(
   code: Code,
   bytes: [u8],
@@ -84,7 +93,11 @@ pub fn run(
   step_limit: Steps,
 ) -> Ending? {
   require min_lanes <= members.size <= max_lanes
-  require bytes.size <= input.max_size
+  require bytes.size <= input.max_size, changes.size <= u32.max_value()
+  proved require are_alike(changes, members, bytes.size)
+  claim never panics
+  claim terminates
+  claim if result is some(ending) { start.steps <= ending.steps }
   claim if result is some(ending) {
     every member in ending.members {
       members.has(member)
@@ -97,7 +110,8 @@ pub fn run(
     }
   }
 
-  var crowd = Crowd(bytes, changes, members, start), address = start.address, steps = start.steps
+  var crowd = Crowd(bytes, changes, members, start), address = start.address
+  var steps: Int = start.steps
   var outcome = Outcome.out_of_steps
   instructions = code.reader.code[..]
   prove crowd.is_sound(code.reader, start.state(), address, steps) by {
@@ -117,6 +131,8 @@ pub fn run(
     invariant crowd.is_sound(code.reader, start.state(), address, steps)
       and steps_at_end == steps
       and outcome is :out_of_steps
+    invariant start.steps <= steps <= machine.most_steps
+    decreases step_limit - steps
 
     if crowd.count < min_lanes { return none }
     instruction = instructions.get(address) else {
@@ -165,6 +181,7 @@ pub fn run(
 
 fn Crowd.new(bytes: [u8], changes: [Change], members: [Size], start: Machine) -> Crowd {
   require 1 <= members.size <= max_lanes, bytes.size <= input.max_size
+  proved require are_alike(changes, members, bytes.size) and changes.size <= u32.max_value()
   claim result.is_well_formed()
     and result.bytes == bytes
     and result.changes == changes
@@ -182,8 +199,6 @@ fn Crowd.new(bytes: [u8], changes: [Change], members: [Size], start: Machine) ->
     }
 
     change = changes[member]
-    if change.cut.end > bytes.size { panic("a cut is within its file") }
-    if change.cut.size() != cut_size { panic("a crowd's cuts are of one size") }
     seams = seams.joined_with(Span { start: change.cut.start, end: change.cut.start })
     if change.patches is [first, ..] {
       span = Span { start: first.at, end: change.patches[change.patches.size - 1].at + 1 }
@@ -245,7 +260,10 @@ inline fn Crowd.execute(
   edit steps: Int,
 ) -> Outcome? {
   proved require @is_well_formed() and code.reader.code.get(address) == instruction
-  claim @is_well_formed() and @has_same_setting(old self)
+  proved require 0 <= steps < machine.no_pause
+  claim @is_well_formed()
+    and @has_same_setting(old self)
+    and old steps < steps <= machine.most_steps
   claim if result is none {
     @is_step_from(old self, code.reader, old address, old steps, address, steps)
   }
@@ -322,7 +340,7 @@ inline fn Crowd.execute(
       @calls.push(address)
       next = target
     }
-    :leave => next = (@calls.pop() else return :faulted(:bad_return)) + 1
+    :leave => next = (@calls.pop() else return :faulted(:bad_return)) +% 1
     :halt => return :halted
     :abort => return :faulted(:abort)
     :read8 | :read16 | :read32 | :read16_be | :read32_be => {
@@ -427,7 +445,7 @@ inline fn Crowd.run_fork(
 ) {
   proved require @is_well_formed()
     and fork.is_at(reader.code, start)
-    and compiled.is_branch(reader.code[start].op)
+    and reader.code[start].op.is_comparison()
   claim @is_well_formed() and @has_same_setting(old self)
   claim @is_step_from(old self, reader, start, steps, fork.exit, steps + 1)
 
@@ -498,6 +516,7 @@ inline fn Crowd.agree_on(edit self, source: Source) -> u32 {
 
 fn Crowd.agree_that(edit self, op: Op, a: Source, b: Source) -> Bool {
   proved require @is_well_formed() and a.row != spare_row and b.row != spare_row
+  proved require op.is_comparison()
   claim @is_part_of(old self)
   claim every lane in 0..@rows.lane_count() {
     model.jumps(op, @rows.value(a, lane), @rows.value(b, lane)) == result
@@ -510,7 +529,7 @@ fn Crowd.agree_that(edit self, op: Op, a: Source, b: Source) -> Bool {
 }
 
 fn Crowd.exceeds(edit self, source: Source, limit: Int) -> Bool {
-  proved require @is_well_formed() and source.row != spare_row
+  proved require @is_well_formed() and source.row != spare_row and limit <= u32.max_value()
   claim @is_part_of(old self)
     and every lane in 0..@rows.lane_count() { (@rows.value(source, lane) > limit) == result }
 
@@ -534,8 +553,16 @@ fn Crowd.keep_majority(edit self, source: Source) {
   claim every lane in 0..@rows.lane_count() { @rows.value(source, lane) == @rows.value(source, 0) }
 
   var leader = u32(0), lead = 0
+  spec var leading_lane = 0
   for lane in 0..@count {
-    if lead == 0 { leader = @rows.get(source, lane) }
+    invariant 0 <= lead <= lane and 0 <= leading_lane < @count
+    invariant lane == 0 or @rows.value(source, leading_lane) == leader
+
+    if lead == 0 {
+      leader = @rows.get(source, lane)
+      spec leading_lane = lane
+    }
+
     lead += if @rows.get(source, lane) == leader { 1 } else { -1 }
   }
 
@@ -544,6 +571,7 @@ fn Crowd.keep_majority(edit self, source: Source) {
     invariant lane <= @count <= old @count and @rows.lane_count() == (old @rows).lane_count()
     invariant @is_picked_from(old self, origins, old @count)
     invariant every kept in lane..@count { @rows.value(source, kept) == leader }
+    invariant lane < @count or (leading_lane < lane and @rows.value(source, leading_lane) == leader)
 
     if @rows.get(source, lane) != leader {
       @count -= 1
@@ -567,6 +595,7 @@ fn Crowd.keep_majority(edit self, source: Source) {
 }
 
 fn Crowd.fill_last_group(edit self) {
+  require @count <= max_lanes
   claim @shares_with(old self) and @count == old @count and @count <= @rows.lane_count()
   claim if @count == 0 { @rows.lane_count() == 0 }
   claim every lane in 0..max_lanes {
@@ -711,6 +740,8 @@ fn Crowd.settle(edit self, to: Register) {
 }
 
 inline fn Crowd.byte_in(self, lane: Size, address: Size) -> u8 {
+  proved require is_spread_well(@memory, @spread_at, @spread)
+  proved require lane < max_lanes and address < @memory.size
   claim result == byte_of(@memory, @spread_at, @spread, lane, address)
 
   if @spread_at[address] == 0 { @memory[address] } else { @spread[@spread_at[address] - 1][lane] }
@@ -718,6 +749,8 @@ inline fn Crowd.byte_in(self, lane: Size, address: Size) -> u8 {
 
 inline fn Crowd.number_in(self, lane: Size, at: Size, width: Size) -> u32 {
   require width <= 4
+  proved require is_spread_well(@memory, @spread_at, @spread)
+  proved require lane < max_lanes and at + width <= @memory.size
   claim if width is 1 | 2 | 4 { result == @loaded(lane, at, width) }
 
   var number = u32(0)
@@ -762,6 +795,10 @@ fn Crowd.load(edit self, to: Register, address: Source, width: Size) {
 
 fn Crowd.store(edit self, address: Source, value: Source, width: Size) {
   proved require @is_well_formed() and width <= 4
+  proved require every lane in 0..@rows.lane_count() {
+    @rows.value(address, lane) + width <= @memory.size
+  }
+
   claim @has_only_stored(old self)
   claim every lane in 0..@rows.lane_count() {
     @has_written(lane, old self, @rows.value(address, lane), width, @rows.value(value, lane))
@@ -796,7 +833,7 @@ fn Crowd.store(edit self, address: Source, value: Source, width: Size) {
 }
 
 fn Crowd.store_shared(edit self, address: Size, byte: u8) {
-  proved require is_spread_well(@memory, @spread_at, @spread)
+  proved require is_spread_well(@memory, @spread_at, @spread) and address < @memory.size
   claim @has_only_stored(old self)
   claim every lane in 0..max_lanes {
     every at in 0..@memory.size {
@@ -814,6 +851,7 @@ fn Crowd.store_shared(edit self, address: Size, byte: u8) {
 // Gives each lane its own copy of a byte, if they share it, and sets one of those.
 inline fn Crowd.store_in(edit self, lane: Size, address: Size, byte: u8) {
   proved require is_spread_well(@memory, @spread_at, @spread)
+  proved require lane < max_lanes and address < @memory.size
   claim @has_only_stored(old self)
   claim every one in 0..max_lanes {
     every at in 0..@memory.size {
@@ -831,6 +869,7 @@ inline fn Crowd.store_in(edit self, lane: Size, address: Size, byte: u8) {
 
 fn Crowd.read_block(edit self, address: Size, size: Size) {
   proved require @is_well_formed() and @position + size <= @input_size
+  proved require address + size <= @memory.size
   claim @has_copied(old self, address, size)
 
   for i in 0..size {

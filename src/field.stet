@@ -53,10 +53,13 @@ fn Field.value_by_digits(self, bytes: [u8]) -> Int {
 // Returns the patches that give the field a lower value. It keeps its width, so a varint may end up
 // longer than it needs to be.
 pub fn Field.lower_to(self, value: Int, bytes: [u8]) -> List<Patch> {
-  require 0 <= value <= @value_in(bytes)
+  require @span().end <= bytes.size, 0 <= value <= @value_in(bytes)
+  claim every patch in result { patch.at < bytes.size }
 
   var patches = List<Patch>(), rest = value
   for digit in 0..Int(@width) {
+    invariant rest >= 0 and every patch in patches { patch.at < bytes.size }
+
     at = @digit_at(digit)
     flag = Int(bytes[at]).round_down(@encoding.radix)
     byte = u8(flag + rest % @encoding.radix)

@@ -60,7 +60,7 @@ pub spec fn Goal.verdict(self, plan: Sweep, first: Int, end: Int) -> Change? {
 
 pub spec fn Goal.is_true(self, kept: judge.Kept?) -> Bool {
   if kept is some(one) {
-    one.change.cut.is_cut_of(@bytes.size) and @end_with(one.change)?.steps == one.steps
+    one.change.is_for(@bytes.size) and @end_with(one.change)?.steps == one.steps
   }
 }
 

@@ -56,6 +56,11 @@ spec fn are_in_order(patches: [Patch]) -> Bool {
 pub type Change { pub readonly cut: Span, pub readonly patches: List<Patch> }
   claim are_in_order(@patches)
 
+// Whether a file of this size has the bytes that the change cuts and patches.
+pub spec fn Change.is_for(self, file_size: Int) -> Bool {
+  @cut.is_cut_of(file_size) and every patch in @patches { patch.at < file_size - @cut.size() }
+}
+
 // The file that a change makes of these bytes.
 pub spec fn changed(bytes: [u8], change: Change) -> [u8] {
   if change.cut.end > bytes.size { return bytes }
@@ -163,6 +168,8 @@ pub fn Change.shift_of(self, span: Span) -> Int? {
 
 pub fn Change.apply(self, edit bytes: List<u8>) {
   require @cut.end <= bytes.size
+  proved require @is_for(bytes.size)
+  claim never panics
   claim bytes.size == (old bytes).size - @cut.size()
   claim bytes == changed(old bytes, self)
   claim bytes[..@unchanged()] == (old bytes)[..@unchanged()]

@@ -13,6 +13,7 @@ import ./legs { Legs }
 import ./machine { FaultKind, Machine, Outcome, Steps }
 import ./model { End }
 import ./program { Program }
+import ./proposals
 import ./rows
 import ./runs
 import ./snapshots { Snapshots }
@@ -84,7 +85,7 @@ fn Judge.route(self, change: Change, help: Shortcuts) -> Route {
 
 // Returns a trial that starts from the last snapshot that suits a change.
 fn Judge.begin(self, change: Change, help: Shortcuts) -> Trial {
-  proved require help.are_of(@code.reader, @bytes) and change.cut.is_cut_of(@bytes.size)
+  proved require help.are_of(@code.reader, @bytes) and change.is_for(@bytes.size)
   claim @is_true_of(change, result, none)
 
   moment = help.saved.latest(change.unchanged(), @step_limit)
@@ -304,19 +305,20 @@ pub fn Judge.search_in_batches(
 
 fn Judge.search_batch(self, plan: Sweep, first: Size, end: Size, help: Shortcuts) -> Finding {
   proved require help.are_of(@code.reader, @bytes)
-  proved require plan.end <= @bytes.size and end <= plan.window_count()
+  proved require plan.end <= @bytes.size and end <= min(plan.window_count(), first + rows.max_lanes)
   claim @has_found(result, @goal().verdict(plan, first, end))
 
   var changes = List<Change>()
   for index in first..end {
     invariant @goal().first_good(changes) == @goal().verdict(plan, first, index)
-    invariant @can_try(changes)
+    invariant @can_try(changes) and changes.size <= (index - first) * changes_per_window
 
     cuts = plan.cuts_in(index)
     for done, cut in cuts {
       invariant @goal().first_good(changes)
         == (@goal().verdict(plan, first, index) else @goal().first_for_cuts(plan, cuts[..done]))
       invariant @can_try(changes)
+      invariant changes.size <= (index - first) * changes_per_window + done * sweep.max_changes
 
       more = plan.changes_for(cut, @bytes)
       prove cuts[..done + 1][..done] == cuts[..done]
@@ -447,7 +449,7 @@ fn Judge.refuse_as_crowd(
 
 // A crowd can't skip a loop's passes, so it's no help with trials that are short or mostly skipped.
 fn Judge.is_hard_work(self, change: Change, help: Shortcuts) -> Bool {
-  proved require help.are_of(@code.reader, @bytes) and change.cut.is_cut_of(@bytes.size)
+  proved require help.are_of(@code.reader, @bytes) and change.is_for(@bytes.size)
 
   var attempt = @begin(change, help)
   @advance(change, edit attempt, sample_work, help) is none

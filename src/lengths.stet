@@ -23,6 +23,7 @@ data Bounds { start: u32, end: u32 }
 
 // An input's lengths, in order of rank.
 pub type Lengths { all: List<Length>, blocks: List<Bounds> }
+  claim @blocks.size == @all.size.ceil_div(lengths_per_block)
 
 pub fn Lengths.new(take ranked: List<Length>) -> Lengths {
   var blocks = List<Bounds>()
@@ -67,16 +68,17 @@ pub fn Lengths.measuring(self, span: Span) -> List<Length> {
 }
 
 // How much a field should go down by.
-pub data Adjustment { field: Field, amount: Int }
+pub data Adjustment { field: Field, amount: u32 }
 
 // Returns what a cut does to the fields that outlive it, innermost first.
 //
 // The lengths were found before the cuts in `made`, each of which came before the last in the
 // file, as this one does. So those cuts may have moved a field, but not what this one overlaps.
 pub fn Lengths.adjustments(self, cut: Span, made: [Span]) -> List<Adjustment> {
-  var amounts = Map<Field, Int>()
+  var amounts = Map<Field, u32>()
   for length in @measuring(cut) {
-    amounts.get_or_insert(length.field, 0) += length.units_in(cut)
+    edit amount = amounts.get_or_insert(length.field, 0)
+    amount = amount.saturating_add(u32(length.units_in(cut)))
   }
 
   amounts.filter_map((original, amount) => Adjustment { field: try moved(original, made), amount })
@@ -84,20 +86,27 @@ pub fn Lengths.adjustments(self, cut: Span, made: [Span]) -> List<Adjustment> {
 
 // Returns where a field is after these cuts, or none if one of them took any of it.
 fn moved(original: Field, made: [Span]) -> Field? {
-  var at = Int(original.at)
+  var at = original.at
   for cut in reverse made {
     if cut.start >= original.span().end { break }
     if cut.overlaps(original.span()) { return none }
-    at -= cut.size()
+    at = try u32.of(at - cut.size())
   }
 
-  Field { ..original, at: u32(at) }
+  Field { ..original, at }
 }
 
 pub fn patches_for(adjustments: [Adjustment], bytes: [u8]) -> List<Patch> {
-  adjustments.flat_map(adjustment => {
-    // A length may be noted with more bytes than it counts, as after `skip r1+4`.
-    value = max(adjustment.field.value_in(bytes) - adjustment.amount, 0)
-    adjustment.field.lower_to(value, bytes)
-  })
+  claim every patch in result { patch.at < bytes.size }
+
+  var patches = List<Patch>()
+  for Adjustment { field, amount } in adjustments {
+    invariant every patch in patches { patch.at < bytes.size }
+
+    // A length is only a guess. It may count fewer bytes than were noted, as after `skip r1+4`.
+    if field.span().end > bytes.size { continue }
+    patches.append(field.lower_to(max(field.value_in(bytes) - amount, 0), bytes))
+  }
+
+  patches
 }

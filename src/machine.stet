@@ -49,7 +49,7 @@ pub type Machine {
   // the reader has found out where the input ends, this is beyond that end. Any instruction that
   // learns something about the input has to raise it, or snapshots would give wrong answers.
   pub readonly horizon: Int = 0,
-} where calls.size <= max_call_depth
+} where calls.size <= max_call_depth and memory.size <= program.max_memory
 
 pub spec fn Machine.state(self) -> State {
   State {

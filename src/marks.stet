@@ -29,7 +29,7 @@ type Starts {
 }
 
 // The sites are in the order that they're met.
-pub type Marks { is_read: Bits, sites: List<Starts> }
+pub type Marks { is_read: Bits, sites: List<Starts> } where is_read.size <= input.max_size
 
 pub fn Marks.size(self) -> Size { @is_read.size }
 
@@ -65,8 +65,9 @@ fn Starts.extent(self, low: Size, high: Size) -> Span? {
   to = @streaks.partition_point(streak => streak.first <= high)
   if from < to {
     (earliest, latest) = (@streaks[from], @streaks[to - 1])
-    start = earliest.first + max(low - earliest.first, 0).round_up(@width)
-    end = latest.first + (min(high, latest.last) - latest.first).round_down(@width)
+    stride = max(@width, 1)
+    start = earliest.first + max(low - earliest.first, 0).round_up(stride)
+    end = latest.first + (min(high, latest.last) - latest.first).round_down(stride)
     if start <= end { (first, last) = (min(first, start), max(last, end)) }
   }
 
@@ -83,6 +84,7 @@ pub fn Marks.longest_unread(self, window: Span, min_size: Size) -> Span? {
   while latest_end > window.start and latest_end >= needed {
     invariant needed > 0 and latest_end <= window.end
     invariant if longest is some(span) { span.end <= window.end }
+    decreases latest_end
 
     // A stretch that's long enough, and ends in the last `needed` places, has this byte in it.
     probe = latest_end - needed
@@ -141,10 +143,14 @@ pub type Marker {
   claim every (site, index) in @cache { site == no_site or index < @marks.sites.size }
 
 pub fn Marker.new(input_size: Size, memory_size: Size) -> Marker {
+  require input_size <= input.max_size
+
   Marker { marks: Marks { is_read: Bits(input_size), sites: [] }, memory_size }
 }
 
 pub fn Marker.finish(take self) -> Marks {
+  claim result.size() == old @marks.size()
+
   @marks.is_read.add(@pending, @frontier)
   for edit starts in @marks.sites {
     starts.close()

@@ -6,15 +6,18 @@ import ./tracer { Notes }
 // How many sites' records to try in one window.
 const max_record_cuts = 3
 
+pub const max_cuts = max_record_cuts + 3
+
 // Returns the cuts to try, likeliest first. None goes past the window's end, and the last is the
 // window itself. Those of under a quarter of its size are left for a smaller window.
 pub fn for_window(notes: Notes, window: Span) -> List<Span> {
-  require window.size() > 0
-  claim every cut in result { cut.is_cut_of(window.end) }
+  require window.start < window.end <= notes.marks.size()
+  claim result.size <= max_cuts and every cut in result { cut.is_cut_of(window.end) }
 
   min_size = (window.size() + 3) / 4
   var cuts = whole_records(notes, window, min_size)
-  for cut in [notes.marks.longest_unread(window, min_size), whole_units(notes, window)] {
+  for done, cut in [notes.marks.longest_unread(window, min_size), whole_units(notes, window)] {
+    invariant cuts.size <= max_record_cuts + done
     invariant every one in cuts { one.is_cut_of(window.end) }
 
     if cut is some(span) and span.size() >= min_size and span != window { cuts.push_unique(span) }
@@ -27,6 +30,7 @@ pub fn for_window(notes: Notes, window: Span) -> List<Span> {
 // Returns cuts from a site's first read in the window to its last. The earliest sites come first,
 // since the reader meets a record's header before its contents.
 fn whole_records(notes: Notes, window: Span, min_size: Size) -> List<Span> {
+  claim result.size <= max_record_cuts
   claim every span in result { span.size() >= min_size and span.end <= window.end }
 
   notes.marks.extents(window).filter(span => span.size() >= min_size).first_items(max_record_cuts)

@@ -41,7 +41,7 @@ pub fn reduce(setup: Setup, take bytes: List<u8>, core_count: Size = 1) -> Speci
   spec first = original
   var best = original, survey: Survey? = Survey { notes }
   loop {
-    invariant is_no_worse(best, first)
+    invariant is_no_worse(best, first) and is_up_to_date(survey, best)
 
     size_before = best.bytes.size
     sweep_all_sizes(edit best, edit survey)
@@ -63,15 +63,22 @@ spec fn needs_each_byte(best: Specimen) -> Bool {
   every at in 0..best.bytes.size { not best.setup.gives(best.bytes.without(at), best.crash) }
 }
 
+spec fn is_up_to_date(survey: Survey?, best: Specimen) -> Bool {
+  if survey is some(known) { known.notes.marks.size() == best.bytes.size }
+}
+
 spec fn is_no_worse(now: Specimen, before: Specimen) -> Bool {
   now.setup == before.setup and now.crash == before.crash and now.bytes.size <= before.bytes.size
 }
 
 fn sweep_all_sizes(edit best: Specimen, edit survey: Survey?) {
-  claim is_no_worse(best, old best)
+  proved require is_up_to_date(survey, best)
+  claim is_no_worse(best, old best) and is_up_to_date(survey, best)
 
   var size = best.bytes.size
   while size > 0 {
+    invariant is_no_worse(best, old best) and is_up_to_date(survey, best)
+
     is_fine = size <= fine_size
     run_sweep(edit best, edit survey, size, if is_fine { :fine } else { :coarse })
     size = min(if is_fine { size - 1 } else { max(size / 2, fine_size) }, best.bytes.size)
@@ -81,11 +88,14 @@ fn sweep_all_sizes(edit best: Specimen, edit survey: Survey?) {
 // Looks for cuts that the trace gives no hint of. This comes late, since a blind cut that happens
 // to keep the crash can leave a tangle that's hard to reduce.
 fn search_blindly(edit best: Specimen, edit survey: Survey?) {
-  claim is_no_worse(best, old best)
+  proved require is_up_to_date(survey, best)
+  claim is_no_worse(best, old best) and is_up_to_date(survey, best)
 
   size_before = best.bytes.size
   largest = min(blind_search_steps / (size_before + 1) / (best.steps + 1000), size_before)
   for size in reverse fine_size + 1..largest + 1 {
+    invariant is_no_worse(best, old best) and is_up_to_date(survey, best)
+
     run_sweep(edit best, edit survey, size, :fine)
     if best.bytes.size < size_before { return }
   }
@@ -93,7 +103,11 @@ fn search_blindly(edit best: Specimen, edit survey: Survey?) {
 
 fn run_sweep(edit best: Specimen, edit survey: Survey?, size: Size, style: Style) {
   spec is_last = style is :bare and size == 1
-  claim is_no_worse(best, old best)
+
+  require size > if style is :coarse { 1 } else { 0 }
+  proved require is_up_to_date(survey, best)
+
+  claim is_no_worse(best, old best) and is_up_to_date(survey, best)
   claim if is_last and best.bytes.size == (old best).bytes.size { needs_each_byte(best) }
 
   var known = survey.take() else Survey { notes: best.trace() }
@@ -102,6 +116,7 @@ fn run_sweep(edit best: Specimen, edit survey: Survey?, size: Size, style: Style
     var plan = Sweep(known.notes, size_before, size, style)
     loop {
       invariant is_no_worse(best, old best) and plan.end <= best.bytes.size
+      invariant plan.first_size() == size_before
       invariant if is_last and best.bytes.size == size_before { plan.tries_each_byte(size_before) }
       decreases best.bytes.size
 

@@ -76,6 +76,7 @@ pub fn Rows.new() -> Rows {
 pub fn Rows.lane_count(self) -> Size { @groups * lanes_per_group }
 
 pub fn Rows.use_lanes(edit self, count: Size) {
+  require count <= max_lanes
   claim count <= @lane_count() < count + lanes_per_group
   claim every row in 0..row_count {
     every lane in 0..max_lanes { @cell(row, lane) == (old self).cell(row, lane) }
@@ -85,12 +86,14 @@ pub fn Rows.use_lanes(edit self, count: Size) {
 }
 
 pub inline fn Rows.get(self, source: Source, lane: Size) -> u32 {
+  proved require lane < max_lanes
   claim result == @value(source, lane)
 
   @all[source.row][lane / lanes_per_group][lane % lanes_per_group] +% source.offset
 }
 
 pub inline fn Rows.set(edit self, row: RowIndex, lane: Size, value: u32) {
+  proved require lane < max_lanes
   claim @keeps_all_but(row, old self)
   claim every one in 0..max_lanes {
     @cell(row, one) == if one == lane { value } else { (old self).cell(row, one) }
@@ -100,6 +103,7 @@ pub inline fn Rows.set(edit self, row: RowIndex, lane: Size, value: u32) {
 }
 
 pub fn Rows.copy_lane(edit self, from: Size, to: Size) {
+  require from < max_lanes, to < max_lanes
   claim @lane_count() == (old self).lane_count()
   claim every row in 0..row_count {
     every lane in 0..max_lanes {
@@ -230,6 +234,11 @@ pub simd fn Rows.is_same_in_all(self, source: Source) -> Bool {
 
 // The next four have a case for each op, so that each gets a vector loop of its own.
 pub simd fn Rows.compute(edit self, op: Op, to: RowIndex, a: Source, b: Source) {
+  require op.is_arithmetic()
+  proved require if op is :divide | :remainder {
+    every lane in 0..@lane_count() { @value(b, lane) > 0 }
+  }
+
   claim @keeps_all_but(to, old self)
   claim every lane in 0..@lane_count() {
     @cell(to, lane) == model.computed(op, (old self).value(a, lane), (old self).value(b, lane))
@@ -271,6 +280,7 @@ pub simd fn Rows.compute_at(
   a: Source,
   b: Source,
 ) {
+  proved require op.is_arithmetic() and op is not :divide | :remainder
   claim @keeps_all_but(to, old self)
   claim every lane in 0..@lane_count() {
     @cell(to, lane)
@@ -297,6 +307,7 @@ pub simd fn Rows.compute_at(
 
 // Sets a row to `yes` where a comparison holds, and elsewhere to 0.
 pub simd fn Rows.compare(edit self, op: Op, to: RowIndex, a: Source, b: Source, yes: u32) {
+  proved require op.is_comparison()
   claim @keeps_all_but(to, old self)
   claim every lane in 0..@lane_count() {
     @cell(to, lane)
@@ -316,6 +327,7 @@ pub simd fn Rows.compare(edit self, op: Op, to: RowIndex, a: Source, b: Source, 
 
 // Has the lanes that take the jump at this address wait for its target.
 pub simd fn Rows.jump_at(edit self, address: u32, op: Op, a: Source, b: Source, target: u32) {
+  proved require op is :jump or op.is_comparison()
   claim @keeps_all_but(resume_row, old self)
   claim every lane in 0..@lane_count() {
     is_taken = (old self).is_running(lane, address)

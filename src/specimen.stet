@@ -44,6 +44,7 @@ pub data NoCrash { run: Run }
 pub fn start(setup: Setup, take bytes: List<u8>, core_count: Size) -> (Specimen, Notes) {
   require bytes.size <= input.max_size
   claim if succeeds { result.0.bytes == old bytes and result.0.setup == setup }
+  claim if succeeds { result.1.marks.size() == (old bytes).size }
   claim if fails NoCrash { run } {
     run.tells_of(setup.end_on(old bytes), setup.caller_count) and run.ending is not :crashed(_)
   }
@@ -58,7 +59,7 @@ pub fn start(setup: Setup, take bytes: List<u8>, core_count: Size) -> (Specimen,
 
 // Traces the reader on these bytes, and keeps the snapshots that come with that.
 pub fn Specimen.trace(edit self) -> Notes {
-  claim @is_like(old self)
+  claim @is_like(old self) and result.marks.size() == @bytes.size
 
   (notes, saved) = tracer.trace_with_snapshots(@setup, @bytes)
   @help.saved = saved

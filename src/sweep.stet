@@ -9,6 +9,9 @@ pub type Style =
   | fine    // The window itself is tried at every offset.
   | bare    // The same, but with no lengths adjusted.
 
+// The most that are planned for one cut.
+pub const max_changes = 3
+
 // What's left of a sweep. The notes were taken when it began.
 pub type Sweep {
   notes: read Notes,
@@ -16,14 +19,18 @@ pub type Sweep {
   style: Style,
   pub readonly end: Size,
   made: List<Span> = [],
-} where window_size > if style is :coarse { 1 } else { 0 }
+} where end <= notes.marks.size() and window_size > if style is :coarse { 1 } else { 0 }
 
 pub fn Sweep.new(notes: Notes, file_size: Size, window_size: Size, style: Style) -> Sweep {
-  require window_size > if style is :coarse { 1 } else { 0 }
+  require file_size == notes.marks.size(), window_size > if style is :coarse { 1 } else { 0 }
+  claim result.end == file_size and result.first_size() == file_size
   claim if style is :bare and window_size == 1 { result.tries_each_byte(file_size) }
 
   Sweep { notes, window_size, style, end: file_size }
 }
+
+// How long the file was when the sweep began.
+pub spec fn Sweep.first_size(self) -> Int { @notes.marks.size() }
 
 // Whether the sweep is of plain deletions, one for each byte of a file, from the last to the first.
 pub spec fn Sweep.tries_each_byte(self, file_size: Int) -> Bool {
@@ -68,6 +75,8 @@ pub fn Sweep.window(self, index: Size) -> Span {
 
 pub fn Sweep.cuts_in(self, index: Size) -> List<Span> {
   proved require index < @window_count()
+  claim never panics
+  claim result.size <= proposals.max_cuts
   claim result == @planned_cuts(index) and every cut in result { cut.is_cut_of(@end) }
 
   @guessed_cuts(index) else [@window(index)]
@@ -76,7 +85,7 @@ pub fn Sweep.cuts_in(self, index: Size) -> List<Span> {
 fn Sweep.guessed_cuts(self, index: Size) -> List<Span>? {
   proved require index < @window_count()
   claim if result is some(cuts) {
-    every cut in cuts { cut.is_cut_of(@end) }
+    cuts.size <= proposals.max_cuts and every cut in cuts { cut.is_cut_of(@end) }
   }
 
   if @style is :coarse { proposals.for_window(@notes, @window(index)) } else { none }
@@ -86,7 +95,11 @@ fn Sweep.guessed_cuts(self, index: Size) -> List<Span>? {
 // causes the crash, and then none.
 pub fn Sweep.changes_for(self, cut: Span, bytes: [u8]) -> List<Change> {
   require bytes.size <= input.max_size
-  claim result == @planned_changes(cut, bytes) and every change in result { change.cut == cut }
+  claim never panics
+  claim result == @planned_changes(cut, bytes) and result.size <= max_changes
+  claim if cut.is_cut_of(bytes.size) {
+    every change in result { change.is_for(bytes.size) }
+  }
 
   var changes = @adjusted_changes(cut, bytes) else []
   changes.push(Change(cut))
@@ -94,20 +107,24 @@ pub fn Sweep.changes_for(self, cut: Span, bytes: [u8]) -> List<Change> {
 }
 
 fn Sweep.adjusted_changes(self, cut: Span, bytes: [u8]) -> List<Change>? {
-  claim if result is some(changes) {
-    every change in changes { change.cut == cut }
+  claim if result is some(changes) and cut.is_cut_of(bytes.size) {
+    every change in changes { change.is_for(bytes.size) }
   }
+
+  claim (result?.size else 0) < max_changes
 
   if @style is :bare { return none }
   adjustments = @notes.lengths.adjustments(cut, @made)
   List.filled_by(
-    min(adjustments.size, 2),
+    min(adjustments.size, max_changes - 1),
     left_out => Change(cut, lengths.patches_for(adjustments[left_out..], bytes)),
   )
 }
 
 // Goes on from just before a cut that has been made.
 pub fn Sweep.pass(edit self, cut: Span) {
+  proved require cut.start <= @first_size()
+
   @made.push(cut)
   @end = cut.start
 }

@@ -31,7 +31,7 @@ pub fn trace(setup: Setup, bytes: [u8]) -> Notes {
 pub fn trace_with_snapshots(setup: Setup, bytes: [u8]) -> (Notes, Snapshots) {
   require bytes.size <= input.max_size
   claim result.0.run.tells_of(setup.end_on(bytes), setup.caller_count)
-  claim result.1.are_of(setup.reader, bytes)
+  claim result.1.are_of(setup.reader, bytes) and result.0.marks.size() == bytes.size
 
   (found, (run, marked, saved)) =
     parallel.both_complete(() => find_lengths(setup, bytes), () => mark_reads(setup, bytes))
@@ -41,7 +41,7 @@ pub fn trace_with_snapshots(setup: Setup, bytes: [u8]) -> (Notes, Snapshots) {
 fn mark_reads(setup: Setup, bytes: [u8]) -> (Run, Marks, Snapshots) {
   require bytes.size <= input.max_size
   claim result.0.tells_of(setup.end_on(bytes), setup.caller_count)
-  claim result.2.are_of(setup.reader, bytes)
+  claim result.2.are_of(setup.reader, bytes) and result.1.size() == bytes.size
 
   var marker = Marker(bytes.size, setup.reader.memory_size)
   (saved, stopped, outcome) =

@@ -86,7 +86,7 @@ spec fn Crowd.allows(self, id: Int, seam: Int) -> Bool {
 
 spec fn Crowd.has_sound_rows(self) -> Bool {
   @input_size <= @bytes.size <= input.max_size
-    and @count <= @rows.lane_count()
+    and 0 < @count <= @rows.lane_count()
     and (every slot in 0..=program.zero_slot {
       @registers[slot].row == slot or @registers[slot].row == zero_row
     })
@@ -97,7 +97,8 @@ spec fn Crowd.has_sound_rows(self) -> Bool {
 }
 
 spec fn is_spread_well(shared: [u8], spread_at: [u32], spread: [[u8; max_lanes]]) -> Bool {
-  spread_at.size == shared.size
+  spread_at.size == shared.size <= program.max_memory
+    and spread.size + spread_at.count(index => index == 0) <= spread_at.size
     and (every index in spread_at { index <= spread.size })
     and every j in 0..spread_at.size {
       every i in 0..j { spread_at[i] == 0 or spread_at[i] != spread_at[j] }

@@ -21,15 +21,17 @@ pub spec fn Judge.has_found(self, finding: Finding, change: Change?) -> Bool {
 }
 
 spec fn Judge.is_true_of(self, change: Change, attempt: Trial, outcome: Outcome?) -> Bool {
-  change.cut.is_cut_of(@bytes.size) and match outcome {
+  change.is_for(@bytes.size) and match outcome {
     some(ending) => attempt.machine.end(ending) == @goal().end_with(change)
     none => attempt.is_of(@code.reader, input.changed(@bytes, change))
   }
 }
 
 spec fn Judge.can_try(self, changes: [Change]) -> Bool {
-  every change in changes { change.cut.is_cut_of(@bytes.size) }
+  changes.size <= u32.max_value() and every change in changes { change.is_for(@bytes.size) }
 }
+
+const changes_per_window = proposals.max_cuts * sweep.max_changes
 
 // This goes down whenever a trial is run.
 spec fn Running.steps_left(self) -> Int {
