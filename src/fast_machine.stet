@@ -26,7 +26,8 @@ pub fn Machine.run_fast(
   claim never panics
   claim terminates
   claim @has_run((old self).state(), code.reader, input.contents(), step_limit, result)
-  claim @horizon >= old @horizon and (result is not none or @steps > old @steps)
+  claim @horizon >= old @horizon and @steps >= old @steps
+  claim if result is none { @steps > old @steps }
   claim if result == :out_of_steps { @steps >= step_limit }
 
   var nobody = Nobody {}
@@ -50,6 +51,7 @@ pub fn Machine.run_fast_watched<W: Watcher>(
   claim @horizon >= old @horizon and @steps >= old @steps
   claim if result is none { runs.fits(code.reader, @state()) and @steps > old @steps }
   claim if result == :out_of_steps { @steps >= step_limit }
+  claim if budget == no_pause and fence == no_fence { result is not none }
   claim if result is none | some(:out_of_steps) {
     onlooker.has_followed(code, input.contents(), @state())
   }
@@ -65,6 +67,7 @@ pub fn Machine.run_fast_watched<W: Watcher>(
     invariant @follows(start, code.reader, file) and @horizon >= old @horizon
     invariant runs.fits(code.reader, @state()) and @steps >= old @steps
     invariant 0 <= pause_at <= @steps + budget and (@steps > old @steps or @position < fence)
+    invariant budget < no_pause or pause_at >= step_limit
     invariant onlooker.has_followed(code, file, @state())
     decreases step_limit - @steps
 

@@ -21,6 +21,9 @@ pub const position_variable: Variable = program.register_count + 1
 pub const size_variable: Variable = program.register_count + 2
 pub const first_word_variable = program.register_count + 3
 
+// How far a variable is off.
+type Off = Int where -(1 << 56) <= it <= 1 << 56
+
 // How far a value is off: by as much as the variable in the low byte is, less the one in the high
 // byte.
 pub type Drift = u16
@@ -61,6 +64,7 @@ pub data Condition {
 
 // All of a machine's state but its memory.
 pub data Outline { address: u32, registers: Registers, calls: List<u32>, position: u32 }
+  where calls.size <= machine.max_call_depth
 
 pub data Leg {
   start: Outline,
@@ -94,6 +98,11 @@ pub data Leg {
 pub fn Leg.leap(self, edit running: Machine, input: Input, step_limit: Steps) -> Bool {
   spec first = (old running).state()
   spec shift = first.position - @start.position
+
+  proved require @is_within(running.memory.size)
+
+  claim never panics
+  claim running.memory.size == first.memory.size
   claim if not result { running == old running }
   claim if result {
     running.horizon == whole_file and running.steps > first.steps
@@ -112,7 +121,7 @@ pub fn Leg.leap(self, edit running: Machine, input: Input, step_limit: Steps) ->
   if @bytes_loaded.any(((address, byte)) => running.memory[address] != byte) { return false }
 
   offs = @offs_in(running, input.size())
-  if @pinned.any(variable => offs[variable] != 0) { return false }
+  if @pinned.any(variable => off(variable, offs) != 0) { return false }
   if not @conditions.all(condition => condition.is_met(offs)) { return false }
 
   var registers = @end.registers
@@ -153,7 +162,8 @@ pub fn Leg.leap(self, edit running: Machine, input: Input, step_limit: Steps) ->
 }
 
 // Returns how far each variable is off.
-inline fn Leg.offs_in(self, running: Machine, input_size: Size) -> List<Int> {
+inline fn Leg.offs_in(self, running: Machine, input_size: Size) -> List<Off> {
+  proved require @is_within(running.memory.size)
   claim result.size == first_word_variable + @words_loaded.size and result[fixed] == 0
   claim every slot in 0..program.register_count {
     result[slot + 1] == running.registers[slot] - @start.registers[slot]
@@ -165,7 +175,7 @@ inline fn Leg.offs_in(self, running: Machine, input_size: Size) -> List<Int> {
     result[first_word_variable + index] == word_at(running.memory, address) - word
   }
 
-  var offs: List<Int> = [0]
+  var offs: List<Off> = [0]
   for slot in 0..program.register_count {
     offs.push(Int(running.registers[slot]) - @start.registers[slot])
   }
@@ -187,6 +197,7 @@ inline fn Leg.offs_in(self, running: Machine, input_size: Size) -> List<Int> {
 }
 
 inline fn write_pieces(pieces: [(Size, List<u8>)], edit memory: [u8]) {
+  proved require stores_within(pieces, memory.size)
   claim memory == with_pieces(old memory, pieces)
 
   for done, (address, bytes) in pieces {
@@ -198,7 +209,8 @@ inline fn write_pieces(pieces: [(Size, List<u8>)], edit memory: [u8]) {
   }
 }
 
-inline fn drift_words(words: [(Size, Drift)], offs: [Int], edit memory: [u8]) {
+inline fn drift_words(words: [(Size, Drift)], offs: [Off], edit memory: [u8]) {
+  proved require every (at, _) in words { at + 4 <= memory.size }
   claim if are_apart(words) and offs.first() == 0 { has_drifted(memory, old memory, words, offs) }
 
   for done, (address, drift) in words {
@@ -226,26 +238,30 @@ inline fn drift_words(words: [(Size, Drift)], offs: [Int], edit memory: [u8]) {
   }
 }
 
-fn amount(drift: Drift, offs: [Int]) -> Int {
+fn off(variable: Variable, offs: [Off]) -> Off { offs.get(variable) else 0 }
+
+fn amount(drift: Drift, offs: [Off]) -> Int {
+  claim -(1 << 57) <= result <= 1 << 57
   claim if offs.first() == 0 { result == drift_in(drift, offs) }
 
   (plus, minus) = parts(drift)
-  offs[plus] - offs[minus]
+  off(plus, offs) - off(minus, offs)
 }
 
 // This wraps, as the reader's sums did.
-fn drifted(value: u32, drift: Drift, offs: [Int]) -> u32 {
+fn drifted(value: u32, drift: Drift, offs: [Off]) -> u32 {
   claim if offs.first() == 0 { result == shifted(value, drift, offs) }
 
   u32.wrap(value + amount(drift, offs))
 }
 
-fn Condition.is_met(self, offs: [Int]) -> Bool {
+fn Condition.is_met(self, offs: [Off]) -> Bool {
   claim if result and offs.first() == 0 { @holds(offs) }
 
   (off_a, off_b) = (amount(@a, offs), amount(@b, offs))
   @least_a + off_a >= 0
     and @least_b + off_b >= 0
     and max(@greatest_a + off_a, @greatest_b + off_b) <= u32.max_value()
-    and -@room_below <= off_a - off_b <= @room_above
+    and off_b - off_a <= @room_below
+    and off_a - off_b <= @room_above
 }

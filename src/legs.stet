@@ -4,6 +4,7 @@ import ./compiled { Code }
 import ./input { Change, Input, Span }
 import ./leg { Leg }
 import ./machine { Machine, Steps }
+import ./model
 import ./program { Program }
 import ./runs
 import ./snapshots { Snapshots }
@@ -16,7 +17,7 @@ const wanted_count = 512
 const work_to_read = 4096
 
 // A leg, and how far the bytes that it reads have moved since it was surveyed.
-type Placed { part: Leg, moved_by: Int = 0 }
+type Placed { part: Leg, moved_by: Int = 0 } where -part.span.start <= moved_by <= 0
 
 fn Placed.position(self) -> Int { @part.start.position + @moved_by }
 
@@ -28,6 +29,7 @@ spec fn Placed.is_of(self, reader: Program, file: [u8]) -> Bool {
   opaque
 
   @part.is_true_of(reader)
+    and @part.is_within(reader.memory_size)
     and leg.has_span(file, @part.base, @part.span.start, @part.span.end, @moved_by)
 }
 
@@ -60,27 +62,50 @@ pub fn Legs.new() -> Legs { Legs {} }
 
 // Divides the run on these bytes at some of its snapshots, and surveys the parts on all cores.
 pub fn Legs.of_run(code: Code, bytes: [u8], saved: Snapshots, run_steps: Steps) -> Legs {
+  require bytes.size <= input.max_size
   proved require saved.are_of(code.reader, bytes)
+  claim never panics
   claim result.are_of(code.reader, bytes)
 
+  spec first = model.start(code.reader)
   var starts = List<Machine>()
   for moment in saved.some_moments(wanted_count) {
+    invariant every start in starts { start.follows(first, code.reader, bytes) }
+    invariant every index, start in starts {
+      start.steps < (starts.get(index + 1)?.steps else run_steps)
+    }
+
     // A leg starts at a read, since a trial can be stopped there by the end of its input.
     var start = copy moment
     proof machine.follower_fits(start, code.reader, bytes)
     if start.run_fast(code, Input.whole(bytes), run_steps, work_to_read, Int(moment.position) + 1)
           is none
-        and start.steps > (starts.last()?.steps else -1) {
+        and (starts.last()?.steps else -1) < start.steps < run_steps {
+      proof machine.follows_on(moment, start, first, code.reader, bytes)
       starts.push(start)
     }
   }
 
   var all = parallel.filled_by(max(starts.size - 1, 0), index => {
+    proof run_lasts(code.reader, bytes, starts[index], starts[index + 1])
     Placed { part: surveyor.survey(code, bytes, starts[index], starts[index + 1].steps) }
   })
 
   all.sort_by_int(placed => placed.position())
   Legs { all }
+}
+
+proof fn run_lasts(reader: Program, bytes: [u8], start: Machine, end: Machine) {
+  spec first = model.start(reader)
+
+  require start.follows(first, reader, bytes), end.follows(first, reader, bytes)
+
+  claim runs.fits(reader, start.state())
+  claim model.end_of(reader, bytes, end.steps, start.state()) is none
+
+  runs.ends_alike(reader, bytes, first, start.state(), start.horizon, bytes, end.steps)
+  runs.ends_alike(reader, bytes, first, end.state(), end.horizon, bytes, end.steps)
+  unfold model.end_of(reader, bytes, end.steps, end.state())
 }
 
 // Call this when a change is made to the bytes.
@@ -146,16 +171,19 @@ pub fn Legs.leap(
   changed: Input,
   step_limit: Steps,
   base: ProofOnly<Base>,
-) -> Size {
+) -> Int {
   spec first = (old running).state()
   spec file = changed.contents()
-  claim if @suit(base, change, file) { running.follows(first, base.reader, file) }
+
+  proved require @suit(base, change, file) and runs.fits(base.reader, running.state())
+
+  claim running.follows(first, base.reader, file)
   claim running.horizon >= old running.horizon and running.steps >= old running.steps
 
   proof runs.leads_to_itself(base.reader, file, first, running.horizon)
   cut = change.cut
   loop {
-    invariant if @suit(base, change, file) { running.follows(first, base.reader, file) }
+    invariant running.follows(first, base.reader, file) and running.memory.size == first.memory.size
     invariant running.horizon >= old running.horizon and running.steps >= old running.steps
     decreases machine.most_steps - running.steps
 
@@ -163,14 +191,15 @@ pub fn Legs.leap(
     position = running.position + if running.position < cut.start { 0 } else { cut.size() }
     var index = @all.partition_point(placed => placed.position() < position), has_leapt = false
     while not has_leapt and @all.get(index) is some(placed) and placed.position() == position {
-      invariant if @suit(base, change, file) { running.follows(first, base.reader, file) }
-      invariant running.horizon >= old running.horizon
+      invariant running.follows(first, base.reader, file)
+      invariant running.horizon >= old running.horizon and running.memory.size == first.memory.size
       invariant if has_leapt { running.steps > steps_before } else { running.steps == steps_before }
 
       spec before = running
+      proof unfold placed.is_of(base.reader, base.bytes)
       has_leapt = change.shift_of(placed.span()) == running.position - position
         and placed.part.leap(edit running, changed, step_limit)
-      proof if has_leapt and @suit(base, change, file) {
+      proof if has_leapt {
         moved = Placed { ..placed, moved_by: before.position - placed.part.start.position }
         leg_outlasts(placed, moved, base.reader, base.bytes, change)
         unfold moved.is_of(base.reader, file)

@@ -175,6 +175,7 @@ pub inline fn Machine.run_watched(
 
 // Returns how the run ended, if it did.
 inline fn Machine.execute(edit self, instruction: Instruction, input: Input) -> Outcome? {
+  proved require @steps < no_pause
   spec before = (old self).state()
   claim result == model.stop(instruction, input.contents(), before)
   claim if result is none {

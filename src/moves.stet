@@ -51,6 +51,7 @@ pub spec fn Move.is_seen_as(
 
   instruction = @code.reader.code.get(@before.address) else return false
   @is_single_step()
+    and @before.memory.size == @code.reader.memory_size
     and op == instruction.op
     and entry.a == instruction.a
     and entry.b == instruction.b

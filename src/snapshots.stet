@@ -21,6 +21,11 @@ pub type Snapshots {
   // The next moment is known to depend on at least this many bytes.
   next_horizon: Int = 0,
 }
+  claim begins_at_start(@moments)
+
+spec fn begins_at_start(moments: [Machine]) -> Bool {
+  moments.first() is some(first) and first.horizon == 0 and first.steps == 0
+}
 
 // Whether a run may start from any of these moments, on an input that's the base up to its horizon.
 pub spec fn Snapshots.are_of(self, reader: Program, base: [u8]) -> Bool {
@@ -31,7 +36,9 @@ pub fn Snapshots.new(reader: Program) -> Snapshots { Snapshots { moments: [Machi
 
 // Returns how many steps to leave between snapshots. A shorter stretch is quicker to run again than
 // to save.
-pub fn spacing_for(reader: Program, base_steps: Int) -> Int {
+pub fn spacing_for(reader: Program, base_steps: Steps) -> Steps {
+  claim result > 0
+
   max(base_steps / wanted_count, 64 + reader.memory_size / 16)
 }
 
@@ -55,12 +62,13 @@ pub fn Snapshots.of_run<W: Watcher>(
   max_count = min(wanted_count, traced_bytes / (reader.memory_size + 1)).round_up(2)
   var running = Machine(reader)
   var moments: List<Machine> = [running]
-  var spacing: Steps = spacing_for(reader, 0)
+  var spacing = spacing_for(reader, 0)
   proof runs.leads_to_itself(reader, base, start, 0)
   loop {
     invariant running.follows(start, reader, base) and runs.fits(reader, running.state())
     invariant onlooker.has_followed(code, base, running.state())
     invariant every moment in moments { moment.follows(start, reader, base) }
+    invariant begins_at_start(moments)
     decreases machine.most_steps - running.steps
 
     spec before = running
@@ -84,9 +92,9 @@ pub fn Snapshots.extend(
   base: [u8],
   unchanged: Size,
   step_limit: Steps,
-  spacing: Int,
+  spacing: Steps,
 ) {
-  require spacing > 0
+  require spacing > 0, base.size <= input.max_size
   proved require @are_of(code.reader, base)
   claim @are_of(code.reader, base)
 
@@ -101,8 +109,8 @@ pub fn Snapshots.extend(
     var running = copy @moments[@moments.size - 1]
     spec before = running
     proof machine.follower_fits(running, code.reader, base)
+    if spacing >= step_limit - running.steps { return }
     next_steps = running.steps + spacing
-    if next_steps >= step_limit { return }
     if running.run_fast(code, Input.whole(base), next_steps, machine.no_pause) != :out_of_steps {
       @next_horizon = Int.max_value()
     } else {
@@ -129,6 +137,7 @@ pub fn Snapshots.latest(self, unchanged: Size, step_limit: Steps) -> read Machin
 
 // Returns no more than about this many, evenly spread, and ending with the last.
 pub fn Snapshots.some_moments(self, count: Size) -> List<read Machine> {
+  require count > 0
   claim every moment in result { @has(moment) }
 
   var picked = List<read Machine>()

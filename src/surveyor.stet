@@ -45,15 +45,20 @@ type Surveyor {
   claim @input_size == @base.size
     and @input_size <= input.max_size
     and @start_memory == @start.memory
-  claim @drifts[program.zero_slot] == fixed
+  claim @drifts[program.zero_slot] == fixed and @span_start <= @span_end
+  claim @cells.size <= @start_memory.size
+    and leg.loads_within(@words_loaded, @bytes_loaded, @start_memory.size)
   claim is_cached_once(@cache, @put_aside) and are_whole_words(@cells)
 
 // Sums up the run from this moment until it has taken `end_steps` steps in all, which it has to
 // last.
 pub fn survey(code: Code, bytes: [u8], start: Machine, end_steps: Steps) -> Leg {
-  require bytes.size <= input.max_size
-  require start.memory.size == code.reader.memory_size, start.registers[program.zero_slot] == 0
+  require bytes.size <= input.max_size, start.steps < end_steps
+  proved require runs.fits(code.reader, start.state())
+  proved require model.end_of(code.reader, bytes, end_steps, start.state()) is none
+  claim never panics
   claim result.is_true_of(code.reader) and result.base == bytes
+  claim result.is_within(code.reader.memory_size)
 
   var drifts = [Drift(fixed); program.register_count + 1]
   for slot in 0..program.register_count { drifts[slot] = Drift(slot + 1) }
@@ -88,6 +93,9 @@ fn outline(state: Machine) -> Outline {
 }
 
 fn Surveyor.sum_up(self, start: Machine, end: Machine) -> Leg {
+  require start.steps < end.steps
+  proved require end.memory.size == @start_memory.size
+  claim result.is_within(@start_memory.size)
   claim if start.state() == @start { @is_summed_up_as(result, end.state()) }
   claim result.base == @base
 
@@ -126,11 +134,12 @@ fn Surveyor.sum_up(self, start: Machine, end: Machine) -> Leg {
 }
 
 fn stored_pieces(cells: [Cell], memory: [u8]) -> List<(Size, List<u8>)> {
-  claim are_pieces_of(result, cells, cells.size, memory)
+  require cells.size <= memory.size
+  claim are_pieces_of(result, cells, cells.size, memory) and leg.stores_within(result, cells.size)
 
   var pieces = List<(Size, List<u8>)>()
   for address, cell in cells {
-    invariant are_pieces_of(pieces, cells, address, memory)
+    invariant are_pieces_of(pieces, cells, address, memory) and leg.stores_within(pieces, address)
     invariant if address > 0 and cells[address - 1].usage is :stored {
       pieces.last() is some((start, bytes)) and start + bytes.size == address
     }
@@ -170,9 +179,14 @@ Surveyor is Watcher {
     claim every move: Move {
       if move.is_seen_as(op, entry, place.position, registers) { stays_true(old self, self, move) }
     } by {
-      step_stays_true(old self, self, move, op, entry, place.position, registers)
+      if (old self).is_outside_memory(op, entry, registers) {
+        fault_is_no_step(old self, move, op, entry, place.position, registers)
+      } else {
+        step_stays_true(old self, self, move, op, entry, place.position, registers)
+      }
     }
 
+    if @is_outside_memory(op, entry, registers) { return }
     @note(op, entry, place.position, registers)
   }
 
@@ -211,13 +225,17 @@ Surveyor is Watcher {
     place: Place,
     registers: Registers,
   ) -> Bool {
-    claim result and @start == old @start
+    claim @start == old @start and (result or self == old self)
     claim every move: Move {
-      if move.is_skip(counted, passes, place.position, registers) {
+      if result and move.is_skip(counted, passes, place.position, registers) {
         stays_true(old self, self, move)
       }
     } by {
       skip_stays_true(old self, self, move, counted, passes, place.position, registers)
+    }
+
+    if counted.transfer is some(to) and @overruns(to.value(registers), passes * counted.advance) {
+      return false
     }
 
     for done, check in counted.tests {
@@ -245,7 +263,23 @@ Surveyor is Watcher {
   }
 }
 
+// Whether the instruction is about to fault at a cell that isn't there.
+inline fn Surveyor.is_outside_memory(self, op: Op, entry: Entry, registers: Registers) -> Bool {
+  address = entry.a.value(registers)
+  match op {
+    :load8 | :load16 | :load32 => Int(address) + op.width > @cells.size
+    :store8 | :store16 | :store32 => @overruns(address, op.width)
+    :read_block => @overruns(address, entry.b.value(registers))
+    else => false
+  }
+}
+
+inline fn Surveyor.overruns(self, address: Size, size: Size) -> Bool {
+  not @cells.is_empty() and address + size > @cells.size
+}
+
 inline fn Surveyor.note(edit self, op: Op, entry: Entry, position: u32, registers: Registers) {
+  proved require not @is_outside_memory(op, entry, registers)
   claim @asks_more(old self) and has_noted(old self, self, op, entry, registers)
   claim every leaper: Leaper {
     if @allows(leaper) {
@@ -410,6 +444,7 @@ fn Surveyor.bring_in(edit self, a: Drift, b: Drift) {
 }
 
 inline fn Surveyor.load(edit self, address: Size, width: Size) -> Drift {
+  proved require address + width <= @cells.size
   claim @asks_more(old self)
     and @drifts == old @drifts
     and @has_loaded(old self, address, width, result)
@@ -465,6 +500,7 @@ fn Surveyor.load_word(edit self, address: Size, variable: Variable) {
 }
 
 fn Surveyor.load_bytes(edit self, address: Size, width: Size) {
+  proved require address + width <= @cells.size
   claim @asks_more(old self)
     and @drifts == old @drifts
     and @has_loaded(old self, address, width, fixed)
@@ -510,6 +546,7 @@ inline fn Surveyor.load_byte(edit self, address: Size) {
 }
 
 inline fn Surveyor.store(edit self, address: Size, width: Size, drift: Drift) {
+  proved require not @overruns(address, width)
   claim @asks_more(old self) and @drifts == old @drifts
   claim @is_ready_for_store(old self, address, width, if width == 4 { some(drift) } else { none })
   claim every leaper: Leaper {
@@ -532,6 +569,7 @@ inline fn Surveyor.store(edit self, address: Size, width: Size, drift: Drift) {
 }
 
 fn Surveyor.store_bytes(edit self, address: Size, size: Size) {
+  proved require not @overruns(address, size)
   claim @asks_more(old self)
     and @drifts == old @drifts
     and @is_ready_for_store(old self, address, size, none)
@@ -562,6 +600,7 @@ inline fn set_word(edit cells: [Cell], address: Size, drift: Drift, usage: Usage
 
 // A byte is about to be used by itself, so the word that it's in mustn't be off.
 inline fn Surveyor.break_word(edit self, address: Size) {
+  proved require address < @cells.size
   claim @keeps_mirror(old self)
     and @drifts == old @drifts
     and address < @cells.size

@@ -2,7 +2,7 @@
 import ./compiled { Code }
 import ./input { Change, Input }
 import ./legs { Legs }
-import ./machine { Machine, Outcome, Steps }
+import ./machine { Machine, Outcome, StepCount, Steps }
 import ./model { State }
 import ./program { Program }
 import ./runs
@@ -16,12 +16,13 @@ pub type Trial {
   pub readonly machine: Machine,
 
   // By starting from a snapshot, or by leaping over legs.
-  pub readonly steps_skipped: Int,
+  pub readonly steps_skipped: StepCount,
 
   // An earlier state to compare with, and how many times the reader has been looked at.
   earlier: Machine? = none,
   look_count: Int = 0,
 }
+  claim @steps_skipped <= @machine.steps and 0 <= @look_count <= @machine.steps
 
 // Whether the trial is where a run on this file may go on from.
 pub spec fn Trial.is_of(self, reader: Program, file: [u8]) -> Bool {
@@ -80,6 +81,8 @@ pub fn Trial.advance(
 
   proved require @may_take(route, code, input)
 
+  claim never panics
+  claim terminates
   claim if result is none { @is_of(reader, file) and @machine.steps > old @machine.steps }
   claim if result is some(outcome) {
     @machine.end(outcome) == model.end_of(reader, file, step_limit, start)
@@ -96,7 +99,9 @@ pub fn Trial.advance(
     if route is some(Route { known, change, base }) {
       spec before = @machine
       steps_before = @machine.steps
-      fence = known.leap(edit @machine, change, input, step_limit, base)
+      proof machine.follower_fits(before, reader, file)
+      next_leg = known.leap(edit @machine, change, input, step_limit, base)
+      fence = next_leg.clamp(Int(@machine.position) + 1, machine.no_fence)
       proof machine.follows_on(before, @machine, start, reader, file)
       @steps_skipped += @machine.steps - steps_before
     }
@@ -127,8 +132,10 @@ inline fn Trial.run(
   spec file = input.contents()
   spec start = model.start(reader)
 
+  require @machine.position < fence
   proved require @is_of(reader, file)
 
+  claim @steps_skipped == old @steps_skipped and @look_count == old @look_count
   claim match result {
     some(outcome) => @machine.end(outcome) == model.end_of(reader, file, step_limit, start)
     none => @is_of(reader, file) and @machine.steps > old @machine.steps

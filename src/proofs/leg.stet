@@ -130,6 +130,20 @@ pub spec fn Leg.lands_at(self, landing: Landing) -> Bool {
     )
 }
 
+pub spec fn Leg.is_within(self, memory_size: Int) -> Bool {
+  loads_within(@words_loaded, @bytes_loaded, memory_size)
+    and stores_within(@stored, memory_size)
+    and every (at, _) in @stored_drifts { at + 4 <= memory_size }
+}
+
+pub spec fn loads_within(words: [(Size, u32)], bytes: [(Size, u8)], memory_size: Int) -> Bool {
+  (every (at, _) in words { at + 4 <= memory_size }) and every (at, _) in bytes { at < memory_size }
+}
+
+pub spec fn stores_within(pieces: [(Size, List<u8>)], memory_size: Int) -> Bool {
+  every (at, bytes) in pieces { at + bytes.size <= memory_size }
+}
+
 // A leap says nothing of what has been looked at, so it only holds for the one file.
 pub const whole_file = Int.max_value()
 

@@ -509,6 +509,23 @@ proof fn instruction_is_mirrored(
   }
 }
 
+// An instruction that faults isn't a move.
+proof fn fault_is_no_step(
+  before: Surveyor,
+  move: Move,
+  op: Op,
+  entry: Entry,
+  position: u32,
+  registers: Registers,
+) {
+  require move.is_seen_as(op, entry, position, registers)
+  require before.is_outside_memory(op, entry, registers)
+  claim not before.is_true_so_far(move.code, move.file, move.before)
+
+  unfold move.is_seen_as(op, entry, position, registers)
+  unfold before.is_true_so_far(move.code, move.file, move.before)
+}
+
 proof fn step_stays_true(
   before: Surveyor,
   after: Surveyor,
