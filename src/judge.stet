@@ -34,9 +34,9 @@ const sample_work = 2000
 pub data Effort { cuts_tried: Int = 0, steps_run: i128 = 0, steps_skipped: i128 = 0 }
 
 pub fn Effort.add(edit self, more: Effort) {
-  @cuts_tried += more.cuts_tried
-  @steps_run += more.steps_run
-  @steps_skipped += more.steps_skipped
+  @cuts_tried = @cuts_tried.saturating_add(more.cuts_tried)
+  @steps_run = @steps_run.checked_add(more.steps_run) else i128.max_value()
+  @steps_skipped = @steps_skipped.checked_add(more.steps_skipped) else i128.max_value()
 }
 
 // A change that keeps the crash, and how long the reader then takes. Only this module can make one.
@@ -73,7 +73,7 @@ pub data Judge {
   // A crowd can't tell that it's stuck, so it may be stopped sooner.
   crowd_limit: Steps,
   core_count: Size,
-} where bytes.size <= input.max_size
+} where bytes.size <= input.max_size and core_count > 0
 
 fn Judge.route(self, change: Change, help: Shortcuts) -> Route {
   Route {
@@ -130,8 +130,9 @@ pub fn Judge.search_in_turn(
   first: Size,
   end: Size,
   edit help: Shortcuts,
-  spacing: Int,
+  spacing: Steps,
 ) -> Finding {
+  require spacing > 0
   proved require help.are_of(@code.reader, @bytes)
   proved require plan.end <= @bytes.size and end <= plan.window_count()
   claim help.are_of(@code.reader, @bytes) and @has_found(result, @goal().verdict(plan, first, end))

@@ -30,6 +30,7 @@ pub spec fn end_of(reader: Program, bytes: [u8], step_limit: Int, state: State) 
   opaque
 
   decreases step_limit - state.steps
+  claim if result is some(end) { state.steps <= end.steps <= step_limit }
 
   if state.steps >= step_limit { return none }
   State { address, calls, steps, .. } = state

@@ -27,6 +27,8 @@ type Survey {
 
 pub fn reduce(setup: Setup, take bytes: List<u8>, core_count: Size = 1) -> Specimen {
   require core_count > 0, bytes.size <= input.max_size
+  claim never panics
+  claim terminates
   claim fails == (setup.run(old bytes).ending is not :crashed(_))
   claim if succeeds { setup.run(old bytes).ending == :crashed(result.crash) }
   claim if succeeds { result.bytes.size <= (old bytes).size }

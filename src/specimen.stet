@@ -24,7 +24,7 @@ pub type Specimen {
   pub readonly crash: Crash,
 
   // How long the reader takes to crash on these bytes.
-  pub readonly steps: Int,
+  pub readonly steps: Steps,
   code: Code,
   help: Shortcuts,
   core_count: Size,
@@ -36,13 +36,13 @@ pub type Specimen {
   // Whatever cuts have been kept, a run from the start on these bytes crashes in this way.
   claim @setup.gives(@bytes, @crash) and @setup.end_on(@bytes)?.steps == @steps
   claim @code.reader == @setup.reader and @help.are_of(@setup.reader, @bytes)
-  claim @bytes.size <= input.max_size
+  claim @bytes.size <= input.max_size and @core_count > 0
 
 pub data NoCrash { run: Run }
 
 // Also returns the notes from the run that found the crash.
 pub fn start(setup: Setup, take bytes: List<u8>, core_count: Size) -> (Specimen, Notes) {
-  require bytes.size <= input.max_size
+  require bytes.size <= input.max_size, core_count > 0
   claim if succeeds { result.0.bytes == old bytes and result.0.setup == setup }
   claim if succeeds { result.1.marks.size() == (old bytes).size }
   claim if fails NoCrash { run } {
@@ -173,7 +173,7 @@ fn Specimen.first_kept(edit self, plan: Sweep, step_limit: Steps) -> judge.Kept?
 
     @effort.add(finding.effort)
     if finding.kept is not none { return finding.kept }
-    @refusals += end - first
+    @refusals = min(@refusals + end - first, max_windows_at_once)
     first = end
   }
 
