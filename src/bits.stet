@@ -29,11 +29,15 @@ pub inline fn Bits.add(edit self, start: Size, end: Size) {
 // Returns the first place from `start` on that's in the set, or that isn't, or else `end`.
 pub fn Bits.next(self, is_in: Bool, start: Size, end: Size) -> Size {
   require start <= end <= @size
-  claim start <= result <= end
+  claim start <= result <= end and (result == end or @has(result) == is_in)
 
   flip = if is_in { 0 } else { all_ones }
   var index = start / 64, word = (@words[index] ^ flip) & (all_ones <<% (start % 64))
   while word == 0 and index < end / 64 {
+    invariant start / 64 <= index <= end / 64
+    invariant word
+      == (@words[index] ^ flip) & (all_ones <<% if index == start / 64 { start % 64 } else { 0 })
+
     index += 1
     word = @words[index] ^ flip
   }

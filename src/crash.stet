@@ -7,6 +7,10 @@ import ./program { Program }
 // The callers are the addresses of `call` instructions, outermost first.
 pub data Crash { kind: FaultKind, address: u32, callers: List<u32> }
 
+pub spec fn Crash.is_in(self, reader: Program) -> Bool {
+  @address < reader.code.size and reader.has_all(@callers)
+}
+
 // All that decides how an input counts.
 pub data Setup { reader: Program, caller_count: Size, max_steps: Steps }
 

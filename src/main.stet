@@ -59,6 +59,8 @@ fn print(text: Str) {
 }
 
 fn show_run(setup: Setup, run: Run) -> u8 {
+  proved require if run.ending is :crashed(crash) { crash.is_in(setup.reader) }
+
   print(report.of_run(setup.reader, run))
   if run.ending is :crashed(_) { exit_crashed } else { exit_no_crash }
 }

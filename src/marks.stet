@@ -111,6 +111,9 @@ pub fn Marks.longest_unread(self, window: Span, min_size: Size) -> Span? {
 pub fn Marks.read_spans(self) -> List<Span> {
   var spans = List<Span>(), start = @is_read.next(true, 0, @size())
   while start < @size() {
+    invariant start == @size() or (start < @size() and @is_read.has(start))
+    decreases @size() - start
+
     end = @is_read.next(false, start, @size())
     spans.push(Span { start, end })
     start = @is_read.next(true, end, @size())

@@ -31,6 +31,9 @@ pub spec fn end_of(reader: Program, bytes: [u8], step_limit: Int, state: State) 
 
   decreases step_limit - state.steps
   claim if result is some(end) { state.steps <= end.steps <= step_limit }
+  claim if result is some(end) and end.outcome is :faulted(_) and reader.has_all(state.calls) {
+    end.address < reader.code.size and reader.has_all(end.calls)
+  }
 
   if state.steps >= step_limit { return none }
   State { address, calls, steps, .. } = state

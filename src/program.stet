@@ -158,3 +158,8 @@ pub data SourceLine { number: Int, text: Text }
 pub data Program { code: List<Instruction>, source: List<SourceLine>, memory_size: MemorySize }
   where source.size == code.size <= max_instructions
     and code.all(instruction => instruction.target <= code.size)
+
+// Whether there's an instruction at each of these addresses.
+pub spec fn Program.has_all(self, addresses: [u32]) -> Bool {
+  every address in addresses { address < @code.size }
+}

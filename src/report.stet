@@ -6,6 +6,10 @@ import ./specimen { Specimen }
 import ./tracer { Notes }
 
 pub fn of_run(reader: Program, run: Run) -> Text {
+  proved require if run.ending is :crashed(crash) { crash.is_in(reader) }
+  claim never panics
+  claim terminates
+
   steps = counted(run.steps, "step")
   match run.ending {
     :halted => "no crash: the reader stopped after {steps}\n"
@@ -15,12 +19,19 @@ pub fn of_run(reader: Program, run: Run) -> Text {
 }
 
 pub fn of_crash(reader: Program, crash: Crash) -> Text {
+  proved require crash.is_in(reader)
+  claim never panics
+  claim terminates
+
   var text = "fault: {crash.kind.description}\n  at {place(reader, crash.address)}\n"
   for caller in reverse crash.callers { text.add("  from {place(reader, caller)}\n") }
   text
 }
 
 pub fn of_reduction(original_size: Size, best: Specimen) -> Text {
+  claim never panics
+  claim terminates
+
   sizes = "{counted(original_size, "byte")} to {best.bytes.size.with_commas()}"
   cuts = counted(best.effort.cuts_tried, "cut")
   steps = counted(best.effort.steps_run, "step")
@@ -29,6 +40,9 @@ pub fn of_reduction(original_size: Size, best: Specimen) -> Text {
 }
 
 pub fn of_notes(notes: Notes) -> Text {
+  claim never panics
+  claim terminates
+
   var text = ""
   for span in notes.marks.read_spans() { text.add("read {range(span)}\n") }
   for length in notes.lengths.in_order_of_start() {
@@ -47,6 +61,8 @@ fn range(span: Span) -> Text {
 }
 
 fn place(reader: Program, address: u32) -> Text {
+  require address < reader.code.size
+
   line = reader.source[address]
   "line {line.number}: {line.text}"
 }
@@ -56,11 +72,13 @@ fn counted(count: i128, noun: Str) -> Text {
 }
 
 fn with_commas(count: i128) -> Text {
-  if count < 1000 {
-    "{count}"
-  } else {
-    "{with_commas(count / 1000)},{Int(count % 1000).zero_pad(3)}"
+  var rest = count, groups = ""
+  while rest >= 1000 {
+    groups = ",{Int(rest % 1000).zero_pad(3)}{groups}"
+    rest /= 1000
   }
+
+  "{rest}{groups}"
 }
 
 expect with_commas(0) == "0" and with_commas(1_002_030) == "1,002,030"
