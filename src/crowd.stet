@@ -476,12 +476,7 @@ inline fn Crowd.run_fork(
     prove every lane in 0..@rows.lane_count() {
       @is_in_fork(old self, reader, start, fork, steps, address + 1, lane)
     } by {
-      was = before.fork_state(
-        fork,
-        if address == start { steps + 0 } else { steps + 1 },
-        address,
-        lane,
-      )
+      was = before.fork_state(fork, steps + Int(address > start), address, lane)
       now = @fork_state(fork, steps + 1, address + 1, lane)
       if address == start {
         runs.covers_itself(reader, @file(lane), before.state(lane, start, steps))
