@@ -42,7 +42,8 @@ The result is one that no single deletion improves, and may not be the smallest 
 aren't recomputed, so bytes that the reader verifies with one tend to stay.
 
 ## Why it's fast
-src/machine.stet is the plain machine, which says what a reader does. Each of these only saves time.
+src/machine.stet is the plain machine, which runs one instruction at a time. Each of these only saves
+time.
 - **A fast machine** runs the traces and trials (src/compiled.stet, src/fast_machine.stet). It turns
   chains of comparisons and scans of bytes into tables, skips loops that only count (src/loops.stet),
   and leaves the hard cases to the plain machine.
@@ -68,28 +69,46 @@ The whole file is held in memory. The time still grows with the square of the re
 reader has to read it all, and a reader whose trials take many different paths gains less from crowds.
 
 ## What's proved, checked and tested
-**Proved:**
-- The result is never longer than the original.
-- When a set of cuts is tried and none is kept, the bytes stay as they were, including the lengths that
-  were adjusted for those cuts.
-- A crash holds the fault's kind, its instruction and the nearest callers, as the machine had them.
-- A run of the plain machine, which `run` uses, always ends and never panics, whatever the reader and
-  the input.
+The proofs are about src/model.stet, which says what each instruction does, as MACHINE.md does in words.
+It shares the call depth and the cost of a `copy` with the machines, but none of their code. "Crashes"
+always means within `--max-steps`, and when run from the first instruction.
 
-**Checked on every reduction:** the result is run from the start on the plain machine, with no
-shortcuts, and has to crash with the fault that's printed. If it didn't, the command would panic and
-write nothing.
+**Proved,** for any reader, input, options and number of cores:
+- The result crashes the reader in the same way as the original: the same kind of fault, instruction and
+  nearest callers. That's the crash that the search reports. An input is refused exactly when it doesn't
+  crash the reader.
+- The result is never longer than the original, and deleting any one of its bytes loses the crash.
+- A cut is kept only if the new bytes cause that crash. If none is kept, the bytes stay as they were.
+- No shortcut changes which cut is kept. Of the changes that a sweep plans, it keeps the first that plain
+  runs would, one at a time. That covers the fast machine, skipped loops, snapshots, legs, crowds, giving
+  up on a reader that's stuck, and sharing the work among cores. All sweeps but the last, of single bytes,
+  give a trial only about twice the steps of the best input so far.
+- `run` and `trace` find the same ending as the model does.
+- A change takes out just its cut and writes just its patches. No byte before the first of those is
+  altered, and a trial sees the same bytes as the edited file would have.
+- Assembling a reader, running it, tracing it, reducing an input and making the reports never panic, and
+  always end. So no count of steps overflows, and nor does the tracer. This says nothing of how long they
+  take, or of running out of memory.
+
+The claims to read first are on `reduce` (src/reducer.stet) and `take_next` (src/specimen.stet). The
+lemmas are in src/proofs/, src/runs.stet and src/moves.stet. proofs/found/ only saves the prover time.
+
+**Checked on every reduction,** though it's also proved: the result is run from the start on the plain
+machine, and has to crash with the fault that's printed. If it didn't, the command would panic and write
+nothing.
 
 **Only tested:**
-- The printed fault is the one that the original causes, and an input is refused exactly when it doesn't
-  crash the reader. Both rest on the original's first run, which is on the fast machine.
-- Deleting any one byte of the result loses the crash. This is tested on generated readers and inputs.
-- The fast machine, snapshots, legs and crowds agree with the plain machine, and only a reader that
-  would never stop is given up on as stuck.
-- The trace and the result are those of a plain tracer and a plain search, which are kept in the tests,
-  on any number of cores.
-- What each instruction does, the assembler, the finding of lengths, and the text of the reports.
-- The search ends, and nothing outside the plain machine panics.
-- The reader and the original are never overwritten, and the output is saved whole or not at all.
+- That the model is true to MACHINE.md, and that the assembler makes the program that the text means.
+- Which cuts are planned: the bytes that a trace marks as read, the lengths that it finds, how those are
+  lowered, and which of two patches for one byte counts. A slip there could give a larger or a slower
+  result, but not a wrong one.
+- That the trace and the whole search's result are those of a plain tracer and a plain search, which are
+  kept in the tests, on any number of cores. This is tested on small generated readers, and on generated
+  formats whose runs take over 80,000 steps, where all of the shortcuts meet in one search.
+- All of src/main.stet and src/large_files.stet: the options, the reading of files, that what's saved and
+  printed is what the search found, the exit codes, and that those parts don't panic.
+- The text of the reports.
+- That the reader and the original are never overwritten, and the output is saved whole or not at all.
+  package.stet also keeps the command from changing any file but `--out`.
 
 test/run.sh reduces files of up to 100 MB, of each kind above, and slow/largest.sh one of 4 GB.
