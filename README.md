@@ -70,8 +70,8 @@ reader has to read it all, and a reader whose trials take many different paths g
 
 ## What's proved, checked and tested
 The proofs are about src/model.stet, which says what each instruction does, as MACHINE.md does in words.
-It shares the call depth and the cost of a `copy` with the machines, but none of their code. "Crashes"
-always means within `--max-steps`, and when run from the first instruction.
+It shares no code with the machines. "Crashes" always means within `--max-steps`, and when run from the
+first instruction.
 
 **Proved,** for any reader, input, options and number of cores:
 - The result crashes the reader in the same way as the original: the same kind of fault, instruction and

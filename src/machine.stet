@@ -271,6 +271,14 @@ inline fn Machine.execute(edit self, instruction: Instruction, input: Input) -> 
   }
 
   @address = next
+
+  // The proof is quicker and steadier for one part of the state at a time.
+  proof {
+    wanted = model.next(instruction, input.contents(), before)
+    prove @registers == wanted.registers by { cases instruction.op }
+    prove @memory == wanted.memory by { cases instruction.op }
+  }
+
   none
 }
 
