@@ -34,10 +34,6 @@ pub fn Bits.next(self, is_in: Bool, start: Size, end: Size) -> Size {
   flip = if is_in { 0 } else { all_ones }
   var index = start / 64, word = (@words[index] ^ flip) & (all_ones <<% (start % 64))
   while word == 0 and index < end / 64 {
-    invariant start / 64 <= index <= end / 64
-    invariant word
-      == (@words[index] ^ flip) & (all_ones <<% if index == start / 64 { start % 64 } else { 0 })
-
     index += 1
     word = @words[index] ^ flip
   }

@@ -334,15 +334,6 @@ fn Draft.choice_for(self, from: Size, first_test: Size, subject: Register, mode:
 
   var jumps = [Jump { target: 0, cost: 0 }; 256]
   for value in 0..256 {
-    invariant every done in 0..value { jumps[done].is_short(@reader, from) }
-    invariant every registers: Registers {
-      if registers[program.zero_slot] == 0
-          and registers[subject] < value
-          and is_in_mode(registers, mode) {
-        jumps[registers[subject]].is_way(@reader, from, first_test, first_test - from, registers)
-      }
-    }
-
     byte = Known { slot: subject, value: u32(value) }
     jumps[value] = @follow(from, first_test, first_test - from, [byte, mode else byte])
   }

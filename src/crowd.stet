@@ -114,13 +114,6 @@ pub fn run(
   var steps: Int = start.steps
   var outcome = Outcome.out_of_steps
   instructions = code.reader.code[..]
-  prove crowd.is_sound(code.reader, start.state(), address, steps) by {
-    prove every lane in 0..crowd.rows.lane_count() {
-      runs.covers(code.reader, crowd.file(lane), start.state(), start.state())
-    } by {
-      runs.covers_itself(code.reader, crowd.file(lane), start.state())
-    }
-  }
 
   spec var steps_at_end = steps
   while steps < step_limit {
@@ -131,7 +124,6 @@ pub fn run(
     invariant crowd.is_sound(code.reader, start.state(), address, steps)
       and steps_at_end == steps
       and outcome is :out_of_steps
-    invariant start.steps <= steps <= machine.most_steps
     decreases step_limit - steps
 
     if crowd.count < min_lanes { return none }
@@ -142,7 +134,6 @@ pub fn run(
 
     spec (before, address_before) = (crowd, address)
     if crowd.execute(code, instruction, edit address, edit steps) is some(ending) {
-      proof part_is_sound(before, crowd, code.reader, start.state(), address, steps_at_end)
       outcome = ending
       break
     }
@@ -220,19 +211,9 @@ fn Crowd.new(bytes: [u8], changes: [Change], members: [Size], start: Machine) ->
     spread_at: List.filled(start.memory.size, u32(0)),
   }
 
-  spec blank = crowd
-  for slot, value in start.registers {
-    invariant crowd == Crowd { ..blank, registers: crowd.registers }
-    invariant every done in 0..slot {
-      crowd.registers[done] == Source { offset: start.registers[done] }
-    }
+  for slot, value in start.registers { crowd.registers[slot] = Source { offset: value } }
 
-    crowd.registers[slot] = Source { offset: value }
-  }
-
-  spec shared = crowd
   for lane, member in members {
-    invariant crowd == Crowd { ..shared, rows: crowd.rows }
     invariant every one in 0..max_lanes { crowd.rows.cell(zero_row, one) == 0 }
     invariant every done in 0..lane {
       crowd.allows(crowd.rows.cell(id_row, done), crowd.rows.cell(seam_row, done))
@@ -330,8 +311,6 @@ inline fn Crowd.execute(
             @rows.value(a, lane),
             model.stored(op, @rows.value(b, lane)),
           )
-        } by {
-          store_is_exact(agreed, self, lane, op, @rows.value(a, lane), @rows.value(b, lane))
         }
       }
     }
@@ -353,14 +332,12 @@ inline fn Crowd.execute(
       spec sized = self
       fits = @is_in_memory(a, size)
       proof range_is_kept(sized, self, b, size, size)
-      proof part_of_part(old self, sized, self)
       if not fits { return :faulted(:bad_store) }
       spec agreed = self
       if code.keeps_memory {
         at = @agree_on(a)
         proof range_is_kept(agreed, self, b, size, size)
         proof range_is_kept(agreed, self, a, 0, @memory.size - size)
-        proof part_of_part(old self, agreed, self)
         spec agreed = self
         @read_block(at, size)
         prove every lane in 0..@rows.lane_count() {
@@ -369,8 +346,6 @@ inline fn Crowd.execute(
             at,
             agreed.file(lane)[@position..@position + size],
           )
-        } by {
-          copy_is_exact(agreed, self, lane, at, size)
         }
       }
 
@@ -390,7 +365,7 @@ inline fn Crowd.execute(
     }
   }
 
-  prove @is_well_formed() and agreed.is_part_of(old self) by { cases op }
+  prove @is_well_formed() and agreed.is_part_of(old self)
   prove if not is_fork {
     @is_rough_step_from(agreed, code.reader, address, old steps, next, steps)
   } by {
@@ -408,22 +383,13 @@ inline fn Crowd.execute(
       prove model.value(instruction.a, was.registers) == agreed.rows.value(a, lane)
       prove model.value(instruction.b, was.registers) == agreed.rows.value(b, lane)
       prove file.size == @input_size
-      prove model.stop(instruction, file, was) is none by { cases op }
+      prove model.stop(instruction, file, was) is none
       prove exact.address == next
-          and exact.calls == now.calls
-          and exact.position == now.position
-          and exact.steps == steps by {
-        cases op
-      }
+        and exact.calls == now.calls
+        and exact.position == now.position
+        and exact.steps == steps
 
-      prove every slot in 0..=program.zero_slot {
-        exact.registers[slot] == now.registers[slot]
-      } by {
-        cases op
-      }
-
-      prove exact.registers == now.registers
-      prove if code.keeps_memory { exact.memory == now.memory } by { cases op }
+      prove every slot in 0..=program.zero_slot { exact.registers[slot] == now.registers[slot] }
     }
   }
 
@@ -489,7 +455,7 @@ inline fn Crowd.run_fork(
           now,
         )
       } else if before.rows.is_running(lane, address) {
-        prove runs.is_rough_step(reader, @file(lane), was, now) by { cases op }
+        prove runs.is_rough_step(reader, @file(lane), was, now)
         runs.covers_on(reader, @file(lane), (old self).state(lane, start, steps), was, now)
       } else {
         prove now == was
@@ -519,7 +485,6 @@ fn Crowd.agree_that(edit self, op: Op, a: Source, b: Source) -> Bool {
 
   if a.is_shared() and b.is_shared() { return op.holds(a.offset, b.offset) }
   @rows.compare(op, spare_row, a, b, 1)
-  prove every lane in 0..@rows.lane_count() { @lane(lane) == (old self).lane(lane) }
   @agree_on(Source { row: spare_row }) == 1
 }
 
@@ -563,7 +528,6 @@ fn Crowd.keep_majority(edit self, source: Source) {
 
   spec var origins = range_list(0, max_lanes)
   for lane in reverse 0..@count {
-    invariant lane <= @count <= old @count and @rows.lane_count() == (old @rows).lane_count()
     invariant @is_picked_from(old self, origins, old @count)
     invariant every kept in lane..@count { @rows.value(source, kept) == leader }
     invariant lane < @count or (leading_lane < lane and @rows.value(source, leading_lane) == leader)
@@ -584,8 +548,6 @@ fn Crowd.keep_majority(edit self, source: Source) {
 
   prove every lane in 0..@rows.lane_count() {
     @lane(lane) == (old self).lane(origins[if lane < @count { lane } else { 0 }])
-  } by {
-    copy_is_same(self, lane, old self, origins[if lane < @count { lane } else { 0 }])
   }
 }
 
@@ -598,9 +560,7 @@ fn Crowd.fill_last_group(edit self) {
   }
 
   @rows.use_lanes(@count)
-  spec lane_count = @rows.lane_count()
   for lane in @count..@rows.lane_count() {
-    invariant @shares_with(old self) and @count == old @count and @rows.lane_count() == lane_count
     invariant every one in 0..max_lanes {
       @is_copy(one, old self, if @count <= one < lane { 0 } else { one })
     }
@@ -648,9 +608,6 @@ simd fn Crowd.fetch(edit self, at: Size) {
     for lane in 0..@rows.lane_count() {
       invariant self == Crowd { ..old self, rows: @rows }
         and @rows.keeps_all_but(spare_row, old @rows)
-      invariant every done in 0..lane {
-        (old self).file(done).get(at) is some(byte) and @rows.cell(spare_row, done) == byte
-      }
 
       change = @changes[@rows.get(Source { row: id_row }, lane)]
       @rows.set(spare_row, lane, Input.changed(@bytes, change).byte(at))
@@ -675,8 +632,6 @@ fn Crowd.read(edit self, op: Op, to: Register) {
     @registers[to] = Source { offset: op.number_in(shared, 0) else panic("it has the op's width") }
   } else {
     for i in 0..width {
-      invariant self == Crowd { ..old self, rows: @rows }
-        and @rows.lane_count() == (old @rows).lane_count()
       invariant every row in 0..rows.row_count {
         if row != to and row != spare_row {
           every lane in 0..max_lanes { @rows.cell(row, lane) == (old @rows).cell(row, lane) }

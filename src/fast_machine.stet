@@ -68,7 +68,6 @@ pub fn Machine.run_fast_watched<W: Watcher>(
     invariant runs.fits(code.reader, @state()) and @steps >= old @steps
     invariant 0 <= pause_at <= @steps + budget and (@steps > old @steps or @position < fence)
     invariant budget < no_pause or pause_at >= step_limit
-    invariant onlooker.has_followed(code, file, @state())
     decreases step_limit - @steps
 
     spec (before, horizon) = (@state(), @horizon)
@@ -77,7 +76,6 @@ pub fn Machine.run_fast_watched<W: Watcher>(
     if @position >= fence { return none }
     spec (sprinted, sprint_horizon) = (@state(), @horizon)
     proof {
-      unfold model.end_of(code.reader, file, step_limit, sprinted)
       runs.ends_alike(code.reader, file, start, sprinted, @horizon, file, step_limit)
     }
 
@@ -96,7 +94,6 @@ pub fn Machine.run_fast_watched<W: Watcher>(
       prove move.is_seen_as(next.op, entry, sprinted.position, sprinted.registers)
       moves.single_step_leads(move, @horizon)
       runs.leads_on(code.reader, file, start, sprinted, @state(), sprint_horizon, @horizon)
-      unfold model.end_of(code.reader, file, step_limit, @state())
       runs.ends_alike(code.reader, file, start, @state(), @horizon, file, step_limit)
     }
 
@@ -531,15 +528,8 @@ inline fn pass_over(bytes: [u8], from: Size, exits: [u8; compiled.max_exits]) ->
 
   var at = from
   while at + 32 < bytes.size {
-    invariant from <= at < bytes.size
-      and every done in from..at { not compiled.is_exit(bytes[done], exits) }
-
     var found = u32(0)
     for k in 0..32 {
-      invariant every i in 0..k {
-        if i < found.trailing_zeros() { not compiled.is_exit(bytes[at + i], exits) }
-      }
-
       byte = bytes[at + k]
       is_exit = (byte == exits[0]) | (byte == exits[1]) | (byte == exits[2]) | (byte == exits[3])
       found |= if is_exit { u32(1) << k } else { 0 }

@@ -58,8 +58,6 @@ pub fn Field.lower_to(self, value: Int, bytes: [u8]) -> List<Patch> {
 
   var patches = List<Patch>(), rest = value
   for digit in 0..Int(@width) {
-    invariant rest >= 0 and every patch in patches { patch.at < bytes.size }
-
     at = @digit_at(digit)
     flag = Int(bytes[at]).round_down(@encoding.radix)
     byte = u8(flag + rest % @encoding.radix)

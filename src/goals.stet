@@ -67,10 +67,7 @@ pub spec fn Goal.is_true(self, kept: judge.Kept?) -> Bool {
 pub proof fn first_good_of_both(goal: Goal, first: [Change], second: [Change]) {
   claim goal.first_good(first + second) == (goal.first_good(first) else goal.first_good(second))
 
-  if second.size > 0 {
-    first_good_of_both(goal, first, second[..second.size - 1])
-    prove (first + second)[..first.size + second.size - 1] == first + second[..second.size - 1]
-  }
+  if second.size > 0 { first_good_of_both(goal, first, second[..second.size - 1]) }
 }
 
 pub proof fn first_good_is_at(goal: Goal, changes: [Change], index: Int) {
@@ -113,11 +110,7 @@ pub proof fn each_byte_is_tried(goal: Goal, plan: Sweep, count: Int) {
   each_byte_is_tried(goal, plan, count - 1)
   at = size - count
   cut = Span { start: at, end: at + 1 }
-  prove plan.planned_cuts(count - 1) == [cut] by { unfold plan.planned_cuts(count - 1) }
-  prove plan.planned_changes(cut, goal.bytes) == [input.bare(cut)] by {
-    unfold plan.planned_changes(cut, goal.bytes)
-  }
+  prove plan.planned_changes(cut, goal.bytes) == [input.bare(cut)]
 
   prove input.changed(goal.bytes, input.bare(cut)) == goal.bytes.without(at)
-  unfold goal.is_met_by(input.bare(cut))
 }

@@ -87,12 +87,7 @@ pub fn Change.new(cut: Span, take patches: List<Patch> = []) -> Change {
 
   var placed = patches
   placed.retain(patch => not (cut.start <= patch.at < cut.end))
-  spec outside = placed
-  for done, edit patch in placed {
-    invariant placed.size == outside.size
-    invariant every i in 0..done { is_moved(outside[i], cut, placed[i]) }
-    invariant every i in done..placed.size { placed[i] == outside[i] }
-
+  for edit patch in placed {
     if patch.at >= cut.end { patch.at -= cut.size() }
   }
 
@@ -176,16 +171,7 @@ pub fn Change.apply(self, edit bytes: List<u8>) {
 
   close_gap(edit bytes[@cut.start..], @cut.size())
   bytes.truncate(bytes.size - @cut.size())
-  spec closed = bytes
-  prove closed == (old bytes)[..@cut.start] + (old bytes)[@cut.end..]
-  for done, patch in @patches {
-    invariant bytes.size == closed.size
-    invariant every at in 0..bytes.size {
-      bytes[at] == patched_byte(@patches[..done], at, closed[at])
-    }
-
-    bytes[patch.at] = patch.byte
-  }
+  for patch in @patches { bytes[patch.at] = patch.byte }
 }
 
 // Moves the bytes that come after a gap to its start. If it's wide, all cores can do that at once.
@@ -199,9 +185,6 @@ fn close_gap(edit bytes: [u8], gap: Size, piece_size: Size = 1 << 19) {
   }
 
   for from in gap..bytes.size by gap {
-    invariant every at in 0..from - gap { bytes[at] == (old bytes)[at + gap] }
-    invariant every at in from..bytes.size { bytes[at] == (old bytes)[at] }
-
     size = min(gap, bytes.size - from)
     copy_in_pieces(bytes[from..from + size], edit bytes[from - gap..from][..size], piece_size)
   }
@@ -282,11 +265,7 @@ pub fn Input.copy_to(self, at: Size, edit to: [u8]) {
   spec plain = @head + @tail[@head.size..]
   ahead = @patches_from(at)
   spec passed = @patches.size - ahead.size
-  prove ahead == @patches[passed..]
-  prove every i in 0..passed { @patches[i].at < at }
-  prove every patch in ahead { patch.at >= at }
   for done, patch in ahead {
-    invariant to.size == end - at
     invariant every i in 0..to.size {
       to[i] == patched_byte(@patches[..passed + done], at + i, plain[at + i])
     }

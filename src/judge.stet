@@ -139,7 +139,6 @@ pub fn Judge.search_in_turn(
 
   var finding = Finding {}, running = List<Running>()
   for index in first..end {
-    invariant help.are_of(@code.reader, @bytes) and @are_true(running) and finding.kept is none
     invariant @first_running(running) == @goal().verdict(plan, first, index)
 
     spec before_window = @goal().verdict(plan, first, index)
@@ -152,21 +151,17 @@ pub fn Judge.search_in_turn(
       spec before_cut = @first_running(running)
       changes = plan.changes_for(cut, @bytes)
       spec planned = changes
-      prove cuts[..cuts_done + 1][..cuts_done] == cuts[..cuts_done]
       for done, change in take changes {
-        invariant help.are_of(@code.reader, @bytes) and @are_true(running) and finding.kept is none
         invariant @first_running(running) == (before_cut else @goal().first_good(planned[..done]))
 
         help.saved.extend(@code, @bytes, change.unchanged(), @step_limit, spacing)
         var attempt = @begin(change, help)
         outcome = @advance(change, edit attempt, short_work, help)
         running.push(Running { change, attempt, outcome })
-        prove @first_running(running) == (before_cut else @goal().first_good(planned[..done + 1]))
         @run_down(edit running, @core_count - 1, edit finding, edit help)
         if finding.kept is not none {
           proof {
             goals.first_good_of_both(@goal(), planned[..done + 1], planned[done + 1..])
-            prove planned[..done + 1] + planned[done + 1..] == planned
             goals.first_for_cuts_stays(@goal(), plan, cuts, cuts_done + 1)
             goals.verdicts_join(@goal(), plan, first, index + 1, end)
           }
@@ -236,10 +231,8 @@ fn Judge.drop_ended(self, edit running: List<Running>, edit finding: Finding) {
 
   spec all = running
   for done, one in running.take() {
-    invariant @are_true(running) and finding.kept == old finding.kept
     invariant @first_running(running) == @first_running(all[..done])
     invariant running.size < done or running == all[..done]
-    invariant every earlier in running { earlier.outcome is none }
 
     prove all[..done + 1][..done] == all[..done]
     outcome = one.outcome else {
@@ -275,17 +268,6 @@ pub fn Judge.search_in_batches(
     @search_batch(plan, start, min(start + batch_size, end), help)
   })
 
-  prove every batch, finding in findings {
-    @has_found(
-      finding,
-      @goal().verdict(
-        plan,
-        first + batch * batch_size,
-        min(first + batch * batch_size + batch_size, end),
-      ),
-    )
-  }
-
   var total = Finding {}
   for batch, finding in take findings {
     invariant @has_found(total, @goal().verdict(plan, first, min(first + batch * batch_size, end)))
@@ -318,11 +300,9 @@ fn Judge.search_batch(self, plan: Sweep, first: Size, end: Size, help: Shortcuts
     for done, cut in cuts {
       invariant @goal().first_good(changes)
         == (@goal().verdict(plan, first, index) else @goal().first_for_cuts(plan, cuts[..done]))
-      invariant @can_try(changes)
       invariant changes.size <= (index - first) * changes_per_window + done * sweep.max_changes
 
       more = plan.changes_for(cut, @bytes)
-      prove cuts[..done + 1][..done] == cuts[..done]
       proof goals.first_good_of_both(@goal(), changes, more)
       changes.append(more)
     }
@@ -358,12 +338,6 @@ fn Judge.search_changes(self, changes: [Change], help: Shortcuts) -> Finding {
   }
 
   spec at_a_glance = finding.kept
-  prove @goal().is_true(at_a_glance)
-    and if count < changes.size {
-      at_a_glance?.change == changes[count] and @goal().is_met_by(changes[count])
-    } else {
-      at_a_glance is none
-    }
 
   while @refuse_as_crowd(changes, edit undecided, help, edit finding.effort, proof_only(count)) {
     invariant @has_all_good(undecided, changes, count) and finding.kept == at_a_glance

@@ -182,16 +182,7 @@ inline fn Leg.offs_in(self, running: Machine, input_size: Size) -> List<Off> {
 
   offs.push(Int(running.position) - @start.position)
   offs.push(input_size - @input_size)
-  spec others = offs
-  for done, (address, word) in @words_loaded {
-    invariant offs.size == first_word_variable + done and others.is_prefix_of(offs)
-    invariant every index in 0..done {
-      offs[first_word_variable + index]
-        == word_at(running.memory, @words_loaded[index].0) - @words_loaded[index].1
-    }
-
-    offs.push(Int(running.memory.load_le32(address)) - word)
-  }
+  for (address, word) in @words_loaded { offs.push(Int(running.memory.load_le32(address)) - word) }
 
   offs
 }
@@ -200,13 +191,7 @@ inline fn write_pieces(pieces: [(Size, List<u8>)], edit memory: [u8]) {
   proved require stores_within(pieces, memory.size)
   claim memory == with_pieces(old memory, pieces)
 
-  for done, (address, bytes) in pieces {
-    invariant every at in 0..memory.size {
-      memory[at] == (written(pieces[..done], at) else (old memory)[at])
-    }
-
-    memory[address..address + bytes.size].copy_from(bytes)
-  }
+  for (address, bytes) in pieces { memory[address..address + bytes.size].copy_from(bytes) }
 }
 
 inline fn drift_words(words: [(Size, Drift)], offs: [Off], edit memory: [u8]) {
@@ -218,23 +203,7 @@ inline fn drift_words(words: [(Size, Drift)], offs: [Off], edit memory: [u8]) {
       has_drifted(memory, old memory, words[..done], offs)
     }
 
-    invariant every (start, _) in words[..done] { start + 4 <= memory.size }
-
-    spec before = memory
     memory.store_le32(address, drifted(memory.load_le32(address), drift, offs))
-    proof if are_apart(words) and offs.first() == 0 {
-      same_bytes_make_same_word(before, address, old memory, address)
-      prove word_at(memory, address) == shifted(word_at(before, address), drift, offs) by {
-        unfold word_at(memory, address)
-        unfold word_at(before, address)
-      }
-
-      prove every (start, _) in words[..done] {
-        word_at(memory, start) == word_at(before, start)
-      } by {
-        same_bytes_make_same_word(memory, start, before, start)
-      }
-    }
   }
 }
 

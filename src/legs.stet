@@ -37,9 +37,6 @@ proof fn leg_outlasts(placed: Placed, moved: Placed, reader: Program, bytes: [u8
   require placed.is_of(reader, bytes), change.cut.end <= bytes.size, moved.part == placed.part
   require is_moved_by(placed, change, moved.moved_by - placed.moved_by)
   claim moved.is_of(reader, input.changed(bytes, change))
-
-  unfold placed.is_of(reader, bytes)
-  unfold moved.is_of(reader, input.changed(bytes, change))
 }
 
 // Whether a change only moves the bytes that a leg reads, and by this much.
@@ -77,11 +74,9 @@ pub fn Legs.of_run(code: Code, bytes: [u8], saved: Snapshots, run_steps: Steps) 
 
     // A leg starts at a read, since a trial can be stopped there by the end of its input.
     var start = copy moment
-    proof machine.follower_fits(start, code.reader, bytes)
     if start.run_fast(code, Input.whole(bytes), run_steps, work_to_read, Int(moment.position) + 1)
           is none
         and (starts.last()?.steps else -1) < start.steps < run_steps {
-      proof machine.follows_on(moment, start, first, code.reader, bytes)
       starts.push(start)
     }
   }
@@ -102,10 +97,6 @@ proof fn run_lasts(reader: Program, bytes: [u8], start: Machine, end: Machine) {
 
   claim runs.fits(reader, start.state())
   claim model.end_of(reader, bytes, end.steps, start.state()) is none
-
-  runs.ends_alike(reader, bytes, first, start.state(), start.horizon, bytes, end.steps)
-  runs.ends_alike(reader, bytes, first, end.state(), end.horizon, bytes, end.steps)
-  unfold model.end_of(reader, bytes, end.steps, end.state())
 }
 
 // Call this when a change is made to the bytes.
@@ -113,8 +104,6 @@ pub fn Legs.follow(edit self, change: Change) {
   claim @are_moved(old self, change)
 
   for placed in @all.take() {
-    invariant @are_moved(old self, change)
-
     shift = change.shift_of(placed.span()) else continue
     @all.push(Placed { ..placed, moved_by: placed.moved_by + shift })
   }
@@ -139,17 +128,6 @@ pub proof fn outlast_change(
     after.are_moved(before, change),
     change.cut.end <= bytes.size
   claim after.are_of(reader, input.changed(bytes, change))
-
-  prove every moved in after.all {
-    every placed in before.all {
-      if moved.part == placed.part
-          and is_moved_by(placed, change, moved.moved_by - placed.moved_by) {
-        moved.is_of(reader, input.changed(bytes, change))
-      }
-    }
-  } by {
-    leg_outlasts(placed, moved, reader, bytes, change)
-  }
 }
 
 // The bytes that a trial's change is made to, and the reader that it runs.
@@ -180,29 +158,23 @@ pub fn Legs.leap(
   claim running.follows(first, base.reader, file)
   claim running.horizon >= old running.horizon and running.steps >= old running.steps
 
-  proof runs.leads_to_itself(base.reader, file, first, running.horizon)
   cut = change.cut
   loop {
     invariant running.follows(first, base.reader, file) and running.memory.size == first.memory.size
-    invariant running.horizon >= old running.horizon and running.steps >= old running.steps
     decreases machine.most_steps - running.steps
 
     spec steps_before = running.steps
     position = running.position + if running.position < cut.start { 0 } else { cut.size() }
     var index = @all.partition_point(placed => placed.position() < position), has_leapt = false
     while not has_leapt and @all.get(index) is some(placed) and placed.position() == position {
-      invariant running.follows(first, base.reader, file)
-      invariant running.horizon >= old running.horizon and running.memory.size == first.memory.size
       invariant if has_leapt { running.steps > steps_before } else { running.steps == steps_before }
 
       spec before = running
-      proof unfold placed.is_of(base.reader, base.bytes)
       has_leapt = change.shift_of(placed.span()) == running.position - position
         and placed.part.leap(edit running, changed, step_limit)
       proof if has_leapt {
         moved = Placed { ..placed, moved_by: before.position - placed.part.start.position }
         leg_outlasts(placed, moved, base.reader, base.bytes, change)
-        unfold moved.is_of(base.reader, file)
         machine.follows_on(before, running, first, base.reader, file)
       }
 

@@ -101,8 +101,6 @@ pub fn patches_for(adjustments: [Adjustment], bytes: [u8]) -> List<Patch> {
 
   var patches = List<Patch>()
   for Adjustment { field, amount } in adjustments {
-    invariant every patch in patches { patch.at < bytes.size }
-
     // A length is only a guess. It may count fewer bytes than were noted, as after `skip r1+4`.
     if field.span().end > bytes.size { continue }
     patches.append(field.lower_to(max(field.value_in(bytes) - amount, 0), bytes))

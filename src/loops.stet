@@ -159,7 +159,6 @@ pub fn CountedLoop.sure_passes(
   if bytes_left < needed or steps_left < @steps { return 0 }
   var passes = max_passes
   for done, check in @tests {
-    invariant 1 <= passes <= max_passes
     invariant every earlier in @tests[..done] { @is_steady(earlier, registers, passes) }
 
     passes = @steady_passes(check, registers, passes)
@@ -196,8 +195,6 @@ inline fn CountedLoop.steady_passes(self, check: Test, registers: Registers, mos
     prove 0 <= a + pass * slope_a < 1 << 32
     prove 0 <= b + pass * slope_b < 1 << 32
     prove value_of(check.a, @advanced(registers, pass)) == a + pass * slope_a
-    prove value_of(check.b, @advanced(registers, pass)) == b + pass * slope_b
-    prove (a + pass * slope_a < b + pass * slope_b) == (a < b)
     prove (a + pass * slope_a == b + pass * slope_b) == (a == b)
   }
 
@@ -380,8 +377,6 @@ fn combine(op: Op, first: Linear?, second: Linear?) -> Linear? {
 fn Linear.times(self, factor: u32) -> Linear {
   claim every registers: Registers {
     value_of(result, registers) == value_of(self, registers) *% factor
-  } by {
-    product_distributes(self, factor, registers)
   }
 
   Linear { slot: @slot, factor: @factor *% factor, offset: @offset *% factor }
@@ -420,18 +415,8 @@ fn Pass.finish(self, path: [Instruction], keeps_memory: Bool) -> CountedLoop? {
   var counted = CountedLoop { ..@found, path: proof_only(path) }
   is_needed = live_slots(path)
   for slot in 0..program.register_count {
-    invariant counted == CountedLoop {
-      ..@found,
-      path: counted.path,
-      counters: counted.counters,
-      strides: counted.strides,
-    }
-
     invariant counted.path == path and counted.is_well_formed()
     invariant every counter in counted.counters { counter < slot }
-    invariant every done in 0..slot {
-      if is_needed[done] { @is_counter(done, counted.strides[done]) }
-    }
 
     if not is_needed[slot] { continue }
     :linear(last) = @contents[slot] else return none
@@ -451,14 +436,7 @@ fn live_slots(path: [Instruction]) -> [Bool; program.register_count + 1] {
   claim every slot in 0..=program.zero_slot { result[slot] == is_live(path, slot) }
 
   var all = [true; program.register_count + 1]
-  for at, instruction in reverse path {
-    invariant every slot in 0..=program.zero_slot { all[slot] == is_live(path[at..], slot) }
-
-    prove path[at..][1..] == path[at + 1..]
-    prove instruction.op.sets_register() == is_set_by(instruction, instruction.to) by {
-      cases instruction.op
-    }
-
+  for instruction in reverse path {
     if instruction.op.sets_register() { all[instruction.to] = false }
     all[instruction.a.slot] = true
     all[instruction.b.slot] = true

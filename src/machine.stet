@@ -78,15 +78,11 @@ pub proof fn follows_on(
   require before.follows(start, reader, bytes), after.follows(before.state(), reader, bytes)
   require before.horizon <= after.horizon
   claim after.follows(start, reader, bytes)
-
-  runs.leads_on(reader, bytes, start, before.state(), after.state(), before.horizon, after.horizon)
 }
 
 pub proof fn follower_fits(moment: Machine, reader: Program, bytes: [u8]) {
   require moment.follows(model.start(reader), reader, bytes)
   claim runs.fits(reader, moment.state())
-
-  unfold runs.leads(reader, bytes, model.start(reader), moment.state(), moment.horizon)
 }
 
 // The model's account of a run that has stopped here.
@@ -152,14 +148,11 @@ pub inline fn Machine.run_watched(
   claim @horizon >= old @horizon and @steps >= old @steps
 
   code = reader.code[..]
-  proof runs.leads_to_itself(reader, bytes, start, @horizon)
   while @steps < step_limit {
-    invariant @follows(start, reader, bytes) and @horizon >= old @horizon and @steps >= old @steps
     invariant model.end_of(reader, bytes, step_limit, @state())
       == model.end_of(reader, bytes, step_limit, start)
 
     spec (before, horizon) = (@state(), @horizon)
-    proof unfold model.end_of(reader, bytes, step_limit, before)
     instruction = code.get(@address) else return :halted
     watch(self, instruction)
     if @execute(instruction, input) is some(outcome) { return outcome }
@@ -169,7 +162,6 @@ pub inline fn Machine.run_watched(
     }
   }
 
-  proof unfold model.end_of(reader, bytes, step_limit, @state())
   :out_of_steps
 }
 

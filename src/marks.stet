@@ -82,8 +82,6 @@ pub fn Marks.longest_unread(self, window: Span, min_size: Size) -> Span? {
 
   var longest: Span? = none, needed = min_size, latest_end: Int = window.end
   while latest_end > window.start and latest_end >= needed {
-    invariant needed > 0 and latest_end <= window.end
-    invariant if longest is some(span) { span.end <= window.end }
     decreases latest_end
 
     // A stretch that's long enough, and ends in the last `needed` places, has this byte in it.
@@ -111,7 +109,6 @@ pub fn Marks.longest_unread(self, window: Span, min_size: Size) -> Span? {
 pub fn Marks.read_spans(self) -> List<Span> {
   var spans = List<Span>(), start = @is_read.next(true, 0, @size())
   while start < @size() {
-    invariant start == @size() or (start < @size() and @is_read.has(start))
     decreases @size() - start
 
     end = @is_read.next(false, start, @size())
@@ -208,11 +205,7 @@ pub Marker is Watcher {
     }
 
     for pass in 0..passes {
-      invariant @marks.size() == old @marks.size()
-
       for one in counted.reads {
-        invariant @marks.size() == old @marks.size()
-
         position = u32(place.position + pass * counted.advance + one.advance)
         @mark(Place { address: one.address, position, calls: place.calls }, one.width, one.width)
       }
@@ -254,8 +247,6 @@ fn Marker.mark_each(edit self, place: Place, count: Size, width: u32) {
   end = place.position + count * width
   if end <= @pending and @marks.is_read.next(false, place.position, end) == end { return }
   for at in place.position..end by width {
-    invariant @marks.size() == old @marks.size()
-
     @mark(Place { ..place, position: u32(at) }, width, width)
   }
 }

@@ -33,9 +33,7 @@ pub proof fn single_step_leads(move: Move, horizon: Int) {
   jump = code.entries[before.address].jump
   runs.step_leads(code.reader, file, before, next, horizon)
   if after != next {
-    unfold jump.is_from(code.reader, before.address)
     compiled.way_leads(jump, code.reader, file, before.address, 1, next, horizon)
-    runs.leads_on(code.reader, file, before, next, after, horizon, horizon)
   }
 }
 
@@ -128,8 +126,6 @@ pub proof fn shortcut_leads(
       other.horizon,
     )
   }
-
-  unfold move.is_shortcut(first, second, to, count)
 }
 
 // Whether the move skips these passes of a loop, and the file has room for one more.

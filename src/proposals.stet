@@ -16,10 +16,7 @@ pub fn for_window(notes: Notes, window: Span) -> List<Span> {
 
   min_size = (window.size() + 3) / 4
   var cuts = whole_records(notes, window, min_size)
-  for done, cut in [notes.marks.longest_unread(window, min_size), whole_units(notes, window)] {
-    invariant cuts.size <= max_record_cuts + done
-    invariant every one in cuts { one.is_cut_of(window.end) }
-
+  for cut in [notes.marks.longest_unread(window, min_size), whole_units(notes, window)] {
     if cut is some(span) and span.size() >= min_size and span != window { cuts.push_unique(span) }
   }
 

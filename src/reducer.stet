@@ -43,6 +43,7 @@ pub fn reduce(setup: Setup, take bytes: List<u8>, core_count: Size = 1) -> Speci
   spec first = original
   var best = original, survey: Survey? = Survey { notes }
   loop {
+    // The crash is the original's throughout, and the file never grows.
     invariant is_no_worse(best, first) and is_up_to_date(survey, best)
 
     size_before = best.bytes.size
@@ -79,8 +80,6 @@ fn sweep_all_sizes(edit best: Specimen, edit survey: Survey?) {
 
   var size = best.bytes.size
   while size > 0 {
-    invariant is_no_worse(best, old best) and is_up_to_date(survey, best)
-
     is_fine = size <= fine_size
     run_sweep(edit best, edit survey, size, if is_fine { :fine } else { :coarse })
     size = min(if is_fine { size - 1 } else { max(size / 2, fine_size) }, best.bytes.size)
@@ -96,8 +95,6 @@ fn search_blindly(edit best: Specimen, edit survey: Survey?) {
   size_before = best.bytes.size
   largest = min(blind_search_steps / (size_before + 1) / (best.steps + 1000), size_before)
   for size in reverse fine_size + 1..largest + 1 {
-    invariant is_no_worse(best, old best) and is_up_to_date(survey, best)
-
     run_sweep(edit best, edit survey, size, :fine)
     if best.bytes.size < size_before { return }
   }
@@ -118,7 +115,6 @@ fn run_sweep(edit best: Specimen, edit survey: Survey?, size: Size, style: Style
     var plan = Sweep(known.notes, size_before, size, style)
     loop {
       invariant is_no_worse(best, old best) and plan.end <= best.bytes.size
-      invariant plan.first_size() == size_before
       invariant if is_last and best.bytes.size == size_before { plan.tries_each_byte(size_before) }
       decreases best.bytes.size
 

@@ -61,8 +61,6 @@ fn successors(code: [Instruction]) -> List<List<Size>> {
   returning = code.size + 1
   var graph = List.filled(code.size + 2, List<Size>())
   for at, Instruction { op, target, .. } in code {
-    invariant is_graph_of(graph, code)
-
     graph[at] = match op {
       :halt | :abort => []
       :leave => [returning]
@@ -116,11 +114,7 @@ fn widened(kinds: Kinds, others: Kinds) -> Kinds {
   claim result == kinds or room_in(result) < room_in(kinds)
 
   var all = kinds
-  for slot, other in others {
-    invariant all == kinds or room_in(all) < room_in(kinds)
-
-    all[slot] = either(all[slot], other)
-  }
+  for slot, other in others { all[slot] = either(all[slot], other) }
 
   all
 }

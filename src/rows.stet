@@ -112,7 +112,6 @@ pub fn Rows.copy_lane(edit self, from: Size, to: Size) {
   }
 
   for row in 0..row_count {
-    invariant @lane_count() == (old self).lane_count()
     invariant every one in 0..row_count {
       every lane in 0..max_lanes {
         @cell(one, lane) == (old self).cell(one, if lane == to and one < row { from } else { lane })

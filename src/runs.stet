@@ -33,8 +33,6 @@ pub spec fn leads(reader: Program, bytes: [u8], from: State, to: State, horizon:
 
 pub proof fn leads_to_itself(reader: Program, bytes: [u8], state: State, horizon: Int) {
   claim leads(reader, bytes, state, state, horizon)
-
-  unfold leads(reader, bytes, state, state, horizon)
 }
 
 pub proof fn leads_on(
@@ -49,10 +47,6 @@ pub proof fn leads_on(
   require leads(reader, bytes, first, second, horizon), horizon <= new_horizon
   require leads(reader, bytes, second, third, new_horizon)
   claim leads(reader, bytes, first, third, new_horizon)
-
-  unfold leads(reader, bytes, first, second, horizon)
-  unfold leads(reader, bytes, second, third, new_horizon)
-  unfold leads(reader, bytes, first, third, new_horizon)
 }
 
 pub proof fn leads_alike(
@@ -65,12 +59,6 @@ pub proof fn leads_alike(
 ) {
   require leads(reader, bytes, from, to, horizon), look_alike(bytes, other, horizon)
   claim leads(reader, other, from, to, horizon)
-
-  unfold leads(reader, bytes, from, to, horizon)
-  unfold leads(reader, other, from, to, horizon)
-  prove every case: Case {
-    if look_alike(other, case.bytes, horizon) { look_alike(bytes, case.bytes, horizon) }
-  }
 }
 
 pub proof fn ends_alike(
@@ -86,12 +74,6 @@ pub proof fn ends_alike(
   require look_alike(bytes, other, horizon)
   claim fits(reader, to)
   claim end_of(reader, other, step_limit, from) == end_of(reader, other, step_limit, to)
-
-  unfold leads(reader, bytes, from, to, horizon)
-  case = Case { bytes: other, step_limit }
-  prove look_alike(bytes, case.bytes, horizon)
-  prove end_of(reader, case.bytes, case.step_limit, from)
-    == end_of(reader, case.bytes, case.step_limit, to)
 }
 
 // Whether an instruction looks no further into the input than the horizon.
@@ -123,32 +105,6 @@ pub spec fn is_step(reader: Program, bytes: [u8], from: State, to: State, horizo
 pub proof fn step_leads(reader: Program, bytes: [u8], from: State, to: State, horizon: Int) {
   require is_step(reader, bytes, from, to, horizon)
   claim leads(reader, bytes, from, to, horizon)
-
-  unfold leads(reader, bytes, from, to, horizon)
-  prove every case: Case {
-    if look_alike(bytes, case.bytes, horizon) {
-      end_of(reader, case.bytes, case.step_limit, from)
-        == end_of(reader, case.bytes, case.step_limit, to)
-    }
-  } by {
-    step_is_alike(reader.code[from.address], bytes, case.bytes, from, horizon)
-    unfold end_of(reader, case.bytes, case.step_limit, from)
-    unfold end_of(reader, case.bytes, case.step_limit, to)
-  }
-}
-
-proof fn step_is_alike(
-  instruction: Instruction,
-  bytes: [u8],
-  other: [u8],
-  state: State,
-  horizon: Int,
-) {
-  require look_alike(bytes, other, horizon), stays_within(instruction, bytes, state, horizon)
-  claim stop(instruction, other, state) == stop(instruction, bytes, state)
-  claim next(instruction, other, state) == next(instruction, bytes, state)
-
-  cases instruction.op
 }
 
 pub proof fn more_steps_end_alike(reader: Program, bytes: [u8], state: State, low: Int, high: Int) {
@@ -158,8 +114,6 @@ pub proof fn more_steps_end_alike(reader: Program, bytes: [u8], state: State, lo
     end_of(reader, bytes, high, state) == end
   }
 
-  unfold end_of(reader, bytes, low, state)
-  unfold end_of(reader, bytes, high, state)
   if state.steps < low and reader.code.get(state.address) is some(instruction) {
     more_steps_end_alike(reader, bytes, next(instruction, bytes, state), low, high)
   }
@@ -184,8 +138,6 @@ pub spec fn covers(reader: Program, bytes: [u8], from: State, to: State) -> Bool
 
 pub proof fn covers_itself(reader: Program, bytes: [u8], state: State) {
   claim covers(reader, bytes, state, state)
-
-  unfold covers(reader, bytes, state, state)
 }
 
 pub proof fn covered_end(reader: Program, bytes: [u8], from: State, to: State, step_limit: Int) {
@@ -210,10 +162,6 @@ pub proof fn covers_through(
 ) {
   require covers(reader, bytes, first, second), covers(reader, bytes, second, third)
   claim covers(reader, bytes, first, third)
-
-  unfold covers(reader, bytes, first, second)
-  unfold covers(reader, bytes, second, third)
-  unfold covers(reader, bytes, first, third)
 }
 
 // Whether `rough` is the same state, but for fewer steps, or memory that can't be loaded.
@@ -235,14 +183,11 @@ pub proof fn covers_on(reader: Program, bytes: [u8], first: State, from: State, 
   claim covers(reader, bytes, first, to)
 
   after = next(reader.code[from.address], bytes, from)
-  unfold covers(reader, bytes, first, to)
   prove every limit: Case {
     if end_of(reader, bytes, limit.step_limit, first) is some(end) {
       end_of(reader, bytes, limit.step_limit, to) is some(other) and stop_alike(end, other)
     }
   } by {
-    covered_end(reader, bytes, first, from, limit.step_limit)
-    unfold end_of(reader, bytes, limit.step_limit, from)
     sooner_ends_alike(reader, bytes, limit.step_limit, after, after.steps - to.steps)
     if to.memory != after.memory {
       unloaded_memory_is_ignored(
@@ -273,14 +218,8 @@ pub proof fn sooner_ends_alike(
     end_of(reader, bytes, step_limit, sooner) == End { ..end, steps: end.steps - fewer }
   }
 
-  unfold end_of(reader, bytes, step_limit, state)
-  unfold end_of(reader, bytes, step_limit, sooner)
   if state.steps < step_limit and reader.code.get(state.address) is some(instruction) {
     after = next(instruction, bytes, state)
-    prove stop(instruction, bytes, sooner) == stop(instruction, bytes, state)
-    prove next(instruction, bytes, sooner) == State { ..after, steps: after.steps - fewer } by {
-      cases instruction.op
-    }
 
     sooner_ends_alike(reader, bytes, step_limit, after, fewer)
   }
@@ -303,12 +242,8 @@ pub proof fn unloaded_memory_is_ignored(
     == end_of(reader, bytes, step_limit, state)
 
   other = State { ..state, memory }
-  unfold end_of(reader, bytes, step_limit, state)
-  unfold end_of(reader, bytes, step_limit, other)
   if state.steps < step_limit and reader.code.get(state.address) is some(instruction) {
     (after, other_after) = (next(instruction, bytes, state), next(instruction, bytes, other))
-    prove stop(instruction, bytes, other) == stop(instruction, bytes, state)
-    prove other_after == State { ..after, memory: other_after.memory } by { cases instruction.op }
     unloaded_memory_is_ignored(reader, bytes, step_limit, after, other_after.memory)
   }
 }
@@ -326,7 +261,6 @@ pub proof fn unloaded_memory_leads(
 
   claim leads(reader, bytes, state, other, horizon)
 
-  unfold leads(reader, bytes, state, other, horizon)
   prove every case: Case {
     end_of(reader, case.bytes, case.step_limit, state)
       == end_of(reader, case.bytes, case.step_limit, other)

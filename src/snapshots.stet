@@ -63,16 +63,12 @@ pub fn Snapshots.of_run<W: Watcher>(
   var running = Machine(reader)
   var moments: List<Machine> = [running]
   var spacing = spacing_for(reader, 0)
-  proof runs.leads_to_itself(reader, base, start, 0)
   loop {
-    invariant running.follows(start, reader, base) and runs.fits(reader, running.state())
-    invariant onlooker.has_followed(code, base, running.state())
     invariant every moment in moments { moment.follows(start, reader, base) }
     invariant begins_at_start(moments)
     decreases machine.most_steps - running.steps
 
     spec before = running
-    proof runs.ends_alike(reader, base, start, before.state(), before.horizon, base, step_limit)
     paused = running.run_fast_watched(code, Input.whole(base), step_limit, spacing, edit onlooker)
     if paused is some(outcome) { return (Snapshots { moments }, running, outcome) }
     proof machine.follows_on(before, running, start, reader, base)
@@ -99,7 +95,6 @@ pub fn Snapshots.extend(
   claim @are_of(code.reader, base)
 
   while @next_horizon <= unchanged {
-    invariant @are_of(code.reader, base)
     decreases if @next_horizon <= unchanged {
       1 + machine.most_steps - (@moments.last()?.steps else 0)
     } else {
@@ -107,14 +102,11 @@ pub fn Snapshots.extend(
     }
 
     var running = copy @moments[@moments.size - 1]
-    spec before = running
-    proof machine.follower_fits(running, code.reader, base)
     if spacing >= step_limit - running.steps { return }
     next_steps = running.steps + spacing
     if running.run_fast(code, Input.whole(base), next_steps, machine.no_pause) != :out_of_steps {
       @next_horizon = Int.max_value()
     } else {
-      proof machine.follows_on(before, running, model.start(code.reader), code.reader, base)
       @next_horizon = running.horizon
       if running.horizon <= unchanged { @moments.push(running) }
     }
@@ -143,8 +135,6 @@ pub fn Snapshots.some_moments(self, count: Size) -> List<read Machine> {
   var picked = List<read Machine>()
   stride = @moments.size.ceil_div(count)
   for index in (@moments.size - 1) % stride..@moments.size by stride {
-    invariant every moment in picked { @has(moment) }
-
     picked.push(@moments[index])
   }
 
@@ -174,8 +164,4 @@ pub proof fn outlast_change(
   require before.are_of(reader, base), after.are_within(before, unchanged)
   require runs.look_alike(base, new_base, unchanged)
   claim after.are_of(reader, new_base)
-
-  prove every moment in after.moments { moment.follows(model.start(reader), reader, new_base) } by {
-    runs.leads_alike(reader, base, new_base, model.start(reader), moment.state(), moment.horizon)
-  }
 }

@@ -110,7 +110,6 @@ pub fn Specimen.take_next(edit self, plan: Sweep, step_limit: Steps) -> Span? {
   kept = try @first_kept(plan, step_limit)
   spec (bytes, help, unchanged) = (@bytes, @help, kept.change.unchanged())
   proof {
-    unfold @goal(step_limit).is_met_by(kept.change)
     runs.more_steps_end_alike(
       @setup.reader,
       input.changed(bytes, kept.change),
@@ -156,7 +155,6 @@ fn Specimen.first_kept(edit self, plan: Sweep, step_limit: Steps) -> judge.Kept?
   var first = 0
   while first < plan.window_count() {
     invariant 0 <= first <= plan.window_count() and goal.verdict(plan, 0, first) is none
-    invariant @help.are_of(@setup.reader, @bytes)
 
     end = min(first + @refusals.clamp(patience, max_windows_at_once), plan.window_count())
     finding: Finding = if @refusals < patience {

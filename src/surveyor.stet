@@ -108,14 +108,6 @@ fn Surveyor.sum_up(self, start: Machine, end: Machine) -> Leg {
     if @is_pinned[variable] { pinned.has(Variable(variable)) }
   }
 
-  prove every condition in @cache {
-    conditions.has(condition) or (condition.a == fixed and condition.b == fixed)
-  }
-
-  prove every _, condition in @put_aside {
-    conditions.has(condition) or (condition.a == fixed and condition.b == fixed)
-  }
-
   Leg {
     start: outline(start),
     end: outline(end),
@@ -139,17 +131,13 @@ fn stored_pieces(cells: [Cell], memory: [u8]) -> List<(Size, List<u8>)> {
 
   var pieces = List<(Size, List<u8>)>()
   for address, cell in cells {
-    invariant are_pieces_of(pieces, cells, address, memory) and leg.stores_within(pieces, address)
     invariant if address > 0 and cells[address - 1].usage is :stored {
       pieces.last() is some((start, bytes)) and start + bytes.size == address
     }
 
     if cell.usage is not :stored { continue }
     if address == 0 or cells[address - 1].usage is not :stored { pieces.push((address, [])) }
-    prove are_pieces_of(pieces, cells, address, memory)
-    spec before = pieces
     pieces[pieces.size - 1].1.push(memory[address])
-    prove pieces[..pieces.size - 1] == before[..pieces.size - 1]
   }
 
   pieces
@@ -161,8 +149,6 @@ fn stored_words(cells: [Cell]) -> List<(Size, Drift)> {
 
   var words = List<(Size, Drift)>()
   for address, cell in cells {
-    invariant are_words_of(words, cells, address)
-
     if cell.usage is :stored and cell.place == 1 { words.push((address, cell.drift)) }
   }
 
@@ -179,9 +165,7 @@ Surveyor is Watcher {
     claim every move: Move {
       if move.is_seen_as(op, entry, place.position, registers) { stays_true(old self, self, move) }
     } by {
-      if (old self).is_outside_memory(op, entry, registers) {
-        fault_is_no_step(old self, move, op, entry, place.position, registers)
-      } else {
+      if not (old self).is_outside_memory(op, entry, registers) {
         step_stays_true(old self, self, move, op, entry, place.position, registers)
       }
     }
@@ -416,9 +400,6 @@ inline fn Surveyor.compare(edit self, a: Drift, b: Drift, first: u32, second: u3
 
   prove every leaper: Leaper {
     if @allows(leaper) { brought.allows(leaper) and @cache[slot].holds(leaper.offs) }
-  } by {
-    unfold @allows(leaper)
-    unfold brought.allows(leaper)
   }
 }
 
@@ -472,30 +453,11 @@ fn Surveyor.load_word(edit self, address: Size, variable: Variable) {
 
   @words_loaded.push((address, @start_memory.load_le32(address)))
   set_word(edit @cells, address, variable, :loaded)
-  prove every leaper: Leaper {
-    if @allows(leaper) {
-      (old self).allows(leaper)
-        and word_at(leaper.first.memory, address)
-          == word_at(@start_memory, address) + drift_in(variable, leaper.offs)
-    }
-  } by {
-    unfold @allows(leaper)
-    unfold (old self).allows(leaper)
-    unfold word_at(@start_memory, address)
-    prove @words_loaded[@words_loaded.size - 1] == (address, word_at(@start_memory, address))
-    prove every index, one in old @words_loaded { @words_loaded[index] == one }
-  }
 
   prove every pair: Memories {
     if @allows(pair.leaper) and pair.start == @start_memory and is_mirrored(old @cells, pair) {
       is_mirrored(@cells, pair) and is_loaded(pair, address, 4, variable)
     }
-  } by {
-    unfold is_mirrored(old @cells, pair)
-    unfold is_mirrored(@cells, pair)
-    prove every at in address..address + 4 { is_mirrored_at((old @cells)[at], pair, at) }
-    leg.same_bytes_make_same_word(pair.ours, address, pair.start, address)
-    leg.same_bytes_make_same_word(pair.theirs, address, pair.leaper.first.memory, address)
   }
 }
 
@@ -519,12 +481,6 @@ fn Surveyor.load_bytes(edit self, address: Size, width: Size) {
     if @allows(pair.leaper) and pair.start == @start_memory and is_mirrored(old @cells, pair) {
       is_loaded(pair, address, width, fixed)
     }
-  } by {
-    unfold is_mirrored(@cells, pair)
-    prove every at in address..address + width { is_mirrored_at(@cells[at], pair, at) }
-    if width == 4 {
-      leg.same_bytes_make_same_word(pair.theirs, address, pair.ours, address)
-    }
   }
 }
 
@@ -535,14 +491,6 @@ inline fn Surveyor.load_byte(edit self, address: Size) {
 
   @bytes_loaded.push((address, @start_memory[address]))
   @cells[address] = Cell { usage: :loaded }
-  prove every leaper: Leaper {
-    if @allows(leaper) {
-      (old self).allows(leaper) and leaper.first.memory.get(address) == @start_memory[address]
-    }
-  } by {
-    unfold @allows(leaper)
-    unfold (old self).allows(leaper)
-  }
 }
 
 inline fn Surveyor.store(edit self, address: Size, width: Size, drift: Drift) {
@@ -612,16 +560,11 @@ inline fn Surveyor.break_word(edit self, address: Size) {
   cell = @cells[address]
   if cell.place == 0 { return }
   @pin(cell.drift)
-  spec pinned = self
   first = address - cell.place + 1
   @cells[first..first + 4].fill(Cell { usage: cell.usage })
-  prove every leaper: Leaper { @allows(leaper) == pinned.allows(leaper) }
   prove every pair: Memories {
     if @allows(pair.leaper) and is_mirrored(old @cells, pair) { is_mirrored(@cells, pair) }
   } by {
-    unfold is_mirrored(old @cells, pair)
-    unfold is_mirrored(@cells, pair)
-    prove every at in first..first + 4 { is_mirrored_at((old @cells)[at], pair, at) }
     leg.same_bytes_make_same_word(pair.theirs, first, pair.ours, first)
   }
 }

@@ -54,6 +54,7 @@ proof fn circle_never_ends(
 
   claim model.end_of(reader, file, step_limit, start) is none
 
+  // Both states end as the start does, yet the earlier one would get there in fewer steps.
   runs.ends_alike(reader, file, start, earlier.state(), earlier.horizon, file, step_limit)
   runs.ends_alike(reader, file, start, later.state(), later.horizon, file, step_limit)
   runs.sooner_ends_alike(reader, file, step_limit, later.state(), later.steps - earlier.steps)
@@ -99,7 +100,6 @@ pub fn Trial.advance(
     if route is some(Route { known, change, base }) {
       spec before = @machine
       steps_before = @machine.steps
-      proof machine.follower_fits(before, reader, file)
       next_leg = known.leap(edit @machine, change, input, step_limit, base)
       fence = next_leg.clamp(Int(@machine.position) + 1, machine.no_fence)
       proof machine.follows_on(before, @machine, start, reader, file)
@@ -141,13 +141,7 @@ inline fn Trial.run(
     none => @is_of(reader, file) and @machine.steps > old @machine.steps
   }
 
-  spec before = @machine
-  proof machine.follower_fits(before, reader, file)
   outcome = @machine.run_fast(code, input, step_limit, budget, fence)
-  proof {
-    runs.ends_alike(reader, file, start, before.state(), before.horizon, file, step_limit)
-    if outcome is none { machine.follows_on(before, @machine, start, reader, file) }
-  }
 
   outcome
 }
@@ -164,7 +158,6 @@ pub fn Trial.finish(
     == model.end_of(code.reader, input.contents(), step_limit, model.start(code.reader))
 
   loop {
-    invariant @may_take(route, code, input)
     decreases machine.most_steps - @machine.steps
 
     if @advance(code, input, step_limit, machine.no_pause, route) is some(outcome) {

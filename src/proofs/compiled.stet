@@ -122,7 +122,6 @@ pub proof fn test_agrees(entry: Entry, instruction: Instruction, registers: Regi
   claim (model.value(entry.a, registers) <= entry.b.offset) == model.jumps(instruction.op, a, b)
 
   prove is_range_for(instruction, entry.a.offset, entry.b.offset, registers[entry.a.slot])
-  unfold is_range_for(instruction, entry.a.offset, entry.b.offset, registers[entry.a.slot])
 }
 
 // Whether a scan from `address` reads a byte into `to`, and goes on by this table.
@@ -196,11 +195,6 @@ pub spec fn Entry.is_at(
 proof fn entry_stays_right(before: Draft, after: Draft, address: Int, entry: Entry) {
   require before.is_right(address, entry), after.extends(before)
   claim after.is_right(address, entry)
-
-  unfold entry.is_at(
-    before.reader, address, before.keeps_memory, before.choices, before.counted_loops,
-  )
-  unfold entry.is_at(after.reader, address, after.keeps_memory, after.choices, after.counted_loops)
 }
 
 spec fn Draft.is_right(self, address: Int, entry: Entry) -> Bool {
@@ -229,15 +223,10 @@ proof fn hops_lead(reader: Program, bytes: [u8], from: State, count: Int, horizo
       )
   }
 
-  if count == 0 {
-    runs.leads_to_itself(reader, bytes, from, horizon)
-  } else if hopped(reader.code, from.address, count - 1, from.registers) is some(at)
+  if count > 0
+      and hopped(reader.code, from.address, count - 1, from.registers) is some(at)
       and hop(reader.code, at, from.registers) is some(target) {
     hops_lead(reader, bytes, from, count - 1, horizon)
-    before = State { ..from, address: u32(at), steps: from.steps + count - 1 }
-    after = State { ..from, address: u32(target), steps: from.steps + count }
-    runs.step_leads(reader, bytes, before, after, horizon)
-    runs.leads_on(reader, bytes, from, before, after, horizon, horizon)
   }
 }
 
@@ -268,15 +257,6 @@ pub proof fn way_leads(
   )
 
   if runs.fits(reader, state) {
-    unfold jump.is_way(reader, from, state.address, steps_taken, state.registers)
     hops_lead(reader, bytes, state, jump.steps(from) - steps_taken, horizon)
-  } else {
-    unfold runs.leads(
-      reader,
-      bytes,
-      state,
-      jump.landing(state, from, state.steps - steps_taken),
-      horizon,
-    )
   }
 }

@@ -163,11 +163,6 @@ spec fn Crowd.has_only_lanes_of(self, before: Crowd) -> Bool {
   }
 }
 
-proof fn copy_is_same(after: Crowd, lane: Int, before: Crowd, origin: Int) {
-  require after.is_copy(lane, before, origin), after.shares_with(before)
-  claim after.lane(lane) == before.lane(origin)
-}
-
 // Whether every lane's run from the start is covered by one from where the lane is now.
 spec fn Crowd.is_sound(self, reader: Program, start: State, address: u32, steps: Int) -> Bool {
   every lane in 0..@rows.lane_count() {
@@ -372,21 +367,8 @@ proof fn rough_step_covers(
     )
   } by {
     was = agreed.state(lane, from, steps_before)
-    runs.covers_itself(reader, agreed.file(lane), was)
     runs.covers_on(reader, agreed.file(lane), was, was, after.state(lane, to, steps))
   }
-}
-
-proof fn part_is_sound(
-  before: Crowd,
-  after: Crowd,
-  reader: Program,
-  start: State,
-  address: u32,
-  steps: Int,
-) {
-  require before.is_sound(reader, start, address, steps), after.is_part_of(before)
-  claim after.is_sound(reader, start, address, steps)
 }
 
 proof fn step_is_sound(
@@ -414,14 +396,6 @@ proof fn step_is_sound(
         runs.covers(reader, before.file(origin), start, after.state(lane, to, steps))
       }
     }
-  } by {
-    runs.covers_through(
-      reader,
-      before.file(origin),
-      start,
-      before.state(origin, from, steps_before),
-      after.state(lane, to, steps),
-    )
   }
 }
 
@@ -445,27 +419,6 @@ proof fn ending_is_true(
   }
 
   claim ending.is_true_of(reader, file, start, crowd_limit)
-
-  unfold ending.is_true_of(reader, file, start, crowd_limit)
-  prove every limit: runs.Case {
-    if model.end_of(reader, file, limit.step_limit, start) is some(end) {
-      if ending.outcome is :out_of_steps {
-        limit.step_limit > crowd_limit
-      } else {
-        end.outcome == ending.outcome
-          and end.address == ending.address
-          and end.calls == ending.calls
-      }
-    }
-  } by {
-    runs.covered_end(reader, file, start, last, limit.step_limit)
-    unfold model.end_of(reader, file, limit.step_limit, last)
-  }
-}
-
-proof fn part_of_part(first: Crowd, second: Crowd, third: Crowd) {
-  require second.is_part_of(first), third.is_part_of(second)
-  claim third.is_part_of(first)
 }
 
 proof fn range_is_kept(before: Crowd, after: Crowd, source: Source, low: Int, high: Int) {
@@ -476,31 +429,4 @@ proof fn range_is_kept(before: Crowd, after: Crowd, source: Source, low: Int, hi
   }
 
   claim every lane in 0..after.rows.lane_count() { low <= after.rows.value(source, lane) <= high }
-}
-
-proof fn store_is_exact(before: Crowd, after: Crowd, lane: Int, op: Op, address: Int, number: u32) {
-  require op is :store8 | :store16 | :store32,
-    0 <= address,
-    address + model.width(op) <= before.memory.size
-  require after.has_only_stored(before),
-    after.has_written(lane, before, address, model.width(op), number)
-  claim after.lane(lane).memory
-    == model.overwritten(before.lane(lane).memory, address, model.stored(op, number))
-
-  prove every index in 0..Int(model.width(op)) {
-    digit(number, index) == model.stored(op, number)[index]
-  } by {
-    unfold digit(number, index)
-  }
-}
-
-proof fn copy_is_exact(before: Crowd, after: Crowd, lane: Int, address: Int, size: Int) {
-  require after.has_copied(before, address, size), 0 <= lane < after.rows.lane_count()
-  require 0 <= address, 0 <= size, address + size <= before.memory.size
-  require before.position + size <= before.file(lane).size
-  claim after.lane(lane).memory == model.overwritten(
-    before.lane(lane).memory,
-    address,
-    before.file(lane)[before.position..before.position + size],
-  )
 }

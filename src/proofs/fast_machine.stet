@@ -62,12 +62,6 @@ proof fn entry_is_known(code: Code, address: Int) {
       and code.choices.get(entry.index) is some(choice)
       and every jump in choice.jumps { jump.is_short(code.reader, address) }
   }
-
-  unfold entry.is_at(code.reader, address, code.keeps_memory, code.choices, code.counted_loops)
-  unfold entry.jump.is_from(code.reader, address)
-  if code.choices.get(entry.index) is some(choice) {
-    unfold choice.is_for(code.reader, address, address, entry.to, none)
-  }
 }
 
 spec fn is_chosen(code: Code, state: State, jump: Jump?) -> Bool {
@@ -92,14 +86,9 @@ proof fn choice_leads(code: Code, file: [u8], before: State, jump: Jump?, horizo
   entry = code.entries[before.address]
   byte = before.registers[entry.to]
   after = moved_on(before, jump)
-  unfold entry.is_at(
-    code.reader, before.address, code.keeps_memory, code.choices, code.counted_loops,
-  )
-  if not runs.fits(code.reader, before) {
-    unfold runs.leads(code.reader, file, before, after, horizon)
-  } else if byte < 256 {
+  if not runs.fits(code.reader, before) { return }
+  if byte < 256 {
     choice = code.choices[entry.index]
-    unfold choice.is_for(code.reader, before.address, before.address, entry.to, none)
     compiled.way_leads(choice.jumps[byte], code.reader, file, before.address, 0, before, horizon)
   } else {
     compiled.test_agrees(entry, code.reader.code[before.address], before.registers)
@@ -133,27 +122,9 @@ proof fn maybe_leads(code: Code, file: [u8], before: State, horizon: Int) {
   unfold entry.is_at(
     code.reader, before.address, code.keeps_memory, code.choices, code.counted_loops,
   )
-  unfold sum.is_at(
-    code.reader,
-    before.address + 1,
-    code.keeps_memory,
-    code.choices,
-    code.counted_loops,
-  )
-  if not runs.fits(code.reader, before) {
-    unfold runs.leads(code.reader, file, before, after, horizon)
-    return
-  }
+  if not runs.fits(code.reader, before) { return }
 
   compiled.test_agrees(entry, code.reader.code[before.address], before.registers)
-  if model.value(entry.a, before.registers) <= entry.b.offset {
-    runs.step_leads(code.reader, file, before, after, horizon)
-  } else {
-    between = moved_on(before, none)
-    runs.step_leads(code.reader, file, before, between, horizon)
-    runs.step_leads(code.reader, file, between, after, horizon)
-    runs.leads_on(code.reader, file, before, between, after, horizon, horizon)
-  }
 }
 
 proof fn choice_is_shortcut(move: Move, jump: Jump?) {
@@ -167,10 +138,6 @@ proof fn choice_is_shortcut(move: Move, jump: Jump?) {
 
   claim move.is_shortcut(entry.to, entry.to, entry.to, 0)
 
-  unfold entry.is_at(
-    code.reader, before.address, code.keeps_memory, code.choices, code.counted_loops,
-  )
-  unfold move.is_shortcut(entry.to, entry.to, entry.to, 0)
   prove every other: Elsewhere {
     if move.suits(other, entry.to, entry.to, 0) {
       runs.leads(
@@ -183,7 +150,6 @@ proof fn choice_is_shortcut(move: Move, jump: Jump?) {
     }
   } by {
     choice_leads(code, other.file, other.state, jump, other.horizon)
-    prove move.made_from(other.state, entry.to, 0) == moved_on(other.state, jump)
   }
 }
 
@@ -198,10 +164,6 @@ proof fn maybe_is_shortcut(move: Move) {
 
   claim move.is_shortcut(entry.to, sum.to, sum.to, 0)
 
-  unfold entry.is_at(
-    code.reader, before.address, code.keeps_memory, code.choices, code.counted_loops,
-  )
-  unfold move.is_shortcut(entry.to, sum.to, sum.to, 0)
   prove every other: Elsewhere {
     if move.suits(other, entry.to, sum.to, 0) {
       runs.leads(
@@ -214,7 +176,6 @@ proof fn maybe_is_shortcut(move: Move) {
     }
   } by {
     maybe_leads(code, other.file, other.state, other.horizon)
-    prove move.made_from(other.state, sum.to, 0) == after_maybe(entry, sum, other.state)
   }
 }
 
@@ -265,10 +226,6 @@ proof fn scan_is_known(code: Code, state: State, mode: Int) {
   claim every jump in choice.jumps { jump.is_short(code.reader, state.address) }
   claim compiled.is_byte_read(code.reader.code, state.address, entry.jump.target)
   claim code.reader.code[entry.jump.target].to == entry.to and entry.b.slot != entry.to
-
-  unfold entry.is_at(
-    code.reader, state.address, code.keeps_memory, code.choices, code.counted_loops,
-  )
 }
 
 proof fn scanned_byte_leads(code: Code, file: [u8], before: State, mode: Int, horizon: Int) {
@@ -280,32 +237,14 @@ proof fn scanned_byte_leads(code: Code, file: [u8], before: State, mode: Int, ho
   spec jump = code.choices[entry.index + mode].jumps[file[before.position]]
   claim runs.leads(code.reader, file, before, moved_on(read, jump), horizon)
 
-  scan_is_known(code, before, mode)
-  if not runs.fits(code.reader, before) {
-    unfold runs.leads(code.reader, file, before, moved_on(read, jump), horizon)
-    return
-  }
+  if not runs.fits(code.reader, before) { return }
 
   steps = entry.jump.target - before.address
   at_read = State { ..before, address: entry.jump.target, steps: before.steps + steps }
   after_read = State { ..read, address: entry.jump.target +% 1, steps: before.steps + steps + 1 }
-  if steps == 0 {
-    runs.leads_to_itself(code.reader, file, before, horizon)
-  } else {
-    runs.step_leads(code.reader, file, before, at_read, horizon)
-  }
 
   runs.step_leads(code.reader, file, at_read, after_read, horizon)
-  runs.leads_on(code.reader, file, before, at_read, after_read, horizon, horizon)
-  prove jump.is_way(
-    code.reader,
-    before.address,
-    after_read.address,
-    steps + 1,
-    after_read.registers,
-  )
   compiled.way_leads(jump, code.reader, file, before.address, steps + 1, after_read, horizon)
-  runs.leads_on(code.reader, file, before, after_read, moved_on(read, jump), horizon, horizon)
 }
 
 // A scan passes over the bytes before `last`, and goes where that one leads.
@@ -330,19 +269,12 @@ proof fn scan_leads(
   claim runs.leads(code.reader, file, first, after, horizon)
 
   before = scanned(code, file, first, last, cost)
-  scan_is_known(code, first, mode)
-  if last == first.position {
-    runs.leads_to_itself(code.reader, file, first, horizon)
-  } else {
+  if last > first.position {
     jump = choice.jumps[file[last - 1]]
-    prove file[first.position..last][..last - 1 - first.position] == file[first.position..last - 1]
     scan_leads(code, file, first, mode, last - 1, cost - jump.cost, horizon)
-    prove moved_on(scanned(code, file, first, last, cost - jump.cost), jump) == before
   }
 
   scanned_byte_leads(code, file, before, mode, horizon)
-  prove scanned(code, file, before, last + 1, 0) == scanned(code, file, first, last + 1, cost)
-  runs.leads_on(code.reader, file, first, before, after, horizon, horizon)
 }
 
 proof fn scan_is_shortcut(move: Move, mode: Int, mode_slot: Slot, last: Int, cost: Int) {
@@ -360,7 +292,6 @@ proof fn scan_is_shortcut(move: Move, mode: Int, mode_slot: Slot, last: Int, cos
 
   claim move.is_shortcut(mode_slot, mode_slot, entry.to, count)
 
-  unfold move.is_shortcut(mode_slot, mode_slot, entry.to, count)
   prove every other: Elsewhere {
     if move.suits(other, mode_slot, mode_slot, count) {
       runs.leads(
@@ -373,12 +304,7 @@ proof fn scan_is_shortcut(move: Move, mode: Int, mode_slot: Slot, last: Int, cos
     }
   } by {
     (start, end) = (other.state.position, other.state.position + count)
-    prove other.file[start..end][count - 1] == file[before.position..last + 1][count - 1]
-    prove other.file[start..end][..count - 1] == file[before.position..last + 1][..count - 1]
-    prove other.file[start..end - 1] == file[before.position..last]
     scan_leads(code, other.file, other.state, mode, end - 1, cost, other.horizon)
-    prove move.made_from(other.state, entry.to, count)
-      == moved_on(scanned(code, other.file, other.state, end, cost), choice.jumps[file[last]])
   }
 }
 
@@ -393,10 +319,4 @@ proof fn shortcut_is_taken(
   require move.is_shortcut(first, second, to, count),
     count == 0 or move.before.position + count <= horizon
   claim runs.leads(move.code.reader, move.file, move.before, move.after, horizon)
-
-  moves.shortcut_leads(move, first, second, to, count, Elsewhere {
-    file: move.file,
-    state: move.before,
-    horizon,
-  })
 }

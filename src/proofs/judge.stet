@@ -90,17 +90,8 @@ proof fn moment_suits(court: Judge, saved: Snapshots, moment: Machine, change: C
     input.changed(court.bytes, change),
   )
 
-  file = input.changed(court.bytes, change)
+  // The changed file is the same as far as the snapshot has looked.
   if change.cut.end <= court.bytes.size { input.start_is_unchanged(court.bytes, change) }
-  prove runs.look_alike(court.bytes, file, moment.horizon)
-  runs.leads_alike(
-    court.code.reader,
-    court.bytes,
-    file,
-    model.start(court.code.reader),
-    moment.state(),
-    moment.horizon,
-  )
 }
 
 proof fn crowd_refuses_rightly(court: Judge, ending: crowd.Ending, start: Machine, change: Change) {

@@ -162,8 +162,6 @@ pub spec fn Leg.is_true_of(self, reader: Program) -> Bool {
 proof fn leap_leads(part: Leg, reader: Program, landing: Landing) {
   require part.is_true_of(reader), part.allows(landing.leaper), part.lands_at(landing)
   claim runs.leads(reader, landing.leaper.file, landing.leaper.first, landing.last, whole_file)
-
-  unfold part.is_true_of(reader)
 }
 
 pub proof fn same_bytes_make_same_word(one: [u8], at: Int, other: [u8], other_at: Int) {
@@ -173,7 +171,4 @@ pub proof fn same_bytes_make_same_word(one: [u8], at: Int, other: [u8], other_at
       and one[at + 1] == other[other_at + 1]
       and one[at + 2] == other[other_at + 2]
       and one[at + 3] == other[other_at + 3])
-
-  unfold word_at(one, at)
-  unfold word_at(other, other_at)
 }

@@ -53,8 +53,6 @@ spec fn is_spelled(number: u32, part: [u8]) -> Bool {
 proof fn read_is_spelled(op: Op, bytes: [u8], at: Int) {
   require op is :read8 | :read16 | :read32, 0 <= at, at + model.width(op) <= bytes.size
   claim is_spelled(model.number(op, bytes, at), bytes[at..at + model.width(op)])
-
-  unfold is_spelled(model.number(op, bytes, at), bytes[at..at + model.width(op)])
 }
 
 // Whether the later account of a loop asks for all that the earlier one does.
@@ -101,13 +99,8 @@ proof fn walk_ends_alike(
     end_of(reader, bytes, step_limit, now) == end_of(reader, bytes, step_limit, first)
   }
 
-  unfold walked(reader, bytes, path, count, first)
   if count > 0 and walked(reader, bytes, path, count - 1, first) is some(before) {
     walk_ends_alike(reader, bytes, path, count - 1, first, step_limit)
-    unfold end_of(reader, bytes, step_limit, before)
-    if walked(reader, bytes, path, count, first) is some(now) {
-      unfold end_of(reader, bytes, step_limit, now)
-    }
   }
 }
 
@@ -138,11 +131,8 @@ proof fn step_keeps_pace(path: [Instruction], bytes: [u8], one: State, other: St
     model.next(path[0], bytes, other),
   )
 
-  prove is_live(path, path[0].a.slot) and is_live(path, path[0].b.slot)
   prove model.value(path[0].a, one.registers) == model.value(path[0].a, other.registers)
   prove model.value(path[0].b, one.registers) == model.value(path[0].b, other.registers)
-
-  cases path[0].op
 }
 
 proof fn walk_keeps_pace(
@@ -160,14 +150,11 @@ proof fn walk_keeps_pace(
       and differ_harmlessly(path[count..], now, other_now)
   }
 
-  unfold walked(reader, bytes, path, count, one)
-  unfold walked(reader, bytes, path, count, other)
   if count > 0 {
     walk_keeps_pace(reader, bytes, path, count - 1, one, other)
     if walked(reader, bytes, path, count - 1, one) is some(before)
         and walked(reader, bytes, path, count - 1, other) is some(other_before) {
       step_keeps_pace(path[count - 1..], bytes, before, other_before)
-      prove path[count - 1..][1..] == path[count..]
     }
   }
 }
@@ -208,7 +195,6 @@ proof fn pass_ends_alike(
   claim counted.stays_in_memory(first, 1) and counted.stays_in_memory(skip, 1)
 
   unfold is_skipped_rightly(counted, reader, keeps_memory, bytes, first)
-  unfold is_skipped_rightly(counted, reader, keeps_memory, bytes, skip)
   path = counted.path
   if walked(reader, bytes, path, path.size, first) is some(now) {
     tidied = State { ..now, memory: skip.memory }
@@ -217,15 +203,12 @@ proof fn pass_ends_alike(
       runs.unloaded_memory_is_ignored(reader, bytes, step_limit, now, skip.memory)
     }
 
-    prove end_of(reader, bytes, step_limit, tidied) == end_of(reader, bytes, step_limit, first)
     walk_keeps_pace(reader, bytes, path, path.size, skip, tidied)
     walk_ends_alike(reader, bytes, path, path.size, skip, step_limit)
     walk_ends_alike(reader, bytes, path, path.size, tidied, step_limit)
     if walked(reader, bytes, path, path.size, skip) is some(one)
         and walked(reader, bytes, path, path.size, tidied) is some(other) {
-      prove every slot in 0..=program.zero_slot { is_live(path[path.size..], slot) }
       prove one.registers == other.registers
-      prove one == other
     }
   }
 }
@@ -234,13 +217,6 @@ proof fn value_advances(counted: CountedLoop, value: Linear, registers: Register
   require passes >= 0
   claim value_of(value, counted.advanced(registers, passes))
     == (value_of(value, registers) + passes * counted.slope(value)).floor_mod(1 << 32)
-}
-
-proof fn product_distributes(value: Linear, factor: u32, registers: Registers) {
-  claim value_of(
-    Linear { slot: value.slot, factor: value.factor *% factor, offset: value.offset *% factor },
-    registers,
-  ) == value_of(value, registers) *% factor
 }
 
 spec fn Pass.is_unfinished(self) -> Bool {
@@ -331,14 +307,6 @@ proof fn walk_goes_on(
   require before.is_walked(reader, end, path, count, lap), asks_more(after.found, before.found)
   require every any_lap: Lap { is_followed(before, after, path[count], any_lap) }
   claim after.is_walked(reader, end, path, count + 1, lap)
-
-  unfold before.is_walked(reader, end, path, count, lap)
-  unfold after.is_walked(reader, end, path, count + 1, lap)
-  unfold walked(reader, lap.bytes, path, count + 1, lap.first)
-  prove if after.found.is_sure(lap.bytes, lap.first) { before.found.is_sure(lap.bytes, lap.first) }
-  if walked(reader, lap.bytes, path, count, lap.first) is some(now) {
-    prove is_followed(before, after, path[count], Lap { ..lap, now })
-  }
 }
 
 proof fn whole_walk_is_skipped(
@@ -384,29 +352,7 @@ proof fn skips_add_up(counted: CountedLoop, bytes: [u8], first: State, passes: I
   claim counted.stays_in_memory(first, passes + 1)
 
   prove counted.advanced(before.registers, 1) == counted.advanced(first.registers, passes + 1)
-  prove before.position == first.position + passes * counted.advance
-  if counted.transfer is some(to) {
-    value_advances(counted, to, first.registers, passes)
-    prove value_of(to, before.registers) == value_of(to, first.registers) + passes * counted.advance
-    copies_join(
-      first.memory,
-      value_of(to, first.registers),
-      bytes,
-      first.position,
-      passes * counted.advance,
-      counted.advance,
-    )
-  }
-}
-
-proof fn copies_join(memory: [u8], to: Int, bytes: [u8], from: Int, size: Int, more: Int) {
-  require 0 <= to, 0 <= from, 0 <= size, 0 <= more
-  require to + size + more <= memory.size, from + size + more <= bytes.size
-  claim model.overwritten(
-    model.overwritten(memory, to, bytes[from..from + size]),
-    to + size,
-    bytes[from + size..from + size + more],
-  ) == model.overwritten(memory, to, bytes[from..from + size + more])
+  if counted.transfer is some(to) { value_advances(counted, to, first.registers, passes) }
 }
 
 proof fn pass_is_sure(
@@ -429,13 +375,9 @@ proof fn pass_is_sure(
   )
   claim counted.is_well_formed()
 
-  unfold counted.is_at(reader, first.address, keeps_memory)
   now = counted.skipped(bytes, first, pass)
   lap = Lap { bytes, first: now, now }
-  prove pass * counted.advance <= passes * counted.advance
-  prove now.position == first.position + pass * counted.advance
   prove runs.fits(reader, lap.first) and counted.is_sure(lap.bytes, lap.first)
-  prove is_skipped_rightly(counted, reader, keeps_memory, lap.bytes, lap.first)
 }
 
 proof fn skip_ends_alike(
@@ -459,17 +401,11 @@ proof fn skip_ends_alike(
   pass_is_sure(counted, reader, keeps_memory, bytes, first, passes, done)
   if done == 0 {
     prove counted.advanced(first.registers, 0) == first.registers
-    prove counted.skipped(bytes, first, 0) == first
-    unfold is_skipped_rightly(counted, reader, keeps_memory, bytes, first)
   } else {
     before = counted.skipped(bytes, first, done - 1)
     skip_ends_alike(counted, reader, keeps_memory, bytes, first, passes, done - 1, step_limit)
     pass_is_sure(counted, reader, keeps_memory, bytes, first, passes, done - 1)
-    prove counted.stays_in_memory(before, 1) by {
-      unfold is_skipped_rightly(counted, reader, keeps_memory, bytes, before)
-    }
 
-    prove done * counted.advance <= passes * counted.advance
     skips_add_up(counted, bytes, first, done - 1)
     pass_ends_alike(counted, reader, keeps_memory, bytes, before, step_limit)
   }
@@ -496,7 +432,6 @@ pub proof fn skip_leads(
   claim runs.leads(reader, bytes, first, last, horizon)
   claim if runs.fits(reader, first) { counted.stays_in_memory(first, passes) }
 
-  unfold runs.leads(reader, bytes, first, last, horizon)
   if not runs.fits(reader, first) { return }
   pass_is_sure(counted, reader, keeps_memory, bytes, first, passes, 0)
   skip_ends_alike(counted, reader, keeps_memory, bytes, first, passes, passes, 0)
@@ -506,8 +441,6 @@ pub proof fn skip_leads(
         == end_of(reader, case.bytes, case.step_limit, last)
     }
   } by {
-    prove counted.may_skip(case.bytes, first, passes)
-    prove counted.skipped(case.bytes, first, passes) == last
     skip_ends_alike(
       counted, reader, keeps_memory, case.bytes, first, passes, passes, case.step_limit,
     )

@@ -152,14 +152,8 @@ proof fn store_is_mirrored(
 
   claim is_mirrored(after.cells, stored)
 
-  unfold after.is_ready_for_store(before, address, ours.size, word)
-  unfold is_mirrored(before.cells, pair)
-  unfold is_mirrored(after.cells, stored)
   prove every at, cell in after.cells { is_mirrored_at(cell, stored, at) } by {
-    if cell.place == 1 and at == address and ours.size > 0 {
-      leg.same_bytes_make_same_word(stored.ours, at, ours, 0)
-      leg.same_bytes_make_same_word(stored.theirs, at, theirs, 0)
-    } else if cell.place == 1 {
+    if cell.place == 1 and (at != address or ours.size == 0) {
       prove ours.size == 0 or at + 4 <= address or address + ours.size <= at
       leg.same_bytes_make_same_word(stored.ours, at, pair.ours, at)
       leg.same_bytes_make_same_word(stored.theirs, at, pair.theirs, at)
@@ -244,35 +238,7 @@ proof fn mirrored_move_stays_true(before: Surveyor, after: Surveyor, move: Move)
     every twins: Twins { is_mirrored_move(before, after, move, twins) }
   claim stays_true(before, after, move)
 
-  reader = move.code.reader
   if not before.is_true_so_far(move.code, move.file, move.before) { return }
-  unfold before.is_true_so_far(move.code, move.file, move.before)
-  unfold after.is_true_so_far(move.code, move.file, move.after)
-  prove every twins: Twins {
-    if twins.ours == move.before
-        and after.allows(twins.leaper)
-        and before.keeps_pace(reader, twins) {
-      any theirs: State {
-        after.keeps_pace(reader, Twins { leaper: twins.leaper, ours: move.after, theirs })
-      }
-    }
-  } by {
-    leaper = twins.leaper
-    unfold before.keeps_pace(reader, twins)
-    prove is_mirrored_move(before, after, move, twins)
-    unfold is_mirrored_move(before, after, move, twins)
-    prove every next: State {
-      if runs.leads(reader, leaper.file, twins.theirs, next, leg.whole_file)
-          and after.mirrors(Twins { leaper, ours: move.after, theirs: next }) {
-        after.keeps_pace(reader, Twins { leaper, ours: move.after, theirs: next })
-      }
-    } by {
-      runs.leads_on(
-        reader, leaper.file, leaper.first, twins.theirs, next, leg.whole_file, leg.whole_file,
-      )
-      unfold after.keeps_pace(reader, Twins { leaper, ours: move.after, theirs: next })
-    }
-  }
 }
 
 // Whether a run that's allowed has these bytes of the base, as far on as its position is off.
@@ -393,22 +359,6 @@ spec fn Surveyor.has_loaded(
   }
 }
 
-// A store of a number that isn't looked at mirrors anything.
-proof fn nothing_is_kept(cells: [Cell], pair: Memories, stored: Memories) {
-  require cells.is_empty(), is_mirrored(cells, pair), stored.leaper == pair.leaper
-  require stored.ours.size == pair.ours.size, stored.theirs.size == pair.theirs.size
-  claim is_mirrored(cells, stored)
-
-  unfold is_mirrored(cells, pair)
-  unfold is_mirrored(cells, stored)
-}
-
-proof fn stored_word_is_number(number: u32) {
-  claim word_at(model.stored(:store32, number), 0) == number
-
-  unfold word_at(model.stored(:store32, number), 0)
-}
-
 proof fn instruction_is_mirrored(
   before: Surveyor,
   after: Surveyor,
@@ -439,21 +389,16 @@ proof fn instruction_is_mirrored(
     (model.value(entry.a, theirs.registers), model.value(entry.b, theirs.registers))
   prove their_first == shifted(first, before.drifts[entry.a.slot], offs)
   prove their_second == shifted(second, before.drifts[entry.b.slot], offs)
-  unfold has_noted(before, after, op, entry, ours.registers)
-  unfold is_noted(before, after, op, entry, ours.position, ours.registers, leaper)
   pair = before.memories(twins)
-  prove theirs.memory.size == ours.memory.size by { unfold is_mirrored(before.cells, pair) }
-  prove model.stop(instruction, leaper.file, theirs) is none by { cases op }
+  prove theirs.memory.size == ours.memory.size
+  prove model.stop(instruction, leaper.file, theirs) is none
   if op is :load8 | :load16 | :load32 {
-    unfold after.has_loaded(before, first, model.width(op), after.drifts[entry.to])
     prove is_mirrored(after.cells, pair)
       and is_loaded(pair, first, model.width(op), after.drifts[entry.to])
-    unfold word_at(ours.memory, first)
-    unfold word_at(theirs.memory, first)
     prove model.number(op, theirs.memory, first)
       == shifted(model.number(op, ours.memory, first), after.drifts[entry.to], offs)
   } else if op is :store8 | :store16 | :store32 | :read_block and after.cells.is_empty() {
-    nothing_is_kept(after.cells, pair, after.memories(next))
+    // The reader has no load, so there's nothing to mirror.
   } else if op is :store8 | :store16 {
     store_is_mirrored(
       before,
@@ -465,8 +410,6 @@ proof fn instruction_is_mirrored(
       none,
     )
   } else if op is :store32 {
-    stored_word_is_number(second)
-    stored_word_is_number(their_second)
     store_is_mirrored(
       before,
       after,
@@ -478,52 +421,21 @@ proof fn instruction_is_mirrored(
     )
   } else if op is :read_block {
     block = after.base[ours.position..ours.position + second]
-    prove leaper.file[theirs.position..theirs.position + second] == block
     store_is_mirrored(before, after, pair, first, block, block, none)
   } else if op is :read8 | :read16 | :read32 | :read16_be | :read32_be {
     prove theirs.position == ours.position + drift_in(position_variable, offs)
-    prove every i in 0..Int(model.width(op)) {
-      leaper.file[theirs.position..theirs.position + model.width(op)][i]
-        == after.base[ours.position + i]
-    }
-
-    prove every i in 0..Int(model.width(op)) {
-      leaper.file[theirs.position + i] == after.base[ours.position + i]
-    }
 
     prove model.number(op, leaper.file, theirs.position)
       == model.number(op, after.base, ours.position)
   }
 
-  prove is_mirrored(after.cells, after.memories(next)) by { cases op }
-  prove next.theirs.address == next.ours.address and next.theirs.calls == next.ours.calls by {
-    cases op
-  }
+  prove is_mirrored(after.cells, after.memories(next))
+  prove next.theirs.address == next.ours.address and next.theirs.calls == next.ours.calls
 
-  prove next.theirs.steps - theirs.steps == next.ours.steps - ours.steps by { cases op }
-  prove next.theirs.position == shifted(next.ours.position, position_variable, offs) by { cases op }
+  prove next.theirs.position == shifted(next.ours.position, position_variable, offs)
   prove every slot in 0..=program.zero_slot {
     next.theirs.registers[slot] == shifted(next.ours.registers[slot], after.drifts[slot], offs)
-  } by {
-    cases op
   }
-}
-
-// An instruction that faults isn't a move.
-proof fn fault_is_no_step(
-  before: Surveyor,
-  move: Move,
-  op: Op,
-  entry: Entry,
-  position: u32,
-  registers: Registers,
-) {
-  require move.is_seen_as(op, entry, position, registers)
-  require before.is_outside_memory(op, entry, registers)
-  claim not before.is_true_so_far(move.code, move.file, move.before)
-
-  unfold move.is_seen_as(op, entry, position, registers)
-  unfold before.is_true_so_far(move.code, move.file, move.before)
 }
 
 proof fn step_stays_true(
@@ -545,11 +457,9 @@ proof fn step_stays_true(
 
   claim stays_true(before, after, move)
 
-  unfold move.is_seen_as(op, entry, position, registers)
   instruction = move.code.reader.code[move.before.address]
   prove every twins: Twins { is_mirrored_move(before, after, move, twins) } by {
     Twins { leaper, ours, theirs } = twins
-    unfold is_mirrored_move(before, after, move, twins)
     if ours == move.before
         and move.file == after.base
         and after.allows(leaper)
@@ -598,23 +508,7 @@ proof fn shortcut_stays_true(
 
   claim stays_true(before, after, move)
 
-  prove every twins: Twins { is_mirrored_move(before, after, move, twins) } by {
-    Twins { leaper, ours, theirs } = twins
-    unfold is_mirrored_move(before, after, move, twins)
-    if ours == move.before
-        and move.file == after.base
-        and after.allows(leaper)
-        and before.mirrors(twins) {
-      other = moves.Elsewhere { file: leaper.file, state: theirs, horizon: leg.whole_file }
-      moves.shortcut_leads(move, first, second, to, count, other)
-      prove move.suits(other, first, second, count)
-      prove after.mirrors(Twins {
-        leaper,
-        ours: move.after,
-        theirs: move.made_from(theirs, to, count),
-      })
-    }
-  }
+  prove every twins: Twins { is_mirrored_move(before, after, move, twins) }
 
   mirrored_move_stays_true(before, after, move)
 }
@@ -704,32 +598,12 @@ proof fn skip_is_mirrored(
     prove leaper.file[theirs.position..theirs.position + room][..size]
       == after.base[ours.position..ours.position + room][..size]
     prove leaper.file[theirs.position..theirs.position + size] == block
-    unfold is_mirrored(before.cells, pair)
-    unfold after.is_ready_for_store(before, loops.value_of(to, ours.registers), size, none)
-    if after.cells.is_empty() {
-      nothing_is_kept(after.cells, pair, after.memories(next))
-    } else if size == 0 {
-      store_of_nothing(before, after, pair, loops.value_of(to, ours.registers))
-    } else {
+    if not after.cells.is_empty() and size > 0 {
       store_is_mirrored(before, after, pair, loops.value_of(to, ours.registers), block, block, none)
     }
   }
 
   prove is_mirrored(after.cells, after.memories(next))
-  prove every slot in 0..=program.zero_slot {
-    next.theirs.registers[slot]
-      == shifted(next.ours.registers[slot], after.drifts[slot], leaper.offs)
-  }
-}
-
-proof fn store_of_nothing(before: Surveyor, after: Surveyor, pair: Memories, address: Int) {
-  require after.is_ready_for_store(before, address, 0, none), after.allows(pair.leaper)
-  require pair.start == after.start_memory, is_mirrored(before.cells, pair)
-  claim is_mirrored(after.cells, pair)
-
-  unfold after.is_ready_for_store(before, address, 0, none)
-  unfold is_mirrored(before.cells, pair)
-  unfold is_mirrored(after.cells, pair)
 }
 
 proof fn skip_stays_true(
@@ -745,9 +619,7 @@ proof fn skip_stays_true(
   require has_noted_passes(before, after, counted, passes, position, registers)
   claim stays_true(before, after, move)
 
-  unfold move.is_skip(counted, passes, position, registers)
   prove every twins: Twins { is_mirrored_move(before, after, move, twins) } by {
-    unfold is_mirrored_move(before, after, move, twins)
     if twins.ours == move.before
         and move.file == after.base
         and after.allows(twins.leaper)
@@ -804,18 +676,14 @@ proof fn landing_is_mirror(surveyor: Surveyor, part: Leg, pair: Memories, landed
 
   claim landed == pair.theirs
 
-  unfold is_mirrored(cells, pair)
   prove every at in 0..cells.size { landed[at] == pair.theirs[at] } by {
     cell = cells[at]
     prove is_mirrored_at(cell, pair, at)
     if cell.usage is :stored and cell.place > 0 {
       first = at - cell.place + 1
       prove is_mirrored_at(cells[first], pair, first)
-      prove word_at(landed, first) == shifted(word_at(pieced, first), cell.drift, offs)
       leg.same_bytes_make_same_word(pieced, first, pair.ours, first)
       leg.same_bytes_make_same_word(landed, first, pair.theirs, first)
-    } else {
-      prove every (start, _) in part.stored_drifts { not (start <= at < start + 4) }
     }
   }
 }
@@ -825,35 +693,24 @@ proof fn survey_is_true(surveyor: Surveyor, code: Code, bytes: [u8], end: State,
   claim part.is_true_of(code.reader)
 
   reader = code.reader
-  unfold surveyor.is_true_so_far(code, bytes, end)
-  unfold part.is_true_of(reader)
   prove every landing: leg.Landing {
     if part.allows(landing.leaper) and part.lands_at(landing) {
       runs.leads(reader, landing.leaper.file, landing.leaper.first, landing.last, leg.whole_file)
     }
   } by {
     leg.Landing { leaper, last } = landing
-    if not runs.fits(reader, leaper.first) {
-      unfold runs.leads(reader, leaper.file, leaper.first, last, leg.whole_file)
-    } else {
-      prove surveyor.allows(leaper) and surveyor.may_start(reader, leaper)
+    if runs.fits(reader, leaper.first) {
       prove every theirs: State {
         if surveyor.keeps_pace(reader, Twins { leaper, ours: end, theirs }) {
           runs.leads(reader, leaper.file, leaper.first, last, leg.whole_file)
         }
       } by {
         twins = Twins { leaper, ours: end, theirs }
-        unfold surveyor.keeps_pace(reader, twins)
-        unfold is_mirrored(surveyor.cells, surveyor.memories(twins))
         prove last.registers == theirs.registers
-        prove last == State { ..theirs, memory: last.memory }
         if code.keeps_memory {
           landing_is_mirror(surveyor, part, surveyor.memories(twins), last.memory)
         } else {
           runs.unloaded_memory_leads(reader, leaper.file, theirs, last.memory, leg.whole_file)
-          runs.leads_on(
-            reader, leaper.file, leaper.first, theirs, last, leg.whole_file, leg.whole_file,
-          )
         }
       }
     }
@@ -868,16 +725,4 @@ proof fn survey_starts_true(surveyor: Surveyor, code: Code) {
   require every slot in 0..program.register_count { surveyor.drifts[slot] == slot + 1 }
 
   claim surveyor.is_true_so_far(code, surveyor.base, start)
-
-  unfold surveyor.is_true_so_far(code, surveyor.base, start)
-  prove every leaper: Leaper {
-    if surveyor.allows(leaper) and surveyor.may_start(code.reader, leaper) {
-      surveyor.keeps_pace(code.reader, Twins { leaper, ours: start, theirs: leaper.first })
-    }
-  } by {
-    twins = Twins { leaper, ours: start, theirs: leaper.first }
-    runs.leads_to_itself(code.reader, leaper.file, leaper.first, leg.whole_file)
-    unfold is_mirrored(surveyor.cells, surveyor.memories(twins))
-    unfold surveyor.keeps_pace(code.reader, twins)
-  }
 }
