@@ -92,6 +92,20 @@ test "a count is lowered along with its items" {
   expect reduced_before_end(items, [4, 0, 2, 9, 9, 1, 9, 30], 30) == [0, '!']
 }
 
+test "a count is lowered, while the sizes that each of its rows uses are left alone" {
+  reader = "read8 r1 | jne r1, 3, no | read8 r2 | jne r2, 4, no | read8 r3"
+    + " | row: jeq r3, 0, out | skip r1 | skip r2 | sub r3, r3, 1 | jmp row | out:"
+  expect reduced_before_end(reader, [3, 4, 20], 20 * 7).size <= 4 + 7
+}
+
+test "rows are cut whole, though they're read a byte at a time and the file has a length" {
+  reader = "read16 r1 | size r2 | jne r1, r2, no | read8 r1 | jne r1, 211, no | read8 r3"
+    + " | row: jeq r3, 0, out | mov r4, r1 | dot: read8 r5 | sub r4, r4, 1 | jne r4, 0, dot"
+    + " | sub r3, r3, 1 | jmp row | out: {then_end}"
+  original = concat([u16(5 + 12 * 211).le_bytes(), [211, 12], "-".repeat(12 * 211), "!"])
+  expect reduce(setup_of(reader), original).bytes.size <= 5 + 211
+}
+
 test "a stuck search tries cuts of every size" {
   expect reduced("size r1 | rem r1, r1, 23 | div r1, 1, r1-2", "-".repeat(48)) == "--"
 }
