@@ -7,6 +7,7 @@ import ./machine { Machine }
 import ./plain_reducer
 import ./random_formats { Sample }
 import ./random_readers { random_bytes, random_setup }
+import ./random_tables { Count }
 
 // Reduces an input, and checks the spec's promises by plain runs on plain copies.
 fn checked_reduction(setup: Setup, original: [u8]) -> List<u8> {
@@ -104,6 +105,15 @@ test "rows are cut whole, though they're read a byte at a time and the file has 
     + " | sub r3, r3, 1 | jmp row | out: {then_end}"
   original = concat([u16(5 + 12 * 211).le_bytes(), [211, 12], "-".repeat(12 * 211), "!"])
   expect reduce(setup_of(reader), original).bytes.size <= 5 + 211
+}
+
+// The plain search plans the same cuts as the real one, so this looks at the result's size instead.
+// A size that's used for only one row can't be told from a length, and a loop's test may not show
+// its first or last rows, so a few may stay.
+test "however a header describes its rows, all but a few of them go" (seed: u32) {
+  set_time_limit(120s)
+  rows = random_tables.sample(seed, each(Count.all), is_count_first: each(true, false))
+  expect reduce(rows.setup, rows.bytes).bytes.size <= rows.size_with_no_rows + 3 * rows.row_size
 }
 
 test "a stuck search tries cuts of every size" {
