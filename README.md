@@ -33,7 +33,8 @@ used, and 3 if output was lost.
   little-endian, big-endian or a varint, of up to four bytes.
 - **It tries ever smaller cuts** (src/reducer.stet), from the whole file down to single bytes. Whole
   records and unread bytes go first (src/proposals.stet), and the lengths around a cut are lowered to
-  match (src/lengths.stet).
+  match (src/lengths.stet). A size that's used again for each row, as a picture's width is, may be left
+  alone while whole rows go.
 - **Each trial resumes from a snapshot** (src/snapshots.stet), the last before the reader saw a changed
   byte. The file isn't edited for a trial: the cut and the lowered lengths are laid over it
   (src/input.stet).

@@ -96,6 +96,29 @@ fn moved(original: Field, made: [Span]) -> Field? {
   Field { ..original, at }
 }
 
+pub const max_choices = 3
+
+// Returns the sets of a cut's adjustments that are worth trying, likeliest first.
+pub fn likely_choices(all: [Adjustment], bytes: [u8]) -> List<List<Adjustment>> {
+  claim result.size <= max_choices
+
+  var choices = List<List<Adjustment>>()
+  if all.size > 0 { choices.push(all) }
+
+  // The innermost may be what causes the crash.
+  if all.size > 1 { choices.push(all[1..]) }
+
+  // A field that has counted more than it holds was used again for each item, as a row's width is.
+  // Taking whole items away doesn't change it.
+  used_once = all.filter(one => one.is_affordable(bytes))
+  if not used_once.is_empty() { choices.push_unique(used_once) }
+  choices
+}
+
+fn Adjustment.is_affordable(self, bytes: [u8]) -> Bool {
+  @field.span().end <= bytes.size and @amount <= @field.value_in(bytes)
+}
+
 pub fn patches_for(adjustments: [Adjustment], bytes: [u8]) -> List<Patch> {
   claim every patch in result { patch.at < bytes.size }
 

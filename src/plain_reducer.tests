@@ -64,7 +64,8 @@ fn Search.try_with_lengths(edit self, cut: Span, amounts: [(Field, Int)]) -> Boo
     if @try_cut(cut, amounts[left_out..], step_limit) { return true }
   }
 
-  @try_cut(cut, [], step_limit)
+  affordable = amounts.filter(((length, amount)) => amount <= length.value_in(@bytes))
+  @try_cut(cut, affordable, step_limit) or @try_cut(cut, [], step_limit)
 }
 
 fn Search.try_cut(edit self, cut: Span, amounts: [(Field, Int)], step_limit: Int) -> Bool {
@@ -98,7 +99,11 @@ pub fn proposals(notes: Notes, window: Span) -> List<Span> {
     if records[mark].size() >= min_size and cuts.size < 3 { cuts.push(records[mark]) }
   }
 
-  for cut in [longest_unread(notes, window), whole_units(notes, window)] {
+  for cut in [
+    longest_unread(notes, window),
+    whole_units(notes, window),
+    whole_rows(notes, window),
+  ] {
     if cut is some(span) and span.size() >= min_size and span != window { cuts.push_unique(span) }
   }
 
@@ -127,6 +132,15 @@ fn whole_units(notes: Notes, window: Span) -> Span? {
       if start < end { Span { start, end } } else { none }
     })
     .max_by(span => span.size())
+}
+
+fn whole_rows(notes: Notes, window: Span) -> Span? {
+  lengths = measuring(notes, window)
+  innermost = (try lengths.first()).field
+  starts = lengths
+    .filter(length => length.field == innermost and length.start >= window.start)
+    .map(length => Int(length.start))
+  Span { start: try starts.min(), end: try starts.max() }
 }
 
 fn measuring(notes: Notes, span: Span) -> List<Length> {

@@ -1,12 +1,13 @@
 // Picks the cuts in a window that follow the file's structure, as a trace shows it. A cut that's
 // made blindly usually leaves the reader in the middle of a record.
 import ./input { Span }
+import ./lengths { Length }
 import ./tracer { Notes }
 
 // How many sites' records to try in one window.
 const max_record_cuts = 3
 
-pub const max_cuts = max_record_cuts + 3
+pub const max_cuts = max_record_cuts + 4
 
 // Returns the cuts to try, likeliest first. None goes past the window's end, and the last is the
 // window itself. Those of under a quarter of its size are left for a smaller window.
@@ -16,7 +17,12 @@ pub fn for_window(notes: Notes, window: Span) -> List<Span> {
 
   min_size = (window.size() + 3) / 4
   var cuts = whole_records(notes, window, min_size)
-  for cut in [notes.marks.longest_unread(window, min_size), whole_units(notes, window)] {
+  measuring = notes.lengths.measuring(window)
+  for cut in [
+    notes.marks.longest_unread(window, min_size),
+    whole_units(measuring, window),
+    whole_rows(measuring, window),
+  ] {
     if cut is some(span) and span.size() >= min_size and span != window { cuts.push_unique(span) }
   }
 
@@ -34,10 +40,10 @@ fn whole_records(notes: Notes, window: Span, min_size: Size) -> List<Span> {
 }
 
 // Returns the largest part of the window that is a whole number of some count's items.
-fn whole_units(notes: Notes, window: Span) -> Span? {
+fn whole_units(measuring: [Length], window: Span) -> Span? {
   claim if result is some(span) { span.end <= window.end }
 
-  notes.lengths.measuring(window)
+  measuring
     .filter_map(length => {
       unit = Int(length.unit)
       start = length.start + max(window.start - length.start, 0).round_up(unit)
@@ -45,4 +51,18 @@ fn whole_units(notes: Notes, window: Span) -> Span? {
       if start < end { Span { start, end } } else { none }
     })
     .max_by(span => span.size())
+}
+
+// If the innermost field is used again for each row, as a width is, then there are whole rows
+// between its first use in the window and its last.
+fn whole_rows(measuring: [Length], window: Span) -> Span? {
+  claim if result is some(span) { span.end <= window.end }
+
+  last = try measuring.first()
+  first = try measuring.last_where(one => one.field == last.field and one.start >= window.start)
+  if first.start < last.start <= window.end {
+    Span { start: first.start, end: last.start }
+  } else {
+    none
+  }
 }

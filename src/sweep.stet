@@ -10,7 +10,7 @@ pub type Style =
   | bare    // The same, but with no lengths adjusted.
 
 // The most that are planned for one cut.
-pub const max_changes = 3
+pub const max_changes = lengths.max_choices + 1
 
 // What's left of a sweep. The notes were taken when it began.
 pub type Sweep {
@@ -91,8 +91,7 @@ fn Sweep.guessed_cuts(self, index: Size) -> List<Span>? {
   if @style is :coarse { proposals.for_window(@notes, @window(index)) } else { none }
 }
 
-// Returns a cut with all of its lengths adjusted, then all but the innermost, which may be what
-// causes the crash, and then none.
+// Returns a cut with each likely choice of its lengths adjusted, and then with none.
 pub fn Sweep.changes_for(self, cut: Span, bytes: [u8]) -> List<Change> {
   require bytes.size <= input.max_size
   claim never panics
@@ -114,11 +113,8 @@ fn Sweep.adjusted_changes(self, cut: Span, bytes: [u8]) -> List<Change>? {
   claim (result?.size else 0) < max_changes
 
   if @style is :bare { return none }
-  adjustments = @notes.lengths.adjustments(cut, @made)
-  List.filled_by(
-    min(adjustments.size, max_changes - 1),
-    left_out => Change(cut, lengths.patches_for(adjustments[left_out..], bytes)),
-  )
+  lengths.likely_choices(@notes.lengths.adjustments(cut, @made), bytes)
+    .map(choice => Change(cut, lengths.patches_for(choice, bytes)))
 }
 
 // Goes on from just before a cut that has been made.
