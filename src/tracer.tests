@@ -67,6 +67,13 @@ test "items that differ in size" {
     == "0..1: 1..6/1, 3..4: 4..6/1"
 }
 
+test "a size that's counted down by a block's size, which comes before it" {
+  reader = "read8 r1 | read8 r2 | top: jlt r2, r1, end | skip 4 | sub r2, r2, r1 | jmp top | end:"
+
+  // The last two blocks don't show, since the size is then no larger than a block's.
+  expect lengths_in(reader, [4, 40]) == "1..2: 2..34/1"
+}
+
 test "counts that are nested by recursion" {
   tree = "call f | halt | f: read8 r1 | top: jeq r1, 0, end | store8 r9, r1-1 | add r9, r9, 1"
     + " | call f | sub r9, r9, 1 | load8 r1, r9 | jmp top | end: ret | memory 8"
