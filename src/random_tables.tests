@@ -9,11 +9,13 @@ pub data Table { setup: Setup, bytes: List<u8>, row_size: Size, size_with_no_row
 
 // r1 is the count, r2 to r4 are the parts' sizes, r5 is their sum, and r6 is how much has been
 // read.
-pub table Count | is_in_bytes: Bool | before_row: Str   | after_row: Str {
-  rows_down     | false             | "jeq r1, 0, end"  | "sub r1, r1, 1 | jmp row"
-  rows_up       | false             | "jge r6, r1, end" | "add r6, r6, 1 | jmp row"
-  rows_at_end   | false             | ""                | "sub r1, r1, 1 | jne r1, 0, row"
-  bytes_down    | true              | "jeq r1, 0, end"  | "sub r1, r1, r5 | jmp row"
+pub table Count  | is_in_bytes: Bool | before_row: Str   | after_row: Str {
+  rows_down      | false             | "jeq r1, 0, end"  | "sub r1, r1, 1 | jmp row"
+  rows_up        | false             | "jge r6, r1, end" | "add r6, r6, 1 | jmp row"
+  rows_at_end    | false             | ""                | "sub r1, r1, 1 | jne r1, 0, row"
+  bytes_down     | true              | "jeq r1, 0, end"  | "sub r1, r1, r5 | jmp row"
+  while_row_fits | true              | "jlt r1, r5, end" | "sub r1, r1, r5 | jmp row"
+  bytes_up       | true              | "jge r6, r1, end" | "add r6, r6, r5 | jmp row"
 }
 
 pub fn sample(seed: u32, count: Count, is_count_first: Bool) -> Table {
