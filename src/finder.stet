@@ -162,12 +162,17 @@ inline fn Finder.add_size(edit self, position: u32, size: Value) {
 }
 
 inline fn Finder.compare(edit self, place: Place, a: Value, b: Value) {
-  // If both come from fields, a container's length is before those of its items.
-  if a.origin.is_field() and (not b.origin.is_field() or b.origin.at() > a.origin.at()) {
+  if a.origin.is_field() and (not b.origin.is_field() or is_container_of(a, b)) {
     @compare_with_limit(place, a.origin, b.origin, Int(a.number) - b.number)
   } else if b.origin.is_field() {
     @compare_with_limit(place, b.origin, a.origin, Int(b.number) - a.number)
   }
+}
+
+// Both values come from fields. A container is larger than its items, or else its length is before
+// theirs.
+inline fn is_container_of(a: Value, b: Value) -> Bool {
+  if a.number != b.number { a.number > b.number } else { a.origin.at() < b.origin.at() }
 }
 
 inline fn Finder.compare_with_limit(

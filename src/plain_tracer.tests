@@ -160,9 +160,10 @@ fn Tracer.note_end(edit self, source: Scaled, end: Int, earliest: Size) {
 }
 
 fn Tracer.compare(edit self, state: Machine, a: Value, b: Value) {
-  // If both come from fields, a container's length is before those of its items.
-  is_a_limit =
-    a.origin is :field(_) and (b.origin is not :field(_) or origin.is_later(b.origin, a.origin))
+  // If both come from fields, a container is larger than its items, or else its length is first.
+  is_a_container =
+    a.number > b.number or (a.number == b.number and origin.is_later(b.origin, a.origin))
+  is_a_limit = a.origin is :field(_) and (b.origin is not :field(_) or is_a_container)
   (limit, cursor) = if is_a_limit { (a, b) } else { (b, a) }
   :field(source) = limit.origin else return
   gap = Int(limit.number) - cursor.number
