@@ -59,6 +59,9 @@ grep -q 'snapshots saved [1-9]' summary
 printf 'top: jshort 9, top\nabort\n' > hangs.asm
 check_reduction hangs.asm text 9
 
+# Standard output has the fault, so it can't take the small file too.
+expect_exit 2 "$PROGRAM" reduce hangs.asm text --out /dev/stdout
+
 # The rest of a day's intake, where trials run on all cores and in vector lanes. The sizes are the
 # ones that the plain search gives. Two of the results are too large to delete each byte of here.
 intake=$(dirname "$0")/../slow/intake
