@@ -59,8 +59,17 @@ grep -q 'snapshots saved [1-9]' summary
 printf 'top: jshort 9, top\nabort\n' > hangs.asm
 check_reduction hangs.asm text 9
 
-# Standard output has the fault, so it can't take the small file too.
-expect_exit 2 "$PROGRAM" reduce hangs.asm text --out /dev/stdout
+# The streams have the fault and the summary, so neither can take the small file too, by any name.
+ln -s out link_to_out
+for name in /dev/stdout /dev/fd/1 out link_to_out /dev/stderr /dev/fd/2 err; do
+  expect_exit 2 "$PROGRAM" reduce hangs.asm text --out "$name"
+  [ ! -s out ]
+done
+[ -z "$("$PROGRAM" reduce hangs.asm text --out /dev/stdout 2> err)" ]
+
+# A pipe of its own can, and so can a device that keeps nothing.
+[ "$("$PROGRAM" reduce brackets.asm text --out /dev/fd/3 3>&1 > out 2> err)" = '(((((' ]
+"$PROGRAM" reduce hangs.asm text --out /dev/null > /dev/null 2>&1
 
 # The rest of a day's intake, where trials run on all cores and in vector lanes. The sizes are the
 # ones that the plain search gives. Two of the results are too large to delete each byte of here.
