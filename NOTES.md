@@ -21,7 +21,8 @@ SPEC.md is a brief, so these were decided here.
 7. My reader and my original file are never changed.
 
 ## Other rules
-- `reduce` refuses an `--out` that is the reader or the input, and replaces any other file.
+- `reduce` refuses an `--out` that is the reader or the input, or that is where its standard output or
+  standard error goes, unless that's a device such as a terminal or /dev/null. It replaces any other file.
 - `reduce` writes no file if the input doesn't crash the reader. It prints what `run` would.
 - The fault goes to standard output, and the summary of the search to standard error.
 - The same reader, input and options always give the same small file and fault. The summary's counts

@@ -70,6 +70,17 @@ fn refuse_to_overwrite(out: cli.File, source: cli.File) {
   if is_source { fail unusable("the output would overwrite {source.text()}") }
 }
 
+// What's printed would be mixed into the small file, or lost when that's saved. A terminal or
+// /dev/null keeps nothing, so it can take both.
+fn refuse_to_share(out: cli.File, stream: Path, stream_name: Str) {
+  is_stream = io.is_same_file(out.path(), stream) catch e { fail unusable("{e}") }
+  if not is_stream { return }
+  stat = io.stat(stream) catch e { fail unusable("{e}") }
+  if stat?.kind != :char_device {
+    fail unusable("the output would be mixed with {stream_name}")
+  }
+}
+
 fn reduce(setup: Setup, take bytes: List<u8>, out: cli.File) -> u8 {
   original_size = bytes.size
   best = reducer.reduce(setup, bytes, cores.count()) catch e { return show_run(setup, e.run) }
@@ -84,6 +95,8 @@ fn dispatch(options: Options) -> u8 {
     :reduce(reader, file, Reduce { out }) => {
       refuse_to_overwrite(out, reader)
       refuse_to_overwrite(out, file)
+      refuse_to_share(out, "/dev/stdout", "standard output")
+      refuse_to_share(out, "/dev/stderr", "standard error")
       reduce(load_setup(options, reader), load_input(file), out)
     }
     :run(reader, file) => {
