@@ -117,6 +117,14 @@ test "lengths that are noted again and again are kept once" {
   expect lengths_in(reader, [1, 0, 2]) == "0..1: 1..2/1, 2..3: 3..5/1"
 }
 
+test "a field's lengths don't depend on how many others are noted in between" {
+  others = "top: seek 1 | read8 r2 | and r4, r3, 1 | skip r4 | skip r2 | add r3, r3, 1"
+    + " | jlt r3, {each(2, 5000)}, top"
+  reader = "read8 r1 | seek 13 | skip r1 | seek 15 | skip r1 | {others} | seek 16 | mul r1, r1, 2"
+  expect lengths_in("{reader} | skip r1", [4, 1])
+    == "1..2: 2..3/1, 1..2: 3..4/1, 0..1: 13..17/1, 0..1: 17..19/1, 0..1: 19..24/2"
+}
+
 test "watching doesn't change a run, and unread bytes don't matter" (
   pieces: List<Piece>,
   numbers: List<u8>,
