@@ -1,9 +1,9 @@
 import random
 import ./plain_tracer { without_repeats }
 
-test "it keeps just what the plain tracer would" (seed: u32) {
-  var rng = random.new(seed), tidy_at = 1 + rng.below(300)
-  var collector = Collector(tidy_at), plain = List<Length>()
+test "it keeps just what the plain tracer would, whenever it tidies" (seed: u32) {
+  var rng = random.new(seed)
+  var collector = Collector(first_tidy_at: 1 + rng.below(300)), plain = List<Length>()
   for step in 0..rng.below(600) {
     // Most fields are recent, some are far back, and many lengths overlap.
     at = if rng.below(4) == 0 { rng.below(5) } else { max(step / 2 - rng.below(6), 0) }
@@ -11,12 +11,7 @@ test "it keeps just what the plain tracer would" (seed: u32) {
     end = start + 1 + u32(rng.below(4))
     length = Length { field: Field { at: u32(at) }, start, end, unit: u32(1 + rng.below(2)) }
     collector.add(length)
-
-    if plain.last() != length { plain.push(length) }
-    if plain.size >= tidy_at {
-      plain = without_repeats(plain)
-      tidy_at = max(tidy_at, 2 * plain.size)
-    }
+    plain.push(length)
   }
 
   expect collector.finish().in_order_of_start()

@@ -36,7 +36,6 @@ type Tracer {
   // For each instruction and depth of calls, the last time that it compared a field.
   loop_tests: List<List<LoopTest?>>,
   found: List<Length> = [],
-  tidy_at: Int = 4096,
 }
 
 pub fn trace(setup: Setup, bytes: [u8]) -> Notes {
@@ -222,15 +221,7 @@ fn Tracer.note(edit self, source: Field, start: Size, end: Int, bytes_per_unit: 
   end_in_file = min(end, @bytes.size)
   if start >= end_in_file { return }
   unit = whole_unit(bytes_per_unit) else return
-  length = Length { field: source, start: u32(start), end: u32(end_in_file), unit }
-  if @found.last() == length { return }
-  @found.push(length)
-
-  // A loop can note the same lengths over and over, which mustn't fill memory.
-  if @found.size >= @tidy_at {
-    @found = without_repeats(@found)
-    @tidy_at = max(@tidy_at, 2 * @found.size)
-  }
+  @found.push(Length { field: source, start: u32(start), end: u32(end_in_file), unit })
 }
 
 // Scales are floats so that they can be divided, which may leave a whole one slightly off.
