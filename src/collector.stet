@@ -16,7 +16,7 @@ const nothing = Length { field: Field { at: u32.max_value() }, start: 0, end: 1 
 type Count = Int where 0 <= it <= 1 << 57
 
 pub type Collector {
-  // These are in order of rank. The first `tidy_count` of them have been trimmed.
+  // These are in order of rank. Of the first `tidy_count` of them, none covers another.
   ranked: List<Length> = [],
   tidy_count: Size = 0,
   strays: List<Length> = [],
@@ -51,6 +51,13 @@ pub inline fn Collector.add(edit self, length: Length) {
 
 pub fn Collector.finish(take self) -> Lengths {
   @tidy()
+  for index in 1..@ranked.size {
+    (earlier, later) = (@ranked[index - 1], @ranked[index])
+    if earlier.field.at == later.field.at and later.start < earlier.end < later.end {
+      @ranked[index] = Length { ..later, start: earlier.end }
+    }
+  }
+
   Lengths(take @ranked)
 }
 
@@ -77,18 +84,15 @@ fn Collector.add_out_of_order(edit self, length: Length) {
   @tidy_count = min(@tidy_count, at)
 }
 
+// Drops the lengths that are covered. The rest aren't trimmed yet, as that would change their
+// ranks.
 fn Collector.tidy(edit self) {
   @merge_strays()
   var kept = @tidy_count
   for index in @tidy_count..@ranked.size {
     length = @ranked[index]
-    var start = length.start
-    if kept > 0 and @ranked[kept - 1].field.at == length.field.at {
-      start = max(start, @ranked[kept - 1].end)
-    }
-
-    if start < length.end {
-      @ranked[kept] = Length { ..length, start }
+    if kept == 0 or not covers(@ranked[kept - 1], length) {
+      @ranked[kept] = length
       kept += 1
     }
   }
