@@ -14,6 +14,11 @@ test "a crash is its kind, its instruction and its nearest callers" {
   expect ending("aab!", 0) == ending("!", 0)
 }
 
+test "a reader that goes past its last line with its last step has stopped" {
+  expect Setup { ..setup_of("mov r1, 1"), max_steps: 1 }.run("")
+    == Run { ending: :halted, steps: 1 }
+}
+
 test "stopping and hanging aren't crashes" {
   expect setup_of("halt").run("") == Run { ending: :halted, steps: 1 }
   expect setup_of("top: jmp top").run("").ending == :out_of_steps
