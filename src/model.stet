@@ -35,9 +35,12 @@ pub spec fn end_of(reader: Program, bytes: [u8], step_limit: Int, state: State) 
     end.address < reader.code.size and reader.has_all(end.calls)
   }
 
-  if state.steps >= step_limit { return none }
   State { address, calls, steps, .. } = state
+  if steps > step_limit { return none }
+
+  // Going past the last line takes no step.
   instruction = reader.code.get(address) else return End { outcome: :halted, address, calls, steps }
+  if steps == step_limit { return none }
   if stop(instruction, bytes, state) is some(outcome) {
     return End { outcome, address, calls, steps: steps + 1 }
   }
