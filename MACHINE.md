@@ -40,4 +40,5 @@ register, or a register with an offset (`r2+4` or `r2-1`).
 | `tell R`, `size R` | R = the position, or the input's size | |
 | `jshort A, L` | Jumps if the position plus A is past the end | |
 
-Each instruction takes one step, and `copy` takes one more for every 64 bytes.
+Each instruction takes one step, and `copy` takes one more for every 64 bytes. Going past the last line
+takes none.

@@ -151,6 +151,10 @@ pub fn run(
     spec steps_at_end = steps
   }
 
+  if outcome is :out_of_steps {
+    outcome = Outcome.at_limit(code.reader, address, steps, step_limit)
+  }
+
   stayed = List.filled_by(crowd.count, lane => Size(crowd.rows.get(Source { row: id_row }, lane)))
   spec last = crowd
   ending = Ending { members: stayed, outcome, address, calls: crowd.calls, steps }

@@ -79,7 +79,10 @@ pub fn Machine.run_fast_watched<W: Watcher>(
       runs.ends_alike(code.reader, file, start, sprinted, @horizon, file, step_limit)
     }
 
-    if @steps >= step_limit { return :out_of_steps }
+    if @steps >= step_limit {
+      return Outcome.at_limit(code.reader, @address, @steps, step_limit)
+    }
+
     next = code.reader.code.get(@address) else return :halted
     entry = Entry { ..code.entries[@address], to: next.to, a: next.a, b: next.b }
     onlooker.see(
@@ -97,7 +100,10 @@ pub fn Machine.run_fast_watched<W: Watcher>(
       runs.ends_alike(code.reader, file, start, @state(), @horizon, file, step_limit)
     }
 
-    if @steps >= step_limit { return :out_of_steps }
+    if @steps >= step_limit {
+      return Outcome.at_limit(code.reader, @address, @steps, step_limit)
+    }
+
     if @steps >= pause_at { return none }
   }
 }

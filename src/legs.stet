@@ -68,6 +68,7 @@ pub fn Legs.of_run(code: Code, bytes: [u8], saved: Snapshots, run_steps: Steps) 
   var starts = List<Machine>()
   for moment in saved.some_moments(wanted_count) {
     invariant every start in starts { start.follows(first, code.reader, bytes) }
+    invariant every start in starts { start.address < code.reader.code.size }
     invariant every index, start in starts {
       start.steps < (starts.get(index + 1)?.steps else run_steps)
     }
@@ -76,6 +77,7 @@ pub fn Legs.of_run(code: Code, bytes: [u8], saved: Snapshots, run_steps: Steps) 
     var start = copy moment
     if start.run_fast(code, Input.whole(bytes), run_steps, work_to_read, Int(moment.position) + 1)
           is none
+        and start.address < code.reader.code.size
         and (starts.last()?.steps else -1) < start.steps < run_steps {
       starts.push(start)
     }
@@ -94,6 +96,7 @@ proof fn run_lasts(reader: Program, bytes: [u8], start: Machine, end: Machine) {
   spec first = model.start(reader)
 
   require start.follows(first, reader, bytes), end.follows(first, reader, bytes)
+  require end.address < reader.code.size
 
   claim runs.fits(reader, start.state())
   claim model.end_of(reader, bytes, end.steps, start.state()) is none

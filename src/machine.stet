@@ -33,6 +33,11 @@ pub table FaultKind | description: Str {
 
 pub type Outcome = halted | faulted(FaultKind) | out_of_steps
 
+// How a run ends once it has no steps left. It needs none to go past its last line.
+pub fn Outcome.at_limit(reader: Program, address: u32, steps: Int, step_limit: Int) -> Outcome {
+  if steps <= step_limit and address >= reader.code.size { :halted } else { :out_of_steps }
+}
+
 // All of a run's state, so a copy of a Machine is a snapshot.
 pub type Machine {
   // After a fault, this is the faulting instruction.
@@ -162,7 +167,7 @@ pub inline fn Machine.run_watched(
     }
   }
 
-  :out_of_steps
+  Outcome.at_limit(reader, @address, @steps, step_limit)
 }
 
 // Returns how the run ended, if it did.

@@ -11,7 +11,8 @@ fn check_fast(reader: Program, input: Input, step_limit: Steps, budget: Steps) {
     outcome = fast.run_fast(code, input, step_limit, budget)
     plain_outcome = plain.run(reader, input, if outcome is none { fast.steps } else { step_limit })
     if not code.keeps_memory { fast.memory = plain.memory }
-    expect fast == plain and (outcome else :out_of_steps) == plain_outcome
+    at_pause: Outcome = if fast.address < reader.code.size { :out_of_steps } else { :halted }
+    expect fast == plain and (outcome else at_pause) == plain_outcome
     if outcome is not none { return }
   }
 }

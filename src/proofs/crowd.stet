@@ -411,7 +411,7 @@ proof fn ending_is_true(
     ending.address == last.address,
     ending.calls == last.calls
   require if ending.outcome is :out_of_steps {
-    last.steps >= crowd_limit
+    last.steps > crowd_limit or (last.steps == crowd_limit and last.address < reader.code.size)
   } else if reader.code.get(last.address) is some(instruction) {
     model.stop(instruction, file, last) == ending.outcome
   } else {
