@@ -86,7 +86,7 @@ pub fn Notebook.finish(take self) -> Lengths {
     for last in by_depth { @note_items(last) }
   }
 
-  (take @found).finish()
+  Lengths((take @found).finish(), @bytes)
 }
 
 // Clues are guesses, so the notebook doesn't count on their sources being fields of this file.

@@ -2,7 +2,7 @@
 // counts a byte twice, as it would if the reader used it twice. Of two that overlap, the one that
 // starts first is kept whole, or if they start together, the one that was noted first.
 import ./field { Field }
-import ./lengths { Length, Lengths }
+import ./lengths { Length }
 
 // A length that belongs further back than this waits for the next tidying.
 const max_moves = 32
@@ -49,7 +49,8 @@ pub inline fn Collector.add(edit self, length: Length) {
   if @noted_count + 1 < @tidy_at { @noted_count += 1 } else { @tidy() }
 }
 
-pub fn Collector.finish(take self) -> Lengths {
+// Returns the lengths in order of rank.
+pub fn Collector.finish(take self) -> List<Length> {
   @tidy()
   for index in 1..@ranked.size {
     (earlier, later) = (@ranked[index - 1], @ranked[index])
@@ -58,7 +59,7 @@ pub fn Collector.finish(take self) -> Lengths {
     }
   }
 
-  Lengths(take @ranked)
+  take @ranked
 }
 
 // Whether trimming is sure to leave nothing of the later length.

@@ -14,6 +14,5 @@ test "it keeps just what the plain tracer would, whenever it tidies" (seed: u32)
     plain.push(length)
   }
 
-  expect collector.finish().in_order_of_start()
-    == without_repeats(plain).sorted_by(length => length.start)
+  expect collector.finish() == without_repeats(plain)
 }

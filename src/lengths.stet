@@ -22,10 +22,10 @@ const lengths_per_block = 64
 data Bounds { start: u32, end: u32 }
 
 // An input's lengths, in order of rank.
-pub type Lengths { all: List<Length>, blocks: List<Bounds> }
+pub type Lengths { all: List<Length>, blocks: List<Bounds>, reused: Set<Field> }
   claim @blocks.size == @all.size.ceil_div(lengths_per_block)
 
-pub fn Lengths.new(take ranked: List<Length>) -> Lengths {
+pub fn Lengths.new(take ranked: List<Length>, bytes: [u8]) -> Lengths {
   var blocks = List<Bounds>()
   for block in ranked.chunks(lengths_per_block) {
     var bounds = Bounds { start: u32.max_value(), end: 0 }
@@ -36,7 +36,24 @@ pub fn Lengths.new(take ranked: List<Length>) -> Lengths {
     blocks.push(bounds)
   }
 
-  Lengths { all: ranked, blocks }
+  reused = reused_fields(ranked, bytes)
+  Lengths { all: ranked, blocks, reused }
+}
+
+// A field whose lengths add up to more than it holds is used again for each row, as a width is.
+fn reused_fields(ranked: [Length], bytes: [u8]) -> Set<Field> {
+  var reused = Set<Field>(), first = 0, units = 0
+  for index, length in ranked {
+    if length.field.at != ranked[first].field.at { (first, units) = (index, 0) }
+    units = units.saturating_add((length.end - length.start) / length.unit)
+    source = ranked[first].field
+    if index == first or ranked.get(index + 1)?.field.at == source.at { continue }
+
+    // A length is only a guess, so its field may not be in the file.
+    if source.span().end <= bytes.size and units > source.value_in(bytes) { reused.add(source) }
+  }
+
+  reused
 }
 
 pub fn Lengths.in_order_of_start(self) -> List<Length> {
@@ -68,7 +85,7 @@ pub fn Lengths.measuring(self, span: Span) -> List<Length> {
 }
 
 // How much a field should go down by.
-pub data Adjustment { field: Field, amount: u32 }
+pub data Adjustment { field: Field, amount: u32, is_reused: Bool = false }
 
 // Returns what a cut does to the fields that outlive it, innermost first.
 //
@@ -81,7 +98,9 @@ pub fn Lengths.adjustments(self, cut: Span, made: [Span]) -> List<Adjustment> {
     amount = amount.saturating_add(u32(length.units_in(cut)))
   }
 
-  amounts.filter_map((original, amount) => Adjustment { field: try moved(original, made), amount })
+  amounts.filter_map((original, amount) => {
+    Adjustment { field: try moved(original, made), amount, is_reused: @reused.has(original) }
+  })
 }
 
 // Returns where a field is after these cuts, or none if one of them took any of it.
@@ -99,7 +118,7 @@ fn moved(original: Field, made: [Span]) -> Field? {
 pub const max_choices = 3
 
 // Returns the sets of a cut's adjustments that are worth trying, likeliest first.
-pub fn likely_choices(all: [Adjustment], bytes: [u8]) -> List<List<Adjustment>> {
+pub fn likely_choices(all: [Adjustment]) -> List<List<Adjustment>> {
   claim result.size <= max_choices
 
   var choices = List<List<Adjustment>>()
@@ -108,22 +127,17 @@ pub fn likely_choices(all: [Adjustment], bytes: [u8]) -> List<List<Adjustment>> 
   // The innermost may be what causes the crash.
   if all.size > 1 { choices.push(all[1..]) }
 
-  // A field that has counted more than it holds was used again for each item, as a row's width is.
-  // Taking whole items away doesn't change it.
-  used_once = all.filter(one => one.is_affordable(bytes))
+  // Taking whole rows away doesn't change the sizes that each row uses.
+  used_once = all.filter(one => not one.is_reused)
   if not used_once.is_empty() { choices.push_unique(used_once) }
   choices
-}
-
-fn Adjustment.is_affordable(self, bytes: [u8]) -> Bool {
-  @field.span().end <= bytes.size and @amount <= @field.value_in(bytes)
 }
 
 pub fn patches_for(adjustments: [Adjustment], bytes: [u8]) -> List<Patch> {
   claim every patch in result { patch.at < bytes.size }
 
   var patches = List<Patch>()
-  for Adjustment { field, amount } in adjustments {
+  for Adjustment { field, amount, .. } in adjustments {
     // A length is only a guess. It may count fewer bytes than were noted, as after `skip r1+4`.
     if field.span().end > bytes.size { continue }
     patches.append(field.lower_to(max(field.value_in(bytes) - amount, 0), bytes))

@@ -4,10 +4,10 @@ fn length(at: u32, start: u32, end: u32, unit: Unit = 1) -> Length {
   Length { field: Field { at }, start, end, unit }
 }
 
-fn lengths_of(found: [Length]) -> Lengths {
+fn lengths_of(found: [Length], bytes: [u8] = []) -> Lengths {
   var all = Collector()
   for one in found { all.add(one) }
-  all.finish()
+  Lengths(all.finish(), bytes)
 }
 
 // Returns each adjusted field's offset, and how much it goes down by.
@@ -38,6 +38,11 @@ test "a field that comes after the cut is followed through earlier cuts" {
   after = Span { start: 21, end: 25 }
   expect adjusted(offset, 2, 4, [after, Span { start: 12, end: 20 }]) == [(12, 2)]
   expect adjusted(offset, 2, 4, [after, Span { start: 12, end: 21 }]) == []
+}
+
+test "a field is reused if it has several lengths, and they add up to more than it holds" {
+  found = [length(0, 3, 7), length(0, 7, 11), length(1, 3, 7), length(1, 7, 11), length(2, 3, 11)]
+  expect lengths_of(found, [4, 8, 4]).reused.keys() == [Field { at: 0 }]
 }
 
 test "a field doesn't go below 0" {

@@ -44,12 +44,13 @@ fn Search.search_blindly(edit self) {
 
 fn Search.sweep(edit self, notes: Notes, size: Size, is_fine: Bool) {
   var end = @bytes.size, made = List<Span>()
+  used_once = Notes { ..notes, lengths: without_reused(notes.lengths, @bytes) }
   while end > 0 {
     window = Span { start: max(end - size, 0), end }
     end = if window.start == 0 { 0 } else if is_fine { end - 1 } else { end - size / 2 }
     cuts: List<Span> = if is_fine { [window] } else { proposals(notes, window) }
     for cut in cuts {
-      if @try_with_lengths(cut, adjustments(notes, cut, made)) {
+      if @try_with_lengths(cut, adjustments(notes, cut, made), adjustments(used_once, cut, made)) {
         made.push(cut)
         end = cut.start
         break
@@ -58,14 +59,28 @@ fn Search.sweep(edit self, notes: Notes, size: Size, is_fine: Bool) {
   }
 }
 
-fn Search.try_with_lengths(edit self, cut: Span, amounts: [(Field, Int)]) -> Bool {
+fn without_reused(lengths: [Length], bytes: [u8]) -> List<Length> {
+  by_place = lengths.group_by(length => length.field.at)
+  lengths.filter(length => {
+    all = by_place.get(length.field.at) else panic("it was grouped")
+    length.field != all[0].field
+      or all.size == 1
+      or all.sum(one => Int((one.end - one.start) / one.unit)) <= length.field.value_in(bytes)
+  })
+}
+
+fn Search.try_with_lengths(
+  edit self,
+  cut: Span,
+  amounts: [(Field, Int)],
+  used_once: [(Field, Int)],
+) -> Bool {
   step_limit = min(2 * @run.steps + 10_000, @setup.max_steps)
   for left_out in 0..min(amounts.size, 2) {
     if @try_cut(cut, amounts[left_out..], step_limit) { return true }
   }
 
-  affordable = amounts.filter(((length, amount)) => amount <= length.value_in(@bytes))
-  @try_cut(cut, affordable, step_limit) or @try_cut(cut, [], step_limit)
+  @try_cut(cut, used_once, step_limit) or @try_cut(cut, [], step_limit)
 }
 
 fn Search.try_cut(edit self, cut: Span, amounts: [(Field, Int)], step_limit: Int) -> Bool {

@@ -107,6 +107,14 @@ test "rows are cut whole, though they're read a byte at a time and the file has 
   expect reduce(setup_of(reader), original).bytes.size <= 5 + 211
 }
 
+test "rows go one at a time, where no window holds two that the count covers" {
+  reader = "read8 r2 | jne r2, 42, no | read8 r3 | jne r3, 50, no | add r5, r2, r3 | read16 r1"
+    + " | row: jlt r1, r5, out | skip r2 | mov r8, r3 | dot: read8 r7 | sub r8, r8, 1"
+    + " | jne r8, 0, dot | sub r1, r1, r5 | jmp row | out: {then_end}"
+  original = concat([[42, 50], u16(411).le_bytes(), "-".repeat(4 * 92), "!"])
+  expect reduce(setup_of(reader), original).bytes.size <= 5 + 2 * 92
+}
+
 // The plain search plans the same cuts as the real one, so this looks at the result's size instead.
 // A size that's used for only one row can't be told from a length, and a loop's test may not show
 // its first or last rows, so a few may stay.

@@ -53,7 +53,7 @@ fn find_lengths(setup: Setup, bytes: [u8]) -> Lengths {
   require bytes.size <= input.max_size
 
   relevant = relevance.of(setup.reader)
-  if not relevant.is_watched.has(true) { return Lengths([]) }
+  if not relevant.is_watched.has(true) { return Lengths([], bytes) }
   code = compiled.compile(setup.reader, watched: relevant.is_watched)
   var length_finder = Finder(setup.reader, relevant, bytes.size), running = Machine(setup.reader)
 
