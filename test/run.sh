@@ -55,6 +55,25 @@ for _ in 1 2 3 4 5; do seq 300000; printf '('; done > text
 check_reduction brackets.asm text 5
 grep -q 'snapshots saved [1-9]' summary
 
+# A sound: the size of a block, the size of the data, and a million blocks.
+cat > sound.asm <<'END'
+  read16 r1
+  jne r1, 4, done
+  read32 r2
+block:
+  jlt r2, r1, trailer
+  skip r1
+  sub r2, r2, r1
+  jmp block
+trailer:
+  read8 r1
+  jne r1, '!', done
+  abort
+done:
+END
+{ printf '\4\0\0\11\75\0'; head -c 4000000 /dev/zero; printf '!'; } > sound
+check_reduction sound.asm sound 7
+
 # Deleting any byte of the result makes this reader hang.
 printf 'top: jshort 9, top\nabort\n' > hangs.asm
 check_reduction hangs.asm text 9
