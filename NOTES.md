@@ -9,6 +9,19 @@ SPEC.md is a brief, so these were decided here.
 - **Does "deleting any single byte" adjust the lengths too?** No. The promise is about plain
   deletion, which anybody can check. The search tries adjusted deletions as well.
 
+These are for the owner to decide. The first two are where rule 6 falls short today.
+- **May the last check give up sooner on a reader that hangs?** To keep rule 4, each single deletion gets
+  all of `--max-steps`. If they make the reader spin while it counts, as one that misses the end of its
+  input may, that's most of a second for each byte of the result: 104 s for 129 bytes, or 0.1 s with
+  `--max-steps 1000000`. A lower limit for that check would weaken rule 4.
+- **Should a trace keep only so many lengths?** It keeps them all, at some 45 bytes each. A 20 MB file
+  with a size that's used for every byte takes 876 MB, and a reader made for the purpose takes 2 GB on
+  8 KB, so memory can run out. A limit would make `trace` incomplete, and some results larger.
+- **Which other lengths have to be found?** One that's written in digits isn't, and nor is a count that's
+  multiplied by a later field, such as an item's size. Such a file may come back at its full size.
+- **Should `--out` be tried before the search?** If it can't be written, as when its folder is missing,
+  that's only found at the end, and the result is lost (exit code 3).
+
 ## Rules that must always hold
 1. The small file crashes the reader in the same way as the one that I sent: the same kind of fault,
    at the same instruction, with the same nearest callers.

@@ -40,7 +40,8 @@ used, and 3 if output was lost.
   (src/input.stet).
 
 The result is one that no single deletion improves, and may not be the smallest possible. Checksums
-aren't recomputed, so bytes that the reader verifies with one tend to stay.
+aren't recomputed, so bytes that the reader verifies with one tend to stay. So do those under a length
+that the trace misses: one that's written in digits, or a count that's multiplied by a later field.
 
 ## Why it's fast
 src/machine.stet is the plain machine, which runs one instruction at a time. Each of these only saves
@@ -66,8 +67,13 @@ time.
 | 1 MB that overflows a table   | 16,392 bytes | 0.05 s | 13 MB  |
 | 1 MB of chunks with checksums | 3,081 bytes  | 0.2 s  | 13 MB  |
 
-The whole file is held in memory. The time still grows with the square of the result's size if the
-reader has to read it all, and a reader whose trials take many different paths gains less from crowds.
+The whole file is held in memory, and so is each use of a length, which can take far more than the file.
+These are slow:
+- A large result that the reader has to read all of. The time grows with the square of its size.
+- Deep nesting that has to stay balanced, even if the result is tiny. 16,000 levels take 30 s.
+- A reader that hangs when a byte is deleted. Each byte of the result may then cost all of `--max-steps`,
+  so set that to a few times what the reader needs.
+- A reader whose trials take many different paths, which gains less from crowds.
 
 ## What's proved, checked and tested
 The proofs are about src/model.stet, which says what each instruction does, as MACHINE.md does in words.
@@ -80,10 +86,10 @@ first instruction.
   crash the reader.
 - The result is never longer than the original, and deleting any one of its bytes loses the crash.
 - A cut is kept only if the new bytes cause that crash. If none is kept, the bytes stay as they were.
-- No shortcut changes which cut is kept. Of the changes that a sweep plans, it keeps the first that plain
-  runs would, one at a time. That covers the fast machine, skipped loops, snapshots, legs, crowds, giving
-  up on a reader that's stuck, and sharing the work among cores. All sweeps but the last, of single bytes,
-  give a trial only about twice the steps of the best input so far.
+- Of the changes that a sweep plans, it keeps the first that plain runs would, one at a time, whatever
+  shortcuts it takes. That covers the fast machine, skipped loops, snapshots, legs, crowds, giving up on a
+  reader that's stuck, and sharing the work among cores. All sweeps but the last, of single bytes, give a
+  trial only about twice the steps of the best input so far.
 - `run` and `trace` find the same ending as the model does.
 - A change takes out just its cut and writes just its patches. No byte before the first of those is
   altered, and a trial sees the same bytes as the edited file would have.
@@ -103,13 +109,15 @@ nothing.
 - Which cuts are planned: the bytes that a trace marks as read, the lengths that it finds, how those are
   lowered, and which of two patches for one byte counts. A slip there could give a larger or a slower
   result, but not a wrong one.
+- That the result is small. The proofs would allow a file to stay whole, if no single byte of it can go.
+  Generated files of like rows have to come down to three rows at most.
 - That the trace and the whole search's result are those of a plain tracer and a plain search, which are
   kept in the tests, on any number of cores. This is tested on small generated readers, and on generated
   formats whose runs take over 80,000 steps, where all of the shortcuts meet in one search.
 - All of src/main.stet and src/large_files.stet: the options, the reading of files, that what's saved and
   printed is what the search found, the exit codes, and that those parts don't panic.
 - The text of the reports.
-- That the reader and the original are never overwritten, and the output is saved whole or not at all.
-  package.stet also keeps the command from changing any file but `--out`.
+- That the reader and the original are never overwritten, and the output is saved whole or not at all,
+  with nothing else mixed in. package.stet also keeps the command from changing any file but `--out`.
 
 test/run.sh reduces files of up to 100 MB, of each kind above, and slow/largest.sh one of 4 GB.
