@@ -107,3 +107,11 @@ test "whatever fails, the output is the old file or the whole new one" with scen
     check_all_or_nothing("reduce three.asm good -o small")
   })
 }
+
+test "a text that's given as the reader isn't printed back whole" with scenarios {
+  with_tool(() => {
+    write_file("sent", "{"x".repeat(200)}\n")
+    expect run_command("run sent d.asm")
+      == refusal(2, "line 1 of the reader: there's no instruction called {"x".repeat(80)}...")
+  })
+}
