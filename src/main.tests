@@ -115,3 +115,28 @@ test "a text that's given as the reader isn't printed back whole" with scenarios
       == refusal(2, "line 1 of the reader: there's no instruction called {"x".repeat(80)}...")
   })
 }
+
+// Each reader has a mistake or a fault at a word, which stands in for the @.
+test "whatever is said about a reader quotes 80 characters of it at most" with scenarios {
+  with_tool(() => {
+    for (reader, before_word, letter) in [
+      ("@", "", "é"),
+      ("tell @", "", "€"),
+      ("skip @", "", "x"),
+      ("jmp @", "", "x"),
+      ("@:\n@:", "", "x"),
+      ("skip 1\nload8 r1, @", "load8 r1, ", "0"),
+      ("call @\n@: abort", "call ", "x"),
+    ] {
+      room = 80 - before_word.size
+      for count in [room, room + 1, 5000] {
+        write_file("long.asm", reader.replace("@", letter.repeat(count)))
+        CommandResult { stdout, stderr, .. } = run_command("run long.asm good")
+        (_, some(rest)) = (stdout + stderr).cut_text(before_word + letter.repeat(room))
+          else panic("the word isn't quoted")
+        expect rest.starts_with("...") == (count > room) and not rest.starts_with(letter)
+        expect rest.size < 30
+      }
+    }
+  })
+}
