@@ -1,5 +1,5 @@
 // Turns a reader's text into a Program.
-import ./program { Instruction, MemorySize, Op, Operand, Program, Register, SourceLine }
+import ./program { Instruction, MemorySize, Op, Operand, Program, Register, SourceLine, excerpt }
 
 pub data Mistake { line_number: Int, problem: Text }
 
@@ -20,7 +20,7 @@ pub fn assemble(text: Str, max_instructions: Size = program.max_instructions) ->
     (label, body) = split_label(without_comment(line))
     if label is some(name) {
       if labels.has(name) {
-        fail Mistake { line_number, problem: "{name} is defined twice" }
+        fail Mistake { line_number, problem: "{excerpt(name)} is defined twice" }
       }
 
       labels[name] = u32(statements.size)
@@ -105,7 +105,7 @@ fn parse_instruction(statement: Statement, labels: Map<Text, u32>) -> Instructio
   claim if succeeds { result.target == 0 or labels.values().has(result.target) }
 
   op = Op.all.first_where(each_op => each_op.mnemonic == statement.word)
-    else fail statement.mistake("there's no instruction called {statement.word}")
+    else fail statement.mistake("there's no instruction called {excerpt(statement.word)}")
   if statement.arguments.size != op.operands.size {
     fail statement.mistake(
       "{op.mnemonic} takes {op.operands.size.with_noun("operand", "operands")}"
@@ -114,14 +114,15 @@ fn parse_instruction(statement: Statement, labels: Map<Text, u32>) -> Instructio
 
   var instruction = Instruction { op }
   for index, text in statement.arguments {
+    quoted = "\"{excerpt(text)}\""
     match op.operands[index] {
       'r' => instruction.to = parse_register(text)
-        else fail statement.mistake("expected a register from r0 to r15, but got \"{text}\"")
+        else fail statement.mistake("expected a register from r0 to r15, but got {quoted}")
       'l' => instruction.target =
-        labels.get(text) else fail statement.mistake("there's no label called \"{text}\"")
+        labels.get(text) else fail statement.mistake("there's no label called {quoted}")
       else => {
         operand = parse_operand(text)
-          else fail statement.mistake("expected a register or a 32-bit number, but got \"{text}\"")
+          else fail statement.mistake("expected a register or a 32-bit number, but got {quoted}")
         if op.operands[index] == 'a' { instruction.a = operand } else { instruction.b = operand }
       }
     }

@@ -154,6 +154,14 @@ pub data Instruction {
 // Where an instruction was written, for reports.
 pub data SourceLine { number: Int, text: Text }
 
+const max_quoted = 80
+
+// Returns as much of a reader's word or line as a message may quote.
+pub fn excerpt(text: Str) -> Text {
+  start = text.first_chars(max_quoted)
+  if start.size < text.size { "{start}..." } else { start }
+}
+
 // An instruction's address is its index in both lists. Going past the last one ends the run.
 pub data Program { code: List<Instruction>, source: List<SourceLine>, memory_size: MemorySize }
   where source.size == code.size <= max_instructions

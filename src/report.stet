@@ -64,7 +64,7 @@ fn place(reader: Program, address: u32) -> Text {
   require address < reader.code.size
 
   line = reader.source[address]
-  "line {line.number}: {line.text}"
+  "line {line.number}: {program.excerpt(line.text)}"
 }
 
 fn counted(count: i128, noun: Str) -> Text {
