@@ -100,6 +100,13 @@ test "reduce won't overwrite its sources, and says if it can't save" with scenar
   })
 }
 
+test "an --out in a missing folder is refused before the reader runs" with scenarios {
+  with_tool(() => {
+    expect run_command("reduce d.asm {each("bad", "good")} -o missing/small")
+      == refusal(2, "\"missing/small\": no such file or folder")
+  })
+}
+
 test "whatever fails, the output is the old file or the whole new one" with scenarios {
   with_tool(() => {
     write_file("three.asm", "jshort 3, end\nabort\nend:")
