@@ -1,4 +1,5 @@
 // These tests run the real main on a simulated machine.
+import file_details
 import server/scenarios {
   CommandResult, check_all_or_nothing, read_file, read_file_bytes, run_command, write_file,
 }
@@ -17,7 +18,7 @@ const division_report = """
 
   """
 
-fn with_tool(scene: fn()) {
+fn with_tool<E>(scene: fn() fails E) {
   scenarios.run(main, autostart: false, files: [("wrong.asm", "halt\nfly\n")], () => {
     write_file("d.asm", drawing_reader())
     write_file("bad", crashing_drawing())
@@ -104,6 +105,58 @@ test "an --out in a missing folder is refused before the reader runs" with scena
   with_tool(() => {
     expect run_command("reduce d.asm {each("bad", "good")} -o missing/small")
       == refusal(2, "\"missing/small\": no such file or folder")
+  })
+}
+
+// Makes a name of each kind that --out might be given.
+fn make_places() {
+  for name in ["earlier", "folder/earlier", "locked/earlier"] {
+    write_file(name, "an earlier result")
+  }
+
+  file_details.chmod("locked", 0o555)
+  file_details.make_symlink("folder", "to_folder")
+  file_details.make_symlink("missing/small", "to_missing")
+  file_details.make_symlink("new", "to_new")
+}
+
+// Lists every name, with a file's contents.
+fn whole_disk() -> List<(Text, List<u8>?)> {
+  all = io.walk(".", _ => true)
+  all.map(
+    entry => (entry.name, if entry.stat.kind is :file { read_file_bytes(entry.name) } else { none })
+  )
+}
+
+test "an --out that can't be saved is refused, and named, and nothing changes" with scenarios {
+  with_tool(() => {
+    make_places()
+    before = whole_disk()
+    for out in [
+      ".", "folder", "folder/", "to_folder", "missing/", "missing/small", "to_missing",
+      "earlier/small", "locked/small", "locked/earlier",
+    ] {
+      for sent in ["bad", "good"] {
+        result = run_command("reduce d.asm {sent} -o {out}")
+        expect result.exit_code == 2 and result.stdout == "" and result.stderr.contains(out)
+        expect whole_disk() == before
+      }
+    }
+  })
+}
+
+test "any other --out is left as it was, until a reduction finishes" with scenarios {
+  with_tool(() => {
+    make_places()
+    before = whole_disk()
+    out = each("small", "earlier", "folder/small", "to_folder/earlier", "to_new")
+    for (sources, exit_code) in [("d.asm good", 1), ("wrong.asm bad", 2), ("d.asm missing", 2)] {
+      expect run_command("reduce {sources} -o {out}").exit_code == exit_code
+      expect whole_disk() == before
+    }
+
+    expect run_command("reduce d.asm bad -o {out}").exit_code == 0
+    expect run_command("run d.asm {out}").stdout == division_report
   })
 }
 
