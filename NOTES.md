@@ -26,6 +26,9 @@ None.
   reader hang is refused.
 - `reduce` refuses an `--out` that is the reader or the input, or that is where its standard output or
   standard error goes, unless that's a device such as a terminal or /dev/null. It replaces any other file.
+- It also refuses, before the reader runs, an `--out` that it couldn't save: a folder, or a file whose
+  folder is missing or can't be written. Pipes and devices aren't tried. A write that fails at the end
+  exits with 3.
 - `reduce` writes no file if the input doesn't crash the reader. It prints what `run` would.
 - The fault goes to standard output, and the summary of the search to standard error.
 - The same reader, input and options always give the same small file and fault. The summary's counts

@@ -81,6 +81,23 @@ fn refuse_to_share(out: cli.File, stream: Path, stream_name: Str) {
   }
 }
 
+type CalledOff {}
+
+// Begins to save the output and calls that off, which leaves everything as it was. A pipe or a
+// device isn't tried, since whatever is at its other end would notice.
+fn refuse_if_unwritable(out: cli.File) {
+  stat = io.stat(out.path()) catch e { fail unusable("{e}") }
+  if stat is some(found) and found.kind is not :file | :folder { return }
+  io.save_or_print(out.path(), _ => fail CalledOff {}) catch e {
+    match e {
+      CalledOff(_) => {}
+
+      // The error would name the place that a link leads to.
+      io.Error(problem) => fail unusable("{io.error(out.path(), problem.reason)}")
+    }
+  }
+}
+
 fn reduce(setup: Setup, take bytes: List<u8>, out: cli.File) -> u8 {
   original_size = bytes.size
   best = reducer.reduce(setup, bytes, cores.count()) catch e { return show_run(setup, e.run) }
@@ -97,6 +114,7 @@ fn dispatch(options: Options) -> u8 {
       refuse_to_overwrite(out, file)
       refuse_to_share(out, "/dev/stdout", "standard output")
       refuse_to_share(out, "/dev/stderr", "standard error")
+      refuse_if_unwritable(out)
       reduce(load_setup(options, reader), load_input(file), out)
     }
     :run(reader, file) => {

@@ -1,7 +1,8 @@
 // These tests run the real main on a simulated machine.
 import file_details
 import server/scenarios {
-  CommandResult, check_all_or_nothing, read_file, read_file_bytes, run_command, write_file,
+  CommandResult, check_all_or_nothing, main_host, read_file, read_file_bytes, run_command,
+  write_file,
 }
 import ./helpers { drawing, drawing_reader, group, path, record }
 
@@ -96,8 +97,10 @@ test "reduce won't overwrite its sources, and says if it can't save" with scenar
     expect run_command("reduce d.asm bad -o d.asm")
       == refusal(2, "the output would overwrite d.asm")
     expect read_file_bytes("bad") == crashing_drawing() and read_file("d.asm") == drawing_reader()
-    expect run_command("reduce d.asm bad -o no/small")
-      == refusal(3, "\"no/small\": no such file or folder")
+    write_file("small", "an earlier result")
+    main_host().edit_disk(disk => { disk.free_bytes = 10 })
+    expect run_command("reduce d.asm bad -o small") == refusal(3, "\"small\": the disk is full")
+    expect read_file("small") == "an earlier result"
   })
 }
 

@@ -90,6 +90,21 @@ done
 [ "$("$PROGRAM" reduce brackets.asm text --out /dev/fd/3 3>&1 > out 2> err)" = '(((((' ]
 "$PROGRAM" reduce hangs.asm text --out /dev/null > /dev/null 2>&1
 
+# A named pipe is opened only once, or its reader would take the first time for the whole file.
+mkfifo pipe
+timeout 60 cat pipe > from_pipe &
+expect_exit 0 timeout 60 "$PROGRAM" reduce brackets.asm text --out pipe
+wait
+[ "$(cat from_pipe)" = '(((((' ]
+
+# A folder is refused, and so is a place where not even root can save. A full device fails later.
+for name in . missing/small /proc/small; do
+  expect_exit 2 "$PROGRAM" reduce brackets.asm text --out "$name"
+  [ ! -s out ]
+  grep -qF "\"$name\"" err
+done
+expect_exit 3 "$PROGRAM" reduce brackets.asm text --out /dev/full
+
 # The rest of a day's intake, where trials run on all cores and in vector lanes. The sizes are the
 # ones that the plain search gives. Two of the results are too large to delete each byte of here.
 intake=$(dirname "$0")/../slow/intake
