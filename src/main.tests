@@ -203,3 +203,23 @@ test "whatever is said about a reader quotes 80 characters of it at most" with s
     }
   })
 }
+
+fn write_reader(name: Str, lines: Str) { write_file(name, lines.replace(" | ", "\n")) }
+
+test "a length in digits is traced and lowered" with scenarios {
+  with_tool(() => {
+    write_reader(
+      "digits.asm",
+      "digit: jshort 1, no | read8 r1 | jeq r1, ':', body | sub r1, r1, '0' | jgt r1, 9, no"
+        + " | mul r2, r2, 10 | add r2, r2, r1 | jmp digit | body: skip r2 | jshort 1, no"
+        + " | read8 r1 | jne r1, '!', no | abort | no: halt",
+    )
+    write_file("message", "1200:{"x".repeat(1200)}!")
+    fault = "fault: abort\n  at line 13: abort\n"
+    result = run_command("reduce digits.asm message --out small")
+    expect result.exit_code == 0 and result.stdout == fault and result.stderr.contains("to 2,")
+    expect run_command("trace digits.asm message") == CommandResult {
+      stdout: "read 0-4\nread 1205\nlength 0-3 (decimal) counts 5-1204\n{fault}",
+    }
+  })
+}
