@@ -124,6 +124,36 @@ test "however a header describes its rows, all but a few of them go" (seed: u32)
   expect reduce(rows.setup, rows.bytes).bytes.size <= rows.size_with_no_rows + 3 * rows.row_size
 }
 
+// Each takes the character in r2 as the next digit of r1.
+const ways_to_add_a_digit: List<Text> = [
+  "sub r2, r2, '0' | mul r1, r1, 10 | add r1, r1, r2",
+  "mul r1, 10, r1 | add r1, r2, r1 | sub r1, r1, '0'",
+  "mov r3, 10 | mul r1, r1, r3 | add r1, r1, r2-'0'",
+  "and r2, r2, 15 | shl r3, r1, 3 | shl r1, r1, 1 | add r1, r1, r3 | add r1, r1, r2",
+  "store8 4, r2 | load32 r1, 0 | mul r1, r1, 10 | load8 r2, 4 | add r1, r1, r2-'0' | store32 0, r1",
+]
+
+// Each passes over r1 bytes.
+const ways_to_use_a_length: List<Text> = [
+  "skip r1",
+  "copy 8, r1",
+  "tell r2 | add r2, r2, r1 | seek r2",
+  "size r2 | tell r3 | add r3, r3, r1 | jne r3+1, r2, no | seek r2-1",
+  "top: jeq r1, 0, out | read8 r2 | sub r1, r1, 1 | jmp top | out:",
+  "top: jge r4, r1, out | read8 r2 | add r4, r4, 1 | jmp top | out:",
+]
+
+test "however digits are added up and used, all that they count goes" (seed: u32) {
+  set_time_limit(120s)
+  var rng = random.new(seed)
+  add_digit = ways_to_add_a_digit[rng.below(ways_to_add_a_digit.size)]
+  use = ways_to_use_a_length[rng.below(ways_to_use_a_length.size)]
+  reader = "memory 2000 | digit: read8 r2 | jeq r2, ':', body | jgt r2-'0', 9, no | {add_digit}"
+    + " | jmp digit | body: | {use}"
+  size = rng.below([10, 100, 1500][rng.below(3)])
+  expect reduced_before_end(reader, "{size.zero_pad(1 + rng.below(10))}:", size) == ":!".bytes
+}
+
 test "a stuck search tries cuts of every size" {
   expect reduced("size r1 | rem r1, r1, 23 | div r1, 1, r1-2", "-".repeat(48)) == "--"
 }
