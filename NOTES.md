@@ -34,7 +34,10 @@ None.
 - The same reader, input and options always give the same small file and fault. The summary's counts
   of cuts and steps measure the work that was done, and may differ with the number of cores.
 - In the summary, "snapshots saved" also counts the steps of the legs that trials leapt over.
-- A lowered length keeps its width, so a varint may be left longer than it needs to be.
+- A lowered length keeps its width, so a varint may be left longer than it needs to be. Digits get
+  leading zeros, which later cuts may take.
+- One to ten ASCII digits that the reader adds up by multiplying by ten are a field, which `trace` calls
+  `(decimal)`, even if there's only one.
 - A message about the reader quotes at most 80 characters of a word or a line, and then `...` if there
   was more. That goes for the lines of a fault too.
 - `trace` counts bytes from 0, and its ranges include both ends.

@@ -6,10 +6,14 @@ test "each encoding, worked by hand" {
   expect varint.value_in(bytes) == 257
   expect varint.lower_to(1, bytes) == [Patch { at: 2, byte: 0 }]
   expect varint.lower_to(256, bytes) == [Patch { at: 1, byte: 0x80 }]
+  digits = Field { at: 0, width: 3, encoding: :decimal }
+  expect digits.value_in("120") == 120
+  expect digits.lower_to(29, "120") == [Patch { at: 2, byte: '9' }, Patch { at: 0, byte: '0' }]
+  expect Field { ..digits, width: 10 }.value_in("4294967301") == 5
 }
 
 test "a lowered field reads back, and no other byte changes" (
-  original: [u8; 6],
+  original: [u8; 12],
   width: Width,
   encoding: Encoding,
   number: u32,

@@ -11,7 +11,7 @@ import ./relevance { Relevance }
 import ./watcher { Place, Watcher }
 
 pub type Finder {
-  input_size: u32,
+  bytes: [u8],
   is_watched: List<Bool>,
 
   // Only the origins that a watched instruction will use are kept up to date.
@@ -20,13 +20,13 @@ pub type Finder {
   // A stored value's origin is kept at its first byte. This is empty if none will be used.
   memory: List<Origin>,
   pub clues: List<Clue> = [],
-}
+} where bytes.size <= input.max_size
 
-pub fn Finder.new(reader: Program, relevant: Relevance, input_size: Size) -> Finder {
-  require input_size <= input.max_size
+pub fn Finder.new(reader: Program, relevant: Relevance, bytes: [u8]) -> Finder {
+  require bytes.size <= input.max_size
 
   Finder {
-    input_size: u32(input_size),
+    bytes,
     is_watched: relevant.is_watched,
     memory: List.filled(if relevant.needs_memory { reader.memory_size } else { 0 }, origin.other),
   }
@@ -40,7 +40,7 @@ pub Finder is Watcher {
     to = entry.to
     match op {
       :move | :add | :subtract | :multiply | :divide | :remainder | :bit_and | :bit_or | :bit_xor
-        | :shift_left | :shift_right => @registers[to] = origin.of_result(op, a, b)
+        | :shift_left | :shift_right => @registers[to] = origin.of_result(op, a, b, @bytes)
       :load8 | :load16 | :load32 => @registers[to] = @load(a.number, op.width)
       :store8 | :store16 | :store32 => @store(a.number, op.width, b.origin)
       :read8 | :read16 | :read32 => @registers[to] = read_at(place, op.width, :little_endian)
@@ -54,7 +54,7 @@ pub Finder is Watcher {
         @clues.push(Clue { kind: :offset, source: a.origin, number: a.number })
       }
       :tell => @registers[to] = origin.of_position(place.position)
-      :input_size => @registers[to] = origin.of_position(@input_size)
+      :input_size => @registers[to] = origin.of_position(u32(@bytes.size))
       :if_equal | :if_unequal | :if_below | :if_at_most | :if_above | :if_at_least => {
         @compare(place, a, b)
       }
@@ -149,7 +149,7 @@ inline fn read_at(place: Place, width: field.Width, encoding: Encoding) -> Origi
 }
 
 fn Finder.read_block(edit self, position: u32, address: Size, size: Size) {
-  if Int(position) + size > @input_size or address + size > @memory.size { return }
+  if Int(position) + size > @bytes.size or address + size > @memory.size { return }
   for i, edit cell in @memory[address..address + size] {
     cell = origin.of_field(Field { at: u32(position + i) })
   }

@@ -221,5 +221,9 @@ test "a length in digits is traced and lowered" with scenarios {
     expect run_command("trace digits.asm message") == CommandResult {
       stdout: "read 0-4\nread 1205\nlength 0-3 (decimal) counts 5-1204\n{fault}",
     }
+
+    write_file("message", "3:xxx!")
+    expect run_command("trace digits.asm message").stdout
+      == "read 0-1\nread 5\nlength 0 (decimal) counts 2-4\n{fault}"
   })
 }

@@ -17,10 +17,13 @@ pub type Origin { pub readonly key: u64, pub readonly scale: F64 = 1.0 }
     @key & width_mask <= field.max_width and (@key >> 8) & 3 < Encoding.all.size
   }
 
-const width_mask = 7
-const position_flag = 8
+const width_mask = 15
+const position_flag = 16
 
 pub const other = Origin { key: 0 }
+
+// This is something other too: 0 times ten, to which a reader adds a number's first digit.
+pub const no_digits = Origin { key: 0, scale: 10.0 }
 
 pub inline fn of_position(at: u32) -> Origin { Origin { key: (u64(at) << 32) | position_flag } }
 
@@ -45,17 +48,22 @@ pub inline fn Origin.field(self) -> Field {
 pub data Value { number: u32, origin: Origin }
 
 // Returns the origin of an arithmetic instruction's result.
-pub inline fn of_result(op: Op, a: Value, b: Value) -> Origin {
+pub inline fn of_result(op: Op, a: Value, b: Value, bytes: [u8]) -> Origin {
   match op {
     :move => a.origin
+    :add => added(a.origin, b.origin, bytes)
 
     // A mask is taken to round a number or to drop its flags.
-    :add | :bit_or | :bit_and => sum(a.origin, b.origin)
+    :bit_or | :bit_and => sum(a.origin, b.origin)
     :subtract => if b.origin.is_field() and not a.origin.is_field() { other } else { a.origin }
     :multiply => if is_later(b.origin, a.origin) {
       b.origin.times(F64(a.number))
-    } else {
+    } else if a.origin.is_field() {
       a.origin.times(F64(b.number))
+    } else if (a.number, b.number) is (0, 10) | (10, 0) {
+      no_digits
+    } else {
+      other
     }
     :divide if b.number > 0 => a.origin.times(1.0 / F64(b.number))
     :shift_left if b.number < 32 => a.origin.times(F64(1 << Int(b.number)))
@@ -68,11 +76,40 @@ pub inline fn Origin.times(self, factor: F64) -> Origin {
   if @is_field() and factor > 0.0 { Origin { key: @key, scale: @scale * factor } } else { other }
 }
 
+// This is the sum, unless the reader is adding up decimal digits.
+inline fn added(a: Origin, b: Origin, bytes: [u8]) -> Origin {
+  if a.is_field() and b.is_field() { return added_fields(a, b, bytes) }
+  total = sum(a, b)
+  if total.is_field() and (a == no_digits or b == no_digits) {
+    return as_decimal(total, bytes) else total
+  }
+
+  total
+}
+
+fn added_fields(a: Origin, b: Origin, bytes: [u8]) -> Origin {
+  proved require a.is_field() and b.is_field()
+
+  // With shifts, ten times x is 8x + 2x, or twice 4x + x.
+  if a.key == b.key and max(a.scale, b.scale) == 4.0 * min(a.scale, b.scale) {
+    return Origin { key: a.key, scale: a.scale + b.scale }
+  }
+
+  sum_of_fields(a, b, bytes)
+}
+
+fn as_decimal(source: Origin, bytes: [u8]) -> Origin? {
+  proved require source.is_field()
+
+  if not suits(source.field(), :decimal, bytes) { return none }
+  of_field(Field { ..source.field(), encoding: :decimal }, source.scale)
+}
+
 // Of two unrelated fields, the later one is followed, as it's the length in `offset + length`.
 pub inline fn sum(a: Origin, b: Origin) -> Origin {
   if b.is_other() { return a }
   if a.is_field() {
-    return if b.is_field() { sum_of_fields(a, b) } else { a }
+    return if b.is_field() { sum_of_fields(a, b, []) } else { a }
   }
 
   if b.is_field() or a.is_other() { b } else { other }
@@ -83,25 +120,26 @@ pub inline fn is_later(a: Origin, b: Origin) -> Bool {
   a.is_field() and (not b.is_field() or a.at() > b.at())
 }
 
-fn sum_of_fields(a: Origin, b: Origin) -> Origin {
+fn sum_of_fields(a: Origin, b: Origin, bytes: [u8]) -> Origin {
   proved require a.is_field() and b.is_field()
 
   (first, second) = if a.at() <= b.at() { (a, b) } else { (b, a) }
-  joined(first, second) else second
+  joined(first, second, bytes) else second
 }
 
-// Recognizes two neighbors that the reader is putting together into one number.
-fn joined(first: Origin, second: Origin) -> Origin? {
+// Recognizes two neighbors that the reader is putting together into one number. Without the input's
+// bytes, they aren't taken for decimal digits.
+fn joined(first: Origin, second: Origin, bytes: [u8]) -> Origin? {
   proved require first.is_field() and second.is_field()
 
   if first.field().span().end != second.at() { return none }
   width = try Width.of(first.field().width + second.field().width)
   for encoding in Encoding.all {
-    (low, high) = if encoding is :big_endian { (second, first) } else { (first, second) }
-    place_value = F64(1 << (encoding.digit_bits * low.field().width))
-    if suits(low.field(), encoding)
-        and suits(high.field(), encoding)
-        and high.scale == low.scale * place_value {
+    (low, high) = if encoding.is_high_first { (second, first) } else { (first, second) }
+    if width <= encoding.max_width
+        and suits(low.field(), encoding, bytes)
+        and suits(high.field(), encoding, bytes)
+        and high.scale == low.scale * F64(encoding.radix).powi(low.field().width) {
       return of_field(Field { at: first.at(), width, encoding }, low.scale)
     }
   }
@@ -109,4 +147,7 @@ fn joined(first: Origin, second: Origin) -> Origin? {
   none
 }
 
-fn suits(part: Field, encoding: Encoding) -> Bool { part.width == 1 or part.encoding == encoding }
+fn suits(part: Field, encoding: Encoding, bytes: [u8]) -> Bool {
+  (part.width == 1 or part.encoding == encoding)
+    and (encoding is not :decimal or bytes.get(part.at) is some('0'..='9'))
+}

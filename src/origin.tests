@@ -8,7 +8,7 @@ fn wide(width: field.Width, encoding: Encoding) -> Origin {
 
 // The first operand is 6, and the second is 2.
 fn result_of(op: Op, a: Origin, b: Origin) -> Origin {
-  of_result(op, Value { number: 6, origin: a }, Value { number: 2, origin: b })
+  of_result(op, Value { number: 6, origin: a }, Value { number: 2, origin: b }, "12-4")
 }
 
 test "bytes that are put together make one field" {
@@ -34,6 +34,20 @@ test "arithmetic scales a field" {
   expect result_of(:bit_xor, byte_at(0), other) == other
 }
 
+test "up to ten digits make one field, and other bytes don't" {
+  text = "12345678901"
+  var number = no_digits
+  for at in 0..10 {
+    number = added(number, byte_at(u32(at)), text)
+    expect number == of_field(Field { at: 0, width: Width(at + 1), encoding: :decimal })
+    number = number.times(10.0)
+  }
+
+  expect added(number, byte_at(10), text) == byte_at(10)
+  expect added(no_digits, byte_at(0), each("/", ":")) == byte_at(0)
+  expect added(byte_at(0, 10.0), byte_at(1), each("1:", "/1")) == byte_at(1)
+}
+
 test "a field outweighs a position, unless it's taken away" {
   expect result_of(:add, of_position(9), byte_at(0)) == byte_at(0)
   expect result_of(:add, other, of_position(9)) == of_position(9)
@@ -44,10 +58,10 @@ test "a field outweighs a position, unless it's taken away" {
 
 // These are few, so that two of them often fit together.
 fn samples() -> List<plain_origin.Origin> {
-  var all: List<plain_origin.Origin> = [:other, :position(0), :position(4)]
+  var all: List<plain_origin.Origin> = [:other, :no_digits, :position(0), :position(4)]
   for (at, width) in [(0, 1), (1, 1), (1, 2), (3, 1), (3, 4)] {
     for encoding in Encoding.all {
-      for scale in [1.0, 128.0, 256.0] {
+      for scale in [1.0, 4.0, 10.0, 100.0, 128.0, 256.0] {
         source = Field { at: u32(at), width: Width(width), encoding }
         all.push(:field(plain_origin.Scaled { field: source, scale }))
       }
@@ -60,6 +74,7 @@ fn samples() -> List<plain_origin.Origin> {
 fn packed(plain: plain_origin.Origin) -> Origin {
   match plain {
     :other => other
+    :no_digits => no_digits
     :position(at) => of_position(at)
     :field(one) => of_field(one.field, one.scale)
   }
@@ -74,6 +89,7 @@ test "arithmetic gives the same origins as it does on the plain variant" {
         op,
         plain_origin.Value { number: 6, origin: a },
         plain_origin.Value { number: 2, origin: b },
+        "12-4",
       )
       expect result_of(op, packed(a), packed(b)) == packed(plain)
     }

@@ -7,19 +7,26 @@ pub data Scaled { field: Field, scale: F64 = 1.0 }
 
 pub type Origin =
   | other
+  | no_digits  // It's 0 times ten, and is otherwise like `other`.
   | field(Scaled)
   | position(u32)  // It goes up with this position in the input, which came from `tell` or `size`.
 
 pub data Value { number: u32, origin: Origin }
 
 // Returns the origin of an arithmetic instruction's result.
-pub fn of_result(op: Op, a: Value, b: Value) -> Origin {
+pub fn of_result(op: Op, a: Value, b: Value, bytes: [u8]) -> Origin {
   match op {
     :move => a.origin
+    :add => with_digits(a.origin, b.origin, bytes) else sum(a.origin, b.origin)
 
     // A mask is taken to round a number or to drop its flags.
-    :add | :bit_or | :bit_and => sum(a.origin, b.origin)
+    :bit_or | :bit_and => sum(a.origin, b.origin)
     :subtract => if b.origin is :field(_) and a.origin is not :field(_) { :other } else { a.origin }
+    :multiply
+      if a.origin is not :field(_)
+        and b.origin is not :field(_)
+        and min(a.number, b.number) == 0
+        and max(a.number, b.number) == 10 => :no_digits
     :multiply => if is_later(b.origin, a.origin) {
       b.origin.times(F64(a.number))
     } else {
@@ -47,10 +54,38 @@ pub fn sum(a: Origin, b: Origin) -> Origin {
       (first, second) = if x.field.at <= y.field.at { (x, y) } else { (y, x) }
       :field(joined(first, second) else second)
     }
-    (:field(_), _) | (_, :other) => a
-    (_, :field(_)) | (:other, _) => b
+    (:field(_), _) | (_, :other | :no_digits) => a
+    (_, :field(_)) | (:other | :no_digits, _) => b
     (:position(_), :position(_)) => :other
   }
+}
+
+// Recognizes a sum that's a step in adding up one to ten decimal digits.
+fn with_digits(a: Origin, b: Origin, bytes: [u8]) -> Origin? {
+  match (a, b) {
+    (:no_digits, :field(x)) | (:field(x), :no_digits) if is_digits(x.field, bytes) => {
+      :field(Scaled { field: Field { ..x.field, encoding: :decimal }, scale: x.scale })
+    }
+    (:field(x), :field(y)) if x.field == y.field => {
+      if x.scale != 4.0 * y.scale and y.scale != 4.0 * x.scale { return none }
+      :field(Scaled { field: x.field, scale: x.scale + y.scale })
+    }
+    (:field(x), :field(y)) if is_digits(x.field, bytes) and is_digits(y.field, bytes) => {
+      (high, low) = if x.field.at < y.field.at { (x, y) } else { (y, x) }
+      width = high.field.width + low.field.width
+      if high.field.span().end != low.field.at or width > 10 { return none }
+      if high.scale != low.scale * F64(10.pow(low.field.width)) { return none }
+      :field(Scaled {
+        field: Field { at: high.field.at, width, encoding: :decimal },
+        scale: low.scale,
+      })
+    }
+    else => none
+  }
+}
+
+fn is_digits(part: Field, bytes: [u8]) -> Bool {
+  part.encoding is :decimal or (part.width == 1 and bytes[part.at].is_digit())
 }
 
 // Whether the first is a field, and comes after the second if that's one too.
@@ -63,8 +98,9 @@ pub fn is_later(a: Origin, b: Origin) -> Bool {
 // Recognizes two neighbors that the reader is putting together into one number.
 fn joined(first: Scaled, second: Scaled) -> Scaled? {
   if first.field.span().end != second.field.at { return none }
-  width = try field.Width.of(first.field.width + second.field.width)
-  for encoding in Encoding.all {
+  if first.field.width + second.field.width > 4 { return none }
+  width = field.Width(first.field.width + second.field.width)
+  for encoding in [Encoding.little_endian, :big_endian, :varint] {
     (low, high) = if encoding is :big_endian { (second, first) } else { (first, second) }
     place_value = F64(encoding.radix.pow(low.field.width))
     if suits(low.field, encoding)

@@ -75,7 +75,7 @@ fn Tracer.watch(edit self, state: Machine, instruction: Instruction) {
   to = instruction.to
   match op {
     :move | :add | :subtract | :multiply | :divide | :remainder | :bit_and | :bit_or | :bit_xor
-      | :shift_left | :shift_right => @registers[to] = origin.of_result(op, a, b)
+      | :shift_left | :shift_right => @registers[to] = origin.of_result(op, a, b, @bytes)
     :load8 | :load16 | :load32 => @registers[to] = @load(a.number, op.width)
     :store8 | :store16 | :store32 => @store(a.number, op.width, b.origin)
     :read8 | :read16 | :read32 => @registers[to] = @read(state, op.width, :little_endian)

@@ -138,7 +138,7 @@ const ways_to_use_a_length: List<Text> = [
   "skip r1",
   "copy 8, r1",
   "tell r2 | add r2, r2, r1 | seek r2",
-  "size r2 | tell r3 | add r3, r3, r1 | jne r3+1, r2, no | seek r2-1",
+  "size r2 | tell r3 | add r3, r3, r1 | jne r3+1, r2, no | skip r1",
   "top: jeq r1, 0, out | read8 r2 | sub r1, r1, 1 | jmp top | out:",
   "top: jge r4, r1, out | read8 r2 | add r4, r4, 1 | jmp top | out:",
 ]

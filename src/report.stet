@@ -47,7 +47,8 @@ pub fn of_notes(notes: Notes) -> Text {
   for span in notes.marks.read_spans() { text.add("read {range(span)}\n") }
   for length in notes.lengths.in_order_of_start() {
     field = length.field
-    encoding = if field.width > 1 { " ({field.encoding.description})" } else { "" }
+    is_plain_byte = field.width == 1 and field.encoding is not :decimal
+    encoding = if is_plain_byte { "" } else { " ({field.encoding.description})" }
     unit = if length.unit > 1 { " in units of {length.unit}" } else { "" }
     measured = Span { start: length.start, end: length.end }
     text.add("length {range(field.span())}{encoding} counts {range(measured)}{unit}\n")

@@ -55,7 +55,7 @@ fn find_lengths(setup: Setup, bytes: [u8]) -> Lengths {
   relevant = relevance.of(setup.reader)
   if not relevant.is_watched.has(true) { return Lengths([], bytes) }
   code = compiled.compile(setup.reader, watched: relevant.is_watched)
-  var length_finder = Finder(setup.reader, relevant, bytes.size), running = Machine(setup.reader)
+  var length_finder = Finder(setup.reader, relevant, bytes), running = Machine(setup.reader)
 
   // The box keeps it off the cache lines that the other core writes, which saves a quarter of the
   // time.
