@@ -227,3 +227,20 @@ test "a length in digits is traced and lowered" with scenarios {
       == "read 0-1\nread 5\nlength 0 (decimal) counts 2-4\n{fault}"
   })
 }
+
+test "a count that's multiplied by a later field is lowered" with scenarios {
+  with_tool(() => {
+    write_reader(
+      "table.asm",
+      "jshort 2, no | read8 r2 | read8 r3 | jne r3, 8, no | mul r4, r2, r3 | skip r4"
+        + " | jshort 1, no | read8 r1 | jne r1, '!', no | abort | no: halt",
+    )
+    write_file("table", concat([[100, 8], "abcdefgh".repeat(100), "!"]))
+    fault = "fault: abort\n  at line 10: abort\n"
+    result = run_command("reduce table.asm table --out small")
+    expect result.exit_code == 0 and result.stdout == fault and result.stderr.contains("to 3,")
+    expect run_command("trace table.asm table").stdout
+      == "read 0-1\nread 802\nlength 0 counts 2-801 in units of 8\n"
+        + "length 1 counts 2-801 in units of 100\n{fault}"
+  })
+}
