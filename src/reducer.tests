@@ -154,6 +154,34 @@ test "however digits are added up and used, all that they count goes" (seed: u32
   expect reduced_before_end(reader, "{size.zero_pad(1 + rng.below(10))}:", size) == ":!".bytes
 }
 
+// The reader insists on all but one of two or three factors, which may come in any order.
+test "whichever field of a product can be lowered, all that it counts goes" (seed: u32) {
+  set_time_limit(120s)
+  var rng = random.new(seed)
+  factors = List.filled_by(2 + rng.below(2), _ => u8(2 + rng.below(9)))
+  free = rng.below(factors.size)
+  var reader = "memory 2000", order = List.filled_by(factors.size, index => index)
+  for index, factor in factors {
+    reader.add(" | read8 r{10 + index}")
+    if index != free { reader.add(" | jne r{10 + index}, {factor}, no") }
+  }
+
+  rng.shuffle(edit order)
+  reader.add(" | mov r1, r{10 + order[0]}")
+  var size = Int(factors[order[0]])
+  for index in order[1..] {
+    reader.add(
+      " | mul r1, {if rng.below(2) == 0 { "r1, r{10 + index}" } else { "r{10 + index}, r1" }}"
+    )
+    size *= factors[index]
+  }
+
+  var best = concat([factors, "!"])
+  best[free] = 0
+  use = ways_to_use_a_length[rng.below(ways_to_use_a_length.size)]
+  expect reduced_before_end("{reader} | {use}", factors, size) == best
+}
+
 test "a stuck search tries cuts of every size" {
   expect reduced("size r1 | rem r1, r1, 23 | div r1, 1, r1-2", "-".repeat(48)) == "--"
 }
