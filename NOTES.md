@@ -40,4 +40,5 @@ None.
   `(decimal)`, even if there's only one.
 - A message about the reader quotes at most 80 characters of a word or a line, and then `...` if there
   was more. That goes for the lines of a fault too.
+- Each field of a product of two or three fields is a length, and `trace` lists them all.
 - `trace` counts bytes from 0, and its ranges include both ends.

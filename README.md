@@ -31,7 +31,8 @@ used, and 3 if output was lost.
 - **It traces a run** (src/tracer.stet), following each value from the input through registers and
   memory. A field is a length if it decides how far the reader skips, copies, seeks or loops. It may be
   little-endian, big-endian or a varint, of up to four bytes, or up to ten ASCII digits that the reader
-  adds up by multiplying by ten.
+  adds up by multiplying by ten. If fields are multiplied together, as a count and an item's size are,
+  the run is traced again to follow each of them.
 - **It tries ever smaller cuts** (src/reducer.stet), from the whole file down to single bytes. Whole
   records and unread bytes go first (src/proposals.stet), and the lengths around a cut are lowered to
   match (src/lengths.stet). A size that's used again for each row, as a picture's width is, may be left
@@ -42,8 +43,9 @@ used, and 3 if output was lost.
 
 The result is one that no single deletion improves, and may not be the smallest possible. Checksums
 aren't recomputed, so bytes that the reader verifies with one tend to stay. So do those under a length
-that the trace misses: one whose digits are in another base than ten, or a count that's multiplied by a
-later field. Lowered digits begin with zeros, so a reader that refuses those may keep most of its file.
+that the trace misses: one whose digits are in another base than ten, or some of those in a product of
+four or more fields. Lowered digits begin with zeros, so a reader that refuses those may keep most of its
+file.
 
 ## Why it's fast
 src/machine.stet is the plain machine, which runs one instruction at a time. Each of these only saves

@@ -128,7 +128,7 @@ inline fn Notebook.follow_loop(
 ) {
   last = copy @last_test(address, depth)
   var unit = u32(0)
-  if last.limit.key == limit.key and position > last.position and gap < last.gap {
+  if last.limit.has_source_of(limit) and position > last.position and gap < last.gap {
     unit = whole_unit(F64(position - last.position) * limit.scale / F64(last.gap - gap)) else 0
   }
 

@@ -5,7 +5,7 @@ import ./compiled { Entry }
 import ./field { Encoding, Field }
 import ./input
 import ./loops { CountedLoop }
-import ./origin { Origin, Value }
+import ./origin { Origin, Value, View }
 import ./program { Op, Program, Register, Registers, Slot }
 import ./relevance { Relevance }
 import ./watcher { Place, Watcher }
@@ -13,6 +13,7 @@ import ./watcher { Place, Watcher }
 pub type Finder {
   bytes: [u8],
   is_watched: List<Bool>,
+  view: View,
 
   // Only the origins that a watched instruction will use are kept up to date.
   registers: [Origin; program.register_count + 1] = [origin.other; program.register_count + 1],
@@ -20,14 +21,18 @@ pub type Finder {
   // A stored value's origin is kept at its first byte. This is empty if none will be used.
   memory: List<Origin>,
   pub clues: List<Clue> = [],
+
+  // How many views it takes to follow each field that has been multiplied by another.
+  pub readonly views_needed: Size = 1,
 } where bytes.size <= input.max_size
 
-pub fn Finder.new(reader: Program, relevant: Relevance, bytes: [u8]) -> Finder {
+pub fn Finder.new(reader: Program, relevant: Relevance, bytes: [u8], view: View) -> Finder {
   require bytes.size <= input.max_size
 
   Finder {
     bytes,
     is_watched: relevant.is_watched,
+    view,
     memory: List.filled(if relevant.needs_memory { reader.memory_size } else { 0 }, origin.other),
   }
 }
@@ -38,9 +43,13 @@ pub Finder is Watcher {
     a = Value { number: entry.a.value(registers), origin: @registers[entry.a.slot] }
     b = Value { number: entry.b.value(registers), origin: @registers[entry.b.slot] }
     to = entry.to
+    if op is :multiply {
+      @views_needed = max(@views_needed, origin.views_needed(a.origin, b.origin))
+    }
+
     match op {
       :move | :add | :subtract | :multiply | :divide | :remainder | :bit_and | :bit_or | :bit_xor
-        | :shift_left | :shift_right => @registers[to] = origin.of_result(op, a, b, @bytes)
+        | :shift_left | :shift_right => @registers[to] = origin.of_result(op, a, b, @bytes, @view)
       :load8 | :load16 | :load32 => @registers[to] = @load(a.number, op.width)
       :store8 | :store16 | :store32 => @store(a.number, op.width, b.origin)
       :read8 | :read16 | :read32 => @registers[to] = read_at(place, op.width, :little_endian)

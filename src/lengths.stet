@@ -1,6 +1,7 @@
 // Keeps length fields in step with the cuts that are made.
 import ./field { Field }
 import ./input { Patch, Span }
+import ./origin
 
 pub type Unit = u32 where it > 0
 
@@ -56,10 +57,26 @@ fn reused_fields(ranked: [Length], bytes: [u8]) -> Set<Field> {
   reused
 }
 
-pub fn Lengths.in_order_of_start(self) -> List<Length> {
-  var sorted = copy @all
-  sorted.sort_by_int(length => length.start)
-  sorted
+// What a trace finds in each of `origin.views`.
+pub type Views = List<Lengths> where it.size <= max_views
+
+pub const max_views = origin.views.size
+
+// Returns the lengths that are in any of the views.
+pub fn in_order_of_start(views: [Lengths]) -> List<Length> {
+  var all = List<Length>()
+  for index, view in views {
+    for length in view.all {
+      if not views[..index].any(earlier => earlier.has(length)) { all.push(length) }
+    }
+  }
+
+  all.sort_by(length => (length.start, length.field.at))
+  all
+}
+
+fn Lengths.has(self, length: Length) -> Bool {
+  @all.get(@all.partition_point(one => one.rank() < length.rank())) == length
 }
 
 // Returns the lengths that the span has a whole unit of, innermost first.
@@ -115,22 +132,33 @@ fn moved(original: Field, made: [Span]) -> Field? {
   Field { ..original, at }
 }
 
-pub const max_choices = 3
+pub const max_choices = 3 * max_views
 
 // Returns the sets of a cut's adjustments that are worth trying, likeliest first.
-pub fn likely_choices(all: [Adjustment]) -> List<List<Adjustment>> {
+pub fn likely_choices(views: Views, cut: Span, made: [Span]) -> List<List<Adjustment>> {
   claim result.size <= max_choices
 
   var choices = List<List<Adjustment>>()
-  if all.size > 0 { choices.push(all) }
+  for done, view in views {
+    invariant choices.size <= 3 * done
+
+    add_choices(edit choices, view.adjustments(cut, made))
+  }
+
+  choices
+}
+
+fn add_choices(edit choices: List<List<Adjustment>>, all: [Adjustment]) {
+  claim choices.size <= (old choices).size + 3
+
+  if all.size > 0 { choices.push_unique(all) }
 
   // The innermost may be what causes the crash.
-  if all.size > 1 { choices.push(all[1..]) }
+  if all.size > 1 { choices.push_unique(all[1..]) }
 
   // Taking whole rows away doesn't change the sizes that each row uses.
   used_once = all.filter(one => not one.is_reused)
   if not used_once.is_empty() { choices.push_unique(used_once) }
-  choices
 }
 
 pub fn patches_for(adjustments: [Adjustment], bytes: [u8]) -> List<Patch> {

@@ -11,7 +11,7 @@ import ./program { Op }
 //
 // A variant would be plainer, but two whole words stay in registers, and that halves a trace's
 // time. The key's top half is where the field or the position is. Below that are a field's encoding
-// and width, or else the position's flag.
+// and width, with a flag if it has been multiplied by another field, or else the position's flag.
 pub type Origin { pub readonly key: u64, pub readonly scale: F64 = 1.0 }
   claim if @is_field() {
     @key & width_mask <= field.max_width and (@key >> 8) & 3 < Encoding.all.size
@@ -19,6 +19,7 @@ pub type Origin { pub readonly key: u64, pub readonly scale: F64 = 1.0 }
 
 const width_mask = 15
 const position_flag = 16
+const product_flag = 32
 
 pub const other = Origin { key: 0 }
 
@@ -37,6 +38,14 @@ pub inline fn Origin.is_field(self) -> Bool { @key & width_mask != 0 }
 
 pub inline fn Origin.is_position(self) -> Bool { @key & position_flag != 0 }
 
+pub inline fn Origin.is_product(self) -> Bool { @key & product_flag != 0 }
+
+fn Origin.as_product(self) -> Origin { Origin { key: @key | product_flag, scale: @scale } }
+
+pub inline fn Origin.has_source_of(self, another: Origin) -> Bool {
+  @key | product_flag == another.key | product_flag
+}
+
 pub inline fn Origin.at(self) -> u32 { u32(@key >> 32) }
 
 pub inline fn Origin.field(self) -> Field {
@@ -47,8 +56,29 @@ pub inline fn Origin.field(self) -> Field {
 
 pub data Value { number: u32, origin: Origin }
 
+// Any field of a product may be the one to lower, but an origin has only one. So a reader that
+// multiplies fields is traced in several views. Each says whether the earlier of two fields is
+// followed, and whether it is when a third comes in.
+pub data View { follows_earlier: Bool = false, follows_earlier_of_three: Bool = false }
+
+pub const views = [
+  View {},
+  View { follows_earlier: true },
+  View { follows_earlier_of_three: true },
+  View { follows_earlier: true, follows_earlier_of_three: true },
+]
+
+// Returns how many of the views it takes to follow each field of this product.
+pub inline fn views_needed(a: Origin, b: Origin) -> Size {
+  if not are_two_fields(a, b) { 1 } else if a.is_product() or b.is_product() { 4 } else { 2 }
+}
+
+inline fn are_two_fields(a: Origin, b: Origin) -> Bool {
+  a.is_field() and b.is_field() and a.at() != b.at()
+}
+
 // Returns the origin of an arithmetic instruction's result.
-pub inline fn of_result(op: Op, a: Value, b: Value, bytes: [u8]) -> Origin {
+pub inline fn of_result(op: Op, a: Value, b: Value, bytes: [u8], view: View) -> Origin {
   match op {
     :move => a.origin
     :add => added(a.origin, b.origin, bytes)
@@ -56,15 +86,7 @@ pub inline fn of_result(op: Op, a: Value, b: Value, bytes: [u8]) -> Origin {
     // A mask is taken to round a number or to drop its flags.
     :bit_or | :bit_and => sum(a.origin, b.origin)
     :subtract => if b.origin.is_field() and not a.origin.is_field() { other } else { a.origin }
-    :multiply => if is_later(b.origin, a.origin) {
-      b.origin.times(F64(a.number))
-    } else if a.origin.is_field() {
-      a.origin.times(F64(b.number))
-    } else if (a.number, b.number) is (0, 10) | (10, 0) {
-      no_digits
-    } else {
-      other
-    }
+    :multiply => product(a, b, view)
     :divide if b.number > 0 => a.origin.times(1.0 / F64(b.number))
     :shift_left if b.number < 32 => a.origin.times(F64(1 << Int(b.number)))
     :shift_right if b.number < 32 => a.origin.times(1.0 / F64(1 << Int(b.number)))
@@ -74,6 +96,25 @@ pub inline fn of_result(op: Op, a: Value, b: Value, bytes: [u8]) -> Origin {
 
 pub inline fn Origin.times(self, factor: F64) -> Origin {
   if @is_field() and factor > 0.0 { Origin { key: @key, scale: @scale * factor } } else { other }
+}
+
+inline fn product(a: Value, b: Value, view: View) -> Origin {
+  if are_two_fields(a.origin, b.origin) { return product_of_fields(a, b, view) }
+  if a.origin.is_field() { return a.origin.times(F64(b.number)) }
+  if b.origin.is_field() { return b.origin.times(F64(a.number)) }
+  if (a.number, b.number) is (0, 10) | (10, 0) { no_digits } else { other }
+}
+
+fn product_of_fields(a: Value, b: Value, view: View) -> Origin {
+  is_of_three = a.origin.is_product() or b.origin.is_product()
+  follows_earlier = if is_of_three { view.follows_earlier_of_three } else { view.follows_earlier }
+  (followed, factor) = if (a.origin.at() < b.origin.at()) == follows_earlier {
+    (a, b)
+  } else {
+    (b, a)
+  }
+
+  followed.origin.as_product().times(F64(factor.number))
 }
 
 // This is the sum, unless the reader is adding up decimal digits.
@@ -91,7 +132,7 @@ fn added_fields(a: Origin, b: Origin, bytes: [u8]) -> Origin {
   proved require a.is_field() and b.is_field()
 
   // With shifts, ten times x is 8x + 2x, or twice 4x + x.
-  if a.key == b.key and max(a.scale, b.scale) == 4.0 * min(a.scale, b.scale) {
+  if a.has_source_of(b) and max(a.scale, b.scale) == 4.0 * min(a.scale, b.scale) {
     return Origin { key: a.key, scale: a.scale + b.scale }
   }
 
@@ -113,11 +154,6 @@ pub inline fn sum(a: Origin, b: Origin) -> Origin {
   }
 
   if b.is_field() or a.is_other() { b } else { other }
-}
-
-// Whether the first is a field, and comes after the second if that's one too.
-pub inline fn is_later(a: Origin, b: Origin) -> Bool {
-  a.is_field() and (not b.is_field() or a.at() > b.at())
 }
 
 fn sum_of_fields(a: Origin, b: Origin, bytes: [u8]) -> Origin {

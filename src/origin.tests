@@ -7,8 +7,8 @@ fn wide(width: field.Width, encoding: Encoding) -> Origin {
 }
 
 // The first operand is 6, and the second is 2.
-fn result_of(op: Op, a: Origin, b: Origin) -> Origin {
-  of_result(op, Value { number: 6, origin: a }, Value { number: 2, origin: b }, "12-4")
+fn result_of(op: Op, a: Origin, b: Origin, view: View = View {}) -> Origin {
+  of_result(op, Value { number: 6, origin: a }, Value { number: 2, origin: b }, "12-4", view)
 }
 
 test "bytes that are put together make one field" {
@@ -27,7 +27,8 @@ test "bytes that don't fit together leave the later one" {
 
 test "arithmetic scales a field" {
   expect result_of(:multiply, other, byte_at(0)) == byte_at(0, 6.0)
-  expect result_of(:multiply, byte_at(1), byte_at(0)) == byte_at(1, 2.0)
+  expect result_of(:multiply, byte_at(1), byte_at(0)) == byte_at(1, 2.0).as_product()
+  expect result_of(:multiply, byte_at(1), byte_at(0), views[1]) == byte_at(0, 6.0).as_product()
   expect result_of(:shift_left, byte_at(0), other) == byte_at(0, 4.0)
   expect result_of(:shift_right, byte_at(0), other) == byte_at(0, 0.25)
   expect result_of(:divide, byte_at(0), other) == byte_at(0, 0.5)
@@ -61,10 +62,12 @@ fn samples() -> List<plain_origin.Origin> {
   var all: List<plain_origin.Origin> = [:other, :no_digits, :position(0), :position(4)]
   for (at, width) in [(0, 1), (1, 1), (1, 2), (3, 1), (3, 4)] {
     for encoding in Encoding.all {
+      source = Field { at: u32(at), width: Width(width), encoding }
       for scale in [1.0, 4.0, 10.0, 100.0, 128.0, 256.0] {
-        source = Field { at: u32(at), width: Width(width), encoding }
         all.push(:field(plain_origin.Scaled { field: source, scale }))
       }
+
+      all.push(:field(plain_origin.Scaled { field: source, is_product: true }))
     }
   }
 
@@ -76,12 +79,14 @@ fn packed(plain: plain_origin.Origin) -> Origin {
     :other => other
     :no_digits => no_digits
     :position(at) => of_position(at)
+    :field(one) if one.is_product => of_field(one.field, one.scale).as_product()
     :field(one) => of_field(one.field, one.scale)
   }
 }
 
 test "arithmetic gives the same origins as it does on the plain variant" {
   op = each(Op.all[..11])
+  view = each(views)
   all = samples()
   for a in all {
     for b in all {
@@ -90,8 +95,9 @@ test "arithmetic gives the same origins as it does on the plain variant" {
         plain_origin.Value { number: 6, origin: a },
         plain_origin.Value { number: 2, origin: b },
         "12-4",
+        view,
       )
-      expect result_of(op, packed(a), packed(b)) == packed(plain)
+      expect result_of(op, packed(a), packed(b), view) == packed(plain)
     }
   }
 }

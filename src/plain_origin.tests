@@ -1,9 +1,10 @@
 // Origins as a plain variant, for the plain tracer. origin.tests compares the real ones with these.
 import ./field { Encoding, Field }
+import ./origin { View }
 import ./program { Op }
 
 // A value that goes up by `scale` when the field goes up by one.
-pub data Scaled { field: Field, scale: F64 = 1.0 }
+pub data Scaled { field: Field, scale: F64 = 1.0, is_product: Bool = false }
 
 pub type Origin =
   | other
@@ -14,7 +15,7 @@ pub type Origin =
 pub data Value { number: u32, origin: Origin }
 
 // Returns the origin of an arithmetic instruction's result.
-pub fn of_result(op: Op, a: Value, b: Value, bytes: [u8]) -> Origin {
+pub fn of_result(op: Op, a: Value, b: Value, bytes: [u8], view: View) -> Origin {
   match op {
     :move => a.origin
     :add => with_digits(a.origin, b.origin, bytes) else sum(a.origin, b.origin)
@@ -27,6 +28,17 @@ pub fn of_result(op: Op, a: Value, b: Value, bytes: [u8]) -> Origin {
         and b.origin is not :field(_)
         and min(a.number, b.number) == 0
         and max(a.number, b.number) == 10 => :no_digits
+    :multiply if a.origin is :field(x) and b.origin is :field(y) and x.field.at != y.field.at => {
+      follows_earlier = if x.is_product or y.is_product {
+        view.follows_earlier_of_three
+      } else {
+        view.follows_earlier
+      }
+
+      factors = [(x, b.number), (y, a.number)].sorted_by(((one, _)) => one.field.at)
+      (followed, factor) = factors[if follows_earlier { 0 } else { 1 }]
+      Origin.field(Scaled { ..followed, is_product: true }).times(F64(factor))
+    }
     :multiply => if is_later(b.origin, a.origin) {
       b.origin.times(F64(a.number))
     } else {
@@ -41,7 +53,7 @@ pub fn of_result(op: Op, a: Value, b: Value, bytes: [u8]) -> Origin {
 
 pub fn Origin.times(self, factor: F64) -> Origin {
   if self is :field(one) and factor > 0.0 {
-    return :field(Scaled { field: one.field, scale: one.scale * factor })
+    return :field(Scaled { ..one, scale: one.scale * factor })
   }
 
   :other
@@ -68,7 +80,7 @@ fn with_digits(a: Origin, b: Origin, bytes: [u8]) -> Origin? {
     }
     (:field(x), :field(y)) if x.field == y.field => {
       if x.scale != 4.0 * y.scale and y.scale != 4.0 * x.scale { return none }
-      :field(Scaled { field: x.field, scale: x.scale + y.scale })
+      :field(Scaled { ..x, scale: x.scale + y.scale })
     }
     (:field(x), :field(y)) if is_digits(x.field, bytes) and is_digits(y.field, bytes) => {
       (high, low) = if x.field.at < y.field.at { (x, y) } else { (y, x) }

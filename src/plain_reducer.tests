@@ -44,13 +44,13 @@ fn Search.search_blindly(edit self) {
 
 fn Search.sweep(edit self, notes: Notes, size: Size, is_fine: Bool) {
   var end = @bytes.size, made = List<Span>()
-  used_once = Notes { ..notes, lengths: without_reused(notes.lengths, @bytes) }
+  views = notes.views.map(all => (all, without_reused(all, @bytes)))
   while end > 0 {
     window = Span { start: max(end - size, 0), end }
     end = if window.start == 0 { 0 } else if is_fine { end - 1 } else { end - size / 2 }
     cuts: List<Span> = if is_fine { [window] } else { proposals(notes, window) }
     for cut in cuts {
-      if @try_with_lengths(cut, adjustments(notes, cut, made), adjustments(used_once, cut, made)) {
+      if @try_with_lengths(cut, views, made) {
         made.push(cut)
         end = cut.start
         break
@@ -69,18 +69,22 @@ fn without_reused(lengths: [Length], bytes: [u8]) -> List<Length> {
   })
 }
 
+// Each view has all of its lengths, and then those that are used once.
 fn Search.try_with_lengths(
   edit self,
   cut: Span,
-  amounts: [(Field, Int)],
-  used_once: [(Field, Int)],
+  views: [(List<Length>, List<Length>)],
+  made: [Span],
 ) -> Bool {
   step_limit = min(2 * @run.steps + 10_000, @setup.max_steps)
-  for left_out in 0..min(amounts.size, 2) {
-    if @try_cut(cut, amounts[left_out..], step_limit) { return true }
+  for (all, used_once) in views {
+    amounts = adjustments(all, cut, made)
+    for choice in [amounts, amounts[min(1, amounts.size)..], adjustments(used_once, cut, made)] {
+      if choice.size > 0 and @try_cut(cut, choice, step_limit) { return true }
+    }
   }
 
-  @try_cut(cut, used_once, step_limit) or @try_cut(cut, [], step_limit)
+  @try_cut(cut, [], step_limit)
 }
 
 fn Search.try_cut(edit self, cut: Span, amounts: [(Field, Int)], step_limit: Int) -> Bool {
@@ -114,11 +118,12 @@ pub fn proposals(notes: Notes, window: Span) -> List<Span> {
     if records[mark].size() >= min_size and cuts.size < 3 { cuts.push(records[mark]) }
   }
 
-  for cut in [
-    longest_unread(notes, window),
-    whole_units(notes, window),
-    whole_rows(notes, window),
-  ] {
+  var guesses: List<Span?> = [longest_unread(notes, window)]
+  for all in notes.views {
+    guesses.extend([whole_units(all, window), whole_rows(all, window)])
+  }
+
+  for cut in guesses {
     if cut is some(span) and span.size() >= min_size and span != window { cuts.push_unique(span) }
   }
 
@@ -138,8 +143,8 @@ fn longest_unread(notes: Notes, window: Span) -> Span? {
   longest
 }
 
-fn whole_units(notes: Notes, window: Span) -> Span? {
-  measuring(notes, window)
+fn whole_units(all: [Length], window: Span) -> Span? {
+  measuring(all, window)
     .filter_map(length => {
       unit = Int(length.unit)
       start = length.start + max(window.start - length.start, 0).round_up(unit)
@@ -149,8 +154,8 @@ fn whole_units(notes: Notes, window: Span) -> Span? {
     .max_by(span => span.size())
 }
 
-fn whole_rows(notes: Notes, window: Span) -> Span? {
-  lengths = measuring(notes, window)
+fn whole_rows(all: [Length], window: Span) -> Span? {
+  lengths = measuring(all, window)
   innermost = (try lengths.first()).field
   starts = lengths
     .filter(length => length.field == innermost and length.start >= window.start)
@@ -158,15 +163,15 @@ fn whole_rows(notes: Notes, window: Span) -> Span? {
   Span { start: try starts.min(), end: try starts.max() }
 }
 
-fn measuring(notes: Notes, span: Span) -> List<Length> {
-  notes.lengths
+fn measuring(all: [Length], span: Span) -> List<Length> {
+  all
     .filter(length => length.units_in(span) > 0 and not span.overlaps(length.field.span()))
     .reversed()
 }
 
-fn adjustments(notes: Notes, cut: Span, made: [Span]) -> List<(Field, Int)> {
+fn adjustments(all: [Length], cut: Span, made: [Span]) -> List<(Field, Int)> {
   var amounts = Map<Field, Int>()
-  for length in measuring(notes, cut) {
+  for length in measuring(all, cut) {
     amounts.get_or_insert(length.field, 0) += length.units_in(cut)
   }
 

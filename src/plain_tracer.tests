@@ -4,7 +4,8 @@ import ./field { Encoding, Field }
 import ./input { Input }
 import ./lengths { Length, Unit }
 import ./machine { Machine }
-import ./plain_origin as origin { Origin, Scaled, Value }
+import ./origin { View, views }
+import ./plain_origin { Origin, Scaled, Value }
 import ./program { Instruction, Operand }
 
 pub type Mark = u16
@@ -16,8 +17,8 @@ pub const first_site: Mark = 2
 // How many bytes may come between a count and its first item, for `note_agreement`.
 const max_header_rest = 16.0
 
-// The lengths are in order of where they start.
-pub data Notes { run: Run, marks: List<Mark>, lengths: List<Length> }
+// Each view's lengths are in order of where they start.
+pub data Notes { run: Run, marks: List<Mark>, views: List<List<Length>> }
 
 // A comparison whose two sides were `gap` apart. If it's the test of a loop that the field counts,
 // the gap closes as the reader moves on, and `items` is the latest run of items of one size.
@@ -26,6 +27,7 @@ type Items { start: Size, unit: Unit }
 
 type Tracer {
   bytes: [u8],
+  view: View,
   marks: List<Mark>,
   sites: Map<(u32, Size, u32), Mark> = Map(),
   registers: [Origin; program.register_count + 1] = [:other; program.register_count + 1],
@@ -39,8 +41,18 @@ type Tracer {
 }
 
 pub fn trace(setup: Setup, bytes: [u8]) -> Notes {
+  var notes = trace_in(views[0], setup, bytes)
+  for view in views[1..] {
+    notes.views.push_unique(trace_in(view, setup, bytes).views[0])
+  }
+
+  notes
+}
+
+fn trace_in(view: View, setup: Setup, bytes: [u8]) -> Notes {
   var tracer = Tracer {
     bytes,
+    view,
     marks: List.filled(bytes.size, unread),
     memory: List.filled(setup.reader.memory_size, Origin.other),
     loop_tests: List.filled(setup.reader.code.size, List<LoopTest?>()),
@@ -63,7 +75,7 @@ pub fn trace(setup: Setup, bytes: [u8]) -> Notes {
   Notes {
     run: Run.of(running, outcome, setup.caller_count),
     marks: take tracer.marks,
-    lengths: without_repeats(tracer.found).sorted_by(length => length.start),
+    views: [without_repeats(tracer.found).sorted_by(length => length.start)],
   }
 }
 
@@ -75,7 +87,8 @@ fn Tracer.watch(edit self, state: Machine, instruction: Instruction) {
   to = instruction.to
   match op {
     :move | :add | :subtract | :multiply | :divide | :remainder | :bit_and | :bit_or | :bit_xor
-      | :shift_left | :shift_right => @registers[to] = origin.of_result(op, a, b, @bytes)
+      | :shift_left | :shift_right =>
+        @registers[to] = plain_origin.of_result(op, a, b, @bytes, @view)
     :load8 | :load16 | :load32 => @registers[to] = @load(a.number, op.width)
     :store8 | :store16 | :store32 => @store(a.number, op.width, b.origin)
     :read8 | :read16 | :read32 => @registers[to] = @read(state, op.width, :little_endian)
@@ -103,7 +116,7 @@ fn Tracer.load(self, address: Size, width: Size) -> Origin {
   parts = @memory.slice(address, address + width) else return :other
   var loaded = parts[0]
   for i in 1..width {
-    loaded = origin.sum(loaded, parts[i].times(F64(1 << (8 * i))))
+    loaded = plain_origin.sum(loaded, parts[i].times(F64(1 << (8 * i))))
   }
 
   loaded
@@ -161,7 +174,7 @@ fn Tracer.note_end(edit self, source: Scaled, end: Int, earliest: Size) {
 fn Tracer.compare(edit self, state: Machine, a: Value, b: Value) {
   // If both come from fields, a container is larger than its items, or else its length is first.
   is_a_container =
-    a.number > b.number or (a.number == b.number and origin.is_later(b.origin, a.origin))
+    a.number > b.number or (a.number == b.number and plain_origin.is_later(b.origin, a.origin))
   is_a_limit = a.origin is :field(_) and (b.origin is not :field(_) or is_a_container)
   (limit, cursor) = if is_a_limit { (a, b) } else { (b, a) }
   :field(source) = limit.origin else return

@@ -7,7 +7,7 @@ import ./tracer { Notes }
 // How many sites' records to try in one window.
 const max_record_cuts = 3
 
-pub const max_cuts = max_record_cuts + 4
+pub const max_cuts = max_record_cuts + 2 * lengths.max_views + 2
 
 // Returns the cuts to try, likeliest first. None goes past the window's end, and the last is the
 // window itself. Those of under a quarter of its size are left for a smaller window.
@@ -17,12 +17,14 @@ pub fn for_window(notes: Notes, window: Span) -> List<Span> {
 
   min_size = (window.size() + 3) / 4
   var cuts = whole_records(notes, window, min_size)
-  measuring = notes.lengths.measuring(window)
-  for cut in [
-    notes.marks.longest_unread(window, min_size),
-    whole_units(measuring, window),
-    whole_rows(measuring, window),
-  ] {
+  var guesses: List<Span?> = [notes.marks.longest_unread(window, min_size)]
+  for view in notes.views {
+    measuring = view.measuring(window)
+    guesses.push(whole_units(measuring, window))
+    guesses.push(whole_rows(measuring, window))
+  }
+
+  for cut in guesses {
     if cut is some(span) and span.size() >= min_size and span != window { cuts.push_unique(span) }
   }
 

@@ -1,6 +1,7 @@
 // The text that the command prints.
 import ./crash { Crash, Run }
 import ./input { Span }
+import ./lengths
 import ./program { Program }
 import ./specimen { Specimen }
 import ./tracer { Notes }
@@ -45,7 +46,7 @@ pub fn of_notes(notes: Notes) -> Text {
 
   var text = ""
   for span in notes.marks.read_spans() { text.add("read {range(span)}\n") }
-  for length in notes.lengths.in_order_of_start() {
+  for length in lengths.in_order_of_start(notes.views) {
     field = length.field
     is_plain_byte = field.width == 1 and field.encoding is not :decimal
     encoding = if is_plain_byte { "" } else { " ({field.encoding.description})" }

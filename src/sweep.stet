@@ -113,7 +113,7 @@ fn Sweep.adjusted_changes(self, cut: Span, bytes: [u8]) -> List<Change>? {
   claim (result?.size else 0) < max_changes
 
   if @style is :bare { return none }
-  lengths.likely_choices(@notes.lengths.adjustments(cut, @made))
+  lengths.likely_choices(@notes.views, cut, @made)
     .map(choice => Change(cut, lengths.patches_for(choice, bytes)))
 }
 

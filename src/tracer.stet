@@ -1,13 +1,14 @@
 // Watches a run, and notes which bytes the reader reads and which act as lengths.
 import parallel
 import ./clues { Clue, Notebook }
-import ./compiled
+import ./compiled { Code }
 import ./crash { Run, Setup }
 import ./finder { Finder }
 import ./input { Input }
-import ./lengths { Lengths }
-import ./machine { Machine }
+import ./lengths { Lengths, Views }
+import ./machine { Machine, Steps }
 import ./marks { Marker, Marks }
+import ./origin
 import ./relevance
 import ./runs
 import ./snapshots { Snapshots }
@@ -16,7 +17,8 @@ import ./snapshots { Snapshots }
 const batch_count = 8
 const work_per_batch = 16_384
 
-pub data Notes { run: Run, marks: Marks, lengths: Lengths }
+// There are lengths for each view that finds different ones. Most readers need only one.
+pub data Notes { run: Run, marks: Marks, views: Views }
 
 pub fn trace(setup: Setup, bytes: [u8]) -> Notes {
   require bytes.size <= input.max_size
@@ -35,7 +37,7 @@ pub fn trace_with_snapshots(setup: Setup, bytes: [u8]) -> (Notes, Snapshots) {
 
   (found, (run, marked, saved)) =
     parallel.both_complete(() => find_lengths(setup, bytes), () => mark_reads(setup, bytes))
-  (Notes { run, marks: marked, lengths: found }, saved)
+  (Notes { run, marks: marked, views: found }, saved)
 }
 
 fn mark_reads(setup: Setup, bytes: [u8]) -> (Run, Marks, Snapshots) {
@@ -49,13 +51,27 @@ fn mark_reads(setup: Setup, bytes: [u8]) -> (Run, Marks, Snapshots) {
   (Run.of(stopped, outcome, setup.caller_count), marker.finish(), saved)
 }
 
-fn find_lengths(setup: Setup, bytes: [u8]) -> Lengths {
+fn find_lengths(setup: Setup, bytes: [u8]) -> Views {
   require bytes.size <= input.max_size
 
   relevant = relevance.of(setup.reader)
-  if not relevant.is_watched.has(true) { return Lengths([], bytes) }
+  if not relevant.is_watched.has(true) { return [Lengths([], bytes)] }
   code = compiled.compile(setup.reader, watched: relevant.is_watched)
-  var length_finder = Finder(setup.reader, relevant, bytes), running = Machine(setup.reader)
+  var found = List<Lengths>(), needed = 1
+  for index, view in origin.views {
+    if index >= needed { break }
+    var length_finder = Finder(setup.reader, relevant, bytes, view)
+    found.push_unique(find_in_view(code, bytes, setup.max_steps, edit length_finder))
+    needed = max(needed, length_finder.views_needed)
+  }
+
+  found
+}
+
+fn find_in_view(code: Code, bytes: [u8], max_steps: Steps, edit length_finder: Finder) -> Lengths {
+  require bytes.size <= input.max_size
+
+  var running = Machine(code.reader)
 
   // The box keeps it off the cache lines that the other core writes, which saves a quarter of the
   // time.
@@ -72,7 +88,7 @@ fn find_lengths(setup: Setup, bytes: [u8]) -> Lengths {
       outcome = running.run_fast_watched(
         code,
         Input.whole(bytes),
-        setup.max_steps,
+        max_steps,
         work_per_batch,
         edit length_finder,
       )

@@ -9,14 +9,13 @@ fn check_against_plain(setup: Setup, bytes: [u8]) {
   plain = plain_tracer.trace(setup, bytes)
   expect notes.run == plain.run
   expect notes.all_marks() == plain.marks
-  expect notes.lengths.in_order_of_start() == plain.lengths
+  expect notes.views.map(view => lengths.in_order_of_start([view])) == plain.views
 }
 
 // Runs a reader on these bytes and some padding, and lists each length as "FIELD: SPAN/UNIT".
 fn lengths_in(reader: Str, start: [u8]) -> Text {
-  found = trace(setup_of(reader), concat([start, "-".repeat(400 - start.size)])).lengths
-    .in_order_of_start()
-  found
+  notes = trace(setup_of(reader), concat([start, "-".repeat(400 - start.size)]))
+  lengths.in_order_of_start(notes.views)
     .map(one => {
       "{one.field.at}..{one.field.span().end}: {one.start}..{one.end}/{one.unit}"
     })
@@ -94,6 +93,16 @@ test "a length is followed through memory and shifts" {
     == "0..1: 1..6/1"
   varint = "read8 r1 | and r1, r1, 127 | read8 r2 | shl r2, r2, 7 | or r1, r1, r2 | skip r1"
   expect lengths_in(varint, [0x81, 2]) == "0..2: 2..259/1"
+}
+
+test "each field of a product is a length, and other lengths are listed once" {
+  two = "read8 r1 | skip r1 | read8 r1 | read8 r2 | mul r1, r1, r2"
+  expect lengths_in("{two} | skip r1", [1, 0, 3, 5]) == "0..1: 1..2/1, 2..3: 4..19/5, 3..4: 4..19/3"
+  expect lengths_in("{two} | read8 r2 | mul r1, r2, r1 | skip r1", [0, 3, 5, 2])
+    == "1..2: 4..34/10, 2..3: 4..34/6, 3..4: 4..34/15"
+
+  // A size in bits counts no whole bytes.
+  expect lengths_in("{two} | shr r1, r1, 3 | skip r1", [0, 3, 16]) == "1..2: 3..9/2"
 }
 
 test "other bytes aren't lengths" {
