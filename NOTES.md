@@ -41,4 +41,8 @@ None.
 - A message about the reader quotes at most 80 characters of a word or a line, and then `...` if there
   was more. That goes for the lines of a fault too.
 - Each field of a product of two or three fields is a length, and `trace` lists them all.
+- What's kept about lengths takes 500 MB at most. Past 6 million lengths (fewer, if fields are
+  multiplied together), a trace keeps the long ones and a sample of the short ones, the same on any number
+  of cores. It also stops following loops at about a million places, counting each depth of calls.
+  Either way, `trace` prints `some lengths were left out` after those that it lists.
 - `trace` counts bytes from 0, and its ranges include both ends.

@@ -35,10 +35,10 @@ def skips():
 def reused():
     """Millions of fields are each used twice."""
     reader = "top: read8 r1 | jeq r1, 0, end | skip r1 | skip r1 | jmp top"
-    return reader + then_crash, [(b"\1--", 3_700_000), (b"\0", 1)]
+    return reader + then_crash, [(b"\1--", 2_990_000), (b"\0", 1)]
 
 
-def offsets(count=7_000_000):
+def offsets(count=5_900_000):
     """Any cut near the end is counted by millions of fields, and none can be made."""
     size = 4 * count + 100_000
     reader = f"""top: read32 r1 | tell r2 | seek r1 | seek r2 | jlt r2, {4 * count}, top
@@ -55,7 +55,7 @@ def products():
     """Millions of products each have three fields."""
     reader = """top: read8 r1 | jeq r1, 0, end | read8 r2 | read8 r3 | mul r1, r1, r2 | mul r1, r1, r3
         | skip r1 | jmp top"""
-    return reader + then_crash, [(b"\1\1\1-", 7_400_000), (b"\0", 1)]
+    return reader + then_crash, [(b"\1\1\1-", 5_900_000), (b"\0", 1)]
 
 
 def loops():

@@ -7,6 +7,9 @@ import ./origin { Origin }
 // How many bytes may come between a count and its first item, for `note_agreement`.
 const max_header_rest = 16.0
 
+// Comparisons at any further places aren't followed. Each takes 32 bytes.
+const max_loop_tests = 1 << 20
+
 // What the reader has done with the value that came from a clue's source.
 pub type Kind =
   | size       // It has copied, skipped or asked for `number` bytes at `position`.
@@ -48,13 +51,15 @@ pub type Notebook {
 
   // For each instruction and depth of calls, the last time that it compared a field.
   loop_tests: List<List<LoopTest>> = [],
-  found: Collector = Collector(),
+  loop_test_count: Size = 0,
+  has_all_loops: Bool = true,
+  found: Collector,
 } where bytes.size <= input.max_size
 
-pub fn Notebook.new(bytes: [u8]) -> Notebook {
+pub fn Notebook.new(bytes: [u8], max_lengths: Size) -> Notebook {
   require bytes.size <= input.max_size
 
-  Notebook { bytes }
+  Notebook { bytes, found: Collector(max_lengths) }
 }
 
 pub fn Notebook.study(edit self, batch: [Clue]) {
@@ -64,6 +69,11 @@ pub fn Notebook.study(edit self, batch: [Clue]) {
   for index, clue in batch {
     batch.prefetch(index + 24)
     source = clue.source
+    if clue.kind is :loop_test | :carry | :agreement
+        and not @make_room_for_test(clue.address, clue.depth) {
+      continue
+    }
+
     match clue.kind {
       :size => if whole_unit(source.scale) is some(unit) {
         @note(source, clue.position, clue.position + clue.number, unit)
@@ -72,11 +82,11 @@ pub fn Notebook.study(edit self, batch: [Clue]) {
       :bound => @note_end(source, clue.number, source.field().span().end)
       :loop_test => @follow_loop(clue.address, clue.depth, clue.position, source, u32(clue.number))
       :carry => {
-        edit last = @last_test(clue.address, clue.depth)
+        edit last = @loop_tests[clue.address][clue.depth]
         last.position = clue.position
         last.gap = u32(clue.number)
       }
-      :agreement => @note_agreement(@last_test(clue.address, clue.depth).limit, source)
+      :agreement => @note_agreement(@loop_tests[clue.address][clue.depth].limit, source)
     }
   }
 }
@@ -86,7 +96,8 @@ pub fn Notebook.finish(take self) -> Lengths {
     for last in by_depth { @note_items(last) }
   }
 
-  Lengths((take @found).finish(), @bytes)
+  (ranked, is_complete) = (take @found).finish()
+  Lengths(ranked, @bytes, is_complete and @has_all_loops)
 }
 
 // Clues are guesses, so the notebook doesn't count on their sources being fields of this file.
@@ -126,7 +137,9 @@ inline fn Notebook.follow_loop(
   limit: Origin,
   gap: u32,
 ) {
-  last = copy @last_test(address, depth)
+  proved require @has_test(address, depth)
+
+  last = copy @loop_tests[address][depth]
   var unit = u32(0)
   if last.limit.has_source_of(limit) and position > last.position and gap < last.gap {
     unit = whole_unit(F64(position - last.position) * limit.scale / F64(last.gap - gap)) else 0
@@ -137,13 +150,25 @@ inline fn Notebook.follow_loop(
   @loop_tests[address][depth] = LoopTest { limit, position, gap, items_start, unit }
 }
 
-inline fn Notebook.last_test(edit self, address: u32, depth: u16) -> edit LoopTest {
-  if address >= @loop_tests.size { @loop_tests.grow_to(Int(address) + 1, List<LoopTest>()) }
-  if depth >= @loop_tests[address].size {
-    @loop_tests[address].grow_to(Int(depth) + 1, LoopTest {})
+inline fn Notebook.has_test(self, address: u32, depth: u16) -> Bool {
+  address < @loop_tests.size and depth < @loop_tests[address].size
+}
+
+// Returns false if there's no room left.
+inline fn Notebook.make_room_for_test(edit self, address: u32, depth: u16) -> Bool {
+  claim if result { @has_test(address, depth) }
+
+  if @has_test(address, depth) { return true }
+  count = @loop_test_count + depth + 1 - (@loop_tests.get(address)?.size else 0)
+  if count > max_loop_tests {
+    @has_all_loops = false
+    return false
   }
 
-  @loop_tests[address][depth]
+  @loop_test_count = count
+  @loop_tests.grow_to(Int(address) + 1, List<LoopTest>())
+  @loop_tests[address].grow_to(Int(depth) + 1, LoopTest {})
+  true
 }
 
 inline fn Notebook.note_items(edit self, last: LoopTest) {

@@ -1,6 +1,9 @@
 // Gathers the lengths that a trace notes, which may be millions, and trims them so that no field
 // counts a byte twice, as it would if the reader used it twice. Of two that overlap, the one that
 // starts first is kept whole, or if they start together, the one that was noted first.
+//
+// If there are too many, it keeps the long ones and an even sample of the short ones. Those serve
+// the large cuts, after which the file is traced again.
 import ./field { Field }
 import ./lengths { Length }
 
@@ -14,6 +17,9 @@ const nothing = Length { field: Field { at: u32.max_value() }, start: 0, end: 1 
 
 // This holds twice any list's size.
 type Count = Int where 0 <= it <= 1 << 57
+
+const certain = 1 << 32
+type Chance = Int where 0 <= it <= certain
 
 pub type Collector {
   // These are in order of rank. Of the first `tidy_count` of them, none covers another.
@@ -29,14 +35,21 @@ pub type Collector {
   // when this count, which includes any that were dropped at once, gets to `tidy_at`.
   noted_count: Count = 0,
   tidy_at: Count,
+  min_between_tidies: Size,
+
+  // No more than this many are left after a tidying, and about an eighth more until the next.
+  max_count: Size,
+
+  // A length's chance of being kept is this, for each byte that it counts.
+  chance_per_byte: Chance = certain,
 }
 
-pub fn Collector.new(first_tidy_at: Size = 4096) -> Collector {
-  Collector { tidy_at: first_tidy_at }
+pub fn Collector.new(max_count: Size, min_between_tidies: Size = 4096) -> Collector {
+  Collector { tidy_at: min_between_tidies, min_between_tidies, max_count }
 }
 
 pub inline fn Collector.add(edit self, length: Length) {
-  if length == @last { return }
+  if length == @last or not is_in_sample(length, @chance_per_byte) { return }
   @last = length
   if @ranked.last() is some(newest) and newest.rank() >= length.rank() {
     if not covers(newest, length) and not covers(@covers[cover_slot(length)], length) {
@@ -49,8 +62,10 @@ pub inline fn Collector.add(edit self, length: Length) {
   if @noted_count + 1 < @tidy_at { @noted_count += 1 } else { @tidy() }
 }
 
-// Returns the lengths in order of rank.
-pub fn Collector.finish(take self) -> List<Length> {
+// Returns the lengths in order of rank, and whether those are all of them.
+pub fn Collector.finish(take self) -> (List<Length>, Bool) {
+  claim result.0.size <= old @max_count
+
   @tidy()
   for index in 1..@ranked.size {
     (earlier, later) = (@ranked[index - 1], @ranked[index])
@@ -59,7 +74,14 @@ pub fn Collector.finish(take self) -> List<Length> {
     }
   }
 
-  take @ranked
+  @ranked.shrink_to_fit()
+  (take @ranked, @chance_per_byte == certain)
+}
+
+inline fn is_in_sample(length: Length, chance_per_byte: Chance) -> Bool {
+  chance_per_byte == certain
+    or (length.rank() *% 0x9e37_79b9_7f4a_7c15) >> 32
+      < u64(length.end - length.start) * u64(chance_per_byte)
 }
 
 // Whether trimming is sure to leave nothing of the later length.
@@ -88,6 +110,8 @@ fn Collector.add_out_of_order(edit self, length: Length) {
 // Drops the lengths that are covered. The rest aren't trimmed yet, as that would change their
 // ranks.
 fn Collector.tidy(edit self) {
+  claim @ranked.size <= @max_count and @max_count == old @max_count
+
   @merge_strays()
   var kept = @tidy_count
   for index in @tidy_count..@ranked.size {
@@ -99,9 +123,17 @@ fn Collector.tidy(edit self) {
   }
 
   @ranked.truncate(kept)
-  @tidy_count = kept
-  @noted_count = kept
-  @tidy_at = max(@tidy_at, 2 * kept)
+  while @ranked.size > @max_count {
+    decreases (@chance_per_byte, @ranked.size)
+
+    chance = @chance_per_byte / 2
+    @ranked.retain(length => is_in_sample(length, chance))
+    @chance_per_byte = chance
+  }
+
+  @tidy_count = @ranked.size
+  @noted_count = @ranked.size
+  @tidy_at = @ranked.size + max(min(@ranked.size, @max_count / 8), @min_between_tidies)
   @covers = [nothing; cover_count]
   @last = @ranked.last() else nothing
 }

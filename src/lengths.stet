@@ -23,10 +23,15 @@ const lengths_per_block = 64
 data Bounds { start: u32, end: u32 }
 
 // An input's lengths, in order of rank.
-pub type Lengths { all: List<Length>, blocks: List<Bounds>, reused: Set<Field> }
+pub type Lengths {
+  all: List<Length>,
+  blocks: List<Bounds>,
+  reused: List<Field>,
+  pub readonly is_complete: Bool,
+}
   claim @blocks.size == @all.size.ceil_div(lengths_per_block)
 
-pub fn Lengths.new(take ranked: List<Length>, bytes: [u8]) -> Lengths {
+pub fn Lengths.new(take ranked: List<Length>, bytes: [u8], is_complete: Bool = true) -> Lengths {
   var blocks = List<Bounds>()
   for block in ranked.chunks(lengths_per_block) {
     var bounds = Bounds { start: u32.max_value(), end: 0 }
@@ -38,12 +43,14 @@ pub fn Lengths.new(take ranked: List<Length>, bytes: [u8]) -> Lengths {
   }
 
   reused = reused_fields(ranked, bytes)
-  Lengths { all: ranked, blocks, reused }
+  Lengths { all: ranked, blocks, reused, is_complete }
 }
 
+pub fn Lengths.count(self) -> Size { @all.size }
+
 // A field whose lengths add up to more than it holds is used again for each row, as a width is.
-fn reused_fields(ranked: [Length], bytes: [u8]) -> Set<Field> {
-  var reused = Set<Field>(), first = 0, units = 0
+fn reused_fields(ranked: [Length], bytes: [u8]) -> List<Field> {
+  var reused = List<Field>(), first = 0, units = 0
   for index, length in ranked {
     if length.field.at != ranked[first].field.at { (first, units) = (index, 0) }
     units = units.saturating_add((length.end - length.start) / length.unit)
@@ -51,10 +58,14 @@ fn reused_fields(ranked: [Length], bytes: [u8]) -> Set<Field> {
     if index == first or ranked.get(index + 1)?.field.at == source.at { continue }
 
     // A length is only a guess, so its field may not be in the file.
-    if source.span().end <= bytes.size and units > source.value_in(bytes) { reused.add(source) }
+    if source.span().end <= bytes.size and units > source.value_in(bytes) { reused.push(source) }
   }
 
   reused
+}
+
+fn Lengths.is_reused(self, source: Field) -> Bool {
+  @reused.get(@reused.partition_point(one => one.at < source.at)) == source
 }
 
 // What a trace finds in each of `origin.views`.
@@ -63,12 +74,14 @@ pub type Views = List<Lengths> where it.size <= max_views
 pub const max_views = origin.views.size
 
 // Returns the lengths that are in any of the views.
-pub fn in_order_of_start(views: [Lengths]) -> List<Length> {
+pub fn in_order_of_start(take views: List<Lengths>) -> List<Length> {
+  // The last view's go first, so that no length is in memory twice for long.
   var all = List<Length>()
-  for index, view in views {
-    for length in view.all {
-      if not views[..index].any(earlier => earlier.has(length)) { all.push(length) }
-    }
+  while views.pop() is some(view) {
+    var only_here = take view.all
+    only_here.retain(length => not views.any(earlier => earlier.has(length)))
+    only_here.append(all)
+    all = only_here
   }
 
   all.sort_by(length => (length.start, length.field.at))
@@ -116,7 +129,7 @@ pub fn Lengths.adjustments(self, cut: Span, made: [Span]) -> List<Adjustment> {
   }
 
   amounts.filter_map((original, amount) => {
-    Adjustment { field: try moved(original, made), amount, is_reused: @reused.has(original) }
+    Adjustment { field: try moved(original, made), amount, is_reused: @is_reused(original) }
   })
 }
 

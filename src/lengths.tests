@@ -5,9 +5,9 @@ fn length(at: u32, start: u32, end: u32, unit: Unit = 1) -> Length {
 }
 
 fn lengths_of(found: [Length], bytes: [u8] = []) -> Lengths {
-  var all = Collector()
+  var all = Collector(found.size)
   for one in found { all.add(one) }
-  Lengths(all.finish(), bytes)
+  Lengths(all.finish().0, bytes)
 }
 
 // Returns each adjusted field's offset, and how much it goes down by.
@@ -42,7 +42,7 @@ test "a field that comes after the cut is followed through earlier cuts" {
 
 test "a field is reused if it has several lengths, and they add up to more than it holds" {
   found = [length(0, 3, 7), length(0, 7, 11), length(1, 3, 7), length(1, 7, 11), length(2, 3, 11)]
-  expect lengths_of(found, [4, 8, 4]).reused.keys() == [Field { at: 0 }]
+  expect lengths_of(found, [4, 8, 4]).reused == [Field { at: 0 }]
 }
 
 test "a field doesn't go below 0" {

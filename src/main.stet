@@ -124,8 +124,9 @@ fn dispatch(options: Options) -> u8 {
     :trace(reader, file) => {
       setup = load_setup(options, reader)
       notes = tracer.trace(setup, load_input(file))
-      print(report.of_notes(notes))
-      show_run(setup, notes.run)
+      run = notes.run
+      report.of_notes(notes, piece => print(piece))
+      show_run(setup, run)
     }
   }
 }

@@ -6,6 +6,8 @@ import ./program { Program }
 import ./specimen { Specimen }
 import ./tracer { Notes }
 
+const piece_size = 1 << 16
+
 pub fn of_run(reader: Program, run: Run) -> Text {
   proved require if run.ending is :crashed(crash) { crash.is_in(reader) }
   claim never panics
@@ -40,22 +42,26 @@ pub fn of_reduction(original_size: Size, best: Specimen) -> Text {
   "reduced {sizes}, after trying {cuts} in {steps} (snapshots saved {saved} more)"
 }
 
-pub fn of_notes(notes: Notes) -> Text {
+// Passes on a piece at a time, since the whole text can be far larger than the notes.
+pub fn of_notes<E>(take notes: Notes, print: fn(Str) fails E) {
   claim never panics
   claim terminates
 
+  is_complete = notes.views.all(view => view.is_complete)
   var text = ""
   for span in notes.marks.read_spans() { text.add("read {range(span)}\n") }
-  for length in lengths.in_order_of_start(notes.views) {
+  for length in lengths.in_order_of_start(take notes.views) {
     field = length.field
     is_plain_byte = field.width == 1 and field.encoding is not :decimal
     encoding = if is_plain_byte { "" } else { " ({field.encoding.description})" }
     unit = if length.unit > 1 { " in units of {length.unit}" } else { "" }
     measured = Span { start: length.start, end: length.end }
     text.add("length {range(field.span())}{encoding} counts {range(measured)}{unit}\n")
+    if text.size >= piece_size { print(replace(edit text, "")) }
   }
 
-  text
+  if not is_complete { text.add("some lengths were left out\n") }
+  print(text)
 }
 
 fn range(span: Span) -> Text {

@@ -17,6 +17,10 @@ import ./snapshots { Snapshots }
 const batch_count = 8
 const work_per_batch = 16_384
 
+// The views share these, and each may have three quarters of those that are left. At 20 bytes each,
+// they leave room in 500 MB for sorting them, or for planning cuts.
+const max_lengths = 8_000_000
+
 // There are lengths for each view that finds different ones. Most readers need only one.
 pub data Notes { run: Run, marks: Marks, views: Views }
 
@@ -57,25 +61,37 @@ fn find_lengths(setup: Setup, bytes: [u8]) -> Views {
   relevant = relevance.of(setup.reader)
   if not relevant.is_watched.has(true) { return [Lengths([], bytes)] }
   code = compiled.compile(setup.reader, watched: relevant.is_watched)
-  var found = List<Lengths>(), needed = 1
+  var found = List<Lengths>(), needed = 1, room: Size = max_lengths
   for index, view in origin.views {
     if index >= needed { break }
     var length_finder = Finder(setup.reader, relevant, bytes, view)
-    found.push_unique(find_in_view(code, bytes, setup.max_steps, edit length_finder))
+    in_view = find_in_view(code, bytes, setup.max_steps, room * 3 / 4, edit length_finder)
+    if not found.has(in_view) {
+      room -= in_view.count()
+      found.push(in_view)
+    }
+
     needed = max(needed, length_finder.views_needed)
   }
 
   found
 }
 
-fn find_in_view(code: Code, bytes: [u8], max_steps: Steps, edit length_finder: Finder) -> Lengths {
+fn find_in_view(
+  code: Code,
+  bytes: [u8],
+  max_steps: Steps,
+  max_count: Size,
+  edit length_finder: Finder,
+) -> Lengths {
   require bytes.size <= input.max_size
+  claim result.count() <= max_count
 
   var running = Machine(code.reader)
 
   // The box keeps it off the cache lines that the other core writes, which saves a quarter of the
   // time.
-  var notebook = Box.of(Notebook(bytes)), has_ended = false
+  var notebook = Box.of(Notebook(bytes, max_count)), has_ended = false
   var batches = List.filled(batch_count, List<Clue>())
   _ = batches.pipeline(
     Int.max_value(),

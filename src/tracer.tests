@@ -162,3 +162,10 @@ test "so are those of a reader with hundreds of sites, or one that reads bytes a
     check_against_plain(setup_of(reader), bytes)
   }
 }
+
+test "the notes say so if there are too many comparisons to follow" {
+  count = each(4000, 4200)
+  down = "read8 r1 | skip 0 | down: add r2, r2, 1 | jeq r2, 256, deep | call down | deep:"
+  notes = trace(setup_of("{down} {"jeq r1, 0, end |".repeat(count)} end:"), [1])
+  expect notes.views[0].is_complete == (count == 4000)
+}
