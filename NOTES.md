@@ -45,4 +45,6 @@ None.
   multiplied together), a trace keeps the long ones and a sample of the short ones, the same on any number
   of cores. It also stops following loops at about a million places, counting each depth of calls.
   Either way, `trace` prints `some lengths were left out` after those that it lists.
+- One cut lowers at most 262,144 fields (fewer, if fields are multiplied together), which are the first in
+  the file.
 - `trace` counts bytes from 0, and its ranges include both ends.

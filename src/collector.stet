@@ -74,8 +74,9 @@ pub fn Collector.finish(take self) -> (List<Length>, Bool) {
     }
   }
 
-  @ranked.shrink_to_fit()
-  (take @ranked, @chance_per_byte == certain)
+  is_complete = @chance_per_byte == certain
+  if not is_complete { @ranked.shrink_to_fit() }
+  (take @ranked, is_complete)
 }
 
 inline fn is_in_sample(length: Length, chance_per_byte: Chance) -> Bool {

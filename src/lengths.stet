@@ -1,4 +1,5 @@
 // Keeps length fields in step with the cuts that are made.
+import parallel
 import ./field { Field }
 import ./input { Patch, Span }
 import ./origin
@@ -28,10 +29,23 @@ pub type Lengths {
   blocks: List<Bounds>,
   reused: List<Field>,
   pub readonly is_complete: Bool,
+
+  // The fields that any one cut lowers have no more bytes than this.
+  pub readonly max_patches: Int,
 }
   claim @blocks.size == @all.size.ceil_div(lengths_per_block)
 
 pub fn Lengths.new(take ranked: List<Length>, bytes: [u8], is_complete: Bool = true) -> Lengths {
+  ((blocks, reused), max_patches) = parallel.both_complete(
+    () => (bounds_of(ranked), reused_fields(ranked, bytes)),
+    () => count_patches(ranked, bytes.size),
+  )
+  Lengths { all: ranked, blocks, reused, is_complete, max_patches }
+}
+
+fn bounds_of(ranked: [Length]) -> List<Bounds> {
+  claim result.size == ranked.size.ceil_div(lengths_per_block)
+
   var blocks = List<Bounds>()
   for block in ranked.chunks(lengths_per_block) {
     var bounds = Bounds { start: u32.max_value(), end: 0 }
@@ -42,11 +56,35 @@ pub fn Lengths.new(take ranked: List<Length>, bytes: [u8], is_complete: Bool = t
     blocks.push(bounds)
   }
 
-  reused = reused_fields(ranked, bytes)
-  Lengths { all: ranked, blocks, reused, is_complete }
+  blocks
 }
 
 pub fn Lengths.count(self) -> Size { @all.size }
+
+// A cut that lowers a field misses it, so one of the cut's two ends is between the field and the
+// far side of its lengths. This adds up the fields that reach each part of the file in that way.
+fn count_patches(ranked: [Length], file_size: Size) -> Int {
+  var part_bits = 0
+  while part_bits < 32 and file_size >> part_bits > ranked.size / 16 { part_bits += 1 }
+  last_part = file_size >> part_bits
+  var rises = List.filled(last_part + 2, 0), first = 0
+  for index, length in ranked {
+    if ranked.get(index + 1)?.field == length.field { continue }
+    start = min(length.field.at, ranked[first].start)
+    end = max(length.field.span().end, length.end)
+    rises[min(start >> part_bits, last_part)] += length.field.width
+    rises[min(end >> part_bits, last_part) + 1] -= length.field.width
+    first = index + 1
+  }
+
+  var reaching = 0, most = 0
+  for rise in rises {
+    reaching += rise
+    most = max(most, reaching)
+  }
+
+  2 * most
+}
 
 // A field whose lengths add up to more than it holds is used again for each row, as a width is.
 fn reused_fields(ranked: [Length], bytes: [u8]) -> List<Field> {
@@ -92,9 +130,9 @@ fn Lengths.has(self, length: Length) -> Bool {
   @all.get(@all.partition_point(one => one.rank() < length.rank())) == length
 }
 
-// Returns the lengths that the span has a whole unit of, innermost first.
-pub fn Lengths.measuring(self, span: Span) -> List<Length> {
-  var found = List<Length>()
+// Visits the lengths that the span has a whole unit of, in order of rank. There may be millions.
+// The innermost is the one that starts last, or the last of those.
+pub inline fn Lengths.each_measuring(self, span: Span, visit: fn(Length)) {
   for index, bounds in @blocks {
     if bounds.end <= span.start or bounds.start >= span.end { continue }
     block = @all.chunk_up_to(index, lengths_per_block)
@@ -104,31 +142,36 @@ pub fn Lengths.measuring(self, span: Span) -> List<Length> {
           and span.start < length.end
           and not span.overlaps(length.field.span())
           and length.units_in(span) > 0 {
-        found.push(length)
+        visit(length)
       }
     }
   }
-
-  found.sort_by_int(length => length.start)
-  found.reverse()
-  found
 }
 
 // How much a field should go down by.
 pub data Adjustment { field: Field, amount: u32, is_reused: Bool = false }
 
+// A cut lowers no more fields than this, in all of the views together. Their patches may take 200
+// MB.
+const max_lowered = 1 << 18
+
 // Returns what a cut does to the fields that outlive it, innermost first.
 //
 // The lengths were found before the cuts in `made`, each of which came before the last in the
 // file, as this one does. So those cuts may have moved a field, but not what this one overlaps.
-pub fn Lengths.adjustments(self, cut: Span, made: [Span]) -> List<Adjustment> {
-  var amounts = Map<Field, u32>()
-  for length in @measuring(cut) {
-    edit amount = amounts.get_or_insert(length.field, 0)
-    amount = amount.saturating_add(u32(length.units_in(cut)))
-  }
+pub fn Lengths.adjustments(self, cut: Span, made: [Span], max_fields: Size) -> List<Adjustment> {
+  // For each field, its amount and where its innermost length starts.
+  var totals = Map<Field, (u32, u32)>()
+  @each_measuring(cut, length => {
+    if totals.size >= max_fields and not totals.has(length.field) { return }
+    edit total = totals.get_or_insert(length.field, (0, 0))
+    total = (total.0.saturating_add(u32(length.units_in(cut))), length.start)
+  })
 
-  amounts.filter_map((original, amount) => {
+  var ordered = totals.map((original, (amount, start)) => (original, amount, start))
+  ordered.sort_by_int(((_, _, start)) => start)
+  ordered.reverse()
+  ordered.filter_map(((original, amount, _)) => {
     Adjustment { field: try moved(original, made), amount, is_reused: @is_reused(original) }
   })
 }
@@ -155,7 +198,7 @@ pub fn likely_choices(views: Views, cut: Span, made: [Span]) -> List<List<Adjust
   for done, view in views {
     invariant choices.size <= 3 * done
 
-    add_choices(edit choices, view.adjustments(cut, made))
+    add_choices(edit choices, view.adjustments(cut, made, max_lowered / views.size))
   }
 
   choices

@@ -1,3 +1,4 @@
+import random
 import ./collector { Collector }
 
 fn length(at: u32, start: u32, end: u32, unit: Unit = 1) -> Length {
@@ -12,7 +13,7 @@ fn lengths_of(found: [Length], bytes: [u8] = []) -> Lengths {
 
 // Returns each adjusted field's offset, and how much it goes down by.
 fn adjusted(found: [Length], start: Size, end: Size, made: [Span] = []) -> List<(u32, Int)> {
-  lengths_of(found).adjustments(Span { start, end }, made).map(one => (one.field.at, one.amount))
+  lengths_of(found).adjustments(Span { start, end }, made, 9).map(one => (one.field.at, one.amount))
 }
 
 test "a cut shortens each length that it's in, unless it takes the field too" {
@@ -56,6 +57,31 @@ test "the index finds what a plain search does" (spans: List<(u8, u8)>, start: u
   })
 
   cut = Span { start, end: Int(start) + size + 1 }
-  expect lengths_of(found).measuring(cut).sorted_by(one => one.field.at)
-    == found.filter(one => one.start < cut.end and cut.start < one.end)
+  var visited = List<Length>()
+  lengths_of(found).each_measuring(cut, one => visited.push(one))
+  expect visited == found.filter(one => one.start < cut.end and cut.start < one.end)
+}
+
+test "a cut lowers only so many fields, but each of those in full" {
+  found = [length(0, 5, 7), length(1, 5, 7), length(1, 7, 9), length(2, 5, 9)]
+  adjustments = lengths_of(found).adjustments(Span { start: 5, end: 9 }, [], 2)
+  expect adjustments.map(one => (one.field.at, one.amount)) == [(1, 4), (0, 2)]
+}
+
+test "no cut lowers more bytes of fields than were allowed for" (seed: u32) {
+  var rng = random.new(seed)
+  reach = 1 << rng.below(9)
+  found = List.filled_by(rng.below(300), _ => {
+    at = rng.below(500)
+    start = max(at - reach + rng.below(2 * reach), 0)
+    source = Field { at: u32(at), width: u8(1 + rng.below(4)) }
+    Length { field: source, start: u32(start), end: u32(start + 1 + rng.below(reach)) }
+  })
+
+  all = lengths_of(found, List.filled(1024, u8(1)))
+  for _ in 0..30 {
+    start = rng.below(500)
+    lowered = all.adjustments(Span { start, end: start + 1 + rng.below(2 * reach) }, [], 300)
+    expect lowered.sum(one => Int(one.field.width)) <= all.max_patches
+  }
 }

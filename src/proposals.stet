@@ -1,7 +1,7 @@
 // Picks the cuts in a window that follow the file's structure, as a trace shows it. A cut that's
 // made blindly usually leaves the reader in the middle of a record.
 import ./input { Span }
-import ./lengths { Length }
+import ./lengths { Length, Lengths }
 import ./tracer { Notes }
 
 // How many sites' records to try in one window.
@@ -19,9 +19,8 @@ pub fn for_window(notes: Notes, window: Span) -> List<Span> {
   var cuts = whole_records(notes, window, min_size)
   var guesses: List<Span?> = [notes.marks.longest_unread(window, min_size)]
   for view in notes.views {
-    measuring = view.measuring(window)
-    guesses.push(whole_units(measuring, window))
-    guesses.push(whole_rows(measuring, window))
+    guesses.push(whole_units(view, window))
+    guesses.push(whole_rows(view, window))
   }
 
   for cut in guesses {
@@ -41,30 +40,43 @@ fn whole_records(notes: Notes, window: Span, min_size: Size) -> List<Span> {
   notes.marks.extents(window).filter(span => span.size() >= min_size).first_items(max_record_cuts)
 }
 
-// Returns the largest part of the window that is a whole number of some count's items.
-fn whole_units(measuring: [Length], window: Span) -> Span? {
+// Returns the largest part of the window that is a whole number of some count's items. Of two that
+// are as large, it's the inner count's.
+fn whole_units(view: Lengths, window: Span) -> Span? {
   claim if result is some(span) { span.end <= window.end }
 
-  measuring
-    .filter_map(length => {
-      unit = Int(length.unit)
-      start = length.start + max(window.start - length.start, 0).round_up(unit)
-      end = length.start + (min(window.end, length.end) - length.start).round_down(unit)
-      if start < end { Span { start, end } } else { none }
-    })
-    .max_by(span => span.size())
+  var best: Span? = none, best_start = u32(0)
+  view.each_measuring(window, length => {
+    invariant if best is some(span) { span.end <= window.end }
+
+    unit = Int(length.unit)
+    start = length.start + max(window.start - length.start, 0).round_up(unit)
+    end = length.start + (min(window.end, length.end) - length.start).round_down(unit)
+    if start < end and (end - start, length.start) >= (best?.size() else 0, best_start) {
+      (best, best_start) = (Span { start, end }, length.start)
+    }
+  })
+
+  best
 }
 
 // If the innermost field is used again for each row, as a width is, then there are whole rows
 // between its first use in the window and its last.
-fn whole_rows(measuring: [Length], window: Span) -> Span? {
+fn whole_rows(view: Lengths, window: Span) -> Span? {
   claim if result is some(span) { span.end <= window.end }
 
-  last = try measuring.first()
-  first = try measuring.last_where(one => one.field == last.field and one.start >= window.start)
-  if first.start < last.start <= window.end {
-    Span { start: first.start, end: last.start }
-  } else {
-    none
-  }
+  var innermost: Length? = none
+  view.each_measuring(window, length => {
+    if length.start >= (innermost?.start else 0) { innermost = length }
+  })
+
+  last = try innermost
+  var start = last.start
+  view.each_measuring(window, length => {
+    if length.field == last.field and length.start >= window.start {
+      start = min(start, length.start)
+    }
+  })
+
+  if start < last.start <= window.end { Span { start, end: last.start } } else { none }
 }

@@ -149,15 +149,17 @@ fn Specimen.first_kept(edit self, plan: Sweep, step_limit: Steps) -> judge.Kept?
     caller_count: @setup.caller_count,
     step_limit,
     crowd_limit: min(@quick_limit(), step_limit),
-    core_count: @core_count,
+    core_count: plan.room_in_cuts().clamp(1, @core_count),
   }
 
   var first = 0
   while first < plan.window_count() {
     invariant 0 <= first <= plan.window_count() and goal.verdict(plan, 0, first) is none
 
-    end = min(first + @refusals.clamp(patience, max_windows_at_once), plan.window_count())
-    finding: Finding = if @refusals < patience {
+    is_in_turn = @refusals < patience or plan.room_in_windows() == 0
+    count = if is_in_turn { patience } else { min(@refusals, plan.room_in_windows()) }
+    end = min(first + count, plan.window_count())
+    finding: Finding = if is_in_turn {
       court.search_in_turn(plan, first, end, edit @help, spacing)
     } else {
       @help.saved.extend(@code, @bytes, plan.window(first).start, step_limit, spacing)

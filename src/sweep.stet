@@ -12,6 +12,10 @@ pub type Style =
 // The most that are planned for one cut.
 pub const max_changes = lengths.max_choices + 1
 
+// The changes that are planned at one time may lower this many bytes of fields. With the choices
+// for each cut, and the work of making them, that's about 200 MB.
+const max_patches_at_once = 1_250_000
+
 // What's left of a sweep. The notes were taken when it began.
 pub type Sweep {
   notes: read Notes,
@@ -64,6 +68,16 @@ pub fn Sweep.window_count(self) -> Size {
   claim every index in 0..result { index * @stride() < @end }
 
   if @end == 0 { 0 } else { 1 + max(@end - @window_size, 0).ceil_div(@stride()) }
+}
+
+// How many cuts' changes there's room for at one time.
+pub fn Sweep.room_in_cuts(self) -> Size {
+  patches = if @style is :bare { 0 } else { @notes.views.sum(view => view.max_patches) }
+  max_patches_at_once / max(patches, 1)
+}
+
+pub fn Sweep.room_in_windows(self) -> Size {
+  @room_in_cuts() / if @style is :coarse { proposals.max_cuts } else { 1 }
 }
 
 pub fn Sweep.window(self, index: Size) -> Span {
