@@ -244,3 +244,21 @@ test "a count that's multiplied by a later field is lowered" with scenarios {
         + "length 1 counts 2-801 in units of 100\n{fault}"
   })
 }
+
+test "reduce says so if deleting a byte makes the reader spin" with scenarios {
+  set_time_limit(120s)
+  with_tool(() => {
+    write_reader(
+      "fields.asm",
+      "field: mov r1, 0 | jshort 1, eof | read8 r1 | eof: add r2, r2, 1 | jne r1, ',', field"
+        + " | add r4, r4, 1 | jlt r4, 100, field | abort",
+    )
+    write_file("row", "ab,".repeat(129))
+    result = run_command("reduce fields.asm row --out small --max-steps 1000000")
+    expect result.exit_code == 0 and result.stdout == "fault: abort\n  at line 8: abort\n"
+    expect result.stderr.lines()[0]
+      == "crashcut: the reader seems to hang when a byte is deleted. The best file so far takes 701"
+        + " steps (the original 1,701), so try a lower --max-steps."
+    expect result.stderr.lines().size == 2 and read_file("small") == ",".repeat(100)
+  })
+}
