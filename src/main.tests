@@ -262,3 +262,32 @@ test "reduce says so if deleting a byte makes the reader spin" with scenarios {
     expect result.stderr.lines().size == 2 and read_file("small") == ",".repeat(100)
   })
 }
+
+// The shortcuts each end one of these in their own way. The last is slow, but isn't a hang.
+const ways_to_spin: List<Text> = [
+  "jmp spin",
+  "add r7, r7, 1 | jmp spin",
+  "add r7, r7, 1 | xor r8, r8, r7 | jmp spin",
+  "add r7, r7, 1 | xor r8, r8, r7 | jlt r7, 9000, spin",
+]
+
+// No byte can go. The reader spins if the x is deleted, or a byte before it.
+test "there's one warning if any deletion uses up the steps, however it's tried" with scenarios {
+  set_time_limit(120s)
+  with_tool(() => {
+    way = each(0..ways_to_spin.size)
+    (before, after) = each((0, 2), (0, 70), (50, 20))
+    size = before + 1 + after
+    write_reader(
+      "spin.asm",
+      "size r1 | top: read8 r2 | xor r3, r3, r2 | jshort 1, end | jmp top"
+        + " | end: jeq r1, {size}, bad | jne r1, {size - 1}, no | seek {before} | read8 r2"
+        + " | jeq r2, 'x', no | spin: {ways_to_spin[way]} | no: halt | bad: abort",
+    )
+    write_file("sent", "{"-".repeat(before)}x{"-".repeat(after)}")
+    max_steps = each(400, 100_000)
+    result = run_command("reduce spin.asm sent -o small --max-steps {max_steps}")
+    expect result.stderr.count("seems to hang") == Int(way < 3 or max_steps == 400)
+    expect result.exit_code == 0 and read_file("small") == read_file("sent")
+  })
+}
