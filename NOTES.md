@@ -31,6 +31,9 @@ None.
   exits with 3.
 - `reduce` writes no file if the input doesn't crash the reader. It prints what `run` would.
 - The fault goes to standard output, and the summary of the search to standard error.
+- The first time that a deletion in the last check uses up `--max-steps`, `reduce` says so at once, in one
+  line on standard error, and goes on. That includes a reader that's seen to be stuck before its steps are
+  up. The line gives the steps that the best file so far takes, and those of the original.
 - The same reader, input and options always give the same small file and fault. The summary's counts
   of cuts and steps measure the work that was done, and may differ with the number of cores.
 - In the summary, "snapshots saved" also counts the steps of the legs that trials leapt over.

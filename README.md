@@ -76,7 +76,7 @@ These are slow:
 - A large result that the reader has to read all of. The time grows with the square of its size.
 - Deep nesting that has to stay balanced, even if the result is tiny. 16,000 levels take 30 s.
 - A reader that hangs when a byte is deleted. Each byte of the result may then cost all of `--max-steps`,
-  so set that to a few times what the reader needs.
+  so set that to a few times what the reader needs. `reduce` warns of this as soon as it happens.
 - A reader whose trials take many different paths, which gains less from crowds.
 
 ## What's proved, checked and tested

@@ -42,7 +42,13 @@ pub fn Effort.add(edit self, more: Effort) {
 // A change that keeps the crash, and how long the reader then takes. Only this module can make one.
 pub type Kept { pub readonly change: Change, pub readonly steps: Int }
 
-pub data Finding { kept: Kept? = none, effort: Effort = Effort {} }
+pub data Finding {
+  kept: Kept? = none,
+  effort: Effort = Effort {},
+
+  // A batch met a trial that may hang, so its windows still have to be searched in turn.
+  is_unsettled: Bool = false,
+}
 
 fn Finding.count(edit self, attempt: Trial) {
   @effort.add(Effort {
@@ -72,6 +78,9 @@ pub data Judge {
 
   // A crowd can't tell that it's stuck, so it may be stopped sooner.
   crowd_limit: Steps,
+
+  // A batch can't report a hang at once. So if that's wanted, it runs nothing past `crowd_limit`.
+  watches_for_hang: Bool,
   core_count: Size,
 } where bytes.size <= input.max_size and core_count > 0
 
@@ -123,7 +132,8 @@ fn Judge.is_the_crash(self, kind: FaultKind, address: u32, calls: [u32]) -> Bool
 type Running { change: Change, attempt: Trial, outcome: Outcome? = none }
 
 // This suits windows of which one is likely to have a good cut. Changes are planned one at a time,
-// and only those whose trials turn out to be long are run side by side.
+// and only those whose trials turn out to be long are run side by side. It calls `on_hang` as
+// soon as one has used up its steps.
 pub fn Judge.search_in_turn(
   self,
   plan: Sweep,
@@ -131,6 +141,7 @@ pub fn Judge.search_in_turn(
   end: Size,
   edit help: Shortcuts,
   spacing: Steps,
+  on_hang: fn(),
 ) -> Finding {
   require spacing > 0
   proved require help.are_of(@code.reader, @bytes)
@@ -158,7 +169,7 @@ pub fn Judge.search_in_turn(
         var attempt = @begin(change, help)
         outcome = @advance(change, edit attempt, short_work, help)
         running.push(Running { change, attempt, outcome })
-        @run_down(edit running, @core_count - 1, edit finding, edit help)
+        @run_down(edit running, @core_count - 1, edit finding, edit help, on_hang)
         if finding.kept is not none {
           proof {
             goals.first_good_of_both(@goal(), planned[..done + 1], planned[done + 1..])
@@ -172,7 +183,7 @@ pub fn Judge.search_in_turn(
     }
   }
 
-  @run_down(edit running, 0, edit finding, edit help)
+  @run_down(edit running, 0, edit finding, edit help, on_hang)
   finding
 }
 
@@ -184,6 +195,7 @@ fn Judge.run_down(
   most: Size,
   edit finding: Finding,
   edit help: Shortcuts,
+  on_hang: fn(),
 ) {
   proved require help.are_of(@code.reader, @bytes) and @are_true(running) and finding.kept is none
   spec wanted = @first_running(old running)
@@ -201,7 +213,7 @@ fn Judge.run_down(
     invariant (@first_running(running) else finding.kept?.change) == wanted
     decreases (running.size, running.first()?.steps_left() else 0)
 
-    @drop_ended(edit running, edit finding)
+    @drop_ended(edit running, edit finding, on_hang)
     if running.size <= (if finding.kept is none { most } else { 0 }) { return }
     if help.may_survey and running.any(one => one.attempt.steps_run() > @steps_to_crash / 16) {
       help.known = Legs.of_run(@code, @bytes, help.saved, @steps_to_crash)
@@ -221,7 +233,7 @@ fn Judge.run_down(
 }
 
 // Takes the trials that have ended off the list. If one keeps the crash, so are all after it.
-fn Judge.drop_ended(self, edit running: List<Running>, edit finding: Finding) {
+fn Judge.drop_ended(self, edit running: List<Running>, edit finding: Finding, on_hang: fn()) {
   proved require @are_true(running) and @goal().is_true(finding.kept)
   claim @are_true(running) and @goal().is_true(finding.kept)
   claim (@first_running(running) else finding.kept?.change)
@@ -241,6 +253,7 @@ fn Judge.drop_ended(self, edit running: List<Running>, edit finding: Finding) {
     }
 
     finding.count(one.attempt)
+    if outcome is :out_of_steps { on_hang() }
     if @keeps(one.attempt, outcome) {
       proof first_running_stays(self, all, done + 1)
       finding.kept = Kept { change: one.change, steps: one.attempt.machine.steps }
@@ -280,7 +293,9 @@ pub fn Judge.search_in_batches(
       min(first + batch * batch_size + batch_size, end),
     )
     total.effort.add(finding.effort)
-    if total.kept is none { total.kept = finding.kept }
+    if total.kept is none and not total.is_unsettled {
+      (total.kept, total.is_unsettled) = (finding.kept, finding.is_unsettled)
+    }
   }
 
   total
@@ -324,7 +339,7 @@ fn Judge.search_changes(self, changes: [Change], help: Shortcuts) -> Finding {
       and count == changes.size
 
     var attempt = @begin(change, help)
-    outcome = @advance(change, edit attempt, glance_work, help) else {
+    outcome = @unless_watched_for(@advance(change, edit attempt, glance_work, help)) else {
       undecided.push(index)
       continue
     }
@@ -350,9 +365,9 @@ fn Judge.search_changes(self, changes: [Change], help: Shortcuts) -> Finding {
 
     change = changes[index]
     var attempt = @begin(change, help)
-    outcome =
-      attempt.finish(@code, Input.changed(@bytes, change), @step_limit, @route(change, help))
+    ending = @finish_in_batch(change, edit attempt, help)
     finding.count(attempt)
+    outcome = ending else return Finding { effort: finding.effort, is_unsettled: true }
     if @keeps(attempt, outcome) {
       proof goals.first_good_is_at(@goal(), changes, index)
       finding.kept = Kept { change, steps: attempt.machine.steps }
@@ -362,6 +377,30 @@ fn Judge.search_changes(self, changes: [Change], help: Shortcuts) -> Finding {
 
   proof if count < changes.size { goals.first_good_is_at(@goal(), changes, count) }
   finding
+}
+
+fn Judge.unless_watched_for(self, outcome: Outcome?) -> Outcome? {
+  if @watches_for_hang and outcome is some(:out_of_steps) { none } else { outcome }
+}
+
+// Returns none for a trial that has to be run in turn.
+fn Judge.finish_in_batch(self, change: Change, edit attempt: Trial, help: Shortcuts) -> Outcome? {
+  proved require help.are_of(@code.reader, @bytes) and @is_true_of(change, attempt, none)
+  claim if result is none { @watches_for_hang } else { @is_true_of(change, attempt, result) }
+
+  if not @watches_for_hang {
+    return attempt.finish(@code, Input.changed(@bytes, change), @step_limit, @route(change, help))
+  }
+
+  while attempt.machine.steps <= @crowd_limit {
+    invariant @is_true_of(change, attempt, none)
+    decreases machine.most_steps - attempt.machine.steps
+
+    outcome = @advance(change, edit attempt, round_work, help)
+    if outcome is not none { return @unless_watched_for(outcome) }
+  }
+
+  none
 }
 
 // Runs some of the undecided changes as a crowd, and returns whether it took any off the list.
@@ -399,7 +438,7 @@ fn Judge.refuse_as_crowd(
   ending = crowd.run(@code, @bytes, changes, members, start, @crowd_limit) else return false
   is_refused = match ending.outcome {
     :halted => true
-    :out_of_steps => @crowd_limit == @step_limit
+    :out_of_steps => @crowd_limit == @step_limit and not @watches_for_hang
     :faulted(kind) => not @is_the_crash(kind, ending.address, ending.calls)
   }
 

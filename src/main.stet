@@ -98,9 +98,14 @@ fn refuse_if_unwritable(out: cli.File) {
   }
 }
 
+fn warn_of(hang: reducer.Hang) { io.print_error("crashcut: {report.of_hang(hang)}") }
+
 fn reduce(setup: Setup, take bytes: List<u8>, out: cli.File) -> u8 {
   original_size = bytes.size
-  best = reducer.reduce(setup, bytes, cores.count()) catch e { return show_run(setup, e.run) }
+  best = reducer.reduce(setup, bytes, cores.count(), hang => warn_of(hang)) catch e {
+    return show_run(setup, e.run)
+  }
+
   io.save_or_print(out.path(), add => add(best.bytes)) catch e { fail output_lost("{e}") }
   print(report.of_crash(setup.reader, best.crash))
   io.print_error(report.of_reduction(original_size, best))

@@ -25,7 +25,18 @@ type Survey {
   fruitless: Set<(Size, Style)> = Set(),
 }
 
-pub fn reduce(setup: Setup, take bytes: List<u8>, core_count: Size = 1) -> Specimen {
+// A deletion has used up `max_steps`. These are what the reader takes on the files that crash it.
+pub data Hang { best_steps: Steps, original_steps: Steps }
+
+pub fn ignore_hang(_hang: Hang) {}
+
+// Calls `on_hang` once at most, as soon as a deletion in the last check has used up its steps.
+pub fn reduce(
+  setup: Setup,
+  take bytes: List<u8>,
+  core_count: Size = 1,
+  on_hang: fn(Hang) = ignore_hang,
+) -> Specimen {
   require core_count > 0, bytes.size <= input.max_size
   claim never panics
   claim terminates
@@ -41,6 +52,7 @@ pub fn reduce(setup: Setup, take bytes: List<u8>, core_count: Size = 1) -> Speci
 
   (original, notes) = specimen.start(setup, bytes, core_count)
   spec first = original
+  original_steps = original.steps
   var best = original, survey: Survey? = Survey { notes }
   loop {
     // The crash is the original's throughout, and the file never grows.
@@ -51,7 +63,13 @@ pub fn reduce(setup: Setup, take bytes: List<u8>, core_count: Size = 1) -> Speci
     if best.bytes.size == size_before { search_blindly(edit best, edit survey) }
 
     // The search only ends once this finds nothing, which is why no single byte can be deleted.
-    if best.bytes.size == size_before { run_sweep(edit best, edit survey, 1, :bare) }
+    if best.bytes.size == size_before {
+      run_sweep(edit best, edit survey, 1, :bare, best_steps => on_hang(Hang {
+        best_steps,
+        original_steps,
+      }))
+    }
+
     if best.bytes.size == size_before { break }
   }
 
@@ -100,7 +118,13 @@ fn search_blindly(edit best: Specimen, edit survey: Survey?) {
   }
 }
 
-fn run_sweep(edit best: Specimen, edit survey: Survey?, size: Size, style: Style) {
+fn run_sweep(
+  edit best: Specimen,
+  edit survey: Survey?,
+  size: Size,
+  style: Style,
+  on_hang: fn(Steps) = ignore_steps,
+) {
   spec is_last = style is :bare and size == 1
 
   require size > if style is :coarse { 1 } else { 0 }
@@ -122,7 +146,7 @@ fn run_sweep(edit best: Specimen, edit survey: Survey?, size: Size, style: Style
         goals.each_byte_is_tried(best.goal(best.setup.max_steps), plan, size_before)
       }
 
-      cut = best.take_next(plan, limit_for(style, best)) else break
+      cut = best.take_next(plan, limit_for(style, best), on_hang) else break
       plan.pass(cut)
     }
   }
@@ -132,6 +156,8 @@ fn run_sweep(edit best: Specimen, edit survey: Survey?, size: Size, style: Style
     survey = known
   }
 }
+
+fn ignore_steps(_steps: Steps) {}
 
 // The last sweep, of single bytes, mustn't give up on a slow run.
 fn limit_for(style: Style, best: Specimen) -> Steps {

@@ -3,6 +3,7 @@ import ./crash { Crash, Run }
 import ./input { Span }
 import ./lengths
 import ./program { Program }
+import ./reducer { Hang }
 import ./specimen { Specimen }
 import ./tracer { Notes }
 
@@ -40,6 +41,16 @@ pub fn of_reduction(original_size: Size, best: Specimen) -> Text {
   steps = counted(best.effort.steps_run, "step")
   saved = with_commas(best.effort.steps_skipped)
   "reduced {sizes}, after trying {cuts} in {steps} (snapshots saved {saved} more)"
+}
+
+// The original's steps are given too, since --max-steps has to allow for those.
+pub fn of_hang(hang: Hang) -> Text {
+  claim never panics
+  claim terminates
+
+  "the reader seems to hang when a byte is deleted. The best file so far takes "
+    + "{counted(hang.best_steps, "step")} (the original {with_commas(hang.original_steps)}), so try a "
+    + "lower --max-steps."
 }
 
 // Passes on a piece at a time, since the whole text can be far larger than the notes.

@@ -31,6 +31,7 @@ pub type Specimen {
 
   // How many windows have been tried since the last cut was made.
   refusals: Size = 0,
+  has_reported_hang: Bool = false,
   pub readonly effort: Effort = Effort {},
 }
   // Whatever cuts have been kept, a run from the start on these bytes crashes in this way.
@@ -95,7 +96,10 @@ pub spec fn Specimen.goal(self, step_limit: Int) -> Goal {
 
 // Makes the first of a sweep's changes with which the reader crashes in the same way, within the
 // limit. Returns its cut, or none if they're all refused.
-pub fn Specimen.take_next(edit self, plan: Sweep, step_limit: Steps) -> Span? {
+//
+// The first time that a trial of the last check uses up its steps, this calls `on_hang` with the
+// steps that the reader takes on these bytes.
+pub fn Specimen.take_next(edit self, plan: Sweep, step_limit: Steps, on_hang: fn(Steps)) -> Span? {
   require step_limit <= @setup.max_steps
   proved require plan.end <= @bytes.size
   spec wanted = (old self).goal(step_limit).verdict(plan, 0, plan.window_count())
@@ -107,7 +111,7 @@ pub fn Specimen.take_next(edit self, plan: Sweep, step_limit: Steps) -> Span? {
   claim result == wanted?.cut
     and if wanted is some(change) { @bytes == input.changed(old @bytes, change) }
 
-  kept = try @first_kept(plan, step_limit)
+  kept = try @first_kept(plan, step_limit, on_hang)
   spec (bytes, help, unchanged) = (@bytes, @help, kept.change.unchanged())
   proof {
     runs.more_steps_end_alike(
@@ -134,14 +138,19 @@ pub fn Specimen.take_next(edit self, plan: Sweep, step_limit: Steps) -> Span? {
 
 // No more windows are taken at once than have been refused in a row, which limits the work that's
 // wasted on those after a good one.
-fn Specimen.first_kept(edit self, plan: Sweep, step_limit: Steps) -> judge.Kept? {
+fn Specimen.first_kept(
+  edit self,
+  plan: Sweep,
+  step_limit: Steps,
+  on_hang: fn(Steps),
+) -> judge.Kept? {
   proved require plan.end <= @bytes.size
   spec goal = (old self).goal(step_limit)
   claim @is_like(old self)
   claim goal.is_true(result) and result?.change == goal.verdict(plan, 0, plan.window_count())
 
   spacing = snapshots.spacing_for(@setup.reader, @steps)
-  court = Judge {
+  var court = Judge {
     code: @code,
     bytes: @bytes,
     crash: @crash,
@@ -149,21 +158,36 @@ fn Specimen.first_kept(edit self, plan: Sweep, step_limit: Steps) -> judge.Kept?
     caller_count: @setup.caller_count,
     step_limit,
     crowd_limit: min(@quick_limit(), step_limit),
+    watches_for_hang: plan.is_last_check() and not @has_reported_hang,
     core_count: plan.room_in_cuts().clamp(1, @core_count),
   }
 
-  var first = 0
+  var first = 0, has_reported = @has_reported_hang
   while first < plan.window_count() {
     invariant 0 <= first <= plan.window_count() and goal.verdict(plan, 0, first) is none
+    decreases (plan.window_count() - first, @refusals)
 
     is_in_turn = @refusals < patience or plan.room_in_windows() == 0
     count = if is_in_turn { patience } else { min(@refusals, plan.room_in_windows()) }
     end = min(first + count, plan.window_count())
     finding: Finding = if is_in_turn {
-      court.search_in_turn(plan, first, end, edit @help, spacing)
+      court.search_in_turn(plan, first, end, edit @help, spacing, () => {
+        if court.watches_for_hang and not has_reported {
+          has_reported = true
+          on_hang(court.steps_to_crash)
+        }
+      })
     } else {
       @help.saved.extend(@code, @bytes, plan.window(first).start, step_limit, spacing)
       court.search_in_batches(plan, first, end, @help)
+    }
+
+    @effort.add(finding.effort)
+    @has_reported_hang = has_reported
+    if has_reported { court.watches_for_hang = false }
+    if finding.is_unsettled {
+      @refusals = 0
+      continue
     }
 
     proof {
@@ -171,7 +195,6 @@ fn Specimen.first_kept(edit self, plan: Sweep, step_limit: Steps) -> judge.Kept?
       goals.verdicts_join(goal, plan, 0, end, plan.window_count())
     }
 
-    @effort.add(finding.effort)
     if finding.kept is not none { return finding.kept }
     @refusals = min(@refusals + end - first, max_windows_at_once)
     first = end

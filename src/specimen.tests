@@ -14,7 +14,7 @@ fn Specimen.first_cut(
   step_limit: Steps,
 ) -> Span? {
   notes = tracer.trace(setup, @bytes)
-  @take_next(Sweep(notes, @bytes.size, size, style), step_limit)
+  @take_next(Sweep(notes, @bytes.size, size, style), step_limit, _ => {})
 }
 
 test "a cut is kept with its patches, or else nothing changes" {

@@ -17,7 +17,11 @@ pub spec fn Shortcuts.are_of(self, reader: Program, bytes: [u8]) -> Bool {
 }
 
 pub spec fn Judge.has_found(self, finding: Finding, change: Change?) -> Bool {
-  finding.kept?.change == change and @goal().is_true(finding.kept)
+  if finding.is_unsettled {
+    @watches_for_hang and finding.kept is none
+  } else {
+    finding.kept?.change == change and @goal().is_true(finding.kept)
+  }
 }
 
 spec fn Judge.is_true_of(self, change: Change, attempt: Trial, outcome: Outcome?) -> Bool {
