@@ -147,6 +147,7 @@ pub fn Judge.search_in_turn(
   proved require help.are_of(@code.reader, @bytes)
   proved require plan.end <= @bytes.size and end <= plan.window_count()
   claim help.are_of(@code.reader, @bytes) and @has_found(result, @goal().verdict(plan, first, end))
+  claim not result.is_unsettled
 
   var finding = Finding {}, running = List<Running>()
   for index in first..end {
@@ -198,8 +199,10 @@ fn Judge.run_down(
   on_hang: fn(),
 ) {
   proved require help.are_of(@code.reader, @bytes) and @are_true(running) and finding.kept is none
+  proved require not finding.is_unsettled
   spec wanted = @first_running(old running)
   claim help.are_of(@code.reader, @bytes) and @are_true(running) and running.size <= most
+  claim not finding.is_unsettled
   claim if finding.kept is none {
     @first_running(running) == wanted
   } else {
@@ -220,16 +223,28 @@ fn Judge.run_down(
       help.may_survey = false
     }
 
-    spec before = running
-    running.parallel_each((_, edit one) => {
-      invariant running.size == before.size and @are_true(running)
-      invariant every i in 0..running.size { running[i].change == before[i].change }
-
-      one.outcome = @advance(one.change, edit one.attempt, round_work, help)
-    })
-
-    proof same_changes_are_judged_alike(self, before, running)
+    @run_a_round(edit running, help)
   }
+}
+
+// This is apart from `run_down`, since a function with a parallel loop can't be proved if it
+// prints.
+fn Judge.run_a_round(self, edit running: List<Running>, help: Shortcuts) {
+  proved require help.are_of(@code.reader, @bytes) and @are_true(running)
+  proved require every one in running { one.outcome is none }
+  claim @are_true(running) and @first_running(running) == @first_running(old running)
+  claim running.size == (old running).size
+  claim running.is_empty() or running[0].steps_left() < (old running)[0].steps_left()
+
+  spec before = running
+  running.parallel_each((_, edit one) => {
+    invariant running.size == before.size and @are_true(running)
+    invariant every i in 0..running.size { running[i].change == before[i].change }
+
+    one.outcome = @advance(one.change, edit one.attempt, round_work, help)
+  })
+
+  proof same_changes_are_judged_alike(self, before, running)
 }
 
 // Takes the trials that have ended off the list. If one keeps the crash, so are all after it.
@@ -240,6 +255,7 @@ fn Judge.drop_ended(self, edit running: List<Running>, edit finding: Finding, on
     == (@first_running(old running) else (old finding).kept?.change)
   claim running.size < (old running).size or running == old running
   claim every one in running { one.outcome is none }
+  claim finding.is_unsettled == (old finding).is_unsettled
 
   spec all = running
   for done, one in running.take() {

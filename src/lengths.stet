@@ -31,7 +31,7 @@ pub type Lengths {
   pub readonly is_complete: Bool,
 
   // The fields that any one cut lowers have no more bytes than this.
-  pub readonly max_patches: Int,
+  pub readonly max_patches: u32,
 }
   claim @blocks.size == @all.size.ceil_div(lengths_per_block)
 
@@ -63,9 +63,9 @@ pub fn Lengths.count(self) -> Size { @all.size }
 
 // A cut that lowers a field misses it, so one of the cut's two ends is between the field and the
 // far side of its lengths. This adds up the fields that reach each part of the file in that way.
-fn count_patches(ranked: [Length], file_size: Size) -> Int {
+fn count_patches(ranked: [Length], file_size: Size) -> u32 {
   var part_bits = 0
-  while part_bits < 32 and file_size >> part_bits > ranked.size / 16 { part_bits += 1 }
+  while part_bits < 31 and file_size >> part_bits > ranked.size / 16 { part_bits += 1 }
   last_part = file_size >> part_bits
   var rises = List.filled(last_part + 2, 0), first = 0
   for index, length in ranked {
@@ -77,13 +77,13 @@ fn count_patches(ranked: [Length], file_size: Size) -> Int {
     first = index + 1
   }
 
-  var reaching = 0, most = 0
+  var reaching = i128(0), most = i128(0)
   for rise in rises {
     reaching += rise
     most = max(most, reaching)
   }
 
-  2 * most
+  u32(2 * min(most, max_lowered * field.max_width))
 }
 
 // A field whose lengths add up to more than it holds is used again for each row, as a width is.
@@ -113,6 +113,9 @@ pub const max_views = origin.views.size
 
 // Returns the lengths that are in any of the views.
 pub fn in_order_of_start(take views: List<Lengths>) -> List<Length> {
+  claim never panics
+  claim terminates
+
   // The last view's go first, so that no length is in memory twice for long.
   var all = List<Length>()
   while views.pop() is some(view) {

@@ -7,9 +7,11 @@ import ./assembler
 import ./crash { Run, Setup }
 import ./input
 import ./large_files
+import ./lengths
 import ./machine { Steps }
 import ./reducer
 import ./report
+import ./specimen { Hang, Warnings }
 import ./tracer
 
 // Shrinks a file that crashes a reader, and keeps the crash the same.
@@ -65,6 +67,17 @@ fn show_run(setup: Setup, run: Run) -> u8 {
   if run.ending is :crashed(_) { exit_crashed } else { exit_no_crash }
 }
 
+// The lengths are printed a piece at a time, since their text is far larger than they are.
+fn show_notes(take notes: tracer.Notes) {
+  print(report.of_reads(notes.marks))
+  is_complete = notes.views.all(view => view.is_complete)
+  for piece in lengths.in_order_of_start(take notes.views).chunks(1000) {
+    print(report.of_lengths(piece))
+  }
+
+  if not is_complete { print("some lengths were left out\n") }
+}
+
 fn refuse_to_overwrite(out: cli.File, source: cli.File) {
   is_source = io.is_same_file(out.path(), source.path()) catch e { fail unusable("{e}") }
   if is_source { fail unusable("the output would overwrite {source.text()}") }
@@ -98,14 +111,15 @@ fn refuse_if_unwritable(out: cli.File) {
   }
 }
 
-fn warn_of(hang: reducer.Hang) { io.print_error("crashcut: {report.of_hang(hang)}") }
+type StandardError {}
+
+StandardError is Warnings {
+  fn seems_to_hang(self, hang: Hang) { io.print_error("crashcut: {report.of_hang(hang)}") }
+}
 
 fn reduce(setup: Setup, take bytes: List<u8>, out: cli.File) -> u8 {
   original_size = bytes.size
-  best = reducer.reduce(setup, bytes, cores.count(), hang => warn_of(hang)) catch e {
-    return show_run(setup, e.run)
-  }
-
+  best = reducer.reduce(setup, bytes, cores.count()) catch e { return show_run(setup, e.run) }
   io.save_or_print(out.path(), add => add(best.bytes)) catch e { fail output_lost("{e}") }
   print(report.of_crash(setup.reader, best.crash))
   io.print_error(report.of_reduction(original_size, best))
@@ -120,7 +134,9 @@ fn dispatch(options: Options) -> u8 {
       refuse_to_share(out, "/dev/stdout", "standard output")
       refuse_to_share(out, "/dev/stderr", "standard error")
       refuse_if_unwritable(out)
-      reduce(load_setup(options, reader), load_input(file), out)
+      with Warnings = StandardError {} {
+        reduce(load_setup(options, reader), load_input(file), out)
+      }
     }
     :run(reader, file) => {
       setup = load_setup(options, reader)
@@ -130,7 +146,7 @@ fn dispatch(options: Options) -> u8 {
       setup = load_setup(options, reader)
       notes = tracer.trace(setup, load_input(file))
       run = notes.run
-      report.of_notes(notes, piece => print(piece))
+      show_notes(notes)
       show_run(setup, run)
     }
   }

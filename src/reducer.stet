@@ -3,6 +3,7 @@
 // Each sweep goes from the end of the file to its start. That way, a cut doesn't move the bytes
 // that are still to be tried, and what the reader has to run through after it is already small.
 // It also lets one trace and one set of snapshots serve the whole sweep.
+import cost
 import ./crash { Setup }
 import ./goals
 import ./input
@@ -25,21 +26,11 @@ type Survey {
   fruitless: Set<(Size, Style)> = Set(),
 }
 
-// A deletion has used up `max_steps`. These are what the reader takes on the files that crash it.
-pub data Hang { best_steps: Steps, original_steps: Steps }
-
-pub fn ignore_hang(_hang: Hang) {}
-
-// Calls `on_hang` once at most, as soon as a deletion in the last check has used up its steps.
-pub fn reduce(
-  setup: Setup,
-  take bytes: List<u8>,
-  core_count: Size = 1,
-  on_hang: fn(Hang) = ignore_hang,
-) -> Specimen {
+pub fn reduce(setup: Setup, take bytes: List<u8>, core_count: Size = 1) -> Specimen {
   require core_count > 0, bytes.size <= input.max_size
   claim never panics
   claim terminates
+  claim cost.wait_time() <= 0s  // It may print a warning, so `terminates` needs this.
   claim fails == (setup.run(old bytes).ending is not :crashed(_))
   claim if succeeds { setup.run(old bytes).ending == :crashed(result.crash) }
   claim if succeeds { result.bytes.size <= (old bytes).size }
@@ -52,7 +43,6 @@ pub fn reduce(
 
   (original, notes) = specimen.start(setup, bytes, core_count)
   spec first = original
-  original_steps = original.steps
   var best = original, survey: Survey? = Survey { notes }
   loop {
     // The crash is the original's throughout, and the file never grows.
@@ -63,13 +53,7 @@ pub fn reduce(
     if best.bytes.size == size_before { search_blindly(edit best, edit survey) }
 
     // The search only ends once this finds nothing, which is why no single byte can be deleted.
-    if best.bytes.size == size_before {
-      run_sweep(edit best, edit survey, 1, :bare, best_steps => on_hang(Hang {
-        best_steps,
-        original_steps,
-      }))
-    }
-
+    if best.bytes.size == size_before { run_sweep(edit best, edit survey, 1, :bare) }
     if best.bytes.size == size_before { break }
   }
 
@@ -118,13 +102,7 @@ fn search_blindly(edit best: Specimen, edit survey: Survey?) {
   }
 }
 
-fn run_sweep(
-  edit best: Specimen,
-  edit survey: Survey?,
-  size: Size,
-  style: Style,
-  on_hang: fn(Steps) = ignore_steps,
-) {
+fn run_sweep(edit best: Specimen, edit survey: Survey?, size: Size, style: Style) {
   spec is_last = style is :bare and size == 1
 
   require size > if style is :coarse { 1 } else { 0 }
@@ -146,7 +124,7 @@ fn run_sweep(
         goals.each_byte_is_tried(best.goal(best.setup.max_steps), plan, size_before)
       }
 
-      cut = best.take_next(plan, limit_for(style, best), on_hang) else break
+      cut = best.take_next(plan, limit_for(style, best)) else break
       plan.pass(cut)
     }
   }
@@ -156,8 +134,6 @@ fn run_sweep(
     survey = known
   }
 }
-
-fn ignore_steps(_steps: Steps) {}
 
 // The last sweep, of single bytes, mustn't give up on a slow run.
 fn limit_for(style: Style, best: Specimen) -> Steps {

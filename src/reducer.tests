@@ -8,16 +8,21 @@ import ./plain_reducer
 import ./random_formats { Sample }
 import ./random_readers { random_bytes, random_setup }
 import ./random_tables { Count }
+import ./specimen { Warnings }
 
 // Reduces an input, and checks the spec's promises by plain runs on plain copies.
 fn checked_reduction(setup: Setup, original: [u8]) -> List<u8> {
+  earlier_warnings = Warnings.seems_to_hang.calls.size
   best = reduce(setup, original, core_count: 3)
+  warnings = Warnings.seems_to_hang.calls.size - earlier_warnings
+  expect warnings <= 1
   wanted = setup.run(original).ending
   expect wanted == :crashed(best.crash) and setup.run(best.bytes).ending == wanted
   expect best.bytes.size <= original.size
   expect best.bytes == plain_reducer.reduce(setup, original)
   for at in 0..best.bytes.size {
-    expect setup.run(concat([best.bytes[..at], best.bytes[at + 1..]])).ending != wanted
+    ending = setup.run(concat([best.bytes[..at], best.bytes[at + 1..]])).ending
+    expect ending != wanted and (ending is not :out_of_steps or warnings == 1)
   }
 
   best.bytes

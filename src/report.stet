@@ -1,13 +1,10 @@
 // The text that the command prints.
 import ./crash { Crash, Run }
 import ./input { Span }
-import ./lengths
+import ./lengths { Length }
+import ./marks { Marks }
 import ./program { Program }
-import ./reducer { Hang }
-import ./specimen { Specimen }
-import ./tracer { Notes }
-
-const piece_size = 1 << 16
+import ./specimen { Hang, Specimen }
 
 pub fn of_run(reader: Program, run: Run) -> Text {
   proved require if run.ending is :crashed(crash) { crash.is_in(reader) }
@@ -53,26 +50,30 @@ pub fn of_hang(hang: Hang) -> Text {
     + "lower --max-steps."
 }
 
-// Passes on a piece at a time, since the whole text can be far larger than the notes.
-pub fn of_notes<E>(take notes: Notes, print: fn(Str) fails E) {
+pub fn of_reads(marked: Marks) -> Text {
   claim never panics
   claim terminates
 
-  is_complete = notes.views.all(view => view.is_complete)
   var text = ""
-  for span in notes.marks.read_spans() { text.add("read {range(span)}\n") }
-  for length in lengths.in_order_of_start(take notes.views) {
+  for span in marked.read_spans() { text.add("read {range(span)}\n") }
+  text
+}
+
+pub fn of_lengths(found: [Length]) -> Text {
+  claim never panics
+  claim terminates
+
+  var text = ""
+  for length in found {
     field = length.field
     is_plain_byte = field.width == 1 and field.encoding is not :decimal
     encoding = if is_plain_byte { "" } else { " ({field.encoding.description})" }
     unit = if length.unit > 1 { " in units of {length.unit}" } else { "" }
     measured = Span { start: length.start, end: length.end }
     text.add("length {range(field.span())}{encoding} counts {range(measured)}{unit}\n")
-    if text.size >= piece_size { print(replace(edit text, "")) }
   }
 
-  if not is_complete { text.add("some lengths were left out\n") }
-  print(text)
+  text
 }
 
 fn range(span: Span) -> Text {

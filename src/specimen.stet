@@ -18,6 +18,14 @@ const patience = 32
 
 const max_windows_at_once = 16_384
 
+// The steps that the reader takes to crash on the best input so far, and on the original.
+pub data Hang { best_steps: Steps, original_steps: Steps }
+
+pub port Warnings {
+  // A deletion in the last check has just used up its steps. A search says so once at most.
+  seems_to_hang(hang: Hang)
+}
+
 pub type Specimen {
   pub readonly setup: read Setup,
   pub readonly bytes: List<u8>,
@@ -25,6 +33,7 @@ pub type Specimen {
 
   // How long the reader takes to crash on these bytes.
   pub readonly steps: Steps,
+  original_steps: Steps,
   code: Code,
   help: Shortcuts,
   core_count: Size,
@@ -55,7 +64,19 @@ pub fn start(setup: Setup, take bytes: List<u8>, core_count: Size) -> (Specimen,
   :crashed(crash) = run.ending else fail NoCrash { run }
   code = compiled.compile(setup.reader)
   help = Shortcuts { saved }
-  (Specimen { setup, bytes, crash, steps: run.steps, code, help, core_count }, notes)
+  (
+    Specimen {
+      setup,
+      bytes,
+      crash,
+      steps: run.steps,
+      original_steps: run.steps,
+      code,
+      help,
+      core_count,
+    },
+    notes,
+  )
 }
 
 // Traces the reader on these bytes, and keeps the snapshots that come with that.
@@ -96,10 +117,7 @@ pub spec fn Specimen.goal(self, step_limit: Int) -> Goal {
 
 // Makes the first of a sweep's changes with which the reader crashes in the same way, within the
 // limit. Returns its cut, or none if they're all refused.
-//
-// The first time that a trial of the last check uses up its steps, this calls `on_hang` with the
-// steps that the reader takes on these bytes.
-pub fn Specimen.take_next(edit self, plan: Sweep, step_limit: Steps, on_hang: fn(Steps)) -> Span? {
+pub fn Specimen.take_next(edit self, plan: Sweep, step_limit: Steps) -> Span? {
   require step_limit <= @setup.max_steps
   proved require plan.end <= @bytes.size
   spec wanted = (old self).goal(step_limit).verdict(plan, 0, plan.window_count())
@@ -111,7 +129,7 @@ pub fn Specimen.take_next(edit self, plan: Sweep, step_limit: Steps, on_hang: fn
   claim result == wanted?.cut
     and if wanted is some(change) { @bytes == input.changed(old @bytes, change) }
 
-  kept = try @first_kept(plan, step_limit, on_hang)
+  kept = try @first_kept(plan, step_limit)
   spec (bytes, help, unchanged) = (@bytes, @help, kept.change.unchanged())
   proof {
     runs.more_steps_end_alike(
@@ -138,12 +156,7 @@ pub fn Specimen.take_next(edit self, plan: Sweep, step_limit: Steps, on_hang: fn
 
 // No more windows are taken at once than have been refused in a row, which limits the work that's
 // wasted on those after a good one.
-fn Specimen.first_kept(
-  edit self,
-  plan: Sweep,
-  step_limit: Steps,
-  on_hang: fn(Steps),
-) -> judge.Kept? {
+fn Specimen.first_kept(edit self, plan: Sweep, step_limit: Steps) -> judge.Kept? {
   proved require plan.end <= @bytes.size
   spec goal = (old self).goal(step_limit)
   claim @is_like(old self)
@@ -162,6 +175,7 @@ fn Specimen.first_kept(
     core_count: plan.room_in_cuts().clamp(1, @core_count),
   }
 
+  hang = Hang { best_steps: @steps, original_steps: @original_steps }
   var first = 0, has_reported = @has_reported_hang
   while first < plan.window_count() {
     invariant 0 <= first <= plan.window_count() and goal.verdict(plan, 0, first) is none
@@ -174,7 +188,7 @@ fn Specimen.first_kept(
       court.search_in_turn(plan, first, end, edit @help, spacing, () => {
         if court.watches_for_hang and not has_reported {
           has_reported = true
-          on_hang(court.steps_to_crash)
+          Warnings.seems_to_hang(hang)
         }
       })
     } else {

@@ -14,7 +14,7 @@ fn Specimen.first_cut(
   step_limit: Steps,
 ) -> Span? {
   notes = tracer.trace(setup, @bytes)
-  @take_next(Sweep(notes, @bytes.size, size, style), step_limit, _ => {})
+  @take_next(Sweep(notes, @bytes.size, size, style), step_limit)
 }
 
 test "a cut is kept with its patches, or else nothing changes" {

@@ -74,7 +74,7 @@ pub fn Sweep.window_count(self) -> Size {
 
 // How many cuts' changes there's room for at one time.
 pub fn Sweep.room_in_cuts(self) -> Size {
-  patches = if @style is :bare { 0 } else { @notes.views.sum(view => view.max_patches) }
+  patches = if @style is :bare { 0 } else { @notes.views.sum(view => Int(view.max_patches)) }
   max_patches_at_once / max(patches, 1)
 }
 

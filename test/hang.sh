@@ -2,7 +2,7 @@
 # Checks that the built program, $PROGRAM, warns of a hang at once, and not when the check is over.
 set -eu
 
-# Each of the 5,000 deletions takes a billion steps, which is minutes in all on any machine.
+# Each of the 1,000 deletions takes a billion steps, so the search goes on long after the warning.
 cat > fields.asm <<'END'
 field:
   mov r1, 0
@@ -12,10 +12,10 @@ eof:
   add r2, r2, 1
   jne r1, ',', field
   add r4, r4, 1
-  jlt r4, 5000, field
+  jlt r4, 1000, field
   abort
 END
-head -c 5000 /dev/zero | tr '\0' , > row
+head -c 1000 /dev/zero | tr '\0' , > row
 echo earlier > small
 
 mkfifo err
@@ -23,7 +23,7 @@ timeout 120 "$PROGRAM" reduce fields.asm row --out small 2> err &
 read -r line < err || line=nothing
 kill $! || true
 wait
-echo "$line" | grep -q 'seems to hang.* 35,001 steps' || { echo "it printed $line"; exit 1; }
+echo "$line" | grep -q 'seems to hang.* 7,001 steps' || { echo "it printed $line"; exit 1; }
 
 # The search was stopped, so the file is as it was, and nothing is left beside it.
 [ "$(cat small)" = earlier ]
