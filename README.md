@@ -43,9 +43,9 @@ used, and 3 if output was lost.
 
 The result is one that no single deletion improves, and may not be the smallest possible. Checksums
 aren't recomputed, so bytes that the reader verifies with one tend to stay. So do those under a length
-that the trace misses: one whose digits are in another base than ten, or some of those in a product of
-four or more fields. Lowered digits begin with zeros, so a reader that refuses those may keep most of its
-file.
+that the trace misses: one whose digits are in another base than ten, one that's decoded with `xor` or a
+table, or some of those in a product of four or more fields. Lowered digits begin with zeros, so a reader
+that refuses those may keep most of its file.
 
 ## Why it's fast
 src/machine.stet is the plain machine, which runs one instruction at a time. Each of these only saves
@@ -71,7 +71,11 @@ time.
 | 1 MB that overflows a table   | 16,392 bytes | 0.05 s | 13 MB  |
 | 1 MB of chunks with checksums | 3,081 bytes  | 0.2 s  | 13 MB  |
 
-The whole file is held in memory, and so is each use of a length, which can take far more than the file.
+The whole file is held in memory, with up to a few bytes for each read. Lengths take at most 500 MB more,
+whatever the reader. Past about six million of them, a trace keeps the long ones and a sample of the short
+ones (src/collector.stet), and `trace` says `some lengths were left out`. That's enough for a 300 MB sound
+of 4-byte blocks, but a count of that many items of differing sizes may then not be lowered.
+
 These are slow:
 - A large result that the reader has to read all of. The time grows with the square of its size.
 - Deep nesting that has to stay balanced, even if the result is tiny. 16,000 levels take 30 s.
@@ -84,7 +88,8 @@ The proofs are about src/model.stet, which says what each instruction does, as M
 It shares no code with the machines. "Crashes" always means within `--max-steps`, and when run from the
 first instruction.
 
-**Proved,** for any reader, input, options and number of cores:
+**Proved,** for any reader, input, options and number of cores, whichever lengths are found, lowered or left
+out:
 - The result crashes the reader in the same way as the original: the same kind of fault, instruction and
   nearest callers. That's the crash that the search reports. An input is refused exactly when it doesn't
   crash the reader.
@@ -99,7 +104,7 @@ first instruction.
   altered, and a trial sees the same bytes as the edited file would have.
 - Assembling a reader, running it, tracing it, reducing an input and making the reports never panic, and
   always end. So no count of steps overflows, and nor does the tracer. This says nothing of how long they
-  take, or of running out of memory.
+  take, or of running out of memory, and it assumes that printing the warning of a hang ends.
 
 The claims to read first are on `reduce` (src/reducer.stet) and `take_next` (src/specimen.stet). The
 lemmas are in src/proofs/, src/runs.stet and src/moves.stet. proofs/found/ only saves the prover time.
@@ -114,7 +119,10 @@ nothing.
   lowered, and which of two patches for one byte counts. A slip there could give a larger or a slower
   result, but not a wrong one.
 - That the result is small. The proofs would allow a file to stay whole, if no single byte of it can go.
-  Generated files of like rows have to come down to three rows at most.
+  Generated files of like rows have to come down to three rows at most, and those with a length in digits
+  or a product of fields to the best result.
+- That lengths take at most 500 MB. slow/memory.py measures seven kinds of file that strain that.
+- That the warning of a hang is given once, at once, and not for a run that's only slow.
 - That the trace and the whole search's result are those of a plain tracer and a plain search, which are
   kept in the tests, on any number of cores. This is tested on small generated readers, and on generated
   formats whose runs take over 80,000 steps, where all of the shortcuts meet in one search.
@@ -122,6 +130,8 @@ nothing.
   printed is what the search found, the exit codes, and that those parts don't panic.
 - The text of the reports.
 - That the reader and the original are never overwritten, and the output is saved whole or not at all,
-  with nothing else mixed in. package.stet also keeps the command from changing any file but `--out`.
+  with nothing else mixed in, and that a bad `--out` is refused first, leaving nothing behind.
+  package.stet also keeps the command from changing any file but `--out`.
 
-test/run.sh reduces files of up to 100 MB, of each kind above, and slow/largest.sh one of 4 GB.
+test/run.sh reduces files of up to 100 MB, of each kind above, test/many_lengths.sh one with too many
+lengths to keep, and slow/largest.sh one of 4 GB.
