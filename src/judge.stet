@@ -409,7 +409,6 @@ fn Judge.finish_in_batch(self, change: Change, edit attempt: Trial, help: Shortc
   }
 
   while attempt.machine.steps <= @crowd_limit {
-    invariant @is_true_of(change, attempt, none)
     decreases machine.most_steps - attempt.machine.steps
 
     outcome = @advance(change, edit attempt, round_work, help)

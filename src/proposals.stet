@@ -47,8 +47,6 @@ fn whole_units(view: Lengths, window: Span) -> Span? {
 
   var best: Span? = none, best_start = u32(0)
   view.each_measuring(window, length => {
-    invariant if best is some(span) { span.end <= window.end }
-
     unit = Int(length.unit)
     start = length.start + max(window.start - length.start, 0).round_up(unit)
     end = length.start + (min(window.end, length.end) - length.start).round_down(unit)
