@@ -104,9 +104,9 @@ out:
   altered, and a trial sees the same bytes as the edited file would have.
 - Assembling a reader, running it, tracing it, reducing an input and making the reports never panic, and
   always end. So no count of steps overflows, and nor does the tracer. This says nothing of how long they
-  take, or of running out of memory, and it assumes that printing the warning of a hang ends.
+  take, or of running out of memory.
 
-The claims to read first are on `reduce` (src/reducer.stet) and `take_next` (src/specimen.stet). The
+The claims to read first are on `reduce` (src/reducer.stet), whose three steps the command takes, and `take_next` (src/specimen.stet). The
 lemmas are in src/proofs/, src/runs.stet and src/moves.stet. proofs/found/ only saves the prover time.
 
 **Checked on every reduction,** though it's also proved: the result is run from the start on the plain

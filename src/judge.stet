@@ -46,7 +46,7 @@ pub data Finding {
   kept: Kept? = none,
   effort: Effort = Effort {},
 
-  // A batch met a trial that may hang, so its windows still have to be searched in turn.
+  // The search stopped early, at a trial that has used up its steps or, in a batch, that may do so.
   is_unsettled: Bool = false,
 }
 
@@ -79,7 +79,8 @@ pub data Judge {
   // A crowd can't tell that it's stuck, so it may be stopped sooner.
   crowd_limit: Steps,
 
-  // A batch can't report a hang at once. So if that's wanted, it runs nothing past `crowd_limit`.
+  // Whether to stop at the first trial that uses up its steps. The cores of a batch can't stop each
+  // other, so a batch then runs nothing past `crowd_limit`.
   watches_for_hang: Bool,
   core_count: Size,
 } where bytes.size <= input.max_size and core_count > 0
@@ -132,8 +133,7 @@ fn Judge.is_the_crash(self, kind: FaultKind, address: u32, calls: [u32]) -> Bool
 type Running { change: Change, attempt: Trial, outcome: Outcome? = none }
 
 // This suits windows of which one is likely to have a good cut. Changes are planned one at a time,
-// and only those whose trials turn out to be long are run side by side. It calls `on_hang` as
-// soon as one has used up its steps.
+// and only those whose trials turn out to be long are run side by side.
 pub fn Judge.search_in_turn(
   self,
   plan: Sweep,
@@ -141,13 +141,11 @@ pub fn Judge.search_in_turn(
   end: Size,
   edit help: Shortcuts,
   spacing: Steps,
-  on_hang: fn(),
 ) -> Finding {
   require spacing > 0
   proved require help.are_of(@code.reader, @bytes)
   proved require plan.end <= @bytes.size and end <= plan.window_count()
   claim help.are_of(@code.reader, @bytes) and @has_found(result, @goal().verdict(plan, first, end))
-  claim not result.is_unsettled
 
   var finding = Finding {}, running = List<Running>()
   for index in first..end {
@@ -170,7 +168,8 @@ pub fn Judge.search_in_turn(
         var attempt = @begin(change, help)
         outcome = @advance(change, edit attempt, short_work, help)
         running.push(Running { change, attempt, outcome })
-        @run_down(edit running, @core_count - 1, edit finding, edit help, on_hang)
+        @run_down(edit running, @core_count - 1, edit finding, edit help)
+        if finding.is_unsettled { return finding }
         if finding.kept is not none {
           proof {
             goals.first_good_of_both(@goal(), planned[..done + 1], planned[done + 1..])
@@ -184,7 +183,7 @@ pub fn Judge.search_in_turn(
     }
   }
 
-  @run_down(edit running, 0, edit finding, edit help, on_hang)
+  @run_down(edit running, 0, edit finding, edit help)
   finding
 }
 
@@ -196,15 +195,13 @@ fn Judge.run_down(
   most: Size,
   edit finding: Finding,
   edit help: Shortcuts,
-  on_hang: fn(),
 ) {
   proved require help.are_of(@code.reader, @bytes) and @are_true(running) and finding.kept is none
   proved require not finding.is_unsettled
   spec wanted = @first_running(old running)
-  claim help.are_of(@code.reader, @bytes) and @are_true(running) and running.size <= most
-  claim not finding.is_unsettled
-  claim if finding.kept is none {
-    @first_running(running) == wanted
+  claim help.are_of(@code.reader, @bytes) and @are_true(running)
+  claim if finding.kept is none and not finding.is_unsettled {
+    @first_running(running) == wanted and running.size <= most
   } else {
     @has_found(finding, wanted)
   }
@@ -214,48 +211,38 @@ fn Judge.run_down(
       and @are_true(running)
       and @goal().is_true(finding.kept)
     invariant (@first_running(running) else finding.kept?.change) == wanted
+    invariant not finding.is_unsettled
     decreases (running.size, running.first()?.steps_left() else 0)
 
-    @drop_ended(edit running, edit finding, on_hang)
+    @drop_ended(edit running, edit finding)
+    if finding.is_unsettled { return }
     if running.size <= (if finding.kept is none { most } else { 0 }) { return }
     if help.may_survey and running.any(one => one.attempt.steps_run() > @steps_to_crash / 16) {
       help.known = Legs.of_run(@code, @bytes, help.saved, @steps_to_crash)
       help.may_survey = false
     }
 
-    @run_a_round(edit running, help)
+    spec before = running
+    running.parallel_each((_, edit one) => {
+      invariant running.size == before.size and @are_true(running)
+      invariant every i in 0..running.size { running[i].change == before[i].change }
+
+      one.outcome = @advance(one.change, edit one.attempt, round_work, help)
+    })
+
+    proof same_changes_are_judged_alike(self, before, running)
   }
 }
 
-// This is apart from `run_down`, since a function with a parallel loop can't be proved if it
-// prints.
-fn Judge.run_a_round(self, edit running: List<Running>, help: Shortcuts) {
-  proved require help.are_of(@code.reader, @bytes) and @are_true(running)
-  proved require every one in running { one.outcome is none }
-  claim @are_true(running) and @first_running(running) == @first_running(old running)
-  claim running.size == (old running).size
-  claim running.is_empty() or running[0].steps_left() < (old running)[0].steps_left()
-
-  spec before = running
-  running.parallel_each((_, edit one) => {
-    invariant running.size == before.size and @are_true(running)
-    invariant every i in 0..running.size { running[i].change == before[i].change }
-
-    one.outcome = @advance(one.change, edit one.attempt, round_work, help)
-  })
-
-  proof same_changes_are_judged_alike(self, before, running)
-}
-
 // Takes the trials that have ended off the list. If one keeps the crash, so are all after it.
-fn Judge.drop_ended(self, edit running: List<Running>, edit finding: Finding, on_hang: fn()) {
+fn Judge.drop_ended(self, edit running: List<Running>, edit finding: Finding) {
   proved require @are_true(running) and @goal().is_true(finding.kept)
   claim @are_true(running) and @goal().is_true(finding.kept)
   claim (@first_running(running) else finding.kept?.change)
     == (@first_running(old running) else (old finding).kept?.change)
   claim running.size < (old running).size or running == old running
   claim every one in running { one.outcome is none }
-  claim finding.is_unsettled == (old finding).is_unsettled
+  claim if finding.is_unsettled { @watches_for_hang or (old finding).is_unsettled }
 
   spec all = running
   for done, one in running.take() {
@@ -269,7 +256,7 @@ fn Judge.drop_ended(self, edit running: List<Running>, edit finding: Finding, on
     }
 
     finding.count(one.attempt)
-    if outcome is :out_of_steps { on_hang() }
+    if @watches_for_hang and outcome is :out_of_steps { finding.is_unsettled = true }
     if @keeps(one.attempt, outcome) {
       proof first_running_stays(self, all, done + 1)
       finding.kept = Kept { change: one.change, steps: one.attempt.machine.steps }

@@ -11,7 +11,6 @@ import ./lengths
 import ./machine { Steps }
 import ./reducer
 import ./report
-import ./specimen { Hang, Warnings }
 import ./tracer
 
 // Shrinks a file that crashes a reader, and keeps the crash the same.
@@ -111,15 +110,15 @@ fn refuse_if_unwritable(out: cli.File) {
   }
 }
 
-type StandardError {}
-
-StandardError is Warnings {
-  fn seems_to_hang(self, hang: Hang) { io.print_error("crashcut: {report.of_hang(hang)}") }
-}
-
 fn reduce(setup: Setup, take bytes: List<u8>, out: cli.File) -> u8 {
   original_size = bytes.size
-  best = reducer.reduce(setup, bytes, cores.count()) catch e { return show_run(setup, e.run) }
+  var search = reducer.start(setup, bytes, cores.count()) catch e { return show_run(setup, e.run) }
+  original_steps = search.best.steps
+  if search.run_until_hang() {
+    io.print_error("crashcut: {report.of_hang(search.best.steps, original_steps)}")
+  }
+
+  best = search.finish()
   io.save_or_print(out.path(), add => add(best.bytes)) catch e { fail output_lost("{e}") }
   print(report.of_crash(setup.reader, best.crash))
   io.print_error(report.of_reduction(original_size, best))
@@ -134,9 +133,7 @@ fn dispatch(options: Options) -> u8 {
       refuse_to_share(out, "/dev/stdout", "standard output")
       refuse_to_share(out, "/dev/stderr", "standard error")
       refuse_if_unwritable(out)
-      with Warnings = StandardError {} {
-        reduce(load_setup(options, reader), load_input(file), out)
-      }
+      reduce(load_setup(options, reader), load_input(file), out)
     }
     :run(reader, file) => {
       setup = load_setup(options, reader)

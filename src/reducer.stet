@@ -3,10 +3,9 @@
 // Each sweep goes from the end of the file to its start. That way, a cut doesn't move the bytes
 // that are still to be tried, and what the reader has to run through after it is already small.
 // It also lets one trace and one set of snapshots serve the whole sweep.
-import cost
 import ./crash { Setup }
 import ./goals
-import ./input
+import ./input { Span }
 import ./machine { Steps }
 import ./specimen { Specimen }
 import ./sweep { Style, Sweep }
@@ -26,11 +25,20 @@ type Survey {
   fruitless: Set<(Size, Style)> = Set(),
 }
 
+// A search can stop at a hang, so that its caller can say so, and then go on as if it hadn't.
+pub type Search { pub readonly best: Specimen, survey: Survey?, stage: Stage = :sweeping }
+  claim is_up_to_date(@survey, @best) and if @stage is :done { needs_each_byte(@best) }
+
+type Stage =
+  | sweeping
+  | checking(end: Size)  // The last check stopped here, after it had made a cut.
+  | done
+
+// The whole search. The command takes the same steps, and warns of a hang between them.
 pub fn reduce(setup: Setup, take bytes: List<u8>, core_count: Size = 1) -> Specimen {
   require core_count > 0, bytes.size <= input.max_size
   claim never panics
   claim terminates
-  claim cost.wait_time() <= 0s  // It may print a warning, so `terminates` needs this.
   claim fails == (setup.run(old bytes).ending is not :crashed(_))
   claim if succeeds { setup.run(old bytes).ending == :crashed(result.crash) }
   claim if succeeds { result.bytes.size <= (old bytes).size }
@@ -41,27 +49,70 @@ pub fn reduce(setup: Setup, take bytes: List<u8>, core_count: Size = 1) -> Speci
     }
   }
 
-  (original, notes) = specimen.start(setup, bytes, core_count)
-  spec first = original
-  var best = original, survey: Survey? = Survey { notes }
-  loop {
-    // The crash is the original's throughout, and the file never grows.
-    invariant is_no_worse(best, first) and is_up_to_date(survey, best)
+  var search = start(setup, bytes, core_count)
+  _ = search.run_until_hang()
+  search.finish()
+}
 
-    size_before = best.bytes.size
-    sweep_all_sizes(edit best, edit survey)
-    if best.bytes.size == size_before { search_blindly(edit best, edit survey) }
-
-    // The search only ends once this finds nothing, which is why no single byte can be deleted.
-    if best.bytes.size == size_before { run_sweep(edit best, edit survey, 1, :bare) }
-    if best.bytes.size == size_before { break }
+pub fn start(setup: Setup, take bytes: List<u8>, core_count: Size) -> Search {
+  require core_count > 0, bytes.size <= input.max_size
+  claim fails == (setup.run(old bytes).ending is not :crashed(_))
+  claim if succeeds { setup.run(old bytes).ending == :crashed(result.best.crash) }
+  claim if succeeds {
+    result.best.setup == setup and result.best.bytes == old bytes
   }
 
-  if setup.run(best.bytes).ending != :crashed(best.crash) {
+  (best, notes) = specimen.start(setup, bytes, core_count)
+  Search { best, survey: Survey { notes } }
+}
+
+// Returns whether it stopped because a deletion in the last check has just used up its steps.
+pub fn Search.run_until_hang(edit self) -> Bool {
+  claim is_no_worse(@best, old @best)
+
+  if @stage is :sweeping {
+    @stage = go_on(edit @best, edit @survey, stops_at_hang: true)
+  }
+
+  @stage is not :done
+}
+
+pub fn Search.finish(take self) -> Specimen {
+  claim is_no_worse(result, old @best) and needs_each_byte(result)
+
+  Search { best: stopped, survey: known, stage } = take self
+  var best = stopped, survey = known
+  if stage is :checking(end) { _ = run_sweep(edit best, edit survey, 1, :bare, end: end) }
+  if stage is not :done { _ = go_on(edit best, edit survey, stops_at_hang: false) }
+  if best.setup.run(best.bytes).ending != :crashed(best.crash) {
     panic("the reduced input doesn't repeat the crash when it's run from the start")
   }
 
   best
+}
+
+// Going on after a hang costs little, since the survey knows which sweeps have found nothing.
+fn go_on(edit best: Specimen, edit survey: Survey?, stops_at_hang: Bool) -> Stage {
+  proved require is_up_to_date(survey, best)
+  claim is_no_worse(best, old best) and is_up_to_date(survey, best)
+  claim if result is :done { needs_each_byte(best) } else { stops_at_hang }
+
+  loop {
+    // The crash is the original's throughout, and the file never grows.
+    invariant is_no_worse(best, old best) and is_up_to_date(survey, best)
+
+    size_before = best.bytes.size
+    sweep_all_sizes(edit best, edit survey)
+    if best.bytes.size == size_before { search_blindly(edit best, edit survey) }
+    if best.bytes.size < size_before { continue }
+
+    // The search only ends once this finds nothing, which is why no single byte can be deleted.
+    if run_sweep(edit best, edit survey, 1, :bare, stops_at_hang) is some(end) {
+      return if best.bytes.size == size_before { :sweeping } else { :checking(end) }
+    }
+
+    if best.bytes.size == size_before { return :done }
+  }
 }
 
 spec fn needs_each_byte(best: Specimen) -> Bool {
@@ -83,7 +134,7 @@ fn sweep_all_sizes(edit best: Specimen, edit survey: Survey?) {
   var size = best.bytes.size
   while size > 0 {
     is_fine = size <= fine_size
-    run_sweep(edit best, edit survey, size, if is_fine { :fine } else { :coarse })
+    _ = run_sweep(edit best, edit survey, size, if is_fine { :fine } else { :coarse })
     size = min(if is_fine { size - 1 } else { max(size / 2, fine_size) }, best.bytes.size)
   }
 }
@@ -97,24 +148,37 @@ fn search_blindly(edit best: Specimen, edit survey: Survey?) {
   size_before = best.bytes.size
   largest = min(blind_search_steps / (size_before + 1) / (best.steps + 1000), size_before)
   for size in reverse fine_size + 1..largest + 1 {
-    run_sweep(edit best, edit survey, size, :fine)
+    _ = run_sweep(edit best, edit survey, size, :fine)
     if best.bytes.size < size_before { return }
   }
 }
 
-fn run_sweep(edit best: Specimen, edit survey: Survey?, size: Size, style: Style) {
-  spec is_last = style is :bare and size == 1
+// Sweeps back from `end`, or the file's end. If it stops at a hang, it returns where it had got to.
+fn run_sweep(
+  edit best: Specimen,
+  edit survey: Survey?,
+  size: Size,
+  style: Style,
+  stops_at_hang: Bool = false,
+  end: Size? = none,
+) -> Size? {
+  spec is_last = style is :bare and size == 1 and end is none
 
   require size > if style is :coarse { 1 } else { 0 }
   proved require is_up_to_date(survey, best)
 
   claim is_no_worse(best, old best) and is_up_to_date(survey, best)
-  claim if is_last and best.bytes.size == (old best).bytes.size { needs_each_byte(best) }
+  claim if result is not none { stops_at_hang }
+  claim if is_last and result is none and best.bytes.size == (old best).bytes.size {
+    needs_each_byte(best)
+  }
 
   var known = survey.take() else Survey { notes: best.trace() }
   size_before = best.bytes.size
+  var stopped_at: Size? = none
   if style is :bare or not known.fruitless.has((size, style)) {
     var plan = Sweep(known.notes, size_before, size, style)
+    if end is some(at) and at < size_before { plan.pass(Span { start: at, end: at }) }
     loop {
       invariant is_no_worse(best, old best) and plan.end <= best.bytes.size
       invariant if is_last and best.bytes.size == size_before { plan.tries_each_byte(size_before) }
@@ -124,7 +188,12 @@ fn run_sweep(edit best: Specimen, edit survey: Survey?, size: Size, style: Style
         goals.each_byte_is_tried(best.goal(best.setup.max_steps), plan, size_before)
       }
 
-      cut = best.take_next(plan, limit_for(style, best)) else break
+      next = best.take_next(plan, limit_for(style, best), stops_at_hang) catch _ {
+        stopped_at = plan.end
+        break
+      }
+
+      cut = next else break
       plan.pass(cut)
     }
   }
@@ -133,6 +202,8 @@ fn run_sweep(edit best: Specimen, edit survey: Survey?, size: Size, style: Style
     known.fruitless.add((size, style))
     survey = known
   }
+
+  stopped_at
 }
 
 // The last sweep, of single bytes, mustn't give up on a slow run.

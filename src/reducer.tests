@@ -8,21 +8,19 @@ import ./plain_reducer
 import ./random_formats { Sample }
 import ./random_readers { random_bytes, random_setup }
 import ./random_tables { Count }
-import ./specimen { Warnings }
 
 // Reduces an input, and checks the spec's promises by plain runs on plain copies.
 fn checked_reduction(setup: Setup, original: [u8]) -> List<u8> {
-  earlier_warnings = Warnings.seems_to_hang.calls.size
-  best = reduce(setup, original, core_count: 3)
-  warnings = Warnings.seems_to_hang.calls.size - earlier_warnings
-  expect warnings <= 1
+  var search = start(setup, original, core_count: 3)
+  has_hung = search.run_until_hang()
+  best = search.finish()
   wanted = setup.run(original).ending
   expect wanted == :crashed(best.crash) and setup.run(best.bytes).ending == wanted
   expect best.bytes.size <= original.size
   expect best.bytes == plain_reducer.reduce(setup, original)
   for at in 0..best.bytes.size {
     ending = setup.run(concat([best.bytes[..at], best.bytes[at + 1..]])).ending
-    expect ending != wanted and (ending is not :out_of_steps or warnings == 1)
+    expect ending != wanted and (ending is not :out_of_steps or has_hung)
   }
 
   best.bytes
@@ -65,6 +63,16 @@ test "a cut that makes the reader hang is refused" {
 test "a byte goes even if the crash takes far longer without it" {
   reader = "jshort 1, slow | bad: abort | slow: add r1, r1, 1 | jlt r1, 20000, slow | jmp bad"
   expect reduced(reader, "a") == ""
+}
+
+// Only the last check waits long enough to delete the "c". It hangs without the "b", and goes on to
+// delete the "a". If the search began again at the hang, it would be left with "ab".
+test "stopping at a hang doesn't change which cuts are kept" {
+  reader = "size r1 | jeq r1, 5, bad | read16be r2 | jeq r1, 2, two | jne r2, 0x7879, no"
+    + " | read8 r3 | jeq r1, 4, four | jeq r3, 'b', bad | spin: jmp spin"
+    + " | two: jeq r2, 0x6162, bad | no: halt | four: read8 r4 | jne r4, 'b', no"
+    + " | wait: add r7, r7, 1 | jlt r7, 20000, wait | bad: abort"
+  expect reduced(reader, "xyabc") == "xyb"
 }
 
 // Aborts if the input ends with a "!" just where the reader has got to.

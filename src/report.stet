@@ -4,7 +4,7 @@ import ./input { Span }
 import ./lengths { Length }
 import ./marks { Marks }
 import ./program { Program }
-import ./specimen { Hang, Specimen }
+import ./specimen { Specimen }
 
 pub fn of_run(reader: Program, run: Run) -> Text {
   proved require if run.ending is :crashed(crash) { crash.is_in(reader) }
@@ -41,12 +41,12 @@ pub fn of_reduction(original_size: Size, best: Specimen) -> Text {
 }
 
 // The original's steps are given too, since --max-steps has to allow for those.
-pub fn of_hang(hang: Hang) -> Text {
+pub fn of_hang(best_steps: Int, original_steps: Int) -> Text {
   claim never panics
   claim terminates
 
   "the reader seems to hang when a byte is deleted. The best file so far takes "
-    + "{counted(hang.best_steps, "step")} (the original {with_commas(hang.original_steps)}), so try a "
+    + "{counted(best_steps, "step")} (the original {with_commas(original_steps)}), so try a "
     + "lower --max-steps."
 }
 

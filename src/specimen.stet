@@ -18,14 +18,6 @@ const patience = 32
 
 const max_windows_at_once = 16_384
 
-// The steps that the reader takes to crash on the best input so far, and on the original.
-pub data Hang { best_steps: Steps, original_steps: Steps }
-
-pub port Warnings {
-  // A deletion in the last check has just used up its steps. A search says so once at most.
-  seems_to_hang(hang: Hang)
-}
-
 pub type Specimen {
   pub readonly setup: read Setup,
   pub readonly bytes: List<u8>,
@@ -33,14 +25,12 @@ pub type Specimen {
 
   // How long the reader takes to crash on these bytes.
   pub readonly steps: Steps,
-  original_steps: Steps,
   code: Code,
   help: Shortcuts,
   core_count: Size,
 
   // How many windows have been tried since the last cut was made.
   refusals: Size = 0,
-  has_reported_hang: Bool = false,
   pub readonly effort: Effort = Effort {},
 }
   // Whatever cuts have been kept, a run from the start on these bytes crashes in this way.
@@ -49,6 +39,9 @@ pub type Specimen {
   claim @bytes.size <= input.max_size and @core_count > 0
 
 pub data NoCrash { run: Run }
+
+// A trial has used up its steps.
+pub data Hang {}
 
 // Also returns the notes from the run that found the crash.
 pub fn start(setup: Setup, take bytes: List<u8>, core_count: Size) -> (Specimen, Notes) {
@@ -64,19 +57,7 @@ pub fn start(setup: Setup, take bytes: List<u8>, core_count: Size) -> (Specimen,
   :crashed(crash) = run.ending else fail NoCrash { run }
   code = compiled.compile(setup.reader)
   help = Shortcuts { saved }
-  (
-    Specimen {
-      setup,
-      bytes,
-      crash,
-      steps: run.steps,
-      original_steps: run.steps,
-      code,
-      help,
-      core_count,
-    },
-    notes,
-  )
+  (Specimen { setup, bytes, crash, steps: run.steps, code, help, core_count }, notes)
 }
 
 // Traces the reader on these bytes, and keeps the snapshots that come with that.
@@ -116,20 +97,31 @@ pub spec fn Specimen.goal(self, step_limit: Int) -> Goal {
 }
 
 // Makes the first of a sweep's changes with which the reader crashes in the same way, within the
-// limit. Returns its cut, or none if they're all refused.
-pub fn Specimen.take_next(edit self, plan: Sweep, step_limit: Steps) -> Span? {
+// limit. Returns its cut, or none if they're all refused. If it's to stop at a hang, it fails as
+// soon as it meets one, with no change made.
+pub fn Specimen.take_next(
+  edit self,
+  plan: Sweep,
+  step_limit: Steps,
+  stops_at_hang: Bool = false,
+) -> Span? {
   require step_limit <= @setup.max_steps
   proved require plan.end <= @bytes.size
   spec wanted = (old self).goal(step_limit).verdict(plan, 0, plan.window_count())
   claim @crash == old @crash and @setup == old @setup and @setup.gives(@bytes, @crash)
-  claim @bytes.size == (old @bytes).size - (result?.size() else 0)
-  claim if result is some(cut) { cut.is_cut_of((old @bytes).size) } else { @bytes == old @bytes }
+  claim if fails { stops_at_hang and @bytes == old @bytes }
+  claim if succeeds { @bytes.size == (old @bytes).size - (result?.size() else 0) }
+  claim if succeeds {
+    if result is some(cut) { cut.is_cut_of((old @bytes).size) } else { @bytes == old @bytes }
+  }
 
   // It's the change that plain runs would choose, one at a time, whatever shortcuts it takes.
-  claim result == wanted?.cut
-    and if wanted is some(change) { @bytes == input.changed(old @bytes, change) }
+  claim if succeeds {
+    result == wanted?.cut
+      and if wanted is some(change) { @bytes == input.changed(old @bytes, change) }
+  }
 
-  kept = try @first_kept(plan, step_limit)
+  kept = try @first_kept(plan, step_limit, stops_at_hang)
   spec (bytes, help, unchanged) = (@bytes, @help, kept.change.unchanged())
   proof {
     runs.more_steps_end_alike(
@@ -156,14 +148,23 @@ pub fn Specimen.take_next(edit self, plan: Sweep, step_limit: Steps) -> Span? {
 
 // No more windows are taken at once than have been refused in a row, which limits the work that's
 // wasted on those after a good one.
-fn Specimen.first_kept(edit self, plan: Sweep, step_limit: Steps) -> judge.Kept? {
+fn Specimen.first_kept(
+  edit self,
+  plan: Sweep,
+  step_limit: Steps,
+  stops_at_hang: Bool,
+) -> judge.Kept? {
   proved require plan.end <= @bytes.size
   spec goal = (old self).goal(step_limit)
   claim @is_like(old self)
-  claim goal.is_true(result) and result?.change == goal.verdict(plan, 0, plan.window_count())
+  claim if fails {
+    stops_at_hang
+  } else {
+    goal.is_true(result) and result?.change == goal.verdict(plan, 0, plan.window_count())
+  }
 
   spacing = snapshots.spacing_for(@setup.reader, @steps)
-  var court = Judge {
+  court = Judge {
     code: @code,
     bytes: @bytes,
     crash: @crash,
@@ -171,12 +172,11 @@ fn Specimen.first_kept(edit self, plan: Sweep, step_limit: Steps) -> judge.Kept?
     caller_count: @setup.caller_count,
     step_limit,
     crowd_limit: min(@quick_limit(), step_limit),
-    watches_for_hang: plan.is_last_check() and not @has_reported_hang,
+    watches_for_hang: stops_at_hang,
     core_count: plan.room_in_cuts().clamp(1, @core_count),
   }
 
-  hang = Hang { best_steps: @steps, original_steps: @original_steps }
-  var first = 0, has_reported = @has_reported_hang
+  var first = 0
   while first < plan.window_count() {
     invariant 0 <= first <= plan.window_count() and goal.verdict(plan, 0, first) is none
     decreases (plan.window_count() - first, @refusals)
@@ -185,21 +185,15 @@ fn Specimen.first_kept(edit self, plan: Sweep, step_limit: Steps) -> judge.Kept?
     count = if is_in_turn { patience } else { min(@refusals, plan.room_in_windows()) }
     end = min(first + count, plan.window_count())
     finding: Finding = if is_in_turn {
-      court.search_in_turn(plan, first, end, edit @help, spacing, () => {
-        if court.watches_for_hang and not has_reported {
-          has_reported = true
-          Warnings.seems_to_hang(hang)
-        }
-      })
+      court.search_in_turn(plan, first, end, edit @help, spacing)
     } else {
       @help.saved.extend(@code, @bytes, plan.window(first).start, step_limit, spacing)
       court.search_in_batches(plan, first, end, @help)
     }
 
     @effort.add(finding.effort)
-    @has_reported_hang = has_reported
-    if has_reported { court.watches_for_hang = false }
     if finding.is_unsettled {
+      if is_in_turn { fail Hang {} }
       @refusals = 0
       continue
     }

@@ -58,8 +58,6 @@ pub spec fn Sweep.planned_changes(self, cut: Span, bytes: [u8]) -> [Change] {
   (@adjusted_changes(cut, bytes) else []) + [input.bare(cut)]
 }
 
-pub fn Sweep.is_last_check(self) -> Bool { @style is :bare }
-
 fn Sweep.stride(self) -> Size {
   if @style is :coarse { @window_size / 2 } else { 1 }
 }

@@ -18,7 +18,7 @@ pub spec fn Shortcuts.are_of(self, reader: Program, bytes: [u8]) -> Bool {
 
 pub spec fn Judge.has_found(self, finding: Finding, change: Change?) -> Bool {
   if finding.is_unsettled {
-    @watches_for_hang and finding.kept is none
+    @watches_for_hang
   } else {
     finding.kept?.change == change and @goal().is_true(finding.kept)
   }
