@@ -106,8 +106,9 @@ out:
   always end. So no count of steps overflows, and nor does the tracer. This says nothing of how long they
   take, or of running out of memory.
 
-The claims to read first are on `reduce` (src/reducer.stet), whose three steps the command takes, and `take_next` (src/specimen.stet). The
-lemmas are in src/proofs/, src/runs.stet and src/moves.stet. proofs/found/ only saves the prover time.
+The claims to read first are on `reduce` (src/reducer.stet), whose three steps the command takes, and
+`take_next` (src/specimen.stet). The lemmas are in src/proofs/, src/runs.stet and src/moves.stet.
+proofs/found/ only saves the prover time.
 
 **Checked on every reduction,** though it's also proved: the result is run from the start on the plain
 machine, and has to crash with the fault that's printed. If it didn't, the command would panic and write
