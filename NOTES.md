@@ -1,7 +1,11 @@
 # Notes
 
 ## Open questions
-None.
+1. Is a field a checksum if one comparison finds it right and another wrong, as when a reader tries two
+   kinds of CRC? For now it is, and it's set to what the line that found it right works out.
+2. How much working makes "one other field" a worked-out number? For now, a field that's only scaled,
+   offset, masked or looked up in a table is still that field, so `size == 4 * count + 2` is no checksum.
+   Its complement, or a hash of its bytes, is worked out.
 
 ## Rules that must always hold
 1. The small file crashes the reader in the same way as the one that I sent: the same kind of fault,
@@ -9,15 +13,18 @@ None.
 2. The fault that's printed is the one that the small file really causes, when it's run from the start.
 3. The small file is never longer than the one that I sent.
 4. If I delete any one byte of the small file, that crash is gone. That's a plain deletion, with no
-   length lowered, and it gets all of `--max-steps`.
+   length lowered and no checksum recomputed, and it gets all of `--max-steps`.
 5. A shortcut only saves time, be it a snapshot, a skipped loop, a leg, a crowd or another core. It
    never changes how a run ends, or which cut is kept.
 6. No reader and no input can crash or hang the command itself. A search that's slow but ends isn't a
    hang.
 7. My reader and my original file are never changed.
-8. However many lengths my file has, they can't use up my memory.
-9. Rules 1, 3 and 4 hold whichever lengths are found, lowered or left out.
+8. However many lengths and checksums my file has, they can't use up my memory.
+9. Rules 1, 3 and 4 hold whichever lengths and checksums are found, lowered, recomputed or left out.
 10. Unless a reduction finishes, a file that's already at `--out` stays as it was.
+11. Apart from lowered lengths and recomputed checksums, the small file's bytes are my original's, in
+    their order.
+12. A checksum that the reader finds wrong is never put right.
 
 ## Other rules
 - The nearest callers are three, unless `--callers` says otherwise. A caller is the `call` instruction
@@ -50,4 +57,15 @@ None.
   Either way, `trace` prints `some lengths were left out` after those that it lists.
 - One cut lowers at most 262,144 fields (fewer, if fields are multiplied together), which are the first in
   the file.
+- A checksum is a field of one to four bytes, little-endian or big-endian, or of one to ten digits, that a
+  `jeq` or `jne` finds equal to a number that's worked out from two or more other bytes. A constant, a
+  counter, a position, the file's size or one other field isn't such a number.
+- A cut is tried as it is, and then with the checksums that it spoils put right. Each keeps its width and
+  encoding, with leading zeros for digits. A value that doesn't fit isn't written. If they never settle,
+  the cut is only tried as it is.
+- `reduce --leave-checksums` looks for none, and nor does the rest of a search whose original has none.
+- After the lengths, `trace` lists each checksum once, in order of its first byte, with the line of the
+  first comparison that found it right.
+- Checksums share the lengths' 500 MB. Past that, some are left out, the same on any number of cores, and
+  `trace` prints `some checksums were left out` after those that it lists.
 - `trace` counts bytes from 0, and its ranges include both ends.
