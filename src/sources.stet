@@ -1,0 +1,167 @@
+// Which bytes of the input a value was made from, and whether it's still just one field of them.
+//
+// An origin (origin.stet) picks the one field that's likeliest to be a length, and forgets the
+// rest. A source forgets no byte, since a checksum is told by its being compared with many.
+import ./field { Encoding, Field, Width }
+import ./input { Span }
+import ./program { Op }
+
+// The bytes all lie from start up to end. If they're one field, then the value goes up by `scale`
+// when the field goes up by one. If the value has been worked out from them, the scale is 0.
+pub type Source {
+  pub readonly start: u32,
+  pub readonly end: u32,
+  scale: F32 = 0.0,
+  encoding: Encoding = :little_endian,
+}
+
+// This is the source of a constant, a counter or a position.
+pub const nothing = Source { start: u32.max_value(), end: 0 }
+
+// A read that would end past the last position faults, so nothing will use its source.
+pub inline fn of_read(at: u32, width: u32, encoding: Encoding) -> Source {
+  Source { start: at, end: at.saturating_add(width), scale: 1.0, encoding }
+}
+
+pub inline fn worked_from(a: Source, b: Source) -> Source {
+  Source { start: min(a.start, b.start), end: max(a.end, b.end) }
+}
+
+pub inline fn Source.is_nothing(self) -> Bool { @end == 0 }
+
+inline fn Source.is_field(self) -> Bool { @scale > 0.0 }
+
+pub inline fn Source.size(self) -> Size { max(Int(@end) - @start, 0) }
+
+inline fn Source.times(self, factor: F32) -> Source { Source { ..self, scale: @scale * factor } }
+
+pub data Value { number: u32, source: Source }
+
+// Returns the source of an arithmetic instruction's result.
+pub inline fn of_result(op: Op, a: Value, b: Value) -> Source {
+  if op is :move { return a.source }
+  worked = worked_from(a.source, b.source)
+  if a.source.is_field() {
+    if b.source.is_nothing() { return with_constant(op, a.source, b.number) else worked }
+    if b.source.is_field() { return of_fields(op, a.source, b.source) else worked }
+  } else if a.source.is_nothing()
+      and b.source.is_field()
+      and op is :add | :multiply | :bit_and | :bit_or | :bit_xor {
+    return with_constant(op, b.source, a.number) else worked
+  }
+
+  worked
+}
+
+// A field that's offset, scaled or masked is still that field, but its complement isn't. A single
+// byte may be a digit, whose zero is taken off by `xor`.
+inline fn with_constant(op: Op, source: Source, constant: u32) -> Source? {
+  match op {
+    :add | :subtract | :bit_or => source
+    :bit_xor if constant == 0 or source.size() == 1 => source
+    :bit_and => source.part(constant.trailing_zeros() / 8, 4 - constant.leading_zeros() / 8)
+    :multiply => if constant == 0 { nothing } else { source.times(F32(constant)) }
+    :divide if constant > 0 => source.times(1.0 / F32(constant))
+    :shift_left if constant < 32 => {
+      source.part(0, 4 - Int(constant) / 8).times(F32(1 << Int(constant)))
+    }
+    :shift_right if constant < 32 => {
+      source.part(Int(constant) / 8, 4).times(1.0 / F32(1 << Int(constant)))
+    }
+    else => none
+  }
+}
+
+const byte_scales: [F32; 4] = [1.0, 256.0, 65_536.0, 16_777_216.0]
+
+// Returns what's left of a field in the value's bytes from `low` up to `high`.
+fn Source.part(self, low: Int, high: Int) -> Source {
+  require 0 <= low <= 4, 0 <= high <= 4
+
+  if @encoding is :varint | :decimal or not (2 <= @size() <= 4) { return self }
+  shift = byte_scales.find(@scale) else return self
+  (first, last) = (max(low - shift, 0), min(high - shift, @size()))
+  if first >= last { return nothing }
+  start = if @encoding.is_high_first { @end - last } else { @start + first }
+  Source { ..self, start: u32(start), end: u32(start + last - first) }.times(byte_scales[first])
+}
+
+// Recognizes a field that's added to itself, as in 8x + 2x, and two neighbors that the reader is
+// putting together into one number.
+fn of_fields(op: Op, a: Source, b: Source) -> Source? {
+  if op is :add and a.start == b.start and a.end == b.end and min(a.scale, b.scale) >= 1.0 {
+    return Source { ..a, scale: a.scale + b.scale }
+  }
+
+  (first, second) = if a.start <= b.start { (a, b) } else { (b, a) }
+  if op is not :add | :bit_or | :bit_xor or first.end != second.start { return none }
+  for encoding in Encoding.all {
+    (low, high) = if encoding.is_high_first { (second, first) } else { (first, second) }
+    if low.size() + high.size() <= encoding.max_width
+        and low.suits(encoding)
+        and high.suits(encoding)
+        and high.scale == low.scale * F32(F64(encoding.radix).powi(low.size())) {
+      return Source { start: first.start, end: second.end, scale: low.scale, encoding }
+    }
+  }
+
+  none
+}
+
+fn Source.suits(self, encoding: Encoding) -> Bool { @size() == 1 or @encoding == encoding }
+
+// Returns the source of a load from these bytes of memory, each of which has the source of the
+// whole value that was stored there. If they owe nothing to the input, they're a table, and what
+// counts is what picked the address.
+pub inline fn of_load(cells: [Source], address: Source) -> Source {
+  require 1 <= cells.size <= 4
+
+  var loaded = cells[0]
+  for i in 1..cells.size {
+    if not cells[i].is_nothing() and cells[i] != cells[i - 1] {
+      loaded = with_higher_byte(loaded, cells[i].times(byte_scales[i]))
+    }
+  }
+
+  if not loaded.is_nothing() { return loaded }
+  if address.is_field() { Source { ..address, scale: 1.0 } } else { address }
+}
+
+fn with_higher_byte(low: Source, high: Source) -> Source {
+  if low.is_nothing() { return high }
+  if not low.is_field() or not high.is_field() { return worked_from(low, high) }
+  of_fields(:bit_or, low, high) else worked_from(low, high)
+}
+
+// A hash that multiplies by ten is only a decimal field if its bytes are digits.
+fn Source.field_in(self, bytes: [u8]) -> Field? {
+  claim if result is some(found) { found.span().end <= bytes.size }
+
+  if not @is_field() { return none }
+  width = try Width.of(@size())
+  digits = try bytes.slice(@start, Int(@start) + width)
+  if @encoding is :decimal and not digits.all(byte => byte.is_digit()) { return none }
+  Field { at: @start, width, encoding: if width == 1 { :little_endian } else { @encoding } }
+}
+
+// Returns the field that has just this value, if it's of a kind that a checksum may be.
+pub fn Value.field_in(self, bytes: [u8]) -> Field? {
+  claim if result is some(found) { found.span().end <= bytes.size }
+
+  found = try @source.field_in(bytes)
+  if @source.scale != 1.0 or found.encoding is :varint { return none }
+  if found.value_in(bytes) == @number { return found }
+  is_digit = found.width == 1 and bytes[found.at].to_digit(10) == Int(@number)
+  if is_digit { Field { ..found, encoding: :decimal } } else { none }
+}
+
+// Whether it's more than one field, and has two or more bytes besides these.
+pub fn Source.is_worked_out(self, besides: Span, bytes: [u8]) -> Bool {
+  shared = max(min(besides.end, @end) - max(besides.start, @start), 0)
+  @size() - shared >= 2 and @field_in(bytes) is none
+}
+
+// Whether that's possible for any bytes.
+pub inline fn Source.may_be_worked_out(self) -> Bool {
+  @size() >= 2 and (not @is_field() or @encoding is :decimal)
+}
