@@ -23,7 +23,7 @@ data Options {
 type Command =
   | reduce(reader: cli.File, input: cli.File, Reduce)  // shrink a crashing input
   | run(reader: cli.File, input: cli.File)  // print how the reader ends on this input
-  | trace(reader: cli.File, input: cli.File)  // also list the bytes that it reads, and the lengths
+  | trace(reader: cli.File, input: cli.File)  // also list the bytes it reads, lengths and checksums
 
 data Reduce {
   out: cli.File,  // where to write the small input
@@ -66,8 +66,9 @@ fn show_run(setup: Setup, run: Run) -> u8 {
   if run.ending is :crashed(_) { exit_crashed } else { exit_no_crash }
 }
 
-// The lengths are printed a piece at a time, since their text is far larger than they are.
-fn show_notes(take notes: tracer.Notes) {
+// The lengths and checksums are printed a piece at a time, since their text is far larger than they
+// are.
+fn show_notes(setup: Setup, take notes: tracer.Notes) {
   print(report.of_reads(notes.marks))
   is_complete = notes.views.all(view => view.is_complete)
   for piece in lengths.in_order_of_start(take notes.views).chunks(1000) {
@@ -75,6 +76,7 @@ fn show_notes(take notes: tracer.Notes) {
   }
 
   if not is_complete { print("some lengths were left out\n") }
+  for piece in notes.sums.all.chunks(1000) { print(report.of_checksums(setup.reader, piece)) }
 }
 
 fn refuse_to_overwrite(out: cli.File, source: cli.File) {
@@ -143,7 +145,7 @@ fn dispatch(options: Options) -> u8 {
       setup = load_setup(options, reader)
       notes = tracer.trace(setup, load_input(file))
       run = notes.run
-      show_notes(notes)
+      show_notes(setup, notes)
       show_run(setup, run)
     }
   }

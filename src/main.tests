@@ -291,3 +291,51 @@ test "there's one warning if any deletion uses up the steps, however it's tried"
     expect result.exit_code == 0 and read_file("small") == read_file("sent")
   })
 }
+
+// A container with a sum, whose chunks each have a hash. It aborts if a hash is wrong.
+const box_reader = "jshort 5, no | read8 r1 | jne r1, 'B', no | read16 r2 | read16 r3 | size r5"
+  + " | jne r2+5, r5, no | sum: jeq r2, 0, summed | read8 r1 | add r4, r4, r1 | sub r2, r2, 1"
+  + " | jmp sum | summed: jne r3, r4, no | seek 5 | chunk: jshort 3, no | read8 r2"
+  + " | jshort r2+2, no | mov r6, r2 | mov r7, 1 | byte: jeq r2, 0, end | read8 r1"
+  + " | mul r6, r6, 31 | add r6, r6, r1 | and r6, r6, 0xffff | jne r1, '!', on | mov r7, 0"
+  + " | on: sub r2, r2, 1 | jmp byte | end: read16be r3 | jeq r6, r3, good | abort"
+  + " | good: div r8, 100, r7 | jmp chunk | no: halt"
+
+// The third chunk's hash is wrong.
+fn damaged_box() -> List<u8> {
+  concat([
+    "Br",
+    [0, 4],
+    "-",
+    [20],
+    "nipphohaicmnwttzgjfcT",
+    [13, 30],
+    "nxoxolwpmnjlbftdfejbjprwcqfiov58(rzaimabjodbitozpxomkbbrwaeiivghmyhqblyfj",
+    [34],
+    "G",
+    [12],
+    "gziexqiolloe.",
+    [16],
+  ])
+}
+
+test "trace lists the checksums that are right, after the lengths" with scenarios {
+  notes = """
+    read 0-118
+    length 1-2 (little-endian) counts 5-118
+    length 5 counts 6-27
+    length 28 counts 29-60
+    length 61 counts 62-103
+    checksum 3-4 (little-endian) checked at line 13
+    checksum 26-27 (big-endian) checked at line 30
+    checksum 59-60 (big-endian) checked at line 30
+    fault: abort
+      at line 31: abort
+
+    """
+  with_tool(() => {
+    write_reader("box.asm", box_reader)
+    write_file("damaged", damaged_box())
+    expect run_command("trace box.asm damaged") == CommandResult { stdout: notes }
+  })
+}

@@ -1,12 +1,13 @@
-// Works out, from a reader's code alone, which instructions can have a bearing on its lengths. The
-// tracer only has to follow origins through those, and for a reader of text there may be none.
+// Works out, from a reader's code alone, which instructions can have a bearing on its lengths, or
+// on its checksums. The tracer only has to follow values through those, and for a reader of text
+// there may be none.
 import ./program { Instruction, Program }
 
 pub data Relevance {
   // This has an item for each instruction.
   is_watched: List<Bool>,
 
-  // Whether origins have to be followed through memory.
+  // Whether values have to be followed through memory.
   needs_memory: Bool,
 }
 
@@ -22,6 +23,10 @@ type Kinds = [Kind; program.register_count + 1]
 // Has a bit for each register.
 type RegisterSet = u32
 
+// What an instruction does to the registers that are followed. It's watched if it's wanted for its
+// own sake, or if it sets one that a watched instruction uses.
+data Flow { is_wanted: Bool, sets: RegisterSet, uses: RegisterSet }
+
 pub fn of(reader: Program) -> Relevance {
   claim never panics
   claim terminates
@@ -33,10 +38,43 @@ pub fn of(reader: Program) -> Relevance {
   stores_origins = any_at(code, (at, one) => stores_origin(one, kinds[at]))
   if stores_origins { kinds = find_kinds(code, graph, :anything) }
 
-  is_watched = find_watched(code, graph, kinds, needs_memory: false)
-  if stores_origins and any_at(code, (at, one) => is_watched[at] and one.op.is_load()) {
+  flows = List.filled_by(code.size, at => Flow {
+    is_wanted: may_note(code[at], kinds[at]),
+    sets: register_set_by(code[at]),
+    uses: origins_used(code[at]),
+  })
+
+  of_flows(code, graph, flows, stores_origins)
+}
+
+// Returns what it takes to know the sources of the registers that these comparisons have.
+pub fn of_sources(reader: Program, compared: [List<program.Slot>]) -> Relevance {
+  require compared.size == reader.code.size
+  claim result.is_watched.size == reader.code.size
+
+  code = reader.code[..]
+  flows = List.filled_by(code.size, at => Flow {
+    is_wanted: not compared[at].is_empty(),
+    sets: register_set_by(code[at]),
+    uses: sources_used(code[at], compared[at]),
+  })
+
+  of_flows(code, successors(code), flows, may_need_memory: true)
+}
+
+fn of_flows(
+  code: [Instruction],
+  graph: [List<Size>],
+  flows: [Flow],
+  may_need_memory: Bool,
+) -> Relevance {
+  proved require is_graph_of(graph, code) and flows.size == code.size
+  claim result.is_watched.size == code.size
+
+  is_watched = find_watched(code, graph, flows, needs_memory: false)
+  if may_need_memory and any_at(code, (at, one) => is_watched[at] and one.op.is_load()) {
     return Relevance {
-      is_watched: find_watched(code, graph, kinds, needs_memory: true),
+      is_watched: find_watched(code, graph, flows, needs_memory: true),
       needs_memory: true,
     }
   }
@@ -177,14 +215,14 @@ fn may_note(instruction: Instruction, kinds: Kinds) -> Bool {
   }
 }
 
-// Works back from the instructions that may note a length, to all that their operands come from.
+// Works back from the instructions that are wanted, to all that their operands come from.
 fn find_watched(
   code: [Instruction],
   graph: [List<Size>],
-  kinds: [Kinds],
+  flows: [Flow],
   needs_memory: Bool,
 ) -> List<Bool> {
-  proved require is_graph_of(graph, code) and kinds.size == graph.size
+  proved require is_graph_of(graph, code) and flows.size == code.size
   claim result.size == code.size
 
   var sources = List.filled(graph.size, List<Size>())
@@ -208,13 +246,12 @@ fn find_watched(
     spec left = needed_after.sum(room_for_bits) + pending.size
     var needed = needed_after[at]
     if code.get(at) is some(instruction) {
-      op = instruction.op
-      result_bit = if op.sets_register() { bit_for(instruction.to) } else { 0 }
-      is_watched[at] = needed & result_bit != 0
-        or may_note(instruction, kinds[at])
+      (op, flow) = (instruction.op, flows[at])
+      is_watched[at] = needed & flow.sets != 0
+        or flow.is_wanted
         or (needs_memory and (op is :read_block or op.is_store()))
-      needed &= ~result_bit
-      if is_watched[at] { needed |= origins_used(instruction) }
+      needed &= ~flow.sets
+      if is_watched[at] { needed |= flow.uses }
     }
 
     for source in sources[at] {
@@ -236,6 +273,24 @@ fn find_watched(
 spec fn room_for_bits(set: RegisterSet) -> Int { u32.max_value() - set }
 
 fn bit_for(slot: program.Slot) -> RegisterSet { u32(1) << slot }
+
+fn register_set_by(instruction: Instruction) -> RegisterSet {
+  if instruction.op.sets_register() { bit_for(instruction.to) } else { 0 }
+}
+
+fn sources_used(instruction: Instruction, compared: [program.Slot]) -> RegisterSet {
+  Instruction { op, a, b, .. } = instruction
+  var used = if op.is_store() {
+    bit_for(b.slot)
+  } else if op.is_arithmetic() or op.is_load() {
+    bit_for(a.slot) | bit_for(b.slot)
+  } else {
+    0
+  }
+
+  for slot in compared { used |= bit_for(slot) }
+  used
+}
 
 fn origins_used(instruction: Instruction) -> RegisterSet {
   Instruction { op, a, b, .. } = instruction

@@ -1,5 +1,7 @@
 // The text that the command prints.
+import ./checksums { Checksum }
 import ./crash { Crash, Run }
+import ./field { Field }
 import ./input { Span }
 import ./lengths { Length }
 import ./marks { Marks }
@@ -65,15 +67,32 @@ pub fn of_lengths(found: [Length]) -> Text {
 
   var text = ""
   for length in found {
-    field = length.field
-    is_plain_byte = field.width == 1 and field.encoding is not :decimal
-    encoding = if is_plain_byte { "" } else { " ({field.encoding.description})" }
     unit = if length.unit > 1 { " in units of {length.unit}" } else { "" }
     measured = Span { start: length.start, end: length.end }
-    text.add("length {range(field.span())}{encoding} counts {range(measured)}{unit}\n")
+    text.add("length {described(length.field)} counts {range(measured)}{unit}\n")
   }
 
   text
+}
+
+pub fn of_checksums(reader: Program, found: [Checksum]) -> Text {
+  proved require every one in found { one.address < reader.code.size }
+  claim never panics
+  claim terminates
+
+  var text = ""
+  for one in found {
+    line = reader.source[one.address].number
+    text.add("checksum {described(one.field)} checked at line {line}\n")
+  }
+
+  text
+}
+
+fn described(stored: Field) -> Text {
+  is_plain_byte = stored.width == 1 and stored.encoding is not :decimal
+  encoding = if is_plain_byte { "" } else { " ({stored.encoding.description})" }
+  "{range(stored.span())}{encoding}"
 }
 
 fn range(span: Span) -> Text {

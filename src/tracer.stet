@@ -1,5 +1,6 @@
-// Watches a run, and notes which bytes the reader reads and which act as lengths.
+// Watches a run, and notes which bytes the reader reads, and which act as lengths or checksums.
 import parallel
+import ./checksums { Checksums }
 import ./clues { Clue, Notebook }
 import ./compiled { Code }
 import ./crash { Run, Setup }
@@ -22,7 +23,7 @@ const work_per_batch = 16_384
 const max_lengths = 8_000_000
 
 // There are lengths for each view that finds different ones. Most readers need only one.
-pub data Notes { run: Run, marks: Marks, views: Views }
+pub data Notes { run: Run, marks: Marks, views: Views, sums: Checksums }
 
 pub fn trace(setup: Setup, bytes: [u8]) -> Notes {
   require bytes.size <= input.max_size
@@ -33,15 +34,22 @@ pub fn trace(setup: Setup, bytes: [u8]) -> Notes {
   trace_with_snapshots(setup, bytes).0
 }
 
-// The marks and the lengths don't depend on each other, so each has a run and a core of its own.
+// The marks, the lengths and the checksums don't depend on each other, so each has a run and a core
+// of its own.
 pub fn trace_with_snapshots(setup: Setup, bytes: [u8]) -> (Notes, Snapshots) {
   require bytes.size <= input.max_size
   claim result.0.run.tells_of(setup.end_on(bytes), setup.caller_count)
   claim result.1.are_of(setup.reader, bytes) and result.0.marks.size() == bytes.size
 
-  (found, (run, marked, saved)) =
-    parallel.both_complete(() => find_lengths(setup, bytes), () => mark_reads(setup, bytes))
-  (Notes { run, marks: marked, views: found }, saved)
+  (found, ((run, marked, saved), sums)) = parallel.both_complete(
+    () => find_lengths(setup, bytes),
+    () => parallel.both_complete(
+      () => mark_reads(setup, bytes),
+      () => checksums.find(setup, bytes),
+    ),
+  )
+
+  (Notes { run, marks: marked, views: found, sums }, saved)
 }
 
 fn mark_reads(setup: Setup, bytes: [u8]) -> (Run, Marks, Snapshots) {

@@ -1,0 +1,64 @@
+import ./helpers { setup_of }
+
+// Lists each checksum as "FIELD ENCODING @ADDRESS".
+fn listed(sums: Checksums) -> Text {
+  sums.all
+    .map(one => {
+      "{one.field.at}..{one.field.span().end} {one.field.encoding.description} @{one.address}"
+    })
+    .join(", ")
+}
+
+fn found_in(reader: Str, bytes: [u8]) -> Text {
+  listed(find(setup_of("memory 64 | {reader} | no:"), bytes))
+}
+
+// Three instructions that add the next two bytes to r3.
+const add_two = "read8 r1 | read8 r2 | add r3, r1, r2"
+
+test "a checksum may be before, after or among its bytes, and be compared in any way" {
+  check = "{each("jeq", "jne")} {each("r3, r4", "r4, r3")}, no"
+  expect found_in("read16be r4 | {add_two} | {check}", [0, 9, 4, 5]) == "0..2 big-endian @4"
+  expect found_in("{add_two} | read32 r4 | {check}", [4, 5, 9, 0, 0, 0]) == "2..6 little-endian @4"
+  expect found_in("read8 r1 | read8 r4 | read8 r2 | add r3, r1, r2 | {check}", [4, 9, 5])
+    == "1..2 little-endian @4"
+}
+
+test "a checksum may be in digits, or be worked out with a table" {
+  expect found_in("{add_two} | read8 r4 | jne r3, r4-'0', no", [4, 5, '9']) == "2..3 decimal @4"
+  digits = "read8 r4 | read8 r5 | mul r4, r4-'0', 10 | add r4, r4, r5-'0'"
+  expect found_in("{add_two} | {digits} | jne r3, r4, no", [4, 5, '0', '9']) == "2..4 decimal @7"
+  expect found_in("store8 9, 77 | {add_two} | load8 r3, r3 | read8 r4 | jne r3, r4, no", [4, 5, 77])
+    == "2..3 little-endian @6"
+}
+
+test "a field that's wrong, or only has to be small enough, isn't a checksum" {
+  expect found_in("{add_two} | read8 r4 | jne r3, r4, no", [4, 5, 8]) == ""
+  expect found_in("{add_two} | read8 r4 | jlt r3, r4, no", [4, 5, 9]) == ""
+}
+
+test "nor is one that's compared with a constant, a counter, a position, the size or one field" {
+  other = each(
+    "mov r3, 6",
+    "top: read8 r1 | add r3, r3, 2 | jne r1, 3, top",
+    "skip 4 | tell r3",
+    "size r3",
+    "read16 r3",
+    "read8 r3 | read8 r1 | shl r1, r1, 8 | or r3, r3, r1",
+    "skip 2 | read16 r3 | mul r3, r3, 2",
+    "skip 2 | read8 r3 | xor r3, r3, 5",
+    "xor r3, r4, 1 | xor r3, r3, 1",
+  )
+
+  reader = "read16 r4 | {other} | jne r3, r4, no | abort"
+  bytes: List<u8> = [6, 0, 6, 0, 3, 0]
+  expect setup_of("{reader} | no:").run(bytes).ending is :crashed(_)
+  expect found_in(reader, bytes) == ""
+}
+
+test "each is listed once, in the file's order, with the first comparison that found it right" {
+  inner = "{add_two} | read8 r5 | jeq r3+1, r5, no | jne r3, r5, no | jne r5, r3, no"
+  again = "seek 0 | add r9, r9, 1 | jlt r9, {each(1, 5000)}, top"
+  expect found_in("top: read8 r4 | {inner} | jne r3+2, r4, no | {again}", [11, 4, 5, 9])
+    == "0..1 little-endian @8, 3..4 little-endian @6"
+}
