@@ -7,7 +7,6 @@ import ./input { Input }
 import ./loops { CountedLoop }
 import ./machine { Machine }
 import ./program { Instruction, Op, Register, Registers, Slot }
-import ./relevance
 import ./sources { Value }
 import ./watcher { Place, Watcher }
 
@@ -24,9 +23,9 @@ pub fn find(setup: Setup, bytes: [u8]) -> Checksums {
 
   compared = setup.reader.code.map(registers_compared)
   if compared.all(slots => slots.is_empty()) { return Checksums {} }
-  relevant = relevance.of_sources(setup.reader, compared)
-  code = compiled.compile(setup.reader, watched: relevant.is_watched)
-  var seeker = Seeker { bytes, values: Follower(setup.reader, relevant.needs_memory) }
+  (values, is_watched) = follower.of(setup.reader, compared)
+  code = compiled.compile(setup.reader, watched: is_watched)
+  var seeker = Seeker { bytes, values }
   var running = Machine(setup.reader)
   _ = running.run_fast_watched(
     code,

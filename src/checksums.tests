@@ -62,3 +62,10 @@ test "each is listed once, in the file's order, with the first comparison that f
   expect found_in("top: read8 r4 | {inner} | jne r3+2, r4, no | {again}", [11, 4, 5, 9])
     == "0..1 little-endian @8, 3..4 little-endian @6"
 }
+
+test "a CRC may take in each bit by branching on it" {
+  bit = "xor r2, r1, r3 | and r2, r2, 1 | shr r1, r1, 1 | shr r3, r3, 1 | jeq r2, 0, next"
+    + " | xor r3, r3, 0xa001 | next: add r5, r5, 1 | and r6, r5, 7 | jne r6, 0, bit"
+  reader = "byte: read8 r1 | bit: {bit} | jlt r5, 72, byte | read16 r4 | jne r3, r4, no"
+  expect found_in(reader, concat(["123456789", [0x3d, 0xbb]])) == "9..11 little-endian @12"
+}

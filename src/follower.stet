@@ -2,7 +2,9 @@
 import ./compiled { Entry }
 import ./loops { CountedLoop }
 import ./program { Op, Operand, Program, Register, Registers, Slot }
+import ./relevance
 import ./sources { Source, Value }
+import ./steering
 import ./watcher { Place, Watcher }
 
 pub type Follower {
@@ -11,12 +13,22 @@ pub type Follower {
 
   // This is empty if no watched instruction loads.
   memory: List<Source>,
+
+  // The source of the latest comparison's operands, for the instructions that it steers.
+  condition: Source = sources.nothing,
+  is_steered: List<Bool>,
 }
 
-pub fn Follower.new(reader: Program, needs_memory: Bool) -> Follower {
-  Follower {
-    memory: List.filled(if needs_memory { reader.memory_size } else { 0 }, sources.nothing),
-  }
+// Returns a follower that knows the sources of these registers at each comparison, and which
+// instructions it has to watch for that.
+pub fn of(reader: Program, compared: [List<Slot>]) -> (Follower, List<Bool>) {
+  require compared.size == reader.code.size
+  claim result.1.size == reader.code.size
+
+  is_steered = steering.find(reader.code)
+  relevant = relevance.of_sources(reader, compared, is_steered)
+  memory = List.filled(if relevant.needs_memory { reader.memory_size } else { 0 }, sources.nothing)
+  (Follower { memory, is_steered }, relevant.is_watched)
 }
 
 pub inline fn Follower.value(self, operand: Operand, registers: Registers) -> Value {
@@ -48,7 +60,14 @@ pub Follower is Watcher {
       }
       :read_block => @read_block(place.position, a.number, b.number)
       :tell | :input_size => @registers[to] = sources.nothing
-      else => {}
+      else => if op.is_comparison() { @condition = sources.worked_from(a.source, b.source) }
+    }
+
+    if op is :move | :bit_or | :bit_xor
+        and not @condition.is_nothing()
+        and (a.source.is_nothing() or b.source.is_nothing())
+        and @is_steered.get(place.address) == true {
+      @registers[to] = sources.worked_from(@registers[to], @condition)
     }
   }
 

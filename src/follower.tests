@@ -2,11 +2,17 @@ import ./helpers { reader_of }
 import ./input { Input, Span }
 import ./machine { Machine }
 
+// Follows every value, which is slower.
+pub fn of_everything(reader: Program) -> Follower {
+  memory = List.filled(reader.memory_size, sources.nothing)
+  Follower { memory, is_steered: steering.find(reader.code) }
+}
+
 // Says what r1 was made from, once the reader has ended.
 fn r1_after(text: Str, bytes: [u8] = "1234567890123") -> Text {
   reader = reader_of("memory 32 | {text}")
   code = compiled.compile(reader, watched: List.filled(reader.code.size, true))
-  var follower = Follower(reader, needs_memory: true), running = Machine(reader)
+  var follower = of_everything(reader), running = Machine(reader)
   ending = running.run_fast_watched(code, Input.whole(bytes), 9999, machine.no_pause, edit follower)
   expect ending == :halted
   value = follower.value(Operand { slot: 1 }, running.registers)
@@ -78,4 +84,18 @@ test "any other working counts, whatever its value" {
     == "0..2 worked"
   expect r1_after("read8 r1 | read8 r2 | xor r1, r1, r2 | load8 r1, r1") == "0..2 worked"
   expect r1_after("read16 r2 | shr r1, r2, 8 | add r1, r1, r2") == "0..2 worked"
+}
+
+test "bytes may be worked in by branching on them, but a count or a flag comes from none" {
+  branch = "read8 r2 | read8 r3 | xor r2, r2, r3 | jne r2, 3, on"
+  mixing = each(
+    "xor r1, r1, 7 | on:",
+    "or r1, r1, 1 | jmp end | on: shl r1, r1, 1 | end:",
+    "mov r4, 7 | on: xor r1, r1, r4",
+  )
+
+  expect r1_after("{branch} | {mixing} | mov r9, 0") == "0..2 worked"
+  for other in ["add r1, r1, 1 | on:", "mov r1, 1 | on:", "on: xor r1, r1, 7"] {
+    expect r1_after("{branch} | {other} | mov r9, 0") == "nothing"
+  }
 }

@@ -20,8 +20,10 @@ type Kind =
 
 type Kinds = [Kind; program.register_count + 1]
 
-// Has a bit for each register.
+// Has a bit for each register, and one for the operands of the latest comparison.
 type RegisterSet = u32
+
+const condition_bit: RegisterSet = 1 << 31
 
 // What an instruction does to the registers that are followed. It's watched if it's wanted for its
 // own sake, or if it sets one that a watched instruction uses.
@@ -48,15 +50,19 @@ pub fn of(reader: Program) -> Relevance {
 }
 
 // Returns what it takes to know the sources of the registers that these comparisons have.
-pub fn of_sources(reader: Program, compared: [List<program.Slot>]) -> Relevance {
-  require compared.size == reader.code.size
+pub fn of_sources(
+  reader: Program,
+  compared: [List<program.Slot>],
+  is_steered: [Bool],
+) -> Relevance {
+  require compared.size == reader.code.size, is_steered.size == reader.code.size
   claim result.is_watched.size == reader.code.size
 
   code = reader.code[..]
   flows = List.filled_by(code.size, at => Flow {
     is_wanted: not compared[at].is_empty(),
-    sets: register_set_by(code[at]),
-    uses: sources_used(code[at], compared[at]),
+    sets: if code[at].op.is_comparison() { condition_bit } else { register_set_by(code[at]) },
+    uses: sources_used(code[at], compared[at]) | if is_steered[at] { condition_bit } else { 0 },
   })
 
   of_flows(code, successors(code), flows, may_need_memory: true)
@@ -280,16 +286,9 @@ fn register_set_by(instruction: Instruction) -> RegisterSet {
 
 fn sources_used(instruction: Instruction, compared: [program.Slot]) -> RegisterSet {
   Instruction { op, a, b, .. } = instruction
-  var used = if op.is_store() {
-    bit_for(b.slot)
-  } else if op.is_arithmetic() or op.is_load() {
-    bit_for(a.slot) | bit_for(b.slot)
-  } else {
-    0
-  }
-
-  for slot in compared { used |= bit_for(slot) }
-  used
+  if op.is_store() { return bit_for(b.slot) }
+  if not (op.is_arithmetic() or op.is_load() or op.is_comparison()) { return 0 }
+  if compared is [only] { bit_for(only) } else { bit_for(a.slot) | bit_for(b.slot) }
 }
 
 fn origins_used(instruction: Instruction) -> RegisterSet {
