@@ -3,11 +3,11 @@ import ./compiled { Entry }
 import ./crash { Setup }
 import ./field { Field }
 import ./follower { Follower }
-import ./input { Input }
+import ./input { Input, Span }
 import ./loops { CountedLoop }
 import ./machine { Machine }
-import ./program { Instruction, Op, Register, Registers, Slot }
-import ./sources { Value }
+import ./program { Instruction, Op, Program, Register, Registers, Slot }
+import ./sources { Source, Value }
 import ./watcher { Place, Watcher }
 
 // The address is that of the first comparison that found the field right.
@@ -16,7 +16,66 @@ pub data Checksum { field: Field, address: u32 }
 // The order that checksums are kept in. No two have the same rank.
 fn rank(stored: Field) -> Int { Int(stored.at) * 16 + stored.width }
 
-pub type Checksums { pub readonly all: List<Checksum> = [] }
+// A comparison that has found a checksum right, and the register that the field was in.
+data Site { address: u32, slot: Slot }
+
+pub type Checksums { pub readonly all: List<Checksum> = [], sites: Set<Site> = Set() }
+
+// Returns the registers in which each instruction has found a checksum right.
+pub fn Checksums.registers_of_fields(self, reader: Program) -> List<List<Slot>> {
+  claim result.size == reader.code.size
+
+  List.filled_by(reader.code.size, at => {
+    registers_compared(reader.code[at]).filter(slot => @sites.has(Site { address: u32(at), slot }))
+  })
+}
+
+// Returns the index of the checksum that has just these bytes, once a cut has been made.
+pub fn Checksums.find_after(self, cut: Span, source: Source) -> Size? {
+  claim if result is some(index) { index < @all.size }
+
+  width = try field.Width.of(source.size())
+  at = try u32.of(source.start + if source.start < cut.start { 0 } else { cut.size() })
+  wanted = Field { at, width }
+  index = @all.partition_point(one => rank(one.field) < rank(wanted))
+  if rank((try @all.get(index)).field) != rank(wanted) or cut.overlaps(wanted.span()) {
+    return none
+  }
+
+  index
+}
+
+pub fn Checksums.count_outside(self, cut: Span) -> Size {
+  near = @all[@first_near(cut)..]
+  @all.size - near[..near.partition_point(one => one.field.at < cut.end)].count(
+    one => cut.overlaps(one.field.span())
+  )
+}
+
+// A cut neither takes nor moves any checksum before this one.
+fn Checksums.first_near(self, cut: Span) -> Size {
+  claim result <= @all.size
+
+  @all.partition_point(one => Int(one.field.at) + field.max_width <= cut.start)
+}
+
+// Call this when a cut is made.
+pub fn Checksums.follow(edit self, cut: Span) {
+  var kept = @first_near(cut)
+  for index in kept..@all.size {
+    one = copy @all[index]
+    if cut.overlaps(one.field.span()) { continue }
+    @all[kept] = Checksum { ..one, field: Field { ..one.field, at: moved(one.field.at, cut) } }
+    kept += 1
+  }
+
+  @all.truncate(kept)
+}
+
+// A position in the cut goes to where that was.
+fn moved(at: u32, cut: Span) -> u32 {
+  u32(if at < cut.end { min(at, cut.start) } else { at - cut.size() })
+}
 
 pub fn find(setup: Setup, bytes: [u8]) -> Checksums {
   require bytes.size <= input.max_size
@@ -35,7 +94,7 @@ pub fn find(setup: Setup, bytes: [u8]) -> Checksums {
     edit seeker,
   )
   seeker.tidy()
-  Checksums { all: take seeker.found }
+  Checksums { all: take seeker.found, sites: take seeker.sites }
 }
 
 // Returns the two registers of an instruction that could check a checksum, or else none.
@@ -57,6 +116,7 @@ type Seeker {
   // A loop can check the same fields over and over, so these are tidied when there are `tidy_at`.
   found: List<Checksum> = [],
   tidy_at: Int = min_between_tidies,
+  sites: Set<Site> = Set(),
 }
 
 Seeker is Watcher {
@@ -64,8 +124,9 @@ Seeker is Watcher {
     @values.see(op, entry, place, registers)
     if not may_check(op, entry.a.slot, entry.b.slot) { return }
     (a, b) = (@values.value(entry.a, registers), @values.value(entry.b, registers))
-    if b.source.may_be_worked_out() { @compare(place.address, a, b) }
-    if a.source.may_be_worked_out() { @compare(place.address, b, a) }
+    address = u32(place.address)
+    if b.source.may_be_worked_out() { @compare(Site { address, slot: entry.a.slot }, a, b) }
+    if a.source.may_be_worked_out() { @compare(Site { address, slot: entry.b.slot }, b, a) }
   }
 
   inline fn see_choice(edit self, _tested: Register, _changed: Register) {}
@@ -83,11 +144,12 @@ Seeker is Watcher {
   }
 }
 
-fn Seeker.compare(edit self, address: Size, stored: Value, worked: Value) {
+fn Seeker.compare(edit self, site: Site, stored: Value, worked: Value) {
   if stored.number != worked.number { return }
   checked = stored.field_in(@bytes) else return
   if not worked.source.is_worked_out(checked.span(), @bytes) { return }
-  @found.push(Checksum { field: checked, address: u32(address) })
+  @sites.add(site)
+  @found.push(Checksum { field: checked, address: site.address })
   if @found.size >= @tidy_at { @tidy() }
 }
 

@@ -73,3 +73,23 @@ pub fn Field.lower_to(self, value: Int, bytes: [u8]) -> List<Patch> {
 
   patches
 }
+
+pub fn Field.can_hold(self, value: u32) -> Bool {
+  var rest = Int(value)
+  for _ in 0..Int(@width) { rest /= @encoding.radix }
+  rest == 0
+}
+
+// Returns a patch for each byte of a field that isn't a varint. Digits get leading zeros.
+pub fn Field.set_to(self, value: u32) -> List<Patch> {
+  claim every patch in result { @at <= patch.at < @at + @width }
+
+  var patches = List<Patch>(), rest = Int(value)
+  for digit in 0..Int(@width) {
+    byte = u8(@encoding.zero_for(0) + rest % @encoding.radix)
+    patches.push(Patch { at: @digit_at(digit), byte })
+    rest /= @encoding.radix
+  }
+
+  patches
+}

@@ -28,3 +28,10 @@ test "a lowered field reads back, and no other byte changes" (
 
   expect field.value_in(bytes) == value and field.value_by_digits(bytes) == value
 }
+
+test "a field that's set reads back just if it can hold the value" (width: Width, number: u32) {
+  field = Field { at: 1, width, encoding: each(Encoding.little_endian, :big_endian, :decimal) }
+  var bytes = [u8('x'); 12]
+  for patch in field.set_to(number) { bytes[patch.at] = patch.byte }
+  expect (field.value_in(bytes) == number) == field.can_hold(number)
+}

@@ -129,6 +129,12 @@ pub fn Machine.run(edit self, reader: Program, input: Input, step_limit: Steps) 
   @run_watched(reader, input, step_limit, (_, _) => {})
 }
 
+// Has a machine that has halted go on from another address. It's then no longer true to its reader.
+pub fn Machine.divert(edit self, address: u32, registers: Registers) {
+  @address = address
+  @registers = registers
+}
+
 // This has to compare everything that an instruction can read.
 pub fn Machine.will_act_like(self, other: Machine) -> Bool {
   @address == other.address

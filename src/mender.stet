@@ -1,0 +1,140 @@
+// Puts right the checksums that a change spoils, by asking the reader what they should be.
+//
+// A pass runs the reader on the changed file. Where that finds one of the known checksums wrong,
+// the pass notes the number that it wanted, and goes on as if the field had been right. One
+// checksum may guard another, so passes are made until they find nothing more to write.
+import ./bits { Bits }
+import ./checksums { Checksums }
+import ./compiled { Code }
+import ./field { Field }
+import ./follower { Follower }
+import ./input { Change, Input, Patch, Span }
+import ./machine { Machine, Steps }
+import ./program { Instruction, Operand, Program, Slot }
+
+// How deep checksums may be nested. Each level takes a pass, and one more finds them settled.
+const max_depth = 8
+
+// The most checksums that are put right for one cut.
+const max_mended = 1 << 14
+
+// A comparison that has found a checksum right, and the registers that those were in.
+data Check { comparison: Instruction, slots: List<Slot> }
+
+pub type Mender {
+  pub readonly sums: Checksums,
+
+  // This is the reader with a `halt` in place of each check, which a pass makes for itself.
+  code: Code,
+  checks: Map<u32, Check>,
+  start: Pass,
+  step_limit: Steps,
+}
+
+type Pass {
+  running: Machine,
+  values: Follower,
+
+  // The checksums that have come to their own comparison, by index.
+  is_checked: Bits,
+  checked_count: Size = 0,
+
+  // What the reader wanted in those that were wrong.
+  wanted: Map<Field, u32> = Map(),
+}
+
+// Returns none if there are no checksums.
+pub fn of(reader: Program, take sums: Checksums, step_limit: Steps) -> Mender? {
+  if sums.all.is_empty() { return none }
+  var halting = copy reader.code, checks = Map<u32, Check>()
+  compared = sums.registers_of_fields(reader)
+  for address, slots in compared {
+    if slots.is_empty() { continue }
+    checks[u32(address)] = Check { comparison: reader.code[address], slots }
+    halting[address] = Instruction { op: :halt }
+  }
+
+  (values, is_watched) = follower.of(reader, compared)
+  code = compiled.compile(Program { ..reader, code: halting }, watched: is_watched)
+  start = Pass { running: Machine(reader), values, is_checked: Bits(sums.all.size) }
+  Mender { sums, code, checks, start, step_limit }
+}
+
+// Call this when a change is made to the bytes.
+pub fn Mender.follow(edit self, change: Change, step_limit: Steps) {
+  @sums.follow(change.cut)
+  @step_limit = step_limit
+}
+
+// Returns a change with these patches, and more to put right the checksums that it spoils. Returns
+// none if it spoils none, or too many, or if they don't settle.
+pub fn Mender.mended(self, cut: Span, patches: [Patch], bytes: [u8]) -> Change? {
+  require cut.end <= bytes.size <= input.max_size
+
+  var change = Change(cut, patches), written = Map<Field, u32>()
+  for _ in 0..=max_depth {
+    var wanted = try @wanted_by(change, bytes)
+    wanted.retain((spoiled, value) => spoiled.can_hold(value))
+    if wanted.is_empty() {
+      return if written.is_empty() { none } else { change }
+    }
+
+    for spoiled, value in wanted { written[spoiled] = value }
+    if written.size > max_mended { return none }
+
+    var all = copy patches
+    for spoiled, value in written { all.append(spoiled.set_to(value)) }
+    change = Change(cut, all)
+  }
+
+  none
+}
+
+// Makes a pass, as far as the last checksum that outlives the cut. Returns none if too many are
+// wrong.
+fn Mender.wanted_by(self, change: Change, bytes: [u8]) -> Map<Field, u32>? {
+  require change.cut.end <= bytes.size <= input.max_size
+
+  changed = Input.changed(bytes, change)
+  count = @sums.count_outside(change.cut)
+  var pass = copy @start
+  while pass.checked_count < count and pass.wanted.size <= max_mended {
+    ending =
+      pass.running.run_fast_watched(@code, changed, @step_limit, machine.no_pause, edit pass.values)
+    if ending != :halted { break }
+    check = @checks.get(pass.running.address) else break
+    pass.make(check, @sums, change.cut)
+  }
+
+  if pass.wanted.size <= max_mended { take pass.wanted } else { none }
+}
+
+// Does what the comparison would, once any spoiled checksum in its registers has been put right.
+fn Pass.make(edit self, check: Check, sums: Checksums, cut: Span) {
+  Instruction { op, a, b, target, .. } = check.comparison
+  var registers = copy @running.registers
+  for (stored, worked) in [(a, b), (b, a)] {
+    if not check.slots.has(stored.slot) { continue }
+    if @should_be(stored, worked.value(registers), sums, cut) {
+      registers[stored.slot] = worked.value(registers) -% stored.offset
+    }
+  }
+
+  is_taken = op.holds(a.value(registers), b.value(registers))
+  @running.divert(if is_taken { target } else { @running.address +% 1 }, registers)
+}
+
+// Whether an operand is a spoiled checksum that should be this number. That's decided the first
+// time that it comes to its own comparison, since any other may have found it wrong all along.
+fn Pass.should_be(edit self, stored: Operand, number: u32, sums: Checksums, cut: Span) -> Bool {
+  value = @values.value(stored, @running.registers)
+  index = sums.find_after(cut, value.source) else return false
+  checksum = sums.all[index]
+  if checksum.address == @running.address and not @is_checked.has(index) {
+    @is_checked.add(index, index + 1)
+    @checked_count += 1
+    if value.number != number { @wanted[checksum.field] = number }
+  }
+
+  @wanted.get(checksum.field) == number
+}
