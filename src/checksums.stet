@@ -21,6 +21,8 @@ data Site { address: u32, slot: Slot }
 
 pub type Checksums { pub readonly all: List<Checksum> = [], sites: Set<Site> = Set() }
 
+pub fn Checksums.new() -> Checksums { Checksums {} }
+
 // Returns the registers in which each instruction has found a checksum right.
 pub fn Checksums.registers_of_fields(self, reader: Program) -> List<List<Slot>> {
   claim result.size == reader.code.size

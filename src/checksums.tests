@@ -1,4 +1,6 @@
 import ./helpers { setup_of }
+import ./plain_checksums
+import ./random_readers { random_bytes, random_setup }
 
 // Lists each checksum as "FIELD ENCODING @ADDRESS".
 fn listed(sums: Checksums) -> Text {
@@ -68,4 +70,9 @@ test "a CRC may take in each bit by branching on it" {
     + " | xor r3, r3, 0xa001 | next: add r5, r5, 1 | and r6, r5, 7 | jne r6, 0, bit"
   reader = "byte: read8 r1 | bit: {bit} | jlt r5, 72, byte | read16 r4 | jne r3, r4, no"
   expect found_in(reader, concat(["123456789", [0x3d, 0xbb]])) == "9..11 little-endian @12"
+}
+
+test "the checksums are those that the plain machine finds, with every value followed" (seed: u32) {
+  (setup, bytes) = (random_setup(seed, 3000), random_bytes(seed, 300))
+  expect find(setup, bytes).all == plain_checksums.find(setup, bytes).all
 }

@@ -2,6 +2,7 @@
 import ./crash { Crash }
 import ./input { Change, Span }
 import ./judge
+import ./mender { Mender }
 import ./model { End }
 import ./program { Program }
 import ./sweep { Sweep }
@@ -10,6 +11,7 @@ import ./sweep { Sweep }
 pub spec data Goal {
   reader: Program,
   bytes: [u8],
+  sums: Mender?,
   crash: Crash,
   caller_count: Size,
   step_limit: Int,
@@ -46,7 +48,8 @@ pub spec fn Goal.first_for_cuts(self, plan: Sweep, cuts: [Span]) -> Change? {
   claim if result is some(change) { @is_met_by(change) }
 
   last = try cuts.last()
-  @first_for_cuts(plan, cuts[..cuts.size - 1]) else @first_good(plan.planned_changes(last, @bytes))
+  @first_for_cuts(plan, cuts[..cuts.size - 1])
+    else @first_good(plan.planned_changes(last, @bytes, @sums))
 }
 
 // The first change that keeps the crash, of those that a sweep plans for these windows.
@@ -110,7 +113,7 @@ pub proof fn each_byte_is_tried(goal: Goal, plan: Sweep, count: Int) {
   each_byte_is_tried(goal, plan, count - 1)
   at = size - count
   cut = Span { start: at, end: at + 1 }
-  prove plan.planned_changes(cut, goal.bytes) == [input.bare(cut)]
+  prove plan.planned_changes(cut, goal.bytes, goal.sums) == [input.bare(cut)]
 
   prove input.changed(goal.bytes, input.bare(cut)) == goal.bytes.without(at)
 }

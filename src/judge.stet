@@ -11,6 +11,7 @@ import ./goals { Goal }
 import ./input { Change, Input }
 import ./legs { Legs }
 import ./machine { FaultKind, Machine, Outcome, Steps }
+import ./mender { Mender }
 import ./model { End }
 import ./program { Program }
 import ./proposals
@@ -71,6 +72,7 @@ pub data Shortcuts {
 pub data Judge {
   code: read Code,
   bytes: [u8],
+  sums: read Mender?,
   crash: read Crash,
   steps_to_crash: Steps,
   caller_count: Size,
@@ -159,7 +161,7 @@ pub fn Judge.search_in_turn(
         == (before_window else @goal().first_for_cuts(plan, cuts[..cuts_done]))
 
       spec before_cut = @first_running(running)
-      changes = plan.changes_for(cut, @bytes)
+      changes = plan.changes_for(cut, @bytes, @sums)
       spec planned = changes
       for done, change in take changes {
         invariant @first_running(running) == (before_cut else @goal().first_good(planned[..done]))
@@ -320,7 +322,7 @@ fn Judge.search_batch(self, plan: Sweep, first: Size, end: Size, help: Shortcuts
         == (@goal().verdict(plan, first, index) else @goal().first_for_cuts(plan, cuts[..done]))
       invariant changes.size <= (index - first) * changes_per_window + done * sweep.max_changes
 
-      more = plan.changes_for(cut, @bytes)
+      more = plan.changes_for(cut, @bytes, @sums)
       proof goals.first_good_of_both(@goal(), changes, more)
       changes.append(more)
     }

@@ -26,7 +26,8 @@ type Command =
   | trace(reader: cli.File, input: cli.File)  // also list the bytes it reads, lengths and checksums
 
 data Reduce {
-  out: cli.File,  // where to write the small input
+  out: cli.File,          // where to write the small input
+  leave_checksums: Bool,  // don't recompute the checksums that a cut spoils
 }
 
 Options is cli.Cli { command as "COMMAND" }
@@ -112,9 +113,12 @@ fn refuse_if_unwritable(out: cli.File) {
   }
 }
 
-fn reduce(setup: Setup, take bytes: List<u8>, out: cli.File) -> u8 {
+fn reduce(setup: Setup, take bytes: List<u8>, out: cli.File, leaves_checksums: Bool) -> u8 {
   original_size = bytes.size
-  var search = reducer.start(setup, bytes, cores.count()) catch e { return show_run(setup, e.run) }
+  var search = reducer.start(setup, bytes, cores.count(), leaves_checksums) catch e {
+    return show_run(setup, e.run)
+  }
+
   original_steps = search.best.steps
   if search.run_until_hang() {
     io.print_error("crashcut: {report.of_hang(search.best.steps, original_steps)}")
@@ -129,13 +133,13 @@ fn reduce(setup: Setup, take bytes: List<u8>, out: cli.File) -> u8 {
 
 fn dispatch(options: Options) -> u8 {
   match options.command {
-    :reduce(reader, file, Reduce { out }) => {
+    :reduce(reader, file, Reduce { out, leave_checksums }) => {
       refuse_to_overwrite(out, reader)
       refuse_to_overwrite(out, file)
       refuse_to_share(out, "/dev/stdout", "standard output")
       refuse_to_share(out, "/dev/stderr", "standard error")
       refuse_if_unwritable(out)
-      reduce(load_setup(options, reader), load_input(file), out)
+      reduce(load_setup(options, reader), load_input(file), out, leave_checksums)
     }
     :run(reader, file) => {
       setup = load_setup(options, reader)

@@ -339,3 +339,94 @@ test "trace lists the checksums that are right, after the lengths" with scenario
     expect run_command("trace box.asm damaged") == CommandResult { stdout: notes }
   })
 }
+
+// Reduces a file, and checks the fault that's printed, and that `run` gives it too.
+fn small_file(reader: Str, sent: [u8], fault: Str, options: Str = "") -> List<u8> {
+  write_reader("reader.asm", reader)
+  write_file("sent", sent)
+  result = run_command("reduce reader.asm sent --out small{options}")
+  expect result.exit_code == 0 and result.stdout == "fault: {fault}\n"
+  expect run_command("run reader.asm small") == CommandResult { stdout: result.stdout }
+  small = read_file_bytes("small") else panic("it wasn't saved")
+  expect result.stderr.contains("to {small.size},")
+  small
+}
+
+test "a sum is recomputed, unless checksums are to be left" with scenarios {
+  reader = "jshort 4, no | read16 r2 | read16 r3 | jshort r2, no | byte: jeq r2, 0, end | read8 r1"
+    + " | add r4, r4, r1 | jne r1, '!', on | mov r5, 1 | on: sub r2, r2, 1 | jmp byte"
+    + " | end: jne r4, r3, no | jeq r5, 0, no | abort | no: halt"
+  sent = concat([
+    "x",
+    [0, 29],
+    "3dwtgmlqucavltalsfyxaaoyjfkaflmggflhavoqezwdissykvrhpwwnpagukeosrjlnun",
+    "k!mabszpkenzuowgnyplhoyauvxtvnolbwofnmjioqplafepwuu",
+  ])
+  fault = "abort\n  at line 14: abort"
+  with_tool(() => {
+    expect small_file(reader, sent, fault) == [1, 0, '!', 0, '!']
+    expect small_file(reader, sent, fault, " --leave-checksums") == sent
+  })
+}
+
+test "a CRC that's worked out with a table is recomputed" with scenarios {
+  reader = "memory 1040 | entry: mov r6, r1 | mov r8, 8 | bit: and r9, r6, 1 | shr r6, r6, 1"
+    + " | jeq r9, 0, even | xor r6, r6, 0xedb88320 | even: sub r8, r8, 1 | jne r8, 0, bit"
+    + " | shl r9, r1, 2 | store32 r9, r6 | add r1, r1, 1 | jlt r1, 256, entry | jshort 1, no"
+    + " | read8 r2 | jshort r2+4, no | mov r5, r2 | mov r6, -1 | byte: jeq r5, 0, end | read8 r7"
+    + " | xor r7, r7, r6 | and r7, r7, 255 | shl r7, r7, 2 | load32 r7, r7 | shr r6, r6, 8"
+    + " | xor r6, r6, r7 | sub r5, r5, 1 | jmp byte | end: xor r6, r6, -1 | read32be r3"
+    + " | jne r6, r3, no | seek 1 | copy 1024, r2 | no: halt"
+  sent = concat([
+    "xpghdthrrorrcunvcbqhzhliofyhxzivxazjiueazaqokvvaqwkdoajmfpvmoeamgqclnu",
+    "bxexvxycjpirwfiwicthpbovljunmervaiqdwdgldxnkptoqrlh",
+    [30],
+    "q5",
+    [127],
+  ])
+  with_tool(() => {
+    expect small_file(reader, sent, "store outside memory\n  at line 33: copy 1024, r2").size == 22
+  })
+}
+
+test "a chunk's hash is recomputed, and so is the sum around it" with scenarios {
+  sent = concat([
+    "Bs",
+    [0],
+    "y.",
+    [20],
+    "wqgfndxsvjydsgadftjm!E",
+    [30],
+    "nnfjwzubxlvedxhbnzvkzuvqkxmyoxJ<)hylmaacqrylsibksuyvo!onmrowlmvrnoupgipblx",
+    [14],
+    "q",
+    [12],
+    "tthaipuwfcdz`!",
+  ])
+  with_tool(() => {
+    expect small_file(box_reader, sent, "division by zero\n  at line 32: div r8, 100, r7")
+      == ['B', 4, 0, 98, 0, 1, '!', 0, 64]
+  })
+}
+
+test "a hash that's wrong stays wrong, while the sum around it is recomputed" with scenarios {
+  with_tool(() => {
+    expect small_file(box_reader, damaged_box(), "abort\n  at line 31: abort").size == 8
+  })
+}
+
+test "a sum in digits is recomputed" with scenarios {
+  reader = "digit: jshort 1, no | read8 r1 | add r4, r4, r1 | jeq r1, ':', body | sub r1, r1, '0'"
+    + " | jgt r1, 9, no | mul r2, r2, 10 | add r2, r2, r1 | jmp digit | body: jshort r2, no"
+    + " | byte: jeq r2, 0, end | read8 r1 | add r4, r4, r1 | jne r1, '!', on | mov r6, 1"
+    + " | on: sub r2, r2, 1 | jmp byte | end: jshort 3, no | mov r5, 3 | check: read8 r1"
+    + " | sub r1, r1, '0' | jgt r1, 9, no | mul r3, r3, 10 | add r3, r3, r1 | sub r5, r5, 1"
+    + " | jne r5, 0, check | and r4, r4, 255 | jne r4, r3, no | jeq r6, 0, no | abort | no: halt"
+  sent = concat([
+    "120:drjyhulekqrjfeprxmiuqsbvkrbaabcwobzlrrjvzkjkvncardtpfbrezniuqrulbe",
+    "zqad!cgryomxdxqgteplcyfjqhchjuoxdvzzhctlqczkzahmjfzoyn183",
+  ])
+  with_tool(() => {
+    expect small_file(reader, sent, "abort\n  at line 30: abort") == "1:!140".bytes
+  })
+}

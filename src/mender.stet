@@ -69,8 +69,9 @@ pub fn Mender.follow(edit self, change: Change, step_limit: Steps) {
 // Returns a change with these patches, and more to put right the checksums that it spoils. Returns
 // none if it spoils none, or too many, or if they don't settle.
 pub fn Mender.mended(self, cut: Span, patches: [Patch], bytes: [u8]) -> Change? {
-  require cut.end <= bytes.size <= input.max_size
+  require bytes.size <= input.max_size
 
+  if cut.end > bytes.size { return none }
   var change = Change(cut, patches), written = Map<Field, u32>()
   for _ in 0..=max_depth {
     var wanted = try @wanted_by(change, bytes)

@@ -4,19 +4,21 @@ import ./crash { Run, Setup }
 import ./field { Field }
 import ./input { Span }
 import ./lengths { Length }
+import ./plain_checksums { Sums }
 import ./plain_tracer { Notes }
 
-type Search { setup: Setup, bytes: List<u8>, run: Run }
+type Search { setup: Setup, bytes: List<u8>, run: Run, sums: Sums, has_cut: Bool = false }
 
-pub fn reduce(setup: Setup, original: [u8]) -> List<u8> {
-  var search = Search { setup, bytes: original, run: setup.run(original) }
+pub fn reduce(setup: Setup, original: [u8], leaves_checksums: Bool) -> List<u8> {
+  sums = if leaves_checksums { Sums {} } else { plain_checksums.find(setup, original) }
+  var search = Search { setup, bytes: original, run: setup.run(original), sums }
   loop {
     size_before = search.bytes.size
     search.sweep_all_sizes()
     if search.bytes.size == size_before { search.search_blindly() }
     if search.bytes.size == size_before {
       for at in reverse 0..size_before {
-        _ = search.try_cut(Span { start: at, end: at + 1 }, [], setup.max_steps)
+        _ = search.try_cut(Span { start: at, end: at + 1 }, [], setup.max_steps, may_mend: false)
       }
     }
 
@@ -43,6 +45,8 @@ fn Search.search_blindly(edit self) {
 }
 
 fn Search.sweep(edit self, notes: Notes, size: Size, is_fine: Bool) {
+  if @has_cut and not @sums.sites.is_empty() { @sums = plain_checksums.find(@setup, @bytes) }
+  @has_cut = false
   var end = @bytes.size, made = List<Span>()
   views = notes.views.map(all => (all, without_reused(all, @bytes)))
   while end > 0 {
@@ -87,7 +91,13 @@ fn Search.try_with_lengths(
   @try_cut(cut, [], step_limit)
 }
 
-fn Search.try_cut(edit self, cut: Span, amounts: [(Field, Int)], step_limit: Int) -> Bool {
+fn Search.try_cut(
+  edit self,
+  cut: Span,
+  amounts: [(Field, Int)],
+  step_limit: Int,
+  may_mend: Bool = true,
+) -> Bool {
   var bytes = copy @bytes
   for (length, amount) in amounts {
     for patch in length.lower_to(max(length.value_in(@bytes) - amount, 0), @bytes) {
@@ -96,8 +106,16 @@ fn Search.try_cut(edit self, cut: Span, amounts: [(Field, Int)], step_limit: Int
   }
 
   bytes.remove_range(cut.start, cut.end)
-  run = Setup { ..@setup, max_steps: step_limit }.run(bytes)
+  (setup, sums) = (Setup { ..@setup, max_steps: step_limit }, @sums.after(cut))
+  var run = setup.run(bytes)
+  if run.ending != @run.ending and may_mend and not sums.all.is_empty() {
+    bytes = sums.mended(setup, bytes) else return false
+    run = setup.run(bytes)
+  }
+
   if run.ending != @run.ending { return false }
+  @sums = sums
+  @has_cut = true
   @bytes = bytes
   @run = run
   true

@@ -35,7 +35,12 @@ type Stage =
   | done
 
 // The whole search. The command takes the same steps, and warns of a hang between them.
-pub fn reduce(setup: Setup, take bytes: List<u8>, core_count: Size = 1) -> Specimen {
+pub fn reduce(
+  setup: Setup,
+  take bytes: List<u8>,
+  core_count: Size = 1,
+  leaves_checksums: Bool = false,
+) -> Specimen {
   require core_count > 0, bytes.size <= input.max_size
   claim never panics
   claim terminates
@@ -49,12 +54,17 @@ pub fn reduce(setup: Setup, take bytes: List<u8>, core_count: Size = 1) -> Speci
     }
   }
 
-  var search = start(setup, bytes, core_count)
+  var search = start(setup, bytes, core_count, leaves_checksums)
   _ = search.run_until_hang()
   search.finish()
 }
 
-pub fn start(setup: Setup, take bytes: List<u8>, core_count: Size) -> Search {
+pub fn start(
+  setup: Setup,
+  take bytes: List<u8>,
+  core_count: Size,
+  leaves_checksums: Bool,
+) -> Search {
   require core_count > 0, bytes.size <= input.max_size
   claim fails == (setup.run(old bytes).ending is not :crashed(_))
   claim if succeeds { setup.run(old bytes).ending == :crashed(result.best.crash) }
@@ -62,7 +72,7 @@ pub fn start(setup: Setup, take bytes: List<u8>, core_count: Size) -> Search {
     result.best.setup == setup and result.best.bytes == old bytes
   }
 
-  (best, notes) = specimen.start(setup, bytes, core_count)
+  (best, notes) = specimen.start(setup, bytes, core_count, leaves_checksums)
   Search { best, survey: Survey { notes } }
 }
 

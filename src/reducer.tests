@@ -10,14 +10,14 @@ import ./random_readers { random_bytes, random_setup }
 import ./random_tables { Count }
 
 // Reduces an input, and checks the spec's promises by plain runs on plain copies.
-fn checked_reduction(setup: Setup, original: [u8]) -> List<u8> {
-  var search = start(setup, original, core_count: 3)
+fn checked_reduction(setup: Setup, original: [u8], leaves_checksums: Bool = false) -> List<u8> {
+  var search = start(setup, original, core_count: 3, leaves_checksums)
   has_hung = search.run_until_hang()
   best = search.finish()
   wanted = setup.run(original).ending
   expect wanted == :crashed(best.crash) and setup.run(best.bytes).ending == wanted
   expect best.bytes.size <= original.size
-  expect best.bytes == plain_reducer.reduce(setup, original)
+  expect best.bytes == plain_reducer.reduce(setup, original, leaves_checksums)
   for at in 0..best.bytes.size {
     ending = setup.run(concat([best.bytes[..at], best.bytes[at + 1..]])).ending
     expect ending != wanted and (ending is not :out_of_steps or has_hung)
@@ -275,5 +275,6 @@ test "bytes under a checksum go just when the plain search finds that they can" 
   var summing = Machine(setup.reader)
   _ = summing.run(setup.reader, Input.whole(original), 9000)
   original.store_le16(61, u16(summing.registers[3]))
-  expect 52 <= checked_reduction(setup, original).size < original.size
+  expect 52 <= checked_reduction(setup, original, leaves_checksums: true).size < original.size
+  expect checked_reduction(setup, original).size == 52
 }

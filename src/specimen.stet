@@ -1,5 +1,6 @@
 // The smallest crashing input so far. Only this module can change it, so the search can propose
 // any cut that it likes.
+import ./checksums { Checksums }
 import ./compiled { Code }
 import ./crash { Crash, Run, Setup }
 import ./goals { Goal }
@@ -7,6 +8,7 @@ import ./input { Span }
 import ./judge { Effort, Finding, Judge, Shortcuts }
 import ./legs
 import ./machine { Steps }
+import ./mender { Mender }
 import ./model
 import ./runs
 import ./snapshots
@@ -27,6 +29,9 @@ pub type Specimen {
   pub readonly steps: Steps,
   code: Code,
   help: Shortcuts,
+
+  // This is none if the bytes have no checksums, or those are to be left.
+  sums: Mender? = none,
   core_count: Size,
 
   // How many windows have been tried since the last cut was made.
@@ -44,7 +49,12 @@ pub data NoCrash { run: Run }
 pub data Hang {}
 
 // Also returns the notes from the run that found the crash.
-pub fn start(setup: Setup, take bytes: List<u8>, core_count: Size) -> (Specimen, Notes) {
+pub fn start(
+  setup: Setup,
+  take bytes: List<u8>,
+  core_count: Size,
+  leaves_checksums: Bool = false,
+) -> (Specimen, Notes) {
   require bytes.size <= input.max_size, core_count > 0
   claim if succeeds { result.0.bytes == old bytes and result.0.setup == setup }
   claim if succeeds { result.1.marks.size() == (old bytes).size }
@@ -52,22 +62,29 @@ pub fn start(setup: Setup, take bytes: List<u8>, core_count: Size) -> (Specimen,
     run.tells_of(setup.end_on(old bytes), setup.caller_count) and run.ending is not :crashed(_)
   }
 
-  (notes, saved) = tracer.trace_with_snapshots(setup, bytes)
+  var (notes, saved) = tracer.trace_with_snapshots(setup, bytes, not leaves_checksums)
   run = notes.run
   :crashed(crash) = run.ending else fail NoCrash { run }
   code = compiled.compile(setup.reader)
   help = Shortcuts { saved }
-  (Specimen { setup, bytes, crash, steps: run.steps, code, help, core_count }, notes)
+  var best = Specimen { setup, bytes, crash, steps: run.steps, code, help, core_count }
+  best.take_checksums(edit notes)
+  (best, notes)
 }
 
-// Traces the reader on these bytes, and keeps the snapshots that come with that.
+// Traces the reader on these bytes, and keeps the snapshots and checksums that come with that.
 pub fn Specimen.trace(edit self) -> Notes {
   claim @is_like(old self) and result.marks.size() == @bytes.size
 
-  (notes, saved) = tracer.trace_with_snapshots(@setup, @bytes)
+  var (notes, saved) = tracer.trace_with_snapshots(@setup, @bytes, @sums is not none)
+  @take_checksums(edit notes)
   @help.saved = saved
   @help.may_survey = true
   notes
+}
+
+fn Specimen.take_checksums(edit self, edit notes: Notes) {
+  @sums = mender.of(@setup.reader, replace(edit notes.sums, Checksums()), @quick_limit())
 }
 
 pub spec fn Specimen.is_like(self, other: Specimen) -> Bool {
@@ -90,6 +107,7 @@ pub spec fn Specimen.goal(self, step_limit: Int) -> Goal {
   Goal {
     reader: @setup.reader,
     bytes: @bytes,
+    sums: @sums,
     crash: @crash,
     caller_count: @setup.caller_count,
     step_limit,
@@ -142,6 +160,8 @@ pub fn Specimen.take_next(
     legs.outlast_change(help.known, @help.known, @setup.reader, bytes, kept.change)
   }
 
+  limit = @quick_limit()
+  if edit @sums is some(sums) { sums.follow(kept.change, limit) }
   @refusals = 0
   kept.change.cut
 }
@@ -167,6 +187,7 @@ fn Specimen.first_kept(
   court = Judge {
     code: @code,
     bytes: @bytes,
+    sums: @sums,
     crash: @crash,
     steps_to_crash: @steps,
     caller_count: @setup.caller_count,

@@ -1,16 +1,17 @@
 // The changes that a sweep tries, in order, as it slides a window back over the file.
 import ./input { Change, Span }
 import ./lengths
+import ./mender { Mender }
 import ./proposals
 import ./tracer { Notes }
 
 pub type Style =
   | coarse  // The window moves by half its size, and the trace suggests cuts inside it.
   | fine    // The window itself is tried at every offset.
-  | bare    // The same, but with no lengths adjusted.
+  | bare    // The same, but with no lengths adjusted and no checksums put right.
 
 // The most that are planned for one cut.
-pub const max_changes = lengths.max_choices + 1
+pub const max_changes = 2 * (lengths.max_choices + 1)
 
 // The changes that are planned at one time may lower this many bytes of fields. With the choices
 // for each cut, and the work of making them, that's about 200 MB.
@@ -51,11 +52,11 @@ pub spec fn Sweep.planned_cuts(self, index: Int) -> [Span] {
   @guessed_cuts(index) else [Span { start: max(end - @window_size, 0), end }]
 }
 
-pub spec fn Sweep.planned_changes(self, cut: Span, bytes: [u8]) -> [Change] {
+pub spec fn Sweep.planned_changes(self, cut: Span, bytes: [u8], sums: read Mender?) -> [Change] {
   opaque
 
   if bytes.size > input.max_size { return [] }
-  (@adjusted_changes(cut, bytes) else []) + [input.bare(cut)]
+  @adjusted_changes(cut, bytes, sums) else [input.bare(cut)]
 }
 
 fn Sweep.stride(self) -> Size {
@@ -105,30 +106,38 @@ fn Sweep.guessed_cuts(self, index: Size) -> List<Span>? {
   if @style is :coarse { proposals.for_window(@notes, @window(index)) } else { none }
 }
 
-// Returns a cut with each likely choice of its lengths adjusted, and then with none.
-pub fn Sweep.changes_for(self, cut: Span, bytes: [u8]) -> List<Change> {
+// Returns a cut with each likely choice of its lengths adjusted, and then with none. If one of
+// those spoils any checksums, then the next is the same with them put right.
+pub fn Sweep.changes_for(self, cut: Span, bytes: [u8], sums: read Mender?) -> List<Change> {
   require bytes.size <= input.max_size
   claim never panics
-  claim result == @planned_changes(cut, bytes) and result.size <= max_changes
+  claim result == @planned_changes(cut, bytes, sums) and result.size <= max_changes
   claim if cut.is_cut_of(bytes.size) {
     every change in result { change.is_for(bytes.size) }
   }
 
-  var changes = @adjusted_changes(cut, bytes) else []
-  changes.push(Change(cut))
-  changes
+  @adjusted_changes(cut, bytes, sums) else [Change(cut)]
 }
 
-fn Sweep.adjusted_changes(self, cut: Span, bytes: [u8]) -> List<Change>? {
+fn Sweep.adjusted_changes(self, cut: Span, bytes: [u8], sums: read Mender?) -> List<Change>? {
+  require bytes.size <= input.max_size
   claim if result is some(changes) and cut.is_cut_of(bytes.size) {
     every change in changes { change.is_for(bytes.size) }
   }
 
-  claim (result?.size else 0) < max_changes
+  claim (result?.size else 0) <= max_changes
 
   if @style is :bare { return none }
-  lengths.likely_choices(@notes.views, cut, @made)
-    .map(choice => Change(cut, lengths.patches_for(choice, bytes)))
+  var choices = lengths.likely_choices(@notes.views, cut, @made), changes = List<Change>()
+  choices.push([])
+  for choice in choices {
+    patches = lengths.patches_for(choice, bytes)
+    mended = sums?.mended(cut, patches, bytes)
+    changes.push(Change(cut, patches))
+    if take mended is some(change) { changes.push(change) }
+  }
+
+  changes
 }
 
 // Goes on from just before a cut that has been made.

@@ -31,12 +31,16 @@ pub fn trace(setup: Setup, bytes: [u8]) -> Notes {
   claim terminates
   claim result.run.tells_of(setup.end_on(bytes), setup.caller_count)
 
-  trace_with_snapshots(setup, bytes).0
+  trace_with_snapshots(setup, bytes, seeks_checksums: true).0
 }
 
 // The marks, the lengths and the checksums don't depend on each other, so each has a run and a core
 // of its own.
-pub fn trace_with_snapshots(setup: Setup, bytes: [u8]) -> (Notes, Snapshots) {
+pub fn trace_with_snapshots(
+  setup: Setup,
+  bytes: [u8],
+  seeks_checksums: Bool,
+) -> (Notes, Snapshots) {
   require bytes.size <= input.max_size
   claim result.0.run.tells_of(setup.end_on(bytes), setup.caller_count)
   claim result.1.are_of(setup.reader, bytes) and result.0.marks.size() == bytes.size
@@ -45,7 +49,7 @@ pub fn trace_with_snapshots(setup: Setup, bytes: [u8]) -> (Notes, Snapshots) {
     () => find_lengths(setup, bytes),
     () => parallel.both_complete(
       () => mark_reads(setup, bytes),
-      () => checksums.find(setup, bytes),
+      () => if seeks_checksums { checksums.find(setup, bytes) } else { Checksums() },
     ),
   )
 

@@ -112,7 +112,7 @@ python3 "$intake/make.py" text 100 > text_intake
 check_reduction "$intake/text.asm" text_intake 33
 python3 "$intake/make.py" archive 100 > archive
 check_reduction "$intake/archive.asm" archive 69
-for kind_and_size in table:16392 chunks:3081; do
+for kind_and_size in table:16392 chunks:2058; do
   kind=${kind_and_size%:*}
   python3 "$intake/make.py" "$kind" 1 > "$kind"
   check_crash "$intake/$kind.asm" "$kind" "${kind_and_size#*:}"
@@ -122,6 +122,10 @@ done
 mv small small_on_all_cores
 expect_exit 0 env STET_CORES=1 "$PROGRAM" reduce "$intake/chunks.asm" chunks --out small
 cmp small small_on_all_cores
+
+# With its CRC left alone, the bad chunk stays whole.
+expect_exit 0 "$PROGRAM" reduce "$intake/chunks.asm" chunks --out small --leave-checksums
+[ "$(wc -c < small)" -eq 3081 ]
 
 # One byte more than the machine can address.
 truncate -s 4294967296 too_large

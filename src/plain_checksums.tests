@@ -1,0 +1,99 @@
+// Finds checksums and puts them right with no thought for speed: on the plain machine, from the
+// reader's first instruction to its last, following every value. It shares the real follower, which
+// has tests of its own.
+import ./checksums { Checksum }
+import ./compiled { Entry }
+import ./crash { Setup }
+import ./field { Field }
+import ./follower { Follower }
+import ./input { Input, Span }
+import ./machine { Machine }
+import ./program { Instruction, Operand, Slot }
+import ./watcher { Place }
+
+pub data Sums { all: List<Checksum> = [], sites: Set<(u32, Slot)> = Set() }
+
+// Calls `compare` for each side of a `jeq` or a `jne` of two registers, before it's made.
+fn run(setup: Setup, bytes: [u8], compare: fn(edit Machine, Follower, Operand, Operand)) {
+  reader = setup.reader
+  var values = follower.of(reader, reader.code.map(one => [one.a.slot, one.b.slot])).0
+  var running = Machine(reader)
+  while running.steps < setup.max_steps {
+    Instruction { op, to, a, b, .. } = reader.code.get(running.address) else return
+    place = Place { address: running.address, position: running.position, calls: [] }
+    values.see(op, Entry { action: :stop, is_watched: true, to, a, b }, place, running.registers)
+    if op is :if_equal | :if_unequal and max(a.slot, b.slot) < program.register_count {
+      compare(edit running, values, a, b)
+      compare(edit running, values, b, a)
+    }
+
+    if running.run(reader, Input.whole(bytes), running.steps + 1) != :out_of_steps { return }
+  }
+}
+
+pub fn find(setup: Setup, bytes: [u8]) -> Sums {
+  var found = Sums {}
+  run(setup, bytes, (edit running, values, a, b) => {
+    (stored, worked) = (values.value(a, running.registers), values.value(b, running.registers))
+    checked = stored.field_in(bytes) else return
+    if stored.number != worked.number { return }
+    if not worked.source.is_worked_out(checked.span(), bytes) { return }
+    found.sites.add((running.address, a.slot))
+    if not found.all.any(one => one.field.span() == checked.span()) {
+      found.all.push(Checksum { field: checked, address: running.address })
+    }
+  })
+
+  found.all.sort_by(one => (one.field.at, one.field.width))
+  found
+}
+
+pub fn Sums.after(self, cut: Span) -> Sums {
+  all = @all.filter(one => not cut.overlaps(one.field.span())).map(one => {
+    at = if one.field.at < cut.start { one.field.at } else { u32(one.field.at - cut.size()) }
+    Checksum { ..one, field: Field { ..one.field, at } }
+  })
+
+  Sums { all, sites: @sites }
+}
+
+// Returns the bytes with each spoiled checksum put right, if there are any, and they settle.
+pub fn Sums.mended(self, setup: Setup, spoiled: [u8]) -> List<u8>? {
+  var bytes = copy spoiled
+  for pass in 0..=8 {
+    wanted = @wanted_in(setup, bytes).filter((stored, value) => stored.can_hold(value))
+    if wanted.is_empty() {
+      return if pass == 0 { none } else { bytes }
+    }
+
+    for stored, value in wanted {
+      for patch in stored.set_to(value) { bytes[patch.at] = patch.byte }
+    }
+  }
+
+  none
+}
+
+fn Sums.wanted_in(self, setup: Setup, bytes: [u8]) -> Map<Field, u32> {
+  var checked = Set<Field>(), wanted = Map<Field, u32>()
+  run(setup, bytes, (edit running, values, a, b) => {
+    if not @sites.has((running.address, a.slot)) { return }
+    (stored, number) = (values.value(a, running.registers), running.value(b))
+    one = @all.first_where(one => {
+      one.field.at == stored.source.start and one.field.width == stored.source.size()
+    }) else return
+
+    if one.address == running.address and not checked.has(one.field) {
+      checked.add(one.field)
+      if stored.number != number { wanted[one.field] = number }
+    }
+
+    if wanted.get(one.field) == number {
+      var registers = copy running.registers
+      registers[a.slot] = number -% a.offset
+      running.divert(running.address, registers)
+    }
+  })
+
+  wanted
+}
