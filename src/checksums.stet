@@ -19,8 +19,15 @@ fn rank(stored: Field) -> Int { Int(stored.at) * 16 + stored.width }
 // A comparison that has found a checksum right, and the register that the field was in.
 data Site { address: u32, slot: Slot }
 
-pub type Checksums { pub readonly all: List<Checksum> = [], sites: Set<Site> = Set() }
+pub type Checksums {
+  pub readonly all: List<Checksum> = [],
+  sites: Set<Site> = Set(),
 
+  // A span that has all of the fields that a site has ever found wrong.
+  doubts: Map<Site, Span> = Map(),
+}
+
+// With these as the earlier ones, none are looked for.
 pub fn Checksums.new() -> Checksums { Checksums {} }
 
 // Returns the registers in which each instruction has found a checksum right.
@@ -39,12 +46,14 @@ pub fn Checksums.find_after(self, cut: Span, source: Source) -> Size? {
   width = try field.Width.of(source.size())
   at = try u32.of(source.start + if source.start < cut.start { 0 } else { cut.size() })
   wanted = Field { at, width }
-  index = @all.partition_point(one => rank(one.field) < rank(wanted))
-  if rank((try @all.get(index)).field) != rank(wanted) or cut.overlaps(wanted.span()) {
-    return none
-  }
+  if cut.overlaps(wanted.span()) { none } else { @index_of(wanted) }
+}
 
-  index
+fn Checksums.index_of(self, wanted: Field) -> Size? {
+  claim if result is some(index) { index < @all.size }
+
+  index = @all.partition_point(one => rank(one.field) < rank(wanted))
+  if rank((try @all.get(index)).field) == rank(wanted) { index } else { none }
 }
 
 pub fn Checksums.count_outside(self, cut: Span) -> Size {
@@ -67,26 +76,45 @@ pub fn Checksums.follow(edit self, cut: Span) {
   for index in kept..@all.size {
     one = copy @all[index]
     if cut.overlaps(one.field.span()) { continue }
-    @all[kept] = Checksum { ..one, field: Field { ..one.field, at: moved(one.field.at, cut) } }
+    @all[kept] = Checksum { ..one, field: Field { ..one.field, at: u32(moved(one.field.at, cut)) } }
     kept += 1
   }
 
   @all.truncate(kept)
+  for _, edit span in @doubts {
+    span = Span { start: moved(span.start, cut), end: moved(span.end, cut) }
+  }
 }
 
 // A position in the cut goes to where that was.
-fn moved(at: u32, cut: Span) -> u32 {
-  u32(if at < cut.end { min(at, cut.start) } else { at - cut.size() })
+fn moved(at: Size, cut: Span) -> Size {
+  if at < cut.end { min(at, cut.start) } else { at - cut.size() }
 }
 
-pub fn find(setup: Setup, bytes: [u8]) -> Checksums {
+// If the bytes have been cut, `earlier` has what was known before. Then only its sites count, since
+// a reader may compare anything with anything once its file has been cut down. Its checksums stay
+// checksums while they're right, however few bytes they have left to guard.
+pub fn find(setup: Setup, bytes: [u8], earlier: read Checksums? = none) -> Checksums {
   require bytes.size <= input.max_size
 
-  compared = setup.reader.code.map(registers_compared)
+  var compared = setup.reader.code.map(registers_compared)
+  if earlier is some(known) {
+    for address, slots in known.registers_of_fields(setup.reader) {
+      if slots.is_empty() { compared[address].clear() }
+    }
+  }
+
   if compared.all(slots => slots.is_empty()) { return Checksums {} }
   (values, is_watched) = follower.of(setup.reader, compared)
   code = compiled.compile(setup.reader, watched: is_watched)
-  var seeker = Seeker { bytes, values }
+  var seeker = Seeker {
+    bytes,
+    earlier,
+    values,
+    sites: earlier?.sites else Set(),
+    doubts: earlier?.doubts else Map(),
+  }
+
   var running = Machine(setup.reader)
   _ = running.run_fast_watched(
     code,
@@ -96,7 +124,8 @@ pub fn find(setup: Setup, bytes: [u8]) -> Checksums {
     edit seeker,
   )
   seeker.tidy()
-  Checksums { all: take seeker.found, sites: take seeker.sites }
+  seeker.doubts.retain((site, _) => seeker.sites.has(site))
+  Checksums { all: take seeker.found, sites: take seeker.sites, doubts: take seeker.doubts }
 }
 
 // Returns the two registers of an instruction that could check a checksum, or else none.
@@ -113,12 +142,14 @@ const min_between_tidies = 4096
 
 type Seeker {
   bytes: [u8],
+  earlier: read Checksums?,
   values: Follower,
 
   // A loop can check the same fields over and over, so these are tidied when there are `tidy_at`.
   found: List<Checksum> = [],
   tidy_at: Int = min_between_tidies,
-  sites: Set<Site> = Set(),
+  sites: Set<Site>,
+  doubts: Map<Site, Span>,
 }
 
 Seeker is Watcher {
@@ -127,8 +158,13 @@ Seeker is Watcher {
     if not may_check(op, entry.a.slot, entry.b.slot) { return }
     (a, b) = (@values.value(entry.a, registers), @values.value(entry.b, registers))
     address = u32(place.address)
-    if b.source.may_be_worked_out() { @compare(Site { address, slot: entry.a.slot }, a, b) }
-    if a.source.may_be_worked_out() { @compare(Site { address, slot: entry.b.slot }, b, a) }
+    if @earlier is not none or b.source.may_be_worked_out() {
+      @compare(Site { address, slot: entry.a.slot }, a, b)
+    }
+
+    if @earlier is not none or a.source.may_be_worked_out() {
+      @compare(Site { address, slot: entry.b.slot }, b, a)
+    }
   }
 
   inline fn see_choice(edit self, _tested: Register, _changed: Register) {}
@@ -147,9 +183,18 @@ Seeker is Watcher {
 }
 
 fn Seeker.compare(edit self, site: Site, stored: Value, worked: Value) {
-  if stored.number != worked.number { return }
+  if @earlier is some(known) and not known.sites.has(site) { return }
   checked = stored.field_in(@bytes) else return
-  if not worked.source.is_worked_out(checked.span(), @bytes) { return }
+  is_known = @earlier?.index_of(checked) is not none
+  if not is_known and not worked.source.is_worked_out(checked.span(), @bytes) { return }
+  if stored.number != worked.number {
+    edit doubt = @doubts.get_or_insert(site, checked.span())
+    doubt = doubt.joined_with(checked.span())
+    return
+  }
+
+  // A cut may have made a wrong field right by chance.
+  if not is_known and @earlier?.doubts.get(site)?.overlaps(checked.span()) == true { return }
   @sites.add(site)
   @found.push(Checksum { field: checked, address: site.address })
   if @found.size >= @tidy_at { @tidy() }

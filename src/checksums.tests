@@ -76,3 +76,33 @@ test "the checksums are those that the plain machine finds, with every value fol
   (setup, bytes) = (random_setup(seed, 3000), random_bytes(seed, 300))
   expect find(setup, bytes).all == plain_checksums.find(setup, bytes).all
 }
+
+// Each record is its sum, some bytes and a 0. The reader passes over one that's wrong.
+const records = "next: jshort 1, no | read8 r4 | mov r3, 0 | t: read8 r1 | jeq r1, 0, check"
+  + " | add r3, r3, r1 | jmp t | check: jne r3, r4, next | jeq r3, 99, no | jmp next | no:"
+
+fn found_after_cut(reader: Str, before: [u8], cut: Span, after: [u8]) -> Text {
+  var earlier = find(setup_of(reader), before)
+  earlier.follow(cut)
+  listed(find(setup_of(reader), after, earlier))
+}
+
+test "a checksum stays one when a cut leaves it less to guard, as long as it's right" {
+  cut = Span { start: 1, end: 2 }
+  expect found_after_cut(records, [3, 1, 2, 0, 5, 5, 0], cut, [2, 2, 0, 5, 5, 0])
+    == "0..1 little-endian @7"
+  expect found_after_cut(records, [3, 1, 2, 0], cut, [3, 2, 0]) == ""
+}
+
+test "a field that was wrong isn't a checksum when a cut happens to make it right" {
+  before: List<u8> = [3, 1, 2, 0, 3, 1, 2, 7, 0]
+  expect found_after_cut(records, before, Span { start: 7, end: 8 }, [3, 1, 2, 0, 3, 1, 2, 0])
+    == "0..1 little-endian @7"
+}
+
+test "a checksum that the reader only gets to after a cut is found, but only at a known comparison" {
+  cut = Span { start: 0, end: 4 }
+  expect found_after_cut(records, [99, 1, 98, 0, 3, 1, 2, 0], cut, [3, 1, 2, 0])
+    == "0..1 little-endian @7"
+  expect found_after_cut(records, [99, 99, 0, 0, 3, 1, 2, 0], cut, [3, 1, 2, 0]) == ""
+}

@@ -22,7 +22,7 @@ const max_mended = 1 << 14
 data Check { comparison: Instruction, slots: List<Slot> }
 
 pub type Mender {
-  pub readonly sums: Checksums,
+  sums: Checksums,
 
   // This is the reader with a `halt` in place of each check, which a pass makes for itself.
   code: Code,
@@ -59,6 +59,8 @@ pub fn of(reader: Program, take sums: Checksums, step_limit: Steps) -> Mender? {
   start = Pass { running: Machine(reader), values, is_checked: Bits(sums.all.size) }
   Mender { sums, code, checks, start, step_limit }
 }
+
+pub fn Mender.into_checksums(take self) -> Checksums { take @sums }
 
 // Call this when a change is made to the bytes.
 pub fn Mender.follow(edit self, change: Change, step_limit: Steps) {

@@ -11,7 +11,11 @@ import ./machine { Machine }
 import ./program { Instruction, Operand, Slot }
 import ./watcher { Place }
 
-pub data Sums { all: List<Checksum> = [], sites: Set<(u32, Slot)> = Set() }
+pub data Sums {
+  all: List<Checksum> = [],
+  sites: Set<(u32, Slot)> = Set(),
+  doubts: Map<(u32, Slot), Span> = Map(),
+}
 
 // Calls `compare` for each side of a `jeq` or a `jne` of two registers, before it's made.
 fn run(setup: Setup, bytes: [u8], compare: fn(edit Machine, Follower, Operand, Operand)) {
@@ -31,15 +35,27 @@ fn run(setup: Setup, bytes: [u8], compare: fn(edit Machine, Follower, Operand, O
   }
 }
 
-pub fn find(setup: Setup, bytes: [u8]) -> Sums {
-  var found = Sums {}
+pub fn find(setup: Setup, bytes: [u8], earlier: Sums? = none) -> Sums {
+  var found = Sums { ..(earlier else Sums {}), all: [] }
   run(setup, bytes, (edit running, values, a, b) => {
     (stored, worked) = (values.value(a, running.registers), values.value(b, running.registers))
     checked = stored.field_in(bytes) else return
-    if stored.number != worked.number { return }
-    if not worked.source.is_worked_out(checked.span(), bytes) { return }
-    found.sites.add((running.address, a.slot))
-    if not found.all.any(one => one.field.span() == checked.span()) {
+    site = (running.address, a.slot)
+    span = checked.span()
+    var is_candidate = worked.source.is_worked_out(span, bytes), is_doubted = false
+    if earlier is some(known) {
+      is_known = known.all.any(one => one.field.span() == span)
+      is_candidate = known.sites.has(site) and (is_known or is_candidate)
+      is_doubted = not is_known and known.doubts.get(site) is some(doubt) and doubt.overlaps(span)
+    }
+
+    if is_candidate and stored.number != worked.number {
+      found.doubts[site] = span.joined_with(found.doubts.get(site) else span)
+    }
+
+    if not is_candidate or is_doubted or stored.number != worked.number { return }
+    found.sites.add(site)
+    if not found.all.any(one => one.field.span() == span) {
       found.all.push(Checksum { field: checked, address: running.address })
     }
   })
@@ -50,12 +66,18 @@ pub fn find(setup: Setup, bytes: [u8]) -> Sums {
 
 pub fn Sums.after(self, cut: Span) -> Sums {
   all = @all.filter(one => not cut.overlaps(one.field.span())).map(one => {
-    at = if one.field.at < cut.start { one.field.at } else { u32(one.field.at - cut.size()) }
+    at = u32(kept_before(one.field.at, cut))
     Checksum { ..one, field: Field { ..one.field, at } }
   })
 
-  Sums { all, sites: @sites }
+  doubts = @doubts.map((site, span) => {
+    (site, Span { start: kept_before(span.start, cut), end: kept_before(span.end, cut) })
+  })
+
+  Sums { all, sites: @sites, doubts: Map.of_pairs(doubts) }
 }
+
+fn kept_before(at: Size, cut: Span) -> Size { min(at, cut.start) + max(at - cut.end, 0) }
 
 // Returns the bytes with each spoiled checksum put right, if there are any, and they settle.
 pub fn Sums.mended(self, setup: Setup, spoiled: [u8]) -> List<u8>? {

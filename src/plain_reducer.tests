@@ -45,7 +45,8 @@ fn Search.search_blindly(edit self) {
 }
 
 fn Search.sweep(edit self, notes: Notes, size: Size, is_fine: Bool) {
-  if @has_cut and not @sums.sites.is_empty() { @sums = plain_checksums.find(@setup, @bytes) }
+  if @has_cut { @sums = plain_checksums.find(@setup, @bytes, @sums) }
+  if @sums.all.is_empty() { @sums = Sums {} }
   @has_cut = false
   var end = @bytes.size, made = List<Span>()
   views = notes.views.map(all => (all, without_reused(all, @bytes)))

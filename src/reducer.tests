@@ -278,3 +278,11 @@ test "bytes under a checksum go just when the plain search finds that they can" 
   expect 52 <= checked_reduction(setup, original, leaves_checksums: true).size < original.size
   expect checked_reduction(setup, original).size == 52
 }
+
+test "all of the bytes under a checksum can go, though it isn't one for the last of them" {
+  reader = "read8 r5 | top: jeq r5, 0, check | read8 r1 | add r3, r3, r1 | sub r5, r5, 1 | jmp top"
+    + " | check: read16 r4 | jne r3, r4, no | abort | no:"
+  size = each(2..20)
+  original = concat([[u8(size)], "a".repeat(size), u16('a' * size).le_bytes()])
+  expect checked_reduction(setup_of(reader), original) == [0, 0, 0]
+}

@@ -62,7 +62,8 @@ pub fn start(
     run.tells_of(setup.end_on(old bytes), setup.caller_count) and run.ending is not :crashed(_)
   }
 
-  var (notes, saved) = tracer.trace_with_snapshots(setup, bytes, not leaves_checksums)
+  earlier: Checksums? = if leaves_checksums { Checksums() } else { none }
+  var (notes, saved) = tracer.trace_with_snapshots(setup, bytes, earlier)
   run = notes.run
   :crashed(crash) = run.ending else fail NoCrash { run }
   code = compiled.compile(setup.reader)
@@ -76,7 +77,8 @@ pub fn start(
 pub fn Specimen.trace(edit self) -> Notes {
   claim @is_like(old self) and result.marks.size() == @bytes.size
 
-  var (notes, saved) = tracer.trace_with_snapshots(@setup, @bytes, @sums is not none)
+  earlier = if take @sums.take() is some(known) { known.into_checksums() } else { Checksums() }
+  var (notes, saved) = tracer.trace_with_snapshots(@setup, @bytes, earlier)
   @take_checksums(edit notes)
   @help.saved = saved
   @help.may_survey = true

@@ -31,7 +31,7 @@ pub fn trace(setup: Setup, bytes: [u8]) -> Notes {
   claim terminates
   claim result.run.tells_of(setup.end_on(bytes), setup.caller_count)
 
-  trace_with_snapshots(setup, bytes, seeks_checksums: true).0
+  trace_with_snapshots(setup, bytes, earlier: none).0
 }
 
 // The marks, the lengths and the checksums don't depend on each other, so each has a run and a core
@@ -39,7 +39,7 @@ pub fn trace(setup: Setup, bytes: [u8]) -> Notes {
 pub fn trace_with_snapshots(
   setup: Setup,
   bytes: [u8],
-  seeks_checksums: Bool,
+  earlier: read Checksums?,
 ) -> (Notes, Snapshots) {
   require bytes.size <= input.max_size
   claim result.0.run.tells_of(setup.end_on(bytes), setup.caller_count)
@@ -49,7 +49,7 @@ pub fn trace_with_snapshots(
     () => find_lengths(setup, bytes),
     () => parallel.both_complete(
       () => mark_reads(setup, bytes),
-      () => if seeks_checksums { checksums.find(setup, bytes) } else { Checksums() },
+      () => checksums.find(setup, bytes, earlier),
     ),
   )
 
