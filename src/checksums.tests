@@ -1,5 +1,6 @@
 import ./helpers { setup_of }
 import ./plain_checksums
+import ./random_boxes
 import ./random_readers { random_bytes, random_setup }
 
 // Lists each checksum as "FIELD ENCODING @ADDRESS".
@@ -105,4 +106,14 @@ test "a checksum that the reader only gets to after a cut is found, but only at 
   expect found_after_cut(records, [99, 1, 98, 0, 3, 1, 2, 0], cut, [3, 1, 2, 0])
     == "0..1 little-endian @7"
   expect found_after_cut(records, [99, 99, 0, 0, 3, 1, 2, 0], cut, [3, 1, 2, 0]) == ""
+}
+
+test "each box's checksum is found, and nothing else" (seed: u32) {
+  boxes = random_boxes.sample(seed)
+  found = find(boxes.setup, boxes.bytes).all
+  expect found.map(one => one.field.span()) == boxes.checksums.map(one => one.span())
+  for index, wanted in boxes.checksums {
+    is_plain_byte = wanted.width == 1 and wanted.encoding is not :decimal
+    expect is_plain_byte or found[index].field.encoding == wanted.encoding
+  }
 }

@@ -119,7 +119,15 @@ pub fn Marks.read_spans(self) -> List<Span> {
   spans
 }
 
-data Site { address: u32, caller: u32, depth: u32 }
+pub data Site { address: u32, caller: u32, depth: u32 }
+
+pub inline fn Site.of(place: Place) -> Site {
+  Site {
+    address: u32(place.address),
+    caller: place.calls.last() else 0,
+    depth: u32(place.calls.size),
+  }
+}
 
 // No real site is this deep.
 const no_site = Site { address: 0, caller: 0, depth: u32.max_value() }
@@ -276,12 +284,7 @@ fn Marker.look_back(edit self, start: Size, end: Size) -> Bool {
 }
 
 inline fn Marker.add_starts(edit self, place: Place, streak: Streak, width: u32) {
-  site = Site {
-    address: u32(place.address),
-    caller: place.calls.last() else 0,
-    depth: u32(place.calls.size),
-  }
-
+  site = Site.of(place)
   slot = (site.address +% site.caller *% 389 +% site.depth *% 97) % cache_size
   if @cache[slot].0 == site {
     @marks.sites[@cache[slot].1].add(streak, width)

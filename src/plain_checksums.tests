@@ -119,3 +119,27 @@ fn Sums.wanted_in(self, setup: Setup, bytes: [u8]) -> Map<Field, u32> {
 
   wanted
 }
+
+// This leaves out the limits on how many are kept in all.
+pub fn borders(setup: Setup, bytes: [u8]) -> List<List<u32>> {
+  var starts = Map<(u32, u32, Size), List<u32>>(), last_reads = Map<u32, (u32, Size, Int)>()
+  var running = Machine(setup.reader)
+  _ = running.run_watched(setup.reader, Input.whole(bytes), setup.max_steps, (state, next) => {
+    if not next.op.is_read() and next.op is not :read_block { return }
+    (caller, depth, at) = (state.calls.last() else 0, state.calls.size, state.position)
+    if next.op is :read_block or last_reads.get(state.address) != (caller, depth, Int(at)) {
+      starts.get_or_insert((state.address, caller, depth), []).push(at)
+    }
+
+    last_reads[state.address] = (caller, depth, Int(at) + next.op.width)
+  })
+
+  starts.values().sorted_by(all => all.size * 8 > bytes.size).map(all => {
+    var kept = all[..1].map(at => at)
+    for at in all {
+      if (Int(at) - kept[kept.size - 1]).abs() > bytes.size / 16_384 { kept.push(at) }
+    }
+
+    kept.sorted()
+  })
+}

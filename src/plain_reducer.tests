@@ -48,12 +48,13 @@ fn Search.sweep(edit self, notes: Notes, size: Size, is_fine: Bool) {
   if @has_cut { @sums = plain_checksums.find(@setup, @bytes, @sums) }
   if @sums.all.is_empty() { @sums = Sums {} }
   @has_cut = false
+  borders = if @sums.all.is_empty() { [] } else { plain_checksums.borders(@setup, @bytes) }
   var end = @bytes.size, made = List<Span>()
   views = notes.views.map(all => (all, without_reused(all, @bytes)))
   while end > 0 {
     window = Span { start: max(end - size, 0), end }
     end = if window.start == 0 { 0 } else if is_fine { end - 1 } else { end - size / 2 }
-    cuts: List<Span> = if is_fine { [window] } else { proposals(notes, window) }
+    cuts: List<Span> = if is_fine { [window] } else { proposals(notes, window, borders) }
     for cut in cuts {
       if @try_with_lengths(cut, views, made) {
         made.push(cut)
@@ -122,7 +123,7 @@ fn Search.try_cut(
   true
 }
 
-pub fn proposals(notes: Notes, window: Span) -> List<Span> {
+pub fn proposals(notes: Notes, window: Span, borders: [List<u32>] = []) -> List<Span> {
   min_size = (window.size() + 3) / 4
   var records = Map<plain_tracer.Mark, Span>()
   for at in window.start..min(window.end + 1, notes.marks.size) {
@@ -132,9 +133,15 @@ pub fn proposals(notes: Notes, window: Span) -> List<Span> {
     }
   }
 
+  var extents = borders.filter_map(all => {
+    inside = all.filter(at => window.start <= at <= window.end)
+    Span { start: try inside.min(), end: try inside.max() }
+  })
+
+  for mark in records.keys().sorted() { extents.push(records[mark]) }
   var cuts = List<Span>()
-  for mark in records.keys().sorted() {
-    if records[mark].size() >= min_size and cuts.size < 3 { cuts.push(records[mark]) }
+  for span in extents.filter(span => span.size() >= min_size).first_items(3) {
+    cuts.push_unique(span)
   }
 
   var guesses: List<Span?> = [longest_unread(notes, window)]

@@ -16,7 +16,8 @@ pub fn for_window(notes: Notes, window: Span) -> List<Span> {
   claim result.size <= max_cuts and every cut in result { cut.is_cut_of(window.end) }
 
   min_size = (window.size() + 3) / 4
-  var cuts = whole_records(notes, window, min_size)
+  var cuts = List<Span>()
+  for cut in whole_records(notes, window, min_size) { cuts.push_unique(cut) }
   var guesses: List<Span?> = [notes.marks.longest_unread(window, min_size)]
   for view in notes.views {
     guesses.push(whole_units(view, window))
@@ -37,7 +38,8 @@ fn whole_records(notes: Notes, window: Span, min_size: Size) -> List<Span> {
   claim result.size <= max_record_cuts
   claim every span in result { span.size() >= min_size and span.end <= window.end }
 
-  notes.marks.extents(window).filter(span => span.size() >= min_size).first_items(max_record_cuts)
+  extents = notes.borders.extents(window) + notes.marks.extents(window)
+  extents.filter(span => span.size() >= min_size).first_items(max_record_cuts)
 }
 
 // Returns the largest part of the window that is a whole number of some count's items. Of two that

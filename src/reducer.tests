@@ -5,6 +5,7 @@ import ./helpers {
 import ./input { Input }
 import ./machine { Machine }
 import ./plain_reducer
+import ./random_boxes
 import ./random_formats { Sample }
 import ./random_readers { random_bytes, random_setup }
 import ./random_tables { Count }
@@ -285,4 +286,10 @@ test "all of the bytes under a checksum can go, though it isn't one for the last
   size = each(2..20)
   original = concat([[u8(size)], "a".repeat(size), u16('a' * size).le_bytes()])
   expect checked_reduction(setup_of(reader), original) == [0, 0, 0]
+}
+
+test "however boxes are nested and checked, just the bad byte's boxes are left" (seed: u32) {
+  set_time_limit(120s)
+  boxes = random_boxes.sample(seed)
+  expect checked_reduction(boxes.setup, boxes.bytes) == boxes.best
 }

@@ -1,5 +1,6 @@
 // Watches a run, and notes which bytes the reader reads, and which act as lengths or checksums.
 import parallel
+import ./borders { Borders }
 import ./checksums { Checksums }
 import ./clues { Clue, Notebook }
 import ./compiled { Code }
@@ -23,7 +24,15 @@ const work_per_batch = 16_384
 const max_lengths = 8_000_000
 
 // There are lengths for each view that finds different ones. Most readers need only one.
-pub data Notes { run: Run, marks: Marks, views: Views, sums: Checksums }
+pub data Notes {
+  run: Run,
+  marks: Marks,
+  views: Views,
+  sums: Checksums,
+
+  // A search adds these, if there are checksums.
+  borders: Borders = Borders(),
+}
 
 pub fn trace(setup: Setup, bytes: [u8]) -> Notes {
   require bytes.size <= input.max_size
