@@ -31,6 +31,8 @@ pub fn of(reader: Program, compared: [List<Slot>]) -> (Follower, List<Bool>) {
   (Follower { memory, is_steered }, relevant.is_watched)
 }
 
+pub fn Follower.byte_size(self) -> Size { 16 * @memory.size + @is_steered.size }
+
 pub inline fn Follower.value(self, operand: Operand, registers: Registers) -> Value {
   Value { number: operand.value(registers), source: @registers[operand.slot] }
 }

@@ -18,6 +18,10 @@ const max_depth = 8
 // The most checksums that are put right for one cut.
 const max_mended = 1 << 14
 
+// No more moments than this are kept, and no more than fit in this many bytes.
+const max_moments = 512
+const moment_bytes = 8 << 20
+
 // A comparison that has found a checksum right, and the registers that those were in.
 data Check { comparison: Instruction, slots: List<Slot> }
 
@@ -28,6 +32,9 @@ pub type Mender {
   code: Code,
   checks: Map<u32, Check>,
   start: Pass,
+
+  // Snapshots of a pass over the unchanged bytes, in order.
+  moments: List<Pass> = [],
   step_limit: Steps,
 }
 
@@ -43,9 +50,9 @@ type Pass {
   wanted: Map<Field, u32> = Map(),
 }
 
-// Returns none if there are no checksums.
-pub fn of(reader: Program, take sums: Checksums, step_limit: Steps) -> Mender? {
-  if sums.all.is_empty() { return none }
+pub fn of(reader: Program, bytes: [u8], take sums: Checksums, step_limit: Steps) -> Mender {
+  require bytes.size <= input.max_size
+
   var halting = copy reader.code, checks = Map<u32, Check>()
   compared = sums.registers_of_fields(reader)
   for address, slots in compared {
@@ -57,7 +64,29 @@ pub fn of(reader: Program, take sums: Checksums, step_limit: Steps) -> Mender? {
   (values, is_watched) = follower.of(reader, compared)
   code = compiled.compile(Program { ..reader, code: halting }, watched: is_watched)
   start = Pass { running: Machine(reader), values, is_checked: Bits(sums.all.size) }
-  Mender { sums, code, checks, start, step_limit }
+  var mender = Mender { sums, code, checks, start, step_limit }
+  mender.moments = mender.moments_of(bytes)
+  mender
+}
+
+fn Mender.moments_of(self, bytes: [u8]) -> List<Pass> {
+  require bytes.size <= input.max_size
+
+  pass_size = 512 + @start.running.memory.size + @start.values.byte_size() + @sums.all.size / 8
+  count = min(moment_bytes / pass_size, max_moments)
+
+  // A stretch that's shorter than this is quicker to run again than to save.
+  spacing = max(@step_limit / (count + 1), pass_size / 16)
+  no_cut = Span { start: bytes.size, end: bytes.size }
+  var moments = List<Pass>(), pass = copy @start
+  for steps in spacing..@step_limit by spacing {
+    if not @advance(edit pass, Input.whole(bytes), no_cut, steps) { break }
+    if not pass.wanted.is_empty() { break }
+    moments.push(pass)
+    if pass.checked_count == @sums.all.size { break }
+  }
+
+  moments
 }
 
 pub fn Mender.into_checksums(take self) -> Checksums { take @sums }
@@ -65,6 +94,7 @@ pub fn Mender.into_checksums(take self) -> Checksums { take @sums }
 // Call this when a change is made to the bytes.
 pub fn Mender.follow(edit self, change: Change, step_limit: Steps) {
   @sums.follow(change.cut)
+  @moments.retain(moment => moment.running.horizon <= change.unchanged())
   @step_limit = step_limit
 }
 
@@ -93,23 +123,29 @@ pub fn Mender.mended(self, cut: Span, patches: [Patch], bytes: [u8]) -> Change? 
   none
 }
 
-// Makes a pass, as far as the last checksum that outlives the cut. Returns none if too many are
-// wrong.
+// Returns none if too many are wrong.
 fn Mender.wanted_by(self, change: Change, bytes: [u8]) -> Map<Field, u32>? {
   require change.cut.end <= bytes.size <= input.max_size
 
-  changed = Input.changed(bytes, change)
-  count = @sums.count_outside(change.cut)
-  var pass = copy @start
+  usable = @moments.partition_point(moment => moment.running.horizon <= change.unchanged())
+  var pass = copy (@moments.get(usable - 1) else @start)
+  _ = @advance(edit pass, Input.changed(bytes, change), change.cut, @step_limit)
+  if pass.wanted.size <= max_mended { take pass.wanted } else { none }
+}
+
+// Runs a pass as far as the last checksum that outlives the cut. Returns false if the reader ends
+// before then.
+fn Mender.advance(self, edit pass: Pass, changed: Input, cut: Span, step_limit: Steps) -> Bool {
+  count = @sums.count_outside(cut)
   while pass.checked_count < count and pass.wanted.size <= max_mended {
     ending =
-      pass.running.run_fast_watched(@code, changed, @step_limit, machine.no_pause, edit pass.values)
-    if ending != :halted { break }
-    check = @checks.get(pass.running.address) else break
-    pass.make(check, @sums, change.cut)
+      pass.running.run_fast_watched(@code, changed, step_limit, machine.no_pause, edit pass.values)
+    if ending != :halted { return ending == :out_of_steps }
+    check = @checks.get(pass.running.address) else return false
+    pass.make(check, @sums, cut)
   }
 
-  if pass.wanted.size <= max_mended { take pass.wanted } else { none }
+  true
 }
 
 // Does what the comparison would, once any spoiled checksum in its registers has been put right.

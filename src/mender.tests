@@ -1,10 +1,14 @@
+import random
 import ./crash { Setup }
 import ./helpers { setup_of }
+import ./plain_checksums
+import ./random_boxes
+import ./random_readers { random_bytes, random_setup }
 
 // Returns the file with this cut made and its checksums put right, if any are.
 fn mended_file(reader: Str, bytes: [u8], start: Size, end: Size) -> List<u8>? {
   setup = Setup { ..setup_of("memory 64 | {reader} | no:"), max_steps: 1_000_000 }
-  mender = of(setup.reader, checksums.find(setup, bytes), setup.max_steps) else panic("it has none")
+  mender = of(setup.reader, bytes, checksums.find(setup, bytes), setup.max_steps)
   change = try mender.mended(Span { start, end }, [], bytes)
   var file = copy bytes
   change.apply(edit file)
@@ -94,4 +98,30 @@ test "checksums that never settle are given up" {
   reader = "read8 r4 | read8 r5 | {add_text("t")} | add r6, r3, r5 | and r6, r6, 255"
     + " | jne r6, r4, no | add r6, r3, r4 | and r6, r6, 255 | jne r6, r5, no"
   expect mended_file(reader, [130, 2, 127, 1, 0], 2, 3) is none
+}
+
+// Makes a series of cuts, each to the file that the last one left.
+fn check_against_plain(setup: Setup, original: [u8], seed: u32) {
+  var rng = random.new(seed), bytes = copy original, plain = plain_checksums.find(setup, original)
+  var mender = of(setup.reader, bytes, checksums.find(setup, bytes), setup.max_steps)
+  for _ in 0..12 {
+    if bytes.is_empty() { return }
+    start = rng.below(bytes.size)
+    cut = Span { start, end: min(start + 1 + rng.below(3), bytes.size) }
+    mended = mender.mended(cut, [], bytes)
+    plain = plain.after(cut)
+    wanted = plain.mended(setup, concat([bytes[..cut.start], bytes[cut.end..]]))
+    change = mended else Change(cut)
+    change.apply(edit bytes)
+    mender.follow(change, setup.max_steps)
+    expect wanted == if mended is none { none } else { bytes }
+  }
+}
+
+test "snapshots and the fast machine don't change what's written" (seed: u32) {
+  check_against_plain(random_setup(seed, 3000), random_bytes(seed, 300), seed)
+  boxes = random_boxes.sample(seed)
+  check_against_plain(Setup { ..boxes.setup, max_steps: 20_000 }, boxes.bytes, seed)
+  lines = List.filled_by(300, index => concat([[u8(index % 9 + 3), 1, u8(index % 9 + 2), 0]]))
+  check_against_plain(setup_of("{records} | no:"), lines.join([]), seed)
 }

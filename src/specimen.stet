@@ -1,5 +1,6 @@
 // The smallest crashing input so far. Only this module can change it, so the search can propose
 // any cut that it likes.
+import parallel
 import ./borders
 import ./checksums { Checksums }
 import ./compiled { Code }
@@ -87,8 +88,12 @@ pub fn Specimen.trace(edit self) -> Notes {
 }
 
 fn Specimen.take_checksums(edit self, edit notes: Notes) {
-  @sums = mender.of(@setup.reader, replace(edit notes.sums, Checksums()), @quick_limit())
-  if @sums is not none { notes.borders = borders.find(@setup, @bytes) }
+  if notes.sums.all.is_empty() { return }
+  sums = replace(edit notes.sums, Checksums())
+  (@sums, notes.borders) = parallel.both_complete(
+    () => mender.of(@setup.reader, @bytes, sums, @quick_limit()),
+    () => borders.find(@setup, @bytes),
+  )
 }
 
 pub spec fn Specimen.is_like(self, other: Specimen) -> Bool {
