@@ -1,7 +1,7 @@
 #!/usr/bin/env python3
-"""Checks that lengths take at most 500 MB: python3 slow/memory.py PROGRAM [KIND...]
+"""Checks that lengths and checksums take at most 500 MB: python3 slow/memory.py PROGRAM [KIND...]
 
-Each kind of file strains something else that's kept about lengths. Some of the searches would take
+Each kind of file strains something else that's kept about them. Some of the searches would take
 days, so each is stopped after a while. What `run` takes on the same file isn't counted.
 """
 import os
@@ -65,6 +65,34 @@ def loops():
     return reader + then_crash, [(b"\1", 1)]
 
 
+def summed(count=12_000_000):
+    """Millions of records each have a checksum, and one around them all is checked last."""
+    reader = """read32 r8 | top: read8 r1 | jeq r1, 0, last | read8 r2 | read8 r3 | add r1, r1, r2
+        | add r7, r7, r1 | jeq r1, r3, top | halt | last: jne r7, r8, no"""
+    return reader + then_crash, [(struct.pack("<I", 3 * count), 1), (b"\1\2\3", count), (b"\0", 1)]
+
+
+def summed_products():
+    """The most that lengths take, with as many checksums."""
+    reader = """top: read8 r1 | jeq r1, 0, end | read8 r2 | read8 r3 | read8 r4 | add r5, r2, r3
+        | jne r4, r5, no | mul r1, r1, r2 | mul r1, r1, r3 | skip r1 | jmp top"""
+    return reader + then_crash, [(b"\1\1\1\2-", 5_900_000), (b"\0", 1)]
+
+
+def summed_offsets(count=5_900_000):
+    """Like `offsets`, but each has a checksum that a cut spoils, and the reader has all of its memory."""
+    size = 8 * count + 100_000
+    reader = f"""memory 65536 | top: read32 r1 | copy 0, 4 | load32 r3, 0 | tell r2 | seek r1 | seek r2
+        | xor r1, r1, -1 | jne r1, r3, no | jlt r2, {8 * count}, top
+        | size r2 | jne r2, {size + 1}, no | seek r2-1"""
+    return reader + then_crash, [(struct.pack("<Ii", size, ~size), count), (b"-", 100_000)]
+
+
+def summed_directory():
+    """The same with few enough to put right."""
+    return summed_offsets(10_000)
+
+
 def peak(cores, *arguments):
     """Returns the command's megabytes and seconds."""
     start = time.monotonic()
@@ -78,7 +106,8 @@ def peak(cores, *arguments):
 
 program, wanted = sys.argv[1], sys.argv[2:]
 worst = 0
-for kind in sound, skips, reused, offsets, directory, products, loops:
+kinds = [sound, skips, reused, offsets, directory, products, loops]
+for kind in kinds + [summed, summed_products, summed_offsets, summed_directory]:
     if wanted and kind.__name__ not in wanted:
         continue
     with tempfile.TemporaryDirectory() as folder:
@@ -93,5 +122,5 @@ for kind in sound, skips, reused, offsets, directory, products, loops:
         for cores, command, *options in (4, "trace"), (4, "reduce", "-o", small), (32, "reduce", "-o", small):
             megabytes, seconds = peak(cores, command, reader, sent, *options)
             worst = max(worst, megabytes - base)
-            print(f"{kind.__name__:10}{command:7}{cores:3} cores {megabytes - base:6.0f} MB {seconds:5.1f} s", flush=True)
-assert worst <= max_megabytes, f"lengths took {worst:.0f} MB"
+            print(f"{kind.__name__:17}{command:7}{cores:3} cores {megabytes - base:6.0f} MB {seconds:5.1f} s", flush=True)
+assert worst <= max_megabytes, f"they took {worst:.0f} MB"

@@ -1,4 +1,5 @@
 // Finds the fields that the reader checks against a number that it has worked out from other bytes.
+import ./collector { Chance }
 import ./compiled { Entry }
 import ./crash { Setup }
 import ./field { Field }
@@ -10,8 +11,13 @@ import ./program { Instruction, Op, Program, Register, Registers, Slot }
 import ./sources { Source, Value }
 import ./watcher { Place, Watcher }
 
-// The address is that of the first comparison that found the field right.
-pub data Checksum { field: Field, address: u32 }
+// At 16 bytes each, these fit in the 500 MB beside the most that lengths take. Past this, a trace
+// keeps those that guard the most, and an even sample of the rest.
+const max_checksums = 2_000_000
+
+// The address is that of the first comparison that found the field right. The bytes that it was
+// then checked against lay within a span of `reach`.
+pub data Checksum { field: Field, address: u32, reach: u32 }
 
 // The order that checksums are kept in. No two have the same rank.
 fn rank(stored: Field) -> Int { Int(stored.at) * 16 + stored.width }
@@ -21,6 +27,7 @@ data Site { address: u32, slot: Slot }
 
 pub type Checksums {
   pub readonly all: List<Checksum> = [],
+  pub readonly is_complete: Bool = true,
   sites: Set<Site> = Set(),
 
   // A span that has all of the fields that a site has ever found wrong.
@@ -94,8 +101,14 @@ fn moved(at: Size, cut: Span) -> Size {
 // If the bytes have been cut, `earlier` has what was known before. Then only its sites count, since
 // a reader may compare anything with anything once its file has been cut down. Its checksums stay
 // checksums while they're right, however few bytes they have left to guard.
-pub fn find(setup: Setup, bytes: [u8], earlier: read Checksums? = none) -> Checksums {
+pub fn find(
+  setup: Setup,
+  bytes: [u8],
+  earlier: read Checksums? = none,
+  max_count: Size = max_checksums,
+) -> Checksums {
   require bytes.size <= input.max_size
+  claim result.all.size <= max_count
 
   var compared = setup.reader.code.map(registers_compared)
   if earlier is some(known) {
@@ -111,6 +124,7 @@ pub fn find(setup: Setup, bytes: [u8], earlier: read Checksums? = none) -> Check
     bytes,
     earlier,
     values,
+    max_count,
     sites: earlier?.sites else Set(),
     doubts: earlier?.doubts else Map(),
   }
@@ -125,7 +139,14 @@ pub fn find(setup: Setup, bytes: [u8], earlier: read Checksums? = none) -> Check
   )
   seeker.tidy()
   seeker.doubts.retain((site, _) => seeker.sites.has(site))
-  Checksums { all: take seeker.found, sites: take seeker.sites, doubts: take seeker.doubts }
+  is_complete = seeker.chance_per_byte == collector.certain
+  if not is_complete { seeker.found.shrink_to_fit() }
+  Checksums {
+    all: take seeker.found,
+    is_complete,
+    sites: take seeker.sites,
+    doubts: take seeker.doubts,
+  }
 }
 
 // Returns the two registers of an instruction that could check a checksum, or else none.
@@ -148,6 +169,10 @@ type Seeker {
   // A loop can check the same fields over and over, so these are tidied when there are `tidy_at`.
   found: List<Checksum> = [],
   tidy_at: Int = min_between_tidies,
+
+  // No more than this many are left after a tidying, and about an eighth more until the next.
+  max_count: Size,
+  chance_per_byte: Chance = collector.certain,
   sites: Set<Site>,
   doubts: Map<Site, Span>,
 }
@@ -196,13 +221,28 @@ fn Seeker.compare(edit self, site: Site, stored: Value, worked: Value) {
   // A cut may have made a wrong field right by chance.
   if not is_known and @earlier?.doubts.get(site)?.overlaps(checked.span()) == true { return }
   @sites.add(site)
-  @found.push(Checksum { field: checked, address: site.address })
+  found = Checksum { field: checked, address: site.address, reach: u32(worked.source.size()) }
+  if is_in_sample(found, @chance_per_byte) { @found.push(found) }
   if @found.size >= @tidy_at { @tidy() }
 }
 
 // Puts the checksums in order, and keeps the first that was found of each.
 fn Seeker.tidy(edit self) {
+  claim @found.size <= @max_count and @max_count == old @max_count
+
   if not @found.is_sorted_by(one => rank(one.field)) { @found.sort_by_int(one => rank(one.field)) }
   @found.dedup_by(one => rank(one.field))
-  @tidy_at = @found.size + max(@found.size, min_between_tidies)
+  while @found.size > @max_count {
+    decreases (@chance_per_byte, @found.size)
+
+    chance = @chance_per_byte / 2
+    @found.retain(one => is_in_sample(one, chance))
+    @chance_per_byte = chance
+  }
+
+  @tidy_at = @found.size + max(min(@found.size, @max_count / 8), min_between_tidies)
+}
+
+fn is_in_sample(one: Checksum, chance_per_byte: Chance) -> Bool {
+  collector.is_picked(u64(one.field.at), max(one.reach, 1), chance_per_byte)
 }

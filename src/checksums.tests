@@ -1,3 +1,4 @@
+import ./crash { Setup }
 import ./helpers { setup_of }
 import ./plain_checksums
 import ./random_boxes
@@ -116,4 +117,19 @@ test "each box's checksum is found, and nothing else" (seed: u32) {
     is_plain_byte = wanted.width == 1 and wanted.encoding is not :decimal
     expect is_plain_byte or found[index].field.encoding == wanted.encoding
   }
+}
+
+// The file begins with the sum of all that follows.
+test "past the limit, the one that guards the most is kept, and a sample from all over the file" {
+  whole = "read32 r4 | w: read8 r1 | add r3, r3, r1 | jshort 1, summed | jmp w"
+    + " | summed: jne r3, r4, no | seek 4"
+  count = each(1000, 1001, 9000)
+  bytes = concat([
+    u32(6 * (count - 1)).le_bytes(),
+    List.filled(count - 1, concat([[3, 1, 2, 0]])).join([]),
+  ])
+  setup = Setup { ..setup_of("{whole} | {records}"), max_steps: 1_000_000 }
+  found = find(setup, bytes, max_count: 1000)
+  expect found.is_complete == (count == 1000) and 250 < found.all.size <= 1000
+  expect found.all[0].field.at == 0 and found.all[found.all.size - 1].field.at > bytes.size * 9 / 10
 }

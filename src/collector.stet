@@ -18,8 +18,8 @@ const nothing = Length { field: Field { at: u32.max_value() }, start: 0, end: 1 
 // This holds twice any list's size.
 type Count = Int where 0 <= it <= 1 << 57
 
-const certain = 1 << 32
-type Chance = Int where 0 <= it <= certain
+pub const certain = 1 << 32
+pub type Chance = Int where 0 <= it <= certain
 
 pub type Collector {
   // These are in order of rank. Of the first `tidy_count` of them, none covers another.
@@ -80,9 +80,13 @@ pub fn Collector.finish(take self) -> (List<Length>, Bool) {
 }
 
 inline fn is_in_sample(length: Length, chance_per_byte: Chance) -> Bool {
+  is_picked(length.rank(), length.end - length.start, chance_per_byte)
+}
+
+// Whether a sample has the thing with this key, which stands for this many bytes.
+pub inline fn is_picked(key: u64, size: u32, chance_per_byte: Chance) -> Bool {
   chance_per_byte == certain
-    or (length.rank() *% 0x9e37_79b9_7f4a_7c15) >> 32
-      < u64(length.end - length.start) * u64(chance_per_byte)
+    or (key *% 0x9e37_79b9_7f4a_7c15) >> 32 < u64(size) * u64(chance_per_byte)
 }
 
 // Whether trimming is sure to leave nothing of the later length.

@@ -193,15 +193,22 @@ fn moved(original: Field, made: [Span]) -> Field? {
 
 pub const max_choices = 3 * max_views
 
-// Returns the sets of a cut's adjustments that are worth trying, likeliest first.
-pub fn likely_choices(views: Views, cut: Span, made: [Span]) -> List<List<Adjustment>> {
+// Returns the sets of a cut's adjustments that are worth trying, likeliest first. It leaves room
+// for this many copies of their patches.
+pub fn likely_choices(
+  views: Views,
+  cut: Span,
+  made: [Span],
+  copies: Size = 1,
+) -> List<List<Adjustment>> {
+  require copies > 0
   claim result.size <= max_choices
 
   var choices = List<List<Adjustment>>()
   for done, view in views {
     invariant choices.size <= 3 * done
 
-    add_choices(edit choices, view.adjustments(cut, made, max_lowered / views.size))
+    add_choices(edit choices, view.adjustments(cut, made, max_lowered / views.size / copies))
   }
 
   choices

@@ -78,6 +78,7 @@ fn show_notes(setup: Setup, take notes: tracer.Notes) {
 
   if not is_complete { print("some lengths were left out\n") }
   for piece in notes.sums.all.chunks(1000) { print(report.of_checksums(setup.reader, piece)) }
+  if not notes.sums.is_complete { print("some checksums were left out\n") }
 }
 
 fn refuse_to_overwrite(out: cli.File, source: cli.File) {

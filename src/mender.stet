@@ -36,6 +36,9 @@ pub type Mender {
   // Snapshots of a pass over the unchanged bytes, in order.
   moments: List<Pass> = [],
   step_limit: Steps,
+
+  // The checksums that are put right for any one cut have no more bytes than this.
+  pub readonly max_patches: u32,
 }
 
 type Pass {
@@ -64,7 +67,9 @@ pub fn of(reader: Program, bytes: [u8], take sums: Checksums, step_limit: Steps)
   (values, is_watched) = follower.of(reader, compared)
   code = compiled.compile(Program { ..reader, code: halting }, watched: is_watched)
   start = Pass { running: Machine(reader), values, is_checked: Bits(sums.all.size) }
-  var mender = Mender { sums, code, checks, start, step_limit }
+  widest = sums.all.max_by(one => one.field.width)?.field.width else 0
+  max_patches = u32(min(sums.all.size, max_mended) * widest)
+  var mender = Mender { sums, code, checks, start, step_limit, max_patches }
   mender.moments = mender.moments_of(bytes)
   mender
 }

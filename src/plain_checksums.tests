@@ -56,7 +56,11 @@ pub fn find(setup: Setup, bytes: [u8], earlier: Sums? = none) -> Sums {
     if not is_candidate or is_doubted or stored.number != worked.number { return }
     found.sites.add(site)
     if not found.all.any(one => one.field.span() == span) {
-      found.all.push(Checksum { field: checked, address: running.address })
+      found.all.push(Checksum {
+        field: checked,
+        address: running.address,
+        reach: u32(worked.source.size()),
+      })
     }
   })
 

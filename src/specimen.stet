@@ -203,16 +203,17 @@ fn Specimen.first_kept(
     step_limit,
     crowd_limit: min(@quick_limit(), step_limit),
     watches_for_hang: stops_at_hang,
-    core_count: plan.room_in_cuts().clamp(1, @core_count),
+    core_count: plan.room_in_cuts(@sums).clamp(1, @core_count),
   }
 
+  room = plan.room_in_windows(@sums)
   var first = 0
   while first < plan.window_count() {
     invariant 0 <= first <= plan.window_count() and goal.verdict(plan, 0, first) is none
     decreases (plan.window_count() - first, @refusals)
 
-    is_in_turn = @refusals < patience or plan.room_in_windows() == 0
-    count = if is_in_turn { patience } else { min(@refusals, plan.room_in_windows()) }
+    is_in_turn = @refusals < patience or room == 0
+    count = if is_in_turn { patience } else { min(@refusals, room) }
     end = min(first + count, plan.window_count())
     finding: Finding = if is_in_turn {
       court.search_in_turn(plan, first, end, edit @help, spacing)

@@ -72,13 +72,24 @@ pub fn Sweep.window_count(self) -> Size {
 }
 
 // How many cuts' changes there's room for at one time.
-pub fn Sweep.room_in_cuts(self) -> Size {
-  patches = if @style is :bare { 0 } else { @notes.views.sum(view => Int(view.max_patches)) }
+pub fn Sweep.room_in_cuts(self, sums: read Mender?) -> Size {
+  lowered = @notes.views.sum(view => Int(view.max_patches))
+  patches = if @style is :bare {
+    0
+  } else {
+    copies_of_lengths(sums) * lowered + (sums?.max_patches else 0)
+  }
+
   max_patches_at_once / max(patches, 1)
 }
 
-pub fn Sweep.room_in_windows(self) -> Size {
-  @room_in_cuts() / if @style is :coarse { proposals.max_cuts } else { 1 }
+// A change with its checksums put right has the same lowered lengths as the one without.
+fn copies_of_lengths(sums: read Mender?) -> Size {
+  if sums is none { 1 } else { 2 }
+}
+
+pub fn Sweep.room_in_windows(self, sums: read Mender?) -> Size {
+  @room_in_cuts(sums) / if @style is :coarse { proposals.max_cuts } else { 1 }
 }
 
 pub fn Sweep.window(self, index: Size) -> Span {
@@ -128,7 +139,8 @@ fn Sweep.adjusted_changes(self, cut: Span, bytes: [u8], sums: read Mender?) -> L
   claim (result?.size else 0) <= max_changes
 
   if @style is :bare { return none }
-  var choices = lengths.likely_choices(@notes.views, cut, @made), changes = List<Change>()
+  var choices = lengths.likely_choices(@notes.views, cut, @made, copies_of_lengths(sums))
+  var changes = List<Change>()
   choices.push([])
   for choice in choices {
     patches = lengths.patches_for(choice, bytes)
