@@ -1,7 +1,7 @@
 #!/usr/bin/env python3
 """Times the built program on a day's intake: python3 slow/intake.py FOLDER PROGRAM...
 
-The five files are made in FOLDER, unless they're there already. Each program's best time of three
+The seven files are made in FOLDER, unless they're there already. Each program's best time of three
 is printed, with its peak memory. All the programs have to give the same small file and fault.
 """
 import os
@@ -12,7 +12,7 @@ from pathlib import Path
 
 here = Path(__file__).resolve().parent
 examples = here.parent / "examples"
-loads = {"drawing": 200, "text": 100, "archive": 100, "table": 1, "chunks": 1}
+loads = {"drawing": 200, "text": 100, "archive": 100, "table": 1, "chunks": 1, "sealed": 20, "pages": 20}
 
 
 def make(kind, path):

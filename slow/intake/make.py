@@ -61,5 +61,26 @@ def chunks(size):
     return filler(size // 2) + chunk(b"N", 3072) + filler(size // 2)
 
 
-kinds = {"text": text, "archive": archive, "table": table, "chunks": chunks}
+def sealed(size):
+    def filler(size):
+        out = bytearray()
+        while len(out) < size:
+            length = rng.randrange(200)
+            out += b"D" + bytes([length]) + rng.randbytes(length)
+        return out
+
+    body = filler(size // 2) + b"N\x28" + b"n" * 40 + filler(size // 2)
+    return struct.pack("<II", len(body), zlib.crc32(body)) + body
+
+
+def pages(size):
+    def page(kind):
+        body = bytes([kind]) + rng.randbytes(4089)
+        return struct.pack("<IH", zlib.crc32(body), len(body)) + body
+
+    count = size // 4096
+    return b"".join(page(0 if index == count // 2 else 1) for index in range(count))
+
+
+kinds = {kind.__name__: kind for kind in (text, archive, table, chunks, sealed, pages)}
 sys.stdout.buffer.write(kinds[sys.argv[1]](int(float(sys.argv[2]) * 1_000_000)))
