@@ -37,9 +37,22 @@ pub type Checksums {
 // With these as the earlier ones, none are looked for.
 pub fn Checksums.new() -> Checksums { Checksums {} }
 
+pub spec fn Checksums.has(self, stored: Field) -> Bool {
+  any one in @all { one.field == stored }
+}
+
+pub spec fn Checksums.has_byte(self, at: Int) -> Bool {
+  any one in @all { one.field.at <= at < one.field.at + one.field.width }
+}
+
+pub spec fn are_in(found: [Checksum], line_count: Int) -> Bool {
+  every one in found { one.address < line_count }
+}
+
 // Returns the registers in which each instruction has found a checksum right.
 pub fn Checksums.registers_of_fields(self, reader: Program) -> List<List<Slot>> {
   claim result.size == reader.code.size
+    and every slots in result { not slots.has(program.zero_slot) }
 
   List.filled_by(reader.code.size, at => {
     registers_compared(reader.code[at]).filter(slot => @sites.has(Site { address: u32(at), slot }))
@@ -79,6 +92,8 @@ fn Checksums.first_near(self, cut: Span) -> Size {
 
 // Call this when a cut is made.
 pub fn Checksums.follow(edit self, cut: Span) {
+  claim @all.size <= old @all.size
+
   var kept = @first_near(cut)
   for index in kept..@all.size {
     one = copy @all[index]
@@ -108,28 +123,28 @@ pub fn find(
   max_count: Size = max_checksums,
 ) -> Checksums {
   require bytes.size <= input.max_size
-  claim result.all.size <= max_count
+  claim result.all.size <= max_count and are_in(result.all, setup.reader.code.size)
 
-  var compared = setup.reader.code.map(registers_compared)
-  if earlier is some(known) {
-    for address, slots in known.registers_of_fields(setup.reader) {
-      if slots.is_empty() { compared[address].clear() }
-    }
-  }
+  reader = setup.reader
+  wanted = earlier?.registers_of_fields(reader) else reader.code.map(registers_compared)
+  if wanted.all(slots => slots.is_empty()) { return Checksums {} }
+  compared = List.filled_by(wanted.size, at => {
+    if wanted[at].is_empty() { [] } else { registers_compared(reader.code[at]) }
+  })
 
-  if compared.all(slots => slots.is_empty()) { return Checksums {} }
-  (values, is_watched) = follower.of(setup.reader, compared)
-  code = compiled.compile(setup.reader, watched: is_watched)
+  (values, is_watched) = follower.of(reader, compared)
+  code = compiled.compile(reader, watched: is_watched)
   var seeker = Seeker {
     bytes,
     earlier,
+    wanted,
     values,
     max_count,
     sites: earlier?.sites else Set(),
     doubts: earlier?.doubts else Map(),
   }
 
-  var running = Machine(setup.reader)
+  var running = Machine(reader)
   _ = running.run_fast_watched(
     code,
     Input.whole(bytes),
@@ -164,6 +179,9 @@ const min_between_tidies = 4096
 type Seeker {
   bytes: [u8],
   earlier: read Checksums?,
+
+  // For each instruction, the registers that may have a checksum.
+  wanted: List<List<Slot>>,
   values: Follower,
 
   // A loop can check the same fields over and over, so these are tidied when there are `tidy_at`.
@@ -176,6 +194,7 @@ type Seeker {
   sites: Set<Site>,
   doubts: Map<Site, Span>,
 }
+  claim are_in(@found, @wanted.size)
 
 Seeker is Watcher {
   inline fn see(edit self, op: Op, entry: Entry, place: Place, registers: Registers) {
@@ -208,7 +227,7 @@ Seeker is Watcher {
 }
 
 fn Seeker.compare(edit self, site: Site, stored: Value, worked: Value) {
-  if @earlier is some(known) and not known.sites.has(site) { return }
+  if @wanted.get(site.address)?.has(site.slot) != true { return }
   checked = stored.field_in(@bytes) else return
   is_known = @earlier?.index_of(checked) is not none
   if not is_known and not worked.source.is_worked_out(checked.span(), @bytes) { return }

@@ -49,7 +49,11 @@ pub fn Machine.run_fast_watched<W: Watcher>(
   proved require onlooker.has_followed(code, input.contents(), @state())
   claim @has_run((old self).state(), code.reader, input.contents(), step_limit, result)
   claim @horizon >= old @horizon and @steps >= old @steps
-  claim if result is none { runs.fits(code.reader, @state()) and @steps > old @steps }
+  claim runs.fits(code.reader, @state())
+  claim if result is none or (result == :halted and @address < code.reader.code.size) {
+    @steps > old @steps
+  }
+
   claim if result == :out_of_steps { @steps >= step_limit }
   claim if budget == no_pause and fence == no_fence { result is not none }
   claim if result is none | some(:out_of_steps) {

@@ -11,7 +11,7 @@ import ./sweep { Sweep }
 pub spec data Goal {
   reader: Program,
   bytes: [u8],
-  sums: Mender?,
+  sums: read Mender?,
   crash: Crash,
   caller_count: Size,
   step_limit: Int,

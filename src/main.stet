@@ -4,6 +4,7 @@ import cores
 import io
 import system
 import ./assembler
+import ./checksums
 import ./crash { Run, Setup }
 import ./input
 import ./large_files
@@ -70,6 +71,8 @@ fn show_run(setup: Setup, run: Run) -> u8 {
 // The lengths and checksums are printed a piece at a time, since their text is far larger than they
 // are.
 fn show_notes(setup: Setup, take notes: tracer.Notes) {
+  proved require checksums.are_in(notes.sums.all, setup.reader.code.size)
+
   print(report.of_reads(notes.marks))
   is_complete = notes.views.all(view => view.is_complete)
   for piece in lengths.in_order_of_start(take notes.views).chunks(1000) {

@@ -11,6 +11,7 @@ import ./follower { Follower }
 import ./input { Change, Input, Patch, Span }
 import ./machine { Machine, Steps }
 import ./program { Instruction, Operand, Program, Slot }
+import ./runs
 
 // How deep checksums may be nested. Each level takes a pass, and one more finds them settled.
 const max_depth = 8
@@ -23,14 +24,14 @@ const max_moments = 512
 const moment_bytes = 8 << 20
 
 // A comparison that has found a checksum right, and the registers that those were in.
-data Check { comparison: Instruction, slots: List<Slot> }
+data Check { comparison: Instruction, slots: List<Slot> } where not slots.has(program.zero_slot)
 
 pub type Mender {
   sums: Checksums,
 
   // This is the reader with a `halt` in place of each check, which a pass makes for itself.
   code: Code,
-  checks: Map<u32, Check>,
+  checks: List<Check?>,
   start: Pass,
 
   // Snapshots of a pass over the unchanged bytes, in order.
@@ -40,6 +41,8 @@ pub type Mender {
   // The checksums that are put right for any one cut have no more bytes than this.
   pub readonly max_patches: u32,
 }
+  claim @checks.size == @code.reader.code.size and @start.may_begin(@code.reader, @sums)
+  claim every moment in @moments { moment.may_begin(@code.reader, @sums) }
 
 type Pass {
   running: Machine,
@@ -47,20 +50,30 @@ type Pass {
 
   // The checksums that have come to their own comparison, by index.
   is_checked: Bits,
-  checked_count: Size = 0,
+  checked_count: Int = 0,
 
   // What the reader wanted in those that were wrong.
   wanted: Map<Field, u32> = Map(),
 }
 
+spec fn Pass.suits(self, reader: Program, sums: Checksums) -> Bool {
+  runs.fits(reader, @running.state())
+    and sums.all.size <= @is_checked.size
+    and every spoiled, _ in @wanted { sums.has(spoiled) }
+}
+
+spec fn Pass.may_begin(self, reader: Program, sums: Checksums) -> Bool {
+  @suits(reader, sums) and @wanted.is_empty()
+}
+
 pub fn of(reader: Program, bytes: [u8], take sums: Checksums, step_limit: Steps) -> Mender {
   require bytes.size <= input.max_size
 
-  var halting = copy reader.code, checks = Map<u32, Check>()
+  var halting = copy reader.code, checks = List<Check?>.filled(reader.code.size, none)
   compared = sums.registers_of_fields(reader)
   for address, slots in compared {
     if slots.is_empty() { continue }
-    checks[u32(address)] = Check { comparison: reader.code[address], slots }
+    checks[address] = Check { comparison: reader.code[address], slots }
     halting[address] = Instruction { op: :halt }
   }
 
@@ -76,6 +89,7 @@ pub fn of(reader: Program, bytes: [u8], take sums: Checksums, step_limit: Steps)
 
 fn Mender.moments_of(self, bytes: [u8]) -> List<Pass> {
   require bytes.size <= input.max_size
+  claim every moment in result { moment.may_begin(@code.reader, @sums) }
 
   pass_size = 512 + @start.running.memory.size + @start.values.byte_size() + @sums.all.size / 8
   count = min(moment_bytes / pass_size, max_moments)
@@ -107,30 +121,80 @@ pub fn Mender.follow(edit self, change: Change, step_limit: Steps) {
 // none if it spoils none, or too many, or if they don't settle.
 pub fn Mender.mended(self, cut: Span, patches: [Patch], bytes: [u8]) -> Change? {
   require bytes.size <= input.max_size
+  claim if result is some(change) {
+    change.cut == cut and @writes_only(change, patches, bytes.size)
+  }
 
   if cut.end > bytes.size { return none }
   var change = Change(cut, patches), written = Map<Field, u32>()
   for _ in 0..=max_depth {
+    invariant change.cut == cut and @writes_only(change, patches, bytes.size)
+    invariant @are_known(written, bytes.size)
+
     var wanted = try @wanted_by(change, bytes)
-    wanted.retain((spoiled, value) => spoiled.can_hold(value))
+    wanted.retain((spoiled, value) => spoiled.can_hold(value) and spoiled.span().end <= bytes.size)
     if wanted.is_empty() {
       return if written.is_empty() { none } else { change }
     }
 
-    for spoiled, value in wanted { written[spoiled] = value }
-    if written.size > max_mended { return none }
+    for spoiled, value in wanted {
+      invariant @are_known(written, bytes.size)
 
-    var all = copy patches
-    for spoiled, value in written { all.append(spoiled.set_to(value)) }
-    change = Change(cut, all)
+      written[spoiled] = value
+    }
+
+    if written.size > max_mended { return none }
+    change = @change_with(cut, patches, written, proof_only(bytes.size))
   }
 
   none
 }
 
+// Whether each byte that a change writes is one of these patches, or is in a checksum.
+pub spec fn Mender.writes_only(self, change: Change, patches: [Patch], file_size: Int) -> Bool {
+  every placed in change.patches {
+    at = if placed.at < change.cut.start { placed.at } else { placed.at + change.cut.size() }
+    @may_write(at, placed.byte, patches, file_size)
+  }
+}
+
+spec fn Mender.may_write(self, at: Int, byte: u8, patches: [Patch], file_size: Int) -> Bool {
+  (any patch in patches { patch.at == at and patch.byte == byte })
+    or (at < file_size and @sums.has_byte(at))
+}
+
+spec fn Mender.are_known(self, written: Map<Field, u32>, file_size: Int) -> Bool {
+  every spoiled, _ in written {
+    @sums.has(spoiled) and spoiled.at + spoiled.width <= file_size
+  }
+}
+
+fn Mender.change_with(
+  self,
+  cut: Span,
+  patches: [Patch],
+  written: Map<Field, u32>,
+  file_size: ProofOnly<Int>,
+) -> Change {
+  proved require @are_known(written, file_size)
+  claim result.cut == cut and @writes_only(result, patches, file_size)
+
+  var all = copy patches
+  for spoiled, value in written {
+    invariant every one in all { @may_write(one.at, one.byte, patches, file_size) }
+
+    all.append(spoiled.set_to(value))
+  }
+
+  Change(cut, all)
+}
+
 // Returns none if too many are wrong.
 fn Mender.wanted_by(self, change: Change, bytes: [u8]) -> Map<Field, u32>? {
   require change.cut.end <= bytes.size <= input.max_size
+  claim if result is some(wanted) {
+    every spoiled, _ in wanted { @sums.has(spoiled) }
+  }
 
   usable = @moments.partition_point(moment => moment.running.horizon <= change.unchanged())
   var pass = copy (@moments.get(usable - 1) else @start)
@@ -141,12 +205,18 @@ fn Mender.wanted_by(self, change: Change, bytes: [u8]) -> Map<Field, u32>? {
 // Runs a pass as far as the last checksum that outlives the cut. Returns false if the reader ends
 // before then.
 fn Mender.advance(self, edit pass: Pass, changed: Input, cut: Span, step_limit: Steps) -> Bool {
+  proved require pass.suits(@code.reader, @sums)
+  claim pass.suits(@code.reader, @sums)
+
   count = @sums.count_outside(cut)
   while pass.checked_count < count and pass.wanted.size <= max_mended {
+    invariant pass.suits(@code.reader, @sums)
+    decreases machine.most_steps - pass.running.steps
+
     ending =
       pass.running.run_fast_watched(@code, changed, step_limit, machine.no_pause, edit pass.values)
     if ending != :halted { return ending == :out_of_steps }
-    check = @checks.get(pass.running.address) else return false
+    some(some(check)) = @checks.get(pass.running.address) else return false
     pass.make(check, @sums, cut)
   }
 
@@ -155,6 +225,8 @@ fn Mender.advance(self, edit pass: Pass, changed: Input, cut: Span, step_limit: 
 
 // Does what the comparison would, once any spoiled checksum in its registers has been put right.
 fn Pass.make(edit self, check: Check, sums: Checksums, cut: Span) {
+  proved require sums.all.size <= @is_checked.size
+
   Instruction { op, a, b, target, .. } = check.comparison
   var registers = copy @running.registers
   for (stored, worked) in [(a, b), (b, a)] {
@@ -171,12 +243,14 @@ fn Pass.make(edit self, check: Check, sums: Checksums, cut: Span) {
 // Whether an operand is a spoiled checksum that should be this number. That's decided the first
 // time that it comes to its own comparison, since any other may have found it wrong all along.
 fn Pass.should_be(edit self, stored: Operand, number: u32, sums: Checksums, cut: Span) -> Bool {
+  proved require sums.all.size <= @is_checked.size
+
   value = @values.value(stored, @running.registers)
   index = sums.find_after(cut, value.source) else return false
   checksum = sums.all[index]
   if checksum.address == @running.address and not @is_checked.has(index) {
     @is_checked.add(index, index + 1)
-    @checked_count += 1
+    @checked_count = @checked_count.saturating_add(1)
     if value.number != number { @wanted[checksum.field] = number }
   }
 

@@ -76,7 +76,7 @@ pub fn of_lengths(found: [Length]) -> Text {
 }
 
 pub fn of_checksums(reader: Program, found: [Checksum]) -> Text {
-  proved require every one in found { one.address < reader.code.size }
+  proved require checksums.are_in(found, reader.code.size)
   claim never panics
   claim terminates
 

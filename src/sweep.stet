@@ -136,13 +136,18 @@ fn Sweep.adjusted_changes(self, cut: Span, bytes: [u8], sums: read Mender?) -> L
     every change in changes { change.is_for(bytes.size) }
   }
 
-  claim (result?.size else 0) <= max_changes
+  claim (result?.size else 0) <= max_changes and (result is none) == (@style is :bare)
 
   if @style is :bare { return none }
   var choices = lengths.likely_choices(@notes.views, cut, @made, copies_of_lengths(sums))
   var changes = List<Change>()
   choices.push([])
-  for choice in choices {
+  for done, choice in choices {
+    invariant changes.size <= 2 * done
+    invariant if cut.is_cut_of(bytes.size) {
+      every change in changes { change.is_for(bytes.size) }
+    }
+
     patches = lengths.patches_for(choice, bytes)
     mended = sums?.mended(cut, patches, bytes)
     changes.push(Change(cut, patches))

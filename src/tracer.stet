@@ -39,6 +39,7 @@ pub fn trace(setup: Setup, bytes: [u8]) -> Notes {
   claim never panics
   claim terminates
   claim result.run.tells_of(setup.end_on(bytes), setup.caller_count)
+  claim checksums.are_in(result.sums.all, setup.reader.code.size)
 
   trace_with_snapshots(setup, bytes, earlier: none).0
 }
@@ -53,6 +54,7 @@ pub fn trace_with_snapshots(
   require bytes.size <= input.max_size
   claim result.0.run.tells_of(setup.end_on(bytes), setup.caller_count)
   claim result.1.are_of(setup.reader, bytes) and result.0.marks.size() == bytes.size
+  claim checksums.are_in(result.0.sums.all, setup.reader.code.size)
 
   (found, ((run, marked, saved), sums)) = parallel.both_complete(
     () => find_lengths(setup, bytes),
