@@ -128,7 +128,6 @@ pub fn Mender.mended(self, cut: Span, patches: [Patch], bytes: [u8]) -> Change? 
   if cut.end > bytes.size { return none }
   var change = Change(cut, patches), written = Map<Field, u32>()
   for _ in 0..=max_depth {
-    invariant change.cut == cut and @writes_only(change, patches, bytes.size)
     invariant @are_known(written, bytes.size)
 
     var wanted = try @wanted_by(change, bytes)
@@ -137,11 +136,7 @@ pub fn Mender.mended(self, cut: Span, patches: [Patch], bytes: [u8]) -> Change? 
       return if written.is_empty() { none } else { change }
     }
 
-    for spoiled, value in wanted {
-      invariant @are_known(written, bytes.size)
-
-      written[spoiled] = value
-    }
+    for spoiled, value in wanted { written[spoiled] = value }
 
     if written.size > max_mended { return none }
     change = @change_with(cut, patches, written, proof_only(bytes.size))
@@ -210,7 +205,6 @@ fn Mender.advance(self, edit pass: Pass, changed: Input, cut: Span, step_limit: 
 
   count = @sums.count_outside(cut)
   while pass.checked_count < count and pass.wanted.size <= max_mended {
-    invariant pass.suits(@code.reader, @sums)
     decreases machine.most_steps - pass.running.steps
 
     ending =

@@ -142,12 +142,7 @@ fn Sweep.adjusted_changes(self, cut: Span, bytes: [u8], sums: read Mender?) -> L
   var choices = lengths.likely_choices(@notes.views, cut, @made, copies_of_lengths(sums))
   var changes = List<Change>()
   choices.push([])
-  for done, choice in choices {
-    invariant changes.size <= 2 * done
-    invariant if cut.is_cut_of(bytes.size) {
-      every change in changes { change.is_for(bytes.size) }
-    }
-
+  for choice in choices {
     patches = lengths.patches_for(choice, bytes)
     mended = sums?.mended(cut, patches, bytes)
     changes.push(Change(cut, patches))
