@@ -293,3 +293,40 @@ test "however boxes are nested and checked, just the bad byte's boxes are left" 
   boxes = random_boxes.sample(seed)
   expect checked_reduction(boxes.setup, boxes.bytes) == boxes.best
 }
+
+// Each field is the sum of its own position and all that follows from its start: the text for the
+// last eight, and the next field for the first two.
+fn ten_sums(text: Str) -> List<u8> {
+  var bytes = concat([[0; 10], text])
+  for at in reverse 0..10 {
+    bytes[at] = u8.wrap(at + bytes[(if at < 2 { at + 1 } else { 10 })..].sum(byte => Int(byte)))
+  }
+
+  bytes
+}
+
+test "one cut may spoil ten checksums, three deep, whichever the reader checks first" {
+  (first, step) = each((0, 1), (9, -1))
+  reader = "mov r5, {first} | next: seek r5 | read8 r4 | mov r3, r5 | jlt r5, 2, sum | seek 10"
+    + " | sum: read8 r1 | add r3, r3, r1 | jshort 1, check | jmp sum | check: and r3, r3, 255"
+    + " | jne r3, r4, no | add r5, r5, {step} | jlt r5, 10, next | jne r1, '!', no | abort | no:"
+  expect checked_reduction(setup_of(reader), ten_sums("{"abc".repeat(9)}!")) == ten_sums("!")
+}
+
+// The file is a sum of all the rest, and then records of a number, a length, a sum and some text.
+// The reader insists that the numbers count up, and doesn't mind a wrong sum. Cuts often make that
+// right.
+test "a sum that was wrong and a record's number are never rewritten" (seed: u32) {
+  reader = "read16 r4 | all: read8 r1 | add r3, r3, r1 | jshort 1, summed | jmp all"
+    + " | summed: jne r3, r4, no | seek 2 | next: read8 r1 | jne r1, r8+200, no | add r8, r8, 1"
+    + " | read8 r5 | read8 r4 | mov r3, 0 | text: jeq r5, 0, check | read8 r1 | add r3, r3, r1"
+    + " | sub r5, r5, 1 | jmp text | check: and r3, r3, 3 | jne r3+100, r4, on"
+    + " | on: jne r1, '!', next | jne r8, 2, no | abort | no:"
+  var rng = random.new(seed)
+  text = concat([List.filled_by(2 + rng.below(60), _ => u8('A' + rng.below(26))), "!"])
+  wrong = u8(100 + (text.sum(byte => Int(byte)) + 1 + rng.below(3)) % 4)
+  body = concat([[200, 2, 103], "AB", [201, u8(text.size), wrong], text])
+  original = concat([u16(body.sum(byte => Int(byte))).le_bytes(), body])
+  small = checked_reduction(setup_of(reader), original)
+  expect small[2..] == [200, 0, 100, 201, 1, wrong, '!']
+}
