@@ -92,6 +92,7 @@ test "bytes may be worked in by branching on them, but a count or a flag comes f
     "xor r1, r1, 7 | on:",
     "or r1, r1, 1 | jmp end | on: shl r1, r1, 1 | end:",
     "mov r4, 7 | on: xor r1, r1, r4",
+    "xor r1, r1, 7 | jlt r9, 1, end | on: jlt r9, 1, end | end:",
   )
 
   expect r1_after("{branch} | {mixing} | mov r9, 0") == "0..2 worked"

@@ -15,13 +15,18 @@ pub fn find(code: [Instruction]) -> List<Bool> {
     if not comparison.op.is_comparison() { continue }
     (onward, taken) = (path_from(code, at + 1), path_from(code, comparison.target))
     shared = onward.filter(address => taken.has(address))
-    if shared.is_empty() { continue }
+    if shared.is_empty() and not end_alike(code, onward, taken) { continue }
     for address in onward + taken {
       if not shared.has(address) and is_mixing(code, address, shared) { is_steered[address] = true }
     }
   }
 
   is_steered
+}
+
+// Two ways may meet with no instruction in common, if each has its own `ret` or its own jump back.
+fn end_alike(code: [Instruction], first: [Size], second: [Size]) -> Bool {
+  first.last() is some(a) and second.last() is some(b) and code[a] == code[b]
 }
 
 fn is_mixing(code: [Instruction], address: Size, afterwards: [Size]) -> Bool {
