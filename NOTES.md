@@ -42,7 +42,8 @@
   line on standard error, and goes on. That includes a reader that's seen to be stuck before its steps are
   up. The line gives the steps that the best file so far takes, and those of the original.
 - The same reader, input and options always give the same small file and fault. The summary's counts
-  of cuts and steps measure the work that was done, and may differ with the number of cores.
+  of cuts and steps measure the work that was done, and may differ with the number of cores. They leave
+  out the runs that work out checksums.
 - In the summary, "snapshots saved" also counts the steps of the legs that trials leapt over.
 - A lowered length keeps its width, so a varint may be left longer than it needs to be. Digits get
   leading zeros, which later cuts may take.
@@ -55,15 +56,17 @@
   multiplied together), a trace keeps the long ones and a sample of the short ones, the same on any number
   of cores. It also stops following loops at about a million places, counting each depth of calls.
   Either way, `trace` prints `some lengths were left out` after those that it lists.
-- One cut lowers at most 262,144 fields (fewer, if fields are multiplied together), which are the first in
-  the file.
+- One cut lowers at most 262,144 fields (fewer, if fields are multiplied together or the file has
+  checksums), which are the first in the file.
 - A checksum is a field of one to four bytes, little-endian or big-endian, or of one to ten digits, that a
   `jeq` or `jne` finds equal to a number that's worked out from two or more other bytes. A constant, a
   counter, a position, the file's size or one other field isn't such a number.
 - A cut is tried as it is, and then with the checksums that it spoils put right. Each keeps its width and
   encoding, with leading zeros for digits. A value that doesn't fit isn't written. If they never settle,
   the cut is only tried as it is.
-- `reduce --leave-checksums` looks for none, and nor does the rest of a search whose original has none.
+- A checksum stays one for as long as the reader finds it right, however few bytes cuts leave it to guard.
+  After a cut, new ones are only looked for at the comparisons that found one right in the original, and not
+  between two fields that the same comparison has found wrong.
 - After the lengths, `trace` lists each checksum once, in order of its first byte, with the line of the
   first comparison that found it right.
 - Checksums share the lengths' 500 MB. Past that, some are left out, the same on any number of cores, and

@@ -15,14 +15,15 @@ That takes 20 MB down to 30 bytes in about a tenth of a second, and prints the f
       from line 19: call records
 
 Two more commands take the same reader and input. `run` prints how the reader ends, and `trace` also
-lists the bytes that it reads, and those that act as lengths.
+lists the bytes that it reads, and those that act as lengths or checksums.
 
     tmp/crashcut run examples/drawing.asm tmp/small
     tmp/crashcut trace examples/drawing.asm tmp/small
 
 Two crashes are the same if they have the same kind of fault, faulting instruction and nearest callers.
 `--callers N` says how many callers count (3). A run that takes more than `--max-steps N` steps (a
-billion) hasn't crashed.
+billion) hasn't crashed. `reduce` puts right the checksums that its cuts spoil, unless it's given
+`--leave-checksums`.
 
 The exit code is 0 if the input crashes the reader, 1 if it doesn't, 2 if an option or a file can't be
 used, and 3 if output was lost.
@@ -37,15 +38,29 @@ used, and 3 if output was lost.
   records and unread bytes go first (src/proposals.stet), and the lengths around a cut are lowered to
   match (src/lengths.stet). A size that's used again for each row, as a picture's width is, may be left
   alone while whole rows go.
+- **It learns checksums from the reader** (src/checksums.stet). One is a field that a `jeq` or a `jne`
+  finds equal to a number that's worked out from two or more other bytes. It may have up to four bytes, in
+  either order, or up to ten digits. A cut that spoils any is also tried with each set to what the reader
+  now wants (src/mender.stet). One that the reader finds wrong is never put right, and the last check, of
+  single bytes, recomputes none.
 - **Each trial resumes from a snapshot** (src/snapshots.stet), the last before the reader saw a changed
   byte. The file isn't edited for a trial: the cut and the lowered lengths are laid over it
   (src/input.stet).
 
-The result is one that no single deletion improves, and may not be the smallest possible. Checksums
-aren't recomputed, so bytes that the reader verifies with one tend to stay. So do those under a length
-that the trace misses: one whose digits are in another base than ten, one that's decoded with `xor` or a
-table, or some of those in a product of four or more fields. Lowered digits begin with zeros, so a reader
-that refuses those may keep most of its file.
+The result is one that no single deletion improves, and may not be the smallest possible. Bytes tend to
+stay under a length that the trace misses: one whose digits are in another base than ten, one that's
+decoded with `xor` or a table, or some of those in a product of four or more fields. Lowered digits begin
+with zeros, so a reader that refuses those may keep most of its file.
+
+One cut may put right up to 16,384 checksums, nested up to eight deep. Bytes tend to stay under these,
+which aren't recomputed:
+- A checksum in a varint, or in digits of another base.
+- One that's changed before it's compared, or that's tested in any other way than by comparing it with the
+  number. That includes a sum that takes in its own field and must come to zero.
+- One that only counts, as the number of set bits does, since it can't be told from a counter. Bytes that
+  are worked in by branching alone are followed only if the branch picks an `xor` or an `or`, and its two
+  ways meet again within 12 instructions.
+- One at a line that finds no checksum right in the original.
 
 ## Why it's fast
 src/machine.stet is the plain machine, which runs one instruction at a time. Each of these only saves
@@ -69,15 +84,21 @@ time.
 | 100 MB of bracketed text      | 33 bytes     | 0.3 s  | 160 MB |
 | 100 MB archive                | 69 bytes     | 0.06 s | 117 MB |
 | 1 MB that overflows a table   | 16,392 bytes | 0.05 s | 13 MB  |
-| 1 MB of chunks with checksums | 3,081 bytes  | 0.2 s  | 13 MB  |
+| 1 MB of chunks with checksums | 2,058 bytes  | 3.0 s  | 14 MB  |
+| 20 MB under one CRC           | 27 bytes     | 2.4 s  | 39 MB  |
+| 20 MB of pages with CRCs      | 7 bytes      | 3.0 s  | 32 MB  |
 
-The whole file is held in memory, with up to a few bytes for each read. Lengths take at most 500 MB more,
-whatever the reader. Past about six million of them, a trace keeps the long ones and a sample of the short
-ones (src/collector.stet), and `trace` says `some lengths were left out`. That's enough for a 300 MB sound
-of 4-byte blocks, but a count of that many items of differing sizes may then not be lowered.
+The whole file is held in memory, with up to a few bytes for each read. Lengths and checksums take at most
+500 MB more, whatever the reader. Past about six million lengths, a trace keeps the long ones and a sample
+of the short ones (src/collector.stet), and `trace` says `some lengths were left out`. That's enough for a
+300 MB sound of 4-byte blocks, but a count of that many items of differing sizes may then not be lowered.
+Past two million checksums, it keeps those that guard the most and a sample of the rest, and says
+`some checksums were left out`.
 
 These are slow:
 - A large result that the reader has to read all of. The time grows with the square of its size.
+  Under checksums it's far slower, since each cut takes two more runs to recompute them, with no crowds or
+  legs. A crash that needs 20 whole pages of 4 KB takes 48 s, or 2 s with `--leave-checksums`.
 - Deep nesting that has to stay balanced, even if the result is tiny. 16,000 levels take 30 s.
 - A reader that hangs when a byte is deleted. Each byte of the result may then cost all of `--max-steps`,
   so set that to a few times what the reader needs. `reduce` warns of this as soon as it happens.
@@ -88,8 +109,8 @@ The proofs are about src/model.stet, which says what each instruction does, as M
 It shares no code with the machines. "Crashes" always means within `--max-steps`, and when run from the
 first instruction.
 
-**Proved,** for any reader, input, options and number of cores, whichever lengths are found, lowered or left
-out:
+**Proved,** for any reader, input, options and number of cores, whichever lengths and checksums are found,
+changed or left out:
 - The result crashes the reader in the same way as the original: the same kind of fault, instruction and
   nearest callers. That's the crash that the search reports. An input is refused exactly when it doesn't
   crash the reader.
@@ -102,6 +123,8 @@ out:
 - `run` and `trace` find the same ending as the model does.
 - A change takes out just its cut and writes just its patches. No byte before the first of those is
   altered, and a trial sees the same bytes as the edited file would have.
+- Putting checksums right adds no patch to a change but in the fields that are held to be checksums. That
+  those are the right fields, and get the right values, is only tested.
 - Assembling a reader, running it, tracing it, reducing an input and making the reports never panic, and
   always end. So no count of steps overflows, and nor does the tracer. This says nothing of how long they
   take, or of running out of memory.
@@ -119,10 +142,16 @@ nothing.
 - Which cuts are planned: the bytes that a trace marks as read, the lengths that it finds, how those are
   lowered, and which of two patches for one byte counts. A slip there could give a larger or a slower
   result, but not a wrong one.
+- Which fields are checksums, and what's written in them. So it's also only tested that nothing else is
+  rewritten, and that a wrong one stays wrong. Generated formats of nested boxes, with five kinds of sum in
+  each encoding, have to give just their checksums and come down to the best result. The plain search has
+  its own way of finding and recomputing them, but shares the code that follows values
+  (src/follower.stet, src/sources.stet).
 - That the result is small. The proofs would allow a file to stay whole, if no single byte of it can go.
   Generated files of like rows have to come down to three rows at most, and those with a length in digits
   or a product of fields to the best result.
-- That lengths take at most 500 MB. slow/memory.py measures seven kinds of file that strain that.
+- That lengths and checksums take at most 500 MB. slow/memory.py measures eleven kinds of file that strain
+  that.
 - That the warning of a hang is given once, at once, and not for a run that's only slow.
 - That the trace and the whole search's result are those of a plain tracer and a plain search, which are
   kept in the tests, on any number of cores. This is tested on small generated readers, and on generated
@@ -134,5 +163,5 @@ nothing.
   with nothing else mixed in, and that a bad `--out` is refused first, leaving nothing behind.
   package.stet also keeps the command from changing any file but `--out`.
 
-test/run.sh reduces files of up to 100 MB, of each kind above, test/many_lengths.sh one with too many
-lengths to keep, and slow/largest.sh one of 4 GB.
+test/run.sh and test/checksums.sh reduce files of up to 100 MB, of each kind above, test/many_lengths.sh and
+test/many_checksums.sh ones with too many of those to keep, and slow/largest.sh one of 4 GB.
