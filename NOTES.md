@@ -1,11 +1,7 @@
 # Notes
 
 ## Open questions
-1. Is a field a checksum if one comparison finds it right and another wrong, as when a reader tries two
-   kinds of CRC? For now it is, and it's set to what the line that found it right works out.
-2. How much working makes "one other field" a worked-out number? For now, a field that's only scaled,
-   offset, masked or looked up in a table is still that field, so `size == 4 * count + 2` is no checksum.
-   Its complement, or a hash of its bytes, is worked out.
+None.
 
 ## Rules that must always hold
 1. The small file crashes the reader in the same way as the one that I sent: the same kind of fault,
@@ -13,18 +9,22 @@
 2. The fault that's printed is the one that the small file really causes, when it's run from the start.
 3. The small file is never longer than the one that I sent.
 4. If I delete any one byte of the small file, that crash is gone. That's a plain deletion, with no
-   length lowered and no checksum recomputed, and it gets all of `--max-steps`.
+   length lowered and no checksum recomputed, and it gets all of `--max-steps`. It's true of a blanked
+   file too.
 5. A shortcut only saves time, be it a snapshot, a skipped loop, a leg, a crowd or another core. It
-   never changes how a run ends, or which cut is kept.
+   never changes how a run ends, or which cut or blanking is kept.
 6. No reader and no input can crash or hang the command itself. A search that's slow but ends isn't a
    hang.
 7. My reader and my original file are never changed.
 8. However many lengths and checksums my file has, they can't use up my memory.
 9. Rules 1, 3 and 4 hold whichever lengths and checksums are found, lowered, recomputed or left out.
 10. Unless a reduction finishes, a file that's already at `--out` stays as it was.
-11. Apart from lowered lengths and recomputed checksums, the small file's bytes are my original's, in
-    their order.
+11. Apart from lowered lengths, recomputed checksums and bytes set to N by `--blank N`, the small file's
+    bytes are my original's, in their order.
 12. A checksum that the reader finds wrong is never put right.
+13. The blanked file crashes the reader in the same way as the one that I sent.
+14. If I set any one of its unblanked bytes to N, and change nothing else, that crash is gone. That gets
+    all of `--max-steps`.
 
 ## Other rules
 - The nearest callers are three, unless `--callers` says otherwise. A caller is the `call` instruction
@@ -43,7 +43,7 @@
   up. The line gives the steps that the best file so far takes, and those of the original.
 - The same reader, input and options always give the same small file and fault. The summary's counts
   of cuts and steps measure the work that was done, and may differ with the number of cores. They leave
-  out the runs that work out checksums.
+  out the runs that work out checksums, and those that try blankings.
 - In the summary, "snapshots saved" also counts the steps of the legs that trials leapt over.
 - A lowered length keeps its width, so a varint may be left longer than it needs to be. Digits get
   leading zeros, which later cuts may take.
@@ -60,7 +60,11 @@
   checksums), which are the first in the file.
 - A checksum is a field of one to four bytes, little-endian or big-endian, or of one to ten digits, that a
   `jeq` or `jne` finds equal to a number that's worked out from two or more other bytes. A constant, a
-  counter, a position, the file's size or one other field isn't such a number.
+  counter, a position, the file's size or one other field isn't such a number. A field that's only scaled,
+  offset, masked or looked up in a table is still that field, so `size == 4 * count + 2` is no checksum.
+  Its complement, or a hash of its bytes, is worked out.
+- A field that one comparison finds right and another wrong is a checksum. It's set to what the line that
+  found it right works out.
 - A cut is tried as it is, and then with the checksums that it spoils put right. Each keeps its width and
   encoding, with leading zeros for digits. A value that doesn't fit isn't written. If they never settle,
   the cut is only tried as it is.
@@ -72,3 +76,17 @@
 - Checksums share the lengths' 500 MB. Past that, some are left out, the same on any number of cores, and
   `trace` prints `some checksums were left out` after those that it lists.
 - `trace` counts bytes from 0, and its ranges include both ends.
+- `--blank N` takes a decimal number from 0 to 255. Any other is refused with exit code 2, before the reader
+  runs.
+- Blanking goes on until no byte can be set to N. A blanking that uses up `--max-steps` is refused, with no
+  warning.
+- If blanking lets bytes be deleted, they are, and then blanking goes on. So the blanked file may be
+  shorter than the one without `--blank`, and the summary gives its size. Those deletions are plain ones,
+  and count as the last check for the warning of a hang.
+- A blanking is tried as it is, and then with the checksums that it spoils put right, unless
+  `--leave-checksums` is given. A checksum whose own bytes it blanks isn't put right, and nor is one that an
+  earlier blanking has left wrong.
+- A blanked byte of a checksum that's still right may be recomputed later. It's then only blanked again if
+  that takes no other change, so that two checksums can't undo each other's blanking forever.
+- After the summary, `--blank N` prints `unblanked bytes: 5 of 16,392` on standard error. A byte that was N
+  already, or that a checksum makes N, isn't counted as unblanked.
