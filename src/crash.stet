@@ -35,6 +35,8 @@ pub spec fn Setup.gives(self, bytes: [u8], crash: Crash) -> Bool {
   is_crash(@end_on(bytes), crash, @caller_count)
 }
 
+pub fn Run.ends_in(self, crash: Crash) -> Bool { @ending is :crashed(found) and found == crash }
+
 // Whether this is a true account of a run's end.
 pub spec fn Run.tells_of(self, end: End?, caller_count: Size) -> Bool {
   match @ending {

@@ -57,8 +57,13 @@ pub type Change { pub readonly cut: Span, pub readonly patches: List<Patch> }
   claim are_in_order(@patches)
 
 // Whether a file of this size has the bytes that the change cuts and patches.
+pub spec fn Change.fits(self, file_size: Int) -> Bool {
+  @cut.end <= file_size and every patch in @patches { patch.at < file_size - @cut.size() }
+}
+
+// The same, for a change that has to cut at least one byte.
 pub spec fn Change.is_for(self, file_size: Int) -> Bool {
-  @cut.is_cut_of(file_size) and every patch in @patches { patch.at < file_size - @cut.size() }
+  @cut.is_cut_of(file_size) and @fits(file_size)
 }
 
 // The file that a change makes of these bytes.
@@ -163,7 +168,7 @@ pub fn Change.shift_of(self, span: Span) -> Int? {
 
 pub fn Change.apply(self, edit bytes: List<u8>) {
   require @cut.end <= bytes.size
-  proved require @is_for(bytes.size)
+  proved require @fits(bytes.size)
   claim never panics
   claim bytes.size == (old bytes).size - @cut.size()
   claim bytes == changed(old bytes, self)

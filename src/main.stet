@@ -4,6 +4,7 @@ import cores
 import io
 import system
 import ./assembler
+import ./blanker
 import ./checksums
 import ./crash { Run, Setup }
 import ./input
@@ -28,11 +29,12 @@ type Command =
 
 data Reduce {
   out: cli.File,          // where to write the small input
-  leave_checksums: Bool,  // don't recompute the checksums that a cut spoils
+  leave_checksums: Bool,  // don't recompute the checksums that a cut or a blanking spoils
+  blank: u8?,             // set every byte that the crash can do without to N, from 0 to 255
 }
 
 Options is cli.Cli { command as "COMMAND" }
-Reduce is cli.Cli { out as "-o --out" }
+Reduce is cli.Cli { out as "-o --out", blank as "--blank N" }
 
 const exit_crashed: u8 = 0
 const exit_no_crash: u8 = 1
@@ -117,7 +119,13 @@ fn refuse_if_unwritable(out: cli.File) {
   }
 }
 
-fn reduce(setup: Setup, take bytes: List<u8>, out: cli.File, leaves_checksums: Bool) -> u8 {
+fn reduce(
+  setup: Setup,
+  take bytes: List<u8>,
+  out: cli.File,
+  leaves_checksums: Bool,
+  blank: u8?,
+) -> u8 {
   original_size = bytes.size
   var search = reducer.start(setup, bytes, cores.count(), leaves_checksums) catch e {
     return show_run(setup, e.run)
@@ -128,22 +136,24 @@ fn reduce(setup: Setup, take bytes: List<u8>, out: cli.File, leaves_checksums: B
     io.print_error("crashcut: {report.of_hang(search.best.steps, original_steps)}")
   }
 
-  best = search.finish()
+  var best = search.finish()
+  if blank is some(byte) { blanker.blank_file(edit best, byte) }
   io.save_or_print(out.path(), add => add(best.bytes)) catch e { fail output_lost("{e}") }
   print(report.of_crash(setup.reader, best.crash))
   io.print_error(report.of_reduction(original_size, best))
+  if blank is some(byte) { io.print_error(report.of_blanking(best.bytes, byte)) }
   exit_crashed
 }
 
 fn dispatch(options: Options) -> u8 {
   match options.command {
-    :reduce(reader, file, Reduce { out, leave_checksums }) => {
+    :reduce(reader, file, Reduce { out, leave_checksums, blank }) => {
       refuse_to_overwrite(out, reader)
       refuse_to_overwrite(out, file)
       refuse_to_share(out, "/dev/stdout", "standard output")
       refuse_to_share(out, "/dev/stderr", "standard error")
       refuse_if_unwritable(out)
-      reduce(load_setup(options, reader), load_input(file), out, leave_checksums)
+      reduce(load_setup(options, reader), load_input(file), out, leave_checksums, blank)
     }
     :run(reader, file) => {
       setup = load_setup(options, reader)

@@ -348,7 +348,7 @@ fn small_file(reader: Str, sent: [u8], fault: Str, options: Str = "") -> List<u8
   expect result.exit_code == 0 and result.stdout == "fault: {fault}\n"
   expect run_command("run reader.asm small") == CommandResult { stdout: result.stdout }
   small = read_file_bytes("small") else panic("it wasn't saved")
-  expect result.stderr.contains("to {small.size},")
+  expect result.stderr.contains("to {small.size.with_commas()},")
   small
 }
 
@@ -428,5 +428,74 @@ test "a sum in digits is recomputed" with scenarios {
   ])
   with_tool(() => {
     expect small_file(reader, sent, "abort\n  at line 30: abort") == "1:!140".bytes
+  })
+}
+
+// Also checks the line that follows the summary.
+fn blanked_file(reader: Str, sent: [u8], fault: Str, options: Str, counts: Str) -> List<u8> {
+  small = small_file(reader, sent, fault, " {options}")
+  printed = run_command("reduce reader.asm sent --out small {options}").stderr
+  [summary, last] = printed.lines() else panic("there aren't two lines: {printed}")
+  expect summary.starts_with("reduced ") and last == "unblanked bytes: {counts}"
+  small
+}
+
+const title_reader = "memory 16 | next: jshort 2, no | read8 r1 | read8 r2 | jshort r2, no"
+  + " | jeq r1, 'T', title | jne r1, 'C', no | skip r2 | jmp next | title: copy 0, r2 | jmp next"
+  + " | no: halt"
+
+test "an overflowed name is blanked, if that's asked for" with scenarios {
+  sent = concat([
+    "C\u{13}draft, do not share",
+    "T(salaries and bonuses for the coming year",
+    "C\u{c}second draft",
+  ])
+  fault = "store outside memory\n  at line 10: copy 0, r2"
+  with_tool(() => {
+    expect blanked_file(title_reader, sent, fault, "--blank 120", "2 of 19")
+      == concat([['T', 17], "x".repeat(17)])
+    expect small_file(title_reader, sent, fault) == concat([['T', 17], "salaries and bonu"])
+    expect run_command("reduce reader.asm sent -o small").stderr.lines().size == 1
+  })
+}
+
+test "blanking one byte lets another be blanked" with scenarios {
+  reader = "jshort 4, no | read8 r1 | read8 r2 | read8 r3 | read8 r4 | jne r4, '!', no"
+    + " | jlt r1, r3, no | jlt r3, r2, no | abort | no: halt"
+  with_tool(() => {
+    expect blanked_file(
+      reader,
+      "c1b!and the rest",
+      "abort\n  at line 9: abort",
+      "--blank 0",
+      "1 of 4",
+    ) == [0, 0, 0, '!']
+  })
+}
+
+test "a blanking that makes the reader hang is refused" with scenarios {
+  reader = "jshort 2, no | read8 r1 | read8 r3 | more: add r2, r2, r1 | jlt r2, 1000, more"
+    + " | abort | no: halt"
+  options = "--blank 0 --max-steps 100000"
+  with_tool(() => {
+    expect blanked_file(reader, "AB", "abort\n  at line 6: abort", options, "1 of 2") == ['A', 0]
+  })
+}
+
+test "the counts of bytes have commas" with scenarios {
+  reader = "jshort 1002, no | top: read8 r1 | jne r1, '-', no | add r2, r2, 1 | jlt r2, 1000, top"
+    + " | abort | no:"
+  sent = "-".repeat(1002)
+  with_tool(() => {
+    _ = blanked_file(reader, sent, "abort\n  at line 6: abort", "--blank 255", "1,000 of 1,002")
+  })
+}
+
+test "a blank that isn't a byte's value is refused before the reader runs" with scenarios {
+  with_tool(() => {
+    blank = each("256", "-1", "x", "1.5", "4294967296", "")
+    result = run_command("reduce d.asm {each("bad", "good")} -o small --blank={blank}")
+    expect result.exit_code == 2 and result.stdout == "" and result.stderr.contains("--blank")
+    expect read_file_bytes("small") is none
   })
 }

@@ -94,10 +94,7 @@ pub fn Search.finish(take self) -> Specimen {
   var best = stopped, survey = known
   if stage is :checking(end) { _ = run_sweep(edit best, edit survey, 1, :bare, end: end) }
   if stage is not :done { _ = go_on(edit best, edit survey, stops_at_hang: false) }
-  if best.setup.run(best.bytes).ending != :crashed(best.crash) {
-    panic("the reduced input doesn't repeat the crash when it's run from the start")
-  }
-
+  best.check_from_start()
   best
 }
 

@@ -42,6 +42,14 @@ pub fn of_reduction(original_size: Size, best: Specimen) -> Text {
   "reduced {sizes}, after trying {cuts} in {steps} (snapshots saved {saved} more)"
 }
 
+pub fn of_blanking(bytes: [u8], blank: u8) -> Text {
+  claim never panics
+  claim terminates
+
+  unblanked = bytes.count(byte => byte != blank)
+  "unblanked bytes: {unblanked.with_commas()} of {bytes.size.with_commas()}"
+}
+
 // The original's steps are given too, since --max-steps has to allow for those.
 pub fn of_hang(best_steps: Int, original_steps: Int) -> Text {
   claim never panics

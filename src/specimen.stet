@@ -1,12 +1,12 @@
 // The smallest crashing input so far. Only this module can change it, so the search can propose
-// any cut that it likes.
+// any change that it likes.
 import parallel
 import ./borders
 import ./checksums { Checksums }
 import ./compiled { Code }
 import ./crash { Crash, Run, Setup }
 import ./goals { Goal }
-import ./input { Span }
+import ./input { Change, Input, Span }
 import ./judge { Effort, Finding, Judge, Shortcuts }
 import ./legs
 import ./machine { Steps }
@@ -16,6 +16,7 @@ import ./runs
 import ./snapshots
 import ./sweep { Sweep }
 import ./tracer { Notes }
+import ./trial { Trial }
 
 // After this many windows have had no good cut, the next are taken in batches.
 const patience = 32
@@ -149,30 +150,60 @@ pub fn Specimen.take_next(
   }
 
   kept = try @first_kept(plan, step_limit, stops_at_hang)
-  spec (bytes, help, unchanged) = (@bytes, @help, kept.change.unchanged())
   proof {
     runs.more_steps_end_alike(
       @setup.reader,
-      input.changed(bytes, kept.change),
+      input.changed(@bytes, kept.change),
       model.start(@setup.reader),
       step_limit,
       @setup.max_steps,
     )
   }
 
-  kept.change.apply(edit @bytes)
-  @steps = kept.steps
-  @help.saved.forget_after(kept.change.unchanged())
-  @help.known.follow(kept.change)
+  @keep(kept.change, kept.steps)
+  kept.change.cut
+}
+
+// Tries one change by itself, from the last snapshot that suits it.
+pub fn Specimen.run_with(self, change: Change, step_limit: Steps) -> Run {
+  require change.cut.end <= @bytes.size
+
+  var attempt = Trial(@help.saved.latest(change.unchanged(), step_limit))
+  outcome = attempt.finish(@code, Input.changed(@bytes, change), step_limit)
+  Run.of(attempt.machine, outcome, @setup.caller_count)
+}
+
+// Whether the reader crashes in the same way once a change is made, and after this many steps.
+pub spec fn Specimen.can_keep(self, change: Change, steps: Int) -> Bool {
+  file = input.changed(@bytes, change)
+  change.fits(@bytes.size) and @setup.gives(file, @crash) and @setup.end_on(file)?.steps == steps
+}
+
+pub fn Specimen.keep(edit self, change: Change, steps: Int) {
+  proved require @can_keep(change, steps)
+  claim @crash == old @crash and @setup == old @setup
+  claim @bytes == input.changed(old @bytes, change)
+
+  spec (bytes, help, unchanged) = (@bytes, @help, change.unchanged())
+  change.apply(edit @bytes)
+  @steps = steps
+  @help.saved.forget_after(change.unchanged())
+  @help.known.follow(change)
   proof {
     snapshots.outlast_change(help.saved, @help.saved, @setup.reader, bytes, @bytes, unchanged)
-    legs.outlast_change(help.known, @help.known, @setup.reader, bytes, kept.change)
+    legs.outlast_change(help.known, @help.known, @setup.reader, bytes, change)
   }
 
   limit = @quick_limit()
-  if edit @sums is some(sums) { sums.follow(kept.change, limit) }
+  if edit @sums is some(sums) { sums.follow(change, limit) }
   @refusals = 0
-  kept.change.cut
+}
+
+// This uses the plain machine, and no shortcuts.
+pub fn Specimen.check_from_start(self) {
+  if @setup.run(@bytes).ending != :crashed(@crash) {
+    panic("the reduced input doesn't repeat the crash when it's run from the start")
+  }
 }
 
 // No more windows are taken at once than have been refused in a row, which limits the work that's
