@@ -6,12 +6,16 @@ import ./reducer
 // Reduces and blanks an input, and checks the ticket's promises by plain runs on plain copies.
 fn checked_blanking(setup: Setup, original: [u8], blank: u8) -> List<u8> {
   var best = reducer.reduce(setup, original, core_count: 3)
-  blank_file(edit best, blank)
+  var may_warn = true
+  size_before = best.bytes.size
+  blank_file(edit best, blank, edit may_warn, _ => {})
+  expect best.bytes.size <= size_before
   wanted = setup.run(original).ending
   expect wanted == :crashed(best.crash) and setup.run(best.bytes).ending == wanted
   for at, byte in best.bytes {
     (before, after) = (best.bytes[..at], best.bytes[at + 1..])
     expect byte == blank or setup.run(concat([before, [blank], after])).ending != wanted
+    expect setup.run(concat([before, after])).ending != wanted
   }
 
   best.bytes
@@ -37,6 +41,20 @@ test "a blanking that makes the reader slow is kept, unless it uses up the steps
   reader = "read8 r1 | jne r1, 'x', bad | wait: add r2, r2, 1 | jlt r2, @, wait | bad: abort"
   expect blanked(reader.replace("@", "49998"), "a") == "x"
   expect blanked(reader.replace("@", "49999"), "a") == "a"
+}
+
+// The length is hidden from the trace, so only blanking lowers it.
+test "bytes that blanking makes needless are deleted, however many" {
+  reader = "read8 r1 | xor r1, r1, 'x' | jshort r1, no | abort"
+  size = each(1, 2, 3, 200)
+  expect blanked(reader, concat([[u8(size) ^ 'x'], "-".repeat(size)])) == "x"
+}
+
+// The file has to be "a" and two more bytes, or else two bytes of which the second is an x.
+test "a deletion after blanking lets another byte be blanked" {
+  reader = "size r1 | read8 r2 | read8 r3 | jeq r1, 2, two | jne r2, 'a', no | jmp bad"
+    + " | two: jne r3, 'x', no | bad: abort"
+  expect blanked(reader, "abc") == "xx"
 }
 
 test "the promises hold for any reader and input" (pieces: List<Piece>, numbers: List<u8>, n: u8) {

@@ -119,6 +119,10 @@ fn refuse_if_unwritable(out: cli.File) {
   }
 }
 
+fn warn_of_hang(best_steps: Steps, original_steps: Steps) {
+  io.print_error("crashcut: {report.of_hang(best_steps, original_steps)}")
+}
+
 fn reduce(
   setup: Setup,
   take bytes: List<u8>,
@@ -132,12 +136,13 @@ fn reduce(
   }
 
   original_steps = search.best.steps
-  if search.run_until_hang() {
-    io.print_error("crashcut: {report.of_hang(search.best.steps, original_steps)}")
+  var may_warn = not search.run_until_hang()
+  if not may_warn { warn_of_hang(search.best.steps, original_steps) }
+  var best = search.finish()
+  if blank is some(byte) {
+    blanker.blank_file(edit best, byte, edit may_warn, steps => warn_of_hang(steps, original_steps))
   }
 
-  var best = search.finish()
-  if blank is some(byte) { blanker.blank_file(edit best, byte) }
   io.save_or_print(out.path(), add => add(best.bytes)) catch e { fail output_lost("{e}") }
   print(report.of_crash(setup.reader, best.crash))
   io.print_error(report.of_reduction(original_size, best))

@@ -499,3 +499,29 @@ test "a blank that isn't a byte's value is refused before the reader runs" with 
     expect read_file_bytes("small") is none
   })
 }
+
+// The reader wants three bytes. With two, it spins if they're both x, or if it's told always to.
+test "there's one warning if a deletion hangs, before blanking or after it" with scenarios {
+  with_tool(() => {
+    always_spins = each(0, 1)
+    write_reader(
+      "spin.asm",
+      "jshort 2, no | jshort 3, two | abort | two: read16 r1 | spin: jeq r1, 0x7878, spin"
+        + " | jeq 1, {always_spins}, spin | no:",
+    )
+    write_file("sent", "abc")
+    command = "reduce spin.asm sent -o small --max-steps 1000"
+    expect run_command(command).stderr.count("seems to hang") == always_spins
+    result = run_command("{command} --blank 120")
+    expect result.stderr.count("seems to hang") == 1 and result.stderr.lines().size == 3
+    expect result.exit_code == 0 and read_file("small") == "xxx"
+  })
+}
+
+test "the summary and the count are of the file that's left after blanking" with scenarios {
+  reader = "read8 r1 | xor r1, r1, 'x' | jshort r1, no | abort | no:"
+  with_tool(() => {
+    expect blanked_file(reader, "zab", "abort\n  at line 4: abort", "--blank 120", "0 of 1")
+      == ['x']
+  })
+}

@@ -6,9 +6,12 @@ import ./proposals
 import ./tracer { Notes }
 
 pub type Style =
-  | coarse  // The window moves by half its size, and the trace suggests cuts inside it.
-  | fine    // The window itself is tried at every offset.
-  | bare    // The same, but with no lengths adjusted and no checksums put right.
+  | coarse    // The window moves by half its size, and the trace suggests cuts inside it.
+  | fine      // The window itself is tried at every offset.
+  | bare      // The same, but with no lengths adjusted and no checksums put right.
+  | distinct  // Like `bare`, but skips a cut that would give the same file as the one a byte later.
+
+fn Style.is_plain(self) -> Bool { self is :bare | :distinct }
 
 // The most that are planned for one cut.
 pub const max_changes = 2 * (lengths.max_choices + 1)
@@ -29,7 +32,7 @@ pub type Sweep {
 pub fn Sweep.new(notes: Notes, file_size: Size, window_size: Size, style: Style) -> Sweep {
   require file_size == notes.marks.size(), window_size > if style is :coarse { 1 } else { 0 }
   claim result.end == file_size and result.first_size() == file_size
-  claim if style is :bare and window_size == 1 { result.tries_each_byte(file_size) }
+  claim if style.is_plain() and window_size == 1 { result.tries_each_byte(file_size) }
 
   Sweep { notes, window_size, style, end: file_size }
 }
@@ -39,7 +42,7 @@ pub spec fn Sweep.first_size(self) -> Int { @notes.marks.size() }
 
 // Whether the sweep is of plain deletions, one for each byte of a file, from the last to the first.
 pub spec fn Sweep.tries_each_byte(self, file_size: Int) -> Bool {
-  @style is :bare and @window_size == 1 and @end == file_size
+  @style.is_plain() and @window_size == 1 and @end == file_size
 }
 
 // What `cuts_in` and `changes_for` return. What the trace suggests is only a guess, so it isn't
@@ -74,7 +77,7 @@ pub fn Sweep.window_count(self) -> Size {
 // How many cuts' changes there's room for at one time.
 pub fn Sweep.room_in_cuts(self, sums: read Mender?) -> Size {
   lowered = @notes.views.sum(view => Int(view.max_patches))
-  patches = if @style is :bare {
+  patches = if @style.is_plain() {
     0
   } else {
     copies_of_lengths(sums) * lowered + (sums?.max_patches else 0)
@@ -136,9 +139,11 @@ fn Sweep.adjusted_changes(self, cut: Span, bytes: [u8], sums: read Mender?) -> L
     every change in changes { change.is_for(bytes.size) }
   }
 
-  claim (result?.size else 0) <= max_changes and (result is none) == (@style is :bare)
+  claim (result?.size else 0) <= max_changes
+  claim if @style.is_plain() { result is none or (result == [] and is_repeat(cut, bytes)) }
 
-  if @style is :bare { return none }
+  if @style is :distinct and is_repeat(cut, bytes) { return [] }
+  if @style.is_plain() { return none }
   var choices = lengths.likely_choices(@notes.views, cut, @made, copies_of_lengths(sums))
   var changes = List<Change>()
   choices.push([])
@@ -150,6 +155,10 @@ fn Sweep.adjusted_changes(self, cut: Span, bytes: [u8], sums: read Mender?) -> L
   }
 
   changes
+}
+
+fn is_repeat(cut: Span, bytes: [u8]) -> Bool {
+  cut.end < bytes.size and bytes[cut.start] == bytes[cut.end]
 }
 
 // Goes on from just before a cut that has been made.
