@@ -1,4 +1,5 @@
 // Sets to one value, the blank, every byte of a reduced file that its crash can do without.
+import ./crash { Run }
 import ./input { Change, Patch, Span }
 import ./machine { Steps }
 import ./specimen { Specimen }
@@ -49,23 +50,61 @@ fn widen(edit best: Specimen, made: Span) -> Span {
 
 // Returns whether it blanked any byte.
 fn blank_all(edit best: Specimen, blank: u8) -> Bool {
+  best.find_checksums()
+  var blanker = Blanker { blank, is_fresh: List.filled(best.bytes.size, true) }
   var has_blanked = false
-  while blank_each(edit best, blank) { has_blanked = true }
+  while blanker.blank_each(edit best) { has_blanked = true }
   has_blanked
 }
 
-fn blank_each(edit best: Specimen, blank: u8) -> Bool {
+type Blanker {
+  blank: u8,
+
+  // The bytes that haven't been blanked yet. Putting a checksum right may undo an earlier blanking,
+  // so that's only done for the sake of one of these, or it could go on forever.
+  is_fresh: List<Bool>,
+}
+
+// A change that keeps the crash, and how long the reader then takes.
+type Kept { change: Change, steps: Int }
+
+fn Blanker.blank_each(edit self, edit best: Specimen) -> Bool {
   var has_blanked = false
   for at in 0..best.bytes.size {
-    if best.bytes[at] == blank { continue }
-    no_cut = Span { start: best.bytes.size, end: best.bytes.size }
-    change = Change(no_cut, [Patch { at, byte: blank }])
-    run = best.run_with(change, best.setup.max_steps)
-    if run.ends_in(best.crash) {
-      best.keep(change, run.steps)
-      has_blanked = true
-    }
+    kept = @attempt(best, [u32(at)], best.setup.max_steps) else continue
+    best.keep(kept.change, kept.steps)
+    best.find_checksums()
+    @is_fresh[at] = false
+    has_blanked = true
   }
 
   has_blanked
+}
+
+// Tries blanking the bytes at these places, as it is and then with its checksums put right.
+fn Blanker.attempt(self, best: Specimen, places: [u32], step_limit: Steps) -> Kept? {
+  unblanked = places.filter(at => best.bytes[at] != @blank)
+  if unblanked.is_empty() { return none }
+  no_cut = Span { start: best.bytes.size, end: best.bytes.size }
+  blanking = Change(no_cut, unblanked.map(at => Patch { at, byte: @blank }))
+  run = best.run_with(blanking, step_limit)
+  if run.ends_in(best.crash) { return Kept { change: blanking, steps: run.steps } }
+  if not unblanked.any(at => @is_fresh[at]) { return none }
+  attempt_mended(best, blanking, run, step_limit)
+}
+
+// Working out checksums can't tell that the reader is stuck, so it doesn't get all of the steps. It
+// gets a quick trial's on top of those that the blanking was last seen to take, and goes again if
+// the reader then gets further than that.
+fn attempt_mended(best: Specimen, blanking: Change, spoiled: Run, step_limit: Steps) -> Kept? {
+  some(sums) = best.sums else return none
+  var steps_seen = if spoiled.ending is :out_of_steps { 0 } else { spoiled.steps }
+  loop {
+    allowed = steps_seen + min(best.quick_limit(), step_limit - steps_seen)
+    change = try sums.mended_blanking(blanking, best.bytes, allowed)
+    run = best.run_with(change, step_limit)
+    if run.ends_in(best.crash) { return Kept { change, steps: run.steps } }
+    if run.ending is :out_of_steps or run.steps <= allowed { return none }
+    steps_seen = run.steps
+  }
 }

@@ -1,5 +1,6 @@
 import ./crash { Setup }
 import ./helpers { Piece, generated_reader, setup_of, small_bytes }
+import ./random_boxes
 import ./random_readers { random_bytes, random_setup }
 import ./reducer
 
@@ -55,6 +56,48 @@ test "a deletion after blanking lets another byte be blanked" {
   reader = "size r1 | read8 r2 | read8 r3 | jeq r1, 2, two | jne r2, 'a', no | jmp bad"
     + " | two: jne r3, 'x', no | bad: abort"
   expect blanked(reader, "abc") == "xx"
+}
+
+// Adds the next two bytes in r3, and reads their sum into r4.
+const pair = "read8 r1 | read8 r2 | add r3, r1, r2 | and r3, r3, 255 | read8 r4"
+
+test "a sum that was wrong isn't put right" {
+  reader = "{pair} | jne r3, r4, no | {pair} | jeq r3, r4, no | abort"
+  expect checked_blanking(setup_of("{reader} | no:"), [1, 2, 3, 4, 5, 6], 7) == [7, 7, 14, 7, 7, 7]
+}
+
+// The reader only counts the inner sums that are right, but insists on the sum of the whole file.
+test "checksums that the crash can do without are blanked, and the one around them is put right" {
+  inner = "{pair} | jne r3, r4, on@ | add r9, r9, 1 | on@:"
+  reader = "jshort 7, no | {inner.replace("@", "1")} | {inner.replace("@", "2")} | seek 0"
+    + " | all: read8 r1 | add r5, r5, r1 | add r6, r6, 1 | jlt r6, 6, all | read8 r4"
+    + " | jne r4, r5, no | abort | no:"
+  expect checked_blanking(setup_of(reader), [1, 2, 3, 4, 5, 9, 24], 7) == [7, 7, 7, 7, 7, 7, 42]
+}
+
+// Each of the last two bytes makes up the sum of all four to 100.
+test "two checksums that undo each other's blanking don't go on forever" {
+  reader = "read8 r1 | read8 r2 | read8 r3 | read8 r4 | add r1, r1, r2 | sub r1, 100, r1"
+    + " | sub r5, r1, r4 | jne r3, r5, no | sub r5, r1, r3 | jne r4, r5, no | abort | no:"
+  small = checked_blanking(setup_of(reader), [0, 0, 30, 70], 0)
+  expect small == [0, 0, 100, 0] or small == [0, 0, 0, 100]
+}
+
+// The first byte says how long to wait, and each sum is checked after a wait.
+test "a blanking that makes the reader slow still has its checksums put right" {
+  check = "seek 0 | {pair} | mul r5, r1, 100 | w@: sub r5, r5, 1 | jne r5, 0, w@ | skip @"
+    + " | read8 r4 | jne r3+@, r4, no"
+  reader = "{check.replace("@", "0")} | {check.replace("@", "1")} | abort | no:"
+  expect checked_blanking(setup_of(reader), [1, 2, 0, 3, 4], 120) == [120, 120, 120, 240, 241]
+}
+
+test "however boxes are nested and checked, all of their text but the bad byte is blanked" (
+  seed: u32,
+) {
+  set_time_limit(120s)
+  boxes = random_boxes.sample(seed, min_text: 3)
+  small = checked_blanking(boxes.setup, boxes.bytes, '.')
+  expect ["!..", ".!.", "..!"].any(text => small == random_boxes.nested(boxes.levels, text))
 }
 
 test "the promises hold for any reader and input" (pieces: List<Piece>, numbers: List<u8>, n: u8) {

@@ -369,14 +369,16 @@ test "a sum is recomputed, unless checksums are to be left" with scenarios {
   })
 }
 
-test "a CRC that's worked out with a table is recomputed" with scenarios {
-  reader = "memory 1040 | entry: mov r6, r1 | mov r8, 8 | bit: and r9, r6, 1 | shr r6, r6, 1"
+const crc_reader =
+  "memory 1040 | entry: mov r6, r1 | mov r8, 8 | bit: and r9, r6, 1 | shr r6, r6, 1"
     + " | jeq r9, 0, even | xor r6, r6, 0xedb88320 | even: sub r8, r8, 1 | jne r8, 0, bit"
     + " | shl r9, r1, 2 | store32 r9, r6 | add r1, r1, 1 | jlt r1, 256, entry | jshort 1, no"
     + " | read8 r2 | jshort r2+4, no | mov r5, r2 | mov r6, -1 | byte: jeq r5, 0, end | read8 r7"
     + " | xor r7, r7, r6 | and r7, r7, 255 | shl r7, r7, 2 | load32 r7, r7 | shr r6, r6, 8"
     + " | xor r6, r6, r7 | sub r5, r5, 1 | jmp byte | end: xor r6, r6, -1 | read32be r3"
     + " | jne r6, r3, no | seek 1 | copy 1024, r2 | no: halt"
+
+test "a CRC that's worked out with a table is recomputed" with scenarios {
   sent = concat([
     "xpghdthrrorrcunvcbqhzhliofyhxzivxazjiueazaqokvvaqwkdoajmfpvmoeamgqclnu",
     "bxexvxycjpirwfiwicthpbovljunmervaiqdwdgldxnkptoqrlh",
@@ -385,7 +387,8 @@ test "a CRC that's worked out with a table is recomputed" with scenarios {
     [127],
   ])
   with_tool(() => {
-    expect small_file(reader, sent, "store outside memory\n  at line 33: copy 1024, r2").size == 22
+    expect small_file(crc_reader, sent, "store outside memory\n  at line 33: copy 1024, r2").size
+      == 22
   })
 }
 
@@ -523,5 +526,16 @@ test "the summary and the count are of the file that's left after blanking" with
   with_tool(() => {
     expect blanked_file(reader, "zab", "abort\n  at line 4: abort", "--blank 120", "0 of 1")
       == ['x']
+  })
+}
+
+test "a name under a CRC is blanked, unless checksums are to be left" with scenarios {
+  sent = "$account 1003, overdrawn since spring!q}\u{17}"
+  fault = "store outside memory\n  at line 33: copy 1024, r2"
+  with_tool(() => {
+    expect blanked_file(crc_reader, sent, fault, "--blank 120", "5 of 22")
+      == concat([[17], "x".repeat(17), [28, 216, 35, 10]])
+    expect blanked_file(crc_reader, sent, fault, "--blank 120 --leave-checksums", "41 of 41")
+      == sent.bytes
   })
 }

@@ -126,12 +126,44 @@ pub fn Mender.mended(self, cut: Span, patches: [Patch], bytes: [u8]) -> Change? 
   }
 
   if cut.end > bytes.size { return none }
+  @settled(cut, patches, bytes, spared: [], @step_limit)
+}
+
+// The same for a blanking, which leaves wrong any checksum that it writes to itself. It may have
+// slowed the reader down, so it has its own limit on steps.
+pub fn Mender.mended_blanking(self, blanking: Change, bytes: [u8], step_limit: Steps) -> Change? {
+  require blanking.cut.start == blanking.cut.end == bytes.size, bytes.size <= input.max_size
+  claim if result is some(change) {
+    change.cut == blanking.cut and @writes_only(change, blanking.patches, bytes.size)
+  }
+
+  @settled(blanking.cut, blanking.patches, bytes, spared: blanking.patches, step_limit)
+}
+
+// No checksum is put right if it has one of the spared patches, which are in order.
+fn Mender.settled(
+  self,
+  cut: Span,
+  patches: [Patch],
+  bytes: [u8],
+  spared: [Patch],
+  step_limit: Steps,
+) -> Change? {
+  require cut.end <= bytes.size <= input.max_size
+  claim if result is some(change) {
+    change.cut == cut and @writes_only(change, patches, bytes.size)
+  }
+
   var change = Change(cut, patches), written = Map<Field, u32>()
   for _ in 0..=max_depth {
     invariant @are_known(written, bytes.size)
 
-    var wanted = try @wanted_by(change, bytes)
-    wanted.retain((spoiled, value) => spoiled.can_hold(value) and spoiled.span().end <= bytes.size)
+    var wanted = try @wanted_by(change, bytes, step_limit)
+    wanted.retain((spoiled, value) => {
+      span = spoiled.span()
+      spoiled.can_hold(value) and span.end <= bytes.size and not has_patch(span, spared)
+    })
+
     if wanted.is_empty() {
       return if written.is_empty() { none } else { change }
     }
@@ -143,6 +175,11 @@ pub fn Mender.mended(self, cut: Span, patches: [Patch], bytes: [u8]) -> Change? 
   }
 
   none
+}
+
+fn has_patch(span: Span, patches: [Patch]) -> Bool {
+  patches.get(patches.partition_point(patch => patch.at < span.start)) is some(next)
+    and next.at < span.end
 }
 
 // Whether each byte that a change writes is one of these patches, or is in a checksum.
@@ -185,7 +222,7 @@ fn Mender.change_with(
 }
 
 // Returns none if too many are wrong.
-fn Mender.wanted_by(self, change: Change, bytes: [u8]) -> Map<Field, u32>? {
+fn Mender.wanted_by(self, change: Change, bytes: [u8], step_limit: Steps) -> Map<Field, u32>? {
   require change.cut.end <= bytes.size <= input.max_size
   claim if result is some(wanted) {
     every spoiled, _ in wanted { @sums.has(spoiled) }
@@ -193,7 +230,7 @@ fn Mender.wanted_by(self, change: Change, bytes: [u8]) -> Map<Field, u32>? {
 
   usable = @moments.partition_point(moment => moment.running.horizon <= change.unchanged())
   var pass = copy (@moments.get(usable - 1) else @start)
-  _ = @advance(edit pass, Input.changed(bytes, change), change.cut, @step_limit)
+  _ = @advance(edit pass, Input.changed(bytes, change), change.cut, step_limit)
   if pass.wanted.size <= max_mended { take pass.wanted } else { none }
 }
 

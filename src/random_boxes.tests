@@ -5,15 +5,21 @@ import ./crash { Setup }
 import ./field { Encoding, Field }
 import ./helpers { reader_of }
 
-pub data Sample { setup: Setup, bytes: List<u8>, checksums: List<Field>, best: List<u8> }
+pub data Sample {
+  setup: Setup,
+  bytes: List<u8>,
+  checksums: List<Field>,
+  best: List<u8>,
+  levels: List<Level>,
+}
 
 // Each works the byte in r1 into r3. The last takes in each bit by branching on it.
-table Working | text: Str {
-  sum         | "add r3, r3, r1"
-  hash        | "mul r3, r3, 31 | add r3, r3, r1"
-  in_memory   | "load32 r3, 256 | add r3, r3, r1 | store32 256, r3"
-  lookup      | "xor r1, r1, r3 | and r1, r1, 255 | load8 r3, r1"
-  branches    | "or r1, r1, 256 | bit@: xor r2, r1, r3 | and r2, r2, 1 | shr r3, r3, 1 | jeq r2, 0, on@ | xor r3, r3, 0x8c | on@: shr r1, r1, 1 | jne r1, 1, bit@"
+pub table Working | text: Str {
+  sum             | "add r3, r3, r1"
+  hash            | "mul r3, r3, 31 | add r3, r3, r1"
+  in_memory       | "load32 r3, 256 | add r3, r3, r1 | store32 256, r3"
+  lookup          | "xor r1, r1, r3 | and r1, r1, 255 | load8 r3, r1"
+  branches        | "or r1, r1, 256 | bit@: xor r2, r1, r3 | and r2, r2, 1 | shr r3, r3, 1 | jeq r2, 0, on@ | xor r3, r3, 0x8c | on@: shr r1, r1, 1 | jne r1, 1, bit@"
 }
 
 fn Working.of(self, bytes: [u8]) -> u32 {
@@ -37,7 +43,7 @@ fn Working.of(self, bytes: [u8]) -> u32 {
 
 // A box is its length, its checksum and its contents, or has the checksum last. Those of the last
 // level hold text, and the others hold boxes.
-data Level {
+pub data Level {
   working: Working,
   encoding: Encoding,
   width: u8,
@@ -76,7 +82,7 @@ fn Level.check(self, at: Int) -> Text {
   text + " | jne r3, r4, no"
 }
 
-fn Level.reader(self, depth: Int, is_last: Bool) -> Text {
+fn Level.reader(self, depth: Int, is_last: Bool, min_text: Size) -> Text {
   at = 260 + 8 * depth
   (before, after) = if @is_checksum_first { (@width, u8(0)) } else { (u8(0), @width) }
   item = if is_last { "read8 r1 | jne r1, '!', item@ | mov r9, 1" } else { "call box{depth + 1}" }
@@ -84,6 +90,7 @@ fn Level.reader(self, depth: Int, is_last: Bool) -> Text {
     + " | jgt r2, r6, no | {item} | jmp item@ | end@:"
   [
     "box@: read16 r6 | skip {before} | jshort r6+{after}, no | tell r5 | add r6, r6, r5",
+    if is_last and min_text > 0 { "jlt r6, r5+{min_text}, no" } else { "" },
     "store32 {at}, r5 | store32 {at + 4}, r6",
     if @is_checked_first { "{@check(at)} | {contents}" } else { "{contents} | {@check(at)}" },
     "load32 r6, {at + 4} | seek r6+{after} | ret",
@@ -130,18 +137,24 @@ fn random_box(edit rng: Rng, levels: [Level], is_bad: Bool) -> Box {
   levels[0].around(contents)
 }
 
-pub fn sample(seed: u32) -> Sample {
+// Returns a text in one box of each level.
+pub fn nested(levels: [Level], text: Str) -> List<u8> {
+  var box = Box { bytes: text.bytes }
+  for level in reverse levels { box = level.around(box) }
+  box.bytes
+}
+
+// The reader may insist that each text has up to three bytes, and then `best` is too short for it.
+pub fn sample(seed: u32, min_text: Size = 0) -> Sample {
   var rng = random.new(seed)
   levels = List.filled_by(1 + rng.below(3), _ => random_level(edit rng))
   var reader = "memory 300 | fill: mul r2, r1, 77 | store8 r1, r2+5 | add r1, r1, 1"
     + " | jlt r1, 256, fill | call box0 | jeq r9, 0, no | abort | no: halt"
-  var best = Box { bytes: "!".bytes }
   for depth, level in reverse levels {
-    reader.add(" | {level.reader(depth, depth == levels.size - 1)}")
-    best = level.around(best)
+    reader.add(" | {level.reader(depth, depth == levels.size - 1, min_text)}")
   }
 
   Box { bytes, checksums } = random_box(edit rng, levels, is_bad: true)
   setup = Setup { reader: reader_of(reader), caller_count: 3, max_steps: 1_000_000 }
-  Sample { setup, bytes, checksums, best: best.bytes }
+  Sample { setup, bytes, checksums, best: nested(levels, "!"), levels }
 }

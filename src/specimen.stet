@@ -34,7 +34,7 @@ pub type Specimen {
   help: Shortcuts,
 
   // This is none if the bytes have no checksums, or those are to be left.
-  sums: Mender? = none,
+  pub readonly sums: Mender? = none,
   core_count: Size,
 
   // How many windows have been tried since the last cut was made.
@@ -86,6 +86,17 @@ pub fn Specimen.trace(edit self) -> Notes {
   @help.saved = saved
   @help.may_survey = true
   notes
+}
+
+// Brings just the checksums up to date, so that any that a change has left wrong stay wrong.
+pub fn Specimen.find_checksums(edit self) {
+  claim @is_like(old self)
+
+  known = @sums.take() else return
+  sums = checksums.find(@setup, @bytes, known.into_checksums())
+  if not sums.all.is_empty() {
+    @sums = mender.of(@setup.reader, @bytes, sums, @quick_limit())
+  }
 }
 
 fn Specimen.take_checksums(edit self, edit notes: Notes) {
