@@ -1,9 +1,14 @@
 // Sets to one value, the blank, every byte of a reduced file that its crash can do without.
+import parallel
 import ./crash { Run }
+import ./groups { Groups }
 import ./input { Change, Patch, Span }
 import ./machine { Steps }
 import ./specimen { Specimen }
 import ./sweep { Sweep }
+
+// One trial blanks no more bytes than this, since each takes a patch.
+const max_at_once = 1 << 17
 
 // Blanking may let bytes be deleted, and that may let more be blanked, so the two take turns. If
 // `may_warn` is set, then the first deletion that uses up its steps clears it, and calls `warn`
@@ -52,8 +57,14 @@ fn widen(edit best: Specimen, made: Span) -> Span {
 fn blank_all(edit best: Specimen, blank: u8) -> Bool {
   best.find_checksums()
   var blanker = Blanker { blank, is_fresh: List.filled(best.bytes.size, true) }
-  var has_blanked = false
-  while blanker.blank_each(edit best) { has_blanked = true }
+  var has_blanked = false, is_backward = false
+  while blanker.sweep(edit best, groups.singles(best.bytes, blank, is_backward), is_last: true) {
+    has_blanked = true
+
+    // Each byte may be waiting for the one before it, or for the one after it.
+    is_backward = not is_backward
+  }
+
   has_blanked
 }
 
@@ -68,14 +79,49 @@ type Blanker {
 // A change that keeps the crash, and how long the reader then takes.
 type Kept { change: Change, steps: Int }
 
-fn Blanker.blank_each(edit self, edit best: Specimen) -> Bool {
-  var has_blanked = false
-  for at in 0..best.bytes.size {
-    kept = @attempt(best, [u32(at)], best.setup.max_steps) else continue
-    best.keep(kept.change, kept.steps)
-    best.find_checksums()
-    @is_fresh[at] = false
-    has_blanked = true
+// Some groups in a row, which are blanked together.
+type Window { first: Size, count: Size } where count > 0
+
+// What to try if this is refused: half as many, and so on down to one, and then the next one.
+fn Window.next(self) -> Window {
+  if @count > 1 {
+    Window { ..self, count: @count / 2 }
+  } else {
+    Window { ..self, first: @first + 1 }
+  }
+}
+
+// Tries each group, and twice as many at once after each success. Returns whether any were blanked.
+// Only the last kind of sweep gives a group all of the steps, since a hang would use them up.
+fn Blanker.sweep(edit self, edit best: Specimen, plan: Groups, is_last: Bool) -> Bool {
+  var window = Window { first: 0, count: 1 }, has_blanked = false
+  while window.first < plan.count() {
+    best.take_snapshots(plan.places_in(window.first, 1)[0])
+
+    // Each core takes a window, on the guess that those before it will be refused.
+    var windows = List<Window>()
+    while windows.size < best.core_count and window.first < plan.count() {
+      windows.push(window)
+      window = window.next()
+    }
+
+    results = parallel.filled_by(windows.size, index => {
+      Window { first, count } = windows[index]
+      limit = if is_last and count == 1 { best.setup.max_steps } else { best.quick_limit() }
+      @attempt(best, plan.places_in(first, count), limit)
+    })
+
+    for index, result in results {
+      kept = result else continue
+      Window { first, count } = windows[index]
+      best.keep(kept.change, kept.steps)
+      best.find_checksums()
+      for at in plan.places_in(first, count) { @is_fresh[at] = false }
+      end = min(first + count, plan.count())
+      window = Window { first: end, count: 2 * (end - first) }
+      has_blanked = true
+      break
+    }
   }
 
   has_blanked
@@ -83,6 +129,7 @@ fn Blanker.blank_each(edit self, edit best: Specimen) -> Bool {
 
 // Tries blanking the bytes at these places, as it is and then with its checksums put right.
 fn Blanker.attempt(self, best: Specimen, places: [u32], step_limit: Steps) -> Kept? {
+  if places.size > max_at_once { return none }
   unblanked = places.filter(at => best.bytes[at] != @blank)
   if unblanked.is_empty() { return none }
   no_cut = Span { start: best.bytes.size, end: best.bytes.size }

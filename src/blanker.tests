@@ -113,3 +113,17 @@ test "the promises hold for readers with loops, choices and checksums" (seed: u3
     _ = checked_blanking(setup, original, each(0, 1, 255))
   }
 }
+
+test "long runs of bytes are blanked together, around those that are needed" {
+  reader = "jshort 3000, no | top: skip 999 | read8 r1 | jne r1, '!', no | jshort 1, bad | jmp top"
+    + " | bad: abort"
+  expect blanked(reader, "{"-".repeat(999)}!".repeat(3)) == "{"x".repeat(999)}!".repeat(3)
+}
+
+test "bytes that have to stay in order are blanked, from whichever end they can be" {
+  reader = "jshort 200, no | top: read8 r1 | jlt r1, r2, no | mov r2, r1 | jshort 1, bad | jmp top"
+    + " | bad: abort | no:"
+  blank = each(u8(0), 100, 255)
+  expect checked_blanking(setup_of(reader), List.filled_by(200, at => u8(at + 1)), blank)
+    == List.filled(200, blank)
+}

@@ -35,7 +35,7 @@ pub type Specimen {
 
   // This is none if the bytes have no checksums, or those are to be left.
   pub readonly sums: Mender? = none,
-  core_count: Size,
+  pub readonly core_count: Size,
 
   // How many windows have been tried since the last cut was made.
   refusals: Size = 0,
@@ -173,6 +173,13 @@ pub fn Specimen.take_next(
 
   @keep(kept.change, kept.steps)
   kept.change.cut
+}
+
+// Takes any missing snapshots for trials that leave this many bytes at the start as they are.
+pub fn Specimen.take_snapshots(edit self, unchanged: Size) {
+  claim @is_like(old self)
+
+  @help.saved.extend(@code, @bytes, unchanged, @steps, snapshots.spacing_for(@setup.reader, @steps))
 }
 
 // Tries one change by itself, from the last snapshot that suits it.
