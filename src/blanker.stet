@@ -10,6 +10,8 @@ import ./sweep { Sweep }
 // One trial blanks no more bytes than this, since each takes a patch.
 const max_at_once = 1 << 17
 
+const max_windows_at_once = 256
+
 // Blanking may let bytes be deleted, and that may let more be blanked, so the two take turns. If
 // `may_warn` is set, then the first deletion that uses up its steps clears it, and calls `warn`
 // with the steps that the best file takes.
@@ -58,7 +60,7 @@ fn blank_all(edit best: Specimen, blank: u8) -> Bool {
   best.find_checksums()
   var blanker = Blanker { blank, is_fresh: List.filled(best.bytes.size, true) }
   var has_blanked = false, is_backward = false
-  while blanker.sweep(edit best, groups.singles(best.bytes, blank, is_backward), is_last: true) {
+  while blanker.blank_some(edit best, is_backward) {
     has_blanked = true
 
     // Each byte may be waiting for the one before it, or for the one after it.
@@ -79,6 +81,17 @@ type Blanker {
 // A change that keeps the crash, and how long the reader then takes.
 type Kept { change: Change, steps: Int }
 
+// Goes by how the reader uses the bytes, then by their values, and then byte by byte, until one of
+// those blanks any. Returns false if none does.
+fn Blanker.blank_some(edit self, edit best: Specimen, is_backward: Bool) -> Bool {
+  @sweep(
+    edit best,
+    groups.by_key(best.bytes, @blank, is_backward, groups.uses_of(best.setup, best.bytes)),
+  )
+    or @sweep(edit best, groups.by_key(best.bytes, @blank, is_backward, best.bytes))
+    or @sweep(edit best, groups.singles(best.bytes, @blank, is_backward), is_last: true)
+}
+
 // Some groups in a row, which are blanked together.
 type Window { first: Size, count: Size } where count > 0
 
@@ -93,14 +106,15 @@ fn Window.next(self) -> Window {
 
 // Tries each group, and twice as many at once after each success. Returns whether any were blanked.
 // Only the last kind of sweep gives a group all of the steps, since a hang would use them up.
-fn Blanker.sweep(edit self, edit best: Specimen, plan: Groups, is_last: Bool) -> Bool {
-  var window = Window { first: 0, count: 1 }, has_blanked = false
+fn Blanker.sweep(edit self, edit best: Specimen, plan: Groups, is_last: Bool = false) -> Bool {
+  var window = Window { first: 0, count: 1 }, refusals = 0, has_blanked = false
   while window.first < plan.count() {
     best.take_snapshots(plan.places_in(window.first, 1)[0])
 
-    // Each core takes a window, on the guess that those before it will be refused.
+    // Windows are tried side by side, on the guess that those before them will be refused.
+    batch_size = max(best.core_count, min(refusals / 4, max_windows_at_once))
     var windows = List<Window>()
-    while windows.size < best.core_count and window.first < plan.count() {
+    while windows.size < batch_size and window.first < plan.count() {
       windows.push(window)
       window = window.next()
     }
@@ -111,6 +125,7 @@ fn Blanker.sweep(edit self, edit best: Specimen, plan: Groups, is_last: Bool) ->
       @attempt(best, plan.places_in(first, count), limit)
     })
 
+    refusals += windows.size
     for index, result in results {
       kept = result else continue
       Window { first, count } = windows[index]
@@ -119,7 +134,7 @@ fn Blanker.sweep(edit self, edit best: Specimen, plan: Groups, is_last: Bool) ->
       for at in plan.places_in(first, count) { @is_fresh[at] = false }
       end = min(first + count, plan.count())
       window = Window { first: end, count: 2 * (end - first) }
-      has_blanked = true
+      (refusals, has_blanked) = (0, true)
       break
     }
   }

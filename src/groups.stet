@@ -1,15 +1,24 @@
-// Puts a file's unblanked bytes in the order to try blanking them in.
+// Sorts a file's unblanked bytes into groups that are likely to be blanked together. The bytes that
+// a crash needs may be strewn all through a file, but they tend to be alike, as tags or commas are.
+import ./crash { Setup }
+import ./input { Input }
+import ./machine { Machine }
 
-pub type Groups { places: List<u32> }
+// The places are in order of their groups. With no `ends`, each is a group of its own.
+pub type Groups { places: List<u32>, ends: List<u32>? = none }
 
-pub fn Groups.count(self) -> Size { @places.size }
+pub fn Groups.count(self) -> Size { @ends?.size else @places.size }
+
+fn Groups.start_of(self, group: Size) -> Size {
+  if group >= @count() { return @places.size }
+  if @ends is some(ends) and group > 0 { ends[group - 1] } else { group }
+}
 
 // Returns the places of `count` groups, or of as many as there are.
 pub fn Groups.places_in(self, first: Size, count: Size) -> [u32] {
-  @places[first..].first_items(count)
+  @places[@start_of(first)..@start_of(first + count)]
 }
 
-// Each byte is a group of its own.
 pub fn singles(bytes: [u8], blank: u8, is_backward: Bool) -> Groups {
   var places = List<u32>()
   for at, byte in bytes {
@@ -18,4 +27,58 @@ pub fn singles(bytes: [u8], blank: u8, is_backward: Bool) -> Groups {
 
   if is_backward { places.reverse() }
   Groups { places }
+}
+
+// A group's bytes all have the same key.
+pub fn by_key<K: Ordered + Equal + Plain>(
+  bytes: [u8],
+  blank: u8,
+  is_backward: Bool,
+  keys: [K],
+) -> Groups {
+  require keys.size == bytes.size
+
+  var places = singles(bytes, blank, is_backward: false).places
+  places.sort_by(at => keys[at])
+  if is_backward { places.reverse() }
+  var ends = List<u32>()
+  for index, at in places {
+    if index + 1 == places.size or keys[places[index + 1]] != keys[at] { ends.push(u32(index + 1)) }
+  }
+
+  Groups { places, ends }
+}
+
+// Returns for each byte the instructions that run while it's the latest to have been read, or to
+// have been loaded from a copy. Each has a bit, which depends on its caller, and which others
+// share.
+pub fn uses_of(setup: Setup, bytes: [u8]) -> List<u64> {
+  require bytes.size <= input.max_size
+
+  var uses = List.filled(bytes.size, u64(0)), latest = List<Size>()
+  var copied_from = List<u32?>.filled(setup.reader.memory_size, none)
+  var running = Machine(setup.reader)
+  _ = running.run_watched(setup.reader, Input.whole(bytes), setup.max_steps, (state, next) => {
+    (op, position, address) = (next.op, Int(state.position), Int(state.value(next.a)))
+    bit = u64(1) << ((Int(state.address) + 29 * Int(state.calls.last() else 0)) % 64)
+    if op.is_read() {
+      latest.clear()
+      for at in position..min(position + op.width, bytes.size) { latest.push(at) }
+    } else if op.is_load() and copied_from.get(address) is some(some(_)) {
+      latest.clear()
+      for cell in copied_from[address..].first_items(op.width) {
+        if cell is some(at) { latest.push(at) }
+      }
+    } else if op is :read_block {
+      size = min(Int(state.value(next.b)), min(bytes.size - position, copied_from.size - address))
+      for i in 0..size {
+        copied_from[address + i] = u32(position + i)
+        uses[position + i] |= bit
+      }
+    }
+
+    for at in latest { uses[at] |= bit }
+  })
+
+  uses
 }
