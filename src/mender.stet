@@ -99,7 +99,7 @@ fn Mender.moments_of(self, bytes: [u8]) -> List<Pass> {
   no_cut = Span { start: bytes.size, end: bytes.size }
   var moments = List<Pass>(), pass = copy @start
   for steps in spacing..@step_limit by spacing {
-    if not @advance(edit pass, Input.whole(bytes), no_cut, steps) { break }
+    if not @advance(edit pass, Input.whole(bytes), no_cut, [], steps) { break }
     if not pass.wanted.is_empty() { break }
     moments.push(pass)
     if pass.checked_count == @sums.all.size { break }
@@ -158,12 +158,8 @@ fn Mender.settled(
   for _ in 0..=max_depth {
     invariant @are_known(written, bytes.size)
 
-    var wanted = try @wanted_by(change, bytes, step_limit)
-    wanted.retain((spoiled, value) => {
-      span = spoiled.span()
-      spoiled.can_hold(value) and span.end <= bytes.size and not has_patch(span, spared)
-    })
-
+    var wanted = try @wanted_by(change, bytes, spared, step_limit)
+    wanted.retain((spoiled, value) => spoiled.can_hold(value) and spoiled.span().end <= bytes.size)
     if wanted.is_empty() {
       return if written.is_empty() { none } else { change }
     }
@@ -222,7 +218,13 @@ fn Mender.change_with(
 }
 
 // Returns none if too many are wrong.
-fn Mender.wanted_by(self, change: Change, bytes: [u8], step_limit: Steps) -> Map<Field, u32>? {
+fn Mender.wanted_by(
+  self,
+  change: Change,
+  bytes: [u8],
+  spared: [Patch],
+  step_limit: Steps,
+) -> Map<Field, u32>? {
   require change.cut.end <= bytes.size <= input.max_size
   claim if result is some(wanted) {
     every spoiled, _ in wanted { @sums.has(spoiled) }
@@ -230,13 +232,20 @@ fn Mender.wanted_by(self, change: Change, bytes: [u8], step_limit: Steps) -> Map
 
   usable = @moments.partition_point(moment => moment.running.horizon <= change.unchanged())
   var pass = copy (@moments.get(usable - 1) else @start)
-  _ = @advance(edit pass, Input.changed(bytes, change), change.cut, step_limit)
+  _ = @advance(edit pass, Input.changed(bytes, change), change.cut, spared, step_limit)
   if pass.wanted.size <= max_mended { take pass.wanted } else { none }
 }
 
 // Runs a pass as far as the last checksum that outlives the cut. Returns false if the reader ends
 // before then.
-fn Mender.advance(self, edit pass: Pass, changed: Input, cut: Span, step_limit: Steps) -> Bool {
+fn Mender.advance(
+  self,
+  edit pass: Pass,
+  changed: Input,
+  cut: Span,
+  spared: [Patch],
+  step_limit: Steps,
+) -> Bool {
   proved require pass.suits(@code.reader, @sums)
   claim pass.suits(@code.reader, @sums)
 
@@ -248,21 +257,21 @@ fn Mender.advance(self, edit pass: Pass, changed: Input, cut: Span, step_limit: 
       pass.running.run_fast_watched(@code, changed, step_limit, machine.no_pause, edit pass.values)
     if ending != :halted { return ending == :out_of_steps }
     some(some(check)) = @checks.get(pass.running.address) else return false
-    pass.make(check, @sums, cut)
+    pass.make(check, @sums, cut, spared)
   }
 
   true
 }
 
 // Does what the comparison would, once any spoiled checksum in its registers has been put right.
-fn Pass.make(edit self, check: Check, sums: Checksums, cut: Span) {
+fn Pass.make(edit self, check: Check, sums: Checksums, cut: Span, spared: [Patch]) {
   proved require sums.all.size <= @is_checked.size
 
   Instruction { op, a, b, target, .. } = check.comparison
   var registers = copy @running.registers
   for (stored, worked) in [(a, b), (b, a)] {
     if not check.slots.has(stored.slot) { continue }
-    if @should_be(stored, worked.value(registers), sums, cut) {
+    if @should_be(stored, worked.value(registers), sums, cut, spared) {
       registers[stored.slot] = worked.value(registers) -% stored.offset
     }
   }
@@ -273,7 +282,14 @@ fn Pass.make(edit self, check: Check, sums: Checksums, cut: Span) {
 
 // Whether an operand is a spoiled checksum that should be this number. That's decided the first
 // time that it comes to its own comparison, since any other may have found it wrong all along.
-fn Pass.should_be(edit self, stored: Operand, number: u32, sums: Checksums, cut: Span) -> Bool {
+fn Pass.should_be(
+  edit self,
+  stored: Operand,
+  number: u32,
+  sums: Checksums,
+  cut: Span,
+  spared: [Patch],
+) -> Bool {
   proved require sums.all.size <= @is_checked.size
 
   value = @values.value(stored, @running.registers)
@@ -282,7 +298,9 @@ fn Pass.should_be(edit self, stored: Operand, number: u32, sums: Checksums, cut:
   if checksum.address == @running.address and not @is_checked.has(index) {
     @is_checked.add(index, index + 1)
     @checked_count = @checked_count.saturating_add(1)
-    if value.number != number { @wanted[checksum.field] = number }
+    if value.number != number and not has_patch(checksum.field.span(), spared) {
+      @wanted[checksum.field] = number
+    }
   }
 
   @wanted.get(checksum.field) == number

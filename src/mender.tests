@@ -125,3 +125,14 @@ test "snapshots and the fast machine don't change what's written" (seed: u32) {
   lines = List.filled_by(300, index => concat([[u8(index % 9 + 3), 1, u8(index % 9 + 2), 0]]))
   check_against_plain(setup_of("{records} | no:"), lines.join([]), seed)
 }
+
+// The second sum has to be one more if the first is wrong.
+test "a blanked checksum is left wrong, and the reader goes the way that it then would" {
+  reader = "{add_text("t")} | read8 r4 | add r6, r3, r4 | read8 r5 | jeq r3, r4, right"
+    + " | add r6, r6, 1 | right: jne r6, r5, no | no:"
+  (setup, bytes) = (setup_of(reader), concat([[1, 2, 0, 3, 6]]))
+  mender = of(setup.reader, bytes, checksums.find(setup, bytes), setup.max_steps)
+  blanking = Change(Span { start: 5, end: 5 }, [Patch { at: 3, byte: 9 }])
+  expect mender.mended_blanking(blanking, bytes, setup.max_steps)?.patches
+    == [Patch { at: 3, byte: 9 }, Patch { at: 4, byte: 13 }]
+}
