@@ -10,7 +10,7 @@ import ./sweep { Sweep }
 // One trial blanks no more bytes than this, since each takes a patch.
 const max_at_once = 1 << 17
 
-const max_windows_at_once = 256
+const max_windows_at_once = 64
 
 // Blanking may let bytes be deleted, and that may let more be blanked, so the two take turns. If
 // `may_warn` is set, then the first deletion that uses up its steps clears it, and calls `warn`
@@ -58,9 +58,10 @@ fn widen(edit best: Specimen, made: Span) -> Span {
 // Returns whether it blanked any byte.
 fn blank_all(edit best: Specimen, blank: u8) -> Bool {
   best.find_checksums()
+  uses = groups.uses_of(best.setup, best.bytes)
   var blanker = Blanker { blank, is_fresh: List.filled(best.bytes.size, true) }
   var has_blanked = false, is_backward = false
-  while blanker.blank_some(edit best, is_backward) {
+  while blanker.blank_some(edit best, uses, is_backward) {
     has_blanked = true
 
     // Each byte may be waiting for the one before it, or for the one after it.
@@ -83,11 +84,8 @@ type Kept { change: Change, steps: Int }
 
 // Goes by how the reader uses the bytes, then by their values, and then byte by byte, until one of
 // those blanks any. Returns false if none does.
-fn Blanker.blank_some(edit self, edit best: Specimen, is_backward: Bool) -> Bool {
-  @sweep(
-    edit best,
-    groups.by_key(best.bytes, @blank, is_backward, groups.uses_of(best.setup, best.bytes)),
-  )
+fn Blanker.blank_some(edit self, edit best: Specimen, uses: [u64], is_backward: Bool) -> Bool {
+  @sweep(edit best, groups.by_key(best.bytes, @blank, is_backward, uses))
     or @sweep(edit best, groups.by_key(best.bytes, @blank, is_backward, best.bytes))
     or @sweep(edit best, groups.singles(best.bytes, @blank, is_backward), is_last: true)
 }
