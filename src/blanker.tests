@@ -1,22 +1,37 @@
 import ./crash { Setup }
 import ./helpers { Piece, generated_reader, setup_of, small_bytes }
+import ./plain_checksums
+import ./plain_reducer
 import ./random_boxes
 import ./random_readers { random_bytes, random_setup }
 import ./reducer
 
 // Reduces and blanks an input, and checks the ticket's promises by plain runs on plain copies.
-fn checked_blanking(setup: Setup, original: [u8], blank: u8) -> List<u8> {
-  var best = reducer.reduce(setup, original, core_count: 3)
-  var may_warn = true
-  size_before = best.bytes.size
+fn checked_blanking(
+  setup: Setup,
+  original: [u8],
+  blank: u8,
+  leaves_checksums: Bool = false,
+) -> List<u8> {
+  var best = reducer.reduce(setup, original, core_count: 3, leaves_checksums), may_warn = true
+  reduced = copy best.bytes
   blank_file(edit best, blank, edit may_warn, _ => {})
-  expect best.bytes.size <= size_before
   wanted = setup.run(original).ending
   expect wanted == :crashed(best.crash) and setup.run(best.bytes).ending == wanted
+  expect best.bytes == plain_reducer.reduce(setup, original, leaves_checksums, blank)
   for at, byte in best.bytes {
     (before, after) = (best.bytes[..at], best.bytes[at + 1..])
     expect byte == blank or setup.run(concat([before, [blank], after])).ending != wanted
     expect setup.run(concat([before, after])).ending != wanted
+  }
+
+  // With no checksums, each byte is blank, or else was there before, in the same order.
+  if leaves_checksums or plain_checksums.find(setup, original).all.is_empty() {
+    var rest = reduced[..]
+    for byte in best.bytes {
+      skipped = if byte == blank { 0 } else { rest.find(byte) else panic("{byte} is new") }
+      rest = rest[skipped + 1..]
+    }
   }
 
   best.bytes
@@ -126,4 +141,10 @@ test "bytes that have to stay in order are blanked, from whichever end they can 
   blank = each(u8(0), 100, 255)
   expect checked_blanking(setup_of(reader), List.filled_by(200, at => u8(at + 1)), blank)
     == List.filled(200, blank)
+}
+
+test "the promises hold for nested boxes, whatever the blank" (seed: u32, leaves_checksums: Bool) {
+  set_time_limit(120s)
+  boxes = random_boxes.sample(seed, min_text: 3)
+  _ = checked_blanking(boxes.setup, boxes.bytes, [u8(0), '0', '!', 255][seed % 4], leaves_checksums)
 }

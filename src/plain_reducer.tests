@@ -2,14 +2,15 @@
 // and from the reader's first instruction. The real search has to end with the very same bytes.
 import ./crash { Run, Setup }
 import ./field { Field }
+import ./groups { Groups }
 import ./input { Span }
 import ./lengths { Length }
 import ./plain_checksums { Sums }
 import ./plain_tracer { Notes }
 
-type Search { setup: Setup, bytes: List<u8>, run: Run, sums: Sums, has_cut: Bool = false }
+type Search { setup: Setup, bytes: List<u8>, run: Run, sums: Sums, has_changed: Bool = false }
 
-pub fn reduce(setup: Setup, original: [u8], leaves_checksums: Bool) -> List<u8> {
+pub fn reduce(setup: Setup, original: [u8], leaves_checksums: Bool, blank: u8? = none) -> List<u8> {
   sums = if leaves_checksums { Sums {} } else { plain_checksums.find(setup, original) }
   var search = Search { setup, bytes: original, run: setup.run(original), sums }
   loop {
@@ -22,9 +23,21 @@ pub fn reduce(setup: Setup, original: [u8], leaves_checksums: Bool) -> List<u8> 
       }
     }
 
-    if search.bytes.size == size_before { return search.bytes }
+    if search.bytes.size == size_before { break }
   }
+
+  if blank is some(byte) {
+    var has_changed = search.blank_all(byte)
+    while has_changed {
+      has_changed = search.delete_bytes()
+      if has_changed { _ = search.blank_all(byte) }
+    }
+  }
+
+  search.bytes
 }
+
+fn Search.quick_limit(self) -> Int { min(2 * @run.steps + 10_000, @setup.max_steps) }
 
 fn Search.sweep_all_sizes(edit self) {
   var size = @bytes.size, notes = plain_tracer.trace(@setup, @bytes)
@@ -44,10 +57,14 @@ fn Search.search_blindly(edit self) {
   }
 }
 
-fn Search.sweep(edit self, notes: Notes, size: Size, is_fine: Bool) {
-  if @has_cut { @sums = plain_checksums.find(@setup, @bytes, @sums) }
+fn Search.find_checksums(edit self) {
+  if @has_changed { @sums = plain_checksums.find(@setup, @bytes, @sums) }
   if @sums.all.is_empty() { @sums = Sums {} }
-  @has_cut = false
+  @has_changed = false
+}
+
+fn Search.sweep(edit self, notes: Notes, size: Size, is_fine: Bool) {
+  @find_checksums()
   borders = if @sums.all.is_empty() { [] } else { plain_checksums.borders(@setup, @bytes) }
   var end = @bytes.size, made = List<Span>()
   views = notes.views.map(all => (all, without_reused(all, @bytes)))
@@ -82,7 +99,7 @@ fn Search.try_with_lengths(
   views: [(List<Length>, List<Length>)],
   made: [Span],
 ) -> Bool {
-  step_limit = min(2 * @run.steps + 10_000, @setup.max_steps)
+  step_limit = @quick_limit()
   for (all, used_once) in views {
     amounts = adjustments(all, cut, made)
     for choice in [amounts, amounts[min(1, amounts.size)..], adjustments(used_once, cut, made)] {
@@ -117,10 +134,97 @@ fn Search.try_cut(
 
   if run.ending != @run.ending { return false }
   @sums = sums
-  @has_cut = true
+  @has_changed = true
   @bytes = bytes
   @run = run
   true
+}
+
+// This shares the real search's groups, which only decide the order.
+fn Search.blank_all(edit self, blank: u8) -> Bool {
+  @find_checksums()
+  uses = groups.uses_of(@setup, @bytes)
+  var blanked = Set<u32>(), is_backward = false
+  while @blank_groups(groups.by_key(@bytes, blank, is_backward, uses), blank, edit blanked)
+      or @blank_groups(groups.by_key(@bytes, blank, is_backward, @bytes), blank, edit blanked)
+      or @blank_groups(groups.singles(@bytes, blank, is_backward), blank, edit blanked, true) {
+    is_backward = not is_backward
+  }
+
+  blanked.size > 0
+}
+
+fn Search.blank_groups(
+  edit self,
+  plan: Groups,
+  blank: u8,
+  edit blanked: Set<u32>,
+  is_last: Bool = false,
+) -> Bool {
+  var first = 0, count = 1, has_blanked = false
+  while first < plan.count() {
+    places = plan.places_in(first, count)
+    unblanked = places.filter(at => @bytes[at] != blank)
+    limit = if is_last and count == 1 { @setup.max_steps } else { @quick_limit() }
+    may_mend = unblanked.any(at => not blanked.has(at))
+    if unblanked.size > 0 and @try_blanking(unblanked, blank, limit, may_mend) {
+      blanked.extend(places)
+      (first, count, has_blanked) = (first + count, 2 * count, true)
+    } else if count > 1 {
+      count /= 2
+    } else {
+      first += 1
+    }
+  }
+
+  has_blanked
+}
+
+fn Search.try_blanking(
+  edit self,
+  places: [u32],
+  blank: u8,
+  step_limit: Int,
+  may_mend: Bool,
+) -> Bool {
+  var bytes = copy @bytes, others = copy @sums
+  for at in places {
+    bytes[at] = blank
+    others.all.retain(one => not (one.field.at <= at < one.field.span().end))
+  }
+
+  setup = Setup { ..@setup, max_steps: step_limit }
+  if setup.run(bytes).ending != @run.ending {
+    if not may_mend { return false }
+    bytes = others.mended(setup, bytes) else return false
+    if setup.run(bytes).ending != @run.ending { return false }
+  }
+
+  (@run, @has_changed) = (setup.run(bytes), true)
+  @bytes = bytes
+  @find_checksums()
+  true
+}
+
+fn Search.delete_bytes(edit self) -> Bool {
+  size_before = @bytes.size
+  var end = size_before
+  while end > 0 {
+    last = end
+    end -= 1
+    if @bytes.get(last) == @bytes[end] { continue }
+    if not @try_cut(Span { start: end, end: last }, [], @setup.max_steps, may_mend: false) {
+      continue
+    }
+
+    while end > 0 {
+      start = max(end - (last - end), 0)
+      if not @try_cut(Span { start, end }, [], @quick_limit(), may_mend: false) { break }
+      end = start
+    }
+  }
+
+  @bytes.size < size_before
 }
 
 pub fn proposals(notes: Notes, window: Span, borders: [List<u32>] = []) -> List<Span> {
