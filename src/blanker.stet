@@ -4,6 +4,8 @@ import ./crash { Run }
 import ./groups { Groups }
 import ./input { Change, Patch, Span }
 import ./machine { Steps }
+import ./goals
+import ./reducer { is_no_worse, needs_each_byte }
 import ./specimen { Specimen }
 import ./sweep { Sweep }
 
@@ -16,18 +18,56 @@ const max_windows_at_once = 64
 // `may_warn` is set, then the first deletion that uses up its steps clears it, and calls `warn`
 // with the steps that the best file takes.
 pub fn blank_file(edit best: Specimen, blank: u8, edit may_warn: Bool, warn: fn(Steps)) {
+  proved require needs_each_byte(best)
+  claim best.setup == old best.setup and best.crash == old best.crash
+  claim best.setup.gives(best.bytes, best.crash) and best.bytes.size <= (old best).bytes.size
+  claim needs_each_byte(best) and needs_each_value(best, blank)
+
   if not blank_all(edit best, blank) { return }
-  while delete_bytes(edit best, edit may_warn, warn) { _ = blank_all(edit best, blank) }
+  loop {
+    invariant is_no_worse(best, old best) and needs_each_value(best, blank)
+    decreases best.bytes.size
+
+    if not delete_bytes(edit best, edit may_warn, warn) { break }
+    _ = blank_all(edit best, blank)
+  }
+
   best.check_from_start()
+}
+
+// Whether the crash is gone if any one unblanked byte is blanked, and nothing else is changed.
+pub spec fn needs_each_value(best: Specimen, blank: u8) -> Bool {
+  every at in 0..best.bytes.size { needs_value(best, at, blank) }
+}
+
+spec fn needs_value(best: Specimen, at: Int, blank: u8) -> Bool {
+  if 0 <= at < best.bytes.size and best.bytes[at] != blank {
+    not best.setup.gives(best.bytes.with_item_at(at, blank), best.crash)
+  }
 }
 
 // The search's last check again, which is quick now that most bytes are the same as their
 // neighbors. Returns whether it deleted any.
 fn delete_bytes(edit best: Specimen, edit may_warn: Bool, warn: fn(Steps)) -> Bool {
+  claim is_no_worse(best, old best) and result == (best.bytes.size < (old best).bytes.size)
+  claim if not result { best.bytes == (old best).bytes and needs_each_byte(best) }
+
   size_before = best.bytes.size
   notes = best.trace()
   var plan = Sweep(notes, size_before, 1, :distinct)
   loop {
+    invariant is_no_worse(best, old best) and plan.end <= best.bytes.size
+    invariant plan.first_size() == size_before
+    invariant if best.bytes.size == size_before {
+      best.bytes == (old best).bytes and plan.tries_each_byte(size_before)
+    }
+
+    decreases (best.bytes.size, Int(may_warn))
+
+    proof if best.bytes.size == size_before {
+      goals.each_byte_is_tried(best.goal(best.setup.max_steps), plan, size_before)
+    }
+
     next = best.take_next(plan, best.setup.max_steps, stops_at_hang: may_warn) catch _ {
       warn(best.steps)
       may_warn = false
@@ -42,8 +82,15 @@ fn delete_bytes(edit best: Specimen, edit may_warn: Bool, warn: fn(Steps)) -> Bo
 // Where one byte could go, many often can, so this makes ever larger cuts just before one that has
 // been made. Returns all that's gone.
 fn widen(edit best: Specimen, made: Span) -> Span {
+  proved require made.start < made.end and made.start <= best.bytes.size
+  claim is_no_worse(best, old best) and result.start <= min(made.start, best.bytes.size)
+
   var gone = made
   while gone.start > 0 {
+    invariant is_no_worse(best, old best) and gone.start <= min(made.start, best.bytes.size)
+    invariant gone.end == made.end
+    decreases gone.start
+
     cut = Span { start: max(gone.start - gone.size(), 0), end: gone.start }
     change = Change(cut)
     run = best.run_with(change, best.quick_limit())
@@ -57,18 +104,25 @@ fn widen(edit best: Specimen, made: Span) -> Span {
 
 // Returns whether it blanked any byte.
 fn blank_all(edit best: Specimen, blank: u8) -> Bool {
+  claim is_no_worse(best, old best) and needs_each_value(best, blank)
+  claim if not result { best.bytes == (old best).bytes }
+
   best.find_checksums()
   uses = groups.uses_of(best.setup, best.bytes)
   var blanker = Blanker { blank, is_fresh: List.filled(best.bytes.size, true) }
   var has_blanked = false, is_backward = false
-  while blanker.blank_some(edit best, uses, is_backward) {
+  loop {
+    invariant is_no_worse(best, old best) and blanker.blank == blank
+    invariant blanker.is_fresh.size == best.bytes.size == uses.size
+    invariant has_blanked or best.bytes == (old best).bytes
+    decreases (blanker.fresh_count(), unblanked_count(best.bytes, blank))
+
+    if not blanker.blank_some(edit best, uses, is_backward) { return has_blanked }
     has_blanked = true
 
     // Each byte may be waiting for the one before it, or for the one after it.
     is_backward = not is_backward
   }
-
-  has_blanked
 }
 
 type Blanker {
@@ -79,12 +133,40 @@ type Blanker {
   is_fresh: List<Bool>,
 }
 
+spec fn Blanker.fresh_count(self) -> Int { @is_fresh.count(is_fresh => is_fresh) }
+
+spec fn unblanked_count(bytes: [u8], blank: u8) -> Int { bytes.count(byte => byte != blank) }
+
+// Whether the search is nearer to its end than it was, or else has changed nothing.
+spec fn Blanker.has_gained(
+  self,
+  best: Specimen,
+  before: Blanker,
+  earlier: Specimen,
+  has_blanked: Bool,
+) -> Bool {
+  is_no_worse(best, earlier)
+    and @blank == before.blank
+    and @is_fresh.size == best.bytes.size == earlier.bytes.size
+    and if has_blanked {
+      @fresh_count() < before.fresh_count()
+        or (@fresh_count() == before.fresh_count()
+          and unblanked_count(best.bytes, @blank) < unblanked_count(earlier.bytes, @blank))
+    } else {
+      @is_fresh == before.is_fresh and best.bytes == earlier.bytes
+    }
+}
+
 // A change that keeps the crash, and how long the reader then takes.
 type Kept { change: Change, steps: Int }
 
 // Goes by how the reader uses the bytes, then by their values, and then byte by byte, until one of
 // those blanks any. Returns false if none does.
 fn Blanker.blank_some(edit self, edit best: Specimen, uses: [u64], is_backward: Bool) -> Bool {
+  proved require @is_fresh.size == best.bytes.size == uses.size
+  claim @has_gained(best, old self, old best, result)
+  claim if not result { needs_each_value(best, @blank) }
+
   @sweep(edit best, groups.by_key(best.bytes, @blank, is_backward, uses))
     or @sweep(edit best, groups.by_key(best.bytes, @blank, is_backward, best.bytes))
     or @sweep(edit best, groups.singles(best.bytes, @blank, is_backward), is_last: true)
@@ -102,64 +184,205 @@ fn Window.next(self) -> Window {
   }
 }
 
+// Returns this window and some that follow it, and moves on past those.
+fn Window.take_batch(edit self, size: Size, group_count: Size) -> List<Window> {
+  proved require size > 0 and @first < group_count
+  claim result.size > 0 and every window in result { old @first <= window.first < group_count }
+  claim @first > old @first or (@first == old @first and @count < old @count)
+  claim if old @count == 1 {
+    @count == 1
+      and @first == old @first + result.size
+      and every index, window in result { window.first == old @first + index and window.count == 1 }
+  }
+
+  var windows = List<Window>()
+  while windows.size < size and @first < group_count {
+    windows.push(self)
+    self = @next()
+  }
+
+  windows
+}
+
 // Tries each group, and twice as many at once after each success. Returns whether any were blanked.
 // Only the last kind of sweep gives a group all of the steps, since a hang would use them up.
 fn Blanker.sweep(edit self, edit best: Specimen, plan: Groups, is_last: Bool = false) -> Bool {
+  spec tries_each = is_last and plan.are_singles()
+
+  proved require @is_fresh.size == best.bytes.size and groups.are_in(plan.places, best.bytes.size)
+  claim @has_gained(best, old self, old best, result)
+  claim if tries_each and not result {
+    every at in plan.places { needs_value(best, at, @blank) }
+  }
+
   var window = Window { first: 0, count: 1 }, refusals = 0, has_blanked = false
   while window.first < plan.count() {
+    invariant @has_gained(best, old self, old best, has_blanked)
+    invariant if tries_each and not has_blanked {
+      window.count == 1 and every i in 0..min(window.first, plan.count()) {
+        needs_value(old best, plan.places[i], @blank)
+      }
+    }
+
+    decreases (plan.count() - window.first, window.count)
+
     best.take_snapshots(plan.places_in(window.first, 1)[0])
 
     // Windows are tried side by side, on the guess that those before them will be refused.
-    batch_size = max(best.core_count, min(refusals / 4, max_windows_at_once))
-    var windows = List<Window>()
-    while windows.size < batch_size and window.first < plan.count() {
-      windows.push(window)
-      window = window.next()
+    windows = window.take_batch(max(best.core_count, refusals / 4), plan.count())
+    (Window { first, count }, kept) = @first_kept(best, plan, windows, is_last) else {
+      prove if tries_each and not has_blanked {
+        every i in windows[0].first..window.first {
+          windows[i - windows[0].first].first == i and needs_value(best, plan.places[i], @blank)
+        }
+      }
+
+      refusals = min(refusals + windows.size, 4 * max_windows_at_once)
+      continue
     }
 
-    results = parallel.filled_by(windows.size, index => {
-      Window { first, count } = windows[index]
-      limit = if is_last and count == 1 { best.setup.max_steps } else { best.quick_limit() }
-      @attempt(best, plan.places_in(first, count), limit)
-    })
-
-    refusals += windows.size
-    for index, result in results {
-      kept = result else continue
-      Window { first, count } = windows[index]
-      best.keep(kept.change, kept.steps)
-      best.find_checksums()
-      for at in plan.places_in(first, count) { @is_fresh[at] = false }
-      end = min(first + count, plan.count())
-      window = Window { first: end, count: 2 * (end - first) }
-      (refusals, has_blanked) = (0, true)
-      break
-    }
+    @keep(edit best, plan.places_in(first, count), kept)
+    end = min(first + count, plan.count())
+    window = Window { first: end, count: min(2 * count, plan.count()) }
+    (refusals, has_blanked) = (0, true)
   }
 
   has_blanked
 }
 
+fn Blanker.first_kept(
+  self,
+  best: Specimen,
+  plan: Groups,
+  windows: [Window],
+  is_last: Bool,
+) -> (Window, Kept)? {
+  proved require @is_fresh.size == best.bytes.size and groups.are_in(plan.places, best.bytes.size)
+  proved require every window in windows { window.first < plan.count() }
+  claim if result is some((window, kept)) {
+    windows.has(window) and @gains_by(best, plan.places_in(window.first, window.count), kept)
+  }
+
+  claim if result is none and is_last and plan.are_singles() {
+    every window in windows {
+      if window.count == 1 { needs_value(best, plan.places[window.first], @blank) }
+    }
+  }
+
+  results = parallel.filled_by(windows.size, index => {
+    Window { first, count } = windows[index]
+    limit = if is_last and count == 1 { best.setup.max_steps } else { best.quick_limit() }
+    @attempt(best, plan.places_in(first, count), limit)
+  })
+
+  for index, found in take results {
+    if take found is some(kept) { return (windows[index], kept) }
+  }
+
+  none
+}
+
+// Whether a blanking of these places may be kept, and brings the search nearer to its end.
+spec fn Blanker.gains_by(self, best: Specimen, places: [u32], kept: Kept) -> Bool {
+  file = input.changed(best.bytes, kept.change)
+  best.can_keep(kept.change, kept.steps)
+    and file.size == best.bytes.size
+    and ((any at in places { @is_fresh.get(at) == true })
+      or unblanked_count(file, @blank) < unblanked_count(best.bytes, @blank))
+}
+
+fn Blanker.keep(edit self, edit best: Specimen, places: [u32], kept: Kept) {
+  proved require @is_fresh.size == best.bytes.size and groups.are_in(places, best.bytes.size)
+  proved require @gains_by(best, places, kept)
+  claim @has_gained(best, old self, old best, true)
+
+  best.keep(kept.change, kept.steps)
+  best.find_checksums()
+  for done, at in places {
+    invariant @blank == old @blank and @is_fresh.size == best.bytes.size
+    invariant @fresh_count() < (old self).fresh_count()
+      or (@is_fresh == old @is_fresh and every one in places[..done] { not @is_fresh[one] })
+
+    @is_fresh[at] = false
+  }
+}
+
 // Tries blanking the bytes at these places, as it is and then with its checksums put right.
 fn Blanker.attempt(self, best: Specimen, places: [u32], step_limit: Steps) -> Kept? {
+  proved require @is_fresh.size == best.bytes.size and groups.are_in(places, best.bytes.size)
+  proved require step_limit <= best.setup.max_steps
+  claim if result is some(kept) {
+    @gains_by(best, places, kept) and only_blanks(best, kept.change, @blank)
+  }
+
+  claim if result is none and places.size == 1 and step_limit == best.setup.max_steps {
+    needs_value(best, places[0], @blank)
+  }
+
   if places.size > max_at_once { return none }
   unblanked = places.filter(at => best.bytes[at] != @blank)
   if unblanked.is_empty() { return none }
-  no_cut = Span { start: best.bytes.size, end: best.bytes.size }
-  blanking = Change(no_cut, unblanked.map(at => Patch { at, byte: @blank }))
+  blanking = blanking_of(best.bytes, unblanked, @blank)
+  spec file = input.changed(best.bytes, blanking)
+  proof blanking_gains(best.bytes, file, @blank)
+  prove if places.size == 1 { file == best.bytes.with_item_at(places[0], @blank) }
   run = best.run_with(blanking, step_limit)
   if run.ends_in(best.crash) { return Kept { change: blanking, steps: run.steps } }
   if not unblanked.any(at => @is_fresh[at]) { return none }
   attempt_mended(best, blanking, run, step_limit)
 }
 
+// Whether a change cuts nothing, and writes nothing but blanks outside the known checksums.
+spec fn only_blanks(best: Specimen, change: Change, blank: u8) -> Bool {
+  change.cut.size() == 0 and every patch in change.patches {
+    patch.byte == blank or (best.sums is some(sums) and sums.has_byte(patch.at))
+  }
+}
+
+fn blanking_of(bytes: [u8], places: [u32], blank: u8) -> Change {
+  proved require groups.are_in(places, bytes.size)
+  claim result.cut.start == result.cut.end == bytes.size and result.fits(bytes.size)
+  claim every patch in result.patches { patch.byte == blank }
+  claim every at in 0..bytes.size {
+    input.changed(bytes, result)[at]
+      == if (any place in places { place == at }) { blank } else { bytes[at] }
+  }
+
+  no_cut = Span { start: bytes.size, end: bytes.size }
+  Change(no_cut, places.map(at => Patch { at, byte: blank }))
+}
+
+proof fn blanking_gains(before: [u8], after: [u8], blank: u8) {
+  require after.size == before.size
+  require every at in 0..before.size { after[at] == before[at] or after[at] == blank }
+  decreases before.size
+  claim after == before or unblanked_count(after, blank) < unblanked_count(before, blank)
+
+  if before.size > 0 {
+    blanking_gains(before[..before.size - 1], after[..after.size - 1], blank)
+  }
+}
+
 // Working out checksums can't tell that the reader is stuck, so it doesn't get all of the steps. It
 // gets a quick trial's on top of those that the blanking was last seen to take, and goes again if
 // the reader then gets further than that.
 fn attempt_mended(best: Specimen, blanking: Change, spoiled: Run, step_limit: Steps) -> Kept? {
+  proved require blanking.cut.start == blanking.cut.end == best.bytes.size
+  proved require blanking.fits(best.bytes.size) and step_limit <= best.setup.max_steps
+  proved require spoiled.ending is :out_of_steps or 0 <= spoiled.steps <= step_limit
+  claim if result is some(kept) {
+    best.can_keep(kept.change, kept.steps)
+      and kept.change.cut == blanking.cut
+      and best.sums is some(sums)
+      and sums.writes_only(kept.change, blanking.patches, best.bytes.size)
+  }
+
   some(sums) = best.sums else return none
   var steps_seen = if spoiled.ending is :out_of_steps { 0 } else { spoiled.steps }
   loop {
+    invariant 0 <= steps_seen <= step_limit
+    decreases step_limit - steps_seen
+
     allowed = steps_seen + min(best.quick_limit(), step_limit - steps_seen)
     change = try sums.mended_blanking(blanking, best.bytes, allowed)
     run = best.run_with(change, step_limit)

@@ -113,7 +113,11 @@ pub proof fn each_byte_is_tried(goal: Goal, plan: Sweep, count: Int) {
   each_byte_is_tried(goal, plan, count - 1)
   at = size - count
   cut = Span { start: at, end: at + 1 }
-  prove plan.planned_changes(cut, goal.bytes, goal.sums) == [input.bare(cut)]
+  changes = plan.planned_changes(cut, goal.bytes, goal.sums)
 
+  // A sweep may skip a byte that's the same as the next, which gives the same file.
+  prove changes == [input.bare(cut)]
+    or (changes == [] and at + 1 < size and goal.bytes[at] == goal.bytes[at + 1])
+  if changes == [] { prove goal.bytes.without(at) == goal.bytes.without(at + 1) }
   prove input.changed(goal.bytes, input.bare(cut)) == goal.bytes.without(at)
 }

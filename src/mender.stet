@@ -186,6 +186,8 @@ pub spec fn Mender.writes_only(self, change: Change, patches: [Patch], file_size
   }
 }
 
+pub spec fn Mender.has_byte(self, at: Int) -> Bool { @sums.has_byte(at) }
+
 spec fn Mender.may_write(self, at: Int, byte: u8, patches: [Patch], file_size: Int) -> Bool {
   (any patch in patches { patch.at == at and patch.byte == byte })
     or (at < file_size and @sums.has_byte(at))

@@ -3,6 +3,7 @@
 // Each sweep goes from the end of the file to its start. That way, a cut doesn't move the bytes
 // that are still to be tried, and what the reader has to run through after it is already small.
 // It also lets one trace and one set of snapshots serve the whole sweep.
+import ./blanker
 import ./crash { Setup }
 import ./goals
 import ./input { Span }
@@ -40,6 +41,7 @@ pub fn reduce(
   take bytes: List<u8>,
   core_count: Size = 1,
   leaves_checksums: Bool = false,
+  blank: u8? = none,
 ) -> Specimen {
   require core_count > 0, bytes.size <= input.max_size
   claim never panics
@@ -54,9 +56,21 @@ pub fn reduce(
     }
   }
 
+  claim if succeeds and blank is some(byte) {
+    every at in 0..result.bytes.size {
+      result.bytes[at] == byte
+        or setup.run(result.bytes.with_item_at(at, byte)).ending != :crashed(result.crash)
+    }
+  }
+
   var search = start(setup, bytes, core_count, leaves_checksums)
-  _ = search.run_until_hang()
-  search.finish()
+  var may_warn = not search.run_until_hang()
+  var best = search.finish()
+  if blank is some(byte) {
+    blanker.blank_file(edit best, byte, edit may_warn, _ => {})
+  }
+
+  best
 }
 
 pub fn start(
@@ -122,7 +136,7 @@ fn go_on(edit best: Specimen, edit survey: Survey?, stops_at_hang: Bool) -> Stag
   }
 }
 
-spec fn needs_each_byte(best: Specimen) -> Bool {
+pub spec fn needs_each_byte(best: Specimen) -> Bool {
   every at in 0..best.bytes.size { not best.setup.gives(best.bytes.without(at), best.crash) }
 }
 
@@ -130,7 +144,7 @@ spec fn is_up_to_date(survey: Survey?, best: Specimen) -> Bool {
   if survey is some(known) { known.notes.marks.size() == best.bytes.size }
 }
 
-spec fn is_no_worse(now: Specimen, before: Specimen) -> Bool {
+pub spec fn is_no_worse(now: Specimen, before: Specimen) -> Bool {
   now.setup == before.setup and now.crash == before.crash and now.bytes.size <= before.bytes.size
 }
 

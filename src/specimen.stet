@@ -184,10 +184,21 @@ pub fn Specimen.take_snapshots(edit self, unchanged: Size) {
 
 // Tries one change by itself, from the last snapshot that suits it.
 pub fn Specimen.run_with(self, change: Change, step_limit: Steps) -> Run {
-  require change.cut.end <= @bytes.size
+  require step_limit <= @setup.max_steps
+  proved require change.fits(@bytes.size)
+  spec file = input.changed(@bytes, change)
+  claim if result.ends_in(@crash) { @can_keep(change, result.steps) }
+  claim if step_limit == @setup.max_steps and @setup.gives(file, @crash) { result.ends_in(@crash) }
+  claim if result.ending is not :out_of_steps { 0 <= result.steps <= step_limit }
 
+  proof input.start_is_unchanged(@bytes, change)
   var attempt = Trial(@help.saved.latest(change.unchanged(), step_limit))
   outcome = attempt.finish(@code, Input.changed(@bytes, change), step_limit)
+  proof {
+    reader = @setup.reader
+    runs.more_steps_end_alike(reader, file, model.start(reader), step_limit, @setup.max_steps)
+  }
+
   Run.of(attempt.machine, outcome, @setup.caller_count)
 }
 
