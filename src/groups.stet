@@ -64,15 +64,15 @@ pub fn by_key<K: Ordered + Equal + Plain>(
   require keys.size == bytes.size, bytes.size <= input.max_size
   claim are_in(result.places, bytes.size)
 
-  var places = singles(bytes, blank, is_backward: false).places
-  places.sort_by(at => keys[at])
-  if is_backward { places.reverse() }
+  var keyed = singles(bytes, blank, is_backward: false).places.map(at => (keys[at], at))
+  keyed.sort()
+  if is_backward { keyed.reverse() }
   var ends = List<u32>()
-  for index, at in places {
-    if index + 1 == places.size or keys[places[index + 1]] != keys[at] { ends.push(u32(index + 1)) }
+  for index, (key, _) in keyed {
+    if keyed.get(index + 1)?.0 != key { ends.push(u32(index + 1)) }
   }
 
-  Groups { places, ends }
+  Groups { places: keyed.map(((_, at)) => at), ends }
 }
 
 // Returns for each byte the instructions that run while it's the latest to have been read, or to
