@@ -27,6 +27,7 @@ pub fn blank_file(edit best: Specimen, blank: u8, edit may_warn: Bool, warn: fn(
 
   if not blank_all(edit best, blank) { return }
   loop {
+    // No byte can be blanked, so all is done once none can be deleted either.
     invariant is_no_worse(best, old best) and needs_each_value(best, blank)
     decreases best.bytes.size
 
@@ -59,7 +60,6 @@ fn delete_bytes(edit best: Specimen, edit may_warn: Bool, warn: fn(Steps)) -> Bo
   var plan = Sweep(notes, size_before, 1, :distinct)
   loop {
     invariant is_no_worse(best, old best) and plan.end <= best.bytes.size
-    invariant plan.first_size() == size_before
     invariant if best.bytes.size == size_before {
       best.bytes == (old best).bytes and plan.tries_each_byte(size_before)
     }
@@ -89,8 +89,6 @@ fn widen(edit best: Specimen, made: Span) -> Span {
 
   var gone = made
   while gone.start > 0 {
-    invariant is_no_worse(best, old best) and gone.start <= min(made.start, best.bytes.size)
-    invariant gone.end == made.end
     decreases gone.start
 
     cut = Span { start: max(gone.start - gone.size(), 0), end: gone.start }
@@ -114,9 +112,6 @@ fn blank_all(edit best: Specimen, blank: u8) -> Bool {
   var blanker = Blanker { blank, is_fresh: List.filled(best.bytes.size, true) }
   var has_blanked = false, is_backward = false
   loop {
-    invariant is_no_worse(best, old best) and blanker.blank == blank
-    invariant blanker.is_fresh.size == best.bytes.size == uses.size
-    invariant has_blanked or best.bytes == (old best).bytes
     decreases (blanker.fresh_count(), unblanked_count(best.bytes, blank))
 
     if not blanker.blank_some(edit best, uses, is_backward) { return has_blanked }
@@ -268,7 +263,6 @@ fn Blanker.keep(edit self, edit best: Specimen, places: [u32], kept: Kept) {
   best.keep(kept.change, kept.steps)
   best.find_checksums()
   for done, at in places {
-    invariant @blank == old @blank and @is_fresh.size == best.bytes.size
     invariant @fresh_count() < (old self).fresh_count()
       or (@is_fresh == old @is_fresh and every one in places[..done] { not @is_fresh[one] })
 
@@ -338,7 +332,6 @@ fn attempt_mended(best: Specimen, blanking: Change, spoiled: Run, step_limit: St
   some(sums) = best.sums else return none
   var steps_seen = if spoiled.ending is :out_of_steps { 0 } else { spoiled.steps }
   loop {
-    invariant 0 <= steps_seen <= step_limit
     decreases step_limit - steps_seen
 
     allowed = steps_seen + min(best.quick_limit(), step_limit - steps_seen)

@@ -118,6 +118,5 @@ pub proof fn each_byte_is_tried(goal: Goal, plan: Sweep, count: Int) {
   // A sweep may skip a byte that's the same as the next, which gives the same file.
   prove changes == [input.bare(cut)]
     or (changes == [] and at + 1 < size and goal.bytes[at] == goal.bytes[at + 1])
-  if changes == [] { prove goal.bytes.without(at) == goal.bytes.without(at + 1) }
   prove input.changed(goal.bytes, input.bare(cut)) == goal.bytes.without(at)
 }
