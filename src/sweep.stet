@@ -140,7 +140,8 @@ fn Sweep.adjusted_changes(self, cut: Span, bytes: [u8], sums: read Mender?) -> L
   }
 
   claim (result?.size else 0) <= max_changes
-  claim if @style.is_plain() { result is none or (result == [] and is_repeat(cut, bytes)) }
+  claim (result is none) == (@style is :bare or (@style is :distinct and not is_repeat(cut, bytes)))
+  claim if @style is :distinct and is_repeat(cut, bytes) { result == [] }
 
   if @style is :distinct and is_repeat(cut, bytes) { return [] }
   if @style.is_plain() { return none }
