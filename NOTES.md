@@ -43,7 +43,8 @@ None.
   up. The line gives the steps that the best file so far takes, and those of the original.
 - The same reader, input and options always give the same small file and fault. The summary's counts
   of cuts and steps measure the work that was done, and may differ with the number of cores. They leave
-  out the runs that work out checksums, and those that try blankings.
+  out the runs that work out checksums, those that try blankings, and those that widen a deletion
+  after blanking.
 - In the summary, "snapshots saved" also counts the steps of the legs that trials leapt over.
 - A lowered length keeps its width, so a varint may be left longer than it needs to be. Digits get
   leading zeros, which later cuts may take.
@@ -86,7 +87,9 @@ None.
 - A blanking is tried as it is, and then with the checksums that it spoils put right, unless
   `--leave-checksums` is given. A checksum whose own bytes it blanks isn't put right, and nor is one that an
   earlier blanking has left wrong.
-- A blanked byte of a checksum that's still right may be recomputed later. It's then only blanked again if
-  that takes no other change, so that two checksums can't undo each other's blanking forever.
+- A blanked byte of a checksum that's still right may be recomputed later. Until a byte is deleted, no
+  checksum is then put right just to blank it again, or two could undo each other's blanking forever.
+- If a blanking hangs before its checksums are put right, working those out gets only about twice the steps
+  of the best file so far.
 - After the summary, `--blank N` prints `unblanked bytes: 5 of 16,392` on standard error. A byte that was N
   already, or that a checksum makes N, isn't counted as unblanked.

@@ -25,6 +25,16 @@ Two crashes are the same if they have the same kind of fault, faulting instructi
 billion) hasn't crashed. `reduce` puts right the checksums that its cuts spoil, unless it's given
 `--leave-checksums`.
 
+`reduce --blank N` also sets to N, a byte's value from 0 to 255, every byte of the small file that can be N
+with the crash staying the same. It puts checksums right as a cut does, and deletes any bytes that are then
+needless. After the summary it counts the bytes that aren't N:
+
+    unblanked bytes: 5 of 16,392
+
+**Whatever the crash needs stays in the file, even if it's private,** so look at what's left before you
+publish it. That includes bytes that could only be blanked together, and those under a checksum that isn't
+recomputed, which with `--leave-checksums` is any checksum.
+
 The exit code is 0 if the input crashes the reader, 1 if it doesn't, 2 if an option or a file can't be
 used, and 3 if output was lost.
 
@@ -46,6 +56,9 @@ used, and 3 if output was lost.
 - **Each trial resumes from a snapshot** (src/snapshots.stet), the last before the reader saw a changed
   byte. The file isn't edited for a trial: the cut and the lowered lengths are laid over it
   (src/input.stet).
+- **It blanks like bytes together** (src/blanker.stet, src/groups.stet): first those that the reader uses in
+  the same way, then those with the same value, and then single bytes. It takes twice as many after each
+  success, and goes on until no byte can be blanked or deleted.
 
 The result is one that no single deletion improves, and may not be the smallest possible. Bytes tend to
 stay under a length that the trace misses: one whose digits are in another base than ten, one that's
@@ -95,6 +108,9 @@ of the short ones (src/collector.stet), and `trace` says `some lengths were left
 Past two million checksums, it keeps those that guard the most and a sample of the rest, and says
 `some checksums were left out`.
 
+Blanking adds 0.01 s for a table of 64 KB, and 0.2 s for 64 KB under a CRC that's worked out bit by bit.
+For a result of 100 MB it adds 7 s, and takes about 17 bytes of memory for each byte.
+
 These are slow:
 - A large result that the reader has to read all of. The time grows with the square of its size.
   Under checksums it's far slower, since each cut takes two more runs to recompute them, with no crowds or
@@ -103,6 +119,9 @@ These are slow:
 - A reader that hangs when a byte is deleted. Each byte of the result may then cost all of `--max-steps`,
   so set that to a few times what the reader needs. `reduce` warns of this as soon as it happens.
 - A reader whose trials take many different paths, which gains less from crowds.
+- Blanking a large result of which much has to stay, since each such byte costs a run, or four under a
+  checksum, with no crowds or legs. Under that CRC, 512 such bytes add 4 s, and all 64 KB over a minute with
+  `--leave-checksums`. A byte whose blanking makes the reader hang may cost all of `--max-steps`.
 
 ## What's proved, checked and tested
 The proofs are about src/model.stet, which says what each instruction does, as MACHINE.md does in words.
@@ -115,8 +134,10 @@ changed or left out:
   nearest callers. That's the crash that the search reports. An input is refused exactly when it doesn't
   crash the reader.
 - The result is never longer than the original, and deleting any one of its bytes loses the crash.
+- Both of those hold with `--blank N` too, and setting any one unblanked byte to N, with no other change,
+  loses the crash. A blanking writes nothing but N, except in the fields that are held to be checksums.
 - A cut is kept only if the new bytes cause that crash. If none is kept, the bytes stay as they were.
-- Of the changes that a sweep plans, it keeps the first that plain runs would, one at a time, whatever
+- Of the changes that a sweep of cuts plans, it keeps the first that plain runs would, one at a time, whatever
   shortcuts it takes. That covers the fast machine, skipped loops, snapshots, legs, crowds, giving up on a
   reader that's stuck, and sharing the work among cores. All sweeps but the last, of single bytes, give a
   trial only about twice the steps of the best input so far.
@@ -125,11 +146,11 @@ changed or left out:
   altered, and a trial sees the same bytes as the edited file would have.
 - Putting checksums right adds no patch to a change but in the fields that are held to be checksums. That
   those are the right fields, and get the right values, is only tested.
-- Assembling a reader, running it, tracing it, reducing an input and making the reports never panic, and
-  always end. So no count of steps overflows, and nor does the tracer. This says nothing of how long they
-  take, or of running out of memory.
+- Assembling a reader, running it, tracing it, reducing and blanking an input and making the reports never
+  panic, and always end. So no count of steps overflows, and nor does the tracer. This says nothing of how
+  long they take, or of running out of memory.
 
-The claims to read first are on `reduce` (src/reducer.stet), whose three steps the command takes, and
+The claims to read first are on `reduce` (src/reducer.stet), whose steps the command takes, and
 `take_next` (src/specimen.stet). The lemmas are in src/proofs/, src/runs.stet and src/moves.stet.
 proofs/found/ only saves the prover time.
 
@@ -147,6 +168,10 @@ nothing.
   each encoding, have to give just their checksums and come down to the best result. The plain search has
   its own way of finding and recomputing them, but shares the code that follows values
   (src/follower.stet, src/sources.stet).
+- That a byte is blanked if that needs checksums put right, and which blankings are kept where there's a
+  choice. The results have to be those of a plain search, which shares src/groups.stet, and generated boxes
+  have to lose all of their text but the bad byte. test/blank.py checks that blanking adds under ten
+  seconds for eight kinds of 64 KB result.
 - That the result is small. The proofs would allow a file to stay whole, if no single byte of it can go.
   Generated files of like rows have to come down to three rows at most, and those with a length in digits
   or a product of fields to the best result.
