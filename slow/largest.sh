@@ -16,3 +16,4 @@ printf '!' >> input
 "$PROGRAM" trace reader.asm input | grep -x 'length 0-3 (little-endian) counts 4-4294967293'
 "$PROGRAM" reduce reader.asm input --out small
 printf '\0\0\0\0!' | cmp - small
+"$PROGRAM" reduce reader.asm input --out small --blank 0 2>&1 | grep -x 'unblanked bytes: 1 of 5'
