@@ -130,25 +130,27 @@ first instruction.
 
 **Proved,** for any reader, input, options and number of cores, whichever lengths and checksums are found,
 changed or left out:
-- The result crashes the reader in the same way as the original: the same kind of fault, instruction and
-  nearest callers. That's the crash that the search reports. An input is refused exactly when it doesn't
+- The small file crashes the reader in the same way as the original: the same kind of fault, instruction
+  and nearest callers. That's the crash that the search reports. An input is refused exactly when it doesn't
   crash the reader.
-- The result is never longer than the original, and deleting any one of its bytes loses the crash.
-- Both of those hold with `--blank N` too, and setting any one unblanked byte to N, with no other change,
-  loses the crash. A blanking writes nothing but N, except in the fields that are held to be checksums.
+- The small file is never longer than the original, and deleting any one of its bytes loses the crash.
+- All of that holds with `--blank N` too. And if you set any one unblanked byte to N, and change nothing
+  else, the crash is gone.
 - A cut is kept only if the new bytes cause that crash. If none is kept, the bytes stay as they were.
-- Of the changes that a sweep of cuts plans, it keeps the first that plain runs would, one at a time, whatever
-  shortcuts it takes. That covers the fast machine, skipped loops, snapshots, legs, crowds, giving up on a
-  reader that's stuck, and sharing the work among cores. All sweeps but the last, of single bytes, give a
-  trial only about twice the steps of the best input so far.
+- Shortcuts never change which cut is kept. Of the cuts that a sweep plans, it keeps the first that would
+  work if each were run in turn, from the start. That covers the fast machine, skipped loops, snapshots, legs,
+  crowds, giving up on a reader that's stuck, and sharing the work among cores. (A cut has to crash within
+  about twice the steps of the best file so far, except in the last check, of single bytes.)
 - `run` and `trace` find the same ending as the model does.
-- A change takes out just its cut and writes just its patches. No byte before the first of those is
-  altered, and a trial sees the same bytes as the edited file would have.
-- Putting checksums right adds no patch to a change but in the fields that are held to be checksums. That
-  those are the right fields, and get the right values, is only tested.
+- Making a cut or a blanking changes just the bytes that were planned, and gives the very file that was tried.
+- Putting checksums right writes only in the fields that the search takes for checksums. Outside those, a
+  blanking that's been tried and found good has nothing but N to write.
 - Assembling a reader, running it, tracing it, reducing and blanking an input and making the reports never
-  panic, and always end. So no count of steps overflows, and nor does the tracer. This says nothing of how
-  long they take, or of running out of memory.
+  panic, and always end. This says nothing of how long they take, or of running out of memory.
+
+**It isn't proved that private bytes are gone.** Changing one byte under a checksum usually loses the crash,
+so the proofs would allow all such bytes to stay. They do stay if the checksum is missed or can't be put
+right, and then the only sign is a high count of unblanked bytes.
 
 The claims to read first are on `reduce` (src/reducer.stet), whose steps the command takes, and
 `take_next` (src/specimen.stet). The lemmas are in src/proofs/, src/runs.stet and src/moves.stet.
@@ -160,18 +162,19 @@ nothing.
 
 **Only tested:**
 - That the model is true to MACHINE.md, and that the assembler makes the program that the text means.
+- That the small file's bytes are the original's, in their order, apart from lowered lengths, recomputed
+  checksums and bytes set to N.
 - Which cuts are planned: the bytes that a trace marks as read, the lengths that it finds, how those are
-  lowered, and which of two patches for one byte counts. A slip there could give a larger or a slower
-  result, but not a wrong one.
-- Which fields are checksums, and what's written in them. So it's also only tested that nothing else is
-  rewritten, and that a wrong one stays wrong. Generated formats of nested boxes, with five kinds of sum in
-  each encoding, have to give just their checksums and come down to the best result. The plain search has
-  its own way of finding and recomputing them, but shares the code that follows values
-  (src/follower.stet, src/sources.stet).
+  lowered, and which value counts if two are planned for one byte. A slip there could give a larger or a
+  slower result, or rewrite the wrong byte, but couldn't change the crash.
+- Which fields are checksums, what's written in them, and that a wrong one stays wrong. Generated formats of
+  nested boxes, with five kinds of sum in each encoding, have to give just their checksums and come down to
+  the best result. A plain search, which is kept in the tests, has its own way of finding and recomputing
+  them, but shares the code that follows values (src/follower.stet, src/sources.stet).
 - That a byte is blanked if that needs checksums put right, and which blankings are kept where there's a
   choice. The results have to be those of a plain search, which shares src/groups.stet, and generated boxes
   have to lose all of their text but the bad byte. test/blank.py checks that blanking adds under ten
-  seconds for eight kinds of 64 KB result.
+  seconds for eight kinds of 64 KB result. Other kinds can take minutes, even if nearly all is blanked.
 - That the result is small. The proofs would allow a file to stay whole, if no single byte of it can go.
   Generated files of like rows have to come down to three rows at most, and those with a length in digits
   or a product of fields to the best result.
