@@ -70,3 +70,96 @@ code is 0, and the only sign is the count. Should they be blanked, or should `re
    in 128 such records was stopped after 100 s, where the reduction takes 5 s.
 3. **A checksum in hex digits,** as in `salaries-2026-final.xls*` and then the xor of the name. Parts of
    the name stay: `xxxx0x6xfinxx.xxx*31`.
+
+## 2027-01-08, at ee0674c
+The code is the same as at the review above, whose bugs are still open. This one looked at lengths, real
+formats, the command line and the limits. Tried, and found right:
+- Readers modeled on PNG, ZIP, RIFF, protobuf, FLAC and 7z, an index of a million offsets, a length in a
+  trailer, parsing in memory, a sum of unpacked data, and a wrong checksum among right ones.
+- Eleven files on 1, 3 and 32 cores, which gave the same results. A reader of 600,000 lines.
+- Pipes for the reader, the input and `--out`, closed and full streams, hard and dangling links, odd file
+  names, the ends of each option's range, and odd text in a reader, such as `';'`, a BOM and CRLF.
+- slow/largest.sh, an input one byte too large, five kinds in slow/memory.py (488 MB at most), and blanking
+  100 MB (8 s, 1.8 GB).
+
+No case lost the crash. In the readers below, `|` is a new line, and `pack` is Python's `struct.pack`. Times
+are on four cores. Each right answer was run, and crashes its reader in the same way. README.md rules out none of
+these kinds of length.
+
+### Bug 4: if a length is stored twice, nothing is cut, and that can take minutes
+The record has its length, its text, a hash, and the length again, much as a gzip trailer does.
+
+    memory 16 | jshort 4, no | read32 r2 | jshort r2+8, no | mov r5, r2 | byte: jeq r5, 0, end | read8 r7
+    mul r6, r6, 31 | add r6, r6, r7 | sub r5, r5, 1 | jmp byte | end: read32 r3 | jne r3, r6, no
+    read32 r3 | jne r3, r2, no | seek 4 | copy 0, r2 | no: halt
+
+- Input: `pack("<I", 48000) + text + pack("<II", hash, 48000)`, where `text` is
+  `b"John Smith, account 1003, overdrawn since spring" * 1000`, and `hash` is what the reader works out.
+- Right: 29 bytes, with 17 of text and both lengths lowered, since SPEC.md has lengths adjusted to the cuts.
+  Without `jne r3, r2, no`, the program gives 29 bytes in 0.03 s.
+- Got: all 48,012 bytes, with exit code 0, after 2 min 15 s. With 200 and 400 repeats it takes 6 s and 25 s.
+  `trace` lists only the first length.
+- With no hash it's quick, but still cuts nothing. That was seen with the length before and after a record,
+  as in pcapng, and with it in both byte orders, as in ISO 9660.
+
+### Bug 5: four common kinds of length aren't lowered, so much or all of the file stays
+Each of these decides how far the reader skips or copies, which is what README.md calls a length. In the
+first three, END stands for `jshort 1, no | read8 r3 | jne r3, '!', no | abort | no: halt`.
+1. **A length in the high bits of a word,** as in HTTP/2 frames and zstd blocks.
+   - Reader: `jshort 4, no | read32 r1 | shr r1, r1, 8 | skip r1 | END`.
+   - Input: `pack("<I", 1000000 << 8 | 4) + b"a" * 1000000 + b"!"`.
+   - Right: `b"\4\0\0\0!"`, which the program gives if the same three bytes are read by `read16` and `read8`.
+   - Got: all 1,000,005 bytes, and `trace` lists no length. Shifts of 3 and 16 fail too, and so does a
+     length in bits.
+2. **A varint with its high digits first,** as in MIDI.
+   - Reader: `more: jshort 1, no | read8 r3 | and r4, r3, 127 | shl r1, r1, 7 | or r1, r1, r4 |
+     jge r3, 128, more | skip r1 | END`.
+   - Input: `b"\xbd\x84\x40" + b"a" * 1000000 + b"!"`.
+   - Right: `b"\0!"`.
+   - Got: 999,940 bytes. `trace` says `length 2 counts 3-1000002`, though the length is bytes 0-2.
+3. **Two lengths that are added,** such as a header's and a body's.
+   - Reader: `jshort 8, no | read32 r1 | read32 r2 | add r1, r1, r2 | skip r1 | END`.
+   - Input: `pack("<II", 500000, 500000) + b"a" * 1000000 + b"!"`.
+   - Right: `bytes(8) + b"!"`, which the program gives for `skip r1 | skip r2`.
+   - Got: 500,009 bytes, and `trace` lists only the second length. A `seek` to a base plus an offset is alike.
+4. **A start and an end,** as in a table of offsets.
+   - Reader: `memory 16 | jshort 8, no | read32 r1 | read32 r2 | jlt r2, r1, no | sub r3, r2, r1 | seek r1 |
+     jshort r3, no | copy 0, r3 | no: halt`.
+   - Input: `pack("<II", 100008, 100068) + b"a" * 100060`.
+   - Right: `pack("<II", 8, 25) + b"a" * 17`. The program gets to 25 bytes if the reader also compares the
+     end with the file's size.
+   - Got: 100,025 bytes, of which 100,000 are never read, though `trace` lists both fields. With 20 MB
+     before the start, all 20 MB stay.
+
+### Bug 6: a field that's no length is rewritten, against rule 11 of NOTES.md
+The first byte is a threshold. The reader counts the samples above it, and crashes on a sample of 255.
+
+    jshort 1, no | read8 r1 | next: jshort 1, no | read8 r2 | jeq r2, 255, bad | jle r2, r1, next
+    add r9, r9, 1 | jmp next | bad: abort | no: halt
+
+- Input: `bytes([200, 10, 11, 12, 13, 14, 255])`, with no options.
+- Right: two of the original's bytes, such as `bytes([200, 255])`, and no length in `trace`. The threshold has
+  no bearing on how far the reader goes.
+- Got: `bytes([196, 255])`, though the original has no 196, and `trace` says `length 0 counts 2-5`. With
+  100,000 random samples below 100, the threshold becomes 0. The crash is the same, but the report shows a value
+  that nobody sent.
+
+### For the owner to decide
+These follow NOTES.md or README.md, and are numbered on from those above.
+
+4. **A checksum that's stored twice leaves the submitter's text in a blanked file,** if the reader compares
+   the two copies. By NOTES.md, the second copy is then no checksum. Should it be one? A ZIP reader that checks
+   the local CRC against the directory's kept a member's text in three files of three. This is a small case:
+
+       memory 16 | jshort 3, no | read8 r2 | read16 r3 | jshort r2+2, no | mov r5, r2 | byte: jeq r5, 0, end
+       read8 r7 | add r6, r6, r7 | sub r5, r5, 1 | jmp byte | end: jne r6, r3, no | read16 r4
+       jne r4, r3, no | seek 3 | copy 0, r2 | no: halt
+
+   `b"\x30\xda\x10John Smith, account 1003, overdrawn since spring\xda\x10"` with `--blank 120` comes back
+   whole, with `unblanked bytes: 53 of 53`. With `jne r4, r6, no`, it's 5 of 22.
+5. **A tar header's checksum is in octal,** so it isn't recomputed. With `--blank 0`, 86 of the header's 512
+   bytes stay, and the whole name `salaries-2026-final.xls` is among them. Should octal be read?
+6. **A length and its complement,** as in a stored block of DEFLATE, aren't lowered if the reader flips the
+   complement and compares that with the length. Of 60,004 bytes, 34,916 stay, where 21 would do. Should they be?
+7. **A crash that needs 65,536 records,** as when a 16-bit count overflows, is slow, with no sign of progress.
+   700 KB of like records take 43 s, and 2 MB of mixed ones were stopped after 60 s. Is that acceptable?
