@@ -539,3 +539,20 @@ test "a name under a CRC is blanked, unless checksums are to be left" with scena
       == sent.bytes
   })
 }
+
+const overdue = "invoice 10299, overdue since spring, do not share"
+
+// Adds the next r2 bytes to r6.
+const add_text =
+  "mov r5, r2 | byte: jeq r5, 0, end | read8 r7 | add r6, r6, r7 | sub r5, r5, 1" + " | jmp byte"
+
+test "a sum that's stored in one word with the length is recomputed" with scenarios {
+  reader = "memory 32 | jshort 4, no | read32 r1 | store32 0, r1 | load16 r2, 0 | load16 r3, 2"
+    + " | jshort r2, no | tell r12 | {add_text} | end: jne r6, r3, no | seek r12 | copy 16, r2"
+    + " | no: halt"
+  fault = "store outside memory\n  at line 17: copy 16, r2"
+  with_tool(() => {
+    expect blanked_file(reader, concat([[49, 0, 0, 17], overdue]), fault, "--blank 120", "4 of 21")
+      == concat([[17, 0, 0xf8, 7], "x".repeat(17)])
+  })
+}
