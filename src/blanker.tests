@@ -1,10 +1,14 @@
+import random
 import ./crash { Setup }
 import ./helpers { Piece, generated_reader, setup_of, small_bytes }
+import ./lengths
 import ./plain_checksums
 import ./plain_reducer
 import ./random_boxes
+import ./random_fields
 import ./random_readers { random_bytes, random_setup }
 import ./reducer
+import ./tracer
 
 // Reduces and blanks an input, and checks the ticket's promises by plain runs on plain copies.
 fn checked_blanking(
@@ -147,4 +151,36 @@ test "the promises hold for nested boxes, whatever the blank" (seed: u32, leaves
   set_time_limit(120s)
   boxes = random_boxes.sample(seed, min_text: 3)
   _ = checked_blanking(boxes.setup, boxes.bytes, [u8(0), '0', '!', 255][seed % 4], leaves_checksums)
+}
+
+// A field that's cut down to 16 bits is only its low bytes from then on, so none here has more.
+test "however a length and a sum are moved about, they're found, and the text is blanked" (
+  seed: u32,
+) {
+  set_time_limit(120s)
+  var rng = random.new(seed)
+  forms = [
+    random_fields.Form { encoding: :little_endian, width: 2 },
+    random_fields.Form { encoding: :big_endian, width: 2 },
+    random_fields.Form { encoding: :decimal, width: 4 },
+    random_fields.Form { encoding: :varint, width: 2 },
+  ]
+
+  (size, sum, gap) = (forms[rng.below(4)], forms[rng.below(3)], rng.below(2))
+  setup = setup_of(
+    "memory 20 | {size.read_to("r2")} | skip {gap} | {sum.read_to("r3")} | tell r12"
+      + " | {random_fields.moves(edit rng, "r2", "r3")} | mov r5, r2 | byte: jeq r5, 0, end"
+      + " | read8 r7 | add r6, r6, r7 | sub r5, r5, 1 | jmp byte | end: jne r6, r3, no | seek r12"
+      + " | copy 16, r2 | no:"
+  )
+
+  [sent, wanted] = ["do not share", "xxxxx"].map(text => {
+    total = text.bytes.sum(byte => Int(byte))
+    concat([size.bytes_of(text.size), "x".repeat(gap), sum.bytes_of(total), text])
+  }) else panic("there are two")
+
+  notes = tracer.trace(setup, sent)
+  expect notes.sums.all.map(one => one.field) == [sum.at(size.width + gap)]
+  expect lengths.in_order_of_start(notes.views).map(one => one.field) == [size.at(0)]
+  expect checked_blanking(setup, sent, 'x') == wanted
 }
