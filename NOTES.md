@@ -64,6 +64,8 @@ None.
   counter, a position, the file's size or one other field isn't such a number. A field that's only scaled,
   offset, masked or looked up in a table is still that field, so `size == 4 * count + 2` is no checksum.
   Its complement, or a hash of its bytes, is worked out.
+- A field is still that field after it's been moved within a wider word, or split into bytes and put
+  together again. If the reader loads, stores or masks just some whole bytes of a read, those are the field.
 - A field that one comparison finds right and another wrong is a checksum. It's set to what the line that
   found it right works out.
 - A cut is tried as it is, and then with the checksums that it spoils put right. Each keeps its width and

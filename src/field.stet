@@ -22,6 +22,13 @@ pub data Field { at: u32, width: Width = 1, encoding: Encoding = :little_endian 
 
 pub fn Field.span(self) -> Span { Span { start: @at, end: Int(@at) + @width } }
 
+// Returns `count` of the digits, or as many as there are, from this one up.
+pub fn Field.part(self, first: Size, count: Size) -> Field? {
+  width = try Width.of(min(count, @width - first))
+  at = try u32.of(@at + if @encoding.is_high_first { @width - first - width } else { first })
+  Field { at, width, encoding: if width == 1 { :little_endian } else { @encoding } }
+}
+
 // Returns where a digit is, counting from the least significant.
 fn Field.digit_at(self, digit: Int) -> Size {
   require 0 <= digit < @width

@@ -8,6 +8,7 @@ import ./loops { CountedLoop }
 import ./origin { Origin, Value, View }
 import ./program { Op, Program, Register, Registers, Slot }
 import ./relevance { Relevance }
+import ./shadows { Shadow }
 import ./watcher { Place, Watcher }
 
 pub type Finder {
@@ -16,10 +17,7 @@ pub type Finder {
   view: View,
 
   // Only the origins that a watched instruction will use are kept up to date.
-  registers: [Origin; program.register_count + 1] = [origin.other; program.register_count + 1],
-
-  // A stored value's origin is kept at its first byte. This is empty if none will be used.
-  memory: List<Origin>,
+  shadow: Shadow<Origin>,
   pub clues: List<Clue> = [],
 
   // How many views it takes to follow each field that has been multiplied by another.
@@ -33,15 +31,15 @@ pub fn Finder.new(reader: Program, relevant: Relevance, bytes: [u8], view: View)
     bytes,
     is_watched: relevant.is_watched,
     view,
-    memory: List.filled(if relevant.needs_memory { reader.memory_size } else { 0 }, origin.other),
+    shadow: shadows.of(origin.other, if relevant.needs_memory { reader.memory_size } else { 0 }),
   }
 }
 
 pub Finder is Watcher {
   inline fn see(edit self, op: Op, entry: Entry, place: Place, registers: Registers) {
     if not entry.is_watched { return }
-    a = Value { number: entry.a.value(registers), origin: @registers[entry.a.slot] }
-    b = Value { number: entry.b.value(registers), origin: @registers[entry.b.slot] }
+    a = Value { number: entry.a.value(registers), origin: @shadow.tag(entry.a.slot) }
+    b = Value { number: entry.b.value(registers), origin: @shadow.tag(entry.b.slot) }
     to = entry.to
     if op is :multiply {
       @views_needed = max(@views_needed, origin.views_needed(a.origin, b.origin))
@@ -49,21 +47,26 @@ pub Finder is Watcher {
 
     match op {
       :move | :add | :subtract | :multiply | :divide | :remainder | :bit_and | :bit_or | :bit_xor
-        | :shift_left | :shift_right => @registers[to] = origin.of_result(op, a, b, @bytes, @view)
-      :load8 | :load16 | :load32 => @registers[to] = @load(a.number, op.width)
-      :store8 | :store16 | :store32 => @store(a.number, op.width, b.origin)
-      :read8 | :read16 | :read32 => @registers[to] = read_at(place, op.width, :little_endian)
-      :read16_be | :read32_be => @registers[to] = read_at(place, op.width, :big_endian)
+          | :shift_left | :shift_right => {
+        result = origin.of_result(op, a, b, @bytes, @view)
+        @shadow.set_result(op, to, entry.a, entry.b, registers, result)
+      }
+      :load8 | :load16 | :load32 => @shadow.load(to, a.number, op.width)
+      :store8 | :store16 | :store32 => @shadow.store(a.number, op.width, entry.b)
+      :read8 | :read16 | :read32 => @shadow.set(to, read_at(place, op.width, :little_endian))
+      :read16_be | :read32_be => @shadow.set(to, read_at(place, op.width, :big_endian))
       :read_block => {
         @add_size(place.position, b)
-        @read_block(place.position, a.number, b.number)
+        @shadow.fill(a.number, b.number, i => {
+          origin.of_field(Field { at: place.position.saturating_add(i) })
+        })
       }
       :skip | :if_short => @add_size(place.position, a)
       :seek => if a.origin.is_field() {
         @clues.push(Clue { kind: :offset, source: a.origin, number: a.number })
       }
-      :tell => @registers[to] = origin.of_position(place.position)
-      :input_size => @registers[to] = origin.of_position(u32(@bytes.size))
+      :tell => @shadow.set(to, origin.of_position(place.position))
+      :input_size => @shadow.set(to, origin.of_position(u32(@bytes.size)))
       :if_equal | :if_unequal | :if_below | :if_at_most | :if_above | :if_at_least => {
         @compare(place, a, b)
       }
@@ -94,12 +97,12 @@ pub Finder is Watcher {
         position = u32(place.position + pass * counted.advance + check.advance)
         a = Value {
           number: counted.value_in(pass, check.a, registers),
-          origin: @registers[check.a.slot],
+          origin: @shadow.tag(check.a.slot),
         }
 
         b = Value {
           number: counted.value_in(pass, check.b, registers),
-          origin: @registers[check.b.slot],
+          origin: @shadow.tag(check.b.slot),
         }
 
         if pass < 2 {
@@ -123,45 +126,14 @@ fn Finder.watched_address(self, check: loops.Test) -> u32? {
 
 fn Finder.may_note_in_each_pass(self, check: loops.Test, registers: Registers) -> Bool {
   @watched_address(check) is not none
-    and (@registers[check.a.slot].is_position()
-      or @registers[check.b.slot].is_position()
+    and (@shadow.tag(check.a.slot).is_position()
+      or @shadow.tag(check.b.slot).is_position()
       or check.a.value(registers) == check.b.value(registers))
-}
-
-inline fn Finder.load(self, address: Size, width: Size) -> Origin {
-  parts = @memory.slice(address, address + width) else return origin.other
-  var others = u64(0)
-  for i in 1..width { others |= parts[i].key }
-  if others == 0 { parts[0] } else { sum_of_bytes(parts) }
-}
-
-fn sum_of_bytes(parts: [Origin]) -> Origin {
-  require 1 <= parts.size <= 4
-
-  var loaded = parts[0]
-  for i in 1..parts.size {
-    loaded = origin.sum(loaded, parts[i].times(F64(1 << (8 * i))))
-  }
-
-  loaded
-}
-
-inline fn Finder.store(edit self, address: Size, width: Size, stored: Origin) {
-  if address + width > @memory.size { return }
-  for i in 1..width { @memory[address + i] = origin.other }
-  @memory[address] = stored
 }
 
 // If the read faults, then the run ends, and nothing will use this.
 inline fn read_at(place: Place, width: field.Width, encoding: Encoding) -> Origin {
   origin.of_field(Field { at: place.position, width, encoding })
-}
-
-fn Finder.read_block(edit self, position: u32, address: Size, size: Size) {
-  if Int(position) + size > @bytes.size or address + size > @memory.size { return }
-  for i, edit cell in @memory[address..address + size] {
-    cell = origin.of_field(Field { at: u32(position + i) })
-  }
 }
 
 inline fn Finder.add_size(edit self, position: u32, size: Value) {

@@ -3,16 +3,14 @@ import ./compiled { Entry }
 import ./loops { CountedLoop }
 import ./program { Op, Operand, Program, Register, Registers, Slot }
 import ./relevance
+import ./shadows { Count, Shadow }
 import ./sources { Source, Value }
 import ./steering
 import ./watcher { Place, Watcher }
 
 pub type Follower {
   // Only the sources that a watched instruction will use are kept up to date.
-  registers: [Source; program.register_count + 1] = [sources.nothing; program.register_count + 1],
-
-  // This is empty if no watched instruction loads.
-  memory: List<Source>,
+  shadow: Shadow<Source>,
 
   // The source of the latest comparison's operands, for the instructions that it steers.
   condition: Source = sources.nothing,
@@ -27,14 +25,14 @@ pub fn of(reader: Program, compared: [List<Slot>]) -> (Follower, List<Bool>) {
 
   is_steered = steering.find(reader.code)
   relevant = relevance.of_sources(reader, compared, is_steered)
-  memory = List.filled(if relevant.needs_memory { reader.memory_size } else { 0 }, sources.nothing)
-  (Follower { memory, is_steered }, relevant.is_watched)
+  shadow = shadows.of(sources.nothing, if relevant.needs_memory { reader.memory_size } else { 0 })
+  (Follower { shadow, is_steered }, relevant.is_watched)
 }
 
-pub fn Follower.byte_size(self) -> Size { 16 * @memory.size + @is_steered.size }
+pub fn Follower.byte_size(self) -> Size { 20 * @shadow.cell_count() + @is_steered.size }
 
 pub inline fn Follower.value(self, operand: Operand, registers: Registers) -> Value {
-  Value { number: operand.value(registers), source: @registers[operand.slot] }
+  Value { number: operand.value(registers), source: @shadow.tag(operand.slot) }
 }
 
 pub Follower is Watcher {
@@ -44,24 +42,26 @@ pub Follower is Watcher {
     match op {
       // This is a way to clear a register.
       :subtract | :bit_xor if entry.a.slot == entry.b.slot and a.number == b.number => {
-        @registers[to] = sources.nothing
+        @shadow.set(to, sources.nothing)
       }
       :move | :add | :subtract | :multiply | :divide | :remainder | :bit_and | :bit_or | :bit_xor
-        | :shift_left | :shift_right => @registers[to] = sources.of_result(op, a, b)
+          | :shift_left | :shift_right => {
+        @shadow.set_result(op, to, entry.a, entry.b, registers, sources.of_result(op, a, b))
+      }
       :load8 => @load(to, a, 1)
       :load16 => @load(to, a, 2)
       :load32 => @load(to, a, 4)
-      :store8 | :store16 | :store32 => if Int(a.number) + op.width <= @memory.size {
-        @memory[a.number..Int(a.number) + op.width].fill(b.source)
-      }
+      :store8 | :store16 | :store32 => @shadow.store(a.number, op.width, entry.b)
       :read8 | :read16 | :read32 => {
-        @registers[to] = sources.of_read(place.position, op.width, :little_endian)
+        @shadow.set(to, sources.of_read(place.position, op.width, :little_endian))
       }
       :read16_be | :read32_be => {
-        @registers[to] = sources.of_read(place.position, op.width, :big_endian)
+        @shadow.set(to, sources.of_read(place.position, op.width, :big_endian))
       }
-      :read_block => @read_block(place.position, a.number, b.number)
-      :tell | :input_size => @registers[to] = sources.nothing
+      :read_block => @shadow.fill(a.number, b.number, i => {
+        sources.of_read(place.position.saturating_add(i), 1, :little_endian)
+      })
+      :tell | :input_size => @shadow.set(to, sources.nothing)
       else => if op.is_comparison() { @condition = sources.worked_from(a.source, b.source) }
     }
 
@@ -69,7 +69,7 @@ pub Follower is Watcher {
         and not @condition.is_nothing()
         and (a.source.is_nothing() or b.source.is_nothing())
         and @is_steered.get(place.address) == true {
-      @registers[to] = sources.worked_from(@registers[to], @condition)
+      @shadow.set(to, sources.worked_from(@shadow.tag(to), @condition))
     }
   }
 
@@ -90,16 +90,8 @@ pub Follower is Watcher {
   }
 }
 
-inline fn Follower.load(edit self, to: Register, address: Value, width: Size) {
-  require 1 <= width <= 4
-
-  cells = @memory.slice(address.number, address.number + width) else return
-  @registers[to] = sources.of_load(cells, address.source)
-}
-
-fn Follower.read_block(edit self, position: u32, address: u32, size: u32) {
-  if Int(address) + size > @memory.size { return }
-  for i, edit cell in @memory[address..Int(address) + size] {
-    cell = sources.of_read(position.saturating_add(u32(i)), 1, :little_endian)
-  }
+// Memory that owes nothing to the input is a table, and what counts is what picked the address.
+inline fn Follower.load(edit self, to: Register, address: Value, width: Count) {
+  @shadow.load(to, address.number, width)
+  if @shadow.tag(to).is_nothing() { @shadow.set(to, sources.of_lookup(address.source)) }
 }

@@ -4,8 +4,8 @@ import ./machine { Machine }
 
 // Follows every value, which is slower.
 pub fn of_everything(reader: Program) -> Follower {
-  memory = List.filled(reader.memory_size, sources.nothing)
-  Follower { memory, is_steered: steering.find(reader.code) }
+  shadow = shadows.of(sources.nothing, reader.memory_size)
+  Follower { shadow, is_steered: steering.find(reader.code) }
 }
 
 // Says what r1 was made from, once the reader has ended.

@@ -3,6 +3,7 @@
 // These are educated guesses. A wrong one can only make the search propose a cut that's refused.
 import ./field { Encoding, Field, Width }
 import ./program { Op }
+import ./shadows { Count, Lane, Tag }
 
 // An origin is one of three things:
 // - a field, and the value goes up by `scale` when the field goes up by one
@@ -33,8 +34,6 @@ pub inline fn of_field(source: Field, scale: F64 = 1.0) -> Origin {
 }
 
 pub inline fn Origin.is_other(self) -> Bool { @key == 0 }
-
-pub inline fn Origin.is_field(self) -> Bool { @key & width_mask != 0 }
 
 pub inline fn Origin.is_position(self) -> Bool { @key & position_flag != 0 }
 
@@ -84,6 +83,8 @@ pub inline fn of_result(op: Op, a: Value, b: Value, bytes: [u8], view: View) -> 
     :add => added(a.origin, b.origin, bytes)
 
     // A mask is taken to round a number or to drop its flags.
+    :bit_and if b.origin.is_other() => a.origin.masked(b.number)
+    :bit_and if a.origin.is_other() => b.origin.masked(a.number)
     :bit_or | :bit_and => sum(a.origin, b.origin)
     :subtract => if b.origin.is_field() and not a.origin.is_field() { other } else { a.origin }
     :multiply => product(a, b, view)
@@ -96,6 +97,37 @@ pub inline fn of_result(op: Op, a: Value, b: Value, bytes: [u8], view: View) -> 
 
 pub inline fn Origin.times(self, factor: F64) -> Origin {
   if @is_field() and factor > 0.0 { Origin { key: @key, scale: @scale * factor } } else { other }
+}
+
+inline fn Origin.masked(self, mask: u32) -> Origin {
+  if mask is 0xff | 0xffff | 0xff_ffff { @of_bytes(0, 4 - mask.leading_zeros() / 8) } else { self }
+}
+
+pub Origin is Tag {
+  inline fn is_nothing(self) -> Bool { @is_other() }
+
+  inline fn is_field(self) -> Bool { @key & width_mask != 0 }
+
+  // Unless the value's bytes are the field's own, its low ones stand for all of it.
+  inline fn of_bytes(self, first: Lane, count: Count) -> Origin {
+    if not @is_field() or @scale != 1.0 or @field().encoding.radix != 256 {
+      return if first == 0 { self } else { other }
+    }
+
+    if first == 0 and count >= @field().width { return self }
+    part = @field().part(first, count) else return other
+    Origin { key: of_field(part).key | (@key & product_flag) }
+  }
+
+  fn joined_below(self, high: Origin, lane: Lane) -> Origin? {
+    raised = high.times(F64(1 << (8 * Int(lane))))
+    if not @is_field() or not raised.is_field() { return none }
+    if @at() <= raised.at() { joined(self, raised, []) } else { joined(raised, self, []) }
+  }
+
+  fn mixed_below(self, high: Origin, lane: Lane) -> Origin {
+    sum(self, high.times(F64(1 << (8 * Int(lane)))))
+  }
 }
 
 inline fn product(a: Value, b: Value, view: View) -> Origin {

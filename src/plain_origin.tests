@@ -21,6 +21,13 @@ pub fn of_result(op: Op, a: Value, b: Value, bytes: [u8], view: View) -> Origin 
     :add => with_digits(a.origin, b.origin, bytes) else sum(a.origin, b.origin)
 
     // A mask is taken to round a number or to drop its flags.
+    :bit_and
+        if a.origin is :field(_)
+          and b.origin.is_nothing()
+          and [255, 65_535, 16_777_215].find(Int(b.number)) is some(last) => {
+      a.origin.of_bytes(0, last + 1)
+    }
+    :bit_and if b.origin is :field(_) and a.origin.is_nothing() => of_result(op, b, a, bytes, view)
     :bit_or | :bit_and => sum(a.origin, b.origin)
     :subtract => if b.origin is :field(_) and a.origin is not :field(_) { :other } else { a.origin }
     :multiply
@@ -57,6 +64,27 @@ pub fn Origin.times(self, factor: F64) -> Origin {
   }
 
   :other
+}
+
+pub fn Origin.is_nothing(self) -> Bool { self is :other | :no_digits }
+
+// Returns the origin of some of a value's bytes, counting from the lowest.
+pub fn Origin.of_bytes(self, first: Int, count: Int) -> Origin {
+  if self is :field(one) and one.scale == 1.0 and one.field.encoding.radix == 256 {
+    var places = List.filled_by(one.field.width, index => u32(one.field.at + index))
+    if one.field.encoding.is_high_first { places.reverse() }
+    if first >= places.size { return :other }
+    kept = places[first..].first_items(count).sorted()
+    if kept.size == places.size { return self }
+    encoding = if kept.size == 1 { Encoding.little_endian } else { one.field.encoding }
+    return :field(Scaled { ..one, field: Field { at: kept[0], width: u8(kept.size), encoding } })
+  }
+
+  if first == 0 { self } else { :other }
+}
+
+pub fn fit_together(a: Origin, b: Origin) -> Bool {
+  a is :field(x) and b is :field(y) and (joined(x, y) else joined(y, x)) is not none
 }
 
 // Of two unrelated fields, the later one is followed, as it's the length in `offset + length`.

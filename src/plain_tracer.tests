@@ -6,6 +6,7 @@ import ./lengths { Length, Unit }
 import ./machine { Machine }
 import ./origin { View, views }
 import ./plain_origin { Origin, Scaled, Value }
+import ./plain_words { Byte, Word }
 import ./program { Instruction, Operand }
 
 pub type Mark = u16
@@ -31,9 +32,8 @@ type Tracer {
   marks: List<Mark>,
   sites: Map<(u32, Size, u32), Mark> = Map(),
   registers: [Origin; program.register_count + 1] = [:other; program.register_count + 1],
-
-  // A stored value's origin is kept at its first byte.
-  memory: List<Origin>,
+  words: Map<program.Slot, List<Byte>> = Map(),
+  memory: List<Byte>,
 
   // For each instruction and depth of calls, the last time that it compared a field.
   loop_tests: List<List<LoopTest?>>,
@@ -54,7 +54,7 @@ fn trace_in(view: View, setup: Setup, bytes: [u8]) -> Notes {
     bytes,
     view,
     marks: List.filled(bytes.size, unread),
-    memory: List.filled(setup.reader.memory_size, Origin.other),
+    memory: List.filled(setup.reader.memory_size, Byte {}),
     loop_tests: List.filled(setup.reader.code.size, List<LoopTest?>()),
   }
 
@@ -85,12 +85,19 @@ fn Tracer.watch(edit self, state: Machine, instruction: Instruction) {
   b = @value(state, instruction.b)
   op = instruction.op
   to = instruction.to
+  (word_a, word_b) = (@word(state, instruction.a), @word(state, instruction.b))
+  if op.sets_register() { _ = @words.swap_remove(to) }
   match op {
     :move | :add | :subtract | :multiply | :divide | :remainder | :bit_and | :bit_or | :bit_xor
-      | :shift_left | :shift_right =>
-        @registers[to] = plain_origin.of_result(op, a, b, @bytes, @view)
-    :load8 | :load16 | :load32 => @registers[to] = @load(a.number, op.width)
-    :store8 | :store16 | :store32 => @store(a.number, op.width, b.origin)
+        | :shift_left | :shift_right => {
+      @registers[to] = plain_origin.of_result(op, a, b, @bytes, @view)
+      bytes = plain_words.moved(op, word_a, word_b) else return
+      (whole, is_one) = plain_words.origin_of(bytes)
+      if is_one and (word_a.bytes else word_b.bytes) is not none { @registers[to] = whole }
+      @words[to] = bytes
+    }
+    :load8 | :load16 | :load32 => @load(to, a.number, op.width)
+    :store8 | :store16 | :store32 => @store(a.number, op.width, word_b)
     :read8 | :read16 | :read32 => @registers[to] = @read(state, op.width, :little_endian)
     :read16_be | :read32_be => @registers[to] = @read(state, op.width, :big_endian)
     :read_block => {
@@ -112,20 +119,22 @@ fn Tracer.value(self, state: Machine, operand: Operand) -> Value {
   Value { number: state.value(operand), origin: @registers[operand.slot] }
 }
 
-fn Tracer.load(self, address: Size, width: Size) -> Origin {
-  parts = @memory.slice(address, address + width) else return :other
-  var loaded = parts[0]
-  for i in 1..width {
-    loaded = plain_origin.sum(loaded, parts[i].times(F64(1 << (8 * i))))
-  }
-
-  loaded
+fn Tracer.word(self, state: Machine, operand: Operand) -> Word {
+  Value { number, origin } = @value(state, operand)
+  Word { number, origin, bytes: @words.get(operand.slot), has_offset: operand.offset != 0 }
 }
 
-fn Tracer.store(edit self, address: Size, width: Size, stored: Origin) {
+fn Tracer.load(edit self, to: program.Register, address: Size, width: Size) {
+  bytes = copy (@memory.slice(address, address + width) else return)
+  @registers[to] = plain_words.origin_of(bytes).0
+  if bytes != List.filled_by(width, nth => Byte { of: bytes[0].of, nth }) {
+    @words[to] = bytes + List.filled(4 - width, Byte {})
+  }
+}
+
+fn Tracer.store(edit self, address: Size, width: Size, stored: Word) {
   if address + width > @memory.size { return }
-  @memory[address..address + width].fill(:other)
-  @memory[address] = stored
+  @memory[address..address + width].copy_from(stored.all_bytes()[..width])
 }
 
 fn Tracer.read(edit self, state: Machine, width: field.Width, encoding: Encoding) -> Origin {
@@ -138,7 +147,7 @@ fn Tracer.read_block(edit self, state: Machine, address: Size, size: Size) {
   if size == 0 or state.position + size > @bytes.size or address + size > @memory.size { return }
   @mark(state, size)
   for i, edit cell in @memory[address..address + size] {
-    cell = :field(Scaled { field: Field { at: u32(state.position + i) } })
+    cell = Byte { of: :field(Scaled { field: Field { at: u32(state.position + i) } }) }
   }
 }
 

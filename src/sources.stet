@@ -5,6 +5,7 @@
 import ./field { Encoding, Field, Width }
 import ./input { Span }
 import ./program { Op }
+import ./shadows { Count, Lane, Tag }
 
 // The bytes all lie from start up to end. If they're one field, then the value goes up by `scale`
 // when the field goes up by one. If the value has been worked out from them, the scale is 0.
@@ -26,10 +27,6 @@ pub inline fn of_read(at: u32, width: u32, encoding: Encoding) -> Source {
 pub inline fn worked_from(a: Source, b: Source) -> Source {
   Source { start: min(a.start, b.start), end: max(a.end, b.end) }
 }
-
-pub inline fn Source.is_nothing(self) -> Bool { @end == 0 }
-
-inline fn Source.is_field(self) -> Bool { @scale > 0.0 }
 
 pub inline fn Source.size(self) -> Size { max(Int(@end) - @start, 0) }
 
@@ -110,27 +107,33 @@ fn of_fields(op: Op, a: Source, b: Source) -> Source? {
 
 fn Source.suits(self, encoding: Encoding) -> Bool { @size() == 1 or @encoding == encoding }
 
-// Returns the source of a load from these bytes of memory, each of which has the source of the
-// whole value that was stored there. If they owe nothing to the input, they're a table, and what
-// counts is what picked the address.
-pub inline fn of_load(cells: [Source], address: Source) -> Source {
-  require 1 <= cells.size <= 4
+pub Source is Tag {
+  inline fn is_nothing(self) -> Bool { @end == 0 }
 
-  var loaded = cells[0]
-  for i in 1..cells.size {
-    if not cells[i].is_nothing() and cells[i] != cells[i - 1] {
-      loaded = with_higher_byte(loaded, cells[i].times(byte_scales[i]))
+  inline fn is_field(self) -> Bool { @scale > 0.0 }
+
+  inline fn of_bytes(self, first: Lane, count: Count) -> Source {
+    if not @is_field() { return self }
+    if @size() == 1 and @scale == 1.0 {
+      return if first == 0 { self } else { nothing }
     }
+
+    @part(first, min(first + count, 4)).times(1.0 / byte_scales[first])
   }
 
-  if not loaded.is_nothing() { return loaded }
-  if address.is_field() { Source { ..address, scale: 1.0 } } else { address }
+  fn joined_below(self, high: Source, lane: Lane) -> Source? {
+    if not @is_field() or not high.is_field() { return none }
+    of_fields(:bit_or, self, high.times(byte_scales[lane]))
+  }
+
+  fn mixed_below(self, high: Source, lane: Lane) -> Source {
+    if @is_nothing() { high.times(byte_scales[lane]) } else { worked_from(self, high) }
+  }
 }
 
-fn with_higher_byte(low: Source, high: Source) -> Source {
-  if low.is_nothing() { return high }
-  if not low.is_field() or not high.is_field() { return worked_from(low, high) }
-  of_fields(:bit_or, low, high) else worked_from(low, high)
+// Returns the source of what's looked up in a table, at an address that has this source.
+pub inline fn of_lookup(address: Source) -> Source {
+  if address.is_field() { Source { ..address, scale: 1.0 } } else { address }
 }
 
 // A hash that multiplies by ten is only a decimal field if its bytes are digits.
