@@ -556,3 +556,14 @@ test "a sum that's stored in one word with the length is recomputed" with scenar
       == concat([[17, 0, 0xf8, 7], "x".repeat(17)])
   })
 }
+
+test "a threshold is no length, and isn't rewritten" with scenarios {
+  reader = "jshort 1, no | read8 r1 | next: jshort 1, no | read8 r2 | jeq r2, 127, bad"
+    + " | jle r2, r1, next | add r9, r9, 1 | jmp next | bad: abort | no: halt"
+  fault = "abort\n  at line 9: abort"
+  with_tool(() => {
+    sent: List<u8> = [100, 10, 11, 12, 13, 14, 127]
+    expect small_file(reader, sent, fault) is [first, 127] and sent.has(first)
+    expect run_command("trace reader.asm sent").stdout == "read 0-6\nfault: {fault}\n"
+  })
+}
