@@ -3,9 +3,11 @@ import ./helpers {
   Piece, drawing, drawing_reader, generated_reader, group, path, record, setup_of, small_bytes,
 }
 import ./input { Input }
+import ./lengths
 import ./machine { Machine }
 import ./plain_reducer
 import ./random_boxes
+import ./random_fields { form_for, pick }
 import ./random_formats { Sample }
 import ./random_readers { random_bytes, random_setup }
 import ./random_tables { Count }
@@ -329,4 +331,71 @@ test "a sum that was wrong and a record's number are never rewritten" (seed: u32
   original = concat([u16(body.sum(byte => Int(byte))).le_bytes(), body])
   small = checked_reduction(setup_of(reader), original)
   expect small[2..] == [200, 0, 100, 201, 1, wrong, '!']
+}
+
+fn lengths_in(setup: Setup, bytes: [u8]) -> List<lengths.Length> {
+  lengths.in_order_of_start(tracer.trace(setup, bytes).views)
+}
+
+// The samples often move in small steps, as a counter does, and the limit may end their loop.
+test "however a field is compared with samples, the small file has only bytes that were sent" (
+  seed: u32,
+) {
+  set_time_limit(120s)
+  var rng = random.new(seed)
+  (limit, sample) = (form_for(edit rng, 200), form_for(edit rng, 255))
+  read = pick(edit rng, [
+    sample.read_to("r2"),
+    "{sample.read_to("r3")} | store32 4, r3 | load32 r2, 4",
+    "{sample.read_to("r3")} | and r2, r3, 127",
+  ])
+
+  compare = pick(edit rng, [
+    "jgt r2, r4, no",
+    "{pick(edit rng, ["jeq", "jne", "jlt", "jle", "jgt", "jge"])} r2, r4, next",
+    "jge r4, r2, next | mov r4, r2",
+  ])
+
+  setup = setup_of(
+    "memory 8 | {limit.read_to("r4")} | next: {read} | jeq r2, 127, bad | {compare}"
+      + " | add r9, r9, 1 | jmp next | bad: abort | no:"
+  )
+
+  var sent = limit.bytes_of(120 + rng.below(80)), value = rng.below(3)
+  for _ in 0..2 + rng.below(12) {
+    sent.append(sample.bytes_of(value))
+    value = (value + [1, 1, 2, 119, rng.below(120)][rng.below(5)]) % 120
+  }
+
+  sent.append(sample.bytes_of(127))
+  expect lengths_in(setup, sent) == []
+  var rest = sent[..]
+  for byte in checked_reduction(setup, sent) {
+    rest = rest[1 + (rest.find(byte) else panic("{byte} wasn't sent"))..]
+  }
+}
+
+// This is the other side of that: here the fields that add up to the total are lengths.
+test "a total that records' lengths add up to is lowered, even once they're empty" (seed: u32) {
+  set_time_limit(120s)
+  var rng = random.new(seed)
+  (own, use) = [
+    (0, "skip r2"),
+    (1, "skip r2-1"),
+    (0, "mov r5, r2 | top: jeq r5, 0, out | read8 r3 | sub r5, r5, 1 | jmp top | out:"),
+  ][rng.below(3)]
+
+  records = List
+    .filled_by(2 + rng.below(12), _ => {
+      size = rng.below(2) * rng.below(9)
+      concat([[u8(own + size)], "-".repeat(size)])
+    })
+    .join([])
+
+  reader = "read8 r1 | next: jge r6, r1, end | read8 r2 | {use} | add r6, r6, r2+{1 - own}"
+    + " | jmp next | end:"
+  header = concat([[u8(records.size)], records])
+  expect lengths_in(setup_of(reader), header)[0].units_in(Span { start: 0, end: 999 })
+    == records.size
+  expect reduced_before_end(reader, header, 0) == [0, '!']
 }
