@@ -1,7 +1,9 @@
 # Notes
 
 ## Open questions
-None.
+- If a reader only checks `size == 4 * count + 2`, and the items do fill the size's bytes, are those two
+  lengths? They're only compared with each other, as a threshold is with samples. For now they are, since the
+  items couldn't be cut otherwise.
 
 ## Rules that must always hold
 1. The small file crashes the reader in the same way as the one that I sent: the same kind of fault,
@@ -52,6 +54,7 @@ None.
   `(decimal)`, even if there's only one.
 - A message about the reader quotes at most 80 characters of a word or a line, and then `...` if there
   was more. That goes for the lines of a fault too.
+- A field that's only compared with other fields, none of them a length, is no length.
 - Each field of a product of two or three fields is a length, and `trace` lists them all.
 - What's kept about lengths takes 500 MB at most. Past 6 million lengths (fewer, if fields are
   multiplied together), a trace keeps the long ones and a sample of the short ones, the same on any number

@@ -1,5 +1,6 @@
 // Works out a reader's lengths from the clues that the finder gathers.
 import ./collector { Collector }
+import ./field { Field }
 import ./input
 import ./lengths { Length, Lengths, Unit }
 import ./origin { Origin }
@@ -7,8 +8,11 @@ import ./origin { Origin }
 // How many bytes may come between a count and its first item, for `note_agreement`.
 const max_header_rest = 16.0
 
-// Comparisons at any further places aren't followed. Each takes 32 bytes.
+// Comparisons at any further places aren't followed. Each takes 48 bytes.
 const max_loop_tests = 1 << 20
+
+// A field's latest use is remembered until one that's a multiple of this many bytes away is used.
+const max_uses = 1 << 16
 
 // What the reader has done with the value that came from a clue's source.
 pub type Kind =
@@ -27,7 +31,8 @@ pub data Clue {
   number: Number = 0,
   position: u32 = 0,
 
-  // The instruction and the depth of calls, for a loop's test.
+  // For a loop's test, the other side's field, the instruction and the depth of calls.
+  cursor: Field? = none,
   address: u32 = 0,
   depth: u16 = 0,
   kind: Kind,
@@ -40,6 +45,7 @@ pub data Clue {
 // the latest run of items of that size began at `items_start`.
 type LoopTest {
   limit: Origin = origin.other,
+  cursor: Field? = none,
   position: u32 = 0,
   gap: u32 = 0,
   items_start: u32 = 0,
@@ -53,13 +59,20 @@ pub type Notebook {
   loop_tests: List<List<LoopTest>> = [],
   loop_test_count: Size = 0,
   has_all_loops: Bool = true,
+
+  // The fields that have lately been used as lengths, even of no bytes.
+  uses: List<u32?>,
   found: Collector,
 } where bytes.size <= input.max_size
 
 pub fn Notebook.new(bytes: [u8], max_lengths: Size) -> Notebook {
   require bytes.size <= input.max_size
 
-  Notebook { bytes, found: Collector(max_lengths) }
+  Notebook {
+    bytes,
+    uses: List.filled(min(bytes.size, max_uses), none),
+    found: Collector(max_lengths),
+  }
 }
 
 pub fn Notebook.study(edit self, batch: [Clue]) {
@@ -80,7 +93,7 @@ pub fn Notebook.study(edit self, batch: [Clue]) {
       }
       :offset => @note_end(source, clue.number, 0)
       :bound => @note_end(source, clue.number, source.field().span().end)
-      :loop_test => @follow_loop(clue.address, clue.depth, clue.position, source, u32(clue.number))
+      :loop_test => @follow_loop(clue)
       :carry => {
         edit last = @loop_tests[clue.address][clue.depth]
         last.position = clue.position
@@ -129,25 +142,44 @@ fn Notebook.note_agreement(edit self, size: Origin, count: Origin) {
 }
 
 // Notices a loop such as `while count != 0` or `while i < count` that reads as it goes.
-inline fn Notebook.follow_loop(
-  edit self,
-  address: u32,
-  depth: u16,
-  position: u32,
-  limit: Origin,
-  gap: u32,
-) {
-  proved require @has_test(address, depth)
+inline fn Notebook.follow_loop(edit self, clue: Clue) {
+  proved require clue.kind is :loop_test and @has_test(clue.address, clue.depth)
 
-  last = copy @loop_tests[address][depth]
+  Clue { source: limit, cursor, position, address, depth, .. } = clue
+  (last, gap) = (copy @loop_tests[address][depth], u32(clue.number))
   var unit = u32(0)
-  if last.limit.has_source_of(limit) and position > last.position and gap < last.gap {
+  if last.limit.has_source_of(limit)
+      and position > last.position
+      and gap < last.gap
+      and @is_progress(last.cursor, cursor) {
     unit = whole_unit(F64(position - last.position) * limit.scale / F64(last.gap - gap)) else 0
   }
 
   items_start = if unit == last.unit { last.items_start } else { last.position }
-  if unit != last.unit { @note_items(last) }
-  @loop_tests[address][depth] = LoopTest { limit, position, gap, items_start, unit }
+  if unit != last.unit {
+    @note_items(last)
+    if unit > 0 { @note_use(limit) }
+  }
+
+  @loop_tests[address][depth] = LoopTest { limit, cursor, position, gap, items_start, unit }
+}
+
+// A series of other fields may draw near to a threshold by chance. They only say how far the reader
+// has got if they're lengths. One that's 0 may not show that, but nor can it have closed the gap.
+inline fn Notebook.is_progress(self, before: Field?, after: Field?) -> Bool {
+  now = after else return true
+  then = before else now
+  before == now or @is_used(then) or @is_used(now) or (@is_zero(then) and @is_zero(now))
+}
+
+inline fn Notebook.is_zero(self, cursor: Field) -> Bool { @value_of(origin.of_field(cursor)) == 0 }
+
+inline fn Notebook.is_used(self, cursor: Field) -> Bool {
+  @uses.get(cursor.at % max_uses) == some(some(cursor.at))
+}
+
+inline fn Notebook.note_use(edit self, source: Origin) {
+  if edit @uses.get(source.at() % max_uses) is some(use) { use = source.at() }
 }
 
 inline fn Notebook.has_test(self, address: u32, depth: u16) -> Bool {
@@ -178,6 +210,7 @@ inline fn Notebook.note_items(edit self, last: LoopTest) {
 }
 
 inline fn Notebook.note(edit self, source: Origin, start: Size, end: Int, unit: Unit) {
+  @note_use(source)
   end_in_file = min(end, @bytes.size)
   if start >= end_in_file { return }
   @found.add(Length { field: source.field(), start: u32(start), end: u32(end_in_file), unit })

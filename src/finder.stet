@@ -169,7 +169,8 @@ inline fn Finder.compare_with_limit(
     kind: clues.Kind = if gap == 0 { :offset } else { :bound }
     @clues.push(Clue { kind, source: limit, number: cursor.at() + gap })
   } else {
-    @clues.push(loop_clue(:loop_test, place, limit, gap.abs()))
+    compared = if cursor.is_field() { some(cursor.field()) } else { none }
+    @clues.push(Clue { ..loop_clue(:loop_test, place, limit, gap.abs()), cursor: compared })
     if gap == 0 and cursor.is_field() { @clues.push(loop_clue(:agreement, place, cursor, 0)) }
   }
 }

@@ -23,7 +23,7 @@ pub data Notes { run: Run, marks: List<Mark>, views: List<List<Length>> }
 
 // A comparison whose two sides were `gap` apart. If it's the test of a loop that the field counts,
 // the gap closes as the reader moves on, and `items` is the latest run of items of one size.
-type LoopTest { field: Field, position: Size, gap: Int, items: Items? = none }
+type LoopTest { field: Field, cursor: Field?, position: Size, gap: Int, items: Items? = none }
 type Items { start: Size, unit: Unit }
 
 type Tracer {
@@ -37,6 +37,7 @@ type Tracer {
 
   // For each instruction and depth of calls, the last time that it compared a field.
   loop_tests: List<List<LoopTest?>>,
+  used: Set<u32> = Set(),
   found: List<Length> = [],
 }
 
@@ -193,7 +194,8 @@ fn Tracer.compare(edit self, state: Machine, a: Value, b: Value) {
     // meet, it may be a loose one such as `length <= size`, which says nothing of earlier bytes.
     @note_end(source, position + gap, if gap == 0 { 0 } else { source.field.span().end })
   } else {
-    @follow_loop(state, source, gap.abs())
+    compared = if cursor.origin is :field(one) { some(one.field) } else { none }
+    @follow_loop(state, source, compared, gap.abs())
     if gap == 0 and cursor.origin is :field(inner) { @note_agreement(source, inner) }
   }
 }
@@ -211,14 +213,20 @@ fn Tracer.note_agreement(edit self, size: Scaled, count: Scaled) {
 }
 
 // Notices a loop such as `while count != 0` or `while i < count` that reads as it goes.
-fn Tracer.follow_loop(edit self, state: Machine, source: Scaled, gap: Int) {
+fn Tracer.follow_loop(edit self, state: Machine, source: Scaled, cursor: Field?, gap: Int) {
   depth = state.calls.size
-  var now = LoopTest { field: source.field, position: state.position, gap }
+  var now = LoopTest { field: source.field, cursor, position: state.position, gap }
   @loop_tests[state.address].grow_to(depth + 1, none)
   if @loop_tests[state.address][depth] is some(last) {
-    if last.field == now.field and now.position > last.position and gap < last.gap {
+    others = [last.cursor, cursor].filter_map(one => one)
+    is_progress = cursor is none
+      or cursor == last.cursor
+      or others.any(one => @used.has(one.at))
+      or others.all(one => one.value_in(@bytes) == 0)
+    if last.field == now.field and now.position > last.position and gap < last.gap and is_progress {
       bytes_per_unit = F64(now.position - last.position) * source.scale / F64(last.gap - gap)
       if whole_unit(bytes_per_unit) is some(unit) {
+        @used.add(source.field.at)
         now.items = if last.items?.unit == unit {
           last.items
         } else {
@@ -240,9 +248,10 @@ fn Tracer.note_items(edit self, last: LoopTest) {
 }
 
 fn Tracer.note(edit self, source: Field, start: Size, end: Int, bytes_per_unit: F64) {
+  unit = whole_unit(bytes_per_unit) else return
+  @used.add(source.at)
   end_in_file = min(end, @bytes.size)
   if start >= end_in_file { return }
-  unit = whole_unit(bytes_per_unit) else return
   @found.push(Length { field: source, start: u32(start), end: u32(end_in_file), unit })
 }
 
