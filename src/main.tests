@@ -567,3 +567,57 @@ test "a threshold is no length, and isn't rewritten" with scenarios {
     expect run_command("trace reader.asm sent").stdout == "read 0-6\nfault: {fault}\n"
   })
 }
+
+const then_bang = "jshort 1, no | read8 r3 | jne r3, '!', no | abort | no: halt"
+
+// Returns the lengths and checksums of the file that `small_file` was last given.
+fn fields_traced() -> List<Text> {
+  printed = run_command("trace reader.asm sent").stdout
+  printed.lines()
+    .filter(line => line.starts_with("length") or line.starts_with("checksum"))
+    .map(line => "{line}")
+}
+
+test "a length in a word's high bits is lowered" with scenarios {
+  reader = "jshort 4, no | read32 r1 | and r2, r1, 255 | jne r2, 4, no | shr r1, r1, 8 | skip r1"
+    + " | {then_bang}"
+  sent = concat([[4, 44, 1, 0], "a".repeat(300), "!"])
+  with_tool(() => {
+    expect small_file(reader, sent, "abort\n  at line 10: abort") == [4, 0, 0, 0, '!']
+    expect fields_traced() == ["length 0-3 (little-endian) counts 4-303"]
+  })
+}
+
+test "a varint with its high digits first is lowered" with scenarios {
+  reader = "memory 200 | jshort 1, no | read8 r3 | jne r3, 0xc2, no | more: jshort 1, no | read8 r3"
+    + " | and r4, r3, 127 | shl r1, r1, 7 | or r1, r1, r4 | jge r3, 128, more | jshort r1, no"
+    + " | copy 0, r1 | no: halt"
+  sent = concat([[0xc2, 0x83, 16], "a".repeat(400)])
+  with_tool(() => {
+    expect small_file(reader, sent, "store outside memory\n  at line 12: copy 0, r1")
+      == concat([[0xc2, 0x81, 73], "a".repeat(201)])
+    expect fields_traced() == ["length 1-2 (big-endian varint) counts 3-402"]
+  })
+}
+
+test "two lengths that are added are both lowered" with scenarios {
+  reader = "jshort 8, no | read32 r1 | read32 r2 | add r1, r1, r2 | skip r1 | {then_bang}"
+  sent = concat([u32(100).le_bytes(), u32(300).le_bytes(), "a".repeat(400), "!"])
+  with_tool(() => {
+    expect small_file(reader, sent, "abort\n  at line 9: abort") == concat([[0; 8], "!"])
+    expect fields_traced()
+      == ["length 0-3 (little-endian) counts 8-407", "length 4-7 (little-endian) counts 8-407"]
+  })
+}
+
+test "a start and an end are lowered together" with scenarios {
+  reader = "memory 16 | jshort 8, no | read32 r1 | read32 r2 | jlt r1, 8, no | jlt r2, r1, no"
+    + " | sub r3, r2, r1 | seek r1 | jshort r3, no | copy 0, r3 | no: halt"
+  sent = concat([u32(308).le_bytes(), u32(368).le_bytes(), "a".repeat(360)])
+  with_tool(() => {
+    expect small_file(reader, sent, "store outside memory\n  at line 10: copy 0, r3")
+      == concat([u32(8).le_bytes(), u32(25).le_bytes(), "a".repeat(17)])
+    expect fields_traced()
+      == ["length 0-3 (little-endian) counts 0-307", "length 4-7 (little-endian) counts 0-367"]
+  })
+}
