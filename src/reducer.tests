@@ -198,6 +198,123 @@ test "whichever field of a product can be lowered, all that it counts goes" (see
   expect reduced_before_end("{reader} | {use}", factors, size) == best
 }
 
+test "however a length is stored and used, all that it counts goes" (seed: u32) {
+  set_time_limit(120s)
+  var rng = random.new(seed)
+  size = 1 + rng.below(400)
+  form = form_for(edit rng, size)
+  reader =
+    "memory 2000 | {form.read_to("r10")} | mov r1, r10 | {pick(edit rng, ways_to_use_a_length)}"
+  expect reduced_before_end(reader, form.bytes_of(size), size) == concat([form.bytes_of(0), "!"])
+}
+
+test "however far a length is shifted, all that it counts goes, and its low bits stay" (seed: u32) {
+  set_time_limit(120s)
+  var rng = random.new(seed)
+  (count, shift, unit) = (1 + rng.below(300), 1 + rng.below(18), 1 + rng.below(4))
+  low_bits = rng.below(1 << shift)
+  form = form_for(edit rng, (count << shift) + low_bits)
+  shifting = pick(edit rng, [
+    "shr r1, r10, {shift}",
+    "shr r1, r10, {shift / 2} | shr r1, r1, {shift - shift / 2}",
+    "and r1, r10, {-(1 << shift)} | shr r1, r1, {shift}",
+    "shr r1, r10, {shift} | store16 0, r1 | load16 r1, 0",
+  ])
+
+  reader = "memory 2000 | {form.read_to("r10")} | {shifting} | mul r1, r1, {unit}"
+    + " | {pick(edit rng, ways_to_use_a_length)}"
+  expect reduced_before_end(reader, form.bytes_of((count << shift) + low_bits), count * unit)
+    == concat([form.bytes_of(low_bits), "!"])
+}
+
+test "a length that's rounded up with shifts is lowered" {
+  in_words = "read8 r1 | shr r1, r1+3, 2 | shl r1, r1, 2 | skip r1"
+  expect reduced_before_end(in_words, [41], 44) == [0, '!']
+  expect reduced_before_end("read8 r1 | shr r1, r1+7, 3 | skip r1", [83], 11) == [3, '-', '!']
+}
+
+test "two lengths in one word are both lowered, though one is inside the other" {
+  reader = "{each("read32", "read32be")} r1 | and r2, r1, 0xffff | shr r3, r1, 16 | size r4"
+    + " | jne r2+5, r4, no | skip r3"
+  expect reduced_before_end(reader, [1, 1, 1, 1], 257) == [0, 0, 0, 0, '!']
+}
+
+// The reader may insist on some of the two or three terms.
+test "whichever fields of a sum can be lowered, all that they count goes" (seed: u32) {
+  set_time_limit(120s)
+  var rng = random.new(seed)
+  var reader = "memory 2000", header = List<u8>(), best = List<u8>(), size = 0, needed = 0
+  var order = List.filled_by(2 + rng.below(2), index => "r{10 + index}")
+  for register in order {
+    is_free = rng.below(3) > 0
+    term = 1 + rng.below(if is_free { 200 } else { 5 })
+    form = form_for(edit rng, term)
+    reader.add(" | {form.read_to(register)}")
+    if not is_free {
+      reader.add(" | jne {register}, {term}, no")
+      needed += term
+    }
+
+    header.append(form.bytes_of(term))
+    best.append(form.bytes_of(if is_free { 0 } else { term }))
+    size += term
+  }
+
+  rng.shuffle(edit order)
+  reader.add(" | mov r1, 0")
+  for register in order {
+    reader.add(pick(edit rng, [" | add r1, r1, {register}", " | add r1, {register}, r1"]))
+  }
+
+  reader.add(" | {pick(edit rng, ways_to_use_a_length + ["seek r1+{header.size}"])}")
+  expect reduced_before_end(reader, header, size) == concat([best, "-".repeat(needed), "!"])
+}
+
+test "both of a record's lengths are lowered, if the reader adds them to its own position" {
+  reader = "next: read8 r1 | read8 r2 | add r5, r5, r1 | add r5, r5, r2+2 | seek r5 | add r6, r6, 1"
+    + " | jlt r6, 3, next"
+  records = List.filled(3, concat([[9, 7], "-".repeat(16)])).join([])
+  expect reduced_before_end(reader, records, 0) == [0, 0, 0, 0, 0, 0, '!']
+}
+
+// The two count from the start of the file, or from the end of its header.
+test "however a start and an end are used, all that's before them goes" (seed: u32) {
+  set_time_limit(120s)
+  var rng = random.new(seed)
+  forms = [form_for(edit rng, 500), form_for(edit rng, 500)]
+  (is_start_first, is_absolute) = (rng.below(2) == 0, rng.below(2) == 0)
+  (first, second) = if is_start_first { ("r10", "r11") } else { ("r11", "r10") }
+  go = if is_absolute {
+    "seek r10"
+  } else {
+    pick(edit rng, ["skip r10", "tell r2 | add r2, r2, r10 | seek r2"])
+  }
+
+  use = pick(edit rng, ways_to_use_a_length)
+  var ways: List<Text> = [
+    "sub r1, r11, r10 | jlt r1, 3, no | {go} | {use}",
+    "{go} | sub r1, r11, r10 | jlt r1, 3, no | {use}",
+    "jlt r11, r10+3, no | {go} | top: read8 r2 | add r10, r10, 1 | jlt r10, r11, top",
+  ]
+
+  if is_absolute {
+    ways.push("{go} | tell r2 | sub r1, r11, r2 | jlt r1, 3, no | {use}")
+  }
+
+  reader = "memory 2000 | {forms[0].read_to(first)} | {forms[1].read_to(second)}"
+    + " | jlt r11, r10, no | tell r2 | {if is_absolute { "jlt r10, r2, no" } else { "" }}"
+    + " | {pick(edit rng, ways)}"
+  base = if is_absolute { Int(forms[0].width) + forms[1].width } else { 0 }
+  (unread, size) = (1 + rng.below(300), 3 + rng.below(60))
+  [header, best] = [(unread, size), (0, 3)].map(((before, count)) => {
+    (start, end) = (base + before, base + before + count)
+    forms[0].bytes_of(if is_start_first { start } else { end })
+      + forms[1].bytes_of(if is_start_first { end } else { start })
+  }) else panic("there are two")
+
+  expect reduced_before_end(reader, header, unread + size) == concat([best, "---!"])
+}
+
 test "a stuck search tries cuts of every size" {
   expect reduced("size r1 | rem r1, r1, 23 | div r1, 1, r1-2", "-".repeat(48)) == "--"
 }
