@@ -3,12 +3,16 @@ import ./input { Patch, Span }
 
 // Each byte of a field holds one digit in this radix. In a varint, the top bit of a byte says
 // whether another follows. A decimal field's digits are in ASCII.
-pub table Encoding | radix: Int | max_width: u8 | is_high_first: Bool | description: Str {
-  little_endian    | 256        | 4             | false               | "little-endian"
-  big_endian       | 256        | 4             | true                | "big-endian"
-  varint           | 128        | 4             | false               | "varint"
-  decimal          | 10         | 10            | true                | "decimal"
+pub table Encoding  | radix: Int | max_width: u8 | is_high_first: Bool | description: Str {
+  little_endian     | 256        | 4             | false               | "little-endian"
+  big_endian        | 256        | 4             | true                | "big-endian"
+  varint            | 128        | 4             | false               | "varint"
+  big_endian_varint | 128        | 4             | true                | "big-endian varint"
+  decimal           | 10         | 10            | true                | "decimal"
 }
+
+// Whether each digit is a whole byte.
+pub inline fn Encoding.is_binary(self) -> Bool { self is :little_endian | :big_endian }
 
 // Returns what a byte would be if its digit were 0.
 fn Encoding.zero_for(self, byte: u8) -> u8 {
@@ -39,7 +43,7 @@ fn Field.digit_at(self, digit: Int) -> Size {
 pub inline fn Field.value_in(self, bytes: [u8]) -> Int {
   claim 0 <= result < 1 << 32
 
-  if @encoding is :varint | :decimal or @width > 4 { return @value_by_digits(bytes) }
+  if not @encoding.is_binary() or @width > 4 { return @value_by_digits(bytes) }
   word = bytes.le32(@at) else return @value_by_digits(bytes)
   unused_bits = 32 - 8 * @width
   if @encoding is :big_endian {

@@ -15,7 +15,7 @@ import ./shadows { Count, Lane, Tag }
 // and width, with a flag if it has been multiplied by another field, or else the position's flag.
 pub type Origin { pub readonly key: u64, pub readonly scale: F64 = 1.0 }
   claim if @is_field() {
-    @key & width_mask <= field.max_width and (@key >> 8) & 3 < Encoding.all.size
+    @key & width_mask <= field.max_width and (@key >> 8) & 7 < Encoding.all.size
   }
 
 const width_mask = 15
@@ -50,7 +50,7 @@ pub inline fn Origin.at(self) -> u32 { u32(@key >> 32) }
 pub inline fn Origin.field(self) -> Field {
   proved require @is_field()
 
-  Field { at: @at(), width: Width(@key & width_mask), encoding: Encoding.all[Int((@key >> 8) & 3)] }
+  Field { at: @at(), width: Width(@key & width_mask), encoding: Encoding.all[Int((@key >> 8) & 7)] }
 }
 
 pub data Value { number: u32, origin: Origin }
@@ -110,7 +110,7 @@ pub Origin is Tag {
 
   // Unless the value's bytes are the field's own, its low ones stand for all of it.
   inline fn of_bytes(self, first: Lane, count: Count) -> Origin {
-    if not @is_field() or @scale != 1.0 or @field().encoding.radix != 256 {
+    if not @is_field() or @scale != 1.0 or not @field().encoding.is_binary() {
       return if first == 0 { self } else { other }
     }
 

@@ -140,8 +140,8 @@ fn joined(first: Scaled, second: Scaled) -> Scaled? {
   if first.field.span().end != second.field.at { return none }
   if first.field.width + second.field.width > 4 { return none }
   width = field.Width(first.field.width + second.field.width)
-  for encoding in [Encoding.little_endian, :big_endian, :varint] {
-    (low, high) = if encoding is :big_endian { (second, first) } else { (first, second) }
+  for encoding in [Encoding.little_endian, :big_endian, :varint, :big_endian_varint] {
+    (low, high) = if encoding.is_high_first { (second, first) } else { (first, second) }
     place_value = F64(encoding.radix.pow(low.field.width))
     if suits(low.field, encoding)
         and suits(high.field, encoding)

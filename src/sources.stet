@@ -75,7 +75,7 @@ const byte_scales: [F32; 4] = [1.0, 256.0, 65_536.0, 16_777_216.0]
 fn Source.part(self, low: Int, high: Int) -> Source {
   require 0 <= low <= 4, 0 <= high <= 4
 
-  if @encoding is :varint | :decimal or not (2 <= @size() <= 4) { return self }
+  if not @encoding.is_binary() or not (2 <= @size() <= 4) { return self }
   shift = byte_scales.find(@scale) else return self
   (first, last) = (max(low - shift, 0), min(high - shift, @size()))
   if first >= last { return nothing }
@@ -136,7 +136,8 @@ pub inline fn of_lookup(address: Source) -> Source {
   if address.is_field() { Source { ..address, scale: 1.0 } } else { address }
 }
 
-// A hash that multiplies by ten is only a decimal field if its bytes are digits.
+// A hash that multiplies by ten is only a decimal field if its bytes are digits, and one that
+// multiplies by 128 is only a varint if its first byte says that more follow.
 fn Source.field_in(self, bytes: [u8]) -> Field? {
   claim if result is some(found) { found.span().end <= bytes.size }
 
@@ -144,6 +145,7 @@ fn Source.field_in(self, bytes: [u8]) -> Field? {
   width = try Width.of(@size())
   digits = try bytes.slice(@start, Int(@start) + width)
   if @encoding is :decimal and not digits.all(byte => byte.is_digit()) { return none }
+  if @encoding is :big_endian_varint and digits[0] < 128 { return none }
   Field { at: @start, width, encoding: if width == 1 { :little_endian } else { @encoding } }
 }
 
@@ -152,7 +154,7 @@ pub fn Value.field_in(self, bytes: [u8]) -> Field? {
   claim if result is some(found) { found.span().end <= bytes.size }
 
   found = try @source.field_in(bytes)
-  if @source.scale != 1.0 or found.encoding is :varint { return none }
+  if @source.scale != 1.0 or found.encoding is :varint | :big_endian_varint { return none }
   if found.value_in(bytes) == @number { return found }
   is_digit = found.width == 1 and bytes[found.at].to_digit(10) == Int(@number)
   if is_digit { Field { ..found, encoding: :decimal } } else { none }
@@ -166,5 +168,5 @@ pub fn Source.is_worked_out(self, besides: Span, bytes: [u8]) -> Bool {
 
 // Whether that's possible for any bytes.
 pub inline fn Source.may_be_worked_out(self) -> Bool {
-  @size() >= 2 and (not @is_field() or @encoding is :decimal)
+  @size() >= 2 and (not @is_field() or @encoding is :decimal | :big_endian_varint)
 }
