@@ -213,7 +213,8 @@ inline fn Notebook.note(edit self, source: Origin, start: Size, end: Int, unit: 
   @note_use(source)
   end_in_file = min(end, @bytes.size)
   if start >= end_in_file { return }
-  @found.add(Length { field: source.field(), start: u32(start), end: u32(end_in_file), unit })
+  length = Length { field: source.field(), start: u32(start), end: u32(end_in_file), unit }
+  @found.add(if source.is_rounded() { length.unshifted() } else { length })
 }
 
 // Scales are floats so that they can be divided, which may leave a whole one slightly off.

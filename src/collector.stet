@@ -69,7 +69,7 @@ pub fn Collector.finish(take self) -> (List<Length>, Bool) {
   @tidy()
   for index in 1..@ranked.size {
     (earlier, later) = (@ranked[index - 1], @ranked[index])
-    if earlier.field.at == later.field.at and later.start < earlier.end < later.end {
+    if earlier.field.place() == later.field.place() and later.start < earlier.end < later.end {
       @ranked[index] = Length { ..later, start: earlier.end }
     }
   }
@@ -91,7 +91,9 @@ pub inline fn is_picked(key: u64, size: u32, chance_per_byte: Chance) -> Bool {
 
 // Whether trimming is sure to leave nothing of the later length.
 inline fn covers(earlier: Length, later: Length) -> Bool {
-  earlier.field.at == later.field.at and earlier.start <= later.start and later.end <= earlier.end
+  earlier.field.place() == later.field.place()
+    and earlier.start <= later.start
+    and later.end <= earlier.end
 }
 
 inline fn cover_slot(length: Length) -> Size { (length.field.at *% 0x9e37_79b1) >> 26 }

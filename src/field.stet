@@ -22,9 +22,17 @@ fn Encoding.zero_for(self, byte: u8) -> u8 {
 pub const max_width = 10
 pub type Width = u8 where 1 <= it <= max_width
 
-pub data Field { at: u32, width: Width = 1, encoding: Encoding = :little_endian }
+pub type Shift = u8 where it < 32
+
+// The value is the stored number without its lowest `shift` bits.
+pub data Field { at: u32, width: Width = 1, encoding: Encoding = :little_endian, shift: Shift = 0 }
 
 pub fn Field.span(self) -> Span { Span { start: @at, end: Int(@at) + @width } }
+
+// Where the value's own bytes begin, which tells apart two fields of one word.
+pub inline fn Field.place(self) -> u32 {
+  if @encoding is :little_endian { @at.saturating_add(@shift / 8) } else { @at }
+}
 
 // Returns `count` of the digits, or as many as there are, from this one up.
 pub fn Field.part(self, first: Size, count: Size) -> Field? {
@@ -41,6 +49,12 @@ fn Field.digit_at(self, digit: Int) -> Size {
 }
 
 pub inline fn Field.value_in(self, bytes: [u8]) -> Int {
+  claim 0 <= result < 1 << 32
+
+  @stored_in(bytes) >> @shift
+}
+
+inline fn Field.stored_in(self, bytes: [u8]) -> Int {
   claim 0 <= result < 1 << 32
 
   if not @encoding.is_binary() or @width > 4 { return @value_by_digits(bytes) }
@@ -69,12 +83,13 @@ fn Field.value_by_digits(self, bytes: [u8]) -> Int {
 }
 
 // Returns the patches that give the field a lower value. It keeps its width, so a varint may end up
-// longer than it needs to be, and decimal digits may begin with zeros.
+// longer than it needs to be, and decimal digits may begin with zeros. The bits that are shifted
+// out stay as they were.
 pub fn Field.lower_to(self, value: Int, bytes: [u8]) -> List<Patch> {
   require @span().end <= bytes.size, 0 <= value <= @value_in(bytes)
   claim every patch in result { patch.at < bytes.size }
 
-  var patches = List<Patch>(), rest = value
+  var patches = List<Patch>(), rest = (value << @shift) + @stored_in(bytes) % (1 << Int(@shift))
   for digit in 0..Int(@width) {
     at = @digit_at(digit)
     byte = u8(@encoding.zero_for(bytes[at]) + rest % @encoding.radix)
@@ -86,7 +101,7 @@ pub fn Field.lower_to(self, value: Int, bytes: [u8]) -> List<Patch> {
 }
 
 pub fn Field.can_hold(self, value: u32) -> Bool {
-  var rest = Int(value)
+  var rest = Int(value) << @shift
   for _ in 0..Int(@width) { rest /= @encoding.radix }
   rest == 0
 }

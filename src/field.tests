@@ -29,6 +29,12 @@ test "a lowered field reads back, and no other byte changes" (
   expect field.value_in(bytes) == value and field.value_by_digits(bytes) == value
 }
 
+test "a shifted field keeps its low bits" {
+  high = Field { at: 0, width: 2, shift: 3 }
+  expect high.value_in([0x0d, 1]) == 33
+  expect high.lower_to(2, [0x0d, 1]) == [Patch { at: 0, byte: 0x15 }, Patch { at: 1, byte: 0 }]
+}
+
 test "a field that's set reads back just if it can hold the value" (width: Width, number: u32) {
   field = Field { at: 1, width, encoding: each(Encoding.little_endian, :big_endian, :decimal) }
   var bytes = [u8('x'); 12]

@@ -15,8 +15,15 @@ pub fn Length.units_in(self, cut: Span) -> Size {
   max(min(Int(@end), cut.end) - max(Int(@start), cut.start), 0) / @unit
 }
 
+// Returns the same for the field's whole number, if one of that stands for whole bytes too.
+pub inline fn Length.unshifted(self) -> Length {
+  unit = @unit >> @field.shift
+  if unit << @field.shift != @unit { return self }
+  Length { ..self, field: Field { ..@field, shift: 0 }, unit }
+}
+
 // The order that lengths are kept in. A reader mostly meets them in it, too.
-pub fn Length.rank(self) -> u64 { (u64(@field.at) << 32) | @start }
+pub fn Length.rank(self) -> u64 { (u64(@field.place()) << 32) | @start }
 
 const lengths_per_block = 64
 
@@ -90,10 +97,10 @@ fn count_patches(ranked: [Length], file_size: Size) -> u32 {
 fn reused_fields(ranked: [Length], bytes: [u8]) -> List<Field> {
   var reused = List<Field>(), first = 0, units = 0
   for index, length in ranked {
-    if length.field.at != ranked[first].field.at { (first, units) = (index, 0) }
+    if length.field.place() != ranked[first].field.place() { (first, units) = (index, 0) }
     units = units.saturating_add((length.end - length.start) / length.unit)
     source = ranked[first].field
-    if index == first or ranked.get(index + 1)?.field.at == source.at { continue }
+    if index == first or ranked.get(index + 1)?.field.place() == source.place() { continue }
 
     // A length is only a guess, so its field may not be in the file.
     if source.span().end <= bytes.size and units > source.value_in(bytes) { reused.push(source) }
@@ -103,7 +110,7 @@ fn reused_fields(ranked: [Length], bytes: [u8]) -> List<Field> {
 }
 
 fn Lengths.is_reused(self, source: Field) -> Bool {
-  @reused.get(@reused.partition_point(one => one.at < source.at)) == source
+  @reused.get(@reused.partition_point(one => one.place() < source.place())) == source
 }
 
 // What a trace finds in each of `origin.views`.
@@ -125,7 +132,7 @@ pub fn in_order_of_start(take views: List<Lengths>) -> List<Length> {
     all = only_here
   }
 
-  all.sort_by(length => (length.start, length.field.at))
+  all.sort_by(length => (length.start, length.field.place()))
   all
 }
 
@@ -139,7 +146,10 @@ pub inline fn Lengths.each_measuring(self, span: Span, visit: fn(Length)) {
   for index, bounds in @blocks {
     if bounds.end <= span.start or bounds.start >= span.end { continue }
     block = @all.chunk_up_to(index, lengths_per_block)
-    if span.start <= block[0].field.at and block[block.size - 1].field.at < span.end { continue }
+    if span.start <= block[0].field.place() and block[block.size - 1].field.place() < span.end {
+      continue
+    }
+
     for length in block {
       if length.start < span.end
           and span.start < length.end

@@ -11,8 +11,8 @@ import ./shadows { Count, Lane, Tag }
 // - something other
 //
 // A variant would be plainer, but two whole words stay in registers, and that halves a trace's
-// time. The key's top half is where the field or the position is. Below that are a field's encoding
-// and width, with a flag if it has been multiplied by another field, or else the position's flag.
+// time. The key's top half is where the field or the position is. Below that are a field's shift,
+// encoding and width, and the flags.
 pub type Origin { pub readonly key: u64, pub readonly scale: F64 = 1.0 }
   claim if @is_field() {
     @key & width_mask <= field.max_width and (@key >> 8) & 7 < Encoding.all.size
@@ -20,7 +20,14 @@ pub type Origin { pub readonly key: u64, pub readonly scale: F64 = 1.0 }
 
 const width_mask = 15
 const position_flag = 16
+
+// The field has been multiplied by another.
 const product_flag = 32
+
+// Something was added to the field before it was shifted, so its low bits may count too.
+const rounded_flag = 64
+
+const field_flags = product_flag | rounded_flag
 
 pub const other = Origin { key: 0 }
 
@@ -30,7 +37,8 @@ pub const no_digits = Origin { key: 0, scale: 10.0 }
 pub inline fn of_position(at: u32) -> Origin { Origin { key: (u64(at) << 32) | position_flag } }
 
 pub inline fn of_field(source: Field, scale: F64 = 1.0) -> Origin {
-  Origin { key: (u64(source.at) << 32) | (u64(Int(source.encoding)) << 8) | source.width, scale }
+  form = (u64(source.shift) << 12) | (u64(Int(source.encoding)) << 8) | source.width
+  Origin { key: (u64(source.at) << 32) | form, scale }
 }
 
 pub inline fn Origin.is_other(self) -> Bool { @key == 0 }
@@ -39,10 +47,16 @@ pub inline fn Origin.is_position(self) -> Bool { @key & position_flag != 0 }
 
 pub inline fn Origin.is_product(self) -> Bool { @key & product_flag != 0 }
 
-fn Origin.as_product(self) -> Origin { Origin { key: @key | product_flag, scale: @scale } }
+pub inline fn Origin.is_rounded(self) -> Bool { @key & rounded_flag != 0 }
+
+inline fn Origin.with_flags(self, flags: u64) -> Origin {
+  Origin { key: @key | (flags & field_flags), scale: @scale }
+}
+
+fn Origin.as_product(self) -> Origin { @with_flags(product_flag) }
 
 pub inline fn Origin.has_source_of(self, another: Origin) -> Bool {
-  @key | product_flag == another.key | product_flag
+  @key | field_flags == another.key | field_flags
 }
 
 pub inline fn Origin.at(self) -> u32 { u32(@key >> 32) }
@@ -50,7 +64,19 @@ pub inline fn Origin.at(self) -> u32 { u32(@key >> 32) }
 pub inline fn Origin.field(self) -> Field {
   proved require @is_field()
 
-  Field { at: @at(), width: Width(@key & width_mask), encoding: Encoding.all[Int((@key >> 8) & 7)] }
+  Field {
+    at: @at(),
+    width: Width(@key & width_mask),
+    encoding: Encoding.all[Int((@key >> 8) & 7)],
+    shift: field.Shift((@key >> 12) & 31),
+  }
+}
+
+// How much the value goes up by when the stored number goes up by one.
+fn Origin.unshifted_scale(self) -> F64 {
+  proved require @is_field()
+
+  @scale / F64(1 << Int(@field().shift))
 }
 
 pub data Value { number: u32, origin: Origin }
@@ -73,7 +99,7 @@ pub inline fn views_needed(a: Origin, b: Origin) -> Size {
 }
 
 inline fn are_two_fields(a: Origin, b: Origin) -> Bool {
-  a.is_field() and b.is_field() and a.at() != b.at()
+  a.is_field() and b.is_field() and a.field().place() != b.field().place()
 }
 
 // Returns the origin of an arithmetic instruction's result.
@@ -90,9 +116,33 @@ pub inline fn of_result(op: Op, a: Value, b: Value, bytes: [u8], view: View) -> 
     :multiply => product(a, b, view)
     :divide if b.number > 0 => a.origin.times(1.0 / F64(b.number))
     :shift_left if b.number < 32 => a.origin.times(F64(1 << Int(b.number)))
-    :shift_right if b.number < 32 => a.origin.times(1.0 / F64(1 << Int(b.number)))
+    :shift_right if b.number < 32 => if a.origin.is_field() { shifted(a, b, bytes) } else { other }
     else => other
   }
+}
+
+fn shifted(a: Value, count: Value, bytes: [u8]) -> Origin {
+  proved require a.origin.is_field() and count.number < 32
+
+  scaled = a.origin.times(1.0 / F64(1 << Int(count.number)))
+  source = a.origin.field()
+  if count.origin.is_field() or source.span().end > bytes.size { return scaled }
+  high = a.origin.without_low_bits(count.number) else return scaled
+  is_raised = F64(a.number) > F64(source.value_in(bytes)) * a.origin.scale
+  if is_raised { high.with_flags(rounded_flag) } else { high }
+}
+
+// Returns the origin after a shift to the right, if that takes some of the field's bits, but not
+// all.
+fn Origin.without_low_bits(self, count: u32) -> Origin? {
+  proved require @is_field() and count < 32
+
+  factor = u32(try @scale.to_int(1, u32.max_value()))
+  lost = Int(count) - factor.trailing_zeros()
+  if lost <= 0 or F64(factor) != @scale or @is_product() { return none }
+  high = Field { ..@field(), shift: try field.Shift.of(@field().shift + lost) }
+  if not high.can_hold(1) { return none }
+  of_field(high, F64(factor >> factor.trailing_zeros())).with_flags(@key)
 }
 
 pub inline fn Origin.times(self, factor: F64) -> Origin {
@@ -110,13 +160,17 @@ pub Origin is Tag {
 
   // Unless the value's bytes are the field's own, its low ones stand for all of it.
   inline fn of_bytes(self, first: Lane, count: Count) -> Origin {
-    if not @is_field() or @scale != 1.0 or not @field().encoding.is_binary() {
+    if not @is_field() {
       return if first == 0 { self } else { other }
+    }
+
+    if @scale != 1.0 or @field().shift > 0 or not @field().encoding.is_binary() {
+      return if first == 0 { self } else { @without_low_bits(8 * first) else other }
     }
 
     if first == 0 and count >= @field().width { return self }
     part = @field().part(first, count) else return other
-    Origin { key: of_field(part).key | (@key & product_flag) }
+    of_field(part).with_flags(@key)
   }
 
   fn joined_below(self, high: Origin, lane: Lane) -> Origin? {
@@ -138,9 +192,11 @@ inline fn product(a: Value, b: Value, view: View) -> Origin {
 }
 
 fn product_of_fields(a: Value, b: Value, view: View) -> Origin {
+  proved require a.origin.is_field() and b.origin.is_field()
+
   is_of_three = a.origin.is_product() or b.origin.is_product()
   follows_earlier = if is_of_three { view.follows_earlier_of_three } else { view.follows_earlier }
-  (followed, factor) = if (a.origin.at() < b.origin.at()) == follows_earlier {
+  (followed, factor) = if (a.origin.field().place() < b.origin.field().place()) == follows_earlier {
     (a, b)
   } else {
     (b, a)
@@ -207,8 +263,12 @@ fn joined(first: Origin, second: Origin, bytes: [u8]) -> Origin? {
     if width <= encoding.max_width
         and suits(low.field(), encoding, bytes)
         and suits(high.field(), encoding, bytes)
-        and high.scale == low.scale * F64(encoding.radix).powi(low.field().width) {
-      return of_field(Field { at: first.at(), width, encoding }, low.scale)
+        and high.unshifted_scale()
+          == low.unshifted_scale() * F64(encoding.radix).powi(low.field().width) {
+      return of_field(
+        Field { at: first.at(), width, encoding, shift: low.field().shift },
+        low.scale,
+      )
     }
   }
 

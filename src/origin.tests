@@ -8,7 +8,7 @@ fn wide(width: field.Width, encoding: Encoding) -> Origin {
 
 // The first operand is 6, and the second is 2.
 fn result_of(op: Op, a: Origin, b: Origin, view: View = View {}) -> Origin {
-  of_result(op, Value { number: 6, origin: a }, Value { number: 2, origin: b }, "12-4", view)
+  of_result(op, Value { number: 6, origin: a }, Value { number: 2, origin: b }, "12-4567", view)
 }
 
 test "bytes that are put together make one field" {
@@ -30,7 +30,7 @@ test "arithmetic scales a field" {
   expect result_of(:multiply, byte_at(1), byte_at(0)) == byte_at(1, 2.0).as_product()
   expect result_of(:multiply, byte_at(1), byte_at(0), views[1]) == byte_at(0, 6.0).as_product()
   expect result_of(:shift_left, byte_at(0), other) == byte_at(0, 4.0)
-  expect result_of(:shift_right, byte_at(0), other) == byte_at(0, 0.25)
+  expect result_of(:shift_right, byte_at(0), other) == of_field(Field { at: 0, shift: 2 })
   expect result_of(:divide, byte_at(0), other) == byte_at(0, 0.5)
   expect result_of(:bit_xor, byte_at(0), other) == other
 }
@@ -79,8 +79,9 @@ fn packed(plain: plain_origin.Origin) -> Origin {
     :other => other
     :no_digits => no_digits
     :position(at) => of_position(at)
-    :field(one) if one.is_product => of_field(one.field, one.scale).as_product()
     :field(one) => of_field(one.field, one.scale)
+      .with_flags(if one.is_product { product_flag } else { 0 })
+      .with_flags(if one.is_rounded { rounded_flag } else { 0 })
   }
 }
 
@@ -94,7 +95,7 @@ test "arithmetic gives the same origins as it does on the plain variant" {
         op,
         plain_origin.Value { number: 6, origin: a },
         plain_origin.Value { number: 2, origin: b },
-        "12-4",
+        "12-4567",
         view,
       )
       expect result_of(op, packed(a), packed(b), view) == packed(plain)

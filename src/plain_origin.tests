@@ -4,7 +4,12 @@ import ./origin { View }
 import ./program { Op }
 
 // A value that goes up by `scale` when the field goes up by one.
-pub data Scaled { field: Field, scale: F64 = 1.0, is_product: Bool = false }
+pub data Scaled {
+  field: Field,
+  scale: F64 = 1.0,
+  is_product: Bool = false,
+  is_rounded: Bool = false,
+}
 
 pub type Origin =
   | other
@@ -35,14 +40,17 @@ pub fn of_result(op: Op, a: Value, b: Value, bytes: [u8], view: View) -> Origin 
         and b.origin is not :field(_)
         and min(a.number, b.number) == 0
         and max(a.number, b.number) == 10 => :no_digits
-    :multiply if a.origin is :field(x) and b.origin is :field(y) and x.field.at != y.field.at => {
+    :multiply
+        if a.origin is :field(x)
+          and b.origin is :field(y)
+          and x.field.place() != y.field.place() => {
       follows_earlier = if x.is_product or y.is_product {
         view.follows_earlier_of_three
       } else {
         view.follows_earlier
       }
 
-      factors = [(x, b.number), (y, a.number)].sorted_by(((one, _)) => one.field.at)
+      factors = [(x, b.number), (y, a.number)].sorted_by(((one, _)) => one.field.place())
       (followed, factor) = factors[if follows_earlier { 0 } else { 1 }]
       Origin.field(Scaled { ..followed, is_product: true }).times(F64(factor))
     }
@@ -53,6 +61,14 @@ pub fn of_result(op: Op, a: Value, b: Value, bytes: [u8], view: View) -> Origin 
     }
     :divide if b.number > 0 => a.origin.times(1.0 / F64(b.number))
     :shift_left if b.number < 32 => a.origin.times(F64(1 << Int(b.number)))
+    :shift_right
+        if b.number < 32
+          and b.origin is not :field(_)
+          and a.origin is :field(x)
+          and x.shifted(b.number) is some(high) => {
+      is_raised = F64(a.number) > F64(x.field.value_in(bytes)) * x.scale
+      :field(Scaled { ..high, is_rounded: high.is_rounded or is_raised })
+    }
     :shift_right if b.number < 32 => a.origin.times(1.0 / F64(1 << Int(b.number)))
     else => :other
   }
@@ -66,11 +82,31 @@ pub fn Origin.times(self, factor: F64) -> Origin {
   :other
 }
 
+// Each bit of a shift halves the scale if that's even, and otherwise takes a bit of the field.
+fn Scaled.shifted(self, count: Int) -> Scaled? {
+  if @is_product or @scale != @scale.floor() or @scale >= F64(1 << 32) { return none }
+  var scale = @scale, shift = Int(@field.shift)
+  for _ in 0..count {
+    if (scale / 2.0).floor() == scale / 2.0 { scale /= 2.0 } else { shift += 1 }
+  }
+
+  if shift == @field.shift or shift > 31 or 1 << shift >= @field.encoding.radix.pow(@field.width) {
+    return none
+  }
+
+  Scaled { ..self, field: Field { ..@field, shift: u8(shift) }, scale }
+}
+
+fn Scaled.unshifted_scale(self) -> F64 { @scale / F64(2.pow(@field.shift)) }
+
 pub fn Origin.is_nothing(self) -> Bool { self is :other | :no_digits }
 
 // Returns the origin of some of a value's bytes, counting from the lowest.
 pub fn Origin.of_bytes(self, first: Int, count: Int) -> Origin {
-  if self is :field(one) and one.scale == 1.0 and one.field.encoding.radix == 256 {
+  if self is :field(one)
+      and one.scale == 1.0
+      and one.field.shift == 0
+      and one.field.encoding.radix == 256 {
     var places = List.filled_by(one.field.width, index => u32(one.field.at + index))
     if one.field.encoding.is_high_first { places.reverse() }
     if first >= places.size { return :other }
@@ -80,6 +116,7 @@ pub fn Origin.of_bytes(self, first: Int, count: Int) -> Origin {
     return :field(Scaled { ..one, field: Field { at: kept[0], width: u8(kept.size), encoding } })
   }
 
+  if self is :field(one) and one.shifted(8 * first) is some(high) { return :field(high) }
   if first == 0 { self } else { :other }
 }
 
@@ -114,9 +151,12 @@ fn with_digits(a: Origin, b: Origin, bytes: [u8]) -> Origin? {
       (high, low) = if x.field.at < y.field.at { (x, y) } else { (y, x) }
       width = high.field.width + low.field.width
       if high.field.span().end != low.field.at or width > 10 { return none }
-      if high.scale != low.scale * F64(10.pow(low.field.width)) { return none }
+      if high.unshifted_scale() != low.unshifted_scale() * F64(10.pow(low.field.width)) {
+        return none
+      }
+
       :field(Scaled {
-        field: Field { at: high.field.at, width, encoding: :decimal },
+        field: Field { at: high.field.at, width, encoding: :decimal, shift: low.field.shift },
         scale: low.scale,
       })
     }
@@ -145,8 +185,11 @@ fn joined(first: Scaled, second: Scaled) -> Scaled? {
     place_value = F64(encoding.radix.pow(low.field.width))
     if suits(low.field, encoding)
         and suits(high.field, encoding)
-        and high.scale == low.scale * place_value {
-      return Scaled { field: Field { at: first.field.at, width, encoding }, scale: low.scale }
+        and high.unshifted_scale() == low.unshifted_scale() * place_value {
+      return Scaled {
+        field: Field { at: first.field.at, width, encoding, shift: low.field.shift },
+        scale: low.scale,
+      }
     }
   }
 

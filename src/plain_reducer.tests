@@ -83,9 +83,9 @@ fn Search.sweep(edit self, notes: Notes, size: Size, is_fine: Bool) {
 }
 
 fn without_reused(lengths: [Length], bytes: [u8]) -> List<Length> {
-  by_place = lengths.group_by(length => length.field.at)
+  by_place = lengths.group_by(length => length.field.place())
   lengths.filter(length => {
-    all = by_place.get(length.field.at) else panic("it was grouped")
+    all = by_place.get(length.field.place()) else panic("it was grouped")
     length.field != all[0].field
       or all.size == 1
       or all.sum(one => Int((one.end - one.start) / one.unit)) <= length.field.value_in(bytes)

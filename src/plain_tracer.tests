@@ -23,7 +23,7 @@ pub data Notes { run: Run, marks: List<Mark>, views: List<List<Length>> }
 
 // A comparison whose two sides were `gap` apart. If it's the test of a loop that the field counts,
 // the gap closes as the reader moves on, and `items` is the latest run of items of one size.
-type LoopTest { field: Field, cursor: Field?, position: Size, gap: Int, items: Items? = none }
+type LoopTest { limit: Scaled, cursor: Field?, position: Size, gap: Int, items: Items? = none }
 type Items { start: Size, unit: Unit }
 
 type Tracer {
@@ -168,9 +168,7 @@ fn Tracer.site_of(edit self, state: Machine) -> Mark {
 
 // The reader is about to copy, skip or ask for this many bytes.
 fn Tracer.note_size(edit self, start: Size, size: Value) {
-  if size.origin is :field(source) {
-    @note(source.field, start, start + size.number, source.scale)
-  }
+  if size.origin is :field(source) { @note(source, start, start + size.number, source.scale) }
 }
 
 // A field has been turned into the position `end`, so it counts the bytes that lead up to there.
@@ -178,7 +176,7 @@ fn Tracer.note_end(edit self, source: Scaled, end: Int, earliest: Size) {
   unit = whole_unit(source.scale) else return
   count = source.field.value_in(@bytes)
   start = if count > (end - earliest) / unit { earliest } else { max(end - count * unit, earliest) }
-  @note(source.field, start, end, source.scale)
+  @note(source, start, end, source.scale)
 }
 
 fn Tracer.compare(edit self, state: Machine, a: Value, b: Value) {
@@ -207,7 +205,7 @@ fn Tracer.note_agreement(edit self, size: Scaled, count: Scaled) {
   bytes_per_item = count.scale / size.scale
   items_start = F64(end) - F64(count.field.value_in(@bytes)) * bytes_per_item
   if end <= @bytes.size and 0.0 <= items_start - F64(count.field.span().end) <= max_header_rest {
-    @note(size.field, size.field.span().end, end, 1.0)
+    @note(size, size.field.span().end, end, 1.0)
     @note_end(Scaled { field: count.field, scale: bytes_per_item }, end, 0)
   }
 }
@@ -215,7 +213,7 @@ fn Tracer.note_agreement(edit self, size: Scaled, count: Scaled) {
 // Notices a loop such as `while count != 0` or `while i < count` that reads as it goes.
 fn Tracer.follow_loop(edit self, state: Machine, source: Scaled, cursor: Field?, gap: Int) {
   depth = state.calls.size
-  var now = LoopTest { field: source.field, cursor, position: state.position, gap }
+  var now = LoopTest { limit: source, cursor, position: state.position, gap }
   @loop_tests[state.address].grow_to(depth + 1, none)
   if @loop_tests[state.address][depth] is some(last) {
     others = [last.cursor, cursor].filter_map(one => one)
@@ -223,7 +221,10 @@ fn Tracer.follow_loop(edit self, state: Machine, source: Scaled, cursor: Field?,
       or cursor == last.cursor
       or others.any(one => @used.has(one.at))
       or others.all(one => one.value_in(@bytes) == 0)
-    if last.field == now.field and now.position > last.position and gap < last.gap and is_progress {
+    if last.limit.field == source.field
+        and now.position > last.position
+        and gap < last.gap
+        and is_progress {
       bytes_per_unit = F64(now.position - last.position) * source.scale / F64(last.gap - gap)
       if whole_unit(bytes_per_unit) is some(unit) {
         @used.add(source.field.at)
@@ -243,16 +244,17 @@ fn Tracer.follow_loop(edit self, state: Machine, source: Scaled, cursor: Field?,
 
 fn Tracer.note_items(edit self, last: LoopTest) {
   if last.items is some(items) {
-    @note(last.field, items.start, last.position, F64(items.unit))
+    @note(last.limit, items.start, last.position, F64(items.unit))
   }
 }
 
-fn Tracer.note(edit self, source: Field, start: Size, end: Int, bytes_per_unit: F64) {
+fn Tracer.note(edit self, source: Scaled, start: Size, end: Int, bytes_per_unit: F64) {
   unit = whole_unit(bytes_per_unit) else return
-  @used.add(source.at)
+  @used.add(source.field.at)
   end_in_file = min(end, @bytes.size)
   if start >= end_in_file { return }
-  @found.push(Length { field: source, start: u32(start), end: u32(end_in_file), unit })
+  length = Length { field: source.field, start: u32(start), end: u32(end_in_file), unit }
+  @found.push(if source.is_rounded { length.unshifted() } else { length })
 }
 
 // Scales are floats so that they can be divided, which may leave a whole one slightly off.
@@ -263,9 +265,9 @@ fn whole_unit(scale: F64) -> Unit? {
 
 pub fn without_repeats(found: [Length]) -> List<Length> {
   var kept = List<Length>()
-  for length in found.sorted_by(one => (one.field.at, one.start)) {
+  for length in found.sorted_by(one => (one.field.place(), one.start)) {
     var start = length.start
-    if kept.last() is some(last) and last.field.at == length.field.at {
+    if kept.last() is some(last) and last.field.place() == length.field.place() {
       start = max(start, last.end)
     }
 

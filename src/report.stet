@@ -75,7 +75,8 @@ pub fn of_lengths(found: [Length]) -> Text {
 
   var text = ""
   for length in found {
-    unit = if length.unit > 1 { " in units of {length.unit}" } else { "" }
+    size = length.unshifted().unit
+    unit = if size > 1 { " in units of {size}" } else { "" }
     measured = Span { start: length.start, end: length.end }
     text.add("length {described(length.field)} counts {range(measured)}{unit}\n")
   }

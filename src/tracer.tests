@@ -17,7 +17,7 @@ fn lengths_in(reader: Str, start: [u8]) -> Text {
   notes = trace(setup_of(reader), concat([start, "-".repeat(400 - start.size)]))
   lengths.in_order_of_start(notes.views)
     .map(one => {
-      "{one.field.at}..{one.field.span().end}: {one.start}..{one.end}/{one.unit}"
+      "{one.field.at}..{one.field.span().end}: {one.start}..{one.end}/{one.unshifted().unit}"
     })
     .join(", ")
 }
