@@ -58,12 +58,12 @@
 - A message about the reader quotes at most 80 characters of a word or a line, and then `...` if there
   was more. That goes for the lines of a fault too.
 - A field that's only compared with other fields, none of them a length, is no length.
-- Each field of a product of two or three fields is a length, and `trace` lists them all.
+- Each field of a product or a sum of two or three fields is a length, and `trace` lists them all.
 - What's kept about lengths takes 500 MB at most. Past 6 million lengths (fewer, if fields are
-  multiplied together), a trace keeps the long ones and a sample of the short ones, the same on any number
+  multiplied or added), a trace keeps the long ones and a sample of the short ones, the same on any number
   of cores. It also stops following loops at about a million places, counting each depth of calls.
   Either way, `trace` prints `some lengths were left out` after those that it lists.
-- One cut lowers at most 262,144 fields (fewer, if fields are multiplied together or the file has
+- One cut lowers at most 262,144 fields (fewer, if fields are multiplied or added, or the file has
   checksums), which are the first in the file.
 - A checksum is a field of one to four bytes, little-endian or big-endian, or of one to ten digits, that a
   `jeq` or `jne` finds equal to a number that's worked out from two or more other bytes. A constant, a

@@ -63,6 +63,9 @@ pub type Notebook {
   // The fields that have lately been used as lengths, even of no bytes.
   uses: List<u32?>,
   found: Collector,
+
+  // The most fields that have been added up to make a length.
+  pub readonly most_terms: Size = 1,
 } where bytes.size <= input.max_size
 
 pub fn Notebook.new(bytes: [u8], max_lengths: Size) -> Notebook {
@@ -87,6 +90,7 @@ pub fn Notebook.study(edit self, batch: [Clue]) {
       continue
     }
 
+    if clue.kind is :size | :offset { @most_terms = max(@most_terms, source.term_count()) }
     match clue.kind {
       :size => if whole_unit(source.scale) is some(unit) {
         @note(source, clue.position, clue.position + clue.number, unit)
@@ -158,7 +162,10 @@ inline fn Notebook.follow_loop(edit self, clue: Clue) {
   items_start = if unit == last.unit { last.items_start } else { last.position }
   if unit != last.unit {
     @note_items(last)
-    if unit > 0 { @note_use(limit) }
+    if unit > 0 {
+      @note_use(limit)
+      @most_terms = max(@most_terms, limit.term_count())
+    }
   }
 
   @loop_tests[address][depth] = LoopTest { limit, cursor, position, gap, items_start, unit }

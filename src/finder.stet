@@ -20,8 +20,8 @@ pub type Finder {
   shadow: Shadow<Origin>,
   pub clues: List<Clue> = [],
 
-  // How many views it takes to follow each field that has been multiplied by another.
-  pub readonly views_needed: Size = 1,
+  // The most fields that have been multiplied together.
+  pub readonly most_factors: Size = 1,
 } where bytes.size <= input.max_size
 
 pub fn Finder.new(reader: Program, relevant: Relevance, bytes: [u8], view: View) -> Finder {
@@ -42,7 +42,7 @@ pub Finder is Watcher {
     b = Value { number: entry.b.value(registers), origin: @shadow.tag(entry.b.slot) }
     to = entry.to
     if op is :multiply {
-      @views_needed = max(@views_needed, origin.views_needed(a.origin, b.origin))
+      @most_factors = max(@most_factors, origin.factor_count(a.origin, b.origin))
     }
 
     match op {
@@ -64,6 +64,7 @@ pub Finder is Watcher {
       :skip | :if_short => @add_size(place.position, a)
       :seek => if a.origin.is_field() {
         @clues.push(Clue { kind: :offset, source: a.origin, number: a.number })
+        if Register.of(entry.a.slot) is some(sought) { @shadow.set(sought, a.origin.as_sought()) }
       }
       :tell => @shadow.set(to, origin.of_position(place.position))
       :input_size => @shadow.set(to, origin.of_position(u32(@bytes.size)))

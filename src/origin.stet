@@ -27,7 +27,14 @@ const product_flag = 32
 // Something was added to the field before it was shifted, so its low bits may count too.
 const rounded_flag = 64
 
-const field_flags = product_flag | rounded_flag
+// One other field has been added to it, or more than one.
+const sum_flag = 128
+const long_sum_flag = 1 << 11
+
+// The reader has gone to this position, and may keep it as its own count of where it is.
+const sought_flag = 1 << 17
+
+const field_flags = product_flag | rounded_flag | sum_flag | long_sum_flag | sought_flag
 
 pub const other = Origin { key: 0 }
 
@@ -51,6 +58,13 @@ pub inline fn Origin.is_rounded(self) -> Bool { @key & rounded_flag != 0 }
 
 inline fn Origin.with_flags(self, flags: u64) -> Origin {
   Origin { key: @key | (flags & field_flags), scale: @scale }
+}
+
+pub inline fn Origin.as_sought(self) -> Origin { @with_flags(sought_flag) }
+
+// Returns how many fields have been added up, counting no further than three.
+pub inline fn Origin.term_count(self) -> Size {
+  if @key & long_sum_flag != 0 { 3 } else if @key & sum_flag != 0 { 2 } else { 1 }
 }
 
 fn Origin.as_product(self) -> Origin { @with_flags(product_flag) }
@@ -81,21 +95,39 @@ fn Origin.unshifted_scale(self) -> F64 {
 
 pub data Value { number: u32, origin: Origin }
 
-// Any field of a product may be the one to lower, but an origin has only one. So a reader that
-// multiplies fields is traced in several views. Each says whether the earlier of two fields is
-// followed, and whether it is when a third comes in.
-pub data View { follows_earlier: Bool = false, follows_earlier_of_three: Bool = false }
+// Any field of a product or a sum may be the one to lower, but an origin has only one. So a reader
+// that multiplies or adds fields is traced in several views. Each says whether the earlier of two
+// fields is followed, and whether it is when a third comes in. That's either for products or for
+// sums, and of the other kind the later field is followed.
+pub data View {
+  follows_earlier: Bool = false,
+  follows_earlier_of_three: Bool = false,
+  is_for_sums: Bool = false,
+}
 
 pub const views = [
   View {},
   View { follows_earlier: true },
   View { follows_earlier_of_three: true },
   View { follows_earlier: true, follows_earlier_of_three: true },
+  View { is_for_sums: true, follows_earlier: true },
+  View { is_for_sums: true, follows_earlier_of_three: true },
+  View { is_for_sums: true, follows_earlier: true, follows_earlier_of_three: true },
 ]
 
-// Returns how many of the views it takes to follow each field of this product.
-pub inline fn views_needed(a: Origin, b: Origin) -> Size {
-  if not are_two_fields(a, b) { 1 } else if a.is_product() or b.is_product() { 4 } else { 2 }
+inline fn View.picks_earlier(self, is_of_three: Bool) -> Bool {
+  if is_of_three { @follows_earlier_of_three } else { @follows_earlier }
+}
+
+// Takes the most fields that any product has had, and any sum.
+pub fn View.is_needed(self, most_factors: Size, most_terms: Size) -> Bool {
+  fields = if @follows_earlier_of_three { 3 } else if @follows_earlier { 2 } else { 1 }
+  fields <= if @is_for_sums { most_terms } else { most_factors }
+}
+
+// Returns how many fields this product has, counting no further than three.
+pub inline fn factor_count(a: Origin, b: Origin) -> Size {
+  if not are_two_fields(a, b) { 1 } else if a.is_product() or b.is_product() { 3 } else { 2 }
 }
 
 inline fn are_two_fields(a: Origin, b: Origin) -> Bool {
@@ -106,7 +138,7 @@ inline fn are_two_fields(a: Origin, b: Origin) -> Bool {
 pub inline fn of_result(op: Op, a: Value, b: Value, bytes: [u8], view: View) -> Origin {
   match op {
     :move => a.origin
-    :add => added(a.origin, b.origin, bytes)
+    :add => added(a.origin, b.origin, bytes, view)
 
     // A mask is taken to round a number or to drop its flags.
     :bit_and if b.origin.is_other() => a.origin.masked(b.number)
@@ -195,7 +227,7 @@ fn product_of_fields(a: Value, b: Value, view: View) -> Origin {
   proved require a.origin.is_field() and b.origin.is_field()
 
   is_of_three = a.origin.is_product() or b.origin.is_product()
-  follows_earlier = if is_of_three { view.follows_earlier_of_three } else { view.follows_earlier }
+  follows_earlier = not view.is_for_sums and view.picks_earlier(is_of_three)
   (followed, factor) = if (a.origin.field().place() < b.origin.field().place()) == follows_earlier {
     (a, b)
   } else {
@@ -206,8 +238,8 @@ fn product_of_fields(a: Value, b: Value, view: View) -> Origin {
 }
 
 // This is the sum, unless the reader is adding up decimal digits.
-inline fn added(a: Origin, b: Origin, bytes: [u8]) -> Origin {
-  if a.is_field() and b.is_field() { return added_fields(a, b, bytes) }
+inline fn added(a: Origin, b: Origin, bytes: [u8], view: View = View {}) -> Origin {
+  if a.is_field() and b.is_field() { return added_fields(a, b, bytes, view) }
   total = sum(a, b)
   if total.is_field() and (a == no_digits or b == no_digits) {
     return as_decimal(total, bytes) else total
@@ -216,7 +248,7 @@ inline fn added(a: Origin, b: Origin, bytes: [u8]) -> Origin {
   total
 }
 
-fn added_fields(a: Origin, b: Origin, bytes: [u8]) -> Origin {
+fn added_fields(a: Origin, b: Origin, bytes: [u8], view: View) -> Origin {
   proved require a.is_field() and b.is_field()
 
   // With shifts, ten times x is 8x + 2x, or twice 4x + x.
@@ -224,7 +256,13 @@ fn added_fields(a: Origin, b: Origin, bytes: [u8]) -> Origin {
     return Origin { key: a.key, scale: a.scale + b.scale }
   }
 
-  sum_of_fields(a, b, bytes)
+  if not are_two_fields(a, b) { return b }
+  (first, second) = if a.field().place() < b.field().place() { (a, b) } else { (b, a) }
+  if joined(first, second, bytes) is some(whole) { return whole }
+  if first.key & sought_flag != 0 { return second }
+  is_of_three = (a.key | b.key) & sum_flag != 0
+  followed = if view.is_for_sums and view.picks_earlier(is_of_three) { first } else { second }
+  followed.with_flags(sum_flag | if is_of_three { long_sum_flag } else { 0 })
 }
 
 fn as_decimal(source: Origin, bytes: [u8]) -> Origin? {
@@ -238,17 +276,17 @@ fn as_decimal(source: Origin, bytes: [u8]) -> Origin? {
 pub inline fn sum(a: Origin, b: Origin) -> Origin {
   if b.is_other() { return a }
   if a.is_field() {
-    return if b.is_field() { sum_of_fields(a, b, []) } else { a }
+    return if b.is_field() { sum_of_fields(a, b) } else { a }
   }
 
   if b.is_field() or a.is_other() { b } else { other }
 }
 
-fn sum_of_fields(a: Origin, b: Origin, bytes: [u8]) -> Origin {
+fn sum_of_fields(a: Origin, b: Origin) -> Origin {
   proved require a.is_field() and b.is_field()
 
   (first, second) = if a.at() <= b.at() { (a, b) } else { (b, a) }
-  joined(first, second, bytes) else second
+  joined(first, second, []) else second
 }
 
 // Recognizes two neighbors that the reader is putting together into one number. Without the input's

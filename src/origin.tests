@@ -44,9 +44,9 @@ test "up to ten digits make one field, and other bytes don't" {
     number = number.times(10.0)
   }
 
-  expect added(number, byte_at(10), text) == byte_at(10)
+  expect added(number, byte_at(10), text) == byte_at(10).with_flags(sum_flag)
   expect added(no_digits, byte_at(0), each("/", ":")) == byte_at(0)
-  expect added(byte_at(0, 10.0), byte_at(1), each("1:", "/1")) == byte_at(1)
+  expect added(byte_at(0, 10.0), byte_at(1), each("1:", "/1")) == byte_at(1).with_flags(sum_flag)
 }
 
 test "a field outweighs a position, unless it's taken away" {
@@ -68,6 +68,7 @@ fn samples() -> List<plain_origin.Origin> {
       }
 
       all.push(:field(plain_origin.Scaled { field: source, is_product: true }))
+      all.push(:field(plain_origin.Scaled { field: source, term_count: 2 }))
     }
   }
 
@@ -82,6 +83,8 @@ fn packed(plain: plain_origin.Origin) -> Origin {
     :field(one) => of_field(one.field, one.scale)
       .with_flags(if one.is_product { product_flag } else { 0 })
       .with_flags(if one.is_rounded { rounded_flag } else { 0 })
+      .with_flags(if one.term_count >= 2 { sum_flag } else { 0 })
+      .with_flags(if one.term_count >= 3 { long_sum_flag } else { 0 })
   }
 }
 

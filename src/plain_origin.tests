@@ -9,6 +9,8 @@ pub data Scaled {
   scale: F64 = 1.0,
   is_product: Bool = false,
   is_rounded: Bool = false,
+  is_sought: Bool = false,
+  term_count: Int = 1,
 }
 
 pub type Origin =
@@ -23,7 +25,9 @@ pub data Value { number: u32, origin: Origin }
 pub fn of_result(op: Op, a: Value, b: Value, bytes: [u8], view: View) -> Origin {
   match op {
     :move => a.origin
-    :add => with_digits(a.origin, b.origin, bytes) else sum(a.origin, b.origin)
+    :add => with_digits(a.origin, b.origin, bytes)
+      else term(a.origin, b.origin, view)
+      else sum(a.origin, b.origin)
 
     // A mask is taken to round a number or to drop its flags.
     :bit_and
@@ -51,7 +55,7 @@ pub fn of_result(op: Op, a: Value, b: Value, bytes: [u8], view: View) -> Origin 
       }
 
       factors = [(x, b.number), (y, a.number)].sorted_by(((one, _)) => one.field.place())
-      (followed, factor) = factors[if follows_earlier { 0 } else { 1 }]
+      (followed, factor) = factors[if follows_earlier and not view.is_for_sums { 0 } else { 1 }]
       Origin.field(Scaled { ..followed, is_product: true }).times(F64(factor))
     }
     :multiply => if is_later(b.origin, a.origin) {
@@ -135,6 +139,23 @@ pub fn sum(a: Origin, b: Origin) -> Origin {
     (_, :field(_)) | (:other | :no_digits, _) => b
     (:position(_), :position(_)) => :other
   }
+}
+
+// Picks one of two unrelated fields that are added.
+fn term(a: Origin, b: Origin, view: View) -> Origin? {
+  (:field(x), :field(y)) = (a, b) else return none
+  if fit_together(a, b) { return none }
+  if x.field.place() == y.field.place() { return b }
+  terms = [x, y].sorted_by(one => one.field.place())
+  if terms[0].is_sought { return :field(terms[1]) }
+  term_count = min(x.term_count + y.term_count, 3)
+  follows_earlier = if term_count == 3 {
+    view.follows_earlier_of_three
+  } else {
+    view.follows_earlier
+  }
+
+  :field(Scaled { ..terms[if follows_earlier and view.is_for_sums { 0 } else { 1 }], term_count })
 }
 
 // Recognizes a sum that's a step in adding up one to ten decimal digits.

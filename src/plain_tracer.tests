@@ -106,7 +106,11 @@ fn Tracer.watch(edit self, state: Machine, instruction: Instruction) {
       @read_block(state, a.number, b.number)
     }
     :skip | :if_short => @note_size(state.position, a)
-    :seek => if a.origin is :field(offset) { @note_end(offset, a.number, 0) }
+    :seek => if a.origin is :field(offset) {
+      @note_end(offset, a.number, 0)
+      @registers[instruction.a.slot] = :field(Scaled { ..offset, is_sought: true })
+      _ = @words.swap_remove(instruction.a.slot)
+    }
     :tell => @registers[to] = :position(state.position)
     :input_size => @registers[to] = :position(u32(@bytes.size))
     :if_equal | :if_unequal | :if_below | :if_at_most | :if_above | :if_at_least => {

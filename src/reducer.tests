@@ -234,9 +234,9 @@ test "a length that's rounded up with shifts is lowered" {
 }
 
 test "two lengths in one word are both lowered, though one is inside the other" {
-  reader = "{each("read32", "read32be")} r1 | and r2, r1, 0xffff | shr r3, r1, 16 | size r4"
-    + " | jne r2+5, r4, no | skip r3"
-  expect reduced_before_end(reader, [1, 1, 1, 1], 257) == [0, 0, 0, 0, '!']
+  use = "r1 | and r2, r1, 0xffff | shr r3, r1, 16 | size r4 | jne r2+4, r4, no | skip r3"
+  expect reduced_before_end("read32 {use}", [2, 1, 1, 1], 257) == [1, 0, 0, 0, '!']
+  expect reduced_before_end("read32be {use}", [1, 1, 1, 2], 257) == [0, 0, 0, 1, '!']
 }
 
 // The reader may insist on some of the two or three terms.

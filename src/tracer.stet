@@ -84,31 +84,33 @@ fn find_lengths(setup: Setup, bytes: [u8]) -> Views {
   relevant = relevance.of(setup.reader)
   if not relevant.is_watched.has(true) { return [Lengths([], bytes)] }
   code = compiled.compile(setup.reader, watched: relevant.is_watched)
-  var found = List<Lengths>(), needed = 1, room: Size = max_lengths
-  for index, view in origin.views {
-    if index >= needed { break }
+  var found = List<Lengths>(), most_factors = 1, most_terms = 1, room: Size = max_lengths
+  for view in origin.views {
+    if not view.is_needed(most_factors, most_terms) { continue }
     var length_finder = Finder(setup.reader, relevant, bytes, view)
-    in_view = find_in_view(code, bytes, setup.max_steps, room * 3 / 4, edit length_finder)
+    (in_view, terms) = find_in_view(code, bytes, setup.max_steps, room * 3 / 4, edit length_finder)
     if not found.has(in_view) {
       room -= in_view.count()
       found.push(in_view)
     }
 
-    needed = max(needed, length_finder.views_needed)
+    most_factors = max(most_factors, length_finder.most_factors)
+    most_terms = max(most_terms, terms)
   }
 
   found
 }
 
+// Also returns the most fields that were added up to make a length.
 fn find_in_view(
   code: Code,
   bytes: [u8],
   max_steps: Steps,
   max_count: Size,
   edit length_finder: Finder,
-) -> Lengths {
+) -> (Lengths, Size) {
   require bytes.size <= input.max_size
-  claim result.count() <= max_count
+  claim result.0.count() <= max_count
 
   var running = Machine(code.reader)
 
@@ -138,5 +140,6 @@ fn find_in_view(
     (_, edit batch) => notebook.study(batch),
   )
 
-  notebook.finish()
+  most_terms = notebook.most_terms
+  (notebook.finish(), most_terms)
 }
