@@ -55,6 +55,8 @@
 - A varint has up to four bytes. `trace` calls one with its high digits first `(big-endian varint)`.
 - A length that the reader shifts right by a constant keeps the bits that are shifted out, and `trace` lists
   all of the word. If the reader only rounds it up to whole words, then it's a plain length.
+- If the reader takes a start from an end, or counts from one up to the other, the end also counts all that
+  the start does.
 - A message about the reader quotes at most 80 characters of a word or a line, and then `...` if there
   was more. That goes for the lines of a fault too.
 - A field that's only compared with other fields, none of them a length, is no length.

@@ -52,6 +52,9 @@ type LoopTest {
   unit: u32 = 0,
 } where unit == 0 or limit.is_field()
 
+// The field at this place has counted the bytes from start to end, which may be none.
+data Use { place: u32, start: u32, end: u32 }
+
 pub type Notebook {
   bytes: [u8],
 
@@ -59,9 +62,7 @@ pub type Notebook {
   loop_tests: List<List<LoopTest>> = [],
   loop_test_count: Size = 0,
   has_all_loops: Bool = true,
-
-  // The fields that have lately been used as lengths, even of no bytes.
-  uses: List<u32?>,
+  uses: List<Use?>,
   found: Collector,
 
   // The most fields that have been added up to make a length.
@@ -93,7 +94,8 @@ pub fn Notebook.study(edit self, batch: [Clue]) {
     if clue.kind is :size | :offset { @most_terms = max(@most_terms, source.term_count()) }
     match clue.kind {
       :size => if whole_unit(source.scale) is some(unit) {
-        @note(source, clue.position, clue.position + clue.number, unit)
+        end = clue.position + clue.number
+        @note(source, @first_counted(source, none, clue.position, end, unit), end, unit)
       }
       :offset => @note_end(source, clue.number, 0)
       :bound => @note_end(source, clue.number, source.field().span().end)
@@ -159,11 +161,15 @@ inline fn Notebook.follow_loop(edit self, clue: Clue) {
     unit = whole_unit(F64(position - last.position) * limit.scale / F64(last.gap - gap)) else 0
   }
 
-  items_start = if unit == last.unit { last.items_start } else { last.position }
+  var items_start = last.items_start
   if unit != last.unit {
     @note_items(last)
     if unit > 0 {
-      @note_use(limit)
+      end = last.position
+        + (F64(last.gap) / limit.scale * F64(unit)).to_int_clamped(0, input.max_size)
+      counter = if cursor == last.cursor { cursor } else { none }
+      items_start = @first_counted(limit, counter, last.position, end, unit)
+      @note_use(limit, items_start, position)
       @most_terms = max(@most_terms, limit.term_count())
     }
   }
@@ -181,12 +187,39 @@ inline fn Notebook.is_progress(self, before: Field?, after: Field?) -> Bool {
 
 inline fn Notebook.is_zero(self, cursor: Field) -> Bool { @value_of(origin.of_field(cursor)) == 0 }
 
-inline fn Notebook.is_used(self, cursor: Field) -> Bool {
-  @uses.get(cursor.at % max_uses) == some(some(cursor.at))
+inline fn Notebook.is_used(self, cursor: Field) -> Bool { @use_of(cursor.place()) is not none }
+
+inline fn Notebook.use_of(self, place: u32) -> Use? {
+  if @uses.get(place % max_uses) is some(some(use)) and use.place == place { use } else { none }
 }
 
-inline fn Notebook.note_use(edit self, source: Origin) {
-  if edit @uses.get(source.at() % max_uses) is some(use) { use = source.at() }
+inline fn Notebook.note_use(edit self, source: Origin, start: u32, end: u32) {
+  proved require source.is_field()
+
+  place = source.field().place()
+  if edit @uses.get(place % max_uses) is some(use) { use = Use { place, start, end } }
+}
+
+// The reader is passing from `start` to `end`. If the field is an end, then it also counts all that
+// its start does. That start has been taken from it, or else is the counter that runs up to it.
+inline fn Notebook.first_counted(
+  self,
+  source: Origin,
+  counter: Field?,
+  start: u32,
+  end: Int,
+  unit: Unit,
+) -> u32 {
+  proved require source.is_field()
+
+  if not source.is_difference() and counter is none { return start }
+  place = (source.start_place() else counter?.place()) else {
+    is_offset = @value_of(source)?.checked_mul(unit) == end
+    return if is_offset { start % unit } else { start }
+  }
+
+  use = @use_of(place) else return start
+  if use.start <= use.end <= start { use.start + (start - use.start) % unit } else { start }
 }
 
 inline fn Notebook.has_test(self, address: u32, depth: u16) -> Bool {
@@ -217,8 +250,8 @@ inline fn Notebook.note_items(edit self, last: LoopTest) {
 }
 
 inline fn Notebook.note(edit self, source: Origin, start: Size, end: Int, unit: Unit) {
-  @note_use(source)
-  end_in_file = min(end, @bytes.size)
+  end_in_file = end.clamp(0, @bytes.size)
+  @note_use(source, u32(min(start, end_in_file)), u32(end_in_file))
   if start >= end_in_file { return }
   length = Length { field: source.field(), start: u32(start), end: u32(end_in_file), unit }
   @found.add(if source.is_rounded() { length.unshifted() } else { length })

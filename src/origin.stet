@@ -34,7 +34,15 @@ const long_sum_flag = 1 << 11
 // The reader has gone to this position, and may keep it as its own count of where it is.
 const sought_flag = 1 << 17
 
-const field_flags = product_flag | rounded_flag | sum_flag | long_sum_flag | sought_flag
+// If the field is an end, these bits say what start has been taken from it: a position, or a field
+// that's this far from it, plus the bias.
+const start_shift = 18
+const start_mask = 0x3fff
+const start_is_position = 1
+const start_bias = 0x2000
+
+const field_flags =
+  product_flag | rounded_flag | sum_flag | long_sum_flag | sought_flag | (start_mask << start_shift)
 
 pub const other = Origin { key: 0 }
 
@@ -65,6 +73,24 @@ pub inline fn Origin.as_sought(self) -> Origin { @with_flags(sought_flag) }
 // Returns how many fields have been added up, counting no further than three.
 pub inline fn Origin.term_count(self) -> Size {
   if @key & long_sum_flag != 0 { 3 } else if @key & sum_flag != 0 { 2 } else { 1 }
+}
+
+inline fn Origin.start_code(self) -> Int { Int((@key >> start_shift) & start_mask) }
+
+pub inline fn Origin.is_difference(self) -> Bool { @start_code() != 0 }
+
+// Returns the place of the field that has been taken from this one.
+pub fn Origin.start_place(self) -> u32? {
+  proved require @is_field()
+
+  if @start_code() <= start_is_position { return none }
+  u32.of(@field().place() + @start_code() - start_bias)
+}
+
+inline fn Origin.with_start(self, code: u64) -> Origin {
+  Origin { key: @key & ~u64(start_mask << start_shift), scale: @scale }.with_flags(
+    (code & start_mask) << start_shift
+  )
 }
 
 fn Origin.as_product(self) -> Origin { @with_flags(product_flag) }
@@ -144,13 +170,24 @@ pub inline fn of_result(op: Op, a: Value, b: Value, bytes: [u8], view: View) -> 
     :bit_and if b.origin.is_other() => a.origin.masked(b.number)
     :bit_and if a.origin.is_other() => b.origin.masked(a.number)
     :bit_or | :bit_and => sum(a.origin, b.origin)
-    :subtract => if b.origin.is_field() and not a.origin.is_field() { other } else { a.origin }
+    :subtract => difference(a.origin, b.origin)
     :multiply => product(a, b, view)
     :divide if b.number > 0 => a.origin.times(1.0 / F64(b.number))
     :shift_left if b.number < 32 => a.origin.times(F64(1 << Int(b.number)))
     :shift_right if b.number < 32 => if a.origin.is_field() { shifted(a, b, bytes) } else { other }
     else => other
   }
+}
+
+inline fn difference(end: Origin, start: Origin) -> Origin {
+  if not end.is_field() {
+    return if start.is_field() { other } else { end }
+  }
+
+  if start.is_position() { return end.with_start(start_is_position) }
+  if not are_two_fields(end, start) { return end }
+  code = Int(start.field().place()) - end.field().place() + start_bias
+  if start_is_position < code <= start_mask { end.with_start(u64(code)) } else { end }
 }
 
 fn shifted(a: Value, count: Value, bytes: [u8]) -> Origin {

@@ -53,7 +53,7 @@ test "a field outweighs a position, unless it's taken away" {
   expect result_of(:add, of_position(9), byte_at(0)) == byte_at(0)
   expect result_of(:add, other, of_position(9)) == of_position(9)
   expect result_of(:subtract, of_position(9), of_position(4)) == of_position(9)
-  expect result_of(:subtract, byte_at(0), byte_at(1)) == byte_at(0)
+  expect result_of(:subtract, byte_at(0), byte_at(1)) == byte_at(0).with_start(start_bias + 1)
   expect result_of(:subtract, of_position(9), byte_at(0)) == other
 }
 
@@ -85,6 +85,11 @@ fn packed(plain: plain_origin.Origin) -> Origin {
       .with_flags(if one.is_rounded { rounded_flag } else { 0 })
       .with_flags(if one.term_count >= 2 { sum_flag } else { 0 })
       .with_flags(if one.term_count >= 3 { long_sum_flag } else { 0 })
+      .with_start(match one.less {
+        none => 0
+        some(:position) => start_is_position
+        some(:field_at(place)) => u64(start_bias + place - one.field.place())
+      })
   }
 }
 

@@ -11,7 +11,10 @@ pub data Scaled {
   is_rounded: Bool = false,
   is_sought: Bool = false,
   term_count: Int = 1,
+  less: Start? = none,
 }
+
+pub type Start = position | field_at(u32)
 
 pub type Origin =
   | other
@@ -38,6 +41,14 @@ pub fn of_result(op: Op, a: Value, b: Value, bytes: [u8], view: View) -> Origin 
     }
     :bit_and if b.origin is :field(_) and a.origin.is_nothing() => of_result(op, b, a, bytes, view)
     :bit_or | :bit_and => sum(a.origin, b.origin)
+    :subtract if a.origin is :field(x) and b.origin is :position(_) =>
+      :field(Scaled { ..x, less: :position })
+    :subtract
+        if a.origin is :field(x)
+          and b.origin is :field(y)
+          and Int(y.field.place()) - x.field.place() is -8190..=-1 | 1..=8191 => {
+      :field(Scaled { ..x, less: :field_at(y.field.place()) })
+    }
     :subtract => if b.origin is :field(_) and a.origin is not :field(_) { :other } else { a.origin }
     :multiply
       if a.origin is not :field(_)

@@ -37,7 +37,7 @@ type Tracer {
 
   // For each instruction and depth of calls, the last time that it compared a field.
   loop_tests: List<List<LoopTest?>>,
-  used: Set<u32> = Set(),
+  used: Map<u32, (Int, Int)> = Map(),
   found: List<Length> = [],
 }
 
@@ -172,7 +172,21 @@ fn Tracer.site_of(edit self, state: Machine) -> Mark {
 
 // The reader is about to copy, skip or ask for this many bytes.
 fn Tracer.note_size(edit self, start: Size, size: Value) {
-  if size.origin is :field(source) { @note(source, start, start + size.number, source.scale) }
+  if size.origin is :field(source) and whole_unit(source.scale) is some(unit) {
+    end = start + size.number
+    @note(source, @first_counted(source, start, end, unit), end, source.scale)
+  }
+}
+
+// An end also counts all that its start does.
+fn Tracer.first_counted(self, source: Scaled, start: Size, end: Int, unit: Int) -> Size {
+  earliest = match source.less {
+    some(:position) if i128(source.field.value_in(@bytes)) * unit == end => 0
+    some(:field_at(place)) if @used.get(place) is some((first, last)) and last <= start => first
+    else => start
+  }
+
+  start - (start - earliest) / unit * unit
 }
 
 // A field has been turned into the position `end`, so it counts the bytes that lead up to there.
@@ -223,7 +237,7 @@ fn Tracer.follow_loop(edit self, state: Machine, source: Scaled, cursor: Field?,
     others = [last.cursor, cursor].filter_map(one => one)
     is_progress = cursor is none
       or cursor == last.cursor
-      or others.any(one => @used.has(one.at))
+      or others.any(one => @used.has(one.place()))
       or others.all(one => one.value_in(@bytes) == 0)
     if last.limit.field == source.field
         and now.position > last.position
@@ -231,11 +245,16 @@ fn Tracer.follow_loop(edit self, state: Machine, source: Scaled, cursor: Field?,
         and is_progress {
       bytes_per_unit = F64(now.position - last.position) * source.scale / F64(last.gap - gap)
       if whole_unit(bytes_per_unit) is some(unit) {
-        @used.add(source.field.at)
         now.items = if last.items?.unit == unit {
           last.items
         } else {
-          Items { start: last.position, unit }
+          counter = if cursor == last.cursor { cursor } else { none }
+          less = source.less else counter.map(one => plain_origin.Start.field_at(one.place()))
+          left = (F64(last.gap) / source.scale * F64(unit)).to_int_clamped(0, u32.max_value())
+          start =
+            @first_counted(Scaled { ..source, less }, last.position, last.position + left, unit)
+          @used[source.field.place()] = (start, now.position)
+          Items { start, unit }
         }
       }
     }
@@ -254,8 +273,8 @@ fn Tracer.note_items(edit self, last: LoopTest) {
 
 fn Tracer.note(edit self, source: Scaled, start: Size, end: Int, bytes_per_unit: F64) {
   unit = whole_unit(bytes_per_unit) else return
-  @used.add(source.field.at)
-  end_in_file = min(end, @bytes.size)
+  end_in_file = end.clamp(0, @bytes.size)
+  @used[source.field.place()] = (min(start, end_in_file), end_in_file)
   if start >= end_in_file { return }
   length = Length { field: source.field, start: u32(start), end: u32(end_in_file), unit }
   @found.push(if source.is_rounded { length.unshifted() } else { length })
