@@ -621,3 +621,39 @@ test "a start and an end are lowered together" with scenarios {
       == ["length 0-3 (little-endian) counts 0-307", "length 4-7 (little-endian) counts 0-367"]
   })
 }
+
+test "a length that's stored twice is lowered in both places" with scenarios {
+  reader = "memory 16 | jshort 4, no | read32 r2 | jshort r2+8, no | mov r5, r2"
+    + " | byte: jeq r5, 0, end | read8 r7 | mul r6, r6, 31 | add r6, r6, r7 | sub r5, r5, 1"
+    + " | jmp byte | end: read32 r3 | jne r3, r6, no | read32 r3 | jne r3, r2, no | seek 4"
+    + " | copy 0, r2 | no: halt"
+  text = "invoice 1029, overdue since spring, do not share".repeat(each(1, 10))
+  var hash = u32(0)
+  for byte in text.bytes { hash = hash *% 31 +% byte }
+  (size, end) = (u32(text.size).le_bytes(), text.size + 11)
+  sent = concat([size, text, hash.le_bytes(), size])
+  with_tool(() => {
+    expect small_file(reader, sent, "store outside memory\n  at line 17: copy 0, r2").size == 29
+    expect fields_traced() == [
+      "length 0-3 (little-endian) counts 4-{end}",
+      "length {end - 3}-{end} (little-endian) counts 4-{end}",
+      "checksum {end - 7}-{end - 4} (little-endian) checked at line 13",
+    ]
+  })
+}
+
+test "a sum that's stored twice is recomputed in both places" with scenarios {
+  reader = "memory 16 | jshort 3, no | read8 r2 | read16 r3 | jshort r2+2, no | {add_text}"
+    + " | end: jne r6, r3, no | read16 r4 | jne r4, r3, no | seek 3 | copy 0, r2 | no: halt"
+  (sent, fault) =
+    (concat([[49, 0, 17], overdue, [0, 17]]), "store outside memory\n  at line 16: copy 0, r2")
+  with_tool(() => {
+    expect blanked_file(reader, sent, fault, "--blank 120", "5 of 22")
+      == concat([[17, 0xf8, 7], "x".repeat(17), [0xf8, 7]])
+    expect fields_traced() == [
+      "length 0 counts 3-53",
+      "checksum 1-2 (little-endian) checked at line 12",
+      "checksum 52-53 (little-endian) checked at line 14",
+    ]
+  })
+}
