@@ -5,6 +5,7 @@ import ./lengths
 import ./plain_checksums
 import ./plain_reducer
 import ./random_boxes
+import ./random_copies
 import ./random_fields
 import ./random_readers { random_bytes, random_setup }
 import ./reducer
@@ -183,4 +184,22 @@ test "however a length and a sum are moved about, they're found, and the text is
   expect notes.sums.all.map(one => one.field) == [sum.at(size.width + gap)]
   expect lengths.in_order_of_start(notes.views).map(one => one.field) == [size.at(0)]
   expect checked_blanking(setup, sent, 'x') == wanted
+}
+
+test "however a length and a sum are copied, all of the copies are kept in step" (seed: u32) {
+  set_time_limit(120s)
+  var rng = random.new(seed)
+  format = random_copies.format(edit rng)
+  sent = ["ab", "", "cdef", "do not share"][rng.below(4)..].flat_map(text => format.record(text))
+  expect checked_blanking(format.setup, sent, 'x') == format.record("xxxxx")
+}
+
+// The copies are right for a shorter text, which the cuts may pass through.
+test "a copy that the reader finds unequal stays as it was" (seed: u32) {
+  set_time_limit(120s)
+  var rng = random.new(seed)
+  format = random_copies.format(edit rng, is_lenient: true)
+  copied = "a".repeat(6 + rng.below(4))
+  sent = format.record(copied + "a".repeat(1 + rng.below(9)), copied)
+  expect reducer.reduce(format.setup, sent).bytes == format.record("aaaaa", copied)
 }

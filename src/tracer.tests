@@ -1,5 +1,7 @@
+import random
 import ./helpers { Piece, generated_reader, setup_of, small_bytes }
 import ./plain_tracer
+import ./random_copies
 import ./random_readers { random_bytes, random_setup }
 
 fn Notes.all_marks(self) -> List<u16> { List.filled_by(@marks.size(), at => u16(@marks.at(at))) }
@@ -168,4 +170,13 @@ test "the notes say so if there are too many comparisons to follow" {
   down = "read8 r1 | skip 0 | down: add r2, r2, 1 | jeq r2, 256, deep | call down | deep:"
   notes = trace(setup_of("{down} {"jeq r1, 0, end |".repeat(count)} end:"), [1])
   expect notes.views[0].is_complete == (count == 4000)
+}
+
+test "each copy is listed with the lengths or the checksums, and nothing else is" (seed: u32) {
+  var rng = random.new(seed)
+  (format, text) = (random_copies.format(edit rng), "do not share")
+  notes = trace(format.setup, format.record(text))
+  expect notes.sums.all.map(one => one.field) == format.places(text, is_sum: true)
+  expect lengths.in_order_of_start(notes.views).map(one => one.field)
+    == format.places(text, is_sum: false)
 }
