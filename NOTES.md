@@ -76,6 +76,11 @@
   together again. If the reader loads, stores or masks just some whole bytes of a read, those are the field.
 - A field that one comparison finds right and another wrong is a checksum. It's set to what the line that
   found it right works out.
+- A field that's no length or checksum itself, and that a `jeq` or `jne` finds equal to one, is its copy,
+  whatever its width or encoding. So is a copy of a copy. `trace` lists a length's copy as counting the same
+  bytes, and a checksum's with the line that found it equal.
+- A trace keeps the first 200,000 copies, and lists 500,000 lengths for them at most. Past that, it says that
+  some lengths or checksums were left out.
 - A cut is tried as it is, and then with the checksums that it spoils put right. Each keeps its width and
   encoding, with leading zeros for digits. A value that doesn't fit isn't written. If they never settle,
   the cut is only tried as it is.

@@ -32,6 +32,9 @@ pub type Checksums {
 
   // A span that has all of the fields that a site has ever found wrong.
   doubts: Map<Site, Span> = Map(),
+
+  // The comparisons that found two fields equal, which is where any copies are.
+  pub readonly equalities: Set<u32> = Set(),
 }
 
 // With these as the earlier ones, none are looked for.
@@ -76,6 +79,18 @@ fn Checksums.index_of(self, wanted: Field) -> Size? {
   if rank((try @all.get(index)).field) == rank(wanted) { index } else { none }
 }
 
+pub fn Checksums.has_field_in(self, span: Span) -> Bool { @count_outside(span) < @all.size }
+
+// This is only for listing copies along with the checksums.
+pub fn Checksums.add(edit self, more: [Checksum], is_complete: Bool) {
+  claim every one in @all { (old @all).has(one) or more.has(one) }
+
+  @is_complete = @is_complete and is_complete
+  if more.is_empty() { return }
+  @all.extend(more)
+  @all.sort_by(one => rank(one.field))
+}
+
 pub fn Checksums.count_outside(self, cut: Span) -> Size {
   near = @all[@first_near(cut)..]
   @all.size - near[..near.partition_point(one => one.field.at < cut.end)].count(
@@ -98,19 +113,14 @@ pub fn Checksums.follow(edit self, cut: Span) {
   for index in kept..@all.size {
     one = copy @all[index]
     if cut.overlaps(one.field.span()) { continue }
-    @all[kept] = Checksum { ..one, field: Field { ..one.field, at: u32(moved(one.field.at, cut)) } }
+    @all[kept] = Checksum { ..one, field: Field { ..one.field, at: u32(cut.moved(one.field.at)) } }
     kept += 1
   }
 
   @all.truncate(kept)
   for _, edit span in @doubts {
-    span = Span { start: moved(span.start, cut), end: moved(span.end, cut) }
+    span = Span { start: cut.moved(span.start), end: cut.moved(span.end) }
   }
-}
-
-// A position in the cut goes to where that was.
-fn moved(at: Size, cut: Span) -> Size {
-  if at < cut.end { min(at, cut.start) } else { at - cut.size() }
 }
 
 // If the bytes have been cut, `earlier` has what was known before. Then only its sites count, since
@@ -161,11 +171,12 @@ pub fn find(
     is_complete,
     sites: take seeker.sites,
     doubts: take seeker.doubts,
+    equalities: take seeker.equalities,
   }
 }
 
 // Returns the two registers of an instruction that could check a checksum, or else none.
-fn registers_compared(instruction: Instruction) -> List<Slot> {
+pub fn registers_compared(instruction: Instruction) -> List<Slot> {
   Instruction { op, a, b, .. } = instruction
   if may_check(op, a.slot, b.slot) { [a.slot, b.slot] } else { [] }
 }
@@ -193,6 +204,7 @@ type Seeker {
   chance_per_byte: Chance = collector.certain,
   sites: Set<Site>,
   doubts: Map<Site, Span>,
+  equalities: Set<u32> = Set(),
 }
   claim are_in(@found, @wanted.size)
 
@@ -202,6 +214,10 @@ Seeker is Watcher {
     if not may_check(op, entry.a.slot, entry.b.slot) { return }
     (a, b) = (@values.value(entry.a, registers), @values.value(entry.b, registers))
     address = u32(place.address)
+    if a.number == b.number and a.source.is_field() and b.source.is_field() and @earlier is none {
+      @note_equality(address, a, b)
+    }
+
     if @earlier is not none or b.source.may_be_worked_out() {
       @compare(Site { address, slot: entry.a.slot }, a, b)
     }
@@ -224,6 +240,10 @@ Seeker is Watcher {
   ) -> Bool {
     @values.see_passes(counted, passes, place, registers)
   }
+}
+
+fn Seeker.note_equality(edit self, address: u32, a: Value, b: Value) {
+  if sources.equal_fields(a, b, @bytes) is not none { @equalities.add(address) }
 }
 
 fn Seeker.compare(edit self, site: Site, stored: Value, worked: Value) {

@@ -137,6 +137,8 @@ inline fn Notebook.note_end(edit self, source: Origin, end: Int, earliest: Size)
 fn Notebook.note_agreement(edit self, size: Origin, count: Origin) {
   size_value = @value_of(size) else return
   count_value = @value_of(count) else return
+  is_copy = size_value == count_value and size.scale == count.scale
+  if is_copy { return }
   (size_field, count_field) = (size.field(), count.field())
   end = size_field.span().end + size_value
   bytes_per_item = count.scale / size.scale

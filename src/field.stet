@@ -34,6 +34,12 @@ pub inline fn Field.place(self) -> u32 {
   if @encoding is :little_endian { @at.saturating_add(@shift / 8) } else { @at }
 }
 
+// Whether any of the value's own bytes are in this span.
+pub fn Field.has_bits_in(self, span: Span) -> Bool {
+  end = @span().end - if @encoding is :big_endian { @shift / 8 } else { 0 }
+  max(Int(@place()), span.start) < min(end, span.end)
+}
+
 // Returns `count` of the digits, or as many as there are, from this one up.
 pub fn Field.part(self, first: Size, count: Size) -> Field? {
   width = try Width.of(min(count, @width - first))
@@ -82,12 +88,12 @@ fn Field.value_by_digits(self, bytes: [u8]) -> Int {
   value
 }
 
-// Returns the patches that give the field a lower value. It keeps its width, so a varint may end up
+// Returns the patches that give the field another value. It keeps its width, so a varint may end up
 // longer than it needs to be, and decimal digits may begin with zeros. The bits that are shifted
 // out stay as they were.
-pub fn Field.lower_to(self, value: Int, bytes: [u8]) -> List<Patch> {
-  require @span().end <= bytes.size, 0 <= value <= @value_in(bytes)
-  claim every patch in result { patch.at < bytes.size }
+pub fn Field.change_to(self, value: Int, bytes: [u8]) -> List<Patch> {
+  require @span().end <= bytes.size, 0 <= value < 1 << 32
+  claim every patch in result { patch.at < bytes.size and @at <= patch.at < @at + @width }
 
   var patches = List<Patch>(), rest = (value << @shift) + @stored_in(bytes) % (1 << Int(@shift))
   for digit in 0..Int(@width) {

@@ -4,11 +4,11 @@ test "each encoding, worked by hand" {
   expect Field { at: 1, width: 2, encoding: :big_endian }.value_in(bytes) == 0x8102
   varint = Field { at: 1, width: 2, encoding: :varint }
   expect varint.value_in(bytes) == 257
-  expect varint.lower_to(1, bytes) == [Patch { at: 2, byte: 0 }]
-  expect varint.lower_to(256, bytes) == [Patch { at: 1, byte: 0x80 }]
+  expect varint.change_to(1, bytes) == [Patch { at: 2, byte: 0 }]
+  expect varint.change_to(256, bytes) == [Patch { at: 1, byte: 0x80 }]
   digits = Field { at: 0, width: 3, encoding: :decimal }
   expect digits.value_in("120") == 120
-  expect digits.lower_to(29, "120") == [Patch { at: 2, byte: '9' }, Patch { at: 0, byte: '0' }]
+  expect digits.change_to(29, "120") == [Patch { at: 2, byte: '9' }, Patch { at: 0, byte: '0' }]
   expect Field { ..digits, width: 10 }.value_in("4294967301") == 5
 }
 
@@ -21,7 +21,7 @@ test "a lowered field reads back, and no other byte changes" (
   field = Field { at: 1, width, encoding }
   value = Int(number) % (field.value_in(original) + 1)
   var bytes = original
-  for patch in field.lower_to(value, original) {
+  for patch in field.change_to(value, original) {
     expect 1 <= patch.at <= width
     bytes[patch.at] = patch.byte
   }
@@ -32,7 +32,7 @@ test "a lowered field reads back, and no other byte changes" (
 test "a shifted field keeps its low bits" {
   high = Field { at: 0, width: 2, shift: 3 }
   expect high.value_in([0x0d, 1]) == 33
-  expect high.lower_to(2, [0x0d, 1]) == [Patch { at: 0, byte: 0x15 }, Patch { at: 1, byte: 0 }]
+  expect high.change_to(2, [0x0d, 1]) == [Patch { at: 0, byte: 0x15 }, Patch { at: 1, byte: 0 }]
 }
 
 test "a field that's set reads back just if it can hold the value" (width: Width, number: u32) {

@@ -13,6 +13,11 @@ pub spec fn Span.is_cut_of(self, file_size: Int) -> Bool { @start < @end <= file
 
 pub fn Span.overlaps(self, other: Span) -> Bool { max(@start, other.start) < min(@end, other.end) }
 
+// Returns where a position is once this has been cut. One in the cut goes to where that was.
+pub fn Span.moved(self, at: Size) -> Size {
+  if at < @end { min(at, @start) } else { at - @size() }
+}
+
 pub fn Span.joined_with(self, other: Span) -> Span {
   Span { start: min(@start, other.start), end: max(@end, other.end) }
 }

@@ -113,10 +113,10 @@ fn Lengths.is_reused(self, source: Field) -> Bool {
   @reused.get(@reused.partition_point(one => one.place() < source.place())) == source
 }
 
-// What a trace finds in each of `origin.views`.
+// What a trace finds in each of `origin.views`. The `trace` command has one more, of copies.
 pub type Views = List<Lengths> where it.size <= max_views
 
-pub const max_views = origin.views.size
+pub const max_views = origin.views.size + 1
 
 // Returns the lengths that are in any of the views.
 pub fn in_order_of_start(take views: List<Lengths>) -> List<Length> {
@@ -138,6 +138,19 @@ pub fn in_order_of_start(take views: List<Lengths>) -> List<Length> {
 
 fn Lengths.has(self, length: Length) -> Bool {
   @all.get(@all.partition_point(one => one.rank() < length.rank())) == length
+}
+
+// Returns the lengths of the last field that has any of these bytes.
+pub fn Lengths.of_field_in(self, span: Span) -> [Length] {
+  var end = @all.partition_point(one => one.field.place() < span.end)
+  while end > 0 and Int(@all[end - 1].field.place()) + field.max_width > span.start {
+    last = @all[end - 1].field
+    start = @all[..end - 1].partition_point(one => one.field.place() < last.place())
+    if last.has_bits_in(span) or @all[start].field.has_bits_in(span) { return @all[start..end] }
+    end = start
+  }
+
+  @all[..0]
 }
 
 // Visits the lengths that the span has a whole unit of, in order of rank. There may be millions.
@@ -244,7 +257,7 @@ pub fn patches_for(adjustments: [Adjustment], bytes: [u8]) -> List<Patch> {
   for Adjustment { field, amount, .. } in adjustments {
     // A length is only a guess. It may count fewer bytes than were noted, as after `skip r1+4`.
     if field.span().end > bytes.size { continue }
-    patches.append(field.lower_to(max(field.value_in(bytes) - amount, 0), bytes))
+    patches.append(field.change_to(max(field.value_in(bytes) - amount, 0), bytes))
   }
 
   patches

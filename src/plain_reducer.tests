@@ -119,7 +119,7 @@ fn Search.try_cut(
 ) -> Bool {
   var bytes = copy @bytes
   for (length, amount) in amounts {
-    for patch in length.lower_to(max(length.value_in(@bytes) - amount, 0), @bytes) {
+    for patch in length.change_to(max(length.value_in(@bytes) - amount, 0), @bytes) {
       bytes[patch.at] = patch.byte
     }
   }

@@ -219,6 +219,10 @@ fn Tracer.compare(edit self, state: Machine, a: Value, b: Value) {
 // Notices a check such as `size == 2 + 4 * count`, which may be all that the reader does with the
 // size. Checksums are compared like this too, so the count's items have to fill the size's bytes.
 fn Tracer.note_agreement(edit self, size: Scaled, count: Scaled) {
+  if size.scale == count.scale and size.field.value_in(@bytes) == count.field.value_in(@bytes) {
+    return
+  }
+
   end = size.field.span().end + size.field.value_in(@bytes)
   bytes_per_item = count.scale / size.scale
   items_start = F64(end) - F64(count.field.value_in(@bytes)) * bytes_per_item

@@ -14,6 +14,9 @@ pub type Source {
   pub readonly end: u32,
   scale: F32 = 0.0,
   encoding: Encoding = :little_endian,
+
+  // Whether the field has lost bits to a mask, and hasn't been offset since.
+  is_masked: Bool = false,
 }
 
 // This is the source of a constant, a counter or a position.
@@ -54,9 +57,12 @@ pub inline fn of_result(op: Op, a: Value, b: Value) -> Source {
 // byte may be a digit, whose zero is taken off by `xor`.
 inline fn with_constant(op: Op, source: Source, constant: u32) -> Source? {
   match op {
-    :add | :subtract | :bit_or => source
+    :add | :subtract | :bit_or => Source { ..source, is_masked: source.is_masked and constant == 0 }
     :bit_xor if constant == 0 or source.size() == 1 => source
-    :bit_and => source.part(constant.trailing_zeros() / 8, 4 - constant.leading_zeros() / 8)
+    :bit_and => {
+      masked = Source { ..source, is_masked: source.is_masked or constant.leading_zeros() % 8 != 0 }
+      masked.part(constant.trailing_zeros() / 8, 4 - constant.leading_zeros() / 8)
+    }
     :multiply => if constant == 0 { nothing } else { source.times(F32(constant)) }
     :divide if constant > 0 => source.times(1.0 / F32(constant))
     :shift_left if constant < 32 => {
@@ -98,7 +104,8 @@ fn of_fields(op: Op, a: Source, b: Source) -> Source? {
         and low.suits(encoding)
         and high.suits(encoding)
         and high.scale == low.scale * F32(F64(encoding.radix).powi(low.size())) {
-      return Source { start: first.start, end: second.end, scale: low.scale, encoding }
+      is_masked = high.is_masked and encoding.is_binary()
+      return Source { start: first.start, end: second.end, scale: low.scale, encoding, is_masked }
     }
   }
 
@@ -158,6 +165,32 @@ pub fn Value.field_in(self, bytes: [u8]) -> Field? {
   if found.value_in(bytes) == @number { return found }
   is_digit = found.width == 1 and bytes[found.at].to_digit(10) == Int(@number)
   if is_digit { Field { ..found, encoding: :decimal } } else { none }
+}
+
+// Takes two equal values, and returns their fields if that shows those to be equal too. Either
+// each value is its field's, or both have been offset or scaled alike.
+pub fn equal_fields(a: Value, b: Value, bytes: [u8]) -> (Field, Field)? {
+  if a.bits_in(bytes) is some(first) and b.bits_in(bytes) is some(second) { return (first, second) }
+  (first, second) = (try a.source.field_in(bytes), try b.source.field_in(bytes))
+  is_alike = a.source.scale == b.source.scale and first.value_in(bytes) == second.value_in(bytes)
+  if is_alike { (first, second) } else { none }
+}
+
+// Returns the field, of any kind, that has this value once any shift or mask has been applied.
+fn Value.bits_in(self, bytes: [u8]) -> Field? {
+  whole = try @source.field_in(bytes)
+  divisor = u32(try (1.0 / F64(@source.scale)).to_int(1, 1 << 31))
+  if divisor.count_ones() != 1 { return none }
+  high = Field { ..whole, shift: try field.Shift.of(divisor.trailing_zeros()) }
+  missing = u32(high.value_in(bytes)) ^ @number
+  has_lost_flags = @source.is_masked and missing.trailing_zeros() + @number.leading_zeros() >= 32
+  if missing == 0 {
+    high
+  } else if has_lost_flags {
+    @field_in(bytes) else high
+  } else {
+    @field_in(bytes)
+  }
 }
 
 // Whether it's more than one field, and has two or more bytes besides these.

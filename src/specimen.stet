@@ -4,6 +4,7 @@ import parallel
 import ./borders
 import ./checksums { Checksums }
 import ./compiled { Code }
+import ./copies { Copies }
 import ./crash { Crash, Run, Setup }
 import ./goals { Goal }
 import ./input { Change, Input, Span }
@@ -66,7 +67,7 @@ pub fn start(
   }
 
   earlier: Checksums? = if leaves_checksums { Checksums() } else { none }
-  var (notes, saved) = tracer.trace_with_snapshots(setup, bytes, earlier)
+  var (notes, saved) = tracer.trace_with_snapshots(setup, bytes, earlier, Copies())
   run = notes.run
   :crashed(crash) = run.ending else fail NoCrash { run }
   code = compiled.compile(setup.reader)
@@ -81,7 +82,7 @@ pub fn Specimen.trace(edit self) -> Notes {
   claim @is_like(old self) and result.marks.size() == @bytes.size
 
   earlier = if take @sums.take() is some(known) { known.into_checksums() } else { Checksums() }
-  var (notes, saved) = tracer.trace_with_snapshots(@setup, @bytes, earlier)
+  var (notes, saved) = tracer.trace_with_snapshots(@setup, @bytes, earlier, Copies())
   @take_checksums(edit notes)
   @help.saved = saved
   @help.may_survey = true

@@ -4,6 +4,7 @@ import ./borders { Borders }
 import ./checksums { Checksums }
 import ./clues { Clue, Notebook }
 import ./compiled { Code }
+import ./copies { Copies }
 import ./crash { Run, Setup }
 import ./finder { Finder }
 import ./input { Input }
@@ -29,11 +30,13 @@ pub data Notes {
   marks: Marks,
   views: Views,
   sums: Checksums,
+  copied: Copies,
 
   // A search adds these, if there are checksums.
   borders: Borders = Borders(),
 }
 
+// Copies are listed with the lengths and the checksums.
 pub fn trace(setup: Setup, bytes: [u8]) -> Notes {
   require bytes.size <= input.max_size
   claim never panics
@@ -41,7 +44,11 @@ pub fn trace(setup: Setup, bytes: [u8]) -> Notes {
   claim result.run.tells_of(setup.end_on(bytes), setup.caller_count)
   claim checksums.are_in(result.sums.all, setup.reader.code.size)
 
-  trace_with_snapshots(setup, bytes, earlier: none).0
+  var notes = trace_with_snapshots(setup, bytes, earlier: none, earlier_copies: none).0
+  if notes.copied.all.is_empty() { return notes }
+  notes.views.push(notes.copied.as_lengths(notes.views, bytes))
+  notes.sums.add(notes.copied.as_checksums(notes.sums), notes.copied.has_all_checksums)
+  notes
 }
 
 // The marks, the lengths and the checksums don't depend on each other, so each has a run and a core
@@ -50,11 +57,14 @@ pub fn trace_with_snapshots(
   setup: Setup,
   bytes: [u8],
   earlier: read Checksums?,
+  earlier_copies: read Copies?,
 ) -> (Notes, Snapshots) {
   require bytes.size <= input.max_size
   claim result.0.run.tells_of(setup.end_on(bytes), setup.caller_count)
   claim result.1.are_of(setup.reader, bytes) and result.0.marks.size() == bytes.size
   claim checksums.are_in(result.0.sums.all, setup.reader.code.size)
+  claim copies.are_in(result.0.copied.all, setup.reader.code.size)
+  claim result.0.views.size <= origin.views.size
 
   (found, ((run, marked, saved), sums)) = parallel.both_complete(
     () => find_lengths(setup, bytes),
@@ -64,7 +74,8 @@ pub fn trace_with_snapshots(
     ),
   )
 
-  (Notes { run, marks: marked, views: found, sums }, saved)
+  copied = copies.find(setup, bytes, found, sums, earlier_copies)
+  (Notes { run, marks: marked, views: found, sums, copied }, saved)
 }
 
 fn mark_reads(setup: Setup, bytes: [u8]) -> (Run, Marks, Snapshots) {
@@ -80,6 +91,7 @@ fn mark_reads(setup: Setup, bytes: [u8]) -> (Run, Marks, Snapshots) {
 
 fn find_lengths(setup: Setup, bytes: [u8]) -> Views {
   require bytes.size <= input.max_size
+  claim result.size <= origin.views.size
 
   relevant = relevance.of(setup.reader)
   if not relevant.is_watched.has(true) { return [Lengths([], bytes)] }

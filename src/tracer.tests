@@ -7,7 +7,7 @@ import ./random_readers { random_bytes, random_setup }
 fn Notes.all_marks(self) -> List<u16> { List.filled_by(@marks.size(), at => u16(@marks.at(at))) }
 
 fn check_against_plain(setup: Setup, bytes: [u8]) {
-  notes = trace(setup, bytes)
+  notes = trace_with_snapshots(setup, bytes, none, none).0
   plain = plain_tracer.trace(setup, bytes)
   expect notes.run == plain.run
   expect notes.all_marks() == plain.marks

@@ -1,0 +1,302 @@
+// Finds the fields that only repeat a length or a checksum, and keeps them in step with it.
+import ./checksums { Checksum, Checksums }
+import ./compiled { Entry }
+import ./crash { Setup }
+import ./field { Field }
+import ./follower { Follower }
+import ./input { Change, Input, Patch, Span }
+import ./lengths { Length, Lengths }
+import ./loops { CountedLoop }
+import ./machine { Machine }
+import ./program { Op, Register, Registers, Slot }
+import ./sources { Value }
+import ./watcher { Place, Watcher }
+
+// The first that the reader compares are kept. They take about 15 MB while they're being found.
+const max_copies = 200_000
+
+// The most that one change writes, and the most lengths that are listed for all of them.
+const max_written = 1 << 14
+const max_listed = 500_000
+
+// A copy of a copy may take another run to find, if the reader compares it first.
+const max_runs = 4
+
+// The original overlaps a length or a checksum, even if the field was compared with another copy.
+// The address is that of the comparison.
+pub data Duplicate { field: Field, original: Field, address: u32 }
+
+pub type Copies {
+  // These are in order of their originals.
+  pub readonly all: List<Duplicate> = [],
+  pub readonly has_all_lengths: Bool = true,
+  pub readonly has_all_checksums: Bool = true,
+
+  // The comparisons that have found a copy, and a span that has all that each has found unequal.
+  sites: Set<u32> = Set(),
+  doubts: Map<u32, Span> = Map(),
+}
+
+// With these as the earlier ones, none are looked for.
+pub fn Copies.new() -> Copies { Copies {} }
+
+pub spec fn Copies.has_byte(self, at: Int) -> Bool {
+  any one in @all { one.field.at <= at < one.field.at + one.field.width }
+}
+
+pub spec fn are_in(found: [Duplicate], line_count: Int) -> Bool {
+  every one in found { one.address < line_count }
+}
+
+fn Copies.first_near(self, at: Size) -> Size {
+  claim result <= @all.size
+
+  @all.partition_point(one => Int(one.original.at) + field.max_width <= at)
+}
+
+// Whether a field has a copy, and if an address is given, one that's compared there.
+pub fn Copies.has_one_of(self, stored: Field, address: u32? = none) -> Bool {
+  for one in @all[@first_near(stored.at)..] {
+    if one.original.at >= stored.span().end { break }
+    if one.original.span().overlaps(stored.span()) and (address else one.address) == one.address {
+      return true
+    }
+  }
+
+  false
+}
+
+// The copies that any one change writes have no more bytes than this.
+pub fn Copies.max_patches(self) -> u32 {
+  claim result <= max_written * field.max_width
+
+  u32(min(@all.size, max_written) * (@all.max_by(one => one.field.width)?.field.width else 0))
+}
+
+// Returns the patches that change each copy by as much as these change its original. It leaves out
+// those for which either field `is_left`, and those that can't hold their new value.
+pub fn Copies.patches_for(
+  self,
+  patches: [Patch],
+  bytes: [u8],
+  is_left: fn(Span) -> Bool,
+) -> List<Patch> {
+  require bytes.size <= input.max_size
+  claim every patch in result { patch.at < bytes.size and @has_byte(patch.at) }
+
+  if @all.is_empty() { return [] }
+  change = Change(Span { start: bytes.size, end: bytes.size }, patches)
+  changed = Input.changed(bytes, change)
+  var more = List<Patch>(), next: Size = 0, written = 0
+  for patch in change.patches {
+    for one in @all[max(next, @first_near(patch.at))..] {
+      if one.original.at > patch.at or written >= max_written { break }
+      if is_left(one.field.span()) or is_left(one.original.span()) { continue }
+      more.append(one.patches_for(changed, bytes) else continue)
+      written += 1
+    }
+
+    next = @all.partition_point(one => one.original.at <= patch.at)
+  }
+
+  more
+}
+
+fn Duplicate.patches_for(self, changed: Input, bytes: [u8]) -> List<Patch>? {
+  claim if result is some(patches) {
+    every patch in patches {
+      patch.at < bytes.size and @field.at <= patch.at < @field.span().end
+    }
+  }
+
+  if max(@field.span().end, @original.span().end) > min(bytes.size, changed.size()) { return none }
+  var digits = [u8(0); field.max_width]
+  changed.copy_to(@original.at, edit digits[..@original.width])
+  rise = Field { ..@original, at: 0 }.value_in(digits) - @original.value_in(bytes)
+  value = try u32.of(@field.value_in(bytes) + rise)
+  if rise != 0 and @field.can_hold(value) { @field.change_to(value, bytes) } else { none }
+}
+
+// Call this when a cut is made.
+pub fn Copies.follow(edit self, cut: Span) {
+  @all.retain(one => not cut.overlaps(one.field.span()) and not cut.overlaps(one.original.span()))
+  for edit one in @all {
+    one.field.at = u32(cut.moved(one.field.at))
+    one.original.at = u32(cut.moved(one.original.at))
+  }
+
+  for _, edit span in @doubts {
+    span = Span { start: cut.moved(span.start), end: cut.moved(span.end) }
+  }
+}
+
+// Each copy of a length counts what that does.
+pub fn Copies.as_lengths(self, views: [Lengths], bytes: [u8]) -> Lengths {
+  var listed = List<Length>(), is_complete = @has_all_lengths
+  for one in @all.sorted_by(one => one.field.at) {
+    for view in views {
+      counted = view.of_field_in(one.original.span())
+      if counted.is_empty() { continue }
+      if listed.size + counted.size > max_listed { is_complete = false }
+      for length in counted.first_items(max(max_listed - listed.size, 0)) {
+        listed.push(Length { ..length.unshifted(), field: Field { ..one.field, shift: 0 } })
+      }
+
+      break
+    }
+  }
+
+  Lengths(listed, bytes, is_complete)
+}
+
+pub fn Copies.as_checksums(self, sums: Checksums) -> List<Checksum> {
+  claim every listed in result {
+    any one in @all { one.address == listed.address }
+  }
+
+  @all
+    .filter(one => sums.has_field_in(one.original.span()))
+    .map(one => Checksum { field: one.field, address: one.address, reach: one.original.width })
+}
+
+// If the bytes have been cut, `earlier` has what was known before. Then only its sites count, since
+// cuts may make any two fields equal.
+pub fn find(
+  setup: Setup,
+  bytes: [u8],
+  views: [Lengths],
+  sums: Checksums,
+  earlier: read Copies? = none,
+  max_count: Size = max_copies,
+) -> Copies {
+  require bytes.size <= input.max_size
+  claim result.all.size <= max_count and are_in(result.all, setup.reader.code.size)
+
+  reader = setup.reader
+  known = Copies { sites: earlier?.sites else Set(), doubts: earlier?.doubts else Map() }
+  addresses = if earlier is none { sums.equalities } else { known.sites }
+  has_originals = not sums.all.is_empty() or views.any(view => view.count() > 0)
+  if addresses.is_empty() or not has_originals { return known }
+  is_wanted = List.filled_by(reader.code.size, at => addresses.has(u32(at)))
+  compared = List.filled_by(reader.code.size, at => {
+    if is_wanted[at] { checksums.registers_compared(reader.code[at]) } else { [] }
+  })
+
+  (values, is_watched) = follower.of(reader, compared)
+  code = compiled.compile(reader, watched: is_watched)
+  var seeker = Seeker { bytes, views, sums, earlier, is_wanted, values, max_count, found: known }
+  if earlier is some(before) {
+    seeker.were_copies = Set.of(before.all.map(one => one.field.at))
+  }
+
+  for _ in 0..max_runs {
+    invariant seeker.max_count == max_count and seeker.is_wanted.size == reader.code.size
+
+    count_before = seeker.found.all.size
+    (seeker.values, seeker.has_loose_pair) = (values, false)
+    var running = Machine(reader)
+    _ = running.run_fast_watched(
+      code,
+      Input.whole(bytes),
+      setup.max_steps,
+      machine.no_pause,
+      edit seeker,
+    )
+    if not seeker.has_loose_pair or seeker.found.all.size == count_before { break }
+  }
+
+  var found = take seeker.found
+  found.all.sort_by_int(one => one.original.at)
+  found.doubts.retain((address, _) => found.sites.has(address))
+  found
+}
+
+type Seeker {
+  bytes: [u8],
+  views: [Lengths],
+  sums: read Checksums,
+  earlier: read Copies?,
+  were_copies: Set<u32> = Set(),
+
+  // This has an item for each instruction.
+  is_wanted: List<Bool>,
+  values: Follower,
+  max_count: Size,
+  found: Copies,
+
+  // The original of the copy that begins at each position.
+  originals: Map<u32, Field> = Map(),
+
+  // Whether this run has found two fields equal, of which neither was known to be anything.
+  has_loose_pair: Bool = false,
+}
+  claim @found.all.size <= @max_count and are_in(@found.all, @is_wanted.size)
+
+Seeker is Watcher {
+  inline fn see(edit self, op: Op, entry: Entry, place: Place, registers: Registers) {
+    @values.see(op, entry, place, registers)
+    if op is not :if_equal | :if_unequal or @is_wanted.get(place.address) != true { return }
+    (a, b) = (@values.value(entry.a, registers), @values.value(entry.b, registers))
+    if a.source.is_field() and b.source.is_field() { @compare(u32(place.address), a, b) }
+  }
+
+  inline fn see_choice(edit self, _tested: Register, _changed: Register) {}
+
+  inline fn see_scan(edit self, _entry: Entry, _place: Place, _mode_slot: Slot, _count: Size) {}
+
+  inline fn see_passes(
+    edit self,
+    counted: CountedLoop,
+    passes: Size,
+    place: Place,
+    registers: Registers,
+  ) -> Bool {
+    @values.see_passes(counted, passes, place, registers)
+  }
+}
+
+fn Seeker.compare(edit self, address: u32, a: Value, b: Value) {
+  proved require address < @is_wanted.size
+
+  if a.number != b.number {
+    both = sources.worked_from(a.source, b.source)
+    span = Span { start: both.start, end: both.start + both.size() }
+    edit doubt = @found.doubts.get_or_insert(address, span)
+    doubt = doubt.joined_with(span)
+    return
+  }
+
+  (first, second) = sources.equal_fields(a, b, @bytes) else return
+  match (@original_of(first), @original_of(second)) {
+    (some(original), none) => @add(Duplicate { field: second, original, address })
+    (none, some(original)) => @add(Duplicate { field: first, original, address })
+    (none, none) => @has_loose_pair = true
+    (some(_), some(_)) => {}
+  }
+}
+
+fn Seeker.is_length(self, stored: Field) -> Bool {
+  @views.any(view => not view.of_field_in(stored.span()).is_empty())
+}
+
+fn Seeker.original_of(self, stored: Field) -> Field? {
+  if @is_length(stored) or @sums.has_field_in(stored.span()) { return stored }
+  @originals.get(stored.at)
+}
+
+fn Seeker.add(edit self, one: Duplicate) {
+  proved require one.address < @is_wanted.size
+
+  // A cut may have made an unequal field equal by chance.
+  is_doubted = @earlier?.doubts.get(one.address)?.overlaps(one.field.span()) == true
+  if is_doubted and not @were_copies.has(one.field.at) { return }
+  @found.sites.add(one.address)
+  if @found.all.size < @max_count {
+    @found.all.push(one)
+    @originals[one.field.at] = one.original
+  } else if @is_length(one.original) {
+    @found.has_all_lengths = false
+  } else {
+    @found.has_all_checksums = false
+  }
+}
