@@ -18,12 +18,12 @@
 6. No reader and no input can crash or hang the command itself. A search that's slow but ends isn't a
    hang.
 7. My reader and my original file are never changed.
-8. However many lengths and checksums my file has, they can't use up my memory.
-9. Rules 1, 3 and 4 hold whichever lengths and checksums are found, lowered, recomputed or left out.
+8. However many lengths, checksums and copies my file has, they take 500 MB at most.
+9. Rules 1, 3 and 4 hold whichever lengths, checksums and copies are found, lowered, recomputed or left out.
 10. Unless a reduction finishes, a file that's already at `--out` stays as it was.
-11. Apart from lowered lengths, recomputed checksums and bytes set to N by `--blank N`, the small file's
-    bytes are my original's, in their order.
-12. A checksum that the reader finds wrong is never put right.
+11. Apart from lowered lengths, recomputed checksums, their copies and bytes set to N by `--blank N`, the
+    small file's bytes are my original's, in their order.
+12. A checksum that the reader finds wrong is never put right, and nor is a copy that it finds unequal.
 13. The blanked file crashes the reader in the same way as the one that I sent.
 14. If I set any one of its unblanked bytes to N, and change nothing else, that crash is gone. That gets
     all of `--max-steps`.
@@ -79,6 +79,11 @@
 - A field that's no length or checksum itself, and that a `jeq` or `jne` finds equal to one, is its copy,
   whatever its width or encoding. So is a copy of a copy. `trace` lists a length's copy as counting the same
   bytes, and a checksum's with the line that found it equal.
+- A copy is lowered or recomputed along with its field, and a length's is even with `--leave-checksums`. It keeps
+  its width, and any bits that the reader shifts or masks out. A value that doesn't fit isn't written, and one
+  change writes 16,384 copies at most.
+- After a cut, new copies are only looked for at the comparisons that found one in the original, and not
+  between two fields that the same comparison has found unequal.
 - A trace keeps the first 200,000 copies, and lists 500,000 lengths for them at most. Past that, it says that
   some lengths or checksums were left out.
 - A cut is tried as it is, and then with the checksums that it spoils put right. Each keeps its width and

@@ -1,4 +1,5 @@
-// Puts right the checksums that a change spoils, by asking the reader what they should be.
+// Puts right the checksums that a change spoils, by asking the reader what they should be, and
+// keeps copies in step.
 //
 // A pass runs the reader on the changed file. Where that finds one of the known checksums wrong,
 // the pass notes the number that it wanted, and goes on as if the field had been right. One
@@ -6,6 +7,7 @@
 import ./bits { Bits }
 import ./checksums { Checksums }
 import ./compiled { Code }
+import ./copies { Copies }
 import ./field { Field }
 import ./follower { Follower }
 import ./input { Change, Input, Patch, Span }
@@ -28,6 +30,7 @@ data Check { comparison: Instruction, slots: List<Slot> } where not slots.has(pr
 
 pub type Mender {
   sums: Checksums,
+  copied: Copies,
 
   // This is the reader with a `halt` in place of each check, which a pass makes for itself.
   code: Code,
@@ -38,7 +41,7 @@ pub type Mender {
   moments: List<Pass> = [],
   step_limit: Steps,
 
-  // The checksums that are put right for any one cut have no more bytes than this.
+  // The checksums and copies that are put right for any one cut have no more bytes than this.
   pub readonly max_patches: u32,
 }
   claim @checks.size == @code.reader.code.size and @start.may_begin(@code.reader, @sums)
@@ -66,7 +69,13 @@ spec fn Pass.may_begin(self, reader: Program, sums: Checksums) -> Bool {
   @suits(reader, sums) and @wanted.is_empty()
 }
 
-pub fn of(reader: Program, bytes: [u8], take sums: Checksums, step_limit: Steps) -> Mender {
+pub fn of(
+  reader: Program,
+  bytes: [u8],
+  take sums: Checksums,
+  take copied: Copies,
+  step_limit: Steps,
+) -> Mender {
   require bytes.size <= input.max_size
 
   var halting = copy reader.code, checks = List<Check?>.filled(reader.code.size, none)
@@ -81,8 +90,8 @@ pub fn of(reader: Program, bytes: [u8], take sums: Checksums, step_limit: Steps)
   code = compiled.compile(Program { ..reader, code: halting }, watched: is_watched)
   start = Pass { running: Machine(reader), values, is_checked: Bits(sums.all.size) }
   widest = sums.all.max_by(one => one.field.width)?.field.width else 0
-  max_patches = u32(min(sums.all.size, max_mended) * widest)
-  var mender = Mender { sums, code, checks, start, step_limit, max_patches }
+  max_patches = u32(min(sums.all.size, max_mended) * widest) + copied.max_patches()
+  var mender = Mender { sums, copied, code, checks, start, step_limit, max_patches }
   mender.moments = mender.moments_of(bytes)
   mender
 }
@@ -108,13 +117,22 @@ fn Mender.moments_of(self, bytes: [u8]) -> List<Pass> {
   moments
 }
 
-pub fn Mender.into_checksums(take self) -> Checksums { take @sums }
+pub fn Mender.into_known(take self) -> (Checksums, Copies) { (take @sums, take @copied) }
 
 // Call this when a change is made to the bytes.
 pub fn Mender.follow(edit self, change: Change, step_limit: Steps) {
   @sums.follow(change.cut)
+  @copied.follow(change.cut)
   @moments.retain(moment => moment.running.horizon <= change.unchanged())
   @step_limit = step_limit
+}
+
+// Returns the patches for the copies of the lengths that a cut lowers.
+pub fn Mender.copies_of(self, cut: Span, lowered: [Patch], bytes: [u8]) -> List<Patch> {
+  require bytes.size <= input.max_size
+  claim every patch in result { patch.at < bytes.size and @has_byte(patch.at) }
+
+  @copied.patches_for(lowered, bytes, span => cut.overlaps(span))
 }
 
 // Returns a change with these patches, and more to put right the checksums that it spoils. Returns
@@ -125,7 +143,7 @@ pub fn Mender.mended(self, cut: Span, patches: [Patch], bytes: [u8]) -> Change? 
     change.cut == cut and @writes_only(change, patches, bytes.size)
   }
 
-  if cut.end > bytes.size { return none }
+  if cut.end > bytes.size or @sums.all.is_empty() { return none }
   @settled(cut, patches, bytes, spared: [], @step_limit)
 }
 
@@ -167,7 +185,7 @@ fn Mender.settled(
     for spoiled, value in wanted { written[spoiled] = value }
 
     if written.size > max_mended { return none }
-    change = @change_with(cut, patches, written, proof_only(bytes.size))
+    change = @change_with(cut, patches, written, bytes, spared)
   }
 
   none
@@ -178,7 +196,7 @@ fn has_patch(span: Span, patches: [Patch]) -> Bool {
     and next.at < span.end
 }
 
-// Whether each byte that a change writes is one of these patches, or is in a checksum.
+// Whether each byte that a change writes is one of these patches, or is in a checksum or a copy.
 pub spec fn Mender.writes_only(self, change: Change, patches: [Patch], file_size: Int) -> Bool {
   every placed in change.patches {
     at = if placed.at < change.cut.start { placed.at } else { placed.at + change.cut.size() }
@@ -186,11 +204,11 @@ pub spec fn Mender.writes_only(self, change: Change, patches: [Patch], file_size
   }
 }
 
-pub spec fn Mender.has_byte(self, at: Int) -> Bool { @sums.has_byte(at) }
+pub spec fn Mender.has_byte(self, at: Int) -> Bool { @sums.has_byte(at) or @copied.has_byte(at) }
 
 spec fn Mender.may_write(self, at: Int, byte: u8, patches: [Patch], file_size: Int) -> Bool {
   (any patch in patches { patch.at == at and patch.byte == byte })
-    or (at < file_size and @sums.has_byte(at))
+    or (at < file_size and @has_byte(at))
 }
 
 spec fn Mender.are_known(self, written: Map<Field, u32>, file_size: Int) -> Bool {
@@ -204,18 +222,21 @@ fn Mender.change_with(
   cut: Span,
   patches: [Patch],
   written: Map<Field, u32>,
-  file_size: ProofOnly<Int>,
+  bytes: [u8],
+  spared: [Patch],
 ) -> Change {
-  proved require @are_known(written, file_size)
-  claim result.cut == cut and @writes_only(result, patches, file_size)
+  require bytes.size <= input.max_size
+  proved require @are_known(written, bytes.size)
+  claim result.cut == cut and @writes_only(result, patches, bytes.size)
 
   var all = copy patches
   for spoiled, value in written {
-    invariant every one in all { @may_write(one.at, one.byte, patches, file_size) }
+    invariant every one in all { @may_write(one.at, one.byte, patches, bytes.size) }
 
     all.append(spoiled.set_to(value))
   }
 
+  all.append(@copied.patches_for(all, bytes, span => cut.overlaps(span) or has_patch(span, spared)))
   Change(cut, all)
 }
 
@@ -259,45 +280,51 @@ fn Mender.advance(
       pass.running.run_fast_watched(@code, changed, step_limit, machine.no_pause, edit pass.values)
     if ending != :halted { return ending == :out_of_steps }
     some(some(check)) = @checks.get(pass.running.address) else return false
-    pass.make(check, @sums, cut, spared)
+    pass.make(check, @sums, @copied, cut, spared)
   }
 
   true
 }
 
 // Does what the comparison would, once any spoiled checksum in its registers has been put right.
-fn Pass.make(edit self, check: Check, sums: Checksums, cut: Span, spared: [Patch]) {
+// One that has a copy keeps its value in the register, so that the two still agree.
+fn Pass.make(edit self, check: Check, sums: Checksums, copied: Copies, cut: Span, spared: [Patch]) {
   proved require sums.all.size <= @is_checked.size
 
   Instruction { op, a, b, target, .. } = check.comparison
-  var registers = copy @running.registers
+  var compared = copy @running.registers, registers = copy @running.registers
   for (stored, worked) in [(a, b), (b, a)] {
     if not check.slots.has(stored.slot) { continue }
-    if @should_be(stored, worked.value(registers), sums, cut, spared) {
-      registers[stored.slot] = worked.value(registers) -% stored.offset
-    }
+    spoiled = @should_be(stored, worked.value(compared), sums, copied, cut, spared) else continue
+    compared[stored.slot] = worked.value(compared) -% stored.offset
+    if not copied.has_one_of(spoiled) { registers[stored.slot] = compared[stored.slot] }
   }
 
-  is_taken = op.holds(a.value(registers), b.value(registers))
+  is_taken = op.holds(a.value(compared), b.value(compared))
   @running.divert(if is_taken { target } else { @running.address +% 1 }, registers)
 }
 
-// Whether an operand is a spoiled checksum that should be this number. That's decided the first
-// time that it comes to its own comparison, since any other may have found it wrong all along.
+// Returns the operand's field, if it's a spoiled checksum that should be this number. That's
+// decided the first time that it comes to its own comparison, since any other may have found it
+// wrong all along. But if that line also compares it with a copy, then only a difference decides
+// it.
 fn Pass.should_be(
   edit self,
   stored: Operand,
   number: u32,
   sums: Checksums,
+  copied: Copies,
   cut: Span,
   spared: [Patch],
-) -> Bool {
+) -> Field? {
   proved require sums.all.size <= @is_checked.size
 
   value = @values.value(stored, @running.registers)
-  index = sums.find_after(cut, value.source) else return false
+  index = try sums.find_after(cut, value.source)
   checksum = sums.all[index]
-  if checksum.address == @running.address and not @is_checked.has(index) {
+  if checksum.address == @running.address
+      and not @is_checked.has(index)
+      and (value.number != number or not copied.has_one_of(checksum.field, checksum.address)) {
     @is_checked.add(index, index + 1)
     @checked_count = @checked_count.saturating_add(1)
     if value.number != number and not has_patch(checksum.field.span(), spared) {
@@ -305,5 +332,5 @@ fn Pass.should_be(
     }
   }
 
-  @wanted.get(checksum.field) == number
+  if @wanted.get(checksum.field) == number { checksum.field } else { none }
 }

@@ -11,7 +11,9 @@ import ./plain_tracer { Notes }
 type Search { setup: Setup, bytes: List<u8>, run: Run, sums: Sums, has_changed: Bool = false }
 
 pub fn reduce(setup: Setup, original: [u8], leaves_checksums: Bool, blank: u8? = none) -> List<u8> {
-  sums = if leaves_checksums { Sums {} } else { plain_checksums.find(setup, original) }
+  var sums = plain_checksums.find(setup, original)
+  sums.find_copies(setup, original, fields_in(plain_tracer.trace(setup, original)), is_first: true)
+  if leaves_checksums { sums = Sums { ..sums, all: [], sites: Set() } }
   var search = Search { setup, bytes: original, run: setup.run(original), sums }
   loop {
     size_before = search.bytes.size
@@ -57,14 +59,22 @@ fn Search.search_blindly(edit self) {
   }
 }
 
-fn Search.find_checksums(edit self) {
-  if @has_changed { @sums = plain_checksums.find(@setup, @bytes, @sums) }
-  if @sums.all.is_empty() { @sums = Sums {} }
+fn fields_in(notes: Notes) -> List<Field> { notes.views.join([]).map(length => length.field) }
+
+fn Search.find_checksums(edit self, length_fields: [Field] = []) {
+  if @has_changed {
+    @sums = plain_checksums.find(@setup, @bytes, @sums)
+    if @sums.copy_sites.size > 0 {
+      @sums.find_copies(@setup, @bytes, length_fields, is_first: false)
+    }
+  }
+
+  if @sums.all.is_empty() and @sums.copied.is_empty() { @sums = Sums {} }
   @has_changed = false
 }
 
 fn Search.sweep(edit self, notes: Notes, size: Size, is_fine: Bool) {
-  @find_checksums()
+  @find_checksums(fields_in(notes))
   borders = if @sums.all.is_empty() { [] } else { plain_checksums.borders(@setup, @bytes) }
   var end = @bytes.size, made = List<Span>()
   views = notes.views.map(all => (all, without_reused(all, @bytes)))
@@ -126,6 +136,7 @@ fn Search.try_cut(
 
   bytes.remove_range(cut.start, cut.end)
   (setup, sums) = (Setup { ..@setup, max_steps: step_limit }, @sums.after(cut))
+  sums.write_copies(concat([@bytes[..cut.start], @bytes[cut.end..]]), edit bytes)
   var run = setup.run(bytes)
   if run.ending != @run.ending and may_mend and not sums.all.is_empty() {
     bytes = sums.mended(setup, bytes) else return false
@@ -142,6 +153,7 @@ fn Search.try_cut(
 
 // This shares the real search's groups, which only decide the order.
 fn Search.blank_all(edit self, blank: u8) -> Bool {
+  @has_changed = true
   @find_checksums()
   uses = groups.uses_of(@setup, @bytes)
   var blanked = Set<u32>(), is_backward = false
@@ -191,6 +203,7 @@ fn Search.try_blanking(
   for at in places {
     bytes[at] = blank
     others.all.retain(one => not (one.field.at <= at < one.field.span().end))
+    others.leave_copies_in(Span { start: at, end: at + 1 })
   }
 
   setup = Setup { ..@setup, max_steps: step_limit }

@@ -34,7 +34,7 @@ pub type Specimen {
   code: Code,
   help: Shortcuts,
 
-  // This is none if the bytes have no checksums, or those are to be left.
+  // This is none if the bytes have no copies, and no checksums to put right.
   pub readonly sums: Mender? = none,
   pub readonly core_count: Size,
 
@@ -66,8 +66,8 @@ pub fn start(
     run.tells_of(setup.end_on(old bytes), setup.caller_count) and run.ending is not :crashed(_)
   }
 
-  earlier: Checksums? = if leaves_checksums { Checksums() } else { none }
-  var (notes, saved) = tracer.trace_with_snapshots(setup, bytes, earlier, Copies())
+  var (notes, saved) = tracer.trace_with_snapshots(setup, bytes, none, none)
+  if leaves_checksums { notes.sums = Checksums() }
   run = notes.run
   :crashed(crash) = run.ending else fail NoCrash { run }
   code = compiled.compile(setup.reader)
@@ -81,31 +81,39 @@ pub fn start(
 pub fn Specimen.trace(edit self) -> Notes {
   claim @is_like(old self) and result.marks.size() == @bytes.size
 
-  earlier = if take @sums.take() is some(known) { known.into_checksums() } else { Checksums() }
-  var (notes, saved) = tracer.trace_with_snapshots(@setup, @bytes, earlier, Copies())
+  (sums, copied) = if take @sums.take() is some(known) {
+    known.into_known()
+  } else {
+    (Checksums(), Copies())
+  }
+
+  var (notes, saved) = tracer.trace_with_snapshots(@setup, @bytes, sums, copied)
   @take_checksums(edit notes)
   @help.saved = saved
   @help.may_survey = true
   notes
 }
 
-// Brings just the checksums up to date, so that any that a change has left wrong stay wrong.
+// Brings just the checksums and their copies up to date, so that any that a change has left wrong
+// stay wrong.
 pub fn Specimen.find_checksums(edit self) {
   claim @is_like(old self)
 
   known = @sums.take() else return
-  sums = checksums.find(@setup, @bytes, known.into_checksums())
-  if not sums.all.is_empty() {
-    @sums = mender.of(@setup.reader, @bytes, sums, @quick_limit())
-  }
+  (earlier, earlier_copies) = known.into_known()
+  sums = checksums.find(@setup, @bytes, earlier)
+  if sums.all.is_empty() { return }
+  copied = copies.find(@setup, @bytes, views: [], sums, earlier_copies)
+  @sums = mender.of(@setup.reader, @bytes, sums, copied, @quick_limit())
 }
 
 fn Specimen.take_checksums(edit self, edit notes: Notes) {
-  if notes.sums.all.is_empty() { return }
-  sums = replace(edit notes.sums, Checksums())
+  has_sums = not notes.sums.all.is_empty()
+  if not has_sums and notes.copied.all.is_empty() { return }
+  (sums, copied) = (replace(edit notes.sums, Checksums()), replace(edit notes.copied, Copies()))
   (@sums, notes.borders) = parallel.both_complete(
-    () => mender.of(@setup.reader, @bytes, sums, @quick_limit()),
-    () => borders.find(@setup, @bytes),
+    () => mender.of(@setup.reader, @bytes, sums, copied, @quick_limit()),
+    () => if has_sums { borders.find(@setup, @bytes) } else { borders.Borders() },
   )
 }
 

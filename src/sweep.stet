@@ -120,8 +120,8 @@ fn Sweep.guessed_cuts(self, index: Size) -> List<Span>? {
   if @style is :coarse { proposals.for_window(@notes, @window(index)) } else { none }
 }
 
-// Returns a cut with each likely choice of its lengths adjusted, and then with none. If one of
-// those spoils any checksums, then the next is the same with them put right.
+// Returns a cut with each likely choice of its lengths and their copies adjusted, and then with
+// none. If one of those spoils any checksums, then the next is the same with them put right.
 pub fn Sweep.changes_for(self, cut: Span, bytes: [u8], sums: read Mender?) -> List<Change> {
   require bytes.size <= input.max_size
   claim never panics
@@ -149,7 +149,8 @@ fn Sweep.adjusted_changes(self, cut: Span, bytes: [u8], sums: read Mender?) -> L
   var changes = List<Change>()
   choices.push([])
   for choice in choices {
-    patches = lengths.patches_for(choice, bytes)
+    var patches = lengths.patches_for(choice, bytes)
+    if sums is some(known) { patches.append(known.copies_of(cut, patches, bytes)) }
     mended = sums?.mended(cut, patches, bytes)
     changes.push(Change(cut, patches))
     if take mended is some(change) { changes.push(change) }
