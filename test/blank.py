@@ -83,6 +83,14 @@ def in_order(blank):
     return reader, struct.pack(f"<{SIZE // 4}I", *entries), bytes([blank]) * SIZE
 
 
+# The same under a CRC, whose branches make a few of the entries' bytes unlike the rest.
+def sealed_in_order(blank):
+    reader = f"""{START} | mov r5, {SIZE - 4} | {BIT_BY_BIT} | seek 0 | next: read32 r1
+      jlt r1, r2, no | mov r2, r1 | jshort 8, bad | jmp next | bad: abort"""
+    entries = b"".join(struct.pack("<I", n * 262_147) for n in range(SIZE // 4 - 1))
+    return reader, sealed(entries), sealed(bytes([blank]) * (SIZE - 4))
+
+
 # The last byte says whether to check that the others count up.
 def flagged(blank):
     reader = f"""{START} | seek {SIZE - 1} | read8 r9 | seek 0 | next: read8 r1 | jne r9, 1, on
@@ -99,18 +107,18 @@ def clocks():
 def reduce(*options):
     start = clocks()
     command = [os.environ["PROGRAM"], "reduce", "reader.asm", "sent", "--out", "small", *options]
-    done = subprocess.run(command, capture_output=True, text=True, check=True)
+    done = subprocess.run(command, capture_output=True, text=True, check=True, timeout=120)
     return done, Path("small").read_bytes(), min(now - then for now, then in zip(clocks(), start))
 
 
-for kind in (table, one_crc, pages, records, in_memory, text, in_order, flagged):
+for kind in (table, one_crc, pages, records, in_memory, text, in_order, sealed_in_order, flagged):
     for blank in (120, 255):
         reader, sent, wanted = kind(blank)
         Path("reader.asm").write_text(reader.replace("|", "\n") + "\nno: halt\n")
         Path("sent").write_bytes(sent)
         plain, _, seconds_before = reduce()
         blanked, small, seconds = reduce("--blank", str(blank))
-        print(f"{kind.__name__:10} {blank:3} adds {seconds - seconds_before:5.2f} s", flush=True)
+        print(f"{kind.__name__:15} {blank:3} adds {seconds - seconds_before:5.2f} s", flush=True)
         assert small == wanted and blanked.stdout == plain.stdout
         assert blanked.stderr.endswith(f"bytes: {SIZE - small.count(blank):,} of 65,536\n")
         assert seconds - seconds_before < 10
