@@ -109,12 +109,18 @@ fn blank_all(edit best: Specimen, blank: u8) -> Bool {
 
   best.find_checksums()
   uses = groups.uses_of(best.setup, best.bytes)
+  reads: List<u64>? = if best.bytes.size <= max_at_once {
+    groups.uses_of(best.setup, best.bytes, :reads)
+  } else {
+    none
+  }
+
   var blanker = Blanker { blank, is_fresh: List.filled(best.bytes.size, true) }
   var has_blanked = false, is_backward = false
   loop {
     decreases (blanker.fresh_count(), unblanked_count(best.bytes, blank))
 
-    if not blanker.blank_some(edit best, uses, is_backward) { return has_blanked }
+    if not blanker.blank_some(edit best, reads, uses, is_backward) { return has_blanked }
     has_blanked = true
 
     // Each byte may be waiting for the one before it, or for the one after it.
@@ -133,12 +139,25 @@ type Blanker {
 // A change that keeps the crash, and how long the reader then takes.
 type Kept { change: Change, steps: Int }
 
-// Goes by how the reader uses the bytes, then by their values, and then byte by byte, until one of
-// those blanks any. Returns false if none does.
-fn Blanker.blank_some(edit self, edit best: Specimen, uses: [u64], is_backward: Bool) -> Bool {
-  proved require @is_fresh.size == best.bytes.size == uses.size
+// Goes by what reads the bytes, if one trial can blank them all, then by how the reader uses them,
+// then by their values, and then byte by byte, until one of those blanks any. Returns false if none
+// does.
+fn Blanker.blank_some(
+  edit self,
+  edit best: Specimen,
+  reads: List<u64>?,
+  uses: [u64],
+  is_backward: Bool,
+) -> Bool {
+  proved require @is_fresh.size == best.bytes.size == uses.size == (reads?.size else uses.size)
   claim @has_gained(best, old self, old best, result)
   claim if not result { needs_each_value(best, @blank) }
+
+  if reads is some(keys)
+      and (@sweep(edit best, groups.all_but_rare(best.bytes, @blank, keys))
+        or @sweep(edit best, groups.by_key(best.bytes, @blank, is_backward, keys))) {
+    return true
+  }
 
   @sweep(edit best, groups.by_key(best.bytes, @blank, is_backward, uses))
     or @sweep(edit best, groups.by_key(best.bytes, @blank, is_backward, best.bytes))

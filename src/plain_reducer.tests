@@ -157,7 +157,10 @@ fn Search.blank_all(edit self, blank: u8) -> Bool {
   @find_checksums()
   uses = groups.uses_of(@setup, @bytes)
   var blanked = Set<u32>(), is_backward = false
-  while @blank_groups(groups.by_key(@bytes, blank, is_backward, uses), blank, edit blanked)
+  reads = groups.uses_of(@setup, @bytes, :reads)
+  while @blank_groups(groups.all_but_rare(@bytes, blank, reads), blank, edit blanked)
+      or @blank_groups(groups.by_key(@bytes, blank, is_backward, reads), blank, edit blanked)
+      or @blank_groups(groups.by_key(@bytes, blank, is_backward, uses), blank, edit blanked)
       or @blank_groups(groups.by_key(@bytes, blank, is_backward, @bytes), blank, edit blanked)
       or @blank_groups(groups.singles(@bytes, blank, is_backward), blank, edit blanked, true) {
     is_backward = not is_backward
