@@ -169,8 +169,12 @@ inline fn Notebook.follow_loop(edit self, clue: Clue) {
     if unit > 0 {
       end = last.position
         + (F64(last.gap) / limit.scale * F64(unit)).to_int_clamped(0, input.max_size)
-      counter = if cursor == last.cursor { cursor } else { none }
-      items_start = @first_counted(limit, counter, last.position, end, unit)
+      items_start = if cursor == last.cursor {
+        @first_counted(limit, cursor, last.position, end, unit)
+      } else {
+        last.position
+      }
+
       @note_use(limit, items_start, position)
       @most_terms = max(@most_terms, limit.term_count())
     }

@@ -252,8 +252,8 @@ fn Tracer.follow_loop(edit self, state: Machine, source: Scaled, cursor: Field?,
         now.items = if last.items?.unit == unit {
           last.items
         } else {
-          counter = if cursor == last.cursor { cursor } else { none }
-          less = source.less else counter.map(one => plain_origin.Start.field_at(one.place()))
+          counter = cursor.map(one => plain_origin.Start.field_at(one.place()))
+          less = if cursor == last.cursor { source.less else counter } else { none }
           left = (F64(last.gap) / source.scale * F64(unit)).to_int_clamped(0, u32.max_value())
           start =
             @first_counted(Scaled { ..source, less }, last.position, last.position + left, unit)

@@ -75,6 +75,12 @@ test "a size that's counted down by a block's size, which comes before it" {
   expect lengths_in(reader, [4, 40]) == "1..2: 2..34/1"
 }
 
+test "a container isn't taken for an end, whatever its room is compared with" {
+  reader = "read8 r1 | top: read8 r2 | tell r3 | sub r4, r1+1, r3 | jgt r2, r4, end | skip r2"
+    + " | jmp top | end:"
+  expect lengths_in(reader, [4, 1, 0, 1, 0]).starts_with("0..1: 1..5/1")
+}
+
 test "counts that are nested by recursion" {
   tree = "call f | halt | f: read8 r1 | top: jeq r1, 0, end | store8 r9, r1-1 | add r9, r9, 1"
     + " | call f | sub r9, r9, 1 | load8 r1, r9 | jmp top | end: ret | memory 8"
