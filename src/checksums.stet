@@ -33,8 +33,8 @@ pub type Checksums {
   // A span that has all of the fields that a site has ever found wrong.
   doubts: Map<Site, Span> = Map(),
 
-  // The comparisons that found two fields equal, which is where any copies are.
-  pub readonly equalities: Set<u32> = Set(),
+  // Whether each instruction has found two fields equal, which is where any copies are.
+  pub readonly has_found_equal: List<Bool> = [],
 }
 
 // With these as the earlier ones, none are looked for.
@@ -152,6 +152,7 @@ pub fn find(
     max_count,
     sites: earlier?.sites else Set(),
     doubts: earlier?.doubts else Map(),
+    has_found_equal: List.filled(reader.code.size, false),
   }
 
   var running = Machine(reader)
@@ -171,7 +172,7 @@ pub fn find(
     is_complete,
     sites: take seeker.sites,
     doubts: take seeker.doubts,
-    equalities: take seeker.equalities,
+    has_found_equal: take seeker.has_found_equal,
   }
 }
 
@@ -204,7 +205,7 @@ type Seeker {
   chance_per_byte: Chance = collector.certain,
   sites: Set<Site>,
   doubts: Map<Site, Span>,
-  equalities: Set<u32> = Set(),
+  has_found_equal: List<Bool>,
 }
   claim are_in(@found, @wanted.size)
 
@@ -243,7 +244,8 @@ Seeker is Watcher {
 }
 
 fn Seeker.note_equality(edit self, address: u32, a: Value, b: Value) {
-  if sources.equal_fields(a, b, @bytes) is not none { @equalities.add(address) }
+  edit has_found = @has_found_equal.get(address) else return
+  has_found = has_found or sources.equal_fields(a, b, @bytes) is not none
 }
 
 fn Seeker.compare(edit self, site: Site, stored: Value, worked: Value) {

@@ -1,6 +1,5 @@
 // Works out a reader's lengths from the clues that the finder gathers.
 import ./collector { Collector }
-import ./field { Field }
 import ./input
 import ./lengths { Length, Lengths, Unit }
 import ./origin { Origin }
@@ -8,11 +7,14 @@ import ./origin { Origin }
 // How many bytes may come between a count and its first item, for `note_agreement`.
 const max_header_rest = 16.0
 
-// Comparisons at any further places aren't followed. Each takes 48 bytes.
+// Comparisons at any further places aren't followed. Each takes 40 bytes.
 const max_loop_tests = 1 << 20
 
 // A field's latest use is remembered until one that's a multiple of this many bytes away is used.
-const max_uses = 1 << 16
+const max_uses = 1 << 13
+
+// No field has this place, since it would be past the end of any input.
+pub const nowhere = u32.max_value()
 
 // What the reader has done with the value that came from a clue's source.
 pub type Kind =
@@ -31,10 +33,12 @@ pub data Clue {
   number: Number = 0,
   position: u32 = 0,
 
-  // For a loop's test, the other side's field, the instruction and the depth of calls.
-  cursor: Field? = none,
+  // For a loop's test, the instruction, the depth of calls, and the place of the other side's
+  // field.
   address: u32 = 0,
+  cursor: u32 = nowhere,
   depth: u16 = 0,
+  is_cursor_zero: Bool = true,
   kind: Kind,
 }
   where (kind is :carry or source.is_field())
@@ -45,7 +49,8 @@ pub data Clue {
 // the latest run of items of that size began at `items_start`.
 type LoopTest {
   limit: Origin = origin.other,
-  cursor: Field? = none,
+  cursor: u32 = nowhere,
+  is_cursor_zero: Bool = true,
   position: u32 = 0,
   gap: u32 = 0,
   items_start: u32 = 0,
@@ -53,7 +58,7 @@ type LoopTest {
 } where unit == 0 or limit.is_field()
 
 // The field at this place has counted the bytes from start to end, which may be none.
-data Use { place: u32, start: u32, end: u32 }
+data Use { place: u32 = nowhere, start: u32 = 0, end: u32 = 0 }
 
 pub type Notebook {
   bytes: [u8],
@@ -62,7 +67,7 @@ pub type Notebook {
   loop_tests: List<List<LoopTest>> = [],
   loop_test_count: Size = 0,
   has_all_loops: Bool = true,
-  uses: List<Use?>,
+  uses: List<Use>,
   found: Collector,
 
   // The most fields that have been added up to make a length.
@@ -74,7 +79,7 @@ pub fn Notebook.new(bytes: [u8], max_lengths: Size) -> Notebook {
 
   Notebook {
     bytes,
-    uses: List.filled(min(bytes.size, max_uses), none),
+    uses: List.filled(min(bytes.size, max_uses), Use {}),
     found: Collector(max_lengths),
   }
 }
@@ -95,7 +100,7 @@ pub fn Notebook.study(edit self, batch: [Clue]) {
     match clue.kind {
       :size => if whole_unit(source.scale) is some(unit) {
         end = clue.position + clue.number
-        @note(source, @first_counted(source, none, clue.position, end, unit), end, unit)
+        @note(source, @first_counted(source, nowhere, clue.position, end, unit), end, unit)
       }
       :offset => @note_end(source, clue.number, 0)
       :bound => @note_end(source, clue.number, source.field().span().end)
@@ -153,13 +158,13 @@ fn Notebook.note_agreement(edit self, size: Origin, count: Origin) {
 inline fn Notebook.follow_loop(edit self, clue: Clue) {
   proved require clue.kind is :loop_test and @has_test(clue.address, clue.depth)
 
-  Clue { source: limit, cursor, position, address, depth, .. } = clue
+  Clue { source: limit, cursor, is_cursor_zero, position, address, depth, .. } = clue
   (last, gap) = (copy @loop_tests[address][depth], u32(clue.number))
   var unit = u32(0)
   if last.limit.has_source_of(limit)
       and position > last.position
       and gap < last.gap
-      and @is_progress(last.cursor, cursor) {
+      and @is_progress(last, clue) {
     unit = whole_unit(F64(position - last.position) * limit.scale / F64(last.gap - gap)) else 0
   }
 
@@ -180,23 +185,33 @@ inline fn Notebook.follow_loop(edit self, clue: Clue) {
     }
   }
 
-  @loop_tests[address][depth] = LoopTest { limit, cursor, position, gap, items_start, unit }
+  @loop_tests[address][depth] = LoopTest {
+    limit,
+    cursor,
+    is_cursor_zero,
+    position,
+    gap,
+    items_start,
+    unit,
+  }
 }
 
 // A series of other fields may draw near to a threshold by chance. They only say how far the reader
 // has got if they're lengths. One that's 0 may not show that, but nor can it have closed the gap.
-inline fn Notebook.is_progress(self, before: Field?, after: Field?) -> Bool {
-  now = after else return true
-  then = before else now
-  before == now or @is_used(then) or @is_used(now) or (@is_zero(then) and @is_zero(now))
+inline fn Notebook.is_progress(self, last: LoopTest, clue: Clue) -> Bool {
+  clue.cursor == nowhere
+    or clue.cursor == last.cursor
+    or @use_of(last.cursor) is not none
+    or @use_of(clue.cursor) is not none
+    or (last.is_cursor_zero and clue.is_cursor_zero)
 }
 
-inline fn Notebook.is_zero(self, cursor: Field) -> Bool { @value_of(origin.of_field(cursor)) == 0 }
-
-inline fn Notebook.is_used(self, cursor: Field) -> Bool { @use_of(cursor.place()) is not none }
-
 inline fn Notebook.use_of(self, place: u32) -> Use? {
-  if @uses.get(place % max_uses) is some(some(use)) and use.place == place { use } else { none }
+  if @uses.get(place % max_uses) is some(use) and use.place == place and place != nowhere {
+    use
+  } else {
+    none
+  }
 }
 
 inline fn Notebook.note_use(edit self, source: Origin, start: u32, end: u32) {
@@ -211,15 +226,16 @@ inline fn Notebook.note_use(edit self, source: Origin, start: u32, end: u32) {
 inline fn Notebook.first_counted(
   self,
   source: Origin,
-  counter: Field?,
+  counter: u32,
   start: u32,
   end: Int,
   unit: Unit,
 ) -> u32 {
   proved require source.is_field()
 
-  if not source.is_difference() and counter is none { return start }
-  place = (source.start_place() else counter?.place()) else {
+  if not source.is_difference() and counter == nowhere { return start }
+  place = source.start_place() else counter
+  if place == nowhere {
     is_offset = @value_of(source)?.checked_mul(unit) == end
     return if is_offset { start % unit } else { start }
   }

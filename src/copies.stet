@@ -174,10 +174,12 @@ pub fn find(
 
   reader = setup.reader
   known = Copies { sites: earlier?.sites else Set(), doubts: earlier?.doubts else Map() }
-  addresses = if earlier is none { sums.equalities } else { known.sites }
+  is_wanted = List.filled_by(reader.code.size, at => {
+    if earlier is none { sums.has_found_equal.get(at) == true } else { known.sites.has(u32(at)) }
+  })
+
   has_originals = not sums.all.is_empty() or views.any(view => view.count() > 0)
-  if addresses.is_empty() or not has_originals { return known }
-  is_wanted = List.filled_by(reader.code.size, at => addresses.has(u32(at)))
+  if not is_wanted.has(true) or not has_originals { return known }
   compared = List.filled_by(reader.code.size, at => {
     if is_wanted[at] { checksums.registers_compared(reader.code[at]) } else { [] }
   })
@@ -225,7 +227,7 @@ type Seeker {
   found: Copies,
 
   // The original of the copy that begins at each position.
-  originals: Map<u32, Field> = Map(),
+  originals: Map<Size, Field> = Map(),
 
   // Whether this run has found two fields equal, of which neither was known to be anything.
   has_loose_pair: Bool = false,
@@ -259,29 +261,29 @@ fn Seeker.compare(edit self, address: u32, a: Value, b: Value) {
   proved require address < @is_wanted.size
 
   if a.number != b.number {
-    both = sources.worked_from(a.source, b.source)
-    span = Span { start: both.start, end: both.start + both.size() }
+    span = sources.worked_from(a.source, b.source).span()
     edit doubt = @found.doubts.get_or_insert(address, span)
     doubt = doubt.joined_with(span)
     return
   }
 
-  (first, second) = sources.equal_fields(a, b, @bytes) else return
-  match (@original_of(first), @original_of(second)) {
-    (some(original), none) => @add(Duplicate { field: second, original, address })
-    (none, some(original)) => @add(Duplicate { field: first, original, address })
-    (none, none) => @has_loose_pair = true
-    (some(_), some(_)) => {}
+  is_first_known = @is_known(a.source.span())
+  if is_first_known == @is_known(b.source.span()) {
+    if not is_first_known { @has_loose_pair = true }
+    return
   }
+
+  (first, second) = sources.equal_fields(a, b, @bytes) else return
+  (known, other) = if is_first_known { (first, second) } else { (second, first) }
+  @add(Duplicate { field: other, original: @originals.get(known.at) else known, address })
 }
 
-fn Seeker.is_length(self, stored: Field) -> Bool {
-  @views.any(view => not view.of_field_in(stored.span()).is_empty())
+inline fn Seeker.is_length(self, span: Span) -> Bool {
+  @views.any(view => not view.of_field_in(span).is_empty())
 }
 
-fn Seeker.original_of(self, stored: Field) -> Field? {
-  if @is_length(stored) or @sums.has_field_in(stored.span()) { return stored }
-  @originals.get(stored.at)
+inline fn Seeker.is_known(self, span: Span) -> Bool {
+  @is_length(span) or @sums.has_field_in(span) or @originals.has(span.start)
 }
 
 fn Seeker.add(edit self, one: Duplicate) {
@@ -294,7 +296,7 @@ fn Seeker.add(edit self, one: Duplicate) {
   if @found.all.size < @max_count {
     @found.all.push(one)
     @originals[one.field.at] = one.original
-  } else if @is_length(one.original) {
+  } else if @is_length(one.original.span()) {
     @found.has_all_lengths = false
   } else {
     @found.has_all_checksums = false

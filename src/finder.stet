@@ -170,8 +170,13 @@ inline fn Finder.compare_with_limit(
     kind: clues.Kind = if gap == 0 { :offset } else { :bound }
     @clues.push(Clue { kind, source: limit, number: cursor.at() + gap })
   } else {
-    compared = if cursor.is_field() { some(cursor.field()) } else { none }
-    @clues.push(Clue { ..loop_clue(:loop_test, place, limit, gap.abs()), cursor: compared })
+    var clue = loop_clue(:loop_test, place, limit, gap.abs())
+    if cursor.is_field() and cursor.field().span().end <= @bytes.size {
+      clue.cursor = cursor.field().place()
+      clue.is_cursor_zero = cursor.field().value_in(@bytes) == 0
+    }
+
+    @clues.push(clue)
     if gap == 0 and cursor.is_field() { @clues.push(loop_clue(:agreement, place, cursor, 0)) }
   }
 }

@@ -113,10 +113,10 @@ pub inline fn Origin.field(self) -> Field {
 }
 
 // How much the value goes up by when the stored number goes up by one.
-fn Origin.unshifted_scale(self) -> F64 {
+inline fn Origin.unshifted_scale(self) -> F64 {
   proved require @is_field()
 
-  @scale / F64(1 << Int(@field().shift))
+  if @field().shift == 0 { @scale } else { @scale / F64(1 << Int(@field().shift)) }
 }
 
 pub data Value { number: u32, origin: Origin }
@@ -226,6 +226,8 @@ pub Origin is Tag {
   inline fn is_nothing(self) -> Bool { @is_other() }
 
   inline fn is_field(self) -> Bool { @key & width_mask != 0 }
+
+  inline fn width(self) -> Size { Size(@key & width_mask) }
 
   // Unless the value's bytes are the field's own, its low ones stand for all of it.
   inline fn of_bytes(self, first: Lane, count: Count) -> Origin {

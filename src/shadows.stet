@@ -9,6 +9,7 @@ pub trait Tag: Plain + Equal {
   // Whether the value owes nothing to the input.
   is_nothing(self) -> Bool
   is_field(self) -> Bool
+  width(self) -> Size
 
   // The tag of `count` of the value's bytes, once they've been shifted down by `first` bytes.
   of_bytes(self, first: Lane, count: Count) -> Self
@@ -66,21 +67,20 @@ pub inline fn Shadow.set_result(
   registers: Registers,
   tag: T,
 ) {
-  has_words = @has_word[a.slot] or @has_word[b.slot]
-  may_move_bytes = match op {
-    :move | :add | :bit_or => has_words
-    :shift_left | :shift_right => {
-      b.value(registers) % 8 == 0 and (has_words or @tags[a.slot].is_field())
+  match op {
+    :move if @has_word[a.slot] and a.offset == 0 => @shift(to, a, 0, tag)
+    :add | :bit_or if @has_word[a.slot] or @has_word[b.slot] => @merge(to, a, b, registers, tag)
+    :bit_and | :multiply | :shift_left | :shift_right => {
+      has_moved = @move_bytes(op, to, a, b, registers, tag)
+        or (op is :bit_and | :multiply and @move_bytes(op, to, b, a, registers, tag))
+      if not has_moved { @set(to, tag) }
     }
-    :bit_and | :multiply => has_words or @tags[a.slot].is_field() or @tags[b.slot].is_field()
-    else => false
+    else => @set(to, tag)
   }
-
-  if not may_move_bytes or not @move_bytes(op, to, a, b, registers, tag) { @set(to, tag) }
 }
 
-// Returns false if the instruction does more than that.
-fn Shadow.move_bytes(
+// Returns false unless the second operand is a constant that masks or shifts whole bytes.
+inline fn Shadow.move_bytes(
   edit self,
   op: Op,
   to: Register,
@@ -89,88 +89,87 @@ fn Shadow.move_bytes(
   registers: Registers,
   tag: T,
 ) -> Bool {
-  is_swapped = op is :bit_and | :multiply and @is_constant(a)
-  (subject, other) = if is_swapped { (b, a) } else { (a, b) }
-  number = other.value(registers)
-  word = (match op {
-    :move if a.offset == 0 => some(@word(a))
-    :add | :bit_or => merged(@word(a), a.value(registers), @word(b), number)
-    _ if not @is_constant(other) => none
-    :bit_and if (number & 0x0101_0101) * 255 == number => @masked(subject, number)
+  if not @has_word[a.slot] and not @tags[a.slot].is_field() { return false }
+  if @has_word[b.slot] or not @tags[b.slot].is_nothing() { return false }
+  number = b.value(registers)
+  match op {
+    :bit_and if (number & 0x0101_0101) * 255 == number => @mask(to, a, number, tag)
     :multiply if number is 0x100 | 0x1_0000 | 0x100_0000 => {
-      @shifted(subject, number.trailing_zeros() / 8)
+      @shift(to, a, number.trailing_zeros() / 8, tag)
     }
-    :shift_left => @shifted(subject, number / 8)
-    :shift_right => @shifted(subject, -Int(number / 8))
-    else => none
-  }) else return false
+    :shift_left if number % 8 == 0 => @shift(to, a, number / 8, tag)
+    :shift_right if number % 8 == 0 => @shift(to, a, -Int(number / 8), tag)
+    else => return false
+  }
 
-  // One value's tag already says what an instruction makes of it.
-  has_words = @has_word[a.slot] or @has_word[b.slot]
-  @set_word(to, word, if has_words { field_in(word) else tag } else { tag })
   true
 }
 
-inline fn Shadow.is_constant(self, operand: Operand) -> Bool {
-  @tags[operand.slot].is_nothing() and not @has_word[operand.slot]
+inline fn Shadow.cell(self, operand: Operand, lane: Lane) -> Cell<T> {
+  if @has_word[operand.slot] and operand.offset == 0 { return @words[operand.slot][lane] }
+  Cell { whole: @tags[operand.slot], lane }
 }
 
-inline fn Shadow.set_word(edit self, to: Register, word: [Cell<T>; 4], tag: T) {
-  @tags[to] = tag
+// Call this once a register's word is in place. If that's made of just one value, or of two that
+// were seen to join, then the tag already says what it is.
+inline fn Shadow.finish_word(edit self, to: Register, tag: T, is_tag_enough: Bool) {
+  @tags[to] = if is_tag_enough { tag } else { field_in(@words[to]) else tag }
   @has_word[to] = true
-  @words[to] = word
 }
 
-inline fn Shadow.word(self, operand: Operand) -> [Cell<T>; 4] {
-  if @has_word[operand.slot] and operand.offset == 0 { return @words[operand.slot] }
-  var word = [@vacant; 4]
-  for lane in 0..4 {
-    word[lane] = Cell { whole: @tags[operand.slot], lane: Lane(lane) }
-  }
-
-  word
-}
-
-fn Shadow.masked(self, operand: Operand, mask: u32) -> [Cell<T>; 4] {
-  var word = @word(operand)
+fn Shadow.mask(edit self, to: Register, operand: Operand, mask: u32, tag: T) {
   for lane, byte in mask.le_bytes() {
-    if byte == 0 { word[lane] = @vacant }
+    @words[to][lane] = if byte == 0 { @vacant } else { @cell(operand, Lane(lane)) }
   }
 
-  word
+  @finish_word(to, tag, is_tag_enough: not @has_word[operand.slot])
 }
 
-fn Shadow.shifted(self, operand: Operand, lanes_up: Int) -> [Cell<T>; 4] {
+fn Shadow.shift(edit self, to: Register, operand: Operand, lanes_up: Int, tag: T) {
   require -(1 << 32) < lanes_up < 1 << 32
 
-  before = @word(operand)
-  var word = [@vacant; 4]
-  for lane in 0..4 {
-    if before.get(lane - lanes_up) is some(cell) { word[lane] = cell }
+  // The operand may be the same register, so each byte is read before it's written.
+  for index in 0..4 {
+    lane = if lanes_up > 0 { 3 - index } else { index }
+    @words[to][lane] = if Lane.of(lane - lanes_up) is some(from) {
+      @cell(operand, from)
+    } else {
+      @vacant
+    }
   }
 
-  word
+  @finish_word(to, tag, is_tag_enough: not @has_word[operand.slot])
 }
 
-// Returns none unless one word starts above the other, and each byte comes from just one of them.
-fn merged<T: Tag>(a: [Cell<T>; 4], a_number: u32, b: [Cell<T>; 4], b_number: u32) -> [Cell<T>; 4]? {
-  (a_start, b_start) = (start_of(a), start_of(b))
-  if a_start == b_start { return none }
-  var word = a
-  for lane in 0..4 {
+// The bytes are only followed if one value starts above the other, and each is from just one.
+fn Shadow.merge(edit self, to: Register, a: Operand, b: Operand, registers: Registers, tag: T) {
+  (a_start, b_start) = (@start_of(a), @start_of(b))
+  if a_start == b_start { return @set(to, tag) }
+  for index in 0..4 {
+    (first, second) = (@cell(a, Lane(index)), @cell(b, Lane(index)))
+
     // A value's leading zeros give way to the one that starts above it.
-    is_from_b = not b[lane].whole.is_nothing()
-      and (a[lane].whole.is_nothing() or (b[lane].lane, a_start) < (a[lane].lane, b_start))
-    if is_from_b { word[lane] = b[lane] }
-    lost = (if is_from_b { a_number } else { b_number }).le_bytes()[lane]
-    if lost != 0 and not word[lane].whole.is_nothing() { return none }
+    is_second = not second.whole.is_nothing()
+      and (first.whole.is_nothing() or (second.lane, a_start) < (first.lane, b_start))
+    (kept, lost) = if is_second { (second, a) } else { (first, b) }
+    if lost.value(registers).le_bytes()[index] != 0 and not kept.whole.is_nothing() {
+      return @set(to, tag)
+    }
+
+    @words[to][index] = kept
   }
 
-  word
+  is_joined = [tag, @tags[a.slot], @tags[b.slot]].all(one => one.is_field())
+    and tag.width() == @tags[a.slot].width() + @tags[b.slot].width()
+  @finish_word(to, tag, is_tag_enough: is_joined)
 }
 
-inline fn start_of<T: Tag>(word: [Cell<T>; 4]) -> Int {
-  word.find_where(cell => not cell.whole.is_nothing()) else 4
+inline fn Shadow.start_of(self, operand: Operand) -> Int {
+  for lane in 0..4 {
+    if not @cell(operand, Lane(lane)).whole.is_nothing() { return lane }
+  }
+
+  4
 }
 
 // Returns how many cells in a row, from this one, are the bytes of one value in their order.
@@ -212,7 +211,11 @@ fn assembled<T: Tag>(cells: [Cell<T>]) -> (T, Bool) {
 
 inline fn field_in<T: Tag>(word: [Cell<T>; 4]) -> T? {
   (tag, is_joined) = assembled(word)
-  if is_joined and (not tag.is_nothing() or start_of(word) == 4) { tag } else { none }
+  if is_joined and (not tag.is_nothing() or word.all(cell => cell.whole.is_nothing())) {
+    tag
+  } else {
+    none
+  }
 }
 
 pub inline fn Shadow.load(edit self, to: Register, address: u32, width: Count) {
@@ -222,15 +225,13 @@ pub inline fn Shadow.load(edit self, to: Register, address: u32, width: Count) {
     return
   }
 
-  var word = [@vacant; 4]
-  word[..width].copy_from(cells)
-  @set_word(to, word, assembled(word[..width]).0)
+  for lane in 0..4 { @words[to][lane] = cells.get(lane) else @vacant }
+  @finish_word(to, assembled(cells).0, is_tag_enough: true)
 }
 
 pub inline fn Shadow.store(edit self, address: u32, width: Count, stored: Operand) {
   if address + width > @memory.size { return }
-  word = @word(stored)
-  for lane in 0..width { @memory[address + lane] = word[lane] }
+  for lane in 0..width { @memory[address + lane] = @cell(stored, Lane(lane)) }
 }
 
 // Each byte becomes a value of its own.

@@ -33,6 +33,8 @@ pub inline fn worked_from(a: Source, b: Source) -> Source {
 
 pub inline fn Source.size(self) -> Size { max(Int(@end) - @start, 0) }
 
+pub inline fn Source.span(self) -> Span { Span { start: @start, end: @start + @size() } }
+
 inline fn Source.times(self, factor: F32) -> Source { Source { ..self, scale: @scale * factor } }
 
 pub data Value { number: u32, source: Source }
@@ -118,6 +120,8 @@ pub Source is Tag {
   inline fn is_nothing(self) -> Bool { @end == 0 }
 
   inline fn is_field(self) -> Bool { @scale > 0.0 }
+
+  inline fn width(self) -> Size { @size() }
 
   inline fn of_bytes(self, first: Lane, count: Count) -> Source {
     if not @is_field() { return self }
