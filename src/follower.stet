@@ -29,7 +29,7 @@ pub fn of(reader: Program, compared: [List<Slot>]) -> (Follower, List<Bool>) {
   (Follower { shadow, is_steered }, relevant.is_watched)
 }
 
-pub fn Follower.byte_size(self) -> Size { 20 * @shadow.cell_count() + @is_steered.size }
+pub fn Follower.byte_size(self) -> Size { 21 * @shadow.cell_count() + @is_steered.size }
 
 pub inline fn Follower.value(self, operand: Operand, registers: Registers) -> Value {
   Value { number: operand.value(registers), source: @shadow.tag(operand.slot) }

@@ -35,7 +35,13 @@ pub type Shadow<T: Tag> {
   has_word: [Bool; slot_count] = [false; slot_count],
   words: [[Cell<T>; 4]; slot_count],
   memory: List<Cell<T>>,
+
+  // Storing a whole word of one value leaves `whole_word` here, so that it can be loaded quickly.
+  marks: List<u8>,
 }
+  claim @marks.size == @memory.size
+
+const whole_word = 0x0403_0201
 
 // With no memory, loads and stores are ignored.
 pub fn of<T: Tag>(nothing: T, memory_size: program.MemorySize) -> Shadow<T> {
@@ -45,6 +51,7 @@ pub fn of<T: Tag>(nothing: T, memory_size: program.MemorySize) -> Shadow<T> {
     tags: [nothing; slot_count],
     words: [[vacant; 4]; slot_count],
     memory: List.filled(memory_size, vacant),
+    marks: List.filled(memory_size, u8(0)),
   }
 }
 
@@ -219,9 +226,17 @@ inline fn field_in<T: Tag>(word: [Cell<T>; 4]) -> T? {
 }
 
 pub inline fn Shadow.load(edit self, to: Register, address: u32, width: Count) {
+  if width == 4 and @marks.le32(address) == whole_word {
+    @set(to, @memory[address].whole)
+  } else {
+    @load_bytes(to, address, width)
+  }
+}
+
+inline fn Shadow.load_bytes(edit self, to: Register, address: u32, width: Count) {
   cells = @memory.slice(address, address + width) else return @set(to, @vacant.whole)
   if cells[0].lane == 0 and run_at(cells, 0) == width {
-    @set(to, if width == 4 { cells[0].whole } else { cells[0].whole.of_bytes(0, width) })
+    @set(to, cells[0].whole.of_bytes(0, width))
     return
   }
 
@@ -232,12 +247,17 @@ pub inline fn Shadow.load(edit self, to: Register, address: u32, width: Count) {
 pub inline fn Shadow.store(edit self, address: u32, width: Count, stored: Operand) {
   if address + width > @memory.size { return }
   for lane in 0..width { @memory[address + lane] = @cell(stored, Lane(lane)) }
+  if width == 4 and not @has_word[stored.slot] {
+    @marks.store_le32(address, whole_word)
+  } else {
+    @marks[address..address + width].fill(0)
+  }
 }
 
 // Each byte becomes a value of its own.
 pub inline fn Shadow.fill(edit self, address: u32, size: u32, tag_of: fn(u32) -> T) {
-  if Int(address) + size > @memory.size { return }
-  for i, edit cell in @memory[address..Int(address) + size] {
-    cell = Cell { whole: tag_of(u32(i)) }
-  }
+  end = Int(address) + size
+  if end > @memory.size { return }
+  for i, edit cell in @memory[address..end] { cell = Cell { whole: tag_of(u32(i)) } }
+  @marks[address..end].fill(0)
 }
