@@ -46,7 +46,11 @@ pub Follower is Watcher {
       }
       :move | :add | :subtract | :multiply | :divide | :remainder | :bit_and | :bit_or | :bit_xor
           | :shift_left | :shift_right => {
-        @shadow.set_result(op, to, entry.a, entry.b, registers, sources.of_result(op, a, b))
+        if @shadow.may_have_field(entry.a.slot) or @shadow.may_have_field(entry.b.slot) {
+          @shadow.set_result(op, to, entry.a, entry.b, registers, sources.of_result(op, a, b))
+        } else {
+          @shadow.set(to, sources.worked_from(a.source, b.source))
+        }
       }
       :load8 => @load(to, a, 1)
       :load16 => @load(to, a, 2)

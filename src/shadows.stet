@@ -59,6 +59,11 @@ pub fn Shadow.cell_count(self) -> Int { @memory.size + 4 * slot_count }
 
 pub inline fn Shadow.tag(self, slot: Slot) -> T { @tags[slot] }
 
+// Whether a register has a field, or may have parts of some.
+pub inline fn Shadow.may_have_field(self, slot: Slot) -> Bool {
+  @tags[slot].is_field() or @has_word[slot]
+}
+
 pub inline fn Shadow.set(edit self, to: Register, tag: T) {
   @tags[to] = tag
   @has_word[to] = false
@@ -96,7 +101,7 @@ inline fn Shadow.move_bytes(
   registers: Registers,
   tag: T,
 ) -> Bool {
-  if not @has_word[a.slot] and not @tags[a.slot].is_field() { return false }
+  if not @may_have_field(a.slot) { return false }
   if @has_word[b.slot] or not @tags[b.slot].is_nothing() { return false }
   number = b.value(registers)
   match op {
