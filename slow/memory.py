@@ -1,5 +1,5 @@
 #!/usr/bin/env python3
-"""Checks that lengths and checksums take at most 500 MB: python3 slow/memory.py PROGRAM [KIND...]
+"""Checks that lengths, checksums and copies take at most 500 MB: python3 slow/memory.py PROGRAM [KIND...]
 
 Each kind of file strains something else that's kept about them. Some of the searches would take
 days, so each is stopped after a while. What `run` takes on the same file isn't counted.
@@ -93,6 +93,39 @@ def summed_directory():
     return summed_offsets(10_000)
 
 
+def copied_products():
+    """Like `summed_products`, but each record also has a copy of a length and of its checksum."""
+    reader = """top: read8 r1 | jeq r1, 0, end | read8 r2 | read8 r3 | read8 r4 | add r5, r2, r3
+        | jne r4, r5, no | read8 r6 | jne r6, r4, no | read8 r6 | jne r6, r3, no | mul r1, r1, r2
+        | mul r1, r1, r3 | skip r1 | jmp top"""
+    return reader + then_crash, [(b"\1\1\1\2\2\1-", 5_900_000), (b"\0", 1)]
+
+
+def copied_offsets(count=5_900_000):
+    """Like `summed_offsets`, but each offset also has a copy."""
+    size = 12 * count + 100_000
+    reader = f"""memory 65536 | top: read32 r1 | copy 0, 4 | load32 r3, 0 | read32be r4 | jne r4, r1, no
+        | tell r2 | seek r1 | seek r2 | xor r1, r1, -1 | jne r1, r3, no | jlt r2, {12 * count}, top
+        | size r2 | jne r2, {size + 1}, no | seek r2-1"""
+    entry = struct.pack("<Ii", size, ~size) + struct.pack(">I", size)
+    return reader + then_crash, [(entry, count), (b"-", 100_000)]
+
+
+def copied_sound():
+    """Like `sound`, but the field with millions of lengths has a million copies."""
+    reader = """read8 r1 | jne r1, 4, no | more: read8 r3 | jeq r3, r1, more | read32 r2
+        | top: jlt r2, r1, end | skip r1 | sub r2, r2, r1 | jmp top"""
+    size = b"\0" + struct.pack("<I", 23_600_000)
+    return reader + then_crash, [(b"\4", 1_000_000), (size, 1), (b"----", 5_900_000)]
+
+
+def sums():
+    """Millions of lengths each add two fields to a product of three."""
+    reader = """top: read8 r1 | jeq r1, 0, end | read8 r2 | read8 r3 | read8 r4 | read8 r5 | mul r3, r3, r4
+        | mul r3, r3, r5 | add r1, r1, r2 | add r1, r1, r3 | skip r1 | jmp top"""
+    return reader + then_crash, [(b"\1\1\1\1\1---", 5_900_000), (b"\0", 1)]
+
+
 def peak(cores, *arguments):
     """Returns the command's megabytes and seconds."""
     start = time.monotonic()
@@ -106,8 +139,9 @@ def peak(cores, *arguments):
 
 program, wanted = sys.argv[1], sys.argv[2:]
 worst = 0
-kinds = [sound, skips, reused, offsets, directory, products, loops]
-for kind in kinds + [summed, summed_products, summed_offsets, summed_directory]:
+kinds = [sound, skips, reused, offsets, directory, products, sums, loops]
+kinds += [summed, summed_products, summed_offsets, summed_directory]
+for kind in kinds + [copied_products, copied_offsets, copied_sound]:
     if wanted and kind.__name__ not in wanted:
         continue
     with tempfile.TemporaryDirectory() as folder:

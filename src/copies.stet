@@ -12,7 +12,8 @@ import ./program { Op, Register, Registers, Slot }
 import ./sources { Value }
 import ./watcher { Place, Watcher }
 
-// The first that the reader compares are kept. They take about 15 MB while they're being found.
+// The first that the reader compares are kept. They take 20 bytes each, and more while they're
+// being found.
 const max_copies = 200_000
 
 // The most that one change writes, and the most lengths that are listed for all of them.
@@ -29,8 +30,7 @@ pub data Duplicate { field: Field, original: Field, address: u32 }
 pub type Copies {
   // These are in order of their originals.
   pub readonly all: List<Duplicate> = [],
-  pub readonly has_all_lengths: Bool = true,
-  pub readonly has_all_checksums: Bool = true,
+  pub readonly is_complete: Bool = true,
 
   // The comparisons that have found a copy, and a span that has all that each has found unequal.
   sites: Set<u32> = Set(),
@@ -132,7 +132,7 @@ pub fn Copies.follow(edit self, cut: Span) {
 
 // Each copy of a length counts what that does.
 pub fn Copies.as_lengths(self, views: [Lengths], bytes: [u8]) -> Lengths {
-  var listed = List<Length>(), is_complete = @has_all_lengths
+  var listed = List<Length>(), is_complete = @is_complete or views.all(view => view.count() == 0)
   for one in @all.sorted_by(one => one.field.at) {
     for view in views {
       counted = view.of_field_in(one.original.span())
@@ -204,7 +204,8 @@ pub fn find(
       machine.no_pause,
       edit seeker,
     )
-    if not seeker.has_loose_pair or seeker.found.all.size == count_before { break }
+    has_grown = seeker.found.all.size > count_before
+    if not (has_grown and seeker.has_loose_pair and seeker.found.is_complete) { break }
   }
 
   var found = take seeker.found
@@ -267,6 +268,7 @@ fn Seeker.compare(edit self, address: u32, a: Value, b: Value) {
     return
   }
 
+  if not @found.is_complete and @found.sites.has(address) { return }
   is_first_known = @is_known(a.source.span())
   if is_first_known == @is_known(b.source.span()) {
     if not is_first_known { @has_loose_pair = true }
@@ -278,12 +280,10 @@ fn Seeker.compare(edit self, address: u32, a: Value, b: Value) {
   @add(Duplicate { field: other, original: @originals.get(known.at) else known, address })
 }
 
-inline fn Seeker.is_length(self, span: Span) -> Bool {
-  @views.any(view => not view.of_field_in(span).is_empty())
-}
-
 inline fn Seeker.is_known(self, span: Span) -> Bool {
-  @is_length(span) or @sums.has_field_in(span) or @originals.has(span.start)
+  @views.any(view => not view.of_field_in(span).is_empty())
+    or @sums.has_field_in(span)
+    or @originals.has(span.start)
 }
 
 fn Seeker.add(edit self, one: Duplicate) {
@@ -296,9 +296,7 @@ fn Seeker.add(edit self, one: Duplicate) {
   if @found.all.size < @max_count {
     @found.all.push(one)
     @originals[one.field.at] = one.original
-  } else if @is_length(one.original.span()) {
-    @found.has_all_lengths = false
   } else {
-    @found.has_all_checksums = false
+    @found.is_complete = false
   }
 }

@@ -54,5 +54,5 @@ test "past the limit, the first are kept" {
   all = found(lenient, [1, 1, 0, 1, 1, 0, 1, 1, 0], none, max_count)
   expect all.pairs()
     == [(1, 0), (4, 3), (7, 6)].map(((at, original)) => (u32(at), u32(original)))[..max_count]
-  expect all.has_all_lengths == (max_count == 3) and all.has_all_checksums
+  expect all.is_complete == (max_count == 3)
 }

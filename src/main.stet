@@ -70,12 +70,11 @@ fn show_run(setup: Setup, run: Run) -> u8 {
   if run.ending is :crashed(_) { exit_crashed } else { exit_no_crash }
 }
 
-// The lengths and checksums are printed a piece at a time, since their text is far larger than they
-// are.
+// The notes are printed a piece at a time, since their text is far larger than they are.
 fn show_notes(setup: Setup, take notes: tracer.Notes) {
   proved require checksums.are_in(notes.sums.all, setup.reader.code.size)
 
-  print(report.of_reads(notes.marks))
+  for piece in notes.marks.read_spans().chunks(1000) { print(report.of_reads(piece)) }
   is_complete = notes.views.all(view => view.is_complete)
   for piece in lengths.in_order_of_start(take notes.views).chunks(1000) {
     print(report.of_lengths(piece))

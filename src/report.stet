@@ -4,7 +4,6 @@ import ./crash { Crash, Run }
 import ./field { Field }
 import ./input { Span }
 import ./lengths { Length }
-import ./marks { Marks }
 import ./program { Program }
 import ./specimen { Specimen }
 
@@ -60,12 +59,12 @@ pub fn of_hang(best_steps: Int, original_steps: Int) -> Text {
     + "lower --max-steps."
 }
 
-pub fn of_reads(marked: Marks) -> Text {
+pub fn of_reads(spans: [Span]) -> Text {
   claim never panics
   claim terminates
 
   var text = ""
-  for span in marked.read_spans() { text.add("read {range(span)}\n") }
+  for span in spans { text.add("read {range(span)}\n") }
   text
 }
 

@@ -47,7 +47,10 @@ pub fn trace(setup: Setup, bytes: [u8]) -> Notes {
   var notes = trace_with_snapshots(setup, bytes, earlier: none, earlier_copies: none).0
   if notes.copied.all.is_empty() { return notes }
   notes.views.push(notes.copied.as_lengths(notes.views, bytes))
-  notes.sums.add(notes.copied.as_checksums(notes.sums), notes.copied.has_all_checksums)
+  notes.sums.add(
+    notes.copied.as_checksums(notes.sums),
+    notes.copied.is_complete or notes.sums.all.is_empty(),
+  )
   notes
 }
 
