@@ -94,7 +94,7 @@
   between two fields that the same comparison has found wrong.
 - After the lengths, `trace` lists each checksum once, in order of its first byte, with the line of the
   first comparison that found it right.
-- Checksums share the lengths' 500 MB. Past that, some are left out, the same on any number of cores, and
+- Checksums and copies share the lengths' 500 MB. Past that, some are left out, the same on any number of cores, and
   `trace` prints `some checksums were left out` after those that it lists.
 - `trace` counts bytes from 0, and its ranges include both ends.
 - `--blank N` takes a decimal number from 0 to 255. Any other is refused with exit code 2, before the reader
