@@ -19,7 +19,7 @@ pub const first_site: Mark = 2
 const max_header_rest = 16.0
 
 // Each view's lengths are in order of where they start.
-pub data Notes { run: Run, marks: List<Mark>, views: List<List<Length>> }
+pub data Notes { run: Run, marks: List<Mark>, views: List<List<Length>>, most_terms: Int }
 
 // A comparison whose two sides were `gap` apart. If it's the test of a loop that the field counts,
 // the gap closes as the reader moves on, and `items` is the latest run of items of one size.
@@ -39,12 +39,17 @@ type Tracer {
   loop_tests: List<List<LoopTest?>>,
   used: Map<u32, (Int, Int)> = Map(),
   found: List<Length> = [],
+  most_terms: Int = 1,
 }
 
 pub fn trace(setup: Setup, bytes: [u8]) -> Notes {
   var notes = trace_in(views[0], setup, bytes)
   for view in views[1..] {
-    notes.views.push_unique(trace_in(view, setup, bytes).views[0])
+    // A sum's earlier fields are only followed if some sum is used as a length.
+    if view.is_for_sums and notes.most_terms < 2 + Int(view.follows_earlier_of_three) { continue }
+    more = trace_in(view, setup, bytes)
+    notes.views.push_unique(more.views[0])
+    notes.most_terms = max(notes.most_terms, more.most_terms)
   }
 
   notes
@@ -75,6 +80,7 @@ fn trace_in(view: View, setup: Setup, bytes: [u8]) -> Notes {
 
   Notes {
     run: Run.of(running, outcome, setup.caller_count),
+    most_terms: tracer.most_terms,
     marks: take tracer.marks,
     views: [without_repeats(tracer.found).sorted_by(length => length.start)],
   }
@@ -107,6 +113,7 @@ fn Tracer.watch(edit self, state: Machine, instruction: Instruction) {
     }
     :skip | :if_short => @note_size(state.position, a)
     :seek => if a.origin is :field(offset) {
+      @note_terms(offset)
       @note_end(offset, a.number, 0)
       @registers[instruction.a.slot] = :field(Scaled { ..offset, is_sought: true })
       _ = @words.swap_remove(instruction.a.slot)
@@ -172,11 +179,14 @@ fn Tracer.site_of(edit self, state: Machine) -> Mark {
 
 // The reader is about to copy, skip or ask for this many bytes.
 fn Tracer.note_size(edit self, start: Size, size: Value) {
+  if size.origin is :field(used) { @note_terms(used) }
   if size.origin is :field(source) and whole_unit(source.scale) is some(unit) {
     end = start + size.number
     @note(source, @first_counted(source, start, end, unit), end, source.scale)
   }
 }
+
+fn Tracer.note_terms(edit self, used: Scaled) { @most_terms = max(@most_terms, used.term_count) }
 
 // An end also counts all that its start does.
 fn Tracer.first_counted(self, source: Scaled, start: Size, end: Int, unit: Int) -> Size {
@@ -258,6 +268,7 @@ fn Tracer.follow_loop(edit self, state: Machine, source: Scaled, cursor: Field?,
           start =
             @first_counted(Scaled { ..source, less }, last.position, last.position + left, unit)
           @used[source.field.place()] = (start, now.position)
+          @note_terms(source)
           Items { start, unit }
         }
       }

@@ -159,6 +159,10 @@ test "the notes are the plain tracer's" (seed: u32) {
   check_against_plain(random_setup(seed, 3000), random_bytes(seed, 300))
 }
 
+test "so are those of a reader whose sum of bytes looks like a count in another view" {
+  check_against_plain(random_setup(18_368, 3000), random_bytes(18_368, 300))
+}
+
 test "so are those of a reader with hundreds of sites, or one that reads bytes again" {
   bytes = List.filled_by(9000, at => u8(1 + at % 7))
   for reader in [
