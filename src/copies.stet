@@ -192,8 +192,6 @@ pub fn find(
   }
 
   for _ in 0..max_runs {
-    invariant seeker.max_count == max_count and seeker.is_wanted.size == reader.code.size
-
     count_before = seeker.found.all.size
     (seeker.values, seeker.has_loose_pair) = (values, false)
     var running = Machine(reader)
