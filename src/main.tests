@@ -93,6 +93,7 @@ test "reduce writes nothing if there's no crash" with scenarios {
 
 test "reduce won't overwrite its sources, and says if it can't save" with scenarios {
   with_tool(() => {
+    expect run_command("reduce d.asm bad --out bad") == refusal(2, "the output would overwrite bad")
     expect run_command("reduce d.asm bad -o ./bad") == refusal(2, "the output would overwrite bad")
     expect run_command("reduce d.asm bad -o d.asm")
       == refusal(2, "the output would overwrite d.asm")
@@ -655,5 +656,69 @@ test "a sum that's stored twice is recomputed in both places" with scenarios {
       "checksum 1-2 (little-endian) checked at line 12",
       "checksum 52-53 (little-endian) checked at line 14",
     ]
+  })
+}
+
+// It calls itself for each "(", and aborts at any other byte.
+const nest_reader = "open: read8 r1 | jne r1, '(', bad | call open | bad: abort"
+
+test "only as many callers have to stay as --callers says" with scenarios {
+  with_tool(() => {
+    write_reader("nest.asm", nest_reader)
+    write_file("deep", "((((((((!")
+    result = run_command("reduce nest.asm deep --out small --callers 1")
+    expect result.stdout == "fault: abort\n  at line 4: abort\n  from line 3: call open\n"
+    expect result.exit_code == 0 and result.stderr.contains("to 2,") and read_file("small") == "(!"
+  })
+}
+
+test "a run that uses up --max-steps can't be reduced" with scenarios {
+  with_tool(() => {
+    write_reader("nest.asm", nest_reader)
+    write_file("deep", "((((((((!")
+    expect run_command("reduce nest.asm deep --out small --max-steps 5") == CommandResult {
+      exit_code: 1,
+      stdout: "no crash: the reader was still running after 5 steps (see --max-steps)\n",
+    }
+  })
+}
+
+// Returns all that `trace` prints for a file that crashes the reader.
+fn traced(reader: Str, sent: [u8]) -> Text {
+  write_reader("reader.asm", reader)
+  write_file("sent", sent)
+  result = run_command("trace reader.asm sent")
+  expect result.exit_code == 0 and result.stderr == ""
+  result.stdout
+}
+
+test "a size and a count that are only checked against each other are lengths" with scenarios {
+  reader = "read8 r1 | read16 r2 | mul r2, r2, 4 | jne r2+2, r1, no | abort | no: halt"
+  with_tool(() => {
+    expect traced(reader, concat([[14, 3, 0], "aaaabbbbcccc"]))
+      == "read 0-2\nlength 0 counts 1-14\nlength 1-2 (little-endian) counts 3-14 in units of 4\n"
+        + "fault: abort\n  at line 5: abort\n"
+  })
+}
+
+test "a varint with its high digits first is traced" with scenarios {
+  reader = "read8 r2 | more: read8 r3 | and r4, r3, 127 | shl r1, r1, 7 | or r1, r1, r4"
+    + " | jge r3, 128, more | skip r1 | abort"
+  with_tool(() => {
+    expect traced(reader, concat([[0xc2, 0x81, 2], "a".repeat(130)]))
+      == "read 0-2\nlength 1-2 (big-endian varint) counts 3-132\nfault: abort\n  at line 8: abort\n"
+  })
+}
+
+test "a copy of a copy is listed, and lowered even if checksums are to be left" with scenarios {
+  reader = "read8 r1 | read16be r2 | jne r1, r2, no | read8 r3 | jeq r1, r3, no | skip r1"
+    + " | read8 r4 | jne r4, r2, no | abort | no: halt"
+  fault = "abort\n  at line 9: abort"
+  with_tool(() => {
+    expect traced(reader, concat([[3, 0, 3, 4], "abc", [3]]))
+      == "read 0-3\nread 7\nlength 0 counts 4-6\nlength 1-2 (big-endian) counts 4-6\n"
+        + "length 7 counts 4-6\nfault: {fault}\n"
+    sent = concat([[100, 0, 100, '~'], "a".repeat(100), [100]])
+    expect small_file(reader, sent, fault, " --leave-checksums") == [0, 0, 0, '~', 0]
   })
 }
