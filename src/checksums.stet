@@ -1,15 +1,11 @@
 // Finds the fields that the reader checks against a number that it has worked out from other bytes.
 import ./collector { Chance }
-import ./compiled { Entry }
+import ./comparisons { Comparison, Probe, Seeker, Sites }
 import ./crash { Setup }
 import ./field { Field }
-import ./follower { Follower }
-import ./input { Input, Span }
-import ./loops { CountedLoop }
-import ./machine { Machine }
-import ./program { Instruction, Op, Program, Register, Registers, Slot }
+import ./input { Span }
+import ./program { Program, Slot }
 import ./sources { Source, Value }
-import ./watcher { Place, Watcher }
 
 // At 16 bytes each, these fit in the 500 MB beside the most that lengths take. Past this, a trace
 // keeps those that guard the most, and an even sample of the rest.
@@ -28,10 +24,7 @@ data Site { address: u32, slot: Slot }
 pub type Checksums {
   pub readonly all: List<Checksum> = [],
   pub readonly is_complete: Bool = true,
-  sites: Set<Site> = Set(),
-
-  // A span that has all of the fields that a site has ever found wrong.
-  doubts: Map<Site, Span> = Map(),
+  sites: Sites<Site> = Sites(),
 
   // Whether each instruction has found two fields equal, which is where any copies are.
   pub readonly has_found_equal: List<Bool> = [],
@@ -58,7 +51,8 @@ pub fn Checksums.registers_of_fields(self, reader: Program) -> List<List<Slot>> 
     and every slots in result { not slots.has(program.zero_slot) }
 
   List.filled_by(reader.code.size, at => {
-    registers_compared(reader.code[at]).filter(slot => @sites.has(Site { address: u32(at), slot }))
+    comparisons.registers_of(reader.code[at])
+      .filter(slot => @sites.trusts(Site { address: u32(at), slot }))
   })
 }
 
@@ -118,14 +112,11 @@ pub fn Checksums.follow(edit self, cut: Span) {
   }
 
   @all.truncate(kept)
-  for _, edit span in @doubts {
-    span = Span { start: cut.moved(span.start), end: cut.moved(span.end) }
-  }
+  @sites.follow(cut)
 }
 
-// If the bytes have been cut, `earlier` has what was known before. Then only its sites count, since
-// a reader may compare anything with anything once its file has been cut down. Its checksums stay
-// checksums while they're right, however few bytes they have left to guard.
+// If the bytes have been cut, `earlier` has what was known before. Then only its sites count. Its
+// checksums stay checksums while they're right, however few bytes they have left to guard.
 pub fn find(
   setup: Setup,
   bytes: [u8],
@@ -136,65 +127,38 @@ pub fn find(
   claim result.all.size <= max_count and are_in(result.all, setup.reader.code.size)
 
   reader = setup.reader
-  wanted = earlier?.registers_of_fields(reader) else reader.code.map(registers_compared)
+  wanted = earlier?.registers_of_fields(reader) else reader.code.map(comparisons.registers_of)
   if wanted.all(slots => slots.is_empty()) { return Checksums {} }
-  compared = List.filled_by(wanted.size, at => {
-    if wanted[at].is_empty() { [] } else { registers_compared(reader.code[at]) }
-  })
-
-  (values, is_watched) = follower.of(reader, compared)
-  code = compiled.compile(reader, watched: is_watched)
-  var seeker = Seeker {
+  probe = Probe(reader, wanted.map(slots => not slots.is_empty()))
+  var seeker = probe.run(bytes, setup.max_steps, ChecksumSeeker {
     bytes,
     earlier,
     wanted,
-    values,
     max_count,
-    sites: earlier?.sites else Set(),
-    doubts: earlier?.doubts else Map(),
+    sites: earlier?.sites else Sites(),
     has_found_equal: List.filled(reader.code.size, false),
-  }
+  })
 
-  var running = Machine(reader)
-  _ = running.run_fast_watched(
-    code,
-    Input.whole(bytes),
-    setup.max_steps,
-    machine.no_pause,
-    edit seeker,
-  )
   seeker.tidy()
-  seeker.doubts.retain((site, _) => seeker.sites.has(site))
+  seeker.sites.forget_untrusted()
   is_complete = seeker.chance_per_byte == collector.certain
   if not is_complete { seeker.found.shrink_to_fit() }
   Checksums {
     all: take seeker.found,
     is_complete,
     sites: take seeker.sites,
-    doubts: take seeker.doubts,
     has_found_equal: take seeker.has_found_equal,
   }
 }
 
-// Returns the two registers of an instruction that could check a checksum, or else none.
-pub fn registers_compared(instruction: Instruction) -> List<Slot> {
-  Instruction { op, a, b, .. } = instruction
-  if may_check(op, a.slot, b.slot) { [a.slot, b.slot] } else { [] }
-}
-
-inline fn may_check(op: Op, a: Slot, b: Slot) -> Bool {
-  op is :if_equal | :if_unequal and a != program.zero_slot and b != program.zero_slot
-}
-
 const min_between_tidies = 4096
 
-type Seeker {
+type ChecksumSeeker {
   bytes: [u8],
   earlier: read Checksums?,
 
   // For each instruction, the registers that may have a checksum.
   wanted: List<List<Slot>>,
-  values: Follower,
 
   // A loop can check the same fields over and over, so these are tidied when there are `tidy_at`.
   found: List<Checksum> = [],
@@ -203,72 +167,52 @@ type Seeker {
   // No more than this many are left after a tidying, and about an eighth more until the next.
   max_count: Size,
   chance_per_byte: Chance = collector.certain,
-  sites: Set<Site>,
-  doubts: Map<Site, Span>,
+  sites: Sites<Site>,
   has_found_equal: List<Bool>,
 }
   claim are_in(@found, @wanted.size)
 
-Seeker is Watcher {
-  inline fn see(edit self, op: Op, entry: Entry, place: Place, registers: Registers) {
-    @values.see(op, entry, place, registers)
-    if not may_check(op, entry.a.slot, entry.b.slot) { return }
-    (a, b) = (@values.value(entry.a, registers), @values.value(entry.b, registers))
-    address = u32(place.address)
+ChecksumSeeker is Seeker {
+  inline fn compare(edit self, seen: Comparison) {
+    Comparison { address, a, b, a_slot, b_slot } = seen
     if a.number == b.number and a.source.is_field() and b.source.is_field() and @earlier is none {
       @note_equality(address, a, b)
     }
 
     if @earlier is not none or b.source.may_be_worked_out() {
-      @compare(Site { address, slot: entry.a.slot }, a, b)
+      @check(Site { address, slot: a_slot }, a, b)
     }
 
     if @earlier is not none or a.source.may_be_worked_out() {
-      @compare(Site { address, slot: entry.b.slot }, b, a)
+      @check(Site { address, slot: b_slot }, b, a)
     }
-  }
-
-  inline fn see_choice(edit self, _tested: Register, _changed: Register) {}
-
-  inline fn see_scan(edit self, _entry: Entry, _place: Place, _mode_slot: Slot, _count: Size) {}
-
-  inline fn see_passes(
-    edit self,
-    counted: CountedLoop,
-    passes: Size,
-    place: Place,
-    registers: Registers,
-  ) -> Bool {
-    @values.see_passes(counted, passes, place, registers)
   }
 }
 
-fn Seeker.note_equality(edit self, address: u32, a: Value, b: Value) {
+fn ChecksumSeeker.note_equality(edit self, address: u32, a: Value, b: Value) {
   edit has_found = @has_found_equal.get(address) else return
   has_found = has_found or sources.equal_fields(a, b, @bytes) is not none
 }
 
-fn Seeker.compare(edit self, site: Site, stored: Value, worked: Value) {
+fn ChecksumSeeker.check(edit self, site: Site, stored: Value, worked: Value) {
   if @wanted.get(site.address)?.has(site.slot) != true { return }
   checked = stored.field_in(@bytes) else return
   is_known = @earlier?.index_of(checked) is not none
   if not is_known and not worked.source.is_worked_out(checked.span(), @bytes) { return }
   if stored.number != worked.number {
-    edit doubt = @doubts.get_or_insert(site, checked.span())
-    doubt = doubt.joined_with(checked.span())
+    @sites.add_doubt(site, checked.span())
     return
   }
 
-  // A cut may have made a wrong field right by chance.
-  if not is_known and @earlier?.doubts.get(site)?.overlaps(checked.span()) == true { return }
-  @sites.add(site)
+  if not is_known and @earlier?.sites.has_doubt(site, checked.span()) == true { return }
+  @sites.trust(site)
   found = Checksum { field: checked, address: site.address, reach: u32(worked.source.size()) }
   if is_in_sample(found, @chance_per_byte) { @found.push(found) }
   if @found.size >= @tidy_at { @tidy() }
 }
 
 // Puts the checksums in order, and keeps the first that was found of each.
-fn Seeker.tidy(edit self) {
+fn ChecksumSeeker.tidy(edit self) {
   claim @found.size <= @max_count and @max_count == old @max_count
 
   if not @found.is_sorted_by(one => rank(one.field)) { @found.sort_by_int(one => rank(one.field)) }

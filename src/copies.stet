@@ -1,16 +1,11 @@
 // Finds the fields that only repeat a length or a checksum, and keeps them in step with it.
 import ./checksums { Checksum, Checksums }
-import ./compiled { Entry }
+import ./comparisons { Comparison, Probe, Seeker, Sites }
 import ./crash { Setup }
 import ./field { Field }
-import ./follower { Follower }
 import ./input { Change, Input, Patch, Span }
 import ./lengths { Length, Lengths }
-import ./loops { CountedLoop }
-import ./machine { Machine }
-import ./program { Op, Register, Registers, Slot }
 import ./sources { Value }
-import ./watcher { Place, Watcher }
 
 // The first that the reader compares are kept. They take 20 bytes each, and more while they're
 // being found.
@@ -32,9 +27,8 @@ pub type Copies {
   pub readonly all: List<Duplicate> = [],
   pub readonly is_complete: Bool = true,
 
-  // The comparisons that have found a copy, and a span that has all that each has found unequal.
-  sites: Set<u32> = Set(),
-  doubts: Map<u32, Span> = Map(),
+  // The addresses of the comparisons that have found a copy.
+  sites: Sites<u32> = Sites(),
 }
 
 // With these as the earlier ones, none are looked for.
@@ -125,9 +119,7 @@ pub fn Copies.follow(edit self, cut: Span) {
     one.original.at = u32(cut.moved(one.original.at))
   }
 
-  for _, edit span in @doubts {
-    span = Span { start: cut.moved(span.start), end: cut.moved(span.end) }
-  }
+  @sites.follow(cut)
 }
 
 // Each copy of a length counts what that does.
@@ -173,46 +165,34 @@ pub fn find(
   claim result.all.size <= max_count and are_in(result.all, setup.reader.code.size)
 
   reader = setup.reader
-  known = Copies { sites: earlier?.sites else Set(), doubts: earlier?.doubts else Map() }
+  known = Copies { sites: earlier?.sites else Sites() }
   is_wanted = List.filled_by(reader.code.size, at => {
-    if earlier is none { sums.has_found_equal.get(at) == true } else { known.sites.has(u32(at)) }
+    if earlier is none { sums.has_found_equal.get(at) == true } else { known.sites.trusts(u32(at)) }
   })
 
   has_originals = not sums.all.is_empty() or views.any(view => view.count() > 0)
   if not is_wanted.has(true) or not has_originals { return known }
-  compared = List.filled_by(reader.code.size, at => {
-    if is_wanted[at] { checksums.registers_compared(reader.code[at]) } else { [] }
-  })
-
-  (values, is_watched) = follower.of(reader, compared)
-  code = compiled.compile(reader, watched: is_watched)
-  var seeker = Seeker { bytes, views, sums, earlier, is_wanted, values, max_count, found: known }
+  probe = Probe(reader, is_wanted)
+  var seeker = CopySeeker { bytes, views, sums, earlier, is_wanted, max_count, found: known }
   if earlier is some(before) {
     seeker.were_copies = Set.of(before.all.map(one => one.field.at))
   }
 
   for _ in 0..max_runs {
     count_before = seeker.found.all.size
-    (seeker.values, seeker.has_loose_pair) = (values, false)
-    var running = Machine(reader)
-    _ = running.run_fast_watched(
-      code,
-      Input.whole(bytes),
-      setup.max_steps,
-      machine.no_pause,
-      edit seeker,
-    )
+    seeker.has_loose_pair = false
+    seeker = probe.run(bytes, setup.max_steps, seeker)
     has_grown = seeker.found.all.size > count_before
     if not (has_grown and seeker.has_loose_pair and seeker.found.is_complete) { break }
   }
 
   var found = take seeker.found
   found.all.sort_by_int(one => one.original.at)
-  found.doubts.retain((address, _) => found.sites.has(address))
+  found.sites.forget_untrusted()
   found
 }
 
-type Seeker {
+type CopySeeker {
   bytes: [u8],
   views: [Lengths],
   sums: read Checksums,
@@ -221,7 +201,6 @@ type Seeker {
 
   // This has an item for each instruction.
   is_wanted: List<Bool>,
-  values: Follower,
   max_count: Size,
   found: Copies,
 
@@ -233,40 +212,24 @@ type Seeker {
 }
   claim @found.all.size <= @max_count and are_in(@found.all, @is_wanted.size)
 
-Seeker is Watcher {
-  inline fn see(edit self, op: Op, entry: Entry, place: Place, registers: Registers) {
-    @values.see(op, entry, place, registers)
-    if op is not :if_equal | :if_unequal or @is_wanted.get(place.address) != true { return }
-    (a, b) = (@values.value(entry.a, registers), @values.value(entry.b, registers))
-    if a.source.is_field() and b.source.is_field() { @compare(u32(place.address), a, b) }
-  }
-
-  inline fn see_choice(edit self, _tested: Register, _changed: Register) {}
-
-  inline fn see_scan(edit self, _entry: Entry, _place: Place, _mode_slot: Slot, _count: Size) {}
-
-  inline fn see_passes(
-    edit self,
-    counted: CountedLoop,
-    passes: Size,
-    place: Place,
-    registers: Registers,
-  ) -> Bool {
-    @values.see_passes(counted, passes, place, registers)
+CopySeeker is Seeker {
+  inline fn compare(edit self, seen: Comparison) {
+    Comparison { address, a, b, .. } = seen
+    if @is_wanted.get(address) == true and a.source.is_field() and b.source.is_field() {
+      @compare_fields(address, a, b)
+    }
   }
 }
 
-fn Seeker.compare(edit self, address: u32, a: Value, b: Value) {
+fn CopySeeker.compare_fields(edit self, address: u32, a: Value, b: Value) {
   proved require address < @is_wanted.size
 
   if a.number != b.number {
-    span = sources.worked_from(a.source, b.source).span()
-    edit doubt = @found.doubts.get_or_insert(address, span)
-    doubt = doubt.joined_with(span)
+    @found.sites.add_doubt(address, sources.worked_from(a.source, b.source).span())
     return
   }
 
-  if not @found.is_complete and @found.sites.has(address) { return }
+  if not @found.is_complete and @found.sites.trusts(address) { return }
   is_first_known = @is_known(a.source.span())
   if is_first_known == @is_known(b.source.span()) {
     if not is_first_known { @has_loose_pair = true }
@@ -278,19 +241,18 @@ fn Seeker.compare(edit self, address: u32, a: Value, b: Value) {
   @add(Duplicate { field: other, original: @originals.get(known.at) else known, address })
 }
 
-inline fn Seeker.is_known(self, span: Span) -> Bool {
+inline fn CopySeeker.is_known(self, span: Span) -> Bool {
   @views.any(view => not view.of_field_in(span).is_empty())
     or @sums.has_field_in(span)
     or @originals.has(span.start)
 }
 
-fn Seeker.add(edit self, one: Duplicate) {
+fn CopySeeker.add(edit self, one: Duplicate) {
   proved require one.address < @is_wanted.size
 
-  // A cut may have made an unequal field equal by chance.
-  is_doubted = @earlier?.doubts.get(one.address)?.overlaps(one.field.span()) == true
+  is_doubted = @earlier?.sites.has_doubt(one.address, one.field.span()) == true
   if is_doubted and not @were_copies.has(one.field.at) { return }
-  @found.sites.add(one.address)
+  @found.sites.trust(one.address)
   if @found.all.size < @max_count {
     @found.all.push(one)
     @originals[one.field.at] = one.original
