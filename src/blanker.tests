@@ -181,7 +181,7 @@ test "however a length and a sum are moved about, they're found, and the text is
   }) else panic("there are two")
 
   notes = tracer.trace(setup, sent)
-  expect notes.sums.all.map(one => one.field) == [sum.at(size.width + gap)]
+  expect notes.derived.sums.all.map(one => one.field) == [sum.at(size.width + gap)]
   expect lengths.in_order_of_start(notes.views).map(one => one.field) == [size.at(0)]
   expect checked_blanking(setup, sent, 'x') == wanted
 }

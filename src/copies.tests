@@ -3,8 +3,8 @@ import ./tracer
 
 fn found(reader: Str, bytes: [u8], earlier: Copies? = none, max_count: Size = 99) -> Copies {
   setup = setup_of("{reader} | no:")
-  notes = tracer.trace_with_snapshots(setup, bytes, none, none).0
-  find(setup, bytes, notes.views, notes.sums, earlier, max_count)
+  notes = tracer.trace_with_snapshots(setup, bytes).0
+  find(setup, bytes, notes.views, notes.derived.sums, earlier, max_count)
 }
 
 // Returns where each copy is, and its original.

@@ -72,7 +72,7 @@ fn show_run(setup: Setup, run: Run) -> u8 {
 
 // The notes are printed a piece at a time, since their text is far larger than they are.
 fn show_notes(setup: Setup, take notes: tracer.Notes) {
-  proved require checksums.are_in(notes.sums.all, setup.reader.code.size)
+  proved require checksums.are_in(notes.derived.sums.all, setup.reader.code.size)
 
   for piece in notes.marks.read_spans().chunks(1000) { print(report.of_reads(piece)) }
   is_complete = notes.views.all(view => view.is_complete)
@@ -81,8 +81,11 @@ fn show_notes(setup: Setup, take notes: tracer.Notes) {
   }
 
   if not is_complete { print("some lengths were left out\n") }
-  for piece in notes.sums.all.chunks(1000) { print(report.of_checksums(setup.reader, piece)) }
-  if not notes.sums.is_complete { print("some checksums were left out\n") }
+  for piece in notes.derived.sums.all.chunks(1000) {
+    print(report.of_checksums(setup.reader, piece))
+  }
+
+  if not notes.derived.sums.is_complete { print("some checksums were left out\n") }
 }
 
 fn refuse_to_overwrite(out: cli.File, source: cli.File) {

@@ -5,9 +5,8 @@
 // the pass notes the number that it wanted, and goes on as if the field had been right. One
 // checksum may guard another, so passes are made until they find nothing more to write.
 import ./bits { Bits }
-import ./checksums { Checksums }
 import ./compiled { Code }
-import ./copies { Copies }
+import ./derived { Derived }
 import ./field { Field }
 import ./follower { Follower }
 import ./input { Change, Input, Patch, Span }
@@ -29,8 +28,7 @@ const moment_bytes = 8 << 20
 data Check { comparison: Instruction, slots: List<Slot> } where not slots.has(program.zero_slot)
 
 pub type Mender {
-  sums: Checksums,
-  copied: Copies,
+  derived: Derived,
 
   // This is the reader with a `halt` in place of each check, which a pass makes for itself.
   code: Code,
@@ -44,8 +42,8 @@ pub type Mender {
   // The checksums and copies that are put right for any one cut have no more bytes than this.
   pub readonly max_patches: u32,
 }
-  claim @checks.size == @code.reader.code.size and @start.may_begin(@code.reader, @sums)
-  claim every moment in @moments { moment.may_begin(@code.reader, @sums) }
+  claim @checks.size == @code.reader.code.size and @start.may_begin(@code.reader, @derived)
+  claim every moment in @moments { moment.may_begin(@code.reader, @derived) }
 
 type Pass {
   running: Machine,
@@ -59,27 +57,21 @@ type Pass {
   wanted: Map<Field, u32> = Map(),
 }
 
-spec fn Pass.suits(self, reader: Program, sums: Checksums) -> Bool {
+spec fn Pass.suits(self, reader: Program, known: Derived) -> Bool {
   runs.fits(reader, @running.state())
-    and sums.all.size <= @is_checked.size
-    and every spoiled, _ in @wanted { sums.has(spoiled) }
+    and known.sums.all.size <= @is_checked.size
+    and every spoiled, _ in @wanted { known.sums.has(spoiled) }
 }
 
-spec fn Pass.may_begin(self, reader: Program, sums: Checksums) -> Bool {
-  @suits(reader, sums) and @wanted.is_empty()
+spec fn Pass.may_begin(self, reader: Program, known: Derived) -> Bool {
+  @suits(reader, known) and @wanted.is_empty()
 }
 
-pub fn of(
-  reader: Program,
-  bytes: [u8],
-  take sums: Checksums,
-  take copied: Copies,
-  step_limit: Steps,
-) -> Mender {
+pub fn of(reader: Program, bytes: [u8], take known: Derived, step_limit: Steps) -> Mender {
   require bytes.size <= input.max_size
 
   var halting = copy reader.code, checks = List<Check?>.filled(reader.code.size, none)
-  compared = sums.registers_of_fields(reader)
+  compared = known.sums.registers_of_fields(reader)
   for address, slots in compared {
     if slots.is_empty() { continue }
     checks[address] = Check { comparison: reader.code[address], slots }
@@ -88,19 +80,20 @@ pub fn of(
 
   (values, is_watched) = follower.of(reader, compared)
   code = compiled.compile(Program { ..reader, code: halting }, watched: is_watched)
-  start = Pass { running: Machine(reader), values, is_checked: Bits(sums.all.size) }
-  widest = sums.all.max_by(one => one.field.width)?.field.width else 0
-  max_patches = u32(min(sums.all.size, max_mended) * widest) + copied.max_patches()
-  var mender = Mender { sums, copied, code, checks, start, step_limit, max_patches }
+  start = Pass { running: Machine(reader), values, is_checked: Bits(known.sums.all.size) }
+  widest = known.sums.all.max_by(one => one.field.width)?.field.width else 0
+  max_patches = u32(min(known.sums.all.size, max_mended) * widest) + known.copies.max_patches()
+  var mender = Mender { derived: known, code, checks, start, step_limit, max_patches }
   mender.moments = mender.moments_of(bytes)
   mender
 }
 
 fn Mender.moments_of(self, bytes: [u8]) -> List<Pass> {
   require bytes.size <= input.max_size
-  claim every moment in result { moment.may_begin(@code.reader, @sums) }
+  claim every moment in result { moment.may_begin(@code.reader, @derived) }
 
-  pass_size = 512 + @start.running.memory.size + @start.values.byte_size() + @sums.all.size / 8
+  pass_size =
+    512 + @start.running.memory.size + @start.values.byte_size() + @derived.sums.all.size / 8
   count = min(moment_bytes / pass_size, max_moments)
 
   // A stretch that's shorter than this is quicker to run again than to save.
@@ -111,18 +104,17 @@ fn Mender.moments_of(self, bytes: [u8]) -> List<Pass> {
     if not @advance(edit pass, Input.whole(bytes), no_cut, [], steps) { break }
     if not pass.wanted.is_empty() { break }
     moments.push(pass)
-    if pass.checked_count == @sums.all.size { break }
+    if pass.checked_count == @derived.sums.all.size { break }
   }
 
   moments
 }
 
-pub fn Mender.into_known(take self) -> (Checksums, Copies) { (take @sums, take @copied) }
+pub fn Mender.into_derived(take self) -> Derived { take @derived }
 
 // Call this when a change is made to the bytes.
 pub fn Mender.follow(edit self, change: Change, step_limit: Steps) {
-  @sums.follow(change.cut)
-  @copied.follow(change.cut)
+  @derived.follow(change.cut)
   @moments.retain(moment => moment.running.horizon <= change.unchanged())
   @step_limit = step_limit
 }
@@ -132,7 +124,7 @@ pub fn Mender.copies_of(self, cut: Span, lowered: [Patch], bytes: [u8]) -> List<
   require bytes.size <= input.max_size
   claim every patch in result { patch.at < bytes.size and @has_byte(patch.at) }
 
-  @copied.patches_for(lowered, bytes, span => cut.overlaps(span))
+  @derived.copies.patches_for(lowered, bytes, span => cut.overlaps(span))
 }
 
 // Returns a change with these patches, and more to put right the checksums that it spoils. Returns
@@ -143,7 +135,7 @@ pub fn Mender.mended(self, cut: Span, patches: [Patch], bytes: [u8]) -> Change? 
     change.cut == cut and @writes_only(change, patches, bytes.size)
   }
 
-  if cut.end > bytes.size or @sums.all.is_empty() { return none }
+  if cut.end > bytes.size or @derived.sums.all.is_empty() { return none }
   @settled(cut, patches, bytes, spared: [], @step_limit)
 }
 
@@ -204,7 +196,7 @@ pub spec fn Mender.writes_only(self, change: Change, patches: [Patch], file_size
   }
 }
 
-pub spec fn Mender.has_byte(self, at: Int) -> Bool { @sums.has_byte(at) or @copied.has_byte(at) }
+pub spec fn Mender.has_byte(self, at: Int) -> Bool { @derived.has_byte(at) }
 
 spec fn Mender.may_write(self, at: Int, byte: u8, patches: [Patch], file_size: Int) -> Bool {
   (any patch in patches { patch.at == at and patch.byte == byte })
@@ -213,7 +205,7 @@ spec fn Mender.may_write(self, at: Int, byte: u8, patches: [Patch], file_size: I
 
 spec fn Mender.are_known(self, written: Map<Field, u32>, file_size: Int) -> Bool {
   every spoiled, _ in written {
-    @sums.has(spoiled) and spoiled.at + spoiled.width <= file_size
+    @derived.sums.has(spoiled) and spoiled.at + spoiled.width <= file_size
   }
 }
 
@@ -236,7 +228,9 @@ fn Mender.change_with(
     all.append(spoiled.set_to(value))
   }
 
-  all.append(@copied.patches_for(all, bytes, span => cut.overlaps(span) or has_patch(span, spared)))
+  all.append(
+    @derived.copies.patches_for(all, bytes, span => cut.overlaps(span) or has_patch(span, spared))
+  )
   Change(cut, all)
 }
 
@@ -250,7 +244,7 @@ fn Mender.wanted_by(
 ) -> Map<Field, u32>? {
   require change.cut.end <= bytes.size <= input.max_size
   claim if result is some(wanted) {
-    every spoiled, _ in wanted { @sums.has(spoiled) }
+    every spoiled, _ in wanted { @derived.sums.has(spoiled) }
   }
 
   usable = @moments.partition_point(moment => moment.running.horizon <= change.unchanged())
@@ -269,10 +263,10 @@ fn Mender.advance(
   spared: [Patch],
   step_limit: Steps,
 ) -> Bool {
-  proved require pass.suits(@code.reader, @sums)
-  claim pass.suits(@code.reader, @sums)
+  proved require pass.suits(@code.reader, @derived)
+  claim pass.suits(@code.reader, @derived)
 
-  count = @sums.count_outside(cut)
+  count = @derived.sums.count_outside(cut)
   while pass.checked_count < count and pass.wanted.size <= max_mended {
     decreases machine.most_steps - pass.running.steps
 
@@ -280,7 +274,7 @@ fn Mender.advance(
       pass.running.run_fast_watched(@code, changed, step_limit, machine.no_pause, edit pass.values)
     if ending != :halted { return ending == :out_of_steps }
     some(some(check)) = @checks.get(pass.running.address) else return false
-    pass.make(check, @sums, @copied, cut, spared)
+    pass.make(check, @derived, cut, spared)
   }
 
   true
@@ -288,16 +282,16 @@ fn Mender.advance(
 
 // Does what the comparison would, once any spoiled checksum in its registers has been put right.
 // One that has a copy keeps its value in the register, so that the two still agree.
-fn Pass.make(edit self, check: Check, sums: Checksums, copied: Copies, cut: Span, spared: [Patch]) {
-  proved require sums.all.size <= @is_checked.size
+fn Pass.make(edit self, check: Check, known: Derived, cut: Span, spared: [Patch]) {
+  proved require known.sums.all.size <= @is_checked.size
 
   Instruction { op, a, b, target, .. } = check.comparison
   var compared = copy @running.registers, registers = copy @running.registers
   for (stored, worked) in [(a, b), (b, a)] {
     if not check.slots.has(stored.slot) { continue }
-    spoiled = @should_be(stored, worked.value(compared), sums, copied, cut, spared) else continue
+    spoiled = @should_be(stored, worked.value(compared), known, cut, spared) else continue
     compared[stored.slot] = worked.value(compared) -% stored.offset
-    if not copied.has_one_of(spoiled) { registers[stored.slot] = compared[stored.slot] }
+    if not known.copies.has_one_of(spoiled) { registers[stored.slot] = compared[stored.slot] }
   }
 
   is_taken = op.holds(a.value(compared), b.value(compared))
@@ -312,19 +306,19 @@ fn Pass.should_be(
   edit self,
   stored: Operand,
   number: u32,
-  sums: Checksums,
-  copied: Copies,
+  known: Derived,
   cut: Span,
   spared: [Patch],
 ) -> Field? {
-  proved require sums.all.size <= @is_checked.size
+  proved require known.sums.all.size <= @is_checked.size
 
   value = @values.value(stored, @running.registers)
-  index = try sums.find_after(cut, value.source)
-  checksum = sums.all[index]
+  index = try known.sums.find_after(cut, value.source)
+  checksum = known.sums.all[index]
   if checksum.address == @running.address
       and not @is_checked.has(index)
-      and (value.number != number or not copied.has_one_of(checksum.field, checksum.address)) {
+      and (value.number != number
+        or not known.copies.has_one_of(checksum.field, checksum.address)) {
     @is_checked.add(index, index + 1)
     @checked_count = @checked_count.saturating_add(1)
     if value.number != number and not has_patch(checksum.field.span(), spared) {

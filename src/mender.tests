@@ -1,14 +1,20 @@
 import random
+import ./checksums
 import ./crash { Setup }
 import ./helpers { setup_of }
 import ./plain_checksums
 import ./random_boxes
 import ./random_readers { random_bytes, random_setup }
 
+fn mender_for(setup: Setup, bytes: [u8]) -> Mender {
+  known = Derived { ..Derived(), sums: checksums.find(setup, bytes) }
+  of(setup.reader, bytes, known, setup.max_steps)
+}
+
 // Returns the file with this cut made and its checksums put right, if any are.
 fn mended_file(reader: Str, bytes: [u8], start: Size, end: Size) -> List<u8>? {
   setup = Setup { ..setup_of("memory 64 | {reader} | no:"), max_steps: 1_000_000 }
-  mender = of(setup.reader, bytes, checksums.find(setup, bytes), Copies(), setup.max_steps)
+  mender = mender_for(setup, bytes)
   change = try mender.mended(Span { start, end }, [], bytes)
   var file = copy bytes
   change.apply(edit file)
@@ -103,7 +109,7 @@ test "checksums that never settle are given up" {
 // Makes a series of cuts, each to the file that the last one left.
 fn check_against_plain(setup: Setup, original: [u8], seed: u32) {
   var rng = random.new(seed), bytes = copy original, plain = plain_checksums.find(setup, original)
-  var mender = of(setup.reader, bytes, checksums.find(setup, bytes), Copies(), setup.max_steps)
+  var mender = mender_for(setup, bytes)
   for _ in 0..12 {
     if bytes.is_empty() { return }
     start = rng.below(bytes.size)
@@ -131,7 +137,7 @@ test "a blanked checksum is left wrong, and the reader goes the way that it then
   reader = "{add_text("t")} | read8 r4 | add r6, r3, r4 | read8 r5 | jeq r3, r4, right"
     + " | add r6, r6, 1 | right: jne r6, r5, no | no:"
   (setup, bytes) = (setup_of(reader), concat([[1, 2, 0, 3, 6]]))
-  mender = of(setup.reader, bytes, checksums.find(setup, bytes), Copies(), setup.max_steps)
+  mender = mender_for(setup, bytes)
   blanking = Change(Span { start: 5, end: 5 }, [Patch { at: 3, byte: 9 }])
   expect mender.mended_blanking(blanking, bytes, setup.max_steps)?.patches
     == [Patch { at: 3, byte: 9 }, Patch { at: 4, byte: 13 }]

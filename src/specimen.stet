@@ -4,8 +4,9 @@ import parallel
 import ./borders
 import ./checksums { Checksums }
 import ./compiled { Code }
-import ./copies { Copies }
+import ./copies
 import ./crash { Crash, Run, Setup }
+import ./derived { Derived }
 import ./goals { Goal }
 import ./input { Change, Input, Span }
 import ./judge { Effort, Finding, Judge, Shortcuts }
@@ -66,29 +67,25 @@ pub fn start(
     run.tells_of(setup.end_on(old bytes), setup.caller_count) and run.ending is not :crashed(_)
   }
 
-  var (notes, saved) = tracer.trace_with_snapshots(setup, bytes, none, none)
-  if leaves_checksums { notes.sums = Checksums() }
+  var (notes, saved) = tracer.trace_with_snapshots(setup, bytes)
+  if leaves_checksums { notes.derived.sums = Checksums() }
   run = notes.run
   :crashed(crash) = run.ending else fail NoCrash { run }
   code = compiled.compile(setup.reader)
   help = Shortcuts { saved }
   var best = Specimen { setup, bytes, crash, steps: run.steps, code, help, core_count }
-  best.take_checksums(edit notes)
+  best.take_derived(edit notes)
   (best, notes)
 }
 
-// Traces the reader on these bytes, and keeps the snapshots and checksums that come with that.
+// Traces the reader on these bytes, and keeps the snapshots, checksums and copies that come with
+// that.
 pub fn Specimen.trace(edit self) -> Notes {
   claim @is_like(old self) and result.marks.size() == @bytes.size
 
-  (sums, copied) = if take @sums.take() is some(known) {
-    known.into_known()
-  } else {
-    (Checksums(), Copies())
-  }
-
-  var (notes, saved) = tracer.trace_with_snapshots(@setup, @bytes, sums, copied)
-  @take_checksums(edit notes)
+  earlier = if take @sums.take() is some(known) { known.into_derived() } else { Derived() }
+  var (notes, saved) = tracer.trace_with_snapshots(@setup, @bytes, earlier)
+  @take_derived(edit notes)
   @help.saved = saved
   @help.may_survey = true
   notes
@@ -100,19 +97,20 @@ pub fn Specimen.find_checksums(edit self) {
   claim @is_like(old self)
 
   known = @sums.take() else return
-  (earlier, earlier_copies) = known.into_known()
-  sums = checksums.find(@setup, @bytes, earlier)
+  earlier = known.into_derived()
+  sums = checksums.find(@setup, @bytes, earlier.sums)
   if sums.all.is_empty() { return }
-  copied = copies.find(@setup, @bytes, views: [], sums, earlier_copies)
-  @sums = mender.of(@setup.reader, @bytes, sums, copied, @quick_limit())
+  found = Derived { copies: copies.find(@setup, @bytes, views: [], sums, earlier.copies), sums }
+  @sums = mender.of(@setup.reader, @bytes, found, @quick_limit())
 }
 
-fn Specimen.take_checksums(edit self, edit notes: Notes) {
-  has_sums = not notes.sums.all.is_empty()
-  if not has_sums and notes.copied.all.is_empty() { return }
-  (sums, copied) = (replace(edit notes.sums, Checksums()), replace(edit notes.copied, Copies()))
+// Moves a trace's checksums and copies into a new mender, if it has found any.
+fn Specimen.take_derived(edit self, edit notes: Notes) {
+  if notes.derived.is_empty() { return }
+  has_sums = not notes.derived.sums.all.is_empty()
+  found = replace(edit notes.derived, Derived())
   (@sums, notes.borders) = parallel.both_complete(
-    () => mender.of(@setup.reader, @bytes, sums, copied, @quick_limit()),
+    () => mender.of(@setup.reader, @bytes, found, @quick_limit()),
     () => if has_sums { borders.find(@setup, @bytes) } else { borders.Borders() },
   )
 }

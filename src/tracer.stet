@@ -1,11 +1,12 @@
 // Watches a run, and notes which bytes the reader reads, and which act as lengths or checksums.
 import parallel
 import ./borders { Borders }
-import ./checksums { Checksums }
+import ./checksums
 import ./clues { Clue, Notebook }
 import ./compiled { Code }
-import ./copies { Copies }
+import ./copies
 import ./crash { Run, Setup }
+import ./derived { Derived }
 import ./finder { Finder }
 import ./input { Input }
 import ./lengths { Lengths, Views }
@@ -29,8 +30,7 @@ pub data Notes {
   run: Run,
   marks: Marks,
   views: Views,
-  sums: Checksums,
-  copied: Copies,
+  derived: Derived,
 
   // A search adds these, if there are checksums.
   borders: Borders = Borders(),
@@ -42,14 +42,14 @@ pub fn trace(setup: Setup, bytes: [u8]) -> Notes {
   claim never panics
   claim terminates
   claim result.run.tells_of(setup.end_on(bytes), setup.caller_count)
-  claim checksums.are_in(result.sums.all, setup.reader.code.size)
+  claim checksums.are_in(result.derived.sums.all, setup.reader.code.size)
 
-  var notes = trace_with_snapshots(setup, bytes, earlier: none, earlier_copies: none).0
-  if notes.copied.all.is_empty() { return notes }
-  notes.views.push(notes.copied.as_lengths(notes.views, bytes))
-  notes.sums.add(
-    notes.copied.as_checksums(notes.sums),
-    notes.copied.is_complete or notes.sums.all.is_empty(),
+  var notes = trace_with_snapshots(setup, bytes).0
+  if notes.derived.copies.all.is_empty() { return notes }
+  notes.views.push(notes.derived.copies.as_lengths(notes.views, bytes))
+  notes.derived.sums.add(
+    notes.derived.copies.as_checksums(notes.derived.sums),
+    notes.derived.copies.is_complete or notes.derived.sums.all.is_empty(),
   )
   notes
 }
@@ -59,26 +59,25 @@ pub fn trace(setup: Setup, bytes: [u8]) -> Notes {
 pub fn trace_with_snapshots(
   setup: Setup,
   bytes: [u8],
-  earlier: read Checksums?,
-  earlier_copies: read Copies?,
+  earlier: read Derived? = none,
 ) -> (Notes, Snapshots) {
   require bytes.size <= input.max_size
   claim result.0.run.tells_of(setup.end_on(bytes), setup.caller_count)
   claim result.1.are_of(setup.reader, bytes) and result.0.marks.size() == bytes.size
-  claim checksums.are_in(result.0.sums.all, setup.reader.code.size)
-  claim copies.are_in(result.0.copied.all, setup.reader.code.size)
+  claim checksums.are_in(result.0.derived.sums.all, setup.reader.code.size)
+  claim copies.are_in(result.0.derived.copies.all, setup.reader.code.size)
   claim result.0.views.size <= origin.views.size
 
   (found, ((run, marked, saved), sums)) = parallel.both_complete(
     () => find_lengths(setup, bytes),
     () => parallel.both_complete(
       () => mark_reads(setup, bytes),
-      () => checksums.find(setup, bytes, earlier),
+      () => checksums.find(setup, bytes, earlier?.sums),
     ),
   )
 
-  copied = copies.find(setup, bytes, found, sums, earlier_copies)
-  (Notes { run, marks: marked, views: found, sums, copied }, saved)
+  copied = copies.find(setup, bytes, found, sums, earlier?.copies)
+  (Notes { run, marks: marked, views: found, derived: Derived { sums, copies: copied } }, saved)
 }
 
 fn mark_reads(setup: Setup, bytes: [u8]) -> (Run, Marks, Snapshots) {

@@ -7,7 +7,7 @@ import ./random_readers { random_bytes, random_setup }
 fn Notes.all_marks(self) -> List<u16> { List.filled_by(@marks.size(), at => u16(@marks.at(at))) }
 
 fn check_against_plain(setup: Setup, bytes: [u8]) {
-  notes = trace_with_snapshots(setup, bytes, none, none).0
+  notes = trace_with_snapshots(setup, bytes).0
   plain = plain_tracer.trace(setup, bytes)
   expect notes.run == plain.run
   expect notes.all_marks() == plain.marks
@@ -186,7 +186,7 @@ test "each copy is listed with the lengths or the checksums, and nothing else is
   var rng = random.new(seed)
   (format, text) = (random_copies.format(edit rng), "do not share")
   notes = trace(format.setup, format.record(text))
-  expect notes.sums.all.map(one => one.field) == format.places(text, is_sum: true)
+  expect notes.derived.sums.all.map(one => one.field) == format.places(text, is_sum: true)
   expect lengths.in_order_of_start(notes.views).map(one => one.field)
     == format.places(text, is_sum: false)
 }
