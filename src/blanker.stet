@@ -314,10 +314,11 @@ fn Blanker.attempt(self, best: Specimen, places: [u32], step_limit: Steps) -> Ke
   attempt_mended(best, blanking, run, step_limit)
 }
 
-// Whether a change cuts nothing, and writes nothing but blanks outside the known checksums.
+// Whether a change cuts nothing, and writes nothing but blanks outside the known checksums and
+// copies.
 spec fn only_blanks(best: Specimen, change: Change, blank: u8) -> Bool {
   change.cut.size() == 0 and every patch in change.patches {
-    patch.byte == blank or (best.sums is some(sums) and sums.has_byte(patch.at))
+    patch.byte == blank or (best.mender is some(mender) and mender.has_byte(patch.at))
   }
 }
 
@@ -344,17 +345,17 @@ fn attempt_mended(best: Specimen, blanking: Change, spoiled: Run, step_limit: St
   claim if result is some(kept) {
     best.can_keep(kept.change, kept.steps)
       and kept.change.cut == blanking.cut
-      and best.sums is some(sums)
-      and sums.writes_only(kept.change, blanking.patches, best.bytes.size)
+      and best.mender is some(mender)
+      and mender.writes_only(kept.change, blanking.patches, best.bytes.size)
   }
 
-  some(sums) = best.sums else return none
+  some(mender) = best.mender else return none
   var steps_seen = if spoiled.ending is :out_of_steps { 0 } else { spoiled.steps }
   loop {
     decreases step_limit - steps_seen
 
     allowed = steps_seen + min(best.quick_limit(), step_limit - steps_seen)
-    change = try sums.mended_blanking(blanking, best.bytes, allowed)
+    change = try mender.mended_blanking(blanking, best.bytes, allowed)
     run = best.run_with(change, step_limit)
     if run.ends_in(best.crash) { return Kept { change, steps: run.steps } }
     if run.ending is :out_of_steps or run.steps <= allowed { return none }

@@ -11,7 +11,7 @@ import ./sweep { Sweep }
 pub spec data Goal {
   reader: Program,
   bytes: [u8],
-  sums: read Mender?,
+  mender: read Mender?,
   crash: Crash,
   caller_count: Size,
   step_limit: Int,
@@ -49,7 +49,7 @@ pub spec fn Goal.first_for_cuts(self, plan: Sweep, cuts: [Span]) -> Change? {
 
   last = try cuts.last()
   @first_for_cuts(plan, cuts[..cuts.size - 1])
-    else @first_good(plan.planned_changes(last, @bytes, @sums))
+    else @first_good(plan.planned_changes(last, @bytes, @mender))
 }
 
 // The first change that keeps the crash, of those that a sweep plans for these windows.
@@ -113,7 +113,7 @@ pub proof fn each_byte_is_tried(goal: Goal, plan: Sweep, count: Int) {
   each_byte_is_tried(goal, plan, count - 1)
   at = size - count
   cut = Span { start: at, end: at + 1 }
-  changes = plan.planned_changes(cut, goal.bytes, goal.sums)
+  changes = plan.planned_changes(cut, goal.bytes, goal.mender)
 
   // A sweep may skip a byte that's the same as the next, which gives the same file.
   prove changes == [input.bare(cut)]

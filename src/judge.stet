@@ -72,7 +72,7 @@ pub data Shortcuts {
 pub data Judge {
   code: read Code,
   bytes: [u8],
-  sums: read Mender?,
+  mender: read Mender?,
   crash: read Crash,
   steps_to_crash: Steps,
   caller_count: Size,
@@ -161,7 +161,7 @@ pub fn Judge.search_in_turn(
         == (before_window else @goal().first_for_cuts(plan, cuts[..cuts_done]))
 
       spec before_cut = @first_running(running)
-      changes = plan.changes_for(cut, @bytes, @sums)
+      changes = plan.changes_for(cut, @bytes, @mender)
       spec planned = changes
       for done, change in take changes {
         invariant @first_running(running) == (before_cut else @goal().first_good(planned[..done]))
@@ -322,7 +322,7 @@ fn Judge.search_batch(self, plan: Sweep, first: Size, end: Size, help: Shortcuts
         == (@goal().verdict(plan, first, index) else @goal().first_for_cuts(plan, cuts[..done]))
       invariant changes.size <= (index - first) * changes_per_window + done * sweep.max_changes
 
-      more = plan.changes_for(cut, @bytes, @sums)
+      more = plan.changes_for(cut, @bytes, @mender)
       proof goals.first_good_of_both(@goal(), changes, more)
       changes.append(more)
     }

@@ -217,21 +217,22 @@ fn moved(original: Field, made: [Span]) -> Field? {
 pub const max_choices = 3 * max_views
 
 // Returns the sets of a cut's adjustments that are worth trying, likeliest first. It leaves room
-// for this many copies of their patches.
+// for the patches of each to be in this many changes.
 pub fn likely_choices(
   views: Views,
   cut: Span,
   made: [Span],
-  copies: Size = 1,
+  changes_per_choice: Size = 1,
 ) -> List<List<Adjustment>> {
-  require copies > 0
+  require changes_per_choice > 0
   claim result.size <= max_choices
 
   var choices = List<List<Adjustment>>()
   for done, view in views {
     invariant choices.size <= 3 * done
 
-    add_choices(edit choices, view.adjustments(cut, made, max_lowered / views.size / copies))
+    max_fields = max_lowered / views.size / changes_per_choice
+    add_choices(edit choices, view.adjustments(cut, made, max_fields))
   }
 
   choices

@@ -36,7 +36,7 @@ pub type Specimen {
   help: Shortcuts,
 
   // This is none if the bytes have no copies, and no checksums to put right.
-  pub readonly sums: Mender? = none,
+  pub readonly mender: Mender? = none,
   pub readonly core_count: Size,
 
   // How many windows have been tried since the last cut was made.
@@ -83,7 +83,7 @@ pub fn start(
 pub fn Specimen.trace(edit self) -> Notes {
   claim @is_like(old self) and result.marks.size() == @bytes.size
 
-  earlier = if take @sums.take() is some(known) { known.into_derived() } else { Derived() }
+  earlier = if take @mender.take() is some(known) { known.into_derived() } else { Derived() }
   var (notes, saved) = tracer.trace_with_snapshots(@setup, @bytes, earlier)
   @take_derived(edit notes)
   @help.saved = saved
@@ -96,12 +96,12 @@ pub fn Specimen.trace(edit self) -> Notes {
 pub fn Specimen.find_checksums(edit self) {
   claim @is_like(old self)
 
-  known = @sums.take() else return
+  known = @mender.take() else return
   earlier = known.into_derived()
   sums = checksums.find(@setup, @bytes, earlier.sums)
   if sums.all.is_empty() { return }
   found = Derived { copies: copies.find(@setup, @bytes, views: [], sums, earlier.copies), sums }
-  @sums = mender.of(@setup.reader, @bytes, found, @quick_limit())
+  @mender = mender.of(@setup.reader, @bytes, found, @quick_limit())
 }
 
 // Moves a trace's checksums and copies into a new mender, if it has found any.
@@ -109,7 +109,7 @@ fn Specimen.take_derived(edit self, edit notes: Notes) {
   if notes.derived.is_empty() { return }
   has_sums = not notes.derived.sums.all.is_empty()
   found = replace(edit notes.derived, Derived())
-  (@sums, notes.borders) = parallel.both_complete(
+  (@mender, notes.borders) = parallel.both_complete(
     () => mender.of(@setup.reader, @bytes, found, @quick_limit()),
     () => if has_sums { borders.find(@setup, @bytes) } else { borders.Borders() },
   )
@@ -135,7 +135,7 @@ pub spec fn Specimen.goal(self, step_limit: Int) -> Goal {
   Goal {
     reader: @setup.reader,
     bytes: @bytes,
-    sums: @sums,
+    mender: @mender,
     crash: @crash,
     caller_count: @setup.caller_count,
     step_limit,
@@ -231,7 +231,7 @@ pub fn Specimen.keep(edit self, change: Change, steps: Int) {
   }
 
   limit = @quick_limit()
-  if edit @sums is some(sums) { sums.follow(change, limit) }
+  if edit @mender is some(known) { known.follow(change, limit) }
   @refusals = 0
 }
 
@@ -263,17 +263,17 @@ fn Specimen.first_kept(
   court = Judge {
     code: @code,
     bytes: @bytes,
-    sums: @sums,
+    mender: @mender,
     crash: @crash,
     steps_to_crash: @steps,
     caller_count: @setup.caller_count,
     step_limit,
     crowd_limit: min(@quick_limit(), step_limit),
     watches_for_hang: stops_at_hang,
-    core_count: plan.room_in_cuts(@sums).clamp(1, @core_count),
+    core_count: plan.room_in_cuts(@mender).clamp(1, @core_count),
   }
 
-  room = plan.room_in_windows(@sums)
+  room = plan.room_in_windows(@mender)
   var first = 0
   while first < plan.window_count() {
     invariant 0 <= first <= plan.window_count() and goal.verdict(plan, 0, first) is none

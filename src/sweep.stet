@@ -55,11 +55,11 @@ pub spec fn Sweep.planned_cuts(self, index: Int) -> [Span] {
   @guessed_cuts(index) else [Span { start: max(end - @window_size, 0), end }]
 }
 
-pub spec fn Sweep.planned_changes(self, cut: Span, bytes: [u8], sums: read Mender?) -> [Change] {
+pub spec fn Sweep.planned_changes(self, cut: Span, bytes: [u8], mender: read Mender?) -> [Change] {
   opaque
 
   if bytes.size > input.max_size { return [] }
-  @adjusted_changes(cut, bytes, sums) else [input.bare(cut)]
+  @adjusted_changes(cut, bytes, mender) else [input.bare(cut)]
 }
 
 fn Sweep.stride(self) -> Size {
@@ -75,24 +75,24 @@ pub fn Sweep.window_count(self) -> Size {
 }
 
 // How many cuts' changes there's room for at one time.
-pub fn Sweep.room_in_cuts(self, sums: read Mender?) -> Size {
+pub fn Sweep.room_in_cuts(self, mender: read Mender?) -> Size {
   lowered = @notes.views.sum(view => Int(view.max_patches))
   patches = if @style.is_plain() {
     0
   } else {
-    copies_of_lengths(sums) * lowered + (sums?.max_patches else 0)
+    changes_per_choice(mender) * lowered + (mender?.max_patches else 0)
   }
 
   max_patches_at_once / max(patches, 1)
 }
 
-// A change with its checksums put right has the same lowered lengths as the one without.
-fn copies_of_lengths(sums: read Mender?) -> Size {
-  if sums is none { 1 } else { 2 }
+// Each choice of lengths to lower may be planned twice: as it is, and with checksums put right.
+fn changes_per_choice(mender: read Mender?) -> Size {
+  if mender is none { 1 } else { 2 }
 }
 
-pub fn Sweep.room_in_windows(self, sums: read Mender?) -> Size {
-  @room_in_cuts(sums) / if @style is :coarse { proposals.max_cuts } else { 1 }
+pub fn Sweep.room_in_windows(self, mender: read Mender?) -> Size {
+  @room_in_cuts(mender) / if @style is :coarse { proposals.max_cuts } else { 1 }
 }
 
 pub fn Sweep.window(self, index: Size) -> Span {
@@ -122,18 +122,18 @@ fn Sweep.guessed_cuts(self, index: Size) -> List<Span>? {
 
 // Returns a cut with each likely choice of its lengths and their copies adjusted, and then with
 // none. If one of those spoils any checksums, then the next is the same with them put right.
-pub fn Sweep.changes_for(self, cut: Span, bytes: [u8], sums: read Mender?) -> List<Change> {
+pub fn Sweep.changes_for(self, cut: Span, bytes: [u8], mender: read Mender?) -> List<Change> {
   require bytes.size <= input.max_size
   claim never panics
-  claim result == @planned_changes(cut, bytes, sums) and result.size <= max_changes
+  claim result == @planned_changes(cut, bytes, mender) and result.size <= max_changes
   claim if cut.is_cut_of(bytes.size) {
     every change in result { change.is_for(bytes.size) }
   }
 
-  @adjusted_changes(cut, bytes, sums) else [Change(cut)]
+  @adjusted_changes(cut, bytes, mender) else [Change(cut)]
 }
 
-fn Sweep.adjusted_changes(self, cut: Span, bytes: [u8], sums: read Mender?) -> List<Change>? {
+fn Sweep.adjusted_changes(self, cut: Span, bytes: [u8], mender: read Mender?) -> List<Change>? {
   require bytes.size <= input.max_size
   claim if result is some(changes) and cut.is_cut_of(bytes.size) {
     every change in changes { change.is_for(bytes.size) }
@@ -145,13 +145,13 @@ fn Sweep.adjusted_changes(self, cut: Span, bytes: [u8], sums: read Mender?) -> L
 
   if @style is :distinct and is_repeat(cut, bytes) { return [] }
   if @style.is_plain() { return none }
-  var choices = lengths.likely_choices(@notes.views, cut, @made, copies_of_lengths(sums))
+  var choices = lengths.likely_choices(@notes.views, cut, @made, changes_per_choice(mender))
   var changes = List<Change>()
   choices.push([])
   for choice in choices {
     var patches = lengths.patches_for(choice, bytes)
-    if sums is some(known) { patches.append(known.copies_of(cut, patches, bytes)) }
-    mended = sums?.mended(cut, patches, bytes)
+    if mender is some(known) { patches.append(known.copies_of(cut, patches, bytes)) }
+    mended = mender?.mended(cut, patches, bytes)
     changes.push(Change(cut, patches))
     if take mended is some(change) { changes.push(change) }
   }

@@ -5,7 +5,7 @@ pub spec fn Judge.goal(self) -> Goal {
   Goal {
     reader: @code.reader,
     bytes: @bytes,
-    sums: @sums,
+    mender: @mender,
     crash: @crash,
     caller_count: @caller_count,
     step_limit: @step_limit,
