@@ -1,7 +1,6 @@
 import random
 import ./crash { Setup }
 import ./helpers { Piece, generated_reader, setup_of, small_bytes }
-import ./lengths
 import ./plain_checksums
 import ./plain_reducer
 import ./random_boxes
@@ -181,8 +180,8 @@ test "however a length and a sum are moved about, they're found, and the text is
   }) else panic("there are two")
 
   notes = tracer.trace(setup, sent)
-  expect notes.derived.sums.all.map(one => one.field) == [sum.at(size.width + gap)]
-  expect lengths.in_order_of_start(notes.views).map(one => one.field) == [size.at(0)]
+  expect notes.checksums.map(one => one.field) == [sum.at(size.width + gap)]
+  expect notes.lengths.map(one => one.field) == [size.at(0)]
   expect checked_blanking(setup, sent, 'x') == wanted
 }
 

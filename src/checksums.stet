@@ -16,7 +16,7 @@ const max_checksums = 2_000_000
 pub data Checksum { field: Field, address: u32, reach: u32 }
 
 // The order that checksums are kept in. No two have the same rank.
-fn rank(stored: Field) -> Int { Int(stored.at) * 16 + stored.width }
+pub fn rank(stored: Field) -> Int { Int(stored.at) * 16 + stored.width }
 
 // A comparison that has found a checksum right, and the register that the field was in.
 data Site { address: u32, slot: Slot }
@@ -74,16 +74,6 @@ fn Checksums.index_of(self, wanted: Field) -> Size? {
 }
 
 pub fn Checksums.has_field_in(self, span: Span) -> Bool { @count_outside(span) < @all.size }
-
-// This is only for listing copies along with the checksums.
-pub fn Checksums.add(edit self, more: [Checksum], is_complete: Bool) {
-  claim every one in @all { (old @all).has(one) or more.has(one) }
-
-  @is_complete = @is_complete and is_complete
-  if more.is_empty() { return }
-  @all.extend(more)
-  @all.sort_by(one => rank(one.field))
-}
 
 pub fn Checksums.count_outside(self, cut: Span) -> Size {
   near = @all[@first_near(cut)..]

@@ -1,19 +1,18 @@
 // Finds the fields that only repeat a length or a checksum, and keeps them in step with it.
-import ./checksums { Checksum, Checksums }
+import ./checksums { Checksums }
 import ./comparisons { Comparison, Probe, Seeker, Sites }
 import ./crash { Setup }
 import ./field { Field }
 import ./input { Change, Input, Patch, Span }
-import ./lengths { Length, Lengths }
+import ./lengths { Lengths }
 import ./sources { Value }
 
 // The first that the reader compares are kept. They take 20 bytes each, and more while they're
 // being found.
 const max_copies = 200_000
 
-// The most that one change writes, and the most lengths that are listed for all of them.
+// The most that one change writes.
 const max_written = 1 << 14
-const max_listed = 500_000
 
 // A copy of a copy may take another run to find, if the reader compares it first.
 const max_runs = 4
@@ -120,35 +119,6 @@ pub fn Copies.follow(edit self, cut: Span) {
   }
 
   @sites.follow(cut)
-}
-
-// Each copy of a length counts what that does.
-pub fn Copies.as_lengths(self, views: [Lengths], bytes: [u8]) -> Lengths {
-  var listed = List<Length>(), is_complete = @is_complete or views.all(view => view.count() == 0)
-  for one in @all.sorted_by(one => one.field.at) {
-    for view in views {
-      counted = view.of_field_in(one.original.span())
-      if counted.is_empty() { continue }
-      if listed.size + counted.size > max_listed { is_complete = false }
-      for length in counted.first_items(max(max_listed - listed.size, 0)) {
-        listed.push(Length { ..length.unshifted(), field: Field { ..one.field, shift: 0 } })
-      }
-
-      break
-    }
-  }
-
-  Lengths(listed, bytes, is_complete)
-}
-
-pub fn Copies.as_checksums(self, sums: Checksums) -> List<Checksum> {
-  claim every listed in result {
-    any one in @all { one.address == listed.address }
-  }
-
-  @all
-    .filter(one => sums.has_field_in(one.original.span()))
-    .map(one => Checksum { field: one.field, address: one.address, reach: one.original.width })
 }
 
 // If the bytes have been cut, `earlier` has what was known before. Then only its sites count, since

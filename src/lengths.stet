@@ -113,18 +113,23 @@ fn Lengths.is_reused(self, source: Field) -> Bool {
   @reused.get(@reused.partition_point(one => one.place() < source.place())) == source
 }
 
-// What a trace finds in each of `origin.views`. The `trace` command has one more, of copies.
+// What a trace finds in each of `origin.views`.
 pub type Views = List<Lengths> where it.size <= max_views
 
-pub const max_views = origin.views.size + 1
+pub const max_views = origin.views.size
 
-// Returns the lengths that are in any of the views.
-pub fn in_order_of_start(take views: List<Lengths>) -> List<Length> {
+// Returns the lengths that are in any of the views, or among the others that are given.
+pub fn in_order_of_start(
+  take views: List<Lengths>,
+  take others: List<Length> = [],
+) -> List<Length> {
   claim never panics
   claim terminates
 
+  var all = others
+  all.retain(length => not views.any(view => view.has(length)))
+
   // The last view's go first, so that no length is in memory twice for long.
-  var all = List<Length>()
   while views.pop() is some(view) {
     var only_here = take view.all
     only_here.retain(length => not views.any(earlier => earlier.has(length)))

@@ -5,11 +5,10 @@ import io
 import system
 import ./assembler
 import ./blanker
-import ./checksums
 import ./crash { Run, Setup }
 import ./input
 import ./large_files
-import ./lengths
+import ./listing { Listing }
 import ./machine { Steps }
 import ./reducer
 import ./report
@@ -70,22 +69,15 @@ fn show_run(setup: Setup, run: Run) -> u8 {
   if run.ending is :crashed(_) { exit_crashed } else { exit_no_crash }
 }
 
-// The notes are printed a piece at a time, since their text is far larger than they are.
-fn show_notes(setup: Setup, take notes: tracer.Notes) {
-  proved require checksums.are_in(notes.derived.sums.all, setup.reader.code.size)
+// A listing is printed a piece at a time, since its text is far larger than it is.
+fn show_listing(setup: Setup, found: Listing) {
+  proved require listing.are_in(found.checksums, setup.reader.code.size)
 
-  for piece in notes.marks.read_spans().chunks(1000) { print(report.of_reads(piece)) }
-  is_complete = notes.views.all(view => view.is_complete)
-  for piece in lengths.in_order_of_start(take notes.views).chunks(1000) {
-    print(report.of_lengths(piece))
-  }
-
-  if not is_complete { print("some lengths were left out\n") }
-  for piece in notes.derived.sums.all.chunks(1000) {
-    print(report.of_checksums(setup.reader, piece))
-  }
-
-  if not notes.derived.sums.is_complete { print("some checksums were left out\n") }
+  for piece in found.marks.read_spans().chunks(1000) { print(report.of_reads(piece)) }
+  for piece in found.lengths.chunks(1000) { print(report.of_lengths(piece)) }
+  if not found.has_all_lengths { print("some lengths were left out\n") }
+  for piece in found.checksums.chunks(1000) { print(report.of_checksums(setup.reader, piece)) }
+  if not found.has_all_checksums { print("some checksums were left out\n") }
 }
 
 fn refuse_to_overwrite(out: cli.File, source: cli.File) {
@@ -168,10 +160,9 @@ fn dispatch(options: Options) -> u8 {
     }
     :trace(reader, file) => {
       setup = load_setup(options, reader)
-      notes = tracer.trace(setup, load_input(file))
-      run = notes.run
-      show_notes(setup, notes)
-      show_run(setup, run)
+      found = tracer.trace(setup, load_input(file))
+      show_listing(setup, found)
+      show_run(setup, found.run)
     }
   }
 }

@@ -6,7 +6,7 @@ import ./plain_tracer
 import ./random_readers { random_bytes, random_setup }
 
 fn proposed(reader: Str, bytes: [u8], start: Size, end: Size) -> List<(Size, Size)> {
-  notes = tracer.trace(setup_of(reader), bytes)
+  notes = tracer.trace_with_snapshots(setup_of(reader), bytes).0
   for_window(notes, Span { start, end }).map(cut => (cut.start, cut.end))
 }
 
@@ -42,7 +42,7 @@ test "no cut is empty or goes past the window" (
 }
 
 fn check_against_plain(setup: Setup, bytes: [u8], seed: u32) {
-  notes = tracer.trace(setup, bytes)
+  notes = tracer.trace_with_snapshots(setup, bytes).0
   plain = plain_tracer.trace(setup, bytes)
   var rng = random.new(seed)
   for _ in 0..30 {

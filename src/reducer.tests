@@ -451,7 +451,7 @@ test "a sum that was wrong and a record's number are never rewritten" (seed: u32
 }
 
 fn lengths_in(setup: Setup, bytes: [u8]) -> List<lengths.Length> {
-  lengths.in_order_of_start(tracer.trace(setup, bytes).views)
+  tracer.trace(setup, bytes).lengths
 }
 
 // The samples often move in small steps, as a counter does, and the limit may end their loop.

@@ -1,9 +1,9 @@
 // The text that the command prints.
-import ./checksums { Checksum }
 import ./crash { Crash, Run }
 import ./field { Field }
 import ./input { Span }
 import ./lengths { Length }
+import ./listing { Checked }
 import ./program { Program }
 import ./specimen { Specimen }
 
@@ -83,8 +83,8 @@ pub fn of_lengths(found: [Length]) -> Text {
   text
 }
 
-pub fn of_checksums(reader: Program, found: [Checksum]) -> Text {
-  proved require checksums.are_in(found, reader.code.size)
+pub fn of_checksums(reader: Program, found: [Checked]) -> Text {
+  proved require listing.are_in(found, reader.code.size)
   claim never panics
   claim terminates
 

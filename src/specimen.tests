@@ -13,7 +13,7 @@ fn Specimen.first_cut(
   style: Style,
   step_limit: Steps,
 ) -> Span? {
-  notes = tracer.trace(setup, @bytes)
+  notes = tracer.trace_with_snapshots(setup, @bytes).0
   @take_next(Sweep(notes, @bytes.size, size, style), step_limit)
 }
 

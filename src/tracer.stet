@@ -10,6 +10,7 @@ import ./derived { Derived }
 import ./finder { Finder }
 import ./input { Input }
 import ./lengths { Lengths, Views }
+import ./listing { Listing }
 import ./machine { Machine, Steps }
 import ./marks { Marker, Marks }
 import ./origin
@@ -36,22 +37,16 @@ pub data Notes {
   borders: Borders = Borders(),
 }
 
-// Copies are listed with the lengths and the checksums.
-pub fn trace(setup: Setup, bytes: [u8]) -> Notes {
+pub fn trace(setup: Setup, bytes: [u8]) -> Listing {
   require bytes.size <= input.max_size
   claim never panics
   claim terminates
   claim result.run.tells_of(setup.end_on(bytes), setup.caller_count)
-  claim checksums.are_in(result.derived.sums.all, setup.reader.code.size)
+  claim listing.are_in(result.checksums, setup.reader.code.size)
 
-  var notes = trace_with_snapshots(setup, bytes).0
-  if notes.derived.copies.all.is_empty() { return notes }
-  notes.views.push(notes.derived.copies.as_lengths(notes.views, bytes))
-  notes.derived.sums.add(
-    notes.derived.copies.as_checksums(notes.derived.sums),
-    notes.derived.copies.is_complete or notes.derived.sums.all.is_empty(),
-  )
-  notes
+  (notes, _) = trace_with_snapshots(setup, bytes)
+  Notes { run, marks: marked, views, derived: found, .. } = take notes
+  listing.of(run, marked, views, found)
 }
 
 // The marks, the lengths and the checksums don't depend on each other, so each has a run and a core

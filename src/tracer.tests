@@ -4,20 +4,20 @@ import ./plain_tracer
 import ./random_copies
 import ./random_readers { random_bytes, random_setup }
 
-fn Notes.all_marks(self) -> List<u16> { List.filled_by(@marks.size(), at => u16(@marks.at(at))) }
+fn Marks.all(self) -> List<u16> { List.filled_by(@size(), at => u16(@at(at))) }
 
 fn check_against_plain(setup: Setup, bytes: [u8]) {
   notes = trace_with_snapshots(setup, bytes).0
   plain = plain_tracer.trace(setup, bytes)
   expect notes.run == plain.run
-  expect notes.all_marks() == plain.marks
+  expect notes.marks.all() == plain.marks
   expect notes.views.map(view => lengths.in_order_of_start([view])) == plain.views
 }
 
 // Runs a reader on these bytes and some padding, and lists each length as "FIELD: SPAN/UNIT".
 fn lengths_in(reader: Str, start: [u8]) -> Text {
   notes = trace(setup_of(reader), concat([start, "-".repeat(400 - start.size)]))
-  lengths.in_order_of_start(notes.views)
+  notes.lengths
     .map(one => {
       "{one.field.at}..{one.field.span().end}: {one.start}..{one.end}/{one.unshifted().unit}"
     })
@@ -26,9 +26,9 @@ fn lengths_in(reader: Str, start: [u8]) -> Text {
 
 test "each byte is marked with the site that first read it" {
   reader = "memory 2 | top: read16 r1 | skip 1 | copy 0, 2 | jmp top"
-  expect trace(setup_of(reader), "aa-bbaa-b").all_marks() == [2, 1, 0, 3, 1, 2, 1, 0, 0]
-  expect trace(setup_of("read8 r1 | seek 0 | read16 r1"), "ab").all_marks() == [2, 1]
-  expect trace(setup_of("call f | call f | halt | f: read8 r1 | ret"), "ab").all_marks() == [2, 3]
+  expect trace(setup_of(reader), "aa-bbaa-b").marks.all() == [2, 1, 0, 3, 1, 2, 1, 0, 0]
+  expect trace(setup_of("read8 r1 | seek 0 | read16 r1"), "ab").marks.all() == [2, 1]
+  expect trace(setup_of("call f | call f | halt | f: read8 r1 | ret"), "ab").marks.all() == [2, 3]
 }
 
 test "a size that's skipped, copied or asked for" {
@@ -179,14 +179,13 @@ test "the notes say so if there are too many comparisons to follow" {
   count = each(4000, 4200)
   down = "read8 r1 | skip 0 | down: add r2, r2, 1 | jeq r2, 256, deep | call down | deep:"
   notes = trace(setup_of("{down} {"jeq r1, 0, end |".repeat(count)} end:"), [1])
-  expect notes.views[0].is_complete == (count == 4000)
+  expect notes.has_all_lengths == (count == 4000)
 }
 
 test "each copy is listed with the lengths or the checksums, and nothing else is" (seed: u32) {
   var rng = random.new(seed)
   (format, text) = (random_copies.format(edit rng), "do not share")
   notes = trace(format.setup, format.record(text))
-  expect notes.derived.sums.all.map(one => one.field) == format.places(text, is_sum: true)
-  expect lengths.in_order_of_start(notes.views).map(one => one.field)
-    == format.places(text, is_sum: false)
+  expect notes.checksums.map(one => one.field) == format.places(text, is_sum: true)
+  expect notes.lengths.map(one => one.field) == format.places(text, is_sum: false)
 }
