@@ -6,37 +6,12 @@ import ./crash { Run }
 import ./groups { Groups }
 import ./input { Change, Patch, Span }
 import ./machine { Steps }
-import ./goals
-import ./reducer { is_no_worse, needs_each_byte }
-import ./specimen { Specimen }
-import ./sweep { Sweep }
+import ./specimen { Specimen, is_no_worse }
 
 // One trial blanks no more bytes than this, since each takes a patch.
 const max_at_once = 1 << 17
 
 const max_windows_at_once = 64
-
-// Blanking may let bytes be deleted, and that may let more be blanked, so the two take turns. If
-// `may_warn` is set, then the first deletion that uses up its steps clears it, and calls `warn`
-// with the steps that the best file takes.
-pub fn blank_file(edit best: Specimen, blank: u8, edit may_warn: Bool, warn: fn(Steps)) {
-  proved require needs_each_byte(best)
-  claim best.setup == old best.setup and best.crash == old best.crash
-  claim best.setup.gives(best.bytes, best.crash) and best.bytes.size <= (old best).bytes.size
-  claim needs_each_byte(best) and needs_each_value(best, blank)
-
-  if not blank_all(edit best, blank) { return }
-  loop {
-    // No byte can be blanked, so all is done once none can be deleted either.
-    invariant is_no_worse(best, old best) and needs_each_value(best, blank)
-    decreases best.bytes.size
-
-    if not delete_bytes(edit best, edit may_warn, warn) { break }
-    _ = blank_all(edit best, blank)
-  }
-
-  best.check_from_start()
-}
 
 // Whether the crash is gone if any one unblanked byte is blanked, and nothing else is changed.
 pub spec fn needs_each_value(best: Specimen, blank: u8) -> Bool {
@@ -49,61 +24,8 @@ spec fn needs_value(best: Specimen, at: Int, blank: u8) -> Bool {
   }
 }
 
-// The search's last check again, which is quick now that most bytes are the same as their
-// neighbors. Returns whether it deleted any.
-fn delete_bytes(edit best: Specimen, edit may_warn: Bool, warn: fn(Steps)) -> Bool {
-  claim is_no_worse(best, old best) and result == (best.bytes.size < (old best).bytes.size)
-  claim if not result { best.bytes == (old best).bytes and needs_each_byte(best) }
-
-  size_before = best.bytes.size
-  notes = best.trace()
-  var plan = Sweep(notes, size_before, 1, :distinct)
-  loop {
-    invariant is_no_worse(best, old best) and plan.end <= best.bytes.size
-    invariant if best.bytes.size == size_before {
-      best.bytes == (old best).bytes and plan.tries_each_byte(size_before)
-    }
-
-    decreases (best.bytes.size, Int(may_warn))
-
-    proof if best.bytes.size == size_before {
-      goals.each_byte_is_tried(best.goal(best.setup.max_steps), plan, size_before)
-    }
-
-    next = best.take_next(plan, best.setup.max_steps, stops_at_hang: may_warn) catch _ {
-      warn(best.steps)
-      may_warn = false
-      continue
-    }
-
-    cut = next else return best.bytes.size < size_before
-    plan.pass(widen(edit best, cut))
-  }
-}
-
-// Where one byte could go, many often can, so this makes ever larger cuts just before one that has
-// been made. Returns all that's gone.
-fn widen(edit best: Specimen, made: Span) -> Span {
-  proved require made.start < made.end and made.start <= best.bytes.size
-  claim is_no_worse(best, old best) and result.start <= min(made.start, best.bytes.size)
-
-  var gone = made
-  while gone.start > 0 {
-    decreases gone.start
-
-    cut = Span { start: max(gone.start - gone.size(), 0), end: gone.start }
-    change = Change(cut)
-    run = best.run_with(change, best.quick_limit())
-    if not run.ends_in(best.crash) { break }
-    best.keep(change, run.steps)
-    gone = gone.joined_with(cut)
-  }
-
-  gone
-}
-
 // Returns whether it blanked any byte.
-fn blank_all(edit best: Specimen, blank: u8) -> Bool {
+pub fn blank_all(edit best: Specimen, blank: u8) -> Bool {
   claim is_no_worse(best, old best) and needs_each_value(best, blank)
   claim if not result { best.bytes == (old best).bytes }
 

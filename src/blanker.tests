@@ -17,9 +17,8 @@ fn checked_blanking(
   blank: u8,
   leaves_checksums: Bool = false,
 ) -> List<u8> {
-  var best = reducer.reduce(setup, original, core_count: 3, leaves_checksums), may_warn = true
-  reduced = copy best.bytes
-  blank_file(edit best, blank, edit may_warn, _ => {})
+  reduced = reducer.reduce(setup, original, core_count: 3, leaves_checksums).bytes
+  best = reducer.reduce(setup, original, core_count: 3, leaves_checksums, blank)
   wanted = setup.run(original).ending
   expect wanted == :crashed(best.crash) and setup.run(best.bytes).ending == wanted
   expect best.bytes == plain_reducer.reduce(setup, original, leaves_checksums, blank)

@@ -4,7 +4,6 @@ import cores
 import io
 import system
 import ./assembler
-import ./blanker
 import ./crash { Run, Setup }
 import ./input
 import ./large_files
@@ -125,16 +124,15 @@ fn reduce(
   blank: u8?,
 ) -> u8 {
   original_size = bytes.size
-  var search = reducer.start(setup, bytes, cores.count(), leaves_checksums) catch e {
+  best = reducer.reduce(
+    setup,
+    bytes,
+    cores.count(),
+    leaves_checksums,
+    blank,
+    warn_of_hang,
+  ) catch e {
     return show_run(setup, e.run)
-  }
-
-  original_steps = search.best.steps
-  var may_warn = not search.run_until_hang()
-  if not may_warn { warn_of_hang(search.best.steps, original_steps) }
-  var best = search.finish()
-  if blank is some(byte) {
-    blanker.blank_file(edit best, byte, edit may_warn, steps => warn_of_hang(steps, original_steps))
   }
 
   io.save_or_print(out.path(), add => add(best.bytes)) catch e { fail output_lost("{e}") }

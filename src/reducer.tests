@@ -14,9 +14,9 @@ import ./random_tables { Count }
 
 // Reduces an input, and checks the spec's promises by plain runs on plain copies.
 fn checked_reduction(setup: Setup, original: [u8], leaves_checksums: Bool = false) -> List<u8> {
-  var search = start(setup, original, core_count: 3, leaves_checksums)
-  has_hung = search.run_until_hang()
-  best = search.finish()
+  var has_hung = false
+  best =
+    reduce(setup, original, core_count: 3, leaves_checksums, warn: (_, _) => { has_hung = true })
   wanted = setup.run(original).ending
   expect wanted == :crashed(best.crash) and setup.run(best.bytes).ending == wanted
   expect best.bytes.size <= original.size

@@ -122,6 +122,10 @@ pub spec fn Specimen.is_like(self, other: Specimen) -> Bool {
     and @steps == other.steps
 }
 
+pub spec fn is_no_worse(now: Specimen, before: Specimen) -> Bool {
+  now.setup == before.setup and now.crash == before.crash and now.bytes.size <= before.bytes.size
+}
+
 // Many cuts send a reader into an endless loop, so most sweeps give up on a run that takes much
 // longer than the one on these bytes.
 pub fn Specimen.quick_limit(self) -> Steps {

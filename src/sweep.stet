@@ -11,7 +11,7 @@ pub type Style =
   | bare      // The same, but with no lengths adjusted and no checksums put right.
   | distinct  // Like `bare`, but skips a cut that would give the same file as the one a byte later.
 
-fn Style.is_plain(self) -> Bool { self is :bare | :distinct }
+pub fn Style.is_plain(self) -> Bool { self is :bare | :distinct }
 
 // The most that are planned for one cut.
 pub const max_changes = 2 * (lengths.max_choices + 1)
