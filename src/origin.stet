@@ -11,104 +11,122 @@ import ./shadows { Count, Lane, Tag }
 // - something other
 //
 // A variant would be plainer, but two whole words stay in registers, and that halves a trace's
-// time. The key's top half is where the field or the position is. Below that are a field's shift,
-// encoding and width, and the flags.
-pub type Origin { pub readonly key: u64, pub readonly scale: F64 = 1.0 }
+// time.
+pub type Origin { key: u64, pub readonly scale: F64 = 1.0 }
   claim if @is_field() {
-    @key & width_mask <= field.max_width and (@key >> 8) & 7 < Encoding.all.size
+    @get(:width) <= field.max_width and @get(:encoding) < Encoding.all.size
   }
 
-const width_mask = 15
-const position_flag = 16
+// The whole layout of a key. A position has only `is_position` and `at`, and something other has
+// none of these.
+table Part    | first_bit: u8 | bit_count: u8 {
+  width       | 0             | 4  // The field's, so it's never 0 for a field.
+  is_position | 4             | 1
+  is_product  | 5             | 1  // The field has been multiplied by another.
+  is_rounded  | 6             | 1  // It was added to and then shifted, so its low bits may count too.
+  is_sum      | 7             | 1  // Another field has been added to it.
+  encoding    | 8             | 3  // The field's, as an index in `Encoding.all`.
+  is_long_sum | 11            | 1  // More than one other field has been added to it.
+  shift       | 12            | 5  // The field's.
+  is_sought   | 17            | 1  // The reader has gone there, and may keep it as its own position.
+  start       | 18            | 14  // What has been taken from the field, if it's an end.
+  at          | 32            | 32  // Where the field or the position is.
+}
 
-// The field has been multiplied by another.
-const product_flag = 32
-
-// Something was added to the field before it was shifted, so its low bits may count too.
-const rounded_flag = 64
-
-// One other field has been added to it, or more than one.
-const sum_flag = 128
-const long_sum_flag = 1 << 11
-
-// The reader has gone to this position, and may keep it as its own count of where it is.
-const sought_flag = 1 << 17
-
-// If the field is an end, these bits say what start has been taken from it: a position, or a field
-// that's this far from it, plus the bias.
-const start_shift = 18
-const start_mask = 0x3fff
+// A `start` is 0 for nothing, or says that it's a position. Any other is a field, whose place is
+// `start - start_bias` bytes after the end's.
 const start_is_position = 1
-const start_bias = 0x2000
+const max_start = Int(Part.start.max_value())
+const start_bias = (max_start + 1) / 2
 
-const field_flags =
-  product_flag | rounded_flag | sum_flag | long_sum_flag | sought_flag | (start_mask << start_shift)
+inline fn Part.max_value(self) -> u64 { (u64(1) << @bit_count) - 1 }
+
+// Returns a key that has just this part.
+inline fn Part.holding(self, value: u64) -> u64 { (value & @max_value()) << @first_bit }
+
+inline fn Part.mask(self) -> u64 { @holding(@max_value()) }
+
+// The parts that say what has been done with a field, and not which field it is.
+const history_mask = Part.is_product.mask()
+  | Part.is_rounded.mask()
+  | Part.is_sum.mask()
+  | Part.is_long_sum.mask()
+  | Part.is_sought.mask()
+  | Part.start.mask()
+
+inline fn Origin.get(self, part: Part) -> u64 { (@key >> part.first_bit) & part.max_value() }
+
+inline fn Origin.has(self, part: Part) -> Bool { @key & part.mask() != 0 }
+
+// Adds the history that's in another key.
+inline fn Origin.with_history(self, key: u64) -> Origin {
+  Origin { key: @key | (key & history_mask), scale: @scale }
+}
+
+inline fn Origin.with_flag(self, flag: Part) -> Origin { @with_history(flag.mask()) }
 
 pub const other = Origin { key: 0 }
 
 // This is something other too: 0 times ten, to which a reader adds a number's first digit.
 pub const no_digits = Origin { key: 0, scale: 10.0 }
 
-pub inline fn of_position(at: u32) -> Origin { Origin { key: (u64(at) << 32) | position_flag } }
+pub inline fn of_position(at: u32) -> Origin {
+  Origin { key: Part.at.holding(at) | Part.is_position.mask() }
+}
 
 pub inline fn of_field(source: Field, scale: F64 = 1.0) -> Origin {
-  form = (u64(source.shift) << 12) | (u64(Int(source.encoding)) << 8) | source.width
-  Origin { key: (u64(source.at) << 32) | form, scale }
+  key = Part.at.holding(source.at)
+    | Part.width.holding(source.width)
+    | Part.encoding.holding(u64(Int(source.encoding)))
+    | Part.shift.holding(source.shift)
+  Origin { key, scale }
 }
 
 pub inline fn Origin.is_other(self) -> Bool { @key == 0 }
 
-pub inline fn Origin.is_position(self) -> Bool { @key & position_flag != 0 }
+pub inline fn Origin.is_position(self) -> Bool { @has(:is_position) }
 
-pub inline fn Origin.is_product(self) -> Bool { @key & product_flag != 0 }
+pub inline fn Origin.is_product(self) -> Bool { @has(:is_product) }
 
-pub inline fn Origin.is_rounded(self) -> Bool { @key & rounded_flag != 0 }
+pub inline fn Origin.is_rounded(self) -> Bool { @has(:is_rounded) }
 
-inline fn Origin.with_flags(self, flags: u64) -> Origin {
-  Origin { key: @key | (flags & field_flags), scale: @scale }
-}
-
-pub inline fn Origin.as_sought(self) -> Origin { @with_flags(sought_flag) }
+pub inline fn Origin.as_sought(self) -> Origin { @with_flag(:is_sought) }
 
 // Returns how many fields have been added up, counting no further than three.
 pub inline fn Origin.term_count(self) -> Size {
-  if @key & long_sum_flag != 0 { 3 } else if @key & sum_flag != 0 { 2 } else { 1 }
+  if @has(:is_long_sum) { 3 } else if @has(:is_sum) { 2 } else { 1 }
 }
 
-inline fn Origin.start_code(self) -> Int { Int((@key >> start_shift) & start_mask) }
-
-pub inline fn Origin.is_difference(self) -> Bool { @start_code() != 0 }
+pub inline fn Origin.is_difference(self) -> Bool { @has(:start) }
 
 // Returns the place of the field that has been taken from this one.
 pub fn Origin.start_place(self) -> u32? {
   proved require @is_field()
 
-  if @start_code() <= start_is_position { return none }
-  u32.of(@field().place() + @start_code() - start_bias)
+  if @get(:start) <= start_is_position { return none }
+  u32.of(@field().place() + Int(@get(:start)) - start_bias)
 }
 
 inline fn Origin.with_start(self, code: u64) -> Origin {
-  Origin { key: @key & ~u64(start_mask << start_shift), scale: @scale }.with_flags(
-    (code & start_mask) << start_shift
-  )
+  Origin { key: @key & ~Part.start.mask(), scale: @scale }.with_history(Part.start.holding(code))
 }
 
-fn Origin.as_product(self) -> Origin { @with_flags(product_flag) }
+fn Origin.as_product(self) -> Origin { @with_flag(:is_product) }
 
 pub inline fn Origin.has_source_of(self, another: Origin) -> Bool {
-  @key | field_flags == another.key | field_flags
+  @key | history_mask == another.key | history_mask
 }
 
-pub inline fn Origin.at(self) -> u32 { u32(@key >> 32) }
+pub inline fn Origin.at(self) -> u32 { u32(@get(:at)) }
 
 pub inline fn Origin.field(self) -> Field {
   proved require @is_field()
 
   Field {
     at: @at(),
-    width: Width(@key & width_mask),
-    encoding: Encoding.all[Int((@key >> 8) & 7)],
-    shift: field.Shift((@key >> 12) & 31),
+    width: Width(@get(:width)),
+    encoding: Encoding.all[Int(@get(:encoding))],
+    shift: field.Shift(@get(:shift)),
   }
 }
 
@@ -187,7 +205,7 @@ inline fn difference(end: Origin, start: Origin) -> Origin {
   if start.is_position() { return end.with_start(start_is_position) }
   if not are_two_fields(end, start) { return end }
   code = Int(start.field().place()) - end.field().place() + start_bias
-  if start_is_position < code <= start_mask { end.with_start(u64(code)) } else { end }
+  if start_is_position < code <= max_start { end.with_start(u64(code)) } else { end }
 }
 
 fn shifted(a: Value, count: Value, bytes: [u8]) -> Origin {
@@ -198,7 +216,7 @@ fn shifted(a: Value, count: Value, bytes: [u8]) -> Origin {
   if count.origin.is_field() or source.span().end > bytes.size { return scaled }
   high = a.origin.without_low_bits(count.number) else return scaled
   is_raised = F64(a.number) > F64(source.value_in(bytes)) * a.origin.scale
-  if is_raised { high.with_flags(rounded_flag) } else { high }
+  if is_raised { high.with_flag(:is_rounded) } else { high }
 }
 
 // Returns the origin after a shift to the right, if that takes some of the field's bits, but not
@@ -211,7 +229,7 @@ fn Origin.without_low_bits(self, count: u32) -> Origin? {
   if lost <= 0 or F64(factor) != @scale or @is_product() { return none }
   high = Field { ..@field(), shift: try field.Shift.of(@field().shift + lost) }
   if not high.can_hold(1) { return none }
-  of_field(high, F64(factor >> factor.trailing_zeros())).with_flags(@key)
+  of_field(high, F64(factor >> factor.trailing_zeros())).with_history(@key)
 }
 
 pub inline fn Origin.times(self, factor: F64) -> Origin {
@@ -225,9 +243,9 @@ inline fn Origin.masked(self, mask: u32) -> Origin {
 pub Origin is Tag {
   inline fn is_nothing(self) -> Bool { @is_other() }
 
-  inline fn is_field(self) -> Bool { @key & width_mask != 0 }
+  inline fn is_field(self) -> Bool { @has(:width) }
 
-  inline fn width(self) -> Size { Size(@key & width_mask) }
+  inline fn width(self) -> Size { Size(@get(:width)) }
 
   // Unless the value's bytes are the field's own, its low ones stand for all of it.
   inline fn of_bytes(self, first: Lane, count: Count) -> Origin {
@@ -241,7 +259,7 @@ pub Origin is Tag {
 
     if first == 0 and count >= @field().width { return self }
     part = @field().part(first, count) else return other
-    of_field(part).with_flags(@key)
+    of_field(part).with_history(@key)
   }
 
   fn joined_below(self, high: Origin, lane: Lane) -> Origin? {
@@ -298,10 +316,11 @@ fn added_fields(a: Origin, b: Origin, bytes: [u8], view: View) -> Origin {
   if not are_two_fields(a, b) { return b }
   (first, second) = if a.field().place() < b.field().place() { (a, b) } else { (b, a) }
   if joined(first, second, bytes) is some(whole) { return whole }
-  if first.key & sought_flag != 0 { return second }
-  is_of_three = (a.key | b.key) & sum_flag != 0
+  if first.has(:is_sought) { return second }
+  is_of_three = a.has(:is_sum) or b.has(:is_sum)
   followed = if view.is_for_sums and view.picks_earlier(is_of_three) { first } else { second }
-  followed.with_flags(sum_flag | if is_of_three { long_sum_flag } else { 0 })
+  total = followed.with_flag(:is_sum)
+  if is_of_three { total.with_flag(:is_long_sum) } else { total }
 }
 
 fn as_decimal(source: Origin, bytes: [u8]) -> Origin? {

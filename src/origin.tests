@@ -11,6 +11,16 @@ fn result_of(op: Op, a: Origin, b: Origin, view: View = View {}) -> Origin {
   of_result(op, Value { number: 6, origin: a }, Value { number: 2, origin: b }, "12-4567", view)
 }
 
+test "the parts of a key fill its 64 bits, and don't overlap" {
+  var next = 0
+  for part in Part.all {
+    expect part.first_bit == next
+    next += part.bit_count
+  }
+
+  expect next == 64
+}
+
 test "bytes that are put together make one field" {
   expect sum(byte_at(3), byte_at(4, 256.0)) == wide(2, :little_endian)
   expect sum(byte_at(4), byte_at(3, 256.0)) == wide(2, :big_endian)
@@ -44,16 +54,16 @@ test "up to ten digits make one field, and other bytes don't" {
     number = number.times(10.0)
   }
 
-  expect added(number, byte_at(10), text) == byte_at(10).with_flags(sum_flag)
+  expect added(number, byte_at(10), text) == byte_at(10).with_flag(:is_sum)
   expect added(no_digits, byte_at(0), each("/", ":")) == byte_at(0)
-  expect added(byte_at(0, 10.0), byte_at(1), each("1:", "/1")) == byte_at(1).with_flags(sum_flag)
+  expect added(byte_at(0, 10.0), byte_at(1), each("1:", "/1")) == byte_at(1).with_flag(:is_sum)
 }
 
 test "a field outweighs a position, unless it's taken away" {
   expect result_of(:add, of_position(9), byte_at(0)) == byte_at(0)
   expect result_of(:add, other, of_position(9)) == of_position(9)
   expect result_of(:subtract, of_position(9), of_position(4)) == of_position(9)
-  expect result_of(:subtract, byte_at(0), byte_at(1)) == byte_at(0).with_start(start_bias + 1)
+  expect result_of(:subtract, byte_at(0), byte_at(1)) == byte_at(0).with_start(u64(start_bias + 1))
   expect result_of(:subtract, of_position(9), byte_at(0)) == other
 }
 
@@ -81,10 +91,10 @@ fn packed(plain: plain_origin.Origin) -> Origin {
     :no_digits => no_digits
     :position(at) => of_position(at)
     :field(one) => of_field(one.field, one.scale)
-      .with_flags(if one.is_product { product_flag } else { 0 })
-      .with_flags(if one.is_rounded { rounded_flag } else { 0 })
-      .with_flags(if one.term_count >= 2 { sum_flag } else { 0 })
-      .with_flags(if one.term_count >= 3 { long_sum_flag } else { 0 })
+      .with_history(Part.is_product.holding(u64(one.is_product)))
+      .with_history(Part.is_rounded.holding(u64(one.is_rounded)))
+      .with_history(Part.is_sum.holding(u64(one.term_count >= 2)))
+      .with_history(Part.is_long_sum.holding(u64(one.term_count >= 3)))
       .with_start(match one.less {
         none => 0
         some(:position) => start_is_position
