@@ -113,10 +113,10 @@ fn Lengths.is_reused(self, source: Field) -> Bool {
   @reused.get(@reused.partition_point(one => one.place() < source.place())) == source
 }
 
-// What a trace finds in each of `origin.views`.
+// What a trace finds in each `origin.View`.
 pub type Views = List<Lengths> where it.size <= max_views
 
-pub const max_views = origin.views.size
+pub const max_views = origin.View.all.size
 
 // Returns the lengths that are in any of the views, or among the others that are given.
 pub fn in_order_of_start(

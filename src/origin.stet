@@ -140,33 +140,29 @@ inline fn Origin.unshifted_scale(self) -> F64 {
 pub data Value { number: u32, origin: Origin }
 
 // Any field of a product or a sum may be the one to lower, but an origin has only one. So a reader
-// that multiplies or adds fields is traced in several views. Each says whether the earlier of two
-// fields is followed, and whether it is when a third comes in. That's either for products or for
-// sums, and of the other kind the later field is followed.
-pub data View {
-  follows_earlier: Bool = false,
-  follows_earlier_of_three: Bool = false,
-  is_for_sums: Bool = false,
+// that multiplies or adds fields is traced in several views. Each column says which side is
+// followed where that many fields come together. The names fit a reader that takes them in the
+// file's order.
+pub table View            | two_factors: Side | three_factors: Side | two_terms: Side | three_terms: Side {
+  last_field              | :later            | :later              | :later          | :later
+  first_of_two_factors    | :earlier          | :later              | :later          | :later
+  second_of_three_factors | :later            | :earlier            | :later          | :later
+  first_of_three_factors  | :earlier          | :earlier            | :later          | :later
+  first_of_two_terms      | :later            | :later              | :earlier        | :later
+  second_of_three_terms   | :later            | :later              | :later          | :earlier
+  first_of_three_terms    | :later            | :later              | :earlier        | :earlier
 }
 
-pub const views = [
-  View {},
-  View { follows_earlier: true },
-  View { follows_earlier_of_three: true },
-  View { follows_earlier: true, follows_earlier_of_three: true },
-  View { is_for_sums: true, follows_earlier: true },
-  View { is_for_sums: true, follows_earlier_of_three: true },
-  View { is_for_sums: true, follows_earlier: true, follows_earlier_of_three: true },
-]
+// One of two operands, by where its field is in the file.
+pub type Side = earlier | later
 
-inline fn View.picks_earlier(self, is_of_three: Bool) -> Bool {
-  if is_of_three { @follows_earlier_of_three } else { @follows_earlier }
-}
-
-// Takes the most fields that any product has had, and any sum.
+// Takes the most fields that any product has had, and any sum. A view isn't needed if it follows
+// the earlier side of something that the reader never works out.
 pub fn View.is_needed(self, most_factors: Size, most_terms: Size) -> Bool {
-  fields = if @follows_earlier_of_three { 3 } else if @follows_earlier { 2 } else { 1 }
-  fields <= if @is_for_sums { most_terms } else { most_factors }
+  (@two_factors is :later or most_factors >= 2)
+    and (@three_factors is :later or most_factors >= 3)
+    and (@two_terms is :later or most_terms >= 2)
+    and (@three_terms is :later or most_terms >= 3)
 }
 
 // Returns how many fields this product has, counting no further than three.
@@ -284,7 +280,7 @@ fn product_of_fields(a: Value, b: Value, view: View) -> Origin {
   proved require a.origin.is_field() and b.origin.is_field()
 
   is_of_three = a.origin.is_product() or b.origin.is_product()
-  follows_earlier = not view.is_for_sums and view.picks_earlier(is_of_three)
+  follows_earlier = (if is_of_three { view.three_factors } else { view.two_factors }) is :earlier
   (followed, factor) = if (a.origin.field().place() < b.origin.field().place()) == follows_earlier {
     (a, b)
   } else {
@@ -295,7 +291,7 @@ fn product_of_fields(a: Value, b: Value, view: View) -> Origin {
 }
 
 // This is the sum, unless the reader is adding up decimal digits.
-inline fn added(a: Origin, b: Origin, bytes: [u8], view: View = View {}) -> Origin {
+inline fn added(a: Origin, b: Origin, bytes: [u8], view: View = :last_field) -> Origin {
   if a.is_field() and b.is_field() { return added_fields(a, b, bytes, view) }
   total = sum(a, b)
   if total.is_field() and (a == no_digits or b == no_digits) {
@@ -318,7 +314,8 @@ fn added_fields(a: Origin, b: Origin, bytes: [u8], view: View) -> Origin {
   if joined(first, second, bytes) is some(whole) { return whole }
   if first.has(:is_sought) { return second }
   is_of_three = a.has(:is_sum) or b.has(:is_sum)
-  followed = if view.is_for_sums and view.picks_earlier(is_of_three) { first } else { second }
+  side = if is_of_three { view.three_terms } else { view.two_terms }
+  followed = if side is :earlier { first } else { second }
   total = followed.with_flag(:is_sum)
   if is_of_three { total.with_flag(:is_long_sum) } else { total }
 }

@@ -7,7 +7,7 @@ fn wide(width: field.Width, encoding: Encoding) -> Origin {
 }
 
 // The first operand is 6, and the second is 2.
-fn result_of(op: Op, a: Origin, b: Origin, view: View = View {}) -> Origin {
+fn result_of(op: Op, a: Origin, b: Origin, view: View = :last_field) -> Origin {
   of_result(op, Value { number: 6, origin: a }, Value { number: 2, origin: b }, "12-4567", view)
 }
 
@@ -38,7 +38,8 @@ test "bytes that don't fit together leave the later one" {
 test "arithmetic scales a field" {
   expect result_of(:multiply, other, byte_at(0)) == byte_at(0, 6.0)
   expect result_of(:multiply, byte_at(1), byte_at(0)) == byte_at(1, 2.0).as_product()
-  expect result_of(:multiply, byte_at(1), byte_at(0), views[1]) == byte_at(0, 6.0).as_product()
+  expect result_of(:multiply, byte_at(1), byte_at(0), :first_of_two_factors)
+    == byte_at(0, 6.0).as_product()
   expect result_of(:shift_left, byte_at(0), other) == byte_at(0, 4.0)
   expect result_of(:shift_right, byte_at(0), other) == of_field(Field { at: 0, shift: 2 })
   expect result_of(:divide, byte_at(0), other) == byte_at(0, 0.5)
@@ -105,7 +106,7 @@ fn packed(plain: plain_origin.Origin) -> Origin {
 
 test "arithmetic gives the same origins as it does on the plain variant" {
   op = each(Op.all[..11])
-  view = each(views)
+  view = each(View.all)
   all = samples()
   for a in all {
     for b in all {

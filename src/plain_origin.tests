@@ -59,14 +59,9 @@ pub fn of_result(op: Op, a: Value, b: Value, bytes: [u8], view: View) -> Origin 
         if a.origin is :field(x)
           and b.origin is :field(y)
           and x.field.place() != y.field.place() => {
-      follows_earlier = if x.is_product or y.is_product {
-        view.follows_earlier_of_three
-      } else {
-        view.follows_earlier
-      }
-
+      side = if x.is_product or y.is_product { view.three_factors } else { view.two_factors }
       factors = [(x, b.number), (y, a.number)].sorted_by(((one, _)) => one.field.place())
-      (followed, factor) = factors[if follows_earlier and not view.is_for_sums { 0 } else { 1 }]
+      (followed, factor) = factors[if side is :earlier { 0 } else { 1 }]
       Origin.field(Scaled { ..followed, is_product: true }).times(F64(factor))
     }
     :multiply => if is_later(b.origin, a.origin) {
@@ -160,13 +155,8 @@ fn term(a: Origin, b: Origin, view: View) -> Origin? {
   terms = [x, y].sorted_by(one => one.field.place())
   if terms[0].is_sought { return :field(terms[1]) }
   term_count = min(x.term_count + y.term_count, 3)
-  follows_earlier = if term_count == 3 {
-    view.follows_earlier_of_three
-  } else {
-    view.follows_earlier
-  }
-
-  :field(Scaled { ..terms[if follows_earlier and view.is_for_sums { 0 } else { 1 }], term_count })
+  side = if term_count == 3 { view.three_terms } else { view.two_terms }
+  :field(Scaled { ..terms[if side is :earlier { 0 } else { 1 }], term_count })
 }
 
 // Recognizes a sum that's a step in adding up one to ten decimal digits.

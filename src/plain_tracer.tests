@@ -4,7 +4,7 @@ import ./field { Encoding, Field }
 import ./input { Input }
 import ./lengths { Length, Unit }
 import ./machine { Machine }
-import ./origin { View, views }
+import ./origin { View }
 import ./plain_origin { Origin, Scaled, Value }
 import ./plain_words { Byte, Word }
 import ./program { Instruction, Operand }
@@ -43,10 +43,11 @@ type Tracer {
 }
 
 pub fn trace(setup: Setup, bytes: [u8]) -> Notes {
-  var notes = trace_in(views[0], setup, bytes)
-  for view in views[1..] {
+  var notes = trace_in(View.all[0], setup, bytes)
+  for view in View.all[1..] {
     // A sum's earlier fields are only followed if some sum is used as a length.
-    if view.is_for_sums and notes.most_terms < 2 + Int(view.follows_earlier_of_three) { continue }
+    if view.two_terms is :earlier and notes.most_terms < 2 { continue }
+    if view.three_terms is :earlier and notes.most_terms < 3 { continue }
     more = trace_in(view, setup, bytes)
     notes.views.push_unique(more.views[0])
     notes.most_terms = max(notes.most_terms, more.most_terms)

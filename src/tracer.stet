@@ -13,7 +13,7 @@ import ./lengths { Lengths, Views }
 import ./listing { Listing }
 import ./machine { Machine, Steps }
 import ./marks { Marker, Marks }
-import ./origin
+import ./origin { View }
 import ./relevance
 import ./runs
 import ./snapshots { Snapshots }
@@ -61,7 +61,7 @@ pub fn trace_with_snapshots(
   claim result.1.are_of(setup.reader, bytes) and result.0.marks.size() == bytes.size
   claim checksums.are_in(result.0.derived.sums.all, setup.reader.code.size)
   claim copies.are_in(result.0.derived.copies.all, setup.reader.code.size)
-  claim result.0.views.size <= origin.views.size
+  claim result.0.views.size <= View.all.size
 
   (found, ((run, marked, saved), sums)) = parallel.both_complete(
     () => find_lengths(setup, bytes),
@@ -88,13 +88,13 @@ fn mark_reads(setup: Setup, bytes: [u8]) -> (Run, Marks, Snapshots) {
 
 fn find_lengths(setup: Setup, bytes: [u8]) -> Views {
   require bytes.size <= input.max_size
-  claim result.size <= origin.views.size
+  claim result.size <= View.all.size
 
   relevant = relevance.of(setup.reader)
   if not relevant.is_watched.has(true) { return [Lengths([], bytes)] }
   code = compiled.compile(setup.reader, watched: relevant.is_watched)
   var found = List<Lengths>(), most_factors = 1, most_terms = 1, room: Size = max_lengths
-  for view in origin.views {
+  for view in View.all {
     if not view.is_needed(most_factors, most_terms) { continue }
     var length_finder = Finder(setup.reader, relevant, bytes, view)
     (in_view, terms) = find_in_view(code, bytes, setup.max_steps, room * 3 / 4, edit length_finder)
