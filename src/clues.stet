@@ -1,5 +1,6 @@
 // Works out a reader's lengths from the clues that the finder gathers.
 import ./collector { Collector }
+import ./field { Field }
 import ./input
 import ./lengths { Length, Lengths, Unit }
 import ./origin { Origin }
@@ -8,7 +9,7 @@ import ./origin { Origin }
 const max_header_rest = 16.0
 
 // Comparisons at any further places aren't followed. Each takes 40 bytes.
-const max_loop_tests = 1 << 20
+const max_loops = 1 << 20
 
 // A field's latest use is remembered until one that's a multiple of this many bytes away is used.
 const max_uses = 1 << 13
@@ -16,46 +17,49 @@ const max_uses = 1 << 13
 // No field has this place, since it would be past the end of any input.
 pub const nowhere = u32.max_value()
 
-// What the reader has done with the value that came from a clue's source.
-pub type Kind =
-  | size       // It has copied, skipped or asked for `number` bytes at `position`.
-  | offset     // It has made the position `number`, and gone or got there.
-  | bound      // It has made the position `number`, and compared another with it.
-  | loop_test  // It has compared it with something that's `number` away.
-  | carry      // The same, after passes of a loop that were all alike.
-  | agreement  // It has found it equal to the source of that place's loop test.
+pub type FromField = Origin where it.is_field()
 
-// This is a value, a position plus the gap between two values, or such a gap.
-pub type Number = Int where -(1 << 32) < it < 1 << 33
+// A position, plus the gap between two values.
+pub type End = Int where -(1 << 32) < it < 1 << 33
 
-pub data Clue {
-  source: Origin,
-  number: Number = 0,
-  position: u32 = 0,
+// An instruction, at one depth of calls.
+pub data Site { address: u32, depth: u16 }
 
-  // For a loop's test, the instruction, the depth of calls, and the place of the other side's
-  // field.
-  address: u32 = 0,
+// What the reader has done with a value that came from a field.
+pub type Clue =
+  // It has copied, skipped or asked for this many bytes.
+  | size(source: FromField, position: u32, count: u32)
+  // It has made a position of the value, and gone or got there.
+  | offset(source: FromField, end: End)
+  // It has made a position of the value, and compared another with that.
+  | bound(source: FromField, end: End)
+  // It has compared the value with something that's no position.
+  | loop_test(site: Site, now: LoopTest)
+  // It has made a site's last test again, after passes of a loop that were all alike.
+  | carry(site: Site, position: u32, gap: u32)
+  // It has found the value equal to the limit of a site's last test.
+  | agreement(site: Site, source: FromField)
+
+// A comparison of a limit with a cursor that's `gap` away. If it's the test of a loop that the
+// limit counts, then the gap closes as the reader moves on.
+pub data LoopTest {
+  limit: FromField,
+  position: u32,
+  gap: u32,
+
+  // The place of the cursor's field, if it comes from one, and whether that field is 0.
   cursor: u32 = nowhere,
-  depth: u16 = 0,
   is_cursor_zero: Bool = true,
-  kind: Kind,
 }
-  where (kind is :carry or source.is_field())
-    and (kind is not :loop_test | :carry or 0 <= number < 1 << 32)
 
-// A comparison with a field, whose two sides were `gap` apart. If it's the test
-// of a loop that the field counts, the gap closes as the reader moves on. Then `unit` isn't 0, and
-// the latest run of items of that size began at `items_start`.
-type LoopTest {
-  limit: Origin = origin.other,
-  cursor: u32 = nowhere,
-  is_cursor_zero: Bool = true,
-  position: u32 = 0,
-  gap: u32 = 0,
-  items_start: u32 = 0,
-  unit: u32 = 0,
-} where unit == 0 or limit.is_field()
+// A site's last test. If that's in a loop that its limit counts, then `unit` isn't 0, and the
+// latest run of items of that size began at `items_start`.
+data Loop { last: LoopTest, items_start: u32 = 0, unit: u32 = 0 }
+
+// This is for a site that has made no test. No input has its limit, and no gap is smaller.
+const no_loop = Loop {
+  last: LoopTest { limit: origin.of_field(Field { at: nowhere }), position: 0, gap: 0 },
+}
 
 // The field at this place has counted the bytes from start to end, which may be none.
 data Use { place: u32 = nowhere, start: u32 = 0, end: u32 = 0 }
@@ -64,8 +68,8 @@ pub type Notebook {
   bytes: [u8],
 
   // For each instruction and depth of calls, the last time that it compared a field.
-  loop_tests: List<List<LoopTest>> = [],
-  loop_test_count: Size = 0,
+  loops: List<List<Loop>> = [],
+  loop_count: Size = 0,
   has_all_loops: Bool = true,
   uses: List<Use>,
   found: Collector,
@@ -90,34 +94,28 @@ pub fn Notebook.study(edit self, batch: [Clue]) {
 
   for index, clue in batch {
     batch.prefetch(index + 24)
-    source = clue.source
-    if clue.kind is :loop_test | :carry | :agreement
-        and not @make_room_for_test(clue.address, clue.depth) {
-      continue
-    }
-
-    if clue.kind is :size | :offset { @most_terms = max(@most_terms, source.term_count()) }
-    match clue.kind {
-      :size => if whole_unit(source.scale) is some(unit) {
-        end = clue.position + clue.number
-        @note(source, @first_counted(source, nowhere, clue.position, end, unit), end, unit)
+    match clue {
+      :size(source, position, count) => @note_size(source, position, count)
+      :offset(source, end) => {
+        @note_terms(source)
+        @note_end(source, end, 0)
       }
-      :offset => @note_end(source, clue.number, 0)
-      :bound => @note_end(source, clue.number, source.field().span().end)
-      :loop_test => @follow_loop(clue)
-      :carry => {
-        edit last = @loop_tests[clue.address][clue.depth]
-        last.position = clue.position
-        last.gap = u32(clue.number)
+      :bound(source, end) => @note_end(source, end, source.field().span().end)
+      :loop_test(site, now) => if @make_room_for(site) { @follow_loop(site, now) }
+      :carry(site, position, gap) => if @make_room_for(site) {
+        edit last = @loops[site.address][site.depth].last
+        (last.position, last.gap) = (position, gap)
       }
-      :agreement => @note_agreement(@loop_tests[clue.address][clue.depth].limit, source)
+      :agreement(site, source) => if @make_room_for(site) {
+        @note_agreement(@loops[site.address][site.depth].last.limit, source)
+      }
     }
   }
 }
 
 pub fn Notebook.finish(take self) -> Lengths {
-  for by_depth in @loop_tests.take() {
-    for last in by_depth { @note_items(last) }
+  for by_depth in @loops.take() {
+    for ended in by_depth { @note_items(ended) }
   }
 
   (ranked, is_complete) = (take @found).finish()
@@ -128,6 +126,13 @@ pub fn Notebook.finish(take self) -> Lengths {
 inline fn Notebook.value_of(self, source: Origin) -> Int? {
   if not source.is_field() or source.field().span().end > @bytes.size { return none }
   source.field().value_in(@bytes)
+}
+
+inline fn Notebook.note_size(edit self, source: FromField, position: u32, count: u32) {
+  @note_terms(source)
+  unit = whole_unit(source.scale) else return
+  end = Int(position) + count
+  @note(source, @first_counted(source, position, end, unit), end, unit)
 }
 
 // A field has been turned into the position `end`, so it counts the bytes that lead up to there.
@@ -155,55 +160,52 @@ fn Notebook.note_agreement(edit self, size: Origin, count: Origin) {
 }
 
 // Notices a loop such as `while count != 0` or `while i < count` that reads as it goes.
-inline fn Notebook.follow_loop(edit self, clue: Clue) {
-  proved require clue.kind is :loop_test and @has_test(clue.address, clue.depth)
+inline fn Notebook.follow_loop(edit self, site: Site, now: LoopTest) {
+  proved require @has_room_for(site)
 
-  Clue { source: limit, cursor, is_cursor_zero, position, address, depth, .. } = clue
-  (last, gap) = (copy @loop_tests[address][depth], u32(clue.number))
-  var unit = u32(0)
-  if last.limit.has_source_of(limit)
-      and position > last.position
-      and gap < last.gap
-      and @is_progress(last, clue) {
-    unit = whole_unit(F64(position - last.position) * limit.scale / F64(last.gap - gap)) else 0
+  before = copy @loops[site.address][site.depth]
+  unit = @unit_between(before.last, now) else 0
+  var items_start = before.items_start
+  if unit != before.unit {
+    @note_items(before)
+    if unit > 0 { items_start = @begin_items(before.last, now, unit) }
   }
 
-  var items_start = last.items_start
-  if unit != last.unit {
-    @note_items(last)
-    if unit > 0 {
-      end = last.position
-        + (F64(last.gap) / limit.scale * F64(unit)).to_int_clamped(0, input.max_size)
-      items_start = if cursor == last.cursor {
-        @first_counted(limit, cursor, last.position, end, unit)
-      } else {
-        last.position
-      }
+  @loops[site.address][site.depth] = Loop { last: now, items_start, unit }
+}
 
-      @note_use(limit, items_start, position)
-      @most_terms = max(@most_terms, limit.term_count())
-    }
-  }
-
-  @loop_tests[address][depth] = LoopTest {
-    limit,
-    cursor,
-    is_cursor_zero,
-    position,
-    gap,
-    items_start,
-    unit,
-  }
+// Returns how many bytes the reader has passed for each one of the limit, if it's counting them.
+inline fn Notebook.unit_between(self, last: LoopTest, now: LoopTest) -> Unit? {
+  is_closing =
+    last.limit.has_source_of(now.limit) and now.position > last.position and now.gap < last.gap
+  if not is_closing or not @is_progress(last, now) { return none }
+  whole_unit(F64(now.position - last.position) * now.limit.scale / F64(last.gap - now.gap))
 }
 
 // A series of other fields may draw near to a threshold by chance. They only say how far the reader
 // has got if they're lengths. One that's 0 may not show that, but nor can it have closed the gap.
-inline fn Notebook.is_progress(self, last: LoopTest, clue: Clue) -> Bool {
-  clue.cursor == nowhere
-    or clue.cursor == last.cursor
+inline fn Notebook.is_progress(self, last: LoopTest, now: LoopTest) -> Bool {
+  is_counter = now.cursor == nowhere or now.cursor == last.cursor
+  is_counter
     or @use_of(last.cursor) is not none
-    or @use_of(clue.cursor) is not none
-    or (last.is_cursor_zero and clue.is_cursor_zero)
+    or @use_of(now.cursor) is not none
+    or (last.is_cursor_zero and now.is_cursor_zero)
+}
+
+// The item between two tests is the first of its size. Returns where the limit counts it from.
+inline fn Notebook.begin_items(edit self, last: LoopTest, now: LoopTest, unit: Unit) -> u32 {
+  bytes_left = (F64(last.gap) / now.limit.scale * F64(unit)).to_int_clamped(0, input.max_size)
+
+  // The limit is only an end if the same counter runs up to it, and not a series of lengths.
+  start = if now.cursor == last.cursor {
+    @first_counted(now.limit, last.position, last.position + bytes_left, unit, counter: now.cursor)
+  } else {
+    last.position
+  }
+
+  @note_use(now.limit, start, now.position)
+  @note_terms(now.limit)
+  start
 }
 
 inline fn Notebook.use_of(self, place: u32) -> Use? {
@@ -221,54 +223,76 @@ inline fn Notebook.note_use(edit self, source: Origin, start: u32, end: u32) {
   if edit @uses.get(place % max_uses) is some(use) { use = Use { place, start, end } }
 }
 
-// The reader is passing from `start` to `end`. If the field is an end, then it also counts all that
-// its start does. That start has been taken from it, or else is the counter that runs up to it.
+// The reader is passing from `start` to `end`. Returns where the field counts from, which is
+// earlier than that if it's an end. `counter` is the place of any field that a loop counts up to it
+// from.
 inline fn Notebook.first_counted(
   self,
   source: Origin,
-  counter: u32,
   start: u32,
   end: Int,
   unit: Unit,
+  counter: u32 = nowhere,
 ) -> u32 {
   proved require source.is_field()
 
-  if not source.is_difference() and counter == nowhere { return start }
-  place = source.start_place() else counter
-  if place == nowhere {
-    is_offset = @value_of(source)?.checked_mul(unit) == end
-    return if is_offset { start % unit } else { start }
+  is_end = source.is_difference() or counter != nowhere
+  if not is_end { return start }
+  start_place = source.start_place() else counter
+  earliest = if start_place != nowhere {
+    @first_counted_by(start_place, before: start)
+  } else if @is_offset_of(end, source, unit) {
+    some(u32(0))
+  } else {
+    none
   }
 
-  use = @use_of(place) else return start
-  if use.start <= use.end <= start { use.start + (start - use.start) % unit } else { start }
+  // It only counts whole units.
+  if earliest is some(at) { at + (start - at) % unit } else { start }
 }
 
-inline fn Notebook.has_test(self, address: u32, depth: u16) -> Bool {
-  address < @loop_tests.size and depth < @loop_tests[address].size
+// An end counts all that its start does. This finds that, if the start is a field that has led up
+// to where the reader is.
+inline fn Notebook.first_counted_by(self, place: u32, before: u32) -> u32? {
+  use = try @use_of(place)
+  if use.start <= use.end <= before { use.start } else { none }
+}
+
+// An end from which a position is taken counts from the top of the file, if it's stored that way.
+inline fn Notebook.is_offset_of(self, end: Int, source: Origin, unit: Unit) -> Bool {
+  @value_of(source)?.checked_mul(unit) == end
+}
+
+inline fn Notebook.has_room_for(self, site: Site) -> Bool {
+  site.address < @loops.size and site.depth < @loops[site.address].size
 }
 
 // Returns false if there's no room left.
-inline fn Notebook.make_room_for_test(edit self, address: u32, depth: u16) -> Bool {
-  claim if result { @has_test(address, depth) }
+inline fn Notebook.make_room_for(edit self, site: Site) -> Bool {
+  claim if result { @has_room_for(site) }
 
-  if @has_test(address, depth) { return true }
-  count = @loop_test_count + depth + 1 - (@loop_tests.get(address)?.size else 0)
-  if count > max_loop_tests {
+  if @has_room_for(site) { return true }
+  Site { address, depth } = site
+  count = @loop_count + depth + 1 - (@loops.get(address)?.size else 0)
+  if count > max_loops {
     @has_all_loops = false
     return false
   }
 
-  @loop_test_count = count
-  @loop_tests.grow_to(Int(address) + 1, List<LoopTest>())
-  @loop_tests[address].grow_to(Int(depth) + 1, LoopTest {})
+  @loop_count = count
+  @loops.grow_to(Int(address) + 1, List<Loop>())
+  @loops[address].grow_to(Int(depth) + 1, no_loop)
   true
 }
 
-inline fn Notebook.note_items(edit self, last: LoopTest) {
-  if last.unit > 0 {
-    @note(last.limit, last.items_start, last.position, last.unit)
+inline fn Notebook.note_items(edit self, ended: Loop) {
+  if ended.unit > 0 {
+    @note(ended.last.limit, ended.items_start, ended.last.position, ended.unit)
   }
+}
+
+inline fn Notebook.note_terms(edit self, source: Origin) {
+  @most_terms = max(@most_terms, source.term_count())
 }
 
 inline fn Notebook.note(edit self, source: Origin, start: Size, end: Int, unit: Unit) {

@@ -1,6 +1,6 @@
 // Follows each value from the input, and gathers clues wherever a field is used as a length might
 // be.
-import ./clues { Clue }
+import ./clues { Clue, LoopTest, Site }
 import ./compiled { Entry }
 import ./field { Encoding, Field }
 import ./input
@@ -63,7 +63,7 @@ pub Finder is Watcher {
       }
       :skip | :if_short => @add_size(place.position, a)
       :seek => if a.origin.is_field() {
-        @clues.push(Clue { kind: :offset, source: a.origin, number: a.number })
+        @clues.push(:offset(a.origin, a.number))
         if Register.of(entry.a.slot) is some(sought) { @shadow.set(sought, a.origin.as_sought()) }
       }
       :tell => @shadow.set(to, origin.of_position(place.position))
@@ -109,10 +109,8 @@ pub Finder is Watcher {
         if pass < 2 {
           @compare(Place { address, position, calls: place.calls }, a, b)
         } else if a.origin.is_field() or b.origin.is_field() {
-          gap = (Int(a.number) - b.number).abs()
-          @clues.push(
-            loop_clue(:carry, Place { address, position, calls: place.calls }, origin.other, gap)
-          )
+          site = site_of(Place { ..place, address })
+          @clues.push(:carry(site, position, u32((Int(a.number) - b.number).abs())))
         }
       }
     }
@@ -138,9 +136,7 @@ inline fn read_at(place: Place, width: field.Width, encoding: Encoding) -> Origi
 }
 
 inline fn Finder.add_size(edit self, position: u32, size: Value) {
-  if size.origin.is_field() {
-    @clues.push(Clue { kind: :size, source: size.origin, position, number: size.number })
-  }
+  if size.origin.is_field() { @clues.push(:size(size.origin, position, size.number)) }
 }
 
 inline fn Finder.compare(edit self, place: Place, a: Value, b: Value) {
@@ -167,27 +163,20 @@ inline fn Finder.compare_with_limit(
   if cursor.is_position() {
     // This is a test such as `position < start + length` or `size - 8 == length`. Unless the two
     // meet, it may be a loose one such as `length <= size`, which says nothing of earlier bytes.
-    kind: clues.Kind = if gap == 0 { :offset } else { :bound }
-    @clues.push(Clue { kind, source: limit, number: cursor.at() + gap })
+    end = cursor.at() + gap
+    @clues.push(if gap == 0 { :offset(limit, end) } else { :bound(limit, end) })
   } else {
-    var clue = loop_clue(:loop_test, place, limit, gap.abs())
+    var now = LoopTest { limit, position: place.position, gap: u32(gap.abs()) }
     if cursor.is_field() and cursor.field().span().end <= @bytes.size {
-      clue.cursor = cursor.field().place()
-      clue.is_cursor_zero = cursor.field().value_in(@bytes) == 0
+      now.cursor = cursor.field().place()
+      now.is_cursor_zero = cursor.field().value_in(@bytes) == 0
     }
 
-    @clues.push(clue)
-    if gap == 0 and cursor.is_field() { @clues.push(loop_clue(:agreement, place, cursor, 0)) }
+    @clues.push(:loop_test(site_of(place), now))
+    if gap == 0 and cursor.is_field() { @clues.push(:agreement(site_of(place), cursor)) }
   }
 }
 
-inline fn loop_clue(kind: clues.Kind, place: Place, source: Origin, gap: Int) -> Clue {
-  Clue {
-    kind,
-    source,
-    number: gap,
-    position: place.position,
-    address: u32(place.address),
-    depth: u16(place.calls.size),
-  }
+inline fn site_of(place: Place) -> Site {
+  Site { address: u32(place.address), depth: u16(place.calls.size) }
 }
