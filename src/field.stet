@@ -19,6 +19,45 @@ fn Encoding.zero_for(self, byte: u8) -> u8 {
   if self is :decimal { '0' } else { u8(Int(byte).round_down(@radix)) }
 }
 
+// Takes two things in the file's order, and returns the less significant first.
+pub inline fn Encoding.low_and_high<T: Plain>(self, first: T, second: T) -> (T, T) {
+  if @is_high_first { (second, first) } else { (first, second) }
+}
+
+// Some digits that may be a part of a field. A single one could be in any encoding.
+pub data Digits { at: u32, count: Size, encoding: Encoding }
+
+pub inline fn Digits.suit(self, encoding: Encoding) -> Bool { @count == 1 or @encoding == encoding }
+
+// For each encoding, what a digit is worth if it has so many below it.
+const weights = Encoding.all.map(encoding => {
+  List.filled_by(max_width + 1, below => F64(encoding.radix).powi(below))
+})
+
+// Recognizes two neighbors that the reader is putting together into one number, and returns its
+// encoding. `is_weighted` says whether the reader makes the high part worth that many times the
+// low.
+pub inline fn joint_encoding(
+  first: Digits,
+  second: Digits,
+  is_weighted: fn(Encoding, F64) -> Bool,
+) -> Encoding? {
+  claim if result is some(encoding) { first.count + second.count <= encoding.max_width }
+
+  if first.at + first.count != second.at { return none }
+  for encoding in Encoding.all {
+    (low, high) = encoding.low_and_high(first, second)
+    if low.count + high.count <= encoding.max_width
+        and low.suit(encoding)
+        and high.suit(encoding)
+        and is_weighted(encoding, weights[Int(encoding)][low.count]) {
+      return encoding
+    }
+  }
+
+  none
+}
+
 pub const max_width = 10
 pub type Width = u8 where 1 <= it <= max_width
 
@@ -28,6 +67,10 @@ pub type Shift = u8 where it < 32
 pub data Field { at: u32, width: Width = 1, encoding: Encoding = :little_endian, shift: Shift = 0 }
 
 pub fn Field.span(self) -> Span { Span { start: @at, end: Int(@at) + @width } }
+
+pub inline fn Field.digits(self) -> Digits {
+  Digits { at: @at, count: @width, encoding: @encoding }
+}
 
 // Where the value's own bytes begin, which tells apart two fields of one word.
 pub inline fn Field.place(self) -> u32 {

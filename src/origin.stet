@@ -323,7 +323,7 @@ fn added_fields(a: Origin, b: Origin, bytes: [u8], view: View) -> Origin {
 fn as_decimal(source: Origin, bytes: [u8]) -> Origin? {
   proved require source.is_field()
 
-  if not suits(source.field(), :decimal, bytes) { return none }
+  if not may_be_decimal(source.field(), bytes) { return none }
   of_field(Field { ..source.field(), encoding: :decimal }, source.scale)
 }
 
@@ -344,31 +344,23 @@ fn sum_of_fields(a: Origin, b: Origin) -> Origin {
   joined(first, second, []) else second
 }
 
-// Recognizes two neighbors that the reader is putting together into one number. Without the input's
-// bytes, they aren't taken for decimal digits.
+// Returns the one field that two make, if they do. Without the input's bytes, they aren't taken for
+// decimal digits.
 fn joined(first: Origin, second: Origin, bytes: [u8]) -> Origin? {
   proved require first.is_field() and second.is_field()
 
-  if first.field().span().end != second.at() { return none }
-  width = try Width.of(first.field().width + second.field().width)
-  for encoding in Encoding.all {
-    (low, high) = if encoding.is_high_first { (second, first) } else { (first, second) }
-    if width <= encoding.max_width
-        and suits(low.field(), encoding, bytes)
-        and suits(high.field(), encoding, bytes)
-        and high.unshifted_scale()
-          == low.unshifted_scale() * F64(encoding.radix).powi(low.field().width) {
-      return of_field(
-        Field { at: first.at(), width, encoding, shift: low.field().shift },
-        low.scale,
-      )
-    }
-  }
+  (a, b) = (first.field(), second.field())
+  encoding = try field.joint_encoding(a.digits(), b.digits(), (tried, weight) => {
+    (low, high) = tried.low_and_high(first.unshifted_scale(), second.unshifted_scale())
+    high == low * weight
+      and (tried is not :decimal or (may_be_decimal(a, bytes) and may_be_decimal(b, bytes)))
+  })
 
-  none
+  (low, _) = encoding.low_and_high(first, second)
+  whole = Field { at: a.at, width: Width(a.width + b.width), encoding, shift: low.field().shift }
+  of_field(whole, low.scale)
 }
 
-fn suits(part: Field, encoding: Encoding, bytes: [u8]) -> Bool {
-  (part.width == 1 or part.encoding == encoding)
-    and (encoding is not :decimal or bytes.get(part.at) is some('0'..='9'))
+fn may_be_decimal(part: Field, bytes: [u8]) -> Bool {
+  part.digits().suit(:decimal) and bytes.get(part.at) is some('0'..='9')
 }

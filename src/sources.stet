@@ -2,7 +2,7 @@
 //
 // An origin (origin.stet) picks the one field that's likeliest to be a length, and forgets the
 // rest. A source forgets no byte, since a checksum is told by its being compared with many.
-import ./field { Encoding, Field, Width }
+import ./field { Digits, Encoding, Field, Width }
 import ./input { Span }
 import ./program { Op }
 import ./shadows { Count, Lane, Tag }
@@ -99,22 +99,20 @@ fn of_fields(op: Op, a: Source, b: Source) -> Source? {
   }
 
   (first, second) = if a.start <= b.start { (a, b) } else { (b, a) }
-  if op is not :add | :bit_or | :bit_xor or first.end != second.start { return none }
-  for encoding in Encoding.all {
-    (low, high) = if encoding.is_high_first { (second, first) } else { (first, second) }
-    if low.size() + high.size() <= encoding.max_width
-        and low.suits(encoding)
-        and high.suits(encoding)
-        and high.scale == low.scale * F32(F64(encoding.radix).powi(low.size())) {
-      is_masked = high.is_masked and encoding.is_binary()
-      return Source { start: first.start, end: second.end, scale: low.scale, encoding, is_masked }
-    }
-  }
+  if op is not :add | :bit_or | :bit_xor { return none }
+  encoding = try field.joint_encoding(first.digits(), second.digits(), (tried, weight) => {
+    (low, high) = tried.low_and_high(first.scale, second.scale)
+    high == low * F32(weight)
+  })
 
-  none
+  (low, high) = encoding.low_and_high(first, second)
+  is_masked = high.is_masked and encoding.is_binary()
+  Source { start: first.start, end: second.end, scale: low.scale, encoding, is_masked }
 }
 
-fn Source.suits(self, encoding: Encoding) -> Bool { @size() == 1 or @encoding == encoding }
+inline fn Source.digits(self) -> Digits {
+  Digits { at: @start, count: @size(), encoding: @encoding }
+}
 
 pub Source is Tag {
   inline fn is_nothing(self) -> Bool { @end == 0 }
