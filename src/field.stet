@@ -131,21 +131,30 @@ fn Field.value_by_digits(self, bytes: [u8]) -> Int {
   value
 }
 
-// Returns the patches that give the field another value. It keeps its width, so a varint may end up
-// longer than it needs to be, and decimal digits may begin with zeros. The bits that are shifted
-// out stay as they were.
-pub fn Field.change_to(self, value: Int, bytes: [u8]) -> List<Patch> {
+// Returns a patch for each of the field's bytes, to give it this value. It keeps its width, so a
+// varint may end up longer than it needs to be, and decimal digits may begin with zeros. The bits
+// that are shifted out stay as they were.
+pub fn Field.set_to(self, value: Int, bytes: [u8]) -> List<Patch> {
   require @span().end <= bytes.size, 0 <= value < 1 << 32
   claim every patch in result { patch.at < bytes.size and @at <= patch.at < @at + @width }
 
   var patches = List<Patch>(), rest = (value << @shift) + @stored_in(bytes) % (1 << Int(@shift))
   for digit in 0..Int(@width) {
     at = @digit_at(digit)
-    byte = u8(@encoding.zero_for(bytes[at]) + rest % @encoding.radix)
-    if byte != bytes[at] { patches.push(Patch { at, byte }) }
+    patches.push(Patch { at, byte: u8(@encoding.zero_for(bytes[at]) + rest % @encoding.radix) })
     rest /= @encoding.radix
   }
 
+  patches
+}
+
+// The same, for just the bytes that then differ.
+pub fn Field.change_to(self, value: Int, bytes: [u8]) -> List<Patch> {
+  require @span().end <= bytes.size, 0 <= value < 1 << 32
+  claim every patch in result { patch.at < bytes.size and @at <= patch.at < @at + @width }
+
+  var patches = @set_to(value, bytes)
+  patches.retain(patch => patch.byte != bytes[patch.at])
   patches
 }
 
@@ -153,18 +162,4 @@ pub fn Field.can_hold(self, value: u32) -> Bool {
   var rest = Int(value) << @shift
   for _ in 0..Int(@width) { rest /= @encoding.radix }
   rest == 0
-}
-
-// Returns a patch for each byte of a field that isn't a varint. Digits get leading zeros.
-pub fn Field.set_to(self, value: u32) -> List<Patch> {
-  claim every patch in result { @at <= patch.at < @at + @width }
-
-  var patches = List<Patch>(), rest = Int(value)
-  for digit in 0..Int(@width) {
-    byte = u8(@encoding.zero_for(0) + rest % @encoding.radix)
-    patches.push(Patch { at: @digit_at(digit), byte })
-    rest /= @encoding.radix
-  }
-
-  patches
 }

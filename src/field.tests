@@ -38,6 +38,6 @@ test "a shifted field keeps its low bits" {
 test "a field that's set reads back just if it can hold the value" (width: Width, number: u32) {
   field = Field { at: 1, width, encoding: each(Encoding.little_endian, :big_endian, :decimal) }
   var bytes = [u8('x'); 12]
-  for patch in field.set_to(number) { bytes[patch.at] = patch.byte }
+  for patch in field.set_to(number, bytes) { bytes[patch.at] = patch.byte }
   expect (field.value_in(bytes) == number) == field.can_hold(number)
 }

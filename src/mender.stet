@@ -225,7 +225,7 @@ fn Mender.change_with(
   for spoiled, value in written {
     invariant every one in all { @may_write(one.at, one.byte, patches, bytes.size) }
 
-    all.append(spoiled.set_to(value))
+    all.append(spoiled.set_to(value, bytes))
   }
 
   all.append(

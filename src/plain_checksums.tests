@@ -165,7 +165,7 @@ pub fn Sums.mended(self, setup: Setup, spoiled: [u8]) -> List<u8>? {
     }
 
     for stored, value in wanted {
-      for patch in stored.set_to(value) { bytes[patch.at] = patch.byte }
+      for patch in stored.set_to(value, bytes) { bytes[patch.at] = patch.byte }
     }
 
     @write_copies(spoiled, edit bytes)
