@@ -4,7 +4,7 @@ part proofs/blanker
 import parallel
 import ./crash { Run }
 import ./groups { Groups }
-import ./input { Change, Patch, Span }
+import ./input { Change, Patch }
 import ./machine { Steps }
 import ./specimen { Specimen, is_no_worse }
 
@@ -246,22 +246,21 @@ spec fn only_blanks(best: Specimen, change: Change, blank: u8) -> Bool {
 
 fn blanking_of(bytes: [u8], places: [u32], blank: u8) -> Change {
   proved require groups.are_in(places, bytes.size)
-  claim result.cut.start == result.cut.end == bytes.size and result.fits(bytes.size)
+  claim result.cut == input.no_cut(bytes.size) and result.fits(bytes.size)
   claim every patch in result.patches { patch.byte == blank }
   claim every at in 0..bytes.size {
     input.changed(bytes, result)[at]
       == if (any place in places { place == at }) { blank } else { bytes[at] }
   }
 
-  no_cut = Span { start: bytes.size, end: bytes.size }
-  Change(no_cut, places.map(at => Patch { at, byte: blank }))
+  Change(input.no_cut(bytes.size), places.map(at => Patch { at, byte: blank }))
 }
 
 // Working out checksums can't tell that the reader is stuck, so it doesn't get all of the steps. It
 // gets a quick trial's on top of those that the blanking was last seen to take, and goes again if
 // the reader then gets further than that.
 fn attempt_mended(best: Specimen, blanking: Change, spoiled: Run, step_limit: Steps) -> Kept? {
-  proved require blanking.cut.start == blanking.cut.end == best.bytes.size
+  proved require blanking.cut == input.no_cut(best.bytes.size)
   proved require blanking.fits(best.bytes.size) and step_limit <= best.setup.max_steps
   proved require spoiled.ending is :out_of_steps or 0 <= spoiled.steps <= step_limit
   claim if result is some(kept) {

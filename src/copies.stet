@@ -78,7 +78,7 @@ pub fn Copies.patches_for(
   claim every patch in result { patch.at < bytes.size and @has_byte(patch.at) }
 
   if @all.is_empty() { return [] }
-  change = Change(Span { start: bytes.size, end: bytes.size }, patches)
+  change = Change(input.no_cut(bytes.size), patches)
   changed = Input.changed(bytes, change)
   var more = List<Patch>(), next: Size = 0, written = 0
   for patch in change.patches {

@@ -77,6 +77,10 @@ pub spec fn changed(bytes: [u8], change: Change) -> [u8] {
   patched(bytes[..change.cut.start] + bytes[change.cut.end..], change.patches)
 }
 
+// The cut of a change that only patches. It's empty, and is at the file's end so that `unchanged`
+// reaches the first patch, which lets a trial start from the latest snapshot that it can.
+pub fn no_cut(file_size: Size) -> Span { Span { start: file_size, end: file_size } }
+
 pub spec fn bare(cut: Span) -> Change { Change { cut, patches: [] } }
 
 // Takes patches as they're placed before the cut.

@@ -98,7 +98,7 @@ fn Mender.moments_of(self, bytes: [u8]) -> List<Pass> {
 
   // A stretch that's shorter than this is quicker to run again than to save.
   spacing = max(@step_limit / (count + 1), pass_size / 16)
-  no_cut = Span { start: bytes.size, end: bytes.size }
+  no_cut = input.no_cut(bytes.size)
   var moments = List<Pass>(), pass = copy @start
   for steps in spacing..@step_limit by spacing {
     if not @advance(edit pass, Input.whole(bytes), no_cut, [], steps) { break }
@@ -142,7 +142,7 @@ pub fn Mender.mended(self, cut: Span, patches: [Patch], bytes: [u8]) -> Change? 
 // The same for a blanking, which leaves wrong any checksum that it writes to itself. It may have
 // slowed the reader down, so it has its own limit on steps.
 pub fn Mender.mended_blanking(self, blanking: Change, bytes: [u8], step_limit: Steps) -> Change? {
-  require blanking.cut.start == blanking.cut.end == bytes.size, bytes.size <= input.max_size
+  require blanking.cut == input.no_cut(bytes.size), bytes.size <= input.max_size
   claim if result is some(change) {
     change.cut == blanking.cut and @writes_only(change, blanking.patches, bytes.size)
   }

@@ -138,7 +138,7 @@ test "a blanked checksum is left wrong, and the reader goes the way that it then
     + " | add r6, r6, 1 | right: jne r6, r5, no | no:"
   (setup, bytes) = (setup_of(reader), concat([[1, 2, 0, 3, 6]]))
   mender = mender_for(setup, bytes)
-  blanking = Change(Span { start: 5, end: 5 }, [Patch { at: 3, byte: 9 }])
+  blanking = Change(input.no_cut(bytes.size), [Patch { at: 3, byte: 9 }])
   expect mender.mended_blanking(blanking, bytes, setup.max_steps)?.patches
     == [Patch { at: 3, byte: 9 }, Patch { at: 4, byte: 13 }]
 }
