@@ -7,9 +7,7 @@ import ./groups { Groups }
 import ./input { Change, Patch }
 import ./machine { Steps }
 import ./specimen { Specimen, is_no_worse }
-
-// One trial blanks no more bytes than this, since each takes a patch.
-const max_at_once = 1 << 17
+import ./uses
 
 const max_windows_at_once = 64
 
@@ -30,9 +28,9 @@ pub fn blank_all(edit best: Specimen, blank: u8) -> Bool {
   claim if not result { best.bytes == (old best).bytes }
 
   best.find_checksums()
-  uses = groups.uses_of(best.setup, best.bytes)
-  reads: List<u64>? = if best.bytes.size <= max_at_once {
-    groups.uses_of(best.setup, best.bytes, :reads)
+  paths = uses.paths(best.setup, best.bytes)
+  reads: List<u64>? = if best.bytes.size <= groups.max_at_once {
+    uses.reads(best.setup, best.bytes)
   } else {
     none
   }
@@ -42,7 +40,7 @@ pub fn blank_all(edit best: Specimen, blank: u8) -> Bool {
   loop {
     decreases (blanker.fresh_count(), unblanked_count(best.bytes, blank))
 
-    if not blanker.blank_some(edit best, reads, uses, is_backward) { return has_blanked }
+    if not blanker.blank_some(edit best, reads, paths, is_backward) { return has_blanked }
     has_blanked = true
 
     // Each byte may be waiting for the one before it, or for the one after it.
@@ -68,10 +66,10 @@ fn Blanker.blank_some(
   edit self,
   edit best: Specimen,
   reads: List<u64>?,
-  uses: [u64],
+  paths: [u64],
   is_backward: Bool,
 ) -> Bool {
-  proved require @is_fresh.size == best.bytes.size == uses.size == (reads?.size else uses.size)
+  proved require @is_fresh.size == best.bytes.size == paths.size == (reads?.size else paths.size)
   claim @has_gained(best, old self, old best, result)
   claim if not result { needs_each_value(best, @blank) }
 
@@ -81,7 +79,7 @@ fn Blanker.blank_some(
     return true
   }
 
-  @sweep(edit best, groups.by_key(best.bytes, @blank, is_backward, uses))
+  @sweep(edit best, groups.by_key(best.bytes, @blank, is_backward, paths))
     or @sweep(edit best, groups.by_key(best.bytes, @blank, is_backward, best.bytes))
     or @sweep(edit best, groups.singles(best.bytes, @blank, is_backward), is_last: true)
 }
@@ -223,7 +221,7 @@ fn Blanker.attempt(self, best: Specimen, places: [u32], step_limit: Steps) -> Ke
     needs_value(best, places[0], @blank)
   }
 
-  if places.size > max_at_once { return none }
+  if places.size > groups.max_at_once { return none }
   unblanked = places.filter(at => best.bytes[at] != @blank)
   if unblanked.is_empty() { return none }
   blanking = blanking_of(best.bytes, unblanked, @blank)

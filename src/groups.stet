@@ -1,9 +1,10 @@
 // Sorts a file's unblanked bytes into groups that are likely to be blanked together. The bytes that
 // a crash needs may be strewn all through a file, but they tend to be alike, as tags or commas are.
-import ./crash { Setup }
-import ./input { Input }
-import ./machine { Machine }
-import ./program { Slot }
+import ./input
+
+// One trial blanks no more bytes than this, since each takes a patch.
+pub const max_at_once = 1 << at_once_bits
+const at_once_bits = 17
 
 // The places are in order of their groups. With no `ends`, each is a group of its own.
 pub type Groups { pub readonly places: List<u32>, ends: List<u32>? = none }
@@ -85,7 +86,10 @@ pub fn all_but_rare(bytes: [u8], blank: u8, keys: [u64]) -> Groups {
 
   alike = by_key(bytes, blank, is_backward: false, keys)
   var places = List<u32>(), ends = List<u32>(), last_size = 0
-  for power in 0..=16 {
+
+  // A key is rare if fewer than 1, 2, 4 and so on bytes have it. This is only used for files that
+  // one trial can blank, so a key that had `max_at_once` bytes would just repeat the first group.
+  for power in 0..at_once_bits {
     var common = List<u32>()
     for group in 0..alike.count() {
       members = alike.places_in(group, 1)
@@ -104,68 +108,4 @@ pub fn all_but_rare(bytes: [u8], blank: u8, keys: [u64]) -> Groups {
   }
 
   Groups { places, ends }
-}
-
-// What tells bytes apart.
-pub type Likeness =
-  | reads  // The instructions that read a byte, or load it from a copy, and their nearest callers.
-  | paths  // Those that run while it's the latest to have been read or loaded, and their callers.
-
-// Returns each byte's instructions. Each of those has a bit or two, which others share.
-pub fn uses_of(setup: Setup, bytes: [u8], likeness: Likeness = :paths) -> List<u64> {
-  require bytes.size <= input.max_size
-  claim result.size == bytes.size
-
-  var uses = List.filled(bytes.size, u64(0)), latest = List<Size>(), latest_slot: Slot? = none
-  var copied_from = List<u32?>.filled(setup.reader.memory_size, none)
-  var running = Machine(setup.reader)
-  _ = running.run_watched(setup.reader, Input.whole(bytes), setup.max_steps, (state, next) => {
-    invariant uses.size == bytes.size and every at in latest { at < bytes.size }
-    invariant every cell in copied_from {
-      if cell is some(at) { at < bytes.size }
-    }
-
-    (op, position, address) = (next.op, Int(state.position), Int(state.value(next.a)))
-    bits = likeness.bits_for(state)
-    if op.is_read() {
-      latest.clear()
-      latest_slot = next.to
-      for at in position..min(position + op.width, bytes.size) { latest.push(at) }
-    } else if op.is_load() and copied_from.get(address) is some(some(_)) {
-      latest.clear()
-      latest_slot = next.to
-      for cell in copied_from[address..].first_items(op.width) {
-        if cell is some(at) { latest.push(at) }
-      }
-    } else {
-      if op is :read_block {
-        size = min(Int(state.value(next.b)), min(bytes.size - position, copied_from.size - address))
-        for i in 0..size {
-          copied_from[address + i] = u32(position + i)
-          uses[position + i] |= bits
-        }
-      } else if op.is_store() and next.b.slot == latest_slot {
-        for i, at in latest.first_items(op.width) {
-          if edit copied_from.get(address + i) is some(cell) { cell = u32(at) }
-        }
-      }
-
-      if likeness is :reads { return }
-    }
-
-    for at in latest { uses[at] |= bits }
-  })
-
-  uses
-}
-
-inline fn Likeness.bits_for(self, state: Machine) -> u64 {
-  if self is :paths {
-    return u64(1) << ((Int(state.address) + 29 * Int(state.calls.last() else 0)) % 64)
-  }
-
-  var hash = u64(state.address)
-  for caller in state.calls.last_items(3) { hash = hash *% 1009 +% caller }
-  hash = hash *% 0x9e37_79b9_7f4a_7c15
-  (u64(1) << (hash >> 58)) | (u64(1) << ((hash >> 52) % 64))
 }

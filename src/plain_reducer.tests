@@ -7,6 +7,7 @@ import ./input { Span }
 import ./lengths { Length }
 import ./plain_checksums { Sums }
 import ./plain_tracer { Notes }
+import ./uses
 
 type Search { setup: Setup, bytes: List<u8>, run: Run, sums: Sums, has_changed: Bool = false }
 
@@ -155,12 +156,12 @@ fn Search.try_cut(
 fn Search.blank_all(edit self, blank: u8) -> Bool {
   @has_changed = true
   @find_checksums()
-  uses = groups.uses_of(@setup, @bytes)
+  paths = uses.paths(@setup, @bytes)
   var blanked = Set<u32>(), is_backward = false
-  reads = groups.uses_of(@setup, @bytes, :reads)
+  reads = uses.reads(@setup, @bytes)
   while @blank_groups(groups.all_but_rare(@bytes, blank, reads), blank, edit blanked)
       or @blank_groups(groups.by_key(@bytes, blank, is_backward, reads), blank, edit blanked)
-      or @blank_groups(groups.by_key(@bytes, blank, is_backward, uses), blank, edit blanked)
+      or @blank_groups(groups.by_key(@bytes, blank, is_backward, paths), blank, edit blanked)
       or @blank_groups(groups.by_key(@bytes, blank, is_backward, @bytes), blank, edit blanked)
       or @blank_groups(groups.singles(@bytes, blank, is_backward), blank, edit blanked, true) {
     is_backward = not is_backward
