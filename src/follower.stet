@@ -29,7 +29,11 @@ pub fn of(reader: Program, compared: [List<Slot>]) -> (Follower, List<Bool>) {
   (Follower { shadow, is_steered }, relevant.is_watched)
 }
 
-pub fn Follower.byte_size(self) -> Size { 21 * @shadow.cell_count() + @is_steered.size }
+// A cell is a source of 16 bytes and a lane that's padded to 4, and has a stamp of 1 beside it.
+const bytes_per_cell = 16 + 4 + 1
+
+// About how much memory a copy of this takes.
+pub fn Follower.byte_size(self) -> Size { bytes_per_cell * @shadow.cell_count() + @is_steered.size }
 
 pub inline fn Follower.value(self, operand: Operand, registers: Registers) -> Value {
   Value { number: operand.value(registers), source: @shadow.tag(operand.slot) }

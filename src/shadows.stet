@@ -36,11 +36,14 @@ pub type Shadow<T: Tag> {
   words: [[Cell<T>; 4]; slot_count],
   memory: List<Cell<T>>,
 
-  // Storing a whole word of one value leaves `whole_word` here, so that it can be loaded quickly.
-  marks: List<u8>,
+  // A byte for each cell of memory. Storing a whole word of one value stamps it with `whole_word`,
+  // so that it can be loaded without comparing its cells. Any other write leaves zeros.
+  stamps: List<u8>,
 }
-  claim @marks.size == @memory.size
+  claim @stamps.size == @memory.size
 
+// The bytes 1, 2, 3 and 4. None is 0 and they all differ, so a load only finds this if it lines up
+// with one store, of which nothing has been overwritten.
 const whole_word = 0x0403_0201
 
 // With no memory, loads and stores are ignored.
@@ -51,7 +54,7 @@ pub fn of<T: Tag>(nothing: T, memory_size: program.MemorySize) -> Shadow<T> {
     tags: [nothing; slot_count],
     words: [[vacant; 4]; slot_count],
     memory: List.filled(memory_size, vacant),
-    marks: List.filled(memory_size, u8(0)),
+    stamps: List.filled(memory_size, u8(0)),
   }
 }
 
@@ -231,7 +234,7 @@ inline fn field_in<T: Tag>(word: [Cell<T>; 4]) -> T? {
 }
 
 pub inline fn Shadow.load(edit self, to: Register, address: u32, width: Count) {
-  if width == 4 and @marks.le32(address) == whole_word {
+  if width == 4 and @stamps.le32(address) == whole_word {
     @set(to, @memory[address].whole)
   } else {
     @load_bytes(to, address, width)
@@ -253,9 +256,9 @@ pub inline fn Shadow.store(edit self, address: u32, width: Count, stored: Operan
   if address + width > @memory.size { return }
   for lane in 0..width { @memory[address + lane] = @cell(stored, Lane(lane)) }
   if width == 4 and not @has_word[stored.slot] {
-    @marks.store_le32(address, whole_word)
+    @stamps.store_le32(address, whole_word)
   } else {
-    @marks[address..address + width].fill(0)
+    @stamps[address..address + width].fill(0)
   }
 }
 
@@ -264,5 +267,5 @@ pub inline fn Shadow.fill(edit self, address: u32, size: u32, tag_of: fn(u32) ->
   end = Int(address) + size
   if end > @memory.size { return }
   for i, edit cell in @memory[address..end] { cell = Cell { whole: tag_of(u32(i)) } }
-  @marks[address..end].fill(0)
+  @stamps[address..end].fill(0)
 }
