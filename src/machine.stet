@@ -85,11 +85,6 @@ pub proof fn follows_on(
   claim after.follows(start, reader, bytes)
 }
 
-pub proof fn follower_fits(moment: Machine, reader: Program, bytes: [u8]) {
-  require moment.follows(model.start(reader), reader, bytes)
-  claim runs.fits(reader, moment.state())
-}
-
 // The model's account of a run that has stopped here.
 pub spec fn Machine.end(self, outcome: Outcome) -> End? {
   if outcome is :out_of_steps { return none }

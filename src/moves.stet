@@ -106,28 +106,6 @@ pub spec fn Move.made_from(self, state: State, to: Register, count: Int) -> Stat
   }
 }
 
-pub proof fn shortcut_leads(
-  move: Move,
-  first: Slot,
-  second: Slot,
-  to: Register,
-  count: Int,
-  other: Elsewhere,
-) {
-  require move.is_shortcut(first, second, to, count)
-  claim count >= 0 and move.after == move.made_from(move.before, to, count)
-  claim count == 0 or move.before.position + count <= move.file.size <= input.max_size
-  claim if move.suits(other, first, second, count) {
-    runs.leads(
-      move.code.reader,
-      other.file,
-      other.state,
-      move.made_from(other.state, to, count),
-      other.horizon,
-    )
-  }
-}
-
 // Whether the move skips these passes of a loop, and the file has room for one more.
 pub spec fn Move.is_skip(
   self,

@@ -49,18 +49,6 @@ pub proof fn leads_on(
   claim leads(reader, bytes, first, third, new_horizon)
 }
 
-pub proof fn leads_alike(
-  reader: Program,
-  bytes: [u8],
-  other: [u8],
-  from: State,
-  to: State,
-  horizon: Int,
-) {
-  require leads(reader, bytes, from, to, horizon), look_alike(bytes, other, horizon)
-  claim leads(reader, other, from, to, horizon)
-}
-
 pub proof fn ends_alike(
   reader: Program,
   bytes: [u8],
@@ -138,30 +126,6 @@ pub spec fn covers(reader: Program, bytes: [u8], from: State, to: State) -> Bool
 
 pub proof fn covers_itself(reader: Program, bytes: [u8], state: State) {
   claim covers(reader, bytes, state, state)
-}
-
-pub proof fn covered_end(reader: Program, bytes: [u8], from: State, to: State, step_limit: Int) {
-  require covers(reader, bytes, from, to)
-  claim if end_of(reader, bytes, step_limit, from) is some(end) {
-    end_of(reader, bytes, step_limit, to) is some(other) and stop_alike(end, other)
-  }
-
-  unfold covers(reader, bytes, from, to)
-  limit = Case { bytes, step_limit }
-  prove if end_of(reader, bytes, limit.step_limit, from) is some(end) {
-    end_of(reader, bytes, limit.step_limit, to) is some(other) and stop_alike(end, other)
-  }
-}
-
-pub proof fn covers_through(
-  reader: Program,
-  bytes: [u8],
-  first: State,
-  second: State,
-  third: State,
-) {
-  require covers(reader, bytes, first, second), covers(reader, bytes, second, third)
-  claim covers(reader, bytes, first, third)
 }
 
 // Whether `rough` is the same state, but for fewer steps, or memory that can't be loaded.
