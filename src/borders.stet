@@ -6,7 +6,7 @@ import ./input { Input, Span }
 import ./loops { CountedLoop }
 import ./machine { Machine }
 import ./marks { Site }
-import ./program { Op, Register, Registers, Slot }
+import ./program { Op, Registers, Slot }
 import ./watcher { Place, Watcher }
 
 // About this many are kept for a site, spread over the file. That's enough for the large cuts,
@@ -77,8 +77,6 @@ Walker is Watcher {
     if op.is_read() { @read(place, op.width) }
     if op is :read_block { @note(Site.of(place), place.position) }
   }
-
-  inline fn see_choice(edit self, _tested: Register, _changed: Register) {}
 
   inline fn see_scan(edit self, _entry: Entry, place: Place, _mode_slot: Slot, count: Size) {
     @read(place, count)

@@ -5,7 +5,7 @@ import ./follower { Follower }
 import ./input { Input, Span }
 import ./loops { CountedLoop }
 import ./machine { Machine, Steps }
-import ./program { Instruction, Op, Program, Register, Registers, Slot }
+import ./program { Instruction, Op, Program, Registers, Slot }
 import ./sources { Value }
 import ./watcher { Place, Watcher }
 
@@ -64,10 +64,6 @@ Relay<S: Seeker> is Watcher {
       b_slot: entry.b.slot,
     })
   }
-
-  inline fn see_choice(edit self, _tested: Register, _changed: Register) {}
-
-  inline fn see_scan(edit self, _entry: Entry, _place: Place, _mode_slot: Slot, _count: Size) {}
 
   inline fn see_passes(
     edit self,

@@ -75,10 +75,6 @@ pub Finder is Watcher {
     }
   }
 
-  inline fn see_choice(edit self, _tested: Register, _changed: Register) {}
-
-  inline fn see_scan(edit self, _entry: Entry, _place: Place, _mode_slot: Slot, _count: Size) {}
-
   // Each gap changes by the same amount in every pass, so after two passes its items are settled.
   // The rest only carry its last test further on.
   fn see_passes(

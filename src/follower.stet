@@ -81,10 +81,6 @@ pub Follower is Watcher {
     }
   }
 
-  inline fn see_choice(edit self, _tested: Register, _changed: Register) {}
-
-  inline fn see_scan(edit self, _entry: Entry, _place: Place, _mode_slot: Slot, _count: Size) {}
-
   // A counter keeps its source, and the last pass, which isn't skipped, sets the other registers. A
   // loop that has a watched store isn't skipped at all.
   inline fn see_passes(

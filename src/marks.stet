@@ -8,7 +8,7 @@ import ./compiled { Code, Entry }
 import ./input { Span }
 import ./loops { CountedLoop }
 import ./model { State }
-import ./program { Op, Register, Registers, Slot }
+import ./program { Op, Registers, Slot }
 import ./watcher { Place, Watcher }
 
 // Reads at any further sites are only noted as reads.
@@ -190,8 +190,6 @@ pub Marker is Watcher {
       else => {}
     }
   }
-
-  inline fn see_choice(edit self, _tested: Register, _changed: Register) {}
 
   inline fn see_scan(edit self, _entry: Entry, place: Place, _mode_slot: Slot, count: Size) {
     @mark_streak(place, count, 1)

@@ -26,13 +26,15 @@ pub trait Watcher {
   see(edit self, op: Op, entry: Entry, place: Place, registers: Registers)
 
   // A shortcut is comparing one register with constants, and may combine another with a constant.
-  see_choice(edit self, tested: Register, changed: Register)
+  // Most watchers needn't hear of that.
+  see_choice(edit self, _tested: Register, _changed: Register) {}
 
   // The `read8` at this place has read `count` bytes in a row, into the entry's register. How far
-  // it went also depended on what's in `mode_slot`.
-  see_scan(edit self, entry: Entry, place: Place, mode_slot: Slot, count: Size)
+  // it went also depended on what's in the mode's slot.
+  see_scan(edit self, _entry: Entry, place: Place, _mode_slot: Slot, count: Size) {
     proved require place.is_possible() and count > 0 and place.position + count <= input.max_size
     proved require @has_room_for(place.position + count)
+  }
 
   // The machine would like to skip passes of a loop. Returns false to see each instruction instead.
   see_passes(
@@ -51,10 +53,6 @@ pub data Nobody {}
 
 pub Nobody is Watcher {
   inline fn see(edit self, _op: Op, _entry: Entry, _place: Place, _registers: Registers) {}
-
-  inline fn see_choice(edit self, _tested: Register, _changed: Register) {}
-
-  inline fn see_scan(edit self, _entry: Entry, _place: Place, _mode_slot: Slot, _count: Size) {}
 
   inline fn see_passes(
     edit self,
