@@ -33,15 +33,6 @@ pub type Marks { is_read: Bits, sites: List<Starts> } where is_read.size <= inpu
 
 pub fn Marks.size(self) -> Size { @is_read.size }
 
-// Returns a number for how a byte was first read: 0 if it wasn't, 1 if no site's read began there,
-// and otherwise 2 more than the site's index.
-pub fn Marks.at(self, at: Size) -> Int {
-  require at < @size()
-
-  if not @is_read.has(at) { return 0 }
-  2 + (@sites.find_where(starts => starts.extent(at, at) is not none) else -1)
-}
-
 // Returns the span from each site's first read in the window to its last, in the sites' order.
 // A read at the window's very end counts too.
 pub fn Marks.extents(self, window: Span) -> List<Span> {

@@ -12,7 +12,7 @@ import ./program { Instruction, Operand }
 pub type Mark = u16
 
 pub const unread: Mark = 0
-const no_site: Mark = 1
+pub const no_site: Mark = 1
 pub const first_site: Mark = 2
 
 // How many bytes may come between a count and its first item, for `note_agreement`.

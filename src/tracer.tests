@@ -1,10 +1,25 @@
 import random
 import ./helpers { Piece, generated_reader, setup_of, small_bytes }
-import ./plain_tracer
+import ./input { Span }
+import ./plain_tracer { Mark }
 import ./random_copies
 import ./random_readers { random_bytes, random_setup }
 
-fn Marks.all(self) -> List<u16> { List.filled_by(@size(), at => u16(@at(at))) }
+// Returns each byte's mark, as the plain tracer numbers them. A site is known by its first read.
+fn Marks.all(self) -> List<Mark> {
+  var all = List.filled(@size(), plain_tracer.unread)
+  first_reads = @extents(Span { start: 0, end: @size() }).map(span => span.start)
+  for span in @read_spans() {
+    for at in span.start..span.end {
+      all[at] = plain_tracer.no_site
+      reads = @extents(Span { start: 0, end: at }).first_where(one => one.end == at) else continue
+      site = first_reads.find(reads.start) else panic("no site's reads begin at {reads.start}")
+      all[at] = Mark(plain_tracer.first_site + site)
+    }
+  }
+
+  all
+}
 
 fn check_against_plain(setup: Setup, bytes: [u8]) {
   notes = trace_with_snapshots(setup, bytes).0
@@ -150,8 +165,8 @@ test "watching doesn't change a run, and unread bytes don't matter" (
   bytes = small_bytes(numbers)
   notes = trace(setup, bytes)
   expect notes.run == setup.run(bytes)
-  scrambled =
-    List.filled_by(bytes.size, at => bytes[at] + u8(notes.marks.at(at) == plain_tracer.unread))
+  marked = notes.marks.all()
+  scrambled = List.filled_by(bytes.size, at => bytes[at] + u8(marked[at] == plain_tracer.unread))
   expect notes.run == setup.run(scrambled)
 }
 
