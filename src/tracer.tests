@@ -175,7 +175,23 @@ test "the notes are the plain tracer's" (seed: u32) {
 }
 
 test "so are those of a reader whose sum of bytes looks like a count in another view" {
-  check_against_plain(random_setup(18_368, 3000), random_bytes(18_368, 300))
+  reader = "memory 8 | top: read8 r5 | byte: jeq r5, 0, end | read8 r2 | xor r3, r3, r2"
+    + " | and r4, r3, 1 | jge r4, 0, even | and r1, r2, -1 | even: add r1, r1, r2-1"
+    + " | sub r5, r5, 1 | jmp byte | end: and r3, r3, 7 | jeq r3, 7, out | jne r1, 2, top | abort"
+    + " | helper: read8 r1 | ret | out: abort"
+  bytes: List<u8> = [
+    2, 1, 1, 0, 0, 0, 0, 0, 0, 1, 0, 0, 0, 3, 0, 4, 4, 0, 0, 13, 182, 0, 1, 0, 1, 1, 4, 1, 0, 3, 0,
+    0, 2, 0, 3, 0, 2, 0, 0, 3, 4, 3, 0, 100, 2, 4, 4, 1, 4, 0, 1, 218, 4, 0, 0, 3, 2, 4, 0, 2, 4, 4,
+    3, 0, 3, 1, 238, 0, 179, 0, 0, 0, 4, 0, 0, 0, 0, 0, 4, 1, 0, 1, 0, 1, 0, 0, 2, 4, 1, 3, 1, 2, 2,
+    0, 2, 3, 2, 4, 1, 2, 0, 2, 2, 4, 156, 3, 2, 4, 2, 1, 3, 1, 0, 4, 3, 1, 1, 3, 4, 3, 2, 4, 0, 0,
+    1, 1, 3, 139, 0, 0, 4, 0, 4, 2, 0, 0, 0, 4, 130, 4, 0, 0, 4, 2, 4, 0, 1, 4, 0, 1, 3, 3, 2, 3, 1,
+    0, 2, 0, 1, 0, 0, 0, 0, 0, 2, 1, 0, 0, 3, 2, 0, 3, 3, 0, 1, 0, 0, 1, 1, 3, 1, 3, 0, 1, 0, 1, 0,
+    0, 2, 0, 1, 4, 1, 0, 0, 4, 0, 3, 0, 0, 0, 0, 0, 0, 211, 1, 2, 2, 0, 1, 4, 0, 3, 0, 0, 0, 4, 1,
+    4, 0, 0, 141, 1, 0, 0, 3, 4, 0, 7, 2, 167, 1, 0, 0, 0, 2, 1, 3, 4, 0, 0, 0, 2, 156, 0, 0, 0, 0,
+    1, 0, 0, 1, 0, 1, 0, 3, 0, 4, 0, 2, 0, 78, 4, 0, 4, 0, 1, 0, 9, 1, 1, 0, 0, 4, 1, 0, 2, 0, 2, 0,
+    0, 3, 0, 0, 0, 1, 4, 0, 1, 0, 0, 0, 0, 3,
+  ]
+  check_against_plain(Setup { ..setup_of(reader), max_steps: 3000 }, bytes)
 }
 
 test "so are those of a reader with hundreds of sites, or one that reads bytes again" {
