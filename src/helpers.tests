@@ -1,4 +1,5 @@
 // What the tests of several modules share.
+import random { Rng }
 import ./assembler
 import ./crash { Setup }
 import ./program { Program }
@@ -11,6 +12,8 @@ pub fn reader_of(text: Str) -> Program {
 pub fn setup_of(text: Str) -> Setup {
   Setup { reader: reader_of(text), caller_count: 3, max_steps: 100_000 }
 }
+
+pub fn pick<T: Copy>(edit rng: Rng, choices: [T]) -> T { choices[rng.below(choices.size)] }
 
 const drawing_asm: [u8] = embed "../examples/drawing.asm"
 

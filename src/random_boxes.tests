@@ -3,7 +3,7 @@
 import random { Rng }
 import ./crash { Setup }
 import ./field { Encoding, Field }
-import ./helpers { reader_of }
+import ./helpers { pick, reader_of }
 
 pub data Sample {
   setup: Setup,
@@ -52,9 +52,9 @@ pub data Level {
 }
 
 fn random_level(edit rng: Rng) -> Level {
-  encoding = [Encoding.little_endian, :big_endian, :decimal][rng.below(3)]
+  encoding = pick(edit rng, [Encoding.little_endian, :big_endian, :decimal])
   Level {
-    working: Working.all[rng.below(Working.all.size)],
+    working: pick(edit rng, Working.all),
     encoding,
     width: u8(1 + rng.below(encoding.max_width)),
     is_checksum_first: rng.below(2) == 0,

@@ -3,8 +3,8 @@
 import random { Rng }
 import ./crash { Setup }
 import ./field { Field }
-import ./helpers { setup_of }
-import ./random_fields { Form, form_for, pick }
+import ./helpers { pick, setup_of }
+import ./random_fields { Form, form_for }
 
 pub data Stored { is_sum: Bool, is_copy: Bool, is_after_text: Bool, form: Form, register: Text }
 
@@ -29,7 +29,7 @@ pub fn format(edit rng: Rng, is_lenient: Bool = false) -> Format {
       form = form_for(edit rng, if is_sum { 9999 } else { 99 }, encodings)
       is_after_text = (is_sum or is_copy) and rng.below(2) == 0
       if is_copy {
-        other = kin[rng.below(kin.size)]
+        other = pick(edit rng, kin)
         edit all = if is_after_text or other.is_after_text { pairs } else { early }
         all.push((register, other.register))
       }

@@ -1,12 +1,13 @@
 // Makes up ways to store a number in a file, and the lines that read it and move it about.
 import random { Rng }
 import ./field { Encoding, Field, Width }
+import ./helpers { pick }
 
 pub data Form { encoding: Encoding, width: Width }
 
 // Returns one that can hold this number.
 pub fn form_for(edit rng: Rng, most: Int, encodings: [Encoding] = Encoding.all) -> Form {
-  encoding = encodings[rng.below(encodings.size)]
+  encoding = pick(edit rng, encodings)
   var width = 1
   while encoding.radix.pow(width) <= most { width += 1 }
   Form { encoding, width: Width(width + rng.below(encoding.max_width - width + 1)) }
@@ -57,8 +58,6 @@ pub fn Form.read_to(self, to: Str) -> Text {
 
   text
 }
-
-pub fn pick(edit rng: Rng, choices: [Text]) -> Text { choices[rng.below(choices.size)] }
 
 // Each puts the 16 bits of A and of B in r10.
 const packings: List<Text> = [

@@ -5,7 +5,7 @@
 // - The crash needs a record with a checksum, whose bytes are tried in crowds.
 import random { Rng }
 import ./crash { Setup }
-import ./helpers { reader_of }
+import ./helpers { pick, reader_of }
 
 pub data Sample { setup: Setup, bytes: List<u8> }
 
@@ -27,24 +27,22 @@ pub fn sample(seed: u32, record_count: Size) -> Sample {
   }
 }
 
-fn Format.pick(edit self, choices: [Str]) -> Text { choices[@rng.below(choices.size)] }
-
 // r7 is where the container ends, r10 says that the checksum was right, and r11 is the depth.
 fn Format.reader(edit self) -> Text {
   read16 = if @is_big_endian { "read16be" } else { "read16" }
-  header = @pick([
+  header = pick(edit @rng, [
     "size r7 | jne r7-2, r1, bad",
     "jshort r1, bad | mov r7, r1+2",
     "tell r7 | add r7, r7, r1 | size r2 | jgt r7, r2, bad",
   ])
 
   read_point = ["read8 r2", "{read16} r2", "read32 r2"][@point_size / 2]
-  points = @pick([
+  points = pick(edit @rng, [
     "p: jeq r1, 0, records | {read_point} | sub r1, r1, 1 | jmp p",
     "mov r6, 0 | p: jge r6, r1, records | {read_point} | store8 r6+64, r2 | add r6, r6, 1 | jmp p",
   ])
 
-  text = @pick([
+  text = pick(edit @rng, [
     "text: read8 r1 | jne r1, 0, text",
     "text: jshort 1, bad | read8 r1 | jeq r1, 1, bad | jgt r1, 0, text",
   ])
@@ -52,16 +50,16 @@ fn Format.reader(edit self) -> Text {
   [
     "memory 320 | {read16} r1 | {header} | call records | bad: halt",
     "records: tell r8 | jge r8, r7, done | read8 r1",
-    "mov r2, {@pick(["9", "14"])} | busy: xor r9, r9, r2 | sub r2, r2, 1 | jne r2, 0, busy",
+    "mov r2, {pick(edit @rng, ["9", "14"])} | busy: xor r9, r9, r2 | sub r2, r2, 1 | jne r2, 0, busy",
     "jeq r1, 'S', skipped | jeq r1, 'P', points | jeq r1, 'T', text | jeq r1, 'G', group",
-    "jeq r1, 'C', summed | jne r1, '!', {@pick(["bad", "stuck", "counting"])}",
-    "jeq r10, 0, records | {@pick(["abort", "div r1, 1, 0", "load8 r1, 999"])}",
-    "skipped: read8 r1 | {@pick(["skip r1", "copy 64, r1"])} | jmp records",
+    "jeq r1, 'C', summed | jne r1, '!', {pick(edit @rng, ["bad", "stuck", "counting"])}",
+    "jeq r10, 0, records | {pick(edit @rng, ["abort", "div r1, 1, 0", "load8 r1, 999"])}",
+    "skipped: read8 r1 | {pick(edit @rng, ["skip r1", "copy 64, r1"])} | jmp records",
     "points: read8 r1 | {points}",
     "{text} | jmp records",
     "group: {read16} r1 | jgt r11, 60, bad | store32 r11, r7 | add r11, r11, 4",
     "tell r7 | add r7, r7, r1 | call records | sub r11, r11, 4 | load32 r7, r11 | jmp records",
-    "summed: read8 r5 | jlt r5, {@pick(["36", "40"])}, bad | mov r3, 0",
+    "summed: read8 r5 | jlt r5, {pick(edit @rng, ["36", "40"])}, bad | mov r3, 0",
     "byte: jeq r5, 0, check | read8 r1 | xor r3, r3, r1 | mov r2, 8",
     "bit: and r4, r3, 1 | shr r3, r3, 1 | jeq r4, 0, next | xor r3, r3, 0x1b8",
     "next: sub r2, r2, 1 | jne r2, 0, bit | sub r5, r5, 1 | jmp byte",

@@ -1,13 +1,14 @@
 import random
 import ./helpers {
-  Piece, drawing, drawing_reader, generated_reader, group, path, record, setup_of, small_bytes,
+  Piece, drawing, drawing_reader, generated_reader, group, path, pick, record, setup_of,
+  small_bytes,
 }
 import ./input { Input }
 import ./lengths
 import ./machine { Machine }
 import ./plain_reducer
 import ./random_boxes
-import ./random_fields { form_for, pick }
+import ./random_fields { form_for }
 import ./random_formats { Sample }
 import ./random_readers { random_bytes, random_setup }
 import ./random_tables { Count }
@@ -162,11 +163,11 @@ const ways_to_use_a_length: List<Text> = [
 test "however digits are added up and used, all that they count goes" (seed: u32) {
   set_time_limit(120s)
   var rng = random.new(seed)
-  add_digit = ways_to_add_a_digit[rng.below(ways_to_add_a_digit.size)]
-  use = ways_to_use_a_length[rng.below(ways_to_use_a_length.size)]
+  add_digit = pick(edit rng, ways_to_add_a_digit)
+  use = pick(edit rng, ways_to_use_a_length)
   reader = "memory 2000 | digit: read8 r2 | jeq r2, ':', body | jgt r2-'0', 9, no | {add_digit}"
     + " | jmp digit | body: | {use}"
-  size = rng.below([10, 100, 1500][rng.below(3)])
+  size = rng.below(pick(edit rng, [10, 100, 1500]))
   expect reduced_before_end(reader, "{size.zero_pad(1 + rng.below(10))}:", size) == ":!".bytes
 }
 
@@ -194,7 +195,7 @@ test "whichever field of a product can be lowered, all that it counts goes" (see
 
   var best = concat([factors, "!"])
   best[free] = 0
-  use = ways_to_use_a_length[rng.below(ways_to_use_a_length.size)]
+  use = pick(edit rng, ways_to_use_a_length)
   expect reduced_before_end("{reader} | {use}", factors, size) == best
 }
 
