@@ -2,7 +2,7 @@ import random
 import ./crash { Setup }
 import ./helpers { Piece, generated_reader, setup_of, small_bytes }
 import ./plain_checksums
-import ./plain_reducer
+import ./promises { checked_reduction }
 import ./random_boxes
 import ./random_copies
 import ./random_fields
@@ -10,34 +10,26 @@ import ./random_readers { random_bytes, random_setup }
 import ./reducer
 import ./tracer
 
-// Reduces and blanks an input, and checks the ticket's promises by plain runs on plain copies.
+// Reduces and blanks an input, and checks what's promised of the result.
 fn checked_blanking(
   setup: Setup,
   original: [u8],
   blank: u8,
   leaves_checksums: Bool = false,
 ) -> List<u8> {
-  reduced = reducer.reduce(setup, original, core_count: 3, leaves_checksums).bytes
-  best = reducer.reduce(setup, original, core_count: 3, leaves_checksums, blank)
-  wanted = setup.run(original).ending
-  expect wanted == :crashed(best.crash) and setup.run(best.bytes).ending == wanted
-  expect best.bytes == plain_reducer.reduce(setup, original, leaves_checksums, blank)
-  for at, byte in best.bytes {
-    (before, after) = (best.bytes[..at], best.bytes[at + 1..])
-    expect byte == blank or setup.run(concat([before, [blank], after])).ending != wanted
-    expect setup.run(concat([before, after])).ending != wanted
-  }
+  small = checked_reduction(setup, original, leaves_checksums, blank)
 
   // With no checksums, each byte is blank, or else was there before, in the same order.
   if leaves_checksums or plain_checksums.find(setup, original).all.is_empty() {
+    reduced = reducer.reduce(setup, original, core_count: 3, leaves_checksums).bytes
     var rest = reduced[..]
-    for byte in best.bytes {
+    for byte in small {
       skipped = if byte == blank { 0 } else { rest.find(byte) else panic("{byte} is new") }
       rest = rest[skipped + 1..]
     }
   }
 
-  best.bytes
+  small
 }
 
 fn blanked(reader: Str, original: [u8], blank: u8 = 'x') -> Text {

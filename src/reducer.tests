@@ -6,29 +6,12 @@ import ./helpers {
 import ./input { Input }
 import ./lengths
 import ./machine { Machine }
-import ./plain_reducer
+import ./promises { checked_reduction }
 import ./random_boxes
 import ./random_fields { form_for }
 import ./random_formats { Sample }
 import ./random_readers { random_bytes, random_setup }
 import ./random_tables { Count }
-
-// Reduces an input, and checks the spec's promises by plain runs on plain copies.
-fn checked_reduction(setup: Setup, original: [u8], leaves_checksums: Bool = false) -> List<u8> {
-  var has_hung = false
-  best =
-    reduce(setup, original, core_count: 3, leaves_checksums, warn: (_, _) => { has_hung = true })
-  wanted = setup.run(original).ending
-  expect wanted == :crashed(best.crash) and setup.run(best.bytes).ending == wanted
-  expect best.bytes.size <= original.size
-  expect best.bytes == plain_reducer.reduce(setup, original, leaves_checksums)
-  for at in 0..best.bytes.size {
-    ending = setup.run(concat([best.bytes[..at], best.bytes[at + 1..]])).ending
-    expect ending != wanted and (ending is not :out_of_steps or has_hung)
-  }
-
-  best.bytes
-}
 
 fn reduced(reader: Str, original: [u8]) -> Text {
   checked_reduction(setup_of(reader), original).utf8_lossy()
