@@ -1,28 +1,14 @@
 #!/usr/bin/env python3
 """Has the built program, $PROGRAM, blank results of 64 KB, and checks each byte and the time."""
-import os
 import random
-import resource
 import struct
-import subprocess
-import time
-import zlib
-from pathlib import Path
+
+from helpers import SIZE, check_crc, reduce, sealed
 
 rng = random.Random(1)
-SIZE = 65_536
 
 # Most of the readers refuse a shorter file at once, so that the reduction itself takes no time.
 START = f"size r1 | jlt r1, {SIZE}, no"
-
-# This checks the CRC that follows the next r5 bytes.
-BIT_BY_BIT = """mov r6, -1 | byte: read8 r4 | xor r6, r6, r4 | mov r8, 8 | bit: and r7, r6, 1
-  shr r6, r6, 1 | jeq r7, 0, even | xor r6, r6, 0xedb88320 | even: sub r8, r8, 1 | jne r8, 0, bit
-  sub r5, r5, 1 | jne r5, 0, byte | xor r6, r6, -1 | read32 r3 | jne r3, r6, no"""
-
-
-def sealed(body):
-    return body + struct.pack("<I", zlib.crc32(body))
 
 
 def table(blank):
@@ -32,12 +18,12 @@ def table(blank):
 
 
 def one_crc(blank):
-    reader = f"{START} | mov r5, {SIZE - 4} | {BIT_BY_BIT} | abort"
+    reader = f"{START} | {check_crc(SIZE - 4)} | abort"
     return reader, sealed(rng.randbytes(SIZE - 4)), sealed(bytes([blank]) * (SIZE - 4))
 
 
 def pages(blank):
-    reader = f"""{START} | page: read8 r1 | jne r1, 'P', no | mov r5, 507 | {BIT_BY_BIT}
+    reader = f"""{START} | page: read8 r1 | jne r1, 'P', no | {check_crc(507)}
       jshort 1, bad | jmp page | bad: abort"""
     sent = b"".join(b"P" + sealed(rng.randbytes(507)) for _ in range(128))
     return reader, sent, (b"P" + sealed(bytes([blank]) * 507)) * 128
@@ -45,7 +31,7 @@ def pages(blank):
 
 # The reader needs each record's number, and the whole file's CRC.
 def records(blank):
-    reader = f"""{START} | mov r5, {SIZE - 4} | {BIT_BY_BIT} | seek 0 | next: read8 r1
+    reader = f"""{START} | {check_crc(SIZE - 4)} | seek 0 | next: read8 r1
       jne r1, r9, no | skip 511 | add r9, r9, 1 | jlt r9, 128, next | abort"""
 
     def file(fill):
@@ -85,7 +71,7 @@ def in_order(blank):
 
 # The same under a CRC, whose branches make a few of the entries' bytes unlike the rest.
 def sealed_in_order(blank):
-    reader = f"""{START} | mov r5, {SIZE - 4} | {BIT_BY_BIT} | seek 0 | next: read32 r1
+    reader = f"""{START} | {check_crc(SIZE - 4)} | seek 0 | next: read32 r1
       jlt r1, r2, no | mov r2, r1 | jshort 8, bad | jmp next | bad: abort"""
     entries = b"".join(struct.pack("<I", n * 262_147) for n in range(SIZE // 4 - 1))
     return reader, sealed(entries), sealed(bytes([blank]) * (SIZE - 4))
@@ -98,27 +84,18 @@ def flagged(blank):
     return reader, bytes(n % 251 for n in range(SIZE - 1)) + b"\1", bytes([blank]) * SIZE
 
 
-def clocks():
-    used = resource.getrusage(resource.RUSAGE_CHILDREN)
-    return time.monotonic(), used.ru_utime + used.ru_stime
-
-
 # Other tests may be sharing the cores. On an idle machine, it would take no longer than either clock says.
-def reduce(*options):
-    start = clocks()
-    command = [os.environ["PROGRAM"], "reduce", "reader.asm", "sent", "--out", "small", *options]
-    done = subprocess.run(command, capture_output=True, text=True, check=True, timeout=120)
-    return done, Path("small").read_bytes(), min(now - then for now, then in zip(clocks(), start))
+def seconds(reduction):
+    return min(reduction.clock_seconds, reduction.processor_seconds)
 
 
 for kind in (table, one_crc, pages, records, in_memory, text, in_order, sealed_in_order, flagged):
     for blank in (120, 255):
         reader, sent, wanted = kind(blank)
-        Path("reader.asm").write_text(reader.replace("|", "\n") + "\nno: halt\n")
-        Path("sent").write_bytes(sent)
-        plain, _, seconds_before = reduce()
-        blanked, small, seconds = reduce("--blank", str(blank))
-        print(f"{kind.__name__:15} {blank:3} adds {seconds - seconds_before:5.2f} s", flush=True)
-        assert small == wanted and blanked.stdout == plain.stdout
-        assert blanked.stderr.endswith(f"bytes: {SIZE - small.count(blank):,} of 65,536\n")
-        assert seconds - seconds_before < 10
+        reader += " | no: halt"
+        plain, blanked = reduce(reader, sent), reduce(reader, sent, "--blank", str(blank))
+        added = seconds(blanked) - seconds(plain)
+        print(f"{kind.__name__:15} {blank:3} adds {added:5.2f} s", flush=True)
+        assert blanked.small == wanted and blanked.stdout == plain.stdout
+        assert blanked.stderr.endswith(f"bytes: {SIZE - wanted.count(blank):,} of 65,536\n")
+        assert added < 10

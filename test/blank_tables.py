@@ -1,22 +1,10 @@
 #!/usr/bin/env python3
 """Has the built program, $PROGRAM, blank sorted tables of 64 KB under a checksum, and checks each byte
 and the time. It draws the keys, the blank, and how the reader goes about it."""
-import os
 import random
-import resource
-import subprocess
 import sys
-import zlib
-from pathlib import Path
 
-SIZE = 65_536
-
-# Each works the byte in r4 into the CRC in r6.
-BIT = "and r7, r6, 1 | shr r6, r6, 1 | jeq r7, 0, even@ | xor r6, r6, 0xedb88320 | even@:"
-WAYS_TO_SUM = [
-    f"mov r8, 8 | bit: {BIT.replace('@', '')} sub r8, r8, 1 | jne r8, 0, bit",
-    " | ".join(BIT.replace("@", str(n)) for n in range(8)),
-]
+from helpers import BITS_IN_LOOP, BITS_UNROLLED, SIZE, check_crc, reduce, sealed
 
 
 def draw_keys(rng, count, limit):
@@ -44,9 +32,8 @@ def draw_table(rng, blank):
     first, last = rng.choice([[], [limit // 3]]), rng.choice([[], [limit - 2]])
     keys = draw_keys(rng, (SIZE - 4) // width - len(first + last), limit - 2)
     is_falling = rng.random() < 0.3
-    reader = f"""memory {SIZE} | size r1 | jlt r1, {SIZE}, no | mov r5, {SIZE - 4} | mov r6, -1
-      byte: read8 r4 | xor r6, r6, r4 | {rng.choice(WAYS_TO_SUM)} | sub r5, r5, 1 | jne r5, 0, byte
-      xor r6, r6, -1 | read32 r3 | jne r3, r6, no | {start} | mov r2, {-is_falling}
+    reader = f"""memory {SIZE} | size r1 | jlt r1, {SIZE}, no
+      {check_crc(SIZE - 4, rng.choice([BITS_IN_LOOP, BITS_UNROLLED]))} | {start} | mov r2, {-is_falling}
       {f"{get} | jne r1, {first[0]}, no" if first else ""}
       {rng.choice(["", f"{get} | mov r2, r1"])}
       next: {get} | {f"jeq r1, {last[0]}, bad" if last else ""}
@@ -57,27 +44,17 @@ def draw_table(rng, blank):
       get_byte: read8 r3 | shl r1, r1, 8 | or r1, r1, r3 | ret | no: halt"""
 
     def file(entries):
-        body = b"".join(key.to_bytes(width, order) for key in first + entries + last)
-        return body + zlib.crc32(body).to_bytes(4, "little")
+        return sealed(b"".join(key.to_bytes(width, order) for key in first + entries + last))
 
     return reader, file(sorted(keys, reverse=is_falling)), file([limit // 255 * blank] * len(keys))
-
-
-# It goes by processor time, since other tests may be sharing the cores.
-def seconds_used():
-    used = resource.getrusage(resource.RUSAGE_CHILDREN)
-    return used.ru_utime + used.ru_stime
 
 
 for seed in map(int, sys.argv[1:] or range(24)):
     rng = random.Random(seed)
     blank = rng.choice([0, 120, 255, rng.randrange(86, 254)])
     reader, sent, wanted = draw_table(rng, blank)
-    Path("reader.asm").write_text(reader.replace("|", "\n"))
-    Path("sent").write_bytes(sent)
-    before = seconds_used()
-    command = [os.environ["PROGRAM"], "reduce", "reader.asm", "sent", "-o", "small", "--blank", str(blank)]
-    subprocess.run(command, capture_output=True, check=True, timeout=120)
-    seconds = seconds_used() - before
-    print(f"seed {seed:2}, blank {blank:3} takes {seconds:5.2f} s", flush=True)
-    assert Path("small").read_bytes() == wanted and seconds < 10
+    blanked = reduce(reader, sent, "--blank", str(blank))
+
+    # It goes by processor time, since other tests may be sharing the cores.
+    print(f"seed {seed:2}, blank {blank:3} takes {blanked.processor_seconds:5.2f} s", flush=True)
+    assert blanked.small == wanted and blanked.processor_seconds < 10
