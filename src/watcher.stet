@@ -27,11 +27,11 @@ pub trait Watcher {
 
   // A shortcut is comparing one register with constants, and may combine another with a constant.
   // Most watchers needn't hear of that.
-  see_choice(edit self, _tested: Register, _changed: Register) {}
+  inline see_choice(edit self, _tested: Register, _changed: Register) {}
 
   // The `read8` at this place has read `count` bytes in a row, into the entry's register. How far
   // it went also depended on what's in the mode's slot.
-  see_scan(edit self, _entry: Entry, place: Place, _mode_slot: Slot, count: Size) {
+  inline see_scan(edit self, _entry: Entry, place: Place, _mode_slot: Slot, count: Size) {
     proved require place.is_possible() and count > 0 and place.position + count <= input.max_size
     proved require @has_room_for(place.position + count)
   }
