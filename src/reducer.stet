@@ -3,6 +3,7 @@
 // Each sweep goes from the end of the file to its start. That way, a cut doesn't move the bytes
 // that are still to be tried, and what the reader has to run through after it is already small.
 // It also lets one trace and one set of snapshots serve the whole sweep.
+import cost
 import ./blanker { needs_each_value }
 import ./crash { Setup }
 import ./goals
@@ -50,6 +51,7 @@ pub fn reduce(
   require core_count > 0, bytes.size <= input.max_size
   claim never panics
   claim terminates
+  claim cost.wait_time() <= 0s  // `terminates` needs this, since `warn` may print.
   claim fails == (setup.run(old bytes).ending is not :crashed(_))
   claim if succeeds { setup.run(old bytes).ending == :crashed(result.crash) }
   claim if succeeds { result.bytes.size <= (old bytes).size }

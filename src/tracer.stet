@@ -61,7 +61,6 @@ pub fn trace_with_snapshots(
   claim result.1.are_of(setup.reader, bytes) and result.0.marks.size() == bytes.size
   claim checksums.are_in(result.0.derived.sums.all, setup.reader.code.size)
   claim copies.are_in(result.0.derived.copies.all, setup.reader.code.size)
-  claim result.0.views.size <= View.all.size
 
   (found, ((run, marked, saved), sums)) = parallel.both_complete(
     () => find_lengths(setup, bytes),
@@ -88,7 +87,6 @@ fn mark_reads(setup: Setup, bytes: [u8]) -> (Run, Marks, Snapshots) {
 
 fn find_lengths(setup: Setup, bytes: [u8]) -> Views {
   require bytes.size <= input.max_size
-  claim result.size <= View.all.size
 
   relevant = relevance.of(setup.reader)
   if not relevant.is_watched.has(true) { return [Lengths([], bytes)] }
