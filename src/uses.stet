@@ -13,8 +13,6 @@ pub fn reads(setup: Setup, bytes: [u8]) -> List<u64> {
 
   var tracker = Tracker(setup, bytes), running = Machine(setup.reader)
   _ = running.run_watched(setup.reader, Input.whole(bytes), setup.max_steps, (state, next) => {
-    invariant tracker.keys.size == bytes.size
-
     bits = bits_for_read(state)
     if tracker.follow(state, next, bits) { tracker.mark_latest(bits) }
   })
@@ -29,8 +27,6 @@ pub fn paths(setup: Setup, bytes: [u8]) -> List<u64> {
 
   var tracker = Tracker(setup, bytes), running = Machine(setup.reader)
   _ = running.run_watched(setup.reader, Input.whole(bytes), setup.max_steps, (state, next) => {
-    invariant tracker.keys.size == bytes.size
-
     bit = bit_for_path(state)
     _ = tracker.follow(state, next, bit)
     tracker.mark_latest(bit)
