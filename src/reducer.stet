@@ -3,7 +3,6 @@
 // Each sweep goes from the end of the file to its start. That way, a cut doesn't move the bytes
 // that are still to be tried, and what the reader has to run through after it is already small.
 // It also lets one trace and one set of snapshots serve the whole sweep.
-import cost
 import ./blanker { needs_each_value }
 import ./crash { Setup }
 import ./goals
@@ -50,8 +49,6 @@ pub fn reduce(
 ) -> Specimen {
   require core_count > 0, bytes.size <= input.max_size
   claim never panics
-  claim terminates
-  claim cost.wait_time() <= 0s  // `terminates` needs this, since `warn` may print.
   claim fails == (setup.run(old bytes).ending is not :crashed(_))
   claim if succeeds { setup.run(old bytes).ending == :crashed(result.crash) }
   claim if succeeds { result.bytes.size <= (old bytes).size }
@@ -75,6 +72,21 @@ pub fn reduce(
   if blank is some(byte) { search.blank(byte, warn) }
   search.best.check_from_start()
   take search.best
+}
+
+// This is only here for its claim, that `reduce` ends unless `warn` holds it up. That can't be
+// claimed of every call, since the command's warning waits until standard error takes it.
+pub fn reduction_ends(
+  setup: Setup,
+  take bytes: List<u8>,
+  core_count: Size,
+  leaves_checksums: Bool,
+  blank: u8?,
+) {
+  require core_count > 0, bytes.size <= input.max_size
+  claim terminates
+
+  _ = reduce(setup, bytes, core_count, leaves_checksums, blank, no_warning)
 }
 
 pub fn no_warning(_best_steps: Steps, _original_steps: Steps) {}
